@@ -1,0 +1,15 @@
+fn number(text: Str) -> ClauseNumber { ClauseNumber.from_citation(text) else panic("it's valid") }
+
+test "a citation is read in its usual spellings" {
+  expect "{number(each("4.10", " 4.10. ", "§4.10", "§ 4.10", "Clause 4.10"))}" == "4.10"
+  expect "{number("Annex B")} {number("B.3a")}" == "B B.3a"
+  expect ClauseNumber.from_citation(each("", "General", "4..2", "4.2, 4.3", "4.é", "-1")) is none
+}
+
+expect ["2", "4.2", "4.2.1", "4.2a", "4.10", "10", "A", "A.1", "B"].map(n => number(n)).is_sorted()
+
+test "a number directly follows its parent, or the end of the clause before it" {
+  expect number(each("4.2.1", "4.2a", "4.3", "5", "A")).directly_follows(number("4.2"))
+  expect not number(each("4", "4.2", "4.4", "5.1", "4.2.1.1", "A.1"))
+    .directly_follows(number("4.2"))
+}
