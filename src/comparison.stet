@@ -1,0 +1,71 @@
+// Scores every clause of the old draft against every clause of the new one.
+//
+// Here and in the modules that build on this one, `from` is a clause's position in the old draft,
+// and `to` is a clause's position in the new draft.
+import parallel
+import ./align { Pair, Word }
+import ./diagonals { Targets }
+import ./draft { Draft }
+import ./prose { Prose, Span }
+
+pub type Comparison {
+  pub readonly old_draft: Draft,
+  pub readonly new_draft: Draft,
+  targets: Targets,
+  scores: List<List<u32>>,
+  clauses_with_word: Map<Word, Int>,
+}
+
+// A new clause that has words like those that were looked for.
+pub data Hit { to: Int, score: Int }
+
+pub fn Comparison.new(take old_draft: Draft, take new_draft: Draft) -> Comparison {
+  var targets = Targets.new()
+  for clause in new_draft.clauses { targets.add(clause.prose.words) }
+  positions = List.filled_by(new_draft.clauses.size, to => to)
+  scores = parallel.map(old_draft.clauses, clause => targets.scores(clause.prose.words, positions))
+
+  var clauses_with_word = Map<Word, Int>()
+  count_clauses(old_draft, edit clauses_with_word)
+  count_clauses(new_draft, edit clauses_with_word)
+  Comparison { old_draft, new_draft, targets, scores, clauses_with_word }
+}
+
+fn count_clauses(counted: Draft, edit clauses_with_word: Map<Word, Int>) {
+  for clause in counted.clauses {
+    for word in Set.of(clause.prose.words) { clauses_with_word.increment(word) }
+  }
+}
+
+pub fn Comparison.old_prose(self, from: Int) -> read Prose { @old_draft.clauses[from].prose }
+pub fn Comparison.new_prose(self, to: Int) -> read Prose { @new_draft.clauses[to].prose }
+pub fn Comparison.score(self, from: Int, to: Int) -> Int { @scores[from][to] }
+
+// Returns each new clause in which a passage of an old clause scores at least `min_score`.
+pub fn Comparison.hits(self, from: Int, passage: Span, min_score: Int) -> List<Hit> {
+  // A passage can't score more than its whole clause did, which rules out most new clauses.
+  var possible = List<Int>(), hits = List<Hit>()
+  for to, score in @scores[from] {
+    if score >= min_score { possible.push(to) }
+  }
+
+  for at, score in @targets.scores(@old_prose(from).words_in(passage), possible) {
+    if score >= min_score { hits.push(Hit { to: possible[at], score }) }
+  }
+
+  hits
+}
+
+// Whether the paired words carry most of the passage's meaning, judged by how rare they are.
+// Unrelated requirements can score well just by sharing "The device shall support".
+pub fn Comparison.is_distinctive(self, from: Int, passage: Span, pairs: [Pair]) -> Bool {
+  source = @old_prose(from)
+  paired = pairs.sum(pair => @rarity(source.words[pair.query]))
+  2 * paired > source.words_in(passage).sum(word => @rarity(word))
+}
+
+// This is 1 for a word that's in most clauses, and 1 more each time that the share halves.
+fn Comparison.rarity(self, word: Word) -> Int {
+  count = @clauses_with_word.get(word) else panic("every word of the drafts was counted")
+  ((@old_draft.clauses.size + @new_draft.clauses.size) / count).bit_width()
+}

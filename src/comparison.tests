@@ -1,0 +1,23 @@
+import ./plain { plain_score }
+import ./samples { compare, repetitive_clauses }
+
+test "every pair of clauses gets the plain score" (before: List<u8>, after: List<u8>) {
+  compared = compare(repetitive_clauses(before), repetitive_clauses(after))
+  for from, source in compared.old_draft.clauses {
+    for to, target in compared.new_draft.clauses {
+      expect compared.score(from, to) == plain_score(source.prose.words, target.prose.words)
+    }
+  }
+}
+
+test "ruling out clauses loses no hit" (before: List<u8>, after: List<u8>) {
+  compared = compare(repetitive_clauses(before), repetitive_clauses(after))
+  source = compared.old_prose(0)
+  for sentence in source.sentences {
+    all_hits = List.filled_by(compared.new_draft.clauses.size, to => {
+      Hit { to, score: plain_score(source.words_in(sentence), compared.new_prose(to).words) }
+    })
+
+    expect compared.hits(0, sentence, 4) == all_hits.filter(hit => hit.score >= 4)
+  }
+}
