@@ -1,0 +1,137 @@
+// Decides between passages that compete for the same words of the new draft.
+//
+// The best candidates go first, and the words that they pair are then hidden from worse ones. That
+// keeps a deleted clause from being matched to a similar clause that was there all along. Equally
+// good candidates never block each other, so a tie isn't settled by the order of the clauses.
+import ./align { Alignment, Pair, Word }
+import ./comparison { Comparison }
+import ./prose { Span }
+
+// A sentence stays with the rest of its clause despite two replaced words, which cost 3 points
+// each, even if there's an exact copy of it elsewhere.
+const max_context_bonus = 7
+
+// No vocabulary is large enough to have this word, so it matches nothing.
+const hidden_word: Word = Size.largest()
+
+// A new clause that a passage, such as a sentence, may have gone to.
+pub data Candidate {
+  from: Int,
+  passage: Span,
+  to: Int,
+  score: Int,
+  context: Int,  // How much the rest of the old clause scores in this new clause.
+  standard: Standard,
+}
+
+// What a match needs in order to be believed.
+pub data Standard { min_score: Int, must_be_distinctive: Bool }
+
+// A passage that was found in a new clause. The pairs are positions in the two whole clauses.
+pub data Link { from: Int, passage: Span, to: Int, pairs: List<Pair> } where pairs.size > 0
+
+pub fn Link.old_stretch(self) -> Span {
+  Span { start: @pairs[0].query, end: @pairs[@pairs.size - 1].query + 1 }
+}
+
+pub fn Link.new_stretch(self) -> Span {
+  Span { start: @pairs[0].target, end: @pairs[@pairs.size - 1].target + 1 }
+}
+
+// Where a passage went. If it has several links, only the editor can choose between them.
+pub data Trail { passage: Span, links: List<Link> }
+
+// Candidates of equal rank share a turn.
+data Taker { turn: Int, from: Int }
+
+pub type Matcher {
+  // For each old clause, in the order that they were found.
+  pub readonly trails: List<List<Trail>>,
+  takers: List<List<Taker?>>,                 // For each word of each new clause.
+  last_turns: Map<(Int, Span), Int> = Map(),  // When each passage was last linked.
+  sharers: Map<(Int, Span), Int> = Map(),     // How many passages went to each new stretch.
+  turn: Int = 0,
+}
+
+pub fn Matcher.new(compared: Comparison) -> Matcher {
+  nobody: Taker? = none
+  Matcher {
+    trails: List.filled(compared.old_draft.clauses.size, List<Trail>()),
+    takers: compared.new_draft.clauses.map(clause => List.filled(clause.prose.words.size, nobody)),
+  }
+}
+
+// Links each passage to its best candidates. Words that an earlier call paired stay hidden.
+pub fn Matcher.settle(edit self, compared: Comparison, take candidates: List<Candidate>) {
+  var queue = Heap.of(candidates, goes_first), last_rank: (Int, Int, Int)? = none
+  while queue.pop(goes_first) is some(candidate) {
+    if last_rank != candidate.rank() { @turn += 1 }
+    last_rank = candidate.rank()
+    if @is_settled(candidate.from, candidate.passage) { continue }
+
+    found = @align_with_free_words(compared, candidate)
+    if found.score < candidate.standard.min_score { continue }
+    if found.score < candidate.score {
+      queue.push(Candidate { ..candidate, score: found.score }, goes_first)
+      continue
+    }
+
+    Candidate { from, passage, to, standard, .. } = candidate
+    if not standard.must_be_distinctive or compared.is_distinctive(from, passage, found.pairs) {
+      @record(Link { from, passage, to, pairs: found.pairs })
+    }
+  }
+}
+
+fn Candidate.rank(self) -> (Int, Int, Int) {
+  (@score + min(@context, max_context_bonus), @score + @context, @score)
+}
+
+fn goes_first(a: Candidate, b: Candidate) -> Bool {
+  if a.rank() != b.rank() { return a.rank() > b.rank() }
+  (a.from, a.passage.start, a.to) < (b.from, b.passage.start, b.to)
+}
+
+// When copies of a sentence all match one stretch, some of them may really have been reworded, and
+// there's no telling which. So each stays open until it has as many links as there are copies.
+fn Matcher.is_settled(self, from: Int, passage: Span) -> Bool {
+  last_turn = @last_turns.get((from, passage)) else return false
+  if last_turn == @turn { return false }
+
+  trail = @trails[from].first_where(each_trail => each_trail.passage == passage)
+    else panic("a passage that was linked has a trail")
+  copies = @sharers.get((trail.links[0].to, trail.links[0].new_stretch()))
+    else panic("every link was counted")
+  trail.links.size >= copies
+}
+
+fn Matcher.align_with_free_words(self, compared: Comparison, candidate: Candidate) -> Alignment {
+  var target = copy compared.new_prose(candidate.to).words
+  for at, slot in @takers[candidate.to] {
+    // A sentence that a clause repeats has to find a new copy each time.
+    if slot is some(taker) and (taker.turn < @turn or taker.from == candidate.from) {
+      target[at] = hidden_word
+    }
+  }
+
+  query = compared.old_prose(candidate.from).words_in(candidate.passage)
+  var found = align.best_stretch(query, target)
+  for edit pair in found.pairs { pair.query += candidate.passage.start }
+  found
+}
+
+fn Matcher.record(edit self, take link: Link) {
+  for pair in link.pairs {
+    @takers[link.to][pair.target] = Taker { turn: @turn, from: link.from }
+  }
+
+  @last_turns[(link.from, link.passage)] = @turn
+  @sharers.increment((link.to, link.new_stretch()))
+
+  edit trails = @trails[link.from]
+  if trails.find_where(trail => trail.passage == link.passage) is some(at) {
+    trails[at].links.push(link)
+  } else {
+    trails.push(Trail { passage: link.passage, links: [link] })
+  }
+}

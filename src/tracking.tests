@@ -1,0 +1,57 @@
+import ./samples { clock, compare, keys, logs, power, repetitive_clauses, reserved }
+
+// Returns the numbers of the new clauses that each old clause's words went to.
+fn destinations(before: [Text], after: [Text]) -> List<List<Int>> {
+  Tracking.new(compare(before, after)).trails.map(trails => {
+    Set.of(trails.flat_map(trail => trail.links.map(link => link.to + 1))).keys().sorted()
+  })
+}
+
+test "sentences are followed through moves, splits and merges" {
+  expect destinations([keys, logs, power], [logs, clock, keys]) == [[3], [1], []]
+  expect destinations(["{keys} {logs} {power}"], ["{power} {keys}", logs]) == [[1, 2]]
+  expect destinations(["{keys} {power}", logs], ["{keys} {logs} {power}"]) == [[1], [1]]
+}
+
+test "repeated wording goes with the rest of its clause, or else to every copy" {
+  (first, second) = ("{keys} {reserved}", "{logs} {reserved}")
+  expect destinations([first, second], [second, first]) == [[2], [1]]
+  expect destinations([reserved], [first, clock, second]) == [[1, 3]]
+}
+
+test "a deleted clause isn't matched to one that only resembles it" {
+  twin = keys.replace("session", "group")
+  expect destinations([keys, twin], [twin]) == [[], [1]]
+  expect destinations(["{keys} {reserved}", "{logs} {reserved}"], ["{logs} {reserved}"])
+    == [[], [1]]
+
+  common = ["sleep", "roaming", "relays"].map(topic => "The device shall support {topic}.")
+  before = common + ["The device shall support legacy pairing."]
+  after = common + ["The device shall support remote wiping."]
+  expect destinations(before, after) == [[1], [2], [3], []]
+}
+
+test "clauses that trade a word aren't taken to have traded sentences" {
+  weaker = reserved.replace("shall", "may")
+  before: List<Text> = ["{keys} {reserved}", "{logs} {weaker}"]
+  expect destinations(before, ["{keys} {weaker}", "{logs} {reserved}"]) == [[1], [2]]
+}
+
+test "when one of two copies is reworded, either could be that one" {
+  after: List<Text> = [reserved, reserved.replace("shall", "may")]
+  expect destinations([reserved, reserved], after) == [[1, 2], [1, 2]]
+}
+
+test "a common title doesn't link clauses, but a unique one does" {
+  before: List<Text> = ["General\n{keys}", "General\n{logs}", "Timing\n{power}"]
+  after: List<Text> = ["Timing\nTo be decided.", "General\n{keys}", "General\n{clock}"]
+  expect destinations(before, after) == [[2], [], [1]]
+  expect destinations(["Void", "Void"], ["Void", "Void"]) == [[1, 2], [1, 2]]
+}
+
+test "the order of the clauses never settles a tie" (old_picks: List<u8>, new_picks: List<u8>) {
+  (before, after) = (repetitive_clauses(old_picks), repetitive_clauses(new_picks))
+  mirrored = destinations(before.reversed(), after.reversed()).reversed()
+  expect destinations(before, after)
+    == mirrored.map(numbers => numbers.map(number => after.size + 1 - number).sorted())
+}
