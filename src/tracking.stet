@@ -5,14 +5,18 @@ import ./align { Word, perfect_score }
 import ./comparison { Comparison, Hit }
 import ./draft { Draft }
 import ./matching { Candidate, Matcher, Standard, Trail }
-import ./prose { Span }
+import ./prose { Prose, Span }
 
 // A shorter sentence, such as the title "General", could match almost anywhere.
 const min_sentence_words = 4
 
+// Stock phrases are common, so a part of a sentence has to be longer to be followed by itself.
+const min_phrase_words = 6
+
 // Where the words of each old clause went.
 pub type Tracking { pub readonly compared: Comparison, pub readonly trails: List<List<Trail>> }
 
+// Each round of the search only gets the words that the surer rounds before it left over.
 pub fn Tracking.new(take compared: Comparison) -> Tracking {
   count = compared.old_draft.clauses.size
   short = ShortSentences.new(compared)
@@ -20,6 +24,12 @@ pub fn Tracking.new(take compared: Comparison) -> Tracking {
 
   close = parallel.filled_by(count, from => close_matches(compared, short, from))
   matcher.settle(compared, close.join([]))
+
+  loose = parallel.filled_by(count, from => rewordings(compared, from, matcher.trails[from]))
+  matcher.settle(compared, loose.join([]))
+
+  phrases = parallel.filled_by(count, from => moved_phrases(compared, from, matcher.trails[from]))
+  matcher.settle(compared, phrases.join([]))
 
   Tracking { compared, trails: matcher.trails }
 }
@@ -75,6 +85,73 @@ fn close_matches(compared: Comparison, short: ShortSentences, from: Int) -> List
     context: totals[hit.to] - (if hit.score == search.best { hit.score } else { 0 }),
     standard: strict(search.sentence),
   }))
+}
+
+// Looks for each lost sentence where the rest of its clause went, and settles for a third of a
+// perfect score.
+fn rewordings(compared: Comparison, from: Int, trails: [Trail]) -> List<Candidate> {
+  carried = words_carried(trails)
+  var candidates = List<Candidate>()
+  for passage in compared.old_prose(from).sentences {
+    if trails.any(trail => trail.passage == passage) { continue }
+    min_score = perfect_score(passage.length()).ceil_div(3)
+    standard = Standard { min_score, must_be_distinctive: false }
+    for hit in compared.hits(from, passage, min_score) {
+      context = perfect_score(carried.get(hit.to) else continue)
+      candidates.push(Candidate { from, passage, to: hit.to, score: hit.score, context, standard })
+    }
+  }
+
+  candidates
+}
+
+// Looks everywhere for the parts of sentences that are still lost, as when one was cut in two.
+fn moved_phrases(compared: Comparison, from: Int, trails: [Trail]) -> List<Candidate> {
+  carried = words_carried(trails)
+  var candidates = List<Candidate>()
+  for passage in lost_phrases(compared.old_prose(from), trails) {
+    standard = strict(passage)
+    for hit in compared.hits(from, passage, standard.min_score) {
+      context = perfect_score(carried.get(hit.to) else 0)
+      candidates.push(Candidate { from, passage, to: hit.to, score: hit.score, context, standard })
+    }
+  }
+
+  candidates
+}
+
+// Returns the runs of unpaired words, cut at commas and at the ends of sentences.
+fn lost_phrases(source: Prose, trails: [Trail]) -> List<Span> {
+  var is_paired = List.filled(source.words.size, false), phrases = List<Span>()
+  for trail in trails {
+    for link in trail.links {
+      for pair in link.pairs { is_paired[pair.query] = true }
+    }
+  }
+
+  for sentence in source.sentences {
+    var start = sentence.start
+    for end in sentence.start + 1..=sentence.end {
+      if is_paired[start] {
+        start = end
+      } else if end == sentence.end or is_paired[end] or source.has_comma_before(end) {
+        if end - start >= min_phrase_words { phrases.push(Span { start, end }) }
+        start = end
+      }
+    }
+  }
+
+  phrases
+}
+
+// Counts the words of an old clause that are paired in each new clause.
+pub fn words_carried(trails: [Trail]) -> Map<Int, Int> {
+  var carried = Map<Int, Int>()
+  for trail in trails {
+    for link in trail.links { carried.get_or_insert(link.to, 0) += link.pairs.size }
+  }
+
+  carried
 }
 
 fn is_short(sentence: Span) -> Bool { sentence.length() < min_sentence_words }

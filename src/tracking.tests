@@ -49,6 +49,18 @@ test "a common title doesn't link clauses, but a unique one does" {
   expect destinations(["Void", "Void"], ["Void", "Void"]) == [[1, 2], [1, 2]]
 }
 
+test "a heavily reworded sentence is only recognized beside the rest of its clause" {
+  reworded = "Anyone with access can print the audit log as text."
+  expect Tracking.new(compare(["{keys} {logs}"], ["{keys} {reworded}"])).trails[0].size == 2
+  expect destinations(["{keys} {logs}"], [keys, reworded]) == [[1]]
+}
+
+test "both halves of a sentence that was cut in two are followed" {
+  joined = "{keys.trim_suffix(".")}, and {logs.lower_ascii()}"
+  expect destinations([joined], [logs, clock, keys]) == [[1, 3]]
+  expect destinations([logs, keys], [joined]) == [[1], [1]]
+}
+
 test "the order of the clauses never settles a tie" (old_picks: List<u8>, new_picks: List<u8>) {
   (before, after) = (repetitive_clauses(old_picks), repetitive_clauses(new_picks))
   mirrored = destinations(before.reversed(), after.reversed()).reversed()
