@@ -50,6 +50,11 @@ pub fn Draft.find(self, citation: Str) -> Int? {
 
 pub fn Draft.number(self, position: Int) -> Text { "{@clauses[position].number}" }
 
+// Returns a list for each clause, with `initial` for each of its words.
+pub fn Draft.word_table<T: Plain>(self, initial: T) -> List<List<T>> {
+  @clauses.map(clause => List.filled(clause.prose.words.size, initial))
+}
+
 // A number that's out of order usually means that some other line was taken for a heading. That
 // would send comments to a clause that doesn't exist, so the draft is refused.
 fn find_headings(lines: [Str]) -> List<Heading> {

@@ -6,6 +6,7 @@ import system
 import ./clause_table
 import ./comparison { Comparison }
 import ./draft { Draft }
+import ./keywords { Keywords }
 import ./prose { Vocabulary }
 import ./tracking { Tracking }
 
@@ -46,8 +47,12 @@ fn run(options: Options) -> u8 {
 
   tracked = Tracking.new(Comparison.new(old_draft, new_draft))
   rows = clause_table.rows(tracked)
+  watched = Keywords.new(edit vocabulary)
+  warnings = watched.warnings(tracked)
+
   save(options.out.path(), [
     ResultFile { name: "clauses.csv", text: clause_table.to_csv(tracked, rows) },
+    ResultFile { name: "warnings.txt", text: watched.report(tracked.compared, warnings) },
   ])
   0
 }

@@ -44,6 +44,20 @@ test "the table of clause numbers is saved" with scenarios {
   })
 }
 
+test "a warning shows both sentences" with scenarios {
+  with_tool(() => {
+    _ = run_command(command)
+    expect saved_lines("warnings.txt") == [
+      "Changed: shall -> may (old 1, new 2)",
+      "  old: Each station shall replace its session key once every hour",
+      "  new: Each station may replace its session key once every hour",
+      "",
+      "Removed: should (old 3)",
+      "  old: Transmit power should fall when a nearby radar is detected on the channel",
+    ]
+  })
+}
+
 test "a draft that can't be read is refused, and nothing is saved" with scenarios {
   with_tool(() => {
     expect run_command(command.replace("new.md", "gone.md"))

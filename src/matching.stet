@@ -57,7 +57,7 @@ pub fn Matcher.new(compared: Comparison) -> Matcher {
   nobody: Taker? = none
   Matcher {
     trails: List.filled(compared.old_draft.clauses.size, List<Trail>()),
-    takers: compared.new_draft.clauses.map(clause => List.filled(clause.prose.words.size, nobody)),
+    takers: compared.new_draft.word_table(nobody),
   }
 }
 

@@ -1,0 +1,52 @@
+import ./samples { clock, compare_with, keys, logs, power, repetitive_clauses, reserved }
+
+fn headlines(before: [Text], after: [Text]) -> List<Text> {
+  var vocabulary = Vocabulary.new()
+  tracked = Tracking.new(compare_with(before, after, edit vocabulary))
+  watched = Keywords.new(edit vocabulary)
+  report = watched.report(tracked.compared, watched.warnings(tracked))
+  report.lines().filter(line => line.size > 0 and line[0] != ' ').map(line => "{line}")
+}
+
+test "a keyword that's replaced, negated or dropped is reported" {
+  after = [
+    "Each station may",
+    "Each station shall not",
+    "No station shall",
+    "Each station does",
+  ].map(start => headlines([keys], [keys.replace("Each station shall", start)]).join("; "))
+  expect after == [
+    "Changed: shall -> may (old 1, new 1)",
+    "Changed: shall -> shall not (old 1, new 1)",
+    "Changed: shall -> no shall (old 1, new 1)",
+    "Changed: shall -> (none) (old 1, new 1)",
+  ]
+}
+
+test "requirements that come and go are reported, and other sentences aren't" {
+  expect headlines(["{keys} {logs}", clock], ["{keys} {power}"])
+    == ["Removed: may (old 1)", "Added: should (new 1)"]
+}
+
+test "a change is reported for just the copy that has it" {
+  expect headlines(
+    [reserved],
+    [reserved.replace("bits", "flags"), reserved.replace("shall", "may")],
+  ) == ["Changed: shall -> may (old 1, new 2)"]
+}
+
+test "moving, joining, cutting or capitalizing a requirement doesn't change it" {
+  joined = "{keys.trim_suffix(".")}, and {logs.lower_ascii()}"
+  expect headlines([keys, logs], [joined]) == [] and headlines([joined], [logs, keys]) == []
+  expect headlines([keys], [keys.upper_ascii().replace("HOUR", "DAY")]) == []
+}
+
+test "turning any word of any draft into a keyword is reported" (picks: List<u8>, choice: u8) {
+  before = repetitive_clauses(picks + [0])
+  var words = before.join("/").split(' ').map(word => "{word}")
+  at = Int(choice) % words.size
+  words[at] = "must"
+  after = words.join(" ").split('/').map(clause => "{clause}")
+  expect headlines(before, after).any(line => line.contains("must"))
+  expect headlines(after, before).any(line => line.contains("must"))
+}
