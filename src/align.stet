@@ -4,6 +4,9 @@
 // A word's number in the vocabulary. Equal words have equal numbers.
 pub type Word = Size
 
+// No vocabulary is large enough to have this word, so it matches nothing.
+pub const hidden_word: Word = Size.largest()
+
 pub const match_score = 2
 
 // The cost of each word that's replaced, inserted or deleted.
@@ -47,6 +50,19 @@ pub fn best_stretch(query: [Word], target: [Word]) -> Alignment {
   }
 
   Alignment { score: best, pairs: trace_back(query, target, sources, end) }
+}
+
+// Returns the best stretch, and any others that score as much without pairing the same words.
+pub fn best_stretches(query: [Word], target: [Word], min_score: Int) -> List<Alignment> {
+  require min_score > 0
+
+  var remaining = copy target, stretches = List<Alignment>()
+  loop {
+    found = best_stretch(query, remaining)
+    if found.score < (stretches.first()?.score else min_score) { return stretches }
+    for pair in found.pairs { remaining[pair.target] = hidden_word }
+    stretches.push(found)
+  }
 }
 
 // Returns each position at which `query` appears in `target` word for word.

@@ -3,16 +3,13 @@
 // The best candidates go first, and the words that they pair are then hidden from worse ones. That
 // keeps a deleted clause from being matched to a similar clause that was there all along. Equally
 // good candidates never block each other, so a tie isn't settled by the order of the clauses.
-import ./align { Alignment, Pair, Word }
+import ./align { Alignment, Pair, hidden_word }
 import ./comparison { Comparison }
 import ./prose { Span }
 
 // A sentence stays with the rest of its clause despite two replaced words, which cost 3 points
 // each, even if there's an exact copy of it elsewhere.
 const max_context_bonus = 7
-
-// No vocabulary is large enough to have this word, so it matches nothing.
-const hidden_word: Word = Size.largest()
 
 // A new clause that a passage, such as a sentence, may have gone to.
 pub data Candidate {

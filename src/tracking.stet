@@ -154,7 +154,7 @@ pub fn words_carried(trails: [Trail]) -> Map<Int, Int> {
   carried
 }
 
-fn is_short(sentence: Span) -> Bool { sentence.length() < min_sentence_words }
+pub fn is_short(sentence: Span) -> Bool { sentence.length() < min_sentence_words }
 
 // The clauses of each draft that have each short sentence.
 type ShortSentences { in_old: Map<List<Word>, List<Int>>, in_new: Map<List<Word>, List<Int>> }

@@ -1,0 +1,89 @@
+// Finds the words that a comment is about, and where they went.
+import ./align { Word }
+import ./comments { Comment }
+import ./comparison { Comparison }
+import ./prose { Prose, Span, Vocabulary }
+import ./tracking { Tracking }
+import ./verdict
+
+pub table Reason  | message: Str {
+  unknown_clause  | "the old draft has no such clause"
+  empty_clause    | "the clause has no words to follow"
+  clause_vanished | "the clause's words weren't found in the new draft"
+  quote_vanished  | "the quoted words weren't found in the new draft"
+}
+
+pub type Quote = absent | found | not_found
+
+// The old words that a comment is about: each place that its quote appears, or the whole clause.
+pub data Anchor { from: Int, spans: List<Span>, quote: Quote }
+
+pub type Placement =
+  | orphaned(Reason)
+  | sure(anchor: Anchor, to: Int)
+  | undecided(anchor: Anchor, candidates: List<Int>)
+
+pub fn place(tracked: Tracking, comment: Comment, edit vocabulary: Vocabulary) -> Placement {
+  compared = tracked.compared
+  from = compared.old_draft.find(comment.clause) else return :orphaned(:unknown_clause)
+  source = compared.old_prose(from)
+  if source.words.is_empty() { return :orphaned(:empty_clause) }
+
+  anchor = Anchor.new(from, source, Prose.new(comment.quote, edit vocabulary).words)
+  tallies = anchor.spans.map(span => tally(tracked, from, span))
+  match verdict.decide(tallies, compared.new_draft.clauses.size) {
+    :sure(to) => :sure(anchor, to)
+    :undecided(candidates) => :undecided(anchor, candidates)
+    :gone => {
+      copies = Set.of(anchor.spans.flat_map(span => exact_copies(compared, from, span)))
+      if not copies.is_empty() { return :undecided(anchor, copies.keys().sorted()) }
+      :orphaned(if anchor.quote is :found { :quote_vanished } else { :clause_vanished })
+    }
+  }
+}
+
+// Reviewers misquote, so half of a perfect score is enough.
+fn Anchor.new(from: Int, source: Prose, quote: [Word]) -> Anchor {
+  if quote.is_empty() {
+    return Anchor { from, spans: [source.whole()], quote: :absent }
+  }
+
+  stretches = align.best_stretches(quote, source.words, align.perfect_score(quote.size) / 2)
+  if stretches.is_empty() {
+    return Anchor { from, spans: [source.whole()], quote: :not_found }
+  }
+
+  spans = stretches.map(found => {
+    Span { start: found.pairs[0].target, end: found.pairs[found.pairs.size - 1].target + 1 }
+  })
+
+  Anchor { from, spans, quote: :found }
+}
+
+// Counts how many of these words went to each new clause. A word that was itself replaced goes
+// with the passage around it.
+pub fn tally(tracked: Tracking, from: Int, span: Span) -> List<Int> {
+  var counts = List.filled(tracked.compared.new_draft.clauses.size, 0)
+  for at in span.start..span.end {
+    // A phrase's trail comes after its sentence's, and overrides it.
+    trail = tracked.trails[from].last_where(found => found.passage.has(at)) else continue
+    for link in trail.links { counts[link.to] += 1 }
+  }
+
+  counts
+}
+
+// Returns the new clauses that have these sentences word for word, having got them from other old
+// clauses. Only the editor knows whether this copy was deleted or folded into one of those.
+fn exact_copies(compared: Comparison, from: Int, span: Span) -> List<Int> {
+  sentences = compared.old_prose(from).sentences
+    .filter(sentence => sentence.overlaps(span) and not tracking.is_short(sentence))
+  var counts = Map<Int, Int>()
+  for sentence in sentences {
+    for hit in compared.hits(from, sentence, align.perfect_score(sentence.length())) {
+      counts.increment(hit.to)
+    }
+  }
+
+  counts.keys().filter(to => counts.get(to) == sentences.size)
+}

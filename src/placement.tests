@@ -1,0 +1,65 @@
+import random
+import ./samples { clock, compare_with, keys, logs, power, reserved }
+
+// Places a comment, and returns its new clause, its candidates or the reason that it's orphaned.
+fn outcome(before: [Text], after: [Text], quote: Str = "", clause: Str = "1") -> Text {
+  var vocabulary = Vocabulary.new()
+  tracked = Tracking.new(compare_with(before, after, edit vocabulary))
+  match place(tracked, Comment { id: "A", clause, quote, cells: [] }, edit vocabulary) {
+    :orphaned(reason) => reason.name
+    :sure(_, to) => "{to + 1}"
+    :undecided(_, candidates) => "ask {candidates.map(to => to + 1)}"
+  }
+}
+
+test "in a split, a comment follows its quote, or else the larger part" {
+  before: List<Text> = ["{keys} {power}"]
+  expect outcome(before, [keys, power], each("session key", "its SESSION keys once")) == "1"
+  expect outcome(before, [keys, power], each("", "radar", "not in the clause at all")) == "2"
+  expect outcome(before, [keys.replace("hour", "day"), power], "hour") == "1"
+}
+
+test "the editor is asked about equally good destinations" {
+  expect outcome([reserved], [reserved, clock, reserved], each("", "zero")) == "ask [1, 3]"
+  expect outcome(["{keys} {logs}"], [keys, logs]) == "ask [1, 2]"
+  expect outcome(["{keys} {reserved}"], [keys, reserved], "shall") == "ask [1, 2]"
+  expect outcome(["{keys} {reserved}"], [keys], "shall") == "ask [1]"
+}
+
+test "a word that happens to follow one copy doesn't settle a tie" {
+  expect outcome(["{reserved} {keys}"], ["{reserved} Each bit counts.", reserved], "zero")
+    == "ask [1, 2]"
+}
+
+test "the editor is asked if the words survive only as another clause's" {
+  kept = "{logs} {reserved}"
+  expect outcome(["{keys} {reserved}", kept], [keys, kept], "set to zero") == "ask [2]"
+}
+
+test "a comment with nothing to follow is orphaned" {
+  expect outcome([keys], [keys], clause: each("2", "", "General")) == "unknown_clause"
+  expect outcome([""], [""]) == "empty_clause"
+  expect outcome([keys], [logs]) == "clause_vanished"
+  expect outcome(["{keys} {logs}"], [keys], "audit log") == "quote_vanished"
+}
+
+// Deals sentences that share a stock opening into two drafts, so the right answers are known.
+test "a comment follows its sentence through any reorganization" (seed: u32) {
+  var rng = random.new(seed), before = List.filled(5, Text()), after = List.filled(5, Text())
+  var routes = List<(Int, Int)>()
+  for n in 0..12 {
+    sentence = "The device shall a{n} the b{n} of c{n} d{n} e{n}. "
+    (from, to) = (rng.below(5), rng.below(6))
+    before[from] += sentence
+    if to < 5 {
+      after[to] += sentence.replace(["shall", "of", "absent"][rng.below(3)], "may")
+    }
+
+    routes.push((from, to))
+  }
+
+  for n, (from, to) in routes {
+    expected = if to < 5 { "{to + 1}" } else { "quote_vanished" }
+    expect outcome(before, after, "the b{n} of", "{from + 1}") == expected
+  }
+}
