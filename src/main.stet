@@ -4,10 +4,13 @@ import file_trees
 import io
 import system
 import ./clause_table
+import ./comments { Sheet }
 import ./comparison { Comparison }
 import ./draft { Draft }
 import ./keywords { Keywords }
+import ./placement { Placement }
 import ./prose { Vocabulary }
+import ./remarks
 import ./tracking { Tracking }
 
 const exit_bad_input = 2
@@ -17,11 +20,12 @@ const exit_not_saved = 3
 data Options {
   old_draft: cli.File,  // the draft that was reviewed, as plain text or Markdown
   new_draft: cli.File,  // the next draft
+  sheet: cli.File,      // a CSV file with the columns id, clause and, optionally, quote
   out: cli.File,        // the folder to create for the results
 }
 
 Options is cli.Cli {
-  old_draft as "OLD", new_draft as "NEW", out as "-o --out FOLDER"
+  old_draft as "OLD", new_draft as "NEW", sheet as "COMMENTS", out as "-o --out FOLDER"
 }
 
 // Each case holds the message for the user.
@@ -44,17 +48,31 @@ fn run(options: Options) -> u8 {
   var vocabulary = Vocabulary.new()
   old_draft = load(options.old_draft, text => Draft.parse(text, edit vocabulary))
   new_draft = load(options.new_draft, text => Draft.parse(text, edit vocabulary))
+  sheet = load(options.sheet, text => Sheet.parse(text))
 
   tracked = Tracking.new(Comparison.new(old_draft, new_draft))
   rows = clause_table.rows(tracked)
   watched = Keywords.new(edit vocabulary)
   warnings = watched.warnings(tracked)
+  placements = sheet.comments.map(comment => placement.place(tracked, comment, edit vocabulary))
+  lists = sheet.to_csv(placements.map(placed => remarks.fate(tracked, warnings, placed)))
 
   save(options.out.path(), [
+    ResultFile { name: "relocated.csv", text: lists.relocated },
+    ResultFile { name: "orphaned.csv", text: lists.orphaned },
     ResultFile { name: "clauses.csv", text: clause_table.to_csv(tracked, rows) },
     ResultFile { name: "warnings.txt", text: watched.report(tracked.compared, warnings) },
   ])
+  print_summary(placements, warnings.size)
   0
+}
+
+fn print_summary(placements: [Placement], warning_count: Int) {
+  relocated = placements.count(placed => placed is :sure(_, _))
+  orphaned = placements.size - relocated
+  total = placements.size.with_noun("comment", "comments")
+  Console.print("{total}: {relocated} relocated, {orphaned} orphaned")
+  Console.print("{warning_count.with_noun("warning", "warnings")} about words like shall and may")
 }
 
 fn load<T: Owned, E: Shown>(file: cli.File, parse: fn(Str) -> T fails E) -> T {

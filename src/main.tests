@@ -4,7 +4,7 @@ import server/scenarios {
 }
 import ./samples { clock, draft_text, keys, logs, power, reserved }
 
-const command = "old.md new.md --out out"
+const command = "old.md new.md comments.csv --out out"
 
 fn with_tool(scene: fn()) {
   scenarios.run(main, autostart: false, () => {
@@ -16,6 +16,7 @@ fn with_tool(scene: fn()) {
       clock,
       reserved,
     ]))
+    write_file("comments.csv", "id,clause,text\nA,2,Why?\nB,3,How far?\nC,4,Always?\n")
     scene()
   })
 }
@@ -27,6 +28,19 @@ fn saved_lines(name: Str) -> List<Text> {
 
 fn refusal(exit_code: u8, message: Str) -> CommandResult {
   CommandResult { exit_code, stderr: "carry: {message}\n" }
+}
+
+test "each comment is relocated or orphaned" with scenarios {
+  with_tool(() => {
+    expect run_command(command).stdout.lines()[..2]
+      == ["3 comments: 1 relocated, 2 orphaned", "2 warnings about words like shall and may"]
+    expect saved_lines("relocated.csv") == ["id,clause,text,old_clause,carry_note", "A,1,Why?,2,"]
+    expect saved_lines("orphaned.csv") == [
+      "id,clause,text,carry_note",
+      "B,3,How far?,the clause's words weren't found in the new draft",
+      `C,4,Always?,"awaiting a choice of 3, 5"`,
+    ]
+  })
 }
 
 test "the table of clause numbers is saved" with scenarios {

@@ -60,6 +60,8 @@ fn Anchor.new(from: Int, source: Prose, quote: [Word]) -> Anchor {
   Anchor { from, spans, quote: :found }
 }
 
+pub fn Anchor.overlaps(self, other: Span) -> Bool { @spans.any(span => span.overlaps(other)) }
+
 // Counts how many of these words went to each new clause. A word that was itself replaced goes
 // with the passage around it.
 pub fn tally(tracked: Tracking, from: Int, span: Span) -> List<Int> {

@@ -20,15 +20,15 @@ expect_text() {
 
 cp "$(dirname "$0")"/../example/* .
 
-expect_exit 0 "$PROGRAM" draft-1.txt draft-2.txt --out first
+expect_exit 0 "$PROGRAM" draft-1.txt draft-2.txt comments.csv --out first
 for row in 1,1,kept 2.1,4.1,moved 2.3,4.2,merged 3,2.2,ambiguous 4,3.1,split 5,,vanished; do
   expect_text first/clauses.csv "$row"
 done
 
-expect_exit 2 "$PROGRAM" missing draft-2.txt --out unused
+expect_exit 2 "$PROGRAM" missing draft-2.txt comments.csv --out unused
 expect_text err 'no such file or folder'
 
-expect_exit 3 "$PROGRAM" draft-1.txt draft-2.txt --out first
+expect_exit 3 "$PROGRAM" draft-1.txt draft-2.txt comments.csv --out first
 expect_text err 'already exists'
 
 expect_exit 0 "$PROGRAM" --help

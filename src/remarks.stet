@@ -1,0 +1,66 @@
+// Explains each comment's placement to the editor.
+import ./align
+import ./comments { Fate }
+import ./keywords { Warning }
+import ./placement { Anchor, Placement }
+import ./tracking { Tracking }
+
+pub fn fate(tracked: Tracking, warnings: [Warning], placed: Placement) -> Fate {
+  // A comment that's waiting for the editor is never relocated.
+  claim (result is :relocated(_, _)) == (placed is :sure(_, _))
+
+  new_draft = tracked.compared.new_draft
+  match placed {
+    :orphaned(reason) => :orphaned(reason.message)
+    :undecided(_, candidates) => :orphaned("awaiting a choice of {new_draft.numbers(candidates)}")
+    :sure(anchor, to) => :relocated(new_draft.number(to), cautions(tracked, warnings, anchor, to))
+  }
+}
+
+// Returns the reasons to take a second look at a relocated comment.
+fn cautions(tracked: Tracking, warnings: [Warning], anchor: Anchor, to: Int) -> Text {
+  compared = tracked.compared
+  var found = List<Text>()
+  if anchor.quote is :not_found { found.push("the quote isn't in the old clause") }
+
+  is_intact = anchor.spans.all(span => {
+    words = compared.old_prose(anchor.from).words_in(span)
+    not align.occurrences(words, compared.new_prose(to).words).is_empty()
+  })
+
+  if not is_intact {
+    if anchor.quote is :found { found.push("the quoted words changed") }
+    if missing_words(tracked, anchor, to) is some(caution) { found.push(caution) }
+  }
+
+  if warnings.any(warning => concerns(warning, anchor, to)) {
+    found.push("a word like shall or may changed: see warnings.txt")
+  }
+
+  found.join("; ")
+}
+
+fn missing_words(tracked: Tracking, anchor: Anchor, to: Int) -> Text? {
+  elsewhere = tracked.trails[anchor.from].filter(
+    trail => anchor.overlaps(trail.passage) and trail.links.all(link => link.to != to)
+  )
+  if not elsewhere.is_empty() {
+    others = tracking.words_carried(elsewhere).keys().sorted()
+    return "some of its words went to {tracked.compared.new_draft.numbers(others)}"
+  }
+
+  is_mostly_gone = anchor.spans.all(span => {
+    2 * placement.tally(tracked, anchor.from, span)[to] < span.length()
+  })
+
+  if is_mostly_gone { "most of its words are gone" } else { none }
+}
+
+fn concerns(warning: Warning, anchor: Anchor, to: Int) -> Bool {
+  match warning {
+    :changed(before, after) =>
+      before.clause == anchor.from and after.clause == to and anchor.overlaps(before.span)
+    :removed(before) => before.clause == anchor.from and anchor.overlaps(before.span)
+    :added(after) => after.clause == to and anchor.quote is not :found
+  }
+}

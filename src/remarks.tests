@@ -1,0 +1,28 @@
+import ./comments { Comment }
+import ./keywords { Keywords }
+import ./prose { Vocabulary }
+import ./samples { clock, compare_with, keys, logs, power }
+
+// Returns what becomes of a comment on a draft's only clause.
+fn carry(before: Str, after: [Text], quote: Str = "") -> Fate {
+  var vocabulary = Vocabulary.new()
+  tracked = Tracking.new(compare_with([before], after, edit vocabulary))
+  comment = Comment { id: "A", clause: "1", quote, cells: [] }
+  placed = placement.place(tracked, comment, edit vocabulary)
+  fate(tracked, Keywords.new(edit vocabulary).warnings(tracked), placed)
+}
+
+test "a note mentions only changes to the comment's own words" {
+  (before, after) = ("{keys} {logs}", "{keys.replace("shall", "may")} {logs}")
+  warned = "a word like shall or may changed: see warnings.txt"
+  expect carry(before, [after], "audit log") == :relocated("1", "")
+  expect carry(before, [after], each("", "session key")) == :relocated("1", warned)
+  expect carry(before, [after], "shall") == :relocated("1", "the quoted words changed; {warned}")
+  expect carry(keys, [before]) == :relocated("1", warned)
+}
+
+test "a note says when the comment could only follow part of its clause" {
+  expect carry("{keys} {power}", [keys, power]) == :relocated("2", "some of its words went to 1")
+  expect carry("Timing\n{clock}", ["Timing"]) == :relocated("1", "most of its words are gone")
+  expect carry(keys, [keys], "radar") == :relocated("1", "the quote isn't in the old clause")
+}
