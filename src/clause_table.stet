@@ -2,7 +2,7 @@
 import csv
 import ./tracking { Tracking }
 
-pub table Change   | label: Str {
+table Change       | label: Str {
   kept             | "kept"
   moved            | "moved"
   split            | "split"
@@ -14,10 +14,10 @@ pub table Change   | label: Str {
 }
 
 // A clause that vanished has no `to`, and one that was added has no `from`.
-pub data Row { from: Int?, to: Int?, change: Change }
+data Row { from: Int?, to: Int?, change: Change }
 
 // Returns a row for each pair of clauses that share words, and for each clause that shares none.
-pub fn rows(tracked: Tracking) -> List<Row> {
+fn rows(tracked: Tracking) -> List<Row> {
   (old_draft, new_draft) = (tracked.compared.old_draft, tracked.compared.new_draft)
   var sure_sources = List.filled(new_draft.clauses.size, Set<Int>())
   for from, trails in tracked.trails {
@@ -55,11 +55,11 @@ table classify(is_sure: Bool, is_split: Bool, is_merged: Bool, same_number: Bool
   true  | false | false | false => :moved
 }
 
-pub fn to_csv(tracked: Tracking, table_rows: [Row]) -> Text {
+pub fn to_csv(tracked: Tracking) -> Text {
   compared = tracked.compared
   var out = csv.Writer.for_programs(',')
   out.write_row(["old_clause", "new_clause", "change", "wording", "score"])
-  for row in table_rows {
+  for row in rows(tracked) {
     old_number = row.from.map(from => compared.old_draft.number(from)) else ""
     new_number = row.to.map(to => compared.new_draft.number(to)) else ""
     var wording = "", score = ""

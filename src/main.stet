@@ -3,6 +3,7 @@ import cli
 import file_trees
 import io
 import system
+import ./choices
 import ./clause_table
 import ./comments { Sheet }
 import ./comparison { Comparison }
@@ -13,6 +14,7 @@ import ./prose { Vocabulary }
 import ./remarks
 import ./tracking { Tracking }
 
+const exit_choices_needed = 1
 const exit_bad_input = 2
 const exit_not_saved = 3
 
@@ -22,10 +24,15 @@ data Options {
   new_draft: cli.File,  // the next draft
   sheet: cli.File,      // a CSV file with the columns id, clause and, optionally, quote
   out: cli.File,        // the folder to create for the results
+  answers: cli.File?,   // the choices.csv of an earlier run, with its last column filled in
 }
 
 Options is cli.Cli {
-  old_draft as "OLD", new_draft as "NEW", sheet as "COMMENTS", out as "-o --out FOLDER"
+  old_draft as "OLD",
+  new_draft as "NEW",
+  sheet as "COMMENTS",
+  out as "-o --out FOLDER",
+  answers as "--choices FILE"
 }
 
 // Each case holds the message for the user.
@@ -51,28 +58,43 @@ fn run(options: Options) -> u8 {
   sheet = load(options.sheet, text => Sheet.parse(text))
 
   tracked = Tracking.new(Comparison.new(old_draft, new_draft))
-  rows = clause_table.rows(tracked)
+  found = sheet.comments.map(comment => placement.place(tracked, comment, edit vocabulary))
+  var questions = choices.find_questions(sheet.comments, found)
+  if options.answers is some(file) {
+    load(file, text => choices.read_answers(text, tracked.compared.new_draft, edit questions))
+  }
+
+  placements = List.filled_by(found.size, at => {
+    choices.resolve(sheet.comments[at].id, found[at], questions)
+  })
+
   watched = Keywords.new(edit vocabulary)
   warnings = watched.warnings(tracked)
-  placements = sheet.comments.map(comment => placement.place(tracked, comment, edit vocabulary))
   lists = sheet.to_csv(placements.map(placed => remarks.fate(tracked, warnings, placed)))
-
   save(options.out.path(), [
     ResultFile { name: "relocated.csv", text: lists.relocated },
     ResultFile { name: "orphaned.csv", text: lists.orphaned },
-    ResultFile { name: "clauses.csv", text: clause_table.to_csv(tracked, rows) },
+    ResultFile { name: "choices.csv", text: choices.to_csv(questions, tracked.compared.new_draft) },
+    ResultFile { name: "clauses.csv", text: clause_table.to_csv(tracked) },
     ResultFile { name: "warnings.txt", text: watched.report(tracked.compared, warnings) },
   ])
-  print_summary(placements, warnings.size)
-  0
+
+  print_summary(placements, warnings.size, options.out.path())
+  if questions.any(question => question.choice is none) { exit_choices_needed } else { 0 }
 }
 
-fn print_summary(placements: [Placement], warning_count: Int) {
+fn print_summary(placements: [Placement], warning_count: Int, folder: Path) {
   relocated = placements.count(placed => placed is :sure(_, _))
   orphaned = placements.size - relocated
   total = placements.size.with_noun("comment", "comments")
   Console.print("{total}: {relocated} relocated, {orphaned} orphaned")
   Console.print("{warning_count.with_noun("warning", "warnings")} about words like shall and may")
+
+  waiting = placements.count(placed => placed is :undecided(_, _))
+  if waiting > 0 {
+    Console.print("{waiting.with_noun("comment is", "comments are")} orphaned until you choose.")
+    Console.print("Fill in choices.csv in {folder}, and pass it to another run with --choices.")
+  }
 }
 
 fn load<T: Owned, E: Shown>(file: cli.File, parse: fn(Str) -> T fails E) -> T {

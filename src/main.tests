@@ -43,6 +43,35 @@ test "each comment is relocated or orphaned" with scenarios {
   })
 }
 
+test "the editor's choice settles a tie" with scenarios {
+  with_tool(() => {
+    expect run_command(command.replace("out out", "out first")).exit_code == 1
+    blank = read_file("first/choices.csv") else panic("the file was saved")
+    expect blank == "id,old_clause,candidates,choice\r\nC,4,\"3, 5\",\r\n"
+
+    (choice, file, row) = each(
+      ("5", "relocated.csv", "C,5,Always?,4,"),
+      ("orphan", "orphaned.csv", "C,4,Always?,the editor chose none of the candidates"),
+    )
+    write_file("first/choices.csv", "{blank.trim_end()}{choice}")
+    expect run_command("{command} --choices first/choices.csv").exit_code == 0
+    expect saved_lines(file).last() == row
+    expect saved_lines("choices.csv")[1] == "C,4,\"3, 5\",{choice}"
+  })
+}
+
+test "a choice that wasn't offered is refused" with scenarios {
+  with_tool(() => {
+    (rows, message) = each(
+      ("C,4", "line 2: the choice has to be 3, 5 or orphan"),
+      ("A,3", "line 2: there's no question about a comment A"),
+      ("C,3\nC,5", "line 3: comment C already has a choice"),
+    )
+    write_file("answers", "id,choice\n{rows}")
+    expect run_command("{command} --choices answers") == refusal(2, "answers: {message}")
+  })
+}
+
 test "the table of clause numbers is saved" with scenarios {
   with_tool(() => {
     expect run_command(command).stderr == ""

@@ -11,6 +11,7 @@ pub table Reason  | message: Str {
   empty_clause    | "the clause has no words to follow"
   clause_vanished | "the clause's words weren't found in the new draft"
   quote_vanished  | "the quoted words weren't found in the new draft"
+  by_choice       | "the editor chose none of the candidates"
 }
 
 pub type Quote = absent | found | not_found
