@@ -48,6 +48,10 @@ pub fn Draft.find(self, citation: Str) -> Int? {
   @clauses.find_where(clause => clause.number == number)
 }
 
+pub fn Draft.parent(self, position: Int) -> read Clause? {
+  @clauses[..position].last_where(clause => clause.number.contains(@clauses[position].number))
+}
+
 pub fn Draft.number(self, position: Int) -> Text { "{@clauses[position].number}" }
 
 pub fn Draft.numbers(self, positions: [Int]) -> Text {

@@ -8,6 +8,7 @@ import ./clause_table
 import ./comments { Sheet }
 import ./comparison { Comparison }
 import ./draft { Draft }
+import ./interview
 import ./keywords { Keywords }
 import ./placement { Placement }
 import ./prose { Vocabulary }
@@ -62,6 +63,10 @@ fn run(options: Options) -> u8 {
   var questions = choices.find_questions(sheet.comments, found)
   if options.answers is some(file) {
     load(file, text => choices.read_answers(text, tracked.compared.new_draft, edit questions))
+  }
+
+  if Terminal.is_terminal(:input) and Terminal.is_terminal(:output) {
+    interview.ask(tracked.compared, edit questions) catch e { fail Failure.bad_input(e.unquoted()) }
   }
 
   placements = List.filled_by(found.size, at => {

@@ -60,6 +60,22 @@ test "the editor's choice settles a tie" with scenarios {
   })
 }
 
+test "at a terminal, the editor is asked until the answer is valid" with scenarios {
+  with_tool(() => {
+    asked = run_command(command, input: "4\n5\n", has_terminal: true)
+    expect asked.exit_code == 0 and asked.stdout.count("Choose 3, 5 or orphan") == 2
+    expect asked.stdout.contains("  fits 5: Reserved bits")
+    expect saved_lines("relocated.csv").last() == "C,5,Always?,4,"
+  })
+}
+
+test "a question that's skipped stays open" with scenarios {
+  with_tool(() => {
+    expect run_command(command, input: each("", "\n"), has_terminal: true).exit_code == 1
+    expect saved_lines("orphaned.csv").size == 3
+  })
+}
+
 test "a choice that wasn't offered is refused" with scenarios {
   with_tool(() => {
     (rows, message) = each(

@@ -53,6 +53,10 @@ pub fn is_annex_label(word: Str) -> Bool { word.lower_ascii() is "annex" | "appe
 pub fn ClauseNumber.is_whole_annex(self) -> Bool { @levels.is_empty() }
 pub fn ClauseNumber.is_top_level(self) -> Bool { @annex.size + @levels.size == 1 }
 
+pub fn ClauseNumber.contains(self, other: ClauseNumber) -> Bool {
+  @annex == other.annex and other.levels.first_items(@levels.size) == @levels
+}
+
 // Whether this number can come next with none skipped, as 4.2.1, 4.3 and 5 can after 4.2.
 pub fn ClauseNumber.directly_follows(self, previous: ClauseNumber) -> Bool {
   last = @levels.last() else return @annex > previous.annex

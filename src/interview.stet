@@ -1,0 +1,45 @@
+// Asks the editor about ties at the terminal.
+import io
+import printf
+import unicode
+import ./choices { Question }
+import ./comparison { Comparison }
+import ./draft { Draft }
+
+const max_answer_bytes = 1 << 16
+const excerpt_columns = 160
+
+// Asks each open question in turn, until the input ends.
+pub fn ask(compared: Comparison, edit questions: [Question]) {
+  for edit question in questions {
+    if question.choice is not none { continue }
+    show(compared, question)
+    loop {
+      io.write_stdout("Choose {question.valid_answers(compared.new_draft)} (Enter to skip): ")
+      line = io.read_stdin_line(max_answer_bytes) else return
+      answer = line.utf8_lossy()
+      if answer.is_blank() or question.answer(compared.new_draft, answer) { break }
+    }
+  }
+}
+
+fn show(compared: Comparison, question: Question) {
+  print_excerpt("Comment {question.comment.cells.join(" | ")}")
+  print_excerpt("  was on {describe(compared.old_draft, question.anchor.from)}")
+  for to in question.candidates { print_excerpt("  fits {describe(compared.new_draft, to)}") }
+}
+
+// The candidates often read the same, so their parents' titles are what tells them apart.
+fn describe(described: Draft, position: Int) -> Text {
+  var label = described.number(position)
+  if described.parent(position) is some(parent) and parent.prose.sentences.first() is some(title) {
+    label.add(" (in {parent.prose.excerpt(title)})")
+  }
+
+  wording = described.clauses[position].prose
+  "{label}: {wording.excerpt(wording.whole())}"
+}
+
+fn print_excerpt(text: Str) {
+  Console.print(unicode.truncate(printf.replace_control_chars(text), excerpt_columns))
+}
