@@ -1,0 +1,95 @@
+#!/usr/bin/env python3
+"""Runs the built program at full size, on drafts whose right answers are known."""
+import csv
+import itertools
+import os
+import random
+import subprocess
+import sys
+import time
+from pathlib import Path
+
+CLAUSES = int(sys.argv[1]) if len(sys.argv) > 1 else 3000
+COMMENTS = 900
+STOCK_SENTENCE = "Reserved bits shall be set to zero and ignored on receipt."
+OPENINGS = ["The device shall", "A station may", "The gateway shall", "This field is"]
+
+rng = random.Random(1)
+vocabulary = [f"w{rank}" for rank in range(8000)]
+zipf_weights = list(itertools.accumulate(1 / (rank + 1) for rank in range(len(vocabulary))))
+
+
+def make_clause():
+    sentences = [STOCK_SENTENCE] if rng.random() < 0.2 else []
+    for _ in range(rng.randint(2, 8)):
+        words = rng.choices(vocabulary, cum_weights=zipf_weights, k=rng.randint(8, 26))
+        sentences.append(f"{rng.choice(OPENINGS)} {' '.join(words)}.")
+    return sentences
+
+
+def reorganize(clauses):
+    """Splits, merges and deletes some of the clauses, and shuffles them all."""
+    result = []
+    for clause in clauses:
+        roll = rng.random()
+        if roll < 0.15:
+            result += [clause[0::2], clause[1::2]]
+        elif roll < 0.3 and result:
+            result[-1] = result[-1] + clause
+        elif roll < 0.95:
+            result.append(clause)
+    rng.shuffle(result)
+    return result
+
+
+def carry(name, old, new, comments):
+    """Runs the program, and returns each relocated comment's clause and the orphans' ids."""
+    files = [f"{name}-old.txt", f"{name}-new.txt", f"{name}.csv"]
+    for file, clauses in zip(files, [old, new]):
+        Path(file).write_text("".join(f"1.{n} {' '.join(c)}\n\n" for n, c in enumerate(clauses)))
+    with open(files[2], "w", newline="") as sheet:
+        csv.writer(sheet).writerows([("id", "clause", "quote"), *comments])
+
+    start = time.monotonic()
+    subprocess.run([os.environ["PROGRAM"], *files, "--out", name], input="", text=True, check=True)
+    print(f"{name}: {time.monotonic() - start:.1f} s")
+    relocated = [(row["id"], row["clause"]) for row in read_rows(f"{name}/relocated.csv")]
+    return relocated, [row["id"] for row in read_rows(f"{name}/orphaned.csv")]
+
+
+def read_rows(file):
+    with open(file, newline="") as opened:
+        return list(csv.DictReader(opened))
+
+
+def test_reorganized_standard():
+    old = [make_clause() for _ in range(CLAUSES)]
+    new = reorganize(old) + [make_clause() for _ in range(CLAUSES // 20)]
+    homes = {sentence: f"1.{n}" for n, clause in enumerate(new) for sentence in clause}
+    weakened = set(rng.sample([c[-1] for c in old if "shall" in c[-1] and c[-1] in homes], 50))
+    new = [[s.replace("shall", "should") if s in weakened else s for s in c] for c in new]
+
+    comments, relocated, orphaned = [], [], []
+    for n in range(COMMENTS):
+        clause = rng.randrange(CLAUSES)
+        sentence = rng.choice([s for s in old[clause] if s != STOCK_SENTENCE])
+        comments.append((f"C{n}", f"1.{clause}", " ".join(sentence.split()[2:9])))
+        if sentence in homes:
+            relocated.append((f"C{n}", homes[sentence]))
+        else:
+            orphaned.append(f"C{n}")
+
+    assert carry("standard", old, new, comments) == (relocated, orphaned)
+    assert Path("standard/warnings.txt").read_text().count("Changed: shall -> should") == 50
+
+
+def test_scores_at_the_limit_of_16_bits():
+    for size in [32_766, 32_767, 66_000]:
+        clauses = [[f"w{n}" for n in range(size)]]
+        name = f"words-{size}"
+        assert carry(name, clauses, clauses, [("A", "1.0", "")]) == ([("A", "1.0")], [])
+        assert read_rows(f"{name}/clauses.csv")[0]["score"] == str(2 * size)
+
+
+test_reorganized_standard()
+test_scores_at_the_limit_of_16_bits()
