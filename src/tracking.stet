@@ -19,16 +19,19 @@ pub type Tracking { pub readonly compared: Comparison, pub readonly trails: List
 // Each round of the search only gets the words that the surer rounds before it left over.
 pub fn Tracking.new(take compared: Comparison) -> Tracking {
   count = compared.old_draft.clauses.size
-  short = ShortSentences.new(compared)
+  index = SentenceIndex.new(compared)
   var matcher = Matcher.new(compared)
 
-  close = parallel.filled_by(count, from => close_matches(compared, short, from))
+  close = parallel.filled_by(count, from => close_matches(compared, index, from))
   matcher.settle(compared, close.join([]))
 
   loose = parallel.filled_by(count, from => rewordings(compared, from, matcher.trails[from]))
   matcher.settle(compared, loose.join([]))
 
-  phrases = parallel.filled_by(count, from => moved_phrases(compared, from, matcher.trails[from]))
+  phrases = parallel.filled_by(count, from => {
+    moved_phrases(compared, index, from, matcher.trails[from])
+  })
+
   matcher.settle(compared, phrases.join([]))
 
   Tracking { compared, trails: matcher.trails }
@@ -53,7 +56,7 @@ fn Search.credit(self, edit totals: [Int]) {
   }
 }
 
-fn close_matches(compared: Comparison, short: ShortSentences, from: Int) -> List<Candidate> {
+fn close_matches(compared: Comparison, index: SentenceIndex, from: Int) -> List<Candidate> {
   source = compared.old_prose(from)
   var searches = List<Search>(), totals = List.filled(compared.new_draft.clauses.size, 0)
   for sentence in source.sentences.filter(sentence => not is_short(sentence)) {
@@ -65,8 +68,8 @@ fn close_matches(compared: Comparison, short: ShortSentences, from: Int) -> List
   // A short sentence has to be repeated exactly, in a clause that's related in some other way.
   for sentence in source.sentences.filter(is_short) {
     words = source.words_in(sentence)
-    is_unique_title = sentence.start == 0 and short.is_unique_title(compared, words)
-    related = short.new_clauses_with(words).filter(to => {
+    is_unique_title = sentence.start == 0 and index.is_unique_title(compared, words)
+    related = index.new_clauses_with(words).filter(to => {
       is_unique_title
         or totals[to] > 0
         or compared.score(from, to) >= strict(source.whole()).min_score
@@ -77,14 +80,39 @@ fn close_matches(compared: Comparison, short: ShortSentences, from: Int) -> List
     searches.push(search)
   }
 
-  searches.flat_map(search => search.hits.map(hit => Candidate {
-    from,
-    passage: search.sentence,
-    to: hit.to,
-    score: hit.score,
-    context: totals[hit.to] - (if hit.score == search.best { hit.score } else { 0 }),
-    standard: strict(search.sentence),
-  }))
+  relatives = find_relatives(compared, index, from, searches)
+  searches.flat_map(
+    search => search.hits.filter(hit => relatives.has(hit.to)).map(hit => Candidate {
+      from,
+      passage: search.sentence,
+      to: hit.to,
+      score: hit.score,
+      context: totals[hit.to] - (if hit.score == search.best { hit.score } else { 0 }),
+      standard: strict(search.sentence),
+    })
+  )
+}
+
+// A stock sentence, which several old clauses have, would turn up in a brand new clause too. So
+// such sentences only relate two clauses by themselves if they make up half of the shorter one.
+fn find_relatives(
+  compared: Comparison,
+  index: SentenceIndex,
+  from: Int,
+  searches: [Search],
+) -> Set<Int> {
+  source = compared.old_prose(from)
+  var relatives = Set<Int>(), totals = List.filled(compared.new_draft.clauses.size, 0)
+  for search in searches {
+    is_stock = index.is_stock(source.words_in(search.sentence))
+    for hit in search.hits {
+      totals[hit.to] += hit.score
+      shorter = min(source.words.size, compared.new_prose(hit.to).words.size)
+      if not is_stock or 2 * totals[hit.to] >= perfect_score(shorter) { _ = relatives.add(hit.to) }
+    }
+  }
+
+  relatives
 }
 
 // Looks for each lost sentence where the rest of its clause went, and settles for a third of a
@@ -106,10 +134,15 @@ fn rewordings(compared: Comparison, from: Int, trails: [Trail]) -> List<Candidat
 }
 
 // Looks everywhere for the parts of sentences that are still lost, as when one was cut in two.
-fn moved_phrases(compared: Comparison, from: Int, trails: [Trail]) -> List<Candidate> {
+fn moved_phrases(
+  compared: Comparison,
+  index: SentenceIndex,
+  from: Int,
+  trails: [Trail],
+) -> List<Candidate> {
   carried = words_carried(trails)
   var candidates = List<Candidate>()
-  for passage in lost_phrases(compared.old_prose(from), trails) {
+  for passage in lost_phrases(compared.old_prose(from), index, trails) {
     standard = strict(passage)
     for hit in compared.hits(from, passage, standard.min_score) {
       context = perfect_score(carried.get(hit.to) else 0)
@@ -120,8 +153,9 @@ fn moved_phrases(compared: Comparison, from: Int, trails: [Trail]) -> List<Candi
   candidates
 }
 
-// Returns the runs of unpaired words, cut at commas and at the ends of sentences.
-fn lost_phrases(source: Prose, trails: [Trail]) -> List<Span> {
+// Returns the runs of unpaired words, cut at commas and at the ends of sentences. Stock sentences
+// are left out, for the reason that `find_relatives` gives.
+fn lost_phrases(source: Prose, index: SentenceIndex, trails: [Trail]) -> List<Span> {
   var is_paired = List.filled(source.words.size, false), phrases = List<Span>()
   for trail in trails {
     for link in trail.links {
@@ -130,6 +164,7 @@ fn lost_phrases(source: Prose, trails: [Trail]) -> List<Span> {
   }
 
   for sentence in source.sentences {
+    if index.is_stock(source.words_in(sentence)) { continue }
     var start = sentence.start
     for end in sentence.start + 1..=sentence.end {
       if is_paired[start] {
@@ -156,20 +191,20 @@ pub fn words_carried(trails: [Trail]) -> Map<Int, Int> {
 
 pub fn is_short(sentence: Span) -> Bool { sentence.length() < min_sentence_words }
 
-// The clauses of each draft that have each short sentence.
-type ShortSentences { in_old: Map<List<Word>, List<Int>>, in_new: Map<List<Word>, List<Int>> }
+// The clauses of each draft that have each sentence.
+type SentenceIndex { in_old: Map<List<Word>, List<Int>>, in_new: Map<List<Word>, List<Int>> }
 
-fn ShortSentences.new(compared: Comparison) -> ShortSentences {
-  ShortSentences {
-    in_old: index_short(compared.old_draft),
-    in_new: index_short(compared.new_draft),
+fn SentenceIndex.new(compared: Comparison) -> SentenceIndex {
+  SentenceIndex {
+    in_old: index_sentences(compared.old_draft),
+    in_new: index_sentences(compared.new_draft),
   }
 }
 
-fn index_short(indexed: Draft) -> Map<List<Word>, List<Int>> {
+fn index_sentences(indexed: Draft) -> Map<List<Word>, List<Int>> {
   var clauses = Map<List<Word>, List<Int>>()
   for position, clause in indexed.clauses {
-    for sentence in clause.prose.sentences.filter(is_short) {
+    for sentence in clause.prose.sentences {
       edit positions = clauses.get_or_insert(clause.prose.words_in(sentence), [])
       if positions.last() != position { positions.push(position) }
     }
@@ -178,10 +213,14 @@ fn index_short(indexed: Draft) -> Map<List<Word>, List<Int>> {
   clauses
 }
 
-fn ShortSentences.new_clauses_with(self, words: [Word]) -> List<Int> { @in_new.get(words) else [] }
+fn SentenceIndex.new_clauses_with(self, words: [Word]) -> List<Int> { @in_new.get(words) else [] }
+
+fn SentenceIndex.is_stock(self, words: [Word]) -> Bool {
+  @in_old.get(words) is some(clauses) and clauses.size > 1
+}
 
 // Whether just one clause of each draft has this sentence, and the new clause begins with it.
-fn ShortSentences.is_unique_title(self, compared: Comparison, words: [Word]) -> Bool {
+fn SentenceIndex.is_unique_title(self, compared: Comparison, words: [Word]) -> Bool {
   [to] = @new_clauses_with(words) else return false
-  @in_old.get(words)?.size == 1 and compared.new_prose(to).words.first_items(words.size) == words
+  not @is_stock(words) and compared.new_prose(to).words.first_items(words.size) == words
 }

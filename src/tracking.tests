@@ -31,6 +31,12 @@ test "a deleted clause isn't matched to one that only resembles it" {
   expect destinations(before, after) == [[1], [2], [3], []]
 }
 
+test "a stock sentence doesn't tie a deleted clause to a new one, but can become a clause" {
+  before: List<Text> = ["{keys} {clock} {reserved}", "{logs} {reserved}"]
+  expect destinations(before, ["{power} {reserved}", before[1]]) == [[], [2]]
+  expect destinations(before, [reserved, "{keys} {clock}", logs]) == [[1, 2], [1, 3]]
+}
+
 test "clauses that trade a word aren't taken to have traded sentences" {
   weaker = reserved.replace("shall", "may")
   before: List<Text> = ["{keys} {reserved}", "{logs} {weaker}"]
