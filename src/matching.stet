@@ -4,21 +4,33 @@
 // keeps a deleted clause from being matched to a similar clause that was there all along. Equally
 // good candidates never block each other, so a tie isn't settled by the order of the clauses.
 import ./align { Alignment, Pair, hidden_word }
-import ./comparison { Comparison }
+import ./comparison { Comparison, Hit }
 import ./prose { Span }
 
 // A sentence stays with the rest of its clause despite two replaced words, which cost 3 points
 // each, even if there's an exact copy of it elsewhere.
 const max_context_bonus = 7
 
-// A new clause that a passage, such as a sentence, may have gone to.
-pub data Candidate {
+// A passage, such as a sentence, and the new clauses that it may have gone to, with the best last.
+pub type Proposal { from: Int, passage: Span, standard: Standard, candidates: List<Candidate> }
+
+// The fields are narrow because a draft that's written from a template has millions of these.
+// `context` is how much the rest of the old clause scores in this new clause.
+data Candidate { to: u32, score: u32, context: u32 }
+
+pub fn Proposal.new(
   from: Int,
   passage: Span,
-  to: Int,
-  score: Int,
-  context: Int,  // How much the rest of the old clause scores in this new clause.
   standard: Standard,
+  hits: [Hit],
+  context: fn(Hit) -> Int,
+) -> Proposal {
+  var candidates = hits.map(hit => {
+    Candidate { to: u32(hit.to), score: u32(hit.score), context: u32(context(hit)) }
+  })
+
+  candidates.sort_by(candidate => candidate.rank())
+  Proposal { from, passage, standard, candidates }
 }
 
 // What a match needs in order to be believed.
@@ -58,35 +70,46 @@ pub fn Matcher.new(compared: Comparison) -> Matcher {
   }
 }
 
+// `proposal` is a position in the list that's being settled.
+data Queued { proposal: Int, candidate: Candidate }
+
 // Links each passage to its best candidates. Words that an earlier call paired stay hidden.
-pub fn Matcher.settle(edit self, compared: Comparison, take candidates: List<Candidate>) {
-  var queue = Heap.of(candidates, goes_first), last_rank: (Int, Int, Int)? = none
-  while queue.pop(goes_first) is some(candidate) {
+// An old clause's proposals have to be next to each other, since a word has only its latest taker.
+pub fn Matcher.settle(edit self, compared: Comparison, take proposals: List<Proposal>) {
+  var queue = Heap<Queued>(), last_rank: (Int, Int, Int)? = none
+  for at in 0..proposals.size { queue_next(edit queue, edit proposals, at) }
+  while queue.pop(goes_first) is some(Queued { proposal: at, candidate }) {
     if last_rank != candidate.rank() { @turn += 1 }
     last_rank = candidate.rank()
-    if @is_settled(candidate.from, candidate.passage) { continue }
+    Proposal { from, passage, standard, .. } = proposals[at]
+    if @is_settled(from, passage) { continue }
+    queue_next(edit queue, edit proposals, at)
 
-    found = @align_with_free_words(compared, candidate)
-    if found.score < candidate.standard.min_score { continue }
+    found = @align_with_free_words(compared, from, passage, candidate.to)
+    if found.score < standard.min_score { continue }
     if found.score < candidate.score {
-      queue.push(Candidate { ..candidate, score: found.score }, goes_first)
-      continue
-    }
-
-    Candidate { from, passage, to, standard, .. } = candidate
-    if not standard.must_be_distinctive or compared.is_distinctive(from, passage, found.pairs) {
-      @record(Link { from, passage, to, pairs: found.pairs })
+      demoted = Candidate { ..candidate, score: u32(found.score) }
+      queue.push(Queued { proposal: at, candidate: demoted }, goes_first)
+    } else if not standard.must_be_distinctive
+        or compared.is_distinctive(from, passage, found.pairs) {
+      @record(Link { from, passage, to: candidate.to, pairs: found.pairs })
     }
   }
 }
 
-fn Candidate.rank(self) -> (Int, Int, Int) {
-  (@score + min(@context, max_context_bonus), @score + @context, @score)
+fn queue_next(edit queue: Heap<Queued>, edit proposals: [Proposal], at: Int) {
+  candidate = proposals[at].candidates.pop() else return
+  queue.push(Queued { proposal: at, candidate }, goes_first)
 }
 
-fn goes_first(a: Candidate, b: Candidate) -> Bool {
-  if a.rank() != b.rank() { return a.rank() > b.rank() }
-  (a.from, a.passage.start, a.to) < (b.from, b.passage.start, b.to)
+fn Candidate.rank(self) -> (Int, Int, Int) {
+  (score, context) = (Int(@score), Int(@context))
+  (score + min(context, max_context_bonus), score + context, score)
+}
+
+fn goes_first(a: Queued, b: Queued) -> Bool {
+  (first, second) = (a.candidate.rank(), b.candidate.rank())
+  if first != second { first > second } else { a.proposal < b.proposal }
 }
 
 // When copies of a sentence all match one stretch, some of them may really have been reworded, and
@@ -102,18 +125,24 @@ fn Matcher.is_settled(self, from: Int, passage: Span) -> Bool {
   trail.links.size >= copies
 }
 
-fn Matcher.align_with_free_words(self, compared: Comparison, candidate: Candidate) -> Alignment {
-  var target = copy compared.new_prose(candidate.to).words
-  for at, slot in @takers[candidate.to] {
+fn Matcher.align_with_free_words(
+  self,
+  compared: Comparison,
+  from: Int,
+  passage: Span,
+  to: Int,
+) -> Alignment {
+  var target = copy compared.new_prose(to).words
+  for at, slot in @takers[to] {
     // A sentence that a clause repeats has to find a new copy each time.
-    if slot is some(taker) and (taker.turn < @turn or taker.from == candidate.from) {
+    if slot is some(taker) and (taker.turn < @turn or taker.from == from) {
       target[at] = hidden_word
     }
   }
 
-  query = compared.old_prose(candidate.from).words_in(candidate.passage)
+  query = compared.old_prose(from).words_in(passage)
   var found = align.best_stretch(query, target)
-  for edit pair in found.pairs { pair.query += candidate.passage.start }
+  for edit pair in found.pairs { pair.query += passage.start }
   found
 }
 

@@ -4,7 +4,7 @@ import parallel
 import ./align { Word, perfect_score }
 import ./comparison { Comparison, Hit }
 import ./draft { Draft }
-import ./matching { Candidate, Matcher, Standard, Trail }
+import ./matching { Matcher, Proposal, Standard, Trail }
 import ./prose { Prose, Span }
 
 // A shorter sentence, such as the title "General", could match almost anywhere.
@@ -22,19 +22,22 @@ pub fn Tracking.new(take compared: Comparison) -> Tracking {
   index = SentenceIndex.new(compared)
   var matcher = Matcher.new(compared)
 
-  close = parallel.filled_by(count, from => close_matches(compared, index, from))
-  matcher.settle(compared, close.join([]))
+  close = propose_for_all(count, from => close_matches(compared, index, from))
+  matcher.settle(compared, close)
 
-  loose = parallel.filled_by(count, from => rewordings(compared, from, matcher.trails[from]))
-  matcher.settle(compared, loose.join([]))
+  loose = propose_for_all(count, from => rewordings(compared, from, matcher.trails[from]))
+  matcher.settle(compared, loose)
 
-  phrases = parallel.filled_by(count, from => {
-    moved_phrases(compared, index, from, matcher.trails[from])
-  })
-
-  matcher.settle(compared, phrases.join([]))
+  parts = propose_for_all(count, from => moved_phrases(compared, index, from, matcher.trails[from]))
+  matcher.settle(compared, parts)
 
   Tracking { compared, trails: matcher.trails }
+}
+
+fn propose_for_all(clause_count: Size, propose: pure fn(Int) -> List<Proposal>) -> List<Proposal> {
+  var proposals = List<Proposal>(), by_clause = parallel.filled_by(clause_count, propose)
+  for of_clause in take by_clause { proposals.append(of_clause) }
+  proposals
 }
 
 // A match that could be anywhere in the new draft needs 60% of a perfect score.
@@ -56,7 +59,7 @@ fn Search.credit(self, edit totals: [Int]) {
   }
 }
 
-fn close_matches(compared: Comparison, index: SentenceIndex, from: Int) -> List<Candidate> {
+fn close_matches(compared: Comparison, index: SentenceIndex, from: Int) -> List<Proposal> {
   source = compared.old_prose(from)
   var searches = List<Search>(), totals = List.filled(compared.new_draft.clauses.size, 0)
   for sentence in source.sentences.filter(sentence => not is_short(sentence)) {
@@ -81,16 +84,12 @@ fn close_matches(compared: Comparison, index: SentenceIndex, from: Int) -> List<
   }
 
   relatives = find_relatives(compared, index, from, searches)
-  searches.flat_map(
-    search => search.hits.filter(hit => relatives.has(hit.to)).map(hit => Candidate {
-      from,
-      passage: search.sentence,
-      to: hit.to,
-      score: hit.score,
-      context: totals[hit.to] - (if hit.score == search.best { hit.score } else { 0 }),
-      standard: strict(search.sentence),
+  searches.map(search => {
+    hits = search.hits.filter(hit => relatives.has(hit.to))
+    Proposal.new(from, search.sentence, strict(search.sentence), hits, hit => {
+      totals[hit.to] - (if hit.score == search.best { hit.score } else { 0 })
     })
-  )
+  })
 }
 
 // A stock sentence, which several old clauses have, would turn up in a brand new clause too. So
@@ -117,20 +116,18 @@ fn find_relatives(
 
 // Looks for each lost sentence where the rest of its clause went, and settles for a third of a
 // perfect score.
-fn rewordings(compared: Comparison, from: Int, trails: [Trail]) -> List<Candidate> {
+fn rewordings(compared: Comparison, from: Int, trails: [Trail]) -> List<Proposal> {
   carried = words_carried(trails)
-  var candidates = List<Candidate>()
+  var proposals = List<Proposal>()
   for passage in compared.old_prose(from).sentences {
     if trails.any(trail => trail.passage == passage) { continue }
     min_score = perfect_score(passage.length()).ceil_div(3)
     standard = Standard { min_score, must_be_distinctive: false }
-    for hit in compared.hits(from, passage, min_score) {
-      context = perfect_score(carried.get(hit.to) else continue)
-      candidates.push(Candidate { from, passage, to: hit.to, score: hit.score, context, standard })
-    }
+    hits = compared.hits(from, passage, min_score).filter(hit => carried.has(hit.to))
+    proposals.push(Proposal.new(from, passage, standard, hits, hit => context(carried, hit)))
   }
 
-  candidates
+  proposals
 }
 
 // Looks everywhere for the parts of sentences that are still lost, as when one was cut in two.
@@ -139,19 +136,15 @@ fn moved_phrases(
   index: SentenceIndex,
   from: Int,
   trails: [Trail],
-) -> List<Candidate> {
+) -> List<Proposal> {
   carried = words_carried(trails)
-  var candidates = List<Candidate>()
-  for passage in lost_phrases(compared.old_prose(from), index, trails) {
-    standard = strict(passage)
-    for hit in compared.hits(from, passage, standard.min_score) {
-      context = perfect_score(carried.get(hit.to) else 0)
-      candidates.push(Candidate { from, passage, to: hit.to, score: hit.score, context, standard })
-    }
-  }
-
-  candidates
+  lost_phrases(compared.old_prose(from), index, trails).map(passage => {
+    hits = compared.hits(from, passage, strict(passage).min_score)
+    Proposal.new(from, passage, strict(passage), hits, hit => context(carried, hit))
+  })
 }
+
+fn context(carried: Map<Int, Int>, hit: Hit) -> Int { perfect_score(carried.get(hit.to) else 0) }
 
 // Returns the runs of unpaired words, cut at commas and at the ends of sentences. Stock sentences
 // are left out, for the reason that `find_relatives` gives.
