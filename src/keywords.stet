@@ -114,7 +114,13 @@ pub fn Keywords.report(self, compared: Comparison, warnings: [Warning]) -> Text 
   paragraphs = warnings.map(warning => match warning {
     :changed(before, after) => {
       (was, now) = (@cite(compared.old_draft, before), @cite(compared.new_draft, after))
-      "Changed: {was.keywords} -> {now.keywords} (old {was.number}, new {now.number})\n"
+      change = if was.keywords == now.keywords {
+        "the words around {now.keywords}"
+      } else {
+        "{was.keywords} -> {now.keywords}"
+      }
+
+      "Changed: {change} (old {was.number}, new {now.number})\n"
         + "  old: {was.text}\n  new: {now.text}\n"
     }
     :removed(before) => {

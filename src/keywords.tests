@@ -23,6 +23,12 @@ test "a keyword that's replaced, negated or dropped is reported" {
   ]
 }
 
+test "a negation that moves within its sentence is reported" {
+  before: List<Text> = ["A relay shall not forward a frame if its route is known."]
+  expect headlines(before, ["A relay shall forward a frame if its route is not known."])
+    == ["Changed: the words around shall not (old 1, new 1)"]
+}
+
 test "requirements that come and go are reported, and other sentences aren't" {
   expect headlines(["{keys} {logs}", clock], ["{keys} {power}"])
     == ["Removed: may (old 1)", "Added: should (new 1)"]
