@@ -97,7 +97,7 @@ pub fn to_csv(questions: [Question], new_draft: Draft) -> Text {
 
 // An answer that doesn't fit is refused, since the file may be about other drafts.
 pub fn read_answers(text: Str, new_draft: Draft, edit questions: [Question]) {
-  var reader = csv.named_reader(text, csv.guess_separator(text))
+  var reader = csv.named_reader(text, comments.find_separator(text))
   id_column = comments.required_column(reader.names, "id")
   choice_column = comments.required_column(reader.names, "choice")
   while reader.next() {

@@ -27,7 +27,7 @@ pub SheetError is Shown {
 }
 
 pub fn Sheet.parse(text: Str) -> Sheet {
-  separator = csv.guess_separator(text)
+  separator = find_separator(text)
   var reader = csv.named_reader(text, separator), comments = List<Comment>(), ids = Set<Text>()
   id_column = required_column(reader.names, "id")
   clause_column = required_column(reader.names, "clause")
@@ -46,6 +46,9 @@ pub fn Sheet.parse(text: Str) -> Sheet {
   has_byte_order_mark = text.starts_with("\u{feff}")
   Sheet { comments, header: reader.names, clause_column, separator, has_byte_order_mark }
 }
+
+// Only the header is looked at, since the punctuation in comments can mislead the guess.
+pub fn find_separator(text: Str) -> csv.Separator { csv.guess_separator(text.trim().cut('\n').0) }
 
 pub fn required_column(header: [Text], name: Str) -> Int {
   optional_column(header, name) else fail SheetError.bad_column(name)

@@ -24,6 +24,12 @@ test "a sheet keeps its own style, and can be carried again" {
     == "\u{feff}ID; Clause;old_clause;carry_note;old_clause_2;carry_note_2\r\nA;3;1;;2;\r\n"
 }
 
+test "semicolons in a comment aren't taken for the separator" {
+  var input = "id,text,clause\n"
+  csv.add_exact_row(edit input, ["0", "\"a\",\r\n b;\n;\n;a", "§4"], ',')
+  expect Sheet.parse(input).comments.map(comment => comment.clause) == ["§4"]
+}
+
 test "a sheet in which comments could be lost or confused is refused" {
   expect Sheet.parse("id,text\n1,a") fails SheetError.bad_column("clause")
   expect Sheet.parse("id,clause,ID\n1,2,3") fails SheetError.bad_column("id")
