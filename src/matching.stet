@@ -132,7 +132,8 @@ fn Matcher.align_with_free_words(
   passage: Span,
   to: Int,
 ) -> Alignment {
-  var target = copy compared.new_prose(to).words
+  wording = compared.new_prose(to)
+  var target = copy wording.words
   for at, slot in @takers[to] {
     // A sentence that a clause repeats has to find a new copy each time.
     if slot is some(taker) and (taker.turn < @turn or taker.from == from) {
@@ -141,8 +142,15 @@ fn Matcher.align_with_free_words(
   }
 
   query = compared.old_prose(from).words_in(passage)
-  var found = align.best_stretch(query, target)
-  for edit pair in found.pairs { pair.query += passage.start }
+
+  // The same words could also run across two other sentences, which would then lose them.
+  window = wording.sentences.first_where(span => target[span.start..span.end] == query)
+    else wording.whole()
+  var found = align.best_stretch(query, target[window.start..window.end])
+  for edit pair in found.pairs {
+    pair = Pair { query: passage.start + pair.query, target: window.start + pair.target }
+  }
+
   found
 }
 

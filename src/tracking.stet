@@ -22,6 +22,8 @@ pub fn Tracking.new(take compared: Comparison) -> Tracking {
   index = SentenceIndex.new(compared)
   var matcher = Matcher.new(compared)
 
+  matcher.settle(compared, propose_for_all(count, from => unchanged_clauses(compared, from)))
+
   close = propose_for_all(count, from => close_matches(compared, index, from))
   matcher.settle(compared, close)
 
@@ -38,6 +40,19 @@ fn propose_for_all(clause_count: Size, propose: pure fn(Int) -> List<Proposal>) 
   var proposals = List<Proposal>(), by_clause = parallel.filled_by(clause_count, propose)
   for of_clause in take by_clause { proposals.append(of_clause) }
   proposals
+}
+
+// A clause that survives word for word keeps its words, whatever other clauses have in common with
+// it. But if there are fewer copies of it than before, some may have been reworded.
+fn unchanged_clauses(compared: Comparison, from: Int) -> List<Proposal> {
+  source = compared.old_prose(from)
+  copies = compared.new_draft.find_copies(source)
+  if copies.size < compared.old_draft.find_copies(source).size { return [] }
+
+  source.sentences.map(sentence => {
+    hits = copies.map(to => Hit { to, score: perfect_score(sentence.length()) })
+    Proposal.new(from, sentence, strict(sentence), hits, _ => 0)
+  })
 }
 
 // A match that could be anywhere in the new draft needs 60% of a perfect score.

@@ -73,3 +73,21 @@ test "the order of the clauses never settles a tie" (old_picks: List<u8>, new_pi
   expect destinations(before, after)
     == mirrored.map(numbers => numbers.map(number => after.size + 1 - number).sorted())
 }
+
+test "in an unchanged draft, every sentence is found whole in its own clause" (picks: List<u8>) {
+  clauses = repetitive_clauses(picks)
+  tracked = Tracking.new(compare(clauses, clauses))
+  for from, trails in tracked.trails {
+    expect (words_carried(trails).get(from) else 0) == tracked.compared.old_prose(from).words.size
+  }
+}
+
+test "a sentence isn't matched across two others that happen to spell it" {
+  clause = "Senders may wait. Then retry once. Wait then retry once."
+  expect words_carried(Tracking.new(compare([clause], [clause])).trails[0]).get(0) == 10
+}
+
+test "a clause that says something twice doesn't take another clause's copy" {
+  clauses: List<Text> = ["{reserved} {reserved}", reserved]
+  expect destinations(clauses, clauses) == [[1], [2]]
+}
