@@ -120,9 +120,10 @@ fn Matcher.is_settled(self, from: Int, passage: Span) -> Bool {
 
   trail = @trails[from].first_where(each_trail => each_trail.passage == passage)
     else panic("a passage that was linked has a trail")
-  copies = @sharers.get((trail.links[0].to, trail.links[0].new_stretch()))
-    else panic("every link was counted")
-  trail.links.size >= copies
+  trail.links.all(link => {
+    copies = @sharers.get((link.to, link.new_stretch())) else panic("every link was counted")
+    trail.links.size >= copies
+  })
 }
 
 fn Matcher.align_with_free_words(
