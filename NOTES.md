@@ -3,6 +3,7 @@
 ## Open questions
 - The spec names no file formats. Drafts are read as plain text or Markdown, and comments as CSV. Does the group keep them in something else?
 - A comment is "either relocated or listed as orphaned", but a tie needs an answer that the editor may not have yet. Until then it's listed as orphaned, with its candidates. Should it have a list of its own?
+- A comment that starts with `=` is written unchanged, as the spec asks, so a spreadsheet could run it. Should it be escaped?
 
 ## Rules that must always hold
 1. Every comment comes out exactly once, either relocated or orphaned.
@@ -12,3 +13,24 @@
 5. A comment goes where its words went, and not to a clause that only resembles them.
 6. A changed "shall", "may" or the like never passes without a warning.
 7. A run never overwrites a file, and never leaves half of its results.
+
+## Other rules
+Drafts:
+- Text before the first clause is ignored, and a clause doesn't include its subclauses.
+- A line that starts with a number isn't a heading if it continues a sentence, unless that's the very next clause number. Nor is one with an undotted number before a lower-case word, or in a draft with numbered `#` headings, an undotted number with no `#`.
+- Alignment ignores case, punctuation and symbols, and needs a language with spaces between its words. The `wording` column of clauses.csv ignores only spacing.
+
+Following words:
+- Clause numbers and the order of the clauses are never evidence of where words went.
+- A clause that survives word for word goes to its exact copies, unless there are fewer than before.
+- A sentence is recognized anywhere with 60% of a perfect score and most of its rarer words, or beside the rest of its clause with a third. A leftover phrase of six words or more is followed separately.
+- The rest of a clause counts in a destination's favor, so repeated wording is only a tie if its surroundings are equally good too.
+- A sentence of under four words only links clauses that are otherwise related, or whose title it is in both drafts and nowhere else.
+- Sentences that several old clauses have only link two clauses if they make up half of the shorter one.
+- In clauses.csv, `moved` means that the number changed, and `ambiguous` marks one side of a tie. A choice applies to its comment, and doesn't change the table.
+
+Comments:
+- A sheet with an empty or repeated id is refused. Rows with only blank cells aren't comments.
+- A comment that doesn't cite exactly one clause of the old draft is orphaned.
+- A quote needs half of a perfect score in its clause. Otherwise the comment follows the whole clause, with a note.
+- The editor is also asked if a quote appears twice in its clause and the two fare differently, or if a comment's sentences survive only as another clause's.
