@@ -1,4 +1,4 @@
-import ./samples { clock, compare, keys, logs, power, repetitive_clauses, reserved }
+import ./samples { Picks, clock, compare, keys, logs, power, repetitive_clauses, reserved }
 
 fn changes(before: [Text], after: [Text]) -> List<Change> {
   rows(Tracking.new(compare(before, after))).map(row => row.change)
@@ -14,7 +14,7 @@ test "each kind of change is recognized" {
   expect changes([reserved], [reserved, reserved]) == [:ambiguous, :ambiguous]
 }
 
-test "every clause of both drafts is in the table" (old_picks: List<u8>, new_picks: List<u8>) {
+test "every clause of both drafts is in the table" (old_picks: Picks, new_picks: Picks) {
   (before, after) = (repetitive_clauses(old_picks), repetitive_clauses(new_picks))
   found = rows(Tracking.new(compare(before, after)))
   expect Set.of(found.filter_map(row => row.from)).size == before.size

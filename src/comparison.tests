@@ -1,7 +1,7 @@
 import ./plain { plain_score }
-import ./samples { compare, repetitive_clauses }
+import ./samples { Picks, compare, repetitive_clauses }
 
-test "every pair of clauses gets the plain score" (before: List<u8>, after: List<u8>) {
+test "every pair of clauses gets the plain score" (before: Picks, after: Picks) {
   compared = compare(repetitive_clauses(before), repetitive_clauses(after))
   for from, source in compared.old_draft.clauses {
     for to, target in compared.new_draft.clauses {
@@ -10,7 +10,7 @@ test "every pair of clauses gets the plain score" (before: List<u8>, after: List
   }
 }
 
-test "ruling out clauses loses no hit" (before: List<u8>, after: List<u8>) {
+test "ruling out clauses loses no hit" (before: Picks, after: Picks) {
   compared = compare(repetitive_clauses(before), repetitive_clauses(after))
   source = compared.old_prose(0)
   for sentence in source.sentences {

@@ -1,4 +1,4 @@
-import ./samples { clock, compare_with, keys, logs, power, repetitive_clauses, reserved }
+import ./samples { Picks, clock, compare_with, keys, logs, power, repetitive_clauses, reserved }
 
 fn headlines(before: [Text], after: [Text]) -> List<Text> {
   var vocabulary = Vocabulary.new()
@@ -47,7 +47,7 @@ test "moving, joining, cutting or capitalizing a requirement doesn't change it" 
   expect headlines([keys], [keys.upper_ascii().replace("HOUR", "DAY")]) == []
 }
 
-test "turning any word of any draft into a keyword is reported" (picks: List<u8>, choice: u8) {
+test "turning any word of any draft into a keyword is reported" (picks: Picks, choice: u8) {
   before = repetitive_clauses(picks + [0])
   var words = before.join("/").split(' ').map(word => "{word}")
   at = Int(choice) % words.size

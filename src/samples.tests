@@ -24,6 +24,9 @@ pub fn compare(before: [Text], after: [Text]) -> Comparison {
   compare_with(before, after, edit vocabulary)
 }
 
+// The work is quadratic, so generated drafts stay small. test/full_size.py has the large ones.
+pub type Picks = List<u8> where it.size <= 200
+
 // Makes at least one clause out of very few words, so that wording is often repeated.
 pub fn repetitive_clauses(picks: [u8]) -> List<Text> {
   parts: List<Text> = ["A ", "B ", "C ", "D ", "Shall ", "May ", "E. ", "F. ", "A B C D. ", "/"]

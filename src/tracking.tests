@@ -1,4 +1,4 @@
-import ./samples { clock, compare, keys, logs, power, repetitive_clauses, reserved }
+import ./samples { Picks, clock, compare, keys, logs, power, repetitive_clauses, reserved }
 
 // Returns the numbers of the new clauses that each old clause's words went to.
 fn destinations(before: [Text], after: [Text]) -> List<List<Int>> {
@@ -67,14 +67,14 @@ test "both halves of a sentence that was cut in two are followed" {
   expect destinations([logs, keys], [joined]) == [[1], [1]]
 }
 
-test "the order of the clauses never settles a tie" (old_picks: List<u8>, new_picks: List<u8>) {
+test "the order of the clauses never settles a tie" (old_picks: Picks, new_picks: Picks) {
   (before, after) = (repetitive_clauses(old_picks), repetitive_clauses(new_picks))
   mirrored = destinations(before.reversed(), after.reversed()).reversed()
   expect destinations(before, after)
     == mirrored.map(numbers => numbers.map(number => after.size + 1 - number).sorted())
 }
 
-test "in an unchanged draft, every sentence is found whole in its own clause" (picks: List<u8>) {
+test "in an unchanged draft, every sentence is found whole in its own clause" (picks: Picks) {
   clauses = repetitive_clauses(picks)
   tracked = Tracking.new(compare(clauses, clauses))
   for from, trails in tracked.trails {

@@ -91,5 +91,13 @@ def test_scores_at_the_limit_of_16_bits():
         assert read_rows(f"{name}/clauses.csv")[0]["score"] == str(2 * size)
 
 
+def test_one_sentence_repeated_thousands_of_times():
+    old = ["E."] * 5000
+    new = old[:213] + ["must"] + old[214:]
+    assert carry("repeated", [old], [new], [("A", "1.0", "")]) == ([("A", "1.0")], [])
+    assert "must" in Path("repeated/warnings.txt").read_text()
+
+
 test_reorganized_standard()
+test_one_sentence_repeated_thousands_of_times()
 test_scores_at_the_limit_of_16_bits()
