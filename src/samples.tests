@@ -1,4 +1,5 @@
 // Sentences and drafts that several modules' tests share.
+import random
 import ./comparison { Comparison }
 import ./draft { Draft }
 import ./prose { Vocabulary }
@@ -31,4 +32,52 @@ pub type Picks = List<u8> where it.size <= 200
 pub fn repetitive_clauses(picks: [u8]) -> List<Text> {
   parts: List<Text> = ["A ", "B ", "C ", "D ", "Shall ", "May ", "E. ", "F. ", "A B C D. ", "/"]
   picks.map(pick => parts[Int(pick) % parts.size]).join("").split('/').map(clause => "{clause}")
+}
+
+pub data Revision { before: List<Text>, after: List<Text> }
+
+// Makes a small draft, and rewords, cuts, joins, copies, drops and moves its sentences. A draft may
+// have very few different words, so that sentences compete for the same places.
+pub fn random_revision(seed: Int) -> Revision {
+  var rng = random.new(seed)
+  variety = [3, 8, 30][rng.below(3)]
+  stock = List.filled_by(2, _ => random_sentence(edit rng, variety))
+  count = 1 + rng.below(5)
+  var before = List.filled(count, Text()), after = List.filled(count + 1, Text())
+  for edit clause in before {
+    var to = rng.below(after.size)
+    for _ in 0..rng.below(5) {
+      is_stock = rng.below(4) == 0
+      words = if is_stock { stock[rng.below(2)] } else { random_sentence(edit rng, variety) }
+      clause.add("{words.join(" ")}. ")
+      for _ in 0..[0, 1, 1, 1, 1, 1, 2][rng.below(7)] {
+        is_reworded = rng.below(3) == 0
+        for word in words {
+          if rng.below(40) == 0 { to = rng.below(after.size) }
+          change = if is_reworded { rng.below(10) } else { 3 }
+          if change < 2 { after[to].add(" {random_word(edit rng, variety)}") }
+          if change % 2 == 1 or change > 3 { after[to].add(" {word}") }
+        }
+
+        if rng.below(8) > 0 { after[to].add(".") }
+      }
+    }
+  }
+
+  Revision { before, after }
+}
+
+fn random_sentence(edit rng: random.Rng, variety: Int) -> List<Text> {
+  most = [3, 8, 8, 16, 16, 45][rng.below(6)]
+  count = 1 + rng.below(most)
+  List.filled_by(count, _ => random_word(edit rng, variety))
+}
+
+fn random_word(edit rng: random.Rng, variety: Int) -> Text {
+  match rng.below(variety) {
+    1 => "Shall"
+    4 => "May"
+    5 => "Then,"
+    else => "W{rng.below(variety)}"
+  }
 }

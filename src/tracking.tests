@@ -1,4 +1,8 @@
-import ./samples { Picks, clock, compare, keys, logs, power, repetitive_clauses, reserved }
+import ./model/comparison as plain_comparison
+import ./model/tracking as plain_tracking
+import ./samples {
+  Picks, clock, compare, keys, logs, power, random_revision, repetitive_clauses, reserved,
+}
 
 // Returns the numbers of the new clauses that each old clause's words went to.
 fn destinations(before: [Text], after: [Text]) -> List<List<Int>> {
@@ -90,4 +94,49 @@ test "a sentence isn't matched across two others that happen to spell it" {
 test "a clause that says something twice doesn't take another clause's copy" {
   clauses: List<Text> = ["{reserved} {reserved}", reserved]
   expect destinations(clauses, clauses) == [[1], [2]]
+}
+
+// Each link's old clause, passage, new clause and pairs.
+type Summary = List<(Int, Int, Int, Int, List<(Int, Int)>)>
+
+fn expect_plain_links(compared: Comparison) {
+  var fast = Summary(), plain = Summary()
+  for trail in Tracking.new(compared).trails.flatten() {
+    for link in trail.links {
+      pairs = link.pairs.map(pair => (pair.query, pair.target))
+      fast.push((link.from, link.passage.start, link.passage.end, link.to, pairs))
+    }
+  }
+
+  model = plain_comparison.Comparison.new(compared.old_draft, compared.new_draft)
+  for trail in plain_tracking.track(model).flatten() {
+    for link in trail.links {
+      pairs = link.pairs.map(pair => (pair.query, pair.target))
+      plain.push((link.from, link.passage.start, link.passage.end, link.to, pairs))
+    }
+  }
+
+  expect fast.sorted() == plain.sorted()
+}
+
+test "the links are the plain version's, in a revised draft" (seed: u32) {
+  revision = random_revision(seed)
+  expect_plain_links(compare(revision.before, revision.after))
+}
+
+test "the links are the plain version's, in repetitive drafts" (before: Picks, after: Picks) {
+  expect_plain_links(compare(repetitive_clauses(before), repetitive_clauses(after)))
+}
+
+const examples = embed "../example/"
+
+test "the links are the plain version's, in the example" {
+  var vocabulary = prose.Vocabulary.new(), drafts = List<Draft>()
+  for (name, bytes) in examples {
+    if name.starts_with("draft") {
+      drafts.push(Draft.parse(bytes.utf8_lossy(), edit vocabulary))
+    }
+  }
+
+  expect_plain_links(Comparison.new(drafts[0], drafts[1]))
 }

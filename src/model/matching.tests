@@ -1,0 +1,150 @@
+// The plain version of matching.stet, which has the reasons for these rules.
+import /src/prose { Span }
+import ./align { Alignment, Pair, hidden_word }
+import ./comparison { Comparison, Hit }
+
+const max_context_bonus = 7
+
+pub type Proposal { from: Int, passage: Span, standard: Standard, candidates: List<Candidate> }
+
+data Candidate { to: Int, score: Int, context: Int }
+
+pub fn Proposal.new(
+  from: Int,
+  passage: Span,
+  standard: Standard,
+  hits: [Hit],
+  context: fn(Hit) -> Int,
+) -> Proposal {
+  var candidates = hits.map(hit => {
+    Candidate { to: hit.to, score: hit.score, context: context(hit) }
+  })
+
+  candidates.sort_by(candidate => candidate.rank())
+  Proposal { from, passage, standard, candidates }
+}
+
+pub data Standard { min_score: Int, must_be_distinctive: Bool }
+
+pub data Link { from: Int, passage: Span, to: Int, pairs: List<Pair> } where pairs.size > 0
+
+pub fn Link.old_stretch(self) -> Span {
+  Span { start: @pairs[0].query, end: @pairs[@pairs.size - 1].query + 1 }
+}
+
+pub fn Link.new_stretch(self) -> Span {
+  Span { start: @pairs[0].target, end: @pairs[@pairs.size - 1].target + 1 }
+}
+
+pub data Trail { passage: Span, links: List<Link> }
+
+data Taker { turn: Int, from: Int }
+
+pub type Matcher {
+  pub readonly trails: List<List<Trail>>,
+  takers: List<List<Taker?>>,                 // For each word of each new clause.
+  last_turns: Map<(Int, Span), Int> = Map(),  // When each passage was last linked.
+  sharers: Map<(Int, Span), Int> = Map(),     // How many passages went to each new stretch.
+  turn: Int = 0,
+}
+
+pub fn Matcher.new(compared: Comparison) -> Matcher {
+  nobody: Taker? = none
+  Matcher {
+    trails: List.filled(compared.before.size, List<Trail>()),
+    takers: compared.after.map(clause => List.filled(clause.words.size, nobody)),
+  }
+}
+
+data Queued { proposal: Int, candidate: Candidate }
+
+pub fn Matcher.settle(edit self, compared: Comparison, take proposals: List<Proposal>) {
+  var queue = Heap<Queued>(), last_rank: (Int, Int, Int)? = none
+  for at in 0..proposals.size { queue_next(edit queue, edit proposals, at) }
+  while queue.pop(goes_first) is some(Queued { proposal: at, candidate }) {
+    if last_rank != candidate.rank() { @turn += 1 }
+    last_rank = candidate.rank()
+    Proposal { from, passage, standard, .. } = proposals[at]
+    if @is_settled(from, passage) { continue }
+    queue_next(edit queue, edit proposals, at)
+
+    found = @align_with_free_words(compared, from, passage, candidate.to)
+    if found.score < standard.min_score { continue }
+    if found.score < candidate.score {
+      demoted = Candidate { ..candidate, score: found.score }
+      queue.push(Queued { proposal: at, candidate: demoted }, goes_first)
+    } else if not standard.must_be_distinctive
+        or compared.is_distinctive(from, passage, found.pairs) {
+      @record(Link { from, passage, to: candidate.to, pairs: found.pairs })
+    }
+  }
+}
+
+fn queue_next(edit queue: Heap<Queued>, edit proposals: [Proposal], at: Int) {
+  candidate = proposals[at].candidates.pop() else return
+  queue.push(Queued { proposal: at, candidate }, goes_first)
+}
+
+fn Candidate.rank(self) -> (Int, Int, Int) {
+  (@score + min(@context, max_context_bonus), @score + @context, @score)
+}
+
+fn goes_first(a: Queued, b: Queued) -> Bool {
+  (first, second) = (a.candidate.rank(), b.candidate.rank())
+  if first != second { first > second } else { a.proposal < b.proposal }
+}
+
+fn Matcher.is_settled(self, from: Int, passage: Span) -> Bool {
+  last_turn = @last_turns.get((from, passage)) else return false
+  if last_turn == @turn { return false }
+
+  trail = @trails[from].first_where(each_trail => each_trail.passage == passage)
+    else panic("a passage that was linked has a trail")
+  trail.links.all(link => {
+    copies = @sharers.get((link.to, link.new_stretch())) else panic("every link was counted")
+    trail.links.size >= copies
+  })
+}
+
+fn Matcher.align_with_free_words(
+  self,
+  compared: Comparison,
+  from: Int,
+  passage: Span,
+  to: Int,
+) -> Alignment {
+  wording = compared.after[to]
+  var target = copy wording.words
+  for at, slot in @takers[to] {
+    if slot is some(taker) and (taker.turn < @turn or taker.from == from) {
+      target[at] = hidden_word
+    }
+  }
+
+  query = compared.before[from].words_in(passage)
+
+  window = wording.sentences.first_where(span => target[span.start..span.end] == query)
+    else wording.whole()
+  var found = align.best_stretch(query, target[window.start..window.end])
+  for edit pair in found.pairs {
+    pair = Pair { query: passage.start + pair.query, target: window.start + pair.target }
+  }
+
+  found
+}
+
+fn Matcher.record(edit self, take link: Link) {
+  for pair in link.pairs {
+    @takers[link.to][pair.target] = Taker { turn: @turn, from: link.from }
+  }
+
+  @last_turns[(link.from, link.passage)] = @turn
+  @sharers.increment((link.to, link.new_stretch()))
+
+  edit trails = @trails[link.from]
+  if trails.find_where(trail => trail.passage == link.passage) is some(at) {
+    trails[at].links.push(link)
+  } else {
+    trails.push(Trail { passage: link.passage, links: [link] })
+  }
+}
