@@ -1,6 +1,7 @@
 # Notes
 
 ## Open questions
+- The spec has each old clause compared with each new one by local alignment. Every pair is still compared, but first by an exact upper bound on that alignment's score, and the SIMD table is only filled where the bound says that the score could matter. The results are those of filling every table. Is that within the method that the spec asks for? Filling them all takes about 10 seconds for 5,000 clauses.
 - The spec names no file formats. Drafts are read as plain text or Markdown, and comments as CSV. Does the group keep them in something else?
 - A comment is "either relocated or listed as orphaned", but a tie needs an answer that the editor may not have yet. Until then it's listed as orphaned, with its candidates. Should it have a list of its own?
 - A comment that starts with `=` is written unchanged, as the spec asks, so a spreadsheet could run it. Should it be escaped?

@@ -1,18 +1,18 @@
-// Scores every clause of the old draft against every clause of the new one.
+// Compares passages of the old draft with every clause of the new one.
 //
 // Here and in the modules that build on this one, `from` is a clause's position in the old draft,
 // and `to` is a clause's position in the new draft.
-import parallel
 import ./align { Pair, Word }
 import ./diagonals { Targets }
 import ./draft { Draft }
 import ./prose { Prose, Span }
+import ./sieve { Sieve }
 
 pub type Comparison {
   pub readonly old_draft: Draft,
   pub readonly new_draft: Draft,
   targets: Targets,
-  scores: List<List<u32>>,
+  sieve: Sieve,
   clauses_with_word: Map<Word, Int>,
 }
 
@@ -22,13 +22,12 @@ pub data Hit { to: Int, score: Int }
 pub fn Comparison.new(take old_draft: Draft, take new_draft: Draft) -> Comparison {
   var targets = Targets.new()
   for clause in new_draft.clauses { targets.add(clause.prose.words) }
-  positions = List.filled_by(new_draft.clauses.size, to => to)
-  scores = parallel.map(old_draft.clauses, clause => targets.scores(clause.prose.words, positions))
+  sifter = Sieve.new(new_draft.clauses.size, to => new_draft.clauses[to].prose.words)
 
   var clauses_with_word = Map<Word, Int>()
   count_clauses(old_draft, edit clauses_with_word)
   count_clauses(new_draft, edit clauses_with_word)
-  Comparison { old_draft, new_draft, targets, scores, clauses_with_word }
+  Comparison { old_draft, new_draft, targets, sieve: sifter, clauses_with_word }
 }
 
 fn count_clauses(counted: Draft, edit clauses_with_word: Map<Word, Int>) {
@@ -39,18 +38,27 @@ fn count_clauses(counted: Draft, edit clauses_with_word: Map<Word, Int>) {
 
 pub fn Comparison.old_prose(self, from: Int) -> read Prose { @old_draft.clauses[from].prose }
 pub fn Comparison.new_prose(self, to: Int) -> read Prose { @new_draft.clauses[to].prose }
-pub fn Comparison.score(self, from: Int, to: Int) -> Int { @scores[from][to] }
+
+pub fn Comparison.score(self, from: Int, to: Int) -> Int {
+  @targets.scores(@old_prose(from).words, [to])[0]
+}
 
 // Returns each new clause in which a passage of an old clause scores at least `min_score`.
 pub fn Comparison.hits(self, from: Int, passage: Span, min_score: Int) -> List<Hit> {
-  // A passage can't score more than its whole clause did, which rules out most new clauses.
-  var possible = List<Int>(), hits = List<Hit>()
-  for to, score in @scores[from] {
-    if score >= min_score { possible.push(to) }
-  }
+  prospects = @sieve.prospects(@old_prose(from).words_in(passage), min_score)
+  @hits_among(from, passage, min_score, prospects.map(prospect => Int(prospect.to)))
+}
 
-  for at, score in @targets.scores(@old_prose(from).words_in(passage), possible) {
-    if score >= min_score { hits.push(Hit { to: possible[at], score }) }
+pub fn Comparison.hits_among(
+  self,
+  from: Int,
+  passage: Span,
+  min_score: Int,
+  clauses: [Int],
+) -> List<Hit> {
+  var hits = List<Hit>()
+  for at, score in @targets.scores(@old_prose(from).words_in(passage), clauses) {
+    if score >= min_score { hits.push(Hit { to: clauses[at], score }) }
   }
 
   hits

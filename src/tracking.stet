@@ -84,14 +84,12 @@ fn close_matches(compared: Comparison, index: SentenceIndex, from: Int) -> List<
   }
 
   // A short sentence has to be repeated exactly, in a clause that's related in some other way.
+  alike = compared.hits(from, source.whole(), strict(source.whole()).min_score).map(hit => hit.to)
   for sentence in source.sentences.filter(is_short) {
     words = source.words_in(sentence)
     is_unique_title = sentence.start == 0 and index.is_unique_title(compared, words)
-    related = index.new_clauses_with(words).filter(to => {
-      is_unique_title
-        or totals[to] > 0
-        or compared.score(from, to) >= strict(source.whole()).min_score
-    })
+    related = index.new_clauses_with(words)
+      .filter(to => { is_unique_title or totals[to] > 0 or alike.has(to) })
 
     search = Search.new(sentence, related.map(to => Hit { to, score: perfect_score(words.size) }))
     search.credit(edit totals)
@@ -138,7 +136,7 @@ fn rewordings(compared: Comparison, from: Int, trails: [Trail]) -> List<Proposal
     if trails.any(trail => trail.passage == passage) { continue }
     min_score = perfect_score(passage.length()).ceil_div(3)
     standard = Standard { min_score, must_be_distinctive: false }
-    hits = compared.hits(from, passage, min_score).filter(hit => carried.has(hit.to))
+    hits = compared.hits_among(from, passage, min_score, carried.keys())
     proposals.push(Proposal.new(from, passage, standard, hits, hit => context(carried, hit)))
   }
 
