@@ -1,100 +1,124 @@
-// Local alignment of two sequences of words (Smith-Waterman). This module defines the scores, and
-// finds which words the best alignment pairs. For the score alone, diagonals.stet is much faster.
+// Local alignment of two sequences of words (Smith-Waterman). This module defines the scores and
+// the results, and diagonals.stet fills the tables.
+import masks
+import ./diagonals
+import ./prose { Span }
 
 // A word's number in the vocabulary. Equal words have equal numbers.
-pub type Word = Size
+pub type Word = u32
 
-// No vocabulary is large enough to have this word, so it matches nothing.
-pub const hidden_word: Word = Size.largest()
+// No vocabulary is large enough to have this word, so in a target it matches nothing.
+pub const hidden_word: Word = u32.max_value()
 
 pub const match_score = 2
 
 // The cost of each word that's replaced, inserted or deleted.
 pub const edit_cost = 1
 
-// The positions of two equal words.
-pub data Pair { query: Int, target: Int }
+// The positions of equal words that follow each other in both sequences.
+pub data Run { query: u32, target: u32, length: u32 }
 
-// The best matching stretch. Its pairs are in order, and there are none if the score is 0.
-pub data Alignment { score: Int, pairs: List<Pair> }
+pub fn Run.in_query(self) -> Span { Span.new(@query, @query + @length) }
+pub fn Run.in_target(self) -> Span { Span.new(@target, @target + @length) }
 
-// The neighbor that a cell of the table got its score from.
-type Source = nothing | corner | above | left
+// The best matching stretch, as its runs in order. Most have just one, which needs no allocation.
+pub data Alignment { score: u32, first: Run, later: List<Run> = [] }
+
+// A query that's in the target word for word.
+pub fn Alignment.exact(start: Int, length: Int) -> Alignment {
+  Alignment {
+    score: u32(perfect_score(length)),
+    first: Run { query: 0, target: u32(start), length: u32(length) },
+  }
+}
+
+pub inline fn Alignment.each_run(self, visit: fn(Run)) {
+  visit(@first)
+  for run in @later { visit(run) }
+}
+
+pub inline fn Alignment.any_run(self, is_wanted: fn(Run) -> Bool) -> Bool {
+  is_wanted(@first) or @later.any(is_wanted)
+}
+
+pub fn Alignment.pair_count(self) -> Int { @first.length + @later.sum(run => Int(run.length)) }
+
+pub fn Alignment.query_stretch(self) -> Span {
+  Span.new(@first.query, (@later.last() else @first).in_query().end)
+}
+
+pub fn Alignment.target_stretch(self) -> Span {
+  Span.new(@first.target, (@later.last() else @first).in_target().end)
+}
+
+// Turns positions in slices of two sequences into positions in the whole sequences.
+pub fn Alignment.shift(edit self, query_start: u32, target_start: u32) {
+  @first.query += query_start
+  @first.target += target_start
+  for edit run in @later {
+    run.query += query_start
+    run.target += target_start
+  }
+}
 
 pub fn perfect_score(word_count: Int) -> Int { match_score * word_count }
 
-// Of several equally good stretches, this returns the one that ends first in `target`.
-pub fn best_stretch(query: [Word], target: [Word]) -> Alignment {
-  // Most sentences survive a revision word for word, and they don't need a table.
-  if occurrences(query, target).first() is some(start) {
-    pairs = List.filled_by(query.size, at => Pair { query: at, target: start + at })
-    return Alignment { score: perfect_score(query.size), pairs }
-  }
+pub fn best_score(query: [Word], target: [Word]) -> Int {
+  // Most text survives a revision word for word, and it doesn't need a table.
+  if find_exact(query, target) is not none { return perfect_score(query.size) }
+  diagonals.best_score(query, target)
+}
 
-  var sources = List<Source>(), column = List.filled(query.size, 0)
-  var best = 0, end = Pair { query: -1, target: -1 }
-  for target_at, target_word in target {
-    var corner = 0, above = 0
-    for query_at, query_word in query {
-      left = column[query_at]
-      across = corner + (if query_word == target_word { match_score } else { -edit_cost })
-      score = max(max(across, 0), max(above, left) - edit_cost)
-      sources.push(source_of(score, across, above))
-      if score > best {
-        (best, end) = (score, Pair { query: query_at, target: target_at })
-      }
+// Returns the best stretch if it scores at least `min_score`. Of several equally good stretches,
+// it's the one that ends first in `target`.
+pub fn best_stretch(query: [Word], target: [Word], min_score: Int) -> Alignment? {
+  require min_score > 0
 
-      column[query_at] = score
-      (corner, above) = (left, score)
-    }
-  }
-
-  Alignment { score: best, pairs: trace_back(query, target, sources, end) }
+  if perfect_score(min(query.size, target.size)) < min_score { return none }
+  if find_exact(query, target) is some(start) { return Alignment.exact(start, query.size) }
+  diagonals.best_alignment(query, target, min_score)
 }
 
 // Returns the best stretch, and any others that score as much without pairing the same words.
 pub fn best_stretches(query: [Word], target: [Word], min_score: Int) -> List<Alignment> {
   require min_score > 0
 
-  var remaining = copy target, stretches = List<Alignment>()
-  loop {
-    found = best_stretch(query, remaining)
-    if found.score < (stretches.first()?.score else min_score) { return stretches }
-    for pair in found.pairs { remaining[pair.target] = hidden_word }
+  var remaining = copy target, stretches = List<Alignment>(), needed = min_score
+  while best_stretch(query, remaining, needed) is some(found) {
+    found.each_run(run => remaining[run.target..run.target + run.length].fill(hidden_word))
+    needed = found.score
     stretches.push(found)
   }
+
+  stretches
 }
 
-// Returns each position at which `query` appears in `target` word for word.
-pub fn occurrences(query: [Word], target: [Word]) -> List<Int> {
-  var starts = List<Int>()
-  for start in 0..target.size - query.size + 1 {
-    if target[start..start + query.size] == query { starts.push(start) }
+// Returns the first position at which `query` appears in `target` word for word.
+pub simd fn find_exact(query: [Word], target: [Word]) -> Int? {
+  first = query.first() else return 0
+  (last, starts) = (query[query.size - 1], target.size - query.size + 1)
+  if starts <= 0 { return none }
+
+  (heads, tails) = (target[..starts], target[query.size - 1..])
+  var at = 0
+  while at + 16 <= starts {
+    (head, tail) = (heads[at..at + 16], tails[at..at + 16])
+    var found = u64(masks.bitmask_x16(k => (head[k] == first) & (tail[k] == last)))
+    while found != 0 {
+      start = at + masks.first_set_bit(found)
+      if target[start..start + query.size] == query { return start }
+      found = masks.clear_first_set_bit(found)
+    }
+
+    at += 16
   }
 
-  starts
-}
-
-fn source_of(score: Int, across: Int, above: Int) -> Source {
-  if score == 0 { return :nothing }
-  if score == across { return :corner }
-  if score == above - edit_cost { :above } else { :left }
-}
-
-fn trace_back(query: [Word], target: [Word], sources: [Source], end: Pair) -> List<Pair> {
-  var pairs = List<Pair>(), at = end
-  while at.query >= 0 and at.target >= 0 {
-    match sources[at.target * query.size + at.query] {
-      :nothing => break
-      :above => at.query -= 1
-      :left => at.target -= 1
-      :corner => {
-        if query[at.query] == target[at.target] { pairs.push(at) }
-        at = Pair { query: at.query - 1, target: at.target - 1 }
-      }
+  for start in at..starts {
+    if (heads[start] == first) & (tails[start] == last)
+        and target[start..start + query.size] == query {
+      return start
     }
   }
 
-  pairs.reverse()
-  pairs
+  none
 }

@@ -2,8 +2,7 @@
 //
 // Here and in the modules that build on this one, `from` is a clause's position in the old draft,
 // and `to` is a clause's position in the new draft.
-import ./align { Pair, Word }
-import ./diagonals { Targets }
+import ./align { Alignment, Word }
 import ./draft { Draft }
 import ./prose { Prose, Span }
 import ./sieve { Sieve }
@@ -11,7 +10,6 @@ import ./sieve { Sieve }
 pub type Comparison {
   pub readonly old_draft: Draft,
   pub readonly new_draft: Draft,
-  targets: Targets,
   sieve: Sieve,
   clauses_with_word: Map<Word, Int>,
 }
@@ -20,14 +18,12 @@ pub type Comparison {
 pub data Hit { to: Int, score: Int }
 
 pub fn Comparison.new(take old_draft: Draft, take new_draft: Draft) -> Comparison {
-  var targets = Targets.new()
-  for clause in new_draft.clauses { targets.add(clause.prose.words) }
   sifter = Sieve.new(new_draft.clauses.size, to => new_draft.clauses[to].prose.words)
 
   var clauses_with_word = Map<Word, Int>()
   count_clauses(old_draft, edit clauses_with_word)
   count_clauses(new_draft, edit clauses_with_word)
-  Comparison { old_draft, new_draft, targets, sieve: sifter, clauses_with_word }
+  Comparison { old_draft, new_draft, sieve: sifter, clauses_with_word }
 }
 
 fn count_clauses(counted: Draft, edit clauses_with_word: Map<Word, Int>) {
@@ -40,7 +36,7 @@ pub fn Comparison.old_prose(self, from: Int) -> read Prose { @old_draft.clauses[
 pub fn Comparison.new_prose(self, to: Int) -> read Prose { @new_draft.clauses[to].prose }
 
 pub fn Comparison.score(self, from: Int, to: Int) -> Int {
-  @targets.scores(@old_prose(from).words, [to])[0]
+  align.best_score(@old_prose(from).words, @new_prose(to).words)
 }
 
 // Returns each new clause in which a passage of an old clause scores at least `min_score`.
@@ -57,8 +53,9 @@ pub fn Comparison.hits_among(
   clauses: [Int],
 ) -> List<Hit> {
   var hits = List<Hit>()
-  for at, score in @targets.scores(@old_prose(from).words_in(passage), clauses) {
-    if score >= min_score { hits.push(Hit { to: clauses[at], score }) }
+  for to in clauses {
+    score = align.best_score(@old_prose(from).words_in(passage), @new_prose(to).words)
+    if score >= min_score { hits.push(Hit { to, score }) }
   }
 
   hits
@@ -66,9 +63,13 @@ pub fn Comparison.hits_among(
 
 // Whether the paired words carry most of the passage's meaning, judged by how rare they are.
 // Unrelated requirements can score well just by sharing "The device shall support".
-pub fn Comparison.is_distinctive(self, from: Int, passage: Span, pairs: [Pair]) -> Bool {
+pub fn Comparison.is_distinctive(self, from: Int, passage: Span, found: Alignment) -> Bool {
   source = @old_prose(from)
-  paired = pairs.sum(pair => @rarity(source.words[pair.query]))
+  var paired = 0
+  found.each_run(run => {
+    paired += source.words_in(run.in_query()).sum(word => @rarity(word))
+  })
+
   2 * paired > source.words_in(passage).sum(word => @rarity(word))
 }
 

@@ -2,9 +2,7 @@ import random
 import ./plain { plain_score }
 
 fn fast_scores(query: [Word], sequences: [List<Word>]) -> List<Int> {
-  var targets = Targets.new()
-  for words in sequences { targets.add(words) }
-  targets.scores(query, List.filled_by(sequences.size, at => at)).map(score => Int(score))
+  sequences.map(target => best_score(query, target))
 }
 
 fn random_words(edit rng: random.Rng, count: Size, choices: [Word]) -> List<Word> {
@@ -16,7 +14,6 @@ test "scores match the plain version" (seed: u32, size: u8, variety: u8) {
   choices = List.filled_by(Int(variety) % 12 + 1, at => Word(at))
   query = random_words(edit rng, size, choices)
 
-  // The later targets would show any scores that an earlier one left in the scratch space.
   targets = List.filled_by(3, _ => {
     count = rng.below(80)
     random_words(edit rng, count, choices)
@@ -27,8 +24,8 @@ test "scores match the plain version" (seed: u32, size: u8, variety: u8) {
 
 test "scores match the plain version at sizes around a whole vector" {
   var rng = random.new(1)
-  query = random_words(edit rng, each(0, 1, 2, 15, 16, 17, 31, 32, 33, 49), [0, 1, 2])
-  target = random_words(edit rng, each(0, 1, 2, 15, 16, 17, 33), [0, 1, 2])
+  query = random_words(edit rng, each(0, 1, 2, 15, 16, 17, 31, 32, 33, 49, 63, 64, 65), [0, 1, 2])
+  target = random_words(edit rng, each(0, 1, 2, 15, 16, 17, 31, 32, 33), [0, 1, 2])
   expect fast_scores(query, [target, query]) == [plain_score(query, target), 2 * query.size]
 }
 

@@ -62,10 +62,10 @@ fn Paired.new(compared: Comparison, links: [Link]) -> Paired {
   }
 
   for link in links {
-    for pair in link.pairs {
-      paired.old_words[link.from][pair.query] = link.passage
-      paired.new_words[link.to][pair.target] = true
-    }
+    link.found.each_run(run => {
+      paired.old_words[link.from][run.query..run.query + run.length].fill(link.passage)
+      paired.new_words[link.to][run.target..run.target + run.length].fill(true)
+    })
   }
 
   paired
@@ -80,12 +80,14 @@ fn Keywords.change_in(self, compared: Comparison, paired: Paired, link: Link) ->
 
   none_lost = @positions(source.words, before).all(at => {
     is_elsewhere = paired.old_words[link.from][at] is some(passage) and passage != link.passage
-    link.pairs.any(pair => pair.query == at) or (is_elsewhere and not link.old_stretch().has(at))
+    link.found.any_run(run => run.in_query().has(at))
+      or (is_elsewhere and not link.old_stretch().has(at))
   })
 
   none_gained = @positions(target.words, after).all(at => {
     is_elsewhere = paired.new_words[link.to][at]
-    link.pairs.any(pair => pair.target == at) or (is_elsewhere and not link.new_stretch().has(at))
+    link.found.any_run(run => run.in_target().has(at))
+      or (is_elsewhere and not link.new_stretch().has(at))
   })
 
   if none_lost and none_gained { return none }

@@ -3,7 +3,7 @@
 // The best candidates go first, and the words that they pair are then hidden from worse ones. That
 // keeps a deleted clause from being matched to a similar clause that was there all along. Equally
 // good candidates never block each other, so a tie isn't settled by the order of the clauses.
-import ./align { Alignment, Pair, hidden_word }
+import ./align { Alignment, hidden_word }
 import ./comparison { Comparison, Hit }
 import ./prose { Span }
 
@@ -36,16 +36,11 @@ pub fn Proposal.new(
 // What a match needs in order to be believed.
 pub data Standard { min_score: Int, must_be_distinctive: Bool }
 
-// A passage that was found in a new clause. The pairs are positions in the two whole clauses.
-pub data Link { from: Int, passage: Span, to: Int, pairs: List<Pair> } where pairs.size > 0
+// A passage that was found in a new clause. The runs are positions in the two whole clauses.
+pub data Link { from: Int, passage: Span, to: Int, found: Alignment }
 
-pub fn Link.old_stretch(self) -> Span {
-  Span { start: @pairs[0].query, end: @pairs[@pairs.size - 1].query + 1 }
-}
-
-pub fn Link.new_stretch(self) -> Span {
-  Span { start: @pairs[0].target, end: @pairs[@pairs.size - 1].target + 1 }
-}
+pub fn Link.old_stretch(self) -> Span { @found.query_stretch() }
+pub fn Link.new_stretch(self) -> Span { @found.target_stretch() }
 
 // Where a passage went. If it has several links, only the editor can choose between them.
 pub data Trail { passage: Span, links: List<Link> }
@@ -85,14 +80,13 @@ pub fn Matcher.settle(edit self, compared: Comparison, take proposals: List<Prop
     if @is_settled(from, passage) { continue }
     queue_next(edit queue, edit proposals, at)
 
-    found = @align_with_free_words(compared, from, passage, candidate.to)
-    if found.score < standard.min_score { continue }
+    found = @align_with_free_words(compared, from, passage, candidate.to, standard.min_score)
+      else continue
     if found.score < candidate.score {
-      demoted = Candidate { ..candidate, score: u32(found.score) }
+      demoted = Candidate { ..candidate, score: found.score }
       queue.push(Queued { proposal: at, candidate: demoted }, goes_first)
-    } else if not standard.must_be_distinctive
-        or compared.is_distinctive(from, passage, found.pairs) {
-      @record(Link { from, passage, to: candidate.to, pairs: found.pairs })
+    } else if not standard.must_be_distinctive or compared.is_distinctive(from, passage, found) {
+      @record(Link { from, passage, to: candidate.to, found })
     }
   }
 }
@@ -132,7 +126,8 @@ fn Matcher.align_with_free_words(
   from: Int,
   passage: Span,
   to: Int,
-) -> Alignment {
+  min_score: Int,
+) -> Alignment? {
   wording = compared.new_prose(to)
   var target = copy wording.words
   for at, slot in @takers[to] {
@@ -147,18 +142,14 @@ fn Matcher.align_with_free_words(
   // The same words could also run across two other sentences, which would then lose them.
   window = wording.sentences.first_where(span => target[span.start..span.end] == query)
     else wording.whole()
-  var found = align.best_stretch(query, target[window.start..window.end])
-  for edit pair in found.pairs {
-    pair = Pair { query: passage.start + pair.query, target: window.start + pair.target }
-  }
-
+  var found = try align.best_stretch(query, target[window.start..window.end], min_score)
+  found.shift(u32(passage.start), u32(window.start))
   found
 }
 
 fn Matcher.record(edit self, take link: Link) {
-  for pair in link.pairs {
-    @takers[link.to][pair.target] = Taker { turn: @turn, from: link.from }
-  }
+  taker = Taker { turn: @turn, from: link.from }
+  link.found.each_run(run => @takers[link.to][run.target..run.target + run.length].fill(taker))
 
   @last_turns[(link.from, link.passage)] = @turn
   @sharers.increment((link.to, link.new_stretch()))

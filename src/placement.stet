@@ -54,11 +54,7 @@ fn Anchor.new(from: Int, source: Prose, quote: [Word]) -> Anchor {
     return Anchor { from, spans: [source.whole()], quote: :not_found }
   }
 
-  spans = stretches.map(found => {
-    Span { start: found.pairs[0].target, end: found.pairs[found.pairs.size - 1].target + 1 }
-  })
-
-  Anchor { from, spans, quote: :found }
+  Anchor { from, spans: stretches.map(found => found.target_stretch()), quote: :found }
 }
 
 pub fn Anchor.overlaps(self, other: Span) -> Bool { @spans.any(span => span.overlaps(other)) }

@@ -9,6 +9,7 @@ const max_sentence_words = 200
 // The positions from `start` up to, but not including, `end`.
 pub data Span { start: Int, end: Int }
 
+pub fn Span.new(start: Int, end: Int) -> Span { Span { start, end } }
 pub fn Span.length(self) -> Int { @end - @start }
 pub fn Span.has(self, position: Int) -> Bool { @start <= position < @end }
 pub fn Span.overlaps(self, other: Span) -> Bool { @start < other.end and other.start < @end }
@@ -26,7 +27,7 @@ pub fn Vocabulary.word(edit self, spelling: Str) -> Word {
     unicode.fold_full(unicode.nfkc(spelling)).replace("’", "'").replace("\u{ad}", "")
   }
 
-  next = @numbers.size
+  next = Word(@numbers.size)
   @numbers.get_or_insert(key, next)
 }
 

@@ -25,7 +25,7 @@ fn cautions(tracked: Tracking, warnings: [Warning], anchor: Anchor, to: Int) -> 
 
   is_intact = anchor.spans.all(span => {
     words = compared.old_prose(anchor.from).words_in(span)
-    not align.occurrences(words, compared.new_prose(to).words).is_empty()
+    align.find_exact(words, compared.new_prose(to).words) is not none
   })
 
   if not is_intact {

@@ -1,5 +1,6 @@
 // Sentences and drafts that several modules' tests share.
 import random
+import ./align { Alignment }
 import ./comparison { Comparison }
 import ./draft { Draft }
 import ./prose { Vocabulary }
@@ -80,4 +81,14 @@ fn random_word(edit rng: random.Rng, variety: Int) -> Text {
     5 => "Then,"
     else => "W{rng.below(variety)}"
   }
+}
+
+// Returns the position in the query and in the target of each paired word.
+pub fn pairs_of(found: Alignment) -> List<(Int, Int)> {
+  var pairs = List<(Int, Int)>()
+  found.each_run(run => {
+    for at in 0..Int(run.length) { pairs.push((run.query + at, run.target + at)) }
+  })
+
+  pairs
 }

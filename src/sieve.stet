@@ -74,7 +74,7 @@ fn mark(edit rows: [Bits; block_rows], window: Int, words: [Word]) {
 fn word_row(word: Word) -> Row { Row(word % hashed_rows) }
 
 fn pair_row(first: Word, second: Word) -> Row {
-  Row((u32.wrap(first) *% 0x9e37_79b1 +% u32.wrap(second) *% 0x85eb_ca6b) >> (32 - row_bits))
+  Row((first *% 0x9e37_79b1 +% second *% 0x85eb_ca6b) >> (32 - row_bits))
 }
 
 // Returns, in order, the clauses in which `query` might score at least `min_score`.

@@ -25,7 +25,7 @@ test "no clause that reaches the score is ruled out, or beats its bound" (seed: 
 
   sieve = sieve_of(clauses)
   for to, words in clauses {
-    score = plain_score(query.map(word => Size(word)), words.map(word => Size(word)))
+    score = plain_score(query, words)
     for min_score in [score, min((6 * size).ceil_div(5), score)] {
       expect sieve.prospects(query, min_score).any(found => found.to == to and found.bound >= score)
     }

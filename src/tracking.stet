@@ -165,7 +165,7 @@ fn lost_phrases(source: Prose, index: SentenceIndex, trails: [Trail]) -> List<Sp
   var is_paired = List.filled(source.words.size, false), phrases = List<Span>()
   for trail in trails {
     for link in trail.links {
-      for pair in link.pairs { is_paired[pair.query] = true }
+      link.found.each_run(run => is_paired[run.query..run.query + run.length].fill(true))
     }
   }
 
@@ -189,7 +189,7 @@ fn lost_phrases(source: Prose, index: SentenceIndex, trails: [Trail]) -> List<Sp
 pub fn words_carried(trails: [Trail]) -> Map<Int, Int> {
   var carried = Map<Int, Int>()
   for trail in trails {
-    for link in trail.links { carried.get_or_insert(link.to, 0) += link.pairs.size }
+    for link in trail.links { carried.get_or_insert(link.to, 0) += link.found.pair_count() }
   }
 
   carried

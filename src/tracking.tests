@@ -103,7 +103,7 @@ fn expect_plain_links(compared: Comparison) {
   var fast = Summary(), plain = Summary()
   for trail in Tracking.new(compared).trails.flatten() {
     for link in trail.links {
-      pairs = link.pairs.map(pair => (pair.query, pair.target))
+      pairs = samples.pairs_of(link.found)
       fast.push((link.from, link.passage.start, link.passage.end, link.to, pairs))
     }
   }
