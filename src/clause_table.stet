@@ -20,15 +20,15 @@ data Row { from: Int?, to: Int?, change: Change }
 fn rows(tracked: Tracking) -> List<Row> {
   (old_draft, new_draft) = (tracked.compared.old_draft, tracked.compared.new_draft)
   var sure_sources = List.filled(new_draft.clauses.size, Set<Int>())
-  for from, trails in tracked.trails {
-    for trail in trails {
-      if trail.links is [link] { _ = sure_sources[link.to].add(from) }
+  for from in 0..old_draft.clauses.size {
+    for trail in tracked.trails(from) {
+      if trail is [link] { _ = sure_sources[link.to].add(from) }
     }
   }
 
   var found = List<Row>(), reached = Set<Int>()
-  for from, trails in tracked.trails {
-    destinations = tracking.words_carried(trails).keys().sorted()
+  for from, links in tracked.links {
+    destinations = tracking.destinations(links)
     reached.extend(destinations)
     if destinations.is_empty() { found.push(Row { from, to: none, change: :vanished }) }
     for to in destinations {

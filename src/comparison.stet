@@ -5,7 +5,7 @@
 import ./align { Alignment, Word }
 import ./draft { Draft }
 import ./prose { Prose, Span }
-import ./sieve { Sieve }
+import ./sieve { Prospect, Sieve }
 
 pub type Comparison {
   pub readonly old_draft: Draft,
@@ -16,6 +16,9 @@ pub type Comparison {
 
 // A new clause that has words like those that were looked for.
 pub data Hit { to: Int, score: Int }
+
+// An alignment with a new clause. Its runs are positions in the two whole clauses.
+pub data Match { to: u32, found: Alignment }
 
 pub fn Comparison.new(take old_draft: Draft, take new_draft: Draft) -> Comparison {
   sifter = Sieve.new(new_draft.clauses.size, to => new_draft.clauses[to].prose.words)
@@ -39,31 +42,57 @@ pub fn Comparison.score(self, from: Int, to: Int) -> Int {
   align.best_score(@old_prose(from).words, @new_prose(to).words)
 }
 
-// Returns each new clause in which a passage of an old clause scores at least `min_score`.
-pub fn Comparison.hits(self, from: Int, passage: Span, min_score: Int) -> List<Hit> {
-  prospects = @sieve.prospects(@old_prose(from).words_in(passage), min_score)
-  @hits_among(from, passage, min_score, prospects.map(prospect => Int(prospect.to)))
+// Returns the new clauses in which a passage of an old clause might score at least `min_score`.
+pub fn Comparison.prospects(self, from: Int, passage: Span, min_score: Int) -> List<Prospect> {
+  @sieve.prospects(@old_prose(from).words_in(passage), min_score)
 }
 
-pub fn Comparison.hits_among(
+// Returns those in which it does.
+pub fn Comparison.hits(self, from: Int, passage: Span, min_score: Int) -> List<Hit> {
+  @prospects(from, passage, min_score).filter_map(prospect => {
+    score = align.best_score(@old_prose(from).words_in(passage), @new_prose(prospect.to).words)
+    if score >= min_score { Hit { to: prospect.to, score } } else { none }
+  })
+}
+
+// Aligns a passage of an old clause with a new clause, if they score at least `min_score`.
+pub fn Comparison.locate(self, from: Int, passage: Span, to: u32, min_score: Int) -> Match? {
+  @locate_in(from, passage, to, @new_prose(to).words, 0, min_score)
+}
+
+// The same, where `visible` is a part of the new clause that begins at `start`, and may have some
+// of its words hidden.
+pub fn Comparison.locate_in(
   self,
   from: Int,
   passage: Span,
+  to: u32,
+  visible: [Word],
+  start: u32,
   min_score: Int,
-  clauses: [Int],
-) -> List<Hit> {
-  var hits = List<Hit>()
-  for to in clauses {
-    score = align.best_score(@old_prose(from).words_in(passage), @new_prose(to).words)
-    if score >= min_score { hits.push(Hit { to, score }) }
+) -> Match? {
+  query = @old_prose(from).words_in(passage)
+
+  // The same words could also run across two other sentences, which would then lose them.
+  for sentence in @new_prose(to).sentences {
+    at = Int(sentence.start) - start
+    if sentence.length() == query.size and visible.slice(at, at + query.size) == query {
+      var found = Alignment.exact(sentence.start, query.size)
+      found.shift(passage.start, 0)
+      return Match { to, found }
+    }
   }
 
-  hits
+  var found = try align.best_stretch(query, visible, min_score)
+  found.shift(passage.start, start)
+  Match { to, found }
 }
 
 // Whether the paired words carry most of the passage's meaning, judged by how rare they are.
 // Unrelated requirements can score well just by sharing "The device shall support".
 pub fn Comparison.is_distinctive(self, from: Int, passage: Span, found: Alignment) -> Bool {
+  if found.first.in_query() == passage { return true }
+
   source = @old_prose(from)
   var paired = 0
   found.each_run(run => {

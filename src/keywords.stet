@@ -28,14 +28,13 @@ pub fn Keywords.new(edit vocabulary: Vocabulary) -> Keywords {
 // come first, since those are the easiest to overlook.
 pub fn Keywords.warnings(self, tracked: Tracking) -> List<Warning> {
   compared = tracked.compared
-  links = tracked.trails
-    .flat_map(trails => trails.flat_map(trail => trail.links))
-    .sorted_by(link => (link.from, link.passage.start, link.to))
-  paired = Paired.new(compared, links)
+  paired = Paired.new(compared, tracked.links)
 
   var found = Set<Warning>()
-  for link in links {
-    if @change_in(compared, paired, link) is some(warning) { _ = found.add(warning) }
+  for from, links in tracked.links {
+    for link in links.sorted_by(link => (link.passage.start, link.to)) {
+      if @change_in(compared, paired, from, link) is some(warning) { _ = found.add(warning) }
+    }
   }
 
   for place in @sentences_in(compared.old_draft) {
@@ -54,18 +53,20 @@ pub fn Keywords.warnings(self, tracked: Tracking) -> List<Warning> {
 // The passage that paired each old word, if any did, and whether each new word was paired.
 data Paired { old_words: List<List<Span?>>, new_words: List<List<Bool>> }
 
-fn Paired.new(compared: Comparison, links: [Link]) -> Paired {
+fn Paired.new(compared: Comparison, all_links: [List<Link>]) -> Paired {
   unpaired: Span? = none
   var paired = Paired {
     old_words: compared.old_draft.word_table(unpaired),
     new_words: compared.new_draft.word_table(false),
   }
 
-  for link in links {
-    link.found.each_run(run => {
-      paired.old_words[link.from][run.query..run.query + run.length].fill(link.passage)
-      paired.new_words[link.to][run.target..run.target + run.length].fill(true)
-    })
+  for from, links in all_links {
+    for link in links {
+      link.found.each_run(run => {
+        paired.old_words[from][run.query..run.query + run.length].fill(link.passage)
+        paired.new_words[link.to][run.target..run.target + run.length].fill(true)
+      })
+    }
   }
 
   paired
@@ -73,13 +74,19 @@ fn Paired.new(compared: Comparison, links: [Link]) -> Paired {
 
 // Where sentences were cut or joined, a keyword beyond the link's stretch may belong to another
 // passage, and that isn't a change.
-fn Keywords.change_in(self, compared: Comparison, paired: Paired, link: Link) -> Warning? {
-  (source, target) = (compared.old_prose(link.from), compared.new_prose(link.to))
+fn Keywords.change_in(
+  self,
+  compared: Comparison,
+  paired: Paired,
+  from: Int,
+  link: Link,
+) -> Warning? {
+  (source, target) = (compared.old_prose(from), compared.new_prose(link.to))
   before = source.sentences_around(link.old_stretch())
   after = target.sentences_around(link.new_stretch())
 
   none_lost = @positions(source.words, before).all(at => {
-    is_elsewhere = paired.old_words[link.from][at] is some(passage) and passage != link.passage
+    is_elsewhere = paired.old_words[from][at] is some(passage) and passage != link.passage
     link.found.any_run(run => run.in_query().has(at))
       or (is_elsewhere and not link.old_stretch().has(at))
   })
@@ -91,7 +98,7 @@ fn Keywords.change_in(self, compared: Comparison, paired: Paired, link: Link) ->
   })
 
   if none_lost and none_gained { return none }
-  :changed(Place { clause: link.from, span: before }, Place { clause: link.to, span: after })
+  :changed(Place { clause: from, span: before }, Place { clause: link.to, span: after })
 }
 
 fn Keywords.positions(self, words: [Word], span: Span) -> List<Int> {

@@ -63,10 +63,11 @@ pub fn Anchor.overlaps(self, other: Span) -> Bool { @spans.any(span => span.over
 // with the passage around it.
 pub fn tally(tracked: Tracking, from: Int, span: Span) -> List<Int> {
   var counts = List.filled(tracked.compared.new_draft.clauses.size, 0)
+  trails = tracked.trails(from)
   for at in span.start..span.end {
     // A phrase's trail comes after its sentence's, and overrides it.
-    trail = tracked.trails[from].last_where(found => found.passage.has(at)) else continue
-    for link in trail.links { counts[link.to] += 1 }
+    trail = trails.last_where(links => links[0].passage.has(at)) else continue
+    for link in trail { counts[link.to] += 1 }
   }
 
   counts

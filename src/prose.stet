@@ -7,10 +7,10 @@ import ./align { Word }
 const max_sentence_words = 200
 
 // The positions from `start` up to, but not including, `end`.
-pub data Span { start: Int, end: Int }
+pub data Span { start: u32, end: u32 }
 
-pub fn Span.new(start: Int, end: Int) -> Span { Span { start, end } }
-pub fn Span.length(self) -> Int { @end - @start }
+pub fn Span.new(start: Int, end: Int) -> Span { Span { start: u32(start), end: u32(end) } }
+pub fn Span.length(self) -> Int { Int(@end) - @start }
 pub fn Span.has(self, position: Int) -> Bool { @start <= position < @end }
 pub fn Span.overlaps(self, other: Span) -> Bool { @start < other.end and other.start < @end }
 
@@ -31,11 +31,13 @@ pub fn Vocabulary.word(edit self, spelling: Str) -> Word {
   @numbers.get_or_insert(key, next)
 }
 
+data ByteSpan { start: Int, end: Int }
+
 pub type Prose {
   pub readonly words: List<Word> = [],
   pub readonly sentences: List<Span> = [],  // These cover all of the words, in order.
   text: Text,
-  byte_spans: List<Span> = [],  // Where each word is in the text.
+  byte_spans: List<ByteSpan> = [],  // Where each word is in the text.
 }
 
 pub fn Prose.new(text: Str, edit vocabulary: Vocabulary) -> Prose {
@@ -45,7 +47,7 @@ pub fn Prose.new(text: Str, edit vocabulary: Vocabulary) -> Prose {
   prose
 }
 
-pub fn Prose.whole(self) -> Span { Span { start: 0, end: @words.size } }
+pub fn Prose.whole(self) -> Span { Span.new(0, @words.size) }
 pub fn Prose.words_in(self, span: Span) -> [Word] { @words[span.start..span.end] }
 
 // Returns these words as they were written, on one line.
@@ -74,7 +76,7 @@ fn Prose.find_sentences(self) -> List<Span> {
   var sentences = List<Span>(), start = 0
   for end in 1..=@words.size {
     if end == @words.size or end - start == max_sentence_words or @starts_sentence(end) {
-      sentences.push(Span { start, end })
+      sentences.push(Span.new(start, end))
       start = end
     }
   }
@@ -112,15 +114,15 @@ fn cut(text: Str, start: Int, end: Int) -> Str {
 }
 
 // Returns the bytes of each word.
-fn find_words(text: Str) -> List<Span> {
-  var spans = List<Span>()
+fn find_words(text: Str) -> List<ByteSpan> {
+  var spans = List<ByteSpan>()
   for (start, char) in unicode.char_indices(text) {
     if not is_word_char(char) { continue }
     end = start + char.utf8_size()
     if spans.last() is some(last) and continues_word(text, last.end, start) {
       spans[spans.size - 1].end = end
     } else {
-      spans.push(Span { start, end })
+      spans.push(ByteSpan { start, end })
     }
   }
 

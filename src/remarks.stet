@@ -41,11 +41,10 @@ fn cautions(tracked: Tracking, warnings: [Warning], anchor: Anchor, to: Int) -> 
 }
 
 fn missing_words(tracked: Tracking, anchor: Anchor, to: Int) -> Text? {
-  elsewhere = tracked.trails[anchor.from].filter(
-    trail => anchor.overlaps(trail.passage) and trail.links.all(link => link.to != to)
-  )
+  elsewhere = tracked.trails(anchor.from)
+    .filter(trail => anchor.overlaps(trail[0].passage) and trail.all(link => link.to != to))
   if not elsewhere.is_empty() {
-    others = tracking.words_carried(elsewhere).keys().sorted()
+    others = tracking.destinations(elsewhere.flat_map(trail => copy trail))
     return "some of its words went to {tracked.compared.new_draft.numbers(others)}"
   }
 

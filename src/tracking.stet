@@ -4,8 +4,9 @@ import parallel
 import ./align { Word, perfect_score }
 import ./comparison { Comparison, Hit }
 import ./draft { Draft }
-import ./matching { Matcher, Proposal, Standard, Trail }
+import ./matching { Candidate, Link, Matcher, Proposal, Standard }
 import ./prose { Prose, Span }
+import ./taken { Taken }
 
 // A shorter sentence, such as the title "General", could match almost anywhere.
 const min_sentence_words = 4
@@ -13,8 +14,15 @@ const min_sentence_words = 4
 // Stock phrases are common, so a part of a sentence has to be longer to be followed by itself.
 const min_phrase_words = 6
 
-// Where the words of each old clause went.
-pub type Tracking { pub readonly compared: Comparison, pub readonly trails: List<List<Trail>> }
+pub type Tracking {
+  pub readonly compared: Comparison,
+
+  // Where the words of each old clause went, in the order that `Matcher.links` describes.
+  pub readonly links: List<List<Link>>,
+
+  // The new draft's words that some link has paired.
+  pub readonly paired: Taken,
+}
 
 // Each round of the search only gets the words that the surer rounds before it left over.
 pub fn Tracking.new(take compared: Comparison) -> Tracking {
@@ -22,43 +30,44 @@ pub fn Tracking.new(take compared: Comparison) -> Tracking {
   index = SentenceIndex.new(compared)
   var matcher = Matcher.new(compared)
 
-  matcher.settle(compared, propose_for_all(count, from => unchanged_clauses(compared, from)))
+  unchanged = parallel.filled_by(count, from => unchanged_clauses(compared, matcher, from))
+  matcher.settle(compared, unchanged)
 
-  close = propose_for_all(count, from => close_matches(compared, index, from))
+  close = parallel.filled_by(count, from => close_matches(compared, index, matcher, from))
   matcher.settle(compared, close)
 
-  loose = propose_for_all(count, from => rewordings(compared, from, matcher.trails[from]))
+  loose = parallel.filled_by(count, from => rewordings(compared, matcher, from))
   matcher.settle(compared, loose)
 
-  parts = propose_for_all(count, from => moved_phrases(compared, index, from, matcher.trails[from]))
+  parts = parallel.filled_by(count, from => moved_phrases(compared, index, matcher, from))
   matcher.settle(compared, parts)
 
-  Tracking { compared, trails: matcher.trails }
+  Tracking { compared, links: matcher.links, paired: matcher.taken }
 }
 
-fn propose_for_all(clause_count: Size, propose: pure fn(Int) -> List<Proposal>) -> List<Proposal> {
-  var proposals = List<Proposal>(), by_clause = parallel.filled_by(clause_count, propose)
-  for of_clause in take by_clause { proposals.append(of_clause) }
-  proposals
+// Returns the links of each passage of an old clause that has any.
+pub fn Tracking.trails(self, from: Int) -> List<[Link]> {
+  @links[from].chunks_by(link => link.passage)
 }
 
 // A clause that survives word for word keeps its words, whatever other clauses have in common with
 // it. But if there are fewer copies of it than before, some may have been reworded.
-fn unchanged_clauses(compared: Comparison, from: Int) -> List<Proposal> {
+fn unchanged_clauses(compared: Comparison, matcher: Matcher, from: Int) -> List<Proposal> {
   source = compared.old_prose(from)
   copies = compared.new_draft.find_copies(source)
   if copies.size < compared.old_draft.find_copies(source).size { return [] }
 
-  source.sentences.map(sentence => {
-    hits = copies.map(to => Hit { to, score: perfect_score(sentence.length()) })
-    Proposal.new(from, sentence, strict(sentence), hits, _ => 0)
+  source.sentences.filter_map(sentence => {
+    score = u32(perfect_score(sentence.length()))
+    candidates = copies.map(to => Candidate { to: u32(to), score, context: 0 })
+    matcher.propose(compared, from, sentence, strict(sentence), candidates)
   })
 }
 
 // A match that could be anywhere in the new draft needs 60% of a perfect score.
 fn strict(passage: Span) -> Standard {
   min_score = (3 * perfect_score(passage.length())).ceil_div(5)
-  Standard { min_score, must_be_distinctive: true }
+  Standard { min_score: u32(min_score), must_be_distinctive: true }
 }
 
 data Search { sentence: Span, hits: List<Hit>, best: Int? }
@@ -74,8 +83,15 @@ fn Search.credit(self, edit totals: [Int]) {
   }
 }
 
-fn close_matches(compared: Comparison, index: SentenceIndex, from: Int) -> List<Proposal> {
+fn close_matches(
+  compared: Comparison,
+  index: SentenceIndex,
+  matcher: Matcher,
+  from: Int,
+) -> List<Proposal> {
   source = compared.old_prose(from)
+  if source.sentences.all(sentence => matcher.is_settled(from, sentence)) { return [] }
+
   var searches = List<Search>(), totals = List.filled(compared.new_draft.clauses.size, 0)
   for sentence in source.sentences.filter(sentence => not is_short(sentence)) {
     search = Search.new(sentence, compared.hits(from, sentence, strict(sentence).min_score))
@@ -97,11 +113,13 @@ fn close_matches(compared: Comparison, index: SentenceIndex, from: Int) -> List<
   }
 
   relatives = find_relatives(compared, index, from, searches)
-  searches.map(search => {
-    hits = search.hits.filter(hit => relatives.has(hit.to))
-    Proposal.new(from, search.sentence, strict(search.sentence), hits, hit => {
-      totals[hit.to] - (if hit.score == search.best { hit.score } else { 0 })
+  searches.filter_map(search => {
+    candidates = search.hits.filter(hit => relatives.has(hit.to)).map(hit => {
+      rest = totals[hit.to] - (if hit.score == search.best { hit.score } else { 0 })
+      Candidate { to: u32(hit.to), score: u32(hit.score), context: u32(rest) }
     })
+
+    matcher.propose(compared, from, search.sentence, strict(search.sentence), candidates)
   })
 }
 
@@ -129,44 +147,48 @@ fn find_relatives(
 
 // Looks for each lost sentence where the rest of its clause went, and settles for a third of a
 // perfect score.
-fn rewordings(compared: Comparison, from: Int, trails: [Trail]) -> List<Proposal> {
-  carried = words_carried(trails)
-  var proposals = List<Proposal>()
-  for passage in compared.old_prose(from).sentences {
-    if trails.any(trail => trail.passage == passage) { continue }
-    min_score = perfect_score(passage.length()).ceil_div(3)
-    standard = Standard { min_score, must_be_distinctive: false }
-    hits = compared.hits_among(from, passage, min_score, carried.keys())
-    proposals.push(Proposal.new(from, passage, standard, hits, hit => context(carried, hit)))
-  }
+fn rewordings(compared: Comparison, matcher: Matcher, from: Int) -> List<Proposal> {
+  links = matcher.links[from]
+  compared.old_prose(from).sentences.filter_map(passage => {
+    if not matcher.trail(from, passage).is_empty() { return none }
+    perfect = perfect_score(passage.length())
+    standard = Standard { min_score: u32(perfect.ceil_div(3)), must_be_distinctive: false }
+    candidates = destinations(links).map(to => {
+      Candidate { to: u32(to), score: u32(perfect), context: context(links, to) }
+    })
 
-  proposals
+    matcher.propose(compared, from, passage, standard, candidates)
+  })
 }
 
 // Looks everywhere for the parts of sentences that are still lost, as when one was cut in two.
 fn moved_phrases(
   compared: Comparison,
   index: SentenceIndex,
+  matcher: Matcher,
   from: Int,
-  trails: [Trail],
 ) -> List<Proposal> {
-  carried = words_carried(trails)
-  lost_phrases(compared.old_prose(from), index, trails).map(passage => {
-    hits = compared.hits(from, passage, strict(passage).min_score)
-    Proposal.new(from, passage, strict(passage), hits, hit => context(carried, hit))
+  links = matcher.links[from]
+  lost_phrases(compared.old_prose(from), index, links).filter_map(passage => {
+    candidates = compared.prospects(from, passage, strict(passage).min_score).map(prospect => {
+      Candidate { to: prospect.to, score: prospect.bound, context: context(links, prospect.to) }
+    })
+
+    matcher.propose(compared, from, passage, strict(passage), candidates)
   })
 }
 
-fn context(carried: Map<Int, Int>, hit: Hit) -> Int { perfect_score(carried.get(hit.to) else 0) }
+// Returns what the words that went to a new clause are worth.
+fn context(links: [Link], to: Int) -> u32 {
+  u32(perfect_score(links.sum(link => if link.to == to { link.found.pair_count() } else { 0 })))
+}
 
 // Returns the runs of unpaired words, cut at commas and at the ends of sentences. Stock sentences
 // are left out, for the reason that `find_relatives` gives.
-fn lost_phrases(source: Prose, index: SentenceIndex, trails: [Trail]) -> List<Span> {
+fn lost_phrases(source: Prose, index: SentenceIndex, links: [Link]) -> List<Span> {
   var is_paired = List.filled(source.words.size, false), phrases = List<Span>()
-  for trail in trails {
-    for link in trail.links {
-      link.found.each_run(run => is_paired[run.query..run.query + run.length].fill(true))
-    }
+  for link in links {
+    link.found.each_run(run => is_paired[run.query..run.query + run.length].fill(true))
   }
 
   for sentence in source.sentences {
@@ -185,14 +207,12 @@ fn lost_phrases(source: Prose, index: SentenceIndex, trails: [Trail]) -> List<Sp
   phrases
 }
 
-// Counts the words of an old clause that are paired in each new clause.
-pub fn words_carried(trails: [Trail]) -> Map<Int, Int> {
-  var carried = Map<Int, Int>()
-  for trail in trails {
-    for link in trail.links { carried.get_or_insert(link.to, 0) += link.found.pair_count() }
-  }
-
-  carried
+// Returns the new clauses that these links lead to, in order.
+pub fn destinations(links: [Link]) -> List<Int> {
+  var found = links.map(link => Int(link.to))
+  found.sort()
+  found.dedup()
+  found
 }
 
 pub fn is_short(sentence: Span) -> Bool { sentence.length() < min_sentence_words }

@@ -5,95 +5,97 @@ import ./samples {
 }
 
 // Returns the numbers of the new clauses that each old clause's words went to.
-fn destinations(before: [Text], after: [Text]) -> List<List<Int>> {
-  Tracking.new(compare(before, after)).trails.map(trails => {
-    Set.of(trails.flat_map(trail => trail.links.map(link => link.to + 1))).keys().sorted()
-  })
+fn clauses_reached(before: [Text], after: [Text]) -> List<List<Int>> {
+  Tracking.new(compare(before, after)).links.map(links => destinations(links).map(to => to + 1))
+}
+
+fn words_carried(links: [Link], to: Int) -> Int {
+  links.filter(link => link.to == to).sum(link => link.found.pair_count())
 }
 
 test "sentences are followed through moves, splits and merges" {
-  expect destinations([keys, logs, power], [logs, clock, keys]) == [[3], [1], []]
-  expect destinations(["{keys} {logs} {power}"], ["{power} {keys}", logs]) == [[1, 2]]
-  expect destinations(["{keys} {power}", logs], ["{keys} {logs} {power}"]) == [[1], [1]]
+  expect clauses_reached([keys, logs, power], [logs, clock, keys]) == [[3], [1], []]
+  expect clauses_reached(["{keys} {logs} {power}"], ["{power} {keys}", logs]) == [[1, 2]]
+  expect clauses_reached(["{keys} {power}", logs], ["{keys} {logs} {power}"]) == [[1], [1]]
 }
 
 test "repeated wording goes with the rest of its clause, or else to every copy" {
   (first, second) = ("{keys} {reserved}", "{logs} {reserved}")
-  expect destinations([first, second], [second, first]) == [[2], [1]]
-  expect destinations([reserved], [first, clock, second]) == [[1, 3]]
+  expect clauses_reached([first, second], [second, first]) == [[2], [1]]
+  expect clauses_reached([reserved], [first, clock, second]) == [[1, 3]]
 }
 
 test "a deleted clause isn't matched to one that only resembles it" {
   twin = keys.replace("session", "group")
-  expect destinations([keys, twin], [twin]) == [[], [1]]
-  expect destinations(["{keys} {reserved}", "{logs} {reserved}"], ["{logs} {reserved}"])
+  expect clauses_reached([keys, twin], [twin]) == [[], [1]]
+  expect clauses_reached(["{keys} {reserved}", "{logs} {reserved}"], ["{logs} {reserved}"])
     == [[], [1]]
 
   common = ["sleep", "roaming", "relays"].map(topic => "The device shall support {topic}.")
   before = common + ["The device shall support legacy pairing."]
   after = common + ["The device shall support remote wiping."]
-  expect destinations(before, after) == [[1], [2], [3], []]
+  expect clauses_reached(before, after) == [[1], [2], [3], []]
 }
 
 test "a stock sentence doesn't tie a deleted clause to a new one, but can become a clause" {
   before: List<Text> = ["{keys} {clock} {reserved}", "{logs} {reserved}"]
-  expect destinations(before, ["{power} {reserved}", before[1]]) == [[], [2]]
-  expect destinations(before, [reserved, "{keys} {clock}", logs]) == [[1, 2], [1, 3]]
+  expect clauses_reached(before, ["{power} {reserved}", before[1]]) == [[], [2]]
+  expect clauses_reached(before, [reserved, "{keys} {clock}", logs]) == [[1, 2], [1, 3]]
 }
 
 test "clauses that trade a word aren't taken to have traded sentences" {
   weaker = reserved.replace("shall", "may")
   before: List<Text> = ["{keys} {reserved}", "{logs} {weaker}"]
-  expect destinations(before, ["{keys} {weaker}", "{logs} {reserved}"]) == [[1], [2]]
+  expect clauses_reached(before, ["{keys} {weaker}", "{logs} {reserved}"]) == [[1], [2]]
 }
 
 test "when one of two copies is reworded, either could be that one" {
   after: List<Text> = [reserved, reserved.replace("shall", "may")]
-  expect destinations([reserved, reserved], after) == [[1, 2], [1, 2]]
+  expect clauses_reached([reserved, reserved], after) == [[1, 2], [1, 2]]
 }
 
 test "a common title doesn't link clauses, but a unique one does" {
   before: List<Text> = ["General\n{keys}", "General\n{logs}", "Timing\n{power}"]
   after: List<Text> = ["Timing\nTo be decided.", "General\n{keys}", "General\n{clock}"]
-  expect destinations(before, after) == [[2], [], [1]]
-  expect destinations(["Void", "Void"], ["Void", "Void"]) == [[1, 2], [1, 2]]
+  expect clauses_reached(before, after) == [[2], [], [1]]
+  expect clauses_reached(["Void", "Void"], ["Void", "Void"]) == [[1, 2], [1, 2]]
 }
 
 test "a heavily reworded sentence is only recognized beside the rest of its clause" {
   reworded = "Anyone with access can print the audit log as text."
-  expect Tracking.new(compare(["{keys} {logs}"], ["{keys} {reworded}"])).trails[0].size == 2
-  expect destinations(["{keys} {logs}"], [keys, reworded]) == [[1]]
+  expect Tracking.new(compare(["{keys} {logs}"], ["{keys} {reworded}"])).trails(0).size == 2
+  expect clauses_reached(["{keys} {logs}"], [keys, reworded]) == [[1]]
 }
 
 test "both halves of a sentence that was cut in two are followed" {
   joined = "{keys.trim_suffix(".")}, and {logs.lower_ascii()}"
-  expect destinations([joined], [logs, clock, keys]) == [[1, 3]]
-  expect destinations([logs, keys], [joined]) == [[1], [1]]
+  expect clauses_reached([joined], [logs, clock, keys]) == [[1, 3]]
+  expect clauses_reached([logs, keys], [joined]) == [[1], [1]]
 }
 
 test "the order of the clauses never settles a tie" (old_picks: Picks, new_picks: Picks) {
   (before, after) = (repetitive_clauses(old_picks), repetitive_clauses(new_picks))
-  mirrored = destinations(before.reversed(), after.reversed()).reversed()
-  expect destinations(before, after)
+  mirrored = clauses_reached(before.reversed(), after.reversed()).reversed()
+  expect clauses_reached(before, after)
     == mirrored.map(numbers => numbers.map(number => after.size + 1 - number).sorted())
 }
 
 test "in an unchanged draft, every sentence is found whole in its own clause" (picks: Picks) {
   clauses = repetitive_clauses(picks)
   tracked = Tracking.new(compare(clauses, clauses))
-  for from, trails in tracked.trails {
-    expect (words_carried(trails).get(from) else 0) == tracked.compared.old_prose(from).words.size
+  for from, links in tracked.links {
+    expect words_carried(links, from) == tracked.compared.old_prose(from).words.size
   }
 }
 
 test "a sentence isn't matched across two others that happen to spell it" {
   clause = "Senders may wait. Then retry once. Wait then retry once."
-  expect words_carried(Tracking.new(compare([clause], [clause])).trails[0]).get(0) == 10
+  expect words_carried(Tracking.new(compare([clause], [clause])).links[0], 0) == 10
 }
 
 test "a clause that says something twice doesn't take another clause's copy" {
   clauses: List<Text> = ["{reserved} {reserved}", reserved]
-  expect destinations(clauses, clauses) == [[1], [2]]
+  expect clauses_reached(clauses, clauses) == [[1], [2]]
 }
 
 // Each link's old clause, passage, new clause and pairs.
@@ -101,10 +103,9 @@ type Summary = List<(Int, Int, Int, Int, List<(Int, Int)>)>
 
 fn expect_plain_links(compared: Comparison) {
   var fast = Summary(), plain = Summary()
-  for trail in Tracking.new(compared).trails.flatten() {
-    for link in trail.links {
-      pairs = samples.pairs_of(link.found)
-      fast.push((link.from, link.passage.start, link.passage.end, link.to, pairs))
+  for from, links in Tracking.new(compared).links {
+    for link in links {
+      fast.push((from, link.passage.start, link.passage.end, link.to, samples.pairs_of(link.found)))
     }
   }
 

@@ -5,7 +5,7 @@ import ./align { Pair }
 
 pub data Clause { words: List<Int>, sentences: List<Span>, follows_comma: List<Bool> }
 
-pub fn Clause.whole(self) -> Span { Span { start: 0, end: @words.size } }
+pub fn Clause.whole(self) -> Span { Span.new(0, @words.size) }
 pub fn Clause.words_in(self, span: Span) -> [Int] { @words[span.start..span.end] }
 
 pub data Comparison { before: List<Clause>, after: List<Clause> }

@@ -29,11 +29,11 @@ pub data Standard { min_score: Int, must_be_distinctive: Bool }
 pub data Link { from: Int, passage: Span, to: Int, pairs: List<Pair> } where pairs.size > 0
 
 pub fn Link.old_stretch(self) -> Span {
-  Span { start: @pairs[0].query, end: @pairs[@pairs.size - 1].query + 1 }
+  Span.new(@pairs[0].query, @pairs[@pairs.size - 1].query + 1)
 }
 
 pub fn Link.new_stretch(self) -> Span {
-  Span { start: @pairs[0].target, end: @pairs[@pairs.size - 1].target + 1 }
+  Span.new(@pairs[0].target, @pairs[@pairs.size - 1].target + 1)
 }
 
 pub data Trail { passage: Span, links: List<Link> }

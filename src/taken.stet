@@ -1,0 +1,96 @@
+// Remembers which words of a draft have been paired, with a bit for each.
+import ./align { Alignment, Word, hidden_word }
+import ./draft { Draft }
+import ./prose { Span }
+
+// `starts` has the bit at which each clause begins.
+pub type Taken { bits: List<u64>, starts: List<Size> }
+
+pub fn Taken.new(of: Draft) -> Taken {
+  var total: Size = 0, starts = List<Size>()
+  for clause in of.clauses {
+    starts.push(total)
+    total += clause.prose.words.size
+  }
+
+  Taken { bits: List.filled(total.ceil_div(64), u64(0)), starts }
+}
+
+// Passes `visit` each item of `bits` that a span covers, with a mask of the span's part in it.
+inline fn each_mask(clause_start: Size, span: Span, visit: fn(Size, u64)) {
+  var at: Size = clause_start + span.start
+  end = clause_start + span.end
+  while at < end {
+    count = min(end - at, 64 - at % 64)
+    visit(at / 64, (u64.max_value() >> (64 - count)) << (at % 64))
+    at += count
+  }
+}
+
+pub fn Taken.count(self, clause: Int, span: Span) -> Int {
+  var count = 0
+  each_mask(@starts[clause], span, (at, mask) => { count += (@bits[at] & mask).count_ones() })
+  count
+}
+
+pub fn Taken.has(self, clause: Int, position: Int) -> Bool {
+  at = @starts[clause] + position
+  (@bits[at / 64] >> (at % 64)) & 1 == 1
+}
+
+// Whether any of the target's words that an alignment pairs are taken.
+pub fn Taken.blocks(self, clause: Int, found: Alignment) -> Bool {
+  var blocked: u64 = 0
+  found.each_run(run => {
+    each_mask(@starts[clause], run.in_target(), (at, mask) => { blocked |= @bits[at] & mask })
+  })
+
+  blocked != 0
+}
+
+// Returns false if any of the words were taken already.
+pub fn Taken.add(edit self, clause: Int, found: Alignment) -> Bool {
+  var overlap: u64 = 0
+  found.each_run(run => each_mask(@starts[clause], run.in_target(), (at, mask) => {
+    overlap |= @bits[at] & mask
+    @bits[at] |= mask
+  }))
+
+  overlap == 0
+}
+
+pub fn Taken.remove(edit self, clause: Int, found: Alignment) {
+  found.each_run(run => {
+    each_mask(@starts[clause], run.in_target(), (at, mask) => { @bits[at] &= ~mask })
+  })
+}
+
+// Returns the smallest span that has all of the free words of `whole`.
+pub fn Taken.free_part(self, clause: Int, whole: Span) -> Span {
+  var start = Int(whole.end), end = Int(whole.start)
+  clause_start = @starts[clause]
+  each_mask(clause_start, whole, (at, mask) => {
+    free = ~@bits[at] & mask
+    if free != 0 {
+      start = min(start, 64 * at + free.trailing_zeros() - clause_start)
+      end = 64 * at + free.bit_width() - clause_start
+    }
+  })
+
+  Span.new(min(start, end), end)
+}
+
+// Returns a part of a clause's words, with those that are taken replaced by `hidden_word`.
+pub fn Taken.hide(self, clause: Int, words: [Word], part: Span) -> List<Word> {
+  var visible = copy words[part.start..part.end]
+  first = @starts[clause] + part.start
+  each_mask(@starts[clause], part, (at, mask) => {
+    var remaining = @bits[at] & mask
+    while remaining != 0 {
+      visible[64 * at + remaining.trailing_zeros() - first] = hidden_word
+      remaining &= remaining - 1
+    }
+  })
+
+  visible
+}
