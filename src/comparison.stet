@@ -2,31 +2,37 @@
 //
 // Here and in the modules that build on this one, `from` is a clause's position in the old draft,
 // and `to` is a clause's position in the new draft.
+import parallel
 import ./align { Alignment, Word }
 import ./draft { Draft }
 import ./prose { Prose, Span }
+import ./repeats { Repeats }
 import ./sieve { Prospect, Sieve }
 
 pub type Comparison {
   pub readonly old_draft: Draft,
   pub readonly new_draft: Draft,
+  pub readonly repeats: Repeats,
   sieve: Sieve,
   clauses_with_word: Map<Word, Int>,
 }
 
 // A new clause that has words like those that were looked for.
-pub data Hit { to: Int, score: Int }
+pub data Hit { to: u32, score: u32 }
 
 // An alignment with a new clause. Its runs are positions in the two whole clauses.
 pub data Match { to: u32, found: Alignment }
 
 pub fn Comparison.new(take old_draft: Draft, take new_draft: Draft) -> Comparison {
-  sifter = Sieve.new(new_draft.clauses.size, to => new_draft.clauses[to].prose.words)
+  (repeated, sifter) = parallel.both_complete(
+    () => Repeats.new(old_draft, new_draft),
+    () => Sieve.new(new_draft.clauses.size, to => new_draft.clauses[to].prose.words),
+  )
 
   var clauses_with_word = Map<Word, Int>()
   count_clauses(old_draft, edit clauses_with_word)
   count_clauses(new_draft, edit clauses_with_word)
-  Comparison { old_draft, new_draft, sieve: sifter, clauses_with_word }
+  Comparison { old_draft, new_draft, repeats: repeated, sieve: sifter, clauses_with_word }
 }
 
 fn count_clauses(counted: Draft, edit clauses_with_word: Map<Word, Int>) {
@@ -51,7 +57,7 @@ pub fn Comparison.prospects(self, from: Int, passage: Span, min_score: Int) -> L
 pub fn Comparison.hits(self, from: Int, passage: Span, min_score: Int) -> List<Hit> {
   @prospects(from, passage, min_score).filter_map(prospect => {
     score = align.best_score(@old_prose(from).words_in(passage), @new_prose(prospect.to).words)
-    if score >= min_score { Hit { to: prospect.to, score } } else { none }
+    if score >= min_score { Hit { to: prospect.to, score: u32(score) } } else { none }
   })
 }
 

@@ -1,3 +1,4 @@
+import ./matching
 import ./plain { plain_score }
 import ./samples { Picks, compare, repetitive_clauses }
 
@@ -15,9 +16,12 @@ test "ruling out clauses loses no hit" (before: Picks, after: Picks) {
   source = compared.old_prose(0)
   for sentence in source.sentences {
     all_hits = List.filled_by(compared.new_draft.clauses.size, to => {
-      Hit { to, score: plain_score(source.words_in(sentence), compared.new_prose(to).words) }
+      score = plain_score(source.words_in(sentence), compared.new_prose(to).words)
+      Hit { to: u32(to), score: u32(score) }
     })
 
-    expect compared.hits(0, sentence, 4) == all_hits.filter(hit => hit.score >= 4)
+    for min_score in [4, matching.strict(sentence).min_score] {
+      expect compared.hits(0, sentence, min_score) == all_hits.filter(hit => hit.score >= min_score)
+    }
   }
 }

@@ -48,11 +48,6 @@ pub fn Draft.find(self, citation: Str) -> Int? {
   @clauses.find_where(clause => clause.number == number)
 }
 
-// Returns the positions of the clauses that have exactly these words.
-pub fn Draft.find_copies(self, wording: Prose) -> List<Int> {
-  List.filled_by(@clauses.size, at => at).filter(at => @clauses[at].prose.words == wording.words)
-}
-
 pub fn Draft.parent(self, position: Int) -> read Clause? {
   @clauses[..position].last_where(clause => clause.number.contains(@clauses[position].number))
 }

@@ -25,6 +25,12 @@ pub data Candidate { to: u32, score: u32, context: u32 }
 // What a match needs in order to be believed.
 pub data Standard { min_score: u32, must_be_distinctive: Bool }
 
+// A match that could be anywhere in the new draft needs 60% of a perfect score.
+pub fn strict(passage: Span) -> Standard {
+  min_score = (3 * perfect_score(passage.length())).ceil_div(5)
+  Standard { min_score: u32(min_score), must_be_distinctive: true }
+}
+
 // A passage that was found in a new clause. The runs are positions in the two whole clauses, and
 // `sharers` counts the links to the very same stretch.
 pub data Link { passage: Span, to: u32, sharers: u32, found: Alignment }

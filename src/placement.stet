@@ -3,6 +3,7 @@ import ./align { Word }
 import ./comments { Comment }
 import ./comparison { Comparison }
 import ./prose { Prose, Span, Vocabulary }
+import ./repeats
 import ./tracking { Tracking }
 import ./verdict
 
@@ -77,7 +78,7 @@ pub fn tally(tracked: Tracking, from: Int, span: Span) -> List<Int> {
 // clauses. Only the editor knows whether this copy was deleted or folded into one of those.
 fn exact_copies(compared: Comparison, from: Int, span: Span) -> List<Int> {
   sentences = compared.old_prose(from).sentences
-    .filter(sentence => sentence.overlaps(span) and not tracking.is_short(sentence))
+    .filter(sentence => sentence.overlaps(span) and not repeats.is_short(sentence))
   var counts = Map<Int, Int>()
   for sentence in sentences {
     for hit in compared.hits(from, sentence, align.perfect_score(sentence.length())) {

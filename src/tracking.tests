@@ -1,3 +1,4 @@
+import ./draft { Draft }
 import ./model/comparison as plain_comparison
 import ./model/tracking as plain_tracking
 import ./samples {
