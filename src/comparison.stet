@@ -8,13 +8,15 @@ import ./draft { Draft }
 import ./prose { Prose, Span }
 import ./repeats { Repeats }
 import ./sieve { Prospect, Sieve }
+import ./vocabulary { Vocabulary }
 
 pub type Comparison {
   pub readonly old_draft: Draft,
   pub readonly new_draft: Draft,
+  pub readonly vocabulary: Vocabulary,
   pub readonly repeats: Repeats,
   sieve: Sieve,
-  clauses_with_word: Map<Word, Int>,
+  rarities: List<u8>,  // For each word.
 }
 
 // A new clause that has words like those that were looked for.
@@ -23,22 +25,28 @@ pub data Hit { to: u32, score: u32 }
 // An alignment with a new clause. Its runs are positions in the two whole clauses.
 pub data Match { to: u32, found: Alignment }
 
-pub fn Comparison.new(take old_draft: Draft, take new_draft: Draft) -> Comparison {
+// The vocabulary has to have read just these two drafts.
+pub fn Comparison.new(
+  take old_draft: Draft,
+  take new_draft: Draft,
+  take vocabulary: Vocabulary,
+) -> Comparison {
   (repeated, sifter) = parallel.both_complete(
     () => Repeats.new(old_draft, new_draft),
     () => Sieve.new(new_draft.clauses.size, to => new_draft.clauses[to].prose.words),
   )
 
-  var clauses_with_word = Map<Word, Int>()
-  count_clauses(old_draft, edit clauses_with_word)
-  count_clauses(new_draft, edit clauses_with_word)
-  Comparison { old_draft, new_draft, repeats: repeated, sieve: sifter, clauses_with_word }
+  clause_count = old_draft.clauses.size + new_draft.clauses.size
+  rarities = List.filled_by(
+    vocabulary.size(),
+    word => rarity(vocabulary.texts_with(Word(word)), clause_count),
+  )
+  Comparison { old_draft, new_draft, vocabulary, repeats: repeated, sieve: sifter, rarities }
 }
 
-fn count_clauses(counted: Draft, edit clauses_with_word: Map<Word, Int>) {
-  for clause in counted.clauses {
-    for word in Set.of(clause.prose.words) { clauses_with_word.increment(word) }
-  }
+// This is 1 for a word that's in most clauses, and 1 more each time that the share halves.
+fn rarity(clauses_with_word: Int, clause_count: Int) -> u8 {
+  u8((clause_count / clauses_with_word).bit_width())
 }
 
 pub fn Comparison.old_prose(self, from: Int) -> read Prose { @old_draft.clauses[from].prose }
@@ -102,14 +110,8 @@ pub fn Comparison.is_distinctive(self, from: Int, passage: Span, found: Alignmen
   source = @old_prose(from)
   var paired = 0
   found.each_run(run => {
-    paired += source.words_in(run.in_query()).sum(word => @rarity(word))
+    paired += source.words_in(run.in_query()).sum(word => Int(@rarities[word]))
   })
 
-  2 * paired > source.words_in(passage).sum(word => @rarity(word))
-}
-
-// This is 1 for a word that's in most clauses, and 1 more each time that the share halves.
-fn Comparison.rarity(self, word: Word) -> Int {
-  count = @clauses_with_word.get(word) else panic("every word of the drafts was counted")
-  ((@old_draft.clauses.size + @new_draft.clauses.size) / count).bit_width()
+  2 * paired > source.words_in(passage).sum(word => Int(@rarities[word]))
 }

@@ -1,7 +1,9 @@
 // Reads a draft, in plain text or Markdown, as a list of numbered clauses.
 import unicode
 import ./numbering { ClauseNumber }
-import ./prose { Prose, Vocabulary }
+import ./prose { Prose, Source }
+import ./scanning { Scan }
+import ./vocabulary { Vocabulary }
 
 // A clause's prose has its title, but not its number or its subclauses.
 pub data Clause { number: ClauseNumber, prose: Prose }
@@ -31,11 +33,11 @@ pub fn Draft.parse(text: Str, edit vocabulary: Vocabulary) -> Draft {
   headings = find_headings(lines)
   if headings.is_empty() { fail DraftError.no_clauses }
 
-  var clauses = List<Clause>()
+  var clauses = List<Clause>(), scan = Scan.new()
   for at, heading in headings {
     end = headings.get(at + 1)?.line else lines.size
     body = lines[heading.line + 1..end].join("\n")
-    wording = Prose.new("{heading.rest}\n{body}", edit vocabulary)
+    wording = Prose.new(Source.of("{heading.rest}\n{body}"), edit vocabulary, edit scan)
     clauses.push(Clause { number: heading.number, prose: wording })
   }
 

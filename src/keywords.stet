@@ -3,7 +3,7 @@ import ./align { Word }
 import ./comparison { Comparison }
 import ./draft { Draft }
 import ./matching { Link }
-import ./prose { Span, Vocabulary }
+import ./prose { Span }
 import ./tracking { Tracking }
 
 // The verbal forms of the ISO/IEC Directives and RFC 2119, and the words that negate them.
@@ -20,8 +20,9 @@ pub data Place { clause: Int, span: Span }
 
 pub type Warning = changed(before: Place, after: Place) | removed(Place) | added(Place)
 
-pub fn Keywords.new(edit vocabulary: Vocabulary) -> Keywords {
-  Keywords { names: Map.of(spellings, spelling => (vocabulary.word(spelling), spelling)) }
+pub fn Keywords.new(compared: Comparison) -> Keywords {
+  used = spellings.filter_map(spelling => (try compared.vocabulary.find(spelling), spelling))
+  Keywords { names: Map.of_pairs(used) }
 }
 
 // Returns a warning for every keyword that has no counterpart in the other draft. Changed sentences

@@ -1,9 +1,8 @@
-import ./samples { Picks, clock, compare_with, keys, logs, power, repetitive_clauses, reserved }
+import ./samples { Picks, clock, compare, keys, logs, power, repetitive_clauses, reserved }
 
 fn headlines(before: [Text], after: [Text]) -> List<Text> {
-  var vocabulary = Vocabulary.new()
-  tracked = Tracking.new(compare_with(before, after, edit vocabulary))
-  watched = Keywords.new(edit vocabulary)
+  tracked = Tracking.new(compare(before, after))
+  watched = Keywords.new(tracked.compared)
   report = watched.report(tracked.compared, watched.warnings(tracked))
   report.lines().filter(line => line.size > 0 and line[0] != ' ').map(line => "{line}")
 }

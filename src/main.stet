@@ -11,9 +11,9 @@ import ./draft { Draft }
 import ./interview
 import ./keywords { Keywords }
 import ./placement { Placement }
-import ./prose { Vocabulary }
 import ./remarks
 import ./tracking { Tracking }
+import ./vocabulary { Vocabulary }
 
 const exit_choices_needed = 1
 const exit_bad_input = 2
@@ -58,8 +58,8 @@ fn run(options: Options) -> u8 {
   new_draft = load(options.new_draft, text => Draft.parse(text, edit vocabulary))
   sheet = load(options.sheet, text => Sheet.parse(text))
 
-  tracked = Tracking.new(Comparison.new(old_draft, new_draft))
-  found = sheet.comments.map(comment => placement.place(tracked, comment, edit vocabulary))
+  tracked = Tracking.new(Comparison.new(old_draft, new_draft, vocabulary))
+  found = sheet.comments.map(comment => placement.place(tracked, comment))
   var questions = choices.find_questions(sheet.comments, found)
   if options.answers is some(file) {
     load(file, text => choices.read_answers(text, tracked.compared.new_draft, edit questions))
@@ -73,7 +73,7 @@ fn run(options: Options) -> u8 {
     choices.resolve(sheet.comments[at].id, found[at], questions)
   })
 
-  watched = Keywords.new(edit vocabulary)
+  watched = Keywords.new(tracked.compared)
   warnings = watched.warnings(tracked)
   lists = sheet.to_csv(placements.map(placed => remarks.fate(tracked, warnings, placed)))
   save(options.out.path(), [

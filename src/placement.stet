@@ -2,7 +2,7 @@
 import ./align { Word }
 import ./comments { Comment }
 import ./comparison { Comparison }
-import ./prose { Prose, Span, Vocabulary }
+import ./prose { Prose, Span }
 import ./repeats
 import ./tracking { Tracking }
 import ./verdict
@@ -25,13 +25,13 @@ pub type Placement =
   | sure(anchor: Anchor, to: Int)
   | undecided(anchor: Anchor, candidates: List<Int>)
 
-pub fn place(tracked: Tracking, comment: Comment, edit vocabulary: Vocabulary) -> Placement {
+pub fn place(tracked: Tracking, comment: Comment) -> Placement {
   compared = tracked.compared
   from = compared.old_draft.find(comment.clause) else return :orphaned(:unknown_clause)
   source = compared.old_prose(from)
   if source.words.is_empty() { return :orphaned(:empty_clause) }
 
-  anchor = Anchor.new(from, source, Prose.new(comment.quote, edit vocabulary).words)
+  anchor = Anchor.new(from, source, compared.vocabulary.look_up(comment.quote))
   tallies = anchor.spans.map(span => tally(tracked, from, span))
   match verdict.decide(tallies, compared.new_draft.clauses.size) {
     :sure(to) => :sure(anchor, to)

@@ -1,11 +1,10 @@
 import random
-import ./samples { clock, compare_with, keys, logs, power, reserved }
+import ./samples { clock, compare, keys, logs, power, reserved }
 
 // Places a comment, and returns its new clause, its candidates or the reason that it's orphaned.
 fn outcome(before: [Text], after: [Text], quote: Str = "", clause: Str = "1") -> Text {
-  var vocabulary = Vocabulary.new()
-  tracked = Tracking.new(compare_with(before, after, edit vocabulary))
-  match place(tracked, Comment { id: "A", clause, quote, cells: [] }, edit vocabulary) {
+  tracked = Tracking.new(compare(before, after))
+  match place(tracked, Comment { id: "A", clause, quote, cells: [] }) {
     :orphaned(reason) => reason.name
     :sure(_, to) => "{to + 1}"
     :undecided(_, candidates) => "ask {candidates.map(to => to + 1)}"

@@ -1,6 +1,8 @@
 // Cuts text into the words that are aligned, and groups those into sentences.
 import unicode
 import ./align { Word }
+import ./scanning { Scan, char_around, cut }
+import ./vocabulary { Vocabulary }
 
 // Text without punctuation, such as a long table, is cut into sentences of this many words, so that
 // its parts can be followed separately and their alignment tables stay small.
@@ -14,37 +16,34 @@ pub fn Span.length(self) -> Int { Int(@end) - @start }
 pub fn Span.has(self, position: Int) -> Bool { @start <= position < @end }
 pub fn Span.overlaps(self, other: Span) -> Bool { @start < other.end and other.start < @end }
 
-// Numbers the words of every text that's to be compared.
-pub type Vocabulary { numbers: Map<Text, Word> }
+// A part of a file that many clauses share, from one byte up to another.
+pub data Source { file: Frozen<Text>, start: Size, end: Size }
 
-pub fn Vocabulary.new() -> Vocabulary { Vocabulary { numbers: Map() } }
-
-// Ignores differences of case and typesetting, such as ligatures and curly apostrophes.
-pub fn Vocabulary.word(edit self, spelling: Str) -> Word {
-  key = if spelling.is_ascii() {
-    spelling.lower_ascii()
-  } else {
-    unicode.fold_full(unicode.nfkc(spelling)).replace("’", "'").replace("\u{ad}", "")
-  }
-
-  next = Word(@numbers.size)
-  @numbers.get_or_insert(key, next)
+pub fn Source.of(take text: Text) -> Source {
+  end = text.size
+  Source { file: Frozen.of(text), start: 0, end }
 }
 
-data ByteSpan { start: Int, end: Int }
+fn Source.text(self) -> Str { cut(@file.value, @start, @end) }
 
+// Where each word is in the text isn't kept, since it's seldom needed and quick to find again.
 pub type Prose {
-  pub readonly words: List<Word> = [],
-  pub readonly sentences: List<Span> = [],  // These cover all of the words, in order.
-  text: Text,
-  byte_spans: List<ByteSpan> = [],  // Where each word is in the text.
+  pub readonly words: List<Word>,
+  pub readonly sentences: List<Span>,  // These cover all of the words, in order.
+  source: Source,
 }
 
-pub fn Prose.new(text: Str, edit vocabulary: Vocabulary) -> Prose {
-  var prose = Prose { text, byte_spans: find_words(text) }
-  prose.words = prose.byte_spans.map(span => vocabulary.word(cut(text, span.start, span.end)))
-  prose.sentences = prose.find_sentences()
-  prose
+// `scan` is scratch space.
+pub fn Prose.new(take source: Source, edit vocabulary: Vocabulary, edit scan: Scan) -> Prose {
+  text = source.text()
+  scan.read(text)
+  (words, sentences) = (vocabulary.read(text, scan), find_sentences(text, scan))
+  Prose { words, sentences, source }
+}
+
+// Changes to the numbers of another vocabulary.
+pub fn Prose.renumber(edit self, numbers: [Word]) {
+  for edit word in @words { word = numbers[word] }
 }
 
 pub fn Prose.whole(self) -> Span { Span.new(0, @words.size) }
@@ -54,8 +53,25 @@ pub fn Prose.words_in(self, span: Span) -> [Word] { @words[span.start..span.end]
 pub fn Prose.excerpt(self, span: Span) -> Text {
   require span.length() > 0
 
-  written = cut(@text, @byte_spans[span.start].start, @byte_spans[span.end - 1].end)
-  unicode.words(written).join(" ")
+  text = @source.text()
+  scan = Scan.of(text)
+  on_one_line(cut(text, scan.start(span.start), scan.end(span.end - 1)))
+}
+
+// Leaves one space between words, and none at the ends.
+fn on_one_line(text: Str) -> Text {
+  if not text.is_ascii() { return unicode.words(text).join(" ") }
+
+  var line = List.filled(text.size, u8(0)), size: Size = 0, follows_space = true
+  for byte in text.bytes {
+    is_space = (byte == ' ') | (byte -% '\t' <= '\r' - '\t')
+    line[size] = if is_space { ' ' } else { byte }
+    size += Int(not (is_space & follows_space))
+    follows_space = is_space
+  }
+
+  line.truncate(if follows_space { max(size - 1, 0) } else { size })
+  line.into_text() else panic("it's ASCII")
 }
 
 // Widens a span to whole sentences.
@@ -65,81 +81,67 @@ pub fn Prose.sentences_around(self, span: Span) -> Span {
   Span { start: @sentences[first].start, end: @sentences[last].end }
 }
 
-pub fn Prose.has_comma_before(self, at: Int) -> Bool { at > 0 and @gap_before(at).has(',') }
+// Returns, for each word, whether there's a comma between it and the one before.
+pub fn Prose.follows_comma(self) -> List<Bool> {
+  text = @source.text()
+  scan = Scan.of(text)
+  var follows = List.filled(scan.word_count, false)
+  for comma in text.bytes.find_all_bytes(",") {
+    next = scan.all_edges().partition_point(edge => edge <= comma) / 2
+    if 0 < next < follows.size { follows[next] = true }
+  }
+
+  follows
+}
 
 // Unlike an alignment, this notices case, punctuation and symbols. It only ignores spacing.
 pub fn Prose.reads_the_same(self, other: Prose) -> Bool {
-  @words == other.words and unicode.words(@text) == unicode.words(other.text)
+  if @words != other.words { return false }
+  (text, other_text) = (@source.text(), other.source.text())
+  text == other_text or on_one_line(text) == on_one_line(other_text)
 }
 
-fn Prose.find_sentences(self) -> List<Span> {
-  var sentences = List<Span>(), start = 0
-  for end in 1..=@words.size {
-    if end == @words.size or end - start == max_sentence_words or @starts_sentence(end) {
-      sentences.push(Span.new(start, end))
-      start = end
+fn find_sentences(text: Str, scan: Scan) -> List<Span> {
+  var sentences = List<Span>(), start: Size = 0
+  sentences.reserve_exact(min(scan.after_marks.size + 1, 8))
+  first_line_end = text.bytes.find_or_end('\n')
+  for at in 0..=scan.after_marks.size {
+    end = scan.after_marks.get(at) else scan.word_count
+    if end < scan.word_count
+        and not starts_sentence(text, scan.end(end - 1), scan.start(end), first_line_end) {
+      continue
+    }
+
+    while start < end {
+      sentences.push(Span.new(start, min(start + max_sentence_words, end)))
+      start = min(start + max_sentence_words, end)
     }
   }
 
   sentences
 }
 
-// A title, an item of a list and a part that follows a semicolon all count as sentences.
-fn Prose.starts_sentence(self, at: Int) -> Bool {
-  gap = @gap_before(at)
-  if gap == " " or not gap.chars.any(char => char.is_space()) { return false }
+// Decides about the word that follows the gap from `start` to `end`. A title, an item of a list and
+// a part that follows a semicolon all count as sentences.
+fn starts_sentence(text: Str, start: Int, end: Int, first_line_end: Int) -> Bool {
+  var has_space = false, has_line_break = false, has_stop = false, starts_part = false
+  for char in cut(text, start, end).chars {
+    has_space = has_space or char.is_space()
+    starts_part =
+      starts_part or char is ';' | ':' or (has_line_break and char is '\n' | '-' | '*' | '•' | '|')
+    has_line_break = has_line_break or char == '\n'
+    has_stop = has_stop or char is '.' | '?' | '!'
+  }
 
-  (_, next_line) = gap.cut('\n')
-  starts_block =
-    next_line is some(margin) and margin.chars.any(char => char is '\n' | '-' | '*' | '•' | '|')
-  if starts_block or gap.has(';') or gap.has(':') { return true }
-
-  start = @byte_spans[at].start
-  if starts_in_lower_case(cut(@text, start, @byte_spans[at].end)) { return false }
-
-  ends_title = next_line is not none and not @text.bytes[..@byte_spans[at - 1].end].has('\n')
-  ends_title or gap.has('.') or gap.has('?') or gap.has('!')
+  ends_title = has_line_break and start <= first_line_end
+  has_space
+    and (starts_part or ((ends_title or has_stop) and not is_lower(char_around(text, end).1)))
 }
 
-fn Prose.gap_before(self, at: Int) -> Str {
-  cut(@text, @byte_spans[at - 1].end, @byte_spans[at].start)
+fn is_lower(char: Char) -> Bool {
+  if Int(char) < 0x80 { char is 'a'..='z' } else { unicode.is_lower(char) }
 }
 
 pub fn starts_in_lower_case(text: Str) -> Bool {
-  text.chars.first() is some(char) and unicode.is_lower(char)
-}
-
-fn cut(text: Str, start: Int, end: Int) -> Str {
-  text.slice(start, end) else panic("words start and end between characters")
-}
-
-// Returns the bytes of each word.
-fn find_words(text: Str) -> List<ByteSpan> {
-  var spans = List<ByteSpan>()
-  for (start, char) in unicode.char_indices(text) {
-    if not is_word_char(char) { continue }
-    end = start + char.utf8_size()
-    if spans.last() is some(last) and continues_word(text, last.end, start) {
-      spans[spans.size - 1].end = end
-    } else {
-      spans.push(ByteSpan { start, end })
-    }
-  }
-
-  spans
-}
-
-// "4.2.1" and "shan't" are single words, and so is one that has a soft hyphen.
-fn continues_word(text: Str, last_end: Int, start: Int) -> Bool {
-  match cut(text, last_end, start) {
-    "" | "'" | "’" | "\u{ad}" => true
-    "." => text[start].is_digit()
-    else => false
-  }
-}
-
-fn is_word_char(char: Char) -> Bool {
-  unicode.is_letter(char)
-    or unicode.category(char) is :decimal_number | :letter_number | :other_number | :nonspacing_mark
-      | :spacing_mark
+  text.chars.first() is some(char) and is_lower(char)
 }

@@ -1,6 +1,9 @@
+import random
+import ./model/prose as plain
+
 fn parse(text: Str) -> Prose {
-  var vocabulary = Vocabulary.new()
-  Prose.new(text, edit vocabulary)
+  var vocabulary = Vocabulary.new(), scan = Scan.new()
+  Prose.new(Source.of(text), edit vocabulary, edit scan)
 }
 
 fn sentences_of(text: Str) -> List<Text> {
@@ -32,9 +35,44 @@ test "the sentences of any text cover each word once" (parts: List<Text>) {
   var covered = 0
   for sentence in prose.sentences {
     expect sentence.start == covered and prose.excerpt(sentence).size > 0
-    expect prose.sentences_around(Span { start: sentence.end - 1, end: sentence.end }) == sentence
+    expect prose.sentences_around(Span.new(sentence.end - 1, sentence.end)) == sentence
     covered = sentence.end
   }
 
   expect covered == prose.words.size
+}
+
+fn expect_plain_prose(text: Str) {
+  var plain_vocabulary = plain.Vocabulary.new()
+  (fast, model) = (parse(text), plain.Prose.new(text, edit plain_vocabulary))
+  expect fast.words == model.words and fast.sentences == model.sentences
+  expect fast.follows_comma() == List.filled_by(model.words.size, at => model.has_comma_before(at))
+  for sentence in model.sentences.first_items(5) {
+    expect fast.excerpt(sentence) == model.excerpt(sentence)
+  }
+
+  for other in [text.replace(" ", "\n\u{b}") + " ", text.replace(", ", ",")] {
+    var other_vocabulary = plain.Vocabulary.new()
+    expect fast.reads_the_same(parse(other))
+      == model.reads_the_same(plain.Prose.new(other, edit other_vocabulary))
+  }
+}
+
+test "any text is read as the plain version reads it" (text: Text) { expect_plain_prose(text) }
+
+test "awkward text is read as the plain version reads it" (seed: u32) {
+  pieces = (
+    " ~ ~ ~. ~.~a~Z~7~word~Sixteen16Letters~'~,~;~:~?~!~\n~\r\n~-~*~|~\t~\u{1c}~@~`~[~/~"
+      + "é~É~e\u{301}~ﬁ~½~’~\u{ad}~\u{a0}~•~—~𝐀"
+  ).split('~').map(piece => "{piece}")
+
+  var rng = random.new(seed)
+  (count, variety) = (rng.below(300), [10, 27, pieces.size][seed % 3])
+  expect_plain_prose(List.filled_by(count, _ => pieces[rng.below(variety)]).join(""))
+}
+
+test "words that meet the end of a block are read as the plain version reads them" {
+  expect_plain_prose(
+    "a ".repeat(32).first_bytes(each(58..65)) + each("", "b", "4.2", "it’s", "é.", ". B")
+  )
 }

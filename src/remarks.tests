@@ -1,15 +1,13 @@
 import ./comments { Comment }
 import ./keywords { Keywords }
-import ./prose { Vocabulary }
-import ./samples { clock, compare_with, keys, logs, power }
+import ./samples { clock, compare, keys, logs, power }
 
 // Returns what becomes of a comment on a draft's only clause.
 fn carry(before: Str, after: [Text], quote: Str = "") -> Fate {
-  var vocabulary = Vocabulary.new()
-  tracked = Tracking.new(compare_with([before], after, edit vocabulary))
+  tracked = Tracking.new(compare([before], after))
   comment = Comment { id: "A", clause: "1", quote, cells: [] }
-  placed = placement.place(tracked, comment, edit vocabulary)
-  fate(tracked, Keywords.new(edit vocabulary).warnings(tracked), placed)
+  placed = placement.place(tracked, comment)
+  fate(tracked, Keywords.new(tracked.compared).warnings(tracked), placed)
 }
 
 test "a note mentions only changes to the comment's own words" {

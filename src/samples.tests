@@ -3,7 +3,7 @@ import random
 import ./align { Alignment }
 import ./comparison { Comparison }
 import ./draft { Draft }
-import ./prose { Vocabulary }
+import ./vocabulary { Vocabulary }
 
 pub const keys = "Each station shall replace its session key once every hour."
 pub const logs = "An operator may export the audit log as signed text."
@@ -16,14 +16,15 @@ pub fn draft_text(clauses: [Text]) -> Text {
   List.filled_by(clauses.size, at => "# {at + 1} {clauses[at]}\n").join("\n")
 }
 
-pub fn compare_with(before: [Text], after: [Text], edit vocabulary: Vocabulary) -> Comparison {
-  old_draft = Draft.parse(draft_text(before), edit vocabulary)
-  Comparison.new(old_draft, Draft.parse(draft_text(after), edit vocabulary))
+pub fn compare_texts(before: Str, after: Str) -> Comparison {
+  var vocabulary = Vocabulary.new()
+  old_draft = Draft.parse(before, edit vocabulary)
+  new_draft = Draft.parse(after, edit vocabulary)
+  Comparison.new(old_draft, new_draft, vocabulary)
 }
 
 pub fn compare(before: [Text], after: [Text]) -> Comparison {
-  var vocabulary = Vocabulary.new()
-  compare_with(before, after, edit vocabulary)
+  compare_texts(draft_text(before), draft_text(after))
 }
 
 // The work is quadratic, so generated drafts stay small. test/full_size.py has the large ones.

@@ -108,7 +108,7 @@ fn find_contexts(links: [Link]) -> Map<u32, u32> {
 // are left out, since they would turn up in a brand new clause too.
 fn lost_phrases(compared: Comparison, matcher: Matcher, from: Int) -> List<Span> {
   source = compared.old_prose(from)
-  var phrases = List<Span>()
+  var phrases = List<Span>(), follows_comma = List<Bool>()
   for at, sentence in source.sentences {
     trail = matcher.trail(from, sentence)
     most_unpaired = sentence.length() - (trail.first()?.found.pair_count() else 0)
@@ -117,6 +117,7 @@ fn lost_phrases(compared: Comparison, matcher: Matcher, from: Int) -> List<Span>
       continue
     }
 
+    if follows_comma.is_empty() { follows_comma = source.follows_comma() }
     var is_paired = List.filled(sentence.length(), false), start = sentence.start
     for link in trail {
       link.found.each_run(run => is_paired[run.query - sentence.start..][..run.length].fill(true))
@@ -125,9 +126,7 @@ fn lost_phrases(compared: Comparison, matcher: Matcher, from: Int) -> List<Span>
     for end in sentence.start + 1..=sentence.end {
       if is_paired[start - sentence.start] {
         start = end
-      } else if end == sentence.end
-          or is_paired[end - sentence.start]
-          or source.has_comma_before(end) {
+      } else if end == sentence.end or is_paired[end - sentence.start] or follows_comma[end] {
         if end - start >= min_phrase_words { phrases.push(Span { start, end }) }
         start = end
       }

@@ -1,4 +1,3 @@
-import ./draft { Draft }
 import ./model/comparison as plain_comparison
 import ./model/tracking as plain_tracking
 import ./samples {
@@ -130,15 +129,9 @@ test "the links are the plain version's, in repetitive drafts" (before: Picks, a
   expect_plain_links(compare(repetitive_clauses(before), repetitive_clauses(after)))
 }
 
-const examples = embed "../example/"
+const first_example: [u8] = embed "../example/draft-1.txt"
+const second_example: [u8] = embed "../example/draft-2.txt"
 
 test "the links are the plain version's, in the example" {
-  var vocabulary = prose.Vocabulary.new(), drafts = List<Draft>()
-  for (name, bytes) in examples {
-    if name.starts_with("draft") {
-      drafts.push(Draft.parse(bytes.utf8_lossy(), edit vocabulary))
-    }
-  }
-
-  expect_plain_links(Comparison.new(drafts[0], drafts[1]))
+  expect_plain_links(samples.compare_texts(first_example.utf8_lossy(), second_example.utf8_lossy()))
 }

@@ -20,7 +20,7 @@ fn clauses_of(parsed: Draft) -> List<Clause> {
   parsed.clauses.map(clause => Clause {
     words: clause.prose.words.map(word => Int(word)),
     sentences: clause.prose.sentences,
-    follows_comma: List.filled_by(clause.prose.words.size, at => clause.prose.has_comma_before(at)),
+    follows_comma: clause.prose.follows_comma(),
   })
 }
 
