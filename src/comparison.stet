@@ -5,6 +5,7 @@
 import parallel
 import ./align { Alignment, Word }
 import ./draft { Draft }
+import ./outline { Outline }
 import ./prose { Prose, Span }
 import ./repeats { Repeats }
 import ./sieve { Prospect, Sieve }
@@ -25,12 +26,9 @@ pub data Hit { to: u32, score: u32 }
 // An alignment with a new clause. Its runs are positions in the two whole clauses.
 pub data Match { to: u32, found: Alignment }
 
-// The vocabulary has to have read just these two drafts.
-pub fn Comparison.new(
-  take old_draft: Draft,
-  take new_draft: Draft,
-  take vocabulary: Vocabulary,
-) -> Comparison {
+// `core_count` only affects the speed.
+pub fn Comparison.new(take before: Outline, take after: Outline, core_count: Size) -> Comparison {
+  (old_draft, new_draft, vocabulary) = draft.read_both(before, after, max(core_count / 2, 1))
   (repeated, sifter) = parallel.both_complete(
     () => Repeats.new(old_draft, new_draft),
     () => Sieve.new(new_draft.clauses.size, to => new_draft.clauses[to].prose.words),

@@ -1,23 +1,25 @@
-fn parse(text: Str) -> Draft {
-  var vocabulary = Vocabulary.new()
-  Draft.parse(text, edit vocabulary)
-}
+import random
+import ./model/draft as plain_draft
+import ./model/prose as plain_prose
+import ./outline { OutlineError }
+
+fn parse(text: Str) -> Draft { read_both(Outline.parse(text), Outline.parse("1"), 2).0 }
 
 // Lists each clause's number, and how many words it has.
-fn outline(text: Str) -> Text {
+fn summary(text: Str) -> Text {
   parse(text).clauses.map(clause => "{clause.number}:{clause.prose.words.size}").join(" ")
 }
 
 test "a clause runs from its number to the next one" {
-  expect outline("Title\n\n1 Scope\nAll of it.\n\n2.  Terms\n2.1 access point\n") == "1:4 2:1 2.1:2"
-  expect outline("\u{feff}1\tOne\r\n\r\n\u{c}7.3\r\n") == "1:1 7.3:0"
-  expect outline("1 One\n\nA device\n\nAnnex A (normative)\nA.1 Tests") == "1:3 A:1 A.1:1"
-  expect outline("# Title\n## 1 One\n\n1. Open\n2. Shut\n\n1.1 Next\n## Annex B: Tests")
+  expect summary("Title\n\n1 Scope\nAll of it.\n\n2.  Terms\n2.1 access point\n") == "1:4 2:1 2.1:2"
+  expect summary("\u{feff}1\tOne\r\n\r\n\u{c}7.3\r\n") == "1:1 7.3:0"
+  expect summary("1 One\n\nA device\n\nAnnex A (normative)\nA.1 Tests") == "1:3 A:1 A.1:1"
+  expect summary("# Title\n## 1 One\n\n1. Open\n2. Shut\n\n1.1 Next\n## Annex B: Tests")
     == "1:5 1.1:1 B:1"
 }
 
 test "a number in the text doesn't start a clause" {
-  expect outline("1 Bands\nUse the\n2.4 GHz band.\n\n10 ms is enough.\n\n  3 Indented") == "1:12"
+  expect summary("1 Bands\nUse the\n2.4 GHz band.\n\n10 ms is enough.\n\n  3 Indented") == "1:12"
 }
 
 test "a draft with no clauses, or with numbers that don't rise, is refused" {
@@ -35,4 +37,66 @@ test "any text is either read or refused" (lines: List<(u8, Text)>) {
   text = lines.map(((start, rest)) => starts[Int(start) % starts.size] + rest).join("\n")
   found = parse(text) catch _ { return }
   for at in 0..found.clauses.size { expect found.find(found.number(at)) == at }
+}
+
+fn expect_plain_drafts(text: Str, parts: Size) {
+  model = plain_draft.clauses(text) catch refusal {
+    _ = Outline.parse(text) catch e {
+      expect refusal == match e {
+        :no_clauses => plain_draft.Refusal.no_clauses
+        :out_of_order(first, second) => plain_draft.Refusal.out_of_order(first.line, second.line)
+      }
+
+      return
+    }
+
+    panic("only the plain version refused it")
+  }
+
+  (first, second, vocabulary) = read_both(Outline.parse(text), Outline.parse(text), parts)
+  var plain_vocabulary = plain_prose.Vocabulary.new(), clauses_with = Map<Word, Int>()
+  expect first.clauses.size == model.size
+  for at, (number, written) in model {
+    expected = plain_prose.Prose.new(written, edit plain_vocabulary)
+    for word in Set.of(expected.words) { clauses_with.increment(word) }
+    for clause in [first.clauses[at], second.clauses[at]] {
+      found = clause.prose
+      expect clause.number == number
+        and found.words == expected.words
+        and found.sentences == expected.sentences
+      expect found.words.is_empty()
+        or found.excerpt(found.whole()) == expected.excerpt(found.whole())
+    }
+  }
+
+  for word, count in clauses_with { expect vocabulary.texts_with(word) == 2 * count }
+}
+
+fn pick(edit rng: random.Rng, choices: Str) -> Text {
+  all = choices.split('~').list()
+  all[rng.below(all.size)]
+}
+
+test "a draft is read as the plain version reads it, in any number of parts" (seed: u32) {
+  var rng = random.new(seed)
+  var text = pick(edit rng, "~\u{feff}~\u{feff}\u{feff}")
+  for n in 0..rng.below(12) {
+    text.add(pick(edit rng, if seed % 2 == 0 { "~~~ ~\u{c}" } else { "~#~## " }))
+    text.add(
+      pick(
+        edit rng,
+        if n < 9 { "{n}~{n}.1~{n}.2a:~{n}.~5~A~~An" } else { "Annex B~APPENDIX C:~D.{n}" },
+      )
+    )
+    text.add(pick(edit rng, "~ Keys~ ms~\tSo é.~\u{a0}C#~ w{n} ##~ ##~ # "))
+    text.add(pick(edit rng, "\n~\r\n~\n\n~\n More\n~\r"))
+  }
+
+  expect_plain_drafts(text, 1 + rng.below(4))
+}
+
+test "a heading is found once, wherever a piece of the file ends" {
+  gap = " ".repeat((1 << 17) - each(4..8))
+  expect Outline.parse("1 A\n{gap}\n2 B\n3 C").into_clauses().map(clause => "{clause.number}")
+    == ["1", "2", "3"]
 }

@@ -1,5 +1,6 @@
 // The command: reads the files, and saves the results. No other module reads or writes files.
 import cli
+import cores
 import file_trees
 import io
 import system
@@ -7,13 +8,12 @@ import ./choices
 import ./clause_table
 import ./comments { Sheet }
 import ./comparison { Comparison }
-import ./draft { Draft }
 import ./interview
 import ./keywords { Keywords }
+import ./outline { Outline }
 import ./placement { Placement }
 import ./remarks
 import ./tracking { Tracking }
-import ./vocabulary { Vocabulary }
 
 const exit_choices_needed = 1
 const exit_bad_input = 2
@@ -53,12 +53,11 @@ fn main() -> u8 {
 
 fn run(options: Options) -> u8 {
   check_is_free(options.out.path())
-  var vocabulary = Vocabulary.new()
-  old_draft = load(options.old_draft, text => Draft.parse(text, edit vocabulary))
-  new_draft = load(options.new_draft, text => Draft.parse(text, edit vocabulary))
+  old_draft = load(options.old_draft, (take text) => Outline.parse(text))
+  new_draft = load(options.new_draft, (take text) => Outline.parse(text))
   sheet = load(options.sheet, text => Sheet.parse(text))
 
-  tracked = Tracking.new(Comparison.new(old_draft, new_draft, vocabulary))
+  tracked = Tracking.new(Comparison.new(old_draft, new_draft, cores.count()))
   found = sheet.comments.map(comment => placement.place(tracked, comment))
   var questions = choices.find_questions(sheet.comments, found)
   if options.answers is some(file) {
@@ -102,7 +101,7 @@ fn print_summary(placements: [Placement], warning_count: Int, folder: Path) {
   }
 }
 
-fn load<T: Owned, E: Shown>(file: cli.File, parse: fn(Str) -> T fails E) -> T {
+fn load<T: Owned, E: Shown>(file: cli.File, parse: fn(take Text) -> T fails E) -> T {
   text = io.read_text(file.path()) catch e { fail Failure.bad_input(e.unquoted()) }
   parse(text) catch e { fail Failure.bad_input("{file.path()}: {e}") }
 }

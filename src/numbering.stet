@@ -2,34 +2,44 @@
 import unicode
 
 // The letter marks a clause that was inserted later, so that 4.2a comes between 4.2 and 4.3.
-data Level { count: u64, letter: Text }
+data Level { count: u64, letter: u8 }
 
-// Numbers are ordered as a draft's clauses are. `annex` is empty in the main text.
-pub type ClauseNumber { annex: Text, levels: List<Level> }
+const no_letter = 0
+
+// Numbers are ordered as a draft's clauses are. `annex` is `no_letter` in the main text.
+pub type ClauseNumber { annex: u8, levels: List<Level> }
 
 Level is Ordered
 pub ClauseNumber is Ordered
 
 pub ClauseNumber is Shown {
   fn text(self) -> Text {
-    var parts = @levels.map(level => "{level.count}{level.letter}")
-    if not @annex.is_empty() { parts.insert(0, @annex) }
-    parts.join(".")
+    var written = Text()
+    if @annex != no_letter { written.push_char(Char(@annex)) }
+    for level in @levels {
+      if not written.is_empty() { written.push('.') }
+      written.add("{level.count}")
+      if level.letter != no_letter { written.push_char(Char(level.letter)) }
+    }
+
+    written
   }
 }
 
 // Reads just a number, which may end with a full stop.
 pub fn ClauseNumber.parse(text: Str) -> ClauseNumber? {
-  var number = ClauseNumber { annex: "", levels: [] }
-  for at, part in text.trim_suffix(".").split('.').list() {
-    last = try part.bytes.last()
+  var number = ClauseNumber { annex: no_letter, levels: [] }, at = -1
+  for part in text.trim_suffix(".").bytes.split('.') {
+    at += 1
+    last = try part.last()
     if at == 0 and part.size == 1 and last is 'A'..='Z' {
-      number.annex = part
+      number.annex = last
       continue
     }
 
-    letter = if at > 0 and last is 'a'..='z' { part.last_bytes(1) } else { "" }
-    number.levels.push(Level { count: try part.trim_suffix(letter).to_u64(), letter })
+    letter: u8 = if at > 0 and last is 'a'..='z' { last } else { no_letter }
+    digits = part[..part.size - Int(letter != no_letter)]
+    number.levels.push(Level { count: try digits.to_u64(), letter })
   }
 
   number
@@ -48,10 +58,12 @@ fn is_label(word: Str) -> Bool {
   is_annex_label(word) or word.lower_ascii() is "clause" | "subclause" | "section"
 }
 
-pub fn is_annex_label(word: Str) -> Bool { word.lower_ascii() is "annex" | "appendix" }
+pub fn is_annex_label(word: Str) -> Bool {
+  word.equals_no_case_ascii("annex") or word.equals_no_case_ascii("appendix")
+}
 
 pub fn ClauseNumber.is_whole_annex(self) -> Bool { @levels.is_empty() }
-pub fn ClauseNumber.is_top_level(self) -> Bool { @annex.size + @levels.size == 1 }
+pub fn ClauseNumber.is_top_level(self) -> Bool { Int(@annex != no_letter) + @levels.size == 1 }
 
 pub fn ClauseNumber.contains(self, other: ClauseNumber) -> Bool {
   @annex == other.annex and other.levels.first_items(@levels.size) == @levels

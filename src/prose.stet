@@ -33,12 +33,15 @@ pub type Prose {
   source: Source,
 }
 
+// Returns prose that has no words until `read` is called.
+pub fn Prose.unread(take source: Source) -> Prose { Prose { words: [], sentences: [], source } }
+
 // `scan` is scratch space.
-pub fn Prose.new(take source: Source, edit vocabulary: Vocabulary, edit scan: Scan) -> Prose {
-  text = source.text()
+pub fn Prose.read(edit self, edit vocabulary: Vocabulary, edit scan: Scan) {
+  text = @source.text()
   scan.read(text)
-  (words, sentences) = (vocabulary.read(text, scan), find_sentences(text, scan))
-  Prose { words, sentences, source }
+  @words = vocabulary.read(text, scan)
+  @sentences = find_sentences(text, scan)
 }
 
 // Changes to the numbers of another vocabulary.

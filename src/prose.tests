@@ -3,7 +3,9 @@ import ./model/prose as plain
 
 fn parse(text: Str) -> Prose {
   var vocabulary = Vocabulary.new(), scan = Scan.new()
-  Prose.new(Source.of(text), edit vocabulary, edit scan)
+  var parsed = Prose.unread(Source.of(text))
+  parsed.read(edit vocabulary, edit scan)
+  parsed
 }
 
 fn sentences_of(text: Str) -> List<Text> {

@@ -2,8 +2,7 @@
 import random
 import ./align { Alignment }
 import ./comparison { Comparison }
-import ./draft { Draft }
-import ./vocabulary { Vocabulary }
+import ./outline { Outline }
 
 pub const keys = "Each station shall replace its session key once every hour."
 pub const logs = "An operator may export the audit log as signed text."
@@ -17,10 +16,7 @@ pub fn draft_text(clauses: [Text]) -> Text {
 }
 
 pub fn compare_texts(before: Str, after: Str) -> Comparison {
-  var vocabulary = Vocabulary.new()
-  old_draft = Draft.parse(before, edit vocabulary)
-  new_draft = Draft.parse(after, edit vocabulary)
-  Comparison.new(old_draft, new_draft, vocabulary)
+  Comparison.new(Outline.parse(before), Outline.parse(after), 4)
 }
 
 pub fn compare(before: [Text], after: [Text]) -> Comparison {

@@ -1,0 +1,192 @@
+// Cuts a draft, in plain text or Markdown, into numbered clauses.
+import parallel
+import unicode
+import ./numbering { ClauseNumber }
+import ./prose { Prose, Source }
+import ./scanning { char_around, cut }
+
+// The search for headings is shared among the cores in pieces of this size.
+const piece_bytes = 1 << 17
+
+// A clause's prose has its title, but not its number or its subclauses.
+pub data Clause { number: ClauseNumber, prose: Prose }
+
+// A draft whose words haven't been read yet. The clauses' numbers rise.
+pub type Outline { clauses: List<Clause> }
+
+// `line` counts from 1.
+pub data NumberedLine { number: ClauseNumber, line: Int }
+
+pub type OutlineError = no_clauses | out_of_order(NumberedLine, NumberedLine)
+
+pub OutlineError is Shown {
+  fn text(self) -> Text {
+    match self {
+      :no_clauses => "no line starts with a clause number, such as 4.2"
+      :out_of_order(first, second) =>
+        "line {second.line}: clause {second.number} can't follow clause {first.number} "
+          + "on line {first.line}. If one of those lines doesn't start a clause, indent it"
+    }
+  }
+}
+
+// A line that starts with a number. `start` is its first byte, and `title` is where what follows
+// the number begins.
+data Heading {
+  number: ClauseNumber,
+  start: Size,
+  title: Size,
+  is_markdown: Bool,
+  has_closing_marks: Bool,
+  is_lower_case: Bool,
+  may_be_wrapped: Bool,
+}
+
+// Text before the first clause, such as a title page, is left out.
+pub fn Outline.parse(take text: Text) -> Outline {
+  file = Frozen.of(text)
+  var pieces = find_numbered_lines(file.value)
+  uses_markdown = pieces.any(piece => piece.any(heading => heading.is_markdown))
+
+  var clauses = List<Clause>(), open: Heading? = none
+  clauses.reserve_exact(pieces.sum(piece => piece.size))
+  for piece in take pieces {
+    for heading in take piece {
+      if is_list_item_or_amount(heading, uses_markdown) { continue }
+      if open is some(previous) {
+        if is_wrapped_line(heading, previous.number) { continue }
+
+        // A number that's out of order usually means that some other line was taken for a heading.
+        // That would send comments to a clause that doesn't exist, so the draft is refused.
+        if heading.number <= previous.number {
+          fail OutlineError.out_of_order(
+            previous.place_in(file.value),
+            heading.place_in(file.value),
+          )
+        }
+      }
+
+      end = heading.start
+      if replace(edit open, heading) is some(previous) {
+        clauses.push(previous.into_clause(file, end))
+      }
+    }
+  }
+
+  last = take open else fail OutlineError.no_clauses
+  clauses.push(last.into_clause(file, file.value.size))
+  Outline { clauses }
+}
+
+pub fn Outline.into_clauses(take self) -> List<Clause> { @clauses }
+
+fn Heading.place_in(self, text: Str) -> NumberedLine {
+  NumberedLine { number: @number, line: text.bytes[..@start].count(byte => byte == '\n') + 1 }
+}
+
+fn Heading.into_clause(take self, file: Frozen<Text>, end: Size) -> Clause {
+  var source = Source { file, start: @title, end }
+  if @has_closing_marks {
+    (title, body) = cut(file.value, @title, end).cut('\n')
+    source = Source.of("{without_closing_marks(title.trim_suffix("\r"))}\n{body else ""}")
+  }
+
+  Clause { number: @number, prose: Prose.unread(source) }
+}
+
+fn find_numbered_lines(text: Str) -> List<List<Heading>> {
+  first = text.size - text.trim_prefix("\u{feff}").trim_prefix("\u{feff}").size
+  parallel.filled_by(text.size.ceil_div(piece_bytes), piece => {
+    // A line belongs to the piece that it starts in.
+    end = min((piece + 1) * piece_bytes, text.size)
+    var start = first, headings = List<Heading>()
+    if piece > 0 {
+      start = piece * piece_bytes + text.bytes[piece * piece_bytes - 1..end].find_or_end('\n')
+    }
+
+    while start < end {
+      line_end = start + text.bytes[start..].find_or_end('\n')
+      if could_be_heading(text.bytes[start..line_end])
+          and parse_heading(text, start, line_end) is some(heading) {
+        headings.push(heading)
+      }
+
+      start = line_end + 1
+    }
+
+    headings
+  })
+}
+
+// A quick test that passes every heading, such as "4 Keys", "B.1" and "Annex B", and few other
+// lines.
+fn could_be_heading(line: [u8]) -> Bool {
+  first = line.first() else return false
+  second = line.get(1) else 0
+  first is '0'..='9' | '#' | '\u{c}'
+    or second == '.'
+    or (first.lower_ascii() == 'a' and second.lower_ascii() is 'n' | 'p')
+}
+
+// Reads any line that starts with a number. Text from a PDF has a form feed before each page.
+fn parse_heading(text: Str, start: Size, end: Size) -> Heading? {
+  line = if end < text.size {
+    cut(text, start, end).trim_suffix("\r")
+  } else {
+    cut(text, start, end)
+  }
+
+  is_markdown = line.starts_with("#")
+  closed = if is_markdown { without_closing_marks(line) } else { line }
+  unmarked = if is_markdown { closed.trim_chars("#").trim() } else { line.trim_prefix("\u{c}") }
+  (first, after_first) = cut_word(unmarked)
+  has_label = numbering.is_annex_label(first)
+  (word, rest) = if has_label { cut_word(after_first) } else { (first, after_first) }
+  number = try ClauseNumber.parse(word.trim_suffix(":"))
+
+  // A lone letter is more likely to be a word, as in "A device shall".
+  if number.is_whole_annex() != has_label { return none }
+  Heading {
+    number,
+    start,
+    title: start + without_trailing_space(closed).size - rest.size,
+    is_markdown,
+    has_closing_marks: closed.size < line.size,
+    is_lower_case: prose.starts_in_lower_case(rest),
+    may_be_wrapped: not is_markdown
+      and ends_in_open_sentence(cut(text, 0, start).trim_suffix("\n")),
+  }
+}
+
+// A Markdown heading may end with marks too, as in "## 4.2 Keys ##".
+fn without_closing_marks(line: Str) -> Str {
+  cut(line, 0, (line.bytes.find_last_where(byte => byte != '#') else -1) + 1)
+}
+
+fn without_trailing_space(text: Str) -> Str {
+  var end = text.size
+  while end > 0 and char_around(text, end - 1).1.is_space() { end -= 1 }
+  cut(text, 0, end)
+}
+
+fn cut_word(text: Str) -> (Str, Str) {
+  (word, rest) = unicode.split_prefix_where(text, char => not char.is_space())
+  (word, unicode.trim(rest))
+}
+
+fn ends_in_open_sentence(text: Str) -> Bool {
+  last_line = without_trailing_space(cut(text, (text.bytes.find_last('\n') else -1) + 1, text.size))
+  not last_line.is_empty() and not last_line.ends_with(".")
+}
+
+// Recognizes "1. Open the valve" in Markdown, and "10 ms is the limit" anywhere.
+fn is_list_item_or_amount(heading: Heading, uses_markdown: Bool) -> Bool {
+  not heading.is_markdown
+    and heading.number.is_top_level()
+    and (uses_markdown or heading.is_lower_case)
+}
+
+// Recognizes a number in the middle of a sentence that happens to start a line.
+fn is_wrapped_line(heading: Heading, previous: ClauseNumber) -> Bool {
+  heading.may_be_wrapped and not heading.number.directly_follows(previous)
+}
