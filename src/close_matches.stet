@@ -1,20 +1,18 @@
 // The main round of the search, which looks for each old sentence in the whole new draft.
 import parallel
 import ./align { perfect_score }
+import ./batches
 import ./comparison { Comparison, Hit, Match }
 import ./matching { Candidate, Matcher, Proposal, strict }
 import ./prose { Span }
 import ./repeats { Wording, is_short }
-
-// Each batch of old clauses reuses one Searcher.
-const batches = 64
 
 // Returns a list for each old clause.
 pub fn propose(compared: Comparison, matcher: Matcher) -> List<List<Proposal>> {
   count = compared.old_draft.clauses.size
   stock_hits = find_stock_hits(compared)
   var proposals = List.filled_by(count, _ => List<Proposal>())
-  proposals.parallel_chunks(count / batches + 1, (first, edit batch) => {
+  proposals.parallel_chunks(batches.size_for(count), (first, edit batch) => {
     var searcher = Searcher { ties: List.filled(compared.new_draft.clauses.size, Tie {}) }
     for at in 0..batch.size {
       batch[at] = searcher.propose(compared, stock_hits, matcher, first + at)

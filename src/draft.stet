@@ -71,8 +71,3 @@ pub fn Draft.number(self, position: Int) -> Text { "{@clauses[position].number}"
 pub fn Draft.numbers(self, positions: [Int]) -> Text {
   positions.map(position => @number(position)).join(", ")
 }
-
-// Returns a list for each clause, with `initial` for each of its words.
-pub fn Draft.word_table<T: Plain>(self, initial: T) -> List<List<T>> {
-  @clauses.map(clause => List.filled(clause.prose.words.size, initial))
-}

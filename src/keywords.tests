@@ -1,9 +1,11 @@
+import ./model/comparison as plain_comparison
+import ./model/keywords as plain_keywords
 import ./samples { Picks, clock, compare, keys, logs, power, repetitive_clauses, reserved }
 
 fn headlines(before: [Text], after: [Text]) -> List<Text> {
   tracked = Tracking.new(compare(before, after))
   watched = Keywords.new(tracked.compared)
-  report = watched.report(tracked.compared, watched.warnings(tracked))
+  report = watched.report(tracked.compared, watched.warnings(tracked)).join("")
   report.lines().filter(line => line.size > 0 and line[0] != ' ').map(line => "{line}")
 }
 
@@ -54,4 +56,14 @@ test "turning any word of any draft into a keyword is reported" (picks: Picks, c
   after = words.join(" ").split('/').map(clause => "{clause}")
   expect headlines(before, after).any(line => line.contains("must"))
   expect headlines(after, before).any(line => line.contains("must"))
+}
+
+test "the warnings are the plain version's" (seed: u32) {
+  revision = samples.random_revision(seed)
+  compared = compare(revision.before, revision.after)
+  watched =
+    spellings.filter_map(spelling => compared.vocabulary.find(spelling)).map(word => Int(word))
+  model = plain_comparison.Comparison.new(compared.old_draft, compared.new_draft)
+  expect Keywords.new(compared).warnings(Tracking.new(compared))
+    == plain_keywords.warnings(model, watched)
 }

@@ -3,6 +3,7 @@ import cli
 import cores
 import file_trees
 import io
+import parallel
 import system
 import ./choices
 import ./clause_table
@@ -58,7 +59,7 @@ fn run(options: Options) -> u8 {
   sheet = load(options.sheet, text => Sheet.parse(text))
 
   tracked = Tracking.new(Comparison.new(old_draft, new_draft, cores.count()))
-  found = sheet.comments.map(comment => placement.place(tracked, comment))
+  found = parallel.map(sheet.comments, comment => placement.place(tracked, comment))
   var questions = choices.find_questions(sheet.comments, found)
   if options.answers is some(file) {
     load(file, text => choices.read_answers(text, tracked.compared.new_draft, edit questions))
@@ -74,13 +75,13 @@ fn run(options: Options) -> u8 {
 
   watched = Keywords.new(tracked.compared)
   warnings = watched.warnings(tracked)
-  lists = sheet.to_csv(placements.map(placed => remarks.fate(tracked, warnings, placed)))
+  lists = sheet.to_csv(parallel.map(placements, placed => remarks.fate(tracked, warnings, placed)))
   save(options.out.path(), [
     ResultFile { name: "relocated.csv", text: lists.relocated },
     ResultFile { name: "orphaned.csv", text: lists.orphaned },
     ResultFile { name: "choices.csv", text: choices.to_csv(questions, tracked.compared.new_draft) },
     ResultFile { name: "clauses.csv", text: clause_table.to_csv(tracked) },
-    ResultFile { name: "warnings.txt", text: watched.report(tracked.compared, warnings) },
+    ResultFile { name: "warnings.txt", text: watched.report(tracked.compared, warnings).join("") },
   ])
 
   print_summary(placements, warnings.size, options.out.path())

@@ -37,6 +37,8 @@ pub data Link { passage: Span, to: u32, sharers: u32, found: Alignment }
 
 pub fn Link.old_stretch(self) -> Span { @found.query_stretch() }
 pub fn Link.new_stretch(self) -> Span { @found.target_stretch() }
+pub fn Link.pairs_old_word(self, at: Int) -> Bool { @found.any_run(run => run.in_query().has(at)) }
+pub fn Link.pairs_new_word(self, at: Int) -> Bool { @found.any_run(run => run.in_target().has(at)) }
 
 // When copies of a sentence all match one stretch, some of them may really have been reworded, and
 // there's no telling which. So each stays open until it has as many links as there are copies.

@@ -2,6 +2,7 @@
 import ./align { Word }
 import ./comments { Comment }
 import ./comparison { Comparison }
+import ./matching { Link }
 import ./prose { Prose, Span }
 import ./repeats
 import ./tracking { Tracking }
@@ -32,10 +33,11 @@ pub fn place(tracked: Tracking, comment: Comment) -> Placement {
   if source.words.is_empty() { return :orphaned(:empty_clause) }
 
   anchor = Anchor.new(from, source, compared.vocabulary.look_up(comment.quote))
-  tallies = anchor.spans.map(span => tally(tracked, from, span))
-  match verdict.decide(tallies, compared.new_draft.clauses.size) {
-    :sure(to) => :sure(anchor, to)
-    :undecided(candidates) => :undecided(anchor, candidates)
+  reached = tracking.destinations(tracked.links[from])
+  tallies = anchor.spans.map(span => tally(tracked, from, span, reached))
+  match verdict.decide(tallies, reached.size) {
+    :sure(at) => :sure(anchor, reached[at])
+    :undecided(candidates) => :undecided(anchor, candidates.map(at => reached[at]))
     :gone => {
       copies = Set.of(anchor.spans.flat_map(span => exact_copies(compared, from, span)))
       if not copies.is_empty() { return :undecided(anchor, copies.keys().sorted()) }
@@ -60,18 +62,32 @@ fn Anchor.new(from: Int, source: Prose, quote: [Word]) -> Anchor {
 
 pub fn Anchor.overlaps(self, other: Span) -> Bool { @spans.any(span => span.overlaps(other)) }
 
-// Counts how many of these words went to each new clause. A word that was itself replaced goes
-// with the passage around it.
-pub fn tally(tracked: Tracking, from: Int, span: Span) -> List<Int> {
-  var counts = List.filled(tracked.compared.new_draft.clauses.size, 0)
-  trails = tracked.trails(from)
-  for at in span.start..span.end {
+// Counts how many of these words went to each of `clauses`, which are in order. A word that was
+// itself replaced goes with the passage around it.
+pub fn tally(tracked: Tracking, from: Int, span: Span, clauses: [Int]) -> List<Int> {
+  var counts = List.filled(clauses.size, 0), outer = tracked.links[from][..0]
+  for trail in tracked.trails(from) {
+    passage = trail[0].passage
+    shared = span.shared_length(passage)
+
     // A phrase's trail comes after its sentence's, and overrides it.
-    trail = trails.last_where(links => links[0].passage.has(at)) else continue
-    for link in trail { counts[link.to] += 1 }
+    if outer.first() is some(link) and link.passage.overlaps(passage) {
+      credit(edit counts, clauses, outer, -shared)
+    } else {
+      outer = trail
+    }
+
+    credit(edit counts, clauses, trail, shared)
   }
 
   counts
+}
+
+fn credit(edit counts: [Int], clauses: [Int], trail: [Link], word_count: Int) {
+  for link in trail {
+    at = clauses.partition_point(to => to < link.to)
+    if clauses.get(at) == Int(link.to) { counts[at] += word_count }
+  }
 }
 
 // Returns the new clauses that have these sentences word for word, having got them from other old

@@ -62,3 +62,26 @@ test "a comment follows its sentence through any reorganization" (seed: u32) {
     expect outcome(before, after, "the b{n} of", "{from + 1}") == expected
   }
 }
+
+test "a tally is what counting word by word gives" (seed: u32, a: u8, b: u8) {
+  revision = samples.random_revision(seed)
+  tracked = Tracking.new(compare(revision.before, revision.after))
+  clauses = List.filled_by(revision.after.size, to => to)
+  for from in 0..revision.before.size {
+    span = Span.new(Int(a) % 20, Int(a) % 20 + Int(b))
+    var counts = List.filled(clauses.size, 0)
+    for at in span.start..span.end {
+      trail = tracked.trails(from).last_where(links => links[0].passage.has(at)) else continue
+      for link in trail { counts[link.to] += 1 }
+    }
+
+    expect tally(tracked, from, span, clauses) == counts
+  }
+}
+
+test "a phrase that left its sentence takes its comments along" {
+  joined =
+    "{power.trim_suffix(".")} {logs.lower_ascii().trim_suffix(".")}, and {clock.lower_ascii()}"
+  after: List<Text> = ["{power.trim_suffix(".")} {logs.lower_ascii()}", clock]
+  expect outcome([joined], after, "parts per million") == "2" and outcome([joined], after) == "1"
+}

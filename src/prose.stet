@@ -16,6 +16,10 @@ pub fn Span.length(self) -> Int { Int(@end) - @start }
 pub fn Span.has(self, position: Int) -> Bool { @start <= position < @end }
 pub fn Span.overlaps(self, other: Span) -> Bool { @start < other.end and other.start < @end }
 
+pub fn Span.shared_length(self, other: Span) -> Int {
+  max(Int(min(@end, other.end)) - max(@start, other.start), 0)
+}
+
 // A part of a file that many clauses share, from one byte up to another.
 pub data Source { file: Frozen<Text>, start: Size, end: Size }
 

@@ -33,7 +33,8 @@ fn cautions(tracked: Tracking, warnings: [Warning], anchor: Anchor, to: Int) -> 
     if missing_words(tracked, anchor, to) is some(caution) { found.push(caution) }
   }
 
-  if warnings.any(warning => concerns(warning, anchor, to)) {
+  if keywords.warnings_about(warnings, anchor.from, to)
+      .any(warning => concerns(warning, anchor, to)) {
     found.push("a word like shall or may changed: see warnings.txt")
   }
 
@@ -49,7 +50,7 @@ fn missing_words(tracked: Tracking, anchor: Anchor, to: Int) -> Text? {
   }
 
   is_mostly_gone = anchor.spans.all(span => {
-    2 * placement.tally(tracked, anchor.from, span)[to] < span.length()
+    2 * placement.tally(tracked, anchor.from, span, [to])[0] < span.length()
   })
 
   if is_mostly_gone { "most of its words are gone" } else { none }

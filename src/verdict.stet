@@ -1,7 +1,8 @@
 // The rule for when a comment moves by itself, and when the editor has to choose.
 //
-// A tally says how many of a comment's words went to each new clause. A comment has a tally for
-// each place in its old clause that its quote could refer to.
+// A tally says how many of a comment's words went to each of some new clauses, which are
+// numbered from 0 here. A comment has a tally for each place in its old clause that its quote could
+// refer to.
 
 pub type Verdict = gone | sure(to: Int) | undecided(candidates: List<Int>)
 

@@ -1,0 +1,90 @@
+// The plain version of keywords.stet, which has the reasons for these rules.
+import /src/keywords { Place, Warning }
+import /src/prose { Span }
+import ./comparison { Clause, Comparison }
+import ./matching { Link }
+import ./tracking
+
+pub fn warnings(compared: Comparison, watched: [Int]) -> List<Warning> {
+  links = tracking.track(compared)
+    .flat_map(trails => trails.flat_map(trail => trail.links))
+    .sorted_by(link => (link.from, link.passage.start, link.to))
+  paired = Paired.new(compared, links)
+
+  var found = Set<Warning>()
+  for link in links {
+    if change_in(compared, watched, paired, link) is some(warning) { _ = found.add(warning) }
+  }
+
+  for place in sentences_in(compared.before, watched) {
+    passages = paired.old_words[place.clause][place.span.start..place.span.end]
+    if passages.all(passage => passage is none) { _ = found.add(:removed(place)) }
+  }
+
+  for place in sentences_in(compared.after, watched) {
+    are_paired = paired.new_words[place.clause][place.span.start..place.span.end]
+    if not are_paired.has(true) { _ = found.add(:added(place)) }
+  }
+
+  found.keys()
+}
+
+data Paired { old_words: List<List<Span?>>, new_words: List<List<Bool>> }
+
+fn Paired.new(compared: Comparison, links: [Link]) -> Paired {
+  unpaired: Span? = none
+  var paired = Paired {
+    old_words: compared.before.map(clause => List.filled(clause.words.size, unpaired)),
+    new_words: compared.after.map(clause => List.filled(clause.words.size, false)),
+  }
+
+  for link in links {
+    for pair in link.pairs {
+      paired.old_words[link.from][pair.query] = link.passage
+      paired.new_words[link.to][pair.target] = true
+    }
+  }
+
+  paired
+}
+
+fn change_in(compared: Comparison, watched: [Int], paired: Paired, link: Link) -> Warning? {
+  (source, target) = (compared.before[link.from], compared.after[link.to])
+  before = sentences_around(source, link.old_stretch())
+  after = sentences_around(target, link.new_stretch())
+
+  none_lost = positions(source, before, watched).all(at => {
+    is_elsewhere = paired.old_words[link.from][at] is some(passage) and passage != link.passage
+    link.pairs.any(pair => pair.query == at) or (is_elsewhere and not link.old_stretch().has(at))
+  })
+
+  none_gained = positions(target, after, watched).all(at => {
+    is_elsewhere = paired.new_words[link.to][at]
+    link.pairs.any(pair => pair.target == at) or (is_elsewhere and not link.new_stretch().has(at))
+  })
+
+  if none_lost and none_gained { return none }
+  :changed(Place { clause: link.from, span: before }, Place { clause: link.to, span: after })
+}
+
+fn sentences_around(clause: Clause, span: Span) -> Span {
+  touched = clause.sentences.filter(sentence => sentence.overlaps(span))
+  Span { start: touched[0].start, end: touched[touched.size - 1].end }
+}
+
+fn positions(clause: Clause, span: Span, watched: [Int]) -> List<Int> {
+  List.filled_by(span.length(), at => span.start + at).filter(at => watched.has(clause.words[at]))
+}
+
+fn sentences_in(clauses: [Clause], watched: [Int]) -> List<Place> {
+  var places = List<Place>()
+  for position, clause in clauses {
+    for span in clause.sentences {
+      if not positions(clause, span, watched).is_empty() {
+        places.push(Place { clause: position, span })
+      }
+    }
+  }
+
+  places
+}
