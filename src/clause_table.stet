@@ -1,5 +1,7 @@
 // The table of old and new clause numbers.
 import csv
+import ./batches
+import ./comparison { Comparison }
 import ./tracking { Tracking }
 
 table Change       | label: Str {
@@ -14,33 +16,59 @@ table Change       | label: Str {
 }
 
 // A clause that vanished has no `to`, and one that was added has no `from`.
-data Row { from: Int?, to: Int?, change: Change }
+data Row { from: u32?, to: u32?, change: Change }
+
+// Two clauses that share words. It's sure if some passage went there and nowhere else.
+data Route { from: u32, to: u32, is_sure: Bool }
+
+fn routes(tracked: Tracking) -> List<Route> {
+  batches
+    .map(tracked.links.size, (start, end) => {
+      var found = List<Route>(), of_clause = List<Route>()
+      for from in start..end {
+        links = tracked.links[from]
+        for at, link in links {
+          is_sure = links.get(at - 1)?.passage != link.passage
+            and links.get(at + 1)?.passage != link.passage
+          of_clause.push(Route { from: u32(from), to: link.to, is_sure })
+        }
+
+        of_clause.sort_by(route => (route.to, not route.is_sure))
+        of_clause.dedup_by(route => route.to)
+        found.extend(of_clause)
+        of_clause.clear()
+      }
+
+      found
+    })
+    .flatten()
+}
 
 // Returns a row for each pair of clauses that share words, and for each clause that shares none.
 fn rows(tracked: Tracking) -> List<Row> {
   (old_draft, new_draft) = (tracked.compared.old_draft, tracked.compared.new_draft)
-  var sure_sources = List.filled(new_draft.clauses.size, Set<Int>())
-  for from in 0..old_draft.clauses.size {
-    for trail in tracked.trails(from) {
-      if trail is [link] { _ = sure_sources[link.to].add(from) }
-    }
+  all_routes = routes(tracked)
+  var sure_sources = List.filled(new_draft.clauses.size, u32(0))
+  var is_reached = List.filled(new_draft.clauses.size, false)
+  for route in all_routes {
+    sure_sources[route.to] += u32(route.is_sure)
+    is_reached[route.to] = true
   }
 
-  var found = List<Row>(), reached = Set<Int>()
-  for from, links in tracked.links {
-    destinations = tracking.destinations(links)
-    reached.extend(destinations)
-    if destinations.is_empty() { found.push(Row { from, to: none, change: :vanished }) }
-    for to in destinations {
-      sources = sure_sources[to]
+  var found = List<Row>(), later = all_routes[..]
+  for from in 0..u32(old_draft.clauses.size) {
+    of_clause = later[..later.find_where(route => route.from != from) else later.size]
+    later = later[of_clause.size..]
+    if of_clause.is_empty() { found.push(Row { from, to: none, change: :vanished }) }
+    for Route { to, is_sure, .. } in of_clause {
       same_number = old_draft.clauses[from].number == new_draft.clauses[to].number
-      change = classify(sources.has(from), destinations.size > 1, sources.size > 1, same_number)
+      change = classify(is_sure, of_clause.size > 1, sure_sources[to] > 1, same_number)
       found.push(Row { from, to, change })
     }
   }
 
-  for to in 0..new_draft.clauses.size {
-    if not reached.has(to) { found.push(Row { from: none, to, change: :added }) }
+  for to in 0..u32(new_draft.clauses.size) {
+    if not is_reached[to] { found.push(Row { from: none, to, change: :added }) }
   }
 
   found
@@ -55,22 +83,32 @@ table classify(is_sure: Bool, is_split: Bool, is_merged: Bool, same_number: Bool
   true  | false | false | false => :moved
 }
 
-pub fn to_csv(tracked: Tracking) -> Text {
-  compared = tracked.compared
-  var out = csv.Writer.for_programs(',')
-  out.write_row(["old_clause", "new_clause", "change", "wording", "score"])
-  for row in rows(tracked) {
-    old_number = row.from.map(from => compared.old_draft.number(from)) else ""
-    new_number = row.to.map(to => compared.new_draft.number(to)) else ""
-    var wording = "", score = ""
-    if row.from is some(from) and row.to is some(to) {
-      is_same = compared.old_prose(from).reads_the_same(compared.new_prose(to))
-      wording = if is_same { "same" } else { "changed" }
-      score = "{compared.score(from, to)}"
+// Returns the text in pieces.
+pub fn to_csv(tracked: Tracking) -> List<Text> {
+  all_rows = rows(tracked)
+  batches.map(all_rows.size, (start, end) => {
+    var out = csv.Writer.for_programs(',')
+    if start == 0 {
+      out.write_row(["old_clause", "new_clause", "change", "wording", "score"])
     }
 
-    out.write_row([old_number, new_number, row.change.label, wording, score])
+    for row in all_rows[start..end] { write_row(tracked.compared, row, edit out) }
+    out.take_text()
+  })
+}
+
+fn write_row(compared: Comparison, row: Row, edit out: csv.Writer) {
+  out.write_cell(row.from.map(from => compared.old_draft.number(from)) else "")
+  out.write_cell(row.to.map(to => compared.new_draft.number(to)) else "")
+  out.write_cell(row.change.label)
+  if row.from is some(from) and row.to is some(to) {
+    is_same = compared.old_prose(from).reads_the_same(compared.new_prose(to))
+    out.write_cell(if is_same { "same" } else { "changed" })
+    out.write_cell("{compared.score(from, to)}")
+  } else {
+    out.write_cell("")
+    out.write_cell("")
   }
 
-  out.take_text()
+  out.end_row()
 }

@@ -80,7 +80,7 @@ fn run(options: Options) -> u8 {
     ResultFile { name: "relocated.csv", text: lists.relocated },
     ResultFile { name: "orphaned.csv", text: lists.orphaned },
     ResultFile { name: "choices.csv", text: choices.to_csv(questions, tracked.compared.new_draft) },
-    ResultFile { name: "clauses.csv", text: clause_table.to_csv(tracked) },
+    ResultFile { name: "clauses.csv", text: clause_table.to_csv(tracked).join("") },
     ResultFile { name: "warnings.txt", text: watched.report(tracked.compared, warnings).join("") },
   ])
 
