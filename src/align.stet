@@ -2,6 +2,7 @@
 // the results, and diagonals.stet fills the tables.
 import masks
 import ./diagonals
+import ./focus
 import ./prose { Span }
 
 // A word's number in the vocabulary. Equal words have equal numbers.
@@ -63,10 +64,24 @@ pub fn Alignment.shift(edit self, query_start: u32, target_start: u32) {
 
 pub fn perfect_score(word_count: Int) -> Int { match_score * word_count }
 
-pub fn best_score(query: [Word], target: [Word]) -> Int {
+pub fn best_score(first: [Word], second: [Word]) -> Int {
+  // The score is the same either way round, and a table with fewer columns is quicker to fill.
+  (shorter, longer) = if first.size < second.size { (first, second) } else { (second, first) }
+
   // Most text survives a revision word for word, and it doesn't need a table.
+  if find_exact(shorter, longer) is not none { return perfect_score(shorter.size) }
+  diagonals.best_score(longer, shorter)
+}
+
+// Returns the best score if it's at least `min_score`.
+pub fn score_at_least(query: [Word], target: [Word], min_score: Int) -> Int? {
+  require min_score > 0
+
+  if perfect_score(min(query.size, target.size)) < min_score { return none }
   if find_exact(query, target) is not none { return perfect_score(query.size) }
-  diagonals.best_score(query, target)
+  part = try focus.narrow(query, target, min_score)
+  score = diagonals.best_score(query, target[part.start..part.end])
+  if score >= min_score { score } else { none }
 }
 
 // Returns the best stretch if it scores at least `min_score`. Of several equally good stretches,
@@ -76,7 +91,10 @@ pub fn best_stretch(query: [Word], target: [Word], min_score: Int) -> Alignment?
 
   if perfect_score(min(query.size, target.size)) < min_score { return none }
   if find_exact(query, target) is some(start) { return Alignment.exact(start, query.size) }
-  diagonals.best_alignment(query, target, min_score)
+  part = try focus.narrow(query, target, min_score)
+  var found = try diagonals.best_alignment(query, target[part.start..part.end], min_score)
+  found.shift(0, part.start)
+  found
 }
 
 // Returns the best stretch, and any others that score as much without pairing the same words.

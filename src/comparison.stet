@@ -62,8 +62,8 @@ pub fn Comparison.prospects(self, from: Int, passage: Span, min_score: Int) -> L
 // Returns those in which it does.
 pub fn Comparison.hits(self, from: Int, passage: Span, min_score: Int) -> List<Hit> {
   @prospects(from, passage, min_score).filter_map(prospect => {
-    score = align.best_score(@old_prose(from).words_in(passage), @new_prose(prospect.to).words)
-    if score >= min_score { Hit { to: prospect.to, score: u32(score) } } else { none }
+    (query, target) = (@old_prose(from).words_in(passage), @new_prose(prospect.to).words)
+    Hit { to: prospect.to, score: u32(try align.score_at_least(query, target, min_score)) }
   })
 }
 
