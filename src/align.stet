@@ -79,6 +79,7 @@ pub fn score_at_least(query: [Word], target: [Word], min_score: Int) -> Int? {
 
   if perfect_score(min(query.size, target.size)) < min_score { return none }
   if find_exact(query, target) is not none { return perfect_score(query.size) }
+  if min_score >= perfect_score(query.size) { return none }
   part = try focus.narrow(query, target, min_score)
   score = diagonals.best_score(query, target[part.start..part.end])
   if score >= min_score { score } else { none }
@@ -91,6 +92,7 @@ pub fn best_stretch(query: [Word], target: [Word], min_score: Int) -> Alignment?
 
   if perfect_score(min(query.size, target.size)) < min_score { return none }
   if find_exact(query, target) is some(start) { return Alignment.exact(start, query.size) }
+  if min_score >= perfect_score(query.size) { return none }
   part = try focus.narrow(query, target, min_score)
   var found = try diagonals.best_alignment(query, target[part.start..part.end], min_score)
   found.shift(0, part.start)

@@ -1,198 +1,212 @@
 // The main round of the search, which looks for each old sentence in the whole new draft.
-import parallel
+//
+// A sentence nearly always ends up in a near clause, which is one where some sentence of its clause
+// matches best, not counting stock and short ones. So only those candidates are listed at first,
+// with a rank that the others can't beat. far_matches.stet lists the others if the turns reach it.
 import ./align { perfect_score }
 import ./batches
 import ./comparison { Comparison, Hit, Match }
-import ./matching { Candidate, Matcher, Proposal, strict }
+import ./far_matches { Ties }
+import ./matching { Candidate, Candidates, Matcher, Proposal, strict }
 import ./prose { Span }
-import ./repeats { Wording, is_short }
+import ./repeats { is_short }
+import ./searches { Search, StockFindings }
 
-// Returns a list for each old clause.
-pub fn propose(compared: Comparison, matcher: Matcher) -> List<List<Proposal>> {
+type FarCandidates = Map<Span, List<Candidate>>
+
+pub fn settle(compared: Comparison, edit matcher: Matcher) {
   count = compared.old_draft.clauses.size
-  stock_hits = find_stock_hits(compared)
+  stock = StockFindings.new(compared)
   var proposals = List.filled_by(count, _ => List<Proposal>())
   proposals.parallel_chunks(batches.size_for(count), (first, edit batch) => {
-    var searcher = Searcher { ties: List.filled(compared.new_draft.clauses.size, Tie {}) }
+    var ties = Ties.new()
     for at in 0..batch.size {
-      batch[at] = searcher.propose(compared, stock_hits, matcher, first + at)
+      batch[at] = propose(compared, stock, matcher, first + at, edit ties)
     }
   })
 
-  proposals
-}
+  var ties = Ties.new(), far = Map<Int, FarCandidates>()
+  matcher.settle_with(compared, edit proposals, (from, sentence) => {
+    edit of_clause = far.get_or_insert_by(from, () => {
+      ties.candidates(compared, from, searches.for_clause(compared, stock, from))
+    })
 
-// A stock sentence is only looked for once, however many clauses have it.
-fn find_stock_hits(compared: Comparison) -> Map<Wording, List<Hit>> {
-  found = parallel.map(compared.repeats.long_stock_sentences(), ((wording, from, sentence)) => {
-    (wording, compared.hits(from, sentence, strict(sentence).min_score))
+    of_clause.swap_remove(sentence) else panic("a sentence's far candidates are asked for once")
   })
-
-  Map.of_pairs(found)
 }
 
-// What ties the old clause to one new clause. `total` adds up the scores of the sentences that
-// match best there, and `stock_total` those of the stock sentences that match there at all.
-data Tie { total: u32 = 0, stock_total: u32 = 0, is_relative: Bool = false }
-
-// A sentence's part of `Searcher.hits` runs from `start` to `end`. From `unchecked` on, they're
-// only prospects, whose bounds are below `best`. `leader` is one of the best hits, if it was
-// aligned.
-data Search {
-  sentence: Span,
-  is_stock: Bool,
-  start: Size,
-  unchecked: Size,
-  end: Size,
-  best: u32,
-  leader: Match? = none,
-}
-
-// `ties` has an item for each new clause. Everything is cleared again after each old clause.
-type Searcher { ties: List<Tie>, searches: List<Search> = [], hits: List<Hit> = [] }
-
-fn Searcher.propose(
-  edit self,
+fn propose(
   compared: Comparison,
-  stock_hits: Map<Wording, List<Hit>>,
+  stock: StockFindings,
   matcher: Matcher,
   from: Int,
+  edit ties: Ties,
 ) -> List<Proposal> {
   sentences = compared.old_prose(from).sentences
   if sentences.all(sentence => matcher.is_settled(from, sentence)) { return [] }
 
-  for at, sentence in sentences {
-    if is_short(sentence) { continue }
-    wording = compared.repeats.wording(from, at)
-    if compared.repeats.is_stock(wording) {
-      start = @hits.size
-      @hits.extend(stock_hits.get(wording) else panic("every stock sentence was looked for"))
-      @add_checked(sentence, true, start)
+  var long = searches.for_clause(compared, stock, from)
+  short = find_short_sentences(compared, from)
+  totals = Totals.new(long, short)
+
+  var proposals = List<Proposal>(), far: FarCandidates? = none
+  proposals.reserve_exact(sentences.size)
+  for at in 0..long.size + short.size {
+    var known: Match? = none
+    (sentence, candidates) = if at < long.size {
+      known = long[at].leader.take()
+      (long[at].sentence, totals.candidates_for_long(long[at]))
     } else {
-      @search_everywhere(compared, from, sentence)
+      (short[at - long.size].sentence, totals.candidates_for_short(short[at - long.size]))
     }
+
+    proposal = matcher.propose_with(
+      compared,
+      from,
+      sentence,
+      strict(sentence),
+      candidates,
+      known,
+      () => {
+        if far is none { far = ties.candidates(compared, from, long) }
+        if edit far is some(of_clause) and of_clause.swap_remove(sentence) is some(found) {
+          return found
+        }
+
+        panic("a sentence's far candidates are asked for once")
+      },
+    )
+
+    if take proposal is some(made) { proposals.push(made) }
   }
 
-  @search_for_short_sentences(compared, from)
-  @find_relatives(compared, from)
-
-  var proposals = List<Proposal>()
-  proposals.reserve(@searches.size)
-  for edit search in @searches {
-    var candidates = List<Candidate>()
-    for hit in @hits[search.start..search.end] {
-      tie = @ties[hit.to]
-      if not tie.is_relative { continue }
-      context = tie.total - (if hit.score == search.best { hit.score } else { 0 })
-      candidates.push(Candidate { to: hit.to, score: hit.score, context })
-    }
-
-    (sentence, known) = (search.sentence, search.leader.take())
-    if matcher.propose(compared, from, sentence, strict(sentence), candidates, known)
-        is some(proposal) {
-      proposals.push(proposal)
-    }
-  }
-
-  for hit in @hits { @ties[hit.to] = Tie {} }
-  @hits.clear()
-  @searches.clear()
   proposals
 }
 
-// Aligns the sentence with its most promising prospects, until the rest can't equal the best.
-fn Searcher.search_everywhere(edit self, compared: Comparison, from: Int, sentence: Span) {
-  min_score = strict(sentence).min_score
-  var prospects = compared.prospects(from, sentence, min_score)
-  prospects.sort_by(prospect => -Int(prospect.bound))
+// `holders` are the new clauses that have the sentence, in order.
+data Short { sentence: Span, score: u32, holders: List<u32> }
 
-  start = @hits.size
-  var search = Search { sentence, is_stock: false, start, unchecked: start, end: start, best: 0 }
-  for prospect in prospects {
-    if prospect.bound < search.best {
-      @hits.push(Hit { to: prospect.to, score: prospect.bound })
-    } else if compared.locate(from, sentence, prospect.to, min_score) is some(located) {
-      @hits.push(Hit { to: prospect.to, score: located.found.score })
-      search.unchecked = @hits.size
-      if located.found.score > search.best {
-        search.best = located.found.score
-        search.leader = located
-      }
-    }
-  }
-
-  search.end = @hits.size
-  @add(search)
-}
-
-// A short sentence has to be repeated exactly, in a clause that's related in some other way.
-fn Searcher.search_for_short_sentences(edit self, compared: Comparison, from: Int) {
-  source = compared.old_prose(from)
-  min_score = strict(source.whole()).min_score
-  var alike: List<Hit>? = none
-  for at, sentence in source.sentences {
+fn find_short_sentences(compared: Comparison, from: Int) -> List<Short> {
+  var found = List<Short>()
+  for at, sentence in compared.old_prose(from).sentences {
     if not is_short(sentence) { continue }
-    wording = compared.repeats.wording(from, at)
-    (holders, is_stock) =
-      (compared.repeats.new_clauses_with(wording), compared.repeats.is_stock(wording))
-    (start, score) = (@hits.size, u32(perfect_score(sentence.length())))
-    for to in holders {
-      // Just one clause of each draft has this sentence, and both begin with it.
-      is_unique_title = holders.size == 1
-        and not is_stock
-        and sentence.start == 0
-        and compared.new_prose(to).words.first_items(sentence.length()) == source.words_in(sentence)
-      if not (@ties[to].total > 0 or is_unique_title or score >= min_score) {
-        if alike is none { alike = compared.hits(from, source.whole(), min_score) }
-        if not (alike is some(hits) and hits.any(hit => hit.to == to)) { continue }
+    holders = compared.repeats.new_clauses_with(compared.repeats.wording(from, at))
+    found.push(Short { sentence, score: u32(perfect_score(sentence.length())), holders })
+  }
+
+  found
+}
+
+fn Short.is_in(self, to: u32) -> Bool {
+  @holders.get(@holders.partition_point(holder => holder < to)) == to
+}
+
+// A total adds up the scores of the sentences that match best in a new clause. `near` has those of
+// the near clauses, in order, and no other clause's is above `far_limit`.
+type Totals { near: List<Near>, far_limit: u32 }
+
+data Near { to: u32, total: u32 }
+
+fn Totals.new(long: [Search], short: [Short]) -> Totals {
+  var near = List<Near>(), far_limit: u32 = 0
+  for search in long {
+    for hit in search.own.hits[..search.own.checked] {
+      if hit.score < search.own.best { continue }
+      if near.last()?.to == hit.to {
+        near[near.size - 1].total += hit.score
+      } else {
+        near.push(Near { to: hit.to, total: hit.score })
       }
-
-      @hits.push(Hit { to, score })
-    }
-
-    @add_checked(sentence, is_stock, start)
-  }
-}
-
-// Adds a search whose hits, from `start` on, all have their true scores.
-fn Searcher.add_checked(edit self, sentence: Span, is_stock: Bool, start: Size) {
-  var best: u32 = 0
-  for hit in @hits[start..] { best = max(best, hit.score) }
-  @add(Search { sentence, is_stock, start, unchecked: @hits.size, end: @hits.size, best })
-}
-
-fn Searcher.add(edit self, take search: Search) {
-  for hit in @hits[search.start..search.unchecked] {
-    edit tie = @ties[hit.to]
-    if hit.score == search.best { tie.total += hit.score }
-    if search.is_stock { tie.stock_total += hit.score } else { tie.is_relative = true }
-  }
-
-  @searches.push(search)
-}
-
-// A stock sentence, which several old clauses have, would turn up in a brand new clause too. So
-// such sentences only relate two clauses by themselves if they make up half of the shorter one.
-fn Searcher.find_relatives(edit self, compared: Comparison, from: Int) {
-  size = compared.old_prose(from).words.size
-  for search in @searches {
-    if not search.is_stock { continue }
-    for hit in @hits[search.start..search.end] {
-      edit tie = @ties[hit.to]
-      shorter = min(size, compared.new_prose(hit.to).words.size)
-      if 2 * Int(tie.stock_total) >= perfect_score(shorter) { tie.is_relative = true }
     }
   }
 
-  // A prospect only has to be checked here if it would let a stock sentence in. Otherwise it can
-  // pass for a hit, since the matcher drops it if it isn't one.
-  for search in @searches {
-    for hit in @hits[search.unchecked..search.end] {
-      edit tie = @ties[hit.to]
-      tie.is_relative = tie.is_relative
-        or tie.stock_total == 0
-        or compared.locate(from, search.sentence, hit.to, strict(search.sentence).min_score)
-          is not none
+  combine(edit near)
+  for search in long {
+    findings = search.stock else continue
+    far_limit += findings.best
+    for edit clause in near {
+      if hit_in(findings.hits, clause.to)?.score == findings.best { clause.total += findings.best }
     }
   }
+
+  for sentence in short {
+    var near_holders = 0
+    for edit clause in near {
+      if not sentence.is_in(clause.to) { continue }
+      clause.total += sentence.score
+      near_holders += 1
+    }
+
+    if near_holders < sentence.holders.size { far_limit += sentence.score }
+  }
+
+  Totals { near, far_limit }
+}
+
+// Leaves one item for each clause, in order.
+fn combine(edit near: List<Near>) {
+  near.sort_by(clause => clause.to)
+  for at in reverse 1..near.size {
+    if near[at - 1].to == near[at].to { near[at - 1].total += near[at].total }
+  }
+
+  near.dedup_by(clause => clause.to)
+}
+
+// The hits have to be in order.
+fn hit_in(hits: [Hit], to: u32) -> Hit? {
+  hit = try hits.get(hits.partition_point(other => other.to < to))
+  if hit.to == to { hit } else { none }
+}
+
+fn Totals.candidates_for_long(self, search: Search) -> Candidates {
+  findings = search.findings()
+  best = findings.best
+  if search.stock is not none {
+    listed = @near.filter_map(
+      clause => Candidate.of(try hit_in(findings.hits, clause.to), best, clause.total)
+    )
+    if listed.size == findings.hits.size { return Candidates.all(listed) }
+    return Candidates.with_more(listed, best, @far_limit - best)
+  }
+
+  // Wherever it isn't word for word, it may have come close. Its hits are in order, as they all
+  // tie.
+  if findings.is_partial {
+    listed = @near.map(clause => {
+      hit = hit_in(findings.hits, clause.to) else Hit { to: clause.to, score: best - 1 }
+      Candidate.of(hit, best, clause.total)
+    })
+
+    return Candidates.with_more(listed, best - 1, @far_limit)
+  }
+
+  var listed = List<Candidate>(), best_far: u32 = 0
+  for hit in findings.hits {
+    if @near.get(@near.partition_point(clause => clause.to < hit.to)) is some(clause)
+        and clause.to == hit.to {
+      listed.push(Candidate.of(hit, best, clause.total))
+    } else {
+      best_far = max(best_far, hit.score)
+    }
+  }
+
+  if best_far == 0 {
+    Candidates.all(listed)
+  } else {
+    Candidates.with_more(listed, best_far, @far_limit)
+  }
+}
+
+fn Totals.candidates_for_short(self, short: Short) -> Candidates {
+  listed = @near.filter_map(clause => {
+    if short.is_in(clause.to) {
+      Candidate { to: clause.to, score: short.score, context: clause.total - short.score }
+    } else {
+      none
+    }
+  })
+
+  if listed.size == short.holders.size { return Candidates.all(listed) }
+  Candidates.with_more(listed, short.score, @far_limit - short.score)
 }

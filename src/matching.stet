@@ -9,7 +9,8 @@
 // none of them.
 import parallel
 import ./align { Alignment, perfect_score }
-import ./comparison { Comparison, Match }
+import ./batches
+import ./comparison { Comparison, Hit, Match }
 import ./prose { Span }
 import ./taken { Taken }
 
@@ -21,6 +22,41 @@ const max_context_bonus = 7
 // scores there. `score` may be too high, which costs time but doesn't change the outcome.
 // The fields are narrow because a draft that's written from a template has millions of these.
 pub data Candidate { to: u32, score: u32, context: u32 }
+
+// `total` is what the whole old clause scores there, which counts a hit if it's its passage's
+// `best`.
+pub fn Candidate.of(hit: Hit, best: u32, total: u32) -> Candidate {
+  Candidate {
+    to: hit.to,
+    score: hit.score,
+    context: if hit.score == best { total - best } else { total },
+  }
+}
+
+// A passage's remaining candidates. Some may not be listed yet, and none of those outranks
+// `unlisted`.
+pub type Candidates { listed: Heap<Candidate>, unlisted: Rank }
+
+type Rank = Int
+const no_rank = -1
+
+pub fn Candidates.all(take listed: List<Candidate>) -> Candidates {
+  Candidates { listed: Heap.of(listed, outranks), unlisted: no_rank }
+}
+
+// The others have at most this score and this context.
+pub fn Candidates.with_more(take listed: List<Candidate>, score: u32, context: u32) -> Candidates {
+  Candidates { listed: Heap.of(listed, outranks), unlisted: rank(score, context) }
+}
+
+fn Candidates.best_rank(self) -> Rank { max(@listed.peek()?.rank() else no_rank, @unlisted) }
+
+fn Candidates.needs_unlisted(self) -> Bool { @unlisted != no_rank and @best_rank() == @unlisted }
+
+fn Candidates.add_unlisted(edit self, more: [Candidate]) {
+  for candidate in more { @listed.push(candidate, outranks) }
+  @unlisted = no_rank
+}
 
 // What a match needs in order to be believed.
 pub data Standard { min_score: u32, must_be_distinctive: Bool }
@@ -52,15 +88,17 @@ fn Progress.add(edit self, sharers: u32) {
 }
 
 // A passage, such as a sentence, and the new clauses that it may have gone to. `prepared` is the
-// leader's alignment as it was before any turn, and `is_believed` says if that met the standard.
+// best candidate's alignment from before any turn, and `is_believed` says if that met the standard.
+// That candidate is the `leader`, and isn't among the `others`.
 pub type Proposal {
   passage: Span,
   standard: Standard,
   progress: Progress,
   leader: Candidate,
   is_believed: Bool,
+  is_queued: Bool = true,
   prepared: Alignment?,
-  others: Heap<Candidate>,
+  others: Candidates,
 }
 
 pub type Matcher {
@@ -100,8 +138,7 @@ pub fn Matcher.is_settled(self, from: Int, passage: Span) -> Bool {
   @progress(from, passage).is_settled()
 }
 
-// Returns none if the passage can't get another link. `known` saves aligning it with that clause
-// again, and has to be what `Comparison.locate` returned.
+// Returns none if the passage can't get another link.
 pub fn Matcher.propose(
   self,
   compared: Comparison,
@@ -109,37 +146,44 @@ pub fn Matcher.propose(
   passage: Span,
   standard: Standard,
   take candidates: List<Candidate>,
-  take known: Match? = none,
 ) -> Proposal? {
-  if candidates.is_empty() { return none }
+  @propose_with(compared, from, passage, standard, Candidates.all(candidates), none, () => [])
+}
+
+// The same, where `list_rest` returns the unlisted candidates. `known` saves aligning the passage
+// with that clause again, and has to be what `Comparison.locate` returned.
+pub fn Matcher.propose_with(
+  self,
+  compared: Comparison,
+  from: Int,
+  passage: Span,
+  standard: Standard,
+  take others: Candidates,
+  take known: Match?,
+  list_rest: fn() -> List<Candidate>,
+) -> Proposal? {
   progress = @progress(from, passage)
   if progress.is_settled() { return none }
 
-  var others = Heap.of(candidates, outranks)
-  while others.pop(outranks) is some(leader) {
+  loop {
+    if others.needs_unlisted() { others.add_unlisted(list_rest()) }
+    leader = try others.listed.pop(outranks)
     if not (known is some(had) and had.to == leader.to and not @taken.blocks(had.to, had.found)) {
-      known = @align_with_free_words(compared, from, passage, leader.to, standard)
+      located = @align_with_free_words(compared, from, passage, leader.to, standard) else continue
+      known = located
     }
 
-    score = known?.found.score else continue
+    score = try known?.found.score
     if score < leader.score {
-      others.push(Candidate { ..leader, score }, outranks)
+      others.listed.push(Candidate { ..leader, score }, outranks)
       continue
     }
 
     Match { found, .. } = try take known
-    return Proposal {
-      passage,
-      standard,
-      progress,
-      leader,
-      is_believed: standard.believes(compared, from, passage, found),
-      prepared: found,
-      others: if others.is_empty() { Heap<Candidate>() } else { others },
-    }
+    is_believed = standard.believes(compared, from, passage, found)
+    if others.listed.is_empty() { others.listed = Heap() }  // This frees its memory.
+    return Proposal { passage, standard, progress, leader, is_believed, prepared: found, others }
   }
-
-  none
 }
 
 fn Standard.believes(
@@ -154,17 +198,19 @@ fn Standard.believes(
 
 // Orders by the score with a limited bonus for the context, then with all of it, and then alone.
 // A passage has at most 200 words, so its score fits in 10 bits.
-fn Candidate.rank(self) -> Int {
-  require @score < 1 << 10
+fn rank(score: u32, context: u32) -> Rank {
+  require score < 1 << 10
 
-  (score, context) = (Int(@score), Int(@context))
-  ((score + min(context, max_context_bonus)) << 44) | ((score + context) << 10) | score
+  total = Int(score) + context
+  (min(total, score + max_context_bonus) << 44) | (total << 10) | score
 }
+
+fn Candidate.rank(self) -> Rank { rank(@score, @context) }
 
 fn outranks(a: Candidate, b: Candidate) -> Bool { a.rank() > b.rank() }
 
-// A proposal that's waiting for its leader's turn. `at` is its position among its clause's.
-data Queued { rank: Int, from: u32, at: u32 }
+// A proposal that's waiting for its best candidate's turn. `at` is its position among its clause's.
+data Queued { rank: Rank, from: u32, at: u32 }
 
 fn goes_first(a: Queued, b: Queued) -> Bool { (b.rank, a.from, a.at) < (a.rank, b.from, b.at) }
 
@@ -172,16 +218,32 @@ fn goes_first(a: Queued, b: Queued) -> Bool { (b.rank, a.from, a.at) < (a.rank, 
 type Queue { sorted: List<Queued>, next: Size = 0, later: Heap<Queued> = Heap() }
 
 fn Queue.new(proposals: [List<Proposal>]) -> Queue {
-  var sorted = List<Queued>()
-  sorted.reserve(proposals.sum(of_clause => of_clause.size))
-  for from, of_clause in proposals {
-    for at, proposal in of_clause {
-      sorted.push(Queued { rank: proposal.leader.rank(), from: u32(from), at: u32(at) })
-    }
-  }
+  var sorted = batches
+    .map(proposals.size, (start, end) => {
+      var batch = List<Queued>()
+      for from in start..end {
+        for at, proposal in proposals[from] {
+          batch.push(Queued { rank: proposal.leader.rank(), from: u32(from), at: u32(at) })
+        }
+      }
+
+      batch
+    })
+    .flatten()
 
   sorted.sort_by_int(queued => -queued.rank)
   Queue { sorted }
+}
+
+fn Queue.next_rank(self) -> Rank {
+  max(@sorted.get(@next)?.rank else no_rank, @later.peek()?.rank else no_rank)
+}
+
+fn Queue.put_back(edit self, edit proposal: Proposal, from: u32, at: u32) {
+  best = proposal.others.best_rank()
+  if best == no_rank or proposal.is_queued { return }
+  @later.push(Queued { rank: best, from, at }, goes_first)
+  proposal.is_queued = true
 }
 
 fn Queue.pop(edit self) -> Queued? {
@@ -194,7 +256,12 @@ fn Queue.pop(edit self) -> Queued? {
 // Candidates of equal rank share a turn, and their words are only taken when it ends. But a
 // sentence that a clause repeats has to find a new copy each time. So while the old clause `from`
 // goes on looking, its own links, which are the `held` part of `linked`, have their words taken.
-type Turn { rank: Int = -1, linked: List<Linked> = [], from: u32 = 0, held: Span = Span.new(0, 0) }
+type Turn {
+  rank: Rank = no_rank,
+  linked: List<Linked> = [],
+  from: u32 = 0,
+  held: Span = Span.new(0, 0),
+}
 
 // A link and its proposal, by their positions among their clause's.
 data Linked { from: u32, proposal: u32, link: u32 }
@@ -202,43 +269,88 @@ data Linked { from: u32, proposal: u32, link: u32 }
 // Links each passage to its best candidates. Words that an earlier call paired stay hidden.
 // `proposals` has a list for each old clause.
 pub fn Matcher.settle(edit self, compared: Comparison, take proposals: List<List<Proposal>>) {
-  var queue = Queue.new(proposals), turn = Turn {}
-  while queue.pop() is some(queued) {
-    if queue.sorted.get(queue.next + 8) is some(soon) { proposals[soon.from].prefetch(soon.at) }
-    if queued.rank != turn.rank {
-      @end_turn(edit turn, edit proposals)
-      turn.rank = queued.rank
-    }
-
-    edit proposal = proposals[queued.from][queued.at]
-    if proposal.progress.is_settled() { continue }
-    @hold_own_links(edit turn, queued.from)
-    if @try_leader(compared, queued.from, edit proposal) is some(link) {
-      edit links = @links[queued.from]
-      turn.linked.push(Linked { from: queued.from, proposal: queued.at, link: u32(links.size) })
-      links.push(link)
-    }
-
-    proposal.leader = proposal.others.pop(outranks) else continue
-    queue.later.push(Queued { ..queued, rank: proposal.leader.rank() }, goes_first)
-  }
-
-  @end_turn(edit turn, edit proposals)
-  @links.parallel_each((_, edit links) => links.sort_by(link => order(link.passage)))
+  @settle_with(compared, edit proposals, (_, _) => [])
 }
 
-// Returns the link to a proposal's leader, if it earns one. If other passages have taken some of
-// its words, it goes back among the others with what it scores now.
-fn Matcher.try_leader(self, compared: Comparison, from: Int, edit proposal: Proposal) -> Link? {
-  (passage, standard, leader) = (proposal.passage, proposal.standard, proposal.leader)
-  if proposal.prepared.take() is some(found) and not @taken.blocks(leader.to, found) {
-    if not proposal.is_believed { return none }
-    return Link { passage, to: leader.to, sharers: 1, found }
+// The same, where `list_rest` returns the unlisted candidates for an old clause's passage. This
+// uses the proposals up.
+pub fn Matcher.settle_with(
+  edit self,
+  compared: Comparison,
+  edit proposals: [List<Proposal>],
+  list_rest: fn(Int, Span) -> List<Candidate>,
+) {
+  var queue = Queue.new(proposals), turn = Turn {}
+  loop {
+    if queue.next_rank() != turn.rank { @end_turn(edit turn, edit proposals, edit queue) }
+    Queued { rank: current, from, at } = queue.pop() else break
+    turn.rank = current
+    @prefetch(queue, proposals)
+
+    edit proposal = proposals[from][at]
+    proposal.is_queued = false
+    if proposal.progress.is_settled() { continue }
+
+    @hold_own_links(edit turn, from)
+    if proposal.prepared is none and proposal.others.needs_unlisted() {
+      proposal.others.add_unlisted(list_rest(from, proposal.passage))
+    } else if @try_best(compared, from, edit proposal) is some(link) {
+      turn.linked.push(Linked { from, proposal: at, link: u32(@links[from].size) })
+      @links[from].push(link)
+
+      // It will probably be settled when the turn ends, and then needn't be queued again.
+      if proposal.others.best_rank() < current { continue }
+    }
+
+    queue.put_back(edit proposal, from, at)
   }
 
-  Match { to, found } = try @align_with_free_words(compared, from, passage, leader.to, standard)
-  if found.score < leader.score {
-    proposal.others.push(Candidate { ..leader, score: found.score }, outranks)
+  edit all_links = @links[..]
+  parallel.each_index(proposals.size, from => {
+    proposals[from] = []  // They're quicker to free on every core.
+    all_links[from].sort_by(link => order(link.passage))
+  })
+}
+
+// Other cores made the proposals, so reading them would be most of the cost of a turn.
+inline fn Matcher.prefetch(self, queue: Queue, proposals: [List<Proposal>]) {
+  if queue.sorted.get(queue.next + 24) is some(later) {
+    proposals.prefetch(later.from)
+    @links.prefetch(later.from)
+  }
+
+  if queue.sorted.get(queue.next + 16) is some(later) {
+    proposals[later.from].prefetch(later.at)
+    @links[later.from].prefetch(@links[later.from].size)
+  }
+
+  if queue.sorted.get(queue.next + 8) is some(later) {
+    proposal = proposals[later.from][later.at]
+    proposal.others.listed.unordered().prefetch(0)
+    if proposal.prepared is some(found) { found.later.prefetch(0) }
+  }
+}
+
+// Returns the link to a proposal's best candidate, if it earns one. If other passages have taken
+// some of its words, it goes back among the others with what it scores now.
+fn Matcher.try_best(self, compared: Comparison, from: Int, edit proposal: Proposal) -> Link? {
+  (passage, standard) = (proposal.passage, proposal.standard)
+  var best = proposal.leader
+  if proposal.prepared.take() is some(found) {
+    if not @taken.blocks(best.to, found) {
+      return if proposal.is_believed {
+        Link { passage, to: best.to, sharers: 1, found }
+      } else {
+        none
+      }
+    }
+  } else {
+    best = proposal.others.listed.pop(outranks) else panic("it was queued for a candidate")
+  }
+
+  Match { to, found } = try @align_with_free_words(compared, from, passage, best.to, standard)
+  if found.score < best.score {
+    proposal.others.listed.push(Candidate { ..best, score: found.score }, outranks)
     return none
   }
 
@@ -288,16 +400,32 @@ fn Matcher.release(edit self, turn: Turn) {
   }
 }
 
-fn Matcher.end_turn(edit self, edit turn: Turn, edit proposals: [List<Proposal>]) {
+fn Matcher.end_turn(
+  edit self,
+  edit turn: Turn,
+  edit proposals: [List<Proposal>],
+  edit queue: Queue,
+) {
   @release(turn)
-  var has_overlap = false
+  var has_overlap = false, may_be_open = false
   for linked in turn.linked {
     link = @links[linked.from][linked.link]
     if not @taken.add(link.to, link.found) { has_overlap = true }
-    proposals[linked.from][linked.proposal].progress.add(1)
+    edit progress = proposals[linked.from][linked.proposal].progress
+    progress.add(1)
+    if not progress.is_settled() { may_be_open = true }
   }
 
   if has_overlap { @count_sharers(turn.linked, edit proposals) }
+  if has_overlap or may_be_open {
+    for linked in turn.linked {
+      edit proposal = proposals[linked.from][linked.proposal]
+      if not proposal.progress.is_settled() {
+        queue.put_back(edit proposal, linked.from, linked.proposal)
+      }
+    }
+  }
+
   turn.linked.clear()
   turn.held = Span.new(0, 0)
 }

@@ -20,6 +20,8 @@ const max_stretch_words = 9 * max_part_words / 5
 const window_words = 160
 const window_step = window_words - max_stretch_words + 1
 
+const exact_tests = 8
+
 const row_bits = 11
 const hashed_rows = 1 << row_bits
 const empty_row = hashed_rows
@@ -86,6 +88,11 @@ pub fn Sieve.prospects(self, query: [Word], min_score: Int) -> List<Prospect> {
   }
 
   var found = List<Prospect>()
+  if min_score == perfect {
+    @sift_exact(query.first_items(max_part_words), u32(perfect), edit found)
+    return found
+  }
+
   if query.size <= max_part_words {
     @sift(query, min_score, edit found)
     return found
@@ -102,6 +109,31 @@ pub fn Sieve.prospects(self, query: [Word], min_score: Int) -> List<Prospect> {
   found.sort_by_int(prospect => prospect.to)
   found.dedup()
   found
+}
+
+// An exact copy has every pair and every word, and a few of them rule out nearly everything else.
+simd fn Sieve.sift_exact(self, part: [Word], bound: u32, edit found: List<Prospect>) {
+  require part.size > 0
+
+  var tested = [Row(0); exact_tests]
+  for n in 0..exact_tests {
+    at = 1 + n * max(part.size - 1, exact_tests) / exact_tests
+    tested[n] = if at < part.size {
+      pair_row(part[at - 1], part[at])
+    } else {
+      word_row(part[at % part.size])
+    }
+  }
+
+  for block, rows in @blocks {
+    var passed = rows[tested[0]], any_passed: u64 = 0
+    for n in 1..exact_tests {
+      for k in 0..lanes { passed[k] &= rows[tested[n]][k] }
+    }
+
+    for k in 0..lanes { any_passed |= passed[k] }
+    if any_passed != 0 { @collect(block, passed, (_, _) => bound, edit found) }
+  }
 }
 
 simd fn Sieve.sift(self, part: [Word], min_score: Int, edit found: List<Prospect>) {
@@ -136,7 +168,15 @@ simd fn Sieve.sift(self, part: [Word], min_score: Int, edit found: List<Prospect
 
     var any_passed: u64 = 0
     for k in 0..lanes { any_passed |= passed[k] }
-    if any_passed != 0 { @collect(block, passed, counts, min_score, edit found) }
+    if any_passed == 0 { continue }
+
+    // What's left of a count that overflowed is how far its bound is above the score.
+    stored = counts
+    @collect(block, passed, (lane, bit) => {
+      var bound = u32(min_score)
+      for n in 0..count_bits { bound += u32((stored[n][lane] >> bit) & 1) << n }
+      bound
+    }, edit found)
   }
 }
 
@@ -157,23 +197,24 @@ inline fn add(a: Bits, b: Bits, c: Bits) -> (Bits, Bits) {
   (sum, carry)
 }
 
-// What's left of a count that overflowed is how far its bound is above the score.
-fn Sieve.collect(
+// Adds the clauses of a block's windows that passed. `bound_at` takes a window's lane and bit.
+inline fn Sieve.collect(
   self,
   block: Int,
   passed: Bits,
-  counts: [Bits; count_bits],
-  min_score: Int,
+  bound_at: fn(Int, Int) -> u32,
   edit found: List<Prospect>,
 ) {
-  for lane in 0..lanes {
+  var filled: u64 = 0
+  for k in 0..lanes { filled |= u64(passed[k] != 0) << k }
+  while filled != 0 {
+    lane = filled.trailing_zeros()
+    filled &= filled - 1
     var remaining = passed[lane]
     while remaining != 0 {
       bit = remaining.trailing_zeros()
       remaining &= remaining - 1
-      var bound = u32(min_score)
-      for n in 0..count_bits { bound += u32((counts[n][lane] >> bit) & 1) << n }
-
+      bound = bound_at(lane, bit)
       to = @windows[block * block_windows + 64 * lane + bit].clause
       if found.last() is some(last) and last.to == to {
         found[found.size - 1].bound = max(last.bound, bound)

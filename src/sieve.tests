@@ -51,4 +51,5 @@ test "clauses that share too little are ruled out, in every block" {
   at = each(1, 511, 512, 1098)
   expect sieve.prospects(run_of(at, 8), 14).map(found => (found.to - at, found.bound))
     == [(-1, 14), (0, 16), (1, 14)]
+  expect sieve.prospects(run_of(at, 8), 16) == [Prospect { to: u32(at), bound: 16 }]
 }

@@ -29,8 +29,7 @@ pub fn Tracking.new(take compared: Comparison) -> Tracking {
   unchanged = parallel.filled_by(count, from => unchanged_clauses(compared, matcher, from))
   matcher.settle(compared, unchanged)
 
-  close = close_matches.propose(compared, matcher)
-  matcher.settle(compared, close)
+  close_matches.settle(compared, edit matcher)
 
   loose = parallel.filled_by(count, from => rewordings(compared, matcher, from))
   matcher.settle(compared, loose)
