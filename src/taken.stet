@@ -94,3 +94,17 @@ pub fn Taken.hide(self, clause: Int, words: [Word], part: Span) -> List<Word> {
 
   visible
 }
+
+// Returns a clause's words without those that are taken.
+pub fn Taken.free_words(self, clause: Int, words: [Word]) -> List<Word> {
+  var free = List<Word>()
+  each_mask(@starts[clause], Span.new(0, words.size), (at, mask) => {
+    var remaining = ~@bits[at] & mask
+    while remaining != 0 {
+      free.push(words[64 * at + remaining.trailing_zeros() - @starts[clause]])
+      remaining &= remaining - 1
+    }
+  })
+
+  free
+}

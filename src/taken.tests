@@ -17,6 +17,8 @@ test "the bits agree with a list of flags" (changes: List<(Bool, u8, u8)>) {
   expect List.filled_by(200, at => taken.has(1, at)) == flags
   expect taken.count(1, clause.whole()) == flags.count(flag => flag)
   expect taken.count(0, Span.new(0, 70)) == 0 and not taken.has(2, 0)
+  expect taken.free_words(1, List.filled_by(200, at => Word(at)))
+    == List.filled_by(200, at => Word(at)).filter(at => not flags[at])
 
   part = taken.free_part(1, clause.whole())
   expect part

@@ -1,11 +1,13 @@
 // Follows each sentence of the old draft into the new one. This module proposes where a sentence
 // may have gone, and matching.stet decides.
 import parallel
-import ./align { perfect_score }
+import ./align { Word, perfect_score }
+import ./batches
 import ./close_matches
 import ./comparison { Comparison }
 import ./matching { Candidate, Link, Matcher, Proposal, Standard, strict }
 import ./prose { Span }
+import ./sieve { Sieve }
 import ./taken { Taken }
 
 // Stock phrases are common, so a part of a sentence has to be longer to be followed by itself.
@@ -34,7 +36,8 @@ pub fn Tracking.new(take compared: Comparison) -> Tracking {
   loose = parallel.filled_by(count, from => rewordings(compared, matcher, from))
   matcher.settle(compared, loose)
 
-  parts = parallel.filled_by(count, from => moved_phrases(compared, matcher, from))
+  leftovers = Leftovers.new(compared, matcher.taken)
+  parts = parallel.filled_by(count, from => moved_phrases(compared, matcher, leftovers, from))
   matcher.settle(compared, parts)
 
   Tracking { compared, links: matcher.links, paired: matcher.taken }
@@ -74,19 +77,46 @@ fn rewordings(compared: Comparison, matcher: Matcher, from: Int) -> List<Proposa
   })
 }
 
+// A sieve of just the new words that are still free, and the clauses that it has, by their
+// positions in it. Leaving words out of a clause can only raise what the others score.
+data Leftovers { sieve: Sieve, clauses: List<u32> }
+
+fn Leftovers.new(compared: Comparison, taken: Taken) -> Leftovers {
+  min_score = strict(Span.new(0, min_phrase_words)).min_score
+  free = batches
+    .map(compared.new_draft.clauses.size, (start, end) => {
+      var found = List<(u32, List<Word>)>()
+      for to in start..end {
+        wording = compared.new_prose(to)
+        free_count = wording.words.size - taken.count(to, wording.whole())
+        if perfect_score(free_count) >= min_score {
+          found.push((u32(to), taken.free_words(to, wording.words)))
+        }
+      }
+
+      found
+    })
+    .flatten()
+
+  Leftovers { sieve: Sieve.new(free.size, at => free[at].1), clauses: free.map(clause => clause.0) }
+}
+
 // Looks everywhere for the parts of sentences that are still lost, as when one was cut in two.
-fn moved_phrases(compared: Comparison, matcher: Matcher, from: Int) -> List<Proposal> {
+fn moved_phrases(
+  compared: Comparison,
+  matcher: Matcher,
+  leftovers: Leftovers,
+  from: Int,
+) -> List<Proposal> {
   lost = lost_phrases(compared, matcher, from)
   if lost.is_empty() { return [] }
 
   contexts = find_contexts(matcher.links[from])
   lost.filter_map(passage => {
-    candidates = compared.prospects(from, passage, strict(passage).min_score).map(prospect => {
-      Candidate {
-        to: prospect.to,
-        score: prospect.bound,
-        context: contexts.get(prospect.to) else 0,
-      }
+    query = compared.old_prose(from).words_in(passage)
+    candidates = leftovers.sieve.prospects(query, strict(passage).min_score).map(prospect => {
+      to = leftovers.clauses[prospect.to]
+      Candidate { to, score: prospect.bound, context: contexts.get(to) else 0 }
     })
 
     matcher.propose(compared, from, passage, strict(passage), candidates)

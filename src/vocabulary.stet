@@ -50,16 +50,18 @@ pub simd fn Vocabulary.read(edit self, text: Str, scan: Scan) -> List<Word> {
   var words = List.filled(edges.size / 2, Word(0))
   for at in 0..words.size {
     (start, end) = (edges[2 * at], edges[2 * at + 1])
-    word = if ascii_key(text, start, end) is some(key) {
+    words[at] = if ascii_key(text, start, end) is some(key) {
       @find_key(key) else @add_key(key)
     } else {
       @add_unusual(cut(text, start, end))
     }
+  }
 
+  // In the loop above, these stores would hold up the next word's lookup.
+  for word in words {
     edit entry = @entries[word]
     entry.texts += u32(entry.last_text != this_text)
     entry.last_text = this_text
-    words[at] = word
   }
 
   words
