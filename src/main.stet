@@ -54,10 +54,7 @@ fn main() -> u8 {
 
 fn run(options: Options) -> u8 {
   check_is_free(options.out.path())
-  old_draft = load(options.old_draft, (take text) => Outline.parse(text))
-  new_draft = load(options.new_draft, (take text) => Outline.parse(text))
-  sheet = load(options.sheet, text => Sheet.parse(text))
-
+  (old_draft, new_draft, sheet) = load_inputs(options)
   tracked = Tracking.new(Comparison.new(old_draft, new_draft, cores.count()))
   found = parallel.map(sheet.comments, comment => placement.place(tracked, comment))
   var questions = choices.find_questions(sheet.comments, found)
@@ -100,6 +97,32 @@ fn print_summary(placements: [Placement], warning_count: Int, folder: Path) {
     Console.print("{waiting.with_noun("comment is", "comments are")} orphaned until you choose.")
     Console.print("Fill in choices.csv in {folder}, and pass it to another run with --choices.")
   }
+}
+
+type Input = draft(Outline) | sheet(Sheet) | refused(Failure)
+
+// Reads the three files at once. If several are bad, the first of them is reported.
+fn load_inputs(options: Options) -> (Outline, Outline, Sheet) {
+  inputs = cores.map([0, 1, 2], at => {
+    match at {
+      0 => Input.draft(load(options.old_draft, (take text) => Outline.parse(text)))
+      1 => Input.draft(load(options.new_draft, (take text) => Outline.parse(text)))
+      else => Input.sheet(load(options.sheet, (take text) => Sheet.parse(text)))
+    } catch failure {
+      Input.refused(failure)
+    }
+  })
+
+  var drafts = List<Outline>()
+  for input in take inputs {
+    match take input {
+      :refused(failure) => fail failure
+      :draft(outlined) => drafts.push(outlined)
+      :sheet(sheet) => return (drafts.remove(0), drafts.remove(0), sheet)
+    }
+  }
+
+  panic("the sheet comes last")
 }
 
 fn load<T: Owned, E: Shown>(file: cli.File, parse: fn(take Text) -> T fails E) -> T {
