@@ -145,7 +145,7 @@ fn Totals.new(long: [Search], short: [Short]) -> Totals {
 
 // Leaves one item for each clause, in order.
 fn combine(edit near: List<Near>) {
-  near.sort_by(clause => clause.to)
+  near.sort_with((a, b) => a.to < b.to)
   for at in reverse 1..near.size {
     if near[at - 1].to == near[at].to { near[at - 1].total += near[at].total }
   }

@@ -96,7 +96,7 @@ test "a draft is read as the plain version reads it, in any number of parts" (se
 }
 
 test "a heading is found once, wherever a piece of the file ends" {
-  gap = " ".repeat((1 << 17) - each(4..8))
+  gap = " ".repeat((1 << 17) - each(3..8))
   expect Outline.parse("1 A\n{gap}\n2 B\n3 C").into_clauses().map(clause => "{clause.number}")
     == ["1", "2", "3"]
 }

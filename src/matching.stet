@@ -181,6 +181,10 @@ pub fn Matcher.propose_with(
 
     Match { found, .. } = try take known
     is_believed = standard.believes(compared, from, passage, found)
+
+    // A doubtful leader often loses, and it's better to look for the rest here than during a turn.
+    is_doubtful = not is_believed or 4 * Int(score) < 3 * perfect_score(passage.length())
+    if is_doubtful and others.unlisted != no_rank { others.add_unlisted(list_rest()) }
     if others.listed.is_empty() { others.listed = Heap() }  // This frees its memory.
     return Proposal { passage, standard, progress, leader, is_believed, prepared: found, others }
   }
@@ -231,7 +235,7 @@ fn Queue.new(proposals: [List<Proposal>]) -> Queue {
     })
     .flatten()
 
-  sorted.sort_by_int(queued => -queued.rank)
+  parallel.sort_by_int(edit sorted, queued => -queued.rank)
   Queue { sorted }
 }
 
@@ -308,7 +312,7 @@ pub fn Matcher.settle_with(
   edit all_links = @links[..]
   parallel.each_index(proposals.size, from => {
     proposals[from] = []  // They're quicker to free on every core.
-    all_links[from].sort_by(link => order(link.passage))
+    all_links[from].sort_with((a, b) => order(a.passage) < order(b.passage))
   })
 }
 

@@ -15,6 +15,7 @@ pub ClauseNumber is Ordered
 pub ClauseNumber is Shown {
   fn text(self) -> Text {
     var written = Text()
+    written.reserve(16)
     if @annex != no_letter { written.push_char(Char(@annex)) }
     for level in @levels {
       if not written.is_empty() { written.push('.') }

@@ -1,4 +1,5 @@
 // Cuts a draft, in plain text or Markdown, into numbered clauses.
+import masks
 import parallel
 import unicode
 import ./numbering { ClauseNumber }
@@ -97,35 +98,43 @@ fn Heading.into_clause(take self, file: Frozen<Text>, end: Size) -> Clause {
 fn find_numbered_lines(text: Str) -> List<List<Heading>> {
   first = text.size - text.trim_prefix("\u{feff}").trim_prefix("\u{feff}").size
   parallel.filled_by(text.size.ceil_div(piece_bytes), piece => {
-    // A line belongs to the piece that it starts in.
-    end = min((piece + 1) * piece_bytes, text.size)
-    var start = first, headings = List<Heading>()
-    if piece > 0 {
-      start = piece * piece_bytes + text.bytes[piece * piece_bytes - 1..end].find_or_end('\n')
-    }
-
-    while start < end {
-      line_end = start + text.bytes[start..].find_or_end('\n')
-      if could_be_heading(text.bytes[start..line_end])
-          and parse_heading(text, start, line_end) is some(heading) {
-        headings.push(heading)
-      }
-
-      start = line_end + 1
-    }
-
-    headings
+    // A line belongs to the piece that has the line break before it.
+    var starts =
+      likely_lines(text.bytes, piece * piece_bytes, min((piece + 1) * piece_bytes, text.size))
+    if piece == 0 { starts.insert(0, first) }
+    starts.filter_map(
+      start => parse_heading(text, start, start + text.bytes[start..].find_or_end('\n'))
+    )
   })
 }
 
-// A quick test that passes every heading, such as "4 Keys", "B.1" and "Annex B", and few other
-// lines.
-fn could_be_heading(line: [u8]) -> Bool {
-  first = line.first() else return false
-  second = line.get(1) else 0
-  first is '0'..='9' | '#' | '\u{c}'
-    or second == '.'
-    or (first.lower_ascii() == 'a' and second.lower_ascii() is 'n' | 'p')
+// Returns where the lines start that follow a break in this range, and could be headings.
+simd fn likely_lines(text: [u8], start: Size, end: Size) -> List<Size> {
+  var found = List<Size>(), at = start
+  while at + 64 <= end and at + 66 <= text.size {
+    block = text[at..at + 66]
+    var likely =
+      masks.bitmask_x64(k => (block[k] == '\n') & could_be_heading(block[k + 1], block[k + 2]))
+    while likely != 0 {
+      found.push(at + masks.first_set_bit(likely) + 1)
+      likely = masks.clear_first_set_bit(likely)
+    }
+
+    at += 64
+  }
+
+  for rest in at..end {
+    if text[rest] == '\n' { found.push(rest + 1) }
+  }
+
+  found
+}
+
+// A test of a line's first two bytes that passes every heading, such as "4 Keys", "B.1" and
+// "Annex B", and few other lines.
+inline fn could_be_heading(first: u8, second: u8) -> Bool {
+  may_be_label = (first | 0x20 == 'a') & ((second | 0x20 == 'n') | (second | 0x20 == 'p'))
+  (first -% '0' < 10) | (first == '#') | (first == '\u{c}') | (second == '.') | may_be_label
 }
 
 // Reads any line that starts with a number. Text from a PDF has a form feed before each page.

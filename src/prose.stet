@@ -60,9 +60,7 @@ pub fn Prose.words_in(self, span: Span) -> [Word] { @words[span.start..span.end]
 pub fn Prose.excerpt(self, span: Span) -> Text {
   require span.length() > 0
 
-  text = @source.text()
-  scan = Scan.of(text)
-  on_one_line(cut(text, scan.start(span.start), scan.end(span.end - 1)))
+  on_one_line(scanning.between_words(@source.text(), span.start, span.end - 1))
 }
 
 // Leaves one space between words, and none at the ends.
@@ -90,15 +88,7 @@ pub fn Prose.sentences_around(self, span: Span) -> Span {
 
 // Returns, for each word, whether there's a comma between it and the one before.
 pub fn Prose.follows_comma(self) -> List<Bool> {
-  text = @source.text()
-  scan = Scan.of(text)
-  var follows = List.filled(scan.word_count, false)
-  for comma in text.bytes.find_all_bytes(",") {
-    next = scan.all_edges().partition_point(edge => edge <= comma) / 2
-    if 0 < next < follows.size { follows[next] = true }
-  }
-
-  follows
+  scanning.follows_comma(@source.text(), @words.size)
 }
 
 // Unlike an alignment, this notices case, punctuation and symbols. It only ignores spacing.

@@ -32,25 +32,10 @@ pub simd fn Scan.read(edit self, text: Str) {
 
   // The last block is never full, so the last word always ends in it.
   for at in 0..=text.size by block_bytes {
-    kinds = if at + block_bytes < text.size {
-      classify(text.bytes[at..at + block_bytes + 1])
-    } else {
-      var padded = [u8(0); block_bytes + 1]
-      padded[..text.size - at].copy_from(text.bytes[at..])
-      classify(padded)
-    }
-
-    var in_word = kinds.plain, doubtful = kinds.doubtful
-    while doubtful != 0 {
-      bit = masks.first_set_bit(doubtful)
-      in_word |= u64(is_in_word(text, at + bit)) << bit
-      doubtful = masks.clear_first_set_bit(doubtful)
-    }
-
-    var edges = in_word ^ ((in_word <<% 1) | was_in_word), marks = kinds.marks & ~in_word
-    was_in_word = in_word >> 63
+    block = read_block(text, at, edit was_in_word)
+    var edges = block.edges, marks = block.marks
     while marks != 0 {
-      next_word = (count + (edges & (marks ^ (marks - 1))).count_ones()) / 2
+      next_word = block.word_after(marks, count)
       if next_word != last_marked { @after_marks.push(next_word) }
       last_marked = next_word
       marks = masks.clear_first_set_bit(marks)
@@ -74,9 +59,81 @@ pub simd fn Scan.read(edit self, text: Str) {
   if @after_marks.last() == @word_count { _ = @after_marks.pop() }
 }
 
-// A bit for each byte of a block. `plain` has the ASCII letters and digits, and `doubtful` the
-// other bytes that could be part of a word.
-data Kinds { plain: u64, doubtful: u64, marks: u64 }
+// Returns the text from the start of the word `first` to the end of the word `last`.
+pub simd fn between_words(text: Str, first: Size, last: Size) -> Str {
+  require first <= last
+
+  var count: Size = 0, was_in_word: u64 = 0, start = 0
+  for at in 0..=text.size by block_bytes {
+    edges = read_block(text, at, edit was_in_word).edges
+    next = count + edges.count_ones()
+    if count <= 2 * first < next { start = at + nth_set_bit(edges, 2 * first - count) }
+    if 2 * last + 1 < next {
+      return cut(text, start, at + nth_set_bit(edges, 2 * last + 1 - count))
+    }
+
+    count = next
+  }
+
+  panic("the text has those words")
+}
+
+inline fn nth_set_bit(mask: u64, n: Int) -> Int {
+  var rest = mask
+  for _ in 0..n { rest = masks.clear_first_set_bit(rest) }
+  masks.first_set_bit(rest)
+}
+
+// Returns, for each of a text's words, whether there's a comma between it and the one before.
+pub simd fn follows_comma(text: Str, word_count: Size) -> List<Bool> {
+  var follows = List.filled(word_count, false), count: Size = 0, was_in_word: u64 = 0
+  for at in 0..=text.size by block_bytes {
+    block = read_block(text, at, edit was_in_word)
+    var commas = block.commas
+    while commas != 0 {
+      next_word = block.word_after(commas, count)
+      if 0 < next_word < word_count { follows[next_word] = true }
+      commas = masks.clear_first_set_bit(commas)
+    }
+
+    count += block.edges.count_ones()
+  }
+
+  follows
+}
+
+// A bit for each byte of a block. An edge is a word's first byte, or the byte after its last.
+data Block { edges: u64, marks: u64, commas: u64 }
+
+// Returns the word that follows the first byte of `mask`, which isn't in a word.
+inline fn Block.word_after(self, mask: u64, earlier_edges: Size) -> Size {
+  (earlier_edges + (@edges & (mask ^ (mask - 1))).count_ones()) / 2
+}
+
+// `was_in_word` is 1 if the byte before the block is part of a word.
+inline fn read_block(text: Str, at: Size, edit was_in_word: u64) -> Block {
+  kinds = if at + block_bytes < text.size {
+    classify(text.bytes[at..at + block_bytes + 1])
+  } else {
+    var padded = [u8(0); block_bytes + 1]
+    padded[..text.size - at].copy_from(text.bytes[at..])
+    classify(padded)
+  }
+
+  var in_word = kinds.plain, doubtful = kinds.doubtful
+  while doubtful != 0 {
+    bit = masks.first_set_bit(doubtful)
+    in_word |= u64(is_in_word(text, at + bit)) << bit
+    doubtful = masks.clear_first_set_bit(doubtful)
+  }
+
+  edges = in_word ^ ((in_word <<% 1) | was_in_word)
+  was_in_word = in_word >> 63
+  Block { edges, marks: kinds.marks & ~in_word, commas: kinds.commas }
+}
+
+// `plain` has the ASCII letters and digits, and `doubtful` the other bytes that could be in a word.
+data Kinds { plain: u64, doubtful: u64, marks: u64, commas: u64 }
 
 // The block comes with the byte that follows it.
 inline fn classify(block: [u8]) -> Kinds {
@@ -93,6 +150,7 @@ inline fn classify(block: [u8]) -> Kinds {
     plain: letters | digits,
     doubtful: unusual | (dots & before_digits),
     marks: dots | stops | colons,
+    commas: masks.bitmask_x64(k => block[k] == ','),
   }
 }
 

@@ -68,7 +68,7 @@ pub fn for_clause(compared: Comparison, stock: StockFindings, from: Int) -> List
 // Aligns the sentence with its most promising prospects, until the rest can't equal the best.
 fn Search.find_best(edit self, compared: Comparison, from: Int, min_score: Int) {
   var prospects = compared.prospects(from, @sentence, min_score)
-  prospects.sort_by(prospect => -Int(prospect.bound))
+  prospects.sort_with((a, b) => a.bound > b.bound)
   for prospect in prospects {
     if prospect.bound < @own.best {
       @own.hits.push(Hit { to: prospect.to, score: prospect.bound })

@@ -17,7 +17,7 @@ const count_bits = 6
 // A part that earns 60% of a perfect score can't be spread over more words than this.
 const max_stretch_words = 9 * max_part_words / 5
 
-const window_words = 160
+const window_words = 144
 const window_step = window_words - max_stretch_words + 1
 
 const exact_tests = 8
@@ -155,6 +155,12 @@ simd fn Sieve.sift(self, part: [Word], min_score: Int, edit found: List<Prospect
       first_pair = all_of(rows[pair_rows[2 * step]], previous, first)
       second_pair = all_of(rows[pair_rows[2 * step + 1]], first, second)
       previous = second
+      if @blocks.get(block + 1) is some(next) {
+        for n in 0..2 {
+          next.prefetch(word_rows[2 * step + n])
+          next.prefetch(pair_rows[2 * step + n])
+        }
+      }
 
       (ones, first_carry) = add(counts[0], first, first_pair)
       (new_ones, second_carry) = add(ones, second, second_pair)
