@@ -93,6 +93,13 @@ pub fn best_stretch(query: [Word], target: [Word], min_score: Int) -> Alignment?
   if perfect_score(min(query.size, target.size)) < min_score { return none }
   if find_exact(query, target) is some(start) { return Alignment.exact(start, query.size) }
   if min_score >= perfect_score(query.size) { return none }
+  best_inexact_stretch(query, target, min_score)
+}
+
+// The same, but quicker if the query isn't in the target word for word, and slower if it is.
+pub fn best_inexact_stretch(query: [Word], target: [Word], min_score: Int) -> Alignment? {
+  require min_score > 0
+
   part = try focus.narrow(query, target, min_score)
   var found = try diagonals.best_alignment(query, target[part.start..part.end], min_score)
   found.shift(0, part.start)

@@ -92,7 +92,15 @@ pub fn to_csv(tracked: Tracking) -> List<Text> {
       out.write_row(["old_clause", "new_clause", "change", "wording", "score"])
     }
 
-    for row in all_rows[start..end] { write_row(tracked.compared, row, edit out) }
+    for at in start..end {
+      if all_rows.get(at + 2)?.to is some(to) { tracked.compared.new_draft.clauses.prefetch(to) }
+      if all_rows.get(at + 1) is some(Row { from: some(from), to: some(to), .. }) {
+        tracked.compared.prefetch_pair(from, to)
+      }
+
+      write_row(tracked.compared, all_rows[at], edit out)
+    }
+
     out.take_text()
   })
 }

@@ -84,7 +84,7 @@ fn propose(
 }
 
 // `holders` are the new clauses that have the sentence, in order.
-data Short { sentence: Span, score: u32, holders: List<u32> }
+data Short { sentence: Span, score: u32, holders: [u32] }
 
 fn find_short_sentences(compared: Comparison, from: Int) -> List<Short> {
   var found = List<Short>()

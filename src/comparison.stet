@@ -3,7 +3,7 @@
 // Here and in the modules that build on this one, `from` is a clause's position in the old draft,
 // and `to` is a clause's position in the new draft.
 import parallel
-import ./align { Alignment, Word }
+import ./align { Alignment, Word, perfect_score }
 import ./draft { Draft }
 import ./outline { Outline }
 import ./prose { Prose, Span }
@@ -61,10 +61,54 @@ pub fn Comparison.prospects(self, from: Int, passage: Span, min_score: Int) -> L
 
 // Returns those in which it does.
 pub fn Comparison.hits(self, from: Int, passage: Span, min_score: Int) -> List<Hit> {
-  @prospects(from, passage, min_score).filter_map(prospect => {
-    (query, target) = (@old_prose(from).words_in(passage), @new_prose(prospect.to).words)
-    Hit { to: prospect.to, score: u32(try align.score_at_least(query, target, min_score)) }
-  })
+  (query, prospects) = (@old_prose(from).words_in(passage), @prospects(from, passage, min_score))
+  var found = List<Hit>()
+  for at, prospect in prospects {
+    @prefetch(prospects[at..])
+    score = align.score_at_least(query, @words_within(prospect), min_score) else continue
+    found.push(Hit { to: prospect.to, score: u32(score) })
+  }
+
+  found
+}
+
+fn Comparison.words_within(self, prospect: Prospect) -> [Word] {
+  @new_prose(prospect.to).words[prospect.within.start..].first_items(prospect.within.length())
+}
+
+// Starts loading the clauses that come after the first of these prospects.
+pub inline fn Comparison.prefetch(self, prospects: [Prospect]) {
+  if prospects.get(2) is some(later) { @new_draft.clauses.prefetch(later.to) }
+  if prospects.get(1) is some(next) { prefetch_words(@words_within(next)) }
+}
+
+inline fn prefetch_words(words: [Word]) {
+  for at in 0..144 by 16 { words.prefetch(at) }
+}
+
+// Starts loading an old clause and a new one.
+pub inline fn Comparison.prefetch_pair(self, from: Int, to: Int) {
+  prefetch_words(@old_prose(from).words)
+  prefetch_words(@new_prose(to).words)
+  @new_draft.clauses[to].number.prefetch()
+}
+
+// Like `locate`, for a prospect that was found with the same `min_score`.
+pub fn Comparison.check(
+  self,
+  from: Int,
+  passage: Span,
+  prospect: Prospect,
+  min_score: Int,
+) -> Match? {
+  (words, start) = (@words_within(prospect), prospect.within.start)
+  if prospect.bound == perfect_score(passage.length()) {
+    return @locate_in(from, passage, prospect.to, words, start, min_score)
+  }
+
+  var found = try align.best_inexact_stretch(@old_prose(from).words_in(passage), words, min_score)
+  found.shift(passage.start, start)
+  Match { to: prospect.to, found }
 }
 
 // Aligns a passage of an old clause with a new clause, if they score at least `min_score`.

@@ -73,6 +73,7 @@ pub fn warnings_about(warnings: [Warning], from: Int, to: Int) -> List<Warning> 
 fn Keywords.check_old(self, tracked: Tracking, from: Int, edit found: List<Warning>) {
   source = tracked.compared.old_prose(from)
   var later = tracked.links[from][..]
+  prefetch_destinations(tracked, from)
   for span in source.sentences {
     links = later[..later.find_where(link => link.passage.start >= span.end) else later.size]
     later = later[links.size..]
@@ -89,6 +90,22 @@ fn Keywords.check_old(self, tracked: Tracking, from: Int, edit found: List<Warni
     if changes.is_empty() { continue }
     changes.sort_by(((start, after)) => (start, after.clause))
     for after in Set.of(changes.map(change => change.1)) { found.push(:changed(before, after)) }
+  }
+}
+
+// Starts loading what the next few old clauses will need, each a step further than the last.
+fn prefetch_destinations(tracked: Tracking, from: Int) {
+  clauses = tracked.compared.new_draft.clauses
+  if tracked.links.get(from + 3) is some(links) {
+    for at in 0..links.size { links.prefetch(at) }
+  }
+
+  if tracked.links.get(from + 2) is some(links) {
+    for link in links { clauses.prefetch(link.to) }
+  }
+
+  if tracked.links.get(from + 1) is some(links) {
+    for link in links { clauses[link.to].prose.sentences.prefetch(0) }
   }
 }
 
@@ -173,10 +190,16 @@ data Citation { number: Text, keywords: Text, text: Text }
 
 fn Keywords.cite(self, cited: Draft, place: Place) -> Citation {
   wording = cited.clauses[place.clause].prose
-  names = wording.words_in(place.span).filter_map(word => spellings.get(Int(@codes[word]) - 1))
+  var names = Text()
+  for word in wording.words_in(place.span) {
+    if @codes[word] == 0 { continue }
+    if not names.is_empty() { names.push(' ') }
+    names.add(spellings[@codes[word] - 1])
+  }
+
   Citation {
     number: cited.number(place.clause),
-    keywords: if names.is_empty() { "(none)" } else { names.join(" ") },
+    keywords: if names.is_empty() { "(none)" } else { names },
     text: wording.excerpt(place.span),
   }
 }

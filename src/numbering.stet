@@ -63,6 +63,7 @@ pub fn is_annex_label(word: Str) -> Bool {
   word.equals_no_case_ascii("annex") or word.equals_no_case_ascii("appendix")
 }
 
+pub fn ClauseNumber.prefetch(self) { @levels.prefetch(0) }
 pub fn ClauseNumber.is_whole_annex(self) -> Bool { @levels.is_empty() }
 pub fn ClauseNumber.is_top_level(self) -> Bool { Int(@annex != no_letter) + @levels.size == 1 }
 

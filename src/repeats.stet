@@ -54,7 +54,7 @@ fn group_sentences(old_draft: Draft, new_draft: Draft) -> (Groups, List<Size>) {
 }
 
 // Returns the new clauses that have exactly an old clause's words, and how many old clauses do.
-pub fn Repeats.copies(self, from: Int) -> (List<u32>, Int) {
+pub fn Repeats.copies(self, from: Int) -> ([u32], Int) {
   group = @clauses.items[@clauses.new_count + from].group
   (@clauses.new_holders(group), @clauses.items[group].old_holders)
 }
@@ -82,9 +82,7 @@ pub fn Repeats.long_stock_sentences(self) -> List<(Wording, Int, Span)> {
 }
 
 // Returns, in order, the new clauses that have a short sentence.
-pub fn Repeats.new_clauses_with(self, wording: Wording) -> List<u32> {
-  @sentences.new_holders(wording)
-}
+pub fn Repeats.new_clauses_with(self, wording: Wording) -> [u32] { @sentences.new_holders(wording) }
 
 // A holder is a clause of either draft. The new draft's are numbered first.
 fn words_of(old_draft: Draft, new_draft: Draft, holder: Int) -> [Word] {
@@ -92,20 +90,21 @@ fn words_of(old_draft: Draft, new_draft: Draft, holder: Int) -> [Word] {
   if from < 0 { new_draft.clauses[holder].prose.words } else { old_draft.clauses[from].prose.words }
 }
 
-// Passages, sorted into groups of equal ones.
-type Groups { items: List<Item>, new_count: Size }
+// Passages, sorted into groups of equal ones. The new clauses that hold a group are the part of
+// `holders` from its item of `starts` to the next.
+type Groups { items: List<Item>, new_count: Size, holders: List<u32>, starts: List<u32> }
 
-// A group is named by its first item, and that's the one that counts its old holders. `next` chains
-// one item of each holder, and is 0 at the end.
-data Item { holder: u32, span: Span, group: u32 = 0, next: u32 = 0, old_holders: u32 = 0 }
+// A group is named by its first item, and that's the one that counts its old holders.
+data Item { holder: u32, span: Span, group: u32 = 0, old_holders: u32 = 0 }
 
 // The items have to be in the order of their holders.
 fn Groups.new(old_draft: Draft, new_draft: Draft, take items: List<Item>) -> Groups {
   hashes = hash_all(old_draft, new_draft, items)
 
-  // A hash table of groups. A slot has 1 more than the last item of a chain, or 0 if it's free.
-  var slots = List.filled(2 * items.size + 1, u32(0))
+  // A hash table of groups. A slot has 1 more than the latest item of a group, or 0 if it's free.
+  var slots = List.filled(2 * items.size + 1, u32(0)), held = List<(u32, u32)>()
   for at, hash in hashes {
+    if hashes.get(at + 8) is some(later) { slots.prefetch((Int(later) * slots.size) >> 32) }
     item = items[at]
     var place = (Int(hash) * slots.size) >> 32, last = Int(slots[place]) - 1
     while last >= 0 {
@@ -120,16 +119,28 @@ fn Groups.new(old_draft: Draft, new_draft: Draft, take items: List<Item>) -> Gro
 
     group = if last < 0 { u32(at) } else { items[last].group }
     items[at].group = group
-    if last >= 0 {
-      if items[last].holder == item.holder { continue }
-      items[last].next = u32(at)
-    }
+    if last >= 0 and items[last].holder == item.holder { continue }
 
     slots[place] = u32(at + 1)
-    if item.holder >= new_draft.clauses.size { items[group].old_holders += 1 }
+    if item.holder < new_draft.clauses.size {
+      held.push((group, item.holder))
+    } else {
+      items[group].old_holders += 1
+    }
   }
 
-  Groups { items, new_count: new_draft.clauses.size }
+  // A counting sort by group. The new draft's items come first, so their groups are the lowest.
+  var starts =
+    List.filled(items.partition_point(item => item.holder < new_draft.clauses.size) + 1, u32(0))
+  for (group, _) in held { starts[group] += 1 }
+  for group in 1..starts.size { starts[group] += starts[group - 1] }
+  var holders = List.filled(held.size, u32(0))
+  for (group, holder) in reverse held {
+    starts[group] -= 1
+    holders[starts[group]] = holder
+  }
+
+  Groups { items, new_count: new_draft.clauses.size, holders, starts }
 }
 
 fn Item.words(self, old_draft: Draft, new_draft: Draft) -> [Word] {
@@ -153,13 +164,7 @@ simd fn hash_all(old_draft: Draft, new_draft: Draft, items: [Item]) -> List<u32>
   hashes
 }
 
-fn Groups.new_holders(self, group: u32) -> List<u32> {
-  var holders = List<u32>(), item = @items[group]
-  while item.holder < @new_count {
-    holders.push(item.holder)
-    if item.next == 0 { break }
-    item = @items[item.next]
-  }
-
-  holders
+fn Groups.new_holders(self, group: u32) -> [u32] {
+  end = @starts.get(group + 1) else return @holders[..0]
+  @holders[@starts[group]..end]
 }

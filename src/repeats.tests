@@ -16,7 +16,8 @@ test "the repeats are those that a plain search finds" (before: Picks, after: Pi
   (old_draft, new_draft, found) = (compared.old_draft, compared.new_draft, compared.repeats)
   for from, clause in old_draft.clauses {
     source = clause.prose
-    expect found.copies(from)
+    (copies, old_copies) = found.copies(from)
+    expect (copies.list(), old_copies)
       == (
         clauses_where(new_draft, other => other.words == source.words),
         clauses_where(old_draft, other => other.words == source.words).size,

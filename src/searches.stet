@@ -69,10 +69,14 @@ pub fn for_clause(compared: Comparison, stock: StockFindings, from: Int) -> List
 fn Search.find_best(edit self, compared: Comparison, from: Int, min_score: Int) {
   var prospects = compared.prospects(from, @sentence, min_score)
   prospects.sort_with((a, b) => a.bound > b.bound)
-  for prospect in prospects {
+  for at, prospect in prospects {
     if prospect.bound < @own.best {
       @own.hits.push(Hit { to: prospect.to, score: prospect.bound })
-    } else if compared.locate(from, @sentence, prospect.to, min_score) is some(located) {
+      continue
+    }
+
+    if at > 0 { compared.prefetch(prospects[at..]) }
+    if compared.check(from, @sentence, prospect, min_score) is some(located) {
       @own.hits.push(Hit { to: prospect.to, score: located.found.score })
       @own.checked = @own.hits.size
       if located.found.score > @own.best {

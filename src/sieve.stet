@@ -9,6 +9,7 @@
 // has a row for each hash of a word or a pair, with a bit for each window that has it. Hashes that
 // collide only make a bound looser.
 import ./align { Word, perfect_score }
+import ./prose { Span }
 
 // A longer passage is sifted in parts, so that a count fits in `count_bits`.
 const max_part_words = 32
@@ -38,8 +39,11 @@ pub type Sieve { blocks: List<[Bits; block_rows]>, windows: List<Window>, clause
 
 data Window { clause: u32, start: u32 }
 
-// A clause, and a score that the passage can't beat there.
-pub data Prospect { to: u32, bound: u32 }
+// A clause, and a score that the passage can't beat there. Any alignment that reaches the score
+// that was asked for lies `within` these words, which may run past the clause's end.
+pub data Prospect { to: u32, bound: u32, within: Span }
+
+const anywhere = Span { start: 0, end: u32.max_value() }
 
 pub fn Sieve.new(clause_count: Size, words_of: pure fn(Int) -> [Word]) -> Sieve {
   var windows = List<Window>()
@@ -84,35 +88,38 @@ pub fn Sieve.prospects(self, query: [Word], min_score: Int) -> List<Prospect> {
   perfect = perfect_score(query.size)
   if min_score > perfect { return [] }
   if min_score <= 0 or 5 * min_score < 3 * perfect {
-    return List.filled_by(@clause_count, to => Prospect { to: u32(to), bound: u32(perfect) })
+    return List.filled_by(@clause_count, to => Prospect {
+      to: u32(to),
+      bound: u32(perfect),
+      within: anywhere,
+    })
   }
 
   var found = List<Prospect>()
   if min_score == perfect {
-    @sift_exact(query.first_items(max_part_words), u32(perfect), edit found)
-    return found
+    @sift_exact(query.first_items(max_part_words), edit found)
+  } else {
+    // The whole can only reach the score if one of its parts earns its share.
+    parts = query.size.ceil_div(max_part_words)
+    for at in 0..parts {
+      part = query[at * query.size / parts..(at + 1) * query.size / parts]
+      @sift(part, (min_score * part.size).ceil_div(query.size), edit found)
+    }
   }
 
-  if query.size <= max_part_words {
-    @sift(query, min_score, edit found)
-    return found
+  if query.size <= max_part_words { return found }
+
+  for edit prospect in found {
+    prospect = Prospect { to: prospect.to, bound: u32(perfect), within: anywhere }
   }
 
-  // The whole can only reach the score if one of its parts earns its share.
-  parts = query.size.ceil_div(max_part_words)
-  for at in 0..parts {
-    part = query[at * query.size / parts..(at + 1) * query.size / parts]
-    @sift(part, (min_score * part.size).ceil_div(query.size), edit found)
-  }
-
-  for edit prospect in found { prospect.bound = u32(perfect) }
-  found.sort_by_int(prospect => prospect.to)
+  found.sort_with((a, b) => a.to < b.to)
   found.dedup()
   found
 }
 
 // An exact copy has every pair and every word, and a few of them rule out nearly everything else.
-simd fn Sieve.sift_exact(self, part: [Word], bound: u32, edit found: List<Prospect>) {
+simd fn Sieve.sift_exact(self, part: [Word], edit found: List<Prospect>) {
   require part.size > 0
 
   var tested = [Row(0); exact_tests]
@@ -125,14 +132,20 @@ simd fn Sieve.sift_exact(self, part: [Word], bound: u32, edit found: List<Prospe
     }
   }
 
+  bound = u32(perfect_score(part.size))
   for block, rows in @blocks {
-    var passed = rows[tested[0]], any_passed: u64 = 0
-    for n in 1..exact_tests {
-      for k in 0..lanes { passed[k] &= rows[tested[n]][k] }
+    if @blocks.get(block + 2) is some(later) {
+      for n in 0..exact_tests by 2 { later.prefetch(tested[n]) }
     }
 
-    for k in 0..lanes { any_passed |= passed[k] }
-    if any_passed != 0 { @collect(block, passed, (_, _) => bound, edit found) }
+    // Half of the tests are enough for most blocks.
+    var passed = all_of(rows[tested[0]], rows[tested[2]], rows[tested[4]])
+    passed = all_of(passed, rows[tested[6]], passed)
+    if is_empty(passed) { continue }
+
+    passed =
+      all_of(all_of(passed, rows[tested[1]], rows[tested[3]]), rows[tested[5]], rows[tested[7]])
+    @collect(block, passed, (_, _) => bound, edit found)
   }
 }
 
@@ -172,9 +185,7 @@ simd fn Sieve.sift(self, part: [Word], min_score: Int, edit found: List<Prospect
       for k in 0..lanes { passed[k] |= carry[k] }
     }
 
-    var any_passed: u64 = 0
-    for k in 0..lanes { any_passed |= passed[k] }
-    if any_passed == 0 { continue }
+    if is_empty(passed) { continue }
 
     // What's left of a count that overflowed is how far its bound is above the score.
     stored = counts
@@ -184,6 +195,12 @@ simd fn Sieve.sift(self, part: [Word], min_score: Int, edit found: List<Prospect
       bound
     }, edit found)
   }
+}
+
+inline fn is_empty(bits: Bits) -> Bool {
+  var any_set: u64 = 0
+  for k in 0..lanes { any_set |= bits[k] }
+  any_set == 0
 }
 
 inline fn all_of(a: Bits, b: Bits, c: Bits) -> Bits {
@@ -221,11 +238,12 @@ inline fn Sieve.collect(
       bit = remaining.trailing_zeros()
       remaining &= remaining - 1
       bound = bound_at(lane, bit)
-      to = @windows[block * block_windows + 64 * lane + bit].clause
-      if found.last() is some(last) and last.to == to {
-        found[found.size - 1].bound = max(last.bound, bound)
+      window = @windows[block * block_windows + 64 * lane + bit]
+      within = Span.new(window.start, window.start + window_words)
+      if edit found.last() is some(last) and last.to == window.clause {
+        (last.bound, last.within.end) = (max(last.bound, bound), within.end)
       } else {
-        found.push(Prospect { to, bound })
+        found.push(Prospect { to: window.clause, bound, within })
       }
     }
   }

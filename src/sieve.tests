@@ -27,7 +27,10 @@ test "no clause that reaches the score is ruled out, or beats its bound" (seed: 
   for to, words in clauses {
     score = plain_score(query, words)
     for min_score in [score, min((6 * size).ceil_div(5), score)] {
-      expect sieve.prospects(query, min_score).any(found => found.to == to and found.bound >= score)
+      expect sieve.prospects(query, min_score).filter(found => found.to == to).any(found => {
+        within = words[found.within.start..].first_items(found.within.length())
+        found.bound >= score and plain_score(query, within) == score
+      })
     }
   }
 }
@@ -51,5 +54,5 @@ test "clauses that share too little are ruled out, in every block" {
   at = each(1, 511, 512, 1098)
   expect sieve.prospects(run_of(at, 8), 14).map(found => (found.to - at, found.bound))
     == [(-1, 14), (0, 16), (1, 14)]
-  expect sieve.prospects(run_of(at, 8), 16) == [Prospect { to: u32(at), bound: 16 }]
+  expect sieve.prospects(run_of(at, 8), 16).map(found => (found.to - at, found.bound)) == [(0, 16)]
 }
