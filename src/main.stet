@@ -40,7 +40,7 @@ Options is cli.Cli {
 // Each case holds the message for the user.
 type Failure = bad_input(Text) | not_saved(Text)
 
-data ResultFile { name: Text, text: Text }
+data ResultFile { name: Text, pieces: List<Text> }
 
 fn main() -> u8 {
   options = cli.read<Options>("carry") catch e { return cli.report(e) }
@@ -72,13 +72,23 @@ fn run(options: Options) -> u8 {
 
   watched = Keywords.new(tracked.compared)
   warnings = watched.warnings(tracked)
-  lists = sheet.to_csv(parallel.map(placements, placed => remarks.fate(tracked, warnings, placed)))
+  (lists, (table_text, report)) = parallel.both_complete(
+    () => sheet.to_csv(parallel.map(placements, placed => remarks.fate(tracked, warnings, placed))),
+    () => parallel.both_complete(
+      () => clause_table.to_csv(tracked),
+      () => watched.report(tracked.compared, warnings),
+    ),
+  )
+
   save(options.out.path(), [
-    ResultFile { name: "relocated.csv", text: lists.relocated },
-    ResultFile { name: "orphaned.csv", text: lists.orphaned },
-    ResultFile { name: "choices.csv", text: choices.to_csv(questions, tracked.compared.new_draft) },
-    ResultFile { name: "clauses.csv", text: clause_table.to_csv(tracked).join("") },
-    ResultFile { name: "warnings.txt", text: watched.report(tracked.compared, warnings).join("") },
+    ResultFile { name: "relocated.csv", pieces: [lists.relocated] },
+    ResultFile { name: "orphaned.csv", pieces: [lists.orphaned] },
+    ResultFile {
+      name: "choices.csv",
+      pieces: [choices.to_csv(questions, tracked.compared.new_draft)],
+    },
+    ResultFile { name: "clauses.csv", pieces: table_text },
+    ResultFile { name: "warnings.txt", pieces: report },
   ])
 
   print_summary(placements, warnings.size, options.out.path())
@@ -142,7 +152,11 @@ fn check_is_free(folder: Path) {
 fn save(folder: Path, files: [ResultFile]) {
   options = system.TreeOptions { max_total_bytes: Size.largest(), mode: 0o666 }
   file_trees.save_tree_with(folder, options, (edit tree) => {
-    for file in files { tree.add_file(file.name, add => add(file.text)) }
+    for file in files {
+      tree.add_file(file.name, add => {
+        for piece in file.pieces { add(piece) }
+      })
+    }
   }) catch e {
     fail Failure.not_saved("couldn't save the results: {e.operator_message()}")
   }
