@@ -9,10 +9,9 @@
 // none of them.
 import parallel
 import ./align { Alignment, perfect_score }
-import ./batches
 import ./comparison { Comparison, Hit, Match }
 import ./prose { Span }
-import ./taken { Taken }
+import ./taken { Footprint, Taken, no_footprint }
 
 // A sentence stays with the rest of its clause despite two replaced words, which cost 3 points
 // each, even if there's an exact copy of it elsewhere.
@@ -108,12 +107,7 @@ pub type Matcher {
 }
 
 pub fn Matcher.new(compared: Comparison) -> Matcher {
-  links = parallel.map(compared.old_draft.clauses, clause => {
-    var of_clause = List<Link>()
-    of_clause.reserve(clause.prose.sentences.size)
-    of_clause
-  })
-
+  links = List.filled_by(compared.old_draft.clauses.size, _ => List<Link>())
   Matcher { links, taken: Taken.new(compared.new_draft) }
 }
 
@@ -214,26 +208,39 @@ fn Candidate.rank(self) -> Rank { rank(@score, @context) }
 fn outranks(a: Candidate, b: Candidate) -> Bool { a.rank() > b.rank() }
 
 // A proposal that's waiting for its best candidate's turn. `at` is its position among its clause's.
-data Queued { rank: Rank, from: u32, at: u32 }
+//
+// Most proposals are settled by their leaders alone, as long as no other link wants the same words.
+// Those have the leader's `footprint` here, so that its turn needn't touch the proposal at all, and
+// the link is only made afterward.
+data Queued { rank: Rank, from: u32, at: u32, footprint: Footprint = no_footprint }
+
+fn Proposal.needs_only_leader(self) -> Bool {
+  @is_believed and @progress.links == 0 and @others.best_rank() < @leader.rank()
+}
+
+// Returns the link to the leader, unless that has been tried already.
+fn Proposal.take_leader(edit self) -> Link? {
+  Link { passage: @passage, to: @leader.to, sharers: 1, found: try @prepared.take() }
+}
 
 fn goes_first(a: Queued, b: Queued) -> Bool { (b.rank, a.from, a.at) < (a.rank, b.from, b.at) }
 
 // The first leaders are sorted once, from `next` on, and a heap has the few that replace them.
 type Queue { sorted: List<Queued>, next: Size = 0, later: Heap<Queued> = Heap() }
 
-fn Queue.new(proposals: [List<Proposal>]) -> Queue {
-  var sorted = batches
-    .map(proposals.size, (start, end) => {
-      var batch = List<Queued>()
-      for from in start..end {
-        for at, proposal in proposals[from] {
-          batch.push(Queued { rank: proposal.leader.rank(), from: u32(from), at: u32(at) })
-        }
-      }
+fn Queue.new(proposals: [List<Proposal>], taken: Taken) -> Queue {
+  var bounds: List<Int> = [0]
+  for of_clause in proposals { bounds.push(bounds[bounds.size - 1] + of_clause.size) }
 
-      batch
-    })
-    .flatten()
+  var sorted = List.filled(bounds[proposals.size], Queued { rank: 0, from: 0, at: 0 })
+  parallel.parts(edit sorted, bounds, (from, edit part) => {
+    for at, proposal in proposals[from] {
+      part[at] = Queued { rank: proposal.leader.rank(), from: u32(from), at: u32(at) }
+      if proposal.needs_only_leader() and proposal.prepared is some(found) {
+        part[at].footprint = taken.footprint(proposal.leader.to, found)
+      }
+    }
+  })
 
   parallel.sort_by_int(edit sorted, queued => -queued.rank)
   Queue { sorted }
@@ -263,6 +270,7 @@ fn Queue.pop(edit self) -> Queued? {
 type Turn {
   rank: Rank = no_rank,
   linked: List<Linked> = [],
+  unopposed: List<Queued> = [],  // Leaders that won by their footprints, and have no links yet.
   from: u32 = 0,
   held: Span = Span.new(0, 0),
 }
@@ -284,26 +292,29 @@ pub fn Matcher.settle_with(
   edit proposals: [List<Proposal>],
   list_rest: fn(Int, Span) -> List<Candidate>,
 ) {
-  var queue = Queue.new(proposals), turn = Turn {}
+  var queue = Queue.new(proposals, @taken), turn = Turn {}
   loop {
     if queue.next_rank() != turn.rank { @end_turn(edit turn, edit proposals, edit queue) }
-    Queued { rank: current, from, at } = queue.pop() else break
-    turn.rank = current
-    @prefetch(queue, proposals)
+    queued = queue.pop() else break
+    (from, at) = (queued.from, queued.at)
+    turn.rank = queued.rank
+    @hold_own_links(edit turn, from, edit proposals)
+    if queued.footprint.exists() and not @taken.blocks_footprint(queued.footprint) {
+      turn.unopposed.push(queued)
+      continue
+    }
 
     edit proposal = proposals[from][at]
     proposal.is_queued = false
     if proposal.progress.is_settled() { continue }
 
-    @hold_own_links(edit turn, from)
     if proposal.prepared is none and proposal.others.needs_unlisted() {
       proposal.others.add_unlisted(list_rest(from, proposal.passage))
     } else if @try_best(compared, from, edit proposal) is some(link) {
-      turn.linked.push(Linked { from, proposal: at, link: u32(@links[from].size) })
-      @links[from].push(link)
+      @add_link(edit turn, queued, link)
 
       // It will probably be settled when the turn ends, and then needn't be queued again.
-      if proposal.others.best_rank() < current { continue }
+      if proposal.others.best_rank() < turn.rank { continue }
     }
 
     queue.put_back(edit proposal, from, at)
@@ -311,28 +322,34 @@ pub fn Matcher.settle_with(
 
   edit all_links = @links[..]
   parallel.each_index(proposals.size, from => {
-    proposals[from] = []  // They're quicker to free on every core.
-    all_links[from].sort_with((a, b) => order(a.passage) < order(b.passage))
+    if proposals[from].is_empty() { return }
+    edit links = all_links[from]
+    var of_clause = proposals[from].take()
+    links.reserve_exact(of_clause.count(proposal => proposal.prepared is not none))
+    for edit proposal in of_clause {
+      if proposal.take_leader() is some(link) { links.push(link) }
+    }
+
+    links.sort_with((a, b) => order(a.passage) < order(b.passage))
   })
 }
 
-// Other cores made the proposals, so reading them would be most of the cost of a turn.
-inline fn Matcher.prefetch(self, queue: Queue, proposals: [List<Proposal>]) {
-  if queue.sorted.get(queue.next + 24) is some(later) {
-    proposals.prefetch(later.from)
-    @links.prefetch(later.from)
-  }
+fn Matcher.add_link(edit self, edit turn: Turn, queued: Queued, take link: Link) {
+  edit links = @links[queued.from]
+  turn.linked.push(Linked { from: queued.from, proposal: queued.at, link: u32(links.size) })
+  links.push(link)
+}
 
-  if queue.sorted.get(queue.next + 16) is some(later) {
-    proposals[later.from].prefetch(later.at)
-    @links[later.from].prefetch(@links[later.from].size)
-  }
-
-  if queue.sorted.get(queue.next + 8) is some(later) {
-    proposal = proposals[later.from][later.at]
-    proposal.others.listed.unordered().prefetch(0)
-    if proposal.prepared is some(found) { found.later.prefetch(0) }
-  }
+// Makes the link now for the latest of the turn's unopposed leaders.
+fn Matcher.link_unopposed(edit self, edit turn: Turn, edit proposals: [List<Proposal>]) {
+  queued = turn.unopposed.pop() else return
+  edit proposal = proposals[queued.from][queued.at]
+  proposal.is_queued = false
+  @add_link(
+    edit turn,
+    queued,
+    proposal.take_leader() else panic("an unopposed leader is untouched"),
+  )
 }
 
 // Returns the link to a proposal's best candidate, if it earns one. If other passages have taken
@@ -340,13 +357,9 @@ inline fn Matcher.prefetch(self, queue: Queue, proposals: [List<Proposal>]) {
 fn Matcher.try_best(self, compared: Comparison, from: Int, edit proposal: Proposal) -> Link? {
   (passage, standard) = (proposal.passage, proposal.standard)
   var best = proposal.leader
-  if proposal.prepared.take() is some(found) {
-    if not @taken.blocks(best.to, found) {
-      return if proposal.is_believed {
-        Link { passage, to: best.to, sharers: 1, found }
-      } else {
-        none
-      }
+  if proposal.take_leader() is some(link) {
+    if not @taken.blocks(link.to, link.found) {
+      return if proposal.is_believed { link } else { none }
     }
   } else {
     best = proposal.others.listed.pop(outranks) else panic("it was queued for a candidate")
@@ -383,12 +396,13 @@ fn Matcher.align_with_free_words(
   compared.locate_in(from, passage, to, visible, part.start, standard.min_score)
 }
 
-fn Matcher.hold_own_links(edit self, edit turn: Turn, from: u32) {
+fn Matcher.hold_own_links(edit self, edit turn: Turn, from: u32, edit proposals: [List<Proposal>]) {
   if from != turn.from {
     @release(turn)
     (turn.from, turn.held) = (from, Span.new(turn.linked.size, turn.linked.size))
   }
 
+  if turn.unopposed.last()?.from == from { @link_unopposed(edit turn, edit proposals) }
   for linked in turn.linked[turn.held.end..] {
     link = @links[from][linked.link]
     _ = @taken.add(link.to, link.found)
@@ -411,31 +425,39 @@ fn Matcher.end_turn(
   edit queue: Queue,
 ) {
   @release(turn)
-  var has_overlap = false, may_be_open = false
+  var has_overlap = false
+  for queued in turn.unopposed {
+    if not @taken.add_footprint(queued.footprint) { has_overlap = true }
+  }
+
   for linked in turn.linked {
     link = @links[linked.from][linked.link]
     if not @taken.add(link.to, link.found) { has_overlap = true }
-    edit progress = proposals[linked.from][linked.proposal].progress
-    progress.add(1)
-    if not progress.is_settled() { may_be_open = true }
   }
 
-  if has_overlap { @count_sharers(turn.linked, edit proposals) }
-  if has_overlap or may_be_open {
-    for linked in turn.linked {
-      edit proposal = proposals[linked.from][linked.proposal]
-      if not proposal.progress.is_settled() {
-        queue.put_back(edit proposal, linked.from, linked.proposal)
-      }
+  if has_overlap {
+    while not turn.unopposed.is_empty() { @link_unopposed(edit turn, edit proposals) }
+    @count_sharers(turn.linked)
+  }
+
+  for linked in turn.linked {
+    proposals[linked.from][linked.proposal].progress.add(@links[linked.from][linked.link].sharers)
+  }
+
+  for linked in turn.linked {
+    edit proposal = proposals[linked.from][linked.proposal]
+    if not proposal.progress.is_settled() {
+      queue.put_back(edit proposal, linked.from, linked.proposal)
     }
   }
 
+  turn.unopposed.clear()
   turn.linked.clear()
   turn.held = Span.new(0, 0)
 }
 
 // Only links of one turn can share a stretch, since later ones find its words hidden.
-fn Matcher.count_sharers(edit self, all_linked: [Linked], edit proposals: [List<Proposal>]) {
+fn Matcher.count_sharers(edit self, all_linked: [Linked]) {
   var counts = Map<(u32, Span), u32>()
   for linked in all_linked {
     link = @links[linked.from][linked.link]
@@ -445,7 +467,5 @@ fn Matcher.count_sharers(edit self, all_linked: [Linked], edit proposals: [List<
   for linked in all_linked {
     edit link = @links[linked.from][linked.link]
     link.sharers = counts.get((link.to, link.new_stretch())) else panic("every link was counted")
-    edit progress = proposals[linked.from][linked.proposal].progress
-    progress.most_sharers = max(progress.most_sharers, link.sharers)
   }
 }

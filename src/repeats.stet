@@ -1,6 +1,7 @@
 // Finds the clauses and the sentences that appear word for word in several places.
 import parallel
 import ./align { Word }
+import ./batches
 import ./draft { Draft }
 import ./prose { Span }
 
@@ -149,8 +150,16 @@ fn Item.words(self, old_draft: Draft, new_draft: Draft) -> [Word] {
   words_of(old_draft, new_draft, @holder)[@span.start..@span.end]
 }
 
-simd fn hash_all(old_draft: Draft, new_draft: Draft, items: [Item]) -> List<u32> {
+fn hash_all(old_draft: Draft, new_draft: Draft, items: [Item]) -> List<u32> {
   var hashes = List.filled(items.size, u32(0))
+  hashes.parallel_chunks(batches.size_for(items.size), (first, edit batch) => {
+    hash_each(old_draft, new_draft, items[first..first + batch.size], edit batch)
+  })
+
+  hashes
+}
+
+simd fn hash_each(old_draft: Draft, new_draft: Draft, items: [Item], edit hashes: [u32]) {
   for at, item in items {
     var sum: u32 = 0
     for position, word in item.words(old_draft, new_draft) {
@@ -160,8 +169,6 @@ simd fn hash_all(old_draft: Draft, new_draft: Draft, items: [Item]) -> List<u32>
 
     hashes[at] = sum *% 0x85eb_ca6b
   }
-
-  hashes
 }
 
 fn Groups.new_holders(self, group: u32) -> [u32] {

@@ -3,7 +3,7 @@ import ./align { Alignment, Word, hidden_word }
 import ./draft { Draft }
 import ./prose { Span }
 
-// `starts` has the bit at which each clause begins.
+// `starts` has the bit at which each clause begins. `bits` has a spare item at its end.
 pub type Taken { bits: List<u64>, starts: List<Size> }
 
 pub fn Taken.new(of: Draft) -> Taken {
@@ -13,7 +13,7 @@ pub fn Taken.new(of: Draft) -> Taken {
     total += clause.prose.words.size
   }
 
-  Taken { bits: List.filled(total.ceil_div(64), u64(0)), starts }
+  Taken { bits: List.filled(total.ceil_div(64) + 1, u64(0)), starts }
 }
 
 // Passes `visit` each item of `bits` that a span covers, with a mask of the span's part in it.
@@ -63,6 +63,46 @@ pub fn Taken.remove(edit self, clause: Int, found: Alignment) {
   found.each_run(run => {
     each_mask(@starts[clause], run.in_target(), (at, mask) => { @bits[at] &= ~mask })
   })
+}
+
+// The target's words that a short alignment pairs. Bit 0 of `mask` is the draft's word `start`.
+pub type Footprint { start: Size, mask: u64 }
+
+pub const no_footprint = Footprint { start: 0, mask: 0 }
+
+pub fn Footprint.exists(self) -> Bool { @mask != 0 }
+
+// Returns `no_footprint` if the alignment is too long to have one.
+pub fn Taken.footprint(self, clause: Int, found: Alignment) -> Footprint {
+  stretch = found.target_stretch()
+  if stretch.length() > 64 { return no_footprint }
+
+  var mask: u64 = 0
+  found.each_run(run => {
+    mask |= (u64.max_value() >> (64 - run.length)) << (run.target - stretch.start)
+  })
+
+  Footprint { start: @starts[clause] + stretch.start, mask }
+}
+
+// Returns the first item of `bits` that it covers, and its masks for that one and the next.
+inline fn Footprint.masks(self) -> (Size, u64, u64) {
+  shift = @start % 64
+  (@start / 64, @mask <<% shift, (@mask >> 1) >> (63 - shift))
+}
+
+pub fn Taken.blocks_footprint(self, footprint: Footprint) -> Bool {
+  (at, low, high) = footprint.masks()
+  (@bits[at] & low) | (@bits[at + 1] & high) != 0
+}
+
+// Returns false if any of the words were taken already.
+pub fn Taken.add_footprint(edit self, footprint: Footprint) -> Bool {
+  was_blocked = @blocks_footprint(footprint)
+  (at, low, high) = footprint.masks()
+  @bits[at] |= low
+  @bits[at + 1] |= high
+  not was_blocked
 }
 
 // Returns the smallest span that has all of the free words of `whole`.

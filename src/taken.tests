@@ -10,7 +10,17 @@ test "the bits agree with a list of flags" (changes: List<(Bool, u8, u8)>) {
     found = Alignment.exact(start, length)
     is_blocked = flags[start..start + length].has(true)
     expect taken.blocks(1, found) == is_blocked
-    if is_added { expect taken.add(1, found) != is_blocked } else { taken.remove(1, found) }
+    footprint = taken.footprint(1, found)
+    expect footprint.exists() == (length <= 64)
+    if is_added and footprint.exists() and a % 2 == 0 {
+      expect taken.blocks_footprint(footprint) == is_blocked
+      expect taken.add_footprint(footprint) != is_blocked
+    } else if is_added {
+      expect taken.add(1, found) != is_blocked
+    } else {
+      taken.remove(1, found)
+    }
+
     flags[start..start + length].fill(is_added)
   }
 
