@@ -12,6 +12,10 @@ import ./prose { Span }
 import ./repeats { is_short }
 import ./searches { Search, StockFindings }
 
+// With more near clauses than this, it's cheaper to look for a sentence's prospects than to list
+// every one of them as a candidate.
+const max_guesses = 8
+
 type FarCandidates = Map<Span, List<Candidate>>
 
 pub fn settle(compared: Comparison, edit matcher: Matcher) {
@@ -55,7 +59,7 @@ fn propose(
     var known: Match? = none
     (sentence, candidates) = if at < long.size {
       known = long[at].leader.take()
-      (long[at].sentence, totals.candidates_for_long(long[at]))
+      (long[at].sentence, totals.candidates_for_long(compared, from, long[at]))
     } else {
       (short[at - long.size].sentence, totals.candidates_for_short(short[at - long.size]))
     }
@@ -97,9 +101,7 @@ fn find_short_sentences(compared: Comparison, from: Int) -> List<Short> {
   found
 }
 
-fn Short.is_in(self, to: u32) -> Bool {
-  @holders.get(@holders.partition_point(holder => holder < to)) == to
-}
+fn Short.is_in(self, to: u32) -> Bool { far_matches.is_among(to, @holders) }
 
 // A total adds up the scores of the sentences that match best in a new clause. `near` has those of
 // the near clauses, in order, and no other clause's is above `far_limit`.
@@ -159,7 +161,7 @@ fn hit_in(hits: [Hit], to: u32) -> Hit? {
   if hit.to == to { hit } else { none }
 }
 
-fn Totals.candidates_for_long(self, search: Search) -> Candidates {
+fn Totals.candidates_for_long(self, compared: Comparison, from: Int, search: Search) -> Candidates {
   findings = search.findings()
   best = findings.best
   if search.stock is not none {
@@ -172,7 +174,7 @@ fn Totals.candidates_for_long(self, search: Search) -> Candidates {
 
   // Wherever it isn't word for word, it may have come close. Its hits are in order, as they all
   // tie.
-  if findings.is_partial {
+  if findings.is_partial and @near.size <= max_guesses {
     listed = @near.map(clause => {
       hit = hit_in(findings.hits, clause.to) else Hit { to: clause.to, score: best - 1 }
       Candidate.of(hit, best, clause.total)
@@ -182,7 +184,7 @@ fn Totals.candidates_for_long(self, search: Search) -> Candidates {
   }
 
   var listed = List<Candidate>(), best_far: u32 = 0
-  for hit in findings.hits {
+  for hit in search.unchecked(compared, from) + findings.hits[..findings.checked] {
     if @near.get(@near.partition_point(clause => clause.to < hit.to)) is some(clause)
         and clause.to == hit.to {
       listed.push(Candidate.of(hit, best, clause.total))

@@ -95,7 +95,7 @@ fn Ties.add_short_sentences(edit self, compared: Comparison, from: Int) -> List<
             compared.prospects(from, source.whole(), min_score).map(prospect => prospect.to)
         }
 
-        if not (prospects is some(possible) and possible.has(to)) { continue }
+        if not (prospects is some(possible) and is_among(to, possible)) { continue }
         if not is_alike.get_or_insert_by(to, () => compared.score(from, to) >= min_score) {
           continue
         }
@@ -109,6 +109,11 @@ fn Ties.add_short_sentences(edit self, compared: Comparison, from: Int) -> List<
   }
 
   found
+}
+
+// The clauses have to be in order.
+pub fn is_among(to: u32, clauses: [u32]) -> Bool {
+  clauses.get(clauses.partition_point(other => other < to)) == to
 }
 
 // A prospect only has to be checked here if it would let a stock sentence in. Otherwise it can pass

@@ -135,3 +135,9 @@ const second_example: [u8] = embed "../example/draft-2.txt"
 test "the links are the plain version's, in the example" {
   expect_plain_links(samples.compare_texts(first_example.utf8_lossy(), second_example.utf8_lossy()))
 }
+
+test "the links are the plain version's, when a clause is scattered over many" {
+  before = List.filled_by(11, n => "Part p{n} of q{n} is r{n}.")
+  after = before + before.first_items(3).map(sentence => sentence.replace("of", "in"))
+  expect_plain_links(compare([before.join(" "), before[0].replace("Part", "All")], after))
+}
