@@ -1,5 +1,4 @@
 // Finds where the words of a text start and end, 64 bytes at a time.
-import hint
 import masks
 import unicode
 
@@ -157,7 +156,6 @@ inline fn classify(block: [u8]) -> Kinds {
 // Decides about a doubtful byte. "4.2.1" and "shan't" are single words, and so is one that has a
 // soft hyphen.
 fn is_in_word(text: Str, at: Int) -> Bool {
-  hint.no_inline()
   (start, char) = char_around(text, at)
   if char is not '.' | '\'' | '’' | '\u{ad}' { return is_word_char(char) }
 

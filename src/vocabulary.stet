@@ -1,5 +1,4 @@
 // Numbers the words of the texts that are to be compared, in the order that they first appear.
-import hint
 import unicode
 import ./align { Word, hidden_word }
 import ./scanning { Scan, cut }
@@ -148,7 +147,6 @@ inline fn Vocabulary.find_key(self, key: Key) -> Word? {
 }
 
 fn Vocabulary.add_key(edit self, key: Key) -> Word {
-  hint.no_inline()
   word = Word(@entries.size)
   if 3 * @entries.size > @slots.size {
     @slots = List.filled(4 * @slots.size, 0)
@@ -169,7 +167,6 @@ fn Vocabulary.fill_slot(edit self, word: Word) {
 }
 
 fn Vocabulary.add_unusual(edit self, spelling: Str) -> Word {
-  hint.no_inline()
   if @unusual.get(spelling) is some(word) { return word }
 
   standard = standard_form(spelling)
