@@ -9,7 +9,7 @@ import sys
 import time
 from pathlib import Path
 
-CLAUSES = int(sys.argv[1]) if len(sys.argv) > 1 else 3000
+CLAUSES = int(sys.argv[1]) if len(sys.argv) > 1 else 5000
 COMMENTS = 900
 STOCK_SENTENCE = "Reserved bits shall be set to zero and ignored on receipt."
 OPENINGS = ["The device shall", "A station may", "The gateway shall", "This field is"]
