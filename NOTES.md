@@ -9,7 +9,7 @@
 ## Rules that must always hold
 1. Every comment comes out exactly once, either relocated or orphaned.
 2. Nothing that a reviewer wrote is changed, apart from the clause number.
-3. The fast alignment gives exactly the score that the plain one does.
+3. The fast alignment gives exactly the score that the plain one does, and a table is only skipped if its score couldn't change a result.
 4. When destinations are equally good, the editor chooses. The program never does.
 5. A comment goes where its words went, and not to a clause that only resembles them.
 6. A changed "shall", "may" or the like never passes without a warning.

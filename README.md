@@ -1,6 +1,6 @@
 # carry
 
-Carries reviewers' comments from one draft of a standard to the next. It aligns every old clause with every new one, word by word, and works out which clauses moved, split, merged or vanished.
+Carries reviewers' comments from one draft of a standard to the next. It compares every old clause with every new one, word by word, and works out which clauses moved, split, merged or vanished.
 
     stet build -o tmp/carry
     tmp/carry example/draft-1.txt example/draft-2.txt example/comments.csv --out tmp/first
@@ -32,20 +32,26 @@ When destinations are equally good, carry asks you at the terminal. If you skip 
 It exits with 0 when it's finished, 1 if choices remain, 2 for bad input, and 3 if it couldn't save.
 
 ## How it works
-1. Each pair of clauses gets a Smith-Waterman score: 2 for an equal word, and -1 for one that's replaced, inserted or deleted. src/diagonals.stet computes the table's diagonals in 16 SIMD lanes.
-2. Those scores rule out most places for each sentence. src/tracking.stet aligns the sentence with the rest, and src/matching.stet gives each stretch of the new draft to its best match.
-3. src/placement.stet counts where each comment's words went, and src/verdict.stet decides whether that's clear enough.
+1. Text is compared by its Smith-Waterman score: 2 for an equal word, and -1 for one that's replaced, inserted or deleted. src/diagonals.stet computes the table's diagonals in 32 SIMD lanes.
+2. A table is only filled where its score could matter. src/sieve.stet compares a passage with every new clause, 512 windows of text at a time, and gives an upper bound on each score. The bounds are never too low, so the results are those of filling every table.
+3. src/tracking.stet proposes places for each sentence, and src/matching.stet gives each stretch of the new draft to its best match.
+4. src/placement.stet counts where each comment's words went, and src/verdict.stet decides whether that's clear enough.
 
-Two drafts of 3,000 clauses and 300,000 words each, with 900 comments, take about 3 seconds and 100 MB on four cores. Both grow with the product of the drafts' sizes.
+Two drafts of 5,000 clauses and 500,000 words each, with 900 comments, take about 65 ms and 38 MB on four cores. Four times as much text takes about 0.4 s and 110 MB. Drafts with little in common, or with many copies of one clause, are slower: 1,000 copies take about a second and 300 MB. To time it:
+
+    bench/make_load.py tmp/load
+    time tmp/carry tmp/load/old.txt tmp/load/new.txt tmp/load/comments.csv --out tmp/timed
 
 ## What's checked
 **Proved:**
 - Each comment that was read gets exactly one row, relocated or orphaned, with every cell unchanged but a relocated comment's clause. Reading and writing the CSV are only tested.
-- Given the counts of where a comment's words went, the verdict is sure exactly when one clause has more of them than any other, at each place that the quote appears. Otherwise every leading clause is a candidate. The counting, and acting on the verdict, are only tested.
+- Given the counts of where a comment's words went, the verdict is sure exactly when one clause has more of them than any other, at each place that the quote appears. Otherwise every leading clause is a candidate. Finding the clauses to count for, the counting, and acting on the verdict are only tested.
 - Only a clause that was offered can be chosen.
 
 **Only tested:**
 - The SIMD scores equal a plain version's, on generated input. Scores beyond 16 bits are checked against known answers.
+- The bounds never rule out a clause that reaches the score.
+- The clauses, words, links and warnings equal those of the plain version in src/model/, which fills every table. They're compared on generated input, and the links on the example too.
 - Comments follow their words through generated reorganizations, including one at full size, and the order of the clauses never settles a tie.
 - A changed keyword gets a warning.
 - The results are saved whole or not at all, despite a kill, a power cut or a failing disk.
