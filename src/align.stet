@@ -17,7 +17,7 @@ pub const match_score = 2
 pub const edit_cost = 1
 
 // The positions of equal words that follow each other in both sequences.
-pub data Run { query: u32, target: u32, length: u32 }
+pub data Run { query: u32, target: u32, length: u32 } where length > 0
 
 pub fn Run.in_query(self) -> Span { Span.new(@query, @query + @length) }
 pub fn Run.in_target(self) -> Span { Span.new(@target, @target + @length) }
@@ -42,7 +42,11 @@ pub inline fn Alignment.any_run(self, is_wanted: fn(Run) -> Bool) -> Bool {
   is_wanted(@first) or @later.any(is_wanted)
 }
 
-pub fn Alignment.pair_count(self) -> Int { @first.length + @later.sum(run => Int(run.length)) }
+pub fn Alignment.pair_count(self) -> Int {
+  claim result > 0
+
+  @first.length + @later.sum(run => Int(run.length))
+}
 
 pub fn Alignment.query_stretch(self) -> Span {
   Span.new(@first.query, (@later.last() else @first).in_query().end)

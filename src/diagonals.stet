@@ -227,18 +227,16 @@ fn Table.trace_back<T: Lane + Number>(
   if @best.score() < min_score { return none }
 
   // The best cell is always a match.
-  end = @first_best()
-  var column = end.0, row = end.1, score = @best.score(), later = List<Run>()
-  var run = Run { query: u32(row + 1), target: u32(column + 1), length: 0 }
+  (last_column, last_row) = @first_best()
+  var run = Run { query: u32(last_row), target: u32(last_column), length: 1 }, later = List<Run>()
+  var row = last_row - 1, column = last_column - 1, score = @best.score() - match_score
   while score > 0 {
     if query[row] == target[column] {
       // No other neighbor can beat a match's corner.
-      if run.query != row + 1 or run.target != column + 1 {
-        later.push(run)
-        run.length = 0
-      }
-
-      run = Run { query: u32(row), target: u32(column), length: run.length + 1 }
+      is_next = run.query == row + 1 and run.target == column + 1
+      if not is_next { later.push(run) }
+      length: u32 = if is_next { run.length + 1 } else { 1 }
+      run = Run { query: u32(row), target: u32(column), length }
       (row, column, score) = (row - 1, column - 1, score - match_score)
       continue
     }

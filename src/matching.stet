@@ -72,6 +72,9 @@ pub fn strict(passage: Span) -> Standard {
 // `sharers` counts the links to the very same stretch.
 pub data Link { passage: Span, to: u32, sharers: u32, found: Alignment }
 
+// A link always pairs at least one word.
+claim every link: Link { link.found.first.length > 0 }
+
 pub fn Link.old_stretch(self) -> Span { @found.query_stretch() }
 pub fn Link.new_stretch(self) -> Span { @found.target_stretch() }
 pub fn Link.pairs_old_word(self, at: Int) -> Bool { @found.any_run(run => run.in_query().has(at)) }
