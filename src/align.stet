@@ -4,6 +4,7 @@ import masks
 import ./diagonals
 import ./focus
 import ./prose { Span }
+import ./scoring { is_copy_at, true_score }
 
 // A word's number in the vocabulary. Equal words have equal numbers.
 pub type Word = u32
@@ -69,8 +70,11 @@ pub fn Alignment.shift(edit self, query_start: u32, target_start: u32) {
 pub fn perfect_score(word_count: Int) -> Int { match_score * word_count }
 
 pub fn best_score(first: [Word], second: [Word]) -> Int {
+  claim result == true_score(first, second)
+
   // The score is the same either way round, and a table with fewer columns is quicker to fill.
   (shorter, longer) = if first.size < second.size { (first, second) } else { (second, first) }
+  proof scoring.score_is_symmetric(first, second)
 
   // Most text survives a revision word for word, and it doesn't need a table.
   if find_exact(shorter, longer) is not none { return perfect_score(shorter.size) }
@@ -126,6 +130,18 @@ pub fn best_stretches(query: [Word], target: [Word], min_score: Int) -> List<Ali
 
 // Returns the first position at which `query` appears in `target` word for word.
 pub simd fn find_exact(query: [Word], target: [Word]) -> Int? {
+  claim if result is some(start) { is_copy_at(query, target, start) }
+  claim every start in 0..(result else target.size + 1) { not is_copy_at(query, target, start) }
+
+  // So it finds a copy just when the score is perfect.
+  claim (result is not none) == (true_score(query, target) == 2 * query.size) by {
+    if result is some(start) {
+      scoring.copy_is_perfect(query, target, start)
+    } else {
+      scoring.only_a_copy_is_perfect(query, target)
+    }
+  }
+
   first = query.first() else return 0
   (last, starts) = (query[query.size - 1], target.size - query.size + 1)
   if starts <= 0 { return none }
@@ -133,9 +149,20 @@ pub simd fn find_exact(query: [Word], target: [Word]) -> Int? {
   (heads, tails) = (target[..starts], target[query.size - 1..])
   var at = 0
   while at + 16 <= starts {
+    invariant 0 <= at and every start in 0..at { not is_copy_at(query, target, start) }
+
     (head, tail) = (heads[at..at + 16], tails[at..at + 16])
     var found = u64(masks.bitmask_x16(k => (head[k] == first) & (tail[k] == last)))
+    prove every start in at..at + 16 {
+      if is_copy_at(query, target, start) { has_bit(found, start - at) }
+    }
+
     while found != 0 {
+      invariant every k in 16..64 { not has_bit(found, k) }
+      invariant every start in at..at + 16 {
+        if is_copy_at(query, target, start) { has_bit(found, start - at) }
+      }
+
       start = at + masks.first_set_bit(found)
       if target[start..start + query.size] == query { return start }
       found = masks.clear_first_set_bit(found)
@@ -145,6 +172,8 @@ pub simd fn find_exact(query: [Word], target: [Word]) -> Int? {
   }
 
   for start in at..starts {
+    invariant every earlier in 0..start { not is_copy_at(query, target, earlier) }
+
     if (heads[start] == first) & (tails[start] == last)
         and target[start..start + query.size] == query {
       return start

@@ -8,6 +8,7 @@ import ./draft { Draft }
 import ./outline { Outline }
 import ./prose { Prose, Span }
 import ./repeats { Repeats }
+import ./scoring { true_score }
 import ./sieve { Prospect, Sieve }
 import ./vocabulary { Vocabulary }
 
@@ -51,6 +52,9 @@ pub fn Comparison.old_prose(self, from: Int) -> read Prose { @old_draft.clauses[
 pub fn Comparison.new_prose(self, to: Int) -> read Prose { @new_draft.clauses[to].prose }
 
 pub fn Comparison.score(self, from: Int, to: Int) -> Int {
+  claim result
+    == true_score(@old_draft.clauses[from].prose.words, @new_draft.clauses[to].prose.words)
+
   align.best_score(@old_prose(from).words, @new_prose(to).words)
 }
 

@@ -16,8 +16,11 @@
 // With one row in a band, these are the usual anti-diagonals. Taller bands make them steeper, so
 // that scores move between lanes only once for each column, however long the query is. The top band
 // has the last lane, so that one load of the target gives each lane the word of its own column.
+part proofs/diagonals
+
 import masks
 import ./align { Alignment, Run, Word, edit_cost, match_score, perfect_score }
+import ./scoring { true_score }
 
 const lanes = 32
 
@@ -66,6 +69,8 @@ u32 is Lane {
 
 // Returns the best local alignment score.
 pub fn best_score(query: [Word], target: [Word]) -> Int {
+  claim result == true_score(query, target)
+
   if fits_narrow_lanes(query) {
     fill<u16>(query, target, keeps_cells: false).best.score()
   } else {
@@ -76,6 +81,8 @@ pub fn best_score(query: [Word], target: [Word]) -> Int {
 // Returns the best alignment that ends first in `target`, if it scores at least `min_score`.
 pub fn best_alignment(query: [Word], target: [Word], min_score: Int) -> Alignment? {
   require min_score > 0
+  claim (result is none) == (true_score(query, target) < min_score)
+  claim if result is some(found) { found.score == true_score(query, target) }
 
   if fits_narrow_lanes(query) {
     fill<u16>(query, target, keeps_cells: true).trace_back(query, target, min_score)
@@ -84,71 +91,156 @@ pub fn best_alignment(query: [Word], target: [Word], min_score: Int) -> Alignmen
   }
 }
 
-// Narrow lanes are twice as fast.
+// Narrow lanes are twice as fast. Wide ones fit any query but one that has the padding as a word,
+// which no vocabulary gives out, or that has billions of words.
 fn fits_narrow_lanes(query: [Word]) -> Bool {
+  claim if result { fits_lanes<u16>(query) }
+  claim fits_lanes<u32>(query)
+
   var largest: Word = 0
   for word in query { largest = max(largest, word) }
+  if largest >= u32.max_value() - 1 or perfect_score(query.size) + match_gain > u32.max_value() {
+    panic("every query fits in wide lanes")
+  }
+
   perfect_score(query.size) + match_gain <= u16.max_value() and largest < u16.max_value() - 1
+}
+
+// Whether a lane has room for each of the query's words and scores, apart from the padding.
+spec fn fits_lanes<T: Lane + Number>(query: [Word]) -> Bool {
+  largest = T.query_padding().score()
+  2 * query.size + match_gain <= largest and every word in query { word < largest - 1 }
 }
 
 // `cells` has the vectors in the order that they were computed, if they were kept.
 data Table<T> { best: T, height: Size, cells: List<[T; lanes]> }
 
 simd fn fill<T: Lane + Number>(query: [Word], target: [Word], keeps_cells: Bool) -> Table<T> {
-  require perfect_score(query.size) + match_gain <= u32.max_value()
+  proved require fits_lanes<T>(query)
+  claim result.best.score() == true_score(query, target)
 
   height = max(query.size.ceil_div(lanes), 1)
-  var rows = List.filled(height, [T.query_padding(); lanes]), bands = 0
-  for start in 0..query.size by height {
-    for row, word in query[start..].first_items(height) {
-      rows[row][lanes - 1 - bands] = T.from_word(word)
-    }
-
-    bands += 1
-  }
-
+  (rows, bands) = lay_out_query<T>(query, height)
   steps = target.size + max(bands - 1, 0)
-  var columns = List.filled(target.size + 2 * lanes, T.from_word(align.hidden_word))
-  edit unpadded = columns[lanes - 1..lanes - 1 + target.size]
-  for at in 0..target.size { unpadded[at] = T.from_word(target[at]) }
+  columns = lay_out_target<T>(target)
 
   var cells = List<[T; lanes]>()
   if keeps_cells { cells.reserve(steps * height) }
   padded = columns[..steps + lanes - 1]
+  table: ProofOnly<Bands> = proof_only(Bands { query, target, height })
+  prove every at in 0..steps {
+    every row in 0..height {
+      every k in 0..lanes {
+        (rows[row][k] == padded[at + k]) == table.is_match(at, row, k)
+      }
+    }
+  } by {
+    unfold table.is_match(at, row, k)
+    prove rows[row][k] == query_lane<T>(query, row_in_lane(height, row, k))
+    prove columns[at + k] == target_lane<T>(target, at + k - (lanes - 1))
+  }
+
   best = if not keeps_cells {
-    sweep(rows, padded, _ => {})
+    sweep(rows, padded, table, _ => {})
   } else if height == 1 {
-    sweep_one_row(rows[0], padded, edit cells)
+    sweep_one_row(rows[0], padded, table, edit cells)
   } else {
-    sweep(rows, padded, vector => cells.push(vector))
+    sweep(rows, padded, table, vector => cells.push(vector))
   }
 
   var highest: T = 0
-  for k in 0..lanes { highest = max(highest, best[k]) }
+  for k in 0..lanes {
+    invariant highest.score() <= table.score()
+    invariant every lane in 0..k { best[lane].score() <= highest.score() }
+
+    highest = max(highest, best[k])
+  }
+
+  proof sweep_reaches_every_cell(table, bands, steps, highest.score())
   Table { best: highest, height, cells }
+}
+
+// Returns a vector for each row of the bands, and how many of the bands have words.
+inline fn lay_out_query<T: Lane + Number>(query: [Word], height: Size) -> (List<[T; lanes]>, Int) {
+  proved require height > 0
+  claim result.0.size == height and 0 <= result.1 <= lanes and query.size <= result.1 * height
+  claim every row in 0..height {
+    every k in 0..lanes {
+      result.0[row][k] == query_lane<T>(query, row_in_lane(height, row, k))
+    }
+  }
+
+  var rows = List.filled(height, [T.query_padding(); lanes]), bands = 0, start = 0
+  while start < query.size {
+    invariant rows.size == height and 0 <= bands <= lanes and start == bands * height
+    invariant is_filled_to(rows, query, bands, 0)
+
+    for row, word in query[start..].first_items(height) {
+      invariant rows.size == height and (row == 0 or bands < lanes)
+      invariant is_filled_to(rows, query, bands, row)
+
+      rows[row][lanes - 1 - bands] = T.from_word(word)
+      prove row_in_lane(height, row, lanes - 1 - bands) == start + row
+    }
+
+    prove every row in 0..height { row_in_lane(height, row, lanes - 1 - bands) == start + row }
+    (bands, start) = (bands + 1, start + height)
+  }
+
+  prove every row in 0..height {
+    every k in 0..lanes - bands { row_in_lane(height, row, k) >= start }
+  }
+
+  (rows, bands)
+}
+
+inline fn lay_out_target<T: Lane + Number>(target: [Word]) -> List<T> {
+  claim result.size == target.size + 2 * lanes
+  claim every at in 0..result.size { result[at] == target_lane<T>(target, at - (lanes - 1)) }
+
+  var columns = List.filled(target.size + 2 * lanes, T.from_word(align.hidden_word))
+  edit unpadded = columns[lanes - 1..lanes - 1 + target.size]
+  for at in 0..target.size { unpadded[at] = T.from_word(target[at]) }
+  columns
 }
 
 // Returns each lane's highest score.
 inline fn sweep<T: Lane + Number>(
   rows: [[T; lanes]],
   columns: [T],
+  table: ProofOnly<Bands>,
   keep: fn([T; lanes]),
 ) -> [T; lanes] {
+  proved require table.is_laid_out(rows, columns)
+  claim table.is_best(result, columns.size - lanes + 1)
+
   zero: T = 0
   var latest = List.filled(rows.size, [zero; lanes])
   var best = [zero; lanes], bottom = [zero; lanes], last_top = [zero; lanes]
+  proof sweep_starts_at_zero(table)
   for at in 0..columns.size - lanes + 1 {
+    invariant latest.size == rows.size and table.is_best(best, at)
+    invariant every row in 0..rows.size { table.is_vector(latest[row], at - 1, row) }
+    invariant table.is_vector(bottom, at - 1, rows.size - 1)
+    invariant table.is_vector(last_top, at - 1, -1)
+
+    proof bands_adjoin(table, at)
     var words = [zero; lanes], above = from_band_above(bottom), corner = last_top
     for k in 0..lanes { words[k] = columns[at + k] }
     last_top = above
 
     for row in 0..rows.size {
-      (left, row_words) = (latest[row], rows[row])
-      for k in 0..lanes {
-        above[k] = corner[k].next_cell(left[k], above[k], row_words[k] == words[k])
-        best[k] = max(best[k], above[k])
-      }
+      invariant latest.size == rows.size and table.is_best(best, at)
+      invariant table.is_vector(above, at, row - 1) and table.is_vector(corner, at - 1, row - 1)
+      invariant every done in 0..row { table.is_vector(latest[done], at, done) }
+      invariant every done in 0..row { table.is_counted(best, at, done) }
+      invariant every later in row..rows.size { table.is_vector(latest[later], at - 1, later) }
 
+      (left, row_words) = (latest[row], rows[row])
+      above = next_vector(corner, left, above, row_words, words)
+      proof vector_follows(table, at, row)
+      prove table.is_vector(above, at, row)
+      best = higher(best, above)
       latest[row] = above
       keep(above)
       corner = left
@@ -164,17 +256,27 @@ inline fn sweep<T: Lane + Number>(
 inline fn sweep_one_row<T: Lane + Number>(
   row: [T; lanes],
   columns: [T],
+  table: ProofOnly<Bands>,
   edit cells: List<[T; lanes]>,
 ) -> [T; lanes] {
+  proved require table.is_laid_out([row], columns)
+  claim table.is_best(result, columns.size - lanes + 1)
+
   zero: T = 0
   var best = [zero; lanes], latest = [zero; lanes], corner = [zero; lanes]
+  proof sweep_starts_at_zero(table)
   for at in 0..columns.size - lanes + 1 {
-    above = from_band_above(latest)
-    for k in 0..lanes {
-      latest[k] = corner[k].next_cell(latest[k], above[k], row[k] == columns[at + k])
-      best[k] = max(best[k], latest[k])
-    }
+    invariant table.is_best(best, at)
+    invariant table.is_vector(latest, at - 1, 0) and table.is_vector(corner, at - 1, -1)
 
+    proof bands_adjoin(table, at)
+    var words = [zero; lanes]
+    for k in 0..lanes { words[k] = columns[at + k] }
+    above = from_band_above(latest)
+    latest = next_vector(corner, latest, above, row, words)
+    proof vector_follows(table, at, 0)
+    prove table.is_vector(latest, at, 0)
+    best = higher(best, latest)
     cells.push(latest)
     corner = above
   }
@@ -182,7 +284,45 @@ inline fn sweep_one_row<T: Lane + Number>(
   best
 }
 
+inline fn next_vector<T: Lane + Number>(
+  corner: [T; lanes],
+  left: [T; lanes],
+  above: [T; lanes],
+  row_words: [T; lanes],
+  words: [T; lanes],
+) -> [T; lanes] {
+  claim every k in 0..lanes {
+    if corner[k].score() + match_gain <= T.query_padding().score() {
+      result[k].score() == next_score(
+        corner[k].score(),
+        left[k].score(),
+        above[k].score(),
+        row_words[k] == words[k],
+      )
+    }
+  }
+
+  var next = above
+  for k in 0..lanes {
+    next[k] = corner[k].next_cell(left[k], above[k], row_words[k] == words[k])
+  }
+
+  next
+}
+
+inline fn higher<T: Lane + Number>(a: [T; lanes], b: [T; lanes]) -> [T; lanes] {
+  claim every k in 0..lanes { result[k].score() == max(a[k].score(), b[k].score()) }
+
+  var highest = a
+  for k in 0..lanes { highest[k] = max(a[k], b[k]) }
+  highest
+}
+
 inline fn from_band_above<T: Lane + Number>(scores: [T; lanes]) -> [T; lanes] {
+  claim every k in 0..lanes {
+    result[k].score() == if k == lanes - 1 { 0 } else { scores[k + 1].score() }
+  }
+
   zero: T = 0
   var moved = [zero; lanes]
 
@@ -224,6 +364,9 @@ fn Table.trace_back<T: Lane + Number>(
   target: [Word],
   min_score: Int,
 ) -> Alignment? {
+  claim (result is none) == (@best.score() < min_score)
+  claim if result is some(found) { found.score == @best.score() }
+
   if @best.score() < min_score { return none }
 
   // The best cell is always a match.

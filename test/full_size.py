@@ -91,6 +91,16 @@ def test_scores_at_the_limit_of_16_bits():
         assert read_rows(f"{name}/clauses.csv")[0]["score"] == str(2 * size)
 
 
+def test_tables_at_the_limit_of_16_bits():
+    """An exact copy needs no table, so these have a word replaced."""
+    for size in [32_766, 32_770]:
+        old = [f"w{n}" for n in range(size)]
+        new = old[:500] + ["other"] + old[501:]
+        name = f"changed-{size}"
+        assert carry(name, [old], [new], [("A", "1.0", "")]) == ([("A", "1.0")], [])
+        assert read_rows(f"{name}/clauses.csv")[0]["score"] == str(2 * size - 3)
+
+
 def test_one_sentence_repeated_thousands_of_times():
     old = ["E."] * 5000
     new = old[:213] + ["must"] + old[214:]
@@ -101,3 +111,4 @@ def test_one_sentence_repeated_thousands_of_times():
 test_reorganized_standard()
 test_one_sentence_repeated_thousands_of_times()
 test_scores_at_the_limit_of_16_bits()
+test_tables_at_the_limit_of_16_bits()

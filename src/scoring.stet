@@ -1,0 +1,163 @@
+// The plain Smith-Waterman score, which the claims about the fast code refer to. Nothing here is
+// compiled. It has its own copy of the costs, and must not share any code with what it checks.
+
+pub spec fn is_match(query: [u32], target: [u32], row: Int, column: Int) -> Bool {
+  0 <= row < query.size and 0 <= column < target.size and query[row] == target[column]
+}
+
+// The best score of an alignment that ends with these two words. The table goes on past its edges,
+// where nothing matches.
+pub spec fn cell(query: [u32], target: [u32], row: Int, column: Int) -> Int {
+  opaque
+
+  decreases max(row + 1, 0) + max(column + 1, 0)
+  claim 0 <= result <= 2 * max(min(row + 1, query.size), 0)
+  claim result <= 2 * max(min(column + 1, target.size), 0)
+
+  if row < 0 or column < 0 { return 0 }
+  gain = if is_match(query, target, row, column) { 2 } else { -1 }
+  paired = cell(query, target, row - 1, column - 1) + gain
+  skipped = max(cell(query, target, row - 1, column), cell(query, target, row, column - 1)) - 1
+  max(0, max(paired, skipped))
+}
+
+// The highest cell of the table.
+pub spec fn true_score(query: [u32], target: [u32]) -> Int {
+  opaque
+
+  claim 0 <= result <= 2 * min(query.size, target.size)
+
+  best_in_columns(query, target, target.size)
+}
+
+spec fn best_in_columns(query: [u32], target: [u32], columns: Int) -> Int {
+  claim 0 <= result <= 2 * min(query.size, target.size)
+
+  if columns <= 0 { return 0 }
+  last = best_in_column(query, target, query.size, columns - 1)
+  max(best_in_columns(query, target, columns - 1), last)
+}
+
+spec fn best_in_column(query: [u32], target: [u32], rows: Int, column: Int) -> Int {
+  claim 0 <= result <= 2 * min(query.size, target.size)
+
+  if rows <= 0 { return 0 }
+  max(best_in_column(query, target, rows - 1, column), cell(query, target, rows - 1, column))
+}
+
+// No cell beats the score, even past the table's edges.
+pub proof fn cell_is_at_most_score(query: [u32], target: [u32], row: Int, column: Int) {
+  decreases max(row + 1, 0) + max(column + 1, 0)
+  claim cell(query, target, row, column) <= true_score(query, target)
+
+  if row < 0 or column < 0 { return }
+  if row < query.size and column < target.size {
+    prove every rows in row + 1..query.size + 1 {
+      cell(query, target, row, column) <= best_in_column(query, target, rows, column)
+    }
+
+    prove every columns in column + 1..target.size + 1 {
+      cell(query, target, row, column) <= best_in_columns(query, target, columns)
+    }
+
+    unfold true_score(query, target)
+  } else {
+    cell_is_at_most_score(query, target, row - 1, column - 1)
+    cell_is_at_most_score(query, target, row - 1, column)
+    cell_is_at_most_score(query, target, row, column - 1)
+    unfold cell(query, target, row, column)
+  }
+}
+
+// The score is within any limit that all of the table's cells are.
+pub proof fn score_is_at_most(query: [u32], target: [u32], limit: Int) {
+  require limit >= 0,
+    every column in 0..target.size {
+      every row in 0..query.size { cell(query, target, row, column) <= limit }
+    }
+
+  claim true_score(query, target) <= limit
+
+  prove every column in 0..target.size {
+    best_in_column(query, target, query.size, column) <= limit
+  } by {
+    prove every rows in 0..query.size + 1 { best_in_column(query, target, rows, column) <= limit }
+  }
+
+  prove every columns in 0..target.size + 1 { best_in_columns(query, target, columns) <= limit }
+
+  unfold true_score(query, target)
+}
+
+pub proof fn score_is_symmetric(a: [u32], b: [u32]) {
+  claim true_score(a, b) == true_score(b, a)
+
+  transposed_is_no_higher(a, b)
+  transposed_is_no_higher(b, a)
+}
+
+proof fn transposed_is_no_higher(a: [u32], b: [u32]) {
+  claim true_score(a, b) <= true_score(b, a)
+
+  prove every column in 0..b.size {
+    every row in 0..a.size { cell(a, b, row, column) <= true_score(b, a) }
+  } by {
+    cell_is_symmetric(a, b, row, column)
+    cell_is_at_most_score(b, a, column, row)
+  }
+
+  score_is_at_most(a, b, true_score(b, a))
+}
+
+proof fn cell_is_symmetric(a: [u32], b: [u32], row: Int, column: Int) {
+  decreases max(row + 1, 0) + max(column + 1, 0)
+  claim cell(a, b, row, column) == cell(b, a, column, row)
+
+  if row < 0 or column < 0 { return }
+  cell_is_symmetric(a, b, row - 1, column - 1)
+  cell_is_symmetric(a, b, row - 1, column)
+  cell_is_symmetric(a, b, row, column - 1)
+  unfold cell(a, b, row, column)
+  unfold cell(b, a, column, row)
+}
+
+// Whether the query is in the target word for word, from `start` on.
+pub spec fn is_copy_at(query: [u32], target: [u32], start: Int) -> Bool {
+  0 <= start <= target.size - query.size and target[start..start + query.size] == query
+}
+
+pub proof fn copy_is_perfect(query: [u32], target: [u32], start: Int) {
+  require is_copy_at(query, target, start)
+  claim true_score(query, target) == 2 * query.size
+
+  prove every n in 0..query.size + 1 { cell(query, target, n - 1, start + n - 1) >= 2 * n } by {
+    unfold cell(query, target, n - 1, start + n - 1)
+  }
+
+  cell_is_at_most_score(query, target, query.size - 1, start + query.size - 1)
+}
+
+pub proof fn only_a_copy_is_perfect(query: [u32], target: [u32]) {
+  require query.size > 0, every start in 0..target.size { not is_copy_at(query, target, start) }
+  claim true_score(query, target) < 2 * query.size
+
+  prove every column in 0..target.size {
+    every row in 0..query.size { cell(query, target, row, column) < 2 * query.size }
+  } by {
+    if cell(query, target, row, column) >= 2 * query.size {
+      perfect_cell_ends_a_copy(query, target, row, column)
+      prove is_copy_at(query, target, column - row)
+    }
+  }
+
+  score_is_at_most(query, target, 2 * query.size - 1)
+}
+
+proof fn perfect_cell_ends_a_copy(query: [u32], target: [u32], row: Int, column: Int) {
+  require 0 <= row < query.size, column < target.size
+  require cell(query, target, row, column) == 2 * (row + 1)
+  claim row <= column and every at in 0..row + 1 { query[at] == target[column - row + at] }
+
+  unfold cell(query, target, row, column)
+  if row > 0 { perfect_cell_ends_a_copy(query, target, row - 1, column - 1) }
+}
