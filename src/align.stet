@@ -84,19 +84,34 @@ pub fn best_score(first: [Word], second: [Word]) -> Int {
 // Returns the best score if it's at least `min_score`.
 pub fn score_at_least(query: [Word], target: [Word], min_score: Int) -> Int? {
   require min_score > 0
+  claim (result is none) == (true_score(query, target) < min_score)
+  claim if result is some(score) { score == true_score(query, target) }
 
   if perfect_score(min(query.size, target.size)) < min_score { return none }
   if find_exact(query, target) is not none { return perfect_score(query.size) }
   if min_score >= perfect_score(query.size) { return none }
   part = try focus.narrow(query, target, min_score)
+  proof scoring.part_keeps_score(query, target, min_score, part.start, part.end)
   score = diagonals.best_score(query, target[part.start..part.end])
   if score >= min_score { score } else { none }
+}
+
+// Whether an alignment was found just if the plain score reaches `min_score`, and has that score.
+pub spec fn has_best_score(
+  found: Alignment?,
+  query: [Word],
+  target: [Word],
+  min_score: Int,
+) -> Bool {
+  score = true_score(query, target)
+  if found is some(best) { min_score <= score and best.score == score } else { score < min_score }
 }
 
 // Returns the best stretch if it scores at least `min_score`. Of several equally good stretches,
 // it's the one that ends first in `target`.
 pub fn best_stretch(query: [Word], target: [Word], min_score: Int) -> Alignment? {
   require min_score > 0
+  claim has_best_score(result, query, target, min_score)
 
   if perfect_score(min(query.size, target.size)) < min_score { return none }
   if find_exact(query, target) is some(start) { return Alignment.exact(start, query.size) }
@@ -107,8 +122,10 @@ pub fn best_stretch(query: [Word], target: [Word], min_score: Int) -> Alignment?
 // The same, but quicker if the query isn't in the target word for word, and slower if it is.
 pub fn best_inexact_stretch(query: [Word], target: [Word], min_score: Int) -> Alignment? {
   require min_score > 0
+  claim has_best_score(result, query, target, min_score)
 
   part = try focus.narrow(query, target, min_score)
+  proof scoring.part_keeps_score(query, target, min_score, part.start, part.end)
   var found = try diagonals.best_alignment(query, target[part.start..part.end], min_score)
   found.shift(0, part.start)
   found

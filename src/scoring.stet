@@ -89,6 +89,40 @@ pub proof fn score_is_at_most(query: [u32], target: [u32], limit: Int) {
   unfold true_score(query, target)
 }
 
+// The best alignment ends in a match, so only those cells need to be within the limit.
+pub proof fn score_is_at_a_match(query: [u32], target: [u32], limit: Int) {
+  require limit >= 0, matches_are_at_most(query, target, limit)
+  claim true_score(query, target) <= limit
+
+  prove every column in 0..target.size {
+    every row in 0..query.size { cell(query, target, row, column) <= limit }
+  } by {
+    cell_is_at_most_matches(query, target, limit, row, column)
+  }
+
+  score_is_at_most(query, target, limit)
+}
+
+pub spec fn matches_are_at_most(query: [u32], target: [u32], limit: Int) -> Bool {
+  every column in 0..target.size {
+    every row in 0..query.size {
+      query[row] != target[column] or cell(query, target, row, column) <= limit
+    }
+  }
+}
+
+proof fn cell_is_at_most_matches(query: [u32], target: [u32], limit: Int, row: Int, column: Int) {
+  require limit >= 0, matches_are_at_most(query, target, limit)
+  decreases max(row + 1, 0) + max(column + 1, 0)
+  claim cell(query, target, row, column) <= limit
+
+  unfold cell(query, target, row, column)
+  if row < 0 or column < 0 { return }
+  cell_is_at_most_matches(query, target, limit, row - 1, column - 1)
+  cell_is_at_most_matches(query, target, limit, row - 1, column)
+  cell_is_at_most_matches(query, target, limit, row, column - 1)
+}
+
 pub proof fn score_is_symmetric(a: [u32], b: [u32]) {
   claim true_score(a, b) == true_score(b, a)
 
@@ -160,4 +194,107 @@ proof fn perfect_cell_ends_a_copy(query: [u32], target: [u32], row: Int, column:
 
   unfold cell(query, target, row, column)
   if row > 0 { perfect_cell_ends_a_copy(query, target, row - 1, column - 1) }
+}
+
+// A part of the target scores no more than the whole.
+pub proof fn part_scores_no_more(query: [u32], target: [u32], start: Int, end: Int) {
+  require 0 <= start <= end <= target.size
+  claim true_score(query, target[start..end]) <= true_score(query, target)
+
+  part = target[start..end]
+  prove every column in 0..part.size {
+    every row in 0..query.size { cell(query, part, row, column) <= true_score(query, target) }
+  } by {
+    cell_in_part(query, target, start, end, row, start + column)
+    cell_is_at_most_score(query, target, row, start + column)
+  }
+
+  score_is_at_most(query, part, true_score(query, target))
+}
+
+// Compares a cell with the same one in the table for a part of the target. They only differ if the
+// best alignment starts before the part, and it can't be that long without paying for it.
+pub proof fn cell_in_part(
+  query: [u32],
+  target: [u32],
+  start: Int,
+  end: Int,
+  row: Int,
+  column: Int,
+) {
+  require 0 <= start <= end <= target.size, start - 1 <= column < end
+  decreases max(row + 1, 0) + max(column + 1, 0)
+
+  spec whole = cell(query, target, row, column)
+  spec part = cell(query, target[start..end], row, column - start)
+  claim part <= whole
+  claim part == whole or start > 0 and whole <= 3 * (row + 1) - (column - start + 2)
+
+  unfold cell(query, target, row, column)
+  unfold cell(query, target[start..end], row, column - start)
+  if row < 0 or column < start { return }
+  cell_in_part(query, target, start, end, row - 1, column - 1)
+  cell_in_part(query, target, start, end, row - 1, column)
+  cell_in_part(query, target, start, end, row, column - 1)
+}
+
+// After a column of zeros, the table starts afresh.
+pub proof fn starts_afresh(
+  query: [u32],
+  target: [u32],
+  start: Int,
+  end: Int,
+  row: Int,
+  column: Int,
+) {
+  require 0 <= start <= end <= target.size, start - 1 <= column < end, row < query.size
+  require every other in 0..query.size { cell(query, target, other, start - 1) == 0 }
+  decreases max(row + 1, 0) + max(column + 1, 0)
+  claim cell(query, target[start..end], row, column - start) == cell(query, target, row, column)
+
+  unfold cell(query, target, row, column)
+  unfold cell(query, target[start..end], row, column - start)
+  if row < 0 or column < start { return }
+  starts_afresh(query, target, start, end, row - 1, column - 1)
+  starts_afresh(query, target, start, end, row - 1, column)
+  starts_afresh(query, target, start, end, row, column - 1)
+}
+
+// Whether every match whose cell reaches `min_score` is in a part of the target, and scores the
+// same in the part's own table. So the part has the best alignment, and all of those that tie with
+// it.
+pub spec fn keeps_good_cells(
+  query: [u32],
+  target: [u32],
+  min_score: Int,
+  start: Int,
+  end: Int,
+) -> Bool {
+  0 <= start <= end <= target.size and every column in 0..target.size {
+    every row in 0..query.size {
+      if query[row] == target[column] and cell(query, target, row, column) >= min_score {
+        start <= column < end
+          and cell(query, target[start..end], row, column - start)
+            == cell(query, target, row, column)
+      }
+    }
+  }
+}
+
+pub proof fn part_keeps_score(query: [u32], target: [u32], min_score: Int, start: Int, end: Int) {
+  require min_score > 0, keeps_good_cells(query, target, min_score, start, end)
+  claim true_score(query, target[start..end]) <= true_score(query, target)
+  claim true_score(query, target) <= max(true_score(query, target[start..end]), min_score - 1)
+
+  part_scores_no_more(query, target, start, end)
+  limit = max(true_score(query, target[start..end]), min_score - 1)
+  prove every column in 0..target.size {
+    every row in 0..query.size {
+      query[row] != target[column] or cell(query, target, row, column) <= limit
+    }
+  } by {
+    cell_is_at_most_score(query, target[start..end], row, column - start)
+  }
+
+  score_is_at_a_match(query, target, limit)
 }
