@@ -298,3 +298,38 @@ pub proof fn part_keeps_score(query: [u32], target: [u32], min_score: Int, start
 
   score_is_at_a_match(query, target, limit)
 }
+
+// Cutting the query in two can only raise the total of the scores.
+pub proof fn score_is_at_most_parts(query: [u32], target: [u32], cut: Int) {
+  require 0 <= cut <= query.size
+
+  spec limit = true_score(query[..cut], target) + true_score(query[cut..], target)
+  claim true_score(query, target) <= limit
+
+  prove every column in 0..target.size {
+    every row in 0..query.size { cell(query, target, row, column) <= limit }
+  } by {
+    cell_is_at_most_parts(query, target, cut, row, column)
+    cell_is_at_most_score(query[cut..], target, row - cut, column)
+  }
+
+  score_is_at_most(query, target, limit)
+}
+
+proof fn cell_is_at_most_parts(query: [u32], target: [u32], cut: Int, row: Int, column: Int) {
+  require 0 <= cut <= query.size
+  decreases max(row + 1, 0) + max(column + 1, 0)
+
+  spec whole = cell(query, target, row, column)
+  claim if row < cut { whole == cell(query[..cut], target, row, column) }
+  claim whole <= true_score(query[..cut], target) + cell(query[cut..], target, row - cut, column)
+
+  unfold cell(query, target, row, column)
+  unfold cell(query[..cut], target, row, column)
+  if row < 0 or column < 0 { return }
+  cell_is_at_most_parts(query, target, cut, row - 1, column - 1)
+  cell_is_at_most_parts(query, target, cut, row - 1, column)
+  cell_is_at_most_parts(query, target, cut, row, column - 1)
+  cell_is_at_most_score(query[..cut], target, row, column)
+  unfold cell(query[cut..], target, row - cut, column)
+}

@@ -8,8 +8,12 @@
 // The clauses are cut into overlapping windows, since a long one has every common word. The table
 // has a row for each hash of a word or a pair, with a bit for each window that has it. Hashes that
 // collide only make a bound looser.
+part proofs/bounds, proofs/sieve
+
+import masks
 import ./align { Word, perfect_score }
 import ./prose { Span }
+import ./scoring { cell, keeps_good_cells, true_score }
 
 // A longer passage is sifted in parts, so that a count fits in `count_bits`.
 const max_part_words = 32
@@ -32,10 +36,17 @@ const block_rows = hashed_rows + 1
 const lanes = 8
 const block_windows = 64 * lanes
 type Bits = [u64; lanes]
+const no_bits = [u64(0); lanes]
 
 type Row = u16 where it < block_rows
 
-pub type Sieve { blocks: List<[Bits; block_rows]>, windows: List<Window>, clause_count: Size }
+pub type Sieve {
+  blocks: List<[Bits; block_rows]>,
+  windows: List<Window>,
+  clause_count: Size,
+  pub readonly clauses: ProofOnly<List<List<Word>>>,
+}
+  claim @clause_count == @clauses.size and is_sieve_of(@blocks, @windows, @clauses)
 
 data Window { clause: u32, start: u32 }
 
@@ -45,36 +56,130 @@ pub data Prospect { to: u32, bound: u32, within: Span }
 
 const anywhere = Span { start: 0, end: u32.max_value() }
 
-pub fn Sieve.new(clause_count: Size, words_of: pure fn(Int) -> [Word]) -> Sieve {
-  var windows = List<Window>()
-  for clause in 0..clause_count {
-    size = words_of(clause).size
-    for start in 0..max(size - window_words + window_step, 1) by window_step {
-      windows.push(Window { clause: u32(clause), start: u32(start) })
+// The same in terms of the plain table, where `words` are those of the prospect's clause.
+pub spec fn Prospect.is_sound(self, query: [Word], words: [Word], min_score: Int) -> Bool {
+  opaque
+
+  (start, end) = (min(@within.start, words.size), min(@within.end, words.size))
+  true_score(query, words) <= max(@bound, min_score - 1)
+    and keeps_good_cells(query, words, min_score, start, end)
+}
+
+pub spec fn are_in_order(found: [Prospect]) -> Bool {
+  every later in 0..found.size {
+    every earlier in 0..later { found[earlier].to < found[later].to }
+  }
+}
+
+// Whether each clause in which the query reaches the score has exactly one prospect, a sound one.
+pub spec fn are_prospects(
+  found: [Prospect],
+  query: [Word],
+  clauses: [List<Word>],
+  min_score: Int,
+) -> Bool {
+  are_in_order(found)
+    and (every prospect in found {
+      prospect.to < clauses.size and prospect.is_sound(query, clauses[prospect.to], min_score)
+    })
+    and every to in 0..clauses.size {
+      true_score(query, clauses[to]) < min_score or any prospect in found { prospect.to == to }
     }
+}
+
+pub fn Sieve.new(clause_count: Size, words_of: pure fn(Int) -> [Word]) -> Sieve {
+  claim result.clauses.size == clause_count
+  claim every to in 0..clause_count { result.clauses[to] == words_of(to) }
+
+  var windows = List<Window>(), clauses: ProofOnly<List<List<Word>>> = proof_only([])
+  for clause in 0..clause_count {
+    invariant clauses.size == clause and are_windows_of(windows, clauses, clause)
+    invariant every to in 0..clause { clauses[to] == words_of(to) }
+
+    words = words_of(clause)
+    add_windows(edit windows, u32(clause), words, clauses)
+    clauses = proof_only(clauses + [words])
   }
 
   var blocks = List.filled(windows.size.ceil_div(block_windows), [[u64(0); lanes]; block_rows])
   blocks.parallel_each((block, edit rows) => {
-    for at, window in windows[block * block_windows..].first_items(block_windows) {
-      mark(edit rows, at, words_of(window.clause)[window.start..].first_items(window_words))
+    invariant every done in 0..block {
+      is_block_of(blocks[done], done, block_windows, windows, clauses)
+    }
+
+    first = block * block_windows
+    for at, window in windows[first..].first_items(block_windows) {
+      invariant is_block_of(rows, block, at, windows, clauses)
+
+      words = words_of(window.clause)[window.start..].first_items(window_words)
+      prove words == text_of(windows, clauses, first + at) by {
+        unfold text_of(windows, clauses, first + at)
+      }
+
+      mark(edit rows, at, words)
+    }
+
+    prove every at in windows.size..first + block_windows {
+      text_of(windows, clauses, at).size == 0
+    } by {
+      unfold text_of(windows, clauses, at)
     }
   })
 
-  Sieve { blocks, windows, clause_count }
+  proof unfold is_sieve_of(blocks, windows, clauses)
+  Sieve { blocks, windows, clause_count, clauses }
+}
+
+// Adds the windows of the clause that comes after the `earlier` ones.
+fn add_windows(
+  edit windows: List<Window>,
+  clause: u32,
+  words: [Word],
+  earlier: ProofOnly<List<List<Word>>>,
+) {
+  require words.size <= u32.max_value()
+  proved require clause == earlier.size and are_windows_of(windows, earlier, clause)
+  claim are_windows_of(windows, earlier + [words], clause + 1)
+
+  count = max(words.size - max_stretch_words, 0) / window_step + 1
+  for n in 0..count {
+    invariant windows.size == (old windows).size + n
+    invariant every at in 0..(old windows).size { windows[at] == (old windows)[at] }
+    invariant every at in (old windows).size..windows.size {
+      windows[at].clause == clause and windows[at].start == (at - (old windows).size) * window_step
+    }
+
+    windows.push(Window { clause, start: u32(n * window_step) })
+  }
+
+  prove every column in 0..words.size { has_window(windows, clause, window_for(column)) } by {
+    prove windows[(old windows).size + window_for(column) / window_step].start == window_for(column)
+  }
 }
 
 fn mark(edit rows: [Bits; block_rows], window: Int, words: [Word]) {
   require 0 <= window < block_windows
+  claim is_marked(rows, window, words) and has_marks_of(rows, old rows)
 
-  (lane, bit) = (window / 64, u64(1) << (window % 64))
   var previous = words.first() else return
-  rows[word_row(previous)][lane] |= bit
-  for word in words[1..] {
-    rows[word_row(word)][lane] |= bit
-    rows[pair_row(previous, word)][lane] |= bit
+  set_mark(edit rows, word_row(previous), window)
+  for at, word in words[1..] {
+    invariant previous == words[at]
+      and is_marked(rows, window, words[..at + 1])
+      and has_marks_of(rows, old rows)
+
+    set_mark(edit rows, word_row(word), window)
+    set_mark(edit rows, pair_row(previous, word), window)
     previous = word
   }
+}
+
+inline fn set_mark(edit rows: [Bits; block_rows], row: Row, window: Int) {
+  require 0 <= window < block_windows
+  claim bit(rows[row], window) == 1 and has_marks_of(rows, old rows)
+
+  rows[row][window / 64] |= u64(1) << (window % 64)
+  proof setting_a_bit((old rows)[row], rows[row], window)
 }
 
 fn word_row(word: Word) -> Row { Row(word % hashed_rows) }
@@ -85,45 +190,121 @@ fn pair_row(first: Word, second: Word) -> Row {
 
 // Returns, in order, the clauses in which `query` might score at least `min_score`.
 pub fn Sieve.prospects(self, query: [Word], min_score: Int) -> List<Prospect> {
+  claim are_prospects(result, query, @clauses, min_score)
+
   perfect = perfect_score(query.size)
   if min_score > perfect { return [] }
   if min_score <= 0 or 5 * min_score < 3 * perfect {
-    return List.filled_by(@clause_count, to => Prospect {
-      to: u32(to),
-      bound: u32(perfect),
-      within: anywhere,
-    })
+    return @unbounded(List.filled_by(@clause_count, to => u32(to)), query, min_score)
   }
 
-  var found = List<Prospect>()
-  if min_score == perfect {
-    @sift_exact(query.first_items(max_part_words), edit found)
+  if query.size <= max_part_words {
+    return if min_score == perfect { @sift_exact(query) } else { @sift(query, min_score) }
+  }
+
+  var found = if min_score == perfect {
+    @sift_opening(query)
   } else {
-    // The whole can only reach the score if one of its parts earns its share.
-    parts = query.size.ceil_div(max_part_words)
-    for at in 0..parts {
-      part = query[at * query.size / parts..(at + 1) * query.size / parts]
-      @sift(part, (min_score * part.size).ceil_div(query.size), edit found)
-    }
+    @sift_parts(query, min_score)
   }
 
-  if query.size <= max_part_words { return found }
-
-  for edit prospect in found {
-    prospect = Prospect { to: prospect.to, bound: u32(perfect), within: anywhere }
-  }
-
-  found.sort_with((a, b) => a.to < b.to)
+  spec unsorted = found
+  found.sort()
+  spec sorted = found
   found.dedup()
+  proof dedup_leaves_each_once(sorted)
+  prove every to in unsorted { found.has(to) }
+  @unbounded(found, query, min_score)
+}
+
+// Makes prospects of clauses that are only known to include all those that reach the score.
+fn Sieve.unbounded(self, found: [u32], query: [Word], min_score: Int) -> List<Prospect> {
+  proved require rises(found) and @has_good_clauses(found, query, min_score)
+  claim are_prospects(result, query, @clauses, min_score)
+
+  bound = u32(perfect_score(query.size))
+  prospects = found.map(to => Prospect { to, bound, within: anywhere })
+  proof unfold is_sieve_of(@blocks, @windows, @clauses)
+  prove every prospect in prospects {
+    prospect.is_sound(query, @clauses[prospect.to], min_score)
+  } by {
+    unfold prospect.is_sound(query, @clauses[prospect.to], min_score)
+  }
+
+  prove every at in 0..found.size { prospects[at].to == found[at] }
+  prospects
+}
+
+// An exact copy of a long passage starts with a copy of its first part.
+fn Sieve.sift_opening(self, query: [Word]) -> List<u32> {
+  require query.size > max_part_words
+  claim @has_good_clauses(result, query, perfect_score(query.size))
+
+  prospects = @sift_exact(query[..max_part_words])
+  found = prospects.map(prospect => prospect.to)
+  prove every at in 0..prospects.size { found[at] == prospects[at].to }
+  prove every to in 0..@clauses.size {
+    true_score(query, @clauses[to]) < 2 * query.size or is_among(to, found)
+  } by {
+    scoring.score_is_at_most_parts(query, @clauses[to], max_part_words)
+  }
+
+  found
+}
+
+// The whole can only reach the score if one of its parts earns its share.
+fn Sieve.sift_parts(self, query: [Word], min_score: Int) -> List<u32> {
+  proved require query.size > 0 and 5 * min_score >= 6 * query.size
+  claim @has_good_clauses(result, query, min_score)
+
+  parts = query.size.ceil_div(max_part_words)
+  var found = List<u32>(), start = 0
+  for at in 0..parts {
+    invariant start == at * query.size / parts and 0 <= start <= query.size
+    invariant every to in found { to < @clauses.size }
+    invariant every to in 0..@clauses.size {
+      is_among(to, found)
+        or true_score(query[..start], @clauses[to]) * query.size <= min_score * start - min(at, 1)
+    }
+
+    end = (at + 1) * query.size / parts
+    part = query[start..end]
+    share = (min_score * part.size).ceil_div(query.size)
+    proof share_is_fair(query.size, min_score, part.size, share)
+    prospects = @sift(part, share)
+    spec before = found
+    for done, prospect in prospects {
+      invariant found.size == before.size + done and found[..before.size] == before
+      invariant every n in 0..done { found[before.size + n] == prospects[n].to }
+      invariant every to in found { to < @clauses.size }
+
+      found.push(prospect.to)
+    }
+
+    prove every to in 0..@clauses.size {
+      is_among(to, found) or true_score(query[..end], @clauses[to]) * query.size < min_score * end
+    } by {
+      prove not is_among(to, before)
+      prove every n in 0..prospects.size { prospects[n].to != to }
+      shares_add_up(query, @clauses[to], min_score, start, end, share)
+    }
+
+    start = end
+  }
+
+  prove start == query.size
   found
 }
 
 // An exact copy has every pair and every word, and a few of them rule out nearly everything else.
-simd fn Sieve.sift_exact(self, part: [Word], edit found: List<Prospect>) {
-  require part.size > 0
+simd fn Sieve.sift_exact(self, part: [Word]) -> List<Prospect> {
+  require 0 < part.size <= max_part_words
+  claim are_prospects(result, part, @clauses, 2 * part.size)
 
   var tested = [Row(0); exact_tests]
   for n in 0..exact_tests {
+    invariant every done in 0..n { is_row_of(tested[done], part) }
+
     at = 1 + n * max(part.size - 1, exact_tests) / exact_tests
     tested[n] = if at < part.size {
       pair_row(part[at - 1], part[at])
@@ -133,77 +314,187 @@ simd fn Sieve.sift_exact(self, part: [Word], edit found: List<Prospect>) {
   }
 
   bound = u32(perfect_score(part.size))
+  query: ProofOnly<Query> = proof_only(@query(part, bound))
+  var found = List<Prospect>()
+  proof unfold is_sieve_of(@blocks, @windows, @clauses)
+  proof nothing_is_collected(query)
   for block, rows in @blocks {
+    invariant query.is_collected(found, block * block_windows)
+
     if @blocks.get(block + 2) is some(later) {
       for n in 0..exact_tests by 2 { later.prefetch(tested[n]) }
     }
 
+    proof copies_pass_every_test(query, rows, block, tested)
+
     // Half of the tests are enough for most blocks.
     var passed = all_of(rows[tested[0]], rows[tested[2]], rows[tested[4]])
     passed = all_of(passed, rows[tested[6]], passed)
-    if is_empty(passed) { continue }
+    if is_empty(passed) {
+      proof empty_block_is_skipped(query, found, block, passed)
+      continue
+    }
 
     passed =
       all_of(all_of(passed, rows[tested[1]], rows[tested[3]]), rows[tested[5]], rows[tested[7]])
-    @collect(block, passed, (_, _) => bound, edit found)
+    proof block_bounds_scores(query, rows, block)
+    collect(@windows, block, passed, bound, [no_bits; count_bits], query, edit found)
   }
+
+  proof windows_give_prospects(query, found, @blocks.size * block_windows)
+  found
 }
 
-simd fn Sieve.sift(self, part: [Word], min_score: Int, edit found: List<Prospect>) {
+simd fn Sieve.sift(self, part: [Word], min_score: Int) -> List<Prospect> {
   require part.size <= max_part_words, 2 <= min_score <= perfect_score(part.size)
+  proved require 5 * min_score >= 6 * part.size
+  claim are_prospects(result, part, @clauses, min_score)
 
   var word_rows = [Row(empty_row); max_part_words], pair_rows = copy word_rows
   for at, word in part { word_rows[at] = word_row(word) }
   for at in 1..part.size { pair_rows[at] = pair_row(part[at - 1], part[at]) }
+  prove are_rows_of(word_rows, pair_rows, part)
 
   // Each count starts so high that it overflows just as its window's bound reaches the score.
   head_start = (1 << count_bits) - (min_score - 1)
+  query: ProofOnly<Query> = proof_only(@query(part, min_score))
+  var found = List<Prospect>()
+  proof unfold is_sieve_of(@blocks, @windows, @clauses)
+  proof nothing_is_collected(query)
   for block, rows in @blocks {
-    // counts[n] has bit n of every window's count.
-    var counts = [[u64(0); lanes]; count_bits], passed = [u64(0); lanes], previous = copy passed
-    for n in 0..count_bits { counts[n] = [u64(0) -% u64((head_start >> n) & 1); lanes] }
+    invariant query.is_collected(found, block * block_windows)
 
-    for step in 0..(part.size + 1) / 2 {
-      (first, second) = (rows[word_rows[2 * step]], rows[word_rows[2 * step + 1]])
-      first_pair = all_of(rows[pair_rows[2 * step]], previous, first)
-      second_pair = all_of(rows[pair_rows[2 * step + 1]], first, second)
-      previous = second
-      if @blocks.get(block + 1) is some(next) {
-        for n in 0..2 {
-          next.prefetch(word_rows[2 * step + n])
-          next.prefetch(pair_rows[2 * step + n])
-        }
-      }
-
-      (ones, first_carry) = add(counts[0], first, first_pair)
-      (new_ones, second_carry) = add(ones, second, second_pair)
-      (twos, fours_carry) = add(counts[1], first_carry, second_carry)
-      (counts[0], counts[1]) = (new_ones, twos)
-      var carry = fours_carry
-      for n in 2..count_bits { (counts[n], carry) = add(counts[n], carry, [u64(0); lanes]) }
-
-      for k in 0..lanes { passed[k] |= carry[k] }
+    counts = count_block(rows, word_rows, pair_rows, part, head_start, @blocks[block + 1..])
+    proof block_bounds_scores(query, rows, block)
+    prove query.is_sifted(block, counts.overflowed, min_score, counts.bits)
+    if is_empty(counts.overflowed) {
+      proof empty_block_is_skipped(query, found, block, counts.overflowed)
+      continue
     }
 
-    if is_empty(passed) { continue }
-
     // What's left of a count that overflowed is how far its bound is above the score.
-    stored = counts
-    @collect(block, passed, (lane, bit) => {
-      var bound = u32(min_score)
-      for n in 0..count_bits { bound += u32((stored[n][lane] >> bit) & 1) << n }
-      bound
-    }, edit found)
+    stored = counts.bits
+    collect(@windows, block, counts.overflowed, u32(min_score), stored, query, edit found)
+  }
+
+  proof windows_give_prospects(query, found, @blocks.size * block_windows)
+  found
+}
+
+// A count for each window of a block. `bits[n]` has bit n of every count.
+data Counts { bits: [Bits; count_bits], overflowed: Bits }
+
+// Counts the words and pairs of a part that each window has. The `later` blocks are only
+// prefetched.
+inline fn count_block(
+  rows: [Bits; block_rows],
+  word_rows: [Row; max_part_words],
+  pair_rows: [Row; max_part_words],
+  part: [Word],
+  head_start: Int,
+  later: [[Bits; block_rows]],
+) -> Counts {
+  proved require are_rows_of(word_rows, pair_rows, part) and 0 <= head_start < 1 << count_bits
+  claim every at in 0..block_windows {
+    result.of(at) >= head_start + count(rows, at, part, part.size)
+  }
+
+  var counts = Counts.all(head_start), previous = no_bits
+  for step in 0..(part.size + 1) / 2 {
+    invariant every at in 0..block_windows {
+      head_start + count(rows, at, part, 2 * step) <= counts.of(at) <= head_start + 4 * step
+    }
+
+    invariant step == 0 or previous == rows[word_rows[2 * step - 1]]
+
+    (first, second) = (rows[word_rows[2 * step]], rows[word_rows[2 * step + 1]])
+    first_pair = all_of(rows[pair_rows[2 * step]], previous, first)
+    second_pair = all_of(rows[pair_rows[2 * step + 1]], first, second)
+    prove every at in 0..block_windows {
+      count(rows, at, part, 2 * step + 2) - count(rows, at, part, 2 * step)
+        <= bit(first, at) + bit(first_pair, at) + bit(second, at) + bit(second_pair, at)
+    } by {
+      unfold count(rows, at, part, 2 * step + 2)
+      unfold count(rows, at, part, 2 * step + 1)
+    }
+
+    previous = second
+    if later.first() is some(next) {
+      for n in 0..2 {
+        next.prefetch(word_rows[2 * step + n])
+        next.prefetch(pair_rows[2 * step + n])
+      }
+    }
+
+    counts = counts.plus(first, first_pair, second, second_pair)
+  }
+
+  prove every at in 0..block_windows {
+    count(rows, at, part, part.size) <= count(rows, at, part, (part.size + 1) / 2 * 2)
+  } by {
+    count_rises(rows, at, part, part.size, (part.size + 1) / 2 * 2)
+  }
+
+  counts
+}
+
+inline fn Counts.all(start: Int) -> Counts {
+  proved require 0 <= start < 1 << count_bits
+  claim every at in 0..block_windows { result.of(at) == start }
+
+  var bits = [no_bits; count_bits]
+  for n in 0..count_bits { bits[n] = same_bits((start >> n) & 1) }
+  counts = Counts { bits, overflowed: same_bits(0) }
+  prove every at in 0..block_windows { counts.of(at) == start } by { unfold counts.of(at) }
+  counts
+}
+
+inline fn Counts.plus(self, a: Bits, b: Bits, c: Bits, d: Bits) -> Counts {
+  claim every at in 0..block_windows {
+    sum = @of(at) + bit(a, at) + bit(b, at) + bit(c, at) + bit(d, at)
+    sum >= 2 << count_bits or result.of(at) == sum
+  } by {
+    unfold @of(at)
+    unfold result.of(at)
+  }
+
+  (partial, first_carry) = add(@bits[0], a, b)
+  (ones, second_carry) = add(partial, c, d)
+  (twos, to_fours) = add(@bits[1], first_carry, second_carry)
+  (fours, to_eights) = add(@bits[2], to_fours, same_bits(0))
+  (eights, to_sixteens) = add(@bits[3], to_eights, same_bits(0))
+  (sixteens, to_top) = add(@bits[4], to_sixteens, same_bits(0))
+  (top, overflow) = add(@bits[5], to_top, same_bits(0))
+  Counts {
+    bits: [ones, twos, fours, eights, sixteens, top],
+    overflowed: add(@overflowed, overflow, same_bits(0)).0,
   }
 }
 
+inline fn same_bits(value: Int) -> Bits {
+  proved require 0 <= value <= 1
+  claim every at in 0..block_windows { bit(result, at) == value } by { unfold bit(result, at) }
+
+  [u64(0) -% u64(value); lanes]
+}
+
 inline fn is_empty(bits: Bits) -> Bool {
+  claim every at in 0..block_windows { not result or bit(bits, at) == 0 } by {
+    unfold bit(bits, at)
+  }
+
   var any_set: u64 = 0
   for k in 0..lanes { any_set |= bits[k] }
   any_set == 0
 }
 
 inline fn all_of(a: Bits, b: Bits, c: Bits) -> Bits {
+  claim every at in 0..block_windows {
+    bit(result, at) == min(bit(a, at), min(bit(b, at), bit(c, at)))
+  } by {
+    bit_of_all(a, b, c, result, at)
+  }
+
   var all = a
   for k in 0..lanes { all[k] = a[k] & b[k] & c[k] }
   all
@@ -211,6 +502,12 @@ inline fn all_of(a: Bits, b: Bits, c: Bits) -> Bits {
 
 // Adds three bits in each position, and returns the sums and the carries.
 inline fn add(a: Bits, b: Bits, c: Bits) -> (Bits, Bits) {
+  claim every at in 0..block_windows {
+    bit(result.0, at) + 2 * bit(result.1, at) == bit(a, at) + bit(b, at) + bit(c, at)
+  } by {
+    bit_of_sum(a, b, c, result.0, result.1, at)
+  }
+
   var sum = a, carry = a
   for k in 0..lanes {
     sum[k] = a[k] ^ b[k] ^ c[k]
@@ -220,31 +517,124 @@ inline fn add(a: Bits, b: Bits, c: Bits) -> (Bits, Bits) {
   (sum, carry)
 }
 
-// Adds the clauses of a block's windows that passed. `bound_at` takes a window's lane and bit.
-inline fn Sieve.collect(
-  self,
+// Adds the clauses of a block's windows that passed. A window's bound is `base` plus its `excess`.
+inline fn collect(
+  windows: [Window],
   block: Int,
   passed: Bits,
-  bound_at: fn(Int, Int) -> u32,
+  base: u32,
+  excess: [Bits; count_bits],
+  query: ProofOnly<Query>,
   edit found: List<Prospect>,
 ) {
-  var filled: u64 = 0
-  for k in 0..lanes { filled |= u64(passed[k] != 0) << k }
+  proved require block >= 0
+    and query.has_windows(windows)
+    and query.is_sifted(block, passed, base, excess)
+  proved require query.is_collected(found, block * block_windows)
+  claim query.is_collected(found, (block + 1) * block_windows)
+
+  first = block * block_windows
+  var filled = nonzero_lanes(passed)
+  spec var lanes_done = 0, done = 0
   while filled != 0 {
-    lane = filled.trailing_zeros()
-    filled &= filled - 1
-    var remaining = passed[lane]
-    while remaining != 0 {
-      bit = remaining.trailing_zeros()
-      remaining &= remaining - 1
-      bound = bound_at(lane, bit)
-      window = @windows[block * block_windows + 64 * lane + bit]
-      within = Span.new(window.start, window.start + window_words)
-      if edit found.last() is some(last) and last.to == window.clause {
-        (last.bound, last.within.end) = (max(last.bound, bound), within.end)
-      } else {
-        found.push(Prospect { to: window.clause, bound, within })
-      }
+    invariant 0 <= lanes_done <= lanes and query.is_collected(found, first + 64 * lanes_done)
+    invariant every k in 0..64 {
+      has_bit(filled, k) == (lanes_done <= k < lanes and passed[k] != 0)
     }
+
+    lane = masks.first_set_bit(filled)
+    prove every k in lanes_done..lane { passed[k] == 0 } by { prove not has_bit(filled, k) }
+    proof empty_lanes_are_skipped(query, found, block, passed, lanes_done, lane)
+    filled = masks.clear_first_set_bit(filled)
+    var remaining = passed[lane]
+    spec done = 0
+    while remaining != 0 {
+      invariant 0 <= done <= 64 and query.is_collected(found, first + 64 * lane + done)
+      invariant every k in 0..64 {
+        has_bit(remaining, k) == (k >= done and has_bit(passed[lane], k))
+      }
+
+      next = masks.first_set_bit(remaining)
+      prove every k in done..next { not has_bit(passed[lane], k) } by {
+        prove not has_bit(remaining, k)
+      }
+
+      proof clear_bits_are_skipped(query, found, block, passed, lane, done, next)
+      remaining = masks.clear_first_set_bit(remaining)
+      add_window(
+        windows,
+        first + 64 * lane + next,
+        base + count_at(excess, lane, next),
+        query,
+        edit found,
+      )
+      spec done = next + 1
+    }
+
+    prove every k in done..64 { not has_bit(passed[lane], k) } by {
+      prove not has_bit(remaining, k)
+    }
+
+    proof clear_bits_are_skipped(query, found, block, passed, lane, done, 64)
+    spec lanes_done = lane + 1
   }
+
+  prove every k in lanes_done..lanes { passed[k] == 0 } by { prove not has_bit(filled, k) }
+  proof empty_lanes_are_skipped(query, found, block, passed, lanes_done, lanes)
+}
+
+inline fn nonzero_lanes(bits: Bits) -> u64 {
+  claim every k in 0..64 { has_bit(result, k) == (k < lanes and bits[k] != 0) }
+
+  var filled: u64 = 0
+  for k in 0..lanes {
+    invariant every n in 0..64 { has_bit(filled, n) == (n < k and bits[n] != 0) }
+
+    proof set_bit_if(filled, k, bits[k] != 0)
+    filled |= if bits[k] != 0 { u64(1) <<% k } else { 0 }
+  }
+
+  filled
+}
+
+inline fn count_at(counts: [Bits; count_bits], lane: Int, position: Int) -> u32 {
+  proved require 0 <= lane < lanes and 0 <= position < 64
+  claim result == value(counts, 64 * lane + position)
+
+  prove every n in 0..count_bits {
+    bit(counts[n], 64 * lane + position) == (counts[n][lane] >> position) & 1
+  } by {
+    unfold bit(counts[n], 64 * lane + position)
+  }
+
+  var total: u32 = 0
+  for n in 0..count_bits { total += u32((counts[n][lane] >> position) & 1) << n }
+  total
+}
+
+// Adds a prospect for a window's clause, or widens the one that it has.
+inline fn add_window(
+  windows: [Window],
+  at: Int,
+  bound: u32,
+  query: ProofOnly<Query>,
+  edit found: List<Prospect>,
+) {
+  proved require query.has_windows(windows) and query.is_collected(found, at)
+  proved require query.is_missed(at) or query.score(at) <= bound
+  claim query.is_collected(found, at + 1)
+
+  window = windows[at]
+  within = Span.new(window.start, window.start + window_words)
+  if edit found.last() is some(last) and last.to == window.clause {
+    last.bound = max(last.bound, bound)
+    last.within = Span {
+      start: min(last.within.start, within.start),
+      end: max(last.within.end, within.end),
+    }
+  } else {
+    found.push(Prospect { to: window.clause, bound, within })
+  }
+
+  proof window_is_collected(query, old found, found, at)
 }
