@@ -20,12 +20,23 @@ pub type Comparison {
   sieve: Sieve,
   rarities: List<u8>,  // For each word.
 }
+  claim @sieve.clauses.size == @new_draft.clauses.size
+  claim every to, clause in @new_draft.clauses { @sieve.clauses[to] == clause.prose.words }
 
 // A new clause that has words like those that were looked for.
 pub data Hit { to: u32, score: u32 }
 
 // An alignment with a new clause. Its runs are positions in the two whole clauses.
 pub data Match { to: u32, found: Alignment }
+
+// Whether there's a match just if `score` is high enough, and it has that score.
+pub spec fn is_match_with(located: Match?, to: u32, score: Int, min_score: Int) -> Bool {
+  if located is some(found) {
+    min_score <= score and found.to == to and found.found.score == score
+  } else {
+    score < min_score
+  }
+}
 
 // `core_count` only affects the speed.
 pub fn Comparison.new(take before: Outline, take after: Outline, core_count: Size) -> Comparison {
@@ -51,6 +62,40 @@ fn rarity(clauses_with_word: Int, clause_count: Int) -> u8 {
 pub fn Comparison.old_prose(self, from: Int) -> read Prose { @old_draft.clauses[from].prose }
 pub fn Comparison.new_prose(self, to: Int) -> read Prose { @new_draft.clauses[to].prose }
 
+// A new clause's words, or none of them if there's no such clause.
+pub spec fn Comparison.new_words(self, to: Int) -> [Word] {
+  if 0 <= to < @new_draft.clauses.size { @new_draft.clauses[to].prose.words } else { [] }
+}
+
+pub spec fn Comparison.old_words(self, from: Int, passage: Span) -> [Word] {
+  if from < 0 or from >= @old_draft.clauses.size { return [] }
+  words = @old_draft.clauses[from].prose.words
+  if passage.start <= passage.end <= words.size { words[passage.start..passage.end] } else { [] }
+}
+
+// What a passage of an old clause scores in a new clause, if the whole plain table is filled.
+pub spec fn Comparison.true_score(self, from: Int, passage: Span, to: Int) -> Int {
+  true_score(@old_words(from, passage), @new_words(to))
+}
+
+pub spec fn Comparison.is_sound(
+  self,
+  from: Int,
+  passage: Span,
+  prospect: Prospect,
+  min_score: Int,
+) -> Bool {
+  opaque
+
+  claim if result {
+    @true_score(from, passage, prospect.to) <= max(prospect.bound, min_score - 1)
+  } by {
+    unfold prospect.is_sound(@old_words(from, passage), @new_words(prospect.to), min_score)
+  }
+
+  prospect.is_sound(@old_words(from, passage), @new_words(prospect.to), min_score)
+}
+
 pub fn Comparison.score(self, from: Int, to: Int) -> Int {
   claim result
     == true_score(@old_draft.clauses[from].prose.words, @new_draft.clauses[to].prose.words)
@@ -60,16 +105,56 @@ pub fn Comparison.score(self, from: Int, to: Int) -> Int {
 
 // Returns the new clauses in which a passage of an old clause might score at least `min_score`.
 pub fn Comparison.prospects(self, from: Int, passage: Span, min_score: Int) -> List<Prospect> {
+  claim sieve.are_in_order(result)
+  claim every prospect in result { @is_sound(from, passage, prospect, min_score) } by {
+    unfold @is_sound(from, passage, prospect, min_score)
+  }
+
+  claim every to in 0..@new_draft.clauses.size {
+    @true_score(from, passage, to) < min_score or any prospect in result { prospect.to == to }
+  }
+
   @sieve.prospects(@old_prose(from).words_in(passage), min_score)
 }
 
 // Returns those in which it does.
 pub fn Comparison.hits(self, from: Int, passage: Span, min_score: Int) -> List<Hit> {
+  require min_score > 0
+
+  // The hits are just those that filling every table would give.
+  claim every hit in result {
+    min_score <= hit.score and hit.score == @true_score(from, passage, hit.to)
+  }
+
+  claim every to in 0..@new_draft.clauses.size {
+    @true_score(from, passage, to) < min_score or any hit in result { hit.to == to }
+  }
+
+  claim every later in 0..result.size {
+    every earlier in 0..later { result[earlier].to < result[later].to }
+  }
+
   (query, prospects) = (@old_prose(from).words_in(passage), @prospects(from, passage, min_score))
   var found = List<Hit>()
   for at, prospect in prospects {
+    invariant every hit in found {
+      min_score <= hit.score and hit.score == @true_score(from, passage, hit.to)
+    }
+
+    invariant every done in 0..at {
+      @true_score(from, passage, prospects[done].to) < min_score
+        or any hit in found { hit.to == prospects[done].to }
+    }
+
+    invariant every hit in found { at > 0 and hit.to <= prospects[at - 1].to }
+    invariant every later in 0..found.size {
+      every earlier in 0..later { found[earlier].to < found[later].to }
+    }
+
     @prefetch(prospects[at..])
-    score = align.score_at_least(query, @words_within(prospect), min_score) else continue
+    words = @words_within(prospect)
+    proof within_keeps_score(self, from, passage, prospect, min_score)
+    score = align.score_at_least(query, words, min_score) else continue
     found.push(Hit { to: prospect.to, score: u32(score) })
   }
 
@@ -77,7 +162,42 @@ pub fn Comparison.hits(self, from: Int, passage: Span, min_score: Int) -> List<H
 }
 
 fn Comparison.words_within(self, prospect: Prospect) -> [Word] {
+  claim result == part_within(@new_words(prospect.to), prospect.within)
+
   @new_prose(prospect.to).words[prospect.within.start..].first_items(prospect.within.length())
+}
+
+spec fn part_within(words: [Word], span: Span) -> [Word] {
+  start = min(span.start, words.size)
+  words[start..max(min(span.end, words.size), start)]
+}
+
+proof fn within_keeps_score(
+  compared: Comparison,
+  from: Int,
+  passage: Span,
+  prospect: Prospect,
+  min_score: Int,
+) {
+  require min_score > 0, compared.is_sound(from, passage, prospect, min_score)
+
+  spec whole = compared.true_score(from, passage, prospect.to)
+  spec part = true_score(
+    compared.old_words(from, passage),
+    part_within(compared.new_words(prospect.to), prospect.within),
+  )
+  claim part <= whole <= max(part, min_score - 1)
+
+  (query, words) = (compared.old_words(from, passage), compared.new_words(prospect.to))
+  unfold compared.is_sound(from, passage, prospect, min_score)
+  unfold prospect.is_sound(query, words, min_score)
+  scoring.part_keeps_score(
+    query,
+    words,
+    min_score,
+    min(prospect.within.start, words.size),
+    min(prospect.within.end, words.size),
+  )
 }
 
 // Starts loading the clauses that come after the first of these prospects.
@@ -105,7 +225,12 @@ pub fn Comparison.check(
   prospect: Prospect,
   min_score: Int,
 ) -> Match? {
+  require min_score > 0
+  proved require @is_sound(from, passage, prospect, min_score)
+  claim is_match_with(result, prospect.to, @true_score(from, passage, prospect.to), min_score)
+
   (words, start) = (@words_within(prospect), prospect.within.start)
+  proof within_keeps_score(self, from, passage, prospect, min_score)
   if prospect.bound == perfect_score(passage.length()) {
     return @locate_in(from, passage, prospect.to, words, start, min_score)
   }
@@ -117,6 +242,8 @@ pub fn Comparison.check(
 
 // Aligns a passage of an old clause with a new clause, if they score at least `min_score`.
 pub fn Comparison.locate(self, from: Int, passage: Span, to: u32, min_score: Int) -> Match? {
+  claim is_match_with(result, to, @true_score(from, passage, to), min_score)
+
   @locate_in(from, passage, to, @new_prose(to).words, 0, min_score)
 }
 
@@ -131,12 +258,16 @@ pub fn Comparison.locate_in(
   start: u32,
   min_score: Int,
 ) -> Match? {
+  require min_score <= perfect_score(passage.length())
+  claim is_match_with(result, to, true_score(@old_words(from, passage), visible), min_score)
+
   query = @old_prose(from).words_in(passage)
 
   // The same words could also run across two other sentences, which would then lose them.
   for sentence in @new_prose(to).sentences {
     at = Int(sentence.start) - start
     if sentence.length() == query.size and visible.slice(at, at + query.size) == query {
+      proof scoring.copy_is_perfect(query, visible, at)
       var found = Alignment.exact(sentence.start, query.size)
       found.shift(passage.start, 0)
       return Match { to, found }

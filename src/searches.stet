@@ -17,6 +17,42 @@ pub data Findings {
   is_partial: Bool = false,
 }
 
+// Whether these have the best score of any new clause, if it's high enough, and every clause that
+// ties for it among the checked hits.
+pub spec fn Findings.has_the_best(
+  self,
+  compared: Comparison,
+  from: Int,
+  sentence: Span,
+  min_score: Int,
+) -> Bool {
+  @checked <= @hits.size
+    and (every at in 0..@checked {
+      min_score <= @hits[at].score
+        and @hits[at].score == compared.true_score(from, sentence, @hits[at].to)
+    })
+    and (@best == 0 and @hits.is_empty() or any at in 0..@checked { @hits[at].score == @best })
+    and every to in 0..compared.new_draft.clauses.size {
+      score = compared.true_score(from, sentence, to)
+      score < max(min_score, @best)
+        or score == @best and any at in 0..@checked { @hits[at].to == to }
+    }
+}
+
+// Whether every new clause that reaches the score is among these hits, with that score or more.
+pub spec fn has_every_hit(
+  hits: [Hit],
+  compared: Comparison,
+  from: Int,
+  sentence: Span,
+  min_score: Int,
+) -> Bool {
+  every to in 0..compared.new_draft.clauses.size {
+    score = compared.true_score(from, sentence, to)
+    score < min_score or any hit in hits { hit.to == to and hit.score >= score }
+  }
+}
+
 // A stock sentence is only looked for once, however many clauses have it. Its hits are all checked,
 // and in the order of the new draft.
 pub type StockFindings { by_wording: Map<Wording, Findings> }
@@ -39,13 +75,34 @@ pub data Search { sentence: Span, stock: read Findings?, own: Findings, leader: 
 
 pub fn Search.findings(self) -> read Findings { @stock else @own }
 
+// 60% of a perfect score.
+spec fn strict_score(sentence: Span) -> Int { (6 * sentence.length()).ceil_div(5) }
+
+// Whether a sentence's own findings are as `Findings` describes.
+pub spec fn Search.is_right(self, compared: Comparison, from: Int) -> Bool {
+  opaque
+
+  min_score = if @own.is_partial { 2 * @sentence.length() } else { strict_score(@sentence) }
+
+  @own.has_the_best(compared, from, @sentence, min_score)
+    and has_every_hit(@own.hits, compared, from, @sentence, min_score)
+    and (not @own.is_partial or @own.best > 0)
+}
+
 pub fn for_clause(compared: Comparison, stock: StockFindings, from: Int) -> List<Search> {
   from stock
+
+  // Skipping tables never loses a sentence's best clause, or one that ties with it.
+  claim every search in result { search.stock is not none or search.is_right(compared, from) }
 
   sentences = compared.old_prose(from).sentences
   var searches = List<Search>()
   searches.reserve_exact(sentences.size)
   for at, sentence in sentences {
+    invariant every search in searches {
+      search.stock is not none or search.is_right(compared, from)
+    }
+
     if is_short(sentence) { continue }
     wording = compared.repeats.wording(from, at)
     if compared.repeats.is_stock(wording) {
@@ -59,6 +116,7 @@ pub fn for_clause(compared: Comparison, stock: StockFindings, from: Int) -> List
     search.find_best(compared, from, perfect_score(sentence.length()))
     search.own.is_partial = search.own.best > 0
     if not search.own.is_partial { search.find_best(compared, from, strict(sentence).min_score) }
+    proof unfold search.is_right(compared, from)
     searches.push(search)
   }
 
@@ -67,9 +125,40 @@ pub fn for_clause(compared: Comparison, stock: StockFindings, from: Int) -> List
 
 // Aligns the sentence with its most promising prospects, until the rest can't equal the best.
 fn Search.find_best(edit self, compared: Comparison, from: Int, min_score: Int) {
+  proved require min_score > 0 and @own.hits.is_empty() and @own.checked == 0 and @own.best == 0
+  claim @sentence == old @sentence and @own.is_partial == old @own.is_partial
+  claim @own.has_the_best(compared, from, @sentence, min_score)
+  claim has_every_hit(@own.hits, compared, from, @sentence, min_score)
+
   var prospects = compared.prospects(from, @sentence, min_score)
   prospects.sort_with((a, b) => a.bound > b.bound)
+  prove every to in 0..compared.new_draft.clauses.size {
+    compared.true_score(from, @sentence, to) < min_score
+      or any prospect in prospects { prospect.to == to }
+  }
+
   for at, prospect in prospects {
+    invariant @sentence == old @sentence and @own.is_partial == old @own.is_partial
+    invariant @own.checked == @own.hits.size
+      or @own.checked < @own.hits.size and at > 0 and prospects[at - 1].bound < @own.best
+    invariant every n in 0..@own.checked {
+      min_score <= @own.hits[n].score
+        and @own.hits[n].score == compared.true_score(from, @sentence, @own.hits[n].to)
+    }
+
+    invariant @own.best == 0 and @own.hits.is_empty()
+      or any n in 0..@own.checked { @own.hits[n].score == @own.best }
+    invariant every done in 0..at {
+      score = compared.true_score(from, @sentence, prospects[done].to)
+      score < min_score
+        or score <= @own.best and any n in 0..@own.hits.size {
+          @own.hits[n].to == prospects[done].to
+            and @own.hits[n].score >= score
+            and (score < @own.best or n < @own.checked)
+        }
+    }
+
+    prove compared.is_sound(from, @sentence, prospect, min_score)
     if prospect.bound < @own.best {
       @own.hits.push(Hit { to: prospect.to, score: prospect.bound })
       continue
@@ -89,14 +178,44 @@ fn Search.find_best(edit self, compared: Comparison, from: Int, min_score: Int) 
 
 // Returns the prospects that aren't among the checked hits, even if they have to be looked for now.
 pub fn Search.unchecked(self, compared: Comparison, from: Int) -> List<Hit> {
+  claim if @is_right(compared, from) {
+    has_every_hit(
+      @own.hits[..@own.checked] + result,
+      compared,
+      from,
+      @sentence,
+      strict_score(@sentence),
+    )
+  } by {
+    unfold @is_right(compared, from)
+  }
+
+  checked = @own.hits[..@own.checked]
   if not @own.is_partial { return copy @own.hits[@own.checked..] }
 
-  exact = Set.of(@own.hits.map(hit => hit.to))
-  compared.prospects(from, @sentence, strict(@sentence).min_score).filter_map(prospect => {
+  exact = Set.of(checked.map(hit => hit.to))
+  prospects = compared.prospects(from, @sentence, strict(@sentence).min_score)
+  rest = prospects.filter_map(prospect => {
     if exact.has(prospect.to) {
       none
     } else {
       Hit { to: prospect.to, score: min(prospect.bound, @own.best - 1) }
     }
   })
+
+  prove every prospect in prospects {
+    score = compared.true_score(from, @sentence, prospect.to)
+    if @is_right(compared, from)
+        and prospect.to < compared.new_draft.clauses.size
+        and score >= strict_score(@sentence) {
+      (any hit in checked { hit.to == prospect.to and hit.score >= score })
+        or any hit in rest { hit.to == prospect.to and hit.score >= score }
+    }
+  } by {
+    unfold @is_right(compared, from)
+    prove compared.is_sound(from, @sentence, prospect, strict_score(@sentence))
+    cases exact.has(prospect.to)
+  }
+
+  rest
 }

@@ -1,5 +1,7 @@
+import random
 import ./model/comparison as plain_comparison
 import ./model/tracking as plain_tracking
+import ./plain { plain_score }
 import ./samples {
   Picks, clock, compare, keys, logs, power, random_revision, repetitive_clauses, reserved,
 }
@@ -140,4 +142,33 @@ test "the links are the plain version's, when a clause is scattered over many" {
   before = List.filled_by(11, n => "Part p{n} of q{n} is r{n}.")
   after = before + before.first_items(3).map(sentence => sentence.replace("of", "in"))
   expect_plain_links(compare([before.join(" "), before[0].replace("Part", "All")], after))
+}
+
+test "sifting only the free words loses no clause in which a phrase reaches the score" (seed: u32) {
+  revision = random_revision(seed)
+  compared = compare(revision.before, revision.after)
+  var rng = random.new(seed), taken = Taken.new(compared.new_draft), visible = List<List<Word>>()
+  for to, clause in compared.new_draft.clauses {
+    var words = clause.prose.words
+    for at in 0..words.size {
+      if rng.below(4) > 0 { continue }
+      _ = taken.add(to, align.Alignment.exact(at, 1))
+      words[at] = align.hidden_word
+    }
+
+    visible.push(words)
+  }
+
+  leftovers = Leftovers.new(compared, taken)
+  for source in compared.old_draft.clauses {
+    for passage in source.prose.sentences.filter(span => span.length() >= min_phrase_words) {
+      (query, min_score) = (source.prose.words_in(passage), strict(passage).min_score)
+      prospects = leftovers.sieve.prospects(query, min_score)
+      for to, words in visible {
+        score = plain_score(query, words)
+        expect score < min_score
+          or prospects.any(found => leftovers.clauses[found.to] == to and found.bound >= score)
+      }
+    }
+  }
 }
