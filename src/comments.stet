@@ -13,6 +13,12 @@ pub type Sheet {
   separator: csv.Separator,
   has_byte_order_mark: Bool,
 }
+  claim 0 <= @clause_column < @header.size
+
+  // A comment's `clause` is what the reviewer wrote in that column.
+  claim every comment in @comments {
+    comment.cells.size == @header.size and comment.cells[@clause_column] == comment.clause
+  }
 
 pub type SheetError = bad_column(name: Text) | no_id(line: Int) | repeated_id(line: Int, id: Text)
 
@@ -51,6 +57,8 @@ pub fn Sheet.parse(text: Str) -> Sheet {
 pub fn find_separator(text: Str) -> csv.Separator { csv.guess_separator(text.trim().cut('\n').0) }
 
 pub fn required_column(header: [Text], name: Str) -> Int {
+  claim if succeeds { 0 <= result < header.size }
+
   optional_column(header, name) else fail SheetError.bad_column(name)
 }
 
@@ -88,6 +96,22 @@ fn divide(comments: [Comment], fates: [Fate], clause_column: Int) -> Lists<List<
   // Only a relocated comment's clause is changed.
   claim every row in result.relocated { keeps_cells(row, comments, clause_column) }
   claim every row in result.orphaned { keeps_cells(row, comments, none) }
+
+  // That becomes the one that was decided on, and the old one and the note are added beside it.
+  claim every row in result.relocated {
+    comments.get(row.comment) is some(comment)
+      and fates[row.comment] is :relocated(clause, note)
+      and row.cells.get(clause_column) == clause
+      and row.cells.size == comment.cells.size + 2
+      and row.cells[comment.cells.size] == comment.clause
+      and row.cells[comment.cells.size + 1] == note
+  }
+
+  claim every row in result.orphaned {
+    comments.get(row.comment) is some(comment)
+      and fates[row.comment] is :orphaned(reason)
+      and row.cells == comment.cells + [reason]
+  }
 
   var relocated = List<Row>(), orphaned = List<Row>()
   for at, comment in comments {

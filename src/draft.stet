@@ -57,6 +57,11 @@ fn renumber(edit clauses: [Clause], numbers: [List<Word>]) {
 
 // Returns the position of the clause that a person has cited.
 pub fn Draft.find(self, citation: Str) -> Int? {
+  claim if result is some(position) {
+    @clauses.get(position)?.number == ClauseNumber.from_citation(citation)
+      and 0 <= position < @clauses.size
+  }
+
   number = try ClauseNumber.from_citation(citation)
   position = @clauses.partition_point(clause => clause.number < number)
   if @clauses.get(position)?.number == number { position } else { none }

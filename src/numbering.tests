@@ -13,3 +13,13 @@ test "a number directly follows its parent, or the end of the clause before it" 
   expect not number(each("4", "4.2", "4.4", "5.1", "4.2.1.1", "A.1"))
     .directly_follows(number("4.2"))
 }
+
+test "a number that's written out cites the same clause" (annex: u8?, levels: List<(u64, u8?)>) {
+  var written = ClauseNumber { annex: annex.map(n => 'A' + n % 26) else no_letter, levels: [] }
+  written.levels.push(Level { count: 4, letter: no_letter })
+  for (count, letter) in levels {
+    written.levels.push(Level { count, letter: letter.map(n => 'a' + n % 26) else no_letter })
+  }
+
+  expect ClauseNumber.from_citation("{written}") == written
+}

@@ -1,13 +1,26 @@
 // Explains each comment's placement to the editor.
+import parallel
 import ./align
 import ./comments { Fate }
 import ./keywords { Warning }
 import ./placement { Anchor, Placement }
 import ./tracking { Tracking }
 
-pub fn fate(tracked: Tracking, warnings: [Warning], placed: Placement) -> Fate {
+pub fn fates(tracked: Tracking, warnings: [Warning], placements: [Placement]) -> List<Fate> {
+  claim result.size == placements.size
+  claim every at, placed in placements { result[at] == fate(tracked, warnings, placed) }
+
+  parallel.map(placements, placed => fate(tracked, warnings, placed))
+}
+
+fn fate(tracked: Tracking, warnings: [Warning], placed: Placement) -> Fate {
   // A comment that's waiting for the editor is never relocated.
   claim (result is :relocated(_, _)) == (placed is :sure(_, _))
+
+  // It gets the number of the very clause that it was placed in.
+  claim if placed is :sure(_, to) and result is :relocated(clause, _) {
+    clause == tracked.compared.new_draft.number(to)
+  }
 
   new_draft = tracked.compared.new_draft
   match placed {
