@@ -1,5 +1,6 @@
 // Reads the sheet of comments, and writes each comment to the relocated or the orphaned list.
 import csv
+import system
 
 // `cells` is the comment's whole row, exactly as it was read.
 pub data Comment { id: Text, clause: Text, quote: Text, cells: List<Text> }
@@ -33,14 +34,33 @@ pub SheetError is Shown {
 }
 
 pub fn Sheet.parse(text: Str) -> Sheet {
+  // The comments are the rows of the file that aren't blank, cell for cell.
+  claim if succeeds and csv.rows(text, result.separator) returns table {
+    table.first() == result.header
+      and result.comments.map(comment => comment.cells)
+        == table[1..].filter(cells => not is_blank_row(cells))
+  }
+
   separator = find_separator(text)
+  spec whole = csv.table_of(csv.without_bom(text, true), separator)
   var reader = csv.named_reader(text, separator), comments = List<Comment>(), ids = Set<Text>()
   id_column = required_column(reader.names, "id")
   clause_column = required_column(reader.names, "clause")
   quote_column = optional_column(reader.names, "quote")
+  spec var rows: List<List<Text>> = []
+  proof csv.table_splits_at_first_record(reader.names, csv.without_bom(text, true), separator)
   while reader.next() {
+    invariant comments.map(comment => comment.cells)
+      == rows.filter(cells => not is_blank_row(cells))
+    invariant rows.size < whole.size
+      and whole[rows.size + 1..] == csv.table_of(reader.remaining(), separator)
+    invariant every at, cells in rows { is_same_row(cells, whole[at + 1]) }
+    invariant is_same_row(reader.names, whole[0])
+    invariant reader.separator_byte() == separator and not reader.is_exact()
+
     cells = reader.row
-    if cells.all(cell => cell.is_blank()) { continue }
+    spec rows = rows + [cells]
+    if is_blank_row(cells) { continue }
 
     id = cells[id_column].trim()
     if id.is_empty() { fail SheetError.no_id(reader.line) }
@@ -49,8 +69,25 @@ pub fn Sheet.parse(text: Str) -> Sheet {
     comments.push(Comment { id, clause: cells[clause_column], quote, cells })
   }
 
+  prove rows.size + 1 == whole.size
+  proof rows_are_the_table(text, separator, [reader.names] + rows)
+
   has_byte_order_mark = text.starts_with("\u{feff}")
   Sheet { comments, header: reader.names, clause_column, separator, has_byte_order_mark }
+}
+
+fn is_blank_row(cells: [Text]) -> Bool { cells.all(cell => cell.is_blank()) }
+
+spec fn is_same_row(cells: [Text], bytes: [List<u8>]) -> Bool {
+  cells.size == bytes.size and every at in 0..cells.size { cells[at] == bytes[at] }
+}
+
+proof fn rows_are_the_table(text: Str, separator: csv.Separator, rows: [List<Text>]) {
+  spec whole = csv.table_of(csv.without_bom(text, true), separator)
+
+  require rows.size == whole.size, every at, cells in rows { is_same_row(cells, whole[at]) }
+
+  claim if csv.rows(text, separator) returns table { table == rows }
 }
 
 // Only the header is looked at, since the punctuation in comments can mislead the guess.
@@ -72,6 +109,12 @@ pub data Lists<T> { relocated: T, orphaned: T }
 
 // Returns the two CSV files. `fates` has an item for each comment.
 pub fn Sheet.to_csv(self, fates: [Fate]) -> Lists<Text> {
+  // Reading the files back gives just the rows that `divide` made.
+  spec divided = divide(@comments, fates, @clause_column)
+  require fates.size == @comments.size
+  claim reads_back_as(result.relocated, @separator, divided.relocated)
+  claim reads_back_as(result.orphaned, @separator, divided.orphaned)
+
   rows = divide(@comments, fates, @clause_column)
   Lists {
     relocated: @write(["old_clause", "carry_note"], rows.relocated),
@@ -139,12 +182,37 @@ spec fn keeps_cells(row: Row, comments: [Comment], except_column: Int?) -> Bool 
   }
 }
 
+// Whether a file is valid CSV, with a header and then exactly these rows.
+spec fn reads_back_as(text: [u8], separator: u8, rows: [Row]) -> Bool {
+  body = csv.without_bom(text, true)
+  table = csv.table_of(body, separator)
+  csv.is_table(body, separator, system.no_limit)
+    and table.size == rows.size + 1
+    and every at, row in rows { is_same_row(row.cells, table[at + 1]) }
+}
+
 // A writer for people would put a ' before text that looks like a formula, which changes it.
 fn Sheet.write(self, added_columns: [Text], rows: [Row]) -> Text {
+  proved require every row in rows { row.cells.size > 0 }
+  claim reads_back_as(result, @separator, rows)
+
+  header = @header + added_columns.map(name => @unused_column_name(name))
+  spec table: List<List<Text>> = [header] + rows.map(row => row.cells)
   var out = csv.Writer.for_programs(@separator)
-  out.write_row(@header + added_columns.map(name => @unused_column_name(name)))
-  for row in rows { out.write_row(row.cells) }
-  if @has_byte_order_mark { "\u{feff}{out.take_text()}" } else { out.take_text() }
+  out.write_row(header)
+  proof csv.written_table_grows(out.pending_text(), "", table, 0, out)
+  for at, row in rows {
+    invariant csv.is_written_table(out.pending_text(), table[..at + 1], @separator, false)
+    invariant out.separator_byte() == @separator and not out.escapes_formulas()
+
+    spec before = out.pending_text()
+    out.write_row(row.cells)
+    proof csv.written_table_grows(out.pending_text(), before, table, at + 1, out)
+  }
+
+  proof csv.written_table_reads_back(out.pending_text(), table, @separator, false)
+  text = out.take_text()
+  if @has_byte_order_mark { "\u{feff}{text}" } else { text }
 }
 
 // Comments that were carried from an earlier draft keep the columns that they got then.
