@@ -1,4 +1,6 @@
 // Finds the words that a comment is about, and where they went.
+part proofs/placement
+
 import ./align { Word }
 import ./comments { Comment }
 import ./comparison { Comparison }
@@ -27,19 +29,134 @@ pub type Placement =
   | undecided(anchor: Anchor, candidates: List<Int>)
 
 pub fn place(tracked: Tracking, comment: Comment) -> Placement {
-  compared = tracked.compared
-  from = compared.old_draft.find(comment.clause) else return :orphaned(:unknown_clause)
-  source = compared.old_prose(from)
+  // Unless its clause is unknown or empty, a comment goes as `follow` says for its own words.
+  spec compared = tracked.compared
+  claim match compared.old_draft.find(comment.clause) {
+    none => result == :orphaned(:unknown_clause)
+    some(from) => if compared.old_prose(from).words.is_empty() {
+      result == :orphaned(:empty_clause)
+    } else {
+      anchor =
+        Anchor.new(from, compared.old_prose(from), compared.vocabulary.look_up(comment.quote))
+      anchor.from == from and is_right_place(tracked, anchor, result)
+    }
+  }
+
+  from = tracked.compared.old_draft.find(comment.clause) else return :orphaned(:unknown_clause)
+  source = tracked.compared.old_prose(from)
   if source.words.is_empty() { return :orphaned(:empty_clause) }
 
-  anchor = Anchor.new(from, source, compared.vocabulary.look_up(comment.quote))
-  reached = tracking.destinations(tracked.links[from])
-  tallies = anchor.spans.map(span => tally(tracked, from, span, reached))
-  match verdict.decide(tallies, reached.size) {
+  follow(tracked, Anchor.new(from, source, tracked.compared.vocabulary.look_up(comment.quote)))
+}
+
+// Whether a placement obeys the rule, given where the links say that the anchor's words went.
+spec fn is_right_place(tracked: Tracking, anchor: Anchor, placed: Placement) -> Bool {
+  opaque
+
+  trails = trails_of(tracked, anchor.from)
+  match placed {
+    // A comment only moves by itself to a clause that got more of its words than any other did.
+    :sure(kept, to) => kept == anchor and anchor.has_winner(trails, to)
+
+    // The editor is only asked if there's no such clause, and is offered every one that leads.
+    :undecided(kept, candidates) => kept == anchor
+      and every to: u32 { anchor.is_open(trails, candidates, to) }
+
+    // It's only given up if none of its words went anywhere.
+    :orphaned(_) => every span in anchor.spans {
+      every to: u32 { words_to(trails, span, to) == 0 }
+    }
+  }
+}
+
+spec fn trails_of(tracked: Tracking, from: Int) -> List<[Link]> {
+  if 0 <= from < tracked.links.size {
+    tracked.links[from].chunks_by(link => link.passage)
+  } else {
+    []
+  }
+}
+
+// Whether a clause got more words than any other did, at each place that the quote appears.
+spec fn Anchor.has_winner(self, trails: [[Link]], to: Int) -> Bool {
+  every span in @spans {
+    words_to(trails, span, to) > 0 and every other: u32 {
+      other == to or words_to(trails, span, other) < words_to(trails, span, to)
+    }
+  }
+}
+
+// Whether a clause isn't a clear winner, and is a candidate if it leads anywhere.
+spec fn Anchor.is_open(self, trails: [[Link]], candidates: [Int], to: Int) -> Bool {
+  not @has_winner(trails, to)
+    and (candidates.has(to) or every span in @spans { not leads(trails, span, to) })
+}
+
+spec fn leads(trails: [[Link]], span: Span, to: Int) -> Bool {
+  words_to(trails, span, to) > 0
+    and every other: u32 { words_to(trails, span, other) <= words_to(trails, span, to) }
+}
+
+// How many of these words went to a clause. A word goes with the last passage that has it.
+spec fn words_to(trails: [[Link]], span: Span, to: Int) -> Int {
+  opaque
+
+  range_list(span.start, span.end).count(at => reaches(trails, owner(trails, trails.size, at), to))
+}
+
+// The last of the first `count` trails whose passage has a word, or -1 if there's none.
+spec fn owner(trails: [[Link]], count: Int, at: Int) -> Int {
+  claim -1 <= result < max(count, 0)
+
+  if count <= 0 { return -1 }
+  has_word = count <= trails.size
+    and trails[count - 1].size > 0
+    and trails[count - 1][0].passage.start <= at < trails[count - 1][0].passage.end
+  if has_word { count - 1 } else { owner(trails, count - 1, at) }
+}
+
+spec fn reaches(trails: [[Link]], trail: Int, to: Int) -> Bool {
+  opaque
+
+  0 <= trail < trails.size and any link in trails[trail] { link.to == to }
+}
+
+fn follow(tracked: Tracking, anchor: Anchor) -> Placement {
+  proved require anchor.spans.size > 0
+  claim is_right_place(tracked, anchor, result) by {
+    unfold is_right_place(tracked, anchor, result)
+  }
+
+  reached = tracking.destinations(tracked.links[anchor.from])
+  tallies = anchor.spans.map(span => tally(tracked, anchor.from, span, reached))
+  spec trails = trails_of(tracked, anchor.from)
+  proof only_destinations_get_words(tracked.links[anchor.from], reached, anchor.spans)
+  prove are_tallies(tallies, trails, anchor.spans, reached)
+  decided = verdict.decide(tallies, reached.size)
+  proof verdicts_are_about_words(tallies, trails, anchor, reached)
+  match decided {
     :sure(at) => :sure(anchor, reached[at])
-    :undecided(candidates) => :undecided(anchor, candidates.map(at => reached[at]))
+    :undecided(candidates) => {
+      offered = candidates.map(at => reached[at])
+      prove every n, at in candidates { offered[n] == reached[at] }
+      prove every to: u32 { anchor.is_open(trails, offered, to) } by {
+        prove anchor.spans.size > 0 and tallies.size > 0
+        if reached.find(to) is some(at) {
+          prove not anchor.has_winner(trails, to)
+          prove candidates.has(at) or every n, span in anchor.spans {
+            not verdict.leads(tallies[n], at) and not leads(trails, span, to)
+          }
+        } else {
+          prove every span in anchor.spans { words_to(trails, span, to) == 0 }
+          prove words_to(trails, anchor.spans[0], to) == 0
+        }
+      }
+
+      :undecided(anchor, offered)
+    }
     :gone => {
-      copies = Set.of(anchor.spans.flat_map(span => exact_copies(compared, from, span)))
+      copies =
+        Set.of(anchor.spans.flat_map(span => exact_copies(tracked.compared, anchor.from, span)))
       if not copies.is_empty() { return :undecided(anchor, copies.keys().sorted()) }
       :orphaned(if anchor.quote is :found { :quote_vanished } else { :clause_vanished })
     }
@@ -48,6 +165,8 @@ pub fn place(tracked: Tracking, comment: Comment) -> Placement {
 
 // Reviewers misquote, so half of a perfect score is enough.
 fn Anchor.new(from: Int, source: Prose, quote: [Word]) -> Anchor {
+  claim result.from == from and result.spans.size > 0
+
   if quote.is_empty() {
     return Anchor { from, spans: [source.whole()], quote: :absent }
   }
@@ -65,28 +184,76 @@ pub fn Anchor.overlaps(self, other: Span) -> Bool { @spans.any(span => span.over
 // Counts how many of these words went to each of `clauses`, which are in order. A word that was
 // itself replaced goes with the passage around it.
 pub fn tally(tracked: Tracking, from: Int, span: Span, clauses: [Int]) -> List<Int> {
-  var counts = List.filled(clauses.size, 0), outer = tracked.links[from][..0]
-  for trail in tracked.trails(from) {
-    passage = trail[0].passage
-    shared = span.shared_length(passage)
+  proved require tracking.rises(clauses)
+  claim result.size == clauses.size
+  claim every at, to in clauses { result[at] == words_to(trails_of(tracked, from), span, to) }
 
-    // A phrase's trail comes after its sentence's, and overrides it.
-    if outer.first() is some(link) and link.passage.overlaps(passage) {
-      credit(edit counts, clauses, outer, -shared)
-    } else {
-      outer = trail
+  trails = tracked.trails(from)
+  owners = find_owners(trails, span)
+  var owned = List.filled(trails.size, 0), counts = List.filled(clauses.size, 0)
+  for done, trail in owners {
+    invariant owned.size == trails.size
+      and every n in 0..trails.size { owned[n] == owners[..done].count_of(n) }
+
+    if trail >= 0 { owned[trail] += 1 }
+  }
+
+  for done, word_count in owned {
+    invariant counts.size == clauses.size
+    invariant every at, to in clauses { counts[at] == words_before(trails, owners, done, to) }
+
+    if word_count > 0 { credit(edit counts, clauses, trails[done], word_count) }
+    prove every to in clauses {
+      words_before(trails, owners, done + 1, to)
+        == words_before(trails, owners, done, to)
+          + if trails[done].any(link => link.to == to) { word_count } else { 0 }
+    } by {
+      one_more_trail(trails, owners, done, to)
+      unfold reaches(trails, done, to)
     }
+  }
 
-    credit(edit counts, clauses, trail, shared)
+  prove every to in clauses {
+    words_before(trails, owners, trails.size, to) == words_to(trails, span, to)
+  } by {
+    all_trails_count(trails, span, owners, to)
   }
 
   counts
 }
 
+// Returns the position of the trail that each word goes with, or -1 if it has none.
+fn find_owners(trails: [[Link]], span: Span) -> List<Int> {
+  claim result.size == span.end - span.start
+  claim every at, found in result { found == owner(trails, trails.size, span.start + at) }
+
+  var owners = List.filled(span.length(), -1)
+  for done, trail in trails {
+    invariant owners.size == span.end - span.start
+    invariant every at, found in owners { found == owner(trails, done, span.start + at) }
+
+    // A phrase's trail comes after its sentence's, and overrides it.
+    (start, end) = (max(trail[0].passage.start, span.start), min(trail[0].passage.end, span.end))
+    if start < end { owners[start - span.start..end - span.start].fill(done) }
+  }
+
+  owners
+}
+
 fn credit(edit counts: [Int], clauses: [Int], trail: [Link], word_count: Int) {
-  for link in trail {
-    at = clauses.partition_point(to => to < link.to)
-    if clauses.get(at) == Int(link.to) { counts[at] += word_count }
+  proved require tracking.rises(clauses) and counts.size == clauses.size
+  claim every at, to in clauses {
+    counts[at] == (old counts)[at] + if trail.any(link => link.to == to) { word_count } else { 0 }
+  }
+
+  reached = tracking.destinations(trail)
+  for done, to in reached {
+    invariant every at, other in clauses {
+      counts[at] == (old counts)[at] + if reached[..done].has(other) { word_count } else { 0 }
+    }
+
+    at = clauses.partition_point(other => other < to)
+    if clauses.get(at) == to { counts[at] += word_count }
   }
 }
 

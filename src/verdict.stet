@@ -45,13 +45,13 @@ pub fn decide(tallies: [List<Int>], clause_count: Size) -> Verdict {
   :undecided(candidates)
 }
 
-spec fn wins(tally: [Int], to: Int) -> Bool {
+pub spec fn wins(tally: [Int], to: Int) -> Bool {
   0 <= to < tally.size
     and tally[to] > 0
     and every other, count in tally { other == to or count < tally[to] }
 }
 
-spec fn leads(tally: [Int], to: Int) -> Bool {
+pub spec fn leads(tally: [Int], to: Int) -> Bool {
   0 <= to < tally.size and tally[to] > 0 and every count in tally { count <= tally[to] }
 }
 
