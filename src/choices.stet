@@ -17,6 +17,37 @@ pub type Question {
   // Only a clause that was offered can be chosen.
   claim if @choice is some(:clause(to)) { @candidates.has(to) }
 
+// Whether these are the same question, whatever has been chosen since.
+pub spec fn Question.asks_the_same(self, other: Question) -> Bool {
+  @comment == other.comment and @anchor == other.anchor and @candidates == other.candidates
+}
+
+pub spec fn ask_the_same(questions: [Question], others: [Question]) -> Bool {
+  questions.size == others.size and every at, asked in questions { asked.asks_the_same(others[at]) }
+}
+
+// Whether each undecided comment has one question, with its own candidates, and no other has any.
+pub spec fn are_questions_for(
+  questions: [Question],
+  all_comments: [Comment],
+  placements: [Placement],
+) -> Bool {
+  placements.size == all_comments.size
+    and (every later in 0..questions.size {
+      every earlier in 0..later { questions[earlier].comment.id != questions[later].comment.id }
+    })
+    and every at, placed in placements {
+      (placed is not :undecided(_, _)
+          or any asked in questions { asked.comment.id == all_comments[at].id })
+        and every asked in questions {
+          asked.comment.id != all_comments[at].id
+            or placed is :undecided(anchor, candidates)
+              and asked.anchor == anchor
+              and asked.candidates == candidates
+        }
+    }
+}
+
 pub type ChoiceError =
   | not_asked(line: Int, id: Text)
   | answered_twice(line: Int, id: Text)
@@ -34,8 +65,20 @@ pub ChoiceError is Shown {
 
 // `placements` has an item for each comment.
 pub fn find_questions(all_comments: [Comment], placements: [Placement]) -> List<Question> {
+  proved require placements.size == all_comments.size and comments.have_distinct_ids(all_comments)
+  claim are_questions_for(result, all_comments, placements)
+
+  // The program makes no choice for the editor.
+  claim every asked in result { asked.choice is none }
+
   var questions = List<Question>()
   for at, placed in placements {
+    invariant are_questions_for(questions, all_comments[..at], placements[..at])
+    invariant every asked in questions {
+      asked.choice is none
+        and every later in at..all_comments.size { asked.comment.id != all_comments[later].id }
+    }
+
     if placed is :undecided(anchor, candidates) {
       questions.push(Question { comment: all_comments[at], anchor, candidates })
     }
@@ -50,6 +93,19 @@ pub fn Question.valid_answers(self, new_draft: Draft) -> Text {
 
 // Returns false if the answer isn't one of those on offer.
 pub fn Question.answer(edit self, new_draft: Draft, text: Str) -> Bool {
+  claim @asks_the_same(old self)
+
+  // The choice is the clause that the editor named, and any of the candidates is accepted.
+  spec is_orphan = text.trim().equals_no_case_ascii(orphan_answer)
+  claim result == (is_orphan or new_draft.find(text) is some(to) and @candidates.has(to))
+  claim if not result {
+    @choice == old @choice
+  } else if is_orphan {
+    @choice == Choice.orphan
+  } else {
+    @choice is some(:clause(to)) and new_draft.find(text) == to
+  }
+
   if text.trim().equals_no_case_ascii(orphan_answer) {
     @choice = Choice.orphan
     return true
@@ -61,8 +117,34 @@ pub fn Question.answer(edit self, new_draft: Draft, text: Str) -> Bool {
   true
 }
 
-// Returns a comment's placement once any answer about it is taken into account.
-pub fn resolve(id: Str, placed: Placement, questions: [Question]) -> Placement {
+// Returns the placements once the answers are taken into account.
+pub fn resolve_all(
+  all_comments: [Comment],
+  placements: [Placement],
+  questions: [Question],
+) -> List<Placement> {
+  proved require are_questions_for(questions, all_comments, placements)
+  claim result.size == placements.size
+
+  // Only an undecided comment is affected, and it goes just where the editor chose, if anywhere.
+  claim every at, placed in placements {
+    if placed is :undecided(anchor, candidates) {
+      every asked in questions {
+        asked.comment.id != all_comments[at].id or match asked.choice {
+          none => result[at] == placed
+          some(:clause(to)) => candidates.has(to) and result[at] == :sure(anchor, to)
+          some(:orphan) => result[at] == :orphaned(:by_choice)
+        }
+      }
+    } else {
+      result[at] == placed
+    }
+  }
+
+  List.filled_by(placements.size, at => resolve(all_comments[at].id, placements[at], questions))
+}
+
+fn resolve(id: Str, placed: Placement, questions: [Question]) -> Placement {
   // Nothing but the editor's choice for this comment gives it a new destination.
   claim if result is :sure(_, to) {
     result == placed
@@ -97,6 +179,8 @@ pub fn to_csv(questions: [Question], new_draft: Draft) -> Text {
 
 // An answer that doesn't fit is refused, since the file may be about other drafts.
 pub fn read_answers(text: Str, new_draft: Draft, edit questions: [Question]) {
+  claim ask_the_same(questions, old questions)
+
   var reader = csv.named_reader(text, comments.find_separator(text))
   id_column = comments.required_column(reader.names, "id")
   choice_column = comments.required_column(reader.names, "choice")

@@ -21,6 +21,14 @@ pub type Sheet {
     comment.cells.size == @header.size and comment.cells[@clause_column] == comment.clause
   }
 
+  claim have_distinct_ids(@comments)
+
+pub spec fn have_distinct_ids(comments: [Comment]) -> Bool {
+  every later in 0..comments.size {
+    every earlier in 0..later { comments[earlier].id != comments[later].id }
+  }
+}
+
 pub type SheetError = bad_column(name: Text) | no_id(line: Int) | repeated_id(line: Int, id: Text)
 
 pub SheetError is Shown {
@@ -55,6 +63,7 @@ pub fn Sheet.parse(text: Str) -> Sheet {
     invariant rows.size < whole.size
       and whole[rows.size + 1..] == csv.table_of(reader.remaining(), separator)
     invariant every at, cells in rows { is_same_row(cells, whole[at + 1]) }
+    invariant have_distinct_ids(comments) and every comment in comments { ids.has(comment.id) }
     invariant is_same_row(reader.names, whole[0])
     invariant reader.separator_byte() == separator and not reader.is_exact()
 

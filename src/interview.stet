@@ -11,6 +11,8 @@ const excerpt_columns = 160
 
 // Asks each open question in turn, until the input ends.
 pub fn ask(compared: Comparison, edit questions: [Question]) {
+  claim choices.ask_the_same(questions, old questions)
+
   for edit question in questions {
     if question.choice is not none { continue }
     show(compared, question)

@@ -42,6 +42,9 @@ type Failure = bad_input(Text) | not_saved(Text)
 
 data ResultFile { name: Text, pieces: List<Text> }
 
+// An answer only ever comes from the editor's file or terminal.
+claim never uses choices.Question.answer except [choices.read_answers, interview.ask]
+
 fn main() -> u8 {
   // On large drafts this saves about 4% of the time, and takes a quarter more memory.
   cores.use_huge_pages()
@@ -68,10 +71,7 @@ fn run(options: Options) -> u8 {
     interview.ask(tracked.compared, edit questions) catch e { fail Failure.bad_input(e.unquoted()) }
   }
 
-  placements = List.filled_by(found.size, at => {
-    choices.resolve(sheet.comments[at].id, found[at], questions)
-  })
-
+  placements = choices.resolve_all(sheet.comments, found, questions)
   watched = Keywords.new(tracked.compared)
   warnings = watched.warnings(tracked)
   (lists, (table_text, report)) = parallel.both_complete(
