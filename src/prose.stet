@@ -33,8 +33,24 @@ fn Source.text(self) -> Str { cut(@file.value, @start, @end) }
 // Where each word is in the text isn't kept, since it's seldom needed and quick to find again.
 pub type Prose {
   pub readonly words: List<Word>,
-  pub readonly sentences: List<Span>,  // These cover all of the words, in order.
+  pub readonly sentences: List<Span>,
   source: Source,
+}
+  // The sentences cover all of the words, in order.
+  claim are_consecutive(@sentences) and @words.size <= end_of(@sentences, @sentences.size)
+
+pub spec fn are_consecutive(sentences: [Span]) -> Bool {
+  (every at, span in sentences {
+    span.start == end_of(sentences, at) and span.start < span.end
+  })
+    and every later in 0..sentences.size {
+      every earlier in 0..later { sentences[earlier].end <= sentences[later].start }
+    }
+}
+
+// Where the first `count` sentences end.
+pub spec fn end_of(sentences: [Span], count: Int) -> Int {
+  if 0 < count <= sentences.size { sentences[count - 1].end } else { 0 }
 }
 
 // Returns prose that has no words until `read` is called.
@@ -81,6 +97,14 @@ fn on_one_line(text: Str) -> Text {
 
 // Widens a span to whole sentences.
 pub fn Prose.sentences_around(self, span: Span) -> Span {
+  claim every sentence in @sentences {
+    if sentence.overlaps(span) {
+      result.start <= sentence.start and sentence.end <= result.end
+    }
+  }
+
+  claim result.start <= span.start and span.end <= result.end
+
   first = @sentences.partition_point(sentence => sentence.end <= span.start)
   last = @sentences.partition_point(sentence => sentence.end < span.end)
   Span { start: @sentences[first].start, end: @sentences[last].end }
@@ -99,10 +123,15 @@ pub fn Prose.reads_the_same(self, other: Prose) -> Bool {
 }
 
 fn find_sentences(text: Str, scan: Scan) -> List<Span> {
+  claim are_consecutive(result) and scan.word_count <= end_of(result, result.size)
+
   var sentences = List<Span>(), start: Size = 0
   sentences.reserve_exact(min(scan.after_marks.size + 1, 8))
   first_line_end = text.bytes.find_or_end('\n')
-  for at in 0..=scan.after_marks.size {
+  for at in 0..scan.after_marks.size + 1 {
+    invariant are_consecutive(sentences) and start == end_of(sentences, sentences.size)
+    invariant at <= scan.after_marks.size or scan.word_count <= start
+
     end = scan.after_marks.get(at) else scan.word_count
     if end < scan.word_count
         and not starts_sentence(text, scan.end(end - 1), scan.start(end), first_line_end) {
@@ -110,6 +139,8 @@ fn find_sentences(text: Str, scan: Scan) -> List<Span> {
     }
 
     while start < end {
+      invariant are_consecutive(sentences) and start == end_of(sentences, sentences.size)
+
       sentences.push(Span.new(start, min(start + max_sentence_words, end)))
       start = min(start + max_sentence_words, end)
     }

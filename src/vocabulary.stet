@@ -44,6 +44,8 @@ pub fn Vocabulary.texts_with(self, word: Word) -> Int { @entries[word].texts }
 
 // Returns the words of a text that `scan` has just read, and adds any that are new.
 pub simd fn Vocabulary.read(edit self, text: Str, scan: Scan) -> List<Word> {
+  claim result.size == scan.word_count
+
   @texts_read += 1
   (edges, this_text) = (scan.all_edges(), @texts_read)
   var words = List.filled(edges.size / 2, Word(0))
