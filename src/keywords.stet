@@ -1,4 +1,7 @@
 // Warns where words that set a requirement's strength, such as "shall" and "may", have changed.
+part proofs/keywords
+
+import ./align { Word }
 import ./batches
 import ./comparison { Comparison }
 import ./draft { Draft }
@@ -33,21 +36,153 @@ pub fn Keywords.new(compared: Comparison) -> Keywords {
 // Returns a warning for every keyword that has no counterpart in the other draft. Changed sentences
 // come first, since those are the easiest to overlook. Each kind is in the order of its clauses.
 pub fn Keywords.warnings(self, tracked: Tracking) -> List<Warning> {
+  spec old_clauses = tracked.compared.old_draft.clauses
+  spec new_clauses = tracked.compared.new_draft.clauses
+
+  // Each keyword of the old draft is paired with a new word, or is in a sentence that's reported.
+  claim every from, clause in old_clauses {
+    every span in clause.prose.sentences { @pairs_or_reports_old(tracked, from, span, result) }
+  }
+
+  // The same goes for each keyword of the new draft.
+  claim if tracked.is_consistent() {
+    every to, clause in new_clauses {
+      every span in clause.prose.sentences { @pairs_or_reports_new(tracked, to, span, result) }
+    }
+  }
+
+  // If a sentence went to several places, a change in any one of them is reported.
+  claim if tracked.is_consistent() {
+    every from, clause in old_clauses {
+      every span in clause.prose.sentences { @reports_each_link(tracked, from, span, result) }
+    }
+  }
+
+  count = tracked.compared.old_draft.clauses.size + tracked.compared.new_draft.clauses.size
+  by_batch = batches.map(count, (start, end) => @check_range(tracked, start, end))
+  found = by_batch.flatten().sorted_by(order)
+  prove every at in 0..count { @is_checked(tracked, at, found) } by {
+    size = batches.size_for(count)
+    prove 0 <= at / size < by_batch.size
+      and at / size * size <= at < min((at / size + 1) * size, count)
+    prove every warning in by_batch[at / size] { by_batch.flatten().has(warning) }
+    stays_checked(self, tracked, at, by_batch[at / size], found)
+  }
+
+  proof every_keyword_is_checked(self, tracked, found)
+  found
+}
+
+spec fn Keywords.is_at(self, words: [Word], at: Int) -> Bool {
+  0 <= at < words.size and words[at] < @codes.size and @codes[words[at]] != 0
+}
+
+spec fn Keywords.pairs_or_reports_old(
+  self,
+  tracked: Tracking,
+  from: Int,
+  span: Span,
+  warnings: [Warning],
+) -> Bool {
+  place = (from, span)
+  (any warning in warnings {
+    warning is :changed(before, _) | :removed(before) and (before.clause, before.span) == place
+  })
+    or every at in span.start..span.end {
+      not @is_at(old_words(tracked, from), at)
+        or any link in links_of(tracked, from) { link.has_old_pair(at) }
+    }
+}
+
+spec fn Keywords.pairs_or_reports_new(
+  self,
+  tracked: Tracking,
+  to: Int,
+  span: Span,
+  warnings: [Warning],
+) -> Bool {
+  (any warning in warnings {
+    warning is :changed(_, after) | :added(after) and after.covers(to, span)
+  })
+    or every at in span.start..span.end {
+      not @is_at(tracked.compared.new_words(to), at) or tracked.pairs_new_word(to, at)
+    }
+}
+
+spec fn Keywords.reports_each_link(
+  self,
+  tracked: Tracking,
+  from: Int,
+  span: Span,
+  warnings: [Warning],
+) -> Bool {
+  every link in links_of(tracked, from) {
+    not span.has(link.passage.start)
+      or @are_kept(tracked, from, span, link)
+      or any warning in warnings { is_about(warning, tracked, from, span, link) }
+  }
+}
+
+// Whether a link pairs every keyword in its stretches, and leaves none unpaired beside its new one.
+spec fn Keywords.are_kept(self, tracked: Tracking, from: Int, span: Span, link: Link) -> Bool {
+  opaque
+
+  (every at in span.start..span.end {
+    not @is_at(old_words(tracked, from), at) or not link.spans_old(at) or link.has_old_pair(at)
+  })
+    and every sentence in new_sentences(tracked, link.to) {
+      not link.touches_new(sentence.start, sentence.end)
+        or every at in sentence.start..sentence.end {
+          not @is_at(tracked.compared.new_words(link.to), at)
+            or link.has_new_pair(at)
+            or not link.touches_new(at, at + 1) and tracked.paired.is_taken(link.to, at)
+        }
+    }
+}
+
+// Whether a warning shows an old sentence, and every new one that its link leads to.
+spec fn is_about(warning: Warning, tracked: Tracking, from: Int, span: Span, link: Link) -> Bool {
+  warning is :changed(before, after)
+    and before.clause == from
+    and before.span == span
+    and after.shows(tracked, link)
+}
+
+spec fn Place.shows(self, tracked: Tracking, link: Link) -> Bool {
+  opaque
+
+  @clause == link.to and every sentence in new_sentences(tracked, link.to) {
+    not link.touches_new(sentence.start, sentence.end) or @covers(link.to, sentence)
+  }
+}
+
+spec fn Place.covers(self, clause: Int, span: Span) -> Bool {
+  @clause == clause and @span.start <= span.start and span.end <= @span.end
+}
+
+// Checks some of the clauses of both drafts, where the old draft's are numbered first.
+fn Keywords.check_range(self, tracked: Tracking, start: Int, end: Int) -> List<Warning> {
+  claim every at in start..end { @is_checked(tracked, at, result) }
+
   old_count = tracked.compared.old_draft.clauses.size
-  by_batch = batches.map(old_count + tracked.compared.new_draft.clauses.size, (start, end) => {
-    var found = List<Warning>()
-    for at in start..end {
-      if at < old_count {
-        @check_old(tracked, at, edit found)
-      } else {
-        @check_new(tracked, at - old_count, edit found)
-      }
+  var found = List<Warning>()
+  for at in start..end {
+    invariant every done in start..at { @is_checked(tracked, done, found) }
+
+    spec before = found
+    if at < old_count {
+      @check_old(tracked, at, edit found)
+    } else {
+      @check_new(tracked, at - old_count, edit found)
     }
 
-    found
-  })
+    proof unfold @is_checked(tracked, at, found)
+    prove every done in start..at { @is_checked(tracked, done, found) } by {
+      stays_checked(self, tracked, done, before, found)
+    }
+  }
 
-  by_batch.flatten().sorted_by(order)
+  found
 }
 
 fn order(warning: Warning) -> (Int, Int) {
@@ -71,26 +206,80 @@ pub fn warnings_about(warnings: [Warning], from: Int, to: Int) -> List<Warning> 
 }
 
 fn Keywords.check_old(self, tracked: Tracking, from: Int, edit found: List<Warning>) {
-  source = tracked.compared.old_prose(from)
-  var later = tracked.links[from][..]
-  prefetch_destinations(tracked, from)
-  for span in source.sentences {
-    links = later[..later.find_where(link => link.passage.start >= span.end) else later.size]
-    later = later[links.size..]
-    before = Place { clause: from, span }
-    if links.is_empty() and @are_in(source, span) { found.push(:removed(before)) }
+  claim has_all(found, old found)
+  claim every span in old_sentences(tracked, from) { @is_checked_old(tracked, from, span, found) }
 
-    var changes = List<(u32, Place)>()
-    for link in links {
-      if @change_in(tracked, before, links, link) is some(after) {
-        changes.push((link.passage.start, after))
-      }
+  source = tracked.compared.old_prose(from)
+  all_links = tracked.links[from]
+  var first: Size = 0
+  prefetch_destinations(tracked, from)
+  for at, span in source.sentences {
+    invariant has_all(found, old found) and first <= all_links.size
+    invariant every done in 0..at {
+      @is_checked_old(tracked, from, source.sentences[done], found)
     }
 
-    if changes.is_empty() { continue }
-    changes.sort_by(((start, after)) => (start, after.clause))
-    for after in Set.of(changes.map(change => change.1)) { found.push(:changed(before, after)) }
+    invariant every n in 0..first {
+      all_links[n].passage.start < prose.end_of(source.sentences, at)
+    }
+
+    later = all_links[first..]
+    links = later[..later.find_where(link => link.passage.start >= span.end) else later.size]
+    spec before = found
+    @check_sentence(tracked, Place { clause: from, span }, links, edit found)
+    proof sentence_is_checked(self, tracked, from, span, first, first + links.size, found)
+    prove every done in 0..at {
+      @is_checked_old(tracked, from, source.sentences[done], found)
+    } by {
+      old_stays_checked(self, tracked, from, source.sentences[done], before, found)
+    }
+
+    first += links.size
   }
+}
+
+// `links` are those of the sentence.
+fn Keywords.check_sentence(
+  self,
+  tracked: Tracking,
+  before: Place,
+  links: [Link],
+  edit found: List<Warning>,
+) {
+  claim has_all(found, old found)
+  claim @is_checked_by(tracked, before.clause, before.span, links, found)
+
+  source = tracked.compared.old_prose(before.clause)
+  if links.is_empty() {
+    if @are_in(source, before.span) { found.push(:removed(before)) }
+    return
+  }
+
+  var changes = List<(u32, Place)>()
+  for at, link in links {
+    invariant every done in 0..at {
+      @has_no_change(tracked, before.clause, before.span, links, links[done])
+        or any change in changes { change.1.shows(tracked, links[done]) }
+    }
+
+    if @change_in(tracked, before, links, link) is some(after) {
+      changes.push((link.passage.start, after))
+    }
+  }
+
+  if changes.is_empty() { return }
+  spec unsorted = changes
+  changes.sort_by(((start, after)) => (start, after.clause))
+  places = Set.of(changes.map(change => change.1)).keys()
+  prove every change in unsorted { places.has(change.1) }
+  for at, after in places {
+    invariant has_all(found, old found)
+    invariant every done in 0..at { found.has(:changed(before, places[done])) }
+
+    found.push(:changed(before, after))
+  }
+
+  prove every change in unsorted { found.has(:changed(before, change.1)) }
 }
 
 // Starts loading what the next few old clauses will need, each a step further than the last.
@@ -110,15 +299,23 @@ fn prefetch_destinations(tracked: Tracking, from: Int) {
 }
 
 fn Keywords.check_new(self, tracked: Tracking, to: Int, edit found: List<Warning>) {
+  claim has_all(found, old found)
+  claim every span in new_sentences(tracked, to) { @is_checked_new(tracked, to, span, found) }
+
   target = tracked.compared.new_prose(to)
-  for span in target.sentences {
-    if tracked.paired.count(to, span) == 0 and @are_in(target, span) {
+  for at, span in target.sentences {
+    invariant has_all(found, old found)
+    invariant every done in 0..at { @is_checked_new(tracked, to, target.sentences[done], found) }
+
+    if not tracked.paired.has_any(to, span) and @are_in(target, span) {
       found.push(:added(Place { clause: to, span }))
     }
   }
 }
 
 fn Keywords.are_in(self, wording: Prose, span: Span) -> Bool {
+  claim result or every at in span.start..span.end { not @is_at(wording.words, at) }
+
   wording.words_in(span).any(word => @codes[word] != 0)
 }
 
@@ -126,14 +323,29 @@ fn Keywords.are_in(self, wording: Prose, span: Span) -> Bool {
 // are all those of the sentence `before`. Where sentences were cut or joined, a keyword beyond the
 // link's stretch may belong to another passage, and that isn't a change.
 fn Keywords.change_in(self, tracked: Tracking, before: Place, links: [Link], link: Link) -> Place? {
+  proved require links.has(link)
+  claim if result is some(after) {
+    after.shows(tracked, link)
+  } else {
+    @has_no_change(tracked, before.clause, before.span, links, link)
+  }
+
   (source, target) =
     (tracked.compared.old_prose(before.clause), tracked.compared.new_prose(link.to))
   after = Place { clause: link.to, span: target.sentences_around(link.new_stretch()) }
+  prove after.shows(tracked, link) by { unfold after.shows(tracked, link) }
+  proof unfold @are_kept(tracked, before.clause, before.span, link)
   if link.found.first.in_query() == before.span and link.found.first.in_target() == after.span {
     return none
   }
 
   for at in before.span.start..before.span.end {
+    invariant every done in before.span.start..at {
+      not @is_at(source.words, done)
+        or link.has_old_pair(done)
+        or not link.spans_old(done) and any other in links { other.has_old_pair(done) }
+    }
+
     if @codes[source.words[at]] == 0 or link.pairs_old_word(at) { continue }
     is_elsewhere = not link.old_stretch().has(at)
       and links.any(other => other.passage != link.passage and other.pairs_old_word(at))
@@ -141,6 +353,12 @@ fn Keywords.change_in(self, tracked: Tracking, before: Place, links: [Link], lin
   }
 
   for at in after.span.start..after.span.end {
+    invariant every done in after.span.start..at {
+      not @is_at(target.words, done)
+        or link.has_new_pair(done)
+        or not link.touches_new(done, done + 1) and tracked.paired.is_taken(link.to, done)
+    }
+
     if @codes[target.words[at]] == 0 or link.pairs_new_word(at) { continue }
     is_elsewhere = not link.new_stretch().has(at) and tracked.paired.has(link.to, at)
     if not is_elsewhere { return after }

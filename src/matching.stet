@@ -77,8 +77,47 @@ claim every link: Link { link.found.first.length > 0 }
 
 pub fn Link.old_stretch(self) -> Span { @found.query_stretch() }
 pub fn Link.new_stretch(self) -> Span { @found.target_stretch() }
-pub fn Link.pairs_old_word(self, at: Int) -> Bool { @found.any_run(run => run.in_query().has(at)) }
-pub fn Link.pairs_new_word(self, at: Int) -> Bool { @found.any_run(run => run.in_target().has(at)) }
+
+pub fn Link.pairs_old_word(self, at: Int) -> Bool {
+  claim result == @has_old_pair(at)
+
+  @found.any_run(run => run.in_query().has(at))
+}
+
+pub fn Link.pairs_new_word(self, at: Int) -> Bool {
+  claim result == @has_new_pair(at)
+
+  @found.any_run(run => run.in_target().has(at))
+}
+
+// The same for claims, whose sums can't overflow.
+pub spec fn Link.has_old_pair(self, at: Int) -> Bool {
+  @found.first.query <= at < @found.first.query + @found.first.length
+    or any run in @found.later { run.query <= at < run.query + run.length }
+}
+
+pub spec fn Link.has_new_pair(self, at: Int) -> Bool {
+  @found.first.target <= at < @found.first.target + @found.first.length
+    or any run in @found.later { run.target <= at < run.target + run.length }
+}
+
+pub spec fn Link.spans_old(self, at: Int) -> Bool {
+  last = @found.later.last() else @found.first
+  @found.first.query <= at < last.query + last.length
+}
+
+// Whether the link's new stretch overlaps the words from `start` up to `end`.
+pub spec fn Link.touches_new(self, start: Int, end: Int) -> Bool {
+  last = @found.later.last() else @found.first
+  @found.first.target < end and start < last.target + last.length
+}
+
+pub spec fn Link.is_within_stretch(self) -> Bool {
+  last = @found.later.last() else @found.first
+  every run in [@found.first] + @found.later {
+    @found.first.target <= run.target and run.target + run.length <= last.target + last.length
+  }
+}
 
 // When copies of a sentence all match one stretch, some of them may really have been reworded, and
 // there's no telling which. So each stays open until it has as many links as there are copies.

@@ -33,7 +33,28 @@ pub fn Taken.count(self, clause: Int, span: Span) -> Int {
   count
 }
 
+// Whether any of these words is taken.
+pub fn Taken.has_any(self, clause: Int, span: Span) -> Bool {
+  claim result == any at in span.start..span.end { @is_taken(clause, at) }
+
+  for at in span.start..span.end {
+    if @has(clause, at) { return true }
+  }
+
+  false
+}
+
+pub spec fn Taken.is_taken(self, clause: Int, position: Int) -> Bool {
+  opaque
+
+  if clause < 0 or clause >= @starts.size { return false }
+  at = @starts[clause] + position
+  0 <= at < 64 * @bits.size and has_bit(@bits[at / 64], at % 64)
+}
+
 pub fn Taken.has(self, clause: Int, position: Int) -> Bool {
+  claim result == @is_taken(clause, position) by { unfold @is_taken(clause, position) }
+
   at = @starts[clause] + position
   (@bits[at / 64] >> (at % 64)) & 1 == 1
 }

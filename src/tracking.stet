@@ -7,6 +7,7 @@ import ./close_matches
 import ./comparison { Comparison }
 import ./matching { Candidate, Link, Matcher, Proposal, Standard, strict }
 import ./prose { Span }
+import ./scoring { is_copy_at }
 import ./sieve { Sieve }
 import ./taken { Taken }
 
@@ -23,8 +24,51 @@ pub type Tracking {
   pub readonly paired: Taken,
 }
 
+// What the warnings take for granted: that the links are in order and start in their clauses'
+// words, that their runs are within their stretches, and that a link pairs each word in `paired`.
+pub spec fn Tracking.is_consistent(self) -> Bool {
+  (old_clauses, new_clauses) = (@compared.old_draft.clauses, @compared.new_draft.clauses)
+  @links.size == old_clauses.size
+    and (every from, links in @links {
+      are_in_order(links) and every link in links {
+        link.passage.start < old_clauses[from].prose.words.size and link.is_within_stretch()
+      }
+    })
+    and every to, clause in new_clauses {
+      every span in clause.prose.sentences {
+        every at in span.start..span.end { not @paired.is_taken(to, at) or @pairs_new_word(to, at) }
+      }
+    }
+}
+
+pub spec fn are_in_order(links: [Link]) -> Bool {
+  every later in 0..links.size {
+    every earlier in 0..later { links[earlier].passage.start <= links[later].passage.start }
+  }
+}
+
+pub spec fn Tracking.pairs_new_word(self, to: Int, at: Int) -> Bool {
+  any links in @links {
+    any link in links { link.to == to and link.has_new_pair(at) }
+  }
+}
+
+spec fn Tracking.pairs_equal_words(self, from: Int, link: Link) -> Bool {
+  every run in [link.found.first] + link.found.later {
+    words = @compared.old_words(from, link.passage)
+    at = run.query - link.passage.start
+    0 <= at <= words.size - run.length
+      and is_copy_at(words[at..at + run.length], @compared.new_words(link.to), run.target)
+  }
+}
+
 // Each round of the search only gets the words that the surer rounds before it left over.
 pub fn Tracking.new(take compared: Comparison) -> Tracking {
+  tested claim result.is_consistent()
+  tested claim every from, links in result.links {
+    every link in links { result.pairs_equal_words(from, link) }
+  }
+
   count = compared.old_draft.clauses.size
   var matcher = Matcher.new(compared)
 
