@@ -30,6 +30,9 @@ Following words:
 - Sentences that several old clauses have only link two clauses if they make up half of the shorter one.
 - In clauses.csv, `moved` means that the number changed, and `ambiguous` marks one side of a tie. A choice applies to its comment, and doesn't change the table.
 
+Warnings:
+- A keyword still counts with digits right after it, since those may be a footnote's number.
+
 Comments:
 - A sheet with an empty or repeated id is refused. Rows with only blank cells aren't comments.
 - A comment that doesn't cite exactly one clause of the old draft is orphaned.

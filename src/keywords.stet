@@ -30,6 +30,13 @@ pub fn Keywords.new(compared: Comparison) -> Keywords {
     if compared.vocabulary.find(spelling) is some(word) { codes[word] = u8(at + 1) }
   }
 
+  // A footnote's number is part of the word that it follows, as in "shall¹".
+  compared.vocabulary.each_numbered((word, stem) => {
+    if spellings.find_where(spelling => spelling.bytes == stem) is some(at) {
+      codes[word] = u8(at + 1)
+    }
+  })
+
   Keywords { codes }
 }
 

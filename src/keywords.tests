@@ -24,6 +24,46 @@ test "a keyword that's replaced, negated or dropped is reported" {
   ]
 }
 
+test "each of the verbal forms and negations is watched" {
+  word = each(
+    "shall",
+    "must",
+    "should",
+    "may",
+    "can",
+    "will",
+    "need",
+    "required",
+    "recommended",
+    "optional",
+    "mandatory",
+    "permitted",
+    "allowed",
+    "prohibited",
+    "forbidden",
+    "not",
+    "no",
+    "never",
+    "cannot",
+    "shan't",
+    "mustn't",
+    "shouldn't",
+    "can't",
+    "won't",
+    "needn't",
+  )
+  expect headlines([keys.replace("shall", word)], [keys.replace("shall", "does")])
+    == ["Changed: {word} -> (none) (old 1, new 1)"]
+}
+
+test "markup or a footnote's number doesn't hide a keyword" {
+  marked = each("_X_", "**X**", "‘X’", "<b>X</b>", "X[1]", "X¹", "X¹²", "X7")
+  before = keys.replace("shall", marked.replace("X", "shall"))
+  expect headlines([before], [before.replace("shall", "may")])
+    == ["Changed: shall -> may (old 1, new 1)"]
+  expect headlines([before], [before]) == []
+}
+
 test "a negation that moves within its sentence is reported" {
   before: List<Text> = ["A relay shall not forward a frame if its route is known."]
   expect headlines(before, ["A relay shall forward a frame if its route is not known."])

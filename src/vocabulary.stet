@@ -88,6 +88,18 @@ pub fn Vocabulary.find(self, spelling: Str) -> Word? {
   if standard.size <= key_bytes { @find_key(key_of(standard)) } else { @long_words.get(standard) }
 }
 
+// Passes `visit` each short word that ends in digits, with what comes before those.
+pub inline fn Vocabulary.each_numbered(self, visit: fn(Word, [u8])) {
+  for at, entry in @entries {
+    var bytes = [u8(0); key_bytes]
+    bytes[..8].copy_from(entry.key.low.le_bytes())
+    bytes[8..].copy_from(entry.key.high.le_bytes())
+    spelling = bytes[..bytes.find_or_end(0)]
+    last = spelling.find_last_where(byte => not byte.is_digit()) else continue
+    if last + 1 < spelling.size { visit(Word(at), spelling[..last + 1]) }
+  }
+}
+
 // Adds the words and counts of `other`, and returns the number here for each of its words.
 pub fn Vocabulary.absorb(edit self, other: Vocabulary) -> List<Word> {
   var numbers = List.filled(other.entries.size, Word(0)), long_words_seen = 0
