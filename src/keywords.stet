@@ -1,5 +1,5 @@
 // Warns where words that set a requirement's strength, such as "shall" and "may", have changed.
-part proofs/keywords
+part framing, proofs/keywords
 
 import ./align { Word }
 import ./batches
@@ -7,6 +7,7 @@ import ./comparison { Comparison }
 import ./draft { Draft }
 import ./matching { Link }
 import ./prose { Prose, Span }
+import ./repeats
 import ./tracking { Tracking }
 
 // The verbal forms of the ISO/IEC Directives and RFC 2119, and the words that negate them.
@@ -22,7 +23,11 @@ pub type Keywords { codes: List<u8> }
 // One or more whole sentences of a clause.
 pub data Place { clause: Int, span: Span }
 
-pub type Warning = changed(before: Place, after: Place) | removed(Place) | added(Place)
+pub type Warning =
+  | changed(before: Place, after: Place)
+  | reframed(before: Framed, after: Framed)
+  | removed(Place)
+  | added(Place)
 
 pub fn Keywords.new(compared: Comparison) -> Keywords {
   var codes = List.filled(compared.vocabulary.size(), u8(0))
@@ -178,6 +183,7 @@ fn Keywords.check_range(self, tracked: Tracking, start: Int, end: Int) -> List<W
 
     spec before = found
     if at < old_count {
+      found.append(@reframings(tracked, at))
       @check_old(tracked, at, edit found)
     } else {
       @check_new(tracked, at - old_count, edit found)
@@ -195,6 +201,7 @@ fn Keywords.check_range(self, tracked: Tracking, start: Int, end: Int) -> List<W
 fn order(warning: Warning) -> (Int, Int) {
   match warning {
     :changed(before, _) => (0, before.clause)
+    :reframed(before, _) => (0, before.place.clause)
     :removed(before) => (1, before.clause)
     :added(after) => (2, after.clause)
   }
@@ -388,43 +395,49 @@ pub fn Keywords.report(self, compared: Comparison, warnings: [Warning]) -> List<
 }
 
 fn Keywords.describe(self, compared: Comparison, warning: Warning, edit text: Text) {
+  (old_draft, new_draft) = (compared.old_draft, compared.new_draft)
   match warning {
-    :changed(before, after) => {
-      (was, now) = (@cite(compared.old_draft, before), @cite(compared.new_draft, after))
-      change = if was.keywords == now.keywords {
-        "the words around {now.keywords}"
-      } else {
-        "{was.keywords} -> {now.keywords}"
-      }
-
-      text.add("Changed: {change} (old {was.number}, new {now.number})\n")
-      text.add("  old: {was.text}\n  new: {now.text}\n")
-    }
+    :changed(before, after) => describe_change(
+      @cite(old_draft, before.clause, [before.span]),
+      @cite(new_draft, after.clause, [after.span]),
+      edit text,
+    )
+    :reframed(before, after) => describe_change(
+      @cite(old_draft, before.place.clause, before.parts),
+      @cite(new_draft, after.place.clause, after.parts),
+      edit text,
+    )
     :removed(before) => {
-      was = @cite(compared.old_draft, before)
+      was = @cite(old_draft, before.clause, [before.span])
       text.add("Removed: {was.keywords} (old {was.number})\n  old: {was.text}\n")
     }
     :added(after) => {
-      now = @cite(compared.new_draft, after)
+      now = @cite(new_draft, after.clause, [after.span])
       text.add("Added: {now.keywords} (new {now.number})\n  new: {now.text}\n")
     }
   }
 }
 
-data Citation { number: Text, keywords: Text, text: Text }
-
-fn Keywords.cite(self, cited: Draft, place: Place) -> Citation {
-  wording = cited.clauses[place.clause].prose
-  var names = Text()
-  for word in wording.words_in(place.span) {
-    if @codes[word] == 0 { continue }
-    if not names.is_empty() { names.push(' ') }
-    names.add(spellings[@codes[word] - 1])
+fn describe_change(was: Citation, now: Citation, edit text: Text) {
+  change = if was.keywords == now.keywords {
+    "the words around {now.keywords}"
+  } else {
+    "{was.keywords} -> {now.keywords}"
   }
 
+  text.add("Changed: {change} (old {was.number}, new {now.number})\n")
+  text.add("  old: {was.text}\n  new: {now.text}\n")
+}
+
+data Citation { number: Text, keywords: Text, text: Text }
+
+// Each of the `parts` but the last introduces the next.
+fn Keywords.cite(self, cited: Draft, clause: Int, parts: [Span]) -> Citation {
+  wording = cited.clauses[clause].prose
+  names = @in_parts(wording, parts).map(code => spellings[code - 1][..]).join(" ")
   Citation {
-    number: cited.number(place.clause),
+    number: cited.number(clause),
     keywords: if names.is_empty() { "(none)" } else { names },
-    text: wording.excerpt(place.span),
+    text: parts.map(part => wording.excerpt(part)).join(": "),
   }
 }

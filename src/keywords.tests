@@ -88,6 +88,71 @@ test "moving, joining, cutting or capitalizing a requirement doesn't change it" 
   expect headlines([keys], [keys.upper_ascii().replace("HOUR", "DAY")]) == []
 }
 
+test "an item that moves to a list with another keyword is reported" (moves: [Bool; 4]) {
+  (mark, end) = each(
+    ("- ", "."),
+    ("* ", ""),
+    ("a) ", ";"),
+    ("(b) ", "."),
+    ("b) ", ""),
+    ("2) ", "."),
+    ("(B) ", "."),
+    ("  ", ";"),
+  )
+  items = [
+    "log each frame that it gets",
+    "sign all packets before sending",
+    "rest at night",
+    "support IPv6",
+  ]
+  var before = List.filled(2, Text()), after = List.filled(2, Text()), expected = List<Text>()
+  for at, item in items {
+    (from, to) = (at / 2, if moves[at] { 1 - at / 2 } else { at / 2 })
+    before[from].add("{mark}{item}{end}\n")
+    after[to].add("{mark}{item}{end}\n")
+    if moves[at] {
+      expected.push("Changed: {["shall -> may", "may -> shall"][from]} (old 1, new 1)")
+    }
+  }
+
+  expect headlines([two_lists(before, mark, end)], [two_lists(after, mark, end)]) == expected
+}
+
+fn two_lists(lists: [Text], mark: Str, end: Str) -> Text {
+  "Duties\n\nEvery base station shall:\n{mark}keep good time always{end}\n{lists[0]}"
+    + "{mark}reply to each probe.\n\nAny small relay may:\n{mark}drop stale routes early{end}\n{lists[1]}"
+}
+
+test "values that trade places are reported with their labels" {
+  before = "Features\n\nLogging: required. Signing: optional."
+  tracked = Tracking.new(compare([before], ["Features\n\nLogging: optional. Signing: required."]))
+  watched = Keywords.new(tracked.compared)
+  expect watched.report(tracked.compared, watched.warnings(tracked)).join("").lines() == [
+    "Changed: required -> optional (old 1, new 1)",
+    "  old: Logging: required",
+    "  new: Logging: optional",
+    "",
+    "Changed: optional -> required (old 1, new 1)",
+    "  old: Signing: optional",
+    "  new: Signing: required",
+  ]
+
+  expect headlines([before], ["Features\n\nSigning: optional. Logging: required."]) == []
+}
+
+test "a changed lead-in is reported once, and what follows its list isn't in it" {
+  before = "Duties\n\nEvery base station shall:\n- keep good time.\n- log each frame.\n\n{clock}"
+  expect headlines([before], [before.replace("shall", "may")])
+    == ["Changed: shall -> may (old 1, new 1)"]
+  expect headlines([before], [before.replace(clock, ""), clock]) == []
+}
+
+test "an unchanged draft has no warnings, whatever its lists" (picks: Picks) {
+  parts: List<Text> = ["A ", "B C ", "Shall ", "May ", ": ", ":\n- ", "\n- ", ". ", ".\n\n", "; "]
+  clause = picks.map(pick => parts[Int(pick) % parts.size]).join("")
+  expect headlines([clause], [clause]) == []
+}
+
 test "turning any word of any draft into a keyword is reported" (picks: Picks, choice: u8) {
   before = repetitive_clauses(picks + [0])
   var words = before.join("/").split(' ').map(word => "{word}")

@@ -1,6 +1,7 @@
 // Cuts text into the words that are aligned, and groups those into sentences.
 import unicode
 import ./align { Word }
+import ./lead_ins { LeadIn }
 import ./scanning { Scan, char_around, cut }
 import ./vocabulary { Vocabulary }
 
@@ -34,6 +35,7 @@ fn Source.text(self) -> Str { cut(@file.value, @start, @end) }
 pub type Prose {
   pub readonly words: List<Word>,
   pub readonly sentences: List<Span>,
+  introductions: List<LeadIn> = [],  // For each sentence, unless there's no colon.
   source: Source,
 }
   // The sentences cover all of the words, in order.
@@ -62,6 +64,7 @@ pub fn Prose.read(edit self, edit vocabulary: Vocabulary, edit scan: Scan) {
   scan.read(text)
   @words = vocabulary.read(text, scan)
   @sentences = find_sentences(text, scan)
+  @introductions = lead_ins.find(text, scan, @sentences)
 }
 
 // Changes to the numbers of another vocabulary.
@@ -108,6 +111,28 @@ pub fn Prose.sentences_around(self, span: Span) -> Span {
   first = @sentences.partition_point(sentence => sentence.end <= span.start)
   last = @sentences.partition_point(sentence => sentence.end < span.end)
   Span { start: @sentences[first].start, end: @sentences[last].end }
+}
+
+// Returns the position of the sentence that has a word.
+pub fn Prose.sentence_at(self, word: Int) -> Int {
+  @sentences.partition_point(sentence => sentence.end <= word)
+}
+
+pub fn Prose.has_lead_ins(self) -> Bool { not @introductions.is_empty() }
+
+// Returns the sentences that introduce one with a colon, in order.
+pub fn Prose.lead_ins(self, sentence: Int) -> List<Span> {
+  found = @introductions.get(sentence) else return []
+  [found.list, found.line].filter_map(at => @sentences[try at])
+}
+
+// Returns the sentence that directly follows this one's colon, unless that starts a list.
+pub fn Prose.value_of(self, sentence: Int) -> Span? {
+  if @introductions.get(sentence + 1)?.line == u32(sentence) {
+    @sentences[sentence + 1]
+  } else {
+    none
+  }
 }
 
 // Returns, for each word, whether there's a comma between it and the one before.
@@ -161,6 +186,8 @@ fn starts_sentence(text: Str, start: Int, end: Int, first_line_end: Int) -> Bool
     has_stop = has_stop or char is '.' | '?' | '!'
   }
 
+  // An item can have a label in place of a bullet, as in "b)" or "(b)".
+  starts_part = starts_part or (has_line_break and text.get(end + 1) == ')')
   ends_title = has_line_break and start <= first_line_end
   has_space
     and (starts_part or ((ends_title or has_stop) and not is_lower(char_around(text, end).1)))

@@ -25,6 +25,8 @@ test "titles, paragraphs and list items are sentences, and wrapped lines aren't"
     == ["Keys", "A key, e.g. this one, is Secret", "It expires"]
   expect sentences_of("It has:\n- a name\n- a size; a date\n\nand more")
     == ["It has", "a name", "a size", "a date", "and more"]
+  expect sentences_of("It has:\na) a name\n(b) a size (in\nbits)")
+    == ["It has", "a) a name", "b) a size (in bits"]
   expect sentences_of(" ... ") == []
   expect parse("a ".repeat(450)).sentences.map(sentence => sentence.length()) == [200, 200, 50]
 }
@@ -71,6 +73,11 @@ test "awkward text is read as the plain version reads it" (seed: u32) {
   var rng = random.new(seed)
   (count, variety) = (rng.below(300), [10, 27, pieces.size][seed % 3])
   expect_plain_prose(List.filled_by(count, _ => pieces[rng.below(variety)]).join(""))
+}
+
+test "labeled items are read as the plain version reads them" (picks: List<u8>) {
+  pieces: List<Text> = ["b", "é", "2", "\n", "(", ")", " ", "."]
+  expect_plain_prose(picks.map(pick => pieces[Int(pick) % pieces.size]).join(""))
 }
 
 test "words that meet the end of a block are read as the plain version reads them" {

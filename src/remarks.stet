@@ -73,6 +73,7 @@ fn concerns(warning: Warning, anchor: Anchor, to: Int) -> Bool {
   match warning {
     :changed(before, after) =>
       before.clause == anchor.from and after.clause == to and anchor.overlaps(before.span)
+    :reframed(before, after) => concerns(:changed(before.place, after.place), anchor, to)
     :removed(before) => before.clause == anchor.from and anchor.overlaps(before.span)
     :added(after) => after.clause == to and anchor.quote is not :found
   }

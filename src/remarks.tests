@@ -24,3 +24,13 @@ test "a note says when the comment could only follow part of its clause" {
   expect carry("Timing\n{clock}", ["Timing"]) == :relocated("1", "most of its words are gone")
   expect carry(keys, [keys], "radar") == :relocated("1", "the quote isn't in the old clause")
 }
+
+test "a note says when the comment's item has moved to a list with another keyword" {
+  (first, second) =
+    ("Every base station shall:\n- keep good time.", "Any relay may:\n- rest at night.")
+  item = "\n- log each frame that it gets."
+  (before, after) = ("Duties\n\n{first}{item}\n\n{second}", "Duties\n\n{first}\n\n{second}{item}")
+  expect carry(before, [after], "each frame")
+    == :relocated("1", "a word like shall or may changed: see warnings.txt")
+  expect carry(before, [after], "good time") == :relocated("1", "")
+}

@@ -71,6 +71,8 @@ fn Prose.starts_sentence(self, at: Int) -> Bool {
   if starts_block or gap.has(';') or gap.has(':') { return true }
 
   start = @byte_spans[at].start
+  is_label = @byte_spans[at].end == start + 1 and @text.bytes[start + 1..].starts_with(")")
+  if next_line is not none and is_label { return true }
   if starts_in_lower_case(cut(@text, start, @byte_spans[at].end)) { return false }
 
   ends_title = next_line is not none and not @text.bytes[..@byte_spans[at - 1].end].has('\n')

@@ -1,0 +1,68 @@
+// Warns where a sentence keeps its own words, but now stands beside other keywords across a colon.
+// An item that moves from a "shall:" list to a "may:" list is one, and so is "Logging" when
+// "Logging: required" becomes "Logging: optional". Every keyword may have a counterpart even so.
+part of keywords
+
+// A sentence, and the `parts` that it's read with, which are in order and include itself.
+pub data Framed { place: Place, parts: List<Span> }
+
+fn Keywords.reframings(self, tracked: Tracking, from: Int) -> List<Warning> {
+  source = tracked.compared.old_prose(from)
+  var found = List<Warning>()
+  for link in tracked.links[from] {
+    target = tracked.compared.new_prose(link.to)
+    if not source.has_lead_ins() and not target.has_lead_ins() { continue }
+
+    (was, now) =
+      (source.sentence_at(link.old_stretch().start), target.sentence_at(link.new_stretch().start))
+    (old_leads, new_leads) = (source.lead_ins(was), target.lead_ins(now))
+    (old_value, new_value) = (short_value(source, was), short_value(target, now))
+
+    // If the lead-in came along, any change to it has a warning of its own.
+    has_new_lead = @in_parts(source, old_leads) != @in_parts(target, new_leads)
+      and not are_linked(tracked.links[from], old_leads, link.to, new_leads)
+    has_new_value = not old_value.is_empty()
+      and not new_value.is_empty()
+      and @in_parts(source, old_value) != @in_parts(target, new_value)
+    if not has_new_lead and not has_new_value { continue }
+
+    (before, after) = (source.sentences[was], target.sentences[now])
+    warning = Warning.reframed(
+      Framed {
+        place: Place { clause: from, span: before },
+        parts: old_leads + [before] + old_value,
+      },
+      Framed {
+        place: Place { clause: link.to, span: after },
+        parts: new_leads + [after] + new_value,
+      },
+    )
+    if found.last() != warning { found.push(warning) }
+  }
+
+  found
+}
+
+// Returns what follows a sentence's colon, if that's too short to be followed by itself.
+fn short_value(wording: Prose, sentence: Int) -> List<Span> {
+  if wording.value_of(sentence) is some(value) and repeats.is_short(value) { [value] } else { [] }
+}
+
+// Returns the codes of the keywords in these parts.
+fn Keywords.in_parts(self, wording: Prose, parts: [Span]) -> List<u8> {
+  parts.flat_map(part => wording.words_in(part).map(word => @codes[word]).filter(code => code != 0))
+}
+
+// Whether each of these old sentences went to the new one in its position.
+fn are_linked(links: [Link], before: [Span], to: u32, after: [Span]) -> Bool {
+  if before.size != after.size { return false }
+  for at, span in before {
+    later = links[links.partition_point(link => link.passage.start < span.start)..]
+    own = later[..later.partition_point(link => link.passage.start < span.end)]
+    if not own.any(link => link.to == to and link.new_stretch().overlaps(after[at])) {
+      return false
+    }
+  }
+
+  true
+}
