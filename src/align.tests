@@ -1,7 +1,7 @@
 import random
 import ./model/align as plain_align
 import ./plain { plain_score }
-import ./samples { pairs_of }
+import ./samples { Picks, pairs_of }
 
 fn from_few_words(bytes: [u8]) -> List<Word> { bytes.map(byte => Word(byte % 4)) }
 
@@ -45,4 +45,28 @@ test "of equally good stretches, the plain version's is chosen" (seed: u32) {
   found = best_stretch(query.map(word => Word(word)), target.map(word => Word(word)), 1)
   expect (found.map(stretch => pairs_of(stretch)) else [])
     == plain_align.best_stretch(query, target).pairs.map(pair => (pair.query, pair.target))
+}
+
+test "every copy of a quote is found, unless it overlaps an earlier one" (a: Picks, b: Picks) {
+  (query, target) = (from_few_words(a.first_items(2)) + [0], from_few_words(b))
+  var starts = List<Int>()
+  for start in 0..target.size {
+    is_free = starts.last() is none or start >= starts[starts.size - 1] + query.size
+    if is_free and target[start..].starts_with(query) { starts.push(start) }
+  }
+
+  copies = best_stretches(query, target, 1).filter(found => found.score == 2 * query.size)
+  expect copies.map(found => Int(found.first.target)) == starts
+}
+
+test "no place for a misquote is left that's as good as those found" (a: Picks, b: Picks) {
+  (query, target) = (from_few_words(a), from_few_words(b))
+  best = plain_score(query, target)
+  var remaining = copy target
+  for found in best_stretches(query, target, 1) {
+    expect found.score == best
+    for (_, at) in pairs_of(found) { remaining[at] = hidden_word }
+  }
+
+  expect plain_score(query, remaining) < max(best, 1)
 }

@@ -45,6 +45,9 @@ data ResultFile { name: Text, pieces: List<Text> }
 // An answer only ever comes from the editor's file or terminal.
 claim never uses choices.Question.answer except [choices.read_answers, interview.ask]
 
+// Only `save` changes any file.
+claim never uses files except [files.read, save]
+
 fn main() -> u8 {
   // On large drafts this saves about 4% of the time, and takes a quarter more memory.
   cores.use_huge_pages()
