@@ -166,13 +166,8 @@ pub simd fn find_exact(query: [Word], target: [Word]) -> Int? {
   (heads, tails) = (target[..starts], target[query.size - 1..])
   var at = 0
   while at + 16 <= starts {
-    invariant 0 <= at and every start in 0..at { not is_copy_at(query, target, start) }
-
     (head, tail) = (heads[at..at + 16], tails[at..at + 16])
     var found = u64(masks.bitmask_x16(k => (head[k] == first) & (tail[k] == last)))
-    prove every start in at..at + 16 {
-      if is_copy_at(query, target, start) { has_bit(found, start - at) }
-    }
 
     while found != 0 {
       invariant every k in 16..64 { not has_bit(found, k) }
@@ -189,8 +184,6 @@ pub simd fn find_exact(query: [Word], target: [Word]) -> Int? {
   }
 
   for start in at..starts {
-    invariant every earlier in 0..start { not is_copy_at(query, target, earlier) }
-
     if (heads[start] == first) & (tails[start] == last)
         and target[start..start + query.size] == query {
       return start

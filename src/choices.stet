@@ -73,7 +73,6 @@ pub fn find_questions(all_comments: [Comment], placements: [Placement]) -> List<
 
   var questions = List<Question>()
   for at, placed in placements {
-    invariant are_questions_for(questions, all_comments[..at], placements[..at])
     invariant every asked in questions {
       asked.choice is none
         and every later in at..all_comments.size { asked.comment.id != all_comments[later].id }

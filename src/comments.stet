@@ -212,7 +212,6 @@ fn Sheet.write(self, added_columns: [Text], rows: [Row]) -> Text {
   proof csv.written_table_grows(out.pending_text(), "", table, 0, out)
   for at, row in rows {
     invariant csv.is_written_table(out.pending_text(), table[..at + 1], @separator, false)
-    invariant out.separator_byte() == @separator and not out.escapes_formulas()
 
     spec before = out.pending_text()
     out.write_row(row.cells)

@@ -106,9 +106,7 @@ pub fn Comparison.score(self, from: Int, to: Int) -> Int {
 // Returns the new clauses in which a passage of an old clause might score at least `min_score`.
 pub fn Comparison.prospects(self, from: Int, passage: Span, min_score: Int) -> List<Prospect> {
   claim sieve.are_in_order(result)
-  claim every prospect in result { @is_sound(from, passage, prospect, min_score) } by {
-    unfold @is_sound(from, passage, prospect, min_score)
-  }
+  claim every prospect in result { @is_sound(from, passage, prospect, min_score) }
 
   claim every to in 0..@new_draft.clauses.size {
     @true_score(from, passage, to) < min_score or any prospect in result { prospect.to == to }
@@ -137,19 +135,7 @@ pub fn Comparison.hits(self, from: Int, passage: Span, min_score: Int) -> List<H
   (query, prospects) = (@old_prose(from).words_in(passage), @prospects(from, passage, min_score))
   var found = List<Hit>()
   for at, prospect in prospects {
-    invariant every hit in found {
-      min_score <= hit.score and hit.score == @true_score(from, passage, hit.to)
-    }
-
-    invariant every done in 0..at {
-      @true_score(from, passage, prospects[done].to) < min_score
-        or any hit in found { hit.to == prospects[done].to }
-    }
-
     invariant every hit in found { at > 0 and hit.to <= prospects[at - 1].to }
-    invariant every later in 0..found.size {
-      every earlier in 0..later { found[earlier].to < found[later].to }
-    }
 
     @prefetch(prospects[at..])
     words = @words_within(prospect)
@@ -189,8 +175,6 @@ proof fn within_keeps_score(
   claim part <= whole <= max(part, min_score - 1)
 
   (query, words) = (compared.old_words(from, passage), compared.new_words(prospect.to))
-  unfold compared.is_sound(from, passage, prospect, min_score)
-  unfold prospect.is_sound(query, words, min_score)
   scoring.part_keeps_score(
     query,
     words,

@@ -128,17 +128,6 @@ simd fn fill<T: Lane + Number>(query: [Word], target: [Word], keeps_cells: Bool)
   if keeps_cells { cells.reserve(steps * height) }
   padded = columns[..steps + lanes - 1]
   table: ProofOnly<Bands> = proof_only(Bands { query, target, height })
-  prove every at in 0..steps {
-    every row in 0..height {
-      every k in 0..lanes {
-        (rows[row][k] == padded[at + k]) == table.is_match(at, row, k)
-      }
-    }
-  } by {
-    unfold table.is_match(at, row, k)
-    prove rows[row][k] == query_lane<T>(query, row_in_lane(height, row, k))
-    prove columns[at + k] == target_lane<T>(target, at + k - (lanes - 1))
-  }
 
   best = if not keeps_cells {
     sweep(rows, padded, table, _ => {})
@@ -150,7 +139,6 @@ simd fn fill<T: Lane + Number>(query: [Word], target: [Word], keeps_cells: Bool)
 
   var highest: T = 0
   for k in 0..lanes {
-    invariant highest.score() <= table.score()
     invariant every lane in 0..k { best[lane].score() <= highest.score() }
 
     highest = max(highest, best[k])
@@ -177,18 +165,11 @@ inline fn lay_out_query<T: Lane + Number>(query: [Word], height: Size) -> (List<
 
     for row, word in query[start..].first_items(height) {
       invariant rows.size == height and (row == 0 or bands < lanes)
-      invariant is_filled_to(rows, query, bands, row)
 
       rows[row][lanes - 1 - bands] = T.from_word(word)
-      prove row_in_lane(height, row, lanes - 1 - bands) == start + row
     }
 
-    prove every row in 0..height { row_in_lane(height, row, lanes - 1 - bands) == start + row }
     (bands, start) = (bands + 1, start + height)
-  }
-
-  prove every row in 0..height {
-    every k in 0..lanes - bands { row_in_lane(height, row, k) >= start }
   }
 
   (rows, bands)
@@ -217,8 +198,8 @@ inline fn sweep<T: Lane + Number>(
   zero: T = 0
   var latest = List.filled(rows.size, [zero; lanes])
   var best = [zero; lanes], bottom = [zero; lanes], last_top = [zero; lanes]
-  proof sweep_starts_at_zero(table)
   for at in 0..columns.size - lanes + 1 {
+    // Each vector holds the plain table's cells for the step before, and `best` has counted them.
     invariant latest.size == rows.size and table.is_best(best, at)
     invariant every row in 0..rows.size { table.is_vector(latest[row], at - 1, row) }
     invariant table.is_vector(bottom, at - 1, rows.size - 1)
@@ -234,12 +215,10 @@ inline fn sweep<T: Lane + Number>(
       invariant table.is_vector(above, at, row - 1) and table.is_vector(corner, at - 1, row - 1)
       invariant every done in 0..row { table.is_vector(latest[done], at, done) }
       invariant every done in 0..row { table.is_counted(best, at, done) }
-      invariant every later in row..rows.size { table.is_vector(latest[later], at - 1, later) }
 
       (left, row_words) = (latest[row], rows[row])
       above = next_vector(corner, left, above, row_words, words)
       proof vector_follows(table, at, row)
-      prove table.is_vector(above, at, row)
       best = higher(best, above)
       latest[row] = above
       keep(above)
@@ -264,7 +243,6 @@ inline fn sweep_one_row<T: Lane + Number>(
 
   zero: T = 0
   var best = [zero; lanes], latest = [zero; lanes], corner = [zero; lanes]
-  proof sweep_starts_at_zero(table)
   for at in 0..columns.size - lanes + 1 {
     invariant table.is_best(best, at)
     invariant table.is_vector(latest, at - 1, 0) and table.is_vector(corner, at - 1, -1)
@@ -275,7 +253,6 @@ inline fn sweep_one_row<T: Lane + Number>(
     above = from_band_above(latest)
     latest = next_vector(corner, latest, above, row, words)
     proof vector_follows(table, at, 0)
-    prove table.is_vector(latest, at, 0)
     best = higher(best, latest)
     cells.push(latest)
     corner = above

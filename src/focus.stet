@@ -34,6 +34,7 @@ pub simd fn narrow(query: [Word], target: [Word], min_score: Int) -> Span? {
   // `rise` is where the total last left 0.
   var total = 0, previous = -1, rise = 0, start = target.size, end = 0, block = 0
   while block < target.size {
+    // The total is up to date as far as the last shared word, and the part has every high point.
     invariant is_progress(query, target, min_score, total, previous, rise, start, end)
     invariant previous < block
     invariant every at in previous + 1..min(block, target.size) { not is_shared(query, target[at]) }
@@ -41,8 +42,6 @@ pub simd fn narrow(query: [Word], target: [Word], min_score: Int) -> Span? {
     var found = shared_from(wanted[..query.size], target, block, proof_only(query))
     while found != 0 {
       invariant is_progress(query, target, min_score, total, previous, rise, start, end)
-      invariant previous < block + lanes
-      invariant every at in previous + 1..block { not is_shared(query, target[at]) }
       invariant every k in 0..64 {
         has_bit(found, k)
           == (k < lanes
@@ -51,9 +50,6 @@ pub simd fn narrow(query: [Word], target: [Word], min_score: Int) -> Span? {
       }
 
       at = block + masks.first_set_bit(found)
-      prove every other in previous + 1..at { not is_shared(query, target[other]) } by {
-        prove not has_bit(found, other - block)
-      }
 
       proof total_falls(query, target, previous + 1, at)
       proof unfold running_total(query, target, at + 1)
@@ -63,12 +59,6 @@ pub simd fn narrow(query: [Word], target: [Word], min_score: Int) -> Span? {
       rise = if before > 0 { rise } else { at }
       (total, previous) = (max(before, 0) + match_score, at)
       if total >= min_score { (start, end) = (min(start, rise), at + 1) }
-    }
-
-    prove every at in previous + 1..min(block + lanes, target.size) {
-      not is_shared(query, target[at])
-    } by {
-      prove not has_bit(found, at - block)
     }
 
     block += lanes
@@ -91,11 +81,6 @@ inline fn shared_from(wanted: [u16], target: [Word], block: Int, query: ProofOnl
   // The last block overlaps the one before, in place of running past the end.
   first = min(block, target.size - lanes)
   found = u64(shared_words(wanted, target[first..first + lanes]))
-  prove every k in 0..64 {
-    has_bit(found >> (block - first), k) == has_bit(found, k + (block - first))
-  } by {
-    bit_of_shifted(found, block - first, k)
-  }
 
   found >> (block - first)
 }

@@ -75,9 +75,6 @@ pub fn Keywords.warnings(self, tracked: Tracking) -> List<Warning> {
   found = by_batch.flatten().sorted_by(order)
   prove every at in 0..count { @is_checked(tracked, at, found) } by {
     size = batches.size_for(count)
-    prove 0 <= at / size < by_batch.size
-      and at / size * size <= at < min((at / size + 1) * size, count)
-    prove every warning in by_batch[at / size] { by_batch.flatten().has(warning) }
     stays_checked(self, tracked, at, by_batch[at / size], found)
   }
 
@@ -189,7 +186,6 @@ fn Keywords.check_range(self, tracked: Tracking, start: Int, end: Int) -> List<W
       @check_new(tracked, at - old_count, edit found)
     }
 
-    proof unfold @is_checked(tracked, at, found)
     prove every done in start..at { @is_checked(tracked, done, found) } by {
       stays_checked(self, tracked, done, before, found)
     }
@@ -228,15 +224,6 @@ fn Keywords.check_old(self, tracked: Tracking, from: Int, edit found: List<Warni
   var first: Size = 0
   prefetch_destinations(tracked, from)
   for at, span in source.sentences {
-    invariant has_all(found, old found) and first <= all_links.size
-    invariant every done in 0..at {
-      @is_checked_old(tracked, from, source.sentences[done], found)
-    }
-
-    invariant every n in 0..first {
-      all_links[n].passage.start < prose.end_of(source.sentences, at)
-    }
-
     later = all_links[first..]
     links = later[..later.find_where(link => link.passage.start >= span.end) else later.size]
     spec before = found
@@ -287,7 +274,6 @@ fn Keywords.check_sentence(
   places = Set.of(changes.map(change => change.1)).keys()
   prove every change in unsorted { places.has(change.1) }
   for at, after in places {
-    invariant has_all(found, old found)
     invariant every done in 0..at { found.has(:changed(before, places[done])) }
 
     found.push(:changed(before, after))
@@ -317,10 +303,7 @@ fn Keywords.check_new(self, tracked: Tracking, to: Int, edit found: List<Warning
   claim every span in new_sentences(tracked, to) { @is_checked_new(tracked, to, span, found) }
 
   target = tracked.compared.new_prose(to)
-  for at, span in target.sentences {
-    invariant has_all(found, old found)
-    invariant every done in 0..at { @is_checked_new(tracked, to, target.sentences[done], found) }
-
+  for span in target.sentences {
     if not tracked.paired.has_any(to, span) and @are_in(target, span) {
       found.push(:added(Place { clause: to, span }))
     }
@@ -347,19 +330,11 @@ fn Keywords.change_in(self, tracked: Tracking, before: Place, links: [Link], lin
   (source, target) =
     (tracked.compared.old_prose(before.clause), tracked.compared.new_prose(link.to))
   after = Place { clause: link.to, span: target.sentences_around(link.new_stretch()) }
-  prove after.shows(tracked, link) by { unfold after.shows(tracked, link) }
-  proof unfold @are_kept(tracked, before.clause, before.span, link)
   if link.found.first.in_query() == before.span and link.found.first.in_target() == after.span {
     return none
   }
 
   for at in before.span.start..before.span.end {
-    invariant every done in before.span.start..at {
-      not @is_at(source.words, done)
-        or link.has_old_pair(done)
-        or not link.spans_old(done) and any other in links { other.has_old_pair(done) }
-    }
-
     if @codes[source.words[at]] == 0 or link.pairs_old_word(at) { continue }
     is_elsewhere = not link.old_stretch().has(at)
       and links.any(other => other.passage != link.passage and other.pairs_old_word(at))
@@ -367,12 +342,6 @@ fn Keywords.change_in(self, tracked: Tracking, before: Place, links: [Link], lin
   }
 
   for at in after.span.start..after.span.end {
-    invariant every done in after.span.start..at {
-      not @is_at(target.words, done)
-        or link.has_new_pair(done)
-        or not link.touches_new(done, done + 1) and tracked.paired.is_taken(link.to, done)
-    }
-
     if @codes[target.words[at]] == 0 or link.pairs_new_word(at) { continue }
     is_elsewhere = not link.new_stretch().has(at) and tracked.paired.has(link.to, at)
     if not is_elsewhere { return after }

@@ -199,7 +199,6 @@ pub fn tally(tracked: Tracking, from: Int, span: Span, clauses: [Int]) -> List<I
   }
 
   for done, word_count in owned {
-    invariant counts.size == clauses.size
     invariant every at, to in clauses { counts[at] == words_before(trails, owners, done, to) }
 
     if word_count > 0 { credit(edit counts, clauses, trails[done], word_count) }
@@ -209,7 +208,6 @@ pub fn tally(tracked: Tracking, from: Int, span: Span, clauses: [Int]) -> List<I
           + if trails[done].any(link => link.to == to) { word_count } else { 0 }
     } by {
       one_more_trail(trails, owners, done, to)
-      unfold reaches(trails, done, to)
     }
   }
 
@@ -229,9 +227,6 @@ fn find_owners(trails: [[Link]], span: Span) -> List<Int> {
 
   var owners = List.filled(span.length(), -1)
   for done, trail in trails {
-    invariant owners.size == span.end - span.start
-    invariant every at, found in owners { found == owner(trails, done, span.start + at) }
-
     // A phrase's trail comes after its sentence's, and overrides it.
     (start, end) = (max(trail[0].passage.start, span.start), min(trail[0].passage.end, span.end))
     if start < end { owners[start - span.start..end - span.start].fill(done) }

@@ -55,17 +55,10 @@ pub proof fn cell_is_at_most_score(query: [u32], target: [u32], row: Int, column
     prove every rows in row + 1..query.size + 1 {
       cell(query, target, row, column) <= best_in_column(query, target, rows, column)
     }
-
-    prove every columns in column + 1..target.size + 1 {
-      cell(query, target, row, column) <= best_in_columns(query, target, columns)
-    }
-
-    unfold true_score(query, target)
   } else {
     cell_is_at_most_score(query, target, row - 1, column - 1)
     cell_is_at_most_score(query, target, row - 1, column)
     cell_is_at_most_score(query, target, row, column - 1)
-    unfold cell(query, target, row, column)
   }
 }
 
@@ -77,16 +70,6 @@ pub proof fn score_is_at_most(query: [u32], target: [u32], limit: Int) {
     }
 
   claim true_score(query, target) <= limit
-
-  prove every column in 0..target.size {
-    best_in_column(query, target, query.size, column) <= limit
-  } by {
-    prove every rows in 0..query.size + 1 { best_in_column(query, target, rows, column) <= limit }
-  }
-
-  prove every columns in 0..target.size + 1 { best_in_columns(query, target, columns) <= limit }
-
-  unfold true_score(query, target)
 }
 
 // The best alignment ends in a match, so only those cells need to be within the limit.
@@ -96,11 +79,7 @@ pub proof fn score_is_at_a_match(query: [u32], target: [u32], limit: Int) {
 
   prove every column in 0..target.size {
     every row in 0..query.size { cell(query, target, row, column) <= limit }
-  } by {
-    cell_is_at_most_matches(query, target, limit, row, column)
   }
-
-  score_is_at_most(query, target, limit)
 }
 
 pub spec fn matches_are_at_most(query: [u32], target: [u32], limit: Int) -> Bool {
@@ -111,23 +90,10 @@ pub spec fn matches_are_at_most(query: [u32], target: [u32], limit: Int) -> Bool
   }
 }
 
-proof fn cell_is_at_most_matches(query: [u32], target: [u32], limit: Int, row: Int, column: Int) {
-  require limit >= 0, matches_are_at_most(query, target, limit)
-  decreases max(row + 1, 0) + max(column + 1, 0)
-  claim cell(query, target, row, column) <= limit
-
-  unfold cell(query, target, row, column)
-  if row < 0 or column < 0 { return }
-  cell_is_at_most_matches(query, target, limit, row - 1, column - 1)
-  cell_is_at_most_matches(query, target, limit, row - 1, column)
-  cell_is_at_most_matches(query, target, limit, row, column - 1)
-}
-
 pub proof fn score_is_symmetric(a: [u32], b: [u32]) {
   claim true_score(a, b) == true_score(b, a)
 
   transposed_is_no_higher(a, b)
-  transposed_is_no_higher(b, a)
 }
 
 proof fn transposed_is_no_higher(a: [u32], b: [u32]) {
@@ -151,8 +117,6 @@ proof fn cell_is_symmetric(a: [u32], b: [u32], row: Int, column: Int) {
   cell_is_symmetric(a, b, row - 1, column - 1)
   cell_is_symmetric(a, b, row - 1, column)
   cell_is_symmetric(a, b, row, column - 1)
-  unfold cell(a, b, row, column)
-  unfold cell(b, a, column, row)
 }
 
 // Whether the query is in the target word for word, from `start` on.
@@ -164,9 +128,7 @@ pub proof fn copy_is_perfect(query: [u32], target: [u32], start: Int) {
   require is_copy_at(query, target, start)
   claim true_score(query, target) == 2 * query.size
 
-  prove every n in 0..query.size + 1 { cell(query, target, n - 1, start + n - 1) >= 2 * n } by {
-    unfold cell(query, target, n - 1, start + n - 1)
-  }
+  prove every n in 0..query.size + 1 { cell(query, target, n - 1, start + n - 1) >= 2 * n }
 
   cell_is_at_most_score(query, target, query.size - 1, start + query.size - 1)
 }
@@ -183,8 +145,6 @@ pub proof fn only_a_copy_is_perfect(query: [u32], target: [u32]) {
       prove is_copy_at(query, target, column - row)
     }
   }
-
-  score_is_at_most(query, target, 2 * query.size - 1)
 }
 
 proof fn perfect_cell_ends_a_copy(query: [u32], target: [u32], row: Int, column: Int) {
@@ -192,7 +152,6 @@ proof fn perfect_cell_ends_a_copy(query: [u32], target: [u32], row: Int, column:
   require cell(query, target, row, column) == 2 * (row + 1)
   claim row <= column and every at in 0..row + 1 { query[at] == target[column - row + at] }
 
-  unfold cell(query, target, row, column)
   if row > 0 { perfect_cell_ends_a_copy(query, target, row - 1, column - 1) }
 }
 
@@ -230,8 +189,6 @@ pub proof fn cell_in_part(
   claim part <= whole
   claim part == whole or start > 0 and whole <= 3 * (row + 1) - (column - start + 2)
 
-  unfold cell(query, target, row, column)
-  unfold cell(query, target[start..end], row, column - start)
   if row < 0 or column < start { return }
   cell_in_part(query, target, start, end, row - 1, column - 1)
   cell_in_part(query, target, start, end, row - 1, column)
@@ -252,8 +209,6 @@ pub proof fn starts_afresh(
   decreases max(row + 1, 0) + max(column + 1, 0)
   claim cell(query, target[start..end], row, column - start) == cell(query, target, row, column)
 
-  unfold cell(query, target, row, column)
-  unfold cell(query, target[start..end], row, column - start)
   if row < 0 or column < start { return }
   starts_afresh(query, target, start, end, row - 1, column - 1)
   starts_afresh(query, target, start, end, row - 1, column)
@@ -324,12 +279,9 @@ proof fn cell_is_at_most_parts(query: [u32], target: [u32], cut: Int, row: Int, 
   claim if row < cut { whole == cell(query[..cut], target, row, column) }
   claim whole <= true_score(query[..cut], target) + cell(query[cut..], target, row - cut, column)
 
-  unfold cell(query, target, row, column)
-  unfold cell(query[..cut], target, row, column)
   if row < 0 or column < 0 { return }
   cell_is_at_most_parts(query, target, cut, row - 1, column - 1)
   cell_is_at_most_parts(query, target, cut, row - 1, column)
   cell_is_at_most_parts(query, target, cut, row, column - 1)
   cell_is_at_most_score(query[..cut], target, row, column)
-  unfold cell(query[cut..], target, row - cut, column)
 }

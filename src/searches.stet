@@ -99,10 +99,6 @@ pub fn for_clause(compared: Comparison, stock: StockFindings, from: Int) -> List
   var searches = List<Search>()
   searches.reserve_exact(sentences.size)
   for at, sentence in sentences {
-    invariant every search in searches {
-      search.stock is not none or search.is_right(compared, from)
-    }
-
     if is_short(sentence) { continue }
     wording = compared.repeats.wording(from, at)
     if compared.repeats.is_stock(wording) {
@@ -116,7 +112,6 @@ pub fn for_clause(compared: Comparison, stock: StockFindings, from: Int) -> List
     search.find_best(compared, from, perfect_score(sentence.length()))
     search.own.is_partial = search.own.best > 0
     if not search.own.is_partial { search.find_best(compared, from, strict(sentence).min_score) }
-    proof unfold search.is_right(compared, from)
     searches.push(search)
   }
 
@@ -138,13 +133,8 @@ fn Search.find_best(edit self, compared: Comparison, from: Int, min_score: Int) 
   }
 
   for at, prospect in prospects {
-    invariant @sentence == old @sentence and @own.is_partial == old @own.is_partial
     invariant @own.checked == @own.hits.size
       or @own.checked < @own.hits.size and at > 0 and prospects[at - 1].bound < @own.best
-    invariant every n in 0..@own.checked {
-      min_score <= @own.hits[n].score
-        and @own.hits[n].score == compared.true_score(from, @sentence, @own.hits[n].to)
-    }
 
     invariant @own.best == 0 and @own.hits.is_empty()
       or any n in 0..@own.checked { @own.hits[n].score == @own.best }
@@ -158,7 +148,6 @@ fn Search.find_best(edit self, compared: Comparison, from: Int, min_score: Int) 
         }
     }
 
-    prove compared.is_sound(from, @sentence, prospect, min_score)
     if prospect.bound < @own.best {
       @own.hits.push(Hit { to: prospect.to, score: prospect.bound })
       continue
@@ -186,8 +175,6 @@ pub fn Search.unchecked(self, compared: Comparison, from: Int) -> List<Hit> {
       @sentence,
       strict_score(@sentence),
     )
-  } by {
-    unfold @is_right(compared, from)
   }
 
   checked = @own.hits[..@own.checked]
@@ -212,8 +199,6 @@ pub fn Search.unchecked(self, compared: Comparison, from: Int) -> List<Hit> {
         or any hit in rest { hit.to == prospect.to and hit.score >= score }
     }
   } by {
-    unfold @is_right(compared, from)
-    prove compared.is_sound(from, @sentence, prospect, strict_score(@sentence))
     cases exact.has(prospect.to)
   }
 

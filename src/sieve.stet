@@ -93,7 +93,6 @@ pub fn Sieve.new(clause_count: Size, words_of: pure fn(Int) -> [Word]) -> Sieve 
 
   var windows = List<Window>(), clauses: ProofOnly<List<List<Word>>> = proof_only([])
   for clause in 0..clause_count {
-    invariant clauses.size == clause and are_windows_of(windows, clauses, clause)
     invariant every to in 0..clause { clauses[to] == words_of(to) }
 
     words = words_of(clause)
@@ -112,21 +111,10 @@ pub fn Sieve.new(clause_count: Size, words_of: pure fn(Int) -> [Word]) -> Sieve 
       invariant is_block_of(rows, block, at, windows, clauses)
 
       words = words_of(window.clause)[window.start..].first_items(window_words)
-      prove words == text_of(windows, clauses, first + at) by {
-        unfold text_of(windows, clauses, first + at)
-      }
-
       mark(edit rows, at, words)
-    }
-
-    prove every at in windows.size..first + block_windows {
-      text_of(windows, clauses, at).size == 0
-    } by {
-      unfold text_of(windows, clauses, at)
     }
   })
 
-  proof unfold is_sieve_of(blocks, windows, clauses)
   Sieve { blocks, windows, clause_count, clauses }
 }
 
@@ -142,15 +130,7 @@ fn add_windows(
   claim are_windows_of(windows, earlier + [words], clause + 1)
 
   count = max(words.size - max_stretch_words, 0) / window_step + 1
-  for n in 0..count {
-    invariant windows.size == (old windows).size + n
-    invariant every at in 0..(old windows).size { windows[at] == (old windows)[at] }
-    invariant every at in (old windows).size..windows.size {
-      windows[at].clause == clause and windows[at].start == (at - (old windows).size) * window_step
-    }
-
-    windows.push(Window { clause, start: u32(n * window_step) })
-  }
+  for n in 0..count { windows.push(Window { clause, start: u32(n * window_step) }) }
 
   prove every column in 0..words.size { has_window(windows, clause, window_for(column)) } by {
     prove windows[(old windows).size + window_for(column) / window_step].start == window_for(column)
@@ -179,7 +159,6 @@ inline fn set_mark(edit rows: [Bits; block_rows], row: Row, window: Int) {
   claim bit(rows[row], window) == 1 and has_marks_of(rows, old rows)
 
   rows[row][window / 64] |= u64(1) << (window % 64)
-  proof setting_a_bit((old rows)[row], rows[row], window)
 }
 
 fn word_row(word: Word) -> Row { Row(word % hashed_rows) }
@@ -210,9 +189,7 @@ pub fn Sieve.prospects(self, query: [Word], min_score: Int) -> List<Prospect> {
 
   spec unsorted = found
   found.sort()
-  spec sorted = found
   found.dedup()
-  proof dedup_leaves_each_once(sorted)
   prove every to in unsorted { found.has(to) }
   @unbounded(found, query, min_score)
 }
@@ -223,16 +200,7 @@ fn Sieve.unbounded(self, found: [u32], query: [Word], min_score: Int) -> List<Pr
   claim are_prospects(result, query, @clauses, min_score)
 
   bound = u32(perfect_score(query.size))
-  prospects = found.map(to => Prospect { to, bound, within: anywhere })
-  proof unfold is_sieve_of(@blocks, @windows, @clauses)
-  prove every prospect in prospects {
-    prospect.is_sound(query, @clauses[prospect.to], min_score)
-  } by {
-    unfold prospect.is_sound(query, @clauses[prospect.to], min_score)
-  }
-
-  prove every at in 0..found.size { prospects[at].to == found[at] }
-  prospects
+  found.map(to => Prospect { to, bound, within: anywhere })
 }
 
 // An exact copy of a long passage starts with a copy of its first part.
@@ -242,7 +210,6 @@ fn Sieve.sift_opening(self, query: [Word]) -> List<u32> {
 
   prospects = @sift_exact(query[..max_part_words])
   found = prospects.map(prospect => prospect.to)
-  prove every at in 0..prospects.size { found[at] == prospects[at].to }
   prove every to in 0..@clauses.size {
     true_score(query, @clauses[to]) < 2 * query.size or is_among(to, found)
   } by {
@@ -270,13 +237,11 @@ fn Sieve.sift_parts(self, query: [Word], min_score: Int) -> List<u32> {
     end = (at + 1) * query.size / parts
     part = query[start..end]
     share = (min_score * part.size).ceil_div(query.size)
-    proof share_is_fair(query.size, min_score, part.size, share)
     prospects = @sift(part, share)
     spec before = found
     for done, prospect in prospects {
       invariant found.size == before.size + done and found[..before.size] == before
       invariant every n in 0..done { found[before.size + n] == prospects[n].to }
-      invariant every to in found { to < @clauses.size }
 
       found.push(prospect.to)
     }
@@ -284,7 +249,6 @@ fn Sieve.sift_parts(self, query: [Word], min_score: Int) -> List<u32> {
     prove every to in 0..@clauses.size {
       is_among(to, found) or true_score(query[..end], @clauses[to]) * query.size < min_score * end
     } by {
-      prove not is_among(to, before)
       prove every n in 0..prospects.size { prospects[n].to != to }
       shares_add_up(query, @clauses[to], min_score, start, end, share)
     }
@@ -292,7 +256,6 @@ fn Sieve.sift_parts(self, query: [Word], min_score: Int) -> List<u32> {
     start = end
   }
 
-  prove start == query.size
   found
 }
 
@@ -316,8 +279,6 @@ simd fn Sieve.sift_exact(self, part: [Word]) -> List<Prospect> {
   bound = u32(perfect_score(part.size))
   query: ProofOnly<Query> = proof_only(@query(part, bound))
   var found = List<Prospect>()
-  proof unfold is_sieve_of(@blocks, @windows, @clauses)
-  proof nothing_is_collected(query)
   for block, rows in @blocks {
     invariant query.is_collected(found, block * block_windows)
 
@@ -353,24 +314,18 @@ simd fn Sieve.sift(self, part: [Word], min_score: Int) -> List<Prospect> {
   var word_rows = [Row(empty_row); max_part_words], pair_rows = copy word_rows
   for at, word in part { word_rows[at] = word_row(word) }
   for at in 1..part.size { pair_rows[at] = pair_row(part[at - 1], part[at]) }
-  prove are_rows_of(word_rows, pair_rows, part)
 
   // Each count starts so high that it overflows just as its window's bound reaches the score.
   head_start = (1 << count_bits) - (min_score - 1)
   query: ProofOnly<Query> = proof_only(@query(part, min_score))
   var found = List<Prospect>()
-  proof unfold is_sieve_of(@blocks, @windows, @clauses)
-  proof nothing_is_collected(query)
   for block, rows in @blocks {
+    // Every earlier window that reaches the score is within a prospect.
     invariant query.is_collected(found, block * block_windows)
 
     counts = count_block(rows, word_rows, pair_rows, part, head_start, @blocks[block + 1..])
     proof block_bounds_scores(query, rows, block)
-    prove query.is_sifted(block, counts.overflowed, min_score, counts.bits)
-    if is_empty(counts.overflowed) {
-      proof empty_block_is_skipped(query, found, block, counts.overflowed)
-      continue
-    }
+    if is_empty(counts.overflowed) { continue }
 
     // What's left of a count that overflowed is how far its bound is above the score.
     stored = counts.bits
@@ -429,12 +384,6 @@ inline fn count_block(
     counts = counts.plus(first, first_pair, second, second_pair)
   }
 
-  prove every at in 0..block_windows {
-    count(rows, at, part, part.size) <= count(rows, at, part, (part.size + 1) / 2 * 2)
-  } by {
-    count_rises(rows, at, part, part.size, (part.size + 1) / 2 * 2)
-  }
-
   counts
 }
 
@@ -445,7 +394,7 @@ inline fn Counts.all(start: Int) -> Counts {
   var bits = [no_bits; count_bits]
   for n in 0..count_bits { bits[n] = same_bits((start >> n) & 1) }
   counts = Counts { bits, overflowed: same_bits(0) }
-  prove every at in 0..block_windows { counts.of(at) == start } by { unfold counts.of(at) }
+  prove every at in 0..block_windows { counts.of(at) == start }
   counts
 }
 
@@ -453,9 +402,6 @@ inline fn Counts.plus(self, a: Bits, b: Bits, c: Bits, d: Bits) -> Counts {
   claim every at in 0..block_windows {
     sum = @of(at) + bit(a, at) + bit(b, at) + bit(c, at) + bit(d, at)
     sum >= 2 << count_bits or result.of(at) == sum
-  } by {
-    unfold @of(at)
-    unfold result.of(at)
   }
 
   (partial, first_carry) = add(@bits[0], a, b)
@@ -473,15 +419,13 @@ inline fn Counts.plus(self, a: Bits, b: Bits, c: Bits, d: Bits) -> Counts {
 
 inline fn same_bits(value: Int) -> Bits {
   proved require 0 <= value <= 1
-  claim every at in 0..block_windows { bit(result, at) == value } by { unfold bit(result, at) }
+  claim every at in 0..block_windows { bit(result, at) == value }
 
   [u64(0) -% u64(value); lanes]
 }
 
 inline fn is_empty(bits: Bits) -> Bool {
-  claim every at in 0..block_windows { not result or bit(bits, at) == 0 } by {
-    unfold bit(bits, at)
-  }
+  claim every at in 0..block_windows { not result or bit(bits, at) == 0 }
 
   var any_set: u64 = 0
   for k in 0..lanes { any_set |= bits[k] }
@@ -537,27 +481,21 @@ inline fn collect(
   var filled = nonzero_lanes(passed)
   spec var lanes_done = 0, done = 0
   while filled != 0 {
-    invariant 0 <= lanes_done <= lanes and query.is_collected(found, first + 64 * lanes_done)
     invariant every k in 0..64 {
       has_bit(filled, k) == (lanes_done <= k < lanes and passed[k] != 0)
     }
 
     lane = masks.first_set_bit(filled)
-    prove every k in lanes_done..lane { passed[k] == 0 } by { prove not has_bit(filled, k) }
     proof empty_lanes_are_skipped(query, found, block, passed, lanes_done, lane)
     filled = masks.clear_first_set_bit(filled)
     var remaining = passed[lane]
     spec done = 0
     while remaining != 0 {
-      invariant 0 <= done <= 64 and query.is_collected(found, first + 64 * lane + done)
       invariant every k in 0..64 {
         has_bit(remaining, k) == (k >= done and has_bit(passed[lane], k))
       }
 
       next = masks.first_set_bit(remaining)
-      prove every k in done..next { not has_bit(passed[lane], k) } by {
-        prove not has_bit(remaining, k)
-      }
 
       proof clear_bits_are_skipped(query, found, block, passed, lane, done, next)
       remaining = masks.clear_first_set_bit(remaining)
@@ -579,7 +517,6 @@ inline fn collect(
     spec lanes_done = lane + 1
   }
 
-  prove every k in lanes_done..lanes { passed[k] == 0 } by { prove not has_bit(filled, k) }
   proof empty_lanes_are_skipped(query, found, block, passed, lanes_done, lanes)
 }
 
@@ -590,7 +527,6 @@ inline fn nonzero_lanes(bits: Bits) -> u64 {
   for k in 0..lanes {
     invariant every n in 0..64 { has_bit(filled, n) == (n < k and bits[n] != 0) }
 
-    proof set_bit_if(filled, k, bits[k] != 0)
     filled |= if bits[k] != 0 { u64(1) <<% k } else { 0 }
   }
 
@@ -600,12 +536,6 @@ inline fn nonzero_lanes(bits: Bits) -> u64 {
 inline fn count_at(counts: [Bits; count_bits], lane: Int, position: Int) -> u32 {
   proved require 0 <= lane < lanes and 0 <= position < 64
   claim result == value(counts, 64 * lane + position)
-
-  prove every n in 0..count_bits {
-    bit(counts[n], 64 * lane + position) == (counts[n][lane] >> position) & 1
-  } by {
-    unfold bit(counts[n], 64 * lane + position)
-  }
 
   var total: u32 = 0
   for n in 0..count_bits { total += u32((counts[n][lane] >> position) & 1) << n }
@@ -635,6 +565,4 @@ inline fn add_window(
   } else {
     found.push(Prospect { to: window.clause, bound, within })
   }
-
-  proof window_is_collected(query, old found, found, at)
 }

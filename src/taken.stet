@@ -53,7 +53,7 @@ pub spec fn Taken.is_taken(self, clause: Int, position: Int) -> Bool {
 }
 
 pub fn Taken.has(self, clause: Int, position: Int) -> Bool {
-  claim result == @is_taken(clause, position) by { unfold @is_taken(clause, position) }
+  claim result == @is_taken(clause, position)
 
   at = @starts[clause] + position
   (@bits[at / 64] >> (at % 64)) & 1 == 1

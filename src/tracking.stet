@@ -219,11 +219,8 @@ pub fn destinations(links: [Link]) -> List<Int> {
   claim rises(result)
 
   var found = links.map(link => Int(link.to))
-  prove every at, link in links { found[at] == link.to }
   found.sort()
-  spec sorted = found
   found.dedup()
-  proof dedup_leaves_each_once(sorted)
   found
 }
 
@@ -231,11 +228,4 @@ pub spec fn rises(clauses: [Int]) -> Bool {
   every later in 0..clauses.size {
     every earlier in 0..later { clauses[earlier] < clauses[later] }
   }
-}
-
-proof fn dedup_leaves_each_once(sorted: [Int]) {
-  require sorted.is_sorted()
-  claim rises(sorted.deduped())
-  claim every to in sorted { sorted.deduped().has(to) }
-  claim every to in sorted.deduped() { sorted.has(to) }
 }

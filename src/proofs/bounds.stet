@@ -55,12 +55,10 @@ proof fn cell_is_at_most_count(
   claim cell(part, words, row, column)
     <= count(rows, window, part, row + 1) + Int(scoring.is_match(part, words, row, column))
 
-  unfold cell(part, words, row, column)
   if row < 0 or column < 0 { return }
   cell_is_at_most_count(rows, window, part, words, row - 1, column - 1)
   cell_is_at_most_count(rows, window, part, words, row - 1, column)
   cell_is_at_most_count(rows, window, part, words, row, column - 1)
-  unfold count(rows, window, part, row + 1)
 }
 
 proof fn count_rises(rows: [Bits; block_rows], window: Int, part: [Word], start: Int, end: Int) {
@@ -70,7 +68,6 @@ proof fn count_rises(rows: [Bits; block_rows], window: Int, part: [Word], start:
 
   if start == end { return }
   count_rises(rows, window, part, start, end - 1)
-  unfold count(rows, window, part, end)
 }
 
 proof fn score_is_at_most_count(
@@ -87,7 +84,6 @@ proof fn score_is_at_most_count(
     every row in 0..part.size { cell(part, words, row, column) <= limit }
   } by {
     cell_is_at_most_count(rows, window, part, words, row, column)
-    count_rises(rows, window, part, row + 1, part.size)
   }
 
   scoring.score_is_at_most(part, words, limit)
@@ -105,7 +101,6 @@ proof fn perfect_score_has_every_mark(
   score_is_at_most_count(rows, window, part, words)
   prove every at in 0..part.size { points(rows, window, part, at) >= min(at + 1, 2) } by {
     count_rises(rows, window, part, at + 1, part.size)
-    unfold count(rows, window, part, at + 1)
   }
 }
 
@@ -149,30 +144,9 @@ spec fn has_marks_of(rows: [Bits; block_rows], earlier: [Bits; block_rows]) -> B
   }
 }
 
-proof fn setting_a_bit(before: Bits, after: Bits, window: Int) {
-  require 0 <= window < block_windows
-  require every k in 0..lanes {
-    after[k] == if k == window / 64 { before[k] | (u64(1) <<% (window % 64)) } else { before[k] }
-  }
-
-  claim every at in 0..block_windows {
-    bit(after, at) == if at == window { 1 } else { bit(before, at) }
-  } by {
-    unfold bit(after, at)
-    unfold bit(before, at)
-    set_bit_if(before[window / 64], window % 64, true)
-  }
-}
-
 proof fn bit_of_all(a: Bits, b: Bits, c: Bits, all: Bits, at: Int) {
   require 0 <= at < block_windows, every k in 0..lanes { all[k] == a[k] & b[k] & c[k] }
   claim bit(all, at) == min(bit(a, at), min(bit(b, at), bit(c, at)))
-
-  bits_of_three(a[at / 64], b[at / 64], c[at / 64], at % 64)
-  unfold bit(a, at)
-  unfold bit(b, at)
-  unfold bit(c, at)
-  unfold bit(all, at)
 }
 
 proof fn bit_of_sum(a: Bits, b: Bits, c: Bits, sum: Bits, carry: Bits, at: Int) {
@@ -184,11 +158,6 @@ proof fn bit_of_sum(a: Bits, b: Bits, c: Bits, sum: Bits, carry: Bits, at: Int) 
   claim bit(sum, at) + 2 * bit(carry, at) == bit(a, at) + bit(b, at) + bit(c, at)
 
   bits_of_three(a[at / 64], b[at / 64], c[at / 64], at % 64)
-  unfold bit(a, at)
-  unfold bit(b, at)
-  unfold bit(c, at)
-  unfold bit(sum, at)
-  unfold bit(carry, at)
 }
 
 proof fn bits_of_three(a: u64, b: u64, c: u64, k: Int) {

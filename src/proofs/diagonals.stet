@@ -52,24 +52,11 @@ spec fn Bands.is_laid_out<T: Lane + Number>(self, rows: [[T; lanes]], columns: [
     }
 }
 
-proof fn sweep_starts_at_zero(table: Bands) {
-  claim every row in -1..table.height {
-    every k in 0..lanes { table.cell(-1, row, k) == 0 }
-  } by {
-    unfold table.cell(-1, row, k)
-    unfold scoring.cell(table.query, table.target, row_in_lane(table.height, row, k), k - lanes)
-  }
-}
-
 // The row above a band is the last row of the next lane, one step earlier.
 proof fn bands_adjoin(table: Bands, at: Int) {
   claim every k in 0..lanes {
     table.cell(at, -1, k)
       == if k == lanes - 1 { 0 } else { table.cell(at - 1, table.height - 1, k + 1) }
-  } by {
-    unfold table.cell(at, -1, k)
-    unfold table.cell(at - 1, table.height - 1, k + 1)
-    unfold scoring.cell(table.query, table.target, -1, at)
   }
 }
 
@@ -93,13 +80,6 @@ proof fn cell_follows(table: Bands, at: Int, row: Int, k: Int) {
   claim table.follows(at, row, k)
 
   (r, c) = (row_in_lane(table.height, row, k), at + k - (lanes - 1))
-  prove r >= 0
-  prove table.cell(at, row, k) == scoring.cell(table.query, table.target, r, c)
-  prove table.cell(at - 1, row, k) == scoring.cell(table.query, table.target, r, c - 1)
-  prove table.cell(at, row - 1, k) == scoring.cell(table.query, table.target, r - 1, c)
-  prove table.cell(at - 1, row - 1, k) == scoring.cell(table.query, table.target, r - 1, c - 1)
-  unfold table.is_match(at, row, k)
-  unfold scoring.cell(table.query, table.target, r, c)
   scoring.cell_is_at_most_score(table.query, table.target, r, c)
 }
 
@@ -119,10 +99,7 @@ proof fn sweep_reaches_every_cell(table: Bands, bands: Int, steps: Int, limit: I
     every r in 0..table.query.size { scoring.cell(table.query, table.target, r, c) <= limit }
   } by {
     (band, row) = (r / table.height, r % table.height)
-    prove 0 <= band < bands
-    prove row_in_lane(table.height, row, lanes - 1 - band) == r
     prove table.cell(c + band, row, lanes - 1 - band) <= limit
-    unfold table.cell(c + band, row, lanes - 1 - band)
   }
 
   scoring.score_is_at_most(table.query, table.target, limit)

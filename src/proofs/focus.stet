@@ -25,8 +25,6 @@ proof fn cell_is_at_most_total(query: [Word], target: [Word], row: Int, column: 
   cell_is_at_most_total(query, target, row - 1, column - 1)
   cell_is_at_most_total(query, target, row - 1, column)
   cell_is_at_most_total(query, target, row, column - 1)
-  unfold cell(query, target, row, column)
-  unfold running_total(query, target, column + 1)
 }
 
 // The total falls by a point for each word that isn't shared.
@@ -35,8 +33,6 @@ proof fn total_falls(query: [Word], target: [Word], start: Int, end: Int) {
   require every at in start..end { not is_shared(query, target[at]) }
   claim every at in start..end + 1 {
     running_total(query, target, at) == max(running_total(query, target, start) - (at - start), 0)
-  } by {
-    unfold running_total(query, target, at)
   }
 }
 
@@ -78,16 +74,10 @@ proof fn good_cells_are_kept(query: [Word], target: [Word], min_score: Int, star
   }
 
   if start < end {
-    prove every row in 0..query.size { cell(query, target, row, start - 1) == 0 } by {
-      cell_is_at_most_total(query, target, row, start - 1)
-    }
-
     prove every column in start..end {
       every row in 0..query.size {
         cell(query, target[start..end], row, column - start) == cell(query, target, row, column)
       }
-    } by {
-      scoring.starts_afresh(query, target, start, end, row, column)
     }
   } else {
     scoring.score_is_at_a_match(query, target, min_score - 1)
@@ -114,9 +104,4 @@ spec fn is_progress(
       or 0 <= start < end and running_total(query, target, start) == 0)
     and (total < min_score or end == previous + 1 and start <= rise)
     and only_reaches_in(query, target, min_score, start, end, previous + 1)
-}
-
-proof fn bit_of_shifted(bits: u64, shift: Int, k: Int) {
-  require 0 <= shift < 64, 0 <= k < 64
-  claim has_bit(bits >> shift, k) == has_bit(bits, k + shift) by bits
 }

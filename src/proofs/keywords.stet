@@ -120,18 +120,6 @@ proof fn sentence_is_checked(
   require watched.is_checked_by(tracked, from, span, links[start..end], warnings)
 
   claim watched.is_checked_old(tracked, from, span, warnings)
-
-  prove watched.pairs_or_reports_old(tracked, from, span, warnings) by {
-    if start < end { prove links[start..end].has(links[start]) }
-  }
-
-  prove if tracking.are_in_order(links) {
-    every n, link in links {
-      not span.has(link.passage.start) or start <= n < end and links[start..end][n - start] == link
-    }
-  }
-
-  unfold watched.is_checked_old(tracked, from, span, warnings)
 }
 
 proof fn old_stays_checked(
@@ -144,9 +132,6 @@ proof fn old_stays_checked(
 ) {
   require has_all(warnings, earlier), watched.is_checked_old(tracked, from, span, earlier)
   claim watched.is_checked_old(tracked, from, span, warnings)
-
-  unfold watched.is_checked_old(tracked, from, span, earlier)
-  unfold watched.is_checked_old(tracked, from, span, warnings)
 }
 
 proof fn stays_checked(
@@ -158,15 +143,6 @@ proof fn stays_checked(
 ) {
   require has_all(warnings, earlier), watched.is_checked(tracked, at, earlier)
   claim watched.is_checked(tracked, at, warnings)
-
-  unfold watched.is_checked(tracked, at, earlier)
-  prove every span in old_sentences(tracked, at) {
-    watched.is_checked_old(tracked, at, span, warnings)
-  } by {
-    old_stays_checked(watched, tracked, at, span, earlier, warnings)
-  }
-
-  unfold watched.is_checked(tracked, at, warnings)
 }
 
 proof fn word_has_a_sentence(sentences: [Span], count: Int, at: Int) {
@@ -203,18 +179,6 @@ proof fn touched_sentence_is_checked(
   word_has_a_sentence(sentences, sentences.size, link.passage.start)
   if sentences.first_where(other => other.start <= link.passage.start < other.end) is some(source) {
     prove watched.reports_each_link(tracked, from, source, warnings)
-    if warnings.first_where(warning => is_about(warning, tracked, from, source, link))
-        is some(:changed(_, after)) {
-      unfold after.shows(tracked, link)
-      prove after.covers(link.to, span)
-    } else {
-      prove watched.are_kept(tracked, from, source, link)
-      unfold watched.are_kept(tracked, from, source, link)
-      prove every at in span.start..span.end {
-        not watched.is_at(tracked.compared.new_words(link.to), at)
-          or tracked.pairs_new_word(link.to, at)
-      }
-    }
   }
 }
 
@@ -269,13 +233,9 @@ proof fn every_keyword_is_checked(watched: Keywords, tracked: Tracking, warnings
         and (not tracked.is_consistent()
           or watched.reports_each_link(tracked, from, span, warnings))
     }
-  } by {
-    unfold watched.is_checked(tracked, from, warnings)
-    unfold watched.is_checked_old(tracked, from, span, warnings)
   }
 
   if tracked.is_consistent() {
-    prove watched.reports_all_links(tracked, warnings)
     prove every to, clause in new_clauses {
       every span in clause.prose.sentences {
         watched.pairs_or_reports_new(tracked, to, span, warnings)

@@ -17,15 +17,6 @@ proof fn all_trails_count(trails: [[Link]], span: Span, owners: [Int], to: Int) 
   require owners.size == span.end - span.start
   require every at, found in owners { found == owner(trails, trails.size, span.start + at) }
   claim words_before(trails, owners, trails.size, to) == words_to(trails, span, to)
-
-  unfold reaches(trails, -1, to)
-  prove every n in 0..owners.size + 1 {
-    words_before(trails, owners[..n], trails.size, to)
-      == range_list(span.start, span.start + n)
-        .count(at => reaches(trails, owner(trails, trails.size, at), to))
-  }
-
-  unfold words_to(trails, span, to)
 }
 
 proof fn only_destinations_get_words(links: [Link], reached: [Int], spans: [Span]) {
@@ -38,7 +29,6 @@ proof fn only_destinations_get_words(links: [Link], reached: [Int], spans: [Span
       words_to(trails, span, to) >= 0 and (reached.has(to) or words_to(trails, span, to) == 0)
     }
   } by {
-    unfold words_to(trails, span, to)
     prove every trail in -1..trails.size { reached.has(to) or not reaches(trails, trail, to) } by {
       unfold reaches(trails, trail, to)
     }

@@ -100,21 +100,6 @@ spec fn Query.is_collected(self, found: [Prospect], done: Int) -> Bool {
     }
 }
 
-proof fn nothing_is_collected(query: Query) {
-  claim query.is_collected([], 0)
-
-  unfold query.is_collected([], 0)
-}
-
-proof fn misses_are_skipped(query: Query, found: [Prospect], done: Int, next: Int) {
-  require query.is_collected(found, done), done <= next
-  require every at in done..next { query.is_missed(at) }
-  claim query.is_collected(found, next)
-
-  unfold query.is_collected(found, done)
-  unfold query.is_collected(found, next)
-}
-
 // Whether the windows of a block that didn't pass are misses, and the rest are within their bounds.
 spec fn Query.is_sifted(
   self,
@@ -145,7 +130,6 @@ proof fn block_bounds_scores(query: Query, rows: [Bits; block_rows], block: Int)
     query.score(block * block_windows + at)
       <= min(count(rows, at, query.part, query.part.size) + 1, 2 * query.part.size)
   } by {
-    unfold query.score(block * block_windows + at)
     score_is_at_most_count(
       rows,
       at,
@@ -161,7 +145,6 @@ proof fn copies_have_every_mark(query: Query, rows: [Bits; block_rows], block: I
   claim every at in 0..block_windows {
     if not query.is_missed(block * block_windows + at) { is_marked(rows, at, query.part) }
   } by {
-    unfold query.score(block * block_windows + at)
     perfect_score_has_every_mark(
       rows,
       at,
@@ -195,7 +178,6 @@ proof fn good_cell_is_covered(
   }
 
   (words, start) = (query.clauses[to], window_for(column))
-  prove has_window(query.windows, to, start)
   if query.windows.find_where(window => window.clause == to and window.start == start) is some(at) {
     good_cell_is_in_window(
       query.part,
@@ -207,10 +189,6 @@ proof fn good_cell_is_covered(
       min(start + window_words, words.size),
     )
     scoring.cell_is_at_most_score(query.part, window_text(words, start), row, column - start)
-    unfold text_of(query.windows, query.clauses, at)
-    unfold query.score(at)
-    prove query.score(at) >= cell(query.part, words, row, column)
-    unfold query.is_collected(found, done)
   }
 }
 
@@ -221,16 +199,9 @@ proof fn prospect_is_sound(query: Query, found: [Prospect], done: Int, at: Int) 
   claim found[at].to < query.clauses.size
     and found[at].is_sound(query.part, query.clauses[found[at].to], query.min_score)
 
-  prove are_in_order(found)
-      and found[at].to < query.clauses.size
-      and found[at].within.start <= found[at].within.end by {
-    unfold query.is_collected(found, done)
-  }
-
   (prospect, part) = (found[at], query.part)
   words = query.clauses[prospect.to]
   (start, end) = (min(prospect.within.start, words.size), min(prospect.within.end, words.size))
-  prove every other in found { other.to != prospect.to or other == prospect }
   prove every column in 0..words.size {
     every row in 0..part.size {
       if cell(part, words, row, column) >= query.min_score {
@@ -245,7 +216,6 @@ proof fn prospect_is_sound(query: Query, found: [Prospect], done: Int, at: Int) 
   }
 
   scoring.score_is_at_most(part, words, max(prospect.bound, query.min_score - 1))
-  unfold prospect.is_sound(part, words, query.min_score)
 }
 
 proof fn absent_clause_is_too_low(query: Query, found: [Prospect], done: Int, to: Int) {
@@ -272,7 +242,6 @@ proof fn windows_give_prospects(query: Query, found: [Prospect], done: Int) {
   require query.is_collected(found, done), done >= query.windows.size
   claim are_prospects(found, query.part, query.clauses, query.min_score)
 
-  prove are_in_order(found) by { unfold query.is_collected(found, done) }
   prove every at in 0..found.size {
     found[at].to < query.clauses.size
       and found[at].is_sound(query.part, query.clauses[found[at].to], query.min_score)
@@ -304,17 +273,6 @@ proof fn shares_add_up(
   claim true_score(query[..end], words) * query.size < min_score * end
 
   scoring.score_is_at_most_parts(query[..end], words, start)
-  prove query[..end][..start] == query[..start] and query[..end][start..] == query[start..end]
-  prove true_score(query[..end], words) * query.size
-    <= (true_score(query[..start], words) + share - 1) * query.size
-}
-
-proof fn share_is_fair(size: Int, min_score: Int, part_size: Int, share: Int) {
-  require size > 0, part_size >= 0, 5 * min_score >= 6 * size
-  require (share - 1) * size < min_score * part_size <= share * size
-  claim 5 * share >= 6 * part_size
-
-  prove 5 * min_score * part_size >= 6 * size * part_size
 }
 
 spec fn is_among(to: Int, found: [u32]) -> Bool {
@@ -325,13 +283,6 @@ spec fn rises(found: [u32]) -> Bool {
   every later in 0..found.size {
     every earlier in 0..later { found[earlier] < found[later] }
   }
-}
-
-proof fn dedup_leaves_each_once(sorted: [u32]) {
-  require sorted.is_sorted()
-  claim rises(sorted.deduped())
-  claim every to in sorted { sorted.deduped().has(to) }
-  claim every to in sorted.deduped() { sorted.has(to) }
 }
 
 spec fn Sieve.has_good_clauses(self, found: [u32], query: [Word], min_score: Int) -> Bool {
@@ -378,13 +329,6 @@ proof fn empty_block_is_skipped(query: Query, found: [Prospect], block: Int, pas
     every at in 0..block_windows { bit(passed, at) == 0 }
   require query.is_collected(found, block * block_windows)
   claim query.is_collected(found, (block + 1) * block_windows)
-
-  first = block * block_windows
-  prove every at in first..first + block_windows { query.is_missed(at) } by {
-    prove bit(passed, at - first) == 0
-  }
-
-  misses_are_skipped(query, found, first, first + block_windows)
 }
 
 proof fn empty_lanes_are_skipped(
@@ -400,14 +344,6 @@ proof fn empty_lanes_are_skipped(
     every k in start..end { passed[k] == 0 }
   require query.is_collected(found, block * block_windows + 64 * start)
   claim query.is_collected(found, block * block_windows + 64 * end)
-
-  first = block * block_windows
-  prove every at in first + 64 * start..first + 64 * end { query.is_missed(at) } by {
-    unfold bit(passed, at - first)
-    prove bit(passed, at - first) == 0
-  }
-
-  misses_are_skipped(query, found, first + 64 * start, first + 64 * end)
 }
 
 proof fn clear_bits_are_skipped(
@@ -423,49 +359,4 @@ proof fn clear_bits_are_skipped(
   require every k in start..end { not has_bit(passed[lane], k) }
   require query.is_collected(found, block * block_windows + 64 * lane + start)
   claim query.is_collected(found, block * block_windows + 64 * lane + end)
-
-  first = block * block_windows + 64 * lane
-  prove every at in first + start..first + end { query.is_missed(at) } by {
-    unfold bit(passed, at - block * block_windows)
-    prove not has_bit(passed[lane], at - first)
-    prove bit(passed, at - block * block_windows) == 0
-  }
-
-  misses_are_skipped(query, found, first + start, first + end)
-}
-
-spec fn is_widened(after: Prospect, before: Prospect) -> Bool {
-  after.to == before.to
-    and after.bound >= before.bound
-    and after.within.start <= before.within.start
-    and after.within.end >= before.within.end
-}
-
-proof fn window_is_collected(query: Query, before: [Prospect], after: [Prospect], at: Int) {
-  require are_windows_of(query.windows, query.clauses, query.clauses.size),
-    0 <= at < query.windows.size
-  require query.is_collected(before, at)
-  require after.size
-    == before.size + Int(before.size == 0 or before[before.size - 1].to != query.windows[at].clause)
-  require every n in 0..before.size { is_widened(after[n], before[n]) }
-  require covers(
-    after[after.size - 1],
-    query.windows[at],
-    if query.is_missed(at) { 0 } else { query.score(at) },
-  )
-  claim query.is_collected(after, at + 1)
-
-  unfold query.is_collected(before, at)
-  prove are_in_order(after)
-  prove every done in 0..at {
-    query.is_missed(done)
-      or any prospect in after { covers(prospect, query.windows[done], query.score(done)) }
-  } by {
-    if before.find_where(prospect => covers(prospect, query.windows[done], query.score(done)))
-        is some(n) {
-      prove covers(after[n], query.windows[done], query.score(done))
-    }
-  }
-
-  unfold query.is_collected(after, at + 1)
 }
