@@ -82,6 +82,7 @@ pub fn Keywords.warnings(self, tracked: Tracking) -> List<Warning> {
   found
 }
 
+// Whether the word at this position is a keyword.
 spec fn Keywords.is_at(self, words: [Word], at: Int) -> Bool {
   0 <= at < words.size and words[at] < @codes.size and @codes[words[at]] != 0
 }

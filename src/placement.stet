@@ -29,8 +29,9 @@ pub type Placement =
   | undecided(anchor: Anchor, candidates: List<Int>)
 
 pub fn place(tracked: Tracking, comment: Comment) -> Placement {
-  // Unless its clause is unknown or empty, a comment goes as `follow` says for its own words.
   spec compared = tracked.compared
+
+  // Unless its clause is unknown or empty, a comment is placed by where its own words went.
   claim match compared.old_draft.find(comment.clause) {
     none => result == :orphaned(:unknown_clause)
     some(from) => if compared.old_prose(from).words.is_empty() {
