@@ -1,7 +1,6 @@
 # Notes
 
 ## Open questions
-- The spec has each old clause compared with each new one by local alignment. Every pair is still compared, but first by an exact upper bound on that alignment's score, and the SIMD table is only filled where the bound says that the score could matter. The results are those of filling every table. Is that within the method that the spec asks for? Filling them all takes about 10 seconds for 5,000 clauses.
 - The spec names no file formats. Drafts are read as plain text or Markdown, and comments as CSV. Does the group keep them in something else?
 - A comment is "either relocated or listed as orphaned", but a tie needs an answer that the editor may not have yet. Until then it's listed as orphaned, with its candidates. Should it have a list of its own?
 - A comment that starts with `=` is written unchanged, as the spec asks, so a spreadsheet could run it. Should it be escaped?
@@ -19,6 +18,7 @@
 Drafts:
 - Text before the first clause is ignored, and a clause doesn't include its subclauses.
 - A line that starts with a number isn't a heading if it continues a sentence, unless that's the very next clause number. Nor is one with an undotted number before a lower-case word, or in a draft with numbered `#` headings, an undotted number with no `#`.
+- A title, a part after a colon or a semicolon, and a line with a bullet or a label such as `b)` each count as a sentence.
 - Alignment ignores case, punctuation and symbols, and needs a language with spaces between its words. The `wording` column of clauses.csv ignores only spacing.
 
 Following words:
@@ -33,7 +33,7 @@ Following words:
 Warnings:
 - A keyword still counts with digits right after it, since those may be a footnote's number.
 - A sentence that moves under a lead-in with other keywords, as from a "shall:" list to a "may:" list, gets a warning. So does a label whose short value has other keywords than before, as in "Logging: required".
-- A list runs from a colon at the end of a line, for as long as its sentences are indented or have bullets or labels such as `b)`. In a nested list, only the latest lead-in counts.
+- A list runs from a colon at the end of a line, for as long as its sentences are indented or have bullets or labels such as `b)`. In a nested list, only the latest lead-in counts. A heading or a parent clause is never a lead-in.
 
 Comments:
 - A sheet with an empty or repeated id is refused. Rows with only blank cells aren't comments.
