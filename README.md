@@ -48,7 +48,7 @@ The claims compare the fast code with the plain table that src/scoring.stet defi
 **Proved, and where each proof stops:**
 - **Comments.** The comments are the sheet's rows that aren't blank, cell for cell. Each gets exactly one row, relocated or orphaned, and both lists read back as just those rows. Only a relocated comment's clause changes. It becomes the number of the clause that was decided on, and the old one is kept beside it. Guessing the separator, the lists' headers, spelling out a clause number and passing the lists to the files are only tested.
 - **Scores.** The SIMD table gives the plain score in narrow and in wide lanes, and so do the shortcuts for an exact copy. Which words an alignment pairs, and which of several equal stretches it takes, are only tested.
-- **Skipped tables.** The sieve never rules out a clause in which a passage reaches the score that was asked for, and its bound is never too low. Neither it nor the narrowing of a clause cuts off an alignment that reaches that score. So a sentence's search finds its best clause, and every one that ties with it. Sharing one search among copies of a sentence, sifting only the words that are still free, and choosing links from what was found are only tested.
+- **Skipped tables.** The sieve never rules out a clause in which a passage reaches the score that was asked for, and its bound there is never too low. Neither it nor the narrowing of a clause cuts off an alignment that reaches that score. So a sentence's search finds its best clause and every one that ties with it, if they reach 60%. Sharing one search among copies of a sentence, sifting only the words that are still free, and choosing links from what was found are only tested.
 - **Ties.** Given the links, a comment moves by itself exactly when one clause got more of its words than any other, at each place that its quote appears. It's only given up if its clause is unknown or empty, or none of its words went anywhere. Otherwise it gets one question, with every leading clause among the candidates. Only the editor's answer settles that, and only with a clause that was offered. Finding the quote, offering another clause's copy of lost words, and reading the answers are only tested.
 - **Keywords.** Each keyword of the old draft is paired by a link, or its sentence gets a warning. If the links are consistent, the same goes for the new draft's, and a change in any one side of a tie gets a warning. It's only tested that they're consistent and pair equal words, and so are recognizing the keywords and writing the warnings out.
 - A clause's sentences cover all of its words. Only one function changes any file.
@@ -59,6 +59,7 @@ The claims compare the fast code with the plain table that src/scoring.stet defi
 - The clauses, words, links and warnings equal those of the plain version in src/model/, which fills every table. They're compared on generated input, and the links on the example too.
 - Comments follow their words through generated reorganizations, including one at full size, and the order of the clauses never settles a tie.
 - An item that moves from a "shall:" list to a "may:" list gets a warning, and so does a label whose value changes from "required" to "optional". The plain version doesn't have these two.
+- That main hands each of the proved steps the last one's result.
 - The table of clause numbers, and the notes on relocated comments.
 - The results are saved whole or not at all, despite a kill, a power cut or a failing disk.
 
