@@ -172,3 +172,10 @@ test "the warnings are the plain version's" (seed: u32) {
   expect Keywords.new(compared).warnings(Tracking.new(compared))
     == plain_keywords.warnings(model, watched)
 }
+
+test "similar sentences that trade keywords are both reported" {
+  before = "The device shall support IPv4. The device may support IPv6."
+  after = "The device may support IPv4. The device shall support IPv6."
+  expect headlines([before], [after])
+    == ["Changed: shall -> may (old 1, new 1)", "Changed: may -> shall (old 1, new 1)"]
+}

@@ -85,3 +85,8 @@ test "a phrase that left its sentence takes its comments along" {
   after: List<Text> = ["{power.trim_suffix(".")} {logs.lower_ascii()}", clock]
   expect outcome([joined], after, "parts per million") == "2" and outcome([joined], after) == "1"
 }
+
+test "a comment stays with a weakened sentence, though a similar one has its old keyword" {
+  after: List<Text> = ["The device may support IPv4.", "The device shall support IPv6."]
+  expect outcome(["The device shall support IPv4."], after, "IPv4") == "1"
+}
