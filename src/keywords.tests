@@ -1,3 +1,4 @@
+import random
 import ./model/comparison as plain_comparison
 import ./model/keywords as plain_keywords
 import ./samples { Picks, clock, compare, keys, logs, power, repetitive_clauses, reserved }
@@ -178,4 +179,23 @@ test "similar sentences that trade keywords are both reported" {
   after = "The device may support IPv4. The device shall support IPv6."
   expect headlines([before], [after])
     == ["Changed: shall -> may (old 1, new 1)", "Changed: may -> shall (old 1, new 1)"]
+}
+
+// The sentences come from one template, so many of them differ in a single word.
+test "if only keywords change, just those sentences are reported, however alike" (seed: u32) {
+  strengths = ["shall", "may", "shall not", "should"]
+  var rng = random.new(seed), expected = List<Text>()
+  var before = List.filled_by(3, at => "Part p{at} has its own opening. ")
+  var after = before.reversed()
+  for subject in ["Sensors", "Gateways", "The first relay", "The last relay"] {
+    for duty in ["sleep", "support IPv4", "support IPv6", "sign each frame before sending it"] {
+      (from, was, now) = (rng.below(3), strengths[rng.below(4)], strengths[rng.below(4)])
+      before[from].add("{subject} {was} {duty}. ")
+      after[2 - from].insert(0, "{subject} {now} {duty}. ")
+      if was == now { continue }
+      expected.push("Changed: {was} -> {now} (old {from + 1}, new {3 - from})")
+    }
+  }
+
+  expect headlines(before, after).sorted() == expected.sorted()
 }
