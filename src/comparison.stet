@@ -8,8 +8,10 @@ import ./draft { Draft }
 import ./outline { Outline }
 import ./prose { Prose, Span }
 import ./repeats { Repeats }
+import ./restatements { Restatements }
 import ./scoring { true_score }
 import ./sieve { Prospect, Sieve }
+import ./verbal_forms
 import ./vocabulary { Vocabulary }
 
 pub type Comparison {
@@ -17,6 +19,7 @@ pub type Comparison {
   pub readonly new_draft: Draft,
   pub readonly vocabulary: Vocabulary,
   pub readonly repeats: Repeats,
+  pub readonly restatements: Restatements,
   sieve: Sieve,
   rarities: List<u8>,  // For each word.
 }
@@ -41,9 +44,12 @@ pub spec fn is_match_with(located: Match?, to: u32, score: Int, min_score: Int) 
 // `core_count` only affects the speed.
 pub fn Comparison.new(take before: Outline, take after: Outline, core_count: Size) -> Comparison {
   (old_draft, new_draft, vocabulary) = draft.read_both(before, after, max(core_count / 2, 1))
-  (repeated, sifter) = parallel.both_complete(
+  (repeated, (sifter, restated)) = parallel.both_complete(
     () => Repeats.new(old_draft, new_draft),
-    () => Sieve.new(new_draft.clauses.size, to => new_draft.clauses[to].prose.words),
+    () => (
+      Sieve.new(new_draft.clauses.size, to => new_draft.clauses[to].prose.words),
+      Restatements.new(new_draft, verbal_forms.find_codes(vocabulary)),
+    ),
   )
 
   clause_count = old_draft.clauses.size + new_draft.clauses.size
@@ -51,7 +57,15 @@ pub fn Comparison.new(take before: Outline, take after: Outline, core_count: Siz
     vocabulary.size(),
     word => rarity(vocabulary.texts_with(Word(word)), clause_count),
   )
-  Comparison { old_draft, new_draft, vocabulary, repeats: repeated, sieve: sifter, rarities }
+  Comparison {
+    old_draft,
+    new_draft,
+    vocabulary,
+    repeats: repeated,
+    restatements: restated,
+    sieve: sifter,
+    rarities,
+  }
 }
 
 // This is 1 for a word that's in most clauses, and 1 more each time that the share halves.
@@ -266,7 +280,7 @@ pub fn Comparison.locate_in(
 // Whether the paired words carry most of the passage's meaning, judged by how rare they are.
 // Unrelated requirements can score well just by sharing "The device shall support".
 pub fn Comparison.is_distinctive(self, from: Int, passage: Span, found: Alignment) -> Bool {
-  if found.first.in_query() == passage { return true }
+  if found.score >= restatements.score(passage.length()) { return true }
 
   source = @old_prose(from)
   var paired = 0

@@ -9,13 +9,7 @@ import ./matching { Link }
 import ./prose { Prose, Span }
 import ./repeats
 import ./tracking { Tracking }
-
-// The verbal forms of the ISO/IEC Directives and RFC 2119, and the words that negate them.
-const spellings: List<Text> = [
-  "shall", "must", "should", "may", "can", "will", "need", "required", "recommended", "optional",
-  "mandatory", "permitted", "allowed", "prohibited", "forbidden", "not", "no", "never", "cannot",
-  "shan't", "mustn't", "shouldn't", "can't", "won't", "needn't",
-]
+import ./verbal_forms { spellings }
 
 // For each word of the vocabulary, 1 more than its position in `spellings`, or 0 if it has none.
 pub type Keywords { codes: List<u8> }
@@ -30,19 +24,7 @@ pub type Warning =
   | added(Place)
 
 pub fn Keywords.new(compared: Comparison) -> Keywords {
-  var codes = List.filled(compared.vocabulary.size(), u8(0))
-  for at, spelling in spellings {
-    if compared.vocabulary.find(spelling) is some(word) { codes[word] = u8(at + 1) }
-  }
-
-  // A footnote's number is part of the word that it follows, as in "shall¹".
-  compared.vocabulary.each_numbered((word, stem) => {
-    if spellings.find_where(spelling => spelling.bytes == stem) is some(at) {
-      codes[word] = u8(at + 1)
-    }
-  })
-
-  Keywords { codes }
+  Keywords { codes: compared.restatements.keyword_codes }
 }
 
 // Returns a warning for every keyword that has no counterpart in the other draft. Changed sentences

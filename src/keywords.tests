@@ -1,5 +1,4 @@
 import random
-import ./model/comparison as plain_comparison
 import ./model/keywords as plain_keywords
 import ./samples { Picks, clock, compare, keys, logs, power, repetitive_clauses, reserved }
 
@@ -77,10 +76,13 @@ test "requirements that come and go are reported, and other sentences aren't" {
 }
 
 test "a change is reported for just the copy that has it" {
-  expect headlines(
-    [reserved],
-    [reserved.replace("bits", "flags"), reserved.replace("shall", "may")],
-  ) == ["Changed: shall -> may (old 1, new 2)"]
+  reworded = reserved.replace("bits", "flags")
+  expect headlines([reserved], [reworded.replace("zero", "nil"), reworded.replace("shall", "may")])
+    == ["Changed: shall -> may (old 1, new 2)"]
+
+  // These two don't tie, so the first is a new requirement.
+  expect headlines([reserved], [reworded, reserved.replace("shall", "may")])
+    == ["Changed: shall -> may (old 1, new 2)", "Added: shall (new 1)"]
 }
 
 test "moving, joining, cutting or capitalizing a requirement doesn't change it" {
@@ -167,11 +169,8 @@ test "turning any word of any draft into a keyword is reported" (picks: Picks, c
 test "the warnings are the plain version's" (seed: u32) {
   revision = samples.random_revision(seed)
   compared = compare(revision.before, revision.after)
-  watched =
-    spellings.filter_map(spelling => compared.vocabulary.find(spelling)).map(word => Int(word))
-  model = plain_comparison.Comparison.new(compared.old_draft, compared.new_draft)
   expect Keywords.new(compared).warnings(Tracking.new(compared))
-    == plain_keywords.warnings(model, watched)
+    == plain_keywords.warnings(samples.model_of(compared))
 }
 
 test "similar sentences that trade keywords are both reported" {

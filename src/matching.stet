@@ -13,6 +13,7 @@ import parallel
 import ./align { Alignment, perfect_score }
 import ./comparison { Comparison, Hit, Match }
 import ./prose { Span }
+import ./restatements
 import ./taken { Footprint, Taken, no_footprint }
 
 // A sentence stays with the rest of its clause despite two replaced words, which cost 3 points
@@ -189,7 +190,7 @@ pub fn Matcher.propose(
 }
 
 // The same, where `list_rest` returns the unlisted candidates. `known` saves aligning the passage
-// with that clause again, and has to be what `Comparison.locate` returned.
+// with that clause again, and has to be its best match there while all words are free.
 pub fn Matcher.propose_with(
   self,
   compared: Comparison,
@@ -252,6 +253,46 @@ fn Candidate.rank(self) -> Rank { rank(@score, @context) }
 fn outranks(a: Candidate, b: Candidate) -> Bool { a.rank() > b.rank() }
 
 fn Matcher.align_with_free_words(
+  self,
+  compared: Comparison,
+  from: Int,
+  passage: Span,
+  to: u32,
+  standard: Standard,
+) -> Match? {
+  located = @best_free_stretch(compared, from, passage, to, standard)
+  if located is some(best) and best.found.score > restatements.score(passage.length()) {
+    return located
+  }
+
+  @free_restatement(compared, from, passage, to) else located
+}
+
+// Only a whole sentence can be restated.
+fn Matcher.free_restatement(
+  self,
+  compared: Comparison,
+  from: Int,
+  passage: Span,
+  to: u32,
+) -> Match? {
+  (source, target) = (compared.old_prose(from), compared.new_prose(to))
+  if source.sentences_around(passage) != passage { return none }
+
+  for sentence in target.sentences {
+    var found = compared.restatements.pair(
+      source.words_in(passage),
+      target.words_in(sentence),
+      at => not @taken.has(to, sentence.start + at),
+    ) else continue
+    found.shift(passage.start, sentence.start)
+    return Match { to, found }
+  }
+
+  none
+}
+
+fn Matcher.best_free_stretch(
   self,
   compared: Comparison,
   from: Int,

@@ -2,7 +2,9 @@
 import random
 import ./align { Alignment }
 import ./comparison { Comparison }
+import ./model/comparison as plain_comparison
 import ./outline { Outline }
+import ./verbal_forms { spellings }
 
 pub const keys = "Each station shall replace its session key once every hour."
 pub const logs = "An operator may export the audit log as signed text."
@@ -21,6 +23,13 @@ pub fn compare_texts(before: Str, after: Str) -> Comparison {
 
 pub fn compare(before: [Text], after: [Text]) -> Comparison {
   compare_texts(draft_text(before), draft_text(after))
+}
+
+// Returns the same drafts for the plain version to compare.
+pub fn model_of(compared: Comparison) -> plain_comparison.Comparison {
+  keywords =
+    spellings.filter_map(spelling => compared.vocabulary.find(spelling)).map(word => Int(word))
+  plain_comparison.Comparison.new(compared.old_draft, compared.new_draft, keywords)
 }
 
 // The work is quadratic, so generated drafts stay small. test/full_size.py has the large ones.

@@ -6,6 +6,7 @@ import ./comparison { Comparison, Hit, Match }
 import ./matching { strict }
 import ./prose { Span }
 import ./repeats { Wording, is_short }
+import ./restatements
 
 // The first `checked` hits have their true scores, and include all that have the `best`. The rest
 // are only prospects, with bounds that are below it. If the sentence was found word for word, those
@@ -59,13 +60,24 @@ pub type StockFindings { by_wording: Map<Wording, Findings> }
 
 pub fn StockFindings.new(compared: Comparison) -> StockFindings {
   found = parallel.map(compared.repeats.long_stock_sentences(), ((wording, from, sentence)) => {
-    (wording, Findings.of(compared.hits(from, sentence, strict(sentence).min_score)))
+    hits = compared.hits(from, sentence, strict(sentence).min_score)
+    (wording, Findings.of(hits + restated_hits(compared, from, sentence)))
   })
 
   StockFindings { by_wording: Map.of_pairs(found) }
 }
 
+fn restated_hits(compared: Comparison, from: Int, sentence: Span) -> List<Hit> {
+  compared.restatements.clauses_with(
+    compared.new_draft,
+    compared.old_prose(from).words_in(sentence),
+  ).map(to => Hit { to, score: restatements.score(sentence.length()) })
+}
+
+// Keeps each clause's best hit.
 fn Findings.of(take hits: List<Hit>) -> Findings {
+  hits.sort_by(hit => (hit.to, -Int(hit.score)))
+  hits.dedup_by(hit => hit.to)
   (checked, best) = (hits.size, hits.max_by(hit => hit.score)?.score else 0)
   Findings { hits, checked, best }
 }
@@ -90,6 +102,29 @@ pub spec fn Search.is_right(self, compared: Comparison, from: Int) -> Bool {
 }
 
 pub fn for_clause(compared: Comparison, stock: StockFindings, from: Int) -> List<Search> {
+  from stock
+
+  var searches = by_plain_score(compared, stock, from)
+  for edit search in searches {
+    if search.stock is none { search.add_restatements(compared, from) }
+  }
+
+  searches
+}
+
+// A clause that restates the sentence becomes a checked hit, with at least a restatement's score.
+fn Search.add_restatements(edit self, compared: Comparison, from: Int) {
+  restated = restated_hits(compared, from, @sentence)
+  if restated.is_empty() { return }
+
+  clauses = Set.of(restated.map(hit => hit.to))
+  others = @unchecked(compared, from).filter(hit => not clauses.has(hit.to))
+  @own = Findings.of(restated + @own.hits[..@own.checked])
+  @own.hits.extend(others)
+  @leader = none
+}
+
+fn by_plain_score(compared: Comparison, stock: StockFindings, from: Int) -> List<Search> {
   from stock
 
   // Skipping tables never loses a sentence's best clause, or one that ties with it.

@@ -1,5 +1,4 @@
 import random
-import ./model/comparison as plain_comparison
 import ./model/tracking as plain_tracking
 import ./plain { plain_score }
 import ./samples {
@@ -111,8 +110,7 @@ fn expect_plain_links(compared: Comparison) {
     }
   }
 
-  model = plain_comparison.Comparison.new(compared.old_draft, compared.new_draft)
-  for trail in plain_tracking.track(model).flatten() {
+  for trail in plain_tracking.track(samples.model_of(compared)).flatten() {
     for link in trail.links {
       pairs = link.pairs.map(pair => (pair.query, pair.target))
       plain.push((link.from, link.passage.start, link.passage.end, link.to, pairs))
@@ -125,6 +123,15 @@ fn expect_plain_links(compared: Comparison) {
 test "the links are the plain version's, in a revised draft" (seed: u32) {
   revision = random_revision(seed)
   expect_plain_links(compare(revision.before, revision.after))
+}
+
+test "the links are the plain version's, when keywords change too" (seed: u32) {
+  revision = random_revision(seed)
+  var rng = random.new(seed)
+  forms = ["Shall", "May", "Shall Not"]
+  after = revision.after.map(clause => clause.replace("Shall", forms[rng.below(3)]))
+  expect_plain_links(compare(revision.before, after))
+  expect_plain_links(compare(after, revision.before))
 }
 
 test "the links are the plain version's, in repetitive drafts" (before: Picks, after: Picks) {

@@ -1,19 +1,19 @@
 // The plain version of comparison.stet, which fills the whole table for every pair.
 import /src/draft { Draft }
 import /src/prose { Span }
-import ./align { Pair }
+import ./align { Alignment, Pair }
 
 pub data Clause { words: List<Int>, sentences: List<Span>, follows_comma: List<Bool> }
 
 pub fn Clause.whole(self) -> Span { Span.new(0, @words.size) }
 pub fn Clause.words_in(self, span: Span) -> [Int] { @words[span.start..span.end] }
 
-pub data Comparison { before: List<Clause>, after: List<Clause> }
+pub data Comparison { before: List<Clause>, after: List<Clause>, keywords: List<Int> }
 
 pub data Hit { to: Int, score: Int }
 
-pub fn Comparison.new(old_draft: Draft, new_draft: Draft) -> Comparison {
-  Comparison { before: clauses_of(old_draft), after: clauses_of(new_draft) }
+pub fn Comparison.new(old_draft: Draft, new_draft: Draft, keywords: [Int]) -> Comparison {
+  Comparison { before: clauses_of(old_draft), after: clauses_of(new_draft), keywords }
 }
 
 fn clauses_of(parsed: Draft) -> List<Clause> {
@@ -31,16 +31,57 @@ pub fn Comparison.score(self, from: Int, to: Int) -> Int {
 pub fn Comparison.hits(self, from: Int, passage: Span, min_score: Int) -> List<Hit> {
   query = @before[from].words_in(passage)
   List
-    .filled_by(@after.size, to => Hit {
-      to,
-      score: align.best_stretch(query, @after[to].words).score,
+    .filled_by(@after.size, to => {
+      words = @after[to].words
+      restated = @restatement(from, passage, to, words)?.score else 0
+      Hit { to, score: max(align.best_stretch(query, words).score, restated) }
     })
     .filter(hit => hit.score >= min_score)
 }
 
-pub fn Comparison.is_distinctive(self, from: Int, passage: Span, pairs: [Pair]) -> Bool {
+// Aligns a sentence with the first in a new clause that only has other keywords. `visible` is that
+// clause's words, some of which may be hidden.
+pub fn Comparison.restatement(
+  self,
+  from: Int,
+  passage: Span,
+  to: Int,
+  visible: [Int],
+) -> Alignment? {
+  (source, target) = (@before[from], @after[to])
+  rest = @without_keywords(source.words_in(passage))
+  if not source.sentences.has(passage) or not (0 < rest.size < passage.length()) { return none }
+
+  sentence = try target.sentences.first_where(span => {
+    words = target.words_in(span)
+    words != source.words_in(passage)
+      and words != rest
+      and @without_keywords(words) == rest
+      and visible[span.start..span.end].count(word => rest.has(word)) == rest.size
+  })
+
+  var pairs = List<Pair>(), next = Int(sentence.start)
+  for at in passage.start..passage.end {
+    word = source.words[at]
+    while rest.has(word) and visible[next] != word { next += 1 }
+    if next < sentence.end and visible[next] == word {
+      pairs.push(Pair { query: at, target: next })
+      next += 1
+    }
+  }
+
+  Alignment { score: align.perfect_score(passage.length()) - 1, pairs }
+}
+
+fn Comparison.without_keywords(self, words: [Int]) -> List<Int> {
+  words.filter(word => not @keywords.has(word))
+}
+
+pub fn Comparison.is_distinctive(self, from: Int, passage: Span, found: Alignment) -> Bool {
+  if found.score >= align.perfect_score(passage.length()) - 1 { return true }
+
   source = @before[from]
-  paired = pairs.sum(pair => @rarity(source.words[pair.query]))
+  paired = found.pairs.sum(pair => @rarity(source.words[pair.query]))
   2 * paired > source.words_in(passage).sum(word => @rarity(word))
 }
 

@@ -5,7 +5,8 @@ import ./comparison { Clause, Comparison }
 import ./matching { Link }
 import ./tracking
 
-pub fn warnings(compared: Comparison, watched: [Int]) -> List<Warning> {
+pub fn warnings(compared: Comparison) -> List<Warning> {
+  watched = compared.keywords
   links = tracking.track(compared)
     .flat_map(trails => trails.flat_map(trail => trail.links))
     .sorted_by(link => (link.from, link.passage.start, link.to))

@@ -73,8 +73,7 @@ pub fn Matcher.settle(edit self, compared: Comparison, take proposals: List<Prop
     if found.score < candidate.score {
       demoted = Candidate { ..candidate, score: found.score }
       queue.push(Queued { proposal: at, candidate: demoted }, goes_first)
-    } else if not standard.must_be_distinctive
-        or compared.is_distinctive(from, passage, found.pairs) {
+    } else if not standard.must_be_distinctive or compared.is_distinctive(from, passage, found) {
       @record(Link { from, passage, to: candidate.to, pairs: found.pairs })
     }
   }
@@ -130,7 +129,8 @@ fn Matcher.align_with_free_words(
     pair = Pair { query: passage.start + pair.query, target: window.start + pair.target }
   }
 
-  found
+  if found.score == align.perfect_score(query.size) { return found }
+  compared.restatement(from, passage, to, target) else found
 }
 
 fn Matcher.record(edit self, take link: Link) {
