@@ -100,3 +100,13 @@ test "a heading is found once, wherever a piece of the file ends" {
   expect Outline.parse("1 A\n{gap}\n2 B\n3 C").into_clauses().map(clause => "{clause.number}")
     == ["1", "2", "3"]
 }
+
+test "a numbered step or a line of code doesn't start a clause" {
+  expect summary("1 Scope\n\n2 Steps\nDo this:\n1. Open;\n2. Wait;\n3. Shut.") == "1:1 2:9"
+  expect summary("# 2 Keys\n```\n# 60 minutes\n```\nMore.") == "2:4"
+}
+
+test "a heading isn't lost for its markup, or for how the line before it ends" {
+  expect summary("# 1 Scope\n\n# **2\\. Keys**\n\n# Annex A—Tests") == "1:1 2:1 A:1"
+  expect summary("1 Scope\n(See below.)\n3 Keys") == "1:3 3:1"
+}
