@@ -110,3 +110,28 @@ test "a heading isn't lost for its markup, or for how the line before it ends" {
   expect summary("# 1 Scope\n\n# **2\\. Keys**\n\n# Annex A—Tests") == "1:1 2:1 A:1"
   expect summary("1 Scope\n(See below.)\n3 Keys") == "1:3 3:1"
 }
+
+test "a draft has just the clauses that it was written with" (seed: u32) {
+  var rng = random.new(seed), text = "", written = List<Text>()
+  for number in ["1", "2", "2.1", "2.2", "3", "4", "4.1", "5", "A", "A.1", "B"] {
+    if not written.is_empty() and rng.below(4) == 0 { continue }
+    written.push(number)
+    heading = pick(edit rng, match (seed % 2 == 0, number is "A" | "B") {
+      (false, false) => "@ Keys~@\tKeys~\u{c}@ Keys"
+      (false, true) => "Annex @~Appendix @: Keys~Annex @—Keys"
+      (true, false) => "# @ Keys~## **@ Keys**~## **@** Keys~# @\\. Keys~### _@._ Keys ###"
+      (true, true) => "# Annex @~# **Annex @**~# **Annex @**: Keys~# Annex @–Keys"
+    })
+
+    body = pick(
+      edit rng,
+      "It ends.~(It ends.)~It says “end.”~Does it end?~**It ends.**~| a | b |~No stop\n"
+        + "~Do:\n1. Open;\n2. Wait;\n3. Look;\n4. Shut.~Do:\n\n1. Open.\n\n2. Wait.\n\n3. Shut."
+        + "~```sh\n# 60 minutes\n\n4.5 Volts\n```~````\n```\n# 7 Nested\n```\n````~```a``` ends.",
+    )
+    text.add("{heading.replace("@", number)}\n{body}{pick(edit rng, "\n~\n\n")}")
+  }
+
+  expect parse(text).clauses.map(clause => "{clause.number}") == written
+  expect_plain_drafts(text.replace("\n", pick(edit rng, "\n~\r\n")), 2)
+}
