@@ -9,6 +9,10 @@ import ./scanning { char_around, cut }
 // The search for headings is shared among the cores in pieces of this size.
 const piece_bytes = 1 << 17
 
+const emphasis = ascii_set("*_")
+const after_number = ascii_set("*_\\.:")
+const fence = "```"
+
 // A clause's prose has its title, but not its number or its subclauses.
 pub data Clause { number: ClauseNumber, prose: Prose }
 
@@ -32,11 +36,12 @@ pub OutlineError is Shown {
 }
 
 // A line that starts with a number. `start` is its first byte, and `title` is where what follows
-// the number begins.
+// the number begins. If that's written like "3.", it could be that `step` of a list.
 data Heading {
   number: ClauseNumber,
   start: Size,
   title: Size,
+  step: u64?,
   is_markdown: Bool,
   has_closing_marks: Bool,
   is_lower_case: Bool,
@@ -47,12 +52,15 @@ data Heading {
 pub fn Outline.parse(take text: Text) -> Outline {
   file = Frozen.of(text)
   var pieces = find_numbered_lines(file.value)
+  code = find_code_blocks(file.value)
+  for edit piece in pieces { piece.retain(heading => not is_within(code, heading.start)) }
   uses_markdown = pieces.any(piece => piece.any(heading => heading.is_markdown))
 
-  var clauses = List<Clause>(), open: Heading? = none
+  var clauses = List<Clause>(), open: Heading? = none, steps = Steps {}
   clauses.reserve_exact(pieces.sum(piece => piece.size))
   for piece in take pieces {
     for heading in take piece {
+      if open is some(previous) and steps.add(heading, previous.number) { continue }
       if is_list_item_or_amount(heading, uses_markdown) { continue }
       if open is some(previous) {
         if is_wrapped_line(heading, previous.number) { continue }
@@ -67,6 +75,7 @@ pub fn Outline.parse(take text: Text) -> Outline {
         }
       }
 
+      steps.start_clause(heading)
       end = heading.start
       if replace(edit open, heading) is some(previous) {
         clauses.push(previous.into_clause(file, end))
@@ -80,6 +89,49 @@ pub fn Outline.parse(take text: Text) -> Outline {
 }
 
 pub fn Outline.into_clauses(take self) -> List<Clause> { @clauses }
+
+// Follows a list whose lines start with "1.", "2." and so on. If the headings have such stops too,
+// there's no telling them from its steps.
+type Steps { count: u64 = 0, headings_have_stops: Bool = false }
+
+// Returns whether the line is a step in this clause.
+fn Steps.add(edit self, line: Heading, clause: ClauseNumber) -> Bool {
+  step = line.step else return false
+  is_step = if step == 1 { line.number <= clause } else { step == @count + 1 }
+  if @headings_have_stops or not is_step { return false }
+  @count = step
+  true
+}
+
+fn Steps.start_clause(edit self, heading: Heading) {
+  @count = 0
+  if heading.number.is_top_level() { @headings_have_stops = heading.step is not none }
+}
+
+// Returns where each fenced block of code starts and ends. One that's never closed doesn't count,
+// since it would hide the rest of the draft.
+fn find_code_blocks(text: Str) -> List<(Size, Size)> {
+  var blocks = List<(Size, Size)>(), open: (Size, Int)? = none, at: Size = 0
+  while text.bytes[at..].find_bytes(fence) is some(offset) {
+    start = (text.bytes[..at + offset].find_last('\n') else -1) + 1
+    at = start + text.bytes[start..].find_or_end('\n')
+    line = cut(text, start, at)
+    if open is some((first, width)) {
+      if line.trim().size >= width and line.trim().trim_chars("`").is_empty() {
+        blocks.push((first, at))
+        open = none
+      }
+    } else if not line.trim_start_chars("`").has('`') {
+      open = (start, line.bytes.skip(0, "`"))
+    }
+  }
+
+  blocks
+}
+
+fn is_within(blocks: [(Size, Size)], at: Size) -> Bool {
+  blocks.get(blocks.partition_point(block => block.1 <= at)) is some(next) and next.0 <= at
+}
 
 fn Heading.place_in(self, text: Str) -> NumberedLine {
   NumberedLine { number: @number, line: text.bytes[..@start].count(byte => byte == '\n') + 1 }
@@ -148,10 +200,10 @@ fn parse_heading(text: Str, start: Size, end: Size) -> Heading? {
   is_markdown = line.starts_with("#")
   closed = if is_markdown { without_closing_marks(line) } else { line }
   unmarked = if is_markdown { closed.trim_chars("#").trim() } else { line.trim_prefix("\u{c}") }
-  (first, after_first) = cut_word(unmarked)
-  has_label = numbering.is_annex_label(first)
-  (word, rest) = if has_label { cut_word(after_first) } else { (first, after_first) }
-  number = try ClauseNumber.parse(word.trim_suffix(":"))
+  (first, after_first) = cut_word(unmarked, false)
+  has_label = numbering.is_annex_label(without_markup(first, is_markdown))
+  (word, rest) = if has_label { cut_word(after_first, true) } else { (first, after_first) }
+  number = try ClauseNumber.parse(without_markup(word, is_markdown).trim_suffix(":"))
 
   // A lone letter is more likely to be a word, as in "A device shall".
   if number.is_whole_annex() != has_label { return none }
@@ -159,6 +211,7 @@ fn parse_heading(text: Str, start: Size, end: Size) -> Heading? {
     number,
     start,
     title: start + without_trailing_space(closed).size - rest.size,
+    step: if is_markdown { none } else { word.strip_suffix(".")?.to_u64() },
     is_markdown,
     has_closing_marks: closed.size < line.size,
     is_lower_case: prose.starts_in_lower_case(rest),
@@ -178,15 +231,31 @@ fn without_trailing_space(text: Str) -> Str {
   cut(text, 0, end)
 }
 
-fn cut_word(text: Str) -> (Str, Str) {
-  (word, rest) = unicode.split_prefix_where(text, char => not char.is_space())
+// A Markdown heading's number may be emphasized or escaped, as in "## **4\. Keys**".
+fn without_markup(word: Str, is_markdown: Bool) -> Str {
+  if is_markdown { word.trim_start_chars(emphasis).trim_end_chars(after_number) } else { word }
+}
+
+// An annex's letter may end at a dash, as in "Annex A—Tests". After a number, that's a range.
+fn cut_word(text: Str, ends_at_dash: Bool) -> (Str, Str) {
+  (word, rest) = unicode.split_prefix_where(text, char => {
+    not char.is_space() and not (ends_at_dash and char is '—' | '–')
+  })
+
   (word, unicode.trim(rest))
 }
 
 fn ends_in_open_sentence(text: Str) -> Bool {
   last_line = without_trailing_space(cut(text, (text.bytes.find_last('\n') else -1) + 1, text.size))
-  not last_line.is_empty() and not last_line.ends_with(".")
+  if last_line.is_empty() or last_line[0] is '#' | '|' or last_line.starts_with(fence) {
+    return false
+  }
+
+  unicode.split_suffix_where(last_line, closes).0.bytes.last() is not some('.' | '?' | '!')
 }
+
+// Whether a character can follow the stop that ends a sentence.
+fn closes(char: Char) -> Bool { char is ')' | ']' | '"' | '\'' | '”' | '’' | '*' | '_' }
 
 // Recognizes "1. Open the valve" in Markdown, and "10 ms is the limit" anywhere.
 fn is_list_item_or_amount(heading: Heading, uses_markdown: Bool) -> Bool {

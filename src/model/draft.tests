@@ -6,7 +6,7 @@ import /src/prose
 
 pub type Refusal = no_clauses | out_of_order(first_line: Int, second_line: Int)
 
-data Heading { number: ClauseNumber, line: Int, rest: Text, is_markdown: Bool }
+data Heading { number: ClauseNumber, line: Int, word: Text, rest: Text, is_markdown: Bool }
 
 // Returns each clause's number and text.
 pub fn clauses(text: Str) -> List<(ClauseNumber, Text)> {
@@ -22,13 +22,26 @@ pub fn clauses(text: Str) -> List<(ClauseNumber, Text)> {
 }
 
 fn find_headings(lines: [Str]) -> List<Heading> {
-  var numbered = List<Heading>(), headings = List<Heading>()
+  var numbered = List<Heading>(), headings = List<Heading>(), code_end = -1
   for line, text in lines {
+    if line <= code_end { continue }
+    code_end = closing_fence(lines, line) else -1
     if parse_heading(line, text) is some(heading) { numbered.push(heading) }
   }
 
   uses_markdown = numbered.any(heading => heading.is_markdown)
+  var steps = 0
   for heading in numbered {
+    top = headings.last_where(earlier => earlier.number.is_top_level())
+    has_stops = top is some(found) and found.word.ends_with(".") and found.word[0].is_digit()
+    if not has_stops and headings.last() is some(previous) and not heading.is_markdown {
+      step = heading.word.strip_suffix(".")?.to_int() else 0
+      if (step == 1 and heading.number <= previous.number) or (step > 1 and step == steps + 1) {
+        steps = step
+        continue
+      }
+    }
+
     if is_list_item_or_amount(heading, uses_markdown) { continue }
     if headings.last() is some(previous) {
       if is_wrapped_line(heading, lines[heading.line - 1], previous.number) { continue }
@@ -38,21 +51,44 @@ fn find_headings(lines: [Str]) -> List<Heading> {
     }
 
     headings.push(heading)
+    steps = 0
   }
 
   headings
+}
+
+fn closing_fence(lines: [Str], opening: Int) -> Int? {
+  fence = "`".repeat(lines[opening].count("`"))
+  if fence.size < 3 or not lines[opening].starts_with(fence) { return none }
+
+  for line in opening + 1..lines.size {
+    marks = lines[line].trim()
+    if marks.starts_with(fence) and marks.count("`") == marks.size { return line }
+  }
+
+  none
 }
 
 fn parse_heading(line: Int, text: Str) -> Heading? {
   is_markdown = text.starts_with("#")
   unmarked = if is_markdown { text.trim_chars("#").trim() } else { text.trim_prefix("\u{c}") }
   (label, after_label) = cut_word(unmarked)
-  has_label = numbering.is_annex_label(label)
-  (word, rest) = cut_word(if has_label { after_label } else { unmarked })
-  number = try ClauseNumber.parse(word.trim_suffix(":"))
+  has_label = numbering.is_annex_label(if is_markdown { without_markup(label) } else { label })
+  var (word, rest) = cut_word(if has_label { after_label } else { unmarked })
+  if has_label and word.chars.any(char => char is '—' | '–') {
+    (word, rest) = unicode.split_prefix_where(after_label, char => char is not '—' | '–')
+  }
+
+  number =
+    try ClauseNumber.parse(if is_markdown { without_markup(word) } else { word.trim_suffix(":") })
 
   if number.is_whole_annex() != has_label { return none }
-  Heading { number, line, rest, is_markdown }
+  Heading { number, line, word, rest, is_markdown }
+}
+
+fn without_markup(word: Str) -> Str {
+  (_, rest) = unicode.split_prefix_where(word, char => char is '*' | '_')
+  unicode.split_suffix_where(rest, char => char is '*' | '_' | '\\' | '.' | ':').0
 }
 
 fn cut_word(text: Str) -> (Str, Str) {
@@ -68,6 +104,11 @@ fn is_list_item_or_amount(heading: Heading, uses_markdown: Bool) -> Bool {
 
 fn is_wrapped_line(heading: Heading, line_before: Str, previous: ClauseNumber) -> Bool {
   before = unicode.trim(line_before)
-  if heading.is_markdown or before.is_empty() or before.ends_with(".") { return false }
+  is_block = ["#", "|", "```"].any(mark => line_before.starts_with(mark))
+  last = before.char_list().last_where(char => not ")]\"'”’*_".contains("{char}"))
+  if heading.is_markdown or before.is_empty() or is_block or last is some('.' | '?' | '!') {
+    return false
+  }
+
   not heading.number.directly_follows(previous)
 }
