@@ -90,3 +90,9 @@ test "a comment stays with a weakened sentence, though a similar one has its old
   after: List<Text> = ["The device may support IPv4.", "The device shall support IPv6."]
   expect outcome(["The device shall support IPv4."], after, "IPv4") == "1"
 }
+
+test "a comment follows an item that leaves a list of dashes" {
+  list = "Duties\n\nEvery base station shall:\n— keep good time always,\n— reply to each probe,\n"
+  item = "— log each frame received"
+  expect outcome([list + item], [list, "Any relay may:\n{item}"], "each frame") == "2"
+}
