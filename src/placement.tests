@@ -96,3 +96,19 @@ test "a comment follows an item that leaves a list of dashes" {
   item = "— log each frame received"
   expect outcome([list + item], [list, "Any relay may:\n{item}"], "each frame") == "2"
 }
+
+test "a comment follows its item, however the lists are marked" (moves: [Bool; 3]) {
+  marks = "-~*~+~•~—~–~◦~▪~●~·~   o ~b)~(b)~b.~ii)~(iv)~iii.~2)~10)~(12)~ 2.".split('~').list()
+  (mark, end) = (marks[each(0..marks.size)], each("", ",", "."))
+  items = ["log each frame received", "sign all packets sent", "rest during the night"]
+  var before = "Duties\n\nEvery base station shall:\n{mark} keep good time always{end}\n"
+  var after: List<Text> = [before, "Options\n\nAny relay may:\n"]
+  for at, item in items {
+    before.add("{mark} {item}{end}\n")
+    after[Int(moves[at])].add("{mark} {item}{end}\n")
+  }
+
+  for at, item in items {
+    expect outcome([before], after, item) == "{1 + Int(moves[at])}"
+  }
+}
