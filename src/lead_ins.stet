@@ -1,4 +1,5 @@
 // Finds the sentences that introduce others with a colon, as "The station shall:" does a list.
+import ./markers
 import ./prose { Span }
 import ./scanning { Scan, cut }
 
@@ -43,5 +44,6 @@ fn LeadIn.after(self, gap: Str, starts_with_label: Bool, previous: u32) -> LeadI
 // Whether a word labels an item, as in "b)" and "2.".
 fn is_label(text: Str, scan: Scan, word: Int) -> Bool {
   next = text.get(scan.end(word))
-  next == ')' or (next == '.' and text[scan.start(word)].is_digit())
+  markers.label(text, scan.start(word), scan.end(word)) is not none
+    or (next == '.' and text[scan.start(word)].is_digit())
 }

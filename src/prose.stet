@@ -2,6 +2,7 @@
 import unicode
 import ./align { Word }
 import ./lead_ins { LeadIn }
+import ./markers
 import ./scanning { Scan, char_around, cut }
 import ./vocabulary { Vocabulary }
 
@@ -158,10 +159,7 @@ fn find_sentences(text: Str, scan: Scan) -> List<Span> {
     invariant at <= scan.after_marks.size or scan.word_count <= start
 
     end = scan.after_marks.get(at) else scan.word_count
-    if end < scan.word_count
-        and not starts_sentence(text, scan.end(end - 1), scan.start(end), first_line_end) {
-      continue
-    }
+    if end < scan.word_count and not starts_sentence(text, scan, end, first_line_end) { continue }
 
     while start < end {
       invariant are_consecutive(sentences) and start == end_of(sentences, sentences.size)
@@ -174,20 +172,21 @@ fn find_sentences(text: Str, scan: Scan) -> List<Span> {
   sentences
 }
 
-// Decides about the word that follows the gap from `start` to `end`. A title, an item of a list and
-// a part that follows a semicolon all count as sentences.
-fn starts_sentence(text: Str, start: Int, end: Int, first_line_end: Int) -> Bool {
+// A title, an item of a list and a part that follows a semicolon all count as sentences.
+fn starts_sentence(text: Str, scan: Scan, word: Int, first_line_end: Int) -> Bool {
+  (start, end) = (scan.end(word - 1), scan.start(word))
   var has_space = false, has_line_break = false, has_stop = false, starts_part = false
   for char in cut(text, start, end).chars {
     has_space = has_space or char.is_space()
-    starts_part =
-      starts_part or char is ';' | ':' or (has_line_break and char is '\n' | '-' | '*' | '•' | '|')
+    starts_part = starts_part
+      or char is ';' | ':'
+      or (has_line_break and (char == '\n' or markers.is_bullet(char)))
     has_line_break = has_line_break or char == '\n'
     has_stop = has_stop or char is '.' | '?' | '!'
   }
 
-  // An item can have a label in place of a bullet, as in "b)" or "(b)".
-  starts_part = starts_part or (has_line_break and text.get(end + 1) == ')')
+  starts_part =
+    starts_part or (has_line_break and markers.label(text, end, scan.end(word)) is not none)
   ends_title = has_line_break and start <= first_line_end
   has_space
     and (starts_part or ((ends_title or has_stop) and not is_lower(char_around(text, end).1)))

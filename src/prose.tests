@@ -76,7 +76,7 @@ test "awkward text is read as the plain version reads it" (seed: u32) {
 }
 
 test "labeled items are read as the plain version reads them" (picks: List<u8>) {
-  pieces: List<Text> = ["b", "é", "2", "\n", "(", ")", " ", "."]
+  pieces: List<Text> = ["b", "é", "2", "\n", "(", ")", " ", ".", "i", "o ", "B", ". ", "—"]
   expect_plain_prose(picks.map(pick => pieces[Int(pick) % pieces.size]).join(""))
 }
 

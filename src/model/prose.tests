@@ -66,17 +66,32 @@ fn Prose.starts_sentence(self, at: Int) -> Bool {
   if gap == " " or not gap.chars.any(char => char.is_space()) { return false }
 
   (_, next_line) = gap.cut('\n')
-  starts_block =
-    next_line is some(margin) and margin.chars.any(char => char is '\n' | '-' | '*' | '•' | '|')
+  starts_block = next_line is some(margin)
+    and margin.chars.any(char => "\n-*+|•–—−·◦‣▪■●○\u{f0b7}".contains("{char}"))
   if starts_block or gap.has(';') or gap.has(':') { return true }
 
   start = @byte_spans[at].start
-  is_label = @byte_spans[at].end == start + 1 and @text.bytes[start + 1..].starts_with(")")
-  if next_line is not none and is_label { return true }
+  if next_line is not none and @is_label(at) { return true }
   if starts_in_lower_case(cut(@text, start, @byte_spans[at].end)) { return false }
 
   ends_title = next_line is not none and not @text.bytes[..@byte_spans[at - 1].end].has('\n')
   ends_title or gap.has('.') or gap.has('?') or gap.has('!')
+}
+
+fn Prose.is_label(self, at: Int) -> Bool {
+  ByteSpan { start, end } = @byte_spans[at]
+  (word, rest) = (cut(@text, start, end), cut(@text, end, @text.size))
+  if word == "o" and rest.starts_with("  ") { return true }
+
+  is_count = word.size == 1
+    or (word.size <= 3 and word.to_u64() is not none)
+    or word.bytes.all(byte => "ivx".has(byte))
+  if rest.starts_with(")") { return is_count }
+
+  item = rest.strip_prefix(".") else return false
+  is_count
+    and item.trim_start() != item
+    and [word, item.trim_start()].any(part => part.get(0) is some('a'..='z'))
 }
 
 fn Prose.gap_before(self, at: Int) -> Str {
