@@ -198,3 +198,16 @@ test "if only keywords change, just those sentences are reported, however alike"
 
   expect headlines(before, after).sorted() == expected.sorted()
 }
+
+test "an item keeps its lead-in after a nested list, and needs no colon" {
+  (first, second) = each(
+    (
+      "Every station shall:\n- when idle:\n  - keep good time",
+      "Any relay may:\n- if busy:\n  - rest",
+    ),
+    ("Every station shall\n- keep good time", "Any relay may\n- rest"),
+  )
+  item = "\n- log each frame that it gets"
+  expect headlines(["{first}{item}\n\n{second}"], ["{first}\n\n{second}{item}"])
+    == ["Changed: shall -> may (old 1, new 1)"]
+}
