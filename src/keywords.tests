@@ -211,3 +211,45 @@ test "an item keeps its lead-in after a nested list, and needs no colon" {
   expect headlines(["{first}{item}\n\n{second}"], ["{first}\n\n{second}{item}"])
     == ["Changed: shall -> may (old 1, new 1)"]
 }
+
+test "an item that moves is reported just if its keyword changes, at any depth" (seed: u32) {
+  var rng = random.new(seed)
+  levels = [
+    ["- ", "  - ", "    - "],
+    ["a) ", "1) ", "— "],
+    ["   o  ", "      *  ", "         +  "],
+  ][rng.below(3)]
+
+  // A slot is a line to put the item before, with its depth and its keyword there.
+  var lines = List<Text>(), slots = List<(Int, Int, Text)>()
+  for keyword in ["shall", "may"] {
+    margin = if levels[0].starts_with(" ") { "   " } else { "" }
+    lines.push("\n{margin}Every s{lines.size} station {keyword}{[":", ":\n", ""][rng.below(3)]}")
+    var depth = 0
+    for _ in 0..1 + rng.below(5) {
+      slots.push((lines.size, depth, keyword))
+      has_sublist = depth < 2 and rng.below(2) == 0
+      lines.push("{levels[depth]}do a{lines.size} b{lines.size} c{lines.size}")
+      if has_sublist {
+        lines[lines.size - 1].add(":")
+        depth += 1
+        lines.push("{levels[depth]}do a{lines.size} b{lines.size} c{lines.size}")
+      }
+
+      depth = rng.below(depth + 1)
+    }
+  }
+
+  (was, now) = (slots[rng.below(slots.size)], slots[rng.below(slots.size)])
+  drafts = [was, now].map(((at, depth, _)) => {
+    "Duties\n{lines[..at].join("\n")}\n{levels[depth]}log each frame received\n{lines[at..].join("\n")}"
+  })
+
+  expected: List<Text> = if was.2 == now.2 {
+    []
+  } else {
+    ["Changed: {was.2} -> {now.2} (old 1, new 1)"]
+  }
+
+  expect headlines([drafts[0]], [drafts[1]]) == expected
+}
