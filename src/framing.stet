@@ -1,4 +1,4 @@
-// Warns where a sentence keeps its own words, but now stands beside other keywords across a colon.
+// Warns where a sentence keeps its own words, but is now read with other keywords.
 // An item that moves from a "shall:" list to a "may:" list is one, and so is "Logging" when
 // "Logging: required" becomes "Logging: optional". Every keyword may have a counterpart even so.
 part of keywords

@@ -253,3 +253,9 @@ test "an item that moves is reported just if its keyword changes, at any depth" 
 
   expect headlines([drafts[0]], [drafts[1]]) == expected
 }
+
+test "an item doesn't introduce the next one" {
+  (first, second) = ("\n- {keys.trim_suffix(".")}", "\n- {logs.trim_suffix(".")}")
+  start = each("Duties", clock)
+  expect headlines([start + first + second], [start + second + first]) == []
+}

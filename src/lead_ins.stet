@@ -1,49 +1,91 @@
-// Finds the sentences that introduce others with a colon, as "The station shall:" does a list.
-import ./markers
+// Finds the sentences that introduce others, as "The station shall:" does a list.
+import ./markers { Label }
 import ./prose { Span }
 import ./scanning { Scan, cut }
 
-// The positions of the sentences that introduce a sentence. `list` introduces the list that it's
-// in, and `line` introduces just what follows, as "Logging" does in "Logging: required".
-pub data LeadIn { list: u32? = none, line: u32? = none }
+// The positions of the sentences that introduce a sentence. `lists` introduce the lists that it's
+// in, outermost first. `line` introduces just what follows, as in "Logging: required".
+pub data LeadIn { lists: List<u32> = [], line: u32? = none }
 
-// Returns an item for each sentence, or nothing if the text has no colon.
+// How a line starts. The items of one list all start alike.
+data Margin { indent: Int, marker: Marker }
+
+type Marker = plain | bullet(Char) | label(Label)
+
+data OpenList { lead_in: u32?, margin: Margin }
+
+type Reader { lists: List<OpenList> = [], line: u32? = none }
+
+// Returns an item for each sentence, as far as the last one that has a lead-in.
 pub fn find(text: Str, scan: Scan, sentences: [Span]) -> List<LeadIn> {
-  var found = List<LeadIn>(), open = LeadIn {}
-  if not text.has(':') { return found }
+  var found = List<LeadIn>(), reader = Reader {}
+  for at in 1..sentences.size {
+    word = sentences[at].start
+    gap = cut(text, scan.end(word - 1), scan.start(word))
+    margin = gap.cut_last('\n').1.map(start => Margin.of(start, label_at(text, scan, word)))
+    reader.pass(gap, margin, u32(at - 1))
+    lists = reader.lists.filter_map(list => list.lead_in)
+    if lists.is_empty() and reader.line is none { continue }
 
-  for at, sentence in sentences {
-    if at > 0 {
-      gap = cut(text, scan.end(sentence.start - 1), scan.start(sentence.start))
-      open = open.after(gap, is_label(text, scan, sentence.start), u32(at - 1))
-    }
-
-    found.push(open)
+    found.grow_to(at, LeadIn {})
+    found.push(LeadIn { lists, line: reader.line })
   }
 
   found
 }
 
-// Returns the lead-in of the sentence that comes after the `previous` one and a gap.
-fn LeadIn.after(self, gap: Str, starts_with_label: Bool, previous: u32) -> LeadIn {
-  // The lines of a list have bullets or labels, or are indented.
-  is_at_margin = gap.ends_with("\n") and not starts_with_label
-  is_list_line = gap.has('\n') and not is_at_margin
-  if gap.has(':') and is_list_line { return LeadIn { list: previous } }
-
-  list = if is_at_margin { none } else { @list }
-  ends_line = gap.has('.')
-    or gap.has('?')
-    or gap.has('!')
-    or gap.count("\n") > 1
-    or (is_list_line and list is not none)
-  line = if gap.has(':') { some(previous) } else if ends_line { none } else { @line }
-  LeadIn { list, line }
+// A number and a stop can't be the end of a wrapped sentence here, since they start one.
+fn label_at(text: Str, scan: Scan, word: Int) -> Label? {
+  (start, end) = (scan.start(word), scan.end(word))
+  if text[start].is_digit() and text.get(end) == '.' { return :digits }
+  markers.label(text, start, end)
 }
 
-// Whether a word labels an item, as in "b)" and "2.".
-fn is_label(text: Str, scan: Scan, word: Int) -> Bool {
-  next = text.get(scan.end(word))
-  markers.label(text, scan.start(word), scan.end(word)) is not none
-    or (next == '.' and text[scan.start(word)].is_digit())
+// `start` is the line up to its first word, which may be a `label`.
+fn Margin.of(start: Str, label: Label?) -> Margin {
+  marks = start.trim_start()
+  indent = start.size - marks.size
+
+  // In Markdown, stars right before a word are emphasis.
+  is_emphasis = marks.trim_chars("*").is_empty()
+  if marks.chars.first() is some(char) and markers.is_bullet(char) and not is_emphasis {
+    return Margin { indent, marker: :bullet(char) }
+  }
+
+  if label is some(kind) { return Margin { indent, marker: :label(kind) } }
+  Margin { indent: start.size, marker: :plain }
 }
+
+// Moves over the gap after the `previous` sentence. The next has a `margin` if it starts a line.
+fn Reader.pass(edit self, gap: Str, margin: Margin?, previous: u32) {
+  if margin is some(next) {
+    sibling = @lists.find_where(list => list.margin == next)
+    if @opens_list(gap, next) {
+      @lists.truncate(sibling else @lists.size)
+      lead_in = if gap.has(':') or not has_stop(gap) { some(previous) } else { none }
+      @lists.push(OpenList { lead_in, margin: next })
+      @line = none
+      return
+    }
+
+    if sibling is some(depth) { @lists.truncate(depth + 1) }
+    @lists.retain(list => not next.ends_list(list.margin))
+    if not @lists.is_empty() or gap.count("\n") > 1 { @line = none }
+  }
+
+  if gap.has(':') { @line = previous } else if has_stop(gap) { @line = none }
+}
+
+// Without a colon, it takes a bullet or a label that's indented past any open list.
+fn Reader.opens_list(self, gap: Str, next: Margin) -> Bool {
+  if gap.has(':') { return next.indent > 0 or next.marker is not :plain }
+
+  next.marker is not :plain and @lists.all(list => list.margin.indent < next.indent)
+}
+
+// A paragraph has to be indented past a list's markers to be a part of it.
+fn Margin.ends_list(self, items: Margin) -> Bool {
+  @marker is :plain and @indent < items.indent + Int(items.marker is not :plain)
+}
+
+fn has_stop(gap: Str) -> Bool { gap.has('.') or gap.has('?') or gap.has('!') }

@@ -36,7 +36,7 @@ fn Source.text(self) -> Str { cut(@file.value, @start, @end) }
 pub type Prose {
   pub readonly words: List<Word>,
   pub readonly sentences: List<Span>,
-  introductions: List<LeadIn> = [],  // For each sentence, unless there's no colon.
+  introductions: List<LeadIn> = [],  // For each sentence, up to the last that has any.
   source: Source,
 }
   // The sentences cover all of the words, in order.
@@ -121,10 +121,12 @@ pub fn Prose.sentence_at(self, word: Int) -> Int {
 
 pub fn Prose.has_lead_ins(self) -> Bool { not @introductions.is_empty() }
 
-// Returns the sentences that introduce one with a colon, in order.
+// Returns the sentences that introduce one, in order.
 pub fn Prose.lead_ins(self, sentence: Int) -> List<Span> {
   found = @introductions.get(sentence) else return []
-  [found.list, found.line].filter_map(at => @sentences[try at])
+  var spans = found.lists.map(at => @sentences[at])
+  if found.line is some(at) { spans.push(@sentences[at]) }
+  spans
 }
 
 // Returns the sentence that directly follows this one's colon, unless that starts a list.
