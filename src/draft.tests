@@ -109,6 +109,7 @@ test "a numbered step or a line of code doesn't start a clause" {
 test "a heading isn't lost for its markup, or for how the line before it ends" {
   expect summary("# 1 Scope\n\n# **2\\. Keys**\n\n# Annex A—Tests") == "1:1 2:1 A:1"
   expect summary("1 Scope\n(See below.)\n3 Keys") == "1:3 3:1"
+  expect summary("\u{feff}# 1 Scope\n1.2 Keys") == "1:1 1.2:1"
 }
 
 test "a draft has just the clauses that it was written with" (seed: u32) {

@@ -148,7 +148,7 @@ fn Heading.into_clause(take self, file: Frozen<Text>, end: Size) -> Clause {
 }
 
 fn find_numbered_lines(text: Str) -> List<List<Heading>> {
-  first = text.size - text.trim_prefix("\u{feff}").trim_prefix("\u{feff}").size
+  first = text.size - without_byte_order_marks(text).size
   parallel.filled_by(text.size.ceil_div(piece_bytes), piece => {
     // A line belongs to the piece that has the line break before it.
     var starts =
@@ -158,6 +158,10 @@ fn find_numbered_lines(text: Str) -> List<List<Heading>> {
       start => parse_heading(text, start, start + text.bytes[start..].find_or_end('\n'))
     )
   })
+}
+
+fn without_byte_order_marks(text: Str) -> Str {
+  text.trim_prefix("\u{feff}").trim_prefix("\u{feff}")
 }
 
 // Returns where the lines start that follow a break in this range, and could be headings.
@@ -216,7 +220,7 @@ fn parse_heading(text: Str, start: Size, end: Size) -> Heading? {
     has_closing_marks: closed.size < line.size,
     is_lower_case: prose.starts_in_lower_case(rest),
     may_be_wrapped: not is_markdown
-      and ends_in_open_sentence(cut(text, 0, start).trim_suffix("\n")),
+      and ends_in_open_sentence(without_byte_order_marks(cut(text, 0, start)).trim_suffix("\n")),
   }
 }
 
