@@ -259,3 +259,19 @@ test "an item doesn't introduce the next one" {
   start = each("Duties", clock)
   expect headlines([start + first + second], [start + second + first]) == []
 }
+
+test "a short item that moves to another clause's list is reported" {
+  (first, second) =
+    ("Every station shall support:\n- Ethernet", "Any relay may offer:\n- Bluetooth")
+  expect headlines([first + "\n- IPv6", second], [first, second + "\n- IPv6"])
+    == ["Removed: shall (old 1)", "Added: may (new 2)"]
+}
+
+test "long values that trade places are reported" {
+  before = "Logging: required on every station. Signing: optional unless the link is public."
+  after = "Logging: optional unless the link is public. Signing: required on every station."
+  expect headlines([before], [after]) == [
+    "Changed: required -> optional (old 1, new 1)",
+    "Changed: optional -> required (old 1, new 1)",
+  ]
+}
