@@ -2,11 +2,14 @@ import random
 import ./model/keywords as plain_keywords
 import ./samples { Picks, clock, compare, keys, logs, power, repetitive_clauses, reserved }
 
-fn headlines(before: [Text], after: [Text]) -> List<Text> {
+fn report_lines(before: [Text], after: [Text]) -> List<Text> {
   tracked = Tracking.new(compare(before, after))
   watched = Keywords.new(tracked.compared)
-  report = watched.report(tracked.compared, watched.warnings(tracked)).join("")
-  report.lines().filter(line => line.size > 0 and line[0] != ' ').map(line => "{line}")
+  watched.report(tracked.compared, watched.warnings(tracked)).join("").lines().map(line => "{line}")
+}
+
+fn headlines(before: [Text], after: [Text]) -> List<Text> {
+  report_lines(before, after).filter(line => line.size > 0 and line[0] != ' ')
 }
 
 test "a keyword that's replaced, negated or dropped is reported" {
@@ -128,9 +131,7 @@ fn two_lists(lists: [Text], mark: Str, end: Str) -> Text {
 
 test "values that trade places are reported with their labels" {
   before = "Features\n\nLogging: required. Signing: optional."
-  tracked = Tracking.new(compare([before], ["Features\n\nLogging: optional. Signing: required."]))
-  watched = Keywords.new(tracked.compared)
-  expect watched.report(tracked.compared, watched.warnings(tracked)).join("").lines() == [
+  expect report_lines([before], ["Features\n\nLogging: optional. Signing: required."]) == [
     "Changed: required -> optional (old 1, new 1)",
     "  old: Logging: required",
     "  new: Logging: optional",
@@ -274,4 +275,39 @@ test "long values that trade places are reported" {
     "Changed: required -> optional (old 1, new 1)",
     "Changed: optional -> required (old 1, new 1)",
   ]
+}
+
+test "the warnings show just the features whose strength changed" (was: [Bool; 3], now: [Bool; 3]) {
+  features = ["Logging", "Packet signing", "Automatic choice of radio channel"]
+  strengths = ["optional", "required"]
+  tail = each(none, some(""), some(" here"), some(" on every base station"))
+  drafts = [was, now].map(are_required => {
+    var clauses: List<Text> = [
+      "Any relay may offer:\n- Bluetooth",
+      "Every station shall support:\n- Ethernet",
+      clock,
+    ]
+    for at, feature in features {
+      strength = Int(are_required[at])
+      if tail is some(words) {
+        clauses[2].add("\n{feature}: {strengths[strength]}{words}.")
+      } else {
+        clauses[strength].add("\n- {feature}")
+      }
+    }
+
+    clauses
+  })
+
+  report = report_lines(drafts[0], drafts[1]).join("\n")
+  for at, feature in features {
+    if was[at] == now[at] {
+      expect not report.contains(feature)
+      continue
+    }
+
+    // A long value that changes in place is a sentence like any other, and is shown by itself.
+    values = [was, now].map(draft => "{strengths[Int(draft[at])]} on every base station")
+    expect report.contains(feature) or report.contains("old: {values[0]}\n  new: {values[1]}")
+  }
 }
