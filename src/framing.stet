@@ -16,7 +16,7 @@ fn Keywords.reframings(self, tracked: Tracking, from: Int) -> List<Warning> {
     (was, now) =
       (source.sentence_at(link.old_stretch().start), target.sentence_at(link.new_stretch().start))
     (old_leads, new_leads) = (source.lead_ins(was), target.lead_ins(now))
-    (old_value, new_value) = (short_value(source, was), short_value(target, now))
+    (old_value, new_value) = (value_part(source, was), value_part(target, now))
 
     // If the lead-in came along, any change to it has a warning of its own.
     has_new_lead = @in_parts(source, old_leads) != @in_parts(target, new_leads)
@@ -24,6 +24,7 @@ fn Keywords.reframings(self, tracked: Tracking, from: Int) -> List<Warning> {
     has_new_value = not old_value.is_empty()
       and not new_value.is_empty()
       and @in_parts(source, old_value) != @in_parts(target, new_value)
+      and not keeps_label(tracked, from, source.sentences[was], old_value[0])
     if not has_new_lead and not has_new_value { continue }
 
     (before, after) = (source.sentences[was], target.sentences[now])
@@ -43,9 +44,33 @@ fn Keywords.reframings(self, tracked: Tracking, from: Int) -> List<Warning> {
   found
 }
 
-// Returns what follows a sentence's colon, if that's too short to be followed by itself.
-fn short_value(wording: Prose, sentence: Int) -> List<Span> {
-  if wording.value_of(sentence) is some(value) and repeats.is_short(value) { [value] } else { [] }
+// Returns what follows a sentence's colon, if anything does.
+fn value_part(wording: Prose, sentence: Int) -> List<Span> {
+  if wording.value_of(sentence) is some(value) { [value] } else { [] }
+}
+
+// Whether a value was followed to a place with the same label. Any change to it then has a warning
+// of its own. A short one could have been matched by chance.
+fn keeps_label(tracked: Tracking, from: Int, label: Span, value: Span) -> Bool {
+  words = tracked.compared.old_prose(from).words_in(label)
+  not repeats.is_short(value) and links_in(tracked.links[from], value).any(link => {
+    target = tracked.compared.new_prose(link.to)
+    target.lead_ins(target.sentence_at(link.new_stretch().start)).last() is some(new_label)
+      and target.words_in(new_label) == words
+  })
+}
+
+// Returns a sentence, after those of its lead-ins that have keywords.
+fn Keywords.with_lead_ins(self, wording: Prose, sentence: Span) -> List<Span> {
+  wording.lead_ins(wording.sentence_at(sentence.start)).filter(span => @are_in(wording, span))
+    + [sentence]
+}
+
+// Whether a sentence has a keyword, or gets one from a lead-in.
+fn Keywords.apply_to(self, wording: Prose, sentence: Span) -> Bool {
+  claim result or every at in sentence.start..sentence.end { not @is_at(wording.words, at) }
+
+  @are_in(wording, sentence) or @with_lead_ins(wording, sentence).size > 1
 }
 
 // Returns the codes of the keywords in these parts.
@@ -57,12 +82,17 @@ fn Keywords.in_parts(self, wording: Prose, parts: [Span]) -> List<u8> {
 fn are_linked(links: [Link], before: [Span], to: u32, after: [Span]) -> Bool {
   if before.size != after.size { return false }
   for at, span in before {
-    later = links[links.partition_point(link => link.passage.start < span.start)..]
-    own = later[..later.partition_point(link => link.passage.start < span.end)]
-    if not own.any(link => link.to == to and link.new_stretch().overlaps(after[at])) {
+    if not links_in(links, span)
+        .any(link => link.to == to and link.new_stretch().overlaps(after[at])) {
       return false
     }
   }
 
   true
+}
+
+// Picks a sentence's links from those of its clause.
+fn links_in(links: [Link], sentence: Span) -> [Link] {
+  later = links[links.partition_point(link => link.passage.start < sentence.start)..]
+  later[..later.partition_point(link => link.passage.start < sentence.end)]
 }

@@ -235,7 +235,7 @@ fn Keywords.check_sentence(
 
   source = tracked.compared.old_prose(before.clause)
   if links.is_empty() {
-    if @are_in(source, before.span) { found.push(:removed(before)) }
+    if @apply_to(source, before.span) { found.push(:removed(before)) }
     return
   }
 
@@ -287,7 +287,7 @@ fn Keywords.check_new(self, tracked: Tracking, to: Int, edit found: List<Warning
 
   target = tracked.compared.new_prose(to)
   for span in target.sentences {
-    if not tracked.paired.has_any(to, span) and @are_in(target, span) {
+    if not tracked.paired.has_any(to, span) and @apply_to(target, span) {
       found.push(:added(Place { clause: to, span }))
     }
   }
@@ -360,11 +360,13 @@ fn Keywords.describe(self, compared: Comparison, warning: Warning, edit text: Te
       edit text,
     )
     :removed(before) => {
-      was = @cite(old_draft, before.clause, [before.span])
+      parts = @with_lead_ins(compared.old_prose(before.clause), before.span)
+      was = @cite(old_draft, before.clause, parts)
       text.add("Removed: {was.keywords} (old {was.number})\n  old: {was.text}\n")
     }
     :added(after) => {
-      now = @cite(new_draft, after.clause, [after.span])
+      parts = @with_lead_ins(compared.new_prose(after.clause), after.span)
+      now = @cite(new_draft, after.clause, parts)
       text.add("Added: {now.keywords} (new {now.number})\n  new: {now.text}\n")
     }
   }

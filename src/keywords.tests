@@ -311,3 +311,16 @@ test "the warnings show just the features whose strength changed" (was: [Bool; 3
     expect report.contains(feature) or report.contains("old: {values[0]}\n  new: {values[1]}")
   }
 }
+
+test "notes that trade places aren't reported, and one that changes is reported once" {
+  before = "Note: {keys} Note: {logs}"
+  expect headlines([before], ["Note: {logs} Note: {keys}"]) == []
+  expect headlines([before], [before.replace("may", "must")])
+    == ["Changed: may -> must (old 1, new 1)"]
+}
+
+test "a numbered item that's dropped is reported once" {
+  list = "Duties\n\nEvery station shall:\n 1. Keep good time."
+  expect report_lines([list + "\n 2. Log each frame."], [list])
+    == ["Removed: shall (old 1)", "  old: Every station shall: Log each frame"]
+}

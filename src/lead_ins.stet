@@ -22,8 +22,12 @@ pub fn find(text: Str, scan: Scan, sentences: [Span]) -> List<LeadIn> {
   for at in 1..sentences.size {
     word = sentences[at].start
     gap = cut(text, scan.end(word - 1), scan.start(word))
-    margin = gap.cut_last('\n').1.map(start => Margin.of(start, label_at(text, scan, word)))
-    reader.pass(gap, margin, u32(at - 1))
+    label = label_at(text, scan, word)
+    reader.pass(gap, gap.cut_last('\n').1.map(start => Margin.of(start, label)), u32(at - 1))
+
+    // The "2" of "2. Log it" is a sentence, but isn't an item.
+    if gap.has('\n') and label is not none and sentences[at].length() == 1 { continue }
+
     lists = reader.lists.filter_map(list => list.lead_in)
     if lists.is_empty() and reader.line is none { continue }
 
