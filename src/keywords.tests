@@ -324,3 +324,11 @@ test "a numbered item that's dropped is reported once" {
   expect report_lines([list + "\n 2. Log each frame."], [list])
     == ["Removed: shall (old 1)", "  old: Every station shall: Log each frame"]
 }
+
+test "a contracted negation is reported, and so is a keyword before a stop and a footnote" {
+  before = "On wired links, encryption of the payload is required"
+  expect headlines([before], [before.replace(" is ", " isn't ")])
+    == ["Changed: required -> isn't required (old 1, new 1)"]
+  expect headlines(["{before}.3"], ["{before.replace("required", "optional")}.3"])
+    == ["Changed: required -> optional (old 1, new 1)"]
+}
