@@ -332,3 +332,21 @@ test "a contracted negation is reported, and so is a keyword before a stop and a
   expect headlines(["{before}.3"], ["{before.replace("required", "optional")}.3"])
     == ["Changed: required -> optional (old 1, new 1)"]
 }
+
+test "negating a requirement is reported, whichever word does it" {
+  verbs = "is are was were do does did has have had could would might ought must need should"
+  negations =
+    verbs.words().map(verb => "{verb}n’t") + ["neither", "nor", "none", "nothing", "nobody"]
+  negation = negations[each(0..negations.size)]
+  expect headlines([keys], [keys.replace("Each", negation)])
+    == ["Changed: shall -> {negation.replace("’", "'")} shall (old 1, new 1)"]
+}
+
+test "no punctuation before a footnote's number hides a keyword" {
+  mark = Char(u8(each(32..127)))
+  if mark is 'a'..='z' | 'A'..='Z' { return }
+
+  before = "Encryption of the payload is recommended{mark}{each("3", "¹²", "4.1")}"
+  expect headlines([before], [before.replace("recommended", "optional")])
+    == ["Changed: recommended -> optional (old 1, new 1)"]
+}
