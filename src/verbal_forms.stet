@@ -5,7 +5,9 @@ import ./vocabulary { Vocabulary }
 pub const spellings: List<Text> = [
   "shall", "must", "should", "may", "can", "will", "need", "required", "recommended", "optional",
   "mandatory", "permitted", "allowed", "prohibited", "forbidden", "not", "no", "never", "cannot",
-  "shan't", "mustn't", "shouldn't", "can't", "won't", "needn't",
+  "shan't", "mustn't", "shouldn't", "can't", "won't", "needn't", "isn't", "aren't", "wasn't",
+  "weren't", "don't", "doesn't", "didn't", "hasn't", "haven't", "hadn't", "couldn't", "wouldn't",
+  "mightn't", "oughtn't", "neither", "nor", "none", "nothing", "nobody",
 ]
 
 // Returns, for each word, 1 more than its position in `spellings`, or 0 if it has none.
@@ -15,7 +17,7 @@ pub fn find_codes(vocabulary: Vocabulary) -> List<u8> {
     if vocabulary.find(spelling) is some(word) { codes[word] = u8(at + 1) }
   }
 
-  // A footnote's number is part of the word that it follows, as in "shall¹".
+  // A footnote's number is part of the word that it follows, as in "shall¹" and "required.3".
   vocabulary.each_numbered((word, stem) => {
     if spellings.find_where(spelling => spelling.bytes == stem) is some(at) {
       codes[word] = u8(at + 1)

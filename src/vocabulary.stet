@@ -88,14 +88,14 @@ pub fn Vocabulary.find(self, spelling: Str) -> Word? {
   if standard.size <= key_bytes { @find_key(key_of(standard)) } else { @long_words.get(standard) }
 }
 
-// Passes `visit` each short word that ends in digits, with what comes before those.
+// Passes `visit` each short word that ends in a number, with the letters before that.
 pub inline fn Vocabulary.each_numbered(self, visit: fn(Word, [u8])) {
   for at, entry in @entries {
     var bytes = [u8(0); key_bytes]
     bytes[..8].copy_from(entry.key.low.le_bytes())
     bytes[8..].copy_from(entry.key.high.le_bytes())
     spelling = bytes[..bytes.find_or_end(0)]
-    last = spelling.find_last_where(byte => not byte.is_digit()) else continue
+    last = spelling.find_last_where(byte => byte is not '0'..='9' | '.' | '\'') else continue
     if last + 1 < spelling.size { visit(Word(at), spelling[..last + 1]) }
   }
 }
