@@ -112,3 +112,11 @@ test "a comment follows its item, however the lists are marked" (moves: [Bool; 3
     expect outcome([before], after, item) == "{1 + Int(moves[at])}"
   }
 }
+
+test "a comment on a bare heading doesn't move to an item with the same word" {
+  before = "1 Security\n1.1 Keys\n{keys}\n\n2 Scope\n{clock}"
+  after = "1 Scope\n{clock} It covers:\n- security\n\n2 Protection\n2.1 Keys\n{keys}"
+  tracked = Tracking.new(samples.compare_texts(before, after))
+  expect place(tracked, Comment { id: "A", clause: "1", quote: "", cells: [] })
+    == :orphaned(:clause_vanished)
+}
