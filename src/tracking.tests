@@ -179,3 +179,15 @@ test "sifting only the free words loses no clause in which a phrase reaches the 
     }
   }
 }
+
+test "a bare heading only goes where its words are a title" (is_kept: Bool) {
+  title = each("Security", "Frame formats", "Keys and logs")
+  mention = each("It covers:\n- @", "Subject: @.", "@.", "\n| @ |", "Timing; @; power.")
+  before = "1 {title}\n1.1 {keys}\n\n2 {clock}"
+  after = "1 {clock} {mention.replace("@", title)}\n\n"
+    + "2 {if is_kept { title } else { "Other" }}\n{logs}\n2.1 {keys}"
+  compared = samples.compare_texts(before, after)
+  expected: List<Int> = if is_kept { [1] } else { [] }
+  expect destinations(Tracking.new(compared).links[0]) == expected
+  expect_plain_links(compared)
+}
