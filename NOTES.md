@@ -29,7 +29,7 @@ Following words:
 - A sentence is recognized anywhere with 60% of a perfect score and most of its rarer words, or beside the rest of its clause with a third. A leftover phrase of six words or more is followed separately.
 - A sentence that only has other keywords, such as "may" for "shall", counts as one point short of an exact copy. The score in clauses.csv is still the plain one.
 - The rest of a clause counts in a destination's favor, so repeated wording is only a tie if its surroundings are equally good too.
-- A sentence of under four words only links clauses that are otherwise related, or whose title it is in both drafts and nowhere else.
+- A sentence of under four words only links clauses that are otherwise related, or whose title it is in both drafts and nowhere else. If it's the whole of its clause it can match anywhere, unless that has subclauses, and then it only matches titles.
 - Sentences that several old clauses have only link two clauses if they make up half of the shorter one.
 - In clauses.csv, `moved` means that the number changed, and `ambiguous` marks one side of a tie. A choice applies to its comment, and doesn't change the table.
 

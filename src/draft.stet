@@ -71,6 +71,14 @@ pub fn Draft.parent(self, position: Int) -> read Clause? {
   @clauses[..position].last_where(clause => clause.number.contains(@clauses[position].number))
 }
 
+// Whether a clause is just the title of its subclauses.
+pub fn Draft.is_bare_heading(self, position: Int) -> Bool {
+  clause = @clauses[position]
+  clause.prose.sentences.size == 1
+    and @clauses.get(position + 1) is some(next)
+    and clause.number.contains(next.number)
+}
+
 pub fn Draft.number(self, position: Int) -> Text { "{@clauses[position].number}" }
 
 pub fn Draft.numbers(self, positions: [Int]) -> Text {

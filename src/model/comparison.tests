@@ -3,7 +3,12 @@ import /src/draft { Draft }
 import /src/prose { Span }
 import ./align { Alignment, Pair }
 
-pub data Clause { words: List<Int>, sentences: List<Span>, follows_comma: List<Bool> }
+pub data Clause {
+  words: List<Int>,
+  sentences: List<Span>,
+  follows_comma: List<Bool>,
+  has_subclauses: Bool,
+}
 
 pub fn Clause.whole(self) -> Span { Span.new(0, @words.size) }
 pub fn Clause.words_in(self, span: Span) -> [Int] { @words[span.start..span.end] }
@@ -21,6 +26,7 @@ fn clauses_of(parsed: Draft) -> List<Clause> {
     words: clause.prose.words.map(word => Int(word)),
     sentences: clause.prose.sentences,
     follows_comma: clause.prose.follows_comma(),
+    has_subclauses: parsed.clauses.count(other => clause.number.contains(other.number)) > 1,
   })
 }
 

@@ -74,6 +74,11 @@ fn close_matches(compared: Comparison, index: SentenceIndex, from: Int) -> List<
     words = source.words_in(sentence)
     is_unique_title = sentence.start == 0 and index.is_unique_title(compared, words)
     related = index.new_clauses_with(words).filter(to => {
+      is_bare_heading = source.has_subclauses and source.words == words
+      if is_bare_heading {
+        return compared.after[to].words.first_items(words.size) == words
+      }
+
       is_unique_title
         or totals[to] > 0
         or compared.score(from, to) >= strict(source.whole()).min_score
