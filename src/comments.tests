@@ -37,3 +37,8 @@ test "a sheet in which comments could be lost or confused is refused" {
   expect Sheet.parse("id,clause\n1,4\n1,5") fails SheetError.repeated_id(3, "1")
   expect Sheet.parse(each("id,clause\n1,\"4\n2,5", "id,clause\n1,4,5")) fails csv.ParseError { .. }
 }
+
+test "a line break or semicolons in a column's name don't hide the separator" {
+  input = each("\"MB/\nNC\";id;clause\nDE;A;4\n", "id,clause,type (ge;te;ed;other)\nA,4,te\n")
+  expect Sheet.parse(input).comments.map(comment => comment.clause) == ["4"]
+}
