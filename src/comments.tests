@@ -42,3 +42,17 @@ test "a line break or semicolons in a column's name don't hide the separator" {
   input = each("\"MB/\nNC\";id;clause\nDE;A;4\n", "id,clause,type (ge;te;ed;other)\nA,4,te\n")
   expect Sheet.parse(input).comments.map(comment => comment.clause) == ["4"]
 }
+
+test "a sheet is read whatever its separator, and whatever its other columns are called" (
+  picks: List<u8>,
+) {
+  separator: csv.Separator = each(',', ';', '\t', '|')
+  pieces: List<Text> = ["a", "1", " ", ",", ";", "\t", "|", "\n", "\""]
+  var header: List<Text> = ["ID", "clause"], row: List<Text> = ["A", "4"], input = ""
+  column = each(0..3)
+  header.insert(column, picks.map(pick => pieces[Int(pick) % pieces.size]).join(""))
+  row.insert(column, "te")
+  csv.add_exact_row(edit input, header, separator)
+  csv.add_exact_row(edit input, row, separator)
+  expect Sheet.parse(input).comments.map(comment => comment.cells) == [row]
+}
