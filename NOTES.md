@@ -41,6 +41,7 @@ Warnings:
 - A list's lead-in is the sentence or title just before it, if that ends with a colon or with no stop. The list lasts as long as its lines are indented or have bullets or labels such as `b)`. An item of a nested list has the outer lists' lead-ins too. A parent clause is never a lead-in.
 
 Comments:
+- A sheet's separator is the comma, semicolon, tab or bar that gives it an `id` column.
 - A sheet with an empty or repeated id is refused. Rows with only blank cells aren't comments.
 - A comment that doesn't cite exactly one clause of the old draft is orphaned.
 - A quote needs half of a perfect score in its clause. Otherwise the comment follows the whole clause, with a note.

@@ -99,8 +99,18 @@ proof fn rows_are_the_table(text: Str, separator: csv.Separator, rows: [List<Tex
   claim if csv.rows(text, separator) returns table { table == rows }
 }
 
-// Only the header is looked at, since the punctuation in comments can mislead the guess.
-pub fn find_separator(text: Str) -> csv.Separator { csv.guess_separator(text.trim().cut('\n').0) }
+// Returns the one that gives the header an id column. If none does, the file will be refused, and a
+// guess makes the reason likelier to be the real one.
+pub fn find_separator(text: Str) -> csv.Separator {
+  // The tab comes first, since with another separator it would be trimmed from the name.
+  separators: [csv.Separator; 4] = ['\t', ',', ';', '|']
+  for separator in separators {
+    reader = csv.named_reader(text, separator) catch _ { continue }
+    if reader.names.any(name => name.trim().equals_no_case_ascii("id")) { return separator }
+  }
+
+  csv.guess_separator(text.trim().cut('\n').0)
+}
 
 pub fn required_column(header: [Text], name: Str) -> Int {
   claim if succeeds { 0 <= result < header.size }

@@ -39,7 +39,11 @@ test "a sheet in which comments could be lost or confused is refused" {
 }
 
 test "a line break or semicolons in a column's name don't hide the separator" {
-  input = each("\"MB/\nNC\";id;clause\nDE;A;4\n", "id,clause,type (ge;te;ed;other)\nA,4,te\n")
+  input = each(
+    "\"MB/\nNC\";id;clause\nDE;A;4\n",
+    "id,clause,type (ge;te;ed;other)\nA,4,te\n",
+    "id\t,\tclause\nA\tte\t4\n",
+  )
   expect Sheet.parse(input).comments.map(comment => comment.clause) == ["4"]
 }
 
