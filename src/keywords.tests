@@ -350,3 +350,8 @@ test "no punctuation before a footnote's number hides a keyword" {
   expect headlines([before], [before.replace("recommended", "optional")])
     == ["Changed: recommended -> optional (old 1, new 1)"]
 }
+
+test "a letter that ends a wrapped sentence doesn't start a list" {
+  before = "Limits\n\nThe delay shall be less than x. {clock}"
+  expect headlines([before], [before.replace(" x.", "\nx.")]) == []
+}

@@ -22,7 +22,7 @@ pub fn find(text: Str, scan: Scan, sentences: [Span]) -> List<LeadIn> {
   for at in 1..sentences.size {
     word = sentences[at].start
     gap = cut(text, scan.end(word - 1), scan.start(word))
-    label = label_at(text, scan, word)
+    label = markers.label(text, scan.start(word), scan.end(word))
     reader.pass(gap, gap.cut_last('\n').1.map(start => Margin.of(start, label)), u32(at - 1))
 
     // The "2" of "2. Log it" is a sentence, but isn't an item.
@@ -36,13 +36,6 @@ pub fn find(text: Str, scan: Scan, sentences: [Span]) -> List<LeadIn> {
   }
 
   found
-}
-
-// A number and a stop can't be the end of a wrapped sentence here, since they start one.
-fn label_at(text: Str, scan: Scan, word: Int) -> Label? {
-  (start, end) = (scan.start(word), scan.end(word))
-  if text[start].is_digit() and text.get(end) == '.' { return :digits }
-  markers.label(text, start, end)
 }
 
 // `start` is the line up to its first word, which may be a `label`.

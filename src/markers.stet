@@ -9,8 +9,8 @@ pub fn is_bullet(char: Char) -> Bool {
     | '\u{f0b7}'
 }
 
-// Says whether the word from `start` to `end`, which is the first on its line, is a label such as
-// "b)", "(iv)" or "b.".
+// Says whether the word from `start` to `end`, which is the first on its line, could be a label
+// such as "b)", "(iv)" or "b.".
 pub fn label(text: Str, start: Int, end: Int) -> Label? {
   if text.get(end) is not some(')' | '.') {
     // An RFC uses this letter as a bullet.
@@ -18,21 +18,23 @@ pub fn label(text: Str, start: Int, end: Int) -> Label? {
   }
 
   word = text.bytes[start..end]
-  kind: Label = if word.size <= 3 and word.all(byte => byte.is_digit()) {
+  if word.size <= 3 and word.all(byte => byte.is_digit()) {
     :digits
   } else if word.all(byte => byte is 'i' | 'v' | 'x') {
     :roman
   } else if word.size == 1 {
     if word[0] is 'a'..='z' { :letter } else { :capital }
   } else {
-    return none
+    none
   }
+}
 
-  if text[end] == ')' { return kind }
+// Whether that word is surely a label. With a stop, it may just be the end of a wrapped sentence.
+pub fn starts_item(text: Str, start: Int, end: Int) -> Bool {
+  if label(text, start, end) is none { return false }
+  if text[end] != '.' { return true }
 
-  // A number or a capital before a stop may just be the end of a wrapped sentence.
   rest = cut(text, end + 1, text.size)
-  is_spaced = rest.get(0) is some(byte) and byte.is_space()
-  is_clear = kind is :letter | :roman or rest.trim_start().get(0) is some('a'..='z')
-  if is_spaced and is_clear { kind } else { none }
+  item = rest.trim_start()
+  item.size < rest.size and item.get(0) is some('a'..='z')
 }

@@ -89,9 +89,7 @@ fn Prose.is_label(self, at: Int) -> Bool {
   if rest.starts_with(")") { return is_count }
 
   item = rest.strip_prefix(".") else return false
-  is_count
-    and item.trim_start() != item
-    and [word, item.trim_start()].any(part => part.get(0) is some('a'..='z'))
+  is_count and item.trim_start() != item and item.trim_start().get(0) is some('a'..='z')
 }
 
 fn Prose.gap_before(self, at: Int) -> Str {
