@@ -120,3 +120,8 @@ test "a comment on a bare heading doesn't move to an item with the same word" {
   expect place(tracked, Comment { id: "A", clause: "1", quote: "", cells: [] })
     == :orphaned(:clause_vanished)
 }
+
+test "similar sentences that are split apart keep their own comments" {
+  after = ["IPv4", "IPv6"].map(name => "The device shall support {name} on every port.")
+  expect ["IPv4", "IPv6"].map(quote => outcome([after.join(" ")], after, quote)) == ["1", "2"]
+}
