@@ -125,3 +125,18 @@ test "similar sentences that are split apart keep their own comments" {
   after = ["IPv4", "IPv6"].map(name => "The device shall support {name} on every port.")
   expect ["IPv4", "IPv6"].map(quote => outcome([after.join(" ")], after, quote)) == ["1", "2"]
 }
+
+test "however a clause is split, each comment follows its sentence, however alike" (seed: u32) {
+  var rng = random.new(seed), before = "", after = List.filled(4, Text())
+  var routes = List<(Text, Int)>()
+  for n in 0..2 + rng.below(6) {
+    ending = ["", " on every port", " on every port that faces a public network"][rng.below(3)]
+    sentence = "The device shall always support p{n}{ending}. "
+    to = rng.below(after.size)
+    before.add(sentence)
+    after[to].add(sentence.replace("shall", ["shall", "shall", "may", "shall not"][rng.below(4)]))
+    routes.push(("p{n}", to))
+  }
+
+  for (quote, to) in routes { expect outcome([before], after, quote) == "{to + 1}" }
+}
