@@ -28,7 +28,7 @@ Following words:
 - A clause that survives word for word goes to its exact copies, unless there are fewer than before.
 - A sentence is recognized anywhere with 60% of a perfect score and most of its rarer words, or beside the rest of its clause with a third. A leftover phrase of six words or more is followed separately.
 - A sentence that only has other keywords, such as "may" for "shall", counts as one point short of an exact copy. The score in clauses.csv is still the plain one.
-- The rest of a clause counts in a destination's favor, so repeated wording is only a tie if its surroundings are equally good too.
+- The rest of a clause counts in a destination's favor, so repeated wording is only a tie if its surroundings are equally good too. It outweighs two replaced words, unless another sentence of the clause fits those words as well.
 - A sentence of under four words only links clauses that are otherwise related, or whose title it is in both drafts and nowhere else. If it's the whole of its clause it can match anywhere, unless that has subclauses, and then it only matches titles.
 - Sentences that several old clauses have only link two clauses if they make up half of the shorter one.
 - In clauses.csv, `moved` means that the number changed, and `ambiguous` marks one side of a tie. A choice applies to its comment, and doesn't change the table.

@@ -7,7 +7,7 @@ import ./align { perfect_score }
 import ./batches
 import ./comparison { Comparison, Hit, Match }
 import ./far_matches { Ties }
-import ./matching { Candidate, Candidates, Matcher, Proposal, strict }
+import ./matching { Candidate, Candidates, Matcher, Proposal, Standard, strict }
 import ./prose { Span }
 import ./repeats { is_short }
 import ./searches { Search, StockFindings }
@@ -68,7 +68,7 @@ fn propose(
       compared,
       from,
       sentence,
-      strict(sentence),
+      Standard { ..strict(sentence), best: long.get(at)?.findings().best else 0 },
       candidates,
       known,
       () => {

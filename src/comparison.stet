@@ -290,3 +290,23 @@ pub fn Comparison.is_distinctive(self, from: Int, passage: Span, found: Alignmen
 
   2 * paired > source.words_in(passage).sum(word => Int(@rarities[word]))
 }
+
+// Whether another sentence of the old clause matches this stretch of a new one at least as well.
+pub fn Comparison.suits_a_neighbor(
+  self,
+  from: Int,
+  sentence: Span,
+  to: Int,
+  stretch: Span,
+) -> Bool {
+  (source, target) = (@old_prose(from), @new_prose(to))
+  around = target.sentences_around(stretch)
+  score = align.best_score(source.words_in(sentence), target.words_in(around))
+  source.sentences.any(other => {
+    if source.words_in(other) == source.words_in(sentence) { return false }
+    var found =
+      align.best_stretch(source.words_in(other), target.words_in(around), score) else return false
+    found.shift(0, around.start)
+    found.target_stretch().overlaps(stretch)
+  })
+}

@@ -60,8 +60,9 @@ fn Candidates.add_unlisted(edit self, more: [Candidate]) {
   @unlisted = no_rank
 }
 
-// What a match needs in order to be believed.
-pub data Standard { min_score: u32, must_be_distinctive: Bool }
+// What a match needs in order to be believed. One that scores less than the passage's `best` only
+// leads because of the rest of its clause, so it mustn't use the words that speak for it.
+pub data Standard { min_score: u32, must_be_distinctive: Bool, best: u32 = 0 }
 
 // A match that could be anywhere in the new draft needs 60% of a perfect score.
 pub fn strict(passage: Span) -> Standard {
@@ -219,7 +220,7 @@ pub fn Matcher.propose_with(
     }
 
     Match { found, .. } = try take known
-    is_believed = standard.believes(compared, from, passage, found)
+    is_believed = standard.believes(compared, from, passage, leader.to, found)
 
     // A doubtful leader often loses, and it's better to look for the rest here than during a turn.
     is_doubtful = not is_believed or 4 * Int(score) < 3 * perfect_score(passage.length())
@@ -234,9 +235,11 @@ fn Standard.believes(
   compared: Comparison,
   from: Int,
   passage: Span,
+  to: u32,
   found: Alignment,
 ) -> Bool {
-  not @must_be_distinctive or compared.is_distinctive(from, passage, found)
+  if @must_be_distinctive and not compared.is_distinctive(from, passage, found) { return false }
+  found.score >= @best or not compared.suits_a_neighbor(from, passage, to, found.target_stretch())
 }
 
 // Orders by the score with a limited bonus for the context, then with all of it, and then alone.

@@ -165,7 +165,7 @@ fn Matcher.try_best(self, compared: Comparison, from: Int, edit proposal: Propos
     return none
   }
 
-  if not standard.believes(compared, from, passage, found) { return none }
+  if not standard.believes(compared, from, passage, to, found) { return none }
   Link { passage, to, sharers: 1, found }
 }
 

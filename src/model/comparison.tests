@@ -96,3 +96,26 @@ fn Comparison.rarity(self, word: Int) -> Int {
     @before.count(clause => clause.words.has(word)) + @after.count(clause => clause.words.has(word))
   ((@before.size + @after.size) / count).bit_width()
 }
+
+pub fn Comparison.suits_a_neighbor(
+  self,
+  from: Int,
+  sentence: Span,
+  to: Int,
+  stretch: Span,
+) -> Bool {
+  (source, target) = (@before[from], @after[to])
+  var visible = List.filled(target.words.size, align.hidden_word)
+  for span in target.sentences.filter(touched => touched.overlaps(stretch)) {
+    for at in span.start..span.end { visible[at] = target.words[at] }
+  }
+
+  score = align.best_stretch(source.words_in(sentence), visible).score
+  source.sentences.any(other => {
+    found = align.best_stretch(source.words_in(other), visible)
+    source.words_in(other) != source.words_in(sentence)
+      and found.score >= score
+      and found.pairs[0].target < stretch.end
+      and found.pairs[found.pairs.size - 1].target >= stretch.start
+  })
+}

@@ -24,7 +24,7 @@ pub fn Proposal.new(
   Proposal { from, passage, standard, candidates }
 }
 
-pub data Standard { min_score: Int, must_be_distinctive: Bool }
+pub data Standard { min_score: Int, must_be_distinctive: Bool, best: Int = 0 }
 
 pub data Link { from: Int, passage: Span, to: Int, pairs: List<Pair> } where pairs.size > 0
 
@@ -73,8 +73,17 @@ pub fn Matcher.settle(edit self, compared: Comparison, take proposals: List<Prop
     if found.score < candidate.score {
       demoted = Candidate { ..candidate, score: found.score }
       queue.push(Queued { proposal: at, candidate: demoted }, goes_first)
-    } else if not standard.must_be_distinctive or compared.is_distinctive(from, passage, found) {
-      @record(Link { from, passage, to: candidate.to, pairs: found.pairs })
+      continue
+    }
+
+    link = Link { from, passage, to: candidate.to, pairs: found.pairs }
+    if standard.must_be_distinctive and not compared.is_distinctive(from, passage, found) {
+      continue
+    }
+
+    if found.score >= standard.best
+        or not compared.suits_a_neighbor(from, passage, link.to, link.new_stretch()) {
+      @record(link)
     }
   }
 }

@@ -92,7 +92,8 @@ fn close_matches(compared: Comparison, index: SentenceIndex, from: Int) -> List<
   relatives = find_relatives(compared, index, from, searches)
   searches.map(search => {
     hits = search.hits.filter(hit => relatives.has(hit.to))
-    Proposal.new(from, search.sentence, strict(search.sentence), hits, hit => {
+    standard = Standard { ..strict(search.sentence), best: search.best else 0 }
+    Proposal.new(from, search.sentence, standard, hits, hit => {
       totals[hit.to] - (if hit.score == search.best { hit.score } else { 0 })
     })
   })
