@@ -64,11 +64,12 @@ fn propose(
       (short[at - long.size].sentence, totals.candidates_for_short(short[at - long.size]))
     }
 
+    best = if at < long.size { long[at].findings().best } else { short[at - long.size].score }
     proposal = matcher.propose_with(
       compared,
       from,
       sentence,
-      Standard { ..strict(sentence), best: long.get(at)?.findings().best else 0 },
+      Standard { ..strict(sentence), best },
       candidates,
       known,
       () => {

@@ -138,6 +138,11 @@ test "the links are the plain version's, in repetitive drafts" (before: Picks, a
   expect_plain_links(compare(repetitive_clauses(before), repetitive_clauses(after)))
 }
 
+test "the links are the plain version's, when a short sentence loses its exact copy" {
+  revision = random_revision(91200)
+  expect_plain_links(compare(revision.before, revision.after))
+}
+
 const first_example: [u8] = embed "../example/draft-1.txt"
 const second_example: [u8] = embed "../example/draft-2.txt"
 
