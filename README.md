@@ -19,7 +19,7 @@ The **comments** are a CSV file with the columns `id` and `clause`, and any othe
 | orphaned.csv | All of the other comments, with the reason |
 | choices.csv | The comments whose destination you have to choose, and your choices |
 | clauses.csv | Old and new clause numbers, what happened, and the alignment's score |
-| warnings.txt | Sentences in which words like shall, may and not were changed, removed or added, or that moved to a list with other such words |
+| warnings.txt | Sentences in which words like shall, may and not were changed, removed or added, and items that joined or left a list under such words |
 
 In a spreadsheet, import every column as text. Otherwise it turns clause 4.10 into 4.1, and runs a comment that starts with `=` as a formula.
 
@@ -37,7 +37,7 @@ It exits with 0 when it's finished, 1 if choices remain, 2 for bad input, and 3 
 3. src/tracking.stet proposes places for each sentence, and src/matching.stet gives each stretch of the new draft to its best match.
 4. src/placement.stet counts where each comment's words went, and src/verdict.stet decides whether that's clear enough.
 
-Two drafts of 5,000 clauses and 500,000 words each, with 900 comments, take about 65 ms and 38 MB on four cores. Four times as much text takes about 0.4 s and 110 MB. Drafts with little in common, or with many copies of one clause, are slower: 1,000 copies take about a second and 300 MB. To time it:
+Two drafts of 5,000 clauses and 500,000 words each, with 900 comments, take about 70 ms and 40 MB on four cores. Four times as much text takes about 0.4 s and 110 MB. Drafts with little in common, or with many copies of one clause, are slower: 1,000 copies take about a second and 300 MB. To time it:
 
     bench/make_load.py tmp/load
     time tmp/carry tmp/load/old.txt tmp/load/new.txt tmp/load/comments.csv --out tmp/timed
@@ -48,9 +48,9 @@ The claims compare the fast code with the plain table that src/scoring.stet defi
 **Proved, and where each proof stops:**
 - **Comments.** The comments are the sheet's rows that aren't blank, cell for cell. Each gets exactly one row, relocated or orphaned, and both lists read back as just those rows. Only a relocated comment's clause changes. It becomes the number of the clause that was decided on, and the old one is kept beside it. Guessing the separator, the lists' headers, spelling out a clause number and passing the lists to the files are only tested.
 - **Scores.** The SIMD table gives the plain score in narrow and in wide lanes, and so do the shortcuts for an exact copy. Which words an alignment pairs, and which of several equal stretches it takes, are only tested.
-- **Skipped tables.** The sieve never rules out a clause in which a passage reaches the score that was asked for, and its bound there is never too low. Neither it nor the narrowing of a clause cuts off an alignment that reaches that score. So a sentence's search finds its best clause and every one that ties with it, if they reach 60%. Sharing one search among copies of a sentence, sifting only the words that are still free, and choosing links from what was found are only tested.
+- **Skipped tables.** The sieve never rules out a clause in which a passage reaches the score that was asked for, and its bound there is never too low. Neither it nor the narrowing of a clause cuts off an alignment that reaches that score. So a sentence's search finds its best clause and every one that ties with it, if they reach 60%. Sharing one search among copies of a sentence, finding sentences that only have other keywords, sifting only the words that are still free, and choosing links from what was found are only tested.
 - **Ties.** Given the links, a comment moves by itself exactly when one clause got more of its words than any other, at each place that its quote appears. It's only given up if its clause is unknown or empty, or none of its words went anywhere. Otherwise it gets one question, with every leading clause among the candidates. Only the editor's answer settles that, and only with a clause that was offered. Finding the quote, offering another clause's copy of lost words, and reading the answers are only tested.
-- **Keywords.** Each keyword of the old draft is paired by a link, or its sentence gets a warning. If the links are consistent, the same goes for the new draft's, and a change in any one side of a tie gets a warning. It's only tested that they're consistent and pair equal words, and so are recognizing the keywords and writing the warnings out.
+- **Keywords.** Each keyword of the old draft is paired by a link, or its sentence gets a warning. If the links are consistent, the same goes for the new draft's, and a change in any one side of a tie gets a warning. It's only tested that they're consistent and pair equal words, and so are recognizing the keywords and writing the warnings out. Any counterpart satisfies these proofs, even one in another requirement, so it isn't proved that every changed requirement gets a warning.
 - A clause's sentences cover all of its words. Only one function changes any file.
 
 **Checked on every call:** each run of an alignment pairs at least one word, and so every link does. A passage's words and scores fit in the lanes that it's given.
@@ -58,7 +58,9 @@ The claims compare the fast code with the plain table that src/scoring.stet defi
 **Only tested, besides those:**
 - The clauses, words, links and warnings equal those of the plain version in src/model/, which fills every table. They're compared on generated input, and the links on the example too.
 - Comments follow their words through generated reorganizations, including one at full size, and the order of the clauses never settles a tie.
-- An item that moves from a "shall:" list to a "may:" list gets a warning, and so does a label whose value changes from "required" to "optional". The plain version doesn't have these two.
+- Among sentences that are nearly alike, each keeps its own comments through a split, and each change of keywords is reported.
+- A draft is read as the clauses that it was written with. NOTES.md lists the headings that can still be misread.
+- An item that joins or leaves a "shall:" list gets a warning, and so does a label whose value changes from "required" to "optional". The plain version doesn't have these two.
 - That main hands each of the proved steps the last one's result.
 - The table of clause numbers, and the notes on relocated comments.
 - The results are saved whole or not at all, despite a kill, a power cut or a failing disk.

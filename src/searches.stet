@@ -10,7 +10,8 @@ import ./restatements
 
 // The first `checked` hits have their true scores, and include all that have the `best`. The rest
 // are only prospects, with bounds that are below it. If the sentence was found word for word, those
-// may not have been looked for, and then it `is_partial`.
+// may not have been looked for, and then it `is_partial`. Once restatements are added, a clause
+// that has one counts as scoring at least what that does.
 pub data Findings {
   hits: List<Hit> = [],
   checked: Size = 0,
