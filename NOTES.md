@@ -1,14 +1,10 @@
 # Notes
 
 ## Open questions
-- The spec names no file formats. Drafts are read as plain text or Markdown, and comments as CSV. Does the group keep them in something else?
-- A comment is "either relocated or listed as orphaned", but a tie needs an answer that the editor may not have yet. Until then it's listed as orphaned, with its candidates. Should it have a list of its own?
-- A comment that starts with `=` is written unchanged, as the spec asks, so a spreadsheet could run it. Should it be escaped?
 - Some lines can't be told from headings. A paragraph that starts "2.4 GHz" at the end of clause 2 becomes a clause, and so can a page number. "4.2 Keys" right under "4 Security", with no 4.1, is taken for a wrapped line. Comments then get a wrong number with no note. Should every gap in the numbering be reported, or refused?
 - Headings such as `Annex ZA`, `Appendix II` and `Appendix A.1` aren't read, so their text joins the clause before. A comment that cites `4.2 a)` or `4.2 Keys` is orphaned. Does the group write these?
 - Rule 6 is only kept where a keyword, a lead-in or a label's value changes. There's no warning if words move between a "shall" sentence and a "may" one, between lists whose lead-ins end with a full stop, or between parent clauses. Should every reworded requirement get one?
 - Should "requires", "recommends", "optionally", "might", "has to", "normative" and "informative" be keywords?
-- If two clauses trade sentences that differ in a word or two, that's read as two edits, and the comments stay with their clauses. Should an exact copy win?
 - If one of two identical clauses is deleted, it counts as merged into the other, and its comments move there with no note. That includes clauses that differ only in symbols, such as +5 and -5. A bare heading also follows its title to an unrelated clause. Should the editor be asked?
 
 ## Rules that must always hold

@@ -31,6 +31,18 @@ When destinations are equally good, carry asks you at the terminal. If you skip 
 
 It exits with 0 when it's finished, 1 if choices remain, 2 for bad input, and 3 if it couldn't save.
 
+## Limits
+Headings and citations:
+- `Appendix A.1` isn't a heading, so its text joins the clause before. So does `4.2 Keys` on the line right under `4 Security`, which is taken for a wrapped line.
+- A comment that cites `4.2 a)` or `4.2 Keys` is orphaned.
+
+Following words:
+- If two clauses trade sentences that differ in a word or two, that's read as two edits, and the comments stay with their clauses.
+- A heading with no text of its own follows its title, even to an unrelated clause.
+
+A requirement can change with no warning if:
+- its clause moves under a parent clause with other keywords.
+
 ## How it works
 1. Text is compared by its Smith-Waterman score: 2 for an equal word, and -1 for one that's replaced, inserted or deleted. src/diagonals.stet computes the table's diagonals in 32 SIMD lanes.
 2. A table is only filled where its score could matter. src/sieve.stet compares a passage with every new clause, 512 windows of text at a time, and gives an upper bound on each score. The bounds are never too low, so the results are those of filling every table.
@@ -59,7 +71,7 @@ The claims compare the fast code with the plain table that src/scoring.stet defi
 - The clauses, words, links and warnings equal those of the plain version in src/model/, which fills every table. They're compared on generated input, and the links on the example too.
 - Comments follow their words through generated reorganizations, including one at full size, and the order of the clauses never settles a tie.
 - Among sentences that are nearly alike, each keeps its own comments through a split, and each change of keywords is reported.
-- A draft is read as the clauses that it was written with. NOTES.md lists the headings that can still be misread.
+- A draft is read as the clauses that it was written with. The headings that can still be misread are under Limits.
 - An item that joins or leaves a "shall:" list gets a warning, and so does a label whose value changes from "required" to "optional". The plain version doesn't have these two.
 - That main hands each of the proved steps the last one's result.
 - The table of clause numbers, and the notes on relocated comments.
