@@ -148,3 +148,33 @@ test "whatever fails, all of the results are saved or none" with scenarios {
 test "two runs into one folder don't mix their results" with scenarios {
   with_tool(() => check_concurrent(command, command.replace("new.md", "old.md"), busy: ["busy"]))
 }
+
+// Runs the command on other drafts. Each of the `rows` has an id, a clause, a quote and a comment.
+fn carry(before: Str, after: Str, rows: Str) -> CommandResult {
+  write_file("old.md", before)
+  write_file("new.md", after)
+  write_file("comments.csv", "id,clause,quote,comment\n{rows}\n")
+  run_command(command)
+}
+
+fn one_relocated(warnings: Str) -> CommandResult {
+  stdout = "1 comment: 1 relocated, 0 orphaned\n{warnings} about words like shall and may\n"
+  CommandResult { exit_code: 0, stdout }
+}
+
+const keyword_note = "a word like shall or may changed: see warnings.txt"
+
+test "an item that moves between lead-ins with full stops is reported" with scenarios {
+  first = "1 Keys\nThe sensor shall do the following.\n- replace its session key every hour\n"
+  second = "\n2 Logs\nThe sensor may do the following.\n- record each failed attempt to join\n"
+  item = "- erase the previous key at once\n"
+  with_tool(() => {
+    expect carry(
+      first + item + second,
+      first + second + item,
+      "C1,1,erase the previous key,Say how.",
+    ) == one_relocated("1 warning")
+    expect saved_lines("relocated.csv")[1]
+      == "C1,2,erase the previous key,Say how.,1,{keyword_note}"
+  })
+}
