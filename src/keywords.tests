@@ -355,3 +355,28 @@ test "a letter that ends a wrapped sentence doesn't start a list" {
   before = "Limits\n\nThe delay shall be less than x. {clock}"
   expect headlines([before], [before.replace(" x.", "\nx.")]) == []
 }
+
+test "a list's lead-in is the sentence before it, however that ends" {
+  end = each(":", ".", "?", "!", ";", ".)", ".**", "...", ".\n", "\n")
+  marks = each("-~-", "  •~  •", "a)~b)", "(i)~(ii)", "1.~2.", "a.~b.", "A.~B.").split('~').list()
+
+  // The lead-ins may be items themselves, of a list that's no less indented than theirs.
+  outer = each("", "+ ")
+  first =
+    "Duties\n\n{outer}Every base station shall do this{end}\n{marks[0]} Keep good time always."
+  second = "\n\n{outer}Any small relay may do that{end}\n{marks[0]} Drop stale routes early."
+  item = "\n{marks[1]} Log each frame that it gets."
+  expect headlines([first + item + second], [first + second + item])
+    == ["Changed: shall -> may (old 1, new 1)"]
+  expect headlines([first + item + second], [first + second]) == ["Removed: shall (old 1)"]
+}
+
+test "no item of a list introduces the others, whatever their labels" {
+  marks = each("- - -", "a) b) c)", "h) i) j)", "u) v) w)", "1) 2) 3)").words().list()
+  (start, end) = (each("", "Duties"), each("", "."))
+  drafts = [[keys, logs, power], [power, keys, logs]].map(items => {
+    start + List.filled_by(3, at => "\n{marks[at]} {items[at].trim_suffix(".")}{end}").join("")
+  })
+
+  expect headlines([drafts[0]], [drafts[1]]) == []
+}
