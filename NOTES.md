@@ -40,7 +40,7 @@ Warnings:
 - A keyword still counts with digits right after it, or after its stop or closing quote, since those may be a footnote's number.
 - A sentence that moves under a lead-in with other keywords, as from a "shall:" list to a "may:" list, gets a warning. So does a label whose value has other keywords than before, as in "Logging: required".
 - An item that's added or removed gets a warning if its lead-in has a keyword.
-- A list's lead-in is the sentence or title just before it, if that ends with a colon or with no stop. The list lasts as long as its lines are indented or have bullets or labels such as `b)`. An item of a nested list has the outer lists' lead-ins too. A parent clause is never a lead-in.
+- A list's lead-in is the sentence or title just before it, however that ends. A list with no bullets or labels needs a colon. The list lasts as long as its lines are indented or have bullets or labels such as `b)`. An item of a nested list has the outer lists' lead-ins too. A parent clause is never a lead-in.
 
 Comments:
 - A sheet's separator is the comma, semicolon, tab or bar that gives it an `id` column.

@@ -42,6 +42,7 @@ Following words:
 
 A requirement can change with no warning if:
 - its clause moves under a parent clause with other keywords.
+- it's an item of a list that isn't recognized. Lines with no bullets or labels need a colon before them. `1. Open` under a line with no punctuation is taken for the end of a wrapped sentence, and so is a lead-in right under an item with none.
 
 ## How it works
 1. Text is compared by its Smith-Waterman score: 2 for an equal word, and -1 for one that's replaced, inserted or deleted. src/diagonals.stet computes the table's diagonals in 32 SIMD lanes.

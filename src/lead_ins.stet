@@ -18,15 +18,21 @@ type Reader { lists: List<OpenList> = [], line: u32? = none }
 
 // Returns an item for each sentence, as far as the last one that has a lead-in.
 pub fn find(text: Str, scan: Scan, sentences: [Span]) -> List<LeadIn> {
-  var found = List<LeadIn>(), reader = Reader {}
-  for at in 1..sentences.size {
-    word = sentences[at].start
-    gap = cut(text, scan.end(word - 1), scan.start(word))
+  var found = List<LeadIn>(), reader = Reader {}, last_letter: u8 = 0
+  for at, sentence in sentences {
+    word = sentence.start
+    gap = cut(text, if at == 0 { 0 } else { scan.end(word - 1) }, scan.start(word))
     label = markers.label(text, scan.start(word), scan.end(word))
-    reader.pass(gap, gap.cut_last('\n').1.map(start => Margin.of(start, label)), u32(at - 1))
+    margin = gap.cut_last('\n').1.map(start => Margin.of(start, label))
+
+    // After "h)", the label "i)" is the next letter, and not the start of a list of numerals.
+    initial = text[scan.start(word)]
+    is_next_letter = label is some(:roman) and Int(initial) - last_letter == 1
+    if label is some(:letter) { last_letter = initial }
+    reader.pass(gap, margin, is_next_letter, u32.of(at - 1))
 
     // The "2" of "2. Log it" is a sentence, but isn't an item.
-    if gap.has('\n') and label is not none and sentences[at].length() == 1 { continue }
+    if gap.has('\n') and label is not none and sentence.length() == 1 { continue }
 
     lists = reader.lists.filter_map(list => list.lead_in)
     if lists.is_empty() and reader.line is none { continue }
@@ -53,14 +59,13 @@ fn Margin.of(start: Str, label: Label?) -> Margin {
   Margin { indent: start.size, marker: :plain }
 }
 
-// Moves over the gap after the `previous` sentence. The next has a `margin` if it starts a line.
-fn Reader.pass(edit self, gap: Str, margin: Margin?, previous: u32) {
+// Moves over the gap after any `previous` sentence. The next has a `margin` if it starts a line.
+fn Reader.pass(edit self, gap: Str, margin: Margin?, is_next_letter: Bool, previous: u32?) {
   if margin is some(next) {
     sibling = @lists.find_where(list => list.margin == next)
-    if @opens_list(gap, next) {
+    if @opens_list(gap, next, is_next_letter) {
       @lists.truncate(sibling else @lists.size)
-      lead_in = if gap.has(':') or not has_stop(gap) { some(previous) } else { none }
-      @lists.push(OpenList { lead_in, margin: next })
+      @lists.push(OpenList { lead_in: previous, margin: next })
       @line = none
       return
     }
@@ -73,11 +78,14 @@ fn Reader.pass(edit self, gap: Str, margin: Margin?, previous: u32) {
   if gap.has(':') { @line = previous } else if has_stop(gap) { @line = none }
 }
 
-// Without a colon, it takes a bullet or a label that's indented past any open list.
-fn Reader.opens_list(self, gap: Str, next: Margin) -> Bool {
+// Without a colon, it takes a bullet or a label that can't belong to any open list.
+fn Reader.opens_list(self, gap: Str, next: Margin, is_next_letter: Bool) -> Bool {
   if gap.has(':') { return next.indent > 0 or next.marker is not :plain }
 
-  next.marker is not :plain and @lists.all(list => list.margin.indent < next.indent)
+  next.marker is not :plain and @lists.all(list => {
+    if list.margin.indent != next.indent { return list.margin.indent < next.indent }
+    list.margin.marker != next.marker and not is_next_letter
+  })
 }
 
 // A paragraph has to be indented past a list's markers to be a part of it.

@@ -29,12 +29,13 @@ pub fn label(text: Str, start: Int, end: Int) -> Label? {
   }
 }
 
-// Whether that word is surely a label. With a stop, it may just be the end of a wrapped sentence.
-pub fn starts_item(text: Str, start: Int, end: Int) -> Bool {
+// Whether that word is surely a label. With a stop, it may just be the end of a wrapped sentence,
+// unless the line before has ended that.
+pub fn starts_item(text: Str, start: Int, end: Int, follows_stop: Bool) -> Bool {
   if label(text, start, end) is none { return false }
   if text[end] != '.' { return true }
 
   rest = cut(text, end + 1, text.size)
   item = rest.trim_start()
-  item.size < rest.size and item.get(0) is some('a'..='z')
+  item.size < rest.size and (follows_stop or item.get(0) is some('a'..='z'))
 }

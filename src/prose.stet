@@ -187,7 +187,8 @@ fn starts_sentence(text: Str, scan: Scan, word: Int, first_line_end: Int) -> Boo
     has_stop = has_stop or char is '.' | '?' | '!'
   }
 
-  starts_part = starts_part or (has_line_break and markers.starts_item(text, end, scan.end(word)))
+  starts_part =
+    starts_part or (has_line_break and markers.starts_item(text, end, scan.end(word), has_stop))
   ends_title = has_line_break and start <= first_line_end
   has_space
     and (starts_part or ((ends_title or has_stop) and not is_lower(char_around(text, end).1)))

@@ -89,7 +89,8 @@ fn Prose.is_label(self, at: Int) -> Bool {
   if rest.starts_with(")") { return is_count }
 
   item = rest.strip_prefix(".") else return false
-  is_count and item.trim_start() != item and item.trim_start().get(0) is some('a'..='z')
+  if not is_count or item.trim_start() == item { return false }
+  item.trim_start().get(0) is some('a'..='z') or @gap_before(at).bytes.any(byte => ".?!".has(byte))
 }
 
 fn Prose.gap_before(self, at: Int) -> Str {
