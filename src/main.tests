@@ -178,3 +178,19 @@ test "an item that moves between lead-ins with full stops is reported" with scen
       == "C1,2,erase the previous key,Say how.,1,{keyword_note}"
   })
 }
+
+test "a word that moves from a shall sentence to a may sentence is reported" with scenarios {
+  before = "The device shall support IPv4, DHCP and TLS. The device may support IPv6 and QUIC."
+  after = "The device shall support IPv4 and DHCP. The device may support IPv6, TLS and QUIC."
+  row = "C1,1,TLS,Give the version."
+  with_tool(() => {
+    expect carry("1 Protocols\n{before}\n", "1 Protocols\n{after}\n", row)
+      == one_relocated("1 warning")
+    expect saved_lines("relocated.csv")[1] == "{row},1,{keyword_note}"
+    expect saved_lines("warnings.txt") == [
+      "Changed: shall -> may (old 1, new 1)",
+      "  old: The device shall support IPv4, DHCP and TLS",
+      "  new: The device may support IPv6, TLS and QUIC",
+    ]
+  })
+}
