@@ -380,3 +380,61 @@ test "no item of a list introduces the others, whatever their labels" {
 
   expect headlines([drafts[0]], [drafts[1]]) == []
 }
+
+// Deals features among three requirements in each draft, so the right answers are known.
+test "each pair of sentences between which a feature changes strength is shown once" (seed: u32) {
+  var rng = random.new(seed), expected = Set<Text>()
+  strengths = List.filled_by(3, _ => ["shall", "may", "shall not"][rng.below(3)])
+  gap = [" ", ":\n- "][rng.below(2)]
+  var before = List.filled_by(3, n => {
+    "A{n} b{n} {strengths[n]} c{n}{gap}d{n} e{n} f{n} g{n} h{n} j{n} k{n} l{n}"
+  })
+
+  var after = copy before
+  for feature in ["TLS", "QUIC", "remote wiping", "quick handover of sessions between cells"] {
+    (was, now) = (rng.below(3), rng.below(3))
+    before[was].add(", {feature}")
+    after[now].add(", {feature}")
+    if strengths[was] != strengths[now] { _ = expected.add("A{was} A{now}") }
+  }
+
+  // One of the drafts may have a clause for each requirement.
+  cut = rng.below(3)
+  lines = report_lines(
+    if cut == 1 { before } else { [before.join(".\n\n")] },
+    if cut == 2 { after } else { [after.reversed().join(".\n\n")] },
+  )
+  shown =
+    lines.chunks(4).map(warning => "{warning[1].words().list()[1]} {warning[2].words().list()[1]}")
+  expect shown.sorted() == expected.keys().sorted()
+}
+
+test "a word that moves across the stop between two sentences is reported" {
+  before = "The device shall support IPv4, DHCP, TLS. QUIC and IPv6 may be offered too."
+  expect headlines([before], [before.replace(", TLS.", ". TLS,")])
+    == ["Changed: shall -> may (old 1, new 1)"]
+}
+
+test "a word that moves to a label with another value is reported" {
+  before = "Support for DHCP, TLS and IPv4: required. Use of QUIC and IPv6: optional."
+  expect headlines([before], [before.replace(", TLS", "").replace("QUIC", "QUIC, TLS")])
+    == ["Changed: required -> optional (old 1, new 1)"]
+}
+
+test "a word that's dropped, added, copied or repeated isn't taken to have moved" {
+  text = "Each station shall support DHCP, @ and IPv4. Any relay may offer QUIC, # and IPv6."
+  drafts = each(
+    [("TLS", ""), ("", "")],
+    [("", ""), ("", "TLS")],
+    [("TLS", ""), ("TLS", "TLS")],
+    [("TLS", "TLS"), ("", "TLS")],
+    [("TLS", ""), ("", "TLS over TLS")],
+  ).map(((first, second)) => text.replace("@", first).replace("#", second))
+  expect headlines([drafts[0]], [drafts[1]]) == []
+}
+
+test "a keyword that moves to another sentence is reported just as a change to each" {
+  negated = [keys.replace("shall", "shall not"), logs.replace("may", "may not")]
+  expect headlines(["{negated[0]} {logs}"], ["{keys} {negated[1]}"])
+    == ["Changed: shall not -> shall (old 1, new 1)", "Changed: may -> may not (old 1, new 1)"]
+}
