@@ -3,7 +3,6 @@
 ## Open questions
 - Some lines can't be told from headings. A paragraph that starts "2.4 GHz" at the end of clause 2 becomes a clause, and so can a page number. "4.2 Keys" right under "4 Security", with no 4.1, is taken for a wrapped line. Comments then get a wrong number with no note. Should every gap in the numbering be reported, or refused?
 - Headings such as `Annex ZA`, `Appendix II` and `Appendix A.1` aren't read, so their text joins the clause before. A comment that cites `4.2 a)` or `4.2 Keys` is orphaned. Does the group write these?
-- Rule 6 is only kept where a keyword, a lead-in or a label's value changes. There's no warning if words move between a "shall" sentence and a "may" one, between lists whose lead-ins end with a full stop, or between parent clauses. Should every reworded requirement get one?
 - Should "requires", "recommends", "optionally", "might", "has to", "normative" and "informative" be keywords?
 - If one of two identical clauses is deleted, it counts as merged into the other, and its comments move there with no note. That includes clauses that differ only in symbols, such as +5 and -5. A bare heading also follows its title to an unrelated clause. Should the editor be asked?
 
@@ -13,7 +12,7 @@
 3. The fast alignment gives exactly the score that the plain one does, and a table is only skipped if its score couldn't change a result.
 4. When destinations are equally good, the editor chooses. The program never does.
 5. A comment goes where its words went, and not to a clause that only resembles them.
-6. A changed "shall", "may" or the like never passes without a warning.
+6. A changed "shall", "may" or the like never passes without a warning, within the limits that README.md gives.
 7. A run never overwrites a file, and never leaves half of its results.
 
 ## Other rules
@@ -40,6 +39,7 @@ Warnings:
 - A keyword still counts with digits right after it, or after its stop or closing quote, since those may be a footnote's number.
 - A sentence that moves under a lead-in with other keywords, as from a "shall:" list to a "may:" list, gets a warning. So does a label whose value has other keywords than before, as in "Logging: required".
 - An item that's added or removed gets a warning if its lead-in has a keyword.
+- A word that's once in an old clause, and once in a new clause that some of that went to, gets a warning if it leaves a surviving sentence for another with other keywords. There's one warning for each pair of an old and a new sentence, and comments on the old one get the note. The keywords of a lead-in or a value count, and "shall ... shall" is the same as "shall". A label such as `b)` isn't such a word.
 - A list's lead-in is the sentence or title just before it, however that ends. A list with no bullets or labels needs a colon. The list lasts as long as its lines are indented or have bullets or labels such as `b)`. An item of a nested list has the outer lists' lead-ins too. A parent clause is never a lead-in.
 
 Comments:

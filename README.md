@@ -19,7 +19,7 @@ The **comments** are a CSV file with the columns `id` and `clause`, and any othe
 | orphaned.csv | All of the other comments, with the reason |
 | choices.csv | The comments whose destination you have to choose, and your choices |
 | clauses.csv | Old and new clause numbers, what happened, and the alignment's score |
-| warnings.txt | Sentences in which words like shall, may and not were changed, removed or added, and items that joined or left a list under such words |
+| warnings.txt | Sentences in which words like shall, may and not were changed, removed or added, items that joined or left a list under such words, and pairs of sentences that differ in them, if a word moved from one to the other |
 
 In a spreadsheet, import every column as text. Otherwise it turns clause 4.10 into 4.1, and runs a comment that starts with `=` as a formula.
 
@@ -42,6 +42,8 @@ Following words:
 
 A requirement can change with no warning if:
 - its clause moves under a parent clause with other keywords.
+- it's reworded but keeps its keywords, as when a word is dropped, added or replaced.
+- a word moves to a sentence with other keywords, but the old or the new clause has that word more than once, or nothing else of the old clause went to the new one.
 - it's an item of a list that isn't recognized. Lines with no bullets or labels need a colon before them. `1. Open` under a line with no punctuation is taken for the end of a wrapped sentence, and so is a lead-in right under an item with none.
 
 ## How it works
@@ -74,6 +76,7 @@ The claims compare the fast code with the plain table that src/scoring.stet defi
 - Among sentences that are nearly alike, each keeps its own comments through a split, and each change of keywords is reported.
 - A draft is read as the clauses that it was written with. The headings that can still be misread are under Limits.
 - An item that joins or leaves a "shall:" list gets a warning, and so does a label whose value changes from "required" to "optional". The plain version doesn't have these two.
+- A word that moves from a "shall" sentence to a "may" one gets a warning, within the limits above.
 - That main hands each of the proved steps the last one's result.
 - The table of clause numbers, and the notes on relocated comments.
 - The results are saved whole or not at all, despite a kill, a power cut or a failing disk.

@@ -6,6 +6,11 @@ part of keywords
 // A sentence, and the `parts` that it's read with, which are in order and include itself.
 pub data Framed { place: Place, parts: List<Span> }
 
+fn Framed.of(wording: Prose, place: Place) -> Framed {
+  at = wording.sentence_at(place.span.start)
+  Framed { place, parts: wording.lead_ins(at) + [place.span] + value_part(wording, at) }
+}
+
 fn Keywords.reframings(self, tracked: Tracking, from: Int) -> List<Warning> {
   source = tracked.compared.old_prose(from)
   var found = List<Warning>()
@@ -27,16 +32,9 @@ fn Keywords.reframings(self, tracked: Tracking, from: Int) -> List<Warning> {
       and not keeps_label(tracked, from, source.sentences[was], old_value[0])
     if not has_new_lead and not has_new_value { continue }
 
-    (before, after) = (source.sentences[was], target.sentences[now])
     warning = Warning.reframed(
-      Framed {
-        place: Place { clause: from, span: before },
-        parts: old_leads + [before] + old_value,
-      },
-      Framed {
-        place: Place { clause: link.to, span: after },
-        parts: new_leads + [after] + new_value,
-      },
+      Framed.of(source, Place { clause: from, span: source.sentences[was] }),
+      Framed.of(target, Place { clause: link.to, span: target.sentences[now] }),
     )
     if found.last() != warning { found.push(warning) }
   }

@@ -1,5 +1,5 @@
 // Warns where words that set a requirement's strength, such as "shall" and "may", have changed.
-part framing, proofs/keywords
+part framing, transfers, proofs/keywords
 
 import ./align { Word }
 import ./batches
@@ -20,6 +20,7 @@ pub data Place { clause: Int, span: Span }
 pub type Warning =
   | changed(before: Place, after: Place)
   | reframed(before: Framed, after: Framed)
+  | transferred(before: Framed, after: Framed)
   | removed(Place)
   | added(Place)
 
@@ -163,8 +164,10 @@ fn Keywords.check_range(self, tracked: Tracking, start: Int, end: Int) -> List<W
 
     spec before = found
     if at < old_count {
+      first = found.size
       found.append(@reframings(tracked, at))
       @check_old(tracked, at, edit found)
+      found.append(@transfers(tracked, at, found[first..]))
     } else {
       @check_new(tracked, at - old_count, edit found)
     }
@@ -180,7 +183,7 @@ fn Keywords.check_range(self, tracked: Tracking, start: Int, end: Int) -> List<W
 fn order(warning: Warning) -> (Int, Int) {
   match warning {
     :changed(before, _) => (0, before.clause)
-    :reframed(before, _) => (0, before.place.clause)
+    :reframed(before, _) | :transferred(before, _) => (0, before.place.clause)
     :removed(before) => (1, before.clause)
     :added(after) => (2, after.clause)
   }
@@ -354,7 +357,7 @@ fn Keywords.describe(self, compared: Comparison, warning: Warning, edit text: Te
       @cite(new_draft, after.clause, [after.span]),
       edit text,
     )
-    :reframed(before, after) => describe_change(
+    :reframed(before, after) | :transferred(before, after) => describe_change(
       @cite(old_draft, before.place.clause, before.parts),
       @cite(new_draft, after.place.clause, after.parts),
       edit text,

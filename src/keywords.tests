@@ -387,7 +387,8 @@ test "each pair of sentences between which a feature changes strength is shown o
   strengths = List.filled_by(3, _ => ["shall", "may", "shall not"][rng.below(3)])
   gap = [" ", ":\n- "][rng.below(2)]
   var before = List.filled_by(3, n => {
-    "A{n} b{n} {strengths[n]} c{n}{gap}d{n} e{n} f{n} g{n} h{n} j{n} k{n} l{n}"
+    // It's too long for the features to draw an alignment right across it.
+    "A{n} {strengths[n]} do b{n}{gap}{List.filled_by(20, at => "c{n}d{at}").join(" ")}"
   })
 
   var after = copy before
@@ -407,6 +408,12 @@ test "each pair of sentences between which a feature changes strength is shown o
   shown =
     lines.chunks(4).map(warning => "{warning[1].words().list()[1]} {warning[2].words().list()[1]}")
   expect shown.sorted() == expected.keys().sorted()
+}
+
+test "words that move aren't reported again if another warning shows both sentences" {
+  ending = " as soon as the quick handover of calls between cells is over."
+  expect headlines(["{keys.replace(".", ending)} {logs}"], ["{keys} {logs.replace(".", ending)}"])
+    == ["Changed: shall -> shall may (old 1, new 1)"]
 }
 
 test "a word that moves across the stop between two sentences is reported" {

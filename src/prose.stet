@@ -138,6 +138,13 @@ pub fn Prose.value_of(self, sentence: Int) -> Span? {
   }
 }
 
+// Whether a word only labels an item, as the "b" of "b)" does.
+pub fn Prose.is_label(self, word: Int) -> Bool {
+  if @sentences[@sentence_at(word)].start != word { return false }
+  scan = Scan.of(@source.text())
+  markers.label(@source.text(), scan.start(word), scan.end(word)) is not none
+}
+
 // Returns, for each word, whether there's a comma between it and the one before.
 pub fn Prose.follows_comma(self) -> List<Bool> {
   scanning.follows_comma(@source.text(), @words.size)

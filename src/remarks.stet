@@ -74,6 +74,9 @@ fn concerns(warning: Warning, anchor: Anchor, to: Int) -> Bool {
     :changed(before, after) =>
       before.clause == anchor.from and after.clause == to and anchor.overlaps(before.span)
     :reframed(before, after) => concerns(:changed(before.place, after.place), anchor, to)
+
+    // The comment stays with its sentence, even if the word went to another clause.
+    :transferred(before, _) => concerns(:removed(before.place), anchor, to)
     :removed(before) => before.clause == anchor.from and anchor.overlaps(before.span)
     :added(after) => after.clause == to and anchor.quote is not :found
   }

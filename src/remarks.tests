@@ -34,3 +34,11 @@ test "a note says when the comment's item has moved to a list with another keywo
     == :relocated("1", "a word like shall or may changed: see warnings.txt")
   expect carry(before, [after], "good time") == :relocated("1", "")
 }
+
+test "a note says when a word has left the comment's sentence for another clause's" {
+  before = "{keys.replace("session", "long session")} {logs}"
+  after: List<Text> = [keys, logs.replace("audit", "long audit")]
+  expect carry(before, after, "every hour")
+    == :relocated("1", "a word like shall or may changed: see warnings.txt")
+  expect carry(before, after, "signed text") == :relocated("2", "")
+}

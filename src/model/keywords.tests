@@ -1,5 +1,5 @@
 // The plain version of keywords.stet, which has the reasons for these rules.
-import /src/keywords { Place, Warning }
+import /src/keywords { Framed, Place, Warning }
 import /src/prose { Span }
 import ./comparison { Clause, Comparison }
 import ./matching { Link }
@@ -13,8 +13,30 @@ pub fn warnings(compared: Comparison) -> List<Warning> {
   paired = Paired.new(compared, links)
 
   var found = Set<Warning>()
-  for link in links {
-    if change_in(compared, watched, paired, link) is some(warning) { _ = found.add(warning) }
+  for from, clause in compared.before {
+    of_clause = links.filter(link => link.from == from)
+    found.extend(of_clause.filter_map(link => change_in(compared, watched, paired, link)))
+    for span in clause.sentences {
+      for to in Set.of(of_clause.map(link => link.to)).keys().sorted() {
+        for sentence in compared.after[to].sentences {
+          (before, after) = (Place { clause: from, span }, Place { clause: to, span: sentence })
+          is_shown = found.any(warning => {
+            warning is :changed(was, now)
+              and was == before
+              and now.clause == to
+              and now.span.has(sentence.start)
+          })
+
+          if is_shown or not is_transfer(compared, paired, of_clause, before, after) { continue }
+          _ = found.add(
+            :transferred(
+              Framed { place: before, parts: [span] },
+              Framed { place: after, parts: [sentence] },
+            )
+          )
+        }
+      }
+    }
   }
 
   for place in sentences_in(compared.before, watched) {
@@ -66,6 +88,47 @@ fn change_in(compared: Comparison, watched: [Int], paired: Paired, link: Link) -
 
   if none_lost and none_gained { return none }
   :changed(Place { clause: link.from, span: before }, Place { clause: link.to, span: after })
+}
+
+// Whether a word has left one surviving sentence for another that has other keywords.
+fn is_transfer(
+  compared: Comparison,
+  paired: Paired,
+  links: [Link],
+  before: Place,
+  after: Place,
+) -> Bool {
+  (source, target) = (compared.before[before.clause], compared.after[after.clause])
+  strengths = [source.words_in(before.span), target.words_in(after.span)].map(words => {
+    words.filter(word => compared.keywords.has(word)).chunks_by(word => word).map(run => run[0])
+  })
+
+  own = links.filter(link => before.span.has(link.passage.start))
+  from_others = positions(target, after.span, target.words)
+    .filter(at => {
+      paired.new_words[after.clause][at]
+        and not own.any(
+          link => link.to == after.clause and link.pairs.any(pair => pair.target == at)
+        )
+    })
+    .map(at => target.words[at])
+  if strengths[0] == strengths[1] or from_others.is_empty() { return false }
+
+  source.words_in(before.span).any(word => {
+    has_left = own.any(link => {
+      clause = compared.after[link.to]
+      clause.sentences.any(
+        span => span.overlaps(link.new_stretch()) and not clause.words_in(span).has(word)
+      )
+    })
+
+    has_left
+      and target.words_in(after.span).has(word)
+      and not from_others.has(word)
+      and not compared.keywords.has(word)
+      and source.words.count(other => other == word) == 1
+      and target.words.count(other => other == word) == 1
+  })
 }
 
 fn sentences_around(clause: Clause, span: Span) -> Span {
