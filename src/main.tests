@@ -194,3 +194,14 @@ test "a word that moves from a shall sentence to a may sentence is reported" wit
     ]
   })
 }
+
+test "an annex that stops being normative is reported, and so is a weaker verb" with scenarios {
+  before = "1 Keys\nThis standard requires a new session key every hour.\n\n"
+    + "Annex A (normative) Test vectors\nThe first vector is sixteen bytes of zero.\n"
+  after = before.replace("requires", "recommends").replace("normative", "informative")
+  row = "C1,Annex A,,Add a second vector."
+  with_tool(() => {
+    expect carry(before, after, row) == one_relocated("2 warnings")
+    expect saved_lines("relocated.csv")[1] == "C1,A,,Add a second vector.,Annex A,{keyword_note}"
+  })
+}
