@@ -445,3 +445,13 @@ test "a keyword that moves to another sentence is reported just as a change to e
   expect headlines(["{negated[0]} {logs}"], ["{keys} {negated[1]}"])
     == ["Changed: shall not -> shall (old 1, new 1)", "Changed: may -> may not (old 1, new 1)"]
 }
+
+test "a change between any two of the other words for a strength is reported" {
+  forms =
+    "normative informative require requires recommend recommends optionally might".words().list()
+  (was, now) = (forms[each(0..forms.size)], forms[each(0..forms.size)])
+  expected: List<Text> = if was == now { [] } else { ["Changed: {was} -> {now} (old 1, new 1)"] }
+  expect headlines([keys.replace("shall", was)], [keys.replace("shall", now)]) == expected
+}
+
+expect headlines([keys.replace("shall", "has to")], [keys.replace("shall", "does")]) == []
