@@ -3,7 +3,6 @@
 ## Open questions
 - Some lines can't be told from headings. A paragraph that starts "2.4 GHz" at the end of clause 2 becomes a clause, and so can a page number. "4.2 Keys" right under "4 Security", with no 4.1, is taken for a wrapped line. Comments then get a wrong number with no note. Should every gap in the numbering be reported, or refused?
 - Headings such as `Annex ZA`, `Appendix II` and `Appendix A.1` aren't read, so their text joins the clause before. A comment that cites `4.2 a)` or `4.2 Keys` is orphaned. Does the group write these?
-- Should "requires", "recommends", "optionally", "might", "has to", "normative" and "informative" be keywords?
 - If one of two identical clauses is deleted, it counts as merged into the other, and its comments move there with no note. That includes clauses that differ only in symbols, such as +5 and -5. A bare heading also follows its title to an unrelated clause. Should the editor be asked?
 
 ## Rules that must always hold
@@ -35,7 +34,7 @@ Following words:
 - In clauses.csv, `moved` means that the number changed, and `ambiguous` marks one side of a tie. A choice applies to its comment, and doesn't change the table.
 
 Warnings:
-- The keywords are listed in src/verbal_forms.stet, and include negations such as "isn't" and "neither".
+- The keywords are listed in src/verbal_forms.stet, and include "requires", "normative" and negations such as "isn't" and "neither".
 - A keyword still counts with digits right after it, or after its stop or closing quote, since those may be a footnote's number.
 - A sentence that moves under a lead-in with other keywords, as from a "shall:" list to a "may:" list, gets a warning. So does a label whose value has other keywords than before, as in "Logging: required".
 - An item that's added or removed gets a warning if its lead-in has a keyword.

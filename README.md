@@ -43,6 +43,7 @@ Following words:
 A requirement can change with no warning if:
 - its clause moves under a parent clause with other keywords.
 - it's reworded but keeps its keywords, as when a word is dropped, added or replaced.
+- its strength is set by words that src/verbal_forms.stet doesn't list, such as "has to".
 - a word moves to a sentence with other keywords, but the old or the new clause has that word more than once, or nothing else of the old clause went to the new one.
 - it's an item of a list that isn't recognized. Lines with no bullets or labels need a colon before them. `1. Open` under a line with no punctuation is taken for the end of a wrapped sentence, and so is a lead-in right under an item with none.
 

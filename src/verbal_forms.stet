@@ -7,7 +7,8 @@ pub const spellings: List<Text> = [
   "mandatory", "permitted", "allowed", "prohibited", "forbidden", "not", "no", "never", "cannot",
   "shan't", "mustn't", "shouldn't", "can't", "won't", "needn't", "isn't", "aren't", "wasn't",
   "weren't", "don't", "doesn't", "didn't", "hasn't", "haven't", "hadn't", "couldn't", "wouldn't",
-  "mightn't", "oughtn't", "neither", "nor", "none", "nothing", "nobody",
+  "mightn't", "oughtn't", "neither", "nor", "none", "nothing", "nobody", "require", "requires",
+  "recommend", "recommends", "optionally", "might", "normative", "informative",
 ]
 
 // Returns, for each word, 1 more than its position in `spellings`, or 0 if it has none.
