@@ -205,3 +205,17 @@ test "an annex that stops being normative is reported, and so is a weaker verb" 
     expect saved_lines("relocated.csv")[1] == "C1,A,,Add a second vector.,Annex A,{keyword_note}"
   })
 }
+
+const key_clause = "Keys\nThe sensor shall replace its session key once every hour.\n"
+const log_clause = "Logs\nThe gateway should record each failed attempt to join in an audit log.\n"
+
+test "a draft's lines may end in a carriage return alone" with scenarios {
+  drafts = ["1 {key_clause}\n2 {log_clause}", "1 {log_clause}\n2 {key_clause}"].map(
+    text => text.replace("\n", "\r")
+  )
+  with_tool(() => {
+    expect carry(drafts[0], drafts[1], "C1,2,audit log,Define the log.")
+      == one_relocated("0 warnings")
+    expect saved_lines("relocated.csv")[1] == "C1,1,audit log,Define the log.,2,"
+  })
+}
