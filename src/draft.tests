@@ -136,3 +136,29 @@ test "a draft has just the clauses that it was written with" (seed: u32) {
   expect parse(text).clauses.map(clause => "{clause.number}") == written
   expect_plain_drafts(text.replace("\n", pick(edit rng, "\n~\r\n")), 2)
 }
+
+// Describes all that later steps use of a draft, or why it's refused.
+fn reading(text: Str) -> List<Text> {
+  found = parse(text) catch e { return ["{e}"] }
+  found.clauses.flat_map(clause => {
+    wording = clause.prose
+    ["{clause.number}"] + List.filled_by(wording.sentences.size, at => {
+      (wording.lead_ins(at) + [wording.sentences[at]]).map(span => wording.excerpt(span)).join(": ")
+    })
+  })
+}
+
+test "a draft is read in the same way, whatever ends its lines" (seed: u32) {
+  var rng = random.new(seed), text = ""
+  for n in 1..rng.below(20) {
+    text.add(
+      pick(
+        edit rng,
+        "{n} Keys~{n}.1 Logs~# {n} Power #~1 Again~~~It shall:~- rest~a) wait~It ends.~and so~```",
+      )
+    )
+    text.push('\n')
+  }
+
+  expect reading(text.replace("\n", each("\r", "\r\n"))) == reading(text)
+}
