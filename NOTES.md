@@ -17,6 +17,7 @@
 ## Other rules
 Drafts:
 - Text before the first clause is ignored, and a clause doesn't include its subclauses.
+- A line ends at a line feed, a carriage return, or the two together.
 - A line that starts with a number isn't a heading if it continues a sentence, unless that's the very next clause number. Nor is one with an undotted number before a lower-case word, or in a draft with numbered `#` headings, an undotted number with no `#`.
 - Nor is a line between fences of backticks, or a step of a list that runs `1.`, `2.`, `3.` in a draft whose headings have no such stops.
 - A `#` heading's number may be emphasized or escaped, and an annex's letter may end at a dash.

@@ -50,7 +50,7 @@ data Heading {
 
 // Text before the first clause, such as a title page, is left out.
 pub fn Outline.parse(take text: Text) -> Outline {
-  file = Frozen.of(text)
+  file = Frozen.of(with_line_feeds(text))
   var pieces = find_numbered_lines(file.value)
   code = find_code_blocks(file.value)
   for edit piece in pieces { piece.retain(heading => not is_within(code, heading.start)) }
@@ -89,6 +89,18 @@ pub fn Outline.parse(take text: Text) -> Outline {
 }
 
 pub fn Outline.into_clauses(take self) -> List<Clause> { @clauses }
+
+// Turns each carriage return that ends a line by itself into a line feed. Few drafts have any, and
+// the rest aren't copied.
+fn with_line_feeds(take text: Text) -> Text {
+  var at: Size = 0
+  while text.bytes[at..].find('\r') is some(offset) {
+    at += offset + 1
+    if text.get(at) != '\n' { return text.replace("\r\n", "\n").replace("\r", "\n") }
+  }
+
+  text
+}
 
 // Follows a list whose lines start with "1.", "2." and so on. If the headings have such stops too,
 // there's no telling them from its steps.

@@ -10,7 +10,8 @@ data Heading { number: ClauseNumber, line: Int, word: Text, rest: Text, is_markd
 
 // Returns each clause's number and text.
 pub fn clauses(text: Str) -> List<(ClauseNumber, Text)> {
-  lines = text.trim_prefix("\u{feff}").lines()
+  unified = text.replace("\r\n", "\n").replace("\r", "\n")
+  lines = unified.trim_prefix("\u{feff}").lines()
   headings = find_headings(lines)
   if headings.is_empty() { fail Refusal.no_clauses }
 
