@@ -219,3 +219,20 @@ test "a draft's lines may end in a carriage return alone" with scenarios {
     expect saved_lines("relocated.csv")[1] == "C1,1,audit log,Define the log.,2,"
   })
 }
+
+test "comments go from an appendix with a numeral to an annex with two letters" with scenarios {
+  start = "1 {key_clause}\n@ Sleep\nThe radio is switched off between two readings.\n\n"
+  end = "Retention\nEach entry is kept for ninety days.\n"
+  before = "{start.replace("@", "Appendix I")}Appendix II {log_clause}\nII.1 {end}"
+  after = "{start.replace("@", "Annex A")}Annex ZA {log_clause}\nZA.1 {end}"
+  with_tool(() => {
+    expect carry(before, after, "C1,Appendix II,audit log,Define the log.\nC2,II.1,,Too long.")
+      == CommandResult {
+        exit_code: 0,
+        stdout: "2 comments: 2 relocated, 0 orphaned\n0 warnings about words like shall and may\n",
+      }
+
+    expect saved_lines("relocated.csv")[1..]
+      == ["C1,ZA,audit log,Define the log.,Appendix II,", "C2,ZA.1,,Too long.,II.1,"]
+  })
+}
