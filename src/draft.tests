@@ -162,3 +162,65 @@ test "a draft is read in the same way, whatever ends its lines" (seed: u32) {
 
   expect reading(text.replace("\n", each("\r", "\r\n"))) == reading(text)
 }
+
+const numerals = "I II III IV V VI VII VIII IX X XI XII XIII XIV XV XVI XVII XVIII XIX XX"
+
+test "any choice of annexes and appendices is read, and each can be cited" (seed: u32) {
+  var rng = random.new(seed), text = "1 Scope\n", cited: List<Text> = ["1"], names = Set<Text>()
+  var series = [
+    ("Annex", "A H I J U V W X Z"),
+    ("Annex", "AA AB HH II JJ ZA ZZ"),
+    ("Appendix", numerals),
+  ]
+  if seed % 2 == 0 { series.swap(1, 2) }
+  mark = pick(edit rng, "~\n~\n# ")
+  for (label, all) in series {
+    share = rng.below(4)
+    for name in all.words() {
+      // After the appendices, "II" would be one of their numerals.
+      is_late = name == "II" and label == "Annex" and seed % 2 == 0
+      if rng.below(3) >= share or is_late or not names.add(name) { continue }
+      text.add("{mark}{label} {name} Tests\n{mark}{name}.1 Keys\n")
+      cited.extend(["{label} {name}", "{name}.1"])
+    }
+  }
+
+  text.insert(0, mark)
+  found = parse(text)
+  expect found.clauses.size == cited.size
+  for at, citation in cited {
+    expect found.find(citation) == at and citation.words().last() == found.number(at)
+  }
+
+  expect_plain_drafts(text, 2)
+}
+
+test "annexes that are repeated or out of order are refused" {
+  headings = each(
+    "Annex J~Annex I",
+    "Appendix J~Appendix I",
+    "Annex ZA~Annex B",
+    "Annex ZB~Annex ZA",
+    "Appendix I~Appendix I",
+    "Appendix II~Appendix I",
+    "Appendix II~Annex J",
+    "Appendix V~Appendix IV",
+    "Appendix IX~Appendix VI",
+    "Annex I~Annex J~Appendix I",
+    "Annex ZA~Appendix II~Annex ZA",
+  )
+  expect parse(headings.replace("~", "\n\n")) fails :out_of_order(_, _)
+}
+
+test "a line that only mentions such an annex doesn't start one" {
+  line = each(
+    "Annex ZA for more.",
+    "Appendix II. It helps.",
+    "ZA.1 Too.",
+    "\nAppendix XXI",
+    "\nAppendix A.1",
+    "\nII. Keys",
+    "\nAnnex ABC",
+  )
+  expect parse("1 Scope\nSee\n{line}\n\n2 Keys").clauses.size == 2
+}
