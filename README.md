@@ -6,7 +6,7 @@ Carries reviewers' comments from one draft of a standard to the next. It compare
     tmp/carry example/draft-1.txt example/draft-2.txt example/comments.csv --out tmp/first
 
 ## Input
-A **draft** is UTF-8 text or Markdown. Each clause starts on a line that begins with its number, as in `4.2 Keys`, `## 4.2 Keys`, `Annex B` or `B.1`. The numbers have to rise, so indent any line that only looks like a heading, such as one in a table of contents.
+A **draft** is UTF-8 text or Markdown. Each clause starts on a line that begins with its number, as in `4.2 Keys`, `## 4.2 Keys`, `Annex B` or `B.1`. After the annexes with one letter can come those with two, as in `Annex ZA` and `ZA.1`, and appendices with Roman numerals up to XX, as in `Appendix II` and `II.1`. The numbers have to rise, so indent any line that only looks like a heading, such as one in a table of contents.
 
 The **comments** are a CSV file with the columns `id` and `clause`, and any others. With a `quote` column, a comment follows the words that it quotes. Otherwise it follows the largest part of its clause.
 

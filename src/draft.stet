@@ -6,8 +6,14 @@ import ./outline { Clause, Outline }
 import ./scanning { Scan }
 import ./vocabulary { Vocabulary }
 
-// The clauses are in the order of their numbers, which all differ.
-pub type Draft { pub readonly clauses: List<Clause> }
+// The clauses' numbers all differ. `by_number` has their positions, sorted by those numbers.
+pub type Draft { pub readonly clauses: List<Clause>, by_number: List<Int> }
+
+fn Draft.new(take clauses: List<Clause>) -> Draft {
+  var by_number = List.filled_by(clauses.size, position => position)
+  by_number.sort_with((a, b) => clauses[a].number < clauses[b].number)
+  Draft { clauses, by_number }
+}
 
 // Reads each draft in `parts` parts at once. Every part has a vocabulary of its own until they're
 // all done, and merging those takes time, so more parts than cores only make it slower.
@@ -32,7 +38,7 @@ pub fn read_both(
 
   renumber(edit old_clauses, old_numbers)
   renumber(edit new_clauses, new_numbers)
-  (Draft { clauses: old_clauses }, Draft { clauses: new_clauses }, vocabulary)
+  (Draft.new(old_clauses), Draft.new(new_clauses), vocabulary)
 }
 
 fn part_size(clause_count: Size, parts: Size) -> Size { clause_count / parts + 1 }
@@ -63,7 +69,7 @@ pub fn Draft.find(self, citation: Str) -> Int? {
   }
 
   number = try ClauseNumber.from_citation(citation)
-  position = @clauses.partition_point(clause => clause.number < number)
+  position = try @by_number.get(@by_number.partition_point(at => @clauses[at].number < number))
   if @clauses.get(position)?.number == number { position } else { none }
 }
 

@@ -195,6 +195,8 @@ test "any choice of annexes and appendices is read, and each can be cited" (seed
   expect_plain_drafts(text, 2)
 }
 
+expect summary("Annex X\n\nAnnex II\n\nAnnex JJ") == "X:0 II:0 JJ:0"
+
 test "annexes that are repeated or out of order are refused" {
   headings = each(
     "Annex J~Annex I",

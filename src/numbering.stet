@@ -1,4 +1,4 @@
-// Clause numbers, such as 4, 4.2.1, 4.2a and B.3.
+// Clause numbers, such as 4, 4.2.1, 4.2a, B.3, ZA.1 and II.2.
 import unicode
 
 // The letter marks a clause that was inserted later, so that 4.2a comes between 4.2 and 4.3.
@@ -6,8 +6,14 @@ data Level { count: u64, letter: u8 }
 
 const no_letter = 0
 
-// Numbers are ordered as a draft's clauses are. `annex` is `no_letter` in the main text.
-pub type ClauseNumber { annex: u8, levels: List<Level> }
+const numerals: List<Text> = [
+  "I", "II", "III", "IV", "V", "VI", "VII", "VIII", "IX", "X", "XI", "XII", "XIII", "XIV", "XV",
+  "XVI", "XVII", "XVIII", "XIX", "XX",
+]
+
+// `annex` names an annex or an appendix, and is empty in the main text. Within each of those,
+// numbers are ordered as a draft's clauses are. Between them, see `can_follow`.
+pub type ClauseNumber { annex: Text, levels: List<Level> }
 
 Level is Ordered
 pub ClauseNumber is Ordered
@@ -16,7 +22,7 @@ pub ClauseNumber is Shown {
   fn text(self) -> Text {
     var written = Text()
     written.reserve(16)
-    if @annex != no_letter { written.push_char(Char(@annex)) }
+    written.add(@annex)
     for level in @levels {
       if not written.is_empty() { written.push('.') }
       written.add("{level.count}")
@@ -29,22 +35,29 @@ pub ClauseNumber is Shown {
 
 // Reads just a number, which may end with a full stop.
 pub fn ClauseNumber.parse(text: Str) -> ClauseNumber? {
-  var number = ClauseNumber { annex: no_letter, levels: [] }, at = -1
-  for part in text.trim_suffix(".").bytes.split('.') {
+  var number = ClauseNumber { annex: "", levels: [] }, at = -1
+  for part in text.trim_suffix(".").split('.') {
     at += 1
-    last = try part.last()
-    if at == 0 and part.size == 1 and last is 'A'..='Z' {
-      number.annex = last
+    last = try part.bytes.last()
+    if at == 0 and is_annex_name(part) {
+      number.annex = part
       continue
     }
 
     letter: u8 = if at > 0 and last is 'a'..='z' { last } else { no_letter }
-    digits = part[..part.size - Int(letter != no_letter)]
+    digits = part.bytes[..part.size - Int(letter != no_letter)]
     number.levels.push(Level { count: try digits.to_u64(), letter })
   }
 
   number
 }
+
+fn is_annex_name(name: Str) -> Bool {
+  name.bytes.all(byte => byte is 'A'..='Z') and (name.size is 1 | 2 or numeral(name) is not none)
+}
+
+// Returns a name's position among the Roman numerals.
+fn numeral(name: Str) -> Int? { numerals.find_where(other => other == name) }
 
 // Reads a number as a person cites it, such as "Clause 4.2" or "§4.2".
 pub fn ClauseNumber.from_citation(text: Str) -> ClauseNumber? {
@@ -60,20 +73,43 @@ fn is_label(word: Str) -> Bool {
 }
 
 pub fn is_annex_label(word: Str) -> Bool {
-  word.equals_no_case_ascii("annex") or word.equals_no_case_ascii("appendix")
+  word.equals_no_case_ascii("annex") or is_appendix_label(word)
 }
+
+pub fn is_appendix_label(word: Str) -> Bool { word.equals_no_case_ascii("appendix") }
 
 pub fn ClauseNumber.prefetch(self) { @levels.prefetch(0) }
 pub fn ClauseNumber.is_whole_annex(self) -> Bool { @levels.is_empty() }
-pub fn ClauseNumber.is_top_level(self) -> Bool { Int(@annex != no_letter) + @levels.size == 1 }
+pub fn ClauseNumber.is_top_level(self) -> Bool { Int(@annex != "") + @levels.size == 1 }
+pub fn ClauseNumber.has_numeral(self) -> Bool { numeral(@annex) is not none }
+pub fn ClauseNumber.shares_annex(self, other: ClauseNumber) -> Bool { @annex == other.annex }
 
 pub fn ClauseNumber.contains(self, other: ClauseNumber) -> Bool {
   @annex == other.annex and other.levels.first_items(@levels.size) == @levels
 }
 
-// Whether this number can come next with none skipped, as 4.2.1, 4.3 and 5 can after 4.2.
+// Whether this number is in order after another. Annexes with one letter come before those with two
+// and those with numerals, which can come either way round. So "II" fits between "I" and "III", and
+// also between "HH" and "JJ". If `previous` is `in_appendix`, its "X" is surely a numeral.
+pub fn ClauseNumber.can_follow(self, previous: ClauseNumber, in_appendix: Bool) -> Bool {
+  if @annex == previous.annex { return previous.levels < @levels }
+
+  has_later_letters = (previous.annex.size, previous.annex[..]) < (@annex.size, @annex[..])
+  match (numeral(previous.annex), numeral(@annex)) {
+    (some(first), some(second)) => first < second or (has_later_letters and not in_appendix)
+    (some(_), none) | (none, some(_)) if @annex.size > 1 => true
+    else => has_later_letters
+  }
+}
+
+// Whether this number can come next with none skipped, as 4.2.1, 4.3 and 5 can after 4.2. So can an
+// annex with any later letter, or with the next numeral.
 pub fn ClauseNumber.directly_follows(self, previous: ClauseNumber) -> Bool {
-  last = @levels.last() else return @annex > previous.annex
+  last = @levels.last() else {
+    if @annex.size == 1 and previous.annex.size <= 1 { return @annex > previous.annex }
+    return numeral(previous.annex) is some(at) and numeral(@annex) == at + 1
+  }
+
   depth = @levels.size - 1
   if @annex != previous.annex or @levels[..depth] != previous.levels.first_items(depth) {
     return false

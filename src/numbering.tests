@@ -15,7 +15,9 @@ test "a number directly follows its parent, or the end of the clause before it" 
 }
 
 test "a number that's written out cites the same clause" (annex: u8?, levels: List<(u64, u8?)>) {
-  var written = ClauseNumber { annex: annex.map(n => 'A' + n % 26) else no_letter, levels: [] }
+  initial = annex.map(n => "{Char('A' + n % 26)}") else ""
+  name = [initial, initial + initial, numerals[levels.size % numerals.size]][each(0..3)]
+  var written = ClauseNumber { annex: name, levels: [] }
   written.levels.push(Level { count: 4, letter: no_letter })
   for (count, letter) in levels {
     written.levels.push(Level { count, letter: letter.map(n => 'a' + n % 26) else no_letter })

@@ -16,7 +16,7 @@ const fence = "```"
 // A clause's prose has its title, but not its number or its subclauses.
 pub data Clause { number: ClauseNumber, prose: Prose }
 
-// A draft whose words haven't been read yet. The clauses' numbers rise.
+// A draft whose words haven't been read yet. The clauses' numbers are in order, and all differ.
 pub type Outline { clauses: List<Clause> }
 
 // `line` counts from 1.
@@ -44,7 +44,9 @@ data Heading {
   step: u64?,
   is_markdown: Bool,
   has_closing_marks: Bool,
+  is_appendix: Bool,
   is_lower_case: Bool,
+  has_stop: Bool,
   may_be_wrapped: Bool,
 }
 
@@ -56,18 +58,19 @@ pub fn Outline.parse(take text: Text) -> Outline {
   for edit piece in pieces { piece.retain(heading => not is_within(code, heading.start)) }
   uses_markdown = pieces.any(piece => piece.any(heading => heading.is_markdown))
 
-  var clauses = List<Clause>(), open: Heading? = none, steps = Steps {}
+  var clauses = List<Clause>(), open: Heading? = none, steps = Steps {}, in_appendix = false
   clauses.reserve_exact(pieces.sum(piece => piece.size))
   for piece in take pieces {
     for heading in take piece {
       if open is some(previous) and steps.add(heading, previous.number) { continue }
       if is_list_item_or_amount(heading, uses_markdown) { continue }
       if open is some(previous) {
-        if is_wrapped_line(heading, previous.number) { continue }
+        in_order = is_in_order(heading, previous.number, clauses, in_appendix)
+        if is_wrapped_line(heading, previous.number, in_order) { continue }
 
         // A number that's out of order usually means that some other line was taken for a heading.
         // That would send comments to a clause that doesn't exist, so the draft is refused.
-        if heading.number <= previous.number {
+        if not in_order {
           fail OutlineError.out_of_order(
             previous.place_in(file.value),
             heading.place_in(file.value),
@@ -76,6 +79,7 @@ pub fn Outline.parse(take text: Text) -> Outline {
       }
 
       steps.start_clause(heading)
+      if heading.number.is_whole_annex() { in_appendix = heading.is_appendix }
       end = heading.start
       if replace(edit open, heading) is some(previous) {
         clauses.push(previous.into_clause(file, end))
@@ -198,11 +202,12 @@ simd fn likely_lines(text: [u8], start: Size, end: Size) -> List<Size> {
   found
 }
 
-// A test of a line's first two bytes that passes every heading, such as "4 Keys", "B.1" and
+// A test of a line's first two bytes that passes every heading, such as "4 Keys", "B.1", "ZA.1" and
 // "Annex B", and few other lines.
 inline fn could_be_heading(first: u8, second: u8) -> Bool {
   may_be_label = (first | 0x20 == 'a') & ((second | 0x20 == 'n') | (second | 0x20 == 'p'))
-  (first -% '0' < 10) | (first == '#') | (first == '\u{c}') | (second == '.') | may_be_label
+  may_be_name = (second == '.') | ((first -% 'A' < 26) & (second -% 'A' < 26))
+  (first -% '0' < 10) | (first == '#') | (first == '\u{c}') | may_be_name | may_be_label
 }
 
 // Reads any line that starts with a number. Text from a PDF has a form feed before each page.
@@ -230,7 +235,9 @@ fn parse_heading(text: Str, start: Size, end: Size) -> Heading? {
     step: if is_markdown { none } else { word.strip_suffix(".")?.to_u64() },
     is_markdown,
     has_closing_marks: closed.size < line.size,
+    is_appendix: numbering.is_appendix_label(without_markup(first, is_markdown)),
     is_lower_case: prose.starts_in_lower_case(rest),
+    has_stop: word.ends_with("."),
     may_be_wrapped: not is_markdown
       and ends_in_open_sentence(without_byte_order_marks(cut(text, 0, start)).trim_suffix("\n")),
   }
@@ -280,7 +287,30 @@ fn is_list_item_or_amount(heading: Heading, uses_markdown: Bool) -> Bool {
     and (uses_markdown or heading.is_lower_case)
 }
 
-// Recognizes a number in the middle of a sentence that happens to start a line.
-fn is_wrapped_line(heading: Heading, previous: ClauseNumber) -> Bool {
-  heading.may_be_wrapped and not heading.number.directly_follows(previous)
+// Whether a heading can come after the `previous` one, and the `earlier` clauses before that.
+fn is_in_order(
+  heading: Heading,
+  previous: ClauseNumber,
+  earlier: [Clause],
+  in_appendix: Bool,
+) -> Bool {
+  number = heading.number
+  if not number.shares_annex(previous)
+      and earlier.any(clause => number.shares_annex(clause.number)) {
+    return false
+  }
+
+  // After "Annex K", the "I" of "Appendix I" is a numeral, and not a letter that's out of order.
+  number.can_follow(previous, in_appendix)
+    or (heading.is_appendix and not in_appendix and number.has_numeral())
+}
+
+// Recognizes a number in the middle of a sentence that happens to start a line. Annexes often skip
+// names, so any later one counts, unless it reads as a part of that sentence.
+fn is_wrapped_line(heading: Heading, previous: ClauseNumber, in_order: Bool) -> Bool {
+  starts_annex = in_order
+    and heading.number.is_whole_annex()
+    and not heading.is_lower_case
+    and not heading.has_stop
+  heading.may_be_wrapped and not starts_annex and not heading.number.directly_follows(previous)
 }

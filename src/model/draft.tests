@@ -6,7 +6,14 @@ import /src/prose
 
 pub type Refusal = no_clauses | out_of_order(first_line: Int, second_line: Int)
 
-data Heading { number: ClauseNumber, line: Int, word: Text, rest: Text, is_markdown: Bool }
+data Heading {
+  number: ClauseNumber,
+  line: Int,
+  label: Text,
+  word: Text,
+  rest: Text,
+  is_markdown: Bool,
+}
 
 // Returns each clause's number and text.
 pub fn clauses(text: Str) -> List<(ClauseNumber, Text)> {
@@ -45,8 +52,14 @@ fn find_headings(lines: [Str]) -> List<Heading> {
 
     if is_list_item_or_amount(heading, uses_markdown) { continue }
     if headings.last() is some(previous) {
-      if is_wrapped_line(heading, lines[heading.line - 1], previous.number) { continue }
-      if heading.number <= previous.number {
+      starts_annex = heading.number.is_whole_annex()
+        and is_in_order(heading, headings)
+        and not (heading.word.ends_with(".") or prose.starts_in_lower_case(heading.rest))
+      if not starts_annex and is_wrapped_line(heading, lines[heading.line - 1], previous.number) {
+        continue
+      }
+
+      if not is_in_order(heading, headings) {
         fail Refusal.out_of_order(previous.line + 1, heading.line + 1)
       }
     }
@@ -56,6 +69,18 @@ fn find_headings(lines: [Str]) -> List<Heading> {
   }
 
   headings
+}
+
+fn is_in_order(heading: Heading, earlier: [Heading]) -> Bool {
+  var annexes = (earlier + [heading])
+    .map(other => "{"{other.number}".cut('.').0}")
+    .filter(name => not name[0].is_digit())
+  annexes.dedup()
+  in_appendix = earlier.last_where(other => other.number.is_whole_annex())?.label == "appendix"
+  starts_numerals = heading.label == "appendix" and heading.number.has_numeral() and not in_appendix
+  Set.of(annexes).size == annexes.size
+    and (starts_numerals
+      or heading.number.can_follow(earlier[earlier.size - 1].number, in_appendix))
 }
 
 fn closing_fence(lines: [Str], opening: Int) -> Int? {
@@ -84,7 +109,7 @@ fn parse_heading(line: Int, text: Str) -> Heading? {
     try ClauseNumber.parse(if is_markdown { without_markup(word) } else { word.trim_suffix(":") })
 
   if number.is_whole_annex() != has_label { return none }
-  Heading { number, line, word, rest, is_markdown }
+  Heading { number, line, label: without_markup(label).lower_ascii(), word, rest, is_markdown }
 }
 
 fn without_markup(word: Str) -> Str {
