@@ -236,3 +236,19 @@ test "comments go from an appendix with a numeral to an annex with two letters" 
       == ["C1,ZA,audit log,Define the log.,Appendix II,", "C2,ZA.1,,Too long.,II.1,"]
   })
 }
+
+test "a clause whose number skips others is reported, and its comments get a note" with scenarios {
+  (radio, rule) = (
+    "Radio\nThe radio uses two bands.\n",
+    "2.4 GHz channels shall be scanned before any other band is tried.\n",
+  )
+  (before, after) = ("1 {radio}\nIts {rule}\n2 {log_clause}", "1 {log_clause}\n2 {radio}\n{rule}")
+  stderr = "carry: new.md: line 7: the numbering skips from 2 to 2.4. If that line doesn't start a clause, indent it\n"
+  with_tool(() => {
+    expect carry(before, after, "C1,1,channels shall be scanned,Say how often.")
+      == CommandResult { ..one_relocated("0 warnings"), stderr }
+    expect saved_lines("relocated.csv")[1]
+      == "C1,2.4,channels shall be scanned,Say how often.,1,"
+        + "the numbering skips to 2.4: check that it's a clause"
+  })
+}
