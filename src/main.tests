@@ -1,4 +1,5 @@
 // These tests run the real main on a simulated machine.
+import random
 import server/scenarios {
   CommandResult, check_all_or_nothing, check_concurrent, read_file, run_command, write_file,
 }
@@ -250,5 +251,44 @@ test "a clause whose number skips others is reported, and its comments get a not
     expect saved_lines("relocated.csv")[1]
       == "C1,2.4,channels shall be scanned,Say how often.,1,"
         + "the numbering skips to 2.4: check that it's a clause"
+  })
+}
+
+// Each number of a whole draft, and the one that it skips if that's left out.
+const whole_numbering = "1 2:1 2.1:2 2.1.1:2.1 2.2:2.1 2.2a:2.2 2.2b:2.2a 3:2 4:3 4.1:4 A A.1:A A.2:A.1 C ZA ZA.1:ZA III III.1:III"
+
+test "just the numbers that skip others are reported, in either draft" (seed: u32) with scenarios {
+  var rng = random.new(seed), drafts = List<Text>(), expected = List<Text>()
+  for file in ["old.md", "new.md"] {
+    var written = List<Text>()
+    for entry in whole_numbering.words() {
+      (number, needed) = entry.cut(':')
+      if number != "C" and rng.below(3) == 0 { continue }
+      if written.last() is some(previous)
+          and needed is some(other)
+          and not previous.starts_with(other) {
+        expected.push(
+          "carry: {file}: line {2 * written.size + 1}: the numbering skips from {previous} to {number}"
+        )
+      }
+
+      written.push(number)
+    }
+
+    drafts.push(
+      written
+        .map(number => if number is "A" | "C" | "ZA" | "III" {
+          "Annex {number}"
+        } else {
+          "{number}"
+        })
+        .join(["\n\n", "\r\r", "\r\n\r\n"][rng.below(3)])
+    )
+  }
+
+  with_tool(() => {
+    ended = carry(drafts[0], drafts[1], "")
+    expect ended.exit_code == 0
+    expect ended.stderr.lines().map(line => "{line.cut_text(". If").0}") == expected
   })
 }
