@@ -1,7 +1,6 @@
 # Notes
 
 ## Open questions
-- Some lines can't be told from headings. A paragraph that starts "2.4 GHz" at the end of clause 2 becomes a clause, and so can a page number. "4.2 Keys" right under "4 Security", with no 4.1, is taken for a wrapped line. Comments then get a wrong number with no note. Should every gap in the numbering be reported, or refused?
 - A draft that has both `Annex I` and `Appendix I` is refused, since `I.1` could then be a part of either. Does the group write both, and how does it cite their subclauses?
 - If one of two identical clauses is deleted, it counts as merged into the other, and its comments move there with no note. That includes clauses that differ only in symbols, such as +5 and -5. A bare heading also follows its title to an unrelated clause. Should the editor be asked?
 
@@ -23,6 +22,7 @@ Drafts:
 - A `#` heading's number may be emphasized or escaped, and an annex's letter may end at a dash.
 - "Annex" and "Appendix" mean the same, except that an appendix with a numeral can follow any annex. Otherwise names of one letter come first, and then those of two letters and the numerals, in either order. A name such as I, V or II counts as whichever fits.
 - On a line that continues a sentence, an annex with a later single letter or the next numeral is a heading. Any other that's in order is too, unless a full stop or a lower-case word follows it.
+- A number also skips if its parent or an earlier letter is missing, as with 5.1, A.1, 4.2b or 4.3a after 4.2. Subclauses may start at 0 or 1.
 - A title, a part after a colon or a semicolon, and a line with a bullet or a label such as `b)` each count as a sentence.
 - Alignment ignores case, punctuation and symbols, and needs a language with spaces between its words. The `wording` column of clauses.csv ignores only spacing.
 

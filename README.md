@@ -8,6 +8,8 @@ Carries reviewers' comments from one draft of a standard to the next. It compare
 ## Input
 A **draft** is UTF-8 text or Markdown. Each clause starts on a line that begins with its number, as in `4.2 Keys`, `## 4.2 Keys`, `Annex B` or `B.1`. After the annexes with one letter can come those with two, as in `Annex ZA` and `ZA.1`, and appendices with Roman numerals up to XX, as in `Appendix II` and `II.1`. The numbers have to rise, so indent any line that only looks like a heading, such as one in a table of contents.
 
+If a clause's number skips others, as 2.4 does after 2, carry says so on standard error, with the file and the line, and puts a note on each comment that it relocates there. A draft's first clause and a whole annex or appendix never count. This doesn't change the exit code.
+
 The **comments** are a CSV file with the columns `id` and `clause`, and any others. With a `quote` column, a comment follows the words that it quotes. Otherwise it follows the largest part of its clause.
 
 ## Results
@@ -33,6 +35,7 @@ It exits with 0 when it's finished, 1 if choices remain, 2 for bad input, and 3 
 
 ## Limits
 Headings and citations:
+- A paragraph that starts `2.4 GHz`, or a page number, can be read as a clause. That's only reported if it skips a number, so right after clause 2.3 it goes unnoticed, as it does if it's the draft's first clause.
 - `Appendix A.1` isn't a heading, so its text joins the clause before. So does `4.2 Keys` on the line right under `4 Security`, which is taken for a wrapped line.
 - A comment that cites `4.2 a)` or `4.2 Keys` is orphaned.
 
@@ -75,7 +78,7 @@ The claims compare the fast code with the plain table that src/scoring.stet defi
 - The clauses, words, links and warnings equal those of the plain version in src/model/, which fills every table. They're compared on generated input, and the links on the example too.
 - Comments follow their words through generated reorganizations, including one at full size, and the order of the clauses never settles a tie.
 - Among sentences that are nearly alike, each keeps its own comments through a split, and each change of keywords is reported.
-- A draft is read as the clauses that it was written with. The headings that can still be misread are under Limits.
+- A draft is read as the clauses that it was written with, whatever ends its lines, and just the numbers that skip are reported. The headings that can still be misread are under Limits.
 - An item that joins or leaves a "shall:" list gets a warning, and so does a label whose value changes from "required" to "optional". The plain version doesn't have these two.
 - A word that moves from a "shall" sentence to a "may" one gets a warning, within the limits above.
 - That main hands each of the proved steps the last one's result.

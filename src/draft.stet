@@ -85,6 +85,10 @@ pub fn Draft.is_bare_heading(self, position: Int) -> Bool {
     and clause.number.contains(next.number)
 }
 
+pub fn Draft.skips_to(self, position: Int) -> Bool {
+  position > 0 and @clauses[position].number.skips_from(@clauses[position - 1].number)
+}
+
 pub fn Draft.number(self, position: Int) -> Text { "{@clauses[position].number}" }
 
 pub fn Draft.numbers(self, positions: [Int]) -> Text {

@@ -63,6 +63,8 @@ fn main() -> u8 {
 fn run(options: Options) -> u8 {
   check_is_free(options.out.path())
   (old_draft, new_draft, sheet) = load_inputs(options)
+  report_skips(options.old_draft, old_draft)
+  report_skips(options.new_draft, new_draft)
   tracked = Tracking.new(Comparison.new(old_draft, new_draft, cores.count()))
   found = parallel.map(sheet.comments, comment => placement.place(tracked, comment))
   var questions = choices.find_questions(sheet.comments, found)
@@ -98,6 +100,12 @@ fn run(options: Options) -> u8 {
 
   print_summary(placements, warnings.size, options.out.path())
   if questions.any(question => question.choice is none) { exit_choices_needed } else { 0 }
+}
+
+fn report_skips(file: cli.File, outlined: Outline) {
+  for skip in outlined.skips {
+    Log.line("carry: {system.unquoted_line("{file.path()}: {skip}")}")
+  }
 }
 
 fn print_summary(placements: [Placement], warning_count: Int, folder: Path) {

@@ -118,3 +118,13 @@ pub fn ClauseNumber.directly_follows(self, previous: ClauseNumber) -> Bool {
   sibling = previous.levels.get(depth) else return last.count <= 1
   sibling < last and last.count - sibling.count <= 1
 }
+
+// Whether any numbers were left out since the `previous` clause's. A whole annex never skips any.
+pub fn ClauseNumber.skips_from(self, previous: ClauseNumber) -> Bool {
+  last = @levels.last() else return false
+  if not @directly_follows(previous) { return true }
+  if last.letter == no_letter { return false }
+
+  letter: u8 = if last.letter == 'a' { no_letter } else { last.letter - 1 }
+  previous.levels.get(@levels.size - 1) != Level { ..last, letter }
+}

@@ -17,10 +17,20 @@ const fence = "```"
 pub data Clause { number: ClauseNumber, prose: Prose }
 
 // A draft whose words haven't been read yet. The clauses' numbers are in order, and all differ.
-pub type Outline { clauses: List<Clause> }
+pub type Outline { clauses: List<Clause>, pub readonly skips: List<Skip> }
 
 // `line` counts from 1.
 pub data NumberedLine { number: ClauseNumber, line: Int }
+
+// A clause whose number skips others, so that it may really be an amount or a page number.
+pub data Skip { previous: ClauseNumber, heading: NumberedLine }
+
+pub Skip is Shown {
+  fn text(self) -> Text {
+    "line {@heading.line}: the numbering skips from {@previous} to {@heading.number}. "
+      + "If that line doesn't start a clause, indent it"
+  }
+}
 
 pub type OutlineError = no_clauses | out_of_order(NumberedLine, NumberedLine)
 
@@ -59,6 +69,7 @@ pub fn Outline.parse(take text: Text) -> Outline {
   uses_markdown = pieces.any(piece => piece.any(heading => heading.is_markdown))
 
   var clauses = List<Clause>(), open: Heading? = none, steps = Steps {}, in_appendix = false
+  var skips = List<Skip>(), lines = LineCounter { text: file.value }
   clauses.reserve_exact(pieces.sum(piece => piece.size))
   for piece in take pieces {
     for heading in take piece {
@@ -71,10 +82,11 @@ pub fn Outline.parse(take text: Text) -> Outline {
         // A number that's out of order usually means that some other line was taken for a heading.
         // That would send comments to a clause that doesn't exist, so the draft is refused.
         if not in_order {
-          fail OutlineError.out_of_order(
-            previous.place_in(file.value),
-            heading.place_in(file.value),
-          )
+          fail OutlineError.out_of_order(lines.move_to(previous), lines.move_to(heading))
+        }
+
+        if heading.number.skips_from(previous.number) {
+          skips.push(Skip { previous: previous.number, heading: lines.move_to(heading) })
         }
       }
 
@@ -89,7 +101,7 @@ pub fn Outline.parse(take text: Text) -> Outline {
 
   last = take open else fail OutlineError.no_clauses
   clauses.push(last.into_clause(file, file.value.size))
-  Outline { clauses }
+  Outline { clauses, skips }
 }
 
 pub fn Outline.into_clauses(take self) -> List<Clause> { @clauses }
@@ -149,8 +161,13 @@ fn is_within(blocks: [(Size, Size)], at: Size) -> Bool {
   blocks.get(blocks.partition_point(block => block.1 <= at)) is some(next) and next.0 <= at
 }
 
-fn Heading.place_in(self, text: Str) -> NumberedLine {
-  NumberedLine { number: @number, line: text.bytes[..@start].count(byte => byte == '\n') + 1 }
+// Only moves forward, so that no line is counted twice. The byte `at` is on that `line`.
+type LineCounter { text: Str, at: Size = 0, line: Int = 1 }
+
+fn LineCounter.move_to(edit self, heading: Heading) -> NumberedLine {
+  @line += @text.bytes[@at..heading.start].count(byte => byte == '\n')
+  @at = heading.start
+  NumberedLine { number: heading.number, line: @line }
 }
 
 fn Heading.into_clause(take self, file: Frozen<Text>, end: Size) -> Clause {

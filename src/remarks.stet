@@ -51,6 +51,10 @@ fn cautions(tracked: Tracking, warnings: [Warning], anchor: Anchor, to: Int) -> 
     found.push("a word like shall or may changed: see warnings.txt")
   }
 
+  if compared.new_draft.skips_to(to) {
+    found.push("the numbering skips to {compared.new_draft.number(to)}: check that it's a clause")
+  }
+
   found.join("; ")
 }
 
