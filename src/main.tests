@@ -292,3 +292,19 @@ test "just the numbers that skip others are reported, in either draft" (seed: u3
     expect ended.stderr.lines().map(line => "{line.cut_text(". If").0}") == expected
   })
 }
+
+test "if one of two clauses with the same words is deleted, the editor chooses" with scenarios {
+  limit = "Limit\nThe offset shall stay within +5 degrees.\n"
+  before = "1 {limit}\n2 {limit.replace("+", "-")}"
+  with_tool(() => {
+    expect carry(before, "1 {limit}", "C1,1,,Too high.\nC2,2,,Too low.") == CommandResult {
+      exit_code: 1,
+      stdout: "2 comments: 0 relocated, 2 orphaned\n0 warnings about words like shall and may\n"
+        + "2 comments are orphaned until you choose.\n"
+        + "Fill in choices.csv in out, and pass it to another run with --choices.\n",
+    }
+
+    expect saved_lines("choices.csv")[1..] == ["C1,1,1,", "C2,2,1,"]
+    expect saved_lines("clauses.csv")[1..] == ["1,1,merged,same,16", "2,1,merged,changed,16"]
+  })
+}
