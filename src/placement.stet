@@ -43,6 +43,16 @@ pub fn place(tracked: Tracking, comment: Comment) -> Placement {
     }
   }
 
+  // If fewer copies of its clause remain, it never moves by itself, and is offered all of those.
+  claim if compared.old_draft.find(comment.clause) is some(from) {
+    (copies, old_copies) = compared.repeats.copies(from)
+    old_copies < 2 or old_copies <= copies.size or match result {
+      :sure(_, _) => false
+      :undecided(_, candidates) => every to in copies { candidates.has(to) }
+      :orphaned(reason) => copies.is_empty() or reason == :empty_clause
+    }
+  }
+
   from = tracked.compared.old_draft.find(comment.clause) else return :orphaned(:unknown_clause)
   source = tracked.compared.old_prose(from)
   if source.words.is_empty() { return :orphaned(:empty_clause) }

@@ -140,3 +140,26 @@ test "however a clause is split, each comment follows its sentence, however alik
 
   for (quote, to) in routes { expect outcome([before], after, quote) == "{to + 1}" }
 }
+
+test "a comment on a repeated clause is offered every copy that remains" (seed: u32) {
+  var rng = random.new(seed)
+  text = ["Void", reserved, "Bits\n{reserved} {keys}"][rng.below(3)]
+  (old_count, quote) = (2 + rng.below(3), ["", "zero"][rng.below(2)])
+
+  // What remains may have been reworded or merged.
+  left = [text, text.replace("receipt", "arrival"), "{text}. {logs}"][rng.below(3)]
+  after = List.filled(rng.below(old_count), left)
+  for from in 0..old_count {
+    found = outcome(List.filled(old_count, text) + [clock], after + [clock], quote, "{from + 1}")
+    if after.is_empty() {
+      expect found.ends_with("_vanished")
+    } else {
+      expect found == "ask {List.filled_by(after.size, to => to + 1)}"
+    }
+  }
+}
+
+test "the copy that remains is offered even if a twin took all of its words" {
+  before: List<Text> = ["Gain +5, offset +2 degrees.", "Gain: -5; offset: -2 degrees."]
+  expect outcome(before, [before[0]], clause: each("1", "2")) == "ask [1]"
+}
