@@ -2,13 +2,12 @@
 
 ## Open questions
 - A draft that has both `Annex I` and `Appendix I` is refused, since `I.1` could then be a part of either. Does the group write both, and how does it cite their subclauses?
-- If one of two identical clauses is deleted, it counts as merged into the other, and its comments move there with no note. That includes clauses that differ only in symbols, such as +5 and -5. A bare heading also follows its title to an unrelated clause. Should the editor be asked?
 
 ## Rules that must always hold
 1. Every comment comes out exactly once, either relocated or orphaned.
 2. Nothing that a reviewer wrote is changed, apart from the clause number.
 3. The fast alignment gives exactly the score that the plain one does, and a table is only skipped if its score couldn't change a result.
-4. When destinations are equally good, the editor chooses. The program never does.
+4. When destinations are equally good, or the words can't say which clause survived, the editor chooses. The program never does.
 5. A comment goes where its words went, and not to a clause that only resembles them.
 6. A changed "shall", "may" or the like never passes without a warning, within the limits that README.md gives.
 7. A run never overwrites a file, and never leaves half of its results.
@@ -50,3 +49,4 @@ Comments:
 - A comment that doesn't cite exactly one clause of the old draft is orphaned.
 - A quote needs half of a perfect score in its clause. Otherwise the comment follows the whole clause, with a note.
 - The editor is also asked if a quote appears twice in its clause and the two fare differently, or if a comment's sentences survive only as another clause's.
+- If several old clauses have the same words and fewer exact copies remain, even none, each of their comments is offered those copies and wherever else most of its words went. It's only orphaned if there's nothing to offer. clauses.csv can still call the clauses merged.

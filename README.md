@@ -26,7 +26,7 @@ The **comments** are a CSV file with the columns `id` and `clause`, and any othe
 In a spreadsheet, import every column as text. Otherwise it turns clause 4.10 into 4.1, and runs a comment that starts with `=` as a formula.
 
 ## Choosing
-When destinations are equally good, carry asks you at the terminal. If you skip a question, or there's no terminal, that comment is orphaned for now. Put a candidate or `orphan` in the `choice` column of choices.csv, or in a file like this one, and run it again:
+When destinations are equally good, carry asks you at the terminal. It also asks, even with one candidate, when old clauses had the same words and fewer copies remain. Symbols aren't words, so that includes clauses that differ only in +5 and -5. If you skip a question, or there's no terminal, that comment is orphaned for now. Put a candidate or `orphan` in the `choice` column of choices.csv, or in a file like this one, and run it again:
 
     printf 'id,choice\nUS-1,3.2\n' > tmp/answers.csv
     tmp/carry example/draft-1.txt example/draft-2.txt example/comments.csv --choices tmp/answers.csv --out tmp/second
@@ -68,7 +68,7 @@ The claims compare the fast code with the plain table that src/scoring.stet defi
 - **Comments.** The comments are the sheet's rows that aren't blank, cell for cell. Each gets exactly one row, relocated or orphaned, and both lists read back as just those rows. Only a relocated comment's clause changes. It becomes the number of the clause that was decided on, and the old one is kept beside it. Guessing the separator, the lists' headers, spelling out a clause number and passing the lists to the files are only tested.
 - **Scores.** The SIMD table gives the plain score in narrow and in wide lanes, and so do the shortcuts for an exact copy. Which words an alignment pairs, and which of several equal stretches it takes, are only tested.
 - **Skipped tables.** The sieve never rules out a clause in which a passage reaches the score that was asked for, and its bound there is never too low. Neither it nor the narrowing of a clause cuts off an alignment that reaches that score. So a sentence's search finds its best clause and every one that ties with it, if they reach 60%. Sharing one search among copies of a sentence, finding sentences that only have other keywords, sifting only the words that are still free, and choosing links from what was found are only tested.
-- **Ties.** Given the links, a comment moves by itself exactly when one clause got more of its words than any other, at each place that its quote appears. It's only given up if its clause is unknown or empty, or none of its words went anywhere. Otherwise it gets one question, with every leading clause among the candidates. Only the editor's answer settles that, and only with a clause that was offered. Finding the quote, offering another clause's copy of lost words, and reading the answers are only tested.
+- **Ties.** Given the links, a comment moves by itself exactly when one clause got more of its words than any other, at each place that its quote appears, unless its clause is one of several copies of which fewer remain. It's only given up if its clause is unknown or empty, or none of its words went anywhere. Otherwise it gets one question, with every leading clause, and any such remaining copy, among the candidates. Only the editor's answer settles that, and only with a clause that was offered. Finding the quote, counting the copies, offering another clause's copy of lost words, and reading the answers are only tested.
 - **Keywords.** Each keyword of the old draft is paired by a link, or its sentence gets a warning. If the links are consistent, the same goes for the new draft's, and a change in any one side of a tie gets a warning. It's only tested that they're consistent and pair equal words, and so are recognizing the keywords and writing the warnings out. Any counterpart satisfies these proofs, even one in another requirement, so it isn't proved that every changed requirement gets a warning.
 - A clause's sentences cover all of its words. Only one function changes any file.
 

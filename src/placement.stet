@@ -39,7 +39,13 @@ pub fn place(tracked: Tracking, comment: Comment) -> Placement {
     } else {
       anchor =
         Anchor.new(from, compared.old_prose(from), compared.vocabulary.look_up(comment.quote))
-      anchor.from == from and is_right_place(tracked, anchor, result)
+      (copies, old_copies) = compared.repeats.copies(from)
+      anchor.from == from
+        and if old_copies < 2 or old_copies <= copies.size {
+          is_right_place(tracked, anchor, result)
+        } else {
+          is_left_to_editor(tracked, anchor, result)
+        }
     }
   }
 
@@ -57,7 +63,48 @@ pub fn place(tracked: Tracking, comment: Comment) -> Placement {
   source = tracked.compared.old_prose(from)
   if source.words.is_empty() { return :orphaned(:empty_clause) }
 
-  follow(tracked, Anchor.new(from, source, tracked.compared.vocabulary.look_up(comment.quote)))
+  anchor = Anchor.new(from, source, tracked.compared.vocabulary.look_up(comment.quote))
+  (copies, old_copies) = tracked.compared.repeats.copies(from)
+  if old_copies > 1 and copies.size < old_copies {
+    leave_to_editor(tracked, anchor, copies)
+  } else {
+    follow(tracked, anchor)
+  }
+}
+
+// If clauses had the same words and fewer `copies` remain, the words can't say which of them went.
+fn leave_to_editor(tracked: Tracking, anchor: Anchor, copies: [u32]) -> Placement {
+  proved require anchor.spans.size > 0
+  claim is_left_to_editor(tracked, anchor, result)
+  claim result is not :sure(_, _)
+  claim every to in copies { result is :undecided(_, candidates) and candidates.has(to) }
+
+  placed = follow(tracked, anchor)
+  var candidates = copies.map(to => Int(to))
+  match placed {
+    :sure(_, to) => candidates.push(to)
+    :undecided(_, leaders) => candidates.extend(leaders)
+    :orphaned(_) => if copies.is_empty() { return placed }
+  }
+
+  candidates.sort()
+  candidates.dedup()
+  proof leaders_are_offered(tracked, anchor, placed, candidates)
+  :undecided(anchor, candidates)
+}
+
+// Whether the editor is offered every clause that leads, unless none of the words went anywhere.
+spec fn is_left_to_editor(tracked: Tracking, anchor: Anchor, placed: Placement) -> Bool {
+  opaque
+
+  trails = trails_of(tracked, anchor.from)
+  match placed {
+    :sure(_, _) => false
+    :undecided(kept, candidates) => kept == anchor and every span in anchor.spans {
+      every to: u32 { candidates.has(to) or not leads(trails, span, to) }
+    }
+    :orphaned(_) => is_right_place(tracked, anchor, placed)
+  }
 }
 
 // Whether a placement obeys the rule, given where the links say that the anchor's words went.
@@ -137,6 +184,8 @@ fn follow(tracked: Tracking, anchor: Anchor) -> Placement {
   claim is_right_place(tracked, anchor, result) by {
     unfold is_right_place(tracked, anchor, result)
   }
+
+  claim if result is :sure(_, to) { 0 <= to <= u32.max_value() }
 
   reached = tracking.destinations(tracked.links[anchor.from])
   tallies = anchor.spans.map(span => tally(tracked, anchor.from, span, reached))

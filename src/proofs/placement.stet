@@ -64,3 +64,25 @@ proof fn verdicts_are_about_words(
     every at, to in reached { not leads(trails, span, to) or verdict.leads(tallies[n], at) }
   }
 }
+
+// A right placement names every clause that leads, so candidates that include those miss none.
+proof fn leaders_are_offered(
+  tracked: Tracking,
+  anchor: Anchor,
+  placed: Placement,
+  candidates: [Int],
+) {
+  require is_right_place(tracked, anchor, placed)
+  require if placed is :sure(_, to) { 0 <= to <= u32.max_value() and candidates.has(to) }
+  require if placed is :undecided(_, leaders) {
+    every to in leaders { candidates.has(to) }
+  }
+
+  claim every span in anchor.spans {
+    every to: u32 {
+      candidates.has(to) or not leads(trails_of(tracked, anchor.from), span, to)
+    }
+  } by {
+    unfold is_right_place(tracked, anchor, placed)
+  }
+}
