@@ -308,3 +308,20 @@ test "if one of two clauses with the same words is deleted, the editor chooses" 
     expect saved_lines("clauses.csv")[1..] == ["1,1,merged,same,16", "2,1,merged,changed,16"]
   })
 }
+
+test "a restatement doesn't hide a tie between exact copies" with scenarios {
+  (rule, log_rule) = (key_clause.trim_prefix("Keys\n"), log_clause.trim_prefix("Logs\n"))
+  after =
+    "1 Relays\n{rule.replace("shall", "may")}\n2 Sensors\n{rule}\n3 Meters\n{rule}\n4 {log_clause}"
+  with_tool(() => {
+    expect carry("1 Keys\n{rule.trim()} {log_rule}", after, "C1,1,session key,Give its length.")
+      == CommandResult {
+        exit_code: 1,
+        stdout: "1 comment: 0 relocated, 1 orphaned\n1 warning about words like shall and may\n"
+          + "1 comment is orphaned until you choose.\n"
+          + "Fill in choices.csv in out, and pass it to another run with --choices.\n",
+      }
+
+    expect saved_lines("choices.csv")[1..] == [`C1,1,"2, 3",`]
+  })
+}
