@@ -67,7 +67,7 @@ The claims compare the fast code with the plain table that src/scoring.stet defi
 **Proved, and where each proof stops:**
 - **Comments.** The comments are the sheet's rows that aren't blank, cell for cell. Each gets exactly one row, relocated or orphaned, and both lists read back as just those rows. Only a relocated comment's clause changes. It becomes the number of the clause that was decided on, and the old one is kept beside it. Guessing the separator, the lists' headers, spelling out a clause number and passing the lists to the files are only tested.
 - **Scores.** The SIMD table gives the plain score in narrow and in wide lanes, and so do the shortcuts for an exact copy. Which words an alignment pairs, and which of several equal stretches it takes, are only tested.
-- **Skipped tables.** The sieve never rules out a clause in which a passage reaches the score that was asked for, and its bound there is never too low. Neither it nor the narrowing of a clause cuts off an alignment that reaches that score. So a sentence's search finds its best clause and every one that ties with it, if they reach 60%. Sharing one search among copies of a sentence, finding sentences that only have other keywords, sifting only the words that are still free, and choosing links from what was found are only tested.
+- **Skipped tables.** The sieve never rules out a clause in which a passage reaches the score that was asked for, and its bound there is never too low. Neither it nor the narrowing of a clause cuts off an alignment that reaches that score. So a sentence's search finds its best clause and every one that ties with it, if they reach 60%. That still holds once the sentences that only have other keywords are added, at a point short of an exact copy. Finding those, picking the sentences to search for, sharing one search among copies of a sentence, sifting only the words that are still free, and choosing links from what was found are only tested.
 - **Ties.** Given the links, a comment moves by itself exactly when one clause got more of its words than any other, at each place that its quote appears, unless its clause is one of several copies of which fewer remain. It's only given up if its clause is unknown or empty, or none of its words went anywhere. Otherwise it gets one question, with every leading clause, and any such remaining copy, among the candidates. Only the editor's answer settles that, and only with a clause that was offered. Finding the quote, counting the copies, offering another clause's copy of lost words, and reading the answers are only tested.
 - **Keywords.** Each keyword of the old draft is paired by a link, or its sentence gets a warning. If the links are consistent, the same goes for the new draft's, and a change in any one side of a tie gets a warning. It's only tested that they're consistent and pair equal words, and so are recognizing the keywords and writing the warnings out. Any counterpart satisfies these proofs, even one in another requirement, so it isn't proved that every changed requirement gets a warning.
 - A clause's sentences cover all of its words. Only one function changes any file.

@@ -1,5 +1,7 @@
 // Finds where in the new draft each sentence of an old clause matches best. Short sentences are
 // left out, since they only count where something else does.
+part proofs/searches
+
 import parallel
 import ./align { perfect_score }
 import ./comparison { Comparison, Hit, Match }
@@ -26,19 +28,33 @@ pub spec fn Findings.has_the_best(
   compared: Comparison,
   from: Int,
   sentence: Span,
+  restated: [Hit],
   min_score: Int,
 ) -> Bool {
   @checked <= @hits.size
     and (every at in 0..@checked {
       min_score <= @hits[at].score
-        and @hits[at].score == compared.true_score(from, sentence, @hits[at].to)
+        and @hits[at].score == counted_score(compared, from, sentence, restated, @hits[at].to)
     })
     and (@best == 0 and @hits.is_empty() or any at in 0..@checked { @hits[at].score == @best })
     and every to in 0..compared.new_draft.clauses.size {
-      score = compared.true_score(from, sentence, to)
+      score = counted_score(compared, from, sentence, restated, to)
       score < max(min_score, @best)
         or score == @best and any at in 0..@checked { @hits[at].to == to }
     }
+}
+
+// A sentence's plain score, except that it's at most a point short of perfect where it's
+// `restated`.
+spec fn counted_score(
+  compared: Comparison,
+  from: Int,
+  sentence: Span,
+  restated: [Hit],
+  to: Int,
+) -> Int {
+  score = compared.true_score(from, sentence, to)
+  if any hit in restated { hit.to == to } { max(score, 2 * sentence.length() - 1) } else { score }
 }
 
 // Whether every new clause that reaches the score is among these hits, with that score or more.
@@ -69,6 +85,8 @@ pub fn StockFindings.new(compared: Comparison) -> StockFindings {
 }
 
 fn restated_hits(compared: Comparison, from: Int, sentence: Span) -> List<Hit> {
+  claim every hit in result { hit.score == 2 * sentence.length() - 1 }
+
   compared.restatements.clauses_with(
     compared.new_draft,
     compared.old_prose(from).words_in(sentence),
@@ -77,6 +95,9 @@ fn restated_hits(compared: Comparison, from: Int, sentence: Span) -> List<Hit> {
 
 // Keeps each clause's best hit.
 fn Findings.of(take hits: List<Hit>) -> Findings {
+  claim result.checked == result.hits.size and not result.is_partial
+  claim are_best_of(result.hits, result.best, old hits)
+
   hits.sort_by(hit => (hit.to, -Int(hit.score)))
   hits.dedup_by(hit => hit.to)
   (checked, best) = (hits.size, hits.max_by(hit => hit.score)?.score else 0)
@@ -91,19 +112,25 @@ pub fn Search.findings(self) -> read Findings { @stock else @own }
 // 60% of a perfect score.
 spec fn strict_score(sentence: Span) -> Int { (6 * sentence.length()).ceil_div(5) }
 
-// Whether a sentence's own findings are as `Findings` describes.
-pub spec fn Search.is_right(self, compared: Comparison, from: Int) -> Bool {
+// Whether a sentence's own findings are as `Findings` describes, with these restatements added.
+pub spec fn Search.is_right(self, compared: Comparison, from: Int, restated: [Hit]) -> Bool {
   opaque
 
   min_score = if @own.is_partial { 2 * @sentence.length() } else { strict_score(@sentence) }
 
-  @own.has_the_best(compared, from, @sentence, min_score)
+  @own.has_the_best(compared, from, @sentence, restated, min_score)
     and has_every_hit(@own.hits, compared, from, @sentence, min_score)
     and (not @own.is_partial or @own.best > 0)
 }
 
 pub fn for_clause(compared: Comparison, stock: StockFindings, from: Int) -> List<Search> {
   from stock
+
+  // Skipping tables never loses a sentence's best clause, or one that ties with it.
+  claim every search in result {
+    search.stock is not none
+      or search.is_right(compared, from, restated_hits(compared, from, search.sentence))
+  }
 
   var searches = by_plain_score(compared, stock, from)
   for edit search in searches {
@@ -115,21 +142,31 @@ pub fn for_clause(compared: Comparison, stock: StockFindings, from: Int) -> List
 
 // A clause that restates the sentence becomes a checked hit, with at least a restatement's score.
 fn Search.add_restatements(edit self, compared: Comparison, from: Int) {
+  proved require @is_right(compared, from, []) and not is_short(@sentence)
+  claim @sentence == old @sentence
+  claim @is_right(compared, from, restated_hits(compared, from, @sentence))
+
   restated = restated_hits(compared, from, @sentence)
   if restated.is_empty() { return }
 
   clauses = Set.of(restated.map(hit => hit.to))
-  others = @unchecked(compared, from).filter(hit => not clauses.has(hit.to))
+  unchecked = @unchecked(compared, from)
+  spec plain = self
+  spec added = restated
   @own = Findings.of(restated + @own.hits[..@own.checked])
-  @own.hits.extend(others)
+  @own.hits.extend(unchecked.filter(hit => not clauses.has(hit.to)))
   @leader = none
+  proof restatements_lose_nothing(plain, self, compared, from, added, unchecked)
 }
 
 fn by_plain_score(compared: Comparison, stock: StockFindings, from: Int) -> List<Search> {
   from stock
 
-  // Skipping tables never loses a sentence's best clause, or one that ties with it.
-  claim every search in result { search.stock is not none or search.is_right(compared, from) }
+  claim every search in result {
+    search.stock is not none or search.is_right(compared, from, [])
+  }
+
+  claim every search in result { not is_short(search.sentence) }
 
   sentences = compared.old_prose(from).sentences
   var searches = List<Search>()
@@ -158,7 +195,7 @@ fn by_plain_score(compared: Comparison, stock: StockFindings, from: Int) -> List
 fn Search.find_best(edit self, compared: Comparison, from: Int, min_score: Int) {
   proved require min_score > 0 and @own.hits.is_empty() and @own.checked == 0 and @own.best == 0
   claim @sentence == old @sentence and @own.is_partial == old @own.is_partial
-  claim @own.has_the_best(compared, from, @sentence, min_score)
+  claim @own.has_the_best(compared, from, @sentence, [], min_score)
   claim has_every_hit(@own.hits, compared, from, @sentence, min_score)
 
   var prospects = compared.prospects(from, @sentence, min_score)
@@ -203,7 +240,7 @@ fn Search.find_best(edit self, compared: Comparison, from: Int, min_score: Int) 
 
 // Returns the prospects that aren't among the checked hits, even if they have to be looked for now.
 pub fn Search.unchecked(self, compared: Comparison, from: Int) -> List<Hit> {
-  claim if @is_right(compared, from) {
+  claim if @is_right(compared, from, []) {
     has_every_hit(
       @own.hits[..@own.checked] + result,
       compared,
@@ -228,7 +265,7 @@ pub fn Search.unchecked(self, compared: Comparison, from: Int) -> List<Hit> {
 
   prove every prospect in prospects {
     score = compared.true_score(from, @sentence, prospect.to)
-    if @is_right(compared, from)
+    if @is_right(compared, from, [])
         and prospect.to < compared.new_draft.clauses.size
         and score >= strict_score(@sentence) {
       (any hit in checked { hit.to == prospect.to and hit.score >= score })
