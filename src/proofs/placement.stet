@@ -82,7 +82,5 @@ proof fn leaders_are_offered(
     every to: u32 {
       candidates.has(to) or not leads(trails_of(tracked, anchor.from), span, to)
     }
-  } by {
-    unfold is_right_place(tracked, anchor, placed)
   }
 }

@@ -21,8 +21,6 @@ proof fn exact_copies_are_checked(plain: Search, compared: Comparison, from: Int
       or any hit in plain.own.hits.first_items(plain.own.checked) {
         hit.to == to and hit.score == score
       }
-  } by {
-    unfold plain.is_right(compared, from, [])
   }
 }
 
@@ -50,11 +48,6 @@ proof fn restatements_lose_nothing(
   claim search.is_right(compared, from, restated)
 
   exact_copies_are_checked(plain, compared, from)
-  prove every hit in before {
-    strict_score(sentence) <= hit.score and hit.score == compared.true_score(from, sentence, hit.to)
-  } by {
-    unfold plain.is_right(compared, from, [])
-  }
 
   prove every other in restated {
     other.score <= search.own.best
@@ -68,20 +61,9 @@ proof fn restatements_lose_nothing(
       and every hit in after { hit.to != other.to or hit.score >= other.score }
   }
 
-  prove every hit in after { restated.has(hit) or before.has(hit) }
   prove every hit in after {
     strict_score(sentence) <= hit.score
       and hit.score == counted_score(compared, from, sentence, restated, hit.to)
-  } by {
-    cases restated.has(hit)
-  }
-
-  prove plain.own.best <= search.own.best by { unfold plain.is_right(compared, from, []) }
-  prove every to in 0..compared.new_draft.clauses.size {
-    compared.true_score(from, sentence, to) < max(strict_score(sentence), plain.own.best)
-      or any hit in before { hit.to == to }
-  } by {
-    unfold plain.is_right(compared, from, [])
   }
 
   prove every to in 0..compared.new_draft.clauses.size {
@@ -90,6 +72,5 @@ proof fn restatements_lose_nothing(
       or score == search.own.best and any hit in after { hit.to == to }
   }
 
-  prove search.own.has_the_best(compared, from, sentence, restated, strict_score(sentence))
   prove has_every_hit(search.own.hits, compared, from, sentence, strict_score(sentence))
 }
