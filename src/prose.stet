@@ -138,11 +138,16 @@ pub fn Prose.value_of(self, sentence: Int) -> Span? {
   }
 }
 
-// Whether a word only labels an item, as the "b" of "b)" does.
+// Whether a word only labels an item, as the "b" of "b)" does. The "2" of "2. Log it" starts a
+// line, but ends the sentence before if that has no stop.
 pub fn Prose.is_label(self, word: Int) -> Bool {
-  if @sentences[@sentence_at(word)].start != word { return false }
-  scan = Scan.of(@source.text())
-  markers.label(@source.text(), scan.start(word), scan.end(word)) is not none
+  sentence = @sentences[@sentence_at(word)]
+  if sentence.start < word < sentence.end - 1 { return false }
+
+  text = @source.text()
+  scan = Scan.of(text)
+  (word == sentence.start or cut(text, scan.end(word - 1), scan.start(word)).has('\n'))
+    and markers.label(text, scan.start(word), scan.end(word)) is not none
 }
 
 // Returns, for each word, whether there's a comma between it and the one before.
