@@ -40,7 +40,7 @@ Warnings:
 - A keyword still counts with digits right after it, or after its stop or closing quote, since those may be a footnote's number.
 - A sentence that moves under a lead-in with other keywords, as from a "shall:" list to a "may:" list, gets a warning. So does a label whose value has other keywords than before, as in "Logging: required".
 - An item that's added or removed gets a warning if its lead-in has a keyword.
-- A word that's once in an old clause, and once in a new clause that some of that went to, gets a warning if it leaves a surviving sentence for another with other keywords. There's one warning for each pair of an old and a new sentence, and comments on the old one get the note. The keywords of a lead-in or a value count, and "shall ... shall" is the same as "shall". A label such as `b)` isn't such a word.
+- A word gets a warning if it leaves a surviving sentence for another with other keywords. It has to occur once in the old clause and once in the new, and those have to share a row of clauses.csv. There's one warning for each pair of an old and a new sentence, and comments on the old one get the note. The keywords of a lead-in or a value count, and "shall ... shall" is the same as "shall". A label such as `b)` isn't such a word.
 - A list's lead-in is the sentence or title just before it, however that ends. A list with no bullets or labels needs a colon. The list lasts as long as its lines are indented or have bullets or labels such as `b)`. An item of a nested list has the outer lists' lead-ins too. A parent clause is never a lead-in.
 
 Comments:
@@ -49,4 +49,4 @@ Comments:
 - A comment that doesn't cite exactly one clause of the old draft is orphaned.
 - A quote needs half of a perfect score in its clause. Otherwise the comment follows the whole clause, with a note.
 - The editor is also asked if a quote appears twice in its clause and the two fare differently, or if a comment's sentences survive only as another clause's.
-- If several old clauses have the same words and fewer exact copies remain, even none, each of their comments is offered those copies and wherever else most of its words went. It's only orphaned if there's nothing to offer. clauses.csv can still call the clauses merged.
+- If several old clauses have the same words and fewer exact copies remain, even none, each of their comments is offered those copies and wherever else most of its words went. It's only given up if there's nothing to offer. clauses.csv can still call the clauses merged.

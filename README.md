@@ -21,7 +21,7 @@ The **comments** are a CSV file with the columns `id` and `clause`, and any othe
 | orphaned.csv | All of the other comments, with the reason |
 | choices.csv | The comments whose destination you have to choose, and your choices |
 | clauses.csv | Old and new clause numbers, what happened, and the alignment's score |
-| warnings.txt | Sentences in which words like shall, may and not were changed, removed or added, items that joined or left a list under such words, and pairs of sentences that differ in them, if a word moved from one to the other |
+| warnings.txt | Sentences in which words like shall, may and not were changed, removed or added, items that joined or left a list under such words, and both sentences if a word moved from, say, a shall to a may |
 
 In a spreadsheet, import every column as text. Otherwise it turns clause 4.10 into 4.1, and runs a comment that starts with `=` as a formula.
 
@@ -35,7 +35,7 @@ It exits with 0 when it's finished, 1 if choices remain, 2 for bad input, and 3 
 
 ## Limits
 Headings and citations:
-- A paragraph that starts `2.4 GHz`, or a page number, can be read as a clause. That's only reported if it skips a number, so right after clause 2.3 it goes unnoticed, as it does if it's the draft's first clause.
+- A paragraph that starts `2.4 GHz` or `RS.232`, or a page number, can be read as a clause. That's only noticed if the numbers then skip or fall. Nothing is said about `2.4 GHz` right after clause 2.3, or about a stray first clause or whole annex.
 - `Appendix A.1` isn't a heading, so its text joins the clause before. So does `4.2 Keys` on the line right under `4 Security`, which is taken for a wrapped line.
 - A comment that cites `4.2 a)` or `4.2 Keys` is orphaned.
 
