@@ -1,20 +1,24 @@
 # Notes
 
 ## Open questions
-- A draft that has both `Annex I` and `Appendix I` is refused, since `I.1` could then be a part of either. Does the group write both, and how does it cite their subclauses?
+- A parent that's just a title gets one row in clauses.csv, and warnings about standing go by rows. But such a title can be a requirement, and some or all of it can go elsewhere. Since text never loses its standing without a warning, a part of four words or more then gets one, though it has no row. Is that wanted?
 
 ## Rules that must always hold
 1. Every comment comes out exactly once, either relocated or orphaned.
 2. Nothing that a reviewer wrote is changed, apart from the clause number.
 3. The fast alignment gives exactly the score that the plain one does, and a table is only skipped if its score couldn't change a result.
-4. When destinations are equally good, or the words can't say which clause survived, the editor chooses. The program never does.
-5. A comment goes where its words went, and not to a clause that only resembles them.
+4. When destinations are equally good, or the words of a section can't say which clause survived or where a comment belongs, the editor chooses. The program never does.
+5. A comment goes where its words went, and not to a clause that only resembles them. For a whole section, those include its subclauses' words.
 6. A changed "shall", "may" or the like never passes without a warning, within the limits that README.md gives.
 7. A run never overwrites a file, and never leaves half of its results.
+8. A comment on a whole section never moves by itself to one that holds under half of its direct subclauses' homes.
+9. Text never loses its standing without a warning.
 
 ## Other rules
 Drafts:
-- Text before the first clause is ignored, and a clause doesn't include its subclauses.
+- Text before the first clause is ignored.
+- A section is a clause with its subclauses at any depth. 4.2a isn't under 4.2. If there's no 4.1, then 4.1.1 is a direct subclause of 4. A clause's own words don't include its subclauses', and its title is its first sentence.
+- A draft in which an annex and an appendix have the same name is refused.
 - A line ends at a line feed, a carriage return, or the two together.
 - A line that starts with a number isn't a heading if it continues a sentence, unless that's the very next clause number. Nor is one with an undotted number before a lower-case word, or in a draft with numbered `#` headings, an undotted number with no `#`.
 - Nor is a line between fences of backticks, or a step of a list that runs `1.`, `2.`, `3.` in a draft whose headings have no such stops.
@@ -34,6 +38,7 @@ Following words:
 - A sentence of under four words only links clauses that are otherwise related, or whose title it is in both drafts and nowhere else. If it's the whole of its clause it can match anywhere, unless that has subclauses, and then it only matches titles.
 - Sentences that several old clauses have only link two clauses if they make up half of the shorter one.
 - In clauses.csv, `moved` means that the number changed, and `ambiguous` marks one side of a tie. A choice applies to its comment, and doesn't change the table.
+- A parent that has a home, and is just a title or lost all its own words, gets one row, to that home. The row counts like any other, so the home isn't `added`, and is `merged` if another clause went there too. Wording and score compare the two clauses' own text.
 
 Warnings:
 - The keywords are listed in src/verbal_forms.stet, and include "requires", "normative" and negations such as "isn't" and "neither".
@@ -43,10 +48,26 @@ Warnings:
 - A word gets a warning if it leaves a surviving sentence for another with other keywords. It has to occur once in the old clause and once in the new, and those have to share a row of clauses.csv. There's one warning for each pair of an old and a new sentence, and comments on the old one get the note. The keywords of a lead-in or a value count, and "shall ... shall" is the same as "shall". A label such as `b)` isn't such a word.
 - A list's lead-in is the sentence or title just before it, however that ends. A list with no bullets or labels needs a colon. The list lasts as long as its lines are indented or have bullets or labels such as `b)`. An item of a nested list has the outer lists' lead-ins too. A parent clause is never a lead-in.
 
+Standing:
+- A clause is informative if that word is in its title or the title of a clause above it, else optional likewise, else binding. Like any keyword, the word may have a footnote's number.
+- Each row of clauses.csv whose clauses differ in standing gets one warning, which shows both titles. These come after the other warnings, and the summary counts them.
+- A tie gets none if one of its sides keeps the standing. Each tied passage is judged by its own sides, and not by where the rest of its clause went.
+- A relocated comment whose old and new clauses differ in standing notes "was binding, now informative", even if the editor chose.
+
 Comments:
 - A sheet's separator is the comma, semicolon, tab or bar that gives it an `id` column.
 - A sheet with an empty or repeated id is refused. Rows with only blank cells aren't comments.
 - A comment that doesn't cite exactly one clause of the old draft is orphaned.
-- A quote needs half of a perfect score in its clause. Otherwise the comment follows the whole clause, with a note.
+- If a subclause, at any depth, matches a quote better than the cited clause does, and with more than half of a perfect score, the comment counts as citing the best match. If several match equally and would fare differently, the editor is offered every destination. Once relocated, it notes "the quote is in old 1.2" for each match that leads there.
+- Otherwise a quote needs half of a perfect score in its clause. If it has less, the comment is on the whole section, with a note.
 - The editor is also asked if a quote appears twice in its clause and the two fare differently, or if a comment's sentences survive only as another clause's.
-- If several old clauses have the same words and fewer exact copies remain, even none, each of their comments is offered those copies and wherever else most of its words went. It's only given up if there's nothing to offer. clauses.csv can still call the clauses merged.
+- If several old clauses have the same words and fewer exact copies remain, even none, each of their comments is offered those copies and wherever else most of its words went, unless its subclauses settle it. It's only given up if there's nothing to offer. clauses.csv can still call the clauses merged.
+
+Homes:
+- A clause's home is where a comment on its whole section moves by itself. For a parent, the homes of its direct subclauses are counted. A parent never settles a tie for its subclauses, and a choice never makes a home.
+  1. Of the clauses that its own words lead to or would offer, those whose sections hold at least half of those homes are kept. One is the home, even if fewer copies remain. The editor chooses among several.
+  2. If none is kept, the smallest new section that holds more than half is the home, provided that the parent's own words vanished, or are just a title that's repeated in either draft. The note is "placed by its subclauses".
+  3. Otherwise the editor is offered all that step 1 began with, and that section, or if there's none, each of those homes.
+- With no homes to count, a parent follows its own words, and is offered any candidates of its direct subclauses before being orphaned.
+- A clause with no words counts as vanished there, but one whose sentences survive as another clause's doesn't. A title is repeated if it's the title of two clauses of one draft.
+- A relocated comment on a whole section notes "doesn't include old 1.2" for each direct subclause that vanished or has its home outside. If a bare title is placed by its subclauses, there's no note about where the title's words went.
