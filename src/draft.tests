@@ -214,6 +214,21 @@ test "annexes that are repeated or out of order are refused" {
   expect parse(headings.replace("~", "\n\n")) fails :out_of_order(_, _)
 }
 
+test "an annex and an appendix with the same name are refused" {
+  name = each("A", "I", "V", "X", "II", "XX", "ZA")
+  (first, second) = each(("Annex", "Appendix"), ("Appendix", "Annex"))
+  text = "{first} {name} Logs\n\n{each("", "{name}.1 Size\n\n")}{second} {name} Keys"
+  expect parse(text) fails :out_of_order(_, _)
+  expect_plain_drafts(text, 1)
+}
+
+test "such an appendix isn't taken for the end of its annex's last sentence" {
+  text = "Annex I Logs\nAppendix I Keys"
+  expect parse(text) fails :out_of_order(_, _)
+  expect_plain_drafts(text, 1)
+  expect summary("Annex I Logs\nSee\nAppendix I for more.") == "I:6"
+}
+
 test "a line that only mentions such an annex doesn't start one" {
   line = each(
     "Annex ZA for more.",

@@ -325,3 +325,17 @@ test "a restatement doesn't hide a tie between exact copies" with scenarios {
     expect saved_lines("choices.csv")[1..] == [`C1,1,"2, 3",`]
   })
 }
+
+const radio_clause = "Radio\nThe radio is switched off between two readings.\n"
+
+test "a draft with an annex and an appendix of the same name is refused" with scenarios {
+  before = "1 {radio_clause}\nAnnex I {log_clause}\nAppendix I {key_clause}"
+  after = "1 {radio_clause}\n2 {log_clause}\n3 {key_clause}"
+  with_tool(() => {
+    expect carry(before, after, "C1,Appendix I,,") == refusal(
+      2,
+      "old.md: line 7: clause I can't follow clause I on line 4. "
+        + "If one of those lines doesn't start a clause, indent it",
+    )
+  })
+}

@@ -81,7 +81,7 @@ pub fn Outline.parse(take text: Text) -> Outline {
 
         // A number that's out of order usually means that some other line was taken for a heading.
         // That would send comments to a clause that doesn't exist, so the draft is refused.
-        if not in_order {
+        if not in_order or repeats_annex(heading, previous.number) {
           fail OutlineError.out_of_order(lines.move_to(previous), lines.move_to(heading))
         }
 
@@ -320,6 +320,13 @@ fn is_in_order(
   // After "Annex K", the "I" of "Appendix I" is a numeral, and not a letter that's out of order.
   number.can_follow(previous, in_appendix)
     or (heading.is_appendix and not in_appendix and number.has_numeral())
+}
+
+// Recognizes "Appendix I" right after Annex I or one of its subclauses. That's in order as a
+// numeral, and so it's a heading even on a line that may be wrapped, but the two would have the
+// same number.
+fn repeats_annex(heading: Heading, previous: ClauseNumber) -> Bool {
+  heading.number.is_whole_annex() and heading.number.shares_annex(previous)
 }
 
 // Recognizes a number in the middle of a sentence that happens to start a line. Annexes often skip

@@ -59,7 +59,9 @@ fn find_headings(lines: [Str]) -> List<Heading> {
         continue
       }
 
-      if not is_in_order(heading, headings) {
+      is_taken = heading.number.is_whole_annex()
+        and headings.any(earlier => earlier.number.shares_annex(heading.number))
+      if is_taken or not is_in_order(heading, headings) {
         fail Refusal.out_of_order(previous.line + 1, heading.line + 1)
       }
     }
