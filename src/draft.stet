@@ -7,12 +7,31 @@ import ./scanning { Scan }
 import ./vocabulary { Vocabulary }
 
 // The clauses' numbers all differ. `by_number` has their positions, sorted by those numbers.
-pub type Draft { pub readonly clauses: List<Clause>, by_number: List<Int> }
+pub type Draft { pub readonly clauses: List<Clause>, by_number: List<Int>, sections: List<Section> }
+
+// A clause with its subclauses at any depth, which are those after it and before `end`.
+data Section { parent: Int?, end: Int }
 
 fn Draft.new(take clauses: List<Clause>) -> Draft {
   var by_number = List.filled_by(clauses.size, position => position)
   by_number.sort_with((a, b) => clauses[a].number < clauses[b].number)
-  Draft { clauses, by_number }
+  sections = find_sections(clauses)
+  Draft { clauses, by_number, sections }
+}
+
+fn find_sections(clauses: [Clause]) -> List<Section> {
+  var sections = List.filled(clauses.size, Section { parent: none, end: clauses.size })
+  for position in 1..clauses.size {
+    var open: Int? = position - 1
+    while open is some(above) and not clauses[above].number.contains(clauses[position].number) {
+      sections[above].end = position
+      open = sections[above].parent
+    }
+
+    sections[position].parent = open
+  }
+
+  sections
 }
 
 // Reads each draft in `parts` parts at once. Every part has a vocabulary of its own until they're
@@ -73,16 +92,29 @@ pub fn Draft.find(self, citation: Str) -> Int? {
   if @clauses.get(position)?.number == number { position } else { none }
 }
 
-pub fn Draft.parent(self, position: Int) -> read Clause? {
-  @clauses[..position].last_where(clause => clause.number.contains(@clauses[position].number))
+pub fn Draft.parent(self, position: Int) -> Int? { @sections[position].parent }
+
+// Returns the position after a clause's last subclause, at any depth.
+pub fn Draft.section_end(self, position: Int) -> Int { @sections[position].end }
+
+// Whether the clause at `position` is the one at `section`, or a subclause of it at any depth.
+pub fn Draft.holds(self, section: Int, position: Int) -> Bool {
+  @sections.get(section) is some(found) and section <= position < found.end
+}
+
+// Returns a clause's direct subclauses, in order.
+pub fn Draft.subclauses(self, position: Int) -> List<Int> {
+  var found = List<Int>()
+  for below in position + 1..@section_end(position) {
+    if @parent(below) == position { found.push(below) }
+  }
+
+  found
 }
 
 // Whether a clause is just the title of its subclauses.
 pub fn Draft.is_bare_heading(self, position: Int) -> Bool {
-  clause = @clauses[position]
-  clause.prose.sentences.size == 1
-    and @clauses.get(position + 1) is some(next)
-    and clause.number.contains(next.number)
+  @clauses[position].prose.sentences.size == 1 and @holds(position, position + 1)
 }
 
 pub fn Draft.skips_to(self, position: Int) -> Bool {

@@ -32,6 +32,24 @@ test "clauses are found by number" {
   expect found.find("4.1") == 0 and found.find("Clause 4.10") == 1 and found.find("4") is none
 }
 
+test "a section has the clauses whose numbers extend its own" (seed: u32) {
+  var rng = random.new(seed), numbers: List<Text> = ["1"]
+  for number in "4 4.1 4.1.1 4.2 4.2.1 4.2.1.1 4.2a 4.2a.1 4.20 40 A A.1 A.1.1 AA AA.1".words() {
+    if rng.below(4) > 0 { numbers.push(number) }
+  }
+
+  found = parse(
+    numbers.map(name => if name is "A" | "AA" { "# Annex {name}" } else { "# {name}" }).join("\n")
+  )
+  for at, number in numbers {
+    expect found.parent(at) == numbers.find_last_where(above => number.starts_with("{above}."))
+    for other, below in numbers {
+      expect found.holds(at, other) == "{below}.".starts_with("{number}.")
+      expect found.subclauses(at).has(other) == (found.parent(other) == at)
+    }
+  }
+}
+
 test "any text is either read or refused" (lines: List<(u8, Text)>) {
   starts: List<Text> = ["", "#", "1", "2.", "Annex ", "# 3.1 ", "A.1 "]
   text = lines.map(((start, rest)) => starts[Int(start) % starts.size] + rest).join("\n")

@@ -34,8 +34,9 @@ fn show(compared: Comparison, question: Question) {
 // The candidates often read the same, so their parents' titles are what tells them apart.
 fn describe(described: Draft, position: Int) -> Text {
   var label = described.number(position)
-  if described.parent(position) is some(parent) and parent.prose.sentences.first() is some(title) {
-    label.add(" (in {parent.prose.excerpt(title)})")
+  if described.parent(position) is some(parent) {
+    above = described.clauses[parent].prose
+    if above.title() is some(title) { label.add(" (in {above.excerpt(title)})") }
   }
 
   wording = described.clauses[position].prose

@@ -74,6 +74,7 @@ pub fn Prose.renumber(edit self, numbers: [Word]) {
 }
 
 pub fn Prose.whole(self) -> Span { Span.new(0, @words.size) }
+pub fn Prose.title(self) -> Span? { @sentences.first() }
 pub fn Prose.words_in(self, span: Span) -> [Word] { @words[span.start..span.end] }
 
 // Returns these words as they were written, on one line.
