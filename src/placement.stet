@@ -23,48 +23,70 @@ pub type Quote = absent | found | not_found
 // The old words that a comment is about: each place that its quote appears, or the whole clause.
 pub data Anchor { from: Int, spans: List<Span>, quote: Quote }
 
+// Where a comment goes, whatever it's about.
+pub type Outcome = orphaned(Reason) | sure(to: Int) | undecided(candidates: List<Int>)
+
 pub type Placement =
   | orphaned(Reason)
   | sure(anchor: Anchor, to: Int)
   | undecided(anchor: Anchor, candidates: List<Int>)
 
+fn Placement.new(take anchor: Anchor, take outcome: Outcome) -> Placement {
+  match take outcome {
+    :orphaned(reason) => :orphaned(reason)
+    :sure(to) => :sure(anchor, to)
+    :undecided(candidates) => :undecided(anchor, candidates)
+  }
+}
+
 pub fn place(tracked: Tracking, comment: Comment) -> Placement {
   spec compared = tracked.compared
 
-  // Unless its clause is unknown or empty, a comment is placed by where its own words went.
+  // Unless its clause is unknown, a comment is placed by where its own words went.
   claim match compared.old_draft.find(comment.clause) {
     none => result == :orphaned(:unknown_clause)
-    some(from) => if compared.old_prose(from).words.is_empty() {
-      result == :orphaned(:empty_clause)
-    } else {
+    some(from) => {
       anchor =
         Anchor.new(from, compared.old_prose(from), compared.vocabulary.look_up(comment.quote))
-      (copies, old_copies) = compared.repeats.copies(from)
-      anchor.from == from
-        and if old_copies < 2 or old_copies <= copies.size {
-          is_right_place(tracked, anchor, result)
-        } else {
-          is_left_to_editor(tracked, anchor, result)
-        }
-    }
-  }
-
-  // If fewer copies of its clause remain, it never moves by itself, and is offered all of those.
-  claim if compared.old_draft.find(comment.clause) is some(from) {
-    (copies, old_copies) = compared.repeats.copies(from)
-    old_copies < 2 or old_copies <= copies.size or match result {
-      :sure(_, _) => false
-      :undecided(_, candidates) => every to in copies { candidates.has(to) }
-      :orphaned(reason) => copies.is_empty() or reason == :empty_clause
+      anchor.from == from and result == Placement.new(anchor, outcome_of(tracked, anchor))
     }
   }
 
   from = tracked.compared.old_draft.find(comment.clause) else return :orphaned(:unknown_clause)
-  source = tracked.compared.old_prose(from)
-  if source.words.is_empty() { return :orphaned(:empty_clause) }
+  quote = tracked.compared.vocabulary.look_up(comment.quote)
+  anchor = Anchor.new(from, tracked.compared.old_prose(from), quote)
+  Placement.new(anchor, outcome_of(tracked, anchor))
+}
 
-  anchor = Anchor.new(from, source, tracked.compared.vocabulary.look_up(comment.quote))
-  (copies, old_copies) = tracked.compared.repeats.copies(from)
+// Returns where a comment on these words goes.
+pub fn outcome_of(tracked: Tracking, anchor: Anchor) -> Outcome {
+  proved require anchor.spans.size > 0
+
+  // Unless the clause is empty, that's decided by where those words went.
+  claim if tracked.compared.old_prose(anchor.from).words.is_empty() {
+    result == :orphaned(:empty_clause)
+  } else {
+    (copies, old_copies) = tracked.compared.repeats.copies(anchor.from)
+    if old_copies < 2 or old_copies <= copies.size {
+      is_right_place(tracked, anchor, result)
+    } else {
+      is_left_to_editor(tracked, anchor, result)
+    }
+  }
+
+  // If fewer copies of its clause remain, it never moves by itself, and is offered all of those.
+  claim if not tracked.compared.old_prose(anchor.from).words.is_empty() {
+    (copies, old_copies) = tracked.compared.repeats.copies(anchor.from)
+    old_copies < 2 or old_copies <= copies.size or match result {
+      :sure(_) => false
+      :undecided(candidates) => every to in copies { candidates.has(to) }
+      :orphaned(_) => copies.is_empty()
+    }
+  }
+
+  if tracked.compared.old_prose(anchor.from).words.is_empty() { return :orphaned(:empty_clause) }
+
+  (copies, old_copies) = tracked.compared.repeats.copies(anchor.from)
   if old_copies > 1 and copies.size < old_copies {
     leave_to_editor(tracked, anchor, copies)
   } else {
@@ -73,34 +95,34 @@ pub fn place(tracked: Tracking, comment: Comment) -> Placement {
 }
 
 // If clauses had the same words and fewer `copies` remain, the words can't say which of them went.
-fn leave_to_editor(tracked: Tracking, anchor: Anchor, copies: [u32]) -> Placement {
+fn leave_to_editor(tracked: Tracking, anchor: Anchor, copies: [u32]) -> Outcome {
   proved require anchor.spans.size > 0
   claim is_left_to_editor(tracked, anchor, result)
-  claim result is not :sure(_, _)
-  claim every to in copies { result is :undecided(_, candidates) and candidates.has(to) }
+  claim result is not :sure(_)
+  claim every to in copies { result is :undecided(candidates) and candidates.has(to) }
 
   placed = follow(tracked, anchor)
   var candidates = copies.map(to => Int(to))
   match placed {
-    :sure(_, to) => candidates.push(to)
-    :undecided(_, leaders) => candidates.extend(leaders)
+    :sure(to) => candidates.push(to)
+    :undecided(leaders) => candidates.extend(leaders)
     :orphaned(_) => if copies.is_empty() { return placed }
   }
 
   candidates.sort()
   candidates.dedup()
   proof leaders_are_offered(tracked, anchor, placed, candidates)
-  :undecided(anchor, candidates)
+  :undecided(candidates)
 }
 
 // Whether the editor is offered every clause that leads, unless none of the words went anywhere.
-spec fn is_left_to_editor(tracked: Tracking, anchor: Anchor, placed: Placement) -> Bool {
+spec fn is_left_to_editor(tracked: Tracking, anchor: Anchor, placed: Outcome) -> Bool {
   opaque
 
   trails = trails_of(tracked, anchor.from)
   match placed {
-    :sure(_, _) => false
-    :undecided(kept, candidates) => kept == anchor and every span in anchor.spans {
+    :sure(_) => false
+    :undecided(candidates) => every span in anchor.spans {
       every to: u32 { candidates.has(to) or not leads(trails, span, to) }
     }
     :orphaned(_) => is_right_place(tracked, anchor, placed)
@@ -108,17 +130,16 @@ spec fn is_left_to_editor(tracked: Tracking, anchor: Anchor, placed: Placement) 
 }
 
 // Whether a placement obeys the rule, given where the links say that the anchor's words went.
-spec fn is_right_place(tracked: Tracking, anchor: Anchor, placed: Placement) -> Bool {
+spec fn is_right_place(tracked: Tracking, anchor: Anchor, placed: Outcome) -> Bool {
   opaque
 
   trails = trails_of(tracked, anchor.from)
   match placed {
     // A comment only moves by itself to a clause that got more of its words than any other did.
-    :sure(kept, to) => kept == anchor and anchor.has_winner(trails, to)
+    :sure(to) => anchor.has_winner(trails, to)
 
     // The editor is only asked if there's no such clause, and is offered every one that leads.
-    :undecided(kept, candidates) => kept == anchor
-      and every to: u32 { anchor.is_open(trails, candidates, to) }
+    :undecided(candidates) => every to: u32 { anchor.is_open(trails, candidates, to) }
 
     // It's only given up if none of its words went anywhere.
     :orphaned(_) => every span in anchor.spans {
@@ -179,13 +200,13 @@ spec fn reaches(trails: [[Link]], trail: Int, to: Int) -> Bool {
   0 <= trail < trails.size and any link in trails[trail] { link.to == to }
 }
 
-fn follow(tracked: Tracking, anchor: Anchor) -> Placement {
+fn follow(tracked: Tracking, anchor: Anchor) -> Outcome {
   proved require anchor.spans.size > 0
   claim is_right_place(tracked, anchor, result) by {
     unfold is_right_place(tracked, anchor, result)
   }
 
-  claim if result is :sure(_, to) { 0 <= to <= u32.max_value() }
+  claim if result is :sure(to) { 0 <= to <= u32.max_value() }
 
   reached = tracking.destinations(tracked.links[anchor.from])
   tallies = anchor.spans.map(span => tally(tracked, anchor.from, span, reached))
@@ -195,7 +216,7 @@ fn follow(tracked: Tracking, anchor: Anchor) -> Placement {
   decided = verdict.decide(tallies, reached.size)
   proof verdicts_are_about_words(tallies, trails, anchor, reached)
   match decided {
-    :sure(at) => :sure(anchor, reached[at])
+    :sure(at) => :sure(reached[at])
     :undecided(candidates) => {
       offered = candidates.map(at => reached[at])
       prove every n, at in candidates { offered[n] == reached[at] }
@@ -212,12 +233,12 @@ fn follow(tracked: Tracking, anchor: Anchor) -> Placement {
         }
       }
 
-      :undecided(anchor, offered)
+      :undecided(offered)
     }
     :gone => {
       copies =
         Set.of(anchor.spans.flat_map(span => exact_copies(tracked.compared, anchor.from, span)))
-      if not copies.is_empty() { return :undecided(anchor, copies.keys().sorted()) }
+      if not copies.is_empty() { return :undecided(copies.keys().sorted()) }
       :orphaned(if anchor.quote is :found { :quote_vanished } else { :clause_vanished })
     }
   }

@@ -69,12 +69,12 @@ proof fn verdicts_are_about_words(
 proof fn leaders_are_offered(
   tracked: Tracking,
   anchor: Anchor,
-  placed: Placement,
+  placed: Outcome,
   candidates: [Int],
 ) {
   require is_right_place(tracked, anchor, placed)
-  require if placed is :sure(_, to) { 0 <= to <= u32.max_value() and candidates.has(to) }
-  require if placed is :undecided(_, leaders) {
+  require if placed is :sure(to) { 0 <= to <= u32.max_value() and candidates.has(to) }
+  require if placed is :undecided(leaders) {
     every to in leaders { candidates.has(to) }
   }
 
