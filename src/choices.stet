@@ -2,7 +2,7 @@
 import csv
 import ./comments { Comment }
 import ./draft { Draft }
-import ./placement { Anchor, Placement }
+import ./placement { Placement, Subject }
 
 pub const orphan_answer = "orphan"
 
@@ -10,7 +10,7 @@ pub type Choice = clause(Int) | orphan
 
 pub type Question {
   pub readonly comment: Comment,
-  pub readonly anchor: Anchor,
+  pub readonly subject: Subject,
   pub readonly candidates: List<Int>,
   pub readonly choice: Choice? = none,
 }
@@ -19,7 +19,7 @@ pub type Question {
 
 // Whether these are the same question, whatever has been chosen since.
 pub spec fn Question.asks_the_same(self, other: Question) -> Bool {
-  @comment == other.comment and @anchor == other.anchor and @candidates == other.candidates
+  @comment == other.comment and @subject == other.subject and @candidates == other.candidates
 }
 
 pub spec fn ask_the_same(questions: [Question], others: [Question]) -> Bool {
@@ -41,8 +41,8 @@ pub spec fn are_questions_for(
           or any asked in questions { asked.comment.id == all_comments[at].id })
         and every asked in questions {
           asked.comment.id != all_comments[at].id
-            or placed is :undecided(anchor, candidates)
-              and asked.anchor == anchor
+            or placed is :undecided(subject, candidates)
+              and asked.subject == subject
               and asked.candidates == candidates
         }
     }
@@ -78,8 +78,8 @@ pub fn find_questions(all_comments: [Comment], placements: [Placement]) -> List<
         and every later in at..all_comments.size { asked.comment.id != all_comments[later].id }
     }
 
-    if placed is :undecided(anchor, candidates) {
-      questions.push(Question { comment: all_comments[at], anchor, candidates })
+    if placed is :undecided(subject, candidates) {
+      questions.push(Question { comment: all_comments[at], subject, candidates })
     }
   }
 
@@ -127,11 +127,11 @@ pub fn resolve_all(
 
   // Only an undecided comment is affected, and it goes just where the editor chose, if anywhere.
   claim every at, placed in placements {
-    if placed is :undecided(anchor, candidates) {
+    if placed is :undecided(subject, candidates) {
       every asked in questions {
         asked.comment.id != all_comments[at].id or match asked.choice {
           none => result[at] == placed
-          some(:clause(to)) => candidates.has(to) and result[at] == :sure(anchor, to)
+          some(:clause(to)) => candidates.has(to) and result[at] == :sure(subject, to)
           some(:orphan) => result[at] == :orphaned(:by_choice)
         }
       }
@@ -153,7 +153,7 @@ fn resolve(id: Str, placed: Placement, questions: [Question]) -> Placement {
   question = questions.first_where(asked => asked.comment.id == id) else return placed
   match question.choice {
     none => placed
-    some(:clause(to)) => :sure(question.anchor, to)
+    some(:clause(to)) => :sure(question.subject, to)
     some(:orphan) => :orphaned(:by_choice)
   }
 }

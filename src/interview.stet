@@ -27,7 +27,10 @@ pub fn ask(compared: Comparison, edit questions: [Question]) {
 
 fn show(compared: Comparison, question: Question) {
   print_excerpt("Comment {question.comment.cells.join(" | ")}")
-  print_excerpt("  was on {describe(compared.old_draft, question.anchor.from)}")
+  for anchor in question.subject.anchors {
+    print_excerpt("  was on {describe(compared.old_draft, anchor.from)}")
+  }
+
   for to in question.candidates { print_excerpt("  fits {describe(compared.new_draft, to)}") }
 }
 

@@ -339,3 +339,49 @@ test "a draft with an annex and an appendix of the same name is refused" with sc
     )
   })
 }
+
+const pairing_clause = "Pairing\nA code printed on the case is used to pair older equipment.\n"
+
+// What's printed, given the counts on the first two lines, and how many comments await a choice.
+fn summary(counts: Str, warnings: Str = "0 warnings", waiting: Int = 0) -> CommandResult {
+  var stdout = "{counts}\n{warnings} about words like shall and may\n"
+  if waiting > 0 {
+    stdout.add("{waiting.with_noun("comment is", "comments are")} orphaned until you choose.\n")
+    stdout.add("Fill in choices.csv in out, and pass it to another run with --choices.\n")
+  }
+
+  CommandResult { exit_code: u8(waiting > 0), stdout }
+}
+
+test "a comment on a section follows its quote from a subclause" with scenarios {
+  before = "1 Security\n\n1.1 {key_clause}\n1.2 {log_clause}\n1.3 {pairing_clause}"
+  after = "1 Security\n\n1.1 {key_clause}\n2 {log_clause}"
+  rows = "C1,1,audit log,\nC2,1,,\nC3,1,pair older equipment,\nC4,1,session timer,"
+  with_tool(() => {
+    expect carry(before, after, rows) == summary("4 comments: 3 relocated, 1 orphaned")
+    expect saved_lines("relocated.csv")[1..] == [
+      "C1,2,audit log,,1,the quote is in old 1.2",
+      "C2,1,,,1,",
+      "C4,1,session timer,,1,the quote isn't in the old clause",
+    ]
+    expect saved_lines("orphaned.csv")[1..]
+      == ["C3,1,pair older equipment,,the quoted words weren't found in the new draft"]
+  })
+}
+
+test "the editor chooses between subclauses that have the same quote" with scenarios {
+  intro = "1 Security\nEach audit log belongs to one network operator.\n"
+  tampering = "Tampering\nA relay forgets the session key when its cover is opened.\n"
+  before = "{intro}\n1.1 {key_clause}\n1.2 {tampering}\n1.3 {log_clause}"
+  after = "{intro}\n1.1 {log_clause}\n1.2 {key_clause}\n2 {tampering}"
+  with_tool(() => {
+    expect carry(before, after, "C1,1,session key,\nC2,1,audit log,")
+      == summary("2 comments: 1 relocated, 1 orphaned", waiting: 1)
+    expect saved_lines("choices.csv")[1..] == [`C1,1,"1.2, 2",`]
+    expect saved_lines("relocated.csv")[1..] == ["C2,1,audit log,,1,"]
+
+    asked = run_command("{command}/again", input: "2\n", has_terminal: true)
+    expect asked.stdout.count("  was on 1.") == 2
+    expect saved_lines("again/relocated.csv")[1] == "C1,2,session key,,1,the quote is in old 1.2"
+  })
+}

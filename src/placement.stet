@@ -6,6 +6,7 @@ import ./comments { Comment }
 import ./comparison { Comparison }
 import ./matching { Link }
 import ./prose { Prose, Span }
+import ./quotes
 import ./repeats
 import ./tracking { Tracking }
 import ./verdict
@@ -21,47 +22,99 @@ pub table Reason  | message: Str {
 pub type Quote = absent | found | not_found
 
 // The old words that a comment is about: each place that its quote appears, or the whole clause.
-pub data Anchor { from: Int, spans: List<Span>, quote: Quote }
+pub data Anchor { from: Int, spans: List<Span>, quote: Quote } where spans.size > 0
+
+// What a comment is about. Its one anchor is in the clause that it cites, unless its quote is in a
+// subclause, and then there's one for each that matches best.
+pub data Subject { cited: Int, anchors: List<Anchor> }
 
 // Where a comment goes, whatever it's about.
 pub type Outcome = orphaned(Reason) | sure(to: Int) | undecided(candidates: List<Int>)
 
 pub type Placement =
   | orphaned(Reason)
-  | sure(anchor: Anchor, to: Int)
-  | undecided(anchor: Anchor, candidates: List<Int>)
+  | sure(subject: Subject, to: Int)
+  | undecided(subject: Subject, candidates: List<Int>)
 
-fn Placement.new(take anchor: Anchor, take outcome: Outcome) -> Placement {
+// Returns the clause that the comment goes to, or those that it's offered.
+pub fn Outcome.destinations(self) -> List<Int> {
+  match self {
+    :orphaned(_) => []
+    :sure(to) => [to]
+    :undecided(candidates) => candidates
+  }
+}
+
+fn Placement.new(take subject: Subject, take outcome: Outcome) -> Placement {
   match take outcome {
     :orphaned(reason) => :orphaned(reason)
-    :sure(to) => :sure(anchor, to)
-    :undecided(candidates) => :undecided(anchor, candidates)
+    :sure(to) => :sure(subject, to)
+    :undecided(candidates) => :undecided(subject, candidates)
+  }
+}
+
+spec fn Placement.has_outcome(self, outcome: Outcome) -> Bool {
+  match self {
+    :orphaned(reason) => outcome is :orphaned(other) and other == reason
+    :sure(_, to) => outcome is :sure(other) and other == to
+    :undecided(_, candidates) => outcome is :undecided(others) and others == candidates
   }
 }
 
 pub fn place(tracked: Tracking, comment: Comment) -> Placement {
-  spec compared = tracked.compared
-
   // Unless its clause is unknown, a comment is placed by where its own words went.
-  claim match compared.old_draft.find(comment.clause) {
+  claim match tracked.compared.old_draft.find(comment.clause) {
     none => result == :orphaned(:unknown_clause)
-    some(from) => {
-      anchor =
-        Anchor.new(from, compared.old_prose(from), compared.vocabulary.look_up(comment.quote))
-      anchor.from == from and result == Placement.new(anchor, outcome_of(tracked, anchor))
+    some(cited) => {
+      subject = Subject.new(tracked.compared, cited, comment.quote)
+      result.has_outcome(reconcile(subject.anchors.map(anchor => outcome_of(tracked, anchor))))
     }
   }
 
-  from = tracked.compared.old_draft.find(comment.clause) else return :orphaned(:unknown_clause)
-  quote = tracked.compared.vocabulary.look_up(comment.quote)
-  anchor = Anchor.new(from, tracked.compared.old_prose(from), quote)
-  Placement.new(anchor, outcome_of(tracked, anchor))
+  cited = tracked.compared.old_draft.find(comment.clause) else return :orphaned(:unknown_clause)
+  subject = Subject.new(tracked.compared, cited, comment.quote)
+  outcome = reconcile(subject.anchors.map(anchor => outcome_of(tracked, anchor)))
+  Placement.new(subject, outcome)
+}
+
+fn Subject.new(compared: Comparison, cited: Int, quote: Str) -> Subject {
+  claim result.anchors.size > 0
+
+  words = compared.vocabulary.look_up(quote)
+  var sources = quotes.best_subclauses(compared.old_draft, cited, words)
+  if sources.is_empty() { sources.push(cited) }
+  Subject { cited, anchors: sources.map(from => Anchor.new(from, compared.old_prose(from), words)) }
+}
+
+// Returns where a comment goes if its quote is in several clauses, which have these outcomes.
+fn reconcile(outcomes: [Outcome]) -> Outcome {
+  proved require outcomes.size > 0
+
+  // Unless they all fare alike, the editor is asked, and is offered every destination.
+  claim (every outcome in outcomes { outcome == result })
+    or (result is :undecided(candidates) and every outcome in outcomes {
+      every to in outcome.destinations() { candidates.has(to) }
+    })
+
+  claim if every outcome in outcomes { outcome == outcomes[0] } { result == outcomes[0] }
+
+  if outcomes.all(outcome => outcome == outcomes[0]) { return outcomes[0] }
+  Outcome.ask(outcomes.flat_map(outcome => outcome.destinations()))
+}
+
+// Offers each of the clauses once, in order.
+pub fn Outcome.ask(take clauses: List<Int>) -> Outcome {
+  claim result is :undecided(candidates)
+    and (every to in old clauses { candidates.has(to) })
+    and every to in candidates { (old clauses).has(to) }
+
+  clauses.sort()
+  clauses.dedup()
+  :undecided(clauses)
 }
 
 // Returns where a comment on these words goes.
 pub fn outcome_of(tracked: Tracking, anchor: Anchor) -> Outcome {
-  proved require anchor.spans.size > 0
-
   // Unless the clause is empty, that's decided by where those words went.
   claim if tracked.compared.old_prose(anchor.from).words.is_empty() {
     result == :orphaned(:empty_clause)
@@ -96,7 +149,6 @@ pub fn outcome_of(tracked: Tracking, anchor: Anchor) -> Outcome {
 
 // If clauses had the same words and fewer `copies` remain, the words can't say which of them went.
 fn leave_to_editor(tracked: Tracking, anchor: Anchor, copies: [u32]) -> Outcome {
-  proved require anchor.spans.size > 0
   claim is_left_to_editor(tracked, anchor, result)
   claim result is not :sure(_)
   claim every to in copies { result is :undecided(candidates) and candidates.has(to) }
@@ -201,7 +253,6 @@ spec fn reaches(trails: [[Link]], trail: Int, to: Int) -> Bool {
 }
 
 fn follow(tracked: Tracking, anchor: Anchor) -> Outcome {
-  proved require anchor.spans.size > 0
   claim is_right_place(tracked, anchor, result) by {
     unfold is_right_place(tracked, anchor, result)
   }
@@ -246,7 +297,7 @@ fn follow(tracked: Tracking, anchor: Anchor) -> Outcome {
 
 // Reviewers misquote, so half of a perfect score is enough.
 fn Anchor.new(from: Int, source: Prose, quote: [Word]) -> Anchor {
-  claim result.from == from and result.spans.size > 0
+  claim result.from == from
 
   if quote.is_empty() {
     return Anchor { from, spans: [source.whole()], quote: :absent }

@@ -163,3 +163,34 @@ test "the copy that remains is offered even if a twin took all of its words" {
   before: List<Text> = ["Gain +5, offset +2 degrees.", "Gain: -5; offset: -2 degrees."]
   expect outcome(before, [before[0]], clause: each("1", "2")) == "ask [1]"
 }
+
+// Like `outcome`, for a comment on clause 1 of a draft with subclauses.
+fn quoted(before: Str, after: Str, quote: Str) -> Text {
+  tracked = Tracking.new(samples.compare_outlines(before, after))
+  match place(tracked, Comment { id: "A", clause: "1", quote, cells: [] }) {
+    :orphaned(reason) => reason.name
+    :sure(_, to) => tracked.compared.new_draft.number(to)
+    :undecided(_, candidates) => "ask {tracked.compared.new_draft.numbers(candidates)}"
+  }
+}
+
+test "a quote is followed from the subclause that matches it best, at any depth" {
+  before = "1 {power} | 1.1 {keys} | 1.1.1 {logs} | 2 {clock}"
+  after = "1 {power} | 2 {keys} | 3 {logs} | 4 {clock}"
+  expect quoted(before, after, each("audit log", "the audit trail")) == "3"
+  expect quoted(before, after, "session key") == "2"
+  expect quoted(before, after, each("the", "audit trail", "twenty parts")) == "1"
+  expect quoted("1 | 1.1 {keys}", "2 {keys}", "session key") == "2"
+}
+
+test "subclauses that match a quote equally are only a question if they fare differently" {
+  before = "1 {power} | 1.1 {keys} | 1.2 {reserved}"
+  expect quoted(before, "1 {power} | 2 {keys} {reserved}", "shall") == "2"
+  expect quoted(before, "1 {power}", "shall") == "quote_vanished"
+  expect quoted(before, "1 {power} | 2 {keys}", "shall") == "ask 2"
+  expect quoted(before, "1 {reserved} | 2 {keys} | 3 {reserved}", "shall") == "ask 1, 2, 3"
+}
+
+test "a quote in a subclause that lost a copy is left to the editor" {
+  expect quoted("1 {power} | 1.1 {keys} | 2 {keys}", "1 {power} | 2 {keys}", "session") == "ask 2"
+}

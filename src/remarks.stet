@@ -3,7 +3,7 @@ import parallel
 import ./align
 import ./comments { Fate }
 import ./keywords { Warning }
-import ./placement { Anchor, Placement }
+import ./placement { Anchor, Placement, Subject }
 import ./tracking { Tracking }
 
 pub fn fates(tracked: Tracking, warnings: [Warning], placements: [Placement]) -> List<Fate> {
@@ -26,12 +26,32 @@ fn fate(tracked: Tracking, warnings: [Warning], placed: Placement) -> Fate {
   match placed {
     :orphaned(reason) => :orphaned(reason.message)
     :undecided(_, candidates) => :orphaned("awaiting a choice of {new_draft.numbers(candidates)}")
-    :sure(anchor, to) => :relocated(new_draft.number(to), cautions(tracked, warnings, anchor, to))
+    :sure(subject, to) => :relocated(new_draft.number(to), note(tracked, warnings, subject, to))
   }
 }
 
+fn note(tracked: Tracking, warnings: [Warning], subject: Subject, to: Int) -> Text {
+  (old_draft, new_draft) = (tracked.compared.old_draft, tracked.compared.new_draft)
+  var found = Set<Text>()
+  for anchor in subject.anchors {
+    if anchor.from != subject.cited {
+      // If the quote is in several subclauses, the editor's choice may rule some out.
+      if not placement.outcome_of(tracked, anchor).destinations().has(to) { continue }
+      found.add("the quote is in old {old_draft.number(anchor.from)}")
+    }
+
+    found.extend(cautions(tracked, warnings, anchor, to))
+  }
+
+  if new_draft.skips_to(to) {
+    found.add("the numbering skips to {new_draft.number(to)}: check that it's a clause")
+  }
+
+  found.keys().join("; ")
+}
+
 // Returns the reasons to take a second look at a relocated comment.
-fn cautions(tracked: Tracking, warnings: [Warning], anchor: Anchor, to: Int) -> Text {
+fn cautions(tracked: Tracking, warnings: [Warning], anchor: Anchor, to: Int) -> List<Text> {
   compared = tracked.compared
   var found = List<Text>()
   if anchor.quote is :not_found { found.push("the quote isn't in the old clause") }
@@ -51,11 +71,7 @@ fn cautions(tracked: Tracking, warnings: [Warning], anchor: Anchor, to: Int) -> 
     found.push("a word like shall or may changed: see warnings.txt")
   }
 
-  if compared.new_draft.skips_to(to) {
-    found.push("the numbering skips to {compared.new_draft.number(to)}: check that it's a clause")
-  }
-
-  found.join("; ")
+  found
 }
 
 fn missing_words(tracked: Tracking, anchor: Anchor, to: Int) -> Text? {

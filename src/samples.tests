@@ -17,6 +17,15 @@ pub fn draft_text(clauses: [Text]) -> Text {
   List.filled_by(clauses.size, at => "# {at + 1} {clauses[at]}\n").join("\n")
 }
 
+// Makes a draft from clauses that start with their numbers, and have a bar between each two.
+pub fn outline_text(clauses: Str) -> Text {
+  clauses.split('|').map(clause => "# {clause.trim()}\n").join("\n")
+}
+
+pub fn compare_outlines(before: Str, after: Str) -> Comparison {
+  compare_texts(outline_text(before), outline_text(after))
+}
+
 pub fn compare_texts(before: Str, after: Str) -> Comparison {
   Comparison.new(Outline.parse(before), Outline.parse(after), 4)
 }
