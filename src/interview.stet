@@ -43,6 +43,7 @@ fn describe(described: Draft, position: Int) -> Text {
   }
 
   wording = described.clauses[position].prose
+  if wording.words.is_empty() { return label }
   "{label}: {wording.excerpt(wording.whole())}"
 }
 

@@ -9,6 +9,7 @@ import ./choices
 import ./clause_table
 import ./comments { Sheet }
 import ./comparison { Comparison }
+import ./homes { Homes }
 import ./interview
 import ./keywords { Keywords }
 import ./outline { Outline }
@@ -66,7 +67,8 @@ fn run(options: Options) -> u8 {
   report_skips(options.old_draft, old_draft)
   report_skips(options.new_draft, new_draft)
   tracked = Tracking.new(Comparison.new(old_draft, new_draft, cores.count()))
-  found = parallel.map(sheet.comments, comment => placement.place(tracked, comment))
+  old_homes = Homes.new(tracked)
+  found = parallel.map(sheet.comments, comment => placement.place(tracked, old_homes, comment))
   var questions = choices.find_questions(sheet.comments, found)
   if options.answers is some(file) {
     load(file, text => choices.read_answers(text, tracked.compared.new_draft, edit questions))

@@ -151,11 +151,11 @@ test "two runs into one folder don't mix their results" with scenarios {
 }
 
 // Runs the command on other drafts. Each of the `rows` has an id, a clause, a quote and a comment.
-fn carry(before: Str, after: Str, rows: Str) -> CommandResult {
+fn carry(before: Str, after: Str, rows: Str, options: Str = "") -> CommandResult {
   write_file("old.md", before)
   write_file("new.md", after)
   write_file("comments.csv", "id,clause,quote,comment\n{rows}\n")
-  run_command(command)
+  run_command("{command} {options}".trim())
 }
 
 fn one_relocated(warnings: Str) -> CommandResult {
@@ -383,5 +383,33 @@ test "the editor chooses between subclauses that have the same quote" with scena
     asked = run_command("{command}/again", input: "2\n", has_terminal: true)
     expect asked.stdout.count("  was on 1.") == 2
     expect saved_lines("again/relocated.csv")[1] == "C1,2,session key,,1,the quote is in old 1.2"
+  })
+}
+
+test "the editor chooses if a section's title and its subclauses went apart" with scenarios {
+  before = "1 Security\n\n1.1 {key_clause}\n1.2 {pairing_clause}\n"
+    + "2 Miscellaneous\n\n2.1 {radio_clause}\n2.2 {log_clause}"
+  after = "1 Security\n\n1.1 {log_clause}\n2 Credentials\n\n2.1 {key_clause}\n"
+    + "2.2 {pairing_clause}\n3 {radio_clause}"
+  with_tool(() => {
+    write_file("answers.csv", "id,choice\nC2,2\nC4,3\n")
+    expect carry(before, after, "C1,1,,\nC2,1,,\nC3,2,,\nC4,2,,", "--choices answers.csv")
+      == summary("4 comments: 2 relocated, 2 orphaned", waiting: 2)
+    expect saved_lines("choices.csv")[1..]
+      == [`C1,1,"1, 2",`, `C2,1,"1, 2",2`, `C3,2,"1.1, 3",`, `C4,2,"1.1, 3",3`]
+    expect saved_lines("relocated.csv")[1..]
+      == ["C2,2,,,1,some of its words went to 1", "C4,3,,,2,most of its words are gone"]
+  })
+}
+
+test "a question can be about clauses that have no words of their own" with scenarios {
+  before =
+    "1\n\n1.1 {key_clause}\n1.2 {log_clause}\n2 Power\n\n2.1 {radio_clause}\n2.2 {pairing_clause}"
+  after = "1 {key_clause}\n2 {log_clause}\n3 Power\n\n4\n\n4.1 {radio_clause}\n4.2 {pairing_clause}"
+  with_tool(() => {
+    expect carry(before, after, "C1,1,,\nC2,2,,").exit_code == 1
+    asked = run_command("{command}/again", input: "2\n4\n", has_terminal: true)
+    expect asked.exit_code == 0
+    expect asked.stdout.contains("  was on 1\n") and asked.stdout.contains("  fits 4\n")
   })
 }

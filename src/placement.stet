@@ -4,6 +4,7 @@ part proofs/placement
 import ./align { Word }
 import ./comments { Comment }
 import ./comparison { Comparison }
+import ./homes { Homes }
 import ./matching { Link }
 import ./prose { Prose, Span }
 import ./quotes
@@ -36,6 +37,10 @@ pub type Placement =
   | sure(subject: Subject, to: Int)
   | undecided(subject: Subject, candidates: List<Int>)
 
+pub fn Outcome.home(self) -> Int? {
+  if self is :sure(to) { to } else { none }
+}
+
 // Returns the clause that the comment goes to, or those that it's offered.
 pub fn Outcome.destinations(self) -> List<Int> {
   match self {
@@ -61,21 +66,32 @@ spec fn Placement.has_outcome(self, outcome: Outcome) -> Bool {
   }
 }
 
-pub fn place(tracked: Tracking, comment: Comment) -> Placement {
-  // Unless its clause is unknown, a comment is placed by where its own words went.
+pub fn place(tracked: Tracking, old_homes: Homes, comment: Comment) -> Placement {
+  // Unless its clause is unknown, a comment goes where its quote went, or else with its section.
   claim match tracked.compared.old_draft.find(comment.clause) {
     none => result == :orphaned(:unknown_clause)
     some(cited) => {
       subject = Subject.new(tracked.compared, cited, comment.quote)
-      result.has_outcome(reconcile(subject.anchors.map(anchor => outcome_of(tracked, anchor))))
+      if subject.is_whole_section() {
+        result.has_outcome(old_homes.outcomes[cited])
+      } else {
+        result.has_outcome(reconcile(subject.anchors.map(anchor => outcome_of(tracked, anchor))))
+      }
     }
   }
 
   cited = tracked.compared.old_draft.find(comment.clause) else return :orphaned(:unknown_clause)
   subject = Subject.new(tracked.compared, cited, comment.quote)
-  outcome = reconcile(subject.anchors.map(anchor => outcome_of(tracked, anchor)))
+  outcome = if subject.is_whole_section() {
+    old_homes.outcomes[cited]
+  } else {
+    reconcile(subject.anchors.map(anchor => outcome_of(tracked, anchor)))
+  }
+
   Placement.new(subject, outcome)
 }
+
+pub fn Subject.is_whole_section(self) -> Bool { @anchors.all(anchor => anchor.quote is not :found) }
 
 fn Subject.new(compared: Comparison, cited: Int, quote: Str) -> Subject {
   claim result.anchors.size > 0

@@ -4,7 +4,7 @@ import ./samples { clock, compare, keys, logs, power, reserved }
 // Places a comment, and returns its new clause, its candidates or the reason that it's orphaned.
 fn outcome(before: [Text], after: [Text], quote: Str = "", clause: Str = "1") -> Text {
   tracked = Tracking.new(compare(before, after))
-  match place(tracked, Comment { id: "A", clause, quote, cells: [] }) {
+  match place(tracked, Homes.new(tracked), Comment { id: "A", clause, quote, cells: [] }) {
     :orphaned(reason) => reason.name
     :sure(_, to) => "{to + 1}"
     :undecided(_, candidates) => "ask {candidates.map(to => to + 1)}"
@@ -114,11 +114,10 @@ test "a comment follows its item, however the lists are marked" (moves: [Bool; 3
 }
 
 test "a comment on a bare heading doesn't move to an item with the same word" {
-  before = "1 Security\n1.1 Keys\n{keys}\n\n2 Scope\n{clock}"
-  after = "1 Scope\n{clock} It covers:\n- security\n\n2 Protection\n2.1 Keys\n{keys}"
-  tracked = Tracking.new(samples.compare_texts(before, after))
-  expect place(tracked, Comment { id: "A", clause: "1", quote: "", cells: [] })
-    == :orphaned(:clause_vanished)
+  before = "1 Security | 1.1 Keys\n{keys} | 2 Scope\n{clock}"
+  after = "1 Scope\n{clock} It covers:\n- security | 2 Protection"
+  expect quoted(before, after, "") == "clause_vanished"
+  expect quoted(before, "{after} | 2.1 Keys\n{keys}", each("", "not in the section")) == "2.1"
 }
 
 test "similar sentences that are split apart keep their own comments" {
@@ -167,7 +166,7 @@ test "the copy that remains is offered even if a twin took all of its words" {
 // Like `outcome`, for a comment on clause 1 of a draft with subclauses.
 fn quoted(before: Str, after: Str, quote: Str) -> Text {
   tracked = Tracking.new(samples.compare_outlines(before, after))
-  match place(tracked, Comment { id: "A", clause: "1", quote, cells: [] }) {
+  match place(tracked, Homes.new(tracked), Comment { id: "A", clause: "1", quote, cells: [] }) {
     :orphaned(reason) => reason.name
     :sure(_, to) => tracked.compared.new_draft.number(to)
     :undecided(_, candidates) => "ask {tracked.compared.new_draft.numbers(candidates)}"

@@ -1,4 +1,5 @@
 import ./comments { Comment }
+import ./homes { Homes }
 import ./keywords { Keywords }
 import ./samples { clock, compare, keys, logs, power }
 
@@ -6,7 +7,7 @@ import ./samples { clock, compare, keys, logs, power }
 fn carry(before: Str, after: [Text], quote: Str = "") -> Fate {
   tracked = Tracking.new(compare([before], after))
   comment = Comment { id: "A", clause: "1", quote, cells: [] }
-  placed = placement.place(tracked, comment)
+  placed = placement.place(tracked, Homes.new(tracked), comment)
   fate(tracked, Keywords.new(tracked.compared).warnings(tracked), placed)
 }
 

@@ -1,0 +1,83 @@
+// Decides where a comment on a whole section goes, from its clause's own words and from where its
+// subclauses went. If it moves by itself, that new clause is the old one's home.
+import parallel
+import ./align { Word }
+import ./draft { Draft }
+import ./placement { Anchor, Outcome }
+import ./tracking { Tracking }
+
+// These have an item for each old clause. The editor's choices never change them.
+pub type Homes { pub readonly outcomes: List<Outcome> }
+
+pub fn Homes.new(tracked: Tracking) -> Homes {
+  (old_draft, new_draft) = (tracked.compared.old_draft, tracked.compared.new_draft)
+  var outcomes = parallel.filled_by(old_draft.clauses.size, from => own_outcome(tracked, from))
+  (old_repeats, new_repeats) =
+    parallel.both_complete(() => repeated_titles(old_draft), () => repeated_titles(new_draft))
+
+  // Subclauses come after their parent, so they're decided first.
+  for from in reverse 0..outcomes.size {
+    below = old_draft.subclauses(from).map(at => outcomes[at])
+    if below.is_empty() { continue }
+
+    words = old_draft.clauses[from].prose.words
+    is_repeated_title =
+      old_draft.is_bare_heading(from) and (old_repeats.has(words) or new_repeats.has(words))
+    outcomes[from] = for_parent(new_draft, outcomes[from], is_repeated_title, below)
+  }
+
+  Homes { outcomes }
+}
+
+fn own_outcome(tracked: Tracking, from: Int) -> Outcome {
+  whole = tracked.compared.old_prose(from).whole()
+  placement.outcome_of(tracked, Anchor { from, spans: [whole], quote: :absent })
+}
+
+fn repeated_titles(titled: Draft) -> Set<List<Word>> {
+  var seen = Set<[Word]>(), repeated = Set<List<Word>>()
+  for clause in titled.clauses {
+    title = clause.prose.words_in(clause.prose.title() else continue)
+    if not seen.add(title) { repeated.add(title) }
+  }
+
+  repeated
+}
+
+// `own` is where the parent's own words lead, and `below` has its direct subclauses' outcomes.
+fn for_parent(
+  new_draft: Draft,
+  own: Outcome,
+  is_repeated_title: Bool,
+  below: [Outcome],
+) -> Outcome {
+  homes = below.filter_map(outcome => outcome.home())
+  if homes.is_empty() {
+    if own is not :orphaned(_) { return own }
+    offered = below.flat_map(outcome => outcome.destinations())
+    return if offered.is_empty() { own } else { Outcome.ask(offered) }
+  }
+
+  kept = own.destinations().filter(to => 2 * count_held(new_draft, to, homes) >= homes.size)
+  if kept is [to] { return :sure(to) }
+  if not kept.is_empty() { return :undecided(kept) }
+
+  section = smallest_section(new_draft, homes) else return Outcome.ask(own.destinations() + homes)
+  if own is :orphaned(_) or is_repeated_title { return :sure(section) }
+  Outcome.ask(own.destinations() + [section])
+}
+
+fn count_held(new_draft: Draft, section: Int, homes: [Int]) -> Int {
+  homes.count(home => new_draft.holds(section, home))
+}
+
+// Returns the smallest section that holds more than half of the homes. A section's clauses follow
+// each other, so any such section holds the middle one.
+fn smallest_section(new_draft: Draft, homes: [Int]) -> Int? {
+  var section = homes.sorted()[homes.size / 2]
+  while 2 * count_held(new_draft, section, homes) <= homes.size {
+    section = try new_draft.parent(section)
+  }
+
+  section
+}
