@@ -2,20 +2,22 @@
 // subclauses went. If it moves by itself, that new clause is the old one's home.
 import parallel
 import ./align { Word }
+import ./comparison { Comparison }
 import ./draft { Draft }
 import ./placement { Anchor, Outcome }
 import ./tracking { Tracking }
 
 // These have an item for each old clause. The editor's choices never change them.
-pub type Homes { pub readonly outcomes: List<Outcome> }
+pub type Homes { pub readonly outcomes: List<Outcome>, own_outcomes: List<Outcome> }
 
 pub fn Homes.new(tracked: Tracking) -> Homes {
   (old_draft, new_draft) = (tracked.compared.old_draft, tracked.compared.new_draft)
-  var outcomes = parallel.filled_by(old_draft.clauses.size, from => own_outcome(tracked, from))
+  own_outcomes = parallel.filled_by(old_draft.clauses.size, from => own_outcome(tracked, from))
   (old_repeats, new_repeats) =
     parallel.both_complete(() => repeated_titles(old_draft), () => repeated_titles(new_draft))
 
   // Subclauses come after their parent, so they're decided first.
+  var outcomes = own_outcomes
   for from in reverse 0..outcomes.size {
     below = old_draft.subclauses(from).map(at => outcomes[at])
     if below.is_empty() { continue }
@@ -23,10 +25,24 @@ pub fn Homes.new(tracked: Tracking) -> Homes {
     words = old_draft.clauses[from].prose.words
     is_repeated_title =
       old_draft.is_bare_heading(from) and (old_repeats.has(words) or new_repeats.has(words))
-    outcomes[from] = for_parent(new_draft, outcomes[from], is_repeated_title, below)
+    outcomes[from] = for_parent(new_draft, own_outcomes[from], is_repeated_title, below)
   }
 
-  Homes { outcomes }
+  Homes { outcomes, own_outcomes }
+}
+
+// Whether an old clause has a home that its own words don't lead to.
+pub fn Homes.is_placed_by_subclauses(self, from: Int) -> Bool {
+  @outcomes[from] is :sure(to) and not @own_outcomes[from].destinations().has(to)
+}
+
+// Returns an old clause's direct subclauses that vanished, or have their homes outside a section.
+pub fn Homes.left_out(self, compared: Comparison, from: Int, section: Int) -> List<Int> {
+  compared.old_draft.subclauses(from).filter(below => match @outcomes[below] {
+    :orphaned(_) => true
+    :sure(home) => not compared.new_draft.holds(section, home)
+    :undecided(_) => false
+  })
 }
 
 fn own_outcome(tracked: Tracking, from: Int) -> Outcome {

@@ -82,7 +82,7 @@ fn run(options: Options) -> u8 {
   watched = Keywords.new(tracked.compared)
   warnings = watched.warnings(tracked)
   (lists, (table_text, report)) = parallel.both_complete(
-    () => sheet.to_csv(remarks.fates(tracked, warnings, placements)),
+    () => sheet.to_csv(remarks.fates(tracked, old_homes, warnings, placements)),
     () => parallel.both_complete(
       () => clause_table.to_csv(tracked),
       () => watched.report(tracked.compared, warnings),

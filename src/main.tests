@@ -361,8 +361,9 @@ test "a comment on a section follows its quote from a subclause" with scenarios 
     expect carry(before, after, rows) == summary("4 comments: 3 relocated, 1 orphaned")
     expect saved_lines("relocated.csv")[1..] == [
       "C1,2,audit log,,1,the quote is in old 1.2",
-      "C2,1,,,1,",
-      "C4,1,session timer,,1,the quote isn't in the old clause",
+      "C2,1,,,1,doesn't include old 1.2; doesn't include old 1.3",
+      "C4,1,session timer,,1,the quote isn't in the old clause; "
+        + "doesn't include old 1.2; doesn't include old 1.3",
     ]
     expect saved_lines("orphaned.csv")[1..]
       == ["C3,1,pair older equipment,,the quoted words weren't found in the new draft"]
@@ -397,8 +398,10 @@ test "the editor chooses if a section's title and its subclauses went apart" wit
       == summary("4 comments: 2 relocated, 2 orphaned", waiting: 2)
     expect saved_lines("choices.csv")[1..]
       == [`C1,1,"1, 2",`, `C2,1,"1, 2",2`, `C3,2,"1.1, 3",`, `C4,2,"1.1, 3",3`]
-    expect saved_lines("relocated.csv")[1..]
-      == ["C2,2,,,1,some of its words went to 1", "C4,3,,,2,most of its words are gone"]
+    expect saved_lines("relocated.csv")[1..] == [
+      "C2,2,,,1,some of its words went to 1",
+      "C4,3,,,2,most of its words are gone; doesn't include old 2.2",
+    ]
   })
 }
 

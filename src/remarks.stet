@@ -2,18 +2,24 @@
 import parallel
 import ./align
 import ./comments { Fate }
+import ./homes { Homes }
 import ./keywords { Warning }
 import ./placement { Anchor, Placement, Subject }
 import ./tracking { Tracking }
 
-pub fn fates(tracked: Tracking, warnings: [Warning], placements: [Placement]) -> List<Fate> {
+pub fn fates(
+  tracked: Tracking,
+  old_homes: Homes,
+  warnings: [Warning],
+  placements: [Placement],
+) -> List<Fate> {
   claim result.size == placements.size
-  claim every at, placed in placements { result[at] == fate(tracked, warnings, placed) }
+  claim every at, placed in placements { result[at] == fate(tracked, old_homes, warnings, placed) }
 
-  parallel.map(placements, placed => fate(tracked, warnings, placed))
+  parallel.map(placements, placed => fate(tracked, old_homes, warnings, placed))
 }
 
-fn fate(tracked: Tracking, warnings: [Warning], placed: Placement) -> Fate {
+fn fate(tracked: Tracking, old_homes: Homes, warnings: [Warning], placed: Placement) -> Fate {
   // A comment that's waiting for the editor is never relocated.
   claim (result is :relocated(_, _)) == (placed is :sure(_, _))
 
@@ -26,13 +32,25 @@ fn fate(tracked: Tracking, warnings: [Warning], placed: Placement) -> Fate {
   match placed {
     :orphaned(reason) => :orphaned(reason.message)
     :undecided(_, candidates) => :orphaned("awaiting a choice of {new_draft.numbers(candidates)}")
-    :sure(subject, to) => :relocated(new_draft.number(to), note(tracked, warnings, subject, to))
+    :sure(subject, to) =>
+      :relocated(new_draft.number(to), note(tracked, old_homes, warnings, subject, to))
   }
 }
 
-fn note(tracked: Tracking, warnings: [Warning], subject: Subject, to: Int) -> Text {
+fn note(
+  tracked: Tracking,
+  old_homes: Homes,
+  warnings: [Warning],
+  subject: Subject,
+  to: Int,
+) -> Text {
   (old_draft, new_draft) = (tracked.compared.old_draft, tracked.compared.new_draft)
+  is_by_subclauses = subject.is_whole_section() and old_homes.is_placed_by_subclauses(subject.cited)
   var found = Set<Text>()
+  if is_by_subclauses { found.add("placed by its subclauses") }
+
+  // A title that gave way to its subclauses isn't missed.
+  misses_words = not (is_by_subclauses and old_draft.is_bare_heading(subject.cited))
   for anchor in subject.anchors {
     if anchor.from != subject.cited {
       // If the quote is in several subclauses, the editor's choice may rule some out.
@@ -40,7 +58,13 @@ fn note(tracked: Tracking, warnings: [Warning], subject: Subject, to: Int) -> Te
       found.add("the quote is in old {old_draft.number(anchor.from)}")
     }
 
-    found.extend(cautions(tracked, warnings, anchor, to))
+    found.extend(cautions(tracked, warnings, anchor, to, misses_words))
+  }
+
+  if subject.is_whole_section() {
+    for below in old_homes.left_out(tracked.compared, subject.cited, to) {
+      found.add("doesn't include old {old_draft.number(below)}")
+    }
   }
 
   if new_draft.skips_to(to) {
@@ -51,7 +75,13 @@ fn note(tracked: Tracking, warnings: [Warning], subject: Subject, to: Int) -> Te
 }
 
 // Returns the reasons to take a second look at a relocated comment.
-fn cautions(tracked: Tracking, warnings: [Warning], anchor: Anchor, to: Int) -> List<Text> {
+fn cautions(
+  tracked: Tracking,
+  warnings: [Warning],
+  anchor: Anchor,
+  to: Int,
+  misses_words: Bool,
+) -> List<Text> {
   compared = tracked.compared
   var found = List<Text>()
   if anchor.quote is :not_found { found.push("the quote isn't in the old clause") }
@@ -63,7 +93,7 @@ fn cautions(tracked: Tracking, warnings: [Warning], anchor: Anchor, to: Int) -> 
 
   if not is_intact {
     if anchor.quote is :found { found.push("the quoted words changed") }
-    if missing_words(tracked, anchor, to) is some(caution) { found.push(caution) }
+    if misses_words and missing_words(tracked, anchor, to) is some(caution) { found.push(caution) }
   }
 
   if keywords.warnings_about(warnings, anchor.from, to)

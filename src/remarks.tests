@@ -1,14 +1,22 @@
 import ./comments { Comment }
-import ./homes { Homes }
+import ./comparison { Comparison }
 import ./keywords { Keywords }
-import ./samples { clock, compare, keys, logs, power }
+import ./samples { clock, compare, keys, logs, power, reserved }
 
-// Returns what becomes of a comment on a draft's only clause.
+// Returns what becomes of a comment on clause 1.
+fn fate_in(take compared: Comparison, quote: Str) -> Fate {
+  tracked = Tracking.new(compared)
+  old_homes = Homes.new(tracked)
+  placed = placement.place(tracked, old_homes, Comment { id: "A", clause: "1", quote, cells: [] })
+  fate(tracked, old_homes, Keywords.new(tracked.compared).warnings(tracked), placed)
+}
+
 fn carry(before: Str, after: [Text], quote: Str = "") -> Fate {
-  tracked = Tracking.new(compare([before], after))
-  comment = Comment { id: "A", clause: "1", quote, cells: [] }
-  placed = placement.place(tracked, Homes.new(tracked), comment)
-  fate(tracked, Keywords.new(tracked.compared).warnings(tracked), placed)
+  fate_in(compare([before], after), quote)
+}
+
+fn carry_section(before: Str, after: Str, quote: Str = "") -> Fate {
+  fate_in(samples.compare_outlines(before, after), quote)
 }
 
 test "a note mentions only changes to the comment's own words" {
@@ -42,4 +50,30 @@ test "a note says when a word has left the comment's sentence for another clause
   expect carry(before, after, "every hour")
     == :relocated("1", "a word like shall or may changed: see warnings.txt")
   expect carry(before, after, "signed text") == :relocated("2", "")
+}
+
+test "a note on a whole section names the direct subclauses that it's without" {
+  before = "1 Security | 1.1 {keys} | 1.1.1 {power} | 1.2 {logs} | 1.3 {clock} | 1.4 {reserved}"
+  after = "1 Security | 1.1 {keys} | 2 {logs} | 3 {reserved} | 4 {reserved}"
+  expect carry_section(before, after)
+    == :relocated("1", "doesn't include old 1.2; doesn't include old 1.3")
+  expect carry_section(before, after, "Security") == :relocated("1", "")
+}
+
+test "a note says when a section was placed by its subclauses, and if its own text is gone" {
+  after = "2 Protection | 2.1 {keys} | 2.2 {logs}"
+  expect carry_section("1 {each("", "Security")} | 1.1 {keys} | 1.2 {logs}", after)
+    == :relocated("2", "placed by its subclauses")
+  expect carry_section("1 Security\n{clock} | 1.1 {keys} | 1.2 {logs}", after)
+    == :relocated("2", "placed by its subclauses; most of its words are gone")
+}
+
+test "a note names each subclause that has the quote, and what changed there" {
+  before = "1 Security | 1.1 {keys} | 1.2 {reserved}"
+  expect carry_section(before, "2 {keys} {reserved}", "shall")
+    == :relocated("2", "the quote is in old 1.1; the quote is in old 1.2")
+  expect carry_section(before, "2 {keys.replace("shall", "may")}", "session key") == :relocated(
+    "2",
+    "the quote is in old 1.1; a word like shall or may changed: see warnings.txt",
+  )
 }
