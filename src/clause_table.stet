@@ -2,6 +2,7 @@
 import csv
 import ./batches
 import ./comparison { Comparison }
+import ./homes { Homes }
 import ./tracking { Tracking }
 
 table Change       | label: Str {
@@ -18,14 +19,20 @@ table Change       | label: Str {
 // A clause that vanished has no `to`, and one that was added has no `from`.
 data Row { from: u32?, to: u32?, change: Change }
 
-// Two clauses that share words. It's sure if some passage went there and nowhere else.
+// Two clauses that share words, or a heading and its home. It's sure if it's that home, or some
+// passage went there and nowhere else.
 data Route { from: u32, to: u32, is_sure: Bool }
 
-fn routes(tracked: Tracking) -> List<Route> {
+fn routes(tracked: Tracking, old_homes: Homes) -> List<Route> {
   batches
     .map(tracked.links.size, (start, end) => {
       var found = List<Route>(), of_clause = List<Route>()
       for from in start..end {
+        if old_homes.of_heading(tracked, from) is some(home) {
+          found.push(Route { from: u32(from), to: u32(home), is_sure: true })
+          continue
+        }
+
         links = tracked.links[from]
         for at, link in links {
           is_sure = links.get(at - 1)?.passage != link.passage
@@ -44,10 +51,10 @@ fn routes(tracked: Tracking) -> List<Route> {
     .flatten()
 }
 
-// Returns a row for each pair of clauses that share words, and for each clause that shares none.
-fn rows(tracked: Tracking) -> List<Row> {
+// Returns a row for each route, and for each clause that has none.
+fn rows(tracked: Tracking, old_homes: Homes) -> List<Row> {
   (old_draft, new_draft) = (tracked.compared.old_draft, tracked.compared.new_draft)
-  all_routes = routes(tracked)
+  all_routes = routes(tracked, old_homes)
   var sure_sources = List.filled(new_draft.clauses.size, u32(0))
   var is_reached = List.filled(new_draft.clauses.size, false)
   for route in all_routes {
@@ -84,8 +91,8 @@ table classify(is_sure: Bool, is_split: Bool, is_merged: Bool, same_number: Bool
 }
 
 // Returns the text in pieces.
-pub fn to_csv(tracked: Tracking) -> List<Text> {
-  all_rows = rows(tracked)
+pub fn to_csv(tracked: Tracking, old_homes: Homes) -> List<Text> {
+  all_rows = rows(tracked, old_homes)
   batches.map(all_rows.size, (start, end) => {
     var out = csv.Writer.for_programs(',')
     if start == 0 {

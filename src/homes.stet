@@ -36,6 +36,17 @@ pub fn Homes.is_placed_by_subclauses(self, from: Int) -> Bool {
   @outcomes[from] is :sure(to) and not @own_outcomes[from].destinations().has(to)
 }
 
+// Returns the home of a parent that's just a title, or lost all its own words. That stands for the
+// clause in the table, in place of its links.
+pub fn Homes.of_heading(self, tracked: Tracking, from: Int) -> Int? {
+  old_draft = tracked.compared.old_draft
+  if old_draft.is_bare_heading(from) or tracked.links[from].is_empty() {
+    @outcomes[from].home()
+  } else {
+    none
+  }
+}
+
 // Returns an old clause's direct subclauses that vanished, or have their homes outside a section.
 pub fn Homes.left_out(self, compared: Comparison, from: Int, section: Int) -> List<Int> {
   compared.old_draft.subclauses(from).filter(below => match @outcomes[below] {

@@ -84,7 +84,7 @@ fn run(options: Options) -> u8 {
   (lists, (table_text, report)) = parallel.both_complete(
     () => sheet.to_csv(remarks.fates(tracked, old_homes, warnings, placements)),
     () => parallel.both_complete(
-      () => clause_table.to_csv(tracked),
+      () => clause_table.to_csv(tracked, old_homes),
       () => watched.report(tracked.compared, warnings),
     ),
   )

@@ -416,3 +416,38 @@ test "a question can be about clauses that have no words of their own" with scen
     expect asked.stdout.contains("  was on 1\n") and asked.stdout.contains("  fits 4\n")
   })
 }
+
+test "sections whose titles were reworded are placed by their subclauses" with scenarios {
+  before = "1 Security\n\n1.1 Secrets\n\n1.1.1 {key_clause}\n1.1.2 {pairing_clause}\n"
+    + "1.2 {log_clause}\n2 {radio_clause}"
+  after = "1 {radio_clause}\n2 Protection\n\n2.1 {log_clause}\n2.2 Credentials\n\n"
+    + "2.2.1 {key_clause}\n2.2.2 {pairing_clause}"
+  with_tool(() => {
+    expect carry(before, after, "C1,1,,\nC2,1.1,,")
+      == summary("2 comments: 2 relocated, 0 orphaned")
+    expect saved_lines("relocated.csv")[1..]
+      == ["C1,2,,,1,placed by its subclauses", "C2,2.2,,,1.1,placed by its subclauses"]
+    expect saved_lines("clauses.csv")[1..3] == ["1,2,moved,changed,0", "1.1,2.2,moved,changed,0"]
+    expect saved_lines("clauses.csv")[1..].all(row => row.contains(",moved,"))
+  })
+}
+
+const frame_clause = "Frames\nEvery frame begins with a header of four octets.\n"
+const power_clause = "Power\nBattery voltage is reported daily, in millivolts.\n"
+
+test "each clause called General is told apart by its subclauses" with scenarios {
+  sensors = "@ Sensors\n\n@.1 General\n\n@.1.1 {key_clause}\n@.1.2 {radio_clause}\n"
+  gateways = "@ Gateways\n\n@.1 General\n\n@.1.1 {log_clause}\n@.1.2 {frame_clause}\n"
+  meters = "3 Meters\n\n3.1 General\n\n3.1.1 {pairing_clause}\n3.1.2 {power_clause}"
+  before = sensors.replace("@", "1") + gateways.replace("@", "2") + meters
+  after =
+    gateways.replace("@", "1") + sensors.replace("@", "2") + meters.replace("General", "Overview")
+  with_tool(() => {
+    expect carry(before, after, "C1,1.1,,\nC2,2.1,,\nC3,3.1,,")
+      == summary("3 comments: 3 relocated, 0 orphaned")
+    expect saved_lines("relocated.csv")[1..]
+      == ["C1,2.1,,,1.1,", "C2,1.1,,,2.1,", "C3,3.1,,,3.1,placed by its subclauses"]
+    expect saved_lines("clauses.csv")[1..]
+      .all(row => row.contains(",moved,") or row.contains(",kept,"))
+  })
+}
