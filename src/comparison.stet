@@ -11,6 +11,7 @@ import ./repeats { Repeats }
 import ./restatements { Restatements }
 import ./scoring { true_score }
 import ./sieve { Prospect, Sieve }
+import ./standing { Standings }
 import ./verbal_forms
 import ./vocabulary { Vocabulary }
 
@@ -20,6 +21,7 @@ pub type Comparison {
   pub readonly vocabulary: Vocabulary,
   pub readonly repeats: Repeats,
   pub readonly restatements: Restatements,
+  pub readonly standings: Standings,
   sieve: Sieve,
   rarities: List<u8>,  // For each word.
 }
@@ -44,11 +46,15 @@ pub spec fn is_match_with(located: Match?, to: u32, score: Int, min_score: Int) 
 // `core_count` only affects the speed.
 pub fn Comparison.new(take before: Outline, take after: Outline, core_count: Size) -> Comparison {
   (old_draft, new_draft, vocabulary) = draft.read_both(before, after, max(core_count / 2, 1))
-  (repeated, (sifter, restated)) = parallel.both_complete(
-    () => Repeats.new(old_draft, new_draft),
+  codes = verbal_forms.find_codes(vocabulary)
+  ((repeated, standings), (sifter, restated)) = parallel.both_complete(
+    () => parallel.both_complete(
+      () => Repeats.new(old_draft, new_draft),
+      () => Standings.new(old_draft, new_draft, codes),
+    ),
     () => (
       Sieve.new(new_draft.clauses.size, to => new_draft.clauses[to].prose.words),
-      Restatements.new(new_draft, verbal_forms.find_codes(vocabulary)),
+      Restatements.new(new_draft, codes),
     ),
   )
 
@@ -63,6 +69,7 @@ pub fn Comparison.new(take before: Outline, take after: Outline, core_count: Siz
     vocabulary,
     repeats: repeated,
     restatements: restated,
+    standings,
     sieve: sifter,
     rarities,
   }

@@ -203,7 +203,8 @@ test "an annex that stops being normative is reported, and so is a weaker verb" 
   row = "C1,Annex A,,Add a second vector."
   with_tool(() => {
     expect carry(before, after, row) == one_relocated("2 warnings")
-    expect saved_lines("relocated.csv")[1] == "C1,A,,Add a second vector.,Annex A,{keyword_note}"
+    expect saved_lines("relocated.csv")[1]
+      == "C1,A,,Add a second vector.,Annex A,\"{keyword_note}; was binding, now informative\""
   })
 }
 

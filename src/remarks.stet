@@ -101,6 +101,9 @@ fn cautions(
     found.push("a word like shall or may changed: see warnings.txt")
   }
 
+  (was, now) = (compared.standings.before[anchor.from], compared.standings.after[to])
+  if was != now { found.push("was {was.name}, now {now.name}") }
+
   found
 }
 

@@ -77,3 +77,12 @@ test "a note names each subclause that has the quote, and what changed there" {
     "the quote is in old 1.1; a word like shall or may changed: see warnings.txt",
   )
 }
+
+test "a note says when the standing differs, between the clauses that have the comment's words" {
+  (before, after) = ("1 Rules | 1.1 Optional keys\n{keys}", "1 Rules | 1.1 Keys\n{keys}")
+  expect carry_section(before, after, "session")
+    == :relocated("1.1", "the quote is in old 1.1; was optional, now binding")
+  expect carry_section(before, after) == :relocated("1", "")
+  expect carry_section("1 {keys}", "2 Advice (informative) | 2.1 {keys}")
+    == :relocated("2.1", "was binding, now informative")
+}
