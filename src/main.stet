@@ -15,6 +15,7 @@ import ./keywords { Keywords }
 import ./outline { Outline }
 import ./placement { Placement }
 import ./remarks
+import ./standing_warnings
 import ./tracking { Tracking }
 
 const exit_choices_needed = 1
@@ -81,11 +82,13 @@ fn run(options: Options) -> u8 {
   placements = choices.resolve_all(sheet.comments, found, questions)
   watched = Keywords.new(tracked.compared)
   warnings = watched.warnings(tracked)
+  shifts = standing_warnings.find(tracked, old_homes)
   (lists, (table_text, report)) = parallel.both_complete(
     () => sheet.to_csv(remarks.fates(tracked, old_homes, warnings, placements)),
     () => parallel.both_complete(
       () => clause_table.to_csv(tracked, old_homes),
-      () => watched.report(tracked.compared, warnings),
+      () => watched.report(tracked.compared, warnings)
+        + standing_warnings.report(tracked.compared, shifts, not warnings.is_empty()),
     ),
   )
 
@@ -100,7 +103,7 @@ fn run(options: Options) -> u8 {
     ResultFile { name: "warnings.txt", pieces: report },
   ])
 
-  print_summary(placements, warnings.size, options.out.path())
+  print_summary(placements, warnings.size + shifts.size, options.out.path())
   if questions.any(question => question.choice is none) { exit_choices_needed } else { 0 }
 }
 

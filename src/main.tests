@@ -202,9 +202,15 @@ test "an annex that stops being normative is reported, and so is a weaker verb" 
   after = before.replace("requires", "recommends").replace("normative", "informative")
   row = "C1,Annex A,,Add a second vector."
   with_tool(() => {
-    expect carry(before, after, row) == one_relocated("2 warnings")
+    expect carry(before, after, row) == one_relocated("3 warnings")
     expect saved_lines("relocated.csv")[1]
       == "C1,A,,Add a second vector.,Annex A,\"{keyword_note}; was binding, now informative\""
+    expect saved_lines("warnings.txt")[7..] == [
+      "",
+      "Standing: binding -> informative (old A, new A)",
+      "  old: normative) Test vectors",
+      "  new: informative) Test vectors",
+    ]
   })
 }
 
@@ -450,5 +456,54 @@ test "each clause called General is told apart by its subclauses" with scenarios
       == ["C1,2.1,,,1.1,", "C2,1.1,,,2.1,", "C3,3.1,,,3.1,placed by its subclauses"]
     expect saved_lines("clauses.csv")[1..]
       .all(row => row.contains(",moved,") or row.contains(",kept,"))
+  })
+}
+
+test "a clause that moves under an optional or an informative one is reported" with scenarios {
+  (first, second) = (
+    "1 Mandatory features\n\n1.1 {power_clause}\n",
+    "2 Optional features\n\n2.1 {pairing_clause}\n",
+  )
+  (annex_a, annex_b) =
+    ("Annex A\n(normative)\n\nMessages\n\n", "Annex B\n(informative)\n\nAdvice\n")
+  before = "{first}1.2 {radio_clause}\n{second}3 {key_clause}\n4 {frame_clause}\n{annex_a}{annex_b}"
+  after =
+    "{first}{second}2.2 {radio_clause}\n{annex_a}A.1 {frame_clause}\n{annex_b}\nB.1 {key_clause}"
+  with_tool(() => {
+    expect carry(before, after, "C1,1.2,,\nC2,3,session key,\nC3,4,,")
+      == summary("3 comments: 3 relocated, 0 orphaned", "2 warnings")
+    expect saved_lines("relocated.csv")[1..] == [
+      `C1,2.2,,,1.2,"was binding, now optional"`,
+      `C2,B.1,session key,,3,"was binding, now informative"`,
+      "C3,A.1,,,4,",
+    ]
+    expect saved_lines("warnings.txt") == [
+      "Standing: binding -> optional (old 1.2, new 2.2)",
+      "  old: Radio",
+      "  new: Radio",
+      "",
+      "Standing: binding -> informative (old 3, new B.1)",
+      "  old: Keys",
+      "  new: Keys",
+    ]
+  })
+}
+
+test "a clause that becomes binding is reported, but not one that's only copied" with scenarios {
+  timeouts = "Timeouts\nAn unanswered request is abandoned after thirty seconds.\n"
+  (start, annex) =
+    ("1 Sensors\n\n1.1 {radio_clause}\n1.2 {timeouts}\n", "Annex A (informative) Advice\n\n")
+  before = "{start}{annex}A.1 {power_clause}"
+  after = "{start}2 {power_clause}\n{annex}A.1 {timeouts}\nA.2 {pairing_clause}"
+  with_tool(() => {
+    expect carry(before, after, "C1,1.2,,\nC2,1,,\nC3,A.1,,")
+      == summary("3 comments: 2 relocated, 1 orphaned", "1 warning", waiting: 1)
+    expect saved_lines("choices.csv")[1..] == [`C1,1.2,"1.2, A.1",`]
+    expect saved_lines("relocated.csv")[1..]
+      == ["C2,1,,,1,", `C3,2,,,A.1,"was informative, now binding"`]
+    expect saved_lines("warnings.txt")[0] == "Standing: informative -> binding (old A.1, new 2)"
+
+    _ = run_command("{command}/again", input: "A.1\n", has_terminal: true)
+    expect saved_lines("again/relocated.csv")[1] == `C1,A.1,,,1.2,"was binding, now informative"`
   })
 }

@@ -1,0 +1,67 @@
+import ./samples { clock, compare_outlines, keys, logs, power }
+
+const advice = "9 Advice (informative)"
+
+fn report_lines(before: Str, after: Str) -> List<Text> {
+  tracked = Tracking.new(compare_outlines(before, after))
+  shifts = find(tracked, Homes.new(tracked))
+  report(tracked.compared, shifts, false).join("").lines().map(line => "{line}")
+}
+
+// Lists the old and the new clause of each warning.
+fn warned(before: Str, after: Str) -> List<Text> {
+  report_lines(before, after).filter_map(line => "{try line.strip_suffix(")")?.cut('(').1}")
+}
+
+test "a row whose clauses differ in standing gets one warning, with both titles" {
+  expect report_lines(
+    "1 Keys\n{keys} {logs} | 2 Optional\n{clock}",
+    "1 {clock} | {advice} | 9.1 Secrets\n{keys} {logs}",
+  )
+    == [
+      "Standing: binding -> informative (old 1, new 9.1)",
+      "  old: Keys",
+      "  new: Secrets",
+      "",
+      "Standing: optional -> binding (old 2, new 1)",
+      "  old: Optional",
+      "  new: {clock.trim_suffix(".")}",
+    ]
+}
+
+test "a part of a clause gets a warning, though the rest keeps its standing" {
+  expect warned("1 {keys} {power}", "1 {power} | {advice} | 9.1 {keys}") == ["old 1, new 9.1"]
+}
+
+test "a tie gets no warning if one of its own sides keeps the standing" {
+  expect warned("1 {keys}", "1 {keys} | {advice} | 9.1 {keys}") == []
+  expect warned("1 {keys} {power}", "1 {power} | {advice} | 9.1 {keys} | 9.2 {keys}")
+    == ["old 1, new 9.1", "old 1, new 9.2"]
+  expect warned("1 {keys} {power}", "1 {power} | 2 {power} | {advice} | 9.1 {keys} | 9.2 {keys}")
+    == ["old 1, new 9.1", "old 1, new 9.2"]
+}
+
+test "a heading is judged by its home, and not by other copies of its title" {
+  before = "1 General | 1.1 {keys} | 1.2 {logs} | 2 General | 2.1 {clock}"
+  expect warned(before, "1 Rules | 1.1 {keys} | 1.2 {logs} | 2 {clock} | {advice} | 9.1 General")
+    == []
+  expect warned(before, "1 General | 1.1 {clock} | {advice} | 9.1 General | 9.1.1 {keys} {logs}")
+    == ["old 1, new 9.1", "old 1.1, new 9.1.1", "old 1.2, new 9.1.1"]
+}
+
+test "a heading with no words gets a warning too" {
+  expect report_lines(
+    "1 | 1.1 {keys} | 1.2 {logs}",
+    "{advice} | 9.1 | 9.1.1 {keys} | 9.1.2 {logs}",
+  )[..3] == ["Standing: binding -> informative (old 1, new 9.1)", "  old: (none)", "  new: (none)"]
+}
+
+test "a requirement that's a parent's title doesn't lose its standing unnoticed" {
+  (below, part) = ("1.1 {keys} | 1.2 {logs}", clock.lower_ascii())
+  expect warned(
+    "1 {power.trim_suffix(".")} at any time of the day or night, and {part} | {below}",
+    "1 {power.trim_suffix(".")} at any time of the day or night. | {below} | {advice} | 9.1 {clock}",
+  ) == ["old 1, new 9.1"]
+  expect warned("1 {power} | {below}", "1 Rules | {below} | {advice} | 9.1 {power} | 9.2 {power}")
+    == ["old 1, new 9.1", "old 1, new 9.2"]
+}
