@@ -23,10 +23,13 @@ pub type Comparison {
   pub readonly restatements: Restatements,
   pub readonly standings: Standings,
   sieve: Sieve,
+  old_sieve: Sieve,    // For finding quotes.
   rarities: List<u8>,  // For each word.
 }
   claim @sieve.clauses.size == @new_draft.clauses.size
   claim every to, clause in @new_draft.clauses { @sieve.clauses[to] == clause.prose.words }
+  claim @old_sieve.clauses.size == @old_draft.clauses.size
+  claim every from, clause in @old_draft.clauses { @old_sieve.clauses[from] == clause.prose.words }
 
 // A new clause that has words like those that were looked for.
 pub data Hit { to: u32, score: u32 }
@@ -47,10 +50,13 @@ pub spec fn is_match_with(located: Match?, to: u32, score: Int, min_score: Int) 
 pub fn Comparison.new(take before: Outline, take after: Outline, core_count: Size) -> Comparison {
   (old_draft, new_draft, vocabulary) = draft.read_both(before, after, max(core_count / 2, 1))
   codes = verbal_forms.find_codes(vocabulary)
-  ((repeated, standings), (sifter, restated)) = parallel.both_complete(
+  ((repeated, (standings, old_sieve)), (sifter, restated)) = parallel.both_complete(
     () => parallel.both_complete(
       () => Repeats.new(old_draft, new_draft),
-      () => Standings.new(old_draft, new_draft, codes),
+      () => (
+        Standings.new(old_draft, new_draft, codes),
+        Sieve.new(old_draft.clauses.size, from => old_draft.clauses[from].prose.words),
+      ),
     ),
     () => (
       Sieve.new(new_draft.clauses.size, to => new_draft.clauses[to].prose.words),
@@ -71,6 +77,7 @@ pub fn Comparison.new(take before: Outline, take after: Outline, core_count: Siz
     restatements: restated,
     standings,
     sieve: sifter,
+    old_sieve,
     rarities,
   }
 }
@@ -166,6 +173,28 @@ pub fn Comparison.hits(self, from: Int, passage: Span, min_score: Int) -> List<H
   }
 
   found
+}
+
+// What a quote scores in an old clause, if the whole plain table is filled.
+pub spec fn Comparison.quote_score(self, quote: [Word], from: Int) -> Int {
+  if 0 <= from < @old_draft.clauses.size {
+    true_score(quote, @old_draft.clauses[from].prose.words)
+  } else {
+    0
+  }
+}
+
+// Returns the old clauses in which a quote might score at least `min_score`.
+pub fn Comparison.quote_prospects(self, quote: [Word], min_score: Int) -> List<Prospect> {
+  claim every prospect in result {
+    @quote_score(quote, prospect.to) <= max(prospect.bound, min_score - 1)
+  }
+
+  claim every from in 0..@old_draft.clauses.size {
+    @quote_score(quote, from) < min_score or any prospect in result { prospect.to == from }
+  }
+
+  @old_sieve.prospects(quote, min_score)
 }
 
 fn Comparison.words_within(self, prospect: Prospect) -> [Word] {

@@ -94,9 +94,6 @@ pub fn Draft.find(self, citation: Str) -> Int? {
 
 pub fn Draft.parent(self, position: Int) -> Int? { @sections[position].parent }
 
-// Returns the position after a clause's last subclause, at any depth.
-pub fn Draft.section_end(self, position: Int) -> Int { @sections[position].end }
-
 // Whether the clause at `position` is the one at `section`, or a subclause of it at any depth.
 pub fn Draft.holds(self, section: Int, position: Int) -> Bool {
   @sections.get(section) is some(found) and section <= position < found.end
@@ -105,7 +102,7 @@ pub fn Draft.holds(self, section: Int, position: Int) -> Bool {
 // Returns a clause's direct subclauses, in order.
 pub fn Draft.subclauses(self, position: Int) -> List<Int> {
   var found = List<Int>()
-  for below in position + 1..@section_end(position) {
+  for below in position + 1..@sections[position].end {
     if @parent(below) == position { found.push(below) }
   }
 

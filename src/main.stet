@@ -81,8 +81,11 @@ fn run(options: Options) -> u8 {
 
   placements = choices.resolve_all(sheet.comments, found, questions)
   watched = Keywords.new(tracked.compared)
-  warnings = watched.warnings(tracked)
-  shifts = standing_warnings.find(tracked, old_homes)
+  (warnings, shifts) = parallel.both_complete(
+    () => watched.warnings(tracked),
+    () => standing_warnings.find(tracked, old_homes),
+  )
+
   (lists, (table_text, report)) = parallel.both_complete(
     () => sheet.to_csv(remarks.fates(tracked, old_homes, warnings, placements)),
     () => parallel.both_complete(

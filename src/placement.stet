@@ -97,7 +97,7 @@ fn Subject.new(compared: Comparison, cited: Int, quote: Str) -> Subject {
   claim result.anchors.size > 0
 
   words = compared.vocabulary.look_up(quote)
-  var sources = quotes.best_subclauses(compared.old_draft, cited, words)
+  var sources = quotes.best_subclauses(compared, cited, words)
   if sources.is_empty() { sources.push(cited) }
   Subject { cited, anchors: sources.map(from => Anchor.new(from, compared.old_prose(from), words)) }
 }
@@ -407,9 +407,9 @@ fn exact_copies(compared: Comparison, from: Int, span: Span) -> List<Int> {
     .filter(sentence => sentence.overlaps(span) and not repeats.is_short(sentence))
   var counts = Map<Int, Int>()
   for sentence in sentences {
-    for hit in compared.hits(from, sentence, align.perfect_score(sentence.length())) {
-      counts.increment(hit.to)
-    }
+    hits = compared.hits(from, sentence, align.perfect_score(sentence.length()))
+    if hits.is_empty() { return [] }
+    for hit in hits { counts.increment(hit.to) }
   }
 
   counts.keys().filter(to => counts.get(to) == sentences.size)

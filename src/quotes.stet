@@ -1,39 +1,42 @@
 // Looks for a comment's quote in the subclauses of the clause that it cites.
 import ./align { Word, perfect_score }
-import ./draft { Draft }
-import ./scoring { true_score }
+import ./comparison { Comparison }
 
 // Returns the subclauses, at any depth, that a comment counts as citing. There are none if the
 // quote is best looked for in the cited clause itself.
-pub fn best_subclauses(old_draft: Draft, cited: Int, quote: [Word]) -> List<Int> {
-  spec end = old_draft.section_end(cited)
+pub fn best_subclauses(compared: Comparison, cited: Int, quote: [Word]) -> List<Int> {
+  // They have to beat the cited clause, and half of a perfect score.
+  claim are_best(
+    compared,
+    cited,
+    quote,
+    max(compared.quote_score(quote, cited), quote.size) + 1,
+    result,
+  )
 
-  // Each is a best match, that beats the cited clause and has more than half of a perfect score.
-  claim every best in result {
-    cited < best < end
-      and is_better(old_draft, cited, quote, best)
-      and every other in cited + 1..end {
-        score_in(old_draft, other, quote) <= score_in(old_draft, best, quote)
-      }
-  }
+  if not compared.old_draft.holds(cited, cited + 1) { return [] }
 
-  // A subclause that's good enough is only left out for a better one.
-  claim every below in cited + 1..end {
-    not is_better(old_draft, cited, quote, below)
-      or result.has(below)
-      or (not result.is_empty()
-        and score_in(old_draft, below, quote) < score_in(old_draft, result[0], quote))
-  }
+  perfect = perfect_score(quote.size)
+  min_score = max(align.best_score(quote, compared.old_prose(cited).words), perfect / 2) + 1
+  if min_score > perfect { return [] }
 
-  var found = List<Int>()
-  if old_draft.section_end(cited) == cited + 1 { return found }
+  // Most quotes are exact, and far fewer clauses have to be tried for that.
+  exact = best_reaching(compared, cited, quote, perfect)
+  if exact.is_empty() { best_reaching(compared, cited, quote, min_score) } else { exact }
+}
 
-  own_score = align.best_score(quote, old_draft.clauses[cited].prose.words)
-  var needed = max(own_score, perfect_score(quote.size) / 2) + 1
-  if needed > perfect_score(quote.size) { return found }
+fn best_reaching(compared: Comparison, cited: Int, quote: [Word], min_score: Int) -> List<Int> {
+  require min_score > 0
+  claim are_best(compared, cited, quote, min_score, result)
 
-  for below in cited + 1..old_draft.section_end(cited) {
-    score = align.score_at_least(quote, old_draft.clauses[below].prose.words, needed) else continue
+  var found = List<Int>(), needed = min_score
+  for prospect in compared.quote_prospects(quote, min_score) {
+    below = Int(prospect.to)
+    if prospect.bound < needed or below == cited or not compared.old_draft.holds(cited, below) {
+      continue
+    }
+
+    score = align.score_at_least(quote, compared.old_prose(below).words, needed) else continue
     if score > needed { found.clear() }
     needed = score
     found.push(below)
@@ -42,15 +45,24 @@ pub fn best_subclauses(old_draft: Draft, cited: Int, quote: [Word]) -> List<Int>
   found
 }
 
-spec fn is_better(old_draft: Draft, cited: Int, quote: [Word], below: Int) -> Bool {
-  score = score_in(old_draft, below, quote)
-  score > score_in(old_draft, cited, quote) and score > quote.size
-}
-
-spec fn score_in(old_draft: Draft, position: Int, quote: [Word]) -> Int {
-  if 0 <= position < old_draft.clauses.size {
-    true_score(quote, old_draft.clauses[position].prose.words)
-  } else {
-    0
-  }
+// Whether these are just the subclauses with the highest score, provided that it's high enough.
+spec fn are_best(
+  compared: Comparison,
+  cited: Int,
+  quote: [Word],
+  min_score: Int,
+  found: [Int],
+) -> Bool {
+  best = if found.is_empty() { min_score } else { compared.quote_score(quote, found[0]) }
+  best >= min_score
+    and (every below in found {
+      below != cited
+        and compared.old_draft.holds(cited, below)
+        and compared.quote_score(quote, below) == best
+    })
+    and every below in cited + 1..compared.old_draft.clauses.size {
+      not compared.old_draft.holds(cited, below)
+        or compared.quote_score(quote, below) < best
+        or found.has(below)
+    }
 }
