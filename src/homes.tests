@@ -1,3 +1,4 @@
+import ./model/sections as plain_sections
 import ./samples { clock, compare_outlines, keys, logs, power, reserved }
 
 // Returns an old clause's home, its candidates or the reason that it has neither.
@@ -72,4 +73,11 @@ test "with no homes to count, a parent is offered its subclauses' candidates as 
 test "a parent never settles a tie for its subclauses" {
   expect outcome("1 Security | 1.1 {keys}", "1 Security | 1.1 {keys} | 2 {keys}", "1.1")
     == "ask 1.1, 2"
+}
+
+test "every section fares as in the plain version" (seed: u32) {
+  tracked = Tracking.new(samples.random_sections(seed))
+  for from, found in Homes.new(tracked).outcomes {
+    expect found == plain_sections.outcome(tracked, from)
+  }
 }

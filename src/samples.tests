@@ -83,6 +83,58 @@ pub fn random_revision(seed: Int) -> Revision {
   Revision { before, after }
 }
 
+// Makes two drafts with subclauses. The second rewords, drops, copies and moves some of the first's
+// clauses, and has them at other depths. Titles and sentences are often repeated.
+pub fn random_sections(seed: Int) -> Comparison {
+  var rng = random.new(seed), before = List<(Int, Text)>(), after = List<(Int, Text)>()
+  for n in 0..2 + rng.below(12) {
+    (depth, title) = (rng.below(4), random_title(edit rng, n))
+    body = [
+      "",
+      "",
+      reserved,
+      "Every a{n} has b{n} or c{n}.",
+      "{keys} Some d{n} e{n} f{n} end.",
+    ][rng.below(5)]
+    before.push((depth, "{title}\n{body}"))
+    for _ in 0..[0, 1, 1, 1, 1, 1, 1, 2][rng.below(8)] {
+      at = if rng.below(5) == 0 { rng.below(after.size + 1) } else { after.size }
+      new_depth = if rng.below(5) == 0 { rng.below(4) } else { depth }
+      new_title = if rng.below(4) == 0 { random_title(edit rng, n + 100) } else { title }
+      after.insert(at, (new_depth, "{new_title}\n{body}"))
+    }
+  }
+
+  after.push((0, clock))
+  compare_texts(nested_text(before), nested_text(after))
+}
+
+fn random_title(edit rng: random.Rng, n: Int) -> Text {
+  [
+    "",
+    "General",
+    "General",
+    "T{n}",
+    "T{n}",
+    "U{n}",
+    "Optional t{n}",
+    "T{n} (informative)",
+  ][rng.below(8)]
+}
+
+// Numbers clauses, given their depths. One that's two deeper than the last has no direct parent.
+fn nested_text(clauses: [(Int, Text)]) -> Text {
+  var levels = List<Int>(), text = ""
+  for (depth, written) in clauses {
+    levels.truncate(depth + 1)
+    levels.grow_to(depth + 1, 0)
+    levels[depth] += 1
+    text.add("# {levels.map(level => "{level}").join(".")} {written}\n\n")
+  }
+
+  text
+}
+
 fn random_sentence(edit rng: random.Rng, variety: Int) -> List<Text> {
   most = [3, 8, 8, 16, 16, 45][rng.below(6)]
   count = 1 + rng.below(most)

@@ -1,3 +1,5 @@
+import ./clause_table
+import ./model/sections as plain_sections
 import ./samples { clock, compare_outlines, keys, logs, power }
 
 const advice = "9 Advice (informative)"
@@ -64,4 +66,36 @@ test "a requirement that's a parent's title doesn't lose its standing unnoticed"
   ) == ["old 1, new 9.1"]
   expect warned("1 {power} | {below}", "1 Rules | {below} | {advice} | 9.1 {power} | 9.2 {power}")
     == ["old 1, new 9.1", "old 1, new 9.2"]
+}
+
+test "the warnings are the table's rows that differ in standing, but for ties" (seed: u32) {
+  tracked = Tracking.new(samples.random_sections(seed))
+  (before, after, old_homes) =
+    (tracked.compared.old_draft, tracked.compared.new_draft, Homes.new(tracked))
+  var expected = List<Shift>(), listed = Set<Text>()
+  for line in clause_table.to_csv(tracked, old_homes).join("").lines()[1..] {
+    cells = line.split(',').list()
+    listed.extend(["old {cells[0]}", "new {cells[1]}"])
+    (some(from), some(to)) = (before.find(cells[0]), after.find(cells[1])) else continue
+    was = plain_sections.standing(before, from)
+    is_excused = cells[2] == "ambiguous" and tracked.trails(from).all(trail => {
+      trail.all(link => link.to != to)
+        or trail.any(link => plain_sections.standing(after, link.to) == was)
+    })
+
+    if plain_sections.standing(after, to) != was and not is_excused {
+      expected.push(Shift { from, to })
+    }
+  }
+
+  // No clause drops out of the table when a heading's rows are replaced.
+  for from in 0..before.clauses.size { expect listed.has("old {before.number(from)}") }
+  for to in 0..after.clauses.size { expect listed.has("new {after.number(to)}") }
+
+  // A long title can have more, which another test covers.
+  expect find(tracked, old_homes).filter(shift => {
+    expected.has(shift)
+      or not before.is_bare_heading(shift.from)
+      or tracked.compared.old_prose(shift.from).words.size < 4
+  }) == expected
 }

@@ -43,10 +43,15 @@ def reorganize(clauses):
 
 
 def carry(name, old, new, comments):
+    """Writes two drafts that have no subclauses, and runs the program on them."""
+    for file, clauses in [(f"{name}-old.txt", old), (f"{name}-new.txt", new)]:
+        Path(file).write_text("".join(f"1.{n} {' '.join(c)}\n\n" for n, c in enumerate(clauses)))
+    return run(name, comments)
+
+
+def run(name, comments):
     """Runs the program, and returns each relocated comment's clause and the orphans' ids."""
     files = [f"{name}-old.txt", f"{name}-new.txt", f"{name}.csv"]
-    for file, clauses in zip(files, [old, new]):
-        Path(file).write_text("".join(f"1.{n} {' '.join(c)}\n\n" for n, c in enumerate(clauses)))
     with open(files[2], "w", newline="") as sheet:
         csv.writer(sheet).writerows([("id", "clause", "quote"), *comments])
 
@@ -83,6 +88,35 @@ def test_reorganized_standard():
     assert Path("standard/warnings.txt").read_text().count("Changed: shall -> should") == 50
 
 
+def test_sections():
+    """Shuffles the parts of one large section, rewords their titles, and makes some informative."""
+    parts = [[make_clause() for _ in range(4)] for _ in range(CLAUSES // 5)]
+    order = rng.sample(range(len(parts)), len(parts))
+    informative = set(order[:10])
+
+    def write(file, name, listed):
+        lines = [f"1 {name}"]
+        for n, (title, clauses) in enumerate(listed, 1):
+            lines += [f"1.{n} {title}"] + [f"1.{n}.{k} {' '.join(c)}" for k, c in enumerate(clauses, 1)]
+        Path(file).write_text("\n\n".join(lines))
+
+    write("sections-old.txt", "Everything", [(f"Old{at}", part) for at, part in enumerate(parts)])
+    titles = [f"New{at}" + " (informative)" * (at in informative) for at in range(len(parts))]
+    write("sections-new.txt", "All", [(titles[at], parts[at]) for at in order])
+
+    comments, relocated = [("top", "1", "")], [("top", "1")]
+    for n in range(COMMENTS):
+        at, k = rng.randrange(len(parts)), rng.randrange(4)
+        words = parts[at][k][-1].split()
+        quote = " ".join(words if n % 3 == 1 else words[:6] + ["misquoted"] + words[7:])
+        comments.append((f"C{n}", "1", quote) if n % 3 else (f"C{n}", f"1.{at + 1}", ""))
+        relocated.append((f"C{n}", f"1.{order.index(at) + 1}" + f".{k + 1}" * (n % 3 > 0)))
+
+    assert run("sections", comments) == (relocated, [])
+    assert Path("sections/warnings.txt").read_text().count("Standing: binding -> informative") == 50
+    assert {row["change"] for row in read_rows("sections/clauses.csv")} <= {"kept", "moved"}
+
+
 def test_scores_at_the_limit_of_16_bits():
     for size in [32_766, 32_767, 66_000]:
         clauses = [[f"w{n}" for n in range(size)]]
@@ -109,6 +143,7 @@ def test_one_sentence_repeated_thousands_of_times():
 
 
 test_reorganized_standard()
+test_sections()
 test_one_sentence_repeated_thousands_of_times()
 test_scores_at_the_limit_of_16_bits()
 test_tables_at_the_limit_of_16_bits()
