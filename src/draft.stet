@@ -101,6 +101,8 @@ pub fn Draft.holds(self, section: Int, position: Int) -> Bool {
 
 // Returns a clause's direct subclauses, in order.
 pub fn Draft.subclauses(self, position: Int) -> List<Int> {
+  claim every below in result { position < below < @sections.size }
+
   var found = List<Int>()
   for below in position + 1..@sections[position].end {
     if @parent(below) == position { found.push(below) }

@@ -11,6 +11,20 @@ import ./tracking { Tracking }
 pub type Homes { pub readonly outcomes: List<Outcome>, own_outcomes: List<Outcome> }
 
 pub fn Homes.new(tracked: Tracking) -> Homes {
+  spec compared = tracked.compared
+
+  claim result.outcomes.size == compared.old_draft.clauses.size
+
+  // Every clause obeys the rules, given where its own words lead and how its subclauses fare.
+  claim every from, outcome in result.outcomes {
+    obeys_rules(
+      compared.new_draft,
+      own_outcome(tracked, from),
+      outcomes_at(result.outcomes, compared.old_draft.subclauses(from)),
+      outcome,
+    )
+  }
+
   (old_draft, new_draft) = (tracked.compared.old_draft, tracked.compared.new_draft)
   own_outcomes = parallel.filled_by(old_draft.clauses.size, from => own_outcome(tracked, from))
   (old_repeats, new_repeats) =
@@ -18,14 +32,28 @@ pub fn Homes.new(tracked: Tracking) -> Homes {
 
   // Subclauses come after their parent, so they're decided first.
   var outcomes = own_outcomes
-  for from in reverse 0..outcomes.size {
-    below = old_draft.subclauses(from).map(at => outcomes[at])
-    if below.is_empty() { continue }
+  for from in reverse 0..own_outcomes.size {
+    invariant outcomes.size == own_outcomes.size
+    invariant every done in from..outcomes.size {
+      obeys_rules(
+        new_draft,
+        own_outcomes[done],
+        outcomes_at(outcomes, old_draft.subclauses(done)),
+        outcomes[done],
+      )
+    }
 
+    spec before = outcomes
+    below = old_draft.subclauses(from).map(at => outcomes[at])
     words = old_draft.clauses[from].prose.words
     is_repeated_title =
       old_draft.is_bare_heading(from) and (old_repeats.has(words) or new_repeats.has(words))
     outcomes[from] = for_parent(new_draft, own_outcomes[from], is_repeated_title, below)
+    prove below == outcomes_at(before, old_draft.subclauses(from))
+    prove every done in from..outcomes.size {
+      outcomes_at(outcomes, old_draft.subclauses(done))
+        == outcomes_at(before, old_draft.subclauses(done))
+    }
   }
 
   Homes { outcomes, own_outcomes }
@@ -56,6 +84,42 @@ pub fn Homes.left_out(self, compared: Comparison, from: Int, section: Int) -> Li
   })
 }
 
+spec fn outcomes_at(outcomes: [Outcome], positions: [Int]) -> List<Outcome> {
+  positions.map(at => outcomes.get(at) else Outcome.orphaned(:unknown_clause))
+}
+
+// `own` is where a clause's own words lead, and `below` has its direct subclauses' outcomes.
+spec fn obeys_rules(new_draft: Draft, own: Outcome, below: [Outcome], decided: Outcome) -> Bool {
+  opaque
+
+  if every outcome in below { outcome is not :sure(_) } {
+    // With no homes to count, its own words decide, unless only its subclauses have candidates.
+    if own is :orphaned(_)
+        and any outcome in below { outcome is :undecided(offered) and offered.size > 0 } {
+      decided is :undecided(_)
+    } else {
+      decided == own
+    }
+  } else {
+    match decided {
+      // It only moves by itself to a section with at least half of the homes, and only if its own
+      // words lead to no other such section.
+      :sure(to) => holds_half(new_draft, to, below) and every other in own.destinations() {
+        other == to or not holds_half(new_draft, other, below)
+      }
+      :undecided(candidates) => every other in own.destinations() {
+        candidates.has(other) or not holds_half(new_draft, other, below)
+      }
+      :orphaned(_) => false
+    }
+  }
+}
+
+spec fn holds_half(new_draft: Draft, section: Int, below: [Outcome]) -> Bool {
+  2 * below.count(outcome => outcome is :sure(home) and new_draft.holds(section, home))
+    >= below.count(outcome => outcome is :sure(_))
+}
+
 fn own_outcome(tracked: Tracking, from: Int) -> Outcome {
   whole = tracked.compared.old_prose(from).whole()
   placement.outcome_of(tracked, Anchor { from, spans: [whole], quote: :absent })
@@ -71,14 +135,28 @@ fn repeated_titles(titled: Draft) -> Set<List<Word>> {
   repeated
 }
 
-// `own` is where the parent's own words lead, and `below` has its direct subclauses' outcomes.
 fn for_parent(
   new_draft: Draft,
   own: Outcome,
   is_repeated_title: Bool,
   below: [Outcome],
 ) -> Outcome {
+  claim obeys_rules(new_draft, own, below, result) by {
+    unfold obeys_rules(new_draft, own, below, result)
+  }
+
+  // Subclauses only overrule its own words if those vanished, or are a repeated title.
+  claim if result is :sure(to) {
+    own.destinations().has(to) or own is :orphaned(_) or is_repeated_title
+  }
+
   homes = below.filter_map(outcome => outcome.home())
+  prove homes.size == below.count(outcome => outcome is :sure(_))
+  prove every to: Int {
+    homes.count(home => new_draft.holds(to, home))
+      == below.count(outcome => outcome is :sure(home) and new_draft.holds(to, home))
+  }
+
   if homes.is_empty() {
     if own is not :orphaned(_) { return own }
     offered = below.flat_map(outcome => outcome.destinations())
@@ -101,6 +179,8 @@ fn count_held(new_draft: Draft, section: Int, homes: [Int]) -> Int {
 // Returns the smallest section that holds more than half of the homes. A section's clauses follow
 // each other, so any such section holds the middle one.
 fn smallest_section(new_draft: Draft, homes: [Int]) -> Int? {
+  claim if result is some(found) { 2 * count_held(new_draft, found, homes) > homes.size }
+
   var section = homes.sorted()[homes.size / 2]
   while 2 * count_held(new_draft, section, homes) <= homes.size {
     section = try new_draft.parent(section)

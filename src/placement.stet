@@ -94,7 +94,9 @@ pub fn place(tracked: Tracking, old_homes: Homes, comment: Comment) -> Placement
 pub fn Subject.is_whole_section(self) -> Bool { @anchors.all(anchor => anchor.quote is not :found) }
 
 fn Subject.new(compared: Comparison, cited: Int, quote: Str) -> Subject {
-  claim result.anchors.size > 0
+  spec best = quotes.best_subclauses(compared, cited, compared.vocabulary.look_up(quote))
+  claim result.cited == cited and result.anchors.size > 0
+  claim result.anchors.map(anchor => anchor.from) == if best.is_empty() { [cited] } else { best }
 
   words = compared.vocabulary.look_up(quote)
   var sources = quotes.best_subclauses(compared, cited, words)

@@ -30,7 +30,22 @@ fn best_reaching(compared: Comparison, cited: Int, quote: [Word], min_score: Int
   claim are_best(compared, cited, quote, min_score, result)
 
   var found = List<Int>(), needed = min_score
-  for prospect in compared.quote_prospects(quote, min_score) {
+  prospects = compared.quote_prospects(quote, min_score)
+  for at, prospect in prospects {
+    invariant needed >= min_score and (needed == min_score or not found.is_empty())
+    invariant every best in found {
+      best != cited
+        and compared.old_draft.holds(cited, best)
+        and compared.quote_score(quote, best) == needed
+    }
+
+    invariant every done in prospects[..at] {
+      done.to == cited
+        or not compared.old_draft.holds(cited, done.to)
+        or compared.quote_score(quote, done.to) < needed
+        or found.has(done.to)
+    }
+
     below = Int(prospect.to)
     if prospect.bound < needed or below == cited or not compared.old_draft.holds(cited, below) {
       continue

@@ -12,30 +12,97 @@ pub data Shift { from: Int, to: Int }
 
 // Returns them in the order of the table's rows.
 pub fn find(tracked: Tracking, old_homes: Homes) -> List<Shift> {
+  // All text that loses its standing gets a warning, and no other does.
+  claim every from in 0..tracked.links.size {
+    is_watched(tracked, from, old_homes.of_heading(tracked, from), result)
+  }
+
+  claim every shift in result { not keeps_standing(tracked, shift.from, shift.to) }
+
   var found = List<Shift>()
   for from in 0..tracked.links.size {
-    for to in for_clause(tracked, from, old_homes.of_heading(tracked, from)) {
-      found.push(Shift { from, to })
+    invariant every done in 0..from {
+      is_watched(tracked, done, old_homes.of_heading(tracked, done), found)
     }
+
+    home = old_homes.of_heading(tracked, from)
+    warned = for_clause(tracked, from, home)
+    shifts = warned.map(to => Shift { from, to })
+    prove every at, to in warned { shifts[at] == Shift { from, to } }
+    found.append(shifts)
+    prove every to in warned { found.has(Shift { from, to }) }
+    prove is_watched(tracked, from, home, found)
   }
 
   found
 }
 
+spec fn is_watched(tracked: Tracking, from: Int, home: Int?, shifts: [Shift]) -> Bool {
+  0 <= from < tracked.links.size
+    and (every link in tracked.links[from] {
+      shifts.has(Shift { from, to: link.to }) or is_excused(tracked, from, home, link)
+    })
+    and if home is some(to) {
+      shifts.has(Shift { from, to }) or keeps_standing(tracked, from, to)
+    }
+}
+
+spec fn keeps_standing(tracked: Tracking, from: Int, to: Int) -> Bool {
+  tracked.compared.standings.before.get(from) == tracked.compared.standings.after.get(to)
+}
+
+// A link needs no warning if its passage keeps its standing somewhere. Nor does it in a heading
+// that has a `home`, if the passage went there too or is a short title.
+spec fn is_excused(tracked: Tracking, from: Int, home: Int?, link: Link) -> Bool {
+  0 <= from < tracked.links.size and any side in tracked.links[from] {
+    side.passage == link.passage
+      and (keeps_standing(tracked, from, side.to)
+        or home is some(to) and (side.to == to or side.passage.end - side.passage.start < 4))
+  }
+}
+
 // Returns the new clauses to warn about. `home` is given for a heading, whose only row leads there.
 fn for_clause(tracked: Tracking, from: Int, home: Int?) -> List<Int> {
+  claim every link in tracked.links[from] {
+    result.has(link.to) or is_excused(tracked, from, home, link)
+  }
+
+  claim if home is some(to) { result.has(to) or keeps_standing(tracked, from, to) }
+  claim every to in result { not keeps_standing(tracked, from, to) }
+
   (was, after) = (tracked.compared.standings.before[from], tracked.compared.standings.after)
   var found = List<Int>()
   if home is some(to) and after[to] != was { found.push(to) }
   if tracked.links[from].all(link => after[link.to] == was) { return found }
 
-  for trail in tracked.trails(from) {
+  trails = tracked.trails(from)
+  for at, trail in trails {
+    invariant every to in found { not keeps_standing(tracked, from, to) }
+    invariant every done in 0..at {
+      every link in trails[done] { found.has(link.to) or is_excused(tracked, from, home, link) }
+    }
+
+    prove every link in trail {
+      tracked.links[from].has(link) and link.passage == trail[0].passage
+    }
+
     if trail.any(link => after[link.to] == was) or is_settled_by(home, trail) { continue }
     found.extend(tracking.destinations(trail))
   }
 
+  prove every link in tracked.links[from] {
+    any trail in trails { trail.has(link) }
+  }
+
+  prove every link in tracked.links[from] {
+    found.has(link.to) or is_excused(tracked, from, home, link)
+  }
+
+  spec unsorted = found
   found.sort()
   found.dedup()
+  prove every to in unsorted { found.has(to) }
+  prove every to in found { unsorted.has(to) }
   found
 }
 
