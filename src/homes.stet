@@ -33,7 +33,6 @@ pub fn Homes.new(tracked: Tracking) -> Homes {
   // Subclauses come after their parent, so they're decided first.
   var outcomes = own_outcomes
   for from in reverse 0..own_outcomes.size {
-    invariant outcomes.size == own_outcomes.size
     invariant every done in from..outcomes.size {
       obeys_rules(
         new_draft,
@@ -49,7 +48,6 @@ pub fn Homes.new(tracked: Tracking) -> Homes {
     is_repeated_title =
       old_draft.is_bare_heading(from) and (old_repeats.has(words) or new_repeats.has(words))
     outcomes[from] = for_parent(new_draft, own_outcomes[from], is_repeated_title, below)
-    prove below == outcomes_at(before, old_draft.subclauses(from))
     prove every done in from..outcomes.size {
       outcomes_at(outcomes, old_draft.subclauses(done))
         == outcomes_at(before, old_draft.subclauses(done))

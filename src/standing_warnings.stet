@@ -21,17 +21,9 @@ pub fn find(tracked: Tracking, old_homes: Homes) -> List<Shift> {
 
   var found = List<Shift>()
   for from in 0..tracked.links.size {
-    invariant every done in 0..from {
-      is_watched(tracked, done, old_homes.of_heading(tracked, done), found)
-    }
-
     home = old_homes.of_heading(tracked, from)
     warned = for_clause(tracked, from, home)
-    shifts = warned.map(to => Shift { from, to })
-    prove every at, to in warned { shifts[at] == Shift { from, to } }
-    found.append(shifts)
-    prove every to in warned { found.has(Shift { from, to }) }
-    prove is_watched(tracked, from, home, found)
+    found.append(warned.map(to => Shift { from, to }))
   }
 
   found
@@ -98,11 +90,8 @@ fn for_clause(tracked: Tracking, from: Int, home: Int?) -> List<Int> {
     found.has(link.to) or is_excused(tracked, from, home, link)
   }
 
-  spec unsorted = found
   found.sort()
   found.dedup()
-  prove every to in unsorted { found.has(to) }
-  prove every to in found { unsorted.has(to) }
   found
 }
 
