@@ -2,6 +2,7 @@
 
 ## Open questions
 - A parent that's just a title gets one row in clauses.csv, and warnings about standing go by rows. But such a title can be a requirement, and some or all of it can go elsewhere. Since text never loses its standing without a warning, a part of four words or more then gets one, though it has no row. Is that wanted?
+- If one of two binding copies of a clause moves to an informative annex, each old copy is a tie with a side that's still binding, so there's no warning. Should there be one when fewer copies keep the standing?
 
 ## Rules that must always hold
 1. Every comment comes out exactly once, either relocated or orphaned.

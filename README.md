@@ -6,11 +6,27 @@ Carries reviewers' comments from one draft of a standard to the next. It compare
     tmp/carry example/draft-1.txt example/draft-2.txt example/comments.csv --out tmp/first
 
 ## Input
-A **draft** is UTF-8 text or Markdown. Each clause starts on a line that begins with its number, as in `4.2 Keys`, `## 4.2 Keys`, `Annex B` or `B.1`. After the annexes with one letter can come those with two, as in `Annex ZA` and `ZA.1`, and appendices with Roman numerals up to XX, as in `Appendix II` and `II.1`. The numbers have to rise, so indent any line that only looks like a heading, such as one in a table of contents.
+A **draft** is UTF-8 text or Markdown. Each clause starts on a line that begins with its number, as in `4.2 Keys`, `## 4.2 Keys`, `Annex B` or `B.1`. After the annexes with one letter can come those with two, as in `Annex ZA` and `ZA.1`, and appendices with Roman numerals up to XX, as in `Appendix II` and `II.1`. An annex and an appendix can't have the same name. The numbers have to rise, so indent any line that only looks like a heading, such as one in a table of contents.
 
 If a clause's number skips others, as 2.4 does after 2, carry says so on standard error, with the file and the line, and puts a note on each comment that it relocates there. A draft's first clause and a whole annex or appendix never count. This doesn't change the exit code.
 
 The **comments** are a CSV file with the columns `id` and `clause`, and any others. With a `quote` column, a comment follows the words that it quotes. Otherwise it follows the largest part of its clause.
+
+## Sections
+A *section* is a clause with its subclauses at any depth. 4.2a isn't under 4.2.
+
+If a subclause matches a quote better than the cited clause does, and with more than half of a perfect score, the comment follows the quote from there, and notes "the quote is in old 1.2".
+
+A comment with no quote, or one that isn't found, is on the whole section. Where it moves by itself is the clause's *home*. A parent follows its own words to a section that holds at least half of its direct subclauses' homes. If those words vanished, or are just a repeated title such as "General", it can go to the smallest section that holds more than half, with the note "placed by its subclauses". If its words and its subclauses can't settle it, you choose. The note "doesn't include old 1.2" names a direct subclause that vanished or went elsewhere. NOTES.md has the exact rules.
+
+## Standing
+A clause is *informative* if that word is in its title or the title of a clause above it, else *optional* likewise, else *binding*. **Only those two words set a standing.** A title is the first sentence, even "(informative)" on the line under "Annex B".
+
+Each row of clauses.csv whose clauses differ in standing gets a warning, unless it's one side of a tie in which another keeps the standing. A relocated comment notes "was binding, now informative".
+
+    Standing: binding -> informative (old 2, new B.1)
+      old: Keys
+      new: Keys
 
 ## Results
 `--out` names a folder that doesn't exist yet.
@@ -20,13 +36,13 @@ The **comments** are a CSV file with the columns `id` and `clause`, and any othe
 | relocated.csv | The renumbered comments, with their old numbers and any reason to look again |
 | orphaned.csv | All of the other comments, with the reason |
 | choices.csv | The comments whose destination you have to choose, and your choices |
-| clauses.csv | Old and new clause numbers, what happened, and the alignment's score |
-| warnings.txt | Sentences in which words like shall, may and not were changed, removed or added, items that joined or left a list under such words, and both sentences if a word moved from, say, a shall to a may |
+| clauses.csv | Old and new clause numbers, what happened, and the alignment's score. A parent that's just a title, or lost all its own words, has one row to its home |
+| warnings.txt | Sentences in which words like shall, may and not were changed, removed or added, items that joined or left a list under such words, and both sentences if a word moved from, say, a shall to a may. Then the changes of standing |
 
 In a spreadsheet, import every column as text. Otherwise it turns clause 4.10 into 4.1, and runs a comment that starts with `=` as a formula.
 
 ## Choosing
-When destinations are equally good, carry asks you at the terminal. It also asks, even with one candidate, when old clauses had the same words and fewer copies remain. Symbols aren't words, so that includes clauses that differ only in +5 and -5. If you skip a question, or there's no terminal, that comment is orphaned for now. Put a candidate or `orphan` in the `choice` column of choices.csv, or in a file like this one, and run it again:
+When destinations are equally good, carry asks you at the terminal. It also asks, even with one candidate, when old clauses had the same words and fewer copies remain, unless their subclauses settle it. Symbols aren't words, so that includes clauses that differ only in +5 and -5. If you skip a question, or there's no terminal, that comment is orphaned for now. Put a candidate or `orphan` in the `choice` column of choices.csv, or in a file like this one, and run it again:
 
     printf 'id,choice\nUS-1,3.2\n' > tmp/answers.csv
     tmp/carry example/draft-1.txt example/draft-2.txt example/comments.csv --choices tmp/answers.csv --out tmp/second
@@ -41,10 +57,12 @@ Headings and citations:
 
 Following words:
 - If two clauses trade sentences that differ in a word or two, that's read as two edits, and the comments stay with their clauses.
-- A heading with no text of its own follows its title, even to an unrelated clause.
+- A heading with no text of its own follows its title, even to an unrelated clause, if none of its subclauses has a home.
+- If only one subclause has a home, the smallest section that holds it is that very clause. So a parent that's placed by it goes there, and not to its new parent.
 
 A requirement can change with no warning if:
-- its clause moves under a parent clause with other keywords.
+- its clause moves under a parent clause with other keywords, apart from "informative" and "optional" in a title. So "Recommended features" is binding, and "Non-optional features" is optional.
+- one of several copies of it loses its standing while another keeps it, since that's a tie.
 - it's reworded but keeps its keywords, as when a word is dropped, added or replaced.
 - its strength is set by words that src/verbal_forms.stet doesn't list, such as "has to".
 - a word moves to a sentence with other keywords, but the old or the new clause has that word more than once, or nothing else of the old clause went to the new one.
@@ -55,8 +73,9 @@ A requirement can change with no warning if:
 2. A table is only filled where its score could matter. src/sieve.stet compares a passage with every new clause, 512 windows of text at a time, and gives an upper bound on each score. The bounds are never too low, so the results are those of filling every table.
 3. src/tracking.stet proposes places for each sentence, and src/matching.stet gives each stretch of the new draft to its best match.
 4. src/placement.stet counts where each comment's words went, and src/verdict.stet decides whether that's clear enough.
+5. src/quotes.stet looks for quotes in subclauses, and src/homes.stet places whole sections, from the deepest up.
 
-Two drafts of 5,000 clauses and 500,000 words each, with 900 comments, take about 70 ms and 40 MB on four cores. Four times as much text takes about 0.4 s and 110 MB. Drafts with little in common, or with many copies of one clause, are slower: 1,000 copies take about a second and 300 MB. To time it:
+Two drafts of 5,000 clauses and 500,000 words each, with 900 comments, take about 75 ms and 45 MB on four cores. Four times as much text takes about 0.4 s and 120 MB. Drafts with little in common, or with many copies of one clause, are slower: 1,000 copies take about a second and 300 MB. So are quotes that cite a section of thousands of clauses, if they're inexact or are found all over it: 900 that quote just "shall" take about 3 s and 1 GB. To time it:
 
     bench/make_load.py tmp/load
     time tmp/carry tmp/load/old.txt tmp/load/new.txt tmp/load/comments.csv --out tmp/timed
@@ -68,7 +87,10 @@ The claims compare the fast code with the plain table that src/scoring.stet defi
 - **Comments.** The comments are the sheet's rows that aren't blank, cell for cell. Each gets exactly one row, relocated or orphaned, and both lists read back as just those rows. Only a relocated comment's clause changes. It becomes the number of the clause that was decided on, and the old one is kept beside it. Guessing the separator, the lists' headers, spelling out a clause number and passing the lists to the files are only tested.
 - **Scores.** The SIMD table gives the plain score in narrow and in wide lanes, and so do the shortcuts for an exact copy. Which words an alignment pairs, and which of several equal stretches it takes, are only tested.
 - **Skipped tables.** The sieve never rules out a clause in which a passage reaches the score that was asked for, and its bound there is never too low. Neither it nor the narrowing of a clause cuts off an alignment that reaches that score. So a sentence's search finds its best clause and every one that ties with it, if they reach 60%. That still holds once the sentences that only have other keywords are added, at a point short of an exact copy. Finding those, picking the sentences to search for, sharing one search among copies of a sentence, sifting only the words that are still free, and choosing links from what was found are only tested.
-- **Ties.** Given the links, a comment moves by itself exactly when one clause got more of its words than any other, at each place that its quote appears, unless its clause is one of several copies of which fewer remain. It's only given up if its clause is unknown or empty, or none of its words went anywhere. Otherwise it gets one question, with every leading clause, and any such remaining copy, among the candidates. Only the editor's answer settles that, and only with a clause that was offered. Finding the quote, counting the copies, offering another clause's copy of lost words, and reading the answers are only tested.
+- **Ties.** This covers a comment whose quote is found in one clause, and one on a clause with no subclauses. Given the links, it moves by itself exactly when one clause got more of its words than any other, at each place that its quote appears, unless its clause is one of several copies of which fewer remain. It's only given up if its clause is unknown or empty, or none of its words went anywhere. Otherwise it gets one question, with every leading clause, and any such remaining copy, among the candidates. Only the editor's answer settles that, and only with a clause that was offered. Finding the quote's place in its clause, counting the copies, offering another clause's copy of lost words, and reading the answers are only tested.
+- **Quotes in subclauses.** A comment is taken to cite just the subclauses that match its quote best, if they beat the cited clause and half of a perfect score. Unless they all fare alike, the editor is asked, and is offered every destination.
+- **Sections.** A comment on a whole section never moves by itself to one that holds under half of its direct subclauses' homes. If there are any such homes, it isn't given up, and it doesn't move by itself if its own words lead to another section that holds half. Which clauses are in a section, taking the smallest one, finding repeated titles, and the rest of what's offered are only tested.
+- **Standing.** Given the links and the clauses' standings, a passage gets a warning for each clause that it went to, unless one of those keeps its standing. A parent that has just one row, to its home, gets one if that home's standing differs. Then its title needs no other if it went there too, or has under four words. No warning is about clauses with the same standing. Reading the standings, giving just one warning for a row and writing them out are only tested.
 - **Keywords.** Each keyword of the old draft is paired by a link, or its sentence gets a warning. If the links are consistent, the same goes for the new draft's, and a change in any one side of a tie gets a warning. It's only tested that they're consistent and pair equal words, and so are recognizing the keywords and writing the warnings out. Any counterpart satisfies these proofs, even one in another requirement, so it isn't proved that every changed requirement gets a warning.
 - A clause's sentences cover all of its words. Only one function changes any file.
 
@@ -77,6 +99,7 @@ The claims compare the fast code with the plain table that src/scoring.stet defi
 **Only tested, besides those:**
 - The clauses, words, links and warnings equal those of the plain version in src/model/, which fills every table. They're compared on generated input, and the links on the example too.
 - Comments follow their words through generated reorganizations, including one at full size, and the order of the clauses never settles a tie.
+- Homes, quotes in subclauses and standings equal those of a plain version, on generated sections. Sections are also tried at full size.
 - Among sentences that are nearly alike, each keeps its own comments through a split, and each change of keywords is reported.
 - A draft is read as the clauses that it was written with, whatever ends its lines, and just the numbers that skip are reported. The headings that can still be misread are under Limits.
 - An item that joins or leaves a "shall:" list gets a warning, and so does a label whose value changes from "required" to "optional". The plain version doesn't have these two.
