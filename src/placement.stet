@@ -58,11 +58,12 @@ fn Placement.new(take subject: Subject, take outcome: Outcome) -> Placement {
   }
 }
 
-spec fn Placement.has_outcome(self, outcome: Outcome) -> Bool {
+spec fn Placement.is_for(self, subject: Subject, outcome: Outcome) -> Bool {
   match self {
     :orphaned(reason) => outcome is :orphaned(other) and other == reason
-    :sure(_, to) => outcome is :sure(other) and other == to
-    :undecided(_, candidates) => outcome is :undecided(others) and others == candidates
+    :sure(kept, to) => kept == subject and outcome is :sure(other) and other == to
+    :undecided(kept, candidates) =>
+      kept == subject and outcome is :undecided(others) and others == candidates
   }
 }
 
@@ -73,9 +74,12 @@ pub fn place(tracked: Tracking, old_homes: Homes, comment: Comment) -> Placement
     some(cited) => {
       subject = Subject.new(tracked.compared, cited, comment.quote)
       if subject.is_whole_section() {
-        result.has_outcome(old_homes.outcomes[cited])
+        result.is_for(subject, old_homes.outcomes[cited])
       } else {
-        result.has_outcome(reconcile(subject.anchors.map(anchor => outcome_of(tracked, anchor))))
+        result.is_for(
+          subject,
+          reconcile(subject.anchors.map(anchor => outcome_of(tracked, anchor))),
+        )
       }
     }
   }
