@@ -1,8 +1,7 @@
 # Notes
 
 ## Open questions
-- A parent that's just a title gets one row in clauses.csv, and warnings about standing go by rows. But such a title can be a requirement, and some or all of it can go elsewhere. Since text never loses its standing without a warning, a part of four words or more then gets one, though it has no row. Is that wanted?
-- If one of two binding copies of a clause moves to an informative annex, each old copy is a tie with a side that's still binding, so there's no warning. Should there be one when fewer copies keep the standing?
+- What should become of a list if only some of its clauses can be followed, because the others vanished or the editor answered `orphan` for them? It's now relocated to the rest, with a note for each clause that it lost, since the comment may still apply to those. Should it be orphaned whole instead?
 
 ## Rules that must always hold
 1. Every comment comes out exactly once, either relocated or orphaned.
@@ -13,7 +12,9 @@
 6. A changed "shall", "may" or the like never passes without a warning, within the limits that README.md gives.
 7. A run never overwrites a file, and never leaves half of its results.
 8. A comment on a whole section never moves by itself to one that holds under half of its direct subclauses' homes.
-9. Text never loses its standing without a warning.
+9. Text never loses its standing without a warning, unless it's in a tie and another side keeps it.
+10. A list only gets new numbers that its clauses could get if each were cited alone.
+11. A comment that cites one clause is untouched by the rules for lists.
 
 ## Other rules
 Drafts:
@@ -52,17 +53,27 @@ Warnings:
 Standing:
 - A clause is informative if that word is in its title or the title of a clause above it, else optional likewise, else binding. Like any keyword, the word may have a footnote's number.
 - Each row of clauses.csv whose clauses differ in standing gets one warning, which shows both titles. These come after the other warnings, and the summary counts them.
+- If four words or more of a parent's bare title go elsewhere than its home and lose their standing, they get a warning, though they have no row.
 - A tie gets none if one of its sides keeps the standing. Each tied passage is judged by its own sides, and not by where the rest of its clause went.
 - A relocated comment whose old and new clauses differ in standing notes "was binding, now informative", even if the editor chose.
 
 Comments:
 - A sheet's separator is the comma, semicolon, tab or bar that gives it an `id` column.
 - A sheet with an empty or repeated id is refused. Rows with only blank cells aren't comments.
-- A comment that doesn't cite exactly one clause of the old draft is orphaned.
+- A comment is orphaned unless it cites one clause of the old draft, or a list of nothing but those.
 - If a subclause, at any depth, matches a quote better than the cited clause does, and with more than half of a perfect score, the comment counts as citing the best match. If several match equally and would fare differently, the editor is offered every destination. Once relocated, it notes "the quote is in old 1.2" for each match that leads there.
 - Otherwise a quote needs half of a perfect score in its clause. If it has less, the comment is on the whole section, with a note.
 - The editor is also asked if a quote appears twice in its clause and the two fare differently, or if a comment's sentences survive only as another clause's.
 - If several old clauses have the same words and fewer exact copies remain, even none, each of their comments is offered those copies and wherever else most of its words went, unless its subclauses settle it. It's only given up if there's nothing to offer. clauses.csv can still call the clauses merged.
+
+Lists of clauses:
+- A list has at least two items, so "Clauses 4" is orphaned, and so is a list with an empty item, such as "4;" or "4; and 5". Any white space counts as a space, and "and" and the opening word may be in any case.
+- A clause that's listed twice counts once, however it's spelled. If that leaves one clause, the comment fares as if it cited just that, and its notes don't begin with the clause.
+- Each clause is followed as if it were cited alone, with the same quote. The new numbers and the notes come in the order cited, and no number is repeated. Every note begins with its clause's plain number, as in "old A: ".
+- A clause that would be orphaned alone gives no number, and its reason becomes its note. The comment is only orphaned for good if that goes for all of its clauses.
+- Each clause that needs a choice gets a question of its own, and the comment is orphaned until all are answered. The answer `orphan` gives up just that clause.
+- An orphaned list gives the reason for each clause that has no new number, and no other notes.
+- An answer for a list names its clause in `old_clause`, which may be blank or missing if the comment has just one question. An answer that doesn't single out a question is refused. For other comments that column is ignored.
 
 Homes:
 - A clause's home is where a comment on its whole section moves by itself. For a parent, the homes of its direct subclauses are counted. A parent never settles a tie for its subclauses, and a choice never makes a home.
