@@ -92,6 +92,18 @@ pub fn Draft.find(self, citation: Str) -> Int? {
   if @clauses.get(position)?.number == number { position } else { none }
 }
 
+// Returns the positions of the clause or the list of clauses that a person has cited, each once and
+// in the order cited. There are none if any item isn't a clause of this draft.
+pub fn Draft.find_all(self, citation: Str) -> List<Int> {
+  if @find(citation) is some(position) { return [position] }
+  items = numbering.list_items(citation) else return []
+  found = items.filter_map(item => @find(item))
+  if found.size == items.size { distinct(found) } else { [] }
+}
+
+// Leaves out each position that has come up before.
+pub fn distinct(positions: [Int]) -> List<Int> { Set.of(positions).keys() }
+
 pub fn Draft.parent(self, position: Int) -> Int? { @sections[position].parent }
 
 // Whether the clause at `position` is the one at `section`, or a subclause of it at any depth.

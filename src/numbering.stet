@@ -68,6 +68,19 @@ pub fn ClauseNumber.from_citation(text: Str) -> ClauseNumber? {
   }
 }
 
+// Returns the items of a list such as "Clauses 4.2, 5.1 and Annex B", which may not all be valid.
+// A comma only separates before a space, since "4,2" may be a mistyped 4.2.
+pub fn list_items(citation: Str) -> List<Text>? {
+  var words = unicode.words(citation)
+  if words.first() is some(first) and is_list_label(first) { _ = words.remove(0) }
+  var text =
+    words.map(word => if word.equals_no_case_ascii("and") { "and" } else { word }).join(" ")
+  for separator in [", and ", " and ", ", "] { text = text.replace(separator, ";") }
+  if text.has(';') { text.split(';').map(item => "{item.trim()}") } else { none }
+}
+
+fn is_list_label(word: Str) -> Bool { word.lower_ascii() is "clauses" | "subclauses" | "sections" }
+
 fn is_label(word: Str) -> Bool {
   is_annex_label(word) or word.lower_ascii() is "clause" | "subclause" | "section"
 }
