@@ -2,7 +2,7 @@
 import csv
 import ./comments { Comment }
 import ./draft { Draft }
-import ./placement { Placement, Subject }
+import ./placement { Outcome, Placement, Subject }
 
 pub const orphan_answer = "orphan"
 
@@ -26,25 +26,35 @@ pub spec fn ask_the_same(questions: [Question], others: [Question]) -> Bool {
   questions.size == others.size and every at, asked in questions { asked.asks_the_same(others[at]) }
 }
 
-// Whether each undecided comment has one question, with its own candidates, and no other has any.
+fn Question.is_about(self, id: Str, cited: Int) -> Bool {
+  @subject.cited == cited and @comment.id == id
+}
+
+// Whether each undecided placement has one question, with its own candidates, and no other has any.
 pub spec fn are_questions_for(
   questions: [Question],
   all_comments: [Comment],
-  placements: [Placement],
+  placements: [List<Placement>],
 ) -> Bool {
   placements.size == all_comments.size
     and (every later in 0..questions.size {
-      every earlier in 0..later { questions[earlier].comment.id != questions[later].comment.id }
+      every earlier in 0..later {
+        not questions[earlier].is_about(questions[later].comment.id, questions[later].subject.cited)
+      }
     })
-    and every at, placed in placements {
-      (placed is not :undecided(_, _)
-          or any asked in questions { asked.comment.id == all_comments[at].id })
-        and every asked in questions {
-          asked.comment.id != all_comments[at].id
-            or placed is :undecided(subject, candidates)
-              and asked.subject == subject
-              and asked.candidates == candidates
-        }
+    and every at, comment in all_comments {
+      every placed in placements[at] { is_asked_rightly(questions, comment.id, placed) }
+    }
+}
+
+spec fn is_asked_rightly(questions: [Question], id: Str, placed: Placement) -> Bool {
+  (placed.outcome is not :undecided(_)
+      or any asked in questions { asked.is_about(id, placed.subject.cited) })
+    and every asked in questions {
+      not asked.is_about(id, placed.subject.cited)
+        or placed.outcome is :undecided(candidates)
+          and asked.subject == placed.subject
+          and asked.candidates == candidates
     }
 }
 
@@ -64,22 +74,32 @@ pub ChoiceError is Shown {
 }
 
 // `placements` has an item for each comment.
-pub fn find_questions(all_comments: [Comment], placements: [Placement]) -> List<Question> {
+pub fn find_questions(all_comments: [Comment], placements: [List<Placement>]) -> List<Question> {
   proved require placements.size == all_comments.size and comments.have_distinct_ids(all_comments)
+  proved require every listed in placements { placement.cite_once(listed) }
   claim are_questions_for(result, all_comments, placements)
 
   // The program makes no choice for the editor.
   claim every asked in result { asked.choice is none }
 
   var questions = List<Question>()
-  for at, placed in placements {
+  for at, comment in all_comments {
     invariant every asked in questions {
       asked.choice is none
         and every later in at..all_comments.size { asked.comment.id != all_comments[later].id }
     }
 
-    if placed is :undecided(subject, candidates) {
-      questions.push(Question { comment: all_comments[at], subject, candidates })
+    questions.append(questions_for(comment, placements[at]))
+  }
+
+  questions
+}
+
+fn questions_for(comment: Comment, placements: [Placement]) -> List<Question> {
+  var questions = List<Question>()
+  for placed in placements {
+    if placed.outcome is :undecided(candidates) {
+      questions.push(Question { comment, subject: placed.subject, candidates })
     }
   }
 
@@ -119,41 +139,52 @@ pub fn Question.answer(edit self, new_draft: Draft, text: Str) -> Bool {
 // Returns the placements once the answers are taken into account.
 pub fn resolve_all(
   all_comments: [Comment],
-  placements: [Placement],
+  placements: [List<Placement>],
   questions: [Question],
-) -> List<Placement> {
+) -> List<List<Placement>> {
   proved require are_questions_for(questions, all_comments, placements)
   claim result.size == placements.size
-
-  // Only an undecided comment is affected, and it goes just where the editor chose, if anywhere.
-  claim every at, placed in placements {
-    if placed is :undecided(subject, candidates) {
-      every asked in questions {
-        asked.comment.id != all_comments[at].id or match asked.choice {
-          none => result[at] == placed
-          some(:clause(to)) => candidates.has(to) and result[at] == :sure(subject, to)
-          some(:orphan) => result[at] == :orphaned(:by_choice)
-        }
-      }
-    } else {
-      result[at] == placed
+  claim every at, listed in placements {
+    result[at].size == listed.size and every n, placed in listed {
+      result[at][n].subject == placed.subject
+        and obeys_choice(questions, all_comments[at].id, placed, result[at][n].outcome)
     }
   }
 
-  List.filled_by(placements.size, at => resolve(all_comments[at].id, placements[at], questions))
+  List.filled_by(placements.size, at => placements[at].map(placed => {
+    Placement { ..placed, outcome: resolve(all_comments[at].id, placed, questions) }
+  }))
 }
 
-fn resolve(id: Str, placed: Placement, questions: [Question]) -> Placement {
-  // Nothing but the editor's choice for this comment gives it a new destination.
-  claim if result is :sure(_, to) {
-    result == placed
-      or any asked in questions { asked.comment.id == id and asked.choice == Choice.clause(to) }
+// Only an undecided placement is affected, and it goes just where the editor chose, if anywhere.
+spec fn obeys_choice(questions: [Question], id: Str, placed: Placement, resolved: Outcome) -> Bool {
+  if placed.outcome is :undecided(candidates) {
+    every asked in questions {
+      not asked.is_about(id, placed.subject.cited) or match asked.choice {
+        none => resolved == placed.outcome
+        some(:clause(to)) => candidates.has(to) and resolved == :sure(to)
+        some(:orphan) => resolved == :orphaned(:by_choice)
+      }
+    }
+  } else {
+    resolved == placed.outcome
+  }
+}
+
+fn resolve(id: Str, placed: Placement, questions: [Question]) -> Outcome {
+  // Nothing but the editor's choice for this comment and clause gives it a new destination.
+  claim if result is :sure(to) {
+    result == placed.outcome or any asked in questions {
+      asked.is_about(id, placed.subject.cited) and asked.choice == Choice.clause(to)
+    }
   }
 
-  question = questions.first_where(asked => asked.comment.id == id) else return placed
+  if placed.outcome is not :undecided(_) { return placed.outcome }
+  question = questions.first_where(asked => asked.is_about(id, placed.subject.cited))
+    else panic("each undecided placement has a question")
   match question.choice {
-    none => placed
-    some(:clause(to)) => :sure(question.subject, to)
+    none => placed.outcome
+    some(:clause(to)) => :sure(to)
     some(:orphan) => :orphaned(:by_choice)
   }
 }

@@ -116,14 +116,14 @@ fn report_skips(file: cli.File, outlined: Outline) {
   }
 }
 
-fn print_summary(placements: [Placement], warning_count: Int, folder: Path) {
-  relocated = placements.count(placed => placed is :sure(_, _))
+fn print_summary(placements: [List<Placement>], warning_count: Int, folder: Path) {
+  relocated = placements.count(placed => placement.is_relocated(placed))
   orphaned = placements.size - relocated
   total = placements.size.with_noun("comment", "comments")
   Console.print("{total}: {relocated} relocated, {orphaned} orphaned")
   Console.print("{warning_count.with_noun("warning", "warnings")} about words like shall and may")
 
-  waiting = placements.count(placed => placed is :undecided(_, _))
+  waiting = placements.count(placed => placement.is_waiting(placed))
   if waiting > 0 {
     Console.print("{waiting.with_noun("comment is", "comments are")} orphaned until you choose.")
     Console.print("Fill in choices.csv in {folder}, and pass it to another run with --choices.")

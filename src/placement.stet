@@ -32,10 +32,8 @@ pub data Subject { cited: Int, anchors: List<Anchor> }
 // Where a comment goes, whatever it's about.
 pub type Outcome = orphaned(Reason) | sure(to: Int) | undecided(candidates: List<Int>)
 
-pub type Placement =
-  | orphaned(Reason)
-  | sure(subject: Subject, to: Int)
-  | undecided(subject: Subject, candidates: List<Int>)
+// How a comment fares on one of the clauses that it cites.
+pub data Placement { subject: Subject, outcome: Outcome }
 
 pub fn Outcome.home(self) -> Int? {
   if self is :sure(to) { to } else { none }
@@ -50,49 +48,54 @@ pub fn Outcome.destinations(self) -> List<Int> {
   }
 }
 
-fn Placement.new(take subject: Subject, take outcome: Outcome) -> Placement {
-  match take outcome {
-    :orphaned(reason) => :orphaned(reason)
-    :sure(to) => :sure(subject, to)
-    :undecided(candidates) => :undecided(subject, candidates)
+// Returns a placement for the clause that a comment cites, or none if that's unknown.
+pub fn place(tracked: Tracking, old_homes: Homes, comment: Comment) -> List<Placement> {
+  claim result == match tracked.compared.old_draft.find(comment.clause) {
+    none => []
+    some(cited) => [place_clause(tracked, old_homes, cited, comment.quote)]
   }
+
+  cited = tracked.compared.old_draft.find(comment.clause) else return []
+  [place_clause(tracked, old_homes, cited, comment.quote)]
 }
 
-spec fn Placement.is_for(self, subject: Subject, outcome: Outcome) -> Bool {
-  match self {
-    :orphaned(reason) => outcome is :orphaned(other) and other == reason
-    :sure(kept, to) => kept == subject and outcome is :sure(other) and other == to
-    :undecided(kept, candidates) =>
-      kept == subject and outcome is :undecided(others) and others == candidates
-  }
-}
+fn place_clause(tracked: Tracking, old_homes: Homes, cited: Int, quote: Str) -> Placement {
+  claim result.subject == Subject.new(tracked.compared, cited, quote)
 
-pub fn place(tracked: Tracking, old_homes: Homes, comment: Comment) -> Placement {
-  // Unless its clause is unknown, a comment goes where its quote went, or else with its section.
-  claim match tracked.compared.old_draft.find(comment.clause) {
-    none => result == :orphaned(:unknown_clause)
-    some(cited) => {
-      subject = Subject.new(tracked.compared, cited, comment.quote)
-      if subject.is_whole_section() {
-        result.is_for(subject, old_homes.outcomes[cited])
-      } else {
-        result.is_for(
-          subject,
-          reconcile(subject.anchors.map(anchor => outcome_of(tracked, anchor))),
-        )
-      }
+  // A comment goes where its quote went, or else with its section.
+  claim result.outcome
+    == if result.subject.is_whole_section() {
+      old_homes.outcomes[cited]
+    } else {
+      reconcile(result.subject.anchors.map(anchor => outcome_of(tracked, anchor)))
     }
-  }
 
-  cited = tracked.compared.old_draft.find(comment.clause) else return :orphaned(:unknown_clause)
-  subject = Subject.new(tracked.compared, cited, comment.quote)
+  subject = Subject.new(tracked.compared, cited, quote)
   outcome = if subject.is_whole_section() {
     old_homes.outcomes[cited]
   } else {
     reconcile(subject.anchors.map(anchor => outcome_of(tracked, anchor)))
   }
 
-  Placement.new(subject, outcome)
+  Placement { subject, outcome }
+}
+
+// Whether a comment with these placements is waiting for the editor.
+pub fn is_waiting(placements: [Placement]) -> Bool {
+  placements.any(placed => placed.outcome is :undecided(_))
+}
+
+pub fn is_relocated(placements: [Placement]) -> Bool {
+  not is_waiting(placements) and placements.any(placed => placed.outcome is :sure(_))
+}
+
+// Whether no two of a comment's placements are for the same clause.
+pub spec fn cite_once(placements: [Placement]) -> Bool {
+  every later in 0..placements.size {
+    every earlier in 0..later {
+      placements[earlier].subject.cited != placements[later].subject.cited
+    }
+  }
 }
 
 pub fn Subject.is_whole_section(self) -> Bool { @anchors.all(anchor => anchor.quote is not :found) }

@@ -1,13 +1,22 @@
 import random
 import ./samples { clock, compare, keys, logs, power, reserved }
 
+// Places a comment that cites one clause.
+fn place_one(tracked: Tracking, clause: Str, quote: Str) -> Outcome {
+  match place(tracked, Homes.new(tracked), Comment { id: "A", clause, quote, cells: [] }) {
+    [] => :orphaned(:unknown_clause)
+    [placed] => placed.outcome
+    else => panic("it isn't a list")
+  }
+}
+
 // Places a comment, and returns its new clause, its candidates or the reason that it's orphaned.
 fn outcome(before: [Text], after: [Text], quote: Str = "", clause: Str = "1") -> Text {
   tracked = Tracking.new(compare(before, after))
-  match place(tracked, Homes.new(tracked), Comment { id: "A", clause, quote, cells: [] }) {
+  match place_one(tracked, clause, quote) {
     :orphaned(reason) => reason.name
-    :sure(_, to) => "{to + 1}"
-    :undecided(_, candidates) => "ask {candidates.map(to => to + 1)}"
+    :sure(to) => "{to + 1}"
+    :undecided(candidates) => "ask {candidates.map(to => to + 1)}"
   }
 }
 
@@ -166,10 +175,10 @@ test "the copy that remains is offered even if a twin took all of its words" {
 // Like `outcome`, for a comment on clause 1 of a draft with subclauses.
 fn quoted(before: Str, after: Str, quote: Str) -> Text {
   tracked = Tracking.new(samples.compare_outlines(before, after))
-  match place(tracked, Homes.new(tracked), Comment { id: "A", clause: "1", quote, cells: [] }) {
+  match place_one(tracked, "1", quote) {
     :orphaned(reason) => reason.name
-    :sure(_, to) => tracked.compared.new_draft.number(to)
-    :undecided(_, candidates) => "ask {tracked.compared.new_draft.numbers(candidates)}"
+    :sure(to) => tracked.compared.new_draft.number(to)
+    :undecided(candidates) => "ask {tracked.compared.new_draft.numbers(candidates)}"
   }
 }
 

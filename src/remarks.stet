@@ -4,14 +4,14 @@ import ./align
 import ./comments { Fate }
 import ./homes { Homes }
 import ./keywords { Warning }
-import ./placement { Anchor, Placement, Subject }
+import ./placement { Anchor, Placement, Reason, Subject }
 import ./tracking { Tracking }
 
 pub fn fates(
   tracked: Tracking,
   old_homes: Homes,
   warnings: [Warning],
-  placements: [Placement],
+  placements: [List<Placement>],
 ) -> List<Fate> {
   claim result.size == placements.size
   claim every at, placed in placements { result[at] == fate(tracked, old_homes, warnings, placed) }
@@ -19,21 +19,22 @@ pub fn fates(
   parallel.map(placements, placed => fate(tracked, old_homes, warnings, placed))
 }
 
-fn fate(tracked: Tracking, old_homes: Homes, warnings: [Warning], placed: Placement) -> Fate {
+fn fate(tracked: Tracking, old_homes: Homes, warnings: [Warning], placements: [Placement]) -> Fate {
   // A comment that's waiting for the editor is never relocated.
-  claim (result is :relocated(_, _)) == (placed is :sure(_, _))
+  claim (result is :relocated(_, _)) == (placements is [only] and only.outcome is :sure(_))
 
   // It gets the number of the very clause that it was placed in.
-  claim if placed is :sure(_, to) and result is :relocated(clause, _) {
+  claim if placements is [only] and only.outcome is :sure(to) and result is :relocated(clause, _) {
     clause == tracked.compared.new_draft.number(to)
   }
 
   new_draft = tracked.compared.new_draft
-  match placed {
+  [placed] = placements else return :orphaned(Reason.unknown_clause.message)
+  match placed.outcome {
     :orphaned(reason) => :orphaned(reason.message)
-    :undecided(_, candidates) => :orphaned("awaiting a choice of {new_draft.numbers(candidates)}")
-    :sure(subject, to) =>
-      :relocated(new_draft.number(to), note(tracked, old_homes, warnings, subject, to))
+    :undecided(candidates) => :orphaned("awaiting a choice of {new_draft.numbers(candidates)}")
+    :sure(to) =>
+      :relocated(new_draft.number(to), note(tracked, old_homes, warnings, placed.subject, to))
   }
 }
 
