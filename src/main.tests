@@ -507,3 +507,125 @@ test "a clause that becomes binding is reported, but not one that's only copied"
     expect saved_lines("again/relocated.csv")[1] == `C1,A.1,,,1.2,"was binding, now informative"`
   })
 }
+
+const level_clause = "Power\nThe transmit level shall not exceed 14 dBm at the antenna connector.\n"
+const three_clauses = "1 {key_clause}\n2 {log_clause}\n3 {level_clause}"
+const rotated_clauses = "1 {level_clause}\n2 {key_clause}\n3 {log_clause}"
+
+test "each clause of a list is renumbered, in the order cited" with scenarios {
+  rows = "C1,\"1, 2\",,\nC2,3; 2,,\nC3,2 and 1,,\nC4,\"1, 2, and 3\",,\nC5,3,,"
+  with_tool(() => {
+    expect carry(three_clauses, rotated_clauses, rows)
+      == summary("5 comments: 5 relocated, 0 orphaned")
+    expect saved_lines("relocated.csv")[1..] == [
+      `C1,"2, 3",,,"1, 2",`,
+      `C2,"1, 3",,,3; 2,`,
+      `C3,"3, 2",,,2 and 1,`,
+      `C4,"2, 3, 1",,,"1, 2, and 3",`,
+      "C5,1,,,3,",
+    ]
+  })
+}
+
+test "a list's items may have labels, and so may the list" with scenarios {
+  testing = "Annex @\nTesting\n\n@.1 Test method\n"
+    + "Connect a calibrated meter and note the peak value of ten bursts.\n"
+  before = "1 {key_clause}\n2 {log_clause}\n{testing.replace("@", "A")}"
+  after = "1 {log_clause}\n2 {key_clause}\nAnnex A\n{level_clause}\n{testing.replace("@", "B")}"
+  with_tool(() => {
+    expect carry(before, after, "C1,\"Clause 1, Annex A\",,\nC2,§2 and A.1,,\nC3,Clauses 1 and 2,,")
+      == summary("3 comments: 3 relocated, 0 orphaned", "1 warning")
+    expect saved_lines("relocated.csv")[1..] == [
+      `C1,"2, B",,,"Clause 1, Annex A",`,
+      `C2,"1, B.1",,,§2 and A.1,`,
+      `C3,"2, 1",,,Clauses 1 and 2,`,
+    ]
+  })
+}
+
+test "a new number that comes up again is left out" with scenarios {
+  after = "1 {level_clause}\n2 {key_clause}{log_clause.trim_prefix("Logs\n")}"
+  with_tool(() => {
+    expect carry(three_clauses, after, "C1,\"1, 2\",,\nC2,\"1, 3, 2\",,\nC3,\"3, 1, 3\",,")
+      == summary("3 comments: 3 relocated, 0 orphaned")
+    expect saved_lines("relocated.csv")[1..]
+      == [`C1,2,,,"1, 2",`, `C2,"2, 1",,,"1, 3, 2",`, `C3,"1, 2",,,"3, 1, 3",`]
+  })
+}
+
+test "each clause of a list is followed with the same quote, and begins its notes" with scenarios {
+  before = "1 Security\n\n1.1 {key_clause}\n1.2 {log_clause}\n2 {level_clause}"
+  after = "1 {level_clause}\n2 Security\n\n2.1 {key_clause}\n3 {log_clause}"
+  rows = "C1,\"1, 2\",audit log,\nC2,2 and 1,,\nC3,§1; 2; 1,antenna,\nC4,1 and 1,,"
+  with_tool(() => {
+    expect carry(before, after, rows) == summary("4 comments: 4 relocated, 0 orphaned")
+    expect saved_lines("relocated.csv")[1..] == [
+      `C1,"3, 1",audit log,,"1, 2",`
+        + "old 1: the quote is in old 1.2; old 2: the quote isn't in the old clause",
+      `C2,"1, 2",,,2 and 1,old 1: doesn't include old 1.2`,
+      `C3,"2, 1",antenna,,§1; 2; 1,`
+        + "old 1: the quote isn't in the old clause; old 1: doesn't include old 1.2",
+      "C4,2,,,1 and 1,doesn't include old 1.2",
+    ]
+  })
+}
+
+test "a list notes which of its clauses changed a keyword or its standing" with scenarios {
+  after = "1 {key_clause.replace("shall", "may")}\n2 {level_clause}\n"
+    + "Annex A\n(informative)\n\nA.1 {log_clause}"
+  with_tool(() => {
+    expect carry(three_clauses, after, "C1,\"1, 2, 3\",,\nC2,2,,")
+      == summary("2 comments: 2 relocated, 0 orphaned", "3 warnings")
+    expect saved_lines("relocated.csv")[1..] == [
+      `C1,"1, A.1, 2",,,"1, 2, 3",`
+        + "\"old 1: {keyword_note}; old 2: was binding, now informative\"",
+      `C2,A.1,,,2,"was binding, now informative"`,
+    ]
+  })
+}
+
+test "a list is orphaned if any item isn't a clause" with scenarios {
+  bad = [`C1,"1,2",,`, "C2,1-3,,", `C3,"1, 9",,`, `C4,"1, Table 1",,`, "C5,1 and,,"]
+  with_tool(() => {
+    expect carry(three_clauses, rotated_clauses, "{bad.join("\n")}\nC6,1;2,,")
+      == summary("6 comments: 1 relocated, 5 orphaned")
+    expect saved_lines("orphaned.csv")[1..]
+      == bad.map(row => "{row},the old draft has no such clause")
+    expect saved_lines("relocated.csv")[1..] == [`C6,"2, 3",,,1;2,`]
+  })
+}
+
+test "a sheet that's separated by semicolons can have lists" with scenarios {
+  with_tool(() => {
+    write_file("old.md", three_clauses)
+    write_file("new.md", rotated_clauses)
+    write_file("comments.csv", "id;clause;quote;comment\nC1;\"1; 3\";;\nC2;2, 3;;\n")
+    expect run_command(command) == summary("2 comments: 2 relocated, 0 orphaned")
+    expect saved_lines("relocated.csv")[1..] == [`C1;2, 1;;;"1; 3";`, "C2;3, 1;;;2, 3;"]
+  })
+}
+
+const vanished_note = "the clause's words weren't found in the new draft"
+
+test "a list goes on without a clause that vanished, and is orphaned if all did" with scenarios {
+  with_tool(() => {
+    expect carry(three_clauses, "5 {log_clause}", "C1,1 and 2,,\nC2,3 and 1,,")
+      == summary("2 comments: 1 relocated, 1 orphaned", "2 warnings")
+    expect saved_lines("relocated.csv")[1..] == ["C1,5,,,1 and 2,old 1: {vanished_note}"]
+    expect saved_lines("orphaned.csv")[1..]
+      == ["C2,3 and 1,,,old 3: {vanished_note}; old 1: {vanished_note}"]
+  })
+}
+
+// Old 1 fits 1 and 3, old 2 fits 2 and 4, and old 3 is now 5.
+const copied_clauses =
+  "1 {key_clause}\n2 {log_clause}\n3 {key_clause}\n4 {log_clause}\n5 {level_clause}"
+
+test "a list is orphaned while any of its clauses awaits a choice" with scenarios {
+  with_tool(() => {
+    expect carry(three_clauses, copied_clauses, "C1,3; 2; 1,,")
+      == summary("1 comment: 0 relocated, 1 orphaned", waiting: 1)
+    expect saved_lines("orphaned.csv")[1..]
+      == [`C1,3; 2; 1,,,"old 2: awaiting a choice of 2, 4; old 1: awaiting a choice of 1, 3"`]
+  })
+}

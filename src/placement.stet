@@ -48,15 +48,17 @@ pub fn Outcome.destinations(self) -> List<Int> {
   }
 }
 
-// Returns a placement for the clause that a comment cites, or none if that's unknown.
+// Returns a placement for each clause that a comment cites, or none if any of them is unknown.
 pub fn place(tracked: Tracking, old_homes: Homes, comment: Comment) -> List<Placement> {
-  claim result == match tracked.compared.old_draft.find(comment.clause) {
-    none => []
-    some(cited) => [place_clause(tracked, old_homes, cited, comment.quote)]
+  // Each clause is followed as if the comment cited it alone, with the same quote.
+  spec all_cited = tracked.compared.old_draft.find_all(comment.clause)
+  claim result.size == all_cited.size and cite_once(result)
+  claim every at, cited in all_cited {
+    result[at] == place_clause(tracked, old_homes, cited, comment.quote)
   }
 
-  cited = tracked.compared.old_draft.find(comment.clause) else return []
-  [place_clause(tracked, old_homes, cited, comment.quote)]
+  tracked.compared.old_draft.find_all(comment.clause)
+    .map(cited => place_clause(tracked, old_homes, cited, comment.quote))
 }
 
 fn place_clause(tracked: Tracking, old_homes: Homes, cited: Int, quote: Str) -> Placement {

@@ -2,6 +2,7 @@
 import parallel
 import ./align
 import ./comments { Fate }
+import ./draft
 import ./homes { Homes }
 import ./keywords { Warning }
 import ./placement { Anchor, Placement, Reason, Subject }
@@ -20,31 +21,57 @@ pub fn fates(
 }
 
 fn fate(tracked: Tracking, old_homes: Homes, warnings: [Warning], placements: [Placement]) -> Fate {
-  // A comment that's waiting for the editor is never relocated.
-  claim (result is :relocated(_, _)) == (placements is [only] and only.outcome is :sure(_))
+  // A comment that's waiting for the editor is never relocated. Any other is, unless none of its
+  // clauses went anywhere.
+  claim (result is :relocated(_, _))
+    == ((every placed in placements { placed.outcome is not :undecided(_) })
+      and any placed in placements { placed.outcome is :sure(_) })
 
-  // It gets the number of the very clause that it was placed in.
+  // It gets the numbers of the very clauses that it was placed in.
+  claim if result is :relocated(clause, _) {
+    clause == tracked.compared.new_draft.numbers(new_clauses(placements))
+  }
+
   claim if placements is [only] and only.outcome is :sure(to) and result is :relocated(clause, _) {
     clause == tracked.compared.new_draft.number(to)
   }
 
-  new_draft = tracked.compared.new_draft
-  [placed] = placements else return :orphaned(Reason.unknown_clause.message)
-  match placed.outcome {
-    :orphaned(reason) => :orphaned(reason.message)
-    :undecided(candidates) => :orphaned("awaiting a choice of {new_draft.numbers(candidates)}")
-    :sure(to) =>
-      :relocated(new_draft.number(to), note(tracked, old_homes, warnings, placed.subject, to))
+  if placements.is_empty() { return :orphaned(Reason.unknown_clause.message) }
+
+  (old_draft, new_draft) = (tracked.compared.old_draft, tracked.compared.new_draft)
+  is_relocated = placement.is_relocated(placements)
+  var all_notes = List<Text>()
+  for placed in placements {
+    found: List<Text> = match placed.outcome {
+      :orphaned(reason) => [reason.message]
+      :undecided(candidates) => ["awaiting a choice of {new_draft.numbers(candidates)}"]
+      :sure(to) if is_relocated => notes(tracked, old_homes, warnings, placed.subject, to)
+      :sure(_) => []
+    }
+
+    label = if placements.size > 1 { "old {old_draft.number(placed.subject.cited)}: " } else { "" }
+    for text in found { all_notes.push(label + text) }
+  }
+
+  note = all_notes.join("; ")
+  if is_relocated {
+    :relocated(new_draft.numbers(new_clauses(placements)), note)
+  } else {
+    :orphaned(note)
   }
 }
 
-fn note(
+fn new_clauses(placements: [Placement]) -> List<Int> {
+  draft.distinct(placements.filter_map(placed => placed.outcome.home()))
+}
+
+fn notes(
   tracked: Tracking,
   old_homes: Homes,
   warnings: [Warning],
   subject: Subject,
   to: Int,
-) -> Text {
+) -> List<Text> {
   (old_draft, new_draft) = (tracked.compared.old_draft, tracked.compared.new_draft)
   is_by_subclauses = subject.is_whole_section() and old_homes.is_placed_by_subclauses(subject.cited)
   var found = Set<Text>()
@@ -72,7 +99,7 @@ fn note(
     found.add("the numbering skips to {new_draft.number(to)}: check that it's a clause")
   }
 
-  found.keys().join("; ")
+  found.keys()
 }
 
 // Returns the reasons to take a second look at a relocated comment.
