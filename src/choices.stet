@@ -1,6 +1,7 @@
 // The questions that only the editor can answer, and the file that holds the answers.
 import csv
 import ./comments { Comment }
+import ./comparison { Comparison }
 import ./draft { Draft }
 import ./placement { Outcome, Placement, Subject }
 
@@ -8,9 +9,11 @@ pub const orphan_answer = "orphan"
 
 pub type Choice = clause(Int) | orphan
 
+// A comment that lists several clauses can have a question about each.
 pub type Question {
   pub readonly comment: Comment,
   pub readonly subject: Subject,
+  pub readonly is_in_list: Bool,
   pub readonly candidates: List<Int>,
   pub readonly choice: Choice? = none,
 }
@@ -19,7 +22,10 @@ pub type Question {
 
 // Whether these are the same question, whatever has been chosen since.
 pub spec fn Question.asks_the_same(self, other: Question) -> Bool {
-  @comment == other.comment and @subject == other.subject and @candidates == other.candidates
+  @comment == other.comment
+    and @subject == other.subject
+    and @is_in_list == other.is_in_list
+    and @candidates == other.candidates
 }
 
 pub spec fn ask_the_same(questions: [Question], others: [Question]) -> Bool {
@@ -60,6 +66,7 @@ spec fn is_asked_rightly(questions: [Question], id: Str, placed: Placement) -> B
 
 pub type ChoiceError =
   | not_asked(line: Int, id: Text)
+  | clause_not_asked(line: Int, id: Text, asked: Text)
   | answered_twice(line: Int, id: Text)
   | not_offered(line: Int, offered: Text)
 
@@ -67,6 +74,7 @@ pub ChoiceError is Shown {
   fn text(self) -> Text {
     match self {
       :not_asked(line, id) => "line {line}: there's no question about a comment {id}"
+      :clause_not_asked(line, id, asked) => "line {line}: old_clause has to name a clause that comment {id} has a question about: {asked}"
       :answered_twice(line, id) => "line {line}: comment {id} already has a choice"
       :not_offered(line, offered) => "line {line}: the choice has to be {offered}"
     }
@@ -96,10 +104,11 @@ pub fn find_questions(all_comments: [Comment], placements: [List<Placement>]) ->
 }
 
 fn questions_for(comment: Comment, placements: [Placement]) -> List<Question> {
+  is_in_list = placements.size > 1
   var questions = List<Question>()
   for placed in placements {
     if placed.outcome is :undecided(candidates) {
-      questions.push(Question { comment, subject: placed.subject, candidates })
+      questions.push(Question { comment, subject: placed.subject, is_in_list, candidates })
     }
   }
 
@@ -190,7 +199,8 @@ fn resolve(id: Str, placed: Placement, questions: [Question]) -> Outcome {
 }
 
 // Answered questions are kept, so that the latest file is all that the next run needs.
-pub fn to_csv(questions: [Question], new_draft: Draft) -> Text {
+pub fn to_csv(questions: [Question], compared: Comparison) -> Text {
+  (old_draft, new_draft) = (compared.old_draft, compared.new_draft)
   var out = csv.Writer.for_programs(',')
   out.write_row(["id", "old_clause", "candidates", "choice"])
   for asked in questions {
@@ -200,15 +210,21 @@ pub fn to_csv(questions: [Question], new_draft: Draft) -> Text {
       some(:orphan) => orphan_answer
     }
 
+    cited = if asked.is_in_list {
+      old_draft.number(asked.subject.cited)
+    } else {
+      asked.comment.clause
+    }
+
     offered = new_draft.numbers(asked.candidates)
-    out.write_row([asked.comment.id, asked.comment.clause, offered, choice])
+    out.write_row([asked.comment.id, cited, offered, choice])
   }
 
   out.take_text()
 }
 
 // An answer that doesn't fit is refused, since the file may be about other drafts.
-pub fn read_answers(text: Str, new_draft: Draft, edit questions: [Question]) {
+pub fn read_answers(text: Str, compared: Comparison, edit questions: [Question]) {
   claim ask_the_same(questions, old questions)
 
   var reader = csv.named_reader(text, comments.find_separator(text))
@@ -218,11 +234,26 @@ pub fn read_answers(text: Str, new_draft: Draft, edit questions: [Question]) {
     (id, choice) = (reader.row[id_column].trim(), reader.row[choice_column].trim())
     if choice.is_empty() { continue }
 
-    edit question = questions.first_where(asked => asked.comment.id == id)
+    var at = questions.find_where(asked => asked.comment.id == id)
       else fail ChoiceError.not_asked(reader.line, id)
+    if questions[at].is_in_list { at = find_in_list(questions, compared.old_draft, id, reader) }
+
+    edit question = questions[at]
     if question.choice is not none { fail ChoiceError.answered_twice(reader.line, id) }
-    if not question.answer(new_draft, choice) {
-      fail ChoiceError.not_offered(reader.line, question.valid_answers(new_draft))
+    if not question.answer(compared.new_draft, choice) {
+      fail ChoiceError.not_offered(reader.line, question.valid_answers(compared.new_draft))
     }
   }
+}
+
+// Returns the position of the question that the reader's row answers, for a comment with a list.
+// The row needn't name its clause if only one was asked about.
+fn find_in_list(questions: [Question], old_draft: Draft, id: Str, reader: csv.Reader) -> Int {
+  column = comments.optional_column(reader.names, "old_clause")
+  named: Str = if column is some(at) { reader.row[at] } else { "" }
+  all_cited =
+    questions.filter_map(asked => if asked.comment.id == id { asked.subject.cited } else { none })
+  wanted: Int? = if named.is_blank() and all_cited is [only] { only } else { old_draft.find(named) }
+  questions.find_where(asked => wanted is some(cited) and asked.is_about(id, cited))
+    else fail ChoiceError.clause_not_asked(reader.line, id, old_draft.numbers(all_cited))
 }

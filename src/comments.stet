@@ -118,7 +118,7 @@ pub fn required_column(header: [Text], name: Str) -> Int {
   optional_column(header, name) else fail SheetError.bad_column(name)
 }
 
-fn optional_column(header: [Text], name: Str) -> Int? {
+pub fn optional_column(header: [Text], name: Str) -> Int? {
   names = header.map(written => written.trim().lower_ascii())
   if names.count(other => other == name) > 1 { fail SheetError.bad_column(name) }
   names.find_where(other => other == name)

@@ -27,6 +27,12 @@ pub fn ask(compared: Comparison, edit questions: [Question]) {
 
 fn show(compared: Comparison, question: Question) {
   print_excerpt("Comment {question.comment.cells.join(" | ")}")
+  if question.is_in_list {
+    Console.print(
+      "  This is only about its clause {compared.old_draft.number(question.subject.cited)}."
+    )
+  }
+
   for anchor in question.subject.anchors {
     print_excerpt("  was on {describe(compared.old_draft, anchor.from)}")
   }

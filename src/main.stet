@@ -72,7 +72,7 @@ fn run(options: Options) -> u8 {
   found = parallel.map(sheet.comments, comment => placement.place(tracked, old_homes, comment))
   var questions = choices.find_questions(sheet.comments, found)
   if options.answers is some(file) {
-    load(file, text => choices.read_answers(text, tracked.compared.new_draft, edit questions))
+    load(file, text => choices.read_answers(text, tracked.compared, edit questions))
   }
 
   if Terminal.is_terminal(:input) and Terminal.is_terminal(:output) {
@@ -98,10 +98,7 @@ fn run(options: Options) -> u8 {
   save(options.out.path(), [
     ResultFile { name: "relocated.csv", pieces: [lists.relocated] },
     ResultFile { name: "orphaned.csv", pieces: [lists.orphaned] },
-    ResultFile {
-      name: "choices.csv",
-      pieces: [choices.to_csv(questions, tracked.compared.new_draft)],
-    },
+    ResultFile { name: "choices.csv", pieces: [choices.to_csv(questions, tracked.compared)] },
     ResultFile { name: "clauses.csv", pieces: table_text },
     ResultFile { name: "warnings.txt", pieces: report },
   ])

@@ -629,3 +629,70 @@ test "a list is orphaned while any of its clauses awaits a choice" with scenario
       == [`C1,3; 2; 1,,,"old 2: awaiting a choice of 2, 4; old 1: awaiting a choice of 1, 3"`]
   })
 }
+
+test "each clause of a list has its own row in choices.csv, and its own answer" with scenarios {
+  with_tool(() => {
+    expect carry(three_clauses, copied_clauses, "C1,Clause 2; 3; 1; 2,,").exit_code == 1
+    expect saved_lines("choices.csv")[1..] == [`C1,2,"2, 4",`, `C1,1,"1, 3",`]
+
+    declined = "the editor chose none of the candidates"
+    (second, first, file, clause, note) = each(
+      ("4", "1", "relocated.csv", `"4, 5, 1"`, ""),
+      ("orphan", "3", "relocated.csv", `"5, 3"`, "old 2: {declined}"),
+      ("orphan", "orphan", "relocated.csv", "5", "old 2: {declined}; old 1: {declined}"),
+      ("", "3", "orphaned.csv", "", `"old 2: awaiting a choice of 2, 4"`),
+    )
+    write_file("answers", "id,old_clause,choice\nC1,§1,{first}\nC1,2,{second}")
+    expect run_command("{command}/again --choices answers").exit_code == u8(second == "")
+    row = if clause == "" { "C1,Clause 2; 3; 1; 2,,," } else { "C1,{clause},,,Clause 2; 3; 1; 2," }
+    expect saved_lines("again/{file}")[1..] == [row + note]
+    expect saved_lines("again/choices.csv")[1..]
+      == [`C1,2,"2, 4",` + second, `C1,1,"1, 3",` + first]
+
+    _ = run_command("{command}/third --choices out/again/choices.csv")
+    expect saved_lines("third/{file}") == saved_lines("again/{file}")
+  })
+}
+
+test "an answer needn't name its clause if its comment has one question" with scenarios {
+  with_tool(() => {
+    write_file(
+      "answers",
+      each("id,choice\nC1,3\nC2,4\nC3,2", "id,old_clause,choice\nC1,,3\nC2,ignored,4\nC3,2; 2,2"),
+    )
+    expect carry(three_clauses, copied_clauses, "C1,3; 1,,\nC2,2,,\nC3,2; 2,,", "--choices answers")
+      == summary("3 comments: 3 relocated, 0 orphaned")
+    expect saved_lines("relocated.csv")[1..] == [`C1,"5, 3",,,3; 1,`, "C2,4,,,2,", "C3,2,,,2; 2,"]
+  })
+}
+
+test "an answer that doesn't fit one clause of a list is refused" with scenarios {
+  which = "line 2: old_clause has to name a clause that comment C1 has a question about: 1, 2"
+  (answers, message) = each(
+    ("id,choice\nC1,3", which),
+    ("id,old_clause,choice\nC1,{each("", "3", "9", "1; 2; 3")},orphan", which),
+    ("id,old_clause,choice\nC2,3,1", which.replace("C1", "C2").trim_suffix(", 2")),
+    ("id,old_clause,choice\nC1,2,3", "line 2: the choice has to be 2, 4 or orphan"),
+    ("id,old_clause,choice\nC1,1,3\nC1,1,1", "line 3: comment C1 already has a choice"),
+  )
+  with_tool(() => {
+    write_file("answers", answers)
+    expect carry(three_clauses, copied_clauses, "C1,1; 2; 3,,\nC2,1; 3,,", "--choices answers")
+      == refusal(2, "answers: {message}")
+  })
+}
+
+test "at a terminal, the editor is asked about each clause of a list in turn" with scenarios {
+  with_tool(() => {
+    _ = carry(three_clauses, copied_clauses, "C1,2 and 1,,\nC2,2 and 1,,")
+    asked = run_command("{command}/again", input: "4\n1\norphan\norphan\n", has_terminal: true)
+    expect asked.exit_code == 0
+    expect asked.stdout.contains("  This is only about its clause 2.\n  was on 2: Logs")
+    expect asked.stdout.contains("  This is only about its clause 1.\n  was on 1: Keys")
+    expect saved_lines("again/relocated.csv")[1..] == [`C1,"4, 1",,,2 and 1,`]
+    expect saved_lines("again/orphaned.csv")[1..] == [
+      "C2,2 and 1,,,old 2: the editor chose none of the candidates; "
+        + "old 1: the editor chose none of the candidates",
+    ]
+  })
+}
