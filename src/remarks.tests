@@ -1,6 +1,8 @@
+import random
 import ./comments { Comment }
 import ./comparison { Comparison }
 import ./keywords { Keywords }
+import ./model/lists as plain_lists
 import ./samples { clock, compare, keys, logs, power, reserved }
 
 // Returns what becomes of a comment on clause 1.
@@ -85,4 +87,19 @@ test "a note says when the standing differs, between the clauses that have the c
   expect carry_section(before, after) == :relocated("1", "")
   expect carry_section("1 {keys}", "2 Advice (informative) | 2.1 {keys}")
     == :relocated("2.1", "was binding, now informative")
+}
+
+test "a list gets just the numbers and notes that its clauses get alone" (seed: u32) {
+  var rng = random.new(seed)
+  tracked = Tracking.new(samples.random_sections(seed))
+  (old_draft, old_homes) = (tracked.compared.old_draft, Homes.new(tracked))
+  warnings = Keywords.new(tracked.compared).warnings(tracked)
+  quote = ["", "", "session key", "shall", "General"][rng.below(5)]
+  items = List.filled_by(2 + rng.below(4), _ => old_draft.number(rng.below(old_draft.clauses.size)))
+  found = ([items.join(", ")] + items).map(clause => {
+    comment = Comment { id: "A", clause, quote, cells: [] }
+    fate(tracked, old_homes, warnings, placement.place(tracked, old_homes, comment))
+  })
+
+  expect found[0] == plain_lists.fate(items, found[1..])
 }

@@ -117,6 +117,22 @@ def test_sections():
     assert {row["change"] for row in read_rows("sections/clauses.csv")} <= {"kept", "moved"}
 
 
+def test_lists():
+    """Each comment lists up to 20 clauses, and the last lists them all."""
+    old = [make_clause() for _ in range(CLAUSES)]
+    order = rng.sample(range(CLAUSES), CLAUSES)
+    homes = {at: f"1.{n}" for n, at in enumerate(order)}
+    lists = [rng.choices(order, k=rng.randint(2, 20)) for _ in range(COMMENTS)] + [range(CLAUSES)]
+
+    comments, relocated = [], []
+    for n, listed in enumerate(lists):
+        separator = rng.choice([", ", ";", " and ", ", and "])
+        comments.append((f"C{n}", separator.join(f"1.{at}" for at in listed), ""))
+        relocated.append((f"C{n}", ", ".join(dict.fromkeys(homes[at] for at in listed))))
+
+    assert carry("lists", old, [old[at] for at in order], comments) == (relocated, [])
+
+
 def test_scores_at_the_limit_of_16_bits():
     for size in [32_766, 32_767, 66_000]:
         clauses = [[f"w{n}" for n in range(size)]]
@@ -144,6 +160,7 @@ def test_one_sentence_repeated_thousands_of_times():
 
 test_reorganized_standard()
 test_sections()
+test_lists()
 test_one_sentence_repeated_thousands_of_times()
 test_scores_at_the_limit_of_16_bits()
 test_tables_at_the_limit_of_16_bits()
