@@ -43,14 +43,18 @@ pub spec fn are_questions_for(
   placements: [List<Placement>],
 ) -> Bool {
   placements.size == all_comments.size
-    and (every later in 0..questions.size {
-      every earlier in 0..later {
-        not questions[earlier].is_about(questions[later].comment.id, questions[later].subject.cited)
-      }
-    })
+    and ask_once(questions)
     and every at, comment in all_comments {
       every placed in placements[at] { is_asked_rightly(questions, comment.id, placed) }
     }
+}
+
+spec fn ask_once(questions: [Question]) -> Bool {
+  every later in 0..questions.size {
+    every earlier in 0..later {
+      not questions[earlier].is_about(questions[later].comment.id, questions[later].subject.cited)
+    }
+  }
 }
 
 spec fn is_asked_rightly(questions: [Question], id: Str, placed: Placement) -> Bool {
@@ -97,6 +101,13 @@ pub fn find_questions(all_comments: [Comment], placements: [List<Placement>]) ->
         and every later in at..all_comments.size { asked.comment.id != all_comments[later].id }
     }
 
+    invariant ask_once(questions)
+    invariant every done in 0..at {
+      every placed in placements[done] {
+        is_asked_rightly(questions, all_comments[done].id, placed)
+      }
+    }
+
     questions.append(questions_for(comment, placements[at]))
   }
 
@@ -104,9 +115,18 @@ pub fn find_questions(all_comments: [Comment], placements: [List<Placement>]) ->
 }
 
 fn questions_for(comment: Comment, placements: [Placement]) -> List<Question> {
+  proved require placement.cite_once(placements)
+  claim ask_once(result)
+  claim every asked in result { asked.comment.id == comment.id and asked.choice is none }
+  claim every placed in placements { is_asked_rightly(result, comment.id, placed) }
+
   is_in_list = placements.size > 1
   var questions = List<Question>()
-  for placed in placements {
+  for at, placed in placements {
+    invariant every asked in questions {
+      every later in at..placements.size { asked.subject.cited != placements[later].subject.cited }
+    }
+
     if placed.outcome is :undecided(candidates) {
       questions.push(Question { comment, subject: placed.subject, is_in_list, candidates })
     }

@@ -95,6 +95,26 @@ pub fn Draft.find(self, citation: Str) -> Int? {
 // Returns the positions of the clause or the list of clauses that a person has cited, each once and
 // in the order cited. There are none if any item isn't a clause of this draft.
 pub fn Draft.find_all(self, citation: Str) -> List<Int> {
+  claim result.all_distinct(position => position)
+
+  // A citation of one clause is never read as a list.
+  claim if @find(citation) is some(position) { result == [position] }
+
+  // A list names just the clauses that its items would name alone, or none if any item is unknown.
+  claim if @find(citation) is none {
+    if numbering.list_items(citation) is some(items)
+        and every item in items { @find(item) is not none } {
+      (every item in items {
+        any position in result { @find(item) == position }
+      })
+        and every position in result {
+          any item in items { @find(item) == position }
+        }
+    } else {
+      result.is_empty()
+    }
+  }
+
   if @find(citation) is some(position) { return [position] }
   items = numbering.list_items(citation) else return []
   found = items.filter_map(item => @find(item))
@@ -102,7 +122,12 @@ pub fn Draft.find_all(self, citation: Str) -> List<Int> {
 }
 
 // Leaves out each position that has come up before.
-pub fn distinct(positions: [Int]) -> List<Int> { Set.of(positions).keys() }
+pub fn distinct(positions: [Int]) -> List<Int> {
+  claim result.all_distinct(position => position)
+  claim every position: Int { result.has(position) == positions.has(position) }
+
+  Set.of(positions).keys()
+}
 
 pub fn Draft.parent(self, position: Int) -> Int? { @sections[position].parent }
 

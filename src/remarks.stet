@@ -62,6 +62,17 @@ fn fate(tracked: Tracking, old_homes: Homes, warnings: [Warning], placements: [P
 }
 
 fn new_clauses(placements: [Placement]) -> List<Int> {
+  // A list gets just the clauses that its placements have, each once.
+  claim every to in result {
+    any placed in placements { placed.outcome == :sure(to) }
+  }
+
+  claim every placed in placements {
+    if placed.outcome is :sure(to) { result.has(to) }
+  }
+
+  claim result.all_distinct(to => to)
+
   draft.distinct(placements.filter_map(placed => placed.outcome.home()))
 }
 
