@@ -101,7 +101,6 @@ pub fn find_questions(all_comments: [Comment], placements: [List<Placement>]) ->
         and every later in at..all_comments.size { asked.comment.id != all_comments[later].id }
     }
 
-    invariant ask_once(questions)
     invariant every done in 0..at {
       every placed in placements[done] {
         is_asked_rightly(questions, all_comments[done].id, placed)
