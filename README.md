@@ -12,6 +12,15 @@ If a clause's number skips others, as 2.4 does after 2, carry says so on standar
 
 The **comments** are a CSV file with the columns `id` and `clause`, and any others. With a `quote` column, a comment follows the words that it quotes. Otherwise it follows the largest part of its clause.
 
+## Lists
+The clause column can list several clauses, as in `4.2, 5.1` or `Clauses 4, 5.1, and Annex B`. Separate them by a comma and a space, a semicolon, "and" or ", and". The list may begin with "Clauses", "Subclauses" or "Sections", and a clause that's listed twice counts once. If any item isn't a clause of the old draft, the comment is orphaned. That covers `4.2, Table 1`, a range such as `4.2-4.5`, and `4,2`, which may be a mistyped 4.2.
+
+Each clause is followed as if the comment cited it alone, with the same quote. The comment gets the new numbers in the order cited, without repeats, and `old_clause` keeps what was written. Each note begins with its clause:
+
+    old 4: placed by its subclauses; old 5.1: was binding, now optional
+
+If a clause vanished, the comment goes to the others, and a note says why that one has no number. If all of them vanished, it's orphaned. It's also orphaned for now while any of them awaits your choice.
+
 ## Sections
 A *section* is a clause with its subclauses at any depth. 4.2a isn't under 4.2.
 
@@ -35,7 +44,7 @@ Each row of clauses.csv whose clauses differ in standing gets a warning, unless 
 |-|-|
 | relocated.csv | The renumbered comments, with their old numbers and any reason to look again |
 | orphaned.csv | All of the other comments, with the reason |
-| choices.csv | The comments whose destination you have to choose, and your choices |
+| choices.csv | The comments whose destination you have to choose, and your choices. A list has a row for each such clause |
 | clauses.csv | Old and new clause numbers, what happened, and the alignment's score. A parent that's just a title, or lost all its own words, has one row to its home |
 | warnings.txt | Sentences in which words like shall, may and not were changed, removed or added, items that joined or left a list under such words, and both sentences if a word moved from, say, a shall to a may. Then the changes of standing |
 
@@ -47,6 +56,8 @@ When destinations are equally good, carry asks you at the terminal. It also asks
     printf 'id,choice\nUS-1,3.2\n' > tmp/answers.csv
     tmp/carry example/draft-1.txt example/draft-2.txt example/comments.csv --choices tmp/answers.csv --out tmp/second
 
+In a list, each clause that needs a choice is a question of its own, and `orphan` gives up just that clause. If a comment has several questions, each answer needs its clause in an `old_clause` column, as choices.csv has it.
+
 It exits with 0 when it's finished, 1 if choices remain, 2 for bad input, and 3 if it couldn't save.
 
 ## Limits
@@ -54,6 +65,7 @@ Headings and citations:
 - A paragraph that starts `2.4 GHz` or `RS.232`, or a page number, can be read as a clause. That's only noticed if the numbers then skip or fall. Nothing is said about `2.4 GHz` right after clause 2.3, or about a stray first clause or whole annex.
 - `Appendix A.1` isn't a heading, so its text joins the clause before. So does `4.2 Keys` on the line right under `4 Security`, which is taken for a wrapped line.
 - A comment that cites `4.2 a)` or `4.2 Keys` is orphaned.
+- `Annex A, 2` is a list of Annex A and clause 2, and never means A.2.
 
 Following words:
 - If two clauses trade sentences that differ in a word or two, that's read as two edits, and the comments stay with their clauses.
@@ -75,7 +87,7 @@ A requirement can change with no warning if:
 4. src/placement.stet counts where each comment's words went, and src/verdict.stet decides whether that's clear enough.
 5. src/quotes.stet looks for quotes in subclauses, and src/homes.stet places whole sections, from the deepest up.
 
-Two drafts of 5,000 clauses and 500,000 words each, with 900 comments, take about 75 ms and 45 MB on four cores. Four times as much text takes about 0.4 s and 120 MB. Drafts with little in common, or with many copies of one clause, are slower: 1,000 copies take about a second and 300 MB. So are quotes that cite a section of thousands of clauses, if they're inexact or are found all over it: 900 that quote just "shall" take about 3 s and 1 GB. To time it:
+Two drafts of 5,000 clauses and 500,000 words each, with 900 comments, take about 75 ms and 45 MB on four cores. Four times as much text takes about 0.4 s and 120 MB. Drafts with little in common, or with many copies of one clause, are slower: 1,000 copies take about a second and 300 MB. So are quotes that cite a section of thousands of clauses, if they're inexact or are found all over it: 900 that quote just "shall" take about 3 s and 1 GB. Each clause of a list costs about as much as a comment, but reading 25,000 choices takes about 7 s. To time it:
 
     bench/make_load.py tmp/load
     time tmp/carry tmp/load/old.txt tmp/load/new.txt tmp/load/comments.csv --out tmp/timed
@@ -84,7 +96,8 @@ Two drafts of 5,000 clauses and 500,000 words each, with 900 comments, take abou
 The claims compare the fast code with the plain table that src/scoring.stet defines. Longer proofs are in src/proofs/. They cover calls that return, so they don't rule out a panic.
 
 **Proved, and where each proof stops:**
-- **Comments.** The comments are the sheet's rows that aren't blank, cell for cell. Each gets exactly one row, relocated or orphaned, and both lists read back as just those rows. Only a relocated comment's clause changes. It becomes the number of the clause that was decided on, and the old one is kept beside it. Guessing the separator, the lists' headers, spelling out a clause number and passing the lists to the files are only tested.
+- **Comments.** The comments are the sheet's rows that aren't blank, cell for cell. Each gets exactly one row, relocated or orphaned, and both lists read back as just those rows. Only a relocated comment's clause changes. It becomes the numbers of the clauses that were decided on, and the old one is kept beside it. Guessing the separator, the lists' headers, spelling out a clause number and passing the lists to the files are only tested.
+- **Lists.** Given a list's items, each of its clauses is placed just as it would be alone, and none is if any item is unknown. The comment gets the new number of each clause that has one, once, and no others. It's relocated exactly when some clause has one and none awaits a choice. A citation of one clause is never read as a list. What's said below of a comment goes for each clause of a list, which has its own question. Splitting a list into items, the order of the numbers and matching an answer to its clause are only tested.
 - **Scores.** The SIMD table gives the plain score in narrow and in wide lanes, and so do the shortcuts for an exact copy. Which words an alignment pairs, and which of several equal stretches it takes, are only tested.
 - **Skipped tables.** The sieve never rules out a clause in which a passage reaches the score that was asked for, and its bound there is never too low. Neither it nor the narrowing of a clause cuts off an alignment that reaches that score. So a sentence's search finds its best clause and every one that ties with it, if they reach 60%. That still holds once the sentences that only have other keywords are added, at a point short of an exact copy. Finding those, picking the sentences to search for, sharing one search among copies of a sentence, sifting only the words that are still free, and choosing links from what was found are only tested.
 - **Ties.** This covers a comment whose quote is found in one clause, and one on a clause with no subclauses. Given the links, it moves by itself exactly when one clause got more of its words than any other, at each place that its quote appears, unless its clause is one of several copies of which fewer remain. It's only given up if its clause is unknown or empty, or none of its words went anywhere. Otherwise it gets one question, with every leading clause, and any such remaining copy, among the candidates. Only the editor's answer settles that, and only with a clause that was offered. Finding the quote's place in its clause, counting the copies, offering another clause's copy of lost words, and reading the answers are only tested.
@@ -100,6 +113,7 @@ The claims compare the fast code with the plain table that src/scoring.stet defi
 - The clauses, words, links and warnings equal those of the plain version in src/model/, which fills every table. They're compared on generated input, and the links on the example too.
 - Comments follow their words through generated reorganizations, including one at full size, and the order of the clauses never settles a tie.
 - Homes, quotes in subclauses and standings equal those of a plain version, on generated sections. Sections are also tried at full size.
+- A list gets the numbers and notes that its clauses get alone, in the order cited, on generated sections. Lists are also tried at full size.
 - Among sentences that are nearly alike, each keeps its own comments through a split, and each change of keywords is reported.
 - A draft is read as the clauses that it was written with, whatever ends its lines, and just the numbers that skip are reported. The headings that can still be misread are under Limits.
 - An item that joins or leaves a "shall:" list gets a warning, and so does a label whose value changes from "required" to "optional". The plain version doesn't have these two.
