@@ -87,7 +87,7 @@ A requirement can change with no warning if:
 4. src/placement.stet counts where each comment's words went, and src/verdict.stet decides whether that's clear enough.
 5. src/quotes.stet looks for quotes in subclauses, and src/homes.stet places whole sections, from the deepest up.
 
-Two drafts of 5,000 clauses and 500,000 words each, with 900 comments, take about 75 ms and 45 MB on four cores. Four times as much text takes about 0.4 s and 120 MB. Drafts with little in common, or with many copies of one clause, are slower: 1,000 copies take about a second and 300 MB. So are quotes that cite a section of thousands of clauses, if they're inexact or are found all over it: 900 that quote just "shall" take about 3 s and 1 GB. Each clause of a list costs about as much as a comment, but reading 25,000 choices takes about 7 s. To time it:
+Two drafts of 5,000 clauses and 500,000 words each, with 900 comments, take about 75 ms and 45 MB on four cores. Four times as much text takes about 0.4 s and 120 MB. Drafts with little in common, or with many copies of one clause, are slower: 1,000 copies take about a second and 300 MB. So are quotes that cite a section of thousands of clauses, if they're inexact or are found all over it: 900 that quote just "shall" take about 3 s and 1 GB. Lists of a few clauses add little, but tens of thousands of questions are slow: 900 lists of 100 clauses, with 27,000 answers, take about 8 s. To time it:
 
     bench/make_load.py tmp/load
     time tmp/carry tmp/load/old.txt tmp/load/new.txt tmp/load/comments.csv --out tmp/timed
