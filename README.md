@@ -95,16 +95,26 @@ Two drafts of 5,000 clauses and 500,000 words each, with 900 comments, take abou
 ## What's checked
 The claims compare the fast code with the plain table that src/scoring.stet defines. Longer proofs are in src/proofs/. They cover calls that return, so they don't rule out a panic.
 
+Two gaps are shared by the rules below:
+- **Reading is only tested.** That covers finding a draft's clauses, sentences and sections, the sheet's separator and columns, and which clause a citation or an answer names. So it isn't proved that a comment starts from the clause that its reviewer meant, or that a valid citation is accepted.
+- **Choosing the links is only tested.** A *link* says that a passage, which is an old sentence or phrase, went to some place in the new draft. The proofs take the links as given, so it isn't proved that a comment ends up in the right clause.
+
+REVIEWS.md has cases in which each of those goes wrong.
+
 **Proved, and where each proof stops:**
-- **Comments.** The comments are the sheet's rows that aren't blank, cell for cell. Each gets exactly one row, relocated or orphaned, and both lists read back as just those rows. Only a relocated comment's clause changes. It becomes the numbers of the clauses that were decided on, and the old one is kept beside it. Guessing the separator, the lists' headers, spelling out a clause number and passing the lists to the files are only tested.
-- **Lists.** Given a list's items, each of its clauses is placed just as it would be alone, and none is if any item is unknown. The comment gets the new number of each clause that has one, once, and no others. It's relocated exactly when some clause has one and none awaits a choice. A citation of one clause is never read as a list. What's said below of a comment goes for each clause of a list, which has its own question. Splitting a list into items, the order of the numbers and matching an answer to its clause are only tested.
-- **Scores.** The SIMD table gives the plain score in narrow and in wide lanes, and so do the shortcuts for an exact copy. Which words an alignment pairs, and which of several equal stretches it takes, are only tested.
-- **Skipped tables.** The sieve never rules out a clause in which a passage reaches the score that was asked for, and its bound there is never too low. Neither it nor the narrowing of a clause cuts off an alignment that reaches that score. So a sentence's search finds its best clause and every one that ties with it, if they reach 60%. That still holds once the sentences that only have other keywords are added, at a point short of an exact copy. Finding those, picking the sentences to search for, sharing one search among copies of a sentence, sifting only the words that are still free, and choosing links from what was found are only tested.
-- **Ties.** This covers a comment whose quote is found in one clause, and one on a clause with no subclauses. Given the links, it moves by itself exactly when one clause got more of its words than any other, at each place that its quote appears, unless its clause is one of several copies of which fewer remain. It's only given up if its clause is unknown or empty, or none of its words went anywhere. Otherwise it gets one question, with every leading clause, and any such remaining copy, among the candidates. Only the editor's answer settles that, and only with a clause that was offered. Finding the quote's place in its clause, counting the copies, offering another clause's copy of lost words, and reading the answers are only tested.
+- **Comments.** Each row of the sheet that isn't blank comes out exactly once, relocated or orphaned, with its cells unchanged. The one exception is a relocated comment's clause, which becomes the numbers that were decided on, with the old one kept beside it. The two files' headers, spelling out a clause number and saving the files are only tested.
+- **Lists.** Each clause of a list is placed just as it would be alone, and none is if any item is unknown. The comment gets the new number of each clause that has one, once, and no others. It's relocated exactly when some clause has one and none awaits a choice. A citation of one clause is never read as a list. The rules below hold for each clause of a list, which has its own question. Splitting a list into items, the order of the numbers and matching an answer to its clause are only tested.
+- **Scores.** The SIMD table gives the plain score, and so do the shortcuts for an exact copy. Which words an alignment pairs, and which of several equal stretches it takes, are only tested.
+- **Skipped tables.** Skipping a table, or a part of one, never loses a match that reaches the score that was asked for. So the search for a sentence finds its best clause and every one that ties with it, if they reach 60% of a perfect score. A new sentence that differs only in its keywords counts as a point short of an exact copy, but finding those is only tested. So are picking the sentences to search for, the searches for one that has under four words or is in several old clauses, and the search for leftover phrases.
+- **Ties.** This covers a comment whose quote is found in one clause, and one on a clause with no subclauses.
+  - It moves by itself exactly when one clause got more of its words than any other, at each place that its quote appears. But it never does if its clause is one of several copies of which fewer remain.
+  - It's only given up if its clause is unknown or empty, or none of its words went anywhere.
+  - Otherwise it gets one question, which offers every clause that got the most words, and any such remaining copy. Only the editor's answer settles that, and only with `orphan` or a clause that was offered.
+  - Finding the quote's place in its clause, counting the copies and offering another clause's copy of lost words are only tested.
 - **Quotes in subclauses.** A comment is taken to cite just the subclauses that match its quote best, if they beat the cited clause and half of a perfect score. Unless they all fare alike, the editor is asked, and is offered every destination.
-- **Sections.** A comment on a whole section never moves by itself to one that holds under half of its direct subclauses' homes. If there are any such homes, it isn't given up, and it doesn't move by itself if its own words lead to another section that holds half. Which clauses are in a section, taking the smallest one, finding repeated titles, and the rest of what's offered are only tested.
-- **Standing.** Given the links and the clauses' standings, a passage gets a warning for each clause that it went to, unless one of those keeps its standing. A parent that has just one row, to its home, gets one if that home's standing differs. Then its title needs no other if it went there too, or has under four words. No warning is about clauses with the same standing. Reading the standings, giving just one warning for a row and writing them out are only tested.
-- **Keywords.** Each keyword of the old draft is paired by a link, or its sentence gets a warning. If the links are consistent, the same goes for the new draft's, and a change in any one side of a tie gets a warning. It's only tested that they're consistent and pair equal words, and so are recognizing the keywords and writing the warnings out. Any counterpart satisfies these proofs, even one in another requirement, so it isn't proved that every changed requirement gets a warning.
+- **Sections.** A comment on a whole section never moves by itself to one that holds under half of its direct subclauses' homes. If there are any such homes, it isn't given up, and it doesn't move by itself if its own words lead to another section that holds half. Taking the smallest section, finding repeated titles, and the rest of what's offered are only tested.
+- **Standing.** A passage gets a warning for each clause that it went to, unless one of those keeps its standing. A parent that has a home, and is just a title or lost all its own words, gets one if the home's standing differs. Its title needs no warning of its own if it went to that home too, or has under four words. No warning is about clauses with the same standing. Reading the standings, giving just one warning for a row and writing them out are only tested.
+- **Keywords.** Each keyword of the old draft is paired with a new word by a link, or its sentence gets a warning. If the links are well formed, the same goes for the new draft's, and a change in any one side of a tie gets a warning. It's only tested that they're well formed and pair equal words, and so are recognizing the keywords and writing the warnings out. A keyword may be paired with one in another requirement, and an item of a list may have none of its own, so it isn't proved that every changed requirement gets a warning.
 - A clause's sentences cover all of its words. Only one function changes any file.
 
 **Checked on every call:** each run of an alignment pairs at least one word, and so every link does. A passage's words and scores fit in the lanes that it's given.
@@ -115,7 +125,7 @@ The claims compare the fast code with the plain table that src/scoring.stet defi
 - Homes, quotes in subclauses and standings equal those of a plain version, on generated sections. Sections are also tried at full size.
 - A list gets the numbers and notes that its clauses get alone, in the order cited, on generated sections. Lists are also tried at full size.
 - Among sentences that are nearly alike, each keeps its own comments through a split, and each change of keywords is reported.
-- A draft is read as the clauses that it was written with, whatever ends its lines, and just the numbers that skip are reported. The headings that can still be misread are under Limits.
+- A draft is read as the clauses that it was written with, whatever ends its lines, and just the numbers that skip are reported. Headings that can still be misread are under Limits and in REVIEWS.md.
 - An item that joins or leaves a "shall:" list gets a warning, and so does a label whose value changes from "required" to "optional". The plain version doesn't have these two.
 - A word that moves from a "shall" sentence to a "may" one gets a warning, within the limits above.
 - That main hands each of the proved steps the last one's result.
