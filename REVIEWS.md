@@ -56,3 +56,42 @@ Each of these follows README.md or NOTES.md, was tried, and could hurt a user.
 - A quote that spans two subclauses follows the longer part, and nothing says that the rest went elsewhere.
 - Leading zeros are dropped, so a comment goes to "1.2" in a draft that numbers it 1.02. Neither page says so.
 - 4,000 copies of one clause take 19 s, against 1 s for 1,000.
+
+## 2027-01-08, of 0fd457b
+This looked where the review above didn't, at the same code. Tried: lists with labels such as `b)`; tables and labeled values; title pages; other styles of Markdown; placeholder and very long quotes; stale answers, Ctrl-C and Ctrl-D; carrying a sheet twice; real revisions of four licenses; hex dumps of 80,000 words, and 4,000 clauses from one template.
+
+Three kinds of random drafts were tried too. About 34,000 pairs with one known edit, among much repeated wording, gave no missed warning or misplaced comment. In 10,000 pairs with sections, reordering the clauses changed no placement, question or row of clauses.csv. About 18,000 pairs with edited lists found bug 2.
+
+The three bugs below were seen in the built program. The drafts are written as above, with the same K, K', L and P.
+
+### Bugs, worst first
+1. **A date on the title page swallows a draft whose headings are `1.`, `2.`, `3.`, and every comment goes to the day of the month.**
+   - Input: old `1. Keys / K // 2. Logs / L // 3. Power / P`, new `Sensor standard // 8 January 2027 // 1. Power / P // 2. Keys / K // 3. Logs / L`, and comments on 1, 2 and 3.
+   - Right: they go to 2, 3 and 1, as with `January 8, 2027`. Or else a refusal, as when the headings have no stops or there's a `1.1`. README.md's Limits allow a stray first clause, but not the loss of the real ones. The numbers fall here, and NOTES.md only takes `1.` for a step of a list "in a draft whose headings have no such stops".
+   - Seen: the new draft is one clause, 8. All three comments are relocated to 8, with no note, nothing on standard error and exit 0. If just the old draft starts with `3 March 2026`, the comments on 1 and 2 are orphaned with "no such clause", and the one on Power goes to Logs.
+
+2. **A short item of a list is followed by its label, and not by its words.** So a requirement is dropped with no warning, or a comment goes to the wrong clause. It happens to items of one or two words, with labels such as `a)`, `(a)` and `1)`.
+   - Input: old `1 Sensors / The sensor shall support: / a) secure boot / b) export of logs over serial`, new `1 Sensors / The sensor shall support: / a) export of logs over serial`. Two comments on 1, one of which quotes "secure boot".
+   - Right: "Removed: shall", since an item that's removed gets a warning if its lead-in has a keyword (NOTES.md, Warnings). The comment with the quote is orphaned. Both happen with `-` for the labels.
+   - Seen: warnings.txt is empty, and the comment with no quote has no note. The other is relocated, with "the quoted words changed".
+   - Second input: old `1 Sensors / The sensor shall support: / a) export of logs over serial / b) SSH // 2 Gateways / The gateway may support: / a) DHCP`, new `1 Sensors / The sensor shall support: / a) SSH // 2 Gateways / The gateway may support: / a) export of logs over serial / b) DHCP`. A comment on 1 quotes "SSH".
+   - Right: it stays in 1, the only clause that has SSH (rule 5), and only the export of logs gets a warning. Again that happens with `-`.
+   - Seen: it's relocated to 2, with "the quoted words changed" and exit 0. There are false warnings that "b) SSH" became "b) DHCP", shall -> may, and that "a) SSH" was added.
+
+3. **Two features of one clause trade "Required" and "Optional" with no warning, if the word stands apart from the feature's name.**
+   - Input: old `1 Features / | Secure boot | Checks each image. | Required | / | Remote wipe | Erases the keys. | Optional |`. The new draft has the last two cells swapped. A comment on 1.
+   - Right: a warning for each row, and a note (rule 6), as when the middle cells have no full stops. None of README.md's Limits on warnings covers this.
+   - Seen: warnings.txt is empty, there's no note, and the exit code is 0.
+   - The same goes for `Secure boot: /   Required. / Remote wipe: /   Optional.`, though NOTES.md promises a warning for a label whose value changes. So it does for "It is required." and "It is optional." after each feature's sentence, and for `In normal mode: / - K // In test mode: / - K'` with K and K' swapped.
+
+### For the owner to decide
+Each of these was tried, and could hurt a user, but README.md or NOTES.md allows it or doesn't say.
+- One word of a two-word quote is enough to find it, so `N/A` in the quote column follows the word "a". On `1 Keys / K P Each node has a name.`, that comment is orphaned for good if the last sentence is deleted. If the sentence moves, the comment goes with it, with no note.
+- A requirement weakens with no warning when an X moves from a table's "Mandatory" column to its "Optional" one, when "MUST" becomes "must", which RFC 8174 makes non-binding, or when Markdown strikes it out with `~~` or hides it in `<!-- -->`.
+- When a lead-in changes from "shall" to "may", there's a warning, but a comment that quotes one of its items gets no note.
+- Markdown's underlined headings are silently ignored if deeper ones use `###`. In `1 Keys / ====== / K // 2 Logs / ====== / L // ### 2.1 Power / P`, comments on 1 and 2 are orphaned, and K can become K' with no warning. A comment such as `# 2 retries at most` between `~~~` fences becomes a clause.
+- A title ends where it wraps before a capital. So text that moves under `Annex A Tests for / Gateways (informative)` stays binding, with no warning at all if both drafts have that annex.
+- An answer is accepted even if its row's `candidates` are no longer the question's. If "3" was chosen from "2, 3", and an inserted clause makes those 3 and 4, the comment silently goes to the copy that was turned down.
+- Ctrl-C at a question loses the answers so far. Ctrl-D saves them, but neither the prompt nor README.md says so.
+- If relocated.csv is carried to a third draft, `old_clause` and `carry_note` keep the first run's values, and the new ones are in `old_clause_2` and `carry_note_2`. Neither page says so.
+- An inexact quote of 17,000 words takes 1.1 GB, and a run with quotes of 70,000 was killed. No real sheet is likely to have one.
