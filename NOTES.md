@@ -1,7 +1,7 @@
 # Notes
 
 ## Open questions
-- What should become of a list if only some of its clauses can be followed, because the others vanished or the editor answered `orphan` for them? It's now relocated to the rest, with a note for each clause that it lost, since the comment may still apply to those. Should it be orphaned whole instead?
+None.
 
 ## Rules that must always hold
 1. Every comment comes out exactly once, either relocated or orphaned.
