@@ -15,6 +15,7 @@ None.
 9. Text never loses its standing without a warning, unless it's in a tie and another side keeps it.
 10. A list only gets new numbers that its clauses could get if each were cited alone.
 11. A comment that cites one clause is untouched by the rules for lists.
+12. Relabeling a list's items never moves a comment, and never adds or hides a warning.
 
 ## Other rules
 Drafts:
@@ -29,7 +30,9 @@ Drafts:
 - On a line that continues a sentence, an annex with a later single letter or the next numeral is a heading. Any other that's in order is too, unless a full stop or a lower-case word follows it.
 - A number also skips if its parent or an earlier letter is missing, as with 5.1, A.1, 4.2b or 4.3a after 4.2. Subclauses may start at 0 or 1.
 - A title, a part after a colon or a semicolon, and a line with a bullet or a label such as `b)` each count as a sentence.
-- Alignment ignores case, punctuation and symbols, and needs a language with spaces between its words. The `wording` column of clauses.csv ignores only spacing.
+- A label is a letter, a Roman numeral or up to three digits, written as `b)`, `(b)` or `b.` at the start of a line. The first two also count in a line, after a colon, a semicolon or the end of a sentence. An RFC's bullet `o` is one too.
+- On a line that continues a sentence, `2.` before a capital, or a `2)` that closes a bracket, is only a label if another line of the paragraph starts alike.
+- Alignment ignores case, punctuation, symbols and labels, and needs a language with spaces between its words. The `wording` column of clauses.csv ignores only spacing.
 
 Following words:
 - Clause numbers and the order of the clauses are never evidence of where words went.
@@ -47,7 +50,7 @@ Warnings:
 - A keyword still counts with digits right after it, or after its stop or closing quote, since those may be a footnote's number.
 - A sentence that moves under a lead-in with other keywords, as from a "shall:" list to a "may:" list, gets a warning. So does a label whose value has other keywords than before, as in "Logging: required".
 - An item that's added or removed gets a warning if its lead-in has a keyword.
-- A word gets a warning if it leaves a surviving sentence for another with other keywords. It has to occur once in the old clause and once in the new, and those have to share a row of clauses.csv. There's one warning for each pair of an old and a new sentence, and comments on the old one get the note. The keywords of a lead-in or a value count, and "shall ... shall" is the same as "shall". A label such as `b)` isn't such a word.
+- A word gets a warning if it leaves a surviving sentence for another with other keywords. It has to occur once in the old clause and once in the new, and those have to share a row of clauses.csv. There's one warning for each pair of an old and a new sentence, and comments on the old one get the note. The keywords of a lead-in or a value count, and "shall ... shall" is the same as "shall".
 - A list's lead-in is the sentence or title just before it, however that ends. A list with no bullets or labels needs a colon. The list lasts as long as its lines are indented or have bullets or labels such as `b)`. An item of a nested list has the outer lists' lead-ins too. A parent clause is never a lead-in.
 
 Standing:
@@ -62,7 +65,7 @@ Comments:
 - A sheet with an empty or repeated id is refused. Rows with only blank cells aren't comments.
 - A comment is orphaned unless it cites one clause of the old draft, or a list of nothing but those.
 - If a subclause, at any depth, matches a quote better than the cited clause does, and with more than half of a perfect score, the comment counts as citing the best match. If several match equally and would fare differently, the editor is offered every destination. Once relocated, it notes "the quote is in old 1.2" for each match that leads there.
-- Otherwise a quote needs half of a perfect score in its clause. If it has less, the comment is on the whole section, with a note.
+- Otherwise a quote needs half of a perfect score in its clause. If it has less, the comment is on the whole section, with a note. So is one whose quote is just a label.
 - The editor is also asked if a quote appears twice in its clause and the two fare differently, or if a comment's sentences survive only as another clause's.
 - If several old clauses have the same words and fewer exact copies remain, even none, each of their comments is offered those copies and wherever else most of its words went, unless its subclauses settle it. It's only given up if there's nothing to offer. clauses.csv can still call the clauses merged.
 

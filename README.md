@@ -8,6 +8,8 @@ Carries reviewers' comments from one draft of a standard to the next. It compare
 ## Input
 A **draft** is UTF-8 text or Markdown. Each clause starts on a line that begins with its number, as in `4.2 Keys`, `## 4.2 Keys`, `Annex B` or `B.1`. After the annexes with one letter can come those with two, as in `Annex ZA` and `ZA.1`, and appendices with Roman numerals up to XX, as in `Appendix II` and `II.1`. An annex and an appendix can't have the same name. The numbers have to rise, so indent any line that only looks like a heading, such as one in a table of contents.
 
+The label of a list's item, such as `a)`, `(ii)` or `1.`, counts as a bullet and not as a word, so relabeling a list changes nothing but the `wording` column of clauses.csv.
+
 If a clause's number skips others, as 2.4 does after 2, carry says so on standard error, with the file and the line, and puts a note on each comment that it relocates there. A draft's first clause and a whole annex or appendix never count. This doesn't change the exit code.
 
 The **comments** are a CSV file with the columns `id` and `clause`, and any others. With a `quote` column, a comment follows the words that it quotes. Otherwise it follows the largest part of its clause.
@@ -68,6 +70,7 @@ Headings and citations:
 - `Annex A, 2` is a list of Annex A and clause 2, and never means A.2.
 
 Following words:
+- A label in the middle of a sentence, as in "TLS or (b) SSH", is a word like any other. So is one of another form, such as `[a]` or `aa)`.
 - If two clauses trade sentences that differ in a word or two, that's read as two edits, and the comments stay with their clauses.
 - A heading with no text of its own follows its title, even to an unrelated clause, if none of its subclauses has a home.
 - If only one subclause has a home, the smallest section that holds it is that very clause. So a parent that's placed by it goes there, and not to its new parent.
@@ -78,7 +81,7 @@ A requirement can change with no warning if:
 - it's reworded but keeps its keywords, as when a word is dropped, added or replaced.
 - its strength is set by words that src/verbal_forms.stet doesn't list, such as "has to".
 - a word moves to a sentence with other keywords, but the old or the new clause has that word more than once, or nothing else of the old clause went to the new one.
-- it's an item of a list that isn't recognized. Lines with no bullets or labels need a colon before them. `1. Open` under a line with no punctuation is taken for the end of a wrapped sentence, and so is a lead-in right under an item with none.
+- it's an item of a list that isn't recognized. Lines with no bullets or labels need a colon before them. `1. Open` under a line with no punctuation is taken for the end of a wrapped sentence, unless its paragraph has another such item, and so is a lead-in right under an item with none.
 
 ## How it works
 1. Text is compared by its Smith-Waterman score: 2 for an equal word, and -1 for one that's replaced, inserted or deleted. src/diagonals.stet computes the table's diagonals in 32 SIMD lanes.
@@ -126,6 +129,7 @@ REVIEWS.md has cases in which each of those goes wrong.
 - A list gets the numbers and notes that its clauses get alone, in the order cited, on generated sections. Lists are also tried at full size.
 - Among sentences that are nearly alike, each keeps its own comments through a split, and each change of keywords is reported.
 - A draft is read as the clauses that it was written with, whatever ends its lines, and just the numbers that skip are reported. Headings that can still be misread are under Limits and in REVIEWS.md.
+- A list gets the same warnings and placements with labels as with dashes.
 - An item that joins or leaves a "shall:" list gets a warning, and so does a label whose value changes from "required" to "optional". The plain version doesn't have these two.
 - A word that moves from a "shall" sentence to a "may" one gets a warning, within the limits above.
 - That main hands each of the proved steps the last one's result.

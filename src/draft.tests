@@ -15,7 +15,7 @@ test "a clause runs from its number to the next one" {
   expect summary("\u{feff}1\tOne\r\n\r\n\u{c}7.3\r\n") == "1:1 7.3:0"
   expect summary("1 One\n\nA device\n\nAnnex A (normative)\nA.1 Tests") == "1:3 A:1 A.1:1"
   expect summary("# Title\n## 1 One\n\n1. Open\n2. Shut\n\n1.1 Next\n## Annex B: Tests")
-    == "1:5 1.1:1 B:1"
+    == "1:3 1.1:1 B:1"
 }
 
 test "a number in the text doesn't start a clause" {
@@ -120,7 +120,7 @@ test "a heading is found once, wherever a piece of the file ends" {
 }
 
 test "a numbered step or a line of code doesn't start a clause" {
-  expect summary("1 Scope\n\n2 Steps\nDo this:\n1. Open;\n2. Wait;\n3. Shut.") == "1:1 2:9"
+  expect summary("1 Scope\n\n2 Steps\nDo this:\n1. Open;\n2. Wait;\n3. Shut.") == "1:1 2:6"
   expect summary("# 2 Keys\n```\n# 60 minutes\n```\nMore.") == "2:4"
 }
 

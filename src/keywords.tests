@@ -466,3 +466,8 @@ test "a change between any two of the other words for a strength is reported" {
 }
 
 expect headlines([keys.replace("shall", "has to")], [keys.replace("shall", "does")]) == []
+
+test "the letter i after a nested list is an item of the outer one" {
+  list = "Duties\nEvery station may:\nh) rest if it is not busy:\n  - at night\n@ log each frame"
+  expect headlines([list.replace("@", "i)")], [list.replace("@", "j)")]) == []
+}

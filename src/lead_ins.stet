@@ -14,25 +14,17 @@ type Marker = plain | bullet(Char) | label(Label)
 
 data OpenList { lead_in: u32?, margin: Margin }
 
-type Reader { lists: List<OpenList> = [], line: u32? = none }
+// `last_letter` is the latest label that was a letter.
+type Reader { lists: List<OpenList> = [], line: u32? = none, last_letter: u8 = 0 }
 
 // Returns an item for each sentence, as far as the last one that has a lead-in.
 pub fn find(text: Str, scan: Scan, sentences: [Span]) -> List<LeadIn> {
-  var found = List<LeadIn>(), reader = Reader {}, last_letter: u8 = 0
+  var found = List<LeadIn>(), reader = Reader {}
   for at, sentence in sentences {
     word = sentence.start
     gap = cut(text, if at == 0 { 0 } else { scan.end(word - 1) }, scan.start(word))
-    label = markers.label(text, scan.start(word), scan.end(word))
-    margin = gap.cut_last('\n').1.map(start => Margin.of(start, label))
-
-    // After "h)", the label "i)" is the next letter, and not the start of a list of numerals.
-    initial = text[scan.start(word)]
-    is_next_letter = label is some(:roman) and Int(initial) - last_letter == 1
-    if label is some(:letter) { last_letter = initial }
-    reader.pass(gap, margin, is_next_letter, u32.of(at - 1))
-
-    // The "2" of "2. Log it" is a sentence, but isn't an item.
-    if gap.has('\n') and label is not none and sentence.length() == 1 { continue }
+    margin = reader.read_margin(gap)
+    reader.pass(gap, margin, u32.of(at - 1))
 
     lists = reader.lists.filter_map(list => list.lead_in)
     if lists.is_empty() and reader.line is none { continue }
@@ -44,7 +36,27 @@ pub fn find(text: Str, scan: Scan, sentences: [Span]) -> List<LeadIn> {
   found
 }
 
-// `start` is the line up to its first word, which may be a `label`.
+// Returns the margin of the sentence after a gap, if that starts a line.
+fn Reader.read_margin(edit self, gap: Str) -> Margin? {
+  (earlier, some(last)) = gap.cut_last('\n') else return none
+
+  // A label may have a line to itself.
+  above = earlier.cut_last('\n').1 else ""
+  line = if last.is_blank() and markers.find_label(above) is not none { above } else { last }
+  (start, end) = markers.find_label(line) else return Margin.of(line, none)
+
+  // After "h)", the label "i)" is the next letter, and not the start of a list of numerals.
+  lettered = Margin.of(cut(line, 0, start), Label.letter)
+  is_next_letter = Int(line[start]) - @last_letter == 1
+    and end == start + 1
+    and not gap.has(':')
+    and @lists.any(list => list.margin == lettered)
+  label = if is_next_letter { Label.letter } else { markers.label(line, start, end) }
+  if label is some(:letter) { @last_letter = line[start] }
+  Margin.of(cut(line, 0, start), label)
+}
+
+// `start` is the line up to its `label`, or else its first word.
 fn Margin.of(start: Str, label: Label?) -> Margin {
   marks = start.trim_start()
   indent = start.size - marks.size
@@ -60,10 +72,10 @@ fn Margin.of(start: Str, label: Label?) -> Margin {
 }
 
 // Moves over the gap after any `previous` sentence. The next has a `margin` if it starts a line.
-fn Reader.pass(edit self, gap: Str, margin: Margin?, is_next_letter: Bool, previous: u32?) {
+fn Reader.pass(edit self, gap: Str, margin: Margin?, previous: u32?) {
   if margin is some(next) {
     sibling = @lists.find_where(list => list.margin == next)
-    if @opens_list(gap, next, is_next_letter) {
+    if @opens_list(gap, next) {
       @lists.truncate(sibling else @lists.size)
       @lists.push(OpenList { lead_in: previous, margin: next })
       @line = none
@@ -75,16 +87,16 @@ fn Reader.pass(edit self, gap: Str, margin: Margin?, is_next_letter: Bool, previ
     if not @lists.is_empty() or gap.count("\n") > 1 { @line = none }
   }
 
-  if gap.has(':') { @line = previous } else if has_stop(gap) { @line = none }
+  if gap.has(':') { @line = previous } else if markers.has_stop(gap) { @line = none }
 }
 
 // Without a colon, it takes a bullet or a label that can't belong to any open list.
-fn Reader.opens_list(self, gap: Str, next: Margin, is_next_letter: Bool) -> Bool {
+fn Reader.opens_list(self, gap: Str, next: Margin) -> Bool {
   if gap.has(':') { return next.indent > 0 or next.marker is not :plain }
 
   next.marker is not :plain and @lists.all(list => {
     if list.margin.indent != next.indent { return list.margin.indent < next.indent }
-    list.margin.marker != next.marker and not is_next_letter
+    list.margin.marker != next.marker
   })
 }
 
@@ -92,5 +104,3 @@ fn Reader.opens_list(self, gap: Str, next: Margin, is_next_letter: Bool) -> Bool
 fn Margin.ends_list(self, items: Margin) -> Bool {
   @marker is :plain and @indent < items.indent + Int(items.marker is not :plain)
 }
-
-fn has_stop(gap: Str) -> Bool { gap.has('.') or gap.has('?') or gap.has('!') }

@@ -37,6 +37,7 @@ pub type Prose {
   pub readonly words: List<Word>,
   pub readonly sentences: List<Span>,
   introductions: List<LeadIn> = [],  // For each sentence, up to the last that has any.
+  labels: List<Size> = [],           // For each label, the position of the word after it.
   source: Source,
 }
   // The sentences cover all of the words, in order.
@@ -63,6 +64,8 @@ pub fn Prose.unread(take source: Source) -> Prose { Prose { words: [], sentences
 pub fn Prose.read(edit self, edit vocabulary: Vocabulary, edit scan: Scan) {
   text = @source.text()
   scan.read(text)
+  @labels = markers.remove_labels(text, edit scan)
+  for at in 0..@labels.size { @labels[at] -= at }
   @words = vocabulary.read(text, scan)
   @sentences = find_sentences(text, scan)
   @introductions = lead_ins.find(text, scan, @sentences)
@@ -81,7 +84,13 @@ pub fn Prose.words_in(self, span: Span) -> [Word] { @words[span.start..span.end]
 pub fn Prose.excerpt(self, span: Span) -> Text {
   require span.length() > 0
 
-  on_one_line(scanning.between_words(@source.text(), span.start, span.end - 1))
+  (first, last) = (@scanned_position(span.start), @scanned_position(span.end - 1))
+  on_one_line(scanning.between_words(@source.text(), first, last))
+}
+
+// Returns a word's position if the labels are counted too.
+fn Prose.scanned_position(self, word: Int) -> Size {
+  word + @labels.partition_point(next => next <= word)
 }
 
 // Leaves one space between words, and none at the ends.
@@ -139,21 +148,14 @@ pub fn Prose.value_of(self, sentence: Int) -> Span? {
   }
 }
 
-// Whether a word only labels an item, as the "b" of "b)" does. The "2" of "2. Log it" starts a
-// line, but ends the sentence before if that has no stop.
-pub fn Prose.is_label(self, word: Int) -> Bool {
-  sentence = @sentences[@sentence_at(word)]
-  if sentence.start < word < sentence.end - 1 { return false }
-
-  text = @source.text()
-  scan = Scan.of(text)
-  (word == sentence.start or cut(text, scan.end(word - 1), scan.start(word)).has('\n'))
-    and markers.label(text, scan.start(word), scan.end(word)) is not none
-}
-
 // Returns, for each word, whether there's a comma between it and the one before.
 pub fn Prose.follows_comma(self) -> List<Bool> {
-  scanning.follows_comma(@source.text(), @words.size)
+  scanned = scanning.follows_comma(@source.text(), @words.size + @labels.size)
+  if @labels.is_empty() { return scanned }
+
+  List.filled_by(@words.size, word => {
+    word > 0 and scanned[@scanned_position(word - 1) + 1..@scanned_position(word) + 1].has(true)
+  })
 }
 
 // Unlike an alignment, this notices case, punctuation and symbols. It only ignores spacing.
@@ -195,13 +197,11 @@ fn starts_sentence(text: Str, scan: Scan, word: Int, first_line_end: Int) -> Boo
     has_space = has_space or char.is_space()
     starts_part = starts_part
       or char is ';' | ':'
-      or (has_line_break and (char == '\n' or markers.is_bullet(char)))
+      or (has_line_break and (char == '\n' or markers.is_marker(char)))
     has_line_break = has_line_break or char == '\n'
     has_stop = has_stop or char is '.' | '?' | '!'
   }
 
-  starts_part =
-    starts_part or (has_line_break and markers.starts_item(text, end, scan.end(word), has_stop))
   ends_title = has_line_break and start <= first_line_end
   has_space
     and (starts_part or ((ends_title or has_stop) and not is_lower(char_around(text, end).1)))

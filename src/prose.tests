@@ -26,9 +26,22 @@ test "titles, paragraphs and list items are sentences, and wrapped lines aren't"
   expect sentences_of("It has:\n- a name\n- a size; a date\n\nand more")
     == ["It has", "a name", "a size", "a date", "and more"]
   expect sentences_of("It has:\na) a name\n(b) a size (in\nbits)")
-    == ["It has", "a) a name", "b) a size (in bits"]
+    == ["It has", "a name", "a size (in bits"]
   expect sentences_of(" ... ") == []
   expect parse("a ".repeat(450)).sentences.map(sentence => sentence.length()) == [200, 200, 50]
+}
+
+test "a label isn't a word, but a number that ends a sentence or a bracket is" {
+  expect sentences_of(
+    each(
+      "T\nIt has\n 1. Keys\n 2. Logs",
+      "T\nIt has:\na)\nKeys\nb) 1) Logs",
+      "T\nIt has: a) Keys; (b) Logs",
+    )
+  ) == ["T", "It has", "Keys", "Logs"]
+  expect sentences_of("T\nIt is under\n5. Keys\n\nIt is over\n6. Logs")
+    == ["T", "It is under 5", "Keys", "It is over 6", "Logs"]
+  expect sentences_of("T\nIt has (as in Table\n3) keys") == ["T", "It has (as in Table 3) keys"]
 }
 
 expect parse("at most\n  5 ms").reads_the_same(parse("at most 5 ms\n"))
@@ -78,6 +91,13 @@ test "awkward text is read as the plain version reads it" (seed: u32) {
 test "labeled items are read as the plain version reads them" (picks: List<u8>) {
   pieces: List<Text> = ["b", "é", "2", "\n", "(", ")", " ", ".", "i", "o ", "B", ". ", "—"]
   expect_plain_prose(picks.map(pick => pieces[Int(pick) % pieces.size]).join(""))
+}
+
+test "lists and wrapped lines are read as the plain version reads them" (seed: u32) {
+  var rng = random.new(seed)
+  pieces =
+    "\n~\n~\n ~ ~: ~; ~, ~. ~(~| ~2. ~3.~b) ~(c) ~II) ~o  ~Word~word~ Word~ word".split('~').list()
+  expect_plain_prose(List.filled_by(rng.below(60), _ => pieces[rng.below(pieces.size)]).join(""))
 }
 
 test "words that meet the end of a block are read as the plain version reads them" {

@@ -165,3 +165,9 @@ test "lists fare as they do with dashes, however each draft labels them" (seed: 
   expect results(labeled[0], labeled[1], each(quotes, labeled_quotes))
     == results(drafts[0], drafts[1], quotes)
 }
+
+test "a quote that's just a label isn't found" {
+  list = "Duties\nEach station has a name, and shall:\na) rest\nb) log"
+  expect carry(list, [list], each("a)", "(b)"))
+    == :relocated("1", "the quote isn't in the old clause")
+}

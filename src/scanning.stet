@@ -58,6 +58,21 @@ pub simd fn Scan.read(edit self, text: Str) {
   if @after_marks.last() == @word_count { _ = @after_marks.pop() }
 }
 
+// Forgets some words, which are in order, so that they count as part of the gaps between the rest.
+pub fn Scan.remove(edit self, words: [Size]) {
+  var kept: Size = 0
+  for word in 0..@word_count {
+    if words.get(word - kept) == word { continue }
+    (@edges[2 * kept], @edges[2 * kept + 1]) = (@start(word), @end(word))
+    kept += 1
+  }
+
+  @word_count = kept
+  for edit word in @after_marks { word -= words.partition_point(other => other < word) }
+  @after_marks.dedup()
+  @after_marks.retain(word => 0 < word < kept)
+}
+
 // Returns the text from the start of the word `first` to the end of the word `last`.
 pub simd fn between_words(text: Str, first: Size, last: Size) -> Str {
   require first <= last

@@ -18,7 +18,7 @@ fn Keywords.transfers(self, tracked: Tracking, from: Int, known: [Warning]) -> L
       var arrivals = List<Span>()
       for at in departed {
         sentence = arrival(tracked, links, source.words[at], to) else continue
-        if not source.is_label(at) { _ = arrivals.push_unique(sentence) }
+        _ = arrivals.push_unique(sentence)
       }
 
       for sentence in arrivals.sorted_by(other => other.start) {
@@ -70,9 +70,7 @@ fn arrival(tracked: Tracking, links: [Link], word: Word, to: Int) -> Span? {
 
   sentence = target.sentences[target.sentence_at(at)]
   for other in sentence.start..sentence.end {
-    if is_from_elsewhere(tracked, links, to, other) {
-      return if target.is_label(at) { none } else { sentence }
-    }
+    if is_from_elsewhere(tracked, links, to, other) { return sentence }
   }
 
   none

@@ -1,6 +1,7 @@
 // Numbers the words of the texts that are to be compared, in the order that they first appear.
 import unicode
 import ./align { Word, hidden_word }
+import ./markers
 import ./scanning { Scan, cut }
 
 // Stands for any word that neither draft has. The numbers above it are the alignment's padding.
@@ -68,9 +69,14 @@ pub simd fn Vocabulary.read(edit self, text: Str, scan: Scan) -> List<Word> {
   words
 }
 
-// Returns the words of any other text, such as a quote. Those that are unknown match nothing.
-pub fn Vocabulary.look_up(self, text: Str) -> List<Word> {
-  scan = Scan.of(text)
+// Returns the words of a quote. Those that are unknown match nothing.
+pub fn Vocabulary.look_up(self, quote: Str) -> List<Word> {
+  // A quote may begin with its item's label, and one that's just a label can't be found.
+  text = "\n{quote}"
+  var scan = Scan.of(text)
+  labels = markers.remove_labels(text, edit scan)
+  if scan.word_count == 0 and not labels.is_empty() { return [unknown_word] }
+
   List.filled_by(scan.word_count, at => {
     (start, end) = (scan.start(at), scan.end(at))
     found = if ascii_key(text, start, end) is some(key) {
