@@ -727,3 +727,34 @@ test "a comment on a short item follows its words, and not its label" with scena
       == ["C1,1,SSH,,1,", "C2,2,{item},,1,{keyword_note}", "C3,2,DHCP,,2,"]
   })
 }
+
+test "an item that leaves a lead-in with an abbreviation is reported" with scenarios {
+  lists = [
+    (
+      "1 Features\nThe device shall support the features in Fig. 3:\n- secure boot with signed images\n",
+      "\nThe device may support the features in Fig. 4:\n- export of logs over serial\n",
+      "remote wipe of stored keys",
+    ),
+    (
+      "2 Transports\nEach gateway shall offer these transports (e.g. TLS):\n- mutual authentication by certificate\n",
+      "\nEach bridge may offer other channels (e.g. SSH):\n- tunnels through a proxy\n",
+      "session resumption using tickets",
+    ),
+    (
+      "3 Reports\nEvery meter shall report these readings (see: Table 1):\n- battery voltage at noon\n",
+      "\nAny logger may keep further values (see: Table 2):\n- hours since last reset\n",
+      "ambient temperature in kelvin",
+    ),
+  ]
+  with_tool(() => {
+    expect carry(
+      lists.map(((first, second, item)) => "{first}- {item}\n{second}").join("\n"),
+      lists.map(((first, second, item)) => "{first}{second}- {item}\n").join("\n"),
+      List.filled_by(3, at => "C{at},{at + 1},{lists[at].2},").join("\n"),
+    ) == summary("3 comments: 3 relocated, 0 orphaned", "3 warnings")
+    expect saved_lines("relocated.csv")[1..]
+      == List.filled_by(3, at => "C{at},{at + 1},{lists[at].2},,{at + 1},{keyword_note}")
+    expect saved_lines("warnings.txt").chunks(4).map(lines => lines[0])
+      == List.filled_by(3, at => "Changed: shall -> may (old {at + 1}, new {at + 1})")
+  })
+}
