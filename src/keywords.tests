@@ -471,3 +471,30 @@ test "the letter i after a nested list is an item of the outer one" {
   list = "Duties\nEvery station may:\nh) rest if it is not busy:\n  - at night\n@ log each frame"
   expect headlines([list.replace("@", "i)")], [list.replace("@", "j)")]) == []
 }
+
+test "a lead-in is its whole sentence and no more, whatever marks are inside it" (seed: u32) {
+  var rng = random.new(seed)
+  asides = (
+    "in Fig. 3~in fig. A.1~of Sec. 4.2 and Tab. 5~on p. 12~in Eq. (3) below~e.g. Ethernet~i.e.\nTLS"
+      + "~cf. Annex B~of U.S. Patent 7~of IEEE Std. 802.11~(e.g. TLS)~(see: Table 1)~[Smith; Jones]"
+      + "~(see Abb. 3)~(why? See (1) or: Table\n2)~(A, B, etc.) here"
+  ).split('~').list()
+  earlier = [
+    "",
+    "It can rest (at night). ",
+    "It must wait 5 sec. ",
+    "(It can. It will.) ",
+    "It can (or will. ",
+  ]
+  leads = ["Every base station shall offer these", "Any small relay may have those"].map(start => {
+    inside = List.filled_by(1 + rng.below(3), _ => asides[rng.below(asides.size)]).join(" or ")
+    before = earlier[rng.below(earlier.size)]
+    "\n\n{before}{start} {inside}{[":", ".", ""][rng.below(3)]}"
+  })
+
+  (first, second) = ("Duties{leads[0]}\n- keep good time", "{leads[1]}\n- drop stale routes")
+  item = "\n- log each frame that it gets"
+  expect headlines([first + item + second], [first + second + item])
+    == ["Changed: shall -> may (old 1, new 1)"]
+  expect headlines([first + item + second], [first + second]) == ["Removed: shall (old 1)"]
+}
