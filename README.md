@@ -81,6 +81,7 @@ A requirement can change with no warning if:
 - it's reworded but keeps its keywords, as when a word is dropped, added or replaced.
 - its strength is set by words that src/verbal_forms.stet doesn't list, such as "has to".
 - a word moves to a sentence with other keywords, but the old or the new clause has that word more than once, or nothing else of the old clause went to the new one.
+- its list's lead-in is cut short, since only the part after its last stop, colon or semicolon counts. Those don't cut it inside brackets, and nor does the stop of "e.g.", "Fig." or another abbreviation that src/breaks.stet lists. So "shall support those in Abb. 3:" is cut, and so is "shall support these; see Table 1:".
 - it's an item of a list that isn't recognized. Lines with no bullets or labels need a colon before them. `1. Open` under a line with no punctuation is taken for the end of a wrapped sentence, unless its paragraph has another such item, and so is a lead-in right under an item with none.
 
 ## How it works

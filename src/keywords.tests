@@ -498,3 +498,11 @@ test "a lead-in is its whole sentence and no more, whatever marks are inside it"
     == ["Changed: shall -> may (old 1, new 1)"]
   expect headlines([first + item + second], [first + second]) == ["Removed: shall (old 1)"]
 }
+
+test "a paragraph that starts with a bracket ends a list" {
+  (first, second) =
+    ("Duties\nEvery station shall:\n- rest", "\n\n(See below.) Any relay may\n- wait")
+  item = "\n- log each frame"
+  expect headlines([first + item + second], [first + second + item])
+    == ["Changed: shall -> may (old 1, new 1)"]
+}

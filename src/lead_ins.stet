@@ -7,6 +7,8 @@ import ./scanning { Scan, cut }
 // in, outermost first. `line` introduces just what follows, as in "Logging: required".
 pub data LeadIn { lists: List<u32> = [], line: u32? = none }
 
+const openers = ascii_set("([")
+
 // How a line starts. The items of one list all start alike.
 data Margin { indent: Int, marker: Marker }
 
@@ -68,7 +70,7 @@ fn Margin.of(start: Str, label: Label?) -> Margin {
   }
 
   if label is some(kind) { return Margin { indent, marker: :label(kind) } }
-  Margin { indent: start.size, marker: :plain }
+  Margin { indent: start.trim_end_chars(openers).size, marker: :plain }
 }
 
 // Moves over the gap after any `previous` sentence. The next has a `margin` if it starts a line.

@@ -58,13 +58,15 @@ inline fn add_candidates(text: Str, scan: Scan, first: Size, edit found: List<Ca
   var word = first
   while word < scan.word_count and label(text, scan.start(word), scan.end(word)) is not none {
     if found.last() is some(last) and last.word >= word { return }
-    found.push(Candidate.of(text, scan, word, word == 0 or word > first) else return)
+    since = found.last().map(last => scan.end(last.word)) else 0
+    found.push(Candidate.of(text, scan, word, word == 0 or word > first, since) else return)
     word += 1
   }
 }
 
-// The word is written like a label, and follows a mark unless it `opens` the text or an item.
-fn Candidate.of(text: Str, scan: Scan, word: Size, opens: Bool) -> Candidate? {
+// The word is written like a label, and follows a mark unless it `opens` the text or an item. It
+// can't close a bracket from before the byte `since`.
+fn Candidate.of(text: Str, scan: Scan, word: Size, opens: Bool, since: Size) -> Candidate? {
   (start, end, is_last) = (scan.start(word), scan.end(word), word + 1 == scan.word_count)
   before = cut(text, if word == 0 { 0 } else { scan.end(word - 1) }, start)
   after = cut(text, end, if is_last { text.size } else { scan.start(word + 1) })
@@ -72,11 +74,13 @@ fn Candidate.of(text: Str, scan: Scan, word: Size, opens: Bool) -> Candidate? {
   has_item = has_space and not after.has('\n')
   has_lower_item = has_space and text[end + after.size] is 'a'..='z'
   is_apart = opens or before.has(':') or before.has(';')
-  is_closing = after[0] == ')' and closes_bracket(text, start)
 
   (_, some(margin)) = before.cut_last('\n') else {
     starts_sentence = opens or (before.has(' ') and (is_apart or not has_lower_item))
-    is_label = after[0] == ')' and has_item and starts_sentence and not is_closing
+    is_label = after[0] == ')'
+      and has_item
+      and starts_sentence
+      and not is_in_brackets(cut(text, since, start))
     return if is_label { Candidate { word, is_sure: true } } else { none }
   }
 
@@ -86,26 +90,32 @@ fn Candidate.of(text: Str, scan: Scan, word: Size, opens: Bool) -> Candidate? {
   // Otherwise the line may just be the end of a wrapped sentence.
   is_sure = is_apart or before.count("\n") > 1 or match after[0] {
     '.' => has_lower_item or has_stop(before) or not text.bytes[..start - before.size].has('\n')
-    else => not is_closing
+    ')' => not is_in_brackets(cut(text, since, start))
+    else => true
   }
 
   Candidate { word, is_sure, indent: margin.size }
 }
 
-// Whether an earlier word has opened a bracket, as before the "3" of "(see Table 3)".
-fn closes_bracket(text: Str, start: Int) -> Bool {
-  text.bytes[..start].find_last_where(byte => byte is '(' | ')') is some(at)
-    and text[at] == '('
-    and at + 1 < start
+// Whether this text leaves a bracket open, as "(see Table " does. One at its very end is a label's.
+fn is_in_brackets(text: Str) -> Bool {
+  var depth = 0
+  for byte in reverse text.bytes {
+    depth += Int(byte == ')') - Int(byte == '(')
+    if depth < 0 { return text.bytes.last() != '(' }
+  }
+
+  false
 }
 
-// Two lines of one paragraph that start alike are both items.
+// Two lines of one paragraph that start alike are both items, unless the first closes a bracket.
 fn confirm_siblings(text: Str, scan: Scan, edit found: [Candidate]) {
-  var latest = Map<(Int, Bool), Int>()
+  var latest = Map<(Int, Bool, u8), Int>()
   for at in 0..found.size {
-    start = scan.start(found[at].word)
-    margin = (found[at].indent else continue, text[start].is_digit())
+    (start, mark) = (scan.start(found[at].word), text[scan.end(found[at].word)])
+    margin = (found[at].indent else continue, text[start].is_digit(), mark)
     if latest.get(margin) is some(sibling)
+        and (found[sibling].is_sure or mark == '.')
         and not has_blank_line(cut(text, scan.start(found[sibling].word), start + 1)) {
       (found[sibling].is_sure, found[at].is_sure) = (true, true)
     }

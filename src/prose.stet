@@ -1,9 +1,10 @@
 // Cuts text into the words that are aligned, and groups those into sentences.
 import unicode
 import ./align { Word }
+import ./breaks
 import ./lead_ins { LeadIn }
 import ./markers
-import ./scanning { Scan, char_around, cut }
+import ./scanning { Scan, cut }
 import ./vocabulary { Vocabulary }
 
 // Text without punctuation, such as a long table, is cut into sentences of this many words, so that
@@ -169,15 +170,13 @@ fn find_sentences(text: Str, scan: Scan) -> List<Span> {
   claim are_consecutive(result) and scan.word_count <= end_of(result, result.size)
 
   var sentences = List<Span>(), start: Size = 0
-  sentences.reserve_exact(min(scan.after_marks.size + 1, 8))
-  first_line_end = text.bytes.find_or_end('\n')
-  for at in 0..scan.after_marks.size + 1 {
+  ends = breaks.find(text, scan)
+  sentences.reserve_exact(ends.size + 1)
+  for at in 0..ends.size + 1 {
     invariant are_consecutive(sentences) and start == end_of(sentences, sentences.size)
-    invariant at <= scan.after_marks.size or scan.word_count <= start
+    invariant at <= ends.size or scan.word_count <= start
 
-    end = scan.after_marks.get(at) else scan.word_count
-    if end < scan.word_count and not starts_sentence(text, scan, end, first_line_end) { continue }
-
+    end = ends.get(at) else scan.word_count
     while start < end {
       invariant are_consecutive(sentences) and start == end_of(sentences, sentences.size)
 
@@ -189,28 +188,6 @@ fn find_sentences(text: Str, scan: Scan) -> List<Span> {
   sentences
 }
 
-// A title, an item of a list and a part that follows a semicolon all count as sentences.
-fn starts_sentence(text: Str, scan: Scan, word: Int, first_line_end: Int) -> Bool {
-  (start, end) = (scan.end(word - 1), scan.start(word))
-  var has_space = false, has_line_break = false, has_stop = false, starts_part = false
-  for char in cut(text, start, end).chars {
-    has_space = has_space or char.is_space()
-    starts_part = starts_part
-      or char is ';' | ':'
-      or (has_line_break and (char == '\n' or markers.is_marker(char)))
-    has_line_break = has_line_break or char == '\n'
-    has_stop = has_stop or char is '.' | '?' | '!'
-  }
-
-  ends_title = has_line_break and start <= first_line_end
-  has_space
-    and (starts_part or ((ends_title or has_stop) and not is_lower(char_around(text, end).1)))
-}
-
-fn is_lower(char: Char) -> Bool {
-  if Int(char) < 0x80 { char is 'a'..='z' } else { unicode.is_lower(char) }
-}
-
 pub fn starts_in_lower_case(text: Str) -> Bool {
-  text.chars.first() is some(char) and is_lower(char)
+  text.chars.first() is some(char) and breaks.is_lower(char)
 }

@@ -31,6 +31,19 @@ test "titles, paragraphs and list items are sentences, and wrapped lines aren't"
   expect parse("a ".repeat(450)).sentences.map(sentence => sentence.length()) == [200, 200, 50]
 }
 
+test "a sentence goes on after an abbreviation, and through an aside that's closed" {
+  expect sentences_of("See Fig. 3 or e.g. No. 4 (or: Table 1) first. Say no. Wait")
+    == ["See Fig. 3 or e.g. No. 4 (or: Table 1) first", "Say no", "Wait"]
+  expect sentences_of("Rest. (It is late. Very.) Wake (or not. Stay\n\nIn bed) here")
+    == ["Rest", "It is late", "Very", "Wake (or not", "Stay", "In bed) here"]
+}
+
+test "a wrapped line that closes a bracket only starts an item in a list like it" {
+  expect sentences_of("T\nSee (Table\n2) or (Table\n3) here")
+    == ["T", "See (Table 2) or (Table 3) here"]
+  expect sentences_of("T\n1) Keys (old\n2) Logs") == ["T", "Keys (old", "Logs"]
+}
+
 test "a label isn't a word, but a number that ends a sentence or a bracket is" {
   expect sentences_of(
     each(
@@ -41,7 +54,8 @@ test "a label isn't a word, but a number that ends a sentence or a bracket is" {
   ) == ["T", "It has", "Keys", "Logs"]
   expect sentences_of("T\nIt is under\n5. Keys\n\nIt is over\n6. Logs")
     == ["T", "It is under 5", "Keys", "It is over 6", "Logs"]
-  expect sentences_of("T\nIt has (as in Table\n3) keys") == ["T", "It has (as in Table 3) keys"]
+  expect sentences_of("T\nIt has (as in (1) or Table\n3) keys")
+    == ["T", "It has (as in (1) or Table 3) keys"]
 }
 
 expect parse("at most\n  5 ms").reads_the_same(parse("at most 5 ms\n"))
@@ -97,6 +111,12 @@ test "lists and wrapped lines are read as the plain version reads them" (seed: u
   var rng = random.new(seed)
   pieces =
     "\n~\n~\n ~ ~: ~; ~, ~. ~(~| ~2. ~3.~b) ~(c) ~II) ~o  ~Word~word~ Word~ word".split('~').list()
+  expect_plain_prose(List.filled_by(rng.below(60), _ => pieces[rng.below(pieces.size)]).join(""))
+}
+
+test "brackets and abbreviations are read as the plain version reads them" (seed: u32) {
+  var rng = random.new(seed)
+  pieces = " ~ ~.~. ~: ~(~ (~)~) ~[~]~\n~\n- ~Word~word~ Fig~ no~ e.g~3~b".split('~').list()
   expect_plain_prose(List.filled_by(rng.below(60), _ => pieces[rng.below(pieces.size)]).join(""))
 }
 

@@ -52,8 +52,11 @@ pub fn Prose.reads_the_same(self, other: Prose) -> Bool {
 
 fn Prose.find_sentences(self) -> List<Span> {
   var sentences = List<Span>(), start = 0
+  in_aside = @find_asides()
   for end in 1..=@words.size {
-    if end == @words.size or end - start == max_sentence_words or @starts_sentence(end) {
+    if end == @words.size
+        or end - start == max_sentence_words
+        or (@starts_sentence(end) and not in_aside[end]) {
       sentences.push(Span.new(start, end))
       start = end
     }
@@ -62,39 +65,82 @@ fn Prose.find_sentences(self) -> List<Span> {
   sentences
 }
 
+// Returns, for each word, whether it's in a pair of brackets that opened within a sentence.
+fn Prose.find_asides(self) -> List<Bool> {
+  var inside = List.filled(@words.size, false), open = List<Int>()
+  for at in 1..=@words.size {
+    gap = cut(@text, @byte_spans[at - 1].end, @byte_spans.get(at)?.start else @text.size)
+    var is_due = at < @words.size and @starts_sentence(at), first_inside = at
+    for byte in gap.bytes {
+      if is_due and byte is '\n' | '(' | '[' {
+        if @starts_block(at) { open.clear() }
+        if open.is_empty() { break }
+        (is_due, first_inside) = (false, at + 1)
+      }
+
+      if byte is '(' | '[' { open.push(first_inside) }
+      if byte is ')' | ']' and open.pop() is some(first) { inside[first..first_inside].fill(true) }
+    }
+  }
+
+  inside
+}
+
+fn Prose.starts_block(self, at: Int) -> Bool {
+  (_, some(margin)) = @gap_before(at).cut('\n') else return false
+  ends_title = not @text.bytes[..@byte_spans[at - 1].end].has('\n')
+  (ends_title and not starts_in_lower_case(@spelling(at)))
+    or margin.chars.any(
+      char => is_word_char(char) or "\n-*+|•–—−·◦‣▪■●○\u{f0b7}".contains("{char}")
+    )
+}
+
 fn Prose.starts_sentence(self, at: Int) -> Bool {
   gap = @gap_before(at)
   if gap == " " or not gap.chars.any(char => char.is_space()) { return false }
-
-  (_, next_line) = gap.cut('\n')
-  starts_block = next_line is some(margin)
-    and margin.chars.any(
-      char => is_word_char(char) or "\n-*+|•–—−·◦‣▪■●○\u{f0b7}".contains("{char}")
-    )
-  if starts_block or gap.has(';') or gap.has(':') { return true }
-
-  start = @byte_spans[at].start
-  if starts_in_lower_case(cut(@text, start, @byte_spans[at].end)) { return false }
-
-  ends_title = next_line is not none and not @text.bytes[..@byte_spans[at - 1].end].has('\n')
-  ends_title or gap.has('.') or gap.has('?') or gap.has('!')
+  if @starts_block(at) or gap.has(';') or gap.has(':') { return true }
+  if starts_in_lower_case(@spelling(at)) or @follows_abbreviation(at) { return false }
+  gap.has('.') or gap.has('?') or gap.has('!')
 }
+
+fn Prose.follows_abbreviation(self, at: Int) -> Bool {
+  if not @gap_before(at).starts_with(".") or @gap_before(at).has(')') { return false }
+
+  var listed =
+    "acc approx appx cf chap eq eqn eqs esp excl fig figs incl para sect subcl tbl viz vol vs"
+  if @spelling(at).bytes.any(byte => byte.is_digit()) {
+    listed.add(" app art ch cl max min no nos p pp rec ref refs rev sec secs std tab ver")
+  }
+
+  (word, start) = (@spelling(at - 1), @byte_spans[at - 1].start)
+  is_dotted = word.size == 1
+    and word[0].is_letter()
+    and @text.get(start - 1) == '.'
+    and @text.get(start - 2) is some(byte)
+    and byte.is_letter()
+  is_dotted or listed.words().has(word.lower_ascii())
+}
+
+fn Prose.spelling(self, at: Int) -> Str { cut(@text, @byte_spans[at].start, @byte_spans[at].end) }
 
 type Labeling = no | doubtful | sure
 
 fn Prose.without_labels(self) -> List<ByteSpan> {
   var found = List<Labeling>(), kept = List<ByteSpan>()
   for at in 0..@byte_spans.size {
-    found.push(@labeling(at, at == 0 or found[at - 1] is not :no))
+    since = found.find_last_where(other => other is not :no).map(other => @byte_spans[other].end)
+    found.push(@labeling(at, at == 0 or found[at - 1] is not :no, since else 0))
   }
 
   for at, span in @byte_spans {
-    has_sibling = found[at] is :doubtful
-      and List.filled_by(found.size, other => other).any(other => {
-        other != at and found[other] is not :no and @are_siblings(min(at, other), max(at, other))
-      })
+    var is_label = found[at] is :sure
+    for other in 0..found.size {
+      if found[at] is not :doubtful or found[other] is :no or other == at { continue }
+      can_confirm = @text[span.end] == '.' or (other < at and found[other] is :sure)
+      if can_confirm and @are_siblings(min(at, other), max(at, other)) { is_label = true }
+    }
 
-    if found[at] is not :sure and not has_sibling { kept.push(span) }
+    if not is_label { kept.push(span) }
   }
 
   kept
@@ -102,15 +148,17 @@ fn Prose.without_labels(self) -> List<ByteSpan> {
 
 fn Prose.are_siblings(self, first: Int, second: Int) -> Bool {
   margins = [first, second].map(at => {
-    (@gap_before(at).cut_last('\n').1?.size, @text[@byte_spans[at].start].is_digit())
+    ByteSpan { start, end } = @byte_spans[at]
+    (@gap_before(at).cut_last('\n').1?.size, @text[start].is_digit(), @text[end])
   })
 
   lines = cut(@text, @byte_spans[first].start, @byte_spans[second].end).lines()
   margins[0] == margins[1] and not lines.any(line => line.is_blank())
 }
 
-// A word `opens` the text, or follows another that may be a label.
-fn Prose.labeling(self, at: Int, opens: Bool) -> Labeling {
+// A word `opens` the text, or follows another that may be a label. The last of those ends at
+// `since`.
+fn Prose.labeling(self, at: Int, opens: Bool, since: Int) -> Labeling {
   ByteSpan { start, end } = @byte_spans[at]
   (word, gap, rest) = (cut(@text, start, end), @gap_before(at), cut(@text, end, @text.size))
   is_count = word.size == 1
@@ -127,8 +175,12 @@ fn Prose.labeling(self, at: Int, opens: Bool) -> Labeling {
   is_apart = opens or gap.has(':') or gap.has(';') or gap.count("\n") > 1
   follows_stop = gap.bytes.any(byte => ".?!".has(byte))
   if rest.starts_with(")") {
-    bracketed = cut(@text, 0, start).cut_last('(').1 else ""
-    is_closing = bracketed != "" and not bracketed.has(')')
+    var open = 0
+    for byte in @text.bytes[since..start] {
+      if byte == '(' { open += 1 } else if byte == ')' and open > 0 { open -= 1 }
+    }
+
+    is_closing = open > 0 and not gap.ends_with("(")
     if gap.has('\n') {
       return if is_apart or not is_closing { :sure } else { :doubtful }
     }
