@@ -758,3 +758,31 @@ test "an item that leaves a lead-in with an abbreviation is reported" with scena
       == List.filled_by(3, at => "Changed: shall -> may (old {at + 1}, new {at + 1})")
   })
 }
+
+test "features that trade Required and Optional are each reported by name" with scenarios {
+  (template, boot, wipe) = each(
+    (
+      "1 Features\n| Secure boot | Checks each image. | @ |\n| Remote wipe | Erases the keys. | # |\n",
+      "Secure boot | Checks each image. |",
+      "Remote wipe | Erases the keys. |",
+    ),
+    ("1 Features\nSecure boot:\n  @.\nRemote wipe:\n  #.\n", "Secure boot:", "Remote wipe:"),
+  )
+  with_tool(() => {
+    expect carry(
+      template.replace("@", "Required").replace("#", "Optional"),
+      template.replace("@", "Optional").replace("#", "Required"),
+      "C1,1,,",
+    ) == one_relocated("2 warnings")
+    expect saved_lines("relocated.csv")[1..] == ["C1,1,,,1,{keyword_note}"]
+    expect saved_lines("warnings.txt") == [
+      "Changed: required -> optional (old 1, new 1)",
+      "  old: {boot} Required",
+      "  new: {boot} Optional",
+      "",
+      "Changed: optional -> required (old 1, new 1)",
+      "  old: {wipe} Optional",
+      "  new: {wipe} Required",
+    ]
+  })
+}
