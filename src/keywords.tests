@@ -506,3 +506,39 @@ test "a paragraph that starts with a bracket ends a list" {
   expect headlines([first + item + second], [first + second + item])
     == ["Changed: shall -> may (old 1, new 1)"]
 }
+
+test "however features are laid out, just those whose values trade places are shown" (seed: u32) {
+  var rng = random.new(seed)
+  layouts = [
+    "| @ | Does % well. | # |\n",
+    "| @ | Does % well. It is quick; see: Table 1 | #. |\n",
+    "| #. | @ | It does % at each start. It keeps no state. |\n",
+    "@:\n  #.\n",
+    "@:\n\t#\n",
+    "@:\n\n    # on every base station.\n\n",
+    "- @:\n  #.\n",
+    "@:\n  - #\n",
+    "@:\n  #.\n  It does % at each start.\n",
+    "@:\n  It does % at each start.\n  #.\n",
+  ]
+  layout = layouts[rng.below(layouts.size)]
+  features = ["Secure boot", "SSH", "Remote wipe of stored keys", "Logging"]
+  was = List.filled_by(4, _ => ["Required", "Optional", "Not recommended"][rng.below(3)])
+  var now = copy was, order: List<Int> = [0, 1, 2, 3]
+  if rng.below(3) > 0 { rng.shuffle(edit now) }
+  drafts = [was, now].map(values => {
+    rng.shuffle(edit order)
+    rows = order.map(
+      at => layout.replace("@", features[at]).replace("#", values[at]).replace("%", "a{at}")
+    )
+    "Features\n{rows.join("")}"
+  })
+
+  shown = report_lines([drafts[0]], [drafts[1]]).chunks(4).map(lines => lines.join("\n"))
+  expect shown.size == [0, 1, 2, 3].count(at => was[at] != now[at])
+  for at, feature in features {
+    change = "Changed: {was[at].lower_ascii()} -> {now[at].lower_ascii()} "
+    expect shown.count(warning => warning.starts_with(change) and warning.contains(feature))
+      == Int(was[at] != now[at])
+  }
+}
