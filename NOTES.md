@@ -31,6 +31,7 @@ Drafts:
 - A number also skips if its parent or an earlier letter is missing, as with 5.1, A.1, 4.2b or 4.3a after 4.2. Subclauses may start at 0 or 1.
 - A title, a part after a colon or a semicolon, and a line with a bullet or a label such as `b)` each count as a sentence.
 - A sentence doesn't end inside round or square brackets that open within it and close in the same paragraph or item. Nor does it end at the stop of an abbreviation that src/breaks.stet lists, or of letters with stops between them. Those that could end a sentence, such as "No." and "sec.", only count before a word with a digit.
+- A line that starts with a bar is a row of a table, and a sentence can only end in its last cell. Lines that are indented under a colon need no stop before a line with a colon that's indented less, unless that starts in lower case.
 - A label is a letter, a Roman numeral or up to three digits, written as `b)`, `(b)` or `b.` at the start of a line. The first two also count in a line, after a colon, a semicolon or the end of a sentence. An RFC's bullet `o` is one too.
 - On a line that continues a sentence, `2.` before a capital is only a label if another line of the paragraph starts alike. A `2)` that closes a bracket needs an earlier label like it.
 - Alignment ignores case, punctuation, symbols and labels, and needs a language with spaces between its words. The `wording` column of clauses.csv ignores only spacing.
@@ -49,7 +50,7 @@ Following words:
 Warnings:
 - The keywords are listed in src/verbal_forms.stet, and include "requires", "normative" and negations such as "isn't" and "neither".
 - A keyword still counts with digits right after it, or after its stop or closing quote, since those may be a footnote's number.
-- A sentence that moves under a lead-in with other keywords, as from a "shall:" list to a "may:" list, gets a warning. So does a label whose value has other keywords than before, as in "Logging: required".
+- A sentence that moves under a lead-in with other keywords, as from a "shall:" list to a "may:" list, gets a warning. So does a name whose value has other keywords than before, as in "Logging: required". The value is the sentence after the colon, even if it's indented by itself on a later line. In a list, it's the one sentence with nothing but keywords, if there's just one. A comment that quotes the name or the value gets the note.
 - An item that's added or removed gets a warning if its lead-in has a keyword.
 - A word gets a warning if it leaves a surviving sentence for another with other keywords. It has to occur once in the old clause and once in the new, and those have to share a row of clauses.csv. There's one warning for each pair of an old and a new sentence, and comments on the old one get the note. The keywords of a lead-in or a value count, and "shall ... shall" is the same as "shall".
 - A list's lead-in is the sentence or title just before it, however that ends. A list with no bullets or labels needs a colon. The list lasts as long as its lines are indented or have bullets or labels such as `b)`. An item of a nested list has the outer lists' lead-ins too. A parent clause is never a lead-in.

@@ -81,8 +81,9 @@ A requirement can change with no warning if:
 - it's reworded but keeps its keywords, as when a word is dropped, added or replaced.
 - its strength is set by words that src/verbal_forms.stet doesn't list, such as "has to".
 - a word moves to a sentence with other keywords, but the old or the new clause has that word more than once, or nothing else of the old clause went to the new one.
+- it trades a whole sentence with another in its clause, such as "It is required." with "It is optional.", and their lead-ins have the same keywords. Such a trade is only noticed in a row of a table that starts with `|`, up to the first sentence of its last cell, and in a value under a name of its own, as in "Logging: required". That value may be indented on the next line, but among several such sentences it has to be just keywords.
 - its list's lead-in is cut short, since only the part after its last stop, colon or semicolon counts. Those don't cut it inside brackets, and nor does the stop of "e.g.", "Fig." or another abbreviation that src/breaks.stet lists. So "shall support those in Abb. 3:" is cut, and so is "shall support these; see Table 1:".
-- it's an item of a list that isn't recognized. Lines with no bullets or labels need a colon before them. `1. Open` under a line with no punctuation is taken for the end of a wrapped sentence, unless its paragraph has another such item, and so is a lead-in right under an item with none.
+- it's an item of a list that isn't recognized. Lines with no bullets or labels need a colon before them. `1. Open` under a line with no punctuation is taken for the end of a wrapped sentence, unless its paragraph has another such item, and so is a lead-in right under an item with none, unless the item is indented under a colon.
 
 ## How it works
 1. Text is compared by its Smith-Waterman score: 2 for an equal word, and -1 for one that's replaced, inserted or deleted. src/diagonals.stet computes the table's diagonals in 32 SIMD lanes.
@@ -131,7 +132,7 @@ REVIEWS.md has cases in which each of those goes wrong.
 - Among sentences that are nearly alike, each keeps its own comments through a split, and each change of keywords is reported.
 - A draft is read as the clauses that it was written with, whatever ends its lines, and just the numbers that skip are reported. Headings that can still be misread are under Limits and in REVIEWS.md.
 - A list gets the same warnings and placements with labels as with dashes.
-- An item that joins or leaves a "shall:" list gets a warning, and so does a label whose value changes from "required" to "optional". The plain version doesn't have these two.
+- An item that joins or leaves a "shall:" list gets a warning, and so does a name or a row of a table whose value changes from "required" to "optional". The plain version doesn't have these two.
 - A word that moves from a "shall" sentence to a "may" one gets a warning, within the limits above.
 - That main hands each of the proved steps the last one's result.
 - The table of clause numbers, and the notes on relocated comments.

@@ -15,9 +15,10 @@ const numbered_abbreviations: List<Text> = [
 ]
 
 const brackets = ascii_set("()[]")
+const row_end = ascii_set("| \t\r")
 const line_break_or_opener = ascii_set("\n([")
 
-// A title, a paragraph and an item of a list end by their `layout`. Other sentences end at a
+// A title, a paragraph, a row and an item of a list end by their `layout`. Other sentences end at a
 // `mark`, such as a stop or a semicolon.
 type Break = layout | mark
 
@@ -32,10 +33,13 @@ pub fn find(text: Str, scan: Scan) -> List<Size> {
   var reader = Reader { text }
   reader.starts.reserve_exact(scan.after_marks.size)
   reader.skip_to(scan.start(0))
-  first_line_end = text.bytes.find_or_end('\n')
+  var lines = Lines { first_end: text.bytes.find_or_end('\n') }
+  lines.pass(text, 0, scan.start(0))
   for word in scan.after_marks {
-    found = break_before(text, scan, word, first_line_end) else continue
     (start, end) = (scan.end(word - 1), scan.start(word))
+    proposed = break_before(text, scan, word, lines)
+    lines.pass(text, start, end)
+    found = proposed else continue
     if reader.next_bracket < end {
       reader.pass_brackets(start + text.bytes[start..end].find_in_or_end(line_break_or_opener))
     }
@@ -68,7 +72,33 @@ fn Reader.pass_brackets(edit self, end: Int) {
   }
 }
 
-fn break_before(text: Str, scan: Scan, word: Int, first_line_end: Int) -> Break? {
+// Where the first line ends, and where the last cell starts in the latest row of a table.
+// `value_indent` is that of the lines under a colon, while they last.
+type Lines { first_end: Int, last_cell: Int = 0, value_indent: Int = 0 }
+
+// Moves over a gap between words.
+fn Lines.pass(edit self, text: Str, start: Int, end: Int) {
+  gap = cut(text, start, end)
+  margin = gap.cut_last('\n').1 else return
+  indent = margin.size - margin.trim_start().size
+  if gap.has(':') { @value_indent = indent } else if indent < @value_indent { @value_indent = 0 }
+  if margin.get(indent) == '|' {
+    cells = rest_of_line(text, end).trim_end_chars(row_end)
+    @last_cell = end + (cells.bytes.find_last('|') else -1) + 1
+  }
+}
+
+// Whether the word at `start`, which begins its line, is the next label after an indented value.
+fn Lines.ends_value(self, text: Str, start: Int) -> Bool {
+  if @value_indent == 0 { return false }
+
+  margin = cut(text, 0, start).cut_last('\n').1 else panic("the word begins a line")
+  margin.size - margin.trim_start().size < @value_indent and rest_of_line(text, start).has(':')
+}
+
+fn rest_of_line(text: Str, start: Int) -> Str { cut(text, start, text.size).cut('\n').0 }
+
+fn break_before(text: Str, scan: Scan, word: Int, lines: Lines) -> Break? {
   (start, end) = (scan.end(word - 1), scan.start(word))
   var has_space = false, has_line_break = false, has_stop = false, starts_part = false
   for char in cut(text, start, end).chars {
@@ -80,7 +110,15 @@ fn break_before(text: Str, scan: Scan, word: Int, first_line_end: Int) -> Break?
   }
 
   is_lower_case = is_lower(char_around(text, end).1)
-  if has_line_break and start <= first_line_end and not is_lower_case { return :layout }
+  if has_line_break
+      and not is_lower_case
+      and (start <= lines.first_end or lines.ends_value(text, end)) {
+    return :layout
+  }
+
+  // A row's cells are read together, or "Required" could part from the feature that it's about.
+  if not has_line_break and start < lines.last_cell { return none }
+
   is_stop = has_stop and not is_lower_case and not follows_abbreviation(text, scan, word)
   if has_space and (starts_part or is_stop) { :mark } else { none }
 }

@@ -6,9 +6,9 @@ part of keywords
 // A sentence, and the `parts` that it's read with, which are in order and include itself.
 pub data Framed { place: Place, parts: List<Span> }
 
-fn Framed.of(wording: Prose, place: Place) -> Framed {
+fn Keywords.frame(self, wording: Prose, place: Place) -> Framed {
   at = wording.sentence_at(place.span.start)
-  Framed { place, parts: wording.lead_ins(at) + [place.span] + value_part(wording, at) }
+  Framed { place, parts: wording.lead_ins(at) + [place.span] + @value_part(wording, at) }
 }
 
 fn Keywords.reframings(self, tracked: Tracking, from: Int) -> List<Warning> {
@@ -21,7 +21,7 @@ fn Keywords.reframings(self, tracked: Tracking, from: Int) -> List<Warning> {
     (was, now) =
       (source.sentence_at(link.old_stretch().start), target.sentence_at(link.new_stretch().start))
     (old_leads, new_leads) = (source.lead_ins(was), target.lead_ins(now))
-    (old_value, new_value) = (value_part(source, was), value_part(target, now))
+    (old_value, new_value) = (@value_part(source, was), @value_part(target, now))
 
     // If the lead-in came along, any change to it has a warning of its own.
     has_new_lead = @in_parts(source, old_leads) != @in_parts(target, new_leads)
@@ -33,8 +33,8 @@ fn Keywords.reframings(self, tracked: Tracking, from: Int) -> List<Warning> {
     if not has_new_lead and not has_new_value { continue }
 
     warning = Warning.reframed(
-      Framed.of(source, Place { clause: from, span: source.sentences[was] }),
-      Framed.of(target, Place { clause: link.to, span: target.sentences[now] }),
+      @frame(source, Place { clause: from, span: source.sentences[was] }),
+      @frame(target, Place { clause: link.to, span: target.sentences[now] }),
     )
     if found.last() != warning { found.push(warning) }
   }
@@ -42,9 +42,13 @@ fn Keywords.reframings(self, tracked: Tracking, from: Int) -> List<Warning> {
   found
 }
 
-// Returns what follows a sentence's colon, if anything does.
-fn value_part(wording: Prose, sentence: Int) -> List<Span> {
-  if wording.value_of(sentence) is some(value) { [value] } else { [] }
+// Returns what follows a sentence's colon, if anything does. In a list, that's the one item with
+// nothing but keywords, such as "Not required".
+fn Keywords.value_part(self, wording: Prose, sentence: Int) -> List<Span> {
+  if wording.value_of(sentence) is some(value) { return [value] }
+  bare =
+    wording.items_of(sentence).filter(item => wording.words_in(item).all(word => @codes[word] != 0))
+  if bare.size == 1 { bare } else { [] }
 }
 
 // Whether a value was followed to a place with the same label. Any change to it then has a warning

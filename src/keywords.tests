@@ -542,3 +542,15 @@ test "however features are laid out, just those whose values trade places are sh
       == Int(was[at] != now[at])
   }
 }
+
+test "the first of several indented items isn't its label's value" {
+  (first, second) = each(
+    ("shall log", "may rest"),
+    ("Keys: required", "Logs: optional"),
+    ("Keys. Required", "Logs. Optional"),
+  )
+  expect headlines(
+    ["Duties\nSensors:\n  {first};\n  {second}."],
+    ["Duties\nSensors:\n  {second};\n  {first}."],
+  ) == []
+}

@@ -5,7 +5,8 @@ import ./scanning { Scan, cut }
 
 // The positions of the sentences that introduce a sentence. `lists` introduce the lists that it's
 // in, outermost first. `line` introduces just what follows, as in "Logging: required".
-pub data LeadIn { lists: List<u32> = [], line: u32? = none }
+// If the innermost list has no bullets or labels, the sentence just `is_indented`.
+pub data LeadIn { lists: List<u32> = [], line: u32? = none, is_indented: Bool = false }
 
 const openers = ascii_set("([")
 
@@ -32,7 +33,8 @@ pub fn find(text: Str, scan: Scan, sentences: [Span]) -> List<LeadIn> {
     if lists.is_empty() and reader.line is none { continue }
 
     found.grow_to(at, LeadIn {})
-    found.push(LeadIn { lists, line: reader.line })
+    is_indented = reader.lists.last()?.margin.marker is some(:plain)
+    found.push(LeadIn { lists, line: reader.line, is_indented })
   }
 
   found

@@ -140,13 +140,30 @@ pub fn Prose.lead_ins(self, sentence: Int) -> List<Span> {
   spans
 }
 
-// Returns the sentence that directly follows this one's colon, unless that starts a list.
+// Returns the sentence that directly follows this one's colon, unless that starts a list. One
+// that's indented by itself isn't a list.
 pub fn Prose.value_of(self, sentence: Int) -> Span? {
-  if @introductions.get(sentence + 1)?.line == u32(sentence) {
-    @sentences[sentence + 1]
-  } else {
-    none
+  next = try @introductions.get(sentence + 1)
+  is_alone = next.is_indented
+    and @is_item_of(sentence, sentence + 1)
+    and not @is_item_of(sentence, sentence + 2)
+  if next.line == u32(sentence) or is_alone { @sentences[sentence + 1] } else { none }
+}
+
+// Returns the sentences of the list that this one introduces, except those that have a nearer
+// lead-in.
+pub fn Prose.items_of(self, sentence: Int) -> List<Span> {
+  var items = List<Span>(), at = sentence + 1
+  while @is_item_of(sentence, at) {
+    if @lead_ins(at).last() == @sentences[sentence] { items.push(@sentences[at]) }
+    at += 1
   }
+
+  items
+}
+
+fn Prose.is_item_of(self, lead_in: Int, sentence: Int) -> Bool {
+  @introductions.get(sentence) is some(found) and found.lists.has(u32(lead_in))
 }
 
 // Returns, for each word, whether there's a comma between it and the one before.

@@ -38,6 +38,12 @@ test "a sentence goes on after an abbreviation, and through an aside that's clos
     == ["Rest", "It is late", "Very", "Wake (or not", "Stay", "In bed) here"]
 }
 
+test "a row only has several sentences in its last cell, and an indented value needs no stop" {
+  expect sentences_of("T\n| Keys. Old | Kept: all. | One. Two. |\nLogs:\n  Some\nPower: low")
+    == ["T", "Keys. Old | Kept: all. | One", "Two", "Logs", "Some", "Power", "low"]
+  expect sentences_of("T\n|Keys|... Required|") == ["T", "Keys|... Required"]
+}
+
 test "a wrapped line that closes a bracket only starts an item in a list like it" {
   expect sentences_of("T\nSee (Table\n2) or (Table\n3) here")
     == ["T", "See (Table 2) or (Table 3) here"]
@@ -117,6 +123,12 @@ test "lists and wrapped lines are read as the plain version reads them" (seed: u
 test "brackets and abbreviations are read as the plain version reads them" (seed: u32) {
   var rng = random.new(seed)
   pieces = " ~ ~.~. ~: ~(~ (~)~) ~[~]~\n~\n- ~Word~word~ Fig~ no~ e.g~3~b".split('~').list()
+  expect_plain_prose(List.filled_by(rng.below(60), _ => pieces[rng.below(pieces.size)]).join(""))
+}
+
+test "rows and indented values are read as the plain version reads them" (seed: u32) {
+  var rng = random.new(seed)
+  pieces = "\n~\n  ~\n    ~:\n  ~\n| ~ | ~ |~. ~: ~Word~Word~ Word~ word~ (~)~b) ".split('~').list()
   expect_plain_prose(List.filled_by(rng.below(60), _ => pieces[rng.below(pieces.size)]).join(""))
 }
 

@@ -165,7 +165,11 @@ fn concerns(warning: Warning, anchor: Anchor, to: Int) -> Bool {
   match warning {
     :changed(before, after) =>
       before.clause == anchor.from and after.clause == to and anchor.overlaps(before.span)
-    :reframed(before, after) => concerns(:changed(before.place, after.place), anchor, to)
+
+    // A comment may quote just the value, which comes after its label.
+    :reframed(before, after) => before.place.clause == anchor.from
+      and after.place.clause == to
+      and before.parts.any(part => part.start >= before.place.span.start and anchor.overlaps(part))
 
     // The comment stays with its sentence, even if the word went to another clause.
     :transferred(before, _) => concerns(:removed(before.place), anchor, to)

@@ -171,3 +171,13 @@ test "a quote that's just a label isn't found" {
   expect carry(list, [list], each("a)", "(b)"))
     == :relocated("1", "the quote isn't in the old clause")
 }
+
+test "a comment that quotes a traded value gets the note" {
+  template =
+    each("Logging:\n  @.\nSigning:\n  #.", "| Logging | All. | @ |\n| Signing | Some. | # |")
+  drafts = [["Required", "Optional"], ["Optional", "Required"]].map(
+    values => "Features\n{template.replace("@", values[0]).replace("#", values[1])}"
+  )
+  expect carry(drafts[0], [drafts[1]], "Required")
+    == :relocated("1", "a word like shall or may changed: see warnings.txt")
+}

@@ -12,7 +12,7 @@ fn Keywords.transfers(self, tracked: Tracking, from: Int, known: [Warning]) -> L
     departed = @departed_words(tracked.compared, source, span, links)
     if departed.is_empty() { continue }
 
-    before = Framed.of(source, Place { clause: from, span })
+    before = @frame(source, Place { clause: from, span })
     for to in reached {
       target = tracked.compared.new_prose(to)
       var arrivals = List<Span>()
@@ -22,7 +22,7 @@ fn Keywords.transfers(self, tracked: Tracking, from: Int, known: [Warning]) -> L
       }
 
       for sentence in arrivals.sorted_by(other => other.start) {
-        after = Framed.of(target, Place { clause: to, span: sentence })
+        after = @frame(target, Place { clause: to, span: sentence })
         if @strength(source, before) != @strength(target, after)
             and not known.any(warning => shows_both(warning, before.place, after.place)) {
           found.push(:transferred(before, after))

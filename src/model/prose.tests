@@ -89,7 +89,7 @@ fn Prose.find_asides(self) -> List<Bool> {
 fn Prose.starts_block(self, at: Int) -> Bool {
   (_, some(margin)) = @gap_before(at).cut('\n') else return false
   ends_title = not @text.bytes[..@byte_spans[at - 1].end].has('\n')
-  (ends_title and not starts_in_lower_case(@spelling(at)))
+  ((ends_title or @follows_value(at)) and not starts_in_lower_case(@spelling(at)))
     or margin.chars.any(
       char => is_word_char(char) or "\n-*+|•–—−·◦‣▪■●○\u{f0b7}".contains("{char}")
     )
@@ -98,10 +98,44 @@ fn Prose.starts_block(self, at: Int) -> Bool {
 fn Prose.starts_sentence(self, at: Int) -> Bool {
   gap = @gap_before(at)
   if gap == " " or not gap.chars.any(char => char.is_space()) { return false }
-  if @starts_block(at) or gap.has(';') or gap.has(':') { return true }
+  if @starts_block(at) { return true }
+  if @is_before_last_cell(at) { return false }
+  if gap.has(';') or gap.has(':') { return true }
   if starts_in_lower_case(@spelling(at)) or @follows_abbreviation(at) { return false }
   gap.has('.') or gap.has('?') or gap.has('!')
 }
+
+fn Prose.line_of(self, at: Int) -> (Str, Str) {
+  start = @byte_spans[at].start
+  (cut(@text, 0, start).cut_last('\n').1 else "", cut(@text, start, @text.size).cut('\n').0)
+}
+
+fn Prose.is_before_last_cell(self, at: Int) -> Bool {
+  (start, rest) = @line_of(at - 1)
+  start.trim_start().starts_with("|")
+    and not @gap_before(at).has('\n')
+    and rest.split('|').list().count(cell => not cell.is_blank()) > 1
+}
+
+// Whether a line has a colon, and is the first to be indented less than one that's under a colon.
+fn Prose.follows_value(self, at: Int) -> Bool {
+  if not @line_of(at).1.has(':') { return false }
+
+  var least: Int? = none
+  for other in reverse 0..at {
+    if not @gap_before(other).has('\n') { continue }
+    indent = @indent(other)
+    if @gap_before(other).has(':') {
+      return @indent(at) < indent and indent <= (least else indent)
+    }
+
+    least = min(least else indent, indent)
+  }
+
+  false
+}
+
+fn Prose.indent(self, at: Int) -> Int { @line_of(at).0.size - @line_of(at).0.trim_start().size }
 
 fn Prose.follows_abbreviation(self, at: Int) -> Bool {
   if not @gap_before(at).starts_with(".") or @gap_before(at).has(')') { return false }
