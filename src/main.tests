@@ -786,3 +786,33 @@ test "features that trade Required and Optional are each reported by name" with 
     ]
   })
 }
+
+const power_rule = "The transmit level shall not exceed 14 dBm at the antenna connector.\n"
+
+const test_annex =
+  "Annex A Tests\n\nA.1 Method\nConnect a calibrated meter and note the peak value of ten bursts.\n"
+
+// Clauses 1 and 2 trade places, and clause 3 becomes an annex with this title.
+fn carry_to_annex(title: Str, rows: Str) -> CommandResult {
+  carry(
+    "1 {key_clause}\n2 {log_clause}\n3 Power\n{power_rule}\n{test_annex}",
+    "1 {log_clause}\n2 {key_clause}\n{test_annex}\nAnnex B {title}\n{power_rule}",
+    rows,
+  )
+}
+
+test "an annex that's cited with digits isn't a clause of the main text" with scenarios {
+  unknown = ["C1,Annex 1,,", "C2,Appendix 2,,", `C3,"2, Annex 1",,`]
+  rows = unknown.join("\n") + "\nC4,Clause 1,,\nC5,Annex A.1,,\nC6,3,,"
+  with_tool(() => {
+    expect carry_to_annex("(informative) Operating advice", rows)
+      == summary("6 comments: 3 relocated, 3 orphaned", "2 warnings")
+    expect saved_lines("orphaned.csv")[1..]
+      == unknown.map(row => "{row},the old draft has no such clause")
+    expect saved_lines("relocated.csv")[1..] == [
+      "C4,2,,,Clause 1,",
+      "C5,A.1,,,Annex A.1,",
+      "C6,B,,,3,\"{keyword_note}; was binding, now informative\"",
+    ]
+  })
+}
