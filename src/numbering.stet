@@ -61,6 +61,12 @@ fn numeral(name: Str) -> Int? { numerals.find_where(other => other == name) }
 
 // Reads a number as a person cites it, such as "Clause 4.2" or "§4.2".
 pub fn ClauseNumber.from_citation(text: Str) -> ClauseNumber? {
+  // A citation of an annex or an appendix is never taken for a clause of the main text.
+  claim if result is some(number) and number.annex.is_empty() {
+    words = unicode.words(text.trim().trim_prefix("§"))
+    words.size == 1 or not is_annex_label(words[0])
+  }
+
   match unicode.words(text.trim().trim_prefix("§")) {
     [number] => ClauseNumber.parse(number)
     [label, number] if is_label(label) => ClauseNumber.parse(number)

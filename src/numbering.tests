@@ -25,3 +25,10 @@ test "a number that's written out cites the same clause" (annex: u8?, levels: Li
 
   expect ClauseNumber.from_citation("{written}") == written
 }
+
+test "only a number that starts with a name can be cited as an annex" (levels: List<u8>) {
+  label = each("Annex ", "APPENDIX\t", "§ annex ", "Appendix\u{a0}")
+  digits = ([1] + levels).map(level => "{level}").join(".") + each("", ".")
+  expect ClauseNumber.from_citation(label + digits) is none
+  expect ClauseNumber.from_citation("{label}B.{digits}") == number("B.{digits}")
+}
