@@ -16,6 +16,7 @@ None.
 10. A list only gets new numbers that its clauses could get if each were cited alone.
 11. A comment that cites one clause is untouched by the rules for lists.
 12. Relabeling a list's items never moves a comment, and never adds or hides a warning.
+13. A citation of an annex or an appendix is never taken for a clause of the main text.
 
 ## Other rules
 Drafts:

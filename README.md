@@ -65,7 +65,8 @@ It exits with 0 when it's finished, 1 if choices remain, 2 for bad input, and 3 
 ## Limits
 Headings and citations:
 - A paragraph that starts `2.4 GHz` or `RS.232`, or a page number, can be read as a clause. That's only noticed if the numbers then skip or fall. Nothing is said about `2.4 GHz` right after clause 2.3, or about a stray first clause or whole annex.
-- `Appendix A.1` isn't a heading, so its text joins the clause before. So does `4.2 Keys` on the line right under `4 Security`, which is taken for a wrapped line.
+- An annex or an appendix that's numbered with digits, such as `Annex 1`, isn't a heading. Its text joins the clause before, and a comment that cites it, or `Annex 1.2`, is orphaned.
+- `Appendix A.1` isn't a heading either, and its text joins the clause before. So does `4.2 Keys` on the line right under `4 Security`, which is taken for a wrapped line.
 - A comment that cites `4.2 a)` or `4.2 Keys` is orphaned.
 - `Annex A, 2` is a list of Annex A and clause 2, and never means A.2.
 
@@ -109,6 +110,7 @@ REVIEWS.md has cases in which each of those goes wrong.
 **Proved, and where each proof stops:**
 - **Comments.** Each row of the sheet that isn't blank comes out exactly once, relocated or orphaned, with its cells unchanged. The one exception is a relocated comment's clause, which becomes the numbers that were decided on, with the old one kept beside it. The two files' headers, spelling out a clause number and saving the files are only tested.
 - **Lists.** Each clause of a list is placed just as it would be alone, and none is if any item is unknown. The comment gets the new number of each clause that has one, once, and no others. It's relocated exactly when some clause has one and none awaits a choice. A citation of one clause is never read as a list. The rules below hold for each clause of a list, which has its own question. Splitting a list into items, the order of the numbers and matching an answer to its clause are only tested.
+- **Annexes.** A number that's cited after the word "Annex" or "Appendix" is never read as one of the main text. In a list, that holds for each item.
 - **Scores.** The SIMD table gives the plain score, and so do the shortcuts for an exact copy. Which words an alignment pairs, and which of several equal stretches it takes, are only tested.
 - **Skipped tables.** Skipping a table, or a part of one, never loses a match that reaches the score that was asked for. So the search for a sentence finds its best clause and every one that ties with it, if they reach 60% of a perfect score. A new sentence that differs only in its keywords counts as a point short of an exact copy, but finding those is only tested. So are picking the sentences to search for, the searches for one that has under four words or is in several old clauses, and the search for leftover phrases.
 - **Ties.** This covers a comment whose quote is found in one clause, and one on a clause with no subclauses.

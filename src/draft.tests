@@ -280,7 +280,7 @@ test "a list names nothing unless every item is a clause" {
 }
 
 test "a list is read whatever its separators, and however its items are spelled" (seed: u32) {
-  var rng = random.new(seed), expected = List<Text>()
+  var rng = random.new(seed), expected = List<Text>(), is_known = true
   var citation = pick(edit rng, "~~Clauses ~Subclauses ~Sections ")
   for at in 0..2 + rng.below(6) {
     if at > 0 { citation.add(pick(edit rng, ", ~;~; ~ and ~, and ")) }
@@ -288,7 +288,8 @@ test "a list is read whatever its separators, and however its items are spelled"
     label = pick(edit rng, "~~§~§ ~Clause ~subclause ~Section ~Annex ~Appendix ")
     citation.add(label + number + pick(edit rng, "~~."))
     expected.push_unique(number)
+    if label.starts_with("A") and number[0].is_digit() { is_known = false }
   }
 
-  expect cited(citation) == expected.join(", ")
+  expect cited(citation) == if is_known { expected.join(", ") } else { "" }
 }

@@ -69,7 +69,11 @@ pub fn ClauseNumber.from_citation(text: Str) -> ClauseNumber? {
 
   match unicode.words(text.trim().trim_prefix("§")) {
     [number] => ClauseNumber.parse(number)
-    [label, number] if is_label(label) => ClauseNumber.parse(number)
+    [label, written] if is_annex_label(label) => {
+      number = try ClauseNumber.parse(written)
+      if number.annex.is_empty() { none } else { number }
+    }
+    [label, number] if is_clause_label(label) => ClauseNumber.parse(number)
     else => none
   }
 }
@@ -87,9 +91,7 @@ pub fn list_items(citation: Str) -> List<Text>? {
 
 fn is_list_label(word: Str) -> Bool { word.lower_ascii() is "clauses" | "subclauses" | "sections" }
 
-fn is_label(word: Str) -> Bool {
-  is_annex_label(word) or word.lower_ascii() is "clause" | "subclause" | "section"
-}
+fn is_clause_label(word: Str) -> Bool { word.lower_ascii() is "clause" | "subclause" | "section" }
 
 pub fn is_annex_label(word: Str) -> Bool {
   word.equals_no_case_ascii("annex") or is_appendix_label(word)
