@@ -816,3 +816,18 @@ test "an annex that's cited with digits isn't a clause of the main text" with sc
     ]
   })
 }
+
+test "a warning shows both of a title's brackets" with scenarios {
+  title = each("(informative) Operating advice", "Operating advice (informative)")
+  with_tool(() => {
+    expect carry_to_annex(title, "C1,3,,") == one_relocated("2 warnings")
+    expect saved_lines("warnings.txt") == [
+      "Added: informative (new B)",
+      "  new: {title}",
+      "",
+      "Standing: binding -> informative (old 3, new B)",
+      "  old: Power",
+      "  new: {title}",
+    ]
+  })
+}
