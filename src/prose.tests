@@ -137,3 +137,21 @@ test "words that meet the end of a block are read as the plain version reads the
     "a ".repeat(32).first_bytes(each(58..65)) + each("", "b", "4.2", "it’s", "é.", ". B")
   )
 }
+
+test "a sentence is shown with all of its own brackets, and no others" (seed: u32) {
+  var rng = random.new(seed)
+  written = List.filled_by(1 + rng.below(3), _ => {
+    var parts = List.filled_by(1 + rng.below(4), at => "W{at}")
+    for _ in 0..rng.below(4) {
+      (first, pair) = (rng.below(parts.size), ["(@)", "[@]", "(“@”)", "( @ )"][rng.below(4)])
+      inside = parts.split_off(first)
+      count = 1 + rng.below(inside.size)
+      parts.push(pair.replace("@", inside[..count].join(" ")))
+      parts.extend(inside[count..])
+    }
+
+    parts.join(" ")
+  })
+
+  expect sentences_of(written.join(each(". ", ";\n", "\n\n", ".\n(a) ", ".\nb) "))) == written
+}
