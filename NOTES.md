@@ -50,6 +50,7 @@ Following words:
 
 Warnings:
 - The keywords are listed in src/verbal_forms.stet, and include "requires", "normative" and negations such as "isn't" and "neither".
+- A title or a sentence is shown without its label or its last stop, but with both brackets of each pair that it has. Brackets around several sentences are left out.
 - A keyword still counts with digits right after it, or after its stop or closing quote, since those may be a footnote's number.
 - A sentence that moves under a lead-in with other keywords, as from a "shall:" list to a "may:" list, gets a warning. So does a name whose value has other keywords than before, as in "Logging: required". The value is the sentence after the colon, even if it's indented by itself on a later line. In a list, it's the one sentence with nothing but keywords, if there's just one. A comment that quotes the name or the value gets the note.
 - An item that's added or removed gets a warning if its lead-in has a keyword.

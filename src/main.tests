@@ -208,8 +208,8 @@ test "an annex that stops being normative is reported, and so is a weaker verb" 
     expect saved_lines("warnings.txt")[7..] == [
       "",
       "Standing: binding -> informative (old A, new A)",
-      "  old: normative) Test vectors",
-      "  new: informative) Test vectors",
+      "  old: (normative) Test vectors",
+      "  new: (informative) Test vectors",
     ]
   })
 }

@@ -86,7 +86,26 @@ pub fn Prose.excerpt(self, span: Span) -> Text {
   require span.length() > 0
 
   (first, last) = (@scanned_position(span.start), @scanned_position(span.end - 1))
-  on_one_line(scanning.between_words(@source.text(), first, last))
+  (start, end) = scanning.between_words(@source.text(), first, last)
+  on_one_line(with_brackets(@source.text(), start, end))
+}
+
+// Returns a part of the text, with any pair of brackets that it's in or partly in, as long as that
+// adds no words.
+fn with_brackets(text: Str, start: Int, end: Int) -> Str {
+  before =
+    unicode.split_suffix_where(cut(text, 0, start), char => not scanning.is_word_char(char)).1
+  after =
+    unicode.split_prefix_where(cut(text, end, text.size), char => not scanning.is_word_char(char)).0
+  var open = List<Int>(), first = start, last = end
+  for at in start - before.size..end + after.size {
+    if text[at] is '(' | '[' | '{' { open.push(at) }
+    if text[at] is ')' | ']' | '}' and open.pop() is some(opened) and opened < end and start <= at {
+      (first, last) = (min(first, opened), max(last, at + 1))
+    }
+  }
+
+  cut(text, first, last)
 }
 
 // Returns a word's position if the labels are counted too.

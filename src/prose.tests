@@ -26,7 +26,7 @@ test "titles, paragraphs and list items are sentences, and wrapped lines aren't"
   expect sentences_of("It has:\n- a name\n- a size; a date\n\nand more")
     == ["It has", "a name", "a size", "a date", "and more"]
   expect sentences_of("It has:\na) a name\n(b) a size (in\nbits)")
-    == ["It has", "a name", "a size (in bits"]
+    == ["It has", "a name", "a size (in bits)"]
   expect sentences_of(" ... ") == []
   expect parse("a ".repeat(450)).sentences.map(sentence => sentence.length()) == [200, 200, 50]
 }

@@ -73,8 +73,8 @@ pub fn Scan.remove(edit self, words: [Size]) {
   @after_marks.retain(word => 0 < word < kept)
 }
 
-// Returns the text from the start of the word `first` to the end of the word `last`.
-pub simd fn between_words(text: Str, first: Size, last: Size) -> Str {
+// Returns where the word `first` starts, and where the word `last` ends.
+pub simd fn between_words(text: Str, first: Size, last: Size) -> (Int, Int) {
   require first <= last
 
   var count: Size = 0, was_in_word: u64 = 0, start = 0
@@ -83,7 +83,7 @@ pub simd fn between_words(text: Str, first: Size, last: Size) -> Str {
     next = count + edges.count_ones()
     if count <= 2 * first < next { start = at + nth_set_bit(edges, 2 * first - count) }
     if 2 * last + 1 < next {
-      return cut(text, start, at + nth_set_bit(edges, 2 * last + 1 - count))
+      return (start, at + nth_set_bit(edges, 2 * last + 1 - count))
     }
 
     count = next
@@ -191,7 +191,7 @@ pub fn char_around(text: Str, at: Int) -> (Int, Char) {
   (start, char)
 }
 
-fn is_word_char(char: Char) -> Bool {
+pub fn is_word_char(char: Char) -> Bool {
   if Int(char) < 0x80 { return char is 'a'..='z' | 'A'..='Z' | '0'..='9' }
   unicode.is_letter(char)
     or unicode.category(char) is :decimal_number | :letter_number | :other_number | :nonspacing_mark

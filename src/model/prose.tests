@@ -40,8 +40,27 @@ pub fn Prose.new(text: Str, edit vocabulary: Vocabulary) -> Prose {
 pub fn Prose.excerpt(self, span: Span) -> Text {
   require span.length() > 0
 
-  written = cut(@text, @byte_spans[span.start].start, @byte_spans[span.end - 1].end)
-  unicode.words(written).join(" ")
+  // Brackets are looked for as far as the next word or label on each side.
+  (start, end) = (@byte_spans[span.start].start, @byte_spans[span.end - 1].end)
+  all = find_words(@text)
+  from = all.last_where(word => word.end <= start)?.end else 0
+  to = all.first_where(word => word.start >= end)?.start else @text.size
+  var shown = ByteSpan { start, end }
+  for opened in from..end {
+    if @text[opened] is not '(' | '[' | '{' { continue }
+    var depth = 0
+    for at in opened..to {
+      depth += Int(@text[at] is '(' | '[' | '{') - Int(@text[at] is ')' | ']' | '}')
+      if depth > 0 { continue }
+      if at >= start {
+        shown = ByteSpan { start: min(shown.start, opened), end: max(shown.end, at + 1) }
+      }
+
+      break
+    }
+  }
+
+  unicode.words(cut(@text, shown.start, shown.end)).join(" ")
 }
 
 pub fn Prose.has_comma_before(self, at: Int) -> Bool { at > 0 and @gap_before(at).has(',') }
