@@ -831,3 +831,41 @@ test "a warning shows both of a title's brackets" with scenarios {
     ]
   })
 }
+
+const session_rule = "The sensor may replace its session key once every hour.\n"
+
+// Clause 1.1 has this rule, or is left out. Clause 2.1 has the same title, and `session_rule`.
+fn two_generals(rule: Str?) -> Text {
+  first = if rule is some(text) { "1.1 General\n{text}\n1.2" } else { "1.1" }
+  "1 Sensors\n\n{first} Power\n{power_rule}\n"
+    + "2 Gateways\n\n2.1 General\n{session_rule}\n2.2 {log_clause}"
+}
+
+test "the editor chooses for a clause that's edited to agree with another" with scenarios {
+  changes: List<Text> = [
+    "Changed: shall -> may (old 1.1, new 1.1)",
+    "Changed: shall -> may (old 1.1, new 2.1)",
+  ]
+  (rule, expected) = each(
+    (session_rule.replace("may", "shall"), changes),
+    (session_rule.replace("hour", "day"), List<Text>()),
+  )
+  rows = "C1,1.1,,\nC2,1.1,replace its session key,\nC3,1.2,,"
+  with_tool(() => {
+    expect carry(two_generals(rule), two_generals(session_rule), rows)
+      == summary("3 comments: 1 relocated, 2 orphaned", "{expected.size} warnings", 2)
+    expect saved_lines("choices.csv")[1..] == [`C1,1.1,"1.1, 2.1",`, `C2,1.1,"1.1, 2.1",`]
+    expect saved_lines("relocated.csv")[1..] == ["C3,1.2,,,1.2,"]
+    expect saved_lines("warnings.txt").chunks(4).map(lines => lines[0]) == expected
+  })
+}
+
+test "a clause that's deleted still vanishes, though another nearly agrees with it" with scenarios {
+  rows = "C1,1.1,,\nC2,1.1,replace its session key,\nC3,2.1,,"
+  with_tool(() => {
+    expect carry(two_generals(session_rule.replace("may", "shall")), two_generals(none), rows)
+      == summary("3 comments: 1 relocated, 2 orphaned", "1 warning")
+    expect saved_lines("relocated.csv")[1..] == ["C3,2.1,,,2.1,"]
+    expect saved_lines("warnings.txt")[0] == "Removed: shall (old 1.1)"
+  })
+}
