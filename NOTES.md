@@ -40,6 +40,7 @@ Drafts:
 Following words:
 - Clause numbers and the order of the clauses are never evidence of where words went.
 - A clause that survives word for word goes to its exact copies, unless there are fewer than before.
+- If a passage ties between more copies than there are passages at any one of them, those are spare. A sentence that found no place, or whose own copies became fewer, is then looked for among them. The best matches go first, until no copy is spare. A third of a perfect score is only enough there if another sentence of its clause reached 60%.
 - A sentence is recognized anywhere with 60% of a perfect score and most of its rarer words, or beside the rest of its clause with a third. A leftover phrase of six words or more is followed separately.
 - A sentence that only has other keywords, such as "may" for "shall", counts as one point short of an exact copy. The score in clauses.csv is still the plain one.
 - The rest of a clause counts in a destination's favor, so repeated wording is only a tie if its surroundings are equally good too. It outweighs two replaced words, unless another sentence of the clause fits those words as well.

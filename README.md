@@ -53,7 +53,7 @@ Each row of clauses.csv whose clauses differ in standing gets a warning, unless 
 In a spreadsheet, import every column as text. Otherwise it turns clause 4.10 into 4.1, and runs a comment that starts with `=` as a formula.
 
 ## Choosing
-When destinations are equally good, carry asks you at the terminal. It also asks, even with one candidate, when old clauses had the same words and fewer copies remain, unless their subclauses settle it. Symbols aren't words, so that includes clauses that differ only in +5 and -5. If you skip a question, or there's no terminal, that comment is orphaned for now. Put a candidate or `orphan` in the `choice` column of choices.csv, or in a file like this one, and run it again:
+When destinations are equally good, carry asks you at the terminal. It also asks, even with one candidate, when old clauses had the same words and fewer copies remain, unless their subclauses settle it. Symbols aren't words, so that includes clauses that differ only in +5 and -5. A clause that was edited to agree with another is offered both, since their words no longer tell them apart. If you skip a question, or there's no terminal, that comment is orphaned for now. Put a candidate or `orphan` in the `choice` column of choices.csv, or in a file like this one, and run it again:
 
     printf 'id,choice\nUS-1,3.2\n' > tmp/answers.csv
     tmp/carry example/draft-1.txt example/draft-2.txt example/comments.csv --choices tmp/answers.csv --out tmp/second
@@ -73,6 +73,7 @@ Headings and citations:
 Following words:
 - A label in the middle of a sentence, as in "TLS or (b) SSH", is a word like any other. So is one of another form, such as `[a]` or `aa)`.
 - If two clauses trade sentences that differ in a word or two, that's read as two edits, and the comments stay with their clauses.
+- A clause that's edited to agree with another is only offered those two if its words found no other place. If the new draft also adds a clause much like it, it goes to that one.
 - A heading with no text of its own follows its title, even to an unrelated clause, if none of its subclauses has a home.
 - If only one subclause has a home, the smallest section that holds it is that very clause. So a parent that's placed by it goes there, and not to its new parent.
 
@@ -93,7 +94,7 @@ A requirement can change with no warning if:
 4. src/placement.stet counts where each comment's words went, and src/verdict.stet decides whether that's clear enough.
 5. src/quotes.stet looks for quotes in subclauses, and src/homes.stet places whole sections, from the deepest up.
 
-Two drafts of 5,000 clauses and 500,000 words each, with 900 comments, take about 75 ms and 45 MB on four cores. Four times as much text takes about 0.4 s and 120 MB. Drafts with little in common, or with many copies of one clause, are slower: 1,000 copies take about a second and 300 MB. So are quotes that cite a section of thousands of clauses, if they're inexact or are found all over it: 900 that quote just "shall" take about 3 s and 1 GB. Lists of a few clauses add little, but tens of thousands of questions are slow: 900 lists of 100 clauses, with 27,000 answers, take about 8 s. To time it:
+Two drafts of 5,000 clauses and 500,000 words each, with 900 comments, take about 75 ms and 45 MB on four cores. Four times as much text takes about 0.4 s and 120 MB. Drafts with little in common, or with many copies of one clause, are slower: 1,000 copies take about a second and 300 MB, or about 12 s if they were 1,000 different clauses that came to agree. So are quotes that cite a section of thousands of clauses, if they're inexact or are found all over it: 900 that quote just "shall" take about 3 s and 1 GB. Lists of a few clauses add little, but tens of thousands of questions are slow: 900 lists of 100 clauses, with 27,000 answers, take about 8 s. To time it:
 
     bench/make_load.py tmp/load
     time tmp/carry tmp/load/old.txt tmp/load/new.txt tmp/load/comments.csv --out tmp/timed
@@ -133,6 +134,7 @@ REVIEWS.md has cases in which each of those goes wrong.
 - A list gets the numbers and notes that its clauses get alone, in the order cited, on generated sections. Lists are also tried at full size.
 - Among sentences that are nearly alike, each keeps its own comments through a split, and each change of keywords is reported.
 - A draft is read as the clauses that it was written with, whatever ends its lines, and just the numbers that skip are reported. Headings that can still be misread are under Limits and in REVIEWS.md.
+- Clauses that are edited to agree with another are asked about, and those that are deleted vanish.
 - A list gets the same warnings and placements with labels as with dashes.
 - An item that joins or leaves a "shall:" list gets a warning, and so does a name or a row of a table whose value changes from "required" to "optional". The plain version doesn't have these two.
 - A word that moves from a "shall" sentence to a "may" one gets a warning, within the limits above.

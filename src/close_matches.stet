@@ -18,14 +18,21 @@ const max_guesses = 8
 
 type FarCandidates = Map<Span, List<Candidate>>
 
-pub fn settle(compared: Comparison, edit matcher: Matcher) {
+// `is_wanted` says which old clauses to search for.
+pub fn settle(
+  compared: Comparison,
+  stock: StockFindings,
+  edit matcher: Matcher,
+  is_wanted: [Bool],
+) {
   count = compared.old_draft.clauses.size
-  stock = StockFindings.new(compared)
   var proposals = List.filled_by(count, _ => List<Proposal>())
   proposals.parallel_chunks(batches.size_for(count), (first, edit batch) => {
     var ties = Ties.new()
     for at in 0..batch.size {
-      batch[at] = propose(compared, stock, matcher, first + at, edit ties)
+      if is_wanted[first + at] {
+        batch[at] = propose(compared, stock, matcher, first + at, edit ties)
+      }
     }
   })
 

@@ -157,6 +157,17 @@ pub fn Matcher.new(compared: Comparison) -> Matcher {
   Matcher { links, taken: Taken.new(compared.new_draft) }
 }
 
+// Hides just these words until `restore` is called, and returns those that were taken.
+pub fn Matcher.hide_only(edit self, take hidden: Taken) -> Taken { replace(edit @taken, hidden) }
+
+// `linked` has the old clauses that have gained links since those words were `paired`.
+pub fn Matcher.restore(edit self, take paired: Taken, linked: [Int]) {
+  @taken = paired
+  for from in linked {
+    for link in @links[from] { _ = @taken.add(link.to, link.found) }
+  }
+}
+
 // Returns where a passage went. If it has several links, only the editor can choose between them.
 pub fn Matcher.trail(self, from: Int, passage: Span) -> [Link] {
   from self

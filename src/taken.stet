@@ -16,6 +16,12 @@ pub fn Taken.new(of: Draft) -> Taken {
   Taken { bits: List.filled(total.ceil_div(64) + 1, u64(0)), starts }
 }
 
+pub fn Taken.all(of: Draft) -> Taken {
+  var taken = Taken.new(of)
+  taken.bits.fill(u64.max_value())
+  taken
+}
+
 // Passes `visit` each item of `bits` that a span covers, with a mask of the span's part in it.
 inline fn each_mask(clause_start: Size, span: Span, visit: fn(Size, u64)) {
   var at: Size = clause_start + span.start

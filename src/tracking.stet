@@ -8,7 +8,9 @@ import ./comparison { Comparison }
 import ./matching { Candidate, Link, Matcher, Proposal, Standard, strict }
 import ./prose { Span }
 import ./scoring { is_copy_at }
+import ./searches { StockFindings }
 import ./sieve { Sieve }
+import ./spares { Spares }
 import ./taken { Taken }
 
 // Stock phrases are common, so a part of a sentence has to be longer to be followed by itself.
@@ -75,10 +77,15 @@ pub fn Tracking.new(take compared: Comparison) -> Tracking {
   unchanged = parallel.filled_by(count, from => unchanged_clauses(compared, matcher, from))
   matcher.settle(compared, unchanged)
 
-  close_matches.settle(compared, edit matcher)
+  stock = StockFindings.new(compared)
+  close_matches.settle(compared, stock, edit matcher, List.filled(count, true))
 
   loose = parallel.filled_by(count, from => rewordings(compared, matcher, from))
   matcher.settle(compared, loose)
+
+  while Spares.find(compared, matcher) is some(spares) {
+    if not settle_among(spares, compared, stock, edit matcher) { break }
+  }
 
   leftovers = Leftovers.new(compared, matcher.taken)
   parts = parallel.filled_by(count, from => moved_phrases(compared, matcher, leftovers, from))
@@ -119,6 +126,30 @@ fn rewordings(compared: Comparison, matcher: Matcher, from: Int) -> List<Proposa
     candidates = contexts.map((to, context) => Candidate { to, score, context })
     matcher.propose(compared, from, passage, standard, candidates)
   })
+}
+
+// Looks for the sentences that are still open among spare copies, and returns whether any was
+// found. A loose match only counts there if its clause has a close one too.
+fn settle_among(
+  spares: Spares,
+  compared: Comparison,
+  stock: StockFindings,
+  edit matcher: Matcher,
+) -> Bool {
+  counts = matcher.links.map(links => links.size)
+  is_wanted = parallel.filled_by(counts.size, from => spares.could_suit(compared, matcher, from))
+  paired = matcher.hide_only(spares.hidden)
+  close_matches.settle(compared, stock, edit matcher, is_wanted)
+
+  found = List
+    .filled_by(counts.size, from => from)
+    .filter(from => matcher.links[from].size > counts[from])
+  var loose = List.filled_by(counts.size, _ => List<Proposal>())
+  for from in found { loose[from] = rewordings(compared, matcher, from) }
+  matcher.settle(compared, loose)
+
+  matcher.restore(paired, found)
+  not found.is_empty()
 }
 
 // A sieve of just the new words that are still free, and the clauses that it has, by their

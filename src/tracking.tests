@@ -55,6 +55,19 @@ test "when one of two copies is reworded, either could be that one" {
   expect clauses_reached([reserved, reserved], after) == [[1, 2], [1, 2]]
 }
 
+test "a spare copy is only open to a clause that has a close match there" {
+  weaker = keys.replace("shall", "may")
+  expect clauses_reached([keys, weaker], [weaker, weaker]) == [[1, 2], [1, 2]]
+
+  loose = "Each station shall replace worn cables without delay."
+  compared = compare(
+    ["{logs} {loose}", "{clock} {keys}"],
+    ["{logs} {clock} {keys}", "{clock} {keys} {power}"],
+  )
+  expect Tracking.new(compared).trails(0).size == 1
+  expect_plain_links(compared)
+}
+
 test "a common title doesn't link clauses, but a unique one does" {
   before: List<Text> = ["General\n{keys}", "General\n{logs}", "Timing\n{power}"]
   after: List<Text> = ["Timing\nTo be decided.", "General\n{keys}", "General\n{clock}"]

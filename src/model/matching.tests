@@ -26,7 +26,8 @@ pub fn Proposal.new(
 
 pub data Standard { min_score: Int, must_be_distinctive: Bool, best: Int = 0 }
 
-pub data Link { from: Int, passage: Span, to: Int, pairs: List<Pair> } where pairs.size > 0
+pub data Link { from: Int, passage: Span, to: Int, pairs: List<Pair>, turn: Int }
+  where pairs.size > 0
 
 pub fn Link.old_stretch(self) -> Span {
   Span.new(@pairs[0].query, @pairs[@pairs.size - 1].query + 1)
@@ -42,9 +43,9 @@ data Taker { turn: Int, from: Int }
 
 pub type Matcher {
   pub readonly trails: List<List<Trail>>,
-  takers: List<List<Taker?>>,                 // For each word of each new clause.
-  last_turns: Map<(Int, Span), Int> = Map(),  // When each passage was last linked.
-  sharers: Map<(Int, Span), Int> = Map(),     // How many passages went to each new stretch.
+  takers: List<List<Taker?>>,                   // For each word of each new clause.
+  last_turns: Map<(Int, Span), Int> = Map(),    // When each passage was last linked.
+  sharers: Map<(Int, Int, Span), Int> = Map(),  // How many went to a new stretch in one turn.
   turn: Int = 0,
 }
 
@@ -53,6 +54,48 @@ pub fn Matcher.new(compared: Comparison) -> Matcher {
   Matcher {
     trails: List.filled(compared.before.size, List<Trail>()),
     takers: compared.after.map(clause => List.filled(clause.words.size, nobody)),
+  }
+}
+
+fn Matcher.all_links(self) -> List<Link> { @trails.flatten().flat_map(trail => trail.links) }
+
+pub fn Matcher.hide_just_paired(edit self) {
+  for edit slots in @takers { slots.fill(none) }
+  for link in @all_links() { @take_words(link) }
+}
+
+// A passage has spare copies if it went to more places than there are passages at any of them.
+pub fn Matcher.hide_all_but_spares(edit self, compared: Comparison) {
+  all = @all_links()
+  trails = @trails.flatten()
+  are_spare = trails.map(trail => trail.links.all(link => {
+    sentence = compared.after[link.to].sentences.first_where(span => span.has(link.pairs[0].target))
+      else panic("every word is in a sentence")
+    all.count(other => other.to == link.to and sentence.has(other.pairs[0].target))
+      < trail.links.size
+  }))
+
+  for edit slots in @takers { slots.fill(Taker { turn: @turn, from: -1 }) }
+  for at, trail in trails {
+    for link in trail.links {
+      for span in compared.after[link.to].sentences {
+        if are_spare[at] and span.overlaps(link.new_stretch()) {
+          @takers[link.to][span.start..span.end].fill(none)
+        }
+      }
+    }
+  }
+
+  for at, trail in trails {
+    for link in trail.links {
+      if not are_spare[at] { @take_words(link) }
+    }
+  }
+}
+
+fn Matcher.take_words(edit self, link: Link) {
+  for pair in link.pairs {
+    @takers[link.to][pair.target] = Taker { turn: link.turn, from: link.from }
   }
 }
 
@@ -76,7 +119,7 @@ pub fn Matcher.settle(edit self, compared: Comparison, take proposals: List<Prop
       continue
     }
 
-    link = Link { from, passage, to: candidate.to, pairs: found.pairs }
+    link = Link { from, passage, to: candidate.to, pairs: found.pairs, turn: @turn }
     if standard.must_be_distinctive and not compared.is_distinctive(from, passage, found) {
       continue
     }
@@ -109,7 +152,8 @@ fn Matcher.is_settled(self, from: Int, passage: Span) -> Bool {
   trail = @trails[from].first_where(each_trail => each_trail.passage == passage)
     else panic("a passage that was linked has a trail")
   trail.links.all(link => {
-    copies = @sharers.get((link.to, link.new_stretch())) else panic("every link was counted")
+    copies =
+      @sharers.get((link.turn, link.to, link.new_stretch())) else panic("every link was counted")
     trail.links.size >= copies
   })
 }
@@ -143,12 +187,9 @@ fn Matcher.align_with_free_words(
 }
 
 fn Matcher.record(edit self, take link: Link) {
-  for pair in link.pairs {
-    @takers[link.to][pair.target] = Taker { turn: @turn, from: link.from }
-  }
-
+  @take_words(link)
   @last_turns[(link.from, link.passage)] = @turn
-  @sharers.increment((link.to, link.new_stretch()))
+  @sharers.increment((link.turn, link.to, link.new_stretch()))
 
   edit trails = @trails[link.from]
   if trails.find_where(trail => trail.passage == link.passage) is some(at) {

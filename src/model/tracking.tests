@@ -21,6 +21,25 @@ pub fn track(compared: Comparison) -> List<List<Trail>> {
   loose = propose_for_all(count, from => rewordings(compared, from, matcher.trails[from]))
   matcher.settle(compared, loose)
 
+  loop {
+    before = copy matcher.trails
+    matcher.hide_all_but_spares(compared)
+    matcher.settle(compared, close)
+    if matcher.trails == before { break }
+
+    beside = propose_for_all(count, from => {
+      if matcher.trails[from] == before[from] {
+        []
+      } else {
+        rewordings(compared, from, matcher.trails[from])
+      }
+    })
+
+    matcher.settle(compared, beside)
+  }
+
+  matcher.hide_just_paired()
+
   parts = propose_for_all(count, from => moved_phrases(compared, index, from, matcher.trails[from]))
   matcher.settle(compared, parts)
 
