@@ -32,7 +32,7 @@ Drafts:
 - A number also skips if its parent or an earlier letter is missing, as with 5.1, A.1, 4.2b or 4.3a after 4.2. Subclauses may start at 0 or 1.
 - A title, a part after a colon or a semicolon, and a line with a bullet or a label such as `b)` each count as a sentence.
 - A sentence doesn't end inside round or square brackets that open within it and close in the same paragraph or item. Nor does it end at the stop of an abbreviation that src/breaks.stet lists, or of letters with stops between them. Those that could end a sentence, such as "No." and "sec.", only count before a word with a digit.
-- A line that starts with a bar is a row of a table, and a sentence can only end in its last cell. Lines that are indented under a colon need no stop before a line with a colon that's indented less, unless that starts in lower case.
+- A line that starts with a bar is a row of a table, and a sentence can only end in its last cell. Lines that are indented under a colon end their sentence before a line with a colon that's indented less. If that starts in lower case, it takes a stop.
 - A label is a letter, a Roman numeral or up to three digits, written as `b)`, `(b)` or `b.` at the start of a line. The first two also count in a line, after a colon, a semicolon or the end of a sentence. An RFC's bullet `o` is one too.
 - On a line that continues a sentence, `2.` before a capital is only a label if another line of the paragraph starts alike. A `2)` that closes a bracket needs an earlier label like it.
 - Alignment ignores case, punctuation, symbols and labels, and needs a language with spaces between its words. The `wording` column of clauses.csv ignores only spacing.

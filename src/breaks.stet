@@ -88,7 +88,7 @@ fn Lines.pass(edit self, text: Str, start: Int, end: Int) {
   }
 }
 
-// Whether the word at `start`, which begins its line, is the next label after an indented value.
+// Whether the word at `start`, which begins its line, is the next name after an indented value.
 fn Lines.ends_value(self, text: Str, start: Int) -> Bool {
   if @value_indent == 0 { return false }
 
@@ -110,9 +110,9 @@ fn break_before(text: Str, scan: Scan, word: Int, lines: Lines) -> Break? {
   }
 
   is_lower_case = is_lower(char_around(text, end).1)
-  if has_line_break
-      and not is_lower_case
-      and (start <= lines.first_end or lines.ends_value(text, end)) {
+  ends_title = has_line_break and start <= lines.first_end and not is_lower_case
+  if ends_title
+      or (has_line_break and (has_stop or not is_lower_case) and lines.ends_value(text, end)) {
     return :layout
   }
 

@@ -515,6 +515,7 @@ test "however features are laid out, just those whose values trade places are sh
     "| #. | @ | It does % at each start. It keeps no state. |\n",
     "@:\n  #.\n",
     "@:\n\t#\n",
+    "e@:\n  #.\n",
     "@:\n\n    # on every base station.\n\n",
     "- @:\n  #.\n",
     "@:\n  - #\n",
@@ -531,7 +532,7 @@ test "however features are laid out, just those whose values trade places are sh
     rows = order.map(
       at => layout.replace("@", features[at]).replace("#", values[at]).replace("%", "a{at}")
     )
-    "Features\n{rows.join("")}"
+    "Features\n\n{rows.join("")}"
   })
 
   shown = report_lines([drafts[0]], [drafts[1]]).chunks(4).map(lines => lines.join("\n"))

@@ -108,7 +108,9 @@ fn Prose.find_asides(self) -> List<Bool> {
 fn Prose.starts_block(self, at: Int) -> Bool {
   (_, some(margin)) = @gap_before(at).cut('\n') else return false
   ends_title = not @text.bytes[..@byte_spans[at - 1].end].has('\n')
+  has_stop = @gap_before(at).bytes.any(byte => ".?!".has(byte))
   ((ends_title or @follows_value(at)) and not starts_in_lower_case(@spelling(at)))
+    or (has_stop and @follows_value(at))
     or margin.chars.any(
       char => is_word_char(char) or "\n-*+|•–—−·◦‣▪■●○\u{f0b7}".contains("{char}")
     )
