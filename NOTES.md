@@ -1,7 +1,7 @@
 # Notes
 
 ## Open questions
-None.
+- Should rule 12 cover a label in the middle of a sentence, as in "TLS, or (b) SSH"? That's still a word, since it looks just like a reference to an item, or the "(30)" of "thirty (30) days". So changing one can still tip a close match, or count as a word that moved.
 
 ## Rules that must always hold
 1. Every comment comes out exactly once, either relocated or orphaned.

@@ -73,7 +73,7 @@ Headings and citations:
 Following words:
 - A label in the middle of a sentence, as in "TLS or (b) SSH", is a word like any other. So is one of another form, such as `[a]` or `aa)`.
 - If two clauses trade sentences that differ in a word or two, that's read as two edits, and the comments stay with their clauses.
-- A clause that's edited to agree with another is only offered those two if its words found no other place. If the new draft also adds a clause much like it, it goes to that one.
+- A clause that's edited to agree with another is only offered those two if its words found no other place. If the new draft also adds a clause much like it, it goes to that one. If its title is repeated and all of its sentences have under four words, it can vanish.
 - A heading with no text of its own follows its title, even to an unrelated clause, if none of its subclauses has a home.
 - If only one subclause has a home, the smallest section that holds it is that very clause. So a parent that's placed by it goes there, and not to its new parent.
 
@@ -90,7 +90,7 @@ A requirement can change with no warning if:
 ## How it works
 1. Text is compared by its Smith-Waterman score: 2 for an equal word, and -1 for one that's replaced, inserted or deleted. src/diagonals.stet computes the table's diagonals in 32 SIMD lanes.
 2. A table is only filled where its score could matter. src/sieve.stet compares a passage with every new clause, 512 windows of text at a time, and gives an upper bound on each score. The bounds are never too low, so the results are those of filling every table.
-3. src/tracking.stet proposes places for each sentence, and src/matching.stet gives each stretch of the new draft to its best match.
+3. src/tracking.stet proposes places for each sentence, and src/matching.stet gives each stretch of the new draft to its best match. src/spares.stet frees the copies that a tie can spare.
 4. src/placement.stet counts where each comment's words went, and src/verdict.stet decides whether that's clear enough.
 5. src/quotes.stet looks for quotes in subclauses, and src/homes.stet places whole sections, from the deepest up.
 
@@ -111,7 +111,7 @@ REVIEWS.md has cases in which each of those goes wrong.
 **Proved, and where each proof stops:**
 - **Comments.** Each row of the sheet that isn't blank comes out exactly once, relocated or orphaned, with its cells unchanged. The one exception is a relocated comment's clause, which becomes the numbers that were decided on, with the old one kept beside it. The two files' headers, spelling out a clause number and saving the files are only tested.
 - **Lists.** Each clause of a list is placed just as it would be alone, and none is if any item is unknown. The comment gets the new number of each clause that has one, once, and no others. It's relocated exactly when some clause has one and none awaits a choice. A citation of one clause is never read as a list. The rules below hold for each clause of a list, which has its own question. Splitting a list into items, the order of the numbers and matching an answer to its clause are only tested.
-- **Annexes.** A number that's cited after the word "Annex" or "Appendix" is never read as one of the main text. In a list, that holds for each item.
+- **Annexes.** A number that's cited after the word "Annex" or "Appendix" is never read as one of the main text. In a list, that holds for each item. Recognizing those two words is only tested.
 - **Scores.** The SIMD table gives the plain score, and so do the shortcuts for an exact copy. Which words an alignment pairs, and which of several equal stretches it takes, are only tested.
 - **Skipped tables.** Skipping a table, or a part of one, never loses a match that reaches the score that was asked for. So the search for a sentence finds its best clause and every one that ties with it, if they reach 60% of a perfect score. A new sentence that differs only in its keywords counts as a point short of an exact copy, but finding those is only tested. So are picking the sentences to search for, the searches for one that has under four words or is in several old clauses, and the search for leftover phrases.
 - **Ties.** This covers a comment whose quote is found in one clause, and one on a clause with no subclauses.
@@ -135,7 +135,7 @@ REVIEWS.md has cases in which each of those goes wrong.
 - Among sentences that are nearly alike, each keeps its own comments through a split, and each change of keywords is reported.
 - A draft is read as the clauses that it was written with, whatever ends its lines, and just the numbers that skip are reported. Headings that can still be misread are under Limits and in REVIEWS.md.
 - Clauses that are edited to agree with another are asked about, and those that are deleted vanish.
-- A list gets the same warnings and placements with labels as with dashes.
+- A list gets the same warnings and placements with labels as with dashes, and a lead-in is read whole despite its abbreviations and brackets.
 - An item that joins or leaves a "shall:" list gets a warning, and so does a name or a row of a table whose value changes from "required" to "optional". The plain version doesn't have these two.
 - A word that moves from a "shall" sentence to a "may" one gets a warning, within the limits above.
 - That main hands each of the proved steps the last one's result.

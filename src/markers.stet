@@ -4,6 +4,8 @@
 // they're removed from a scan, labels are the only letters and digits between its words.
 import ./scanning { Scan, cut }
 
+const label_bytes = ascii_set_where(c => c is 'a'..='z' | 'A'..='Z' | '0'..='9')
+
 pub type Label = digits | letter | capital | roman
 
 // The last of these is what Word's bullet becomes in plain text.
@@ -133,5 +135,3 @@ pub fn find_label(gap: Str) -> (Int, Int)? {
   start = try gap.bytes.find_in(label_bytes)
   (start, gap.bytes.skip(start, label_bytes))
 }
-
-const label_bytes = ascii_set_where(c => c is 'a'..='z' | 'A'..='Z' | '0'..='9')
