@@ -1,7 +1,7 @@
 # Notes
 
 ## Open questions
-- Should rule 12 cover a label in the middle of a sentence, as in "TLS, or (b) SSH"? That's still a word, since it looks just like a reference to an item, or the "(30)" of "thirty (30) days". So changing one can still tip a close match, or count as a word that moved.
+None.
 
 ## Rules that must always hold
 1. Every comment comes out exactly once, either relocated or orphaned.
@@ -15,7 +15,7 @@
 9. Text never loses its standing without a warning, unless it's in a tie and another side keeps it.
 10. A list only gets new numbers that its clauses could get if each were cited alone.
 11. A comment that cites one clause is untouched by the rules for lists.
-12. Relabeling a list's items never moves a comment, and never adds or hides a warning.
+12. Relabeling a list's items never moves a comment, and never adds or hides a warning. This only covers labels that start an item. One in the middle of a sentence is a word.
 13. A citation of an annex or an appendix is never taken for a clause of the main text.
 
 ## Other rules
