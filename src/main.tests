@@ -869,3 +869,84 @@ test "a clause that's deleted still vanishes, though another nearly agrees with 
     expect saved_lines("warnings.txt")[0] == "Removed: shall (old 1.1)"
   })
 }
+
+const secret_rule = "Keys shall be secret."
+const renewal_rule = "The sensor shall replace its session key once every hour."
+const audit_rule = "The gateway should record each failed attempt to join in an audit log."
+const backup_rule = "The gateway shall keep a copy of its settings in protected memory."
+const quote_gone = "the quoted words weren't found in the new draft"
+
+fn requirements(heading: Str, id: Str, text: Str, method: Str) -> Text {
+  "{heading}\n\n| Id | Text | Test |\n|-|-|-|\n| {id} | {text.trim()} | {method} |\n\n"
+}
+
+test "comments follow the sentences of a row that's rewritten as clauses" with scenarios {
+  with_tool(() => {
+    expect carry(
+      requirements("1 Keys", "R1", "{secret_rule} {audit_rule} {power_rule}", "Inspection"),
+      "1 Keys\n{secret_rule}\n\n2 {log_clause}\n3 {level_clause}",
+      "C1,1,Keys shall be secret,\nC2,1,each failed attempt,\nC3,1,14 dBm,",
+    ) == summary("3 comments: 3 relocated, 0 orphaned")
+    expect saved_lines("relocated.csv")[1..]
+      == ["C1,1,Keys shall be secret,,1,", "C2,2,each failed attempt,,1,", "C3,3,14 dBm,,1,"]
+  })
+}
+
+test "a comment follows its own sentence when one moves to another row" with scenarios {
+  (titles, kept, moved, other, homes) = each(
+    (["1 Keys", "2 Logs"], secret_rule, audit_rule, backup_rule, [1, 2]),
+    (["1 Logs", "2 Keys"], audit_rule, secret_rule, renewal_rule, [2, 1]),
+  )
+  drafts = [("{kept} {moved}", "{other}"), ("{kept}", "{other} {moved}")].map(((first, second)) => {
+    requirements(titles[0], "R1", first, "Inspection")
+      + requirements(titles[1], "R2", second, "Analysis")
+  })
+
+  with_tool(() => {
+    expect carry(drafts[0], drafts[1], "C1,1,Keys shall be secret,\nC2,1,each failed attempt,")
+      == summary("2 comments: 2 relocated, 0 orphaned")
+    expect saved_lines("relocated.csv")[1..]
+      == ["C1,{homes[0]},Keys shall be secret,,1,", "C2,{homes[1]},each failed attempt,,1,"]
+  })
+}
+
+test "a sentence that's deleted from a cell is reported by itself" with scenarios {
+  with_tool(() => {
+    expect carry(
+      requirements("1 Keys", "R1", "{renewal_rule} {power_rule.trim()} {audit_rule}", "Inspection"),
+      requirements("1 Keys", "R1", "{renewal_rule} {audit_rule}", "Inspection"),
+      "C1,1,shall not exceed 14 dBm,\nC2,1,replace its session key,",
+    ) == summary("2 comments: 1 relocated, 1 orphaned", "1 warning")
+    expect saved_lines("orphaned.csv")[1..] == ["C1,1,shall not exceed 14 dBm,,{quote_gone}"]
+    expect saved_lines("relocated.csv")[1..] == ["C2,1,replace its session key,,1,"]
+    expect saved_lines("warnings.txt")
+      == ["Removed: shall not (old 1)", "  old: {power_rule.trim_suffix(".\n")}"]
+  })
+}
+
+test "a row with several sentences gets one warning if its status changes" with scenarios {
+  (boot, wipe) = (
+    "Secure boot | Checks each image. Runs at every start. |",
+    "Remote wipe | Erases the keys. Starts on a signed command. |",
+  )
+  start = "1 Features\n\n| Feature | Purpose | Status |\n|-|-|-|\n"
+  (status, count, counted) = each(("Required", 7, "2 warnings"), ("Optional", 3, "1 warning"))
+  with_tool(() => {
+    expect carry(
+      "{start}| {boot} Required |\n| {wipe} Optional |\n",
+      "{start}| {boot} Optional |\n| {wipe} {status} |\n",
+      "C1,1,,",
+    ) == one_relocated(counted)
+    expect saved_lines("relocated.csv")[1..] == ["C1,1,,,1,{keyword_note}"]
+    expected: List<Text> = [
+      "Changed: required -> optional (old 1, new 1)",
+      "  old: {boot} Required",
+      "  new: {boot} Optional",
+      "",
+      "Changed: optional -> required (old 1, new 1)",
+      "  old: {wipe} Optional",
+      "  new: {wipe} Required",
+    ]
+    expect saved_lines("warnings.txt") == expected[..count]
+  })
+}
