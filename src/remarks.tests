@@ -218,3 +218,66 @@ test "clauses that come to agree with another are asked about, and deleted ones 
     expect of_clause.all(warning => warning.starts_with("Changed"))
   }
 }
+
+// Each layout is the body of a clause, and has two places for sentences, which are marked "@". One
+// sentence is then moved to any place or deleted. They have no words in common but their keywords.
+fn expect_words_followed(seed: Int, layouts: [Str]) {
+  var rng = random.new(seed), sentences = List<Text>(), was = List<Int>()
+  chosen = List.filled_by(1 + rng.below(3), _ => layouts[rng.below(layouts.size)])
+  forms = ["shall", "may", "shall not", "does"]
+  for place in 0..2 * chosen.size {
+    for _ in 0..1 + rng.below(3) {
+      n = sentences.size
+      rest = List.filled_by([2, 5, 14][rng.below(3)], at => "w{n}x{at}").join(" ")
+      sentences.push("Part{n} {forms[n % 4].replace("does", "does{n}")} {rest}")
+      was.push(place)
+    }
+  }
+
+  (edited, is_deleted) = (rng.below(sentences.size), rng.below(3) == 0)
+  var now = copy was
+  now[edited] = if is_deleted { -1 } else { rng.below(2 * chosen.size) }
+  drafts = [was, now].map(places => List.filled_by(chosen.size, clause => {
+    var text = "Title{clause}\n\n"
+    for at, piece in chosen[clause].replace("%", "{clause}").split('@').list() {
+      text.add(piece)
+      for n, sentence in sentences {
+        if at < 2 and places[n] == 2 * clause + at { text.add("{sentence}. ") }
+      }
+    }
+
+    text
+  }))
+
+  quotes = List.filled_by(sentences.size, n => "w{n}x0 w{n}x1")
+  (warnings, found) = results(drafts[0], drafts[1], quotes)
+  for n, place in now {
+    expect found[was[n] / 2 * quotes.size + n]
+      == if place < 0 {
+        Fate.orphaned(Reason.quote_vanished.message)
+      } else {
+        Fate.relocated("{place / 2 + 1}", "")
+      }
+  }
+
+  removals: List<Text> = ["Removed: {forms[edited % 4]} (old {was[edited] / 2 + 1})"]
+  expect warnings == removals[..Int(is_deleted and forms[edited % 4] != "does")]
+}
+
+test "a comment follows its sentence into or out of any cell, as from a paragraph" (seed: u32) {
+  expect_words_followed(seed, [
+    "@\n\n@",
+    "| Id | Text | Test |\n|-|-|-|\n| R%a | @| Inspection |\n| R%b | @| Inspection |",
+    "| @| Analysis |\n| @| By a test in the lab of part% |",
+    "| R% | Secure boot | @| @|",
+    "R%\n|@|@\n\nIt is all that part% has.",
+  ])
+}
+
+test "a comment follows its sentence among rows that have the same status" (seed: u32) {
+  expect_words_followed(seed, [
+    "| R%a | @| Required |\n| R%b | @| Required |",
+    "| Required | Boot% | @|\n| Required | Wipe% | @|",
+    "| R% | @| Required | @| Inspection |",
+  ])
+}
