@@ -100,27 +100,38 @@ fn rest_of_line(text: Str, start: Int) -> Str { cut(text, start, text.size).cut(
 
 fn break_before(text: Str, scan: Scan, word: Int, lines: Lines) -> Break? {
   (start, end) = (scan.end(word - 1), scan.start(word))
-  var has_space = false, has_line_break = false, has_stop = false, starts_part = false
+  gap = cut(text, start, end)
+  if gap.cut('\n').1 is some(margin) {
+    if margin.chars.any(char => char == '\n' or markers.is_marker(char)) { return :layout }
+
+    is_lower_case = is_lower(char_around(text, end).1)
+    ends_title = start <= lines.first_end and not is_lower_case
+    if ends_title
+        or ((markers.has_stop(gap) or not is_lower_case) and lines.ends_value(text, end)) {
+      return :layout
+    }
+  } else if start < lines.last_cell {
+    // A row's cells are read together, unless it's cut into the parts that compounds.stet finds.
+    return none
+  }
+
+  if follows_mark(text, scan, word) { :mark } else { none }
+}
+
+// Whether the punctuation before a word can end a sentence.
+pub fn follows_mark(text: Str, scan: Scan, word: Int) -> Bool {
+  (start, end) = (scan.end(word - 1), scan.start(word))
+  var has_space = false, has_stop = false, starts_part = false
   for char in cut(text, start, end).chars {
-    if has_line_break and (char == '\n' or markers.is_marker(char)) { return :layout }
     has_space = has_space or char.is_space()
     starts_part = starts_part or char is ';' | ':'
-    has_line_break = has_line_break or char == '\n'
     has_stop = has_stop or char is '.' | '?' | '!'
   }
 
-  is_lower_case = is_lower(char_around(text, end).1)
-  ends_title = has_line_break and start <= lines.first_end and not is_lower_case
-  if ends_title
-      or (has_line_break and (has_stop or not is_lower_case) and lines.ends_value(text, end)) {
-    return :layout
-  }
-
-  // A row's cells are read together, or "Required" could part from the feature that it's about.
-  if not has_line_break and start < lines.last_cell { return none }
-
-  is_stop = has_stop and not is_lower_case and not follows_abbreviation(text, scan, word)
-  if has_space and (starts_part or is_stop) { :mark } else { none }
+  is_stop = has_stop
+    and not is_lower(char_around(text, end).1)
+    and not follows_abbreviation(text, scan, word)
+  has_space and (starts_part or is_stop)
 }
 
 // Letters with stops between them, as in "e.g." and "U.S.", needn't be listed.

@@ -5,6 +5,7 @@
 import parallel
 import ./align { Alignment, Word, perfect_score }
 import ./draft { Draft }
+import ./edits
 import ./outline { Outline }
 import ./prose { Prose, Span }
 import ./repeats { Repeats }
@@ -12,6 +13,7 @@ import ./restatements { Restatements }
 import ./scoring { true_score }
 import ./sieve { Prospect, Sieve }
 import ./standing { Standings }
+import ./values
 import ./verbal_forms
 import ./vocabulary { Vocabulary }
 
@@ -48,8 +50,9 @@ pub spec fn is_match_with(located: Match?, to: u32, score: Int, min_score: Int) 
 
 // `core_count` only affects the speed.
 pub fn Comparison.new(take before: Outline, take after: Outline, core_count: Size) -> Comparison {
-  (old_draft, new_draft, vocabulary) = draft.read_both(before, after, max(core_count / 2, 1))
+  var (old_draft, new_draft, vocabulary) = draft.read_both(before, after, max(core_count / 2, 1))
   codes = verbal_forms.find_codes(vocabulary)
+  edits.cut_compounds(edit old_draft, edit new_draft, codes)
   ((repeated, (standings, old_sieve)), (sifter, restated)) = parallel.both_complete(
     () => parallel.both_complete(
       () => Repeats.new(old_draft, new_draft),
@@ -89,6 +92,14 @@ fn rarity(clauses_with_word: Int, clause_count: Int) -> u8 {
 
 pub fn Comparison.old_prose(self, from: Int) -> read Prose { @old_draft.clauses[from].prose }
 pub fn Comparison.new_prose(self, to: Int) -> read Prose { @new_draft.clauses[to].prose }
+
+// Such a passage isn't searched for, since partners.stet has it go with its compound.
+pub fn Comparison.is_bare_value(self, from: Int, passage: Span) -> Bool {
+  source = @old_prose(from)
+  source.compound_at(passage.start) is not none
+    and values.is_bare(source, passage, @restatements.keyword_codes)
+    and source.sentences_around(passage) == passage
+}
 
 // A new clause's words, or none of them if there's no such clause.
 pub spec fn Comparison.new_words(self, to: Int) -> [Word] {

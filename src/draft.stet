@@ -1,8 +1,10 @@
 // A draft, as a list of numbered clauses whose words have been read.
 import parallel
 import ./align { Word }
+import ./compounds { Compound }
 import ./numbering { ClauseNumber }
 import ./outline { Clause, Outline }
+import ./prose { Prose }
 import ./scanning { Scan }
 import ./vocabulary { Vocabulary }
 
@@ -78,6 +80,13 @@ fn renumber(edit clauses: [Clause], numbers: [List<Word>]) {
   clauses.parallel_each((at, edit clause) => {
     if not numbers[at / size].is_empty() { clause.prose.renumber(numbers[at / size]) }
   })
+}
+
+pub fn Draft.cut_compounds(edit self, is_chosen: fn(Prose, Compound) -> Bool) {
+  for edit clause in @clauses {
+    chosen = clause.prose.compounds.filter(compound => is_chosen(clause.prose, compound))
+    clause.prose.cut_compounds(chosen)
+  }
 }
 
 // Returns the position of the clause that a person has cited.

@@ -92,9 +92,3 @@ fn are_linked(links: [Link], before: [Span], to: u32, after: [Span]) -> Bool {
 
   true
 }
-
-// Picks a sentence's links from those of its clause.
-fn links_in(links: [Link], sentence: Span) -> [Link] {
-  later = links[links.partition_point(link => link.passage.start < sentence.start)..]
-  later[..later.partition_point(link => link.passage.start < sentence.end)]
-}

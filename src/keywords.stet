@@ -5,7 +5,7 @@ import ./align { Word }
 import ./batches
 import ./comparison { Comparison }
 import ./draft { Draft }
-import ./matching { Link }
+import ./matching { Link, links_in }
 import ./prose { Prose, Span }
 import ./repeats
 import ./tracking { Tracking }

@@ -91,7 +91,11 @@ fn Reader.pass(edit self, gap: Str, margin: Margin?, previous: u32?) {
     if not @lists.is_empty() or gap.count("\n") > 1 { @line = none }
   }
 
-  if gap.has(':') { @line = previous } else if markers.has_stop(gap) { @line = none }
+  if gap.has(':') {
+    @line = previous
+  } else if markers.has_stop(gap) or gap.has('|') {
+    @line = none
+  }
 }
 
 // Without a colon, it takes a bullet or a label that can't belong to any open list.

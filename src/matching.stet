@@ -121,6 +121,12 @@ pub spec fn Link.is_within_stretch(self) -> Bool {
   }
 }
 
+// Picks a sentence's links from those of its clause.
+pub fn links_in(links: [Link], sentence: Span) -> [Link] {
+  later = links[links.partition_point(link => link.passage.start < sentence.start)..]
+  later[..later.partition_point(link => link.passage.start < sentence.end)]
+}
+
 // When copies of a sentence all match one stretch, some of them may really have been reworded, and
 // there's no telling which. So each stays open until it has as many links as there are copies.
 data Progress { links: u32 = 0, most_sharers: u32 = 1 }
@@ -166,6 +172,15 @@ pub fn Matcher.restore(edit self, take paired: Taken, linked: [Int]) {
   for from in linked {
     for link in @links[from] { _ = @taken.add(link.to, link.found) }
   }
+}
+
+// Adds links that needed no turn.
+pub fn Matcher.add_links(edit self, from: Int, take more: List<Link>) {
+  if more.is_empty() { return }
+
+  for link in more { _ = @taken.add(link.to, link.found) }
+  @links[from].append(more)
+  @links[from].sort_with((a, b) => order(a.passage) < order(b.passage))
 }
 
 // Returns where a passage went. If it has several links, only the editor can choose between them.
@@ -214,7 +229,7 @@ pub fn Matcher.propose_with(
   list_rest: fn() -> List<Candidate>,
 ) -> Proposal? {
   progress = @progress(from, passage)
-  if progress.is_settled() { return none }
+  if progress.is_settled() or compared.is_bare_value(from, passage) { return none }
 
   loop {
     if others.needs_unlisted() { others.add_unlisted(list_rest()) }

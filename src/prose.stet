@@ -2,6 +2,7 @@
 import unicode
 import ./align { Word }
 import ./breaks
+import ./compounds { Compound }
 import ./lead_ins { LeadIn }
 import ./markers
 import ./scanning { Scan, cut }
@@ -9,7 +10,7 @@ import ./vocabulary { Vocabulary }
 
 // Text without punctuation, such as a long table, is cut into sentences of this many words, so that
 // its parts can be followed separately and their alignment tables stay small.
-const max_sentence_words = 200
+pub const max_sentence_words = 200
 
 // The positions from `start` up to, but not including, `end`.
 pub data Span { start: u32, end: u32 }
@@ -37,6 +38,9 @@ fn Source.text(self) -> Str { cut(@file.value, @start, @end) }
 pub type Prose {
   pub readonly words: List<Word>,
   pub readonly sentences: List<Span>,
+
+  // After `cut_compounds`, this has just those whose parts are sentences.
+  pub readonly compounds: List<Compound> = [],
   introductions: List<LeadIn> = [],  // For each sentence, up to the last that has any.
   labels: List<Size> = [],           // For each label, the position of the word after it.
   source: Source,
@@ -68,7 +72,28 @@ pub fn Prose.read(edit self, edit vocabulary: Vocabulary, edit scan: Scan) {
   @labels = markers.remove_labels(text, edit scan)
   for at in 0..@labels.size { @labels[at] -= at }
   @words = vocabulary.read(text, scan)
-  @sentences = find_sentences(text, scan)
+  starts = breaks.find(text, scan)
+  @compounds = compounds.find(text, scan, starts)
+  @sentences = find_sentences(starts, scan.word_count)
+  @introductions = lead_ins.find(text, scan, @sentences)
+}
+
+// Makes a sentence of each part of the `chosen` compounds, and forgets the others.
+pub fn Prose.cut_compounds(edit self, take chosen: List<Compound>) {
+  @compounds = chosen
+  if @compounds.is_empty() { return }
+
+  text = @source.text()
+  var scan = Scan.of(text)
+  _ = markers.remove_labels(text, edit scan)
+  var starts = breaks.find(text, scan)
+  for compound in @compounds {
+    for piece in compound.parts[1..] { starts.push(piece.span.start) }
+  }
+
+  starts.sort()
+  starts.dedup()
+  @sentences = find_sentences(starts, @words.size)
   @introductions = lead_ins.find(text, scan, @sentences)
 }
 
@@ -149,6 +174,12 @@ pub fn Prose.sentence_at(self, word: Int) -> Int {
   @sentences.partition_point(sentence => sentence.end <= word)
 }
 
+// Returns the position of the compound that has a word.
+pub fn Prose.compound_at(self, word: Int) -> Int? {
+  at = @compounds.partition_point(compound => compound.span.end <= word)
+  if @compounds.get(at) is some(compound) and compound.span.has(word) { at } else { none }
+}
+
 pub fn Prose.has_lead_ins(self) -> Bool { not @introductions.is_empty() }
 
 // Returns the sentences that introduce one, in order.
@@ -202,17 +233,17 @@ pub fn Prose.reads_the_same(self, other: Prose) -> Bool {
   text == other_text or on_one_line(text) == on_one_line(other_text)
 }
 
-fn find_sentences(text: Str, scan: Scan) -> List<Span> {
-  claim are_consecutive(result) and scan.word_count <= end_of(result, result.size)
+// Each sentence but the last ends at one of `ends`.
+fn find_sentences(ends: [Size], word_count: Size) -> List<Span> {
+  claim are_consecutive(result) and word_count <= end_of(result, result.size)
 
   var sentences = List<Span>(), start: Size = 0
-  ends = breaks.find(text, scan)
   sentences.reserve_exact(ends.size + 1)
   for at in 0..ends.size + 1 {
     invariant are_consecutive(sentences) and start == end_of(sentences, sentences.size)
-    invariant at <= ends.size or scan.word_count <= start
+    invariant at <= ends.size or word_count <= start
 
-    end = ends.get(at) else scan.word_count
+    end = ends.get(at) else word_count
     while start < end {
       invariant are_consecutive(sentences) and start == end_of(sentences, sentences.size)
 

@@ -38,10 +38,23 @@ test "a sentence goes on after an abbreviation, and through an aside that's clos
     == ["Rest", "It is late", "Very", "Wake (or not", "Stay", "In bed) here"]
 }
 
+fn parts_of(text: Str) -> List<Text> {
+  var prose = parse(text)
+  prose.cut_compounds(copy prose.compounds)
+  prose.sentences.map(sentence => prose.excerpt(sentence))
+}
+
 test "a row only has several sentences in its last cell, and an indented value needs no stop" {
   expect sentences_of("T\n| Keys. Old | Kept: all. | One. Two. |\nLogs:\n  Some\nPower: low")
     == ["T", "Keys. Old | Kept: all. | One", "Two", "Logs", "Some", "Power", "low"]
   expect sentences_of("T\n|Keys|... Required|") == ["T", "Keys|... Required"]
+}
+
+test "a row that's cut has the sentences of each cell" {
+  expect parts_of("T\n| Keys. Old | Kept: all. | One. Two. |\nLogs")
+    == ["T", "Keys", "Old", "Kept", "all", "One", "Two", "Logs"]
+  expect parts_of("T\n|R1|See Fig. 3 (or: Table 1). Rest|a (b|c) d|")
+    == ["T", "R1", "See Fig. 3 (or: Table 1)", "Rest", "a (b", "c) d"]
 }
 
 test "a wrapped line that closes a bracket only starts an item in a list like it" {
@@ -83,6 +96,7 @@ fn expect_plain_prose(text: Str) {
   var plain_vocabulary = plain.Vocabulary.new()
   (fast, model) = (parse(text), plain.Prose.new(text, edit plain_vocabulary))
   expect fast.words == model.words and fast.sentences == model.sentences
+  expect fast.compounds == model.compounds()
   expect fast.follows_comma() == List.filled_by(model.words.size, at => model.has_comma_before(at))
   for sentence in model.sentences.first_items(5) {
     expect fast.excerpt(sentence) == model.excerpt(sentence)

@@ -56,11 +56,15 @@ pub fn Restatements.clauses_with(self, new_draft: Draft, sentence: [Word]) -> Li
   for entry in @entries[@entries.partition_point(other => other.hash < hash)..] {
     if entry.hash != hash { break }
     words = new_draft.clauses[entry.to].prose.words_in(entry.sentence)
-    if @pair(sentence, words, _ => true) is not none { found.push(entry.to) }
+    if @restates(sentence, words) { found.push(entry.to) }
   }
 
   found.dedup()
   found
+}
+
+pub fn Restatements.restates(self, query: [Word], target: [Word]) -> Bool {
+  @pair(query, target, _ => true) is not none
 }
 
 // Pairs the words of two sentences if the second restates the first. `is_free` takes a position in

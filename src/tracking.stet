@@ -6,6 +6,7 @@ import ./batches
 import ./close_matches
 import ./comparison { Comparison }
 import ./matching { Candidate, Link, Matcher, Proposal, Standard, strict }
+import ./partners { Partners }
 import ./prose { Span }
 import ./scoring { is_copy_at }
 import ./searches { StockFindings }
@@ -24,6 +25,7 @@ pub type Tracking {
 
   // The new draft's words that some link has paired.
   pub readonly paired: Taken,
+  pub readonly partners: Partners,
 }
 
 // What the warnings take for granted: that the links are in order and start in their clauses'
@@ -91,7 +93,11 @@ pub fn Tracking.new(take compared: Comparison) -> Tracking {
   parts = parallel.filled_by(count, from => moved_phrases(compared, matcher, leftovers, from))
   matcher.settle(compared, parts)
 
-  Tracking { compared, links: matcher.links, paired: matcher.taken }
+  found = Partners.new(compared, matcher.links)
+  of_values = parallel.filled_by(count, from => found.value_links(compared, matcher, from))
+  for from, links in of_values { matcher.add_links(from, links) }
+
+  Tracking { compared, links: matcher.links, paired: matcher.taken, partners: found }
 }
 
 // Returns the links of each passage of an old clause that has any.

@@ -1,6 +1,7 @@
 // The plain version of prose.stet, scanning.stet and vocabulary.stet, which have the reasons for
 // these rules. It reads one character at a time.
 import unicode
+import /src/compounds { Compound, Part }
 import /src/prose { Span }
 
 const max_sentence_words = 200
@@ -120,7 +121,12 @@ fn Prose.starts_sentence(self, at: Int) -> Bool {
   gap = @gap_before(at)
   if gap == " " or not gap.chars.any(char => char.is_space()) { return false }
   if @starts_block(at) { return true }
-  if @is_before_last_cell(at) { return false }
+  not @is_before_last_cell(at) and @follows_mark(at)
+}
+
+fn Prose.follows_mark(self, at: Int) -> Bool {
+  gap = @gap_before(at)
+  if not gap.chars.any(char => char.is_space()) { return false }
   if gap.has(';') or gap.has(':') { return true }
   if starts_in_lower_case(@spelling(at)) or @follows_abbreviation(at) { return false }
   gap.has('.') or gap.has('?') or gap.has('!')
@@ -136,6 +142,56 @@ fn Prose.is_before_last_cell(self, at: Int) -> Bool {
   start.trim_start().starts_with("|")
     and not @gap_before(at).has('\n')
     and rest.split('|').list().count(cell => not cell.is_blank()) > 1
+}
+
+fn Prose.is_in_row(self, at: Int) -> Bool { @line_of(at).0.trim_start().starts_with("|") }
+
+pub fn Prose.compounds(self) -> List<Compound> {
+  var found = List<Compound>(), start = 0
+  in_aside = @find_asides()
+  for end in 1..=@words.size {
+    if end < @words.size and (in_aside[end] or not @starts_sentence(end)) { continue }
+    if end < @words.size and @is_in_row(start) and not @gap_before(end).has('\n') { continue }
+    span = Span.new(start, end)
+    if @is_in_row(start) { found.push(Compound { span, parts: @parts_of(span) }) }
+    start = end
+  }
+
+  found
+}
+
+fn Prose.parts_of(self, span: Span) -> List<Part> {
+  asides = @outer_asides(span)
+  var parts = List<Part>(), start = Int(span.start), starts_cell = true
+  for end in span.start + 1..=span.end {
+    ends_cell = end == span.end or @gap_before(end).has('|')
+    is_aside = asides.any(aside => aside.start < end < aside.end)
+    if ends_cell or (not is_aside and @follows_mark(end)) {
+      parts.push(Part { span: Span.new(start, end), fills_cell: starts_cell and ends_cell })
+      (start, starts_cell) = (end, ends_cell)
+    }
+  }
+
+  parts
+}
+
+// Returns the words in each outermost pair of brackets that opens after the first of these words,
+// and closes in the same cell.
+fn Prose.outer_asides(self, span: Span) -> List<Span> {
+  var asides = List<Span>(), open = List<Int>()
+  for at in span.start + 1..=span.end {
+    gap = cut(@text, @byte_spans[at - 1].end, @byte_spans.get(at)?.start else @text.size)
+    for byte in gap.bytes {
+      if at == span.end and byte is '(' | '[' | '\n' { break }
+      if byte == '|' { open.clear() }
+      if byte is '(' | '[' { open.push(at) }
+      if byte is ')' | ']' and open.pop() is some(first) and open.is_empty() {
+        asides.push(Span.new(first, at))
+      }
+    }
+  }
+
+  asides
 }
 
 // Whether a line has a colon, and is the first to be indented less than one that's under a colon.

@@ -1,0 +1,64 @@
+// Decides which compounds are cut into their parts, by comparing the two drafts.
+import ./align { Word }
+import ./compounds { Compound }
+import ./draft { Draft }
+import ./prose { Prose, max_sentence_words }
+import ./values
+
+// `surplus` has how many more copies of a compound the old draft has, whatever their values.
+// `names` has those of the edited compounds that have more than short cells.
+type Edits { codes: [u8], surplus: Map<List<Word>, Int> = Map(), names: Set<List<Word>> = Set() }
+
+// `codes` is what `verbal_forms.find_codes` returns.
+pub fn cut_compounds(edit old_draft: Draft, edit new_draft: Draft, codes: [u8]) {
+  var edits = Edits { codes }
+  edits.count(old_draft, 1)
+  edits.count(new_draft, -1)
+  if edits.surplus.is_empty() { return }
+
+  edits.add_names(old_draft)
+  edits.add_names(new_draft)
+  old_draft.cut_compounds((wording, compound) => edits.should_cut(wording, compound))
+  new_draft.cut_compounds((wording, compound) => edits.should_cut(wording, compound))
+}
+
+fn Edits.count(edit self, counted: Draft, step: Int) {
+  for clause in counted.clauses {
+    for compound in clause.prose.compounds {
+      key = values.without_strength(clause.prose, compound, @codes)
+      @surplus.get_or_insert(key, 0) += step
+    }
+  }
+}
+
+fn Edits.add_names(edit self, named: Draft) {
+  for clause in named.clauses {
+    for compound in clause.prose.compounds {
+      if not has_only_short_cells(compound) and @is_edited(clause.prose, compound) {
+        _ = @names.add(copy @name(clause.prose, compound))
+      }
+    }
+  }
+}
+
+// Short cells could hardly be followed by themselves. But a row of those may have gained or lost a
+// sentence, and then it has to be cut in both drafts.
+fn Edits.should_cut(self, wording: Prose, compound: Compound) -> Bool {
+  @is_edited(wording, compound) and @names.has(@name(wording, compound))
+}
+
+// One that's too long to be a sentence can't stay whole, and so counts too.
+fn Edits.is_edited(self, wording: Prose, compound: Compound) -> Bool {
+  compound.span.length() > max_sentence_words
+    or @surplus.get(values.without_strength(wording, compound, @codes)) != 0
+}
+
+fn Edits.name(self, wording: Prose, compound: Compound) -> [Word] {
+  from wording
+
+  wording.words_in(values.name_of(wording, compound, @codes).span)
+}
+
+fn has_only_short_cells(compound: Compound) -> Bool {
+  compound.parts.all(cell => cell.is_short_cell())
+}
