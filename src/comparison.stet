@@ -13,7 +13,6 @@ import ./restatements { Restatements }
 import ./scoring { true_score }
 import ./sieve { Prospect, Sieve }
 import ./standing { Standings }
-import ./values
 import ./verbal_forms
 import ./vocabulary { Vocabulary }
 
@@ -92,14 +91,6 @@ fn rarity(clauses_with_word: Int, clause_count: Int) -> u8 {
 
 pub fn Comparison.old_prose(self, from: Int) -> read Prose { @old_draft.clauses[from].prose }
 pub fn Comparison.new_prose(self, to: Int) -> read Prose { @new_draft.clauses[to].prose }
-
-// Such a passage isn't searched for, since partners.stet has it go with its compound.
-pub fn Comparison.is_bare_value(self, from: Int, passage: Span) -> Bool {
-  source = @old_prose(from)
-  source.compound_at(passage.start) is not none
-    and values.is_bare(source, passage, @restatements.keyword_codes)
-    and source.sentences_around(passage) == passage
-}
 
 // A new clause's words, or none of them if there's no such clause.
 pub spec fn Comparison.new_words(self, to: Int) -> [Word] {

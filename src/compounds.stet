@@ -17,6 +17,8 @@ pub data Part { span: Span, fills_cell: Bool }
 // A cell such as "R1" or "Inspection" says little by itself, and other rows often have it too.
 pub fn Part.is_short_cell(self) -> Bool { @fills_cell and repeats.is_short(@span) }
 
+pub fn Compound.has_only_short_cells(self) -> Bool { @parts.all(piece => piece.is_short_cell()) }
+
 pub fn Compound.has_part(self, wording: Prose, words: [Word]) -> Bool {
   @parts.any(piece => wording.words_in(piece.span) == words)
 }

@@ -34,7 +34,7 @@ fn Edits.count(edit self, counted: Draft, step: Int) {
 fn Edits.add_names(edit self, named: Draft) {
   for clause in named.clauses {
     for compound in clause.prose.compounds {
-      if not has_only_short_cells(compound) and @is_edited(clause.prose, compound) {
+      if not compound.has_only_short_cells() and @is_edited(clause.prose, compound) {
         _ = @names.add(copy @name(clause.prose, compound))
       }
     }
@@ -57,8 +57,4 @@ fn Edits.name(self, wording: Prose, compound: Compound) -> [Word] {
   from wording
 
   wording.words_in(values.name_of(wording, compound, @codes).span)
-}
-
-fn has_only_short_cells(compound: Compound) -> Bool {
-  compound.parts.all(cell => cell.is_short_cell())
 }

@@ -8,34 +8,41 @@ pub data Framed { place: Place, parts: List<Span> }
 
 fn Keywords.frame(self, wording: Prose, place: Place) -> Framed {
   at = wording.sentence_at(place.span.start)
-  Framed { place, parts: wording.lead_ins(at) + [place.span] + @value_part(wording, at) }
+  var parts = wording.lead_ins(at) + @named(wording, place.span) + @value_part(wording, at)
+  parts.append(@values_beside(wording, place.span))
+  parts.sort_by(span => span.start)
+  parts.dedup()
+  Framed { place, parts }
 }
 
 fn Keywords.reframings(self, tracked: Tracking, from: Int) -> List<Warning> {
   source = tracked.compared.old_prose(from)
   var found = List<Warning>()
   for link in tracked.links[from] {
-    target = tracked.compared.new_prose(link.to)
-    if not source.has_lead_ins() and not target.has_lead_ins() { continue }
+    if not source.has_frames() and not tracked.compared.new_prose(link.to).has_frames() { continue }
 
-    (was, now) =
-      (source.sentence_at(link.old_stretch().start), target.sentence_at(link.new_stretch().start))
+    was = source.sentence_at(link.old_stretch().start)
+    before = Place { clause: from, span: source.sentences[was] }
+    if @is_minor_cell(source, before.span) { continue }
+
+    after = successor(tracked, before, link) else continue
+    target = tracked.compared.new_prose(after.clause)
+    now = target.sentence_at(after.span.start)
     (old_leads, new_leads) = (source.lead_ins(was), target.lead_ins(now))
     (old_value, new_value) = (@value_part(source, was), @value_part(target, now))
 
     // If the lead-in came along, any change to it has a warning of its own.
     has_new_lead = @in_parts(source, old_leads) != @in_parts(target, new_leads)
-      and not are_linked(tracked.links[from], old_leads, link.to, new_leads)
+      and not are_linked(tracked.links[from], old_leads, after.clause, new_leads)
     has_new_value = not old_value.is_empty()
       and not new_value.is_empty()
       and @in_parts(source, old_value) != @in_parts(target, new_value)
-      and not keeps_label(tracked, from, source.sentences[was], old_value[0])
-    if not has_new_lead and not has_new_value { continue }
+      and not keeps_label(tracked, from, before.span, old_value[0])
+    if not has_new_lead and not has_new_value and not @has_new_status(tracked, before, after) {
+      continue
+    }
 
-    warning = Warning.reframed(
-      @frame(source, Place { clause: from, span: source.sentences[was] }),
-      @frame(target, Place { clause: link.to, span: target.sentences[now] }),
-    )
+    warning = Warning.reframed(@frame(source, before), @frame(target, after))
     if found.last() != warning { found.push(warning) }
   }
 
@@ -46,8 +53,9 @@ fn Keywords.reframings(self, tracked: Tracking, from: Int) -> List<Warning> {
 // nothing but keywords, such as "Not required".
 fn Keywords.value_part(self, wording: Prose, sentence: Int) -> List<Span> {
   if wording.value_of(sentence) is some(value) { return [value] }
-  bare =
-    wording.items_of(sentence).filter(item => wording.words_in(item).all(word => @codes[word] != 0))
+  bare = wording.items_of(sentence).filter(
+    item => values.is_bare(wording, item, @codes) and wording.compound_at(item.start) is none
+  )
   if bare.size == 1 { bare } else { [] }
 }
 
@@ -72,7 +80,8 @@ fn Keywords.with_lead_ins(self, wording: Prose, sentence: Span) -> List<Span> {
 fn Keywords.apply_to(self, wording: Prose, sentence: Span) -> Bool {
   claim result or every at in sentence.start..sentence.end { not @is_at(wording.words, at) }
 
-  @are_in(wording, sentence) or @with_lead_ins(wording, sentence).size > 1
+  @are_in(wording, sentence)
+    or (@with_lead_ins(wording, sentence).size > 1 and not @is_minor_cell(wording, sentence))
 }
 
 // Returns the codes of the keywords in these parts.
@@ -81,7 +90,7 @@ fn Keywords.in_parts(self, wording: Prose, parts: [Span]) -> List<u8> {
 }
 
 // Whether each of these old sentences went to the new one in its position.
-fn are_linked(links: [Link], before: [Span], to: u32, after: [Span]) -> Bool {
+fn are_linked(links: [Link], before: [Span], to: Int, after: [Span]) -> Bool {
   if before.size != after.size { return false }
   for at, span in before {
     if not links_in(links, span)

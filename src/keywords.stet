@@ -1,14 +1,16 @@
 // Warns where words that set a requirement's strength, such as "shall" and "may", have changed.
-part framing, transfers, proofs/keywords
+part framing, regrading, transfers, proofs/keywords
 
 import ./align { Word }
 import ./batches
 import ./comparison { Comparison }
 import ./draft { Draft }
 import ./matching { Link, links_in }
+import ./partners { Pair }
 import ./prose { Prose, Span }
 import ./repeats
 import ./tracking { Tracking }
+import ./values
 import ./verbal_forms { spellings }
 
 // For each word of the vocabulary, 1 more than its position in `spellings`, or 0 if it has none.
@@ -31,6 +33,17 @@ pub fn Keywords.new(compared: Comparison) -> Keywords {
 // Returns a warning for every keyword that has no counterpart in the other draft. Changed sentences
 // come first, since those are the easiest to overlook. Each kind is in the order of its clauses.
 pub fn Keywords.warnings(self, tracked: Tracking) -> List<Warning> {
+  // A sentence's warning only gives way to one that shows all of its words, in both drafts.
+  claim every warning in @sentence_warnings(tracked) {
+    any shown in result { shown.includes(warning) }
+  }
+
+  widened = @sentence_warnings(tracked).map(warning => @widened(tracked, warning))
+  Set.of(widened).keys().sorted_by(order)
+}
+
+// The same, before those about the parts of one compound are joined.
+fn Keywords.sentence_warnings(self, tracked: Tracking) -> List<Warning> {
   spec old_clauses = tracked.compared.old_draft.clauses
   spec new_clauses = tracked.compared.new_draft.clauses
 
@@ -55,7 +68,7 @@ pub fn Keywords.warnings(self, tracked: Tracking) -> List<Warning> {
 
   count = tracked.compared.old_draft.clauses.size + tracked.compared.new_draft.clauses.size
   by_batch = batches.map(count, (start, end) => @check_range(tracked, start, end))
-  found = by_batch.flatten().sorted_by(order)
+  found = by_batch.flatten()
   prove every at in 0..count { @is_checked(tracked, at, found) } by {
     size = batches.size_for(count)
     stays_checked(self, tracked, at, by_batch[at / size], found)
@@ -165,7 +178,7 @@ fn Keywords.check_range(self, tracked: Tracking, start: Int, end: Int) -> List<W
     spec before = found
     if at < old_count {
       first = found.size
-      found.append(@reframings(tracked, at))
+      found.append(@regradings(tracked, at) + @reframings(tracked, at))
       @check_old(tracked, at, edit found)
       found.append(@transfers(tracked, at, found[first..]))
     } else {
@@ -353,8 +366,8 @@ fn Keywords.describe(self, compared: Comparison, warning: Warning, edit text: Te
   (old_draft, new_draft) = (compared.old_draft, compared.new_draft)
   match warning {
     :changed(before, after) => describe_change(
-      @cite(old_draft, before.clause, [before.span]),
-      @cite(new_draft, after.clause, [after.span]),
+      @cite(old_draft, before.clause, @named(compared.old_prose(before.clause), before.span)),
+      @cite(new_draft, after.clause, @named(compared.new_prose(after.clause), after.span)),
       edit text,
     )
     :reframed(before, after) | :transferred(before, after) => describe_change(
@@ -363,15 +376,28 @@ fn Keywords.describe(self, compared: Comparison, warning: Warning, edit text: Te
       edit text,
     )
     :removed(before) => {
-      parts = @with_lead_ins(compared.old_prose(before.clause), before.span)
+      parts = @shown_alone(compared.old_prose(before.clause), before.span)
       was = @cite(old_draft, before.clause, parts)
       text.add("Removed: {was.keywords} (old {was.number})\n  old: {was.text}\n")
     }
     :added(after) => {
-      parts = @with_lead_ins(compared.new_prose(after.clause), after.span)
+      parts = @shown_alone(compared.new_prose(after.clause), after.span)
       now = @cite(new_draft, after.clause, parts)
       text.add("Added: {now.keywords} (new {now.number})\n  new: {now.text}\n")
     }
+  }
+}
+
+fn Keywords.named(self, wording: Prose, sentence: Span) -> List<Span> {
+  (@heading(wording, sentence) + [sentence]).sorted_by(span => span.start)
+}
+
+// A value that's removed or added would say little without its compound's name.
+fn Keywords.shown_alone(self, wording: Prose, sentence: Span) -> List<Span> {
+  if @is_minor_cell(wording, sentence) {
+    @named(wording, sentence)
+  } else {
+    @with_lead_ins(wording, sentence)
   }
 }
 

@@ -555,3 +555,142 @@ test "the first of several indented items isn't its label's value" {
     ["Duties\nSensors:\n  {second};\n  {first}."],
   ) == []
 }
+
+// Each row of the new draft may also be reworded, lose a sentence or gain a cell.
+test "edited rows get one warning each if their values change, in any order" (seed: u32) {
+  var rng = random.new(seed)
+  layouts = [
+    "| @ | Does % well. It runs every hour of the day. | # |",
+    "| # | @ | It does % at each start. It runs every hour of the day. |",
+    "| F% | @ | It runs every hour of the day. | # on every base station | Inspection |",
+    "| @ | It does % at each start. It runs every hour of the day. | It is #. |",
+    "| @ | It runs every hour of the day. | Its use is # under the rules for a relay. |",
+  ]
+  layout = layouts[rng.below(layouts.size)]
+  features = ["Secure boot", "SSH", "Remote wipe of stored keys", "Logging"]
+  was = List.filled_by(4, _ => ["required", "optional", "not recommended"][rng.below(3)])
+  var now = copy was, order: List<Int> = [0, 1, 2, 3]
+  if rng.below(3) > 0 { rng.shuffle(edit now) } else { now[0] = was[1] }
+  edits = [("@", "@"), ("hour", "minute"), ("It runs every hour of the day.", ""), ("@", "@ | Yes")]
+  drafts = List.filled_by(2, draft => {
+    rng.shuffle(edit order)
+    rows = order.map(at => {
+      (before, after) = edits[draft * rng.below(edits.size)]
+      layout
+        .replace(before, after)
+        .replace("@", features[at])
+        .replace("#", if draft == 0 { was[at] } else { now[at] })
+        .replace("%", "a{at}")
+    })
+
+    "Features\n\n{rows.join("\n")}"
+  })
+
+  report = report_lines([drafts[0]], [drafts[1]])
+  shown = report.chunks(4).list()
+  expect shown.size == [0, 1, 2, 3].count(at => was[at] != now[at])
+  for at, feature in features {
+    expect shown.count(lines => {
+      lines[0].starts_with("Changed: {was[at]} -> {now[at]} ")
+        and lines[1..3].all(line => line.contains(feature))
+    }) == Int(was[at] != now[at])
+  }
+}
+
+test "a sentence that moves from a Required row to an Optional one is reported" {
+  (moved, was, now) =
+    each((clock, "required", "optional"), (keys, "shall required", "shall optional"))
+  rows: List<Text> = [
+    "Features\n\n| Secure boot | Checks each image. @| Required |",
+    "\n| Remote wipe | Erases the keys. #| Optional |",
+  ]
+  is_split = each(false, true)
+  drafts = [("@", "#"), ("#", "@")].map(((full, empty)) => {
+    filled = rows.map(row => row.replace(full, moved).replace(empty, ""))
+    if is_split { filled } else { [filled.join("")].list() }
+  })
+
+  expect report_lines(drafts[0], drafts[1])[0]
+    == "Changed: {was} -> {now} (old 1, new {1 + Int(is_split)})"
+  expect headlines(drafts[0], drafts[1]).size == 1
+}
+
+test "a sentence that moves to an Optional row is reported, though another row has it too" {
+  other = each(
+    "| Optional | Logs | It keeps a log. {clock} |",
+    "| Optional | Logs | {clock} It keeps % log. |",
+  )
+  rows: List<Text> = [
+    "| Required | Boot | It checks each image. @|",
+    other,
+    "| Optional | Wipe | It erases the keys. #|",
+  ]
+  ordered = if each(false, true) { rows.reversed() } else { rows }
+  table_text = "Features\n\n{ordered.join("\n")}"
+  lines = report_lines(
+    [table_text.replace("@", clock).replace("#", "").replace("%", "a")],
+    [table_text.replace("#", clock).replace("@", "").replace("%", "one")],
+  )
+  expect lines.size == 3 and lines[0] == "Changed: required -> optional (old 1, new 1)"
+  expect lines[1].contains("Boot") and lines[2].contains("Wipe")
+}
+
+test "a keyword that changes in a cell is shown with just its sentence and its row's name" {
+  before = "Duties\n\n| R1 | Keys | {logs} {keys} | Inspection |"
+  expect report_lines([before], [before.replace("shall", "must")]) == [
+    "Changed: shall -> must (old 1, new 1)",
+    "  old: R1 | Keys: {keys.trim_suffix(".")}",
+    "  new: R1 | Keys: {keys.trim_suffix(".").replace("shall", "must")}",
+  ]
+}
+
+test "rows that trade requirements, names or a word of their names are reported" {
+  (first, second) = each(
+    (
+      "| TLS | Is new. | A relay @ offer this protocol. |",
+      "| SSH | Is old. | A relay # offer this protocol. |",
+    ),
+    ("| The device @ support | TLS |", "| The device # support | SSH |"),
+  )
+  rows = "Duties\n\n{first}\n{second}"
+  both: List<Text> = [
+    "Changed: shall -> may (old 1, new 1)",
+    "Changed: may -> shall (old 1, new 1)",
+  ]
+  expect headlines(
+    [rows.replace("@", "shall").replace("#", "may")],
+    [rows.replace("@", "may").replace("#", "shall")],
+  ) == both
+
+  named = "Duties\n\n| @ | {keys} |\n| # | {logs} |"
+  drafts = [
+    ("TLS", "SSH"),
+    ("SSH", "TLS"),
+    ("R1", "R2"),
+    ("R2", "R1"),
+    ("TLS, QUIC", "SSH"),
+    ("TLS", "QUIC, SSH"),
+  ].map(((top, bottom)) => named.replace("@", top).replace("#", bottom))
+  expect headlines([drafts[0]], [drafts[1]]) == both
+  expect headlines([drafts[2]], [drafts[3]]) == []
+  expect headlines([drafts[4]], [drafts[5]]) == both[..1]
+}
+
+test "a row that comes or goes gets one warning, though others have the same cells" {
+  (lead_in, status, forms) =
+    each(("", "Required", "required"), ("A relay shall have:", "Yes", "shall"))
+  gone = "| SSH | {clock} It has a shell too. | {status} | Inspection |\n"
+  start = "Features\n\n{lead_in}\n"
+  kept = "| TLS | It runs every hour of the day. | {status} | Inspection |\n"
+  (before, after) = (start + gone + kept, start + kept.replace("hour", "minute"))
+  expect headlines([before], [after]) == ["Removed: {forms} (old 1)"]
+  expect headlines([after], [before]) == ["Added: {forms} (new 1)"]
+  expect report_lines([before], [after])[1].contains("SSH")
+}
+
+test "a row that's rewritten as text is only reported if it loses its value" {
+  before = "Features\n\n| SSH | {clock} | Required |"
+  expect headlines([before], ["Features\n\nSSH. {clock} Required."]) == []
+  expect report_lines([before], ["Features\n\nSSH. {clock}"])
+    == ["Removed: required (old 1)", "  old: SSH: Required"]
+}

@@ -15,6 +15,7 @@ import ./comparison { Comparison, Hit, Match }
 import ./prose { Span }
 import ./restatements
 import ./taken { Footprint, Taken, no_footprint }
+import ./values
 
 // A sentence stays with the rest of its clause despite two replaced words, which cost 3 points
 // each, even if there's an exact copy of it elsewhere.
@@ -156,6 +157,7 @@ pub type Matcher {
   // Each old clause's links, in the order of their passages, with a sentence before its phrases.
   pub readonly links: List<List<Link>>,
   pub readonly taken: Taken,
+  holds_all_values: Bool = true,
 }
 
 pub fn Matcher.new(compared: Comparison) -> Matcher {
@@ -173,6 +175,17 @@ pub fn Matcher.restore(edit self, take paired: Taken, linked: [Int]) {
     for link in @links[from] { _ = @taken.add(link.to, link.found) }
   }
 }
+
+// A value isn't searched for until partners.stet has looked in its own compound. A bare one never
+// is, since it could match anywhere.
+fn Matcher.is_held(self, compared: Comparison, from: Int, passage: Span) -> Bool {
+  (source, codes) = (compared.old_prose(from), compared.restatements.keyword_codes)
+  compound = source.compound_around(passage) else return false
+  values.all(source, compound, codes).has(passage)
+    and (@holds_all_values or values.is_bare(source, passage, codes))
+}
+
+pub fn Matcher.release_values(edit self) { @holds_all_values = false }
 
 // Adds links that needed no turn.
 pub fn Matcher.add_links(edit self, from: Int, take more: List<Link>) {
@@ -229,7 +242,7 @@ pub fn Matcher.propose_with(
   list_rest: fn() -> List<Candidate>,
 ) -> Proposal? {
   progress = @progress(from, passage)
-  if progress.is_settled() or compared.is_bare_value(from, passage) { return none }
+  if progress.is_settled() or @is_held(compared, from, passage) { return none }
 
   loop {
     if others.needs_unlisted() { others.add_unlisted(list_rest()) }

@@ -1,10 +1,10 @@
-// Pairs each old compound that was cut with the new one that it became, and links their bare
-// values.
+// Pairs each old compound that was cut with the new one that it became, and links their values.
 //
 // Many rows say just "Required", so only the rest of its row can say where such a value went.
 import ./align { Alignment, Word }
 import ./comparison { Comparison }
-import ./compounds { Compound }
+import ./compounds { Compound, Part }
+import ./draft { Draft }
 import ./matching { Link, Matcher, links_in }
 import ./prose { Span }
 import ./repeats
@@ -17,16 +17,32 @@ const max_lookalikes = 64
 // `before` and `after` are positions among the two clauses' compounds.
 pub data Pair { from: Int, before: Int, to: Int, after: Int }
 
+pub fn Pair.was(self, compared: Comparison) -> read Compound {
+  from compared
+
+  compared.old_prose(@from).compounds[@before]
+}
+
+pub fn Pair.now(self, compared: Comparison) -> read Compound {
+  from compared
+
+  compared.new_prose(@to).compounds[@after]
+}
+
+fn Pair.is_reached_by(self, compared: Comparison, link: Link) -> Bool {
+  link.to == @to and @now(compared).span.has(link.new_stretch().start)
+}
+
 // The pairs of each compound, by its clause and its position there. It only has several in a tie.
 pub type Partners {
   by_old: Map<(Int, Int), List<Pair>> = Map(),
   by_new: Map<(Int, Int), List<Pair>> = Map(),
 }
 
-// How many parts two compounds share apart from keywords, the words in those, and how many parts
-// they share exactly. Parts come first, so a row isn't drawn away by one long sentence that left
-// it.
-type Likeness = (Int, Int, Int)
+// What two compounds share: parts that no other in the old clause has, parts that aren't values,
+// words, and exact copies of parts. Parts come first, so that a row isn't drawn away by one long
+// sentence that left it.
+type Likeness = (Int, Int, Int, Int)
 
 // The most alike are paired first. Those that are equally alike only block each other if they're in
 // the same two clauses, so a tie isn't settled by the order of the clauses.
@@ -61,19 +77,24 @@ pub fn Partners.of_new(self, to: Int, after: Int) -> List<Pair> { @by_new.get((t
 // The links of repeated cells lead to any copy, so the compounds with its rarest part are tried
 // too.
 fn candidates(compared: Comparison, links: [List<Link>]) -> List<(Likeness, Pair)> {
-  holders = find_holders(compared)
+  (old_holders, holders) = (find_holders(compared.old_draft), find_holders(compared.new_draft))
   var found = List<(Likeness, Pair)>()
   for from, clause in compared.old_draft.clauses {
     for before, compound in clause.prose.compounds {
       own = links_in(links[from], compound.span)
+      naming = compound.parts.filter(
+        piece => not values.is_value(clause.prose, piece, compared.restatements.keyword_codes)
+      )
+      unique = naming.filter(
+        piece => old_holders.get((from, copy clause.prose.words_in(piece.span)))?.size == 1
+      )
       for to in tracking.destinations(own) {
         target = compared.new_prose(to)
         var tried = own
           .filter(link => link.to == to)
           .filter_map(link => target.compound_at(link.new_stretch().start))
-        lookalikes = compound.parts.filter_map(
-          piece => holders.get((to, copy clause.prose.words_in(piece.span)))
-        )
+        lookalikes =
+          naming.filter_map(piece => holders.get((to, copy clause.prose.words_in(piece.span))))
         if lookalikes.min_by(others => others.size) is some(rarest)
             and rarest.size <= max_lookalikes {
           tried.extend(rarest)
@@ -81,7 +102,7 @@ fn candidates(compared: Comparison, links: [List<Link>]) -> List<(Likeness, Pair
 
         for after in Set.of(tried).keys().sorted() {
           pair = Pair { from, before, to, after }
-          if likeness(compared, own, pair) is some(score) { found.push((score, pair)) }
+          if likeness(compared, own, pair, unique) is some(score) { found.push((score, pair)) }
         }
       }
     }
@@ -90,17 +111,15 @@ fn candidates(compared: Comparison, links: [List<Link>]) -> List<(Likeness, Pair
   found
 }
 
-// Returns the compounds that have each part, by their new clause and the part's words.
-fn find_holders(compared: Comparison) -> Map<(Int, List<Word>), List<Int>> {
-  var holders = Map<(Int, List<Word>), List<Int>>()
-  for to, clause in compared.new_draft.clauses {
-    for after, compound in clause.prose.compounds {
-      for piece in compound.parts {
-        if values.is_bare(clause.prose, piece.span, compared.restatements.keyword_codes) {
-          continue
-        }
+// The compounds that have each part, by their clause and the part's words.
+type Holders = Map<(Int, List<Word>), List<Int>>
 
-        holders.get_or_insert((to, copy clause.prose.words_in(piece.span)), []).push(after)
+fn find_holders(searched: Draft) -> Holders {
+  var holders = Holders()
+  for position, clause in searched.clauses {
+    for at, compound in clause.prose.compounds {
+      for piece in compound.parts {
+        holders.get_or_insert((position, copy clause.prose.words_in(piece.span)), []).push(at)
       }
     }
   }
@@ -109,11 +128,11 @@ fn find_holders(compared: Comparison) -> Map<(Int, List<Word>), List<Int>> {
 }
 
 // Returns none unless they share a name, or a third of the shorter one's words.
-fn likeness(compared: Comparison, links: [Link], pair: Pair) -> Likeness? {
+fn likeness(compared: Comparison, links: [Link], pair: Pair, unique: [Part]) -> Likeness? {
   (source, target) = (compared.old_prose(pair.from), compared.new_prose(pair.to))
-  (was, now) = (source.compounds[pair.before], target.compounds[pair.after])
+  (was, now) = (pair.was(compared), pair.now(compared))
   codes = compared.restatements.keyword_codes
-  var parts = 0, shared = 0, exact = 0
+  var unique_parts = 0, parts = 0, shared = 0, exact = 0
   for piece in was.parts {
     words = source.words_in(piece.span)
     is_kept = now.has_part(target, words)
@@ -129,46 +148,72 @@ fn likeness(compared: Comparison, links: [Link], pair: Pair) -> Likeness? {
       0
     } else {
       links_in(links, piece.span)
-        .filter(link => link.to == pair.to and now.span.has(link.new_stretch().start))
+        .filter(link => pair.is_reached_by(compared, link))
         .sum(link => link.found.pair_count())
     }
 
-    parts += Int(count > 0)
+    unique_parts += Int(count > 0 and unique.has(piece))
+    parts += Int(count > 0 and not values.is_value(source, piece, codes))
     shared += count
   }
 
   is_namesake = source.words_in(values.name_of(source, was, codes).span)
     == target.words_in(values.name_of(target, now, codes).span)
   if is_namesake or 3 * shared >= min(was.span.length(), now.span.length()) {
-    (parts, shared, exact)
+    (unique_parts, parts, shared, exact)
   } else {
     none
   }
 }
 
-// Returns the links of an old clause's bare values. `matcher` has those of all other passages.
+// Returns the links of an old clause's values. `matcher` has those of all other passages.
 pub fn Partners.value_links(self, compared: Comparison, matcher: Matcher, from: Int) -> List<Link> {
   (source, codes) = (compared.old_prose(from), compared.restatements.keyword_codes)
   var found = List<Link>()
   for before, compound in source.compounds {
-    (bare, pairs) = (values.bare_values(source, compound, codes), @of_old(from, before))
+    (passages, pairs) = (values.all(source, compound, codes), @of_old(from, before))
     for pair in pairs {
-      target = compared.new_prose(pair.to)
-      places = values.bare_values(target, target.compounds[pair.after], codes)
-      found.append(link_in_order(compared, from, bare, pair.to, places))
+      places = values.all(compared.new_prose(pair.to), pair.now(compared), codes)
+      kept = link_in_order(compared, from, passages, pair.to, places)
+      found.extend(kept)
+      for passage in passages {
+        if places.size == passages.size
+            and values.is_bare(source, passage, codes)
+            and not kept.any(link => link.passage == passage)
+            and link_with_neighbor(compared, matcher, pair, passage) is some(link) {
+          found.push(link)
+        }
+      }
     }
 
-    if not pairs.is_empty() or bare.is_empty() { continue }
+    if not pairs.is_empty() or passages.is_empty() { continue }
 
     // It may have been rewritten as ordinary text.
     own = telling_links(matcher.links[from], compound)
     for to in tracking.destinations(own) {
       places = keywords_near(compared, matcher, to, own)
+      bare = passages.filter(passage => values.is_bare(source, passage, codes))
       found.append(link_in_order(compared, from, bare, to, places))
     }
   }
 
   found
+}
+
+// A value that was replaced has no words to pair. Like any replaced word, it goes with a passage
+// around it, which here takes in the part beside it.
+fn link_with_neighbor(compared: Comparison, matcher: Matcher, pair: Pair, value: Span) -> Link? {
+  link = try links_in(matcher.links[pair.from], pair.was(compared).span).first_where(other => {
+    (other.passage.end == value.start or other.passage.start == value.end)
+      and pair.is_reached_by(compared, other)
+  })
+
+  passage = Span {
+    start: min(link.passage.start, value.start),
+    end: max(link.passage.end, value.end),
+  }
+
+  Link { ..link, passage }
 }
 
 // Picks the links of a compound's sentences, leaving out its short cells.
@@ -207,24 +252,38 @@ fn keywords_near(compared: Comparison, matcher: Matcher, to: Int, links: [Link])
   runs
 }
 
-// Keeping to their order means that values which trade columns aren't all linked.
+// Links each value to the next of the `places` that it matches.
 fn link_in_order(
   compared: Comparison,
   from: Int,
-  bare: [Span],
+  passages: [Span],
   to: Int,
   places: [Span],
 ) -> List<Link> {
+  (source, target) = (compared.old_prose(from), compared.new_prose(to))
   var found = List<Link>(), next: Size = 0
-  for passage in bare {
-    words = compared.old_prose(from).words_in(passage)
-    next += places[next..].find_where(place => compared.new_prose(to).words_in(place) == words)
-      else continue
-    var aligned = Alignment.exact(places[next].start, words.size)
-    aligned.shift(passage.start, 0)
-    found.push(Link { passage, to: u32(to), sharers: 1, found: aligned })
-    next += 1
+  for passage in passages {
+    for at in next..places.size {
+      var aligned =
+        match_value(compared, source.words_in(passage), target.words_in(places[at])) else continue
+      aligned.shift(passage.start, places[at].start)
+      found.push(Link { passage, to: u32(to), sharers: 1, found: aligned })
+      next = at + 1
+      break
+    }
   }
 
   found
+}
+
+// A value matches its copy, its restatement, or its own keywords with or without other words.
+fn match_value(compared: Comparison, was: [Word], now: [Word]) -> Alignment? {
+  codes = compared.restatements.keyword_codes
+  if was == now
+      or was == now.filter(word => codes[word] != 0)
+      or now == was.filter(word => codes[word] != 0) {
+    return align.best_stretch(was, now, 1)
+  }
+
+  compared.restatements.pair(was, now, _ => true)
 }

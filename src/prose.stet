@@ -41,6 +41,7 @@ pub type Prose {
 
   // After `cut_compounds`, this has just those whose parts are sentences.
   pub readonly compounds: List<Compound> = [],
+  intact_rows: List<Span> = [],      // Those that weren't cut, but have several sentences even so.
   introductions: List<LeadIn> = [],  // For each sentence, up to the last that has any.
   labels: List<Size> = [],           // For each label, the position of the word after it.
   source: Source,
@@ -80,6 +81,11 @@ pub fn Prose.read(edit self, edit vocabulary: Vocabulary, edit scan: Scan) {
 
 // Makes a sentence of each part of the `chosen` compounds, and forgets the others.
 pub fn Prose.cut_compounds(edit self, take chosen: List<Compound>) {
+  @intact_rows = @compounds.map(compound => compound.span).filter(span => {
+    @sentence_at(span.start) < @sentence_at(span.end - 1)
+      and chosen.get(chosen.partition_point(other => other.span.start < span.start))?.span != span
+  })
+
   @compounds = chosen
   if @compounds.is_empty() { return }
 
@@ -180,7 +186,22 @@ pub fn Prose.compound_at(self, word: Int) -> Int? {
   if @compounds.get(at) is some(compound) and compound.span.has(word) { at } else { none }
 }
 
-pub fn Prose.has_lead_ins(self) -> Bool { not @introductions.is_empty() }
+pub fn Prose.compound_around(self, span: Span) -> read Compound? {
+  claim if result is some(found) {
+    found.span.start <= span.start and span.end <= found.span.end
+  }
+
+  found = try @compounds.get(@compounds.partition_point(other => other.span.end <= span.start))
+  if found.span.start <= span.start and span.end <= found.span.end { found } else { none }
+}
+
+pub fn Prose.is_in_intact_row(self, sentence: Span) -> Bool {
+  @intact_rows.get(@intact_rows.partition_point(row => row.end <= sentence.start)) is some(row)
+    and row.overlaps(sentence)
+}
+
+// Whether any sentence is read with others.
+pub fn Prose.has_frames(self) -> Bool { not @introductions.is_empty() or not @compounds.is_empty() }
 
 // Returns the sentences that introduce one, in order.
 pub fn Prose.lead_ins(self, sentence: Int) -> List<Span> {

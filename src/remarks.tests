@@ -281,3 +281,27 @@ test "a comment follows its sentence among rows that have the same status" (seed
     "| R% | @| Required | @| Inspection |",
   ])
 }
+
+test "a comment on an edited row whose value changes stays, and gets the note" {
+  row = each("| SSH | {clock} | Required |", "| Required | SSH | {clock} |")
+  (before, warned) = ("Features\n\n{row}", "a word like shall or may changed: see warnings.txt")
+  after = before.replace("Required", "Optional").replace("twenty", "thirty")
+  expect carry(before, [after], each("SSH", "Clocks drift")) == :relocated("1", warned)
+  expect carry(before, [after], "Required") == :relocated("1", "the quoted words changed; {warned}")
+}
+
+test "a whole row takes its comments to another clause, though its cells are short" {
+  (row, other) =
+    ("\n| SSH | Runs daily. Has a shell. | Required |", "\n| TLS | Is new. | Required |")
+  expect results(["Old\n{row}{other}", clock], ["Old\n{other}", "{clock}\n{row}"], ["a shell"])
+    is ([], [:relocated("2", ""), _])
+}
+
+test "a cell that only looks like a value is followed like any sentence" {
+  rule = "Encryption is required for all links."
+  rows = "Old\n\n| R1 | @ | Inspection |~New\n\n| R2 | {keys} # | Analysis |"
+  drafts = [("@", "#"), ("#", "@")].map(
+    ((full, empty)) => rows.replace(full, rule).replace(empty, "").split('~').map(text => "{text}")
+  )
+  expect results(drafts[0], drafts[1], ["all links"]) is ([], [:relocated("2", ""), _])
+}

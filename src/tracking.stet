@@ -6,13 +6,14 @@ import ./batches
 import ./close_matches
 import ./comparison { Comparison }
 import ./matching { Candidate, Link, Matcher, Proposal, Standard, strict }
-import ./partners { Partners }
+import ./partners { Pair, Partners }
 import ./prose { Span }
 import ./scoring { is_copy_at }
 import ./searches { StockFindings }
 import ./sieve { Sieve }
 import ./spares { Spares }
 import ./taken { Taken }
+import ./values
 
 // Stock phrases are common, so a part of a sentence has to be longer to be followed by itself.
 const min_phrase_words = 6
@@ -94,10 +95,49 @@ pub fn Tracking.new(take compared: Comparison) -> Tracking {
   matcher.settle(compared, parts)
 
   found = Partners.new(compared, matcher.links)
+  settle_values(found, compared, stock, edit matcher)
+
+  Tracking { compared, links: matcher.links, paired: matcher.taken, partners: found }
+}
+
+// Links the values that stayed in their compounds, and then searches for the others.
+fn settle_values(
+  found: Partners,
+  compared: Comparison,
+  stock: StockFindings,
+  edit matcher: Matcher,
+) {
+  count = matcher.links.size
   of_values = parallel.filled_by(count, from => found.value_links(compared, matcher, from))
   for from, links in of_values { matcher.add_links(from, links) }
 
-  Tracking { compared, links: matcher.links, paired: matcher.taken, partners: found }
+  is_wanted = List.filled_by(count, from => has_lost_value(compared, matcher, from))
+  if not is_wanted.has(true) { return }
+
+  matcher.release_values()
+  close_matches.settle(compared, stock, edit matcher, is_wanted)
+  loose = parallel.filled_by(count, from => {
+    if is_wanted[from] { rewordings(compared, matcher, from) } else { [] }
+  })
+
+  matcher.settle(compared, loose)
+}
+
+fn has_lost_value(compared: Comparison, matcher: Matcher, from: Int) -> Bool {
+  (source, codes) = (compared.old_prose(from), compared.restatements.keyword_codes)
+  source.compounds.any(compound => {
+    values.all(source, compound, codes)
+      .any(span => not values.is_bare(source, span, codes) and not matcher.is_settled(from, span))
+  })
+}
+
+// Returns the pairs of any compound that these words of an old clause are in.
+pub fn Tracking.pairs_around_old(self, from: Int, span: Span) -> List<Pair> {
+  @partners.of_old(from, @compared.old_prose(from).compound_at(span.start) else return [])
+}
+
+pub fn Tracking.pairs_around_new(self, to: Int, span: Span) -> List<Pair> {
+  @partners.of_new(to, @compared.new_prose(to).compound_at(span.start) else return [])
 }
 
 // Returns the links of each passage of an old clause that has any.

@@ -12,7 +12,7 @@ fn Keywords.transfers(self, tracked: Tracking, from: Int, known: [Warning]) -> L
     departed = @departed_words(tracked.compared, source, span, links)
     if departed.is_empty() { continue }
 
-    before = @frame(source, Place { clause: from, span })
+    before = @wide_frame(source, Place { clause: from, span })
     for to in reached {
       target = tracked.compared.new_prose(to)
       var arrivals = List<Span>()
@@ -22,8 +22,8 @@ fn Keywords.transfers(self, tracked: Tracking, from: Int, known: [Warning]) -> L
       }
 
       for sentence in arrivals.sorted_by(other => other.start) {
-        after = @frame(target, Place { clause: to, span: sentence })
-        if @strength(source, before) != @strength(target, after)
+        after = @wide_frame(target, Place { clause: to, span: sentence })
+        if @strength(source, before.parts) != @strength(target, after.parts)
             and not known.any(warning => shows_both(warning, before.place, after.place)) {
           found.push(:transferred(before, after))
         }
@@ -32,6 +32,16 @@ fn Keywords.transfers(self, tracked: Tracking, from: Int, known: [Warning]) -> L
   }
 
   found
+}
+
+// A part with no keywords, such as a cell that lists protocols, is read with its whole compound.
+fn Keywords.wide_frame(self, wording: Prose, place: Place) -> Framed {
+  if wording.compound_around(place.span) is some(compound) and not @are_in(wording, place.span) {
+    lead_ins = wording.lead_ins(wording.sentence_at(compound.span.start))
+    return Framed { place, parts: lead_ins + [compound.span] }
+  }
+
+  @frame(wording, place)
 }
 
 // Returns the positions of the words that are in a clause just once, and aren't in some new
@@ -89,8 +99,8 @@ fn only_place(wording: Prose, word: Word) -> Int? {
 
 // Returns the codes of the keywords that a sentence is read with. Saying "shall" twice adds
 // nothing.
-fn Keywords.strength(self, wording: Prose, sentence: Framed) -> List<u8> {
-  var codes = @in_parts(wording, sentence.parts)
+fn Keywords.strength(self, wording: Prose, parts: [Span]) -> List<u8> {
+  var codes = @in_parts(wording, parts)
   codes.dedup()
   codes
 }
@@ -98,7 +108,7 @@ fn Keywords.strength(self, wording: Prose, sentence: Framed) -> List<u8> {
 fn shows_both(warning: Warning, before: Place, after: Place) -> Bool {
   match warning {
     :changed(was, now) =>
-      was == before and now.clause == after.clause and now.span.overlaps(after.span)
+      was.holds(before) and now.clause == after.clause and now.span.overlaps(after.span)
     :reframed(was, now) | :transferred(was, now) => was.place == before and now.place == after
     :removed(_) | :added(_) => false
   }

@@ -6,16 +6,16 @@ import ./compounds { Compound, Part }
 import ./prose { Prose, Span }
 import ./verbal_forms { spellings }
 
-// This allows for "It is not required".
-const max_words_before_status = 3
+// This allows for "Its use is required".
+const max_words_before_keyword = 3
 
 // Whether these are nothing but keywords, as in "Not recommended".
 pub fn is_bare(wording: Prose, span: Span, codes: [u8]) -> Bool {
   wording.words_in(span).all(word => codes[word] != 0)
 }
 
-pub fn bare_values(wording: Prose, compound: Compound, codes: [u8]) -> List<Span> {
-  compound.parts.map(piece => piece.span).filter(span => is_bare(wording, span, codes))
+pub fn all(wording: Prose, compound: Compound, codes: [u8]) -> List<Span> {
+  compound.parts.filter(piece => is_value(wording, piece, codes)).map(piece => piece.span)
 }
 
 // A value is bare, or is a cell such as "Required on every relay".
@@ -24,7 +24,8 @@ pub fn is_value(wording: Prose, piece: Part, codes: [u8]) -> Bool {
 
   words = wording.words_in(piece.span)
   piece.fills_cell
-    and words.first_items(max_words_before_status + 1).any(word => is_status(codes[word]))
+    and words.first_items(max_words_before_keyword + 1).any(word => codes[word] != 0)
+    and words.any(word => is_status(codes[word]))
     and words.all(word => {
       codes[word] == 0 or is_status(codes[word]) or spellings[codes[word] - 1] == "not"
     })

@@ -1,0 +1,255 @@
+// Warns about compounds that were cut into their parts. Each keyword may have a counterpart even
+// though a row's strength has changed, as when two rows trade their values.
+part of keywords
+
+// Returns the changes to an old clause's compounds, each of which shows one whole.
+fn Keywords.regradings(self, tracked: Tracking, from: Int) -> List<Warning> {
+  var found = List<Warning>()
+  for before in 0..tracked.compared.old_prose(from).compounds.size {
+    for pair in tracked.partners.of_old(from, before) {
+      if @is_regraded(tracked, pair) or has_traded_restatement(tracked, pair) {
+        found.push(change_of(tracked.compared, pair))
+      }
+    }
+
+    found.append(@renamings(tracked, from, before))
+  }
+
+  found
+}
+
+fn change_of(compared: Comparison, pair: Pair) -> Warning {
+  :changed(
+    Place { clause: pair.from, span: pair.was(compared).span },
+    Place { clause: pair.to, span: pair.now(compared).span },
+  )
+}
+
+// Whether a compound's values have other keywords now. A sentence that looks like a value may come
+// or go, and then only the bare ones are compared.
+fn Keywords.is_regraded(self, tracked: Tracking, pair: Pair) -> Bool {
+  (source, target) = (tracked.compared.old_prose(pair.from), tracked.compared.new_prose(pair.to))
+  var was = values.all(source, pair.was(tracked.compared), @codes)
+  var now = values.all(target, pair.now(tracked.compared), @codes)
+  if was.size != now.size {
+    was.retain(span => values.is_bare(source, span, @codes))
+    now.retain(span => values.is_bare(target, span, @codes))
+  }
+
+  was.map(span => @in_parts(source, [span])) != now.map(span => @in_parts(target, [span]))
+}
+
+// Whether a sentence has other keywords in its own compound, but was followed to some other copy.
+fn has_traded_restatement(tracked: Tracking, pair: Pair) -> Bool {
+  compared = tracked.compared
+  (source, target) = (compared.old_prose(pair.from), compared.new_prose(pair.to))
+  (was, now) = (pair.was(compared), pair.now(compared))
+  was.parts.any(piece => {
+    words = source.words_in(piece.span)
+    not now.has_part(target, words) and now.parts.any(other => {
+      compared.restatements.restates(words, target.words_in(other.span))
+        and not was.has_part(source, target.words_in(other.span))
+        and not are_linked(tracked.links[pair.from], [piece.span], pair.to, [other.span])
+    })
+  })
+}
+
+// Warns where a short name has left its sentences, for others with another strength. One with a
+// digit may just be a row's number, so for that only the values count.
+fn Keywords.renamings(self, tracked: Tracking, from: Int, before: Int) -> List<Warning> {
+  (compared, source) = (tracked.compared, tracked.compared.old_prose(from))
+  was = source.compounds[before]
+  name = values.name_of(source, was, @codes)
+  own = partners.telling_links(tracked.links[from], was)
+  words = source.words_in(name.span)
+  if not name.is_short_cell()
+      or own.is_empty()
+      or own.any(link => holder_of(compared, link, words) is not none) {
+    return []
+  }
+
+  links_in(tracked.links[from], name.span).filter_map(link => {
+    pair = Pair { from, before, to: link.to, after: try holder_of(compared, link, words) }
+    (target, now) = (compared.new_prose(link.to), pair.now(compared))
+    has_old_text = now.parts.any(
+      piece => not piece.is_short_cell() and tracked.paired.has_any(link.to, piece.span)
+    )
+    is_changed = has_old_text
+      and (@is_regraded(tracked, pair)
+        or (@strength(source, [was.span]) != @strength(target, [now.span])
+          and not source.excerpt(name.span).bytes.any(byte => byte.is_digit())))
+    if is_changed { change_of(compared, pair) } else { none }
+  })
+}
+
+// Returns the compound that a link leads to, if these words are one of its parts.
+fn holder_of(compared: Comparison, link: Link, words: [Word]) -> Int? {
+  target = compared.new_prose(link.to)
+  at = try target.compound_at(link.new_stretch().start)
+  if target.compounds[at].has_part(target, words) { at } else { none }
+}
+
+// Returns the new sentence to compare a link's old one with. The link of a sentence that several
+// compounds have leads to any copy, so this is the one in its own compound, or else a copy that
+// wasn't there before.
+fn successor(tracked: Tracking, before: Place, link: Link) -> Place? {
+  compared = tracked.compared
+  target = compared.new_prose(link.to)
+  reached = Place {
+    clause: link.to,
+    span: target.sentences[target.sentence_at(link.new_stretch().start)],
+  }
+
+  (was, now) =
+    (compared.old_prose(before.clause).words_in(before.span), target.words_in(reached.span))
+  for pair in tracked.pairs_around_old(before.clause, before.span)
+      .sorted_by(pair => pair.to != link.to) {
+    for piece in pair.now(compared).parts {
+      words = compared.new_prose(pair.to).words_in(piece.span)
+      if words == was or words == now { return Place { clause: pair.to, span: piece.span } }
+    }
+  }
+
+  if not belongs_to_another(tracked, before, reached) { return reached }
+  for to in tracking.destinations(tracked.links[before.clause]) {
+    for span in compared.new_prose(to).sentences {
+      after = Place { clause: to, span }
+      if compared.new_prose(to).words_in(span) == was
+          and not belongs_to_another(tracked, before, after) {
+        return after
+      }
+    }
+  }
+
+  none
+}
+
+// Whether a new sentence is in a compound that had its own copy of the old one.
+fn belongs_to_another(tracked: Tracking, before: Place, after: Place) -> Bool {
+  compared = tracked.compared
+  source = compared.old_prose(before.clause)
+  if compared.new_prose(after.clause).is_in_intact_row(after.span) {
+    return source.compound_around(before.span) is not none
+  }
+
+  tracked.pairs_around_new(after.clause, after.span).any(pair => {
+    (pair.from != before.clause or not pair.was(compared).span.overlaps(before.span))
+      and pair.was(compared).has_part(compared.old_prose(pair.from), source.words_in(before.span))
+  })
+}
+
+// Whether a sentence has moved into or out of a compound, and so is beside other values. If only
+// one side has any and they came or went with their compound, they have a warning of their own.
+fn Keywords.has_new_status(self, tracked: Tracking, before: Place, after: Place) -> Bool {
+  (source, target) =
+    (tracked.compared.old_prose(before.clause), tracked.compared.new_prose(after.clause))
+  was = @in_parts(source, @values_beside(source, before.span))
+  now = @in_parts(target, @values_beside(target, after.span))
+  if was == now
+      or values.is_bare(source, before.span, @codes)
+      or source.is_in_intact_row(before.span) {
+    return false
+  }
+
+  old_pairs = tracked.pairs_around_old(before.clause, before.span)
+  new_pairs = tracked.pairs_around_new(after.clause, after.span)
+  if old_pairs.any(pair => new_pairs.has(pair)) { return false }
+  if was.is_empty() { return not new_pairs.is_empty() }
+  not now.is_empty() or not old_pairs.is_empty()
+}
+
+// Returns the other values of any compound that a sentence is in.
+fn Keywords.values_beside(self, wording: Prose, sentence: Span) -> List<Span> {
+  compound = wording.compound_around(sentence) else return []
+  values.all(wording, compound, @codes).filter(span => not span.overlaps(sentence))
+}
+
+// A short cell isn't an item of a list, or a sentence that can move, unless it's the name of a row
+// that has nothing else.
+fn Keywords.is_minor_cell(self, wording: Prose, sentence: Span) -> Bool {
+  compound = wording.compound_around(sentence) else return false
+  compound.parts.any(piece => piece.span == sentence and piece.is_short_cell())
+    and not (compound.has_only_short_cells()
+      and values.name_of(wording, compound, @codes).span == sentence)
+}
+
+// Returns the name of a sentence's compound, with any short cells after it, as in "F1 | Secure
+// boot". Those that have keywords are left out, so that they don't show in a warning's headline.
+fn Keywords.heading(self, wording: Prose, sentence: Span) -> List<Span> {
+  compound = wording.compound_around(sentence) else return []
+  name = values.name_of(wording, compound, @codes)
+  var end = name.span.start
+  for piece in compound.parts {
+    if piece.span.start != end or piece.span.overlaps(sentence) or @are_in(wording, piece.span) {
+      continue
+    }
+
+    if piece.is_short_cell() or (piece == name and name.fills_cell) { end = piece.span.end }
+  }
+
+  if end == name.span.start { [] } else { [Span { start: name.span.start, end }] }
+}
+
+// Returns one warning for a whole compound, if this one is about a value that has changed, or a
+// part of a compound that's all gone or all new.
+fn Keywords.widened(self, tracked: Tracking, warning: Warning) -> Warning {
+  claim result.includes(warning)
+
+  compared = tracked.compared
+  match warning {
+    :changed(before, _) | :removed(before) => {
+      source = compared.old_prose(before.clause)
+      compound = source.compound_around(before.span) else return warning
+      pairs = tracked.pairs_around_old(before.clause, before.span)
+      if values.all(source, compound, @codes).has(before.span) and not pairs.is_empty() {
+        return @regrading_of(tracked, pairs, warning)
+      }
+
+      is_gone = warning is :removed(_)
+        and pairs.is_empty()
+        and partners.telling_links(tracked.links[before.clause], compound).is_empty()
+      if is_gone { :removed(Place { ..before, span: compound.span }) } else { warning }
+    }
+    :added(after) => {
+      target = compared.new_prose(after.clause)
+      compound = target.compound_around(after.span) else return warning
+      pairs = tracked.pairs_around_new(after.clause, after.span)
+      if values.all(target, compound, @codes).has(after.span) and not pairs.is_empty() {
+        return @regrading_of(tracked, pairs, warning)
+      }
+
+      is_new = pairs.is_empty()
+        and compound.parts.all(
+          piece => piece.is_short_cell() or not tracked.paired.has_any(after.clause, piece.span)
+        )
+      if is_new { :added(Place { ..after, span: compound.span }) } else { warning }
+    }
+    :reframed(_, _) | :transferred(_, _) => warning
+  }
+}
+
+// Returns the change to one of these pairs that shows a warning's value, or else that warning.
+fn Keywords.regrading_of(self, tracked: Tracking, pairs: [Pair], warning: Warning) -> Warning {
+  claim result.includes(warning)
+
+  for pair in pairs {
+    change = change_of(tracked.compared, pair)
+    if change.includes(warning) and @is_regraded(tracked, pair) { return change }
+  }
+
+  warning
+}
+
+// Whether this warning shows all of the words that another does.
+fn Warning.includes(self, other: Warning) -> Bool {
+  self == other or match (self, other) {
+    (:changed(was, now), :changed(before, after)) => was.holds(before) and now.holds(after)
+    (:changed(was, _) | :removed(was), :removed(before)) => was.holds(before)
+    (:changed(_, now) | :added(now), :added(after)) => now.holds(after)
+    else => false
+  }
+}
+
+fn Place.holds(self, other: Place) -> Bool {
+  @clause == other.clause and @span.start <= other.span.start and other.span.end <= @span.end
+}
