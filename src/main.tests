@@ -950,3 +950,17 @@ test "a row with several sentences gets one warning if its status changes" with 
     expect saved_lines("warnings.txt") == expected[..count]
   })
 }
+
+test "a sentence that's deleted from brackets is reported by itself" with scenarios {
+  with_tool(() => {
+    expect carry(
+      "1 Keys\nKeys are set in the factory ({renewal_rule} {audit_rule})\n",
+      "1 Keys\nKeys are set in the factory ({renewal_rule})\n",
+      "C1,1,record each failed attempt,\nC2,1,replace its session key,",
+    ) == summary("2 comments: 1 relocated, 1 orphaned", "1 warning")
+    expect saved_lines("orphaned.csv")[1..] == ["C1,1,record each failed attempt,,{quote_gone}"]
+    expect saved_lines("relocated.csv")[1..] == ["C2,1,replace its session key,,1,"]
+    expect saved_lines("warnings.txt")
+      == ["Removed: should (old 1)", "  old: {audit_rule.trim_suffix(".")}"]
+  })
+}
