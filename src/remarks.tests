@@ -282,6 +282,16 @@ test "a comment follows its sentence among rows that have the same status" (seed
   ])
 }
 
+test "a comment follows its sentence into or out of brackets, wherever they are" (seed: u32) {
+  expect_words_followed(seed, [
+    "@\n\n@",
+    "Keys% are set in the factory (@)\n\nLogs% rotate [@].",
+    "Keys% (@) and logs% (@) are all kept in store%.",
+    "It has these parts%:\n- a case% (@)\n- a lid% (@)",
+    "| R% | It is kept in store% (@) | @| Inspection |",
+  ])
+}
+
 test "a comment on an edited row whose value changes stays, and gets the note" {
   row = each("| SSH | {clock} | Required |", "| Required | SSH | {clock} |")
   (before, warned) = ("Features\n\n{row}", "a word like shall or may changed: see warnings.txt")
