@@ -159,7 +159,8 @@ pub fn Draft.subclauses(self, position: Int) -> List<Int> {
 
 // Whether a clause is just the title of its subclauses.
 pub fn Draft.is_bare_heading(self, position: Int) -> Bool {
-  @clauses[position].prose.sentences.size == 1 and @holds(position, position + 1)
+  wording = @clauses[position].prose
+  wording.title() == wording.whole() and @holds(position, position + 1)
 }
 
 pub fn Draft.skips_to(self, position: Int) -> Bool {

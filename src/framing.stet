@@ -49,9 +49,18 @@ fn Keywords.reframings(self, tracked: Tracking, from: Int) -> List<Warning> {
   found
 }
 
+// Returns a sentence's value, if it has one. Any that follows a compound goes with its first part.
+fn Keywords.value_part(self, wording: Prose, sentence: Int) -> List<Span> {
+  span = wording.sentences[sentence]
+  whole = wording.uncut(span)
+  own: List<Span> = if span.end < whole.end { @value_after(wording, sentence) } else { [] }
+  if not own.is_empty() or span.start > whole.start { return own }
+  @value_after(wording, wording.sentence_at(whole.end - 1))
+}
+
 // Returns what follows a sentence's colon, if anything does. In a list, that's the one item with
 // nothing but keywords, such as "Not required".
-fn Keywords.value_part(self, wording: Prose, sentence: Int) -> List<Span> {
+fn Keywords.value_after(self, wording: Prose, sentence: Int) -> List<Span> {
   if wording.value_of(sentence) is some(value) { return [value] }
   bare = wording.items_of(sentence).filter(
     item => values.is_bare(wording, item, @codes) and wording.compound_at(item.start) is none

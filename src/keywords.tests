@@ -694,3 +694,39 @@ test "a row that's rewritten as text is only reported if it loses its value" {
   expect report_lines([before], ["Features\n\nSSH. {clock}"])
     == ["Removed: required (old 1)", "  old: SSH: Required"]
 }
+
+test "a lead-in or a name is read whole though the sentences in its brackets are edited" {
+  (was, now) =
+    ("({clock} It is so in each case.)", each("({clock})", "", "(It is so in any case.)"))
+  (first, second) =
+    ("Duties\n\nEvery station shall @ do these:\n- rest", "\n\nAny relay may @:\n- wait")
+  item = "\n- log each frame"
+  expect headlines(
+    [(first + item + second).replace("@", was)],
+    [(first + second + item).replace("@", now)],
+  ) == ["Changed: shall -> may (old 1, new 1)"]
+
+  named = "Features\n\nLogging @: %.\n\nSigning: #."
+  expect headlines(
+    [named.replace("@", was).replace("%", "required").replace("#", "optional")],
+    [named.replace("@", now).replace("%", "optional").replace("#", "required")],
+  )
+    == [
+      "Changed: required -> optional (old 1, new 1)",
+      "Changed: optional -> required (old 1, new 1)",
+    ]
+}
+
+test "sentences can't trade keywords unnoticed by having others in brackets" {
+  text = "Duties\n\nThe sensor ({clock}) @ log all data. The gateway (It has its own mains.) # log all data."
+  expect headlines(
+    [text.replace("@", "shall").replace("#", "may")],
+    [text.replace("@", "may").replace("#", "shall")],
+  ) == ["Changed: shall -> may (old 1, new 1)", "Changed: may -> shall (old 1, new 1)"]
+}
+
+test "a title keeps its standing though the sentences in its brackets are edited" {
+  before = "Advice (This annex is informative. It has some tips.)\n{keys}"
+  compared = compare([before], [before.replace("some", "many")])
+  expect compared.standings.before == [:informative] and compared.standings.after == [:informative]
+}

@@ -109,7 +109,7 @@ pub fn Prose.renumber(edit self, numbers: [Word]) {
 }
 
 pub fn Prose.whole(self) -> Span { Span.new(0, @words.size) }
-pub fn Prose.title(self) -> Span? { @sentences.first() }
+pub fn Prose.title(self) -> Span? { @uncut(try @sentences.first()) }
 pub fn Prose.words_in(self, span: Span) -> [Word] { @words[span.start..span.end] }
 
 // Returns these words as they were written, on one line.
@@ -203,12 +203,15 @@ pub fn Prose.is_in_intact_row(self, sentence: Span) -> Bool {
 // Whether any sentence is read with others.
 pub fn Prose.has_frames(self) -> Bool { not @introductions.is_empty() or not @compounds.is_empty() }
 
-// Returns the sentences that introduce one, in order.
+// Returns the compound that a sentence is a part of, or else the sentence.
+pub fn Prose.uncut(self, sentence: Span) -> Span { @compound_around(sentence)?.span else sentence }
+
+// Returns the sentences that introduce one, in order. One that ends a compound is read with it all.
 pub fn Prose.lead_ins(self, sentence: Int) -> List<Span> {
   found = @introductions.get(sentence) else return []
   var spans = found.lists.map(at => @sentences[at])
   if found.line is some(at) { spans.push(@sentences[at]) }
-  spans
+  spans.map(span => if @uncut(span).end == span.end { @uncut(span) } else { span })
 }
 
 // Returns the sentence that directly follows this one's colon, unless that starts a list. One
@@ -226,7 +229,7 @@ pub fn Prose.value_of(self, sentence: Int) -> Span? {
 pub fn Prose.items_of(self, sentence: Int) -> List<Span> {
   var items = List<Span>(), at = sentence + 1
   while @is_item_of(sentence, at) {
-    if @lead_ins(at).last() == @sentences[sentence] { items.push(@sentences[at]) }
+    if @lead_ins(at).last()?.end == @sentences[sentence].end { items.push(@sentences[at]) }
     at += 1
   }
 

@@ -57,6 +57,13 @@ test "a row that's cut has the sentences of each cell" {
     == ["T", "R1", "See Fig. 3 (or: Table 1)", "Rest", "a (b", "c) d"]
 }
 
+test "brackets are only cut if a mark in them follows four words or more" {
+  expect parts_of("Keys (see: Table 1) and logs (e.g. all of the old ones) expire")
+    == ["Keys (see: Table 1) and logs (e.g. all of the old ones) expire"]
+  expect parts_of("Keys (they are all new; ask) and logs [They are kept here.] expire")
+    == ["Keys", "they are all new", "ask", "and logs", "[They are kept here.]", "expire"]
+}
+
 test "a wrapped line that closes a bracket only starts an item in a list like it" {
   expect sentences_of("T\nSee (Table\n2) or (Table\n3) here")
     == ["T", "See (Table 2) or (Table 3) here"]
@@ -137,6 +144,12 @@ test "lists and wrapped lines are read as the plain version reads them" (seed: u
 test "brackets and abbreviations are read as the plain version reads them" (seed: u32) {
   var rng = random.new(seed)
   pieces = " ~ ~.~. ~: ~(~ (~)~) ~[~]~\n~\n- ~Word~word~ Fig~ no~ e.g~3~b".split('~').list()
+  expect_plain_prose(List.filled_by(rng.below(60), _ => pieces[rng.below(pieces.size)]).join(""))
+}
+
+test "sentences in brackets are read as the plain version reads them" (seed: u32) {
+  var rng = random.new(seed)
+  pieces = " Two words~ three more words~ Word~.~;~ (~(~)~.)~]~\n~\n| ~ |~ Fig".split('~').list()
   expect_plain_prose(List.filled_by(rng.below(60), _ => pieces[rng.below(pieces.size)]).join(""))
 }
 

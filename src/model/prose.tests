@@ -153,7 +153,8 @@ pub fn Prose.compounds(self) -> List<Compound> {
     if end < @words.size and (in_aside[end] or not @starts_sentence(end)) { continue }
     if end < @words.size and @is_in_row(start) and not @gap_before(end).has('\n') { continue }
     span = Span.new(start, end)
-    if @is_in_row(start) { found.push(Compound { span, parts: @parts_of(span) }) }
+    parts = @parts_of(span)
+    if @is_in_row(start) or parts.size > 1 { found.push(Compound { span, parts }) }
     start = end
   }
 
@@ -164,9 +165,13 @@ fn Prose.parts_of(self, span: Span) -> List<Part> {
   asides = @outer_asides(span)
   var parts = List<Part>(), start = Int(span.start), starts_cell = true
   for end in span.start + 1..=span.end {
-    ends_cell = end == span.end or @gap_before(end).has('|')
-    is_aside = asides.any(aside => aside.start < end < aside.end)
-    if ends_cell or (not is_aside and @follows_mark(end)) {
+    ends_cell = end == span.end or (@is_in_row(span.start) and @gap_before(end).has('|'))
+    is_edge = asides.any(
+      ((aside, has_sentence)) => has_sentence and (end == aside.start or end == aside.end)
+    )
+    is_inside =
+      asides.any(((aside, has_sentence)) => not has_sentence and aside.start < end < aside.end)
+    if ends_cell or is_edge or (not is_inside and @follows_mark(end)) {
       parts.push(Part { span: Span.new(start, end), fills_cell: starts_cell and ends_cell })
       (start, starts_cell) = (end, ends_cell)
     }
@@ -176,22 +181,34 @@ fn Prose.parts_of(self, span: Span) -> List<Part> {
 }
 
 // Returns the words in each outermost pair of brackets that opens after the first of these words,
-// and closes in the same cell.
-fn Prose.outer_asides(self, span: Span) -> List<Span> {
-  var asides = List<Span>(), open = List<Int>()
+// and closes in the same cell, and whether they include a sentence.
+fn Prose.outer_asides(self, span: Span) -> List<(Span, Bool)> {
+  var asides = List<(Span, Bool)>(), open = List<Int>()
   for at in span.start + 1..=span.end {
     gap = cut(@text, @byte_spans[at - 1].end, @byte_spans.get(at)?.start else @text.size)
+    var has_stop = false
     for byte in gap.bytes {
       if at == span.end and byte is '(' | '[' | '\n' { break }
-      if byte == '|' { open.clear() }
+      if byte is '.' | '?' | '!' { has_stop = true }
+      if byte == '|' and @is_in_row(span.start) { open.clear() }
       if byte is '(' | '[' { open.push(at) }
       if byte is ')' | ']' and open.pop() is some(first) and open.is_empty() {
-        asides.push(Span.new(first, at))
+        asides.push((Span.new(first, at), @has_sentence(Span.new(first, at), has_stop)))
       }
     }
   }
 
   asides
+}
+
+// Whether a mark, or the stop at the end, follows four words that have none between them.
+fn Prose.has_sentence(self, aside: Span, ends_at_stop: Bool) -> Bool {
+  for end in aside.start + 4..=aside.end {
+    is_marked = if end == aside.end { ends_at_stop } else { @follows_mark(end) }
+    if is_marked and [1, 2, 3].all(back => not @follows_mark(end - back)) { return true }
+  }
+
+  false
 }
 
 // Whether a line has a colon, and is the first to be indented less than one that's under a colon.
