@@ -10,7 +10,7 @@
 part turns
 
 import parallel
-import ./align { Alignment, perfect_score }
+import ./align { Alignment, Word, perfect_score }
 import ./comparison { Comparison, Hit, Match }
 import ./prose { Span }
 import ./restatements
@@ -157,12 +157,34 @@ pub type Matcher {
   // Each old clause's links, in the order of their passages, with a sentence before its phrases.
   pub readonly links: List<List<Link>>,
   pub readonly taken: Taken,
-  holds_all_values: Bool = true,
+
+  // The new draft's values that are kept for the old one's, until `release_values` is called.
+  held_values: List<(Int, Span)>?,
 }
 
 pub fn Matcher.new(compared: Comparison) -> Matcher {
   links = List.filled_by(compared.old_draft.clauses.size, _ => List<Link>())
-  Matcher { links, taken: Taken.new(compared.new_draft) }
+  var taken = Taken.new(compared.new_draft)
+  held = find_held_values(compared)
+  for (to, span) in held {
+    _ = taken.add(to, Alignment.exact(span.start, span.length()))
+  }
+
+  Matcher { links, taken, held_values: held }
+}
+
+// Returns the new draft's values that an old one has the words of, apart from keywords. While those
+// are held back, any sentence with such words could take them.
+fn find_held_values(compared: Comparison) -> List<(Int, Span)> {
+  codes = compared.restatements.keyword_codes
+  var wanted = Set<List<Word>>()
+  for (from, span) in values.in_draft(compared.old_draft, codes) {
+    _ = wanted.add(compared.old_prose(from).words_in(span).filter(word => codes[word] == 0))
+  }
+
+  values.in_draft(compared.new_draft, codes).filter(((to, span)) => {
+    wanted.has(compared.new_prose(to).words_in(span).filter(word => codes[word] == 0))
+  })
 }
 
 // Hides just these words until `restore` is called, and returns those that were taken.
@@ -182,10 +204,14 @@ fn Matcher.is_held(self, compared: Comparison, from: Int, passage: Span) -> Bool
   (source, codes) = (compared.old_prose(from), compared.restatements.keyword_codes)
   compound = source.compound_around(passage) else return false
   values.all(source, compound, codes).has(passage)
-    and (@holds_all_values or values.is_bare(source, passage, codes))
+    and (@held_values is not none or values.is_bare(source, passage, codes))
 }
 
-pub fn Matcher.release_values(edit self) { @holds_all_values = false }
+pub fn Matcher.release_values(edit self) {
+  for (to, span) in @held_values.take() else [] {
+    @taken.remove(to, Alignment.exact(span.start, span.length()))
+  }
+}
 
 // Adds links that needed no turn.
 pub fn Matcher.add_links(edit self, from: Int, take more: List<Link>) {

@@ -173,21 +173,20 @@ fn Keywords.is_minor_cell(self, wording: Prose, sentence: Span) -> Bool {
       and values.name_of(wording, compound, @codes).span == sentence)
 }
 
-// Returns the name of a sentence's compound, with any short cells after it, as in "F1 | Secure
-// boot". Those that have keywords are left out, so that they don't show in a warning's headline.
+// Returns what names a sentence's row, which is the first other cell that has no keywords, with any
+// short ones like it that follow, as in "F1 | Secure boot".
 fn Keywords.heading(self, wording: Prose, sentence: Span) -> List<Span> {
   compound = wording.compound_around(sentence) else return []
-  name = values.name_of(wording, compound, @codes)
-  var end = name.span.start
-  for piece in compound.parts {
-    if piece.span.start != end or piece.span.overlaps(sentence) or @are_in(wording, piece.span) {
-      continue
-    }
+  cells = compound.parts.filter(piece => {
+    piece.fills_cell and not piece.span.overlaps(sentence) and not @are_in(wording, piece.span)
+  })
 
-    if piece.is_short_cell() or (piece == name and name.fills_cell) { end = piece.span.end }
+  var span = cells.first()?.span else return []
+  for piece in cells {
+    if piece.span.start == span.end and piece.is_short_cell() { span.end = piece.span.end }
   }
 
-  if end == name.span.start { [] } else { [Span { start: name.span.start, end }] }
+  [span]
 }
 
 // Returns one warning for a whole compound, if this one is about a value that has changed, or a

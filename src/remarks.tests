@@ -315,3 +315,12 @@ test "a cell that only looks like a value is followed like any sentence" {
   )
   expect results(drafts[0], drafts[1], ["all links"]) is ([], [:relocated("2", ""), _])
 }
+
+test "a deleted sentence isn't taken to have become an edited row's value" {
+  row = "| SSH | {clock} | {each("Required", "Required for relays")} |"
+  before = "Features\n\n{row}\n\nLogs are required."
+  (warnings, found) =
+    results([before], ["Features\n\n{row.replace("twenty", "thirty")}"], ["Logs are"])
+  expect warnings == ["Removed: required (old 1)"]
+  expect found == [:orphaned(Reason.quote_vanished.message)]
+}

@@ -107,28 +107,27 @@ fn settle_values(
   stock: StockFindings,
   edit matcher: Matcher,
 ) {
-  count = matcher.links.size
+  matcher.release_values()
+  (count, codes) = (matcher.links.size, compared.restatements.keyword_codes)
   of_values = parallel.filled_by(count, from => found.value_links(compared, matcher, from))
   for from, links in of_values { matcher.add_links(from, links) }
 
-  is_wanted = List.filled_by(count, from => has_lost_value(compared, matcher, from))
+  var is_wanted = List.filled(count, false)
+  for (from, span) in values.in_draft(compared.old_draft, codes) {
+    if not values.is_bare(compared.old_prose(from), span, codes)
+        and not matcher.is_settled(from, span) {
+      is_wanted[from] = true
+    }
+  }
+
   if not is_wanted.has(true) { return }
 
-  matcher.release_values()
   close_matches.settle(compared, stock, edit matcher, is_wanted)
   loose = parallel.filled_by(count, from => {
     if is_wanted[from] { rewordings(compared, matcher, from) } else { [] }
   })
 
   matcher.settle(compared, loose)
-}
-
-fn has_lost_value(compared: Comparison, matcher: Matcher, from: Int) -> Bool {
-  (source, codes) = (compared.old_prose(from), compared.restatements.keyword_codes)
-  source.compounds.any(compound => {
-    values.all(source, compound, codes)
-      .any(span => not values.is_bare(source, span, codes) and not matcher.is_settled(from, span))
-  })
 }
 
 // Returns the pairs of any compound that these words of an old clause are in.

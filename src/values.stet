@@ -3,6 +3,7 @@
 // `codes` is what `verbal_forms.find_codes` returns.
 import ./align { Word, hidden_word }
 import ./compounds { Compound, Part }
+import ./draft { Draft }
 import ./prose { Prose, Span }
 import ./verbal_forms { spellings }
 
@@ -16,6 +17,18 @@ pub fn is_bare(wording: Prose, span: Span, codes: [u8]) -> Bool {
 
 pub fn all(wording: Prose, compound: Compound, codes: [u8]) -> List<Span> {
   compound.parts.filter(piece => is_value(wording, piece, codes)).map(piece => piece.span)
+}
+
+// Returns each value with its clause's position.
+pub fn in_draft(searched: Draft, codes: [u8]) -> List<(Int, Span)> {
+  var found = List<(Int, Span)>()
+  for position, clause in searched.clauses {
+    for compound in clause.prose.compounds {
+      for span in all(clause.prose, compound, codes) { found.push((position, span)) }
+    }
+  }
+
+  found
 }
 
 // A value is bare, or is a cell such as "Required on every relay".
