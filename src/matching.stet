@@ -200,7 +200,7 @@ pub fn Matcher.restore(edit self, take paired: Taken, linked: [Int]) {
 
 // A value isn't searched for until partners.stet has looked in its own compound. A bare one never
 // is, since it could match anywhere.
-fn Matcher.is_held(self, compared: Comparison, from: Int, passage: Span) -> Bool {
+pub fn Matcher.is_held(self, compared: Comparison, from: Int, passage: Span) -> Bool {
   (source, codes) = (compared.old_prose(from), compared.restatements.keyword_codes)
   compound = source.compound_around(passage) else return false
   values.all(source, compound, codes).has(passage)

@@ -300,10 +300,11 @@ test "a comment on an edited row whose value changes stays, and gets the note" {
   expect carry(before, [after], "Required") == :relocated("1", "the quoted words changed; {warned}")
 }
 
-test "a whole row takes its comments to another clause, though its cells are short" {
+test "a row takes its comments to another clause, though its cells are short" {
   (row, other) =
     ("\n| SSH | Runs daily. Has a shell. | Required |", "\n| TLS | Is new. | Required |")
-  expect results(["Old\n{row}{other}", clock], ["Old\n{other}", "{clock}\n{row}"], ["a shell"])
+  moved = row.replace("daily", each("daily", "weekly"))
+  expect results(["Old\n{row}{other}", clock], ["Old\n{other}", "{clock}\n{moved}"], ["a shell"])
     is ([], [:relocated("2", ""), _])
 }
 

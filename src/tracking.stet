@@ -7,7 +7,8 @@ import ./close_matches
 import ./comparison { Comparison }
 import ./matching { Candidate, Link, Matcher, Proposal, Standard, strict }
 import ./partners { Pair, Partners }
-import ./prose { Span }
+import ./prose { Span, max_sentence_words }
+import ./repeats
 import ./scoring { is_copy_at }
 import ./searches { StockFindings }
 import ./sieve { Sieve }
@@ -83,6 +84,9 @@ pub fn Tracking.new(take compared: Comparison) -> Tracking {
   stock = StockFindings.new(compared)
   close_matches.settle(compared, stock, edit matcher, List.filled(count, true))
 
+  strays = parallel.filled_by(count, from => parts_of_moved_compounds(compared, matcher, from))
+  matcher.settle(compared, strays)
+
   loose = parallel.filled_by(count, from => rewordings(compared, matcher, from))
   matcher.settle(compared, loose)
 
@@ -155,6 +159,38 @@ fn unchanged_clauses(compared: Comparison, matcher: Matcher, from: Int) -> List<
     candidates = copies.map(to => Candidate { to, score, context: 0 })
     matcher.propose(compared, from, sentence, strict(sentence), candidates)
   })
+}
+
+// A compound's parts may all be too short or too common to link two clauses. So any of those that
+// are lost are looked for where the whole compound matches best.
+fn parts_of_moved_compounds(compared: Comparison, matcher: Matcher, from: Int) -> List<Proposal> {
+  source = compared.old_prose(from)
+  var proposals = List<Proposal>()
+  for compound in source.compounds {
+    if compound.span.length() > max_sentence_words { continue }
+    lost = compound.parts.map(piece => piece.span).filter(span => {
+      wording = compared.repeats.wording(from, source.sentence_at(span.start))
+      (repeats.is_short(span) or compared.repeats.is_stock(wording))
+        and matcher.trail(from, span).is_empty()
+        and not matcher.is_held(compared, from, span)
+    })
+
+    if lost.is_empty() { continue }
+    hits = compared.hits(from, compound.span, strict(compound.span).min_score)
+    best = hits.map(hit => hit.score).max() else continue
+    contexts = find_contexts(matcher.links[from])
+    for passage in lost {
+      score = u32(perfect_score(passage.length()))
+      candidates = hits
+        .filter(hit => hit.score == best)
+        .map(hit => Candidate { to: hit.to, score, context: best + (contexts.get(hit.to) else 0) })
+      if matcher.propose(compared, from, passage, strict(passage), candidates) is some(proposal) {
+        proposals.push(proposal)
+      }
+    }
+  }
+
+  proposals
 }
 
 // Looks for each lost sentence where the rest of its clause went, and settles for a third of a
