@@ -730,3 +730,26 @@ test "a title keeps its standing though the sentences in its brackets are edited
   compared = compare([before], [before.replace("some", "many")])
   expect compared.standings.before == [:informative] and compared.standings.after == [:informative]
 }
+
+test "turning any word of any row or aside into a keyword is reported" (picks: Picks, choice: u8) {
+  pieces =
+    "A ~B ~A B C D ~Shall ~Required ~Not ~| ~| ~\n| ~\n| ~E. ~F: ~(G ~H.) ~/".split('~').list()
+  text = picks.map(pick => pieces[Int(pick) % pieces.size]).join("") + "A"
+  var words = text.split(' ').map(word => "{word}")
+  words[Int(choice) % words.size] = "must"
+
+  // Without their own titles, clauses with the same words would tie, whatever their layouts.
+  drafts = [text, words.join(" ")].map(whole => {
+    bodies = whole.split('/').list()
+    List.filled_by(bodies.size, at => "Title{at}\n{bodies[at]}")
+  })
+
+  expect headlines(drafts[0], drafts[0]) == []
+  expect headlines(drafts[0], drafts[1]).any(line => line.contains("must"))
+  expect headlines(drafts[1], drafts[0]).any(line => line.contains("must"))
+}
+
+test "a name that's twice in a row keeps each of its values" {
+  before = "Duties\n\n| R1 | Note: {clock} Note: {keys} |"
+  expect headlines([before], [before.replace("twenty", "thirty")]) == []
+}

@@ -29,7 +29,7 @@ pub fn Pair.now(self, compared: Comparison) -> read Compound {
   compared.new_prose(@to).compounds[@after]
 }
 
-fn Pair.is_reached_by(self, compared: Comparison, link: Link) -> Bool {
+pub fn Pair.is_reached_by(self, compared: Comparison, link: Link) -> Bool {
   link.to == @to and @now(compared).span.has(link.new_stretch().start)
 }
 

@@ -100,10 +100,12 @@ fn successor(tracked: Tracking, before: Place, link: Link) -> Place? {
     span: target.sentences[target.sentence_at(link.new_stretch().start)],
   }
 
+  pairs = tracked.pairs_around_old(before.clause, before.span)
+  if pairs.any(pair => pair.is_reached_by(compared, link)) { return reached }
+
   (was, now) =
     (compared.old_prose(before.clause).words_in(before.span), target.words_in(reached.span))
-  for pair in tracked.pairs_around_old(before.clause, before.span)
-      .sorted_by(pair => pair.to != link.to) {
+  for pair in pairs.sorted_by(pair => pair.to != link.to) {
     for piece in pair.now(compared).parts {
       words = compared.new_prose(pair.to).words_in(piece.span)
       if words == was or words == now { return Place { clause: pair.to, span: piece.span } }

@@ -325,3 +325,14 @@ test "a deleted sentence isn't taken to have become an edited row's value" {
   expect warnings == ["Removed: required (old 1)"]
   expect found == [:orphaned(Reason.quote_vanished.message)]
 }
+
+test "the editor chooses between two copies of a row, and each one's value is watched" {
+  row = "Features\n\n| SSH | {clock} | Required |"
+  reworded = row.replace("twenty", "thirty")
+  (warnings, found) = results([row], [reworded, reworded], ["Clocks drift", "Required"])
+  expect warnings == [] and found == List.filled(2, Fate.orphaned("awaiting a choice of 1, 2"))
+
+  weakened = reworded.replace("Required", "Optional")
+  expect results([row], [weakened, weakened], []).0
+    == List.filled_by(2, to => "Changed: required -> optional (old 1, new {to + 1})")
+}

@@ -133,6 +133,36 @@ def test_lists():
     assert carry("lists", old, [old[at] for at in order], comments) == (relocated, [])
 
 
+def test_tables():
+    """Each clause is a table. Some sentences move to another or are deleted, and some values change."""
+    old = [[[s for s in make_clause() if s != STOCK_SENTENCE][:3] for _ in range(2)] for _ in range(CLAUSES)]
+    new = [[list(cell) for cell in table] for table in old]
+    order = rng.sample(range(CLAUSES), CLAUSES)
+    edited, regraded = order[: CLAUSES // 10], set(order[CLAUSES // 20 : CLAUSES // 5])
+    comments, relocated, orphaned = [], [], []
+    for n, at in enumerate(edited):
+        sentence, to = new[at][1].pop(rng.randrange(2)), order[-1 - n]
+        comments.append((f"C{n}", f"1.{at}", " ".join(sentence.split()[2:])))
+        if n % 3:
+            new[to][1].append(sentence)
+            relocated.append((f"C{n}", f"1.{to}"))
+        else:
+            orphaned.append(f"C{n}")
+
+    for file, tables, optional in [("tables-old.txt", old, set()), ("tables-new.txt", new, regraded)]:
+        lines = []
+        for at, (first, second) in enumerate(tables):
+            status = "Optional" if at in optional else "Required"
+            lines += [f"1.{at} Part{at}", "", f"| R1 | {' '.join(first)} | Inspection | {status} |"]
+            lines += [f"| R2 | {' '.join(second)} | Inspection | Required |", ""]
+        Path(file).write_text("\n".join(lines))
+
+    assert run("tables", comments) == (relocated, orphaned)
+    warnings = Path("tables/warnings.txt").read_text()
+    assert warnings.count("Changed: ") == warnings.count("| Optional\n") == len(regraded)
+    assert "Added: " not in warnings
+
+
 def test_scores_at_the_limit_of_16_bits():
     for size in [32_766, 32_767, 66_000]:
         clauses = [[f"w{n}" for n in range(size)]]
@@ -161,6 +191,7 @@ def test_one_sentence_repeated_thousands_of_times():
 test_reorganized_standard()
 test_sections()
 test_lists()
+test_tables()
 test_one_sentence_repeated_thousands_of_times()
 test_scores_at_the_limit_of_16_bits()
 test_tables_at_the_limit_of_16_bits()
