@@ -23,9 +23,11 @@ fn Keywords.reframings(self, tracked: Tracking, from: Int) -> List<Warning> {
 
     was = source.sentence_at(link.old_stretch().start)
     before = Place { clause: from, span: source.sentences[was] }
-    if @is_minor_cell(source, before.span) { continue }
-
     after = successor(tracked, before, link) else continue
+    if @is_minor_cell(source, before.span) and not @has_changed_rows(tracked, before, after) {
+      continue
+    }
+
     target = tracked.compared.new_prose(after.clause)
     now = target.sentence_at(after.span.start)
     (old_leads, new_leads) = (source.lead_ins(was), target.lead_ins(now))

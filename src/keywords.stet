@@ -4,6 +4,7 @@ part framing, regrading, transfers, proofs/keywords
 import ./align { Word }
 import ./batches
 import ./comparison { Comparison }
+import ./compounds { Compound }
 import ./draft { Draft }
 import ./matching { Link, links_in }
 import ./partners { Pair }

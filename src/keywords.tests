@@ -753,3 +753,21 @@ test "a name that's twice in a row keeps each of its values" {
   before = "Duties\n\n| R1 | Note: {clock} Note: {keys} |"
   expect headlines([before], [before.replace("twenty", "thirty")]) == []
 }
+
+test "a short cell that moves from a Required row to an Optional one is reported" {
+  (name, other) = (each("Secure boot mode", "Remote wipe of stored keys"), each("", "It is quick."))
+  rows = "Features\n\n| {name} | @ | Required |\n| Export of old logs | {other} # | Optional |"
+  drafts = [("@", "#"), ("#", "@")].map(
+    ((full, empty)) => rows.replace(full, "Checksums.").replace(empty, "")
+  )
+  expect headlines([drafts[0]], [drafts[1]]) == ["Changed: required -> optional (old 1, new 1)"]
+}
+
+test "a value that passes to a row that had none is reported for both" {
+  rows = "Features\n\n| SSH | {clock} | @ |\n| TLS | It runs every hour of the day. | # |"
+  value = each("Required", "It is required.", "Required on every base station")
+  drafts =
+    [("@", "#"), ("#", "@")].map(((full, empty)) => rows.replace(full, value).replace(empty, ""))
+  expect headlines([drafts[0]], [drafts[1]])
+    == ["Changed: required -> (none) (old 1, new 1)", "Changed: (none) -> required (old 1, new 1)"]
+}

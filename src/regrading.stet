@@ -25,18 +25,31 @@ fn change_of(compared: Comparison, pair: Pair) -> Warning {
   )
 }
 
-// Whether a compound's values have other keywords now. A sentence that looks like a value may come
-// or go, and then only the bare ones are compared.
+// Whether a compound's values have other keywords now.
 fn Keywords.is_regraded(self, tracked: Tracking, pair: Pair) -> Bool {
-  (source, target) = (tracked.compared.old_prose(pair.from), tracked.compared.new_prose(pair.to))
-  var was = values.all(source, pair.was(tracked.compared), @codes)
-  var now = values.all(target, pair.now(tracked.compared), @codes)
-  if was.size != now.size {
-    was.retain(span => values.is_bare(source, span, @codes))
-    now.retain(span => values.is_bare(target, span, @codes))
+  compared = tracked.compared
+  (source, target) = (compared.old_prose(pair.from), compared.new_prose(pair.to))
+  was = values.all(source, pair.was(compared), @codes)
+  now = values.all(target, pair.now(compared), @codes)
+  if was.size == now.size {
+    return was.map(span => @in_parts(source, [span])) != now.map(span => @in_parts(target, [span]))
   }
 
-  was.map(span => @in_parts(source, [span])) != now.map(span => @in_parts(target, [span]))
+  was.any(span => @is_missing(source, span, target, pair.now(compared)))
+    or now.any(span => @is_missing(target, span, source, pair.was(compared)))
+}
+
+// Whether another compound lacks a value. One such as "Logging is optional in test mode" doesn't
+// count, since it's free to move like any sentence.
+fn Keywords.is_missing(
+  self,
+  wording: Prose,
+  value: Span,
+  other_wording: Prose,
+  other: Compound,
+) -> Bool {
+  words = wording.words_in(value)
+  (@codes[words[0]] != 0 or repeats.is_short(value)) and not other.has_part(other_wording, words)
 }
 
 // Whether a sentence has other keywords in its own compound, but was followed to some other copy.
@@ -166,8 +179,23 @@ fn Keywords.values_beside(self, wording: Prose, sentence: Span) -> List<Span> {
   values.all(wording, compound, @codes).filter(span => not span.overlaps(sentence))
 }
 
-// A short cell isn't an item of a list, or a sentence that can move, unless it's the name of a row
-// that has nothing else.
+// Whether a short cell has gone from one surviving row to another. `renamings` looks after names.
+fn Keywords.has_changed_rows(self, tracked: Tracking, before: Place, after: Place) -> Bool {
+  compared = tracked.compared
+  source = compared.old_prose(before.clause)
+  (old_pairs, new_pairs) = (
+    tracked.pairs_around_old(before.clause, before.span),
+    tracked.pairs_around_new(after.clause, after.span),
+  )
+  old_pairs.first() is some(own)
+    and not new_pairs.is_empty()
+    and not old_pairs.any(pair => new_pairs.has(pair))
+    and values.name_of(source, own.was(compared), @codes).span != before.span
+    and source.words_in(before.span) == compared.new_prose(after.clause).words_in(after.span)
+}
+
+// A short cell isn't an item of a list by itself, unless it's the name of a row that has nothing
+// else.
 fn Keywords.is_minor_cell(self, wording: Prose, sentence: Span) -> Bool {
   compound = wording.compound_around(sentence) else return false
   compound.parts.any(piece => piece.span == sentence and piece.is_short_cell())

@@ -71,15 +71,16 @@ fn Keywords.departed_words(
   missing
 }
 
-// Returns the sentence of a new clause that has gained a word, if it survives from some other old
-// sentence than the one with these `links`.
+// Returns the sentence of a new clause that has gained a word, if it or its compound survives from
+// some other old sentence than the one with these `links`.
 fn arrival(tracked: Tracking, links: [Link], word: Word, to: Int) -> Span? {
   target = tracked.compared.new_prose(to)
   at = try only_place(target, word)
   if is_from_elsewhere(tracked, links, to, at) { return none }
 
   sentence = target.sentences[target.sentence_at(at)]
-  for other in sentence.start..sentence.end {
+  whole = target.uncut(sentence)
+  for other in whole.start..whole.end {
     if is_from_elsewhere(tracked, links, to, other) { return sentence }
   }
 
