@@ -262,19 +262,28 @@ fn Keywords.regrading_of(self, tracked: Tracking, pairs: [Pair], warning: Warnin
   claim result.includes(warning)
 
   for pair in pairs {
-    change = change_of(tracked.compared, pair)
-    if change.includes(warning) and @is_regraded(tracked, pair) { return change }
+    was = Place { clause: pair.from, span: pair.was(tracked.compared).span }
+    now = Place { clause: pair.to, span: pair.now(tracked.compared).span }
+    is_within = match warning {
+      :changed(before, after) => was.holds(before) and now.holds(after)
+      :removed(before) => was.holds(before)
+      :added(after) => now.holds(after)
+      :reframed(_, _) | :transferred(_, _) => false
+    }
+
+    if is_within and @is_regraded(tracked, pair) { return :changed(was, now) }
   }
 
   warning
 }
 
 // Whether this warning shows all of the words that another does.
-fn Warning.includes(self, other: Warning) -> Bool {
+spec fn Warning.includes(self, other: Warning) -> Bool {
   self == other or match (self, other) {
-    (:changed(was, now), :changed(before, after)) => was.holds(before) and now.holds(after)
-    (:changed(was, _) | :removed(was), :removed(before)) => was.holds(before)
-    (:changed(_, now) | :added(now), :added(after)) => now.holds(after)
+    (:changed(was, now), :changed(before, after)) =>
+      was.covers(before.clause, before.span) and now.covers(after.clause, after.span)
+    (:changed(was, _) | :removed(was), :removed(before)) => was.covers(before.clause, before.span)
+    (:changed(_, now) | :added(now), :added(after)) => now.covers(after.clause, after.span)
     else => false
   }
 }
