@@ -8,7 +8,7 @@ None.
 2. Nothing that a reviewer wrote is changed, apart from the clause number.
 3. The fast alignment gives exactly the score that the plain one does, and a table is only skipped if its score couldn't change a result.
 4. When destinations are equally good, or the words of a section can't say which clause survived or where a comment belongs, the editor chooses. The program never does.
-5. A comment goes where its words went, and not to a clause that only resembles them. For a whole section, those include its subclauses' words.
+5. A comment goes where its words went, and not to a clause that only resembles them, whether they're in a paragraph, in brackets or in any cell of a table. For a whole section, those include its subclauses' words.
 6. A changed "shall", "may" or the like never passes without a warning, within the limits that README.md gives.
 7. A run never overwrites a file, and never leaves half of its results.
 8. A comment on a whole section never moves by itself to one that holds under half of its direct subclauses' homes.
@@ -31,8 +31,8 @@ Drafts:
 - On a line that continues a sentence, an annex with a later single letter or the next numeral is a heading. Any other that's in order is too, unless a full stop or a lower-case word follows it.
 - A number also skips if its parent or an earlier letter is missing, as with 5.1, A.1, 4.2b or 4.3a after 4.2. Subclauses may start at 0 or 1.
 - A title, a part after a colon or a semicolon, and a line with a bullet or a label such as `b)` each count as a sentence.
-- A sentence doesn't end inside round or square brackets that open within it and close in the same paragraph or item. Nor does it end at the stop of an abbreviation that src/breaks.stet lists, or of letters with stops between them. Those that could end a sentence, such as "No." and "sec.", only count before a word with a digit.
-- A line that starts with a bar is a row of a table, and a sentence can only end in its last cell. Lines that are indented under a colon end their sentence before a line with a colon that's indented less. If that starts in lower case, it takes a stop.
+- A sentence doesn't end inside round or square brackets that open within it and close in the same paragraph or item, unless it's cut (see Compounds). Nor does it end at the stop of an abbreviation that src/breaks.stet lists, or of letters with stops between them. Those that could end a sentence, such as "No." and "sec.", only count before a word with a digit.
+- A line that starts with a bar is a row of a table, and unless it's cut, a sentence can only end in its last cell. Lines that are indented under a colon end their sentence before a line with a colon that's indented less. If that starts in lower case, it takes a stop.
 - A label is a letter, a Roman numeral or up to three digits, written as `b)`, `(b)` or `b.` at the start of a line. The first two also count in a line, after a colon, a semicolon or the end of a sentence. An RFC's bullet `o` is one too.
 - On a line that continues a sentence, `2.` before a capital is only a label if another line of the paragraph starts alike. A `2)` that closes a bracket needs an earlier label like it.
 - Alignment ignores case, punctuation, symbols and labels, and needs a language with spaces between its words. The `wording` column of clauses.csv ignores only spacing.
@@ -48,6 +48,17 @@ Following words:
 - Sentences that several old clauses have only link two clauses if they make up half of the shorter one.
 - In clauses.csv, `moved` means that the number changed, and `ambiguous` marks one side of a tie. A choice applies to its comment, and doesn't change the table.
 - A parent that has a home, and is just a title or lost all its own words, gets one row, to that home. The row counts like any other, so the home isn't `added`, and is `merged` if another clause went there too. Wording and score compare the two clauses' own text.
+
+Compounds:
+- A compound is a row of a table, or a sentence whose brackets hold sentences. Its parts are the sentences of each cell, or those in the brackets and the words before and after them. A short cell is one sentence of under four words.
+- A value is a part with nothing but keywords, or a cell of one sentence that has a keyword among its first four words and no others than "not" and one such as "required" or "optional", which src/values.stet lists. A compound's name is its first part that isn't a value.
+- A compound is cut into its parts, which are then followed as sentences, unless both drafts have it equally often, apart from the keywords in its values. One of over 200 words is always cut. A row of only short cells stays whole, unless another with its name is cut.
+- A cut compound is still read whole as a title, a lead-in or the name before a colon.
+- It becomes the new one with which it shares the most parts, counting first those that are in no other of its clause. They have to share a name, or a third of the shorter one's words. Its values go there too, and one that's just keywords is never followed away from the rest of its row.
+- A short or repeated part that's lost is looked for where its whole compound scores best, if that's 60% of a perfect score.
+- A compound whose values change gets one warning, which shows it whole, and comments on any part that stayed get the note. So does one that's all removed or added, or whose short name parts from its sentences for others of another strength. For a name with a digit, only the values count there.
+- A sentence that moves to other values gets a warning. If just one side has any and its row came or went, only the values get one. That's "Removed" even if the row's sentences joined another with the same value.
+- A warning about a change to one sentence of a row shows it after the row's first cells that have no keywords. One that's removed or added is shown without them.
 
 Warnings:
 - The keywords are listed in src/verbal_forms.stet, and include "requires", "normative" and negations such as "isn't" and "neither".

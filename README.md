@@ -10,6 +10,8 @@ A **draft** is UTF-8 text or Markdown. Each clause starts on a line that begins 
 
 The label of a list's item, such as `a)`, `(ii)` or `1.`, counts as a bullet and not as a word, so relabeling a list changes nothing but the `wording` column of clauses.csv.
 
+A line that starts with `|` is a row of a table. Each sentence in a cell or in brackets is followed by itself, as in a paragraph. A row whose "Required" or "Optional" changes gets one warning that shows the row, and so does a sentence that moves from a Required row to an Optional one.
+
 If a clause's number skips others, as 2.4 does after 2, carry says so on standard error, with the file and the line, and puts a note on each comment that it relocates there. A draft's first clause and a whole annex or appendix never count. This doesn't change the exit code.
 
 The **comments** are a CSV file with the columns `id` and `clause`, and any others. With a `quote` column, a comment follows the words that it quotes. Otherwise it follows the largest part of its clause.
@@ -72,6 +74,9 @@ Headings and citations:
 
 Following words:
 - A label in the middle of a sentence, as in "TLS or (b) SSH", is a word like any other. So is one of another form, such as `[a]` or `aa)`.
+- Brackets only hold sentences if a stop, a colon or a semicolon in them follows four words or more with none between. Otherwise they're part of the sentence around them, so deleting "(Keys expire.)" or "(which the sensor keeps)" counts as rewording that. A lead-in is read whole either way.
+- A row whose cells all have one sentence of under four words is followed as one sentence. A table whose rows don't start with `|` is read as a paragraph.
+- If edited rows have the same requirement and one changes it, there may be a second warning that names the wrong row. Renumbering rows such as R1 and R2 gives warnings if their values differ.
 - If two clauses trade sentences that differ in a word or two, that's read as two edits, and the comments stay with their clauses.
 - A clause that's edited to agree with another is only offered those two if its words found no other place. If the new draft also adds a clause much like it, it goes to that one. If its title is repeated and all of its sentences have under four words, it can vanish.
 - A heading with no text of its own follows its title, even to an unrelated clause, if none of its subclauses has a home.
@@ -83,18 +88,20 @@ A requirement can change with no warning if:
 - it's reworded but keeps its keywords, as when a word is dropped, added or replaced.
 - its strength is set by words that src/verbal_forms.stet doesn't list, such as "has to".
 - a word moves to a sentence with other keywords, but the old or the new clause has that word more than once, or nothing else of the old clause went to the new one.
-- it trades a whole sentence with another in its clause, such as "It is required." with "It is optional.", and their lead-ins have the same keywords. Such a trade is only noticed in a row of a table that starts with `|`, up to the first sentence of its last cell, and in a value under a name of its own, as in "Logging: required". That value may be indented on the next line, but among several such sentences it has to be just keywords.
+- it trades a whole sentence with another in its clause, such as "It is required." with "It is optional.", and their lead-ins have the same keywords. Such a trade is only noticed in these places:
+  - In a value under a name of its own, as in "Logging: required". That value may be indented on the next line, but among several such sentences it has to be just keywords.
+  - In rows that start with `|`, if the two are values such as "Required" and "Optional for relays", or differ only in their keywords. But a value that's just keywords isn't watched after the first sentence of the last cell. Other sentences are free to move between rows, unless a row's first cell has under four words and no digit, and ends up with none of its own.
 - its list's lead-in is cut short, since only the part after its last stop, colon or semicolon counts. Those don't cut it inside brackets, and nor does the stop of "e.g.", "Fig." or another abbreviation that src/breaks.stet lists. So "shall support those in Abb. 3:" is cut, and so is "shall support these; see Table 1:".
 - it's an item of a list that isn't recognized. Lines with no bullets or labels need a colon before them. `1. Open` under a line with no punctuation is taken for the end of a wrapped sentence, unless its paragraph has another such item, and so is a lead-in right under an item with none, unless the item is indented under a colon.
 
 ## How it works
 1. Text is compared by its Smith-Waterman score: 2 for an equal word, and -1 for one that's replaced, inserted or deleted. src/diagonals.stet computes the table's diagonals in 32 SIMD lanes.
 2. A table is only filled where its score could matter. src/sieve.stet compares a passage with every new clause, 512 windows of text at a time, and gives an upper bound on each score. The bounds are never too low, so the results are those of filling every table.
-3. src/tracking.stet proposes places for each sentence, and src/matching.stet gives each stretch of the new draft to its best match. src/spares.stet frees the copies that a tie can spare.
+3. src/edits.stet cuts edited rows and brackets into their sentences. src/tracking.stet proposes places for each sentence, and src/matching.stet gives each stretch of the new draft to its best match. src/spares.stet frees the copies that a tie can spare, and src/partners.stet keeps a row's values with the row.
 4. src/placement.stet counts where each comment's words went, and src/verdict.stet decides whether that's clear enough.
 5. src/quotes.stet looks for quotes in subclauses, and src/homes.stet places whole sections, from the deepest up.
 
-Two drafts of 5,000 clauses and 500,000 words each, with 900 comments, take about 75 ms and 45 MB on four cores. Four times as much text takes about 0.4 s and 120 MB. Drafts with little in common, or with many copies of one clause, are slower: 1,000 copies take about a second and 300 MB, or about 12 s if they were 1,000 different clauses that came to agree. So are quotes that cite a section of thousands of clauses, if they're inexact or are found all over it: 900 that quote just "shall" take about 3 s and 1 GB. Lists of a few clauses add little, but tens of thousands of questions are slow: 900 lists of 100 clauses, with 27,000 answers, take about 8 s. To time it:
+Two drafts of 5,000 clauses and 500,000 words each, with 900 comments, take about 75 ms and 45 MB on four cores. Four times as much text takes about 0.4 s and 120 MB. Drafts with little in common, or with many copies of one clause, are slower: 1,000 copies take about a second and 300 MB, or about 12 s if they were 1,000 different clauses that came to agree. So are quotes that cite a section of thousands of clauses, if they're inexact or are found all over it: 900 that quote just "shall" take about 3 s and 1 GB. A single table of 4,000 rows takes about 3 s, or 20 s if every sentence was rewritten. Lists of a few clauses add little, but tens of thousands of questions are slow: 900 lists of 100 clauses, with 27,000 answers, take about 8 s. To time it:
 
     bench/make_load.py tmp/load
     time tmp/carry tmp/load/old.txt tmp/load/new.txt tmp/load/comments.csv --out tmp/timed
@@ -122,7 +129,7 @@ REVIEWS.md has cases in which each of those goes wrong.
 - **Quotes in subclauses.** A comment is taken to cite just the subclauses that match its quote best, if they beat the cited clause and half of a perfect score. Unless they all fare alike, the editor is asked, and is offered every destination.
 - **Sections.** A comment on a whole section never moves by itself to one that holds under half of its direct subclauses' homes. If there are any such homes, it isn't given up, and it doesn't move by itself if its own words lead to another section that holds half. Taking the smallest section, finding repeated titles, and the rest of what's offered are only tested.
 - **Standing.** A passage gets a warning for each clause that it went to, unless one of those keeps its standing. A parent that has a home, and is just a title or lost all its own words, gets one if the home's standing differs. Its title needs no warning of its own if it went to that home too, or has under four words. No warning is about clauses with the same standing. Reading the standings, giving just one warning for a row and writing them out are only tested.
-- **Keywords.** Each keyword of the old draft is paired with a new word by a link, or its sentence gets a warning. If the links are well formed, the same goes for the new draft's, and a change in any one side of a tie gets a warning. It's only tested that they're well formed and pair equal words, and so are recognizing the keywords and writing the warnings out. A keyword may be paired with one in another requirement, and an item of a list may have none of its own, so it isn't proved that every changed requirement gets a warning.
+- **Keywords.** Each keyword of the old draft is paired with a new word by a link, or its sentence gets a warning. If the links are well formed, the same goes for the new draft's, and a change in any one side of a tie gets a warning. Joining the warnings about a row hides none of their words. It's only tested that they're well formed and pair equal words, and so are recognizing the keywords and writing the warnings out. A keyword may be paired with one in another requirement, and an item of a list may have none of its own, so it isn't proved that every changed requirement gets a warning.
 - A clause's sentences cover all of its words. Only one function changes any file.
 
 **Checked on every call:** each run of an alignment pairs at least one word, and so every link does. A passage's words and scores fit in the lanes that it's given.
@@ -132,6 +139,7 @@ REVIEWS.md has cases in which each of those goes wrong.
 - Comments follow their words through generated reorganizations, including one at full size, and the order of the clauses never settles a tie.
 - Homes, quotes in subclauses and standings equal those of a plain version, on generated sections. Sections are also tried at full size.
 - A list gets the numbers and notes that its clauses get alone, in the order cited, on generated sections. Lists are also tried at full size.
+- A sentence that's moved or deleted fares in a cell or in brackets as it does in a paragraph, and edited rows get one warning each if their values change. Tables are also tried at full size. The plain version finds the parts of rows and brackets, but doesn't choose which to cut or follow their values.
 - Among sentences that are nearly alike, each keeps its own comments through a split, and each change of keywords is reported.
 - A draft is read as the clauses that it was written with, whatever ends its lines, and just the numbers that skip are reported. Headings that can still be misread are under Limits and in REVIEWS.md.
 - Clauses that are edited to agree with another are asked about, and those that are deleted vanish.
