@@ -1,12 +1,12 @@
 // Warns where a sentence keeps its own words, but is now read with other keywords.
 // An item that moves from a "shall:" list to a "may:" list is one, and so is "Logging" when
 // "Logging: required" becomes "Logging: optional". Every keyword may have a counterpart even so.
-part of keywords
+part of keyword_warnings
 
 // A sentence, and the `parts` that it's read with, which are in order and include itself.
 pub data Framed { place: Place, parts: List<Span> }
 
-fn Keywords.frame(self, wording: Prose, place: Place) -> Framed {
+fn Watcher.frame(self, wording: Prose, place: Place) -> Framed {
   at = wording.sentence_at(place.span.start)
   var parts = wording.lead_ins(at) + @named(wording, place.span) + @value_part(wording, at)
   parts.append(@values_beside(wording, place.span))
@@ -15,7 +15,7 @@ fn Keywords.frame(self, wording: Prose, place: Place) -> Framed {
   Framed { place, parts }
 }
 
-fn Keywords.reframings(self, tracked: Tracking, from: Int) -> List<Warning> {
+fn Watcher.reframings(self, tracked: Tracking, from: Int) -> List<Warning> {
   source = tracked.compared.old_prose(from)
   var found = List<Warning>()
   for link in tracked.links[from] {
@@ -52,7 +52,7 @@ fn Keywords.reframings(self, tracked: Tracking, from: Int) -> List<Warning> {
 }
 
 // Returns a sentence's value, if it has one. Any that follows a compound goes with its first part.
-fn Keywords.value_part(self, wording: Prose, sentence: Int) -> List<Span> {
+fn Watcher.value_part(self, wording: Prose, sentence: Int) -> List<Span> {
   span = wording.sentences[sentence]
   whole = wording.uncut(span)
   own: List<Span> = if span.end < whole.end { @value_after(wording, sentence) } else { [] }
@@ -62,7 +62,7 @@ fn Keywords.value_part(self, wording: Prose, sentence: Int) -> List<Span> {
 
 // Returns what follows a sentence's colon, if anything does. In a list, that's the one item with
 // nothing but keywords, such as "Not required".
-fn Keywords.value_after(self, wording: Prose, sentence: Int) -> List<Span> {
+fn Watcher.value_after(self, wording: Prose, sentence: Int) -> List<Span> {
   if wording.value_of(sentence) is some(value) { return [value] }
   bare = wording.items_of(sentence).filter(
     item => values.is_bare(wording, item, @codes) and wording.compound_at(item.start) is none
@@ -82,13 +82,13 @@ fn keeps_label(tracked: Tracking, from: Int, label: Span, value: Span) -> Bool {
 }
 
 // Returns a sentence, after those of its lead-ins that have keywords.
-fn Keywords.with_lead_ins(self, wording: Prose, sentence: Span) -> List<Span> {
+fn Watcher.with_lead_ins(self, wording: Prose, sentence: Span) -> List<Span> {
   wording.lead_ins(wording.sentence_at(sentence.start)).filter(span => @are_in(wording, span))
     + [sentence]
 }
 
 // Whether a sentence has a keyword, or gets one from a lead-in.
-fn Keywords.apply_to(self, wording: Prose, sentence: Span) -> Bool {
+fn Watcher.apply_to(self, wording: Prose, sentence: Span) -> Bool {
   claim result or every at in sentence.start..sentence.end { not @is_at(wording.words, at) }
 
   @are_in(wording, sentence)
@@ -96,7 +96,7 @@ fn Keywords.apply_to(self, wording: Prose, sentence: Span) -> Bool {
 }
 
 // Returns the codes of the keywords in these parts.
-fn Keywords.in_parts(self, wording: Prose, parts: [Span]) -> List<u8> {
+fn Watcher.in_parts(self, wording: Prose, parts: [Span]) -> List<u8> {
   parts.flat_map(part => wording.words_in(part).map(word => @codes[word]).filter(code => code != 0))
 }
 

@@ -11,7 +11,7 @@ import ./comments { Sheet }
 import ./comparison { Comparison }
 import ./homes { Homes }
 import ./interview
-import ./keywords { Keywords }
+import ./keyword_warnings { Watcher }
 import ./outline { Outline }
 import ./placement { Placement }
 import ./remarks
@@ -80,7 +80,7 @@ fn run(options: Options) -> u8 {
   }
 
   placements = choices.resolve_all(sheet.comments, found, questions)
-  watched = Keywords.new(tracked.compared)
+  watched = Watcher.new(tracked.compared)
   (warnings, shifts) = parallel.both_complete(
     () => watched.warnings(tracked),
     () => standing_warnings.find(tracked, old_homes),

@@ -1,9 +1,9 @@
 // Warns about compounds that were cut into their parts. Each keyword may have a counterpart even
 // though a row's strength has changed, as when two rows trade their values.
-part of keywords
+part of keyword_warnings
 
 // Returns the changes to an old clause's compounds, each of which shows one whole.
-fn Keywords.regradings(self, tracked: Tracking, from: Int) -> List<Warning> {
+fn Watcher.regradings(self, tracked: Tracking, from: Int) -> List<Warning> {
   var found = List<Warning>()
   for before in 0..tracked.compared.old_prose(from).compounds.size {
     for pair in tracked.partners.of_old(from, before) {
@@ -26,7 +26,7 @@ fn change_of(compared: Comparison, pair: Pair) -> Warning {
 }
 
 // Whether a compound's values have other keywords now.
-fn Keywords.is_regraded(self, tracked: Tracking, pair: Pair) -> Bool {
+fn Watcher.is_regraded(self, tracked: Tracking, pair: Pair) -> Bool {
   compared = tracked.compared
   (source, target) = (compared.old_prose(pair.from), compared.new_prose(pair.to))
   was = values.all(source, pair.was(compared), @codes)
@@ -41,7 +41,7 @@ fn Keywords.is_regraded(self, tracked: Tracking, pair: Pair) -> Bool {
 
 // Whether another compound lacks a value. One such as "Logging is optional in test mode" doesn't
 // count, since it's free to move like any sentence.
-fn Keywords.is_missing(
+fn Watcher.is_missing(
   self,
   wording: Prose,
   value: Span,
@@ -69,7 +69,7 @@ fn has_traded_restatement(tracked: Tracking, pair: Pair) -> Bool {
 
 // Warns where a short name has left its sentences, for others with another strength. One with a
 // digit may just be a row's number, so for that only the values count.
-fn Keywords.renamings(self, tracked: Tracking, from: Int, before: Int) -> List<Warning> {
+fn Watcher.renamings(self, tracked: Tracking, from: Int, before: Int) -> List<Warning> {
   (compared, source) = (tracked.compared, tracked.compared.old_prose(from))
   was = source.compounds[before]
   name = values.name_of(source, was, @codes)
@@ -155,7 +155,7 @@ fn belongs_to_another(tracked: Tracking, before: Place, after: Place) -> Bool {
 
 // Whether a sentence has moved into or out of a compound, and so is beside other values. If only
 // one side has any and they came or went with their compound, they have a warning of their own.
-fn Keywords.has_new_status(self, tracked: Tracking, before: Place, after: Place) -> Bool {
+fn Watcher.has_new_status(self, tracked: Tracking, before: Place, after: Place) -> Bool {
   (source, target) =
     (tracked.compared.old_prose(before.clause), tracked.compared.new_prose(after.clause))
   was = @in_parts(source, @values_beside(source, before.span))
@@ -174,13 +174,13 @@ fn Keywords.has_new_status(self, tracked: Tracking, before: Place, after: Place)
 }
 
 // Returns the other values of any compound that a sentence is in.
-fn Keywords.values_beside(self, wording: Prose, sentence: Span) -> List<Span> {
+fn Watcher.values_beside(self, wording: Prose, sentence: Span) -> List<Span> {
   compound = wording.compound_around(sentence) else return []
   values.all(wording, compound, @codes).filter(span => not span.overlaps(sentence))
 }
 
 // Whether a short cell has gone from one surviving row to another. `renamings` looks after names.
-fn Keywords.has_changed_rows(self, tracked: Tracking, before: Place, after: Place) -> Bool {
+fn Watcher.has_changed_rows(self, tracked: Tracking, before: Place, after: Place) -> Bool {
   compared = tracked.compared
   source = compared.old_prose(before.clause)
   (old_pairs, new_pairs) = (
@@ -196,7 +196,7 @@ fn Keywords.has_changed_rows(self, tracked: Tracking, before: Place, after: Plac
 
 // A short cell isn't an item of a list by itself, unless it's the name of a row that has nothing
 // else.
-fn Keywords.is_minor_cell(self, wording: Prose, sentence: Span) -> Bool {
+fn Watcher.is_minor_cell(self, wording: Prose, sentence: Span) -> Bool {
   compound = wording.compound_around(sentence) else return false
   compound.parts.any(piece => piece.span == sentence and piece.is_short_cell())
     and not (compound.has_only_short_cells()
@@ -205,7 +205,7 @@ fn Keywords.is_minor_cell(self, wording: Prose, sentence: Span) -> Bool {
 
 // Returns what names a sentence's row, which is the first other cell that has no keywords, with any
 // short ones like it that follow, as in "F1 | Secure boot".
-fn Keywords.heading(self, wording: Prose, sentence: Span) -> List<Span> {
+fn Watcher.heading(self, wording: Prose, sentence: Span) -> List<Span> {
   compound = wording.compound_around(sentence) else return []
   cells = compound.parts.filter(piece => {
     piece.fills_cell and not piece.span.overlaps(sentence) and not @are_in(wording, piece.span)
@@ -221,7 +221,7 @@ fn Keywords.heading(self, wording: Prose, sentence: Span) -> List<Span> {
 
 // Returns one warning for a whole compound, if this one is about a value that has changed, or a
 // part of a compound that's all gone or all new.
-fn Keywords.widened(self, tracked: Tracking, warning: Warning) -> Warning {
+fn Watcher.widened(self, tracked: Tracking, warning: Warning) -> Warning {
   claim result.includes(warning)
 
   compared = tracked.compared
@@ -258,7 +258,7 @@ fn Keywords.widened(self, tracked: Tracking, warning: Warning) -> Warning {
 }
 
 // Returns the change to one of these pairs that shows a warning's value, or else that warning.
-fn Keywords.regrading_of(self, tracked: Tracking, pairs: [Pair], warning: Warning) -> Warning {
+fn Watcher.regrading_of(self, tracked: Tracking, pairs: [Pair], warning: Warning) -> Warning {
   claim result.includes(warning)
 
   for pair in pairs {

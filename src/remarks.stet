@@ -4,7 +4,7 @@ import ./align
 import ./comments { Fate }
 import ./draft
 import ./homes { Homes }
-import ./keywords { Warning }
+import ./keyword_warnings { Warning }
 import ./placement { Anchor, Placement, Reason, Subject }
 import ./tracking { Tracking }
 
@@ -135,7 +135,7 @@ fn cautions(
     if misses_words and missing_words(tracked, anchor, to) is some(caution) { found.push(caution) }
   }
 
-  if keywords.warnings_about(warnings, anchor.from, to)
+  if keyword_warnings.warnings_about(warnings, anchor.from, to)
       .any(warning => concerns(warning, anchor, to)) {
     found.push("a word like shall or may changed: see warnings.txt")
   }

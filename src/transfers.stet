@@ -1,9 +1,9 @@
 // Warns where a word leaves its sentence for one with other keywords, as when "TLS" moves from what
 // a device shall support to what it may. Both sentences survive, and may keep all their keywords.
-part of keywords
+part of keyword_warnings
 
 // Returns a warning for each such pair of sentences, unless one of the `known` ones shows both.
-fn Keywords.transfers(self, tracked: Tracking, from: Int, known: [Warning]) -> List<Warning> {
+fn Watcher.transfers(self, tracked: Tracking, from: Int, known: [Warning]) -> List<Warning> {
   source = tracked.compared.old_prose(from)
   reached = tracking.destinations(tracked.links[from])
   var found = List<Warning>()
@@ -35,7 +35,7 @@ fn Keywords.transfers(self, tracked: Tracking, from: Int, known: [Warning]) -> L
 }
 
 // A part with no keywords, such as a cell that lists protocols, is read with its whole compound.
-fn Keywords.wide_frame(self, wording: Prose, place: Place) -> Framed {
+fn Watcher.wide_frame(self, wording: Prose, place: Place) -> Framed {
   if wording.compound_around(place.span) is some(compound) and not @are_in(wording, place.span) {
     lead_ins = wording.lead_ins(wording.sentence_at(compound.span.start))
     return Framed { place, parts: lead_ins + [compound.span] }
@@ -47,7 +47,7 @@ fn Keywords.wide_frame(self, wording: Prose, place: Place) -> Framed {
 // Returns the positions of the words that are in a clause just once, and aren't in some new
 // sentence that theirs became. `links` are those of the sentence. A keyword has a warning of its
 // own.
-fn Keywords.departed_words(
+fn Watcher.departed_words(
   self,
   compared: Comparison,
   source: Prose,
@@ -100,7 +100,7 @@ fn only_place(wording: Prose, word: Word) -> Int? {
 
 // Returns the codes of the keywords that a sentence is read with. Saying "shall" twice adds
 // nothing.
-fn Keywords.strength(self, wording: Prose, parts: [Span]) -> List<u8> {
+fn Watcher.strength(self, wording: Prose, parts: [Span]) -> List<u8> {
   var codes = @in_parts(wording, parts)
   codes.dedup()
   codes

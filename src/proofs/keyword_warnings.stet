@@ -1,5 +1,5 @@
 // Why checking each sentence against its links leaves no keyword out.
-part of keywords
+part of keyword_warnings
 
 spec fn old_words(tracked: Tracking, from: Int) -> [Word] {
   clauses = tracked.compared.old_draft.clauses
@@ -24,7 +24,7 @@ spec fn has_all(warnings: [Warning], earlier: [Warning]) -> Bool {
   every warning in earlier { warnings.has(warning) }
 }
 
-spec fn Keywords.are_paired_by(
+spec fn Watcher.are_paired_by(
   self,
   tracked: Tracking,
   from: Int,
@@ -36,7 +36,7 @@ spec fn Keywords.are_paired_by(
   }
 }
 
-spec fn Keywords.has_no_change(
+spec fn Watcher.has_no_change(
   self,
   tracked: Tracking,
   from: Int,
@@ -48,7 +48,7 @@ spec fn Keywords.has_no_change(
 }
 
 // Whether a sentence was checked against these links.
-spec fn Keywords.is_checked_by(
+spec fn Watcher.is_checked_by(
   self,
   tracked: Tracking,
   from: Int,
@@ -68,7 +68,7 @@ spec fn Keywords.is_checked_by(
   }
 }
 
-spec fn Keywords.is_checked_old(
+spec fn Watcher.is_checked_old(
   self,
   tracked: Tracking,
   from: Int,
@@ -83,7 +83,7 @@ spec fn Keywords.is_checked_old(
 }
 
 // A sentence that has a paired word is left to that word's link.
-spec fn Keywords.is_checked_new(
+spec fn Watcher.is_checked_new(
   self,
   tracked: Tracking,
   to: Int,
@@ -95,7 +95,7 @@ spec fn Keywords.is_checked_new(
     or any warning in warnings { warning is :added(after) and after.covers(to, span) }
 }
 
-spec fn Keywords.is_checked(self, tracked: Tracking, at: Int, warnings: [Warning]) -> Bool {
+spec fn Watcher.is_checked(self, tracked: Tracking, at: Int, warnings: [Warning]) -> Bool {
   opaque
 
   to = at - tracked.compared.old_draft.clauses.size
@@ -104,7 +104,7 @@ spec fn Keywords.is_checked(self, tracked: Tracking, at: Int, warnings: [Warning
 }
 
 proof fn sentence_is_checked(
-  watched: Keywords,
+  watched: Watcher,
   tracked: Tracking,
   from: Int,
   span: Span,
@@ -123,7 +123,7 @@ proof fn sentence_is_checked(
 }
 
 proof fn old_stays_checked(
-  watched: Keywords,
+  watched: Watcher,
   tracked: Tracking,
   from: Int,
   span: Span,
@@ -135,7 +135,7 @@ proof fn old_stays_checked(
 }
 
 proof fn stays_checked(
-  watched: Keywords,
+  watched: Watcher,
   tracked: Tracking,
   at: Int,
   earlier: [Warning],
@@ -154,7 +154,7 @@ proof fn word_has_a_sentence(sentences: [Span], count: Int, at: Int) {
   if at < sentences[count - 1].start { word_has_a_sentence(sentences, count - 1, at) }
 }
 
-spec fn Keywords.reports_all_links(self, tracked: Tracking, warnings: [Warning]) -> Bool {
+spec fn Watcher.reports_all_links(self, tracked: Tracking, warnings: [Warning]) -> Bool {
   every from, clause in tracked.compared.old_draft.clauses {
     every span in clause.prose.sentences { @reports_each_link(tracked, from, span, warnings) }
   }
@@ -162,7 +162,7 @@ spec fn Keywords.reports_all_links(self, tracked: Tracking, warnings: [Warning])
 
 // A new sentence that a link touches was checked along with that link's old sentence.
 proof fn touched_sentence_is_checked(
-  watched: Keywords,
+  watched: Watcher,
   tracked: Tracking,
   from: Int,
   link: Link,
@@ -183,7 +183,7 @@ proof fn touched_sentence_is_checked(
 }
 
 proof fn new_sentence_is_checked(
-  watched: Keywords,
+  watched: Watcher,
   tracked: Tracking,
   to: Int,
   span: Span,
@@ -204,7 +204,7 @@ proof fn new_sentence_is_checked(
   }
 }
 
-proof fn every_keyword_is_checked(watched: Keywords, tracked: Tracking, warnings: [Warning]) {
+proof fn every_keyword_is_checked(watched: Watcher, tracked: Tracking, warnings: [Warning]) {
   spec old_clauses = tracked.compared.old_draft.clauses
   spec new_clauses = tracked.compared.new_draft.clauses
 

@@ -1,10 +1,10 @@
 import random
-import ./model/keywords as plain_keywords
+import ./model/keyword_warnings as plain_warnings
 import ./samples { Picks, clock, compare, keys, logs, power, repetitive_clauses, reserved }
 
 fn report_lines(before: [Text], after: [Text]) -> List<Text> {
   tracked = Tracking.new(compare(before, after))
-  watched = Keywords.new(tracked.compared)
+  watched = Watcher.new(tracked.compared)
   watched.report(tracked.compared, watched.warnings(tracked)).join("").lines().map(line => "{line}")
 }
 
@@ -170,8 +170,8 @@ test "turning any word of any draft into a keyword is reported" (picks: Picks, c
 test "the warnings are the plain version's" (seed: u32) {
   revision = samples.random_revision(seed)
   compared = compare(revision.before, revision.after)
-  expect Keywords.new(compared).warnings(Tracking.new(compared))
-    == plain_keywords.warnings(samples.model_of(compared))
+  expect Watcher.new(compared).warnings(Tracking.new(compared))
+    == plain_warnings.warnings(samples.model_of(compared))
 }
 
 test "similar sentences that trade keywords are both reported" {

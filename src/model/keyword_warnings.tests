@@ -1,5 +1,5 @@
-// The plain version of keywords.stet, which has the reasons for these rules.
-import /src/keywords { Framed, Place, Warning }
+// The plain version of keyword_warnings.stet, which has the reasons for these rules.
+import /src/keyword_warnings { Framed, Place, Warning }
 import /src/prose { Span }
 import ./comparison { Clause, Comparison }
 import ./matching { Link }

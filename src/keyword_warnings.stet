@@ -1,5 +1,5 @@
 // Warns where words that set a requirement's strength, such as "shall" and "may", have changed.
-part framing, regrading, transfers, proofs/keywords
+part framing, regrading, transfers, proofs/keyword_warnings
 
 import ./align { Word }
 import ./batches
@@ -15,7 +15,7 @@ import ./values
 import ./verbal_forms { spellings }
 
 // For each word of the vocabulary, 1 more than its position in `spellings`, or 0 if it has none.
-pub type Keywords { codes: List<u8> }
+pub type Watcher { codes: List<u8> }
 
 // One or more whole sentences of a clause.
 pub data Place { clause: Int, span: Span }
@@ -27,13 +27,13 @@ pub type Warning =
   | removed(Place)
   | added(Place)
 
-pub fn Keywords.new(compared: Comparison) -> Keywords {
-  Keywords { codes: compared.restatements.keyword_codes }
+pub fn Watcher.new(compared: Comparison) -> Watcher {
+  Watcher { codes: compared.restatements.keyword_codes }
 }
 
 // Returns a warning for every keyword that has no counterpart in the other draft. Changed sentences
 // come first, since those are the easiest to overlook. Each kind is in the order of its clauses.
-pub fn Keywords.warnings(self, tracked: Tracking) -> List<Warning> {
+pub fn Watcher.warnings(self, tracked: Tracking) -> List<Warning> {
   // A sentence's warning only gives way to one that shows all of its words, in both drafts.
   claim every warning in @sentence_warnings(tracked) {
     any shown in result { shown.includes(warning) }
@@ -44,7 +44,7 @@ pub fn Keywords.warnings(self, tracked: Tracking) -> List<Warning> {
 }
 
 // The same, before those about the parts of one compound are joined.
-fn Keywords.sentence_warnings(self, tracked: Tracking) -> List<Warning> {
+fn Watcher.sentence_warnings(self, tracked: Tracking) -> List<Warning> {
   spec old_clauses = tracked.compared.old_draft.clauses
   spec new_clauses = tracked.compared.new_draft.clauses
 
@@ -80,11 +80,11 @@ fn Keywords.sentence_warnings(self, tracked: Tracking) -> List<Warning> {
 }
 
 // Whether the word at this position is a keyword.
-spec fn Keywords.is_at(self, words: [Word], at: Int) -> Bool {
+spec fn Watcher.is_at(self, words: [Word], at: Int) -> Bool {
   0 <= at < words.size and words[at] < @codes.size and @codes[words[at]] != 0
 }
 
-spec fn Keywords.pairs_or_reports_old(
+spec fn Watcher.pairs_or_reports_old(
   self,
   tracked: Tracking,
   from: Int,
@@ -101,7 +101,7 @@ spec fn Keywords.pairs_or_reports_old(
     }
 }
 
-spec fn Keywords.pairs_or_reports_new(
+spec fn Watcher.pairs_or_reports_new(
   self,
   tracked: Tracking,
   to: Int,
@@ -116,7 +116,7 @@ spec fn Keywords.pairs_or_reports_new(
     }
 }
 
-spec fn Keywords.reports_each_link(
+spec fn Watcher.reports_each_link(
   self,
   tracked: Tracking,
   from: Int,
@@ -131,7 +131,7 @@ spec fn Keywords.reports_each_link(
 }
 
 // Whether a link pairs every keyword in its stretches, and leaves none unpaired beside its new one.
-spec fn Keywords.are_kept(self, tracked: Tracking, from: Int, span: Span, link: Link) -> Bool {
+spec fn Watcher.are_kept(self, tracked: Tracking, from: Int, span: Span, link: Link) -> Bool {
   opaque
 
   (every at in span.start..span.end {
@@ -168,7 +168,7 @@ spec fn Place.covers(self, clause: Int, span: Span) -> Bool {
 }
 
 // Checks some of the clauses of both drafts, where the old draft's are numbered first.
-fn Keywords.check_range(self, tracked: Tracking, start: Int, end: Int) -> List<Warning> {
+fn Watcher.check_range(self, tracked: Tracking, start: Int, end: Int) -> List<Warning> {
   claim every at in start..end { @is_checked(tracked, at, result) }
 
   old_count = tracked.compared.old_draft.clauses.size
@@ -215,7 +215,7 @@ pub fn warnings_about(warnings: [Warning], from: Int, to: Int) -> List<Warning> 
   found
 }
 
-fn Keywords.check_old(self, tracked: Tracking, from: Int, edit found: List<Warning>) {
+fn Watcher.check_old(self, tracked: Tracking, from: Int, edit found: List<Warning>) {
   claim has_all(found, old found)
   claim every span in old_sentences(tracked, from) { @is_checked_old(tracked, from, span, found) }
 
@@ -240,7 +240,7 @@ fn Keywords.check_old(self, tracked: Tracking, from: Int, edit found: List<Warni
 }
 
 // `links` are those of the sentence.
-fn Keywords.check_sentence(
+fn Watcher.check_sentence(
   self,
   tracked: Tracking,
   before: Place,
@@ -298,7 +298,7 @@ fn prefetch_destinations(tracked: Tracking, from: Int) {
   }
 }
 
-fn Keywords.check_new(self, tracked: Tracking, to: Int, edit found: List<Warning>) {
+fn Watcher.check_new(self, tracked: Tracking, to: Int, edit found: List<Warning>) {
   claim has_all(found, old found)
   claim every span in new_sentences(tracked, to) { @is_checked_new(tracked, to, span, found) }
 
@@ -310,7 +310,7 @@ fn Keywords.check_new(self, tracked: Tracking, to: Int, edit found: List<Warning
   }
 }
 
-fn Keywords.are_in(self, wording: Prose, span: Span) -> Bool {
+fn Watcher.are_in(self, wording: Prose, span: Span) -> Bool {
   claim result or every at in span.start..span.end { not @is_at(wording.words, at) }
 
   wording.words_in(span).any(word => @codes[word] != 0)
@@ -319,7 +319,7 @@ fn Keywords.are_in(self, wording: Prose, span: Span) -> Bool {
 // Returns the sentences that `link` leads to, if their keywords differ. It's one of `links`, which
 // are all those of the sentence `before`. Where sentences were cut or joined, a keyword beyond the
 // link's stretch may belong to another passage, and that isn't a change.
-fn Keywords.change_in(self, tracked: Tracking, before: Place, links: [Link], link: Link) -> Place? {
+fn Watcher.change_in(self, tracked: Tracking, before: Place, links: [Link], link: Link) -> Place? {
   proved require links.has(link)
   claim if result is some(after) {
     after.shows(tracked, link)
@@ -351,7 +351,7 @@ fn Keywords.change_in(self, tracked: Tracking, before: Place, links: [Link], lin
 }
 
 // Returns the text in pieces.
-pub fn Keywords.report(self, compared: Comparison, warnings: [Warning]) -> List<Text> {
+pub fn Watcher.report(self, compared: Comparison, warnings: [Warning]) -> List<Text> {
   batches.map(warnings.size, (start, end) => {
     var text = Text()
     for at in start..end {
@@ -363,7 +363,7 @@ pub fn Keywords.report(self, compared: Comparison, warnings: [Warning]) -> List<
   })
 }
 
-fn Keywords.describe(self, compared: Comparison, warning: Warning, edit text: Text) {
+fn Watcher.describe(self, compared: Comparison, warning: Warning, edit text: Text) {
   (old_draft, new_draft) = (compared.old_draft, compared.new_draft)
   match warning {
     :changed(before, after) => describe_change(
@@ -389,12 +389,12 @@ fn Keywords.describe(self, compared: Comparison, warning: Warning, edit text: Te
   }
 }
 
-fn Keywords.named(self, wording: Prose, sentence: Span) -> List<Span> {
+fn Watcher.named(self, wording: Prose, sentence: Span) -> List<Span> {
   (@heading(wording, sentence) + [sentence]).sorted_by(span => span.start)
 }
 
 // A value that's removed or added would say little without its compound's name.
-fn Keywords.shown_alone(self, wording: Prose, sentence: Span) -> List<Span> {
+fn Watcher.shown_alone(self, wording: Prose, sentence: Span) -> List<Span> {
   if @is_minor_cell(wording, sentence) {
     @named(wording, sentence)
   } else {
@@ -416,7 +416,7 @@ fn describe_change(was: Citation, now: Citation, edit text: Text) {
 data Citation { number: Text, keywords: Text, text: Text }
 
 // Each of the `parts` but the last introduces the next.
-fn Keywords.cite(self, cited: Draft, clause: Int, parts: [Span]) -> Citation {
+fn Watcher.cite(self, cited: Draft, clause: Int, parts: [Span]) -> Citation {
   wording = cited.clauses[clause].prose
   names = @in_parts(wording, parts).map(code => spellings[code - 1][..]).join(" ")
   Citation {
