@@ -6,6 +6,7 @@ import parallel
 import ./align { Alignment, Word, perfect_score }
 import ./draft { Draft }
 import ./edits
+import ./keywords { Keywords }
 import ./outline { Outline }
 import ./prose { Prose, Span }
 import ./repeats { Repeats }
@@ -13,13 +14,13 @@ import ./restatements { Restatements }
 import ./scoring { true_score }
 import ./sieve { Prospect, Sieve }
 import ./standing { Standings }
-import ./verbal_forms
 import ./vocabulary { Vocabulary }
 
 pub type Comparison {
   pub readonly old_draft: Draft,
   pub readonly new_draft: Draft,
   pub readonly vocabulary: Vocabulary,
+  pub readonly keywords: Keywords,
   pub readonly repeats: Repeats,
   pub readonly restatements: Restatements,
   pub readonly standings: Standings,
@@ -50,19 +51,19 @@ pub spec fn is_match_with(located: Match?, to: u32, score: Int, min_score: Int) 
 // `core_count` only affects the speed.
 pub fn Comparison.new(take before: Outline, take after: Outline, core_count: Size) -> Comparison {
   var (old_draft, new_draft, vocabulary) = draft.read_both(before, after, max(core_count / 2, 1))
-  codes = verbal_forms.find_codes(vocabulary)
-  edits.cut_compounds(edit old_draft, edit new_draft, codes)
+  keywords = Keywords.new(vocabulary)
+  edits.cut_compounds(edit old_draft, edit new_draft, keywords)
   ((repeated, (standings, old_sieve)), (sifter, restated)) = parallel.both_complete(
     () => parallel.both_complete(
       () => Repeats.new(old_draft, new_draft),
       () => (
-        Standings.new(old_draft, new_draft, codes),
+        Standings.new(old_draft, new_draft, keywords),
         Sieve.new(old_draft.clauses.size, from => old_draft.clauses[from].prose.words),
       ),
     ),
     () => (
       Sieve.new(new_draft.clauses.size, to => new_draft.clauses[to].prose.words),
-      Restatements.new(new_draft, codes),
+      Restatements.new(new_draft, keywords),
     ),
   )
 
@@ -75,6 +76,7 @@ pub fn Comparison.new(take before: Outline, take after: Outline, core_count: Siz
     old_draft,
     new_draft,
     vocabulary,
+    keywords,
     repeats: repeated,
     restatements: restated,
     standings,

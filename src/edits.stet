@@ -2,16 +2,20 @@
 import ./align { Word }
 import ./compounds { Compound }
 import ./draft { Draft }
+import ./keywords { Keywords }
 import ./prose { Prose, max_sentence_words }
 import ./values
 
 // `surplus` has how many more copies of a compound the old draft has, whatever their values.
 // `names` has those of the edited compounds that have more than short cells.
-type Edits { codes: [u8], surplus: Map<List<Word>, Int> = Map(), names: Set<List<Word>> = Set() }
+type Edits {
+  keywords: read Keywords,
+  surplus: Map<List<Word>, Int> = Map(),
+  names: Set<List<Word>> = Set(),
+}
 
-// `codes` is what `verbal_forms.find_codes` returns.
-pub fn cut_compounds(edit old_draft: Draft, edit new_draft: Draft, codes: [u8]) {
-  var edits = Edits { codes }
+pub fn cut_compounds(edit old_draft: Draft, edit new_draft: Draft, keywords: Keywords) {
+  var edits = Edits { keywords }
   edits.count(old_draft, 1)
   edits.count(new_draft, -1)
   if edits.surplus.is_empty() { return }
@@ -25,7 +29,7 @@ pub fn cut_compounds(edit old_draft: Draft, edit new_draft: Draft, codes: [u8]) 
 fn Edits.count(edit self, counted: Draft, step: Int) {
   for clause in counted.clauses {
     for compound in clause.prose.compounds {
-      key = values.without_strength(clause.prose, compound, @codes)
+      key = values.without_strength(clause.prose, compound, @keywords)
       @surplus.get_or_insert(key, 0) += step
     }
   }
@@ -50,11 +54,11 @@ fn Edits.should_cut(self, wording: Prose, compound: Compound) -> Bool {
 // One that's too long to be a sentence can't stay whole, and so counts too.
 fn Edits.is_edited(self, wording: Prose, compound: Compound) -> Bool {
   compound.span.length() > max_sentence_words
-    or @surplus.get(values.without_strength(wording, compound, @codes)) != 0
+    or @surplus.get(values.without_strength(wording, compound, @keywords)) != 0
 }
 
 fn Edits.name(self, wording: Prose, compound: Compound) -> [Word] {
   from wording
 
-  wording.words_in(values.name_of(wording, compound, @codes).span)
+  wording.words_in(values.name_of(wording, compound, @keywords).span)
 }

@@ -65,7 +65,7 @@ fn Watcher.value_part(self, wording: Prose, sentence: Int) -> List<Span> {
 fn Watcher.value_after(self, wording: Prose, sentence: Int) -> List<Span> {
   if wording.value_of(sentence) is some(value) { return [value] }
   bare = wording.items_of(sentence).filter(
-    item => values.is_bare(wording, item, @codes) and wording.compound_at(item.start) is none
+    item => @keywords.make_up(wording.words_in(item)) and wording.compound_at(item.start) is none
   )
   if bare.size == 1 { bare } else { [] }
 }
@@ -89,15 +89,16 @@ fn Watcher.with_lead_ins(self, wording: Prose, sentence: Span) -> List<Span> {
 
 // Whether a sentence has a keyword, or gets one from a lead-in.
 fn Watcher.apply_to(self, wording: Prose, sentence: Span) -> Bool {
-  claim result or every at in sentence.start..sentence.end { not @is_at(wording.words, at) }
+  claim result
+    or every at in sentence.start..sentence.end { not @keywords.is_at(wording.words, at) }
 
   @are_in(wording, sentence)
     or (@with_lead_ins(wording, sentence).size > 1 and not @is_minor_cell(wording, sentence))
 }
 
-// Returns the codes of the keywords in these parts.
-fn Watcher.in_parts(self, wording: Prose, parts: [Span]) -> List<u8> {
-  parts.flat_map(part => wording.words_in(part).map(word => @codes[word]).filter(code => code != 0))
+// Returns the keywords in these parts.
+fn Watcher.in_parts(self, wording: Prose, parts: [Span]) -> List<Keyword> {
+  parts.flat_map(part => @keywords.among(wording.words_in(part)))
 }
 
 // Whether each of these old sentences went to the new one in its position.

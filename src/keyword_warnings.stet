@@ -6,16 +6,16 @@ import ./batches
 import ./comparison { Comparison }
 import ./compounds { Compound }
 import ./draft { Draft }
+import ./keywords { Keyword, Keywords }
 import ./matching { Link, links_in }
 import ./partners { Pair }
 import ./prose { Prose, Span }
 import ./repeats
+import ./restatements
 import ./tracking { Tracking }
 import ./values
-import ./verbal_forms { spellings }
 
-// For each word of the vocabulary, 1 more than its position in `spellings`, or 0 if it has none.
-pub type Watcher { codes: List<u8> }
+pub type Watcher { keywords: Keywords }
 
 // One or more whole sentences of a clause.
 pub data Place { clause: Int, span: Span }
@@ -27,9 +27,7 @@ pub type Warning =
   | removed(Place)
   | added(Place)
 
-pub fn Watcher.new(compared: Comparison) -> Watcher {
-  Watcher { codes: compared.restatements.keyword_codes }
-}
+pub fn Watcher.new(compared: Comparison) -> Watcher { Watcher { keywords: compared.keywords } }
 
 // Returns a warning for every keyword that has no counterpart in the other draft. Changed sentences
 // come first, since those are the easiest to overlook. Each kind is in the order of its clauses.
@@ -79,11 +77,6 @@ fn Watcher.sentence_warnings(self, tracked: Tracking) -> List<Warning> {
   found
 }
 
-// Whether the word at this position is a keyword.
-spec fn Watcher.is_at(self, words: [Word], at: Int) -> Bool {
-  0 <= at < words.size and words[at] < @codes.size and @codes[words[at]] != 0
-}
-
 spec fn Watcher.pairs_or_reports_old(
   self,
   tracked: Tracking,
@@ -96,7 +89,7 @@ spec fn Watcher.pairs_or_reports_old(
     warning is :changed(before, _) | :removed(before) and (before.clause, before.span) == place
   })
     or every at in span.start..span.end {
-      not @is_at(old_words(tracked, from), at)
+      not @keywords.is_at(old_words(tracked, from), at)
         or any link in links_of(tracked, from) { link.has_old_pair(at) }
     }
 }
@@ -112,7 +105,7 @@ spec fn Watcher.pairs_or_reports_new(
     warning is :changed(_, after) | :added(after) and after.covers(to, span)
   })
     or every at in span.start..span.end {
-      not @is_at(tracked.compared.new_words(to), at) or tracked.pairs_new_word(to, at)
+      not @keywords.is_at(tracked.compared.new_words(to), at) or tracked.pairs_new_word(to, at)
     }
 }
 
@@ -135,12 +128,14 @@ spec fn Watcher.are_kept(self, tracked: Tracking, from: Int, span: Span, link: L
   opaque
 
   (every at in span.start..span.end {
-    not @is_at(old_words(tracked, from), at) or not link.spans_old(at) or link.has_old_pair(at)
+    not @keywords.is_at(old_words(tracked, from), at)
+      or not link.spans_old(at)
+      or link.has_old_pair(at)
   })
     and every sentence in new_sentences(tracked, link.to) {
       not link.touches_new(sentence.start, sentence.end)
         or every at in sentence.start..sentence.end {
-          not @is_at(tracked.compared.new_words(link.to), at)
+          not @keywords.is_at(tracked.compared.new_words(link.to), at)
             or link.has_new_pair(at)
             or not link.touches_new(at, at + 1) and tracked.paired.is_taken(link.to, at)
         }
@@ -311,9 +306,9 @@ fn Watcher.check_new(self, tracked: Tracking, to: Int, edit found: List<Warning>
 }
 
 fn Watcher.are_in(self, wording: Prose, span: Span) -> Bool {
-  claim result or every at in span.start..span.end { not @is_at(wording.words, at) }
+  claim result or every at in span.start..span.end { not @keywords.is_at(wording.words, at) }
 
-  wording.words_in(span).any(word => @codes[word] != 0)
+  @keywords.are_in(wording.words_in(span))
 }
 
 // Returns the sentences that `link` leads to, if their keywords differ. It's one of `links`, which
@@ -335,14 +330,14 @@ fn Watcher.change_in(self, tracked: Tracking, before: Place, links: [Link], link
   }
 
   for at in before.span.start..before.span.end {
-    if @codes[source.words[at]] == 0 or link.pairs_old_word(at) { continue }
+    if not @keywords.has(source.words[at]) or link.pairs_old_word(at) { continue }
     is_elsewhere = not link.old_stretch().has(at)
       and links.any(other => other.passage != link.passage and other.pairs_old_word(at))
     if not is_elsewhere { return after }
   }
 
   for at in after.span.start..after.span.end {
-    if @codes[target.words[at]] == 0 or link.pairs_new_word(at) { continue }
+    if not @keywords.has(target.words[at]) or link.pairs_new_word(at) { continue }
     is_elsewhere = not link.new_stretch().has(at) and tracked.paired.has(link.to, at)
     if not is_elsewhere { return after }
   }
@@ -418,7 +413,7 @@ data Citation { number: Text, keywords: Text, text: Text }
 // Each of the `parts` but the last introduces the next.
 fn Watcher.cite(self, cited: Draft, clause: Int, parts: [Span]) -> Citation {
   wording = cited.clauses[clause].prose
-  names = @in_parts(wording, parts).map(code => spellings[code - 1][..]).join(" ")
+  names = @in_parts(wording, parts).map(keyword => keyword.spelling()).join(" ")
   Citation {
     number: cited.number(clause),
     keywords: if names.is_empty() { "(none)" } else { names },

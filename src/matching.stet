@@ -176,14 +176,14 @@ pub fn Matcher.new(compared: Comparison) -> Matcher {
 // Returns the new draft's values that an old one has the words of, apart from keywords. While those
 // are held back, any sentence with such words could take them.
 fn find_held_values(compared: Comparison) -> List<(Int, Span)> {
-  codes = compared.restatements.keyword_codes
+  keywords = compared.keywords
   var wanted = Set<List<Word>>()
-  for (from, span) in values.in_draft(compared.old_draft, codes) {
-    _ = wanted.add(compared.old_prose(from).words_in(span).filter(word => codes[word] == 0))
+  for (from, span) in values.in_draft(compared.old_draft, keywords) {
+    _ = wanted.add(compared.old_prose(from).words_in(span).filter(word => not keywords.has(word)))
   }
 
-  values.in_draft(compared.new_draft, codes).filter(((to, span)) => {
-    wanted.has(compared.new_prose(to).words_in(span).filter(word => codes[word] == 0))
+  values.in_draft(compared.new_draft, keywords).filter(((to, span)) => {
+    wanted.has(compared.new_prose(to).words_in(span).filter(word => not keywords.has(word)))
   })
 }
 
@@ -201,10 +201,10 @@ pub fn Matcher.restore(edit self, take paired: Taken, linked: [Int]) {
 // A value isn't searched for until partners.stet has looked in its own compound. A bare one never
 // is, since it could match anywhere.
 pub fn Matcher.is_held(self, compared: Comparison, from: Int, passage: Span) -> Bool {
-  (source, codes) = (compared.old_prose(from), compared.restatements.keyword_codes)
+  (source, keywords) = (compared.old_prose(from), compared.keywords)
   compound = source.compound_around(passage) else return false
-  values.all(source, compound, codes).has(passage)
-    and (@held_values is not none or values.is_bare(source, passage, codes))
+  values.all(source, compound, keywords).has(passage)
+    and (@held_values is not none or keywords.make_up(source.words_in(passage)))
 }
 
 pub fn Matcher.release_values(edit self) {
@@ -348,7 +348,8 @@ fn Matcher.free_restatement(
   if source.sentences_around(passage) != passage { return none }
 
   for sentence in target.sentences {
-    var found = compared.restatements.pair(
+    var found = restatements.pair(
+      compared.keywords,
       source.words_in(passage),
       target.words_in(sentence),
       at => not @taken.has(to, sentence.start + at),

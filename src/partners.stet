@@ -8,6 +8,7 @@ import ./draft { Draft }
 import ./matching { Link, Matcher, links_in }
 import ./prose { Span }
 import ./repeats
+import ./restatements
 import ./tracking
 import ./values
 
@@ -82,9 +83,8 @@ fn candidates(compared: Comparison, links: [List<Link>]) -> List<(Likeness, Pair
   for from, clause in compared.old_draft.clauses {
     for before, compound in clause.prose.compounds {
       own = links_in(links[from], compound.span)
-      naming = compound.parts.filter(
-        piece => not values.is_value(clause.prose, piece, compared.restatements.keyword_codes)
-      )
+      naming =
+        compound.parts.filter(piece => not values.is_value(clause.prose, piece, compared.keywords))
       unique = naming.filter(
         piece => old_holders.get((from, copy clause.prose.words_in(piece.span)))?.size == 1
       )
@@ -131,17 +131,17 @@ fn find_holders(searched: Draft) -> Holders {
 fn likeness(compared: Comparison, links: [Link], pair: Pair, unique: [Part]) -> Likeness? {
   (source, target) = (compared.old_prose(pair.from), compared.new_prose(pair.to))
   (was, now) = (pair.was(compared), pair.now(compared))
-  codes = compared.restatements.keyword_codes
+  keywords = compared.keywords
   var unique_parts = 0, parts = 0, shared = 0, exact = 0
   for piece in was.parts {
     words = source.words_in(piece.span)
     is_kept = now.has_part(target, words)
     exact += Int(is_kept)
-    if values.is_bare(source, piece.span, codes) { continue }
+    if keywords.make_up(source.words_in(piece.span)) { continue }
 
     count = if is_kept
         or now.parts.any(
-          other => compared.restatements.restates(words, target.words_in(other.span))
+          other => restatements.restates(compared.keywords, words, target.words_in(other.span))
         ) {
       words.size
     } else if repeats.is_short(piece.span) {
@@ -153,12 +153,12 @@ fn likeness(compared: Comparison, links: [Link], pair: Pair, unique: [Part]) -> 
     }
 
     unique_parts += Int(count > 0 and unique.has(piece))
-    parts += Int(count > 0 and not values.is_value(source, piece, codes))
+    parts += Int(count > 0 and not values.is_value(source, piece, keywords))
     shared += count
   }
 
-  is_namesake = source.words_in(values.name_of(source, was, codes).span)
-    == target.words_in(values.name_of(target, now, codes).span)
+  is_namesake = source.words_in(values.name_of(source, was, keywords).span)
+    == target.words_in(values.name_of(target, now, keywords).span)
   if is_namesake or 3 * shared >= min(was.span.length(), now.span.length()) {
     (unique_parts, parts, shared, exact)
   } else {
@@ -168,17 +168,17 @@ fn likeness(compared: Comparison, links: [Link], pair: Pair, unique: [Part]) -> 
 
 // Returns the links of an old clause's values. `matcher` has those of all other passages.
 pub fn Partners.value_links(self, compared: Comparison, matcher: Matcher, from: Int) -> List<Link> {
-  (source, codes) = (compared.old_prose(from), compared.restatements.keyword_codes)
+  (source, keywords) = (compared.old_prose(from), compared.keywords)
   var found = List<Link>()
   for before, compound in source.compounds {
-    (passages, pairs) = (values.all(source, compound, codes), @of_old(from, before))
+    (passages, pairs) = (values.all(source, compound, keywords), @of_old(from, before))
     for pair in pairs {
-      places = values.all(compared.new_prose(pair.to), pair.now(compared), codes)
+      places = values.all(compared.new_prose(pair.to), pair.now(compared), keywords)
       kept = link_in_order(compared, from, passages, pair.to, places)
       found.extend(kept)
       for passage in passages {
         if places.size == passages.size
-            and values.is_bare(source, passage, codes)
+            and keywords.make_up(source.words_in(passage))
             and not kept.any(link => link.passage == passage)
             and link_with_neighbor(compared, matcher, pair, passage) is some(link) {
           found.push(link)
@@ -192,7 +192,7 @@ pub fn Partners.value_links(self, compared: Comparison, matcher: Matcher, from: 
     own = telling_links(matcher.links[from], compound)
     for to in tracking.destinations(own) {
       places = keywords_near(compared, matcher, to, own)
-      bare = passages.filter(passage => values.is_bare(source, passage, codes))
+      bare = passages.filter(passage => keywords.make_up(source.words_in(passage)))
       found.append(link_in_order(compared, from, bare, to, places))
     }
   }
@@ -237,9 +237,7 @@ fn keywords_near(compared: Comparison, matcher: Matcher, to: Int, links: [Link])
   for sentence in near.keys().sorted_by(span => span.start) {
     if target.compound_at(sentence.start) is not none { continue }
     for at in sentence.start..sentence.end {
-      if compared.restatements.keyword_codes[target.words[at]] == 0 or matcher.taken.has(to, at) {
-        continue
-      }
+      if not compared.keywords.has(target.words[at]) or matcher.taken.has(to, at) { continue }
 
       if at > sentence.start and edit runs.last() is some(run) and run.end == at {
         run.end += 1
@@ -278,12 +276,12 @@ fn link_in_order(
 
 // A value matches its copy, its restatement, or its own keywords with or without other words.
 fn match_value(compared: Comparison, was: [Word], now: [Word]) -> Alignment? {
-  codes = compared.restatements.keyword_codes
+  keywords = compared.keywords
   if was == now
-      or was == now.filter(word => codes[word] != 0)
-      or now == was.filter(word => codes[word] != 0) {
+      or was == now.filter(word => keywords.has(word))
+      or now == was.filter(word => keywords.has(word)) {
     return align.best_stretch(was, now, 1)
   }
 
-  compared.restatements.pair(was, now, _ => true)
+  restatements.pair(compared.keywords, was, now, _ => true)
 }

@@ -29,8 +29,8 @@ fn change_of(compared: Comparison, pair: Pair) -> Warning {
 fn Watcher.is_regraded(self, tracked: Tracking, pair: Pair) -> Bool {
   compared = tracked.compared
   (source, target) = (compared.old_prose(pair.from), compared.new_prose(pair.to))
-  was = values.all(source, pair.was(compared), @codes)
-  now = values.all(target, pair.now(compared), @codes)
+  was = values.all(source, pair.was(compared), @keywords)
+  now = values.all(target, pair.now(compared), @keywords)
   if was.size == now.size {
     return was.map(span => @in_parts(source, [span])) != now.map(span => @in_parts(target, [span]))
   }
@@ -49,7 +49,7 @@ fn Watcher.is_missing(
   other: Compound,
 ) -> Bool {
   words = wording.words_in(value)
-  (@codes[words[0]] != 0 or repeats.is_short(value)) and not other.has_part(other_wording, words)
+  (@keywords.has(words[0]) or repeats.is_short(value)) and not other.has_part(other_wording, words)
 }
 
 // Whether a sentence has other keywords in its own compound, but was followed to some other copy.
@@ -60,7 +60,7 @@ fn has_traded_restatement(tracked: Tracking, pair: Pair) -> Bool {
   was.parts.any(piece => {
     words = source.words_in(piece.span)
     not now.has_part(target, words) and now.parts.any(other => {
-      compared.restatements.restates(words, target.words_in(other.span))
+      restatements.restates(compared.keywords, words, target.words_in(other.span))
         and not was.has_part(source, target.words_in(other.span))
         and not are_linked(tracked.links[pair.from], [piece.span], pair.to, [other.span])
     })
@@ -72,7 +72,7 @@ fn has_traded_restatement(tracked: Tracking, pair: Pair) -> Bool {
 fn Watcher.renamings(self, tracked: Tracking, from: Int, before: Int) -> List<Warning> {
   (compared, source) = (tracked.compared, tracked.compared.old_prose(from))
   was = source.compounds[before]
-  name = values.name_of(source, was, @codes)
+  name = values.name_of(source, was, @keywords)
   own = partners.telling_links(tracked.links[from], was)
   words = source.words_in(name.span)
   if not name.is_short_cell()
@@ -161,7 +161,7 @@ fn Watcher.has_new_status(self, tracked: Tracking, before: Place, after: Place) 
   was = @in_parts(source, @values_beside(source, before.span))
   now = @in_parts(target, @values_beside(target, after.span))
   if was == now
-      or values.is_bare(source, before.span, @codes)
+      or @keywords.make_up(source.words_in(before.span))
       or source.is_in_intact_row(before.span) {
     return false
   }
@@ -176,7 +176,7 @@ fn Watcher.has_new_status(self, tracked: Tracking, before: Place, after: Place) 
 // Returns the other values of any compound that a sentence is in.
 fn Watcher.values_beside(self, wording: Prose, sentence: Span) -> List<Span> {
   compound = wording.compound_around(sentence) else return []
-  values.all(wording, compound, @codes).filter(span => not span.overlaps(sentence))
+  values.all(wording, compound, @keywords).filter(span => not span.overlaps(sentence))
 }
 
 // Whether a short cell has gone from one surviving row to another. `renamings` looks after names.
@@ -190,7 +190,7 @@ fn Watcher.has_changed_rows(self, tracked: Tracking, before: Place, after: Place
   old_pairs.first() is some(own)
     and not new_pairs.is_empty()
     and not old_pairs.any(pair => new_pairs.has(pair))
-    and values.name_of(source, own.was(compared), @codes).span != before.span
+    and values.name_of(source, own.was(compared), @keywords).span != before.span
     and source.words_in(before.span) == compared.new_prose(after.clause).words_in(after.span)
 }
 
@@ -200,7 +200,7 @@ fn Watcher.is_minor_cell(self, wording: Prose, sentence: Span) -> Bool {
   compound = wording.compound_around(sentence) else return false
   compound.parts.any(piece => piece.span == sentence and piece.is_short_cell())
     and not (compound.has_only_short_cells()
-      and values.name_of(wording, compound, @codes).span == sentence)
+      and values.name_of(wording, compound, @keywords).span == sentence)
 }
 
 // Returns what names a sentence's row, which is the first other cell that has no keywords, with any
@@ -230,7 +230,7 @@ fn Watcher.widened(self, tracked: Tracking, warning: Warning) -> Warning {
       source = compared.old_prose(before.clause)
       compound = source.compound_around(before.span) else return warning
       pairs = tracked.pairs_around_old(before.clause, before.span)
-      if values.all(source, compound, @codes).has(before.span) and not pairs.is_empty() {
+      if values.all(source, compound, @keywords).has(before.span) and not pairs.is_empty() {
         return @regrading_of(tracked, pairs, warning)
       }
 
@@ -243,7 +243,7 @@ fn Watcher.widened(self, tracked: Tracking, warning: Warning) -> Warning {
       target = compared.new_prose(after.clause)
       compound = target.compound_around(after.span) else return warning
       pairs = tracked.pairs_around_new(after.clause, after.span)
-      if values.all(target, compound, @codes).has(after.span) and not pairs.is_empty() {
+      if values.all(target, compound, @keywords).has(after.span) and not pairs.is_empty() {
         return @regrading_of(tracked, pairs, warning)
       }
 

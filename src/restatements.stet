@@ -7,24 +7,25 @@ import parallel
 import ./align { Alignment, Run, Word, perfect_score }
 import ./batches
 import ./draft { Draft }
+import ./keywords { Keywords }
 import ./prose { Span }
 
 // Only an exact copy beats a restatement.
 pub fn score(word_count: Int) -> u32 { u32(perfect_score(word_count) - 1) }
 
 // `entries` has each new sentence that has a `skeleton_hash`, in the order of those.
-pub type Restatements { pub readonly keyword_codes: List<u8>, entries: List<Entry> }
+pub type Restatements { entries: List<Entry> }
 
 data Entry { hash: u32, to: u32, sentence: Span }
 
-pub fn Restatements.new(new_draft: Draft, take keyword_codes: List<u8>) -> Restatements {
+pub fn Restatements.new(new_draft: Draft, keywords: Keywords) -> Restatements {
   var entries = batches
     .map(new_draft.clauses.size, (start, end) => {
       var found = List<Entry>()
       for to in start..end {
         wording = new_draft.clauses[to].prose
         for sentence in wording.sentences {
-          hash = skeleton_hash(keyword_codes, wording.words_in(sentence)) else continue
+          hash = skeleton_hash(keywords, wording.words_in(sentence)) else continue
           found.push(Entry { hash, to: u32(to), sentence })
         }
       }
@@ -34,14 +35,14 @@ pub fn Restatements.new(new_draft: Draft, take keyword_codes: List<u8>) -> Resta
     .flatten()
 
   parallel.sort_by_int(edit entries, entry => Int(entry.hash))
-  Restatements { keyword_codes, entries }
+  Restatements { entries }
 }
 
 // Hashes the words that aren't keywords. Returns none unless there are words of both kinds.
-fn skeleton_hash(keyword_codes: [u8], words: [Word]) -> u32? {
+fn skeleton_hash(keywords: Keywords, words: [Word]) -> u32? {
   var hash: u32 = 0, count = 0
   for word in words {
-    if keyword_codes[word] != 0 { continue }
+    if keywords.has(word) { continue }
     hash = (hash +% word +% 1) *% 0x9e37_79b1
     count += 1
   }
@@ -50,27 +51,32 @@ fn skeleton_hash(keyword_codes: [u8], words: [Word]) -> u32? {
 }
 
 // Returns, in order, the new clauses that have a restatement of a sentence.
-pub fn Restatements.clauses_with(self, new_draft: Draft, sentence: [Word]) -> List<u32> {
-  hash = skeleton_hash(@keyword_codes, sentence) else return []
+pub fn Restatements.clauses_with(
+  self,
+  new_draft: Draft,
+  keywords: Keywords,
+  sentence: [Word],
+) -> List<u32> {
+  hash = skeleton_hash(keywords, sentence) else return []
   var found = List<u32>()
   for entry in @entries[@entries.partition_point(other => other.hash < hash)..] {
     if entry.hash != hash { break }
     words = new_draft.clauses[entry.to].prose.words_in(entry.sentence)
-    if @restates(sentence, words) { found.push(entry.to) }
+    if restates(keywords, sentence, words) { found.push(entry.to) }
   }
 
   found.dedup()
   found
 }
 
-pub fn Restatements.restates(self, query: [Word], target: [Word]) -> Bool {
-  @pair(query, target, _ => true) is not none
+pub fn restates(keywords: Keywords, query: [Word], target: [Word]) -> Bool {
+  pair(keywords, query, target, _ => true) is not none
 }
 
 // Pairs the words of two sentences if the second restates the first. `is_free` takes a position in
 // `target`, and has to accept all of its words but the keywords.
-pub fn Restatements.pair(
-  self,
+pub fn pair(
+  keywords: Keywords,
   query: [Word],
   target: [Word],
   is_free: fn(Int) -> Bool,
@@ -88,22 +94,25 @@ pub fn Restatements.pair(
 
       row += 1
       column += 1
-    } else if row < query.size and @is_keyword(query[row]) {
+    } else if row < query.size and keywords.has(query[row]) {
       row += 1
-    } else if column < target.size and @is_keyword(target[column]) {
+    } else if column < target.size and keywords.has(target[column]) {
       column += 1
     } else {
       return none
     }
   }
 
-  if query == target or not @has_both_kinds(query) or not @has_both_kinds(target) { return none }
+  if query == target
+      or not has_both_kinds(keywords, query)
+      or not has_both_kinds(keywords, target) {
+    return none
+  }
+
   first = runs.remove(0)
   Alignment { score: score(query.size), first, later: runs }
 }
 
-fn Restatements.is_keyword(self, word: Word) -> Bool { @keyword_codes[word] != 0 }
-
-fn Restatements.has_both_kinds(self, words: [Word]) -> Bool {
-  skeleton_hash(@keyword_codes, words) is not none
+fn has_both_kinds(keywords: Keywords, words: [Word]) -> Bool {
+  skeleton_hash(keywords, words) is not none
 }

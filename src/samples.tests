@@ -2,9 +2,9 @@
 import random
 import ./align { Alignment }
 import ./comparison { Comparison }
+import ./keywords { spellings }
 import ./model/comparison as plain_comparison
 import ./outline { Outline }
-import ./verbal_forms { spellings }
 
 pub const keys = "Each station shall replace its session key once every hour."
 pub const logs = "An operator may export the audit log as signed text."
@@ -36,9 +36,9 @@ pub fn compare(before: [Text], after: [Text]) -> Comparison {
 
 // Returns the same drafts for the plain version to compare.
 pub fn model_of(compared: Comparison) -> plain_comparison.Comparison {
-  keywords =
+  watched =
     spellings.filter_map(spelling => compared.vocabulary.find(spelling)).map(word => Int(word))
-  plain_comparison.Comparison.new(compared.old_draft, compared.new_draft, keywords)
+  plain_comparison.Comparison.new(compared.old_draft, compared.new_draft, watched)
 }
 
 // The work is quadratic, so generated drafts stay small. test/full_size.py has the large ones.

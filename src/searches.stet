@@ -89,6 +89,7 @@ fn restated_hits(compared: Comparison, from: Int, sentence: Span) -> List<Hit> {
 
   compared.restatements.clauses_with(
     compared.new_draft,
+    compared.keywords,
     compared.old_prose(from).words_in(sentence),
   ).map(to => Hit { to, score: restatements.score(sentence.length()) })
 }

@@ -85,8 +85,7 @@ pub fn Spares.could_suit(self, compared: Comparison, matcher: Matcher, from: Int
   source = compared.old_prose(from)
   source.sentences.any(sentence => {
     if matcher.is_settled(from, sentence) { return false }
-    shared = source.words_in(sentence)
-      .count(word => @has_word[word] or compared.restatements.keyword_codes[word] != 0)
+    shared = source.words_in(sentence).count(word => @has_word[word] or compared.keywords.has(word))
     perfect_score(shared) >= strict(sentence).min_score
   })
 }

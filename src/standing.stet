@@ -1,26 +1,23 @@
 // Whether a clause is binding, going by its title and those above it.
 import ./draft { Draft }
-import ./verbal_forms { spellings }
+import ./keywords { Keywords }
 
 pub type Standing = binding | optional | informative
 
 // These have an item for each clause of the old draft, and of the new one.
 pub data Standings { before: List<Standing>, after: List<Standing> }
 
-// `codes` is what `verbal_forms.find_codes` returns.
-pub fn Standings.new(old_draft: Draft, new_draft: Draft, codes: [u8]) -> Standings {
-  Standings { before: find(old_draft, codes), after: find(new_draft, codes) }
+pub fn Standings.new(old_draft: Draft, new_draft: Draft, keywords: Keywords) -> Standings {
+  Standings { before: find(old_draft, keywords), after: find(new_draft, keywords) }
 }
 
-fn find(titled: Draft, codes: [u8]) -> List<Standing> {
+fn find(titled: Draft, keywords: Keywords) -> List<Standing> {
   var found = List<Standing>()
   for position, clause in titled.clauses {
     var standing = titled.parent(position).map(parent => found[parent]) else Standing.binding
     if clause.prose.title() is some(title) {
-      for word in clause.prose.words_in(title) {
-        if codes[word] != 0 {
-          standing = with_keyword(standing, spellings[codes[word] - 1])
-        }
+      for keyword in keywords.among(clause.prose.words_in(title)) {
+        standing = with_keyword(standing, keyword.spelling())
       }
     }
 

@@ -112,13 +112,13 @@ fn settle_values(
   edit matcher: Matcher,
 ) {
   matcher.release_values()
-  (count, codes) = (matcher.links.size, compared.restatements.keyword_codes)
+  (count, keywords) = (matcher.links.size, compared.keywords)
   of_values = parallel.filled_by(count, from => found.value_links(compared, matcher, from))
   for from, links in of_values { matcher.add_links(from, links) }
 
   var is_wanted = List.filled(count, false)
-  for (from, span) in values.in_draft(compared.old_draft, codes) {
-    if not values.is_bare(compared.old_prose(from), span, codes)
+  for (from, span) in values.in_draft(compared.old_draft, keywords) {
+    if not keywords.make_up(compared.old_prose(from).words_in(span))
         and not matcher.is_settled(from, span) {
       is_wanted[from] = true
     }

@@ -67,7 +67,9 @@ fn Watcher.departed_words(
     }
   }
 
-  missing.retain(at => @codes[source.words[at]] == 0 and only_place(source, source.words[at]) == at)
+  missing.retain(
+    at => not @keywords.has(source.words[at]) and only_place(source, source.words[at]) == at
+  )
   missing
 }
 
@@ -98,12 +100,12 @@ fn only_place(wording: Prose, word: Word) -> Int? {
   if wording.words[at + 1..].has(word) { none } else { at }
 }
 
-// Returns the codes of the keywords that a sentence is read with. Saying "shall" twice adds
+// Returns the keywords that a sentence is read with. Saying "shall" twice adds
 // nothing.
-fn Watcher.strength(self, wording: Prose, parts: [Span]) -> List<u8> {
-  var codes = @in_parts(wording, parts)
-  codes.dedup()
-  codes
+fn Watcher.strength(self, wording: Prose, parts: [Span]) -> List<Keyword> {
+  var found = @in_parts(wording, parts)
+  found.dedup()
+  found
 }
 
 fn shows_both(warning: Warning, before: Place, after: Place) -> Bool {

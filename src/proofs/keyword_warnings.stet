@@ -32,7 +32,7 @@ spec fn Watcher.are_paired_by(
   links: [Link],
 ) -> Bool {
   every at in span.start..span.end {
-    not @is_at(old_words(tracked, from), at) or any link in links { link.has_old_pair(at) }
+    not @keywords.is_at(old_words(tracked, from), at) or any link in links { link.has_old_pair(at) }
   }
 }
 
@@ -91,7 +91,9 @@ spec fn Watcher.is_checked_new(
   warnings: [Warning],
 ) -> Bool {
   (any at in span.start..span.end { tracked.paired.is_taken(to, at) })
-    or (every at in span.start..span.end { not @is_at(tracked.compared.new_words(to), at) })
+    or (every at in span.start..span.end {
+      not @keywords.is_at(tracked.compared.new_words(to), at)
+    })
     or any warning in warnings { warning is :added(after) and after.covers(to, span) }
 }
 
