@@ -4,9 +4,9 @@ import ./compounds { Compound }
 import ./draft { Draft }
 import ./keywords { Keywords }
 import ./prose { Prose, max_sentence_words }
-import ./values
+import ./statuses
 
-// `surplus` has how many more copies of a compound the old draft has, whatever their values.
+// `surplus` has how many more copies of a compound the old draft has, whatever their statuses.
 // `names` has those of the edited compounds that have more than short cells.
 type Edits {
   keywords: read Keywords,
@@ -29,7 +29,7 @@ pub fn cut_compounds(edit old_draft: Draft, edit new_draft: Draft, keywords: Key
 fn Edits.count(edit self, counted: Draft, step: Int) {
   for clause in counted.clauses {
     for compound in clause.prose.compounds {
-      key = values.without_strength(clause.prose, compound, @keywords)
+      key = statuses.without_strength(clause.prose, compound, @keywords)
       @surplus.get_or_insert(key, 0) += step
     }
   }
@@ -54,11 +54,11 @@ fn Edits.should_cut(self, wording: Prose, compound: Compound) -> Bool {
 // One that's too long to be a sentence can't stay whole, and so counts too.
 fn Edits.is_edited(self, wording: Prose, compound: Compound) -> Bool {
   compound.span.length() > max_sentence_words
-    or @surplus.get(values.without_strength(wording, compound, @keywords)) != 0
+    or @surplus.get(statuses.without_strength(wording, compound, @keywords)) != 0
 }
 
 fn Edits.name(self, wording: Prose, compound: Compound) -> [Word] {
   from wording
 
-  wording.words_in(values.name_of(wording, compound, @keywords).span)
+  wording.words_in(statuses.name_of(wording, compound, @keywords).span)
 }

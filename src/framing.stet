@@ -9,7 +9,7 @@ pub data Framed { place: Place, parts: List<Span> }
 fn Watcher.frame(self, wording: Prose, place: Place) -> Framed {
   at = wording.sentence_at(place.span.start)
   var parts = wording.lead_ins(at) + @named(wording, place.span) + @value_part(wording, at)
-  parts.append(@values_beside(wording, place.span))
+  parts.append(@statuses_beside(wording, place.span))
   parts.sort_by(span => span.start)
   parts.dedup()
   Framed { place, parts }

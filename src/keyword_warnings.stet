@@ -12,8 +12,8 @@ import ./partners { Pair }
 import ./prose { Prose, Span }
 import ./repeats
 import ./restatements
+import ./statuses
 import ./tracking { Tracking }
-import ./values
 
 pub type Watcher { keywords: Keywords }
 
@@ -388,7 +388,7 @@ fn Watcher.named(self, wording: Prose, sentence: Span) -> List<Span> {
   (@heading(wording, sentence) + [sentence]).sorted_by(span => span.start)
 }
 
-// A value that's removed or added would say little without its compound's name.
+// A status that's removed or added would say little without its compound's name.
 fn Watcher.shown_alone(self, wording: Prose, sentence: Span) -> List<Span> {
   if @is_minor_cell(wording, sentence) {
     @named(wording, sentence)

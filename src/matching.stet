@@ -14,8 +14,8 @@ import ./align { Alignment, Word, perfect_score }
 import ./comparison { Comparison, Hit, Match }
 import ./prose { Span }
 import ./restatements
+import ./statuses
 import ./taken { Footprint, Taken, no_footprint }
-import ./values
 
 // A sentence stays with the rest of its clause despite two replaced words, which cost 3 points
 // each, even if there's an exact copy of it elsewhere.
@@ -158,31 +158,31 @@ pub type Matcher {
   pub readonly links: List<List<Link>>,
   pub readonly taken: Taken,
 
-  // The new draft's values that are kept for the old one's, until `release_values` is called.
-  held_values: List<(Int, Span)>?,
+  // The new draft's statuses that are kept for the old one's, until `release_statuses` is called.
+  held_statuses: List<(Int, Span)>?,
 }
 
 pub fn Matcher.new(compared: Comparison) -> Matcher {
   links = List.filled_by(compared.old_draft.clauses.size, _ => List<Link>())
   var taken = Taken.new(compared.new_draft)
-  held = find_held_values(compared)
+  held = find_held_statuses(compared)
   for (to, span) in held {
     _ = taken.add(to, Alignment.exact(span.start, span.length()))
   }
 
-  Matcher { links, taken, held_values: held }
+  Matcher { links, taken, held_statuses: held }
 }
 
-// Returns the new draft's values that an old one has the words of, apart from keywords. While those
-// are held back, any sentence with such words could take them.
-fn find_held_values(compared: Comparison) -> List<(Int, Span)> {
+// Returns the new draft's statuses that an old one has the words of, apart from keywords. While
+// those are held back, any sentence with such words could take them.
+fn find_held_statuses(compared: Comparison) -> List<(Int, Span)> {
   keywords = compared.keywords
   var wanted = Set<List<Word>>()
-  for (from, span) in values.in_draft(compared.old_draft, keywords) {
+  for (from, span) in statuses.in_draft(compared.old_draft, keywords) {
     _ = wanted.add(compared.old_prose(from).words_in(span).filter(word => not keywords.has(word)))
   }
 
-  values.in_draft(compared.new_draft, keywords).filter(((to, span)) => {
+  statuses.in_draft(compared.new_draft, keywords).filter(((to, span)) => {
     wanted.has(compared.new_prose(to).words_in(span).filter(word => not keywords.has(word)))
   })
 }
@@ -198,17 +198,17 @@ pub fn Matcher.restore(edit self, take paired: Taken, linked: [Int]) {
   }
 }
 
-// A value isn't searched for until partners.stet has looked in its own compound. A bare one never
+// A status isn't searched for until partners.stet has looked in its own compound. A bare one never
 // is, since it could match anywhere.
 pub fn Matcher.is_held(self, compared: Comparison, from: Int, passage: Span) -> Bool {
   (source, keywords) = (compared.old_prose(from), compared.keywords)
   compound = source.compound_around(passage) else return false
-  values.all(source, compound, keywords).has(passage)
-    and (@held_values is not none or keywords.make_up(source.words_in(passage)))
+  statuses.all(source, compound, keywords).has(passage)
+    and (@held_statuses is not none or keywords.make_up(source.words_in(passage)))
 }
 
-pub fn Matcher.release_values(edit self) {
-  for (to, span) in @held_values.take() else [] {
+pub fn Matcher.release_statuses(edit self) {
+  for (to, span) in @held_statuses.take() else [] {
     @taken.remove(to, Alignment.exact(span.start, span.length()))
   }
 }

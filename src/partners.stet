@@ -1,6 +1,6 @@
-// Pairs each old compound that was cut with the new one that it became, and links their values.
+// Pairs each old compound that was cut with the new one that it became, and links their statuses.
 //
-// Many rows say just "Required", so only the rest of its row can say where such a value went.
+// Many rows say just "Required", so only the rest of its row can say where such a status went.
 import ./align { Alignment, Word }
 import ./comparison { Comparison }
 import ./compounds { Compound, Part }
@@ -9,8 +9,8 @@ import ./matching { Link, Matcher, links_in }
 import ./prose { Span }
 import ./repeats
 import ./restatements
+import ./statuses
 import ./tracking
-import ./values
 
 // A part that's in more of a clause's compounds than this is no help in finding one of them.
 const max_lookalikes = 64
@@ -40,7 +40,7 @@ pub type Partners {
   by_new: Map<(Int, Int), List<Pair>> = Map(),
 }
 
-// What two compounds share: parts that no other in the old clause has, parts that aren't values,
+// What two compounds share: parts that no other in the old clause has, parts that aren't statuses,
 // words, and exact copies of parts. Parts come first, so that a row isn't drawn away by one long
 // sentence that left it.
 type Likeness = (Int, Int, Int, Int)
@@ -83,8 +83,9 @@ fn candidates(compared: Comparison, links: [List<Link>]) -> List<(Likeness, Pair
   for from, clause in compared.old_draft.clauses {
     for before, compound in clause.prose.compounds {
       own = links_in(links[from], compound.span)
-      naming =
-        compound.parts.filter(piece => not values.is_value(clause.prose, piece, compared.keywords))
+      naming = compound.parts.filter(
+        piece => not statuses.is_status(clause.prose, piece, compared.keywords)
+      )
       unique = naming.filter(
         piece => old_holders.get((from, copy clause.prose.words_in(piece.span)))?.size == 1
       )
@@ -153,12 +154,12 @@ fn likeness(compared: Comparison, links: [Link], pair: Pair, unique: [Part]) -> 
     }
 
     unique_parts += Int(count > 0 and unique.has(piece))
-    parts += Int(count > 0 and not values.is_value(source, piece, keywords))
+    parts += Int(count > 0 and not statuses.is_status(source, piece, keywords))
     shared += count
   }
 
-  is_namesake = source.words_in(values.name_of(source, was, keywords).span)
-    == target.words_in(values.name_of(target, now, keywords).span)
+  is_namesake = source.words_in(statuses.name_of(source, was, keywords).span)
+    == target.words_in(statuses.name_of(target, now, keywords).span)
   if is_namesake or 3 * shared >= min(was.span.length(), now.span.length()) {
     (unique_parts, parts, shared, exact)
   } else {
@@ -166,14 +167,19 @@ fn likeness(compared: Comparison, links: [Link], pair: Pair, unique: [Part]) -> 
   }
 }
 
-// Returns the links of an old clause's values. `matcher` has those of all other passages.
-pub fn Partners.value_links(self, compared: Comparison, matcher: Matcher, from: Int) -> List<Link> {
+// Returns the links of an old clause's statuses. `matcher` has those of all other passages.
+pub fn Partners.status_links(
+  self,
+  compared: Comparison,
+  matcher: Matcher,
+  from: Int,
+) -> List<Link> {
   (source, keywords) = (compared.old_prose(from), compared.keywords)
   var found = List<Link>()
   for before, compound in source.compounds {
-    (passages, pairs) = (values.all(source, compound, keywords), @of_old(from, before))
+    (passages, pairs) = (statuses.all(source, compound, keywords), @of_old(from, before))
     for pair in pairs {
-      places = values.all(compared.new_prose(pair.to), pair.now(compared), keywords)
+      places = statuses.all(compared.new_prose(pair.to), pair.now(compared), keywords)
       kept = link_in_order(compared, from, passages, pair.to, places)
       found.extend(kept)
       for passage in passages {
@@ -200,17 +206,17 @@ pub fn Partners.value_links(self, compared: Comparison, matcher: Matcher, from: 
   found
 }
 
-// A value that was replaced has no words to pair. Like any replaced word, it goes with a passage
+// A status that was replaced has no words to pair. Like any replaced word, it goes with a passage
 // around it, which here takes in the part beside it.
-fn link_with_neighbor(compared: Comparison, matcher: Matcher, pair: Pair, value: Span) -> Link? {
+fn link_with_neighbor(compared: Comparison, matcher: Matcher, pair: Pair, status: Span) -> Link? {
   link = try links_in(matcher.links[pair.from], pair.was(compared).span).first_where(other => {
-    (other.passage.end == value.start or other.passage.start == value.end)
+    (other.passage.end == status.start or other.passage.start == status.end)
       and pair.is_reached_by(compared, other)
   })
 
   passage = Span {
-    start: min(link.passage.start, value.start),
-    end: max(link.passage.end, value.end),
+    start: min(link.passage.start, status.start),
+    end: max(link.passage.end, status.end),
   }
 
   Link { ..link, passage }
@@ -250,7 +256,7 @@ fn keywords_near(compared: Comparison, matcher: Matcher, to: Int, links: [Link])
   runs
 }
 
-// Links each value to the next of the `places` that it matches.
+// Links each status to the next of the `places` that it matches.
 fn link_in_order(
   compared: Comparison,
   from: Int,
@@ -263,7 +269,7 @@ fn link_in_order(
   for passage in passages {
     for at in next..places.size {
       var aligned =
-        match_value(compared, source.words_in(passage), target.words_in(places[at])) else continue
+        match_status(compared, source.words_in(passage), target.words_in(places[at])) else continue
       aligned.shift(passage.start, places[at].start)
       found.push(Link { passage, to: u32(to), sharers: 1, found: aligned })
       next = at + 1
@@ -274,8 +280,8 @@ fn link_in_order(
   found
 }
 
-// A value matches its copy, its restatement, or its own keywords with or without other words.
-fn match_value(compared: Comparison, was: [Word], now: [Word]) -> Alignment? {
+// A status matches its copy, its restatement, or its own keywords with or without other words.
+fn match_status(compared: Comparison, was: [Word], now: [Word]) -> Alignment? {
   keywords = compared.keywords
   if was == now
       or was == now.filter(word => keywords.has(word))

@@ -1,5 +1,5 @@
 // Warns about compounds that were cut into their parts. Each keyword may have a counterpart even
-// though a row's strength has changed, as when two rows trade their values.
+// though a row's strength has changed, as when two rows trade their statuses.
 part of keyword_warnings
 
 // Returns the changes to an old clause's compounds, each of which shows one whole.
@@ -25,12 +25,12 @@ fn change_of(compared: Comparison, pair: Pair) -> Warning {
   )
 }
 
-// Whether a compound's values have other keywords now.
+// Whether a compound's statuses have other keywords now.
 fn Watcher.is_regraded(self, tracked: Tracking, pair: Pair) -> Bool {
   compared = tracked.compared
   (source, target) = (compared.old_prose(pair.from), compared.new_prose(pair.to))
-  was = values.all(source, pair.was(compared), @keywords)
-  now = values.all(target, pair.now(compared), @keywords)
+  was = statuses.all(source, pair.was(compared), @keywords)
+  now = statuses.all(target, pair.now(compared), @keywords)
   if was.size == now.size {
     return was.map(span => @in_parts(source, [span])) != now.map(span => @in_parts(target, [span]))
   }
@@ -39,17 +39,17 @@ fn Watcher.is_regraded(self, tracked: Tracking, pair: Pair) -> Bool {
     or now.any(span => @is_missing(target, span, source, pair.was(compared)))
 }
 
-// Whether another compound lacks a value. One such as "Logging is optional in test mode" doesn't
+// Whether another compound lacks a status. One such as "Logging is optional in test mode" doesn't
 // count, since it's free to move like any sentence.
 fn Watcher.is_missing(
   self,
   wording: Prose,
-  value: Span,
+  status: Span,
   other_wording: Prose,
   other: Compound,
 ) -> Bool {
-  words = wording.words_in(value)
-  (@keywords.has(words[0]) or repeats.is_short(value)) and not other.has_part(other_wording, words)
+  words = wording.words_in(status)
+  (@keywords.has(words[0]) or repeats.is_short(status)) and not other.has_part(other_wording, words)
 }
 
 // Whether a sentence has other keywords in its own compound, but was followed to some other copy.
@@ -68,11 +68,11 @@ fn has_traded_restatement(tracked: Tracking, pair: Pair) -> Bool {
 }
 
 // Warns where a short name has left its sentences, for others with another strength. One with a
-// digit may just be a row's number, so for that only the values count.
+// digit may just be a row's number, so for that only the statuses count.
 fn Watcher.renamings(self, tracked: Tracking, from: Int, before: Int) -> List<Warning> {
   (compared, source) = (tracked.compared, tracked.compared.old_prose(from))
   was = source.compounds[before]
-  name = values.name_of(source, was, @keywords)
+  name = statuses.name_of(source, was, @keywords)
   own = partners.telling_links(tracked.links[from], was)
   words = source.words_in(name.span)
   if not name.is_short_cell()
@@ -153,13 +153,13 @@ fn belongs_to_another(tracked: Tracking, before: Place, after: Place) -> Bool {
   })
 }
 
-// Whether a sentence has moved into or out of a compound, and so is beside other values. If only
+// Whether a sentence has moved into or out of a compound, and so is beside other statuses. If only
 // one side has any and they came or went with their compound, they have a warning of their own.
 fn Watcher.has_new_status(self, tracked: Tracking, before: Place, after: Place) -> Bool {
   (source, target) =
     (tracked.compared.old_prose(before.clause), tracked.compared.new_prose(after.clause))
-  was = @in_parts(source, @values_beside(source, before.span))
-  now = @in_parts(target, @values_beside(target, after.span))
+  was = @in_parts(source, @statuses_beside(source, before.span))
+  now = @in_parts(target, @statuses_beside(target, after.span))
   if was == now
       or @keywords.make_up(source.words_in(before.span))
       or source.is_in_intact_row(before.span) {
@@ -173,10 +173,10 @@ fn Watcher.has_new_status(self, tracked: Tracking, before: Place, after: Place) 
   not now.is_empty() or not old_pairs.is_empty()
 }
 
-// Returns the other values of any compound that a sentence is in.
-fn Watcher.values_beside(self, wording: Prose, sentence: Span) -> List<Span> {
+// Returns the other statuses of any compound that a sentence is in.
+fn Watcher.statuses_beside(self, wording: Prose, sentence: Span) -> List<Span> {
   compound = wording.compound_around(sentence) else return []
-  values.all(wording, compound, @keywords).filter(span => not span.overlaps(sentence))
+  statuses.all(wording, compound, @keywords).filter(span => not span.overlaps(sentence))
 }
 
 // Whether a short cell has gone from one surviving row to another. `renamings` looks after names.
@@ -190,7 +190,7 @@ fn Watcher.has_changed_rows(self, tracked: Tracking, before: Place, after: Place
   old_pairs.first() is some(own)
     and not new_pairs.is_empty()
     and not old_pairs.any(pair => new_pairs.has(pair))
-    and values.name_of(source, own.was(compared), @keywords).span != before.span
+    and statuses.name_of(source, own.was(compared), @keywords).span != before.span
     and source.words_in(before.span) == compared.new_prose(after.clause).words_in(after.span)
 }
 
@@ -200,7 +200,7 @@ fn Watcher.is_minor_cell(self, wording: Prose, sentence: Span) -> Bool {
   compound = wording.compound_around(sentence) else return false
   compound.parts.any(piece => piece.span == sentence and piece.is_short_cell())
     and not (compound.has_only_short_cells()
-      and values.name_of(wording, compound, @keywords).span == sentence)
+      and statuses.name_of(wording, compound, @keywords).span == sentence)
 }
 
 // Returns what names a sentence's row, which is the first other cell that has no keywords, with any
@@ -219,7 +219,7 @@ fn Watcher.heading(self, wording: Prose, sentence: Span) -> List<Span> {
   [span]
 }
 
-// Returns one warning for a whole compound, if this one is about a value that has changed, or a
+// Returns one warning for a whole compound, if this one is about a status that has changed, or a
 // part of a compound that's all gone or all new.
 fn Watcher.widened(self, tracked: Tracking, warning: Warning) -> Warning {
   claim result.includes(warning)
@@ -230,7 +230,7 @@ fn Watcher.widened(self, tracked: Tracking, warning: Warning) -> Warning {
       source = compared.old_prose(before.clause)
       compound = source.compound_around(before.span) else return warning
       pairs = tracked.pairs_around_old(before.clause, before.span)
-      if values.all(source, compound, @keywords).has(before.span) and not pairs.is_empty() {
+      if statuses.all(source, compound, @keywords).has(before.span) and not pairs.is_empty() {
         return @regrading_of(tracked, pairs, warning)
       }
 
@@ -243,7 +243,7 @@ fn Watcher.widened(self, tracked: Tracking, warning: Warning) -> Warning {
       target = compared.new_prose(after.clause)
       compound = target.compound_around(after.span) else return warning
       pairs = tracked.pairs_around_new(after.clause, after.span)
-      if values.all(target, compound, @keywords).has(after.span) and not pairs.is_empty() {
+      if statuses.all(target, compound, @keywords).has(after.span) and not pairs.is_empty() {
         return @regrading_of(tracked, pairs, warning)
       }
 
@@ -257,7 +257,7 @@ fn Watcher.widened(self, tracked: Tracking, warning: Warning) -> Warning {
   }
 }
 
-// Returns the change to one of these pairs that shows a warning's value, or else that warning.
+// Returns the change to one of these pairs that shows a warning's status, or else that warning.
 fn Watcher.regrading_of(self, tracked: Tracking, pairs: [Pair], warning: Warning) -> Warning {
   claim result.includes(warning)
 

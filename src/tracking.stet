@@ -13,8 +13,8 @@ import ./scoring { is_copy_at }
 import ./searches { StockFindings }
 import ./sieve { Sieve }
 import ./spares { Spares }
+import ./statuses
 import ./taken { Taken }
-import ./values
 
 // Stock phrases are common, so a part of a sentence has to be longer to be followed by itself.
 const min_phrase_words = 6
@@ -99,25 +99,25 @@ pub fn Tracking.new(take compared: Comparison) -> Tracking {
   matcher.settle(compared, parts)
 
   found = Partners.new(compared, matcher.links)
-  settle_values(found, compared, stock, edit matcher)
+  settle_statuses(found, compared, stock, edit matcher)
 
   Tracking { compared, links: matcher.links, paired: matcher.taken, partners: found }
 }
 
-// Links the values that stayed in their compounds, and then searches for the others.
-fn settle_values(
+// Links the statuses that stayed in their compounds, and then searches for the others.
+fn settle_statuses(
   found: Partners,
   compared: Comparison,
   stock: StockFindings,
   edit matcher: Matcher,
 ) {
-  matcher.release_values()
+  matcher.release_statuses()
   (count, keywords) = (matcher.links.size, compared.keywords)
-  of_values = parallel.filled_by(count, from => found.value_links(compared, matcher, from))
-  for from, links in of_values { matcher.add_links(from, links) }
+  of_statuses = parallel.filled_by(count, from => found.status_links(compared, matcher, from))
+  for from, links in of_statuses { matcher.add_links(from, links) }
 
   var is_wanted = List.filled(count, false)
-  for (from, span) in values.in_draft(compared.old_draft, keywords) {
+  for (from, span) in statuses.in_draft(compared.old_draft, keywords) {
     if not keywords.make_up(compared.old_prose(from).words_in(span))
         and not matcher.is_settled(from, span) {
       is_wanted[from] = true

@@ -1,4 +1,5 @@
-// Recognizes a compound's values, which are the parts that set the strength of the rest.
+// Recognizes a compound's statuses, which are the parts that set the strength of the rest, such as
+// a row's "Required". One that's nothing but keywords is bare.
 import ./align { Word, hidden_word }
 import ./compounds { Compound, Part }
 import ./draft { Draft }
@@ -9,10 +10,10 @@ import ./prose { Prose, Span }
 const max_words_before_keyword = 3
 
 pub fn all(wording: Prose, compound: Compound, keywords: Keywords) -> List<Span> {
-  compound.parts.filter(piece => is_value(wording, piece, keywords)).map(piece => piece.span)
+  compound.parts.filter(piece => is_status(wording, piece, keywords)).map(piece => piece.span)
 }
 
-// Returns each value with its clause's position.
+// Returns each status with its clause's position.
 pub fn in_draft(searched: Draft, keywords: Keywords) -> List<(Int, Span)> {
   var found = List<(Int, Span)>()
   for position, clause in searched.clauses {
@@ -24,36 +25,36 @@ pub fn in_draft(searched: Draft, keywords: Keywords) -> List<(Int, Span)> {
   found
 }
 
-// A value is nothing but keywords, or is a cell such as "Required on every relay".
-pub fn is_value(wording: Prose, piece: Part, keywords: Keywords) -> Bool {
+// A status is bare, or is a cell such as "Required on every relay".
+pub fn is_status(wording: Prose, piece: Part, keywords: Keywords) -> Bool {
   words = wording.words_in(piece.span)
   if keywords.make_up(words) { return true }
 
   piece.fills_cell
     and keywords.are_in(words.first_items(max_words_before_keyword + 1))
-    and words.any(word => keywords.get(word) is some(keyword) and is_status(keyword))
+    and words.any(word => keywords.get(word) is some(keyword) and names_a_status(keyword))
     and words.all(word => {
       keyword = keywords.get(word) else return true
-      is_status(keyword) or keyword.spelling() == "not"
+      names_a_status(keyword) or keyword.spelling() == "not"
     })
 }
 
-fn is_status(keyword: Keyword) -> Bool {
+fn names_a_status(keyword: Keyword) -> Bool {
   keyword.spelling() is "required" | "recommended" | "optional" | "mandatory" | "permitted"
     | "allowed" | "prohibited" | "forbidden"
 }
 
-// A compound's name is its first part that isn't a value, if it has any such.
+// A compound's name is its first part that isn't a status, if it has any such.
 pub fn name_of(wording: Prose, compound: Compound, keywords: Keywords) -> Part {
-  compound.parts[compound.parts.find_where(piece => not is_value(wording, piece, keywords)) else 0]
+  compound.parts[compound.parts.find_where(piece => not is_status(wording, piece, keywords)) else 0]
 }
 
-// Returns a compound's words, apart from the keywords in its values, with a mark after each part.
+// Returns a compound's words, apart from the keywords in its statuses, with a mark after each part.
 pub fn without_strength(wording: Prose, compound: Compound, keywords: Keywords) -> List<Word> {
   var words = List<Word>()
   words.reserve_exact(compound.span.length() + compound.parts.size)
   for piece in compound.parts {
-    sets_strength = is_value(wording, piece, keywords)
+    sets_strength = is_status(wording, piece, keywords)
     for word in wording.words_in(piece.span) {
       if not sets_strength or not keywords.has(word) { words.push(word) }
     }
