@@ -8,8 +8,9 @@ pub data Framed { place: Place, parts: List<Span> }
 
 fn Watcher.frame(self, wording: Prose, place: Place) -> Framed {
   at = wording.sentence_at(place.span.start)
-  var parts = wording.lead_ins(at) + @named(wording, place.span) + @value_part(wording, at)
-  parts.append(@statuses_beside(wording, place.span))
+  var parts = wording.lead_ins(at) + @named(wording, place.span)
+  if @read(wording).value(place.span) is some(value) { parts.push(value) }
+  parts.append(@read(wording).statuses_beside(place.span))
   parts.sort_by(span => span.start)
   parts.dedup()
   Framed { place, parts }
@@ -24,22 +25,22 @@ fn Watcher.reframings(self, tracked: Tracking, from: Int) -> List<Warning> {
     was = source.sentence_at(link.old_stretch().start)
     before = Place { clause: from, span: source.sentences[was] }
     after = successor(tracked, before, link) else continue
-    if @is_minor_cell(source, before.span) and not @has_changed_rows(tracked, before, after) {
+    if @read(source).is_minor_cell(before.span) and not @has_changed_rows(tracked, before, after) {
       continue
     }
 
     target = tracked.compared.new_prose(after.clause)
     now = target.sentence_at(after.span.start)
     (old_leads, new_leads) = (source.lead_ins(was), target.lead_ins(now))
-    (old_value, new_value) = (@value_part(source, was), @value_part(target, now))
+    (old_value, new_value) = (@read(source).value(before.span), @read(target).value(after.span))
 
     // If the lead-in came along, any change to it has a warning of its own.
-    has_new_lead = @in_parts(source, old_leads) != @in_parts(target, new_leads)
+    has_new_lead = @read(source).keywords_in(old_leads) != @read(target).keywords_in(new_leads)
       and not are_linked(tracked.links[from], old_leads, after.clause, new_leads)
-    has_new_value = not old_value.is_empty()
-      and not new_value.is_empty()
-      and @in_parts(source, old_value) != @in_parts(target, new_value)
-      and not keeps_label(tracked, from, before.span, old_value[0])
+    has_new_value = old_value is some(had)
+      and new_value is some(has)
+      and @read(source).keywords_in([had]) != @read(target).keywords_in([has])
+      and not keeps_label(tracked, from, before.span, had)
     if not has_new_lead and not has_new_value and not @has_new_status(tracked, before, after) {
       continue
     }
@@ -49,25 +50,6 @@ fn Watcher.reframings(self, tracked: Tracking, from: Int) -> List<Warning> {
   }
 
   found
-}
-
-// Returns a sentence's value, if it has one. Any that follows a compound goes with its first part.
-fn Watcher.value_part(self, wording: Prose, sentence: Int) -> List<Span> {
-  span = wording.sentences[sentence]
-  whole = wording.uncut(span)
-  own: List<Span> = if span.end < whole.end { @value_after(wording, sentence) } else { [] }
-  if not own.is_empty() or span.start > whole.start { return own }
-  @value_after(wording, wording.sentence_at(whole.end - 1))
-}
-
-// Returns what follows a sentence's colon, if anything does. In a list, that's the one item with
-// nothing but keywords, such as "Not required".
-fn Watcher.value_after(self, wording: Prose, sentence: Int) -> List<Span> {
-  if wording.value_of(sentence) is some(value) { return [value] }
-  bare = wording.items_of(sentence).filter(
-    item => @keywords.make_up(wording.words_in(item)) and wording.compound_at(item.start) is none
-  )
-  if bare.size == 1 { bare } else { [] }
 }
 
 // Whether a value was followed to a place with the same label. Any change to it then has a warning
@@ -81,24 +63,14 @@ fn keeps_label(tracked: Tracking, from: Int, label: Span, value: Span) -> Bool {
   })
 }
 
-// Returns a sentence, after those of its lead-ins that have keywords.
-fn Watcher.with_lead_ins(self, wording: Prose, sentence: Span) -> List<Span> {
-  wording.lead_ins(wording.sentence_at(sentence.start)).filter(span => @are_in(wording, span))
-    + [sentence]
-}
-
 // Whether a sentence has a keyword, or gets one from a lead-in.
 fn Watcher.apply_to(self, wording: Prose, sentence: Span) -> Bool {
   claim result
     or every at in sentence.start..sentence.end { not @keywords.is_at(wording.words, at) }
 
   @are_in(wording, sentence)
-    or (@with_lead_ins(wording, sentence).size > 1 and not @is_minor_cell(wording, sentence))
-}
-
-// Returns the keywords in these parts.
-fn Watcher.in_parts(self, wording: Prose, parts: [Span]) -> List<Keyword> {
-  parts.flat_map(part => @keywords.among(wording.words_in(part)))
+    or (not @read(wording).lead_ins_with_keywords(sentence).is_empty()
+      and not @read(wording).is_minor_cell(sentence))
 }
 
 // Whether each of these old sentences went to the new one in its position.

@@ -6,7 +6,7 @@ import ./batches
 import ./comparison { Comparison }
 import ./compounds { Compound }
 import ./draft { Draft }
-import ./keywords { Keyword, Keywords }
+import ./keywords { Keywords }
 import ./matching { Link, links_in }
 import ./partners { Pair }
 import ./prose { Prose, Span }
@@ -14,6 +14,7 @@ import ./repeats
 import ./restatements
 import ./statuses
 import ./tracking { Tracking }
+import ./warnings/reading { Reading }
 
 pub type Watcher { keywords: Keywords }
 
@@ -28,6 +29,8 @@ pub type Warning =
   | added(Place)
 
 pub fn Watcher.new(compared: Comparison) -> Watcher { Watcher { keywords: compared.keywords } }
+
+fn Watcher.read(self, wording: Prose) -> Reading { Reading { wording, keywords: @keywords } }
 
 // Returns a warning for every keyword that has no counterpart in the other draft. Changed sentences
 // come first, since those are the easiest to overlook. Each kind is in the order of its clauses.
@@ -390,10 +393,10 @@ fn Watcher.named(self, wording: Prose, sentence: Span) -> List<Span> {
 
 // A status that's removed or added would say little without its compound's name.
 fn Watcher.shown_alone(self, wording: Prose, sentence: Span) -> List<Span> {
-  if @is_minor_cell(wording, sentence) {
+  if @read(wording).is_minor_cell(sentence) {
     @named(wording, sentence)
   } else {
-    @with_lead_ins(wording, sentence)
+    @read(wording).lead_ins_with_keywords(sentence) + [sentence]
   }
 }
 
@@ -413,7 +416,7 @@ data Citation { number: Text, keywords: Text, text: Text }
 // Each of the `parts` but the last introduces the next.
 fn Watcher.cite(self, cited: Draft, clause: Int, parts: [Span]) -> Citation {
   wording = cited.clauses[clause].prose
-  names = @in_parts(wording, parts).map(keyword => keyword.spelling()).join(" ")
+  names = @read(wording).keywords_in(parts).map(keyword => keyword.spelling()).join(" ")
   Citation {
     number: cited.number(clause),
     keywords: if names.is_empty() { "(none)" } else { names },

@@ -216,7 +216,7 @@ pub fn Prose.lead_ins(self, sentence: Int) -> List<Span> {
 
 // Returns the sentence that directly follows this one's colon, unless that starts a list. One
 // that's indented by itself isn't a list.
-pub fn Prose.value_of(self, sentence: Int) -> Span? {
+pub fn Prose.sentence_after_colon(self, sentence: Int) -> Span? {
   next = try @introductions.get(sentence + 1)
   is_alone = next.is_indented
     and @is_item_of(sentence, sentence + 1)

@@ -32,7 +32,8 @@ fn Watcher.is_regraded(self, tracked: Tracking, pair: Pair) -> Bool {
   was = statuses.all(source, pair.was(compared), @keywords)
   now = statuses.all(target, pair.now(compared), @keywords)
   if was.size == now.size {
-    return was.map(span => @in_parts(source, [span])) != now.map(span => @in_parts(target, [span]))
+    return was.map(span => @read(source).keywords_in([span]))
+      != now.map(span => @read(target).keywords_in([span]))
   }
 
   was.any(span => @is_missing(source, span, target, pair.now(compared)))
@@ -89,7 +90,7 @@ fn Watcher.renamings(self, tracked: Tracking, from: Int, before: Int) -> List<Wa
     )
     is_changed = has_old_text
       and (@is_regraded(tracked, pair)
-        or (@strength(source, [was.span]) != @strength(target, [now.span])
+        or (@read(source).strength([was.span]) != @read(target).strength([now.span])
           and not source.excerpt(name.span).bytes.any(byte => byte.is_digit())))
     if is_changed { change_of(compared, pair) } else { none }
   })
@@ -158,8 +159,8 @@ fn belongs_to_another(tracked: Tracking, before: Place, after: Place) -> Bool {
 fn Watcher.has_new_status(self, tracked: Tracking, before: Place, after: Place) -> Bool {
   (source, target) =
     (tracked.compared.old_prose(before.clause), tracked.compared.new_prose(after.clause))
-  was = @in_parts(source, @statuses_beside(source, before.span))
-  now = @in_parts(target, @statuses_beside(target, after.span))
+  was = @read(source).keywords_in(@read(source).statuses_beside(before.span))
+  now = @read(target).keywords_in(@read(target).statuses_beside(after.span))
   if was == now
       or @keywords.make_up(source.words_in(before.span))
       or source.is_in_intact_row(before.span) {
@@ -171,12 +172,6 @@ fn Watcher.has_new_status(self, tracked: Tracking, before: Place, after: Place) 
   if old_pairs.any(pair => new_pairs.has(pair)) { return false }
   if was.is_empty() { return not new_pairs.is_empty() }
   not now.is_empty() or not old_pairs.is_empty()
-}
-
-// Returns the other statuses of any compound that a sentence is in.
-fn Watcher.statuses_beside(self, wording: Prose, sentence: Span) -> List<Span> {
-  compound = wording.compound_around(sentence) else return []
-  statuses.all(wording, compound, @keywords).filter(span => not span.overlaps(sentence))
 }
 
 // Whether a short cell has gone from one surviving row to another. `renamings` looks after names.
@@ -192,15 +187,6 @@ fn Watcher.has_changed_rows(self, tracked: Tracking, before: Place, after: Place
     and not old_pairs.any(pair => new_pairs.has(pair))
     and statuses.name_of(source, own.was(compared), @keywords).span != before.span
     and source.words_in(before.span) == compared.new_prose(after.clause).words_in(after.span)
-}
-
-// A short cell isn't an item of a list by itself, unless it's the name of a row that has nothing
-// else.
-fn Watcher.is_minor_cell(self, wording: Prose, sentence: Span) -> Bool {
-  compound = wording.compound_around(sentence) else return false
-  compound.parts.any(piece => piece.span == sentence and piece.is_short_cell())
-    and not (compound.has_only_short_cells()
-      and statuses.name_of(wording, compound, @keywords).span == sentence)
 }
 
 // Returns what names a sentence's row, which is the first other cell that has no keywords, with any

@@ -23,7 +23,7 @@ fn Watcher.transfers(self, tracked: Tracking, from: Int, known: [Warning]) -> Li
 
       for sentence in arrivals.sorted_by(other => other.start) {
         after = @wide_frame(target, Place { clause: to, span: sentence })
-        if @strength(source, before.parts) != @strength(target, after.parts)
+        if @read(source).strength(before.parts) != @read(target).strength(after.parts)
             and not known.any(warning => shows_both(warning, before.place, after.place)) {
           found.push(:transferred(before, after))
         }
@@ -98,14 +98,6 @@ fn is_from_elsewhere(tracked: Tracking, links: [Link], to: Int, at: Int) -> Bool
 fn only_place(wording: Prose, word: Word) -> Int? {
   at = try wording.words.find(word)
   if wording.words[at + 1..].has(word) { none } else { at }
-}
-
-// Returns the keywords that a sentence is read with. Saying "shall" twice adds
-// nothing.
-fn Watcher.strength(self, wording: Prose, parts: [Span]) -> List<Keyword> {
-  var found = @in_parts(wording, parts)
-  found.dedup()
-  found
 }
 
 fn shows_both(warning: Warning, before: Place, after: Place) -> Bool {
