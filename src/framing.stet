@@ -6,16 +6,6 @@ part of keyword_warnings
 // A sentence, and the `parts` that it's read with, which are in order and include itself.
 pub data Framed { place: Place, parts: List<Span> }
 
-fn Watcher.frame(self, wording: Prose, place: Place) -> Framed {
-  at = wording.sentence_at(place.span.start)
-  var parts = wording.lead_ins(at) + @named(wording, place.span)
-  if @read(wording).value(place.span) is some(value) { parts.push(value) }
-  parts.append(@read(wording).statuses_beside(place.span))
-  parts.sort_by(span => span.start)
-  parts.dedup()
-  Framed { place, parts }
-}
-
 fn Watcher.reframings(self, tracked: Tracking, from: Int) -> List<Warning> {
   source = tracked.compared.old_prose(from)
   var found = List<Warning>()
@@ -45,7 +35,10 @@ fn Watcher.reframings(self, tracked: Tracking, from: Int) -> List<Warning> {
       continue
     }
 
-    warning = Warning.reframed(@frame(source, before), @frame(target, after))
+    warning = Warning.reframed(
+      Framed { place: before, parts: excerpts.for_reframing(@read(source), before.span) },
+      Framed { place: after, parts: excerpts.for_reframing(@read(target), after.span) },
+    )
     if found.last() != warning { found.push(warning) }
   }
 

@@ -14,6 +14,7 @@ import ./repeats
 import ./restatements
 import ./statuses
 import ./tracking { Tracking }
+import ./warnings/excerpts
 import ./warnings/reading { Reading }
 
 pub type Watcher { keywords: Keywords }
@@ -365,8 +366,16 @@ fn Watcher.describe(self, compared: Comparison, warning: Warning, edit text: Tex
   (old_draft, new_draft) = (compared.old_draft, compared.new_draft)
   match warning {
     :changed(before, after) => describe_change(
-      @cite(old_draft, before.clause, @named(compared.old_prose(before.clause), before.span)),
-      @cite(new_draft, after.clause, @named(compared.new_prose(after.clause), after.span)),
+      @cite(
+        old_draft,
+        before.clause,
+        excerpts.for_change(reading.of_old(compared, before.clause), before.span),
+      ),
+      @cite(
+        new_draft,
+        after.clause,
+        excerpts.for_change(reading.of_new(compared, after.clause), after.span),
+      ),
       edit text,
     )
     :reframed(before, after) | :transferred(before, after) => describe_change(
@@ -375,28 +384,15 @@ fn Watcher.describe(self, compared: Comparison, warning: Warning, edit text: Tex
       edit text,
     )
     :removed(before) => {
-      parts = @shown_alone(compared.old_prose(before.clause), before.span)
+      parts = excerpts.for_removal_or_addition(reading.of_old(compared, before.clause), before.span)
       was = @cite(old_draft, before.clause, parts)
       text.add("Removed: {was.keywords} (old {was.number})\n  old: {was.text}\n")
     }
     :added(after) => {
-      parts = @shown_alone(compared.new_prose(after.clause), after.span)
+      parts = excerpts.for_removal_or_addition(reading.of_new(compared, after.clause), after.span)
       now = @cite(new_draft, after.clause, parts)
       text.add("Added: {now.keywords} (new {now.number})\n  new: {now.text}\n")
     }
-  }
-}
-
-fn Watcher.named(self, wording: Prose, sentence: Span) -> List<Span> {
-  (@heading(wording, sentence) + [sentence]).sorted_by(span => span.start)
-}
-
-// A status that's removed or added would say little without its compound's name.
-fn Watcher.shown_alone(self, wording: Prose, sentence: Span) -> List<Span> {
-  if @read(wording).is_minor_cell(sentence) {
-    @named(wording, sentence)
-  } else {
-    @read(wording).lead_ins_with_keywords(sentence) + [sentence]
   }
 }
 

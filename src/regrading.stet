@@ -189,22 +189,6 @@ fn Watcher.has_changed_rows(self, tracked: Tracking, before: Place, after: Place
     and source.words_in(before.span) == compared.new_prose(after.clause).words_in(after.span)
 }
 
-// Returns what names a sentence's row, which is the first other cell that has no keywords, with any
-// short ones like it that follow, as in "F1 | Secure boot".
-fn Watcher.heading(self, wording: Prose, sentence: Span) -> List<Span> {
-  compound = wording.compound_around(sentence) else return []
-  cells = compound.parts.filter(piece => {
-    piece.fills_cell and not piece.span.overlaps(sentence) and not @are_in(wording, piece.span)
-  })
-
-  var span = cells.first()?.span else return []
-  for piece in cells {
-    if piece.span.start == span.end and piece.is_short_cell() { span.end = piece.span.end }
-  }
-
-  [span]
-}
-
 // Returns one warning for a whole compound, if this one is about a status that has changed, or a
 // part of a compound that's all gone or all new.
 fn Watcher.widened(self, tracked: Tracking, warning: Warning) -> Warning {

@@ -12,7 +12,11 @@ fn Watcher.transfers(self, tracked: Tracking, from: Int, known: [Warning]) -> Li
     departed = @departed_words(tracked.compared, source, span, links)
     if departed.is_empty() { continue }
 
-    before = @wide_frame(source, Place { clause: from, span })
+    before = Framed {
+      place: Place { clause: from, span },
+      parts: excerpts.for_transfer(@read(source), span),
+    }
+
     for to in reached {
       target = tracked.compared.new_prose(to)
       var arrivals = List<Span>()
@@ -22,7 +26,11 @@ fn Watcher.transfers(self, tracked: Tracking, from: Int, known: [Warning]) -> Li
       }
 
       for sentence in arrivals.sorted_by(other => other.start) {
-        after = @wide_frame(target, Place { clause: to, span: sentence })
+        after = Framed {
+          place: Place { clause: to, span: sentence },
+          parts: excerpts.for_transfer(@read(target), sentence),
+        }
+
         if @read(source).strength(before.parts) != @read(target).strength(after.parts)
             and not known.any(warning => shows_both(warning, before.place, after.place)) {
           found.push(:transferred(before, after))
@@ -32,16 +40,6 @@ fn Watcher.transfers(self, tracked: Tracking, from: Int, known: [Warning]) -> Li
   }
 
   found
-}
-
-// A part with no keywords, such as a cell that lists protocols, is read with its whole compound.
-fn Watcher.wide_frame(self, wording: Prose, place: Place) -> Framed {
-  if wording.compound_around(place.span) is some(compound) and not @are_in(wording, place.span) {
-    lead_ins = wording.lead_ins(wording.sentence_at(compound.span.start))
-    return Framed { place, parts: lead_ins + [compound.span] }
-  }
-
-  @frame(wording, place)
 }
 
 // Returns the positions of the words that are in a clause just once, and aren't in some new
