@@ -5,7 +5,6 @@ import ./align { Word }
 import ./batches
 import ./comparison { Comparison }
 import ./compounds { Compound }
-import ./draft { Draft }
 import ./keywords { Keywords }
 import ./matching { Link, links_in }
 import ./partners { Pair }
@@ -347,75 +346,4 @@ fn Watcher.change_in(self, tracked: Tracking, before: Place, links: [Link], link
   }
 
   none
-}
-
-// Returns the text in pieces.
-pub fn Watcher.report(self, compared: Comparison, warnings: [Warning]) -> List<Text> {
-  batches.map(warnings.size, (start, end) => {
-    var text = Text()
-    for at in start..end {
-      if at > 0 { text.push('\n') }
-      @describe(compared, warnings[at], edit text)
-    }
-
-    text
-  })
-}
-
-fn Watcher.describe(self, compared: Comparison, warning: Warning, edit text: Text) {
-  (old_draft, new_draft) = (compared.old_draft, compared.new_draft)
-  match warning {
-    :changed(before, after) => describe_change(
-      @cite(
-        old_draft,
-        before.clause,
-        excerpts.for_change(reading.of_old(compared, before.clause), before.span),
-      ),
-      @cite(
-        new_draft,
-        after.clause,
-        excerpts.for_change(reading.of_new(compared, after.clause), after.span),
-      ),
-      edit text,
-    )
-    :reframed(before, after) | :transferred(before, after) => describe_change(
-      @cite(old_draft, before.place.clause, before.parts),
-      @cite(new_draft, after.place.clause, after.parts),
-      edit text,
-    )
-    :removed(before) => {
-      parts = excerpts.for_removal_or_addition(reading.of_old(compared, before.clause), before.span)
-      was = @cite(old_draft, before.clause, parts)
-      text.add("Removed: {was.keywords} (old {was.number})\n  old: {was.text}\n")
-    }
-    :added(after) => {
-      parts = excerpts.for_removal_or_addition(reading.of_new(compared, after.clause), after.span)
-      now = @cite(new_draft, after.clause, parts)
-      text.add("Added: {now.keywords} (new {now.number})\n  new: {now.text}\n")
-    }
-  }
-}
-
-fn describe_change(was: Citation, now: Citation, edit text: Text) {
-  change = if was.keywords == now.keywords {
-    "the words around {now.keywords}"
-  } else {
-    "{was.keywords} -> {now.keywords}"
-  }
-
-  text.add("Changed: {change} (old {was.number}, new {now.number})\n")
-  text.add("  old: {was.text}\n  new: {now.text}\n")
-}
-
-data Citation { number: Text, keywords: Text, text: Text }
-
-// Each of the `parts` but the last introduces the next.
-fn Watcher.cite(self, cited: Draft, clause: Int, parts: [Span]) -> Citation {
-  wording = cited.clauses[clause].prose
-  names = @read(wording).keywords_in(parts).map(keyword => keyword.spelling()).join(" ")
-  Citation {
-    number: cited.number(clause),
-    keywords: if names.is_empty() { "(none)" } else { names },
-    text: parts.map(part => wording.excerpt(part)).join(": "),
-  }
 }

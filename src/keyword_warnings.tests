@@ -1,11 +1,12 @@
 import random
 import ./model/keyword_warnings as plain_warnings
 import ./samples { Picks, clock, compare, keys, logs, power, repetitive_clauses, reserved }
+import ./warnings/report
 
 fn report_lines(before: [Text], after: [Text]) -> List<Text> {
   tracked = Tracking.new(compare(before, after))
   watched = Watcher.new(tracked.compared)
-  watched.report(tracked.compared, watched.warnings(tracked)).join("").lines().map(line => "{line}")
+  report.write(tracked.compared, watched.warnings(tracked)).join("").lines().map(line => "{line}")
 }
 
 fn headlines(before: [Text], after: [Text]) -> List<Text> {
@@ -299,16 +300,16 @@ test "the warnings show just the features whose strength changed" (was: [Bool; 3
     clauses
   })
 
-  report = report_lines(drafts[0], drafts[1]).join("\n")
+  shown = report_lines(drafts[0], drafts[1]).join("\n")
   for at, feature in features {
     if was[at] == now[at] {
-      expect not report.contains(feature)
+      expect not shown.contains(feature)
       continue
     }
 
     // A long value that changes in place is a sentence like any other, and is shown by itself.
     values = [was, now].map(draft => "{strengths[Int(draft[at])]} on every base station")
-    expect report.contains(feature) or report.contains("old: {values[0]}\n  new: {values[1]}")
+    expect shown.contains(feature) or shown.contains("old: {values[0]}\n  new: {values[1]}")
   }
 }
 
@@ -586,8 +587,8 @@ test "edited rows get one warning each if their values change, in any order" (se
     "Features\n\n{rows.join("\n")}"
   })
 
-  report = report_lines([drafts[0]], [drafts[1]])
-  shown = report.chunks(4).list()
+  all_lines = report_lines([drafts[0]], [drafts[1]])
+  shown = all_lines.chunks(4).list()
   expect shown.size == [0, 1, 2, 3].count(at => was[at] != now[at])
   for at, feature in features {
     expect shown.count(lines => {

@@ -17,6 +17,7 @@ import ./placement { Placement }
 import ./remarks
 import ./standing_warnings
 import ./tracking { Tracking }
+import ./warnings/report
 
 const exit_choices_needed = 1
 const exit_bad_input = 2
@@ -86,11 +87,11 @@ fn run(options: Options) -> u8 {
     () => standing_warnings.find(tracked, old_homes),
   )
 
-  (lists, (table_text, report)) = parallel.both_complete(
+  (lists, (table_text, warnings_text)) = parallel.both_complete(
     () => sheet.to_csv(remarks.fates(tracked, old_homes, warnings, placements)),
     () => parallel.both_complete(
       () => clause_table.to_csv(tracked, old_homes),
-      () => watched.report(tracked.compared, warnings)
+      () => report.write(tracked.compared, warnings)
         + standing_warnings.report(tracked.compared, shifts, not warnings.is_empty()),
     ),
   )
@@ -100,7 +101,7 @@ fn run(options: Options) -> u8 {
     ResultFile { name: "orphaned.csv", pieces: [lists.orphaned] },
     ResultFile { name: "choices.csv", pieces: [choices.to_csv(questions, tracked.compared)] },
     ResultFile { name: "clauses.csv", pieces: table_text },
-    ResultFile { name: "warnings.txt", pieces: report },
+    ResultFile { name: "warnings.txt", pieces: warnings_text },
   ])
 
   print_summary(placements, warnings.size + shifts.size, options.out.path())

@@ -4,6 +4,7 @@ import ./comparison { Comparison }
 import ./keyword_warnings { Watcher }
 import ./model/lists as plain_lists
 import ./samples { clock, compare, keys, logs, power, reserved }
+import ./warnings/report
 
 // Returns what becomes of a comment on clause 1.
 fn fate_in(take compared: Comparison, quote: Str) -> Fate {
@@ -118,8 +119,8 @@ fn results(before: [Text], after: [Text], quotes: [Text]) -> (List<Text>, List<F
     }
   }
 
-  report = watched.report(tracked.compared, warnings).join("")
-  (report.lines().filter(line => line.size > 0 and line[0] != ' ').map(line => "{line}"), found)
+  text = report.write(tracked.compared, warnings).join("")
+  (text.lines().filter(line => line.size > 0 and line[0] != ' ').map(line => "{line}"), found)
 }
 
 const label_series = [
