@@ -1,5 +1,5 @@
 // Warns where words that set a requirement's strength, such as "shall" and "may", have changed.
-part framing, regrading, transfers, proofs/keyword_warnings
+part regrading, transfers, proofs/keyword_warnings
 
 import ./align { Word }
 import ./batches
@@ -14,12 +14,16 @@ import ./restatements
 import ./statuses
 import ./tracking { Tracking }
 import ./warnings/excerpts
+import ./warnings/framing
 import ./warnings/reading { Reading }
 
 pub type Watcher { keywords: Keywords }
 
 // One or more whole sentences of a clause.
 pub data Place { clause: Int, span: Span }
+
+// A sentence, and the `parts` that it's read with, which are in order and include itself.
+pub data Framed { place: Place, parts: List<Span> }
 
 pub type Warning =
   | changed(before: Place, after: Place)
@@ -177,7 +181,7 @@ fn Watcher.check_range(self, tracked: Tracking, start: Int, end: Int) -> List<Wa
     spec before = found
     if at < old_count {
       first = found.size
-      found.append(@regradings(tracked, at) + @reframings(tracked, at))
+      found.append(@regradings(tracked, at) + framing.find(tracked, at))
       @check_old(tracked, at, edit found)
       found.append(@transfers(tracked, at, found[first..]))
     } else {
@@ -306,6 +310,16 @@ fn Watcher.check_new(self, tracked: Tracking, to: Int, edit found: List<Warning>
       found.push(:added(Place { clause: to, span }))
     }
   }
+}
+
+// Whether a sentence has a keyword, or gets one from a lead-in.
+fn Watcher.apply_to(self, wording: Prose, sentence: Span) -> Bool {
+  claim result
+    or every at in sentence.start..sentence.end { not @keywords.is_at(wording.words, at) }
+
+  @are_in(wording, sentence)
+    or (not @read(wording).lead_ins_with_keywords(sentence).is_empty()
+      and not @read(wording).is_minor_cell(sentence))
 }
 
 fn Watcher.are_in(self, wording: Prose, span: Span) -> Bool {

@@ -128,6 +128,11 @@ pub fn links_in(links: [Link], sentence: Span) -> [Link] {
   later[..later.partition_point(link => link.passage.start < sentence.end)]
 }
 
+// Whether any of a clause's links takes this sentence to these words of a new clause.
+pub fn went_to(links: [Link], sentence: Span, to: Int, words: Span) -> Bool {
+  links_in(links, sentence).any(link => link.to == to and link.new_stretch().overlaps(words))
+}
+
 // When copies of a sentence all match one stretch, some of them may really have been reworded, and
 // there's no telling which. So each stays open until it has as many links as there are copies.
 data Progress { links: u32 = 0, most_sharers: u32 = 1 }

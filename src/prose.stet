@@ -180,6 +180,8 @@ pub fn Prose.sentence_at(self, word: Int) -> Int {
   @sentences.partition_point(sentence => sentence.end <= word)
 }
 
+pub fn Prose.sentence_with(self, word: Int) -> Span { @sentences[@sentence_at(word)] }
+
 // Returns the position of the compound that has a word.
 pub fn Prose.compound_at(self, word: Int) -> Int? {
   at = @compounds.partition_point(compound => compound.span.end <= word)

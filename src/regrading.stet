@@ -63,7 +63,7 @@ fn has_traded_restatement(tracked: Tracking, pair: Pair) -> Bool {
     not now.has_part(target, words) and now.parts.any(other => {
       restatements.restates(compared.keywords, words, target.words_in(other.span))
         and not was.has_part(source, target.words_in(other.span))
-        and not are_linked(tracked.links[pair.from], [piece.span], pair.to, [other.span])
+        and not matching.went_to(tracked.links[pair.from], piece.span, pair.to, other.span)
     })
   })
 }
@@ -101,92 +101,6 @@ fn holder_of(compared: Comparison, link: Link, words: [Word]) -> Int? {
   target = compared.new_prose(link.to)
   at = try target.compound_at(link.new_stretch().start)
   if target.compounds[at].has_part(target, words) { at } else { none }
-}
-
-// Returns the new sentence to compare a link's old one with. The link of a sentence that several
-// compounds have leads to any copy, so this is the one in its own compound, or else a copy that
-// wasn't there before.
-fn successor(tracked: Tracking, before: Place, link: Link) -> Place? {
-  compared = tracked.compared
-  target = compared.new_prose(link.to)
-  reached = Place {
-    clause: link.to,
-    span: target.sentences[target.sentence_at(link.new_stretch().start)],
-  }
-
-  pairs = tracked.pairs_around_old(before.clause, before.span)
-  if pairs.any(pair => pair.is_reached_by(compared, link)) { return reached }
-
-  (was, now) =
-    (compared.old_prose(before.clause).words_in(before.span), target.words_in(reached.span))
-  for pair in pairs.sorted_by(pair => pair.to != link.to) {
-    for piece in pair.now(compared).parts {
-      words = compared.new_prose(pair.to).words_in(piece.span)
-      if words == was or words == now { return Place { clause: pair.to, span: piece.span } }
-    }
-  }
-
-  if not belongs_to_another(tracked, before, reached) { return reached }
-  for to in tracking.destinations(tracked.links[before.clause]) {
-    for span in compared.new_prose(to).sentences {
-      after = Place { clause: to, span }
-      if compared.new_prose(to).words_in(span) == was
-          and not belongs_to_another(tracked, before, after) {
-        return after
-      }
-    }
-  }
-
-  none
-}
-
-// Whether a new sentence is in a compound that had its own copy of the old one.
-fn belongs_to_another(tracked: Tracking, before: Place, after: Place) -> Bool {
-  compared = tracked.compared
-  source = compared.old_prose(before.clause)
-  if compared.new_prose(after.clause).is_in_intact_row(after.span) {
-    return source.compound_around(before.span) is not none
-  }
-
-  tracked.pairs_around_new(after.clause, after.span).any(pair => {
-    (pair.from != before.clause or not pair.was(compared).span.overlaps(before.span))
-      and pair.was(compared).has_part(compared.old_prose(pair.from), source.words_in(before.span))
-  })
-}
-
-// Whether a sentence has moved into or out of a compound, and so is beside other statuses. If only
-// one side has any and they came or went with their compound, they have a warning of their own.
-fn Watcher.has_new_status(self, tracked: Tracking, before: Place, after: Place) -> Bool {
-  (source, target) =
-    (tracked.compared.old_prose(before.clause), tracked.compared.new_prose(after.clause))
-  was = @read(source).keywords_in(@read(source).statuses_beside(before.span))
-  now = @read(target).keywords_in(@read(target).statuses_beside(after.span))
-  if was == now
-      or @keywords.make_up(source.words_in(before.span))
-      or source.is_in_intact_row(before.span) {
-    return false
-  }
-
-  old_pairs = tracked.pairs_around_old(before.clause, before.span)
-  new_pairs = tracked.pairs_around_new(after.clause, after.span)
-  if old_pairs.any(pair => new_pairs.has(pair)) { return false }
-  if was.is_empty() { return not new_pairs.is_empty() }
-  not now.is_empty() or not old_pairs.is_empty()
-}
-
-// Whether a short cell has gone from one surviving row to another. `renamings` looks after names.
-fn Watcher.has_changed_rows(self, tracked: Tracking, before: Place, after: Place) -> Bool {
-  compared = tracked.compared
-  source = compared.old_prose(before.clause)
-  (old_pairs, new_pairs) = (
-    tracked.pairs_around_old(before.clause, before.span),
-    tracked.pairs_around_new(after.clause, after.span),
-  )
-  old_pairs.first() is some(own)
-    and not new_pairs.is_empty()
-    and not old_pairs.any(pair => new_pairs.has(pair))
-    and statuses.name_of(source, own.was(compared), @keywords).span != before.span
-    and source.words_in(before.span) == compared.new_prose(after.clause).words_in(after.span)
 }
 
 // Returns one warning for a whole compound, if this one is about a status that has changed, or a

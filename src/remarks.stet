@@ -166,7 +166,7 @@ fn concerns(warning: Warning, anchor: Anchor, to: Int) -> Bool {
     :changed(before, after) =>
       before.clause == anchor.from and after.clause == to and anchor.overlaps(before.span)
 
-    // A comment may quote just the value, which comes after its label.
+    // A comment may quote just the value, which comes after its name.
     :reframed(before, after) => before.place.clause == anchor.from
       and after.place.clause == to
       and before.parts.any(part => part.start >= before.place.span.start and anchor.overlaps(part))

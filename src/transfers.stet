@@ -78,7 +78,7 @@ fn arrival(tracked: Tracking, links: [Link], word: Word, to: Int) -> Span? {
   at = try only_place(target, word)
   if is_from_elsewhere(tracked, links, to, at) { return none }
 
-  sentence = target.sentences[target.sentence_at(at)]
+  sentence = target.sentence_with(at)
   whole = target.uncut(sentence)
   for other in whole.start..whole.end {
     if is_from_elsewhere(tracked, links, to, other) { return sentence }

@@ -41,7 +41,7 @@ pub fn Reading.lead_ins_with_keywords(self, sentence: Span) -> List<Span> {
 // Returns the value of the sentence that starts these words. One that follows a whole compound
 // belongs to its first part.
 pub fn Reading.value(self, name: Span) -> Span? {
-  sentence = @wording.sentences[@wording.sentence_at(name.start)]
+  sentence = @wording.sentence_with(name.start)
   whole = @wording.uncut(sentence)
   if sentence.end < whole.end and @value_after_colon(sentence) is some(own) { return own }
   if sentence.start == whole.start { @value_after_colon(whole) } else { none }
