@@ -1,26 +1,27 @@
 // Warns where words that set a requirement's strength, such as "shall" and "may", have changed.
-part regrading, transfers, proofs/keyword_warnings
+part transfers, proofs/keyword_warnings
 
 import ./align { Word }
 import ./batches
 import ./comparison { Comparison }
-import ./compounds { Compound }
 import ./keywords { Keywords }
 import ./matching { Link, links_in }
-import ./partners { Pair }
 import ./prose { Prose, Span }
-import ./repeats
-import ./restatements
-import ./statuses
 import ./tracking { Tracking }
 import ./warnings/excerpts
 import ./warnings/framing
+import ./warnings/joining
 import ./warnings/reading { Reading }
+import ./warnings/regrading
 
 pub type Watcher { keywords: Keywords }
 
 // One or more whole sentences of a clause.
 pub data Place { clause: Int, span: Span }
+
+pub fn Place.holds(self, other: Place) -> Bool {
+  @clause == other.clause and @span.start <= other.span.start and other.span.end <= @span.end
+}
 
 // A sentence, and the `parts` that it's read with, which are in order and include itself.
 pub data Framed { place: Place, parts: List<Span> }
@@ -31,6 +32,17 @@ pub type Warning =
   | transferred(before: Framed, after: Framed)
   | removed(Place)
   | added(Place)
+
+// Whether this warning shows all of the words that another does.
+pub spec fn Warning.includes(self, other: Warning) -> Bool {
+  self == other or match (self, other) {
+    (:changed(was, now), :changed(before, after)) =>
+      was.covers(before.clause, before.span) and now.covers(after.clause, after.span)
+    (:changed(was, _) | :removed(was), :removed(before)) => was.covers(before.clause, before.span)
+    (:changed(_, now) | :added(now), :added(after)) => now.covers(after.clause, after.span)
+    else => false
+  }
+}
 
 pub fn Watcher.new(compared: Comparison) -> Watcher { Watcher { keywords: compared.keywords } }
 
@@ -44,7 +56,7 @@ pub fn Watcher.warnings(self, tracked: Tracking) -> List<Warning> {
     any shown in result { shown.includes(warning) }
   }
 
-  widened = @sentence_warnings(tracked).map(warning => @widened(tracked, warning))
+  widened = @sentence_warnings(tracked).map(warning => joining.widened(tracked, warning))
   Set.of(widened).keys().sorted_by(order)
 }
 
@@ -165,7 +177,7 @@ spec fn Place.shows(self, tracked: Tracking, link: Link) -> Bool {
   }
 }
 
-spec fn Place.covers(self, clause: Int, span: Span) -> Bool {
+pub spec fn Place.covers(self, clause: Int, span: Span) -> Bool {
   @clause == clause and @span.start <= span.start and span.end <= @span.end
 }
 
@@ -181,7 +193,7 @@ fn Watcher.check_range(self, tracked: Tracking, start: Int, end: Int) -> List<Wa
     spec before = found
     if at < old_count {
       first = found.size
-      found.append(@regradings(tracked, at) + framing.find(tracked, at))
+      found.append(regrading.find(tracked, at) + framing.find(tracked, at))
       @check_old(tracked, at, edit found)
       found.append(@transfers(tracked, at, found[first..]))
     } else {
