@@ -1,18 +1,18 @@
 // Warns where words that set a requirement's strength, such as "shall" and "may", have changed.
-part transfers, proofs/keyword_warnings
+part proofs/keyword_warnings
 
 import ./align { Word }
 import ./batches
 import ./comparison { Comparison }
 import ./keywords { Keywords }
-import ./matching { Link, links_in }
+import ./matching { Link }
 import ./prose { Prose, Span }
 import ./tracking { Tracking }
-import ./warnings/excerpts
 import ./warnings/framing
 import ./warnings/joining
 import ./warnings/reading { Reading }
 import ./warnings/regrading
+import ./warnings/transfers
 
 pub type Watcher { keywords: Keywords }
 
@@ -195,7 +195,7 @@ fn Watcher.check_range(self, tracked: Tracking, start: Int, end: Int) -> List<Wa
       first = found.size
       found.append(regrading.find(tracked, at) + framing.find(tracked, at))
       @check_old(tracked, at, edit found)
-      found.append(@transfers(tracked, at, found[first..]))
+      found.append(transfers.find(tracked, at, found[first..]))
     } else {
       @check_new(tracked, at - old_count, edit found)
     }

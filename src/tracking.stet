@@ -5,6 +5,7 @@ import ./align { Word, perfect_score }
 import ./batches
 import ./close_matches
 import ./comparison { Comparison }
+import ./compounds { Compound }
 import ./matching { Candidate, Link, Matcher, Proposal, Standard, strict }
 import ./partners { Pair, Partners }
 import ./prose { Span, max_sentence_words }
@@ -141,6 +142,17 @@ pub fn Tracking.pairs_around_old(self, from: Int, span: Span) -> List<Pair> {
 
 pub fn Tracking.pairs_around_new(self, to: Int, span: Span) -> List<Pair> {
   @partners.of_new(to, @compared.new_prose(to).compound_at(span.start) else return [])
+}
+
+// Whether any of an old compound went anywhere. Its short cells don't count, since other rows often
+// have them too.
+pub fn Tracking.has_surviving_text(self, from: Int, compound: Compound) -> Bool {
+  not partners.telling_links(@links[from], compound).is_empty()
+}
+
+// Whether any of a new compound, apart from its short cells, came from the old draft.
+pub fn Tracking.has_old_text(self, to: Int, compound: Compound) -> Bool {
+  compound.parts.any(piece => not piece.is_short_cell() and @paired.has_any(to, piece.span))
 }
 
 // Returns the links of each passage of an old clause that has any.

@@ -1,5 +1,4 @@
 // Joins the warnings about the parts of one compound into a single warning that shows it whole.
-import /src/compounds { Compound }
 import /src/keyword_warnings { Place, Warning }
 import /src/partners { Pair }
 import /src/statuses
@@ -34,19 +33,10 @@ pub fn widened(tracked: Tracking, warning: Warning) -> Warning {
 
   whole = Place { clause: place.clause, span: compound.span }
   match warning {
-    :removed(_) if is_all_gone(tracked, place.clause, compound) => :removed(whole)
-    :added(_) if is_all_new(tracked, place.clause, compound) => :added(whole)
+    :removed(_) if not tracked.has_surviving_text(place.clause, compound) => :removed(whole)
+    :added(_) if not tracked.has_old_text(place.clause, compound) => :added(whole)
     else => warning
   }
-}
-
-// Other rows often have the same short cells, so these two leave them out.
-fn is_all_gone(tracked: Tracking, from: Int, compound: Compound) -> Bool {
-  partners.telling_links(tracked.links[from], compound).is_empty()
-}
-
-fn is_all_new(tracked: Tracking, to: Int, compound: Compound) -> Bool {
-  compound.parts.all(piece => piece.is_short_cell() or not tracked.paired.has_any(to, piece.span))
 }
 
 // Returns the change to one of these pairs that shows a warning's status, or else that warning.

@@ -89,17 +89,17 @@ fn renamings(tracked: Tracking, from: Int, before: Int) -> List<Warning> {
 
   links_in(tracked.links[from], name.span).filter_map(link => {
     pair = Pair { from, before, to: link.to, after: try holder_of(compared, link, words) }
-    now = pair.now(compared)
-    has_old_text = now.parts.any(
-      piece => not piece.is_short_cell() and tracked.paired.has_any(link.to, piece.span)
-    )
-    is_changed = has_old_text
+    is_changed = tracked.has_old_text(link.to, pair.now(compared))
       and (is_regraded(compared, pair)
-        or (reading.of_old(compared, from).strength([was.span])
-            != reading.of_new(compared, link.to).strength([now.span])
+        or (has_other_strength(compared, pair)
           and not source.excerpt(name.span).bytes.any(byte => byte.is_digit())))
     if is_changed { change_of(compared, pair) } else { none }
   })
+}
+
+fn has_other_strength(compared: Comparison, pair: Pair) -> Bool {
+  reading.of_old(compared, pair.from).strength([pair.was(compared).span])
+    != reading.of_new(compared, pair.to).strength([pair.now(compared).span])
 }
 
 // Returns the compound that a link leads to, if these words are one of its parts.

@@ -1,37 +1,36 @@
-// Warns where a word leaves its sentence for one with other keywords, as when "TLS" moves from what
-// a device shall support to what it may. Both sentences survive, and may keep all their keywords.
-part of keyword_warnings
+// Finds the words that leave their sentence for one with other keywords, as when "TLS" moves from
+// what a device shall support to what it may. Both sentences survive, and may keep their keywords.
+import /src/align { Word }
+import /src/comparison { Comparison }
+import /src/keyword_warnings { Framed, Place, Warning }
+import /src/matching { Link, links_in }
+import /src/prose { Prose, Span }
+import /src/tracking { Tracking }
+import ./excerpts
+import ./reading { Reading }
 
 // Returns a warning for each such pair of sentences, unless one of the `known` ones shows both.
-fn Watcher.transfers(self, tracked: Tracking, from: Int, known: [Warning]) -> List<Warning> {
-  source = tracked.compared.old_prose(from)
+pub fn find(tracked: Tracking, from: Int, known: [Warning]) -> List<Warning> {
+  source = reading.of_old(tracked.compared, from)
   reached = tracking.destinations(tracked.links[from])
   var found = List<Warning>()
-  for span in source.sentences {
+  for span in source.wording.sentences {
     links = links_in(tracked.links[from], span)
-    departed = @departed_words(tracked.compared, source, span, links)
+    departed = departed_words(tracked.compared, source.wording, span, links)
     if departed.is_empty() { continue }
 
-    before = Framed {
-      place: Place { clause: from, span },
-      parts: excerpts.for_transfer(@read(source), span),
-    }
-
+    before = framed(source, Place { clause: from, span })
     for to in reached {
-      target = tracked.compared.new_prose(to)
+      target = reading.of_new(tracked.compared, to)
       var arrivals = List<Span>()
       for at in departed {
-        sentence = arrival(tracked, links, source.words[at], to) else continue
+        sentence = arrival(tracked, links, source.wording.words[at], to) else continue
         _ = arrivals.push_unique(sentence)
       }
 
       for sentence in arrivals.sorted_by(other => other.start) {
-        after = Framed {
-          place: Place { clause: to, span: sentence },
-          parts: excerpts.for_transfer(@read(target), sentence),
-        }
-
-        if @read(source).strength(before.parts) != @read(target).strength(after.parts)
+        after = framed(target, Place { clause: to, span: sentence })
+        if source.strength(before.parts) != target.strength(after.parts)
             and not known.any(warning => shows_both(warning, before.place, after.place)) {
           found.push(:transferred(before, after))
         }
@@ -42,16 +41,14 @@ fn Watcher.transfers(self, tracked: Tracking, from: Int, known: [Warning]) -> Li
   found
 }
 
+fn framed(clause: Reading, place: Place) -> Framed {
+  Framed { place, parts: excerpts.for_transfer(clause, place.span) }
+}
+
 // Returns the positions of the words that are in a clause just once, and aren't in some new
 // sentence that theirs became. `links` are those of the sentence. A keyword has a warning of its
 // own.
-fn Watcher.departed_words(
-  self,
-  compared: Comparison,
-  source: Prose,
-  sentence: Span,
-  links: [Link],
-) -> List<Int> {
+fn departed_words(compared: Comparison, source: Prose, sentence: Span, links: [Link]) -> List<Int> {
   var missing = List<Int>()
   for link in links {
     (target, stretch) = (compared.new_prose(link.to), link.new_stretch())
@@ -66,7 +63,7 @@ fn Watcher.departed_words(
   }
 
   missing.retain(
-    at => not @keywords.has(source.words[at]) and only_place(source, source.words[at]) == at
+    at => not compared.keywords.has(source.words[at]) and only_place(source, source.words[at]) == at
   )
   missing
 }
