@@ -3,18 +3,14 @@ part proofs/keyword_warnings
 
 import ./align { Word }
 import ./batches
-import ./comparison { Comparison }
-import ./keywords { Keywords }
 import ./matching { Link }
-import ./prose { Prose, Span }
+import ./prose { Span }
 import ./tracking { Tracking }
 import ./warnings/framing
 import ./warnings/joining
 import ./warnings/reading { Reading }
 import ./warnings/regrading
 import ./warnings/transfers
-
-pub type Watcher { keywords: Keywords }
 
 // One or more whole sentences of a clause.
 pub data Place { clause: Int, span: Span }
@@ -44,60 +40,55 @@ pub spec fn Warning.includes(self, other: Warning) -> Bool {
   }
 }
 
-pub fn Watcher.new(compared: Comparison) -> Watcher { Watcher { keywords: compared.keywords } }
-
-fn Watcher.read(self, wording: Prose) -> Reading { Reading { wording, keywords: @keywords } }
-
 // Returns a warning for every keyword that has no counterpart in the other draft. Changed sentences
 // come first, since those are the easiest to overlook. Each kind is in the order of its clauses.
-pub fn Watcher.warnings(self, tracked: Tracking) -> List<Warning> {
+pub fn find(tracked: Tracking) -> List<Warning> {
   // A sentence's warning only gives way to one that shows all of its words, in both drafts.
-  claim every warning in @sentence_warnings(tracked) {
+  claim every warning in sentence_warnings(tracked) {
     any shown in result { shown.includes(warning) }
   }
 
-  widened = @sentence_warnings(tracked).map(warning => joining.widened(tracked, warning))
+  widened = sentence_warnings(tracked).map(warning => joining.widened(tracked, warning))
   Set.of(widened).keys().sorted_by(order)
 }
 
 // The same, before those about the parts of one compound are joined.
-fn Watcher.sentence_warnings(self, tracked: Tracking) -> List<Warning> {
+fn sentence_warnings(tracked: Tracking) -> List<Warning> {
   spec old_clauses = tracked.compared.old_draft.clauses
   spec new_clauses = tracked.compared.new_draft.clauses
 
   // Each keyword of the old draft is paired with a new word, or is in a sentence that's reported.
   claim every from, clause in old_clauses {
-    every span in clause.prose.sentences { @pairs_or_reports_old(tracked, from, span, result) }
+    every span in clause.prose.sentences { pairs_or_reports_old(tracked, from, span, result) }
   }
 
   // The same goes for each keyword of the new draft.
   claim if tracked.is_consistent() {
     every to, clause in new_clauses {
-      every span in clause.prose.sentences { @pairs_or_reports_new(tracked, to, span, result) }
+      every span in clause.prose.sentences { pairs_or_reports_new(tracked, to, span, result) }
     }
   }
 
   // If a sentence went to several places, a change in any one of them is reported.
   claim if tracked.is_consistent() {
     every from, clause in old_clauses {
-      every span in clause.prose.sentences { @reports_each_link(tracked, from, span, result) }
+      every span in clause.prose.sentences { reports_each_link(tracked, from, span, result) }
     }
   }
 
   count = tracked.compared.old_draft.clauses.size + tracked.compared.new_draft.clauses.size
-  by_batch = batches.map(count, (start, end) => @check_range(tracked, start, end))
+  by_batch = batches.map(count, (start, end) => check_range(tracked, start, end))
   found = by_batch.flatten()
-  prove every at in 0..count { @is_checked(tracked, at, found) } by {
+  prove every at in 0..count { is_checked(tracked, at, found) } by {
     size = batches.size_for(count)
-    stays_checked(self, tracked, at, by_batch[at / size], found)
+    stays_checked(tracked, at, by_batch[at / size], found)
   }
 
-  proof every_keyword_is_checked(self, tracked, found)
+  proof every_keyword_is_checked(tracked, found)
   found
 }
 
-spec fn Watcher.pairs_or_reports_old(
-  self,
+spec fn pairs_or_reports_old(
   tracked: Tracking,
   from: Int,
   span: Span,
@@ -108,53 +99,42 @@ spec fn Watcher.pairs_or_reports_old(
     warning is :changed(before, _) | :removed(before) and (before.clause, before.span) == place
   })
     or every at in span.start..span.end {
-      not @keywords.is_at(old_words(tracked, from), at)
+      not tracked.compared.keywords.is_at(old_words(tracked, from), at)
         or any link in links_of(tracked, from) { link.has_old_pair(at) }
     }
 }
 
-spec fn Watcher.pairs_or_reports_new(
-  self,
-  tracked: Tracking,
-  to: Int,
-  span: Span,
-  warnings: [Warning],
-) -> Bool {
+spec fn pairs_or_reports_new(tracked: Tracking, to: Int, span: Span, warnings: [Warning]) -> Bool {
   (any warning in warnings {
     warning is :changed(_, after) | :added(after) and after.covers(to, span)
   })
     or every at in span.start..span.end {
-      not @keywords.is_at(tracked.compared.new_words(to), at) or tracked.pairs_new_word(to, at)
+      not tracked.compared.keywords.is_at(tracked.compared.new_words(to), at)
+        or tracked.pairs_new_word(to, at)
     }
 }
 
-spec fn Watcher.reports_each_link(
-  self,
-  tracked: Tracking,
-  from: Int,
-  span: Span,
-  warnings: [Warning],
-) -> Bool {
+spec fn reports_each_link(tracked: Tracking, from: Int, span: Span, warnings: [Warning]) -> Bool {
   every link in links_of(tracked, from) {
     not span.has(link.passage.start)
-      or @are_kept(tracked, from, span, link)
+      or are_kept(tracked, from, span, link)
       or any warning in warnings { is_about(warning, tracked, from, span, link) }
   }
 }
 
 // Whether a link pairs every keyword in its stretches, and leaves none unpaired beside its new one.
-spec fn Watcher.are_kept(self, tracked: Tracking, from: Int, span: Span, link: Link) -> Bool {
+spec fn are_kept(tracked: Tracking, from: Int, span: Span, link: Link) -> Bool {
   opaque
 
   (every at in span.start..span.end {
-    not @keywords.is_at(old_words(tracked, from), at)
+    not tracked.compared.keywords.is_at(old_words(tracked, from), at)
       or not link.spans_old(at)
       or link.has_old_pair(at)
   })
     and every sentence in new_sentences(tracked, link.to) {
       not link.touches_new(sentence.start, sentence.end)
         or every at in sentence.start..sentence.end {
-          not @keywords.is_at(tracked.compared.new_words(link.to), at)
+          not tracked.compared.keywords.is_at(tracked.compared.new_words(link.to), at)
             or link.has_new_pair(at)
             or not link.touches_new(at, at + 1) and tracked.paired.is_taken(link.to, at)
         }
@@ -182,26 +162,26 @@ pub spec fn Place.covers(self, clause: Int, span: Span) -> Bool {
 }
 
 // Checks some of the clauses of both drafts, where the old draft's are numbered first.
-fn Watcher.check_range(self, tracked: Tracking, start: Int, end: Int) -> List<Warning> {
-  claim every at in start..end { @is_checked(tracked, at, result) }
+fn check_range(tracked: Tracking, start: Int, end: Int) -> List<Warning> {
+  claim every at in start..end { is_checked(tracked, at, result) }
 
   old_count = tracked.compared.old_draft.clauses.size
   var found = List<Warning>()
   for at in start..end {
-    invariant every done in start..at { @is_checked(tracked, done, found) }
+    invariant every done in start..at { is_checked(tracked, done, found) }
 
     spec before = found
     if at < old_count {
       first = found.size
       found.append(regrading.find(tracked, at) + framing.find(tracked, at))
-      @check_old(tracked, at, edit found)
+      check_old(tracked, at, edit found)
       found.append(transfers.find(tracked, at, found[first..]))
     } else {
-      @check_new(tracked, at - old_count, edit found)
+      check_new(tracked, at - old_count, edit found)
     }
 
-    prove every done in start..at { @is_checked(tracked, done, found) } by {
-      stays_checked(self, tracked, done, before, found)
+    prove every done in start..at { is_checked(tracked, done, found) } by {
+      stays_checked(tracked, done, before, found)
     }
   }
 
@@ -229,9 +209,9 @@ pub fn warnings_about(warnings: [Warning], from: Int, to: Int) -> List<Warning> 
   found
 }
 
-fn Watcher.check_old(self, tracked: Tracking, from: Int, edit found: List<Warning>) {
+fn check_old(tracked: Tracking, from: Int, edit found: List<Warning>) {
   claim has_all(found, old found)
-  claim every span in old_sentences(tracked, from) { @is_checked_old(tracked, from, span, found) }
+  claim every span in old_sentences(tracked, from) { is_checked_old(tracked, from, span, found) }
 
   source = tracked.compared.old_prose(from)
   all_links = tracked.links[from]
@@ -241,12 +221,10 @@ fn Watcher.check_old(self, tracked: Tracking, from: Int, edit found: List<Warnin
     later = all_links[first..]
     links = later[..later.find_where(link => link.passage.start >= span.end) else later.size]
     spec before = found
-    @check_sentence(tracked, Place { clause: from, span }, links, edit found)
-    proof sentence_is_checked(self, tracked, from, span, first, first + links.size, found)
-    prove every done in 0..at {
-      @is_checked_old(tracked, from, source.sentences[done], found)
-    } by {
-      old_stays_checked(self, tracked, from, source.sentences[done], before, found)
+    check_sentence(tracked, Place { clause: from, span }, links, edit found)
+    proof sentence_is_checked(tracked, from, span, first, first + links.size, found)
+    prove every done in 0..at { is_checked_old(tracked, from, source.sentences[done], found) } by {
+      old_stays_checked(tracked, from, source.sentences[done], before, found)
     }
 
     first += links.size
@@ -254,30 +232,24 @@ fn Watcher.check_old(self, tracked: Tracking, from: Int, edit found: List<Warnin
 }
 
 // `links` are those of the sentence.
-fn Watcher.check_sentence(
-  self,
-  tracked: Tracking,
-  before: Place,
-  links: [Link],
-  edit found: List<Warning>,
-) {
+fn check_sentence(tracked: Tracking, before: Place, links: [Link], edit found: List<Warning>) {
   claim has_all(found, old found)
-  claim @is_checked_by(tracked, before.clause, before.span, links, found)
+  claim is_checked_by(tracked, before.clause, before.span, links, found)
 
-  source = tracked.compared.old_prose(before.clause)
   if links.is_empty() {
-    if @apply_to(source, before.span) { found.push(:removed(before)) }
+    source = reading.of_old(tracked.compared, before.clause)
+    if has_any_keyword(source, before.span) { found.push(:removed(before)) }
     return
   }
 
   var changes = List<(u32, Place)>()
   for at, link in links {
     invariant every done in 0..at {
-      @has_no_change(tracked, before.clause, before.span, links, links[done])
+      has_no_change(tracked, before.clause, before.span, links, links[done])
         or any change in changes { change.1.shows(tracked, links[done]) }
     }
 
-    if @change_in(tracked, before, links, link) is some(after) {
+    if change_in(tracked, before, links, link) is some(after) {
       changes.push((link.passage.start, after))
     }
   }
@@ -312,43 +284,38 @@ fn prefetch_destinations(tracked: Tracking, from: Int) {
   }
 }
 
-fn Watcher.check_new(self, tracked: Tracking, to: Int, edit found: List<Warning>) {
+fn check_new(tracked: Tracking, to: Int, edit found: List<Warning>) {
   claim has_all(found, old found)
-  claim every span in new_sentences(tracked, to) { @is_checked_new(tracked, to, span, found) }
+  claim every span in new_sentences(tracked, to) { is_checked_new(tracked, to, span, found) }
 
-  target = tracked.compared.new_prose(to)
-  for span in target.sentences {
-    if not tracked.paired.has_any(to, span) and @apply_to(target, span) {
+  target = reading.of_new(tracked.compared, to)
+  for span in target.wording.sentences {
+    if not tracked.paired.has_any(to, span) and has_any_keyword(target, span) {
       found.push(:added(Place { clause: to, span }))
     }
   }
 }
 
 // Whether a sentence has a keyword, or gets one from a lead-in.
-fn Watcher.apply_to(self, wording: Prose, sentence: Span) -> Bool {
-  claim result
-    or every at in sentence.start..sentence.end { not @keywords.is_at(wording.words, at) }
+fn has_any_keyword(clause: Reading, sentence: Span) -> Bool {
+  claim result or every at in sentence.start..sentence.end {
+    not clause.keywords.is_at(clause.wording.words, at)
+  }
 
-  @are_in(wording, sentence)
-    or (not @read(wording).lead_ins_with_keywords(sentence).is_empty()
-      and not @read(wording).is_minor_cell(sentence))
-}
-
-fn Watcher.are_in(self, wording: Prose, span: Span) -> Bool {
-  claim result or every at in span.start..span.end { not @keywords.is_at(wording.words, at) }
-
-  @keywords.are_in(wording.words_in(span))
+  clause.has_keywords(sentence)
+    or (not clause.lead_ins_with_keywords(sentence).is_empty()
+      and not clause.is_minor_cell(sentence))
 }
 
 // Returns the sentences that `link` leads to, if their keywords differ. It's one of `links`, which
 // are all those of the sentence `before`. Where sentences were cut or joined, a keyword beyond the
 // link's stretch may belong to another passage, and that isn't a change.
-fn Watcher.change_in(self, tracked: Tracking, before: Place, links: [Link], link: Link) -> Place? {
+fn change_in(tracked: Tracking, before: Place, links: [Link], link: Link) -> Place? {
   proved require links.has(link)
   claim if result is some(after) {
     after.shows(tracked, link)
   } else {
-    @has_no_change(tracked, before.clause, before.span, links, link)
+    has_no_change(tracked, before.clause, before.span, links, link)
   }
 
   (source, target) =
@@ -359,14 +326,14 @@ fn Watcher.change_in(self, tracked: Tracking, before: Place, links: [Link], link
   }
 
   for at in before.span.start..before.span.end {
-    if not @keywords.has(source.words[at]) or link.pairs_old_word(at) { continue }
+    if not tracked.compared.keywords.has(source.words[at]) or link.pairs_old_word(at) { continue }
     is_elsewhere = not link.old_stretch().has(at)
       and links.any(other => other.passage != link.passage and other.pairs_old_word(at))
     if not is_elsewhere { return after }
   }
 
   for at in after.span.start..after.span.end {
-    if not @keywords.has(target.words[at]) or link.pairs_new_word(at) { continue }
+    if not tracked.compared.keywords.has(target.words[at]) or link.pairs_new_word(at) { continue }
     is_elsewhere = not link.new_stretch().has(at) and tracked.paired.has(link.to, at)
     if not is_elsewhere { return after }
   }

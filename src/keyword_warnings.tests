@@ -5,8 +5,7 @@ import ./warnings/report
 
 fn report_lines(before: [Text], after: [Text]) -> List<Text> {
   tracked = Tracking.new(compare(before, after))
-  watched = Watcher.new(tracked.compared)
-  report.write(tracked.compared, watched.warnings(tracked)).join("").lines().map(line => "{line}")
+  report.write(tracked.compared, find(tracked)).join("").lines().map(line => "{line}")
 }
 
 fn headlines(before: [Text], after: [Text]) -> List<Text> {
@@ -171,8 +170,7 @@ test "turning any word of any draft into a keyword is reported" (picks: Picks, c
 test "the warnings are the plain version's" (seed: u32) {
   revision = samples.random_revision(seed)
   compared = compare(revision.before, revision.after)
-  expect Watcher.new(compared).warnings(Tracking.new(compared))
-    == plain_warnings.warnings(samples.model_of(compared))
+  expect find(Tracking.new(compared)) == plain_warnings.warnings(samples.model_of(compared))
 }
 
 test "similar sentences that trade keywords are both reported" {

@@ -11,7 +11,7 @@ import ./comments { Sheet }
 import ./comparison { Comparison }
 import ./homes { Homes }
 import ./interview
-import ./keyword_warnings { Watcher }
+import ./keyword_warnings
 import ./outline { Outline }
 import ./placement { Placement }
 import ./remarks
@@ -81,9 +81,8 @@ fn run(options: Options) -> u8 {
   }
 
   placements = choices.resolve_all(sheet.comments, found, questions)
-  watched = Watcher.new(tracked.compared)
   (warnings, shifts) = parallel.both_complete(
-    () => watched.warnings(tracked),
+    () => keyword_warnings.find(tracked),
     () => standing_warnings.find(tracked, old_homes),
   )
 

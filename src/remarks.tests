@@ -1,7 +1,6 @@
 import random
 import ./comments { Comment }
 import ./comparison { Comparison }
-import ./keyword_warnings { Watcher }
 import ./model/lists as plain_lists
 import ./samples { clock, compare, keys, logs, power, reserved }
 import ./warnings/report
@@ -11,7 +10,7 @@ fn fate_in(take compared: Comparison, quote: Str) -> Fate {
   tracked = Tracking.new(compared)
   old_homes = Homes.new(tracked)
   placed = placement.place(tracked, old_homes, Comment { id: "A", clause: "1", quote, cells: [] })
-  fate(tracked, old_homes, Watcher.new(tracked.compared).warnings(tracked), placed)
+  fate(tracked, old_homes, keyword_warnings.find(tracked), placed)
 }
 
 fn carry(before: Str, after: [Text], quote: Str = "") -> Fate {
@@ -94,7 +93,7 @@ test "a list gets just the numbers and notes that its clauses get alone" (seed: 
   var rng = random.new(seed)
   tracked = Tracking.new(samples.random_sections(seed))
   (old_draft, old_homes) = (tracked.compared.old_draft, Homes.new(tracked))
-  warnings = Watcher.new(tracked.compared).warnings(tracked)
+  warnings = keyword_warnings.find(tracked)
   quote = ["", "", "session key", "shall", "General"][rng.below(5)]
   items = List.filled_by(2 + rng.below(4), _ => old_draft.number(rng.below(old_draft.clauses.size)))
   found = ([items.join(", ")] + items).map(clause => {
@@ -109,8 +108,7 @@ test "a list gets just the numbers and notes that its clauses get alone" (seed: 
 // each old clause.
 fn results(before: [Text], after: [Text], quotes: [Text]) -> (List<Text>, List<Fate>) {
   tracked = Tracking.new(compare(before, after))
-  (old_homes, watched) = (Homes.new(tracked), Watcher.new(tracked.compared))
-  warnings = watched.warnings(tracked)
+  (old_homes, warnings) = (Homes.new(tracked), keyword_warnings.find(tracked))
   var found = List<Fate>()
   for clause in 1..=before.size {
     for quote in quotes {

@@ -17,7 +17,11 @@ pub fn of_new(compared: Comparison, to: Int) -> Reading {
   Reading { wording: compared.new_prose(to), keywords: compared.keywords }
 }
 
-pub fn Reading.has_keywords(self, span: Span) -> Bool { @keywords.are_in(@wording.words_in(span)) }
+pub fn Reading.has_keywords(self, span: Span) -> Bool {
+  claim result or every at in span.start..span.end { not @keywords.is_at(@wording.words, at) }
+
+  @keywords.are_in(@wording.words_in(span))
+}
 
 pub fn Reading.keywords_in(self, parts: [Span]) -> List<Keyword> {
   parts.flat_map(part => @keywords.among(@wording.words_in(part)))
