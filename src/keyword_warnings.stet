@@ -1,5 +1,12 @@
 // Warns where words that set a requirement's strength, such as "shall" and "may", have changed.
-part proofs/keyword_warnings
+//
+// The files in warnings/ do this in three steps:
+// 1. Finding. counterparts.stet finds keywords that were replaced, removed or added. A requirement
+//    can also change while all of its keywords survive, and regrading.stet, framing.stet and
+//    transfers.stet each look for one way in which it can.
+// 2. Joining. joining.stet makes one warning of those about the same row.
+// 3. Writing. excerpts.stet picks the words to show, and report.stet writes them.
+part warnings/counterparts, proofs/keyword_warnings
 
 import ./align { Word }
 import ./batches
@@ -23,9 +30,9 @@ pub fn Place.holds(self, other: Place) -> Bool {
 pub data Framed { place: Place, parts: List<Span> }
 
 pub type Warning =
-  | changed(before: Place, after: Place)
-  | reframed(before: Framed, after: Framed)
-  | transferred(before: Framed, after: Framed)
+  | changed(before: Place, after: Place)        // These words have other keywords now.
+  | reframed(before: Framed, after: Framed)     // A sentence is read with other keywords now.
+  | transferred(before: Framed, after: Framed)  // A word left the one sentence for the other.
   | removed(Place)
   | added(Place)
 
@@ -40,8 +47,7 @@ pub spec fn Warning.includes(self, other: Warning) -> Bool {
   }
 }
 
-// Returns a warning for every keyword that has no counterpart in the other draft. Changed sentences
-// come first, since those are the easiest to overlook. Each kind is in the order of its clauses.
+// Returns all of the warnings, each once, in the order of their groups and then of their clauses.
 pub fn find(tracked: Tracking) -> List<Warning> {
   // A sentence's warning only gives way to one that shows all of its words, in both drafts.
   claim every warning in sentence_warnings(tracked) {
@@ -49,10 +55,36 @@ pub fn find(tracked: Tracking) -> List<Warning> {
   }
 
   widened = sentence_warnings(tracked).map(warning => joining.widened(tracked, warning))
-  Set.of(widened).keys().sorted_by(order)
+  Set.of(widened).keys().sorted_by(sort_key)
 }
 
-// The same, before those about the parts of one compound are joined.
+// Picks, from what `find` returns, the changes and removals in an old clause, and the additions to
+// a new one.
+pub fn about(warnings: [Warning], from: Int, to: Int) -> List<Warning> {
+  var found = List<Warning>()
+  for key in [Group.changes.key(from), Group.removals.key(from), Group.additions.key(to)] {
+    rest = warnings[warnings.partition_point(warning => sort_key(warning) < key)..]
+    found.extend(rest[..rest.partition_point(warning => sort_key(warning) == key)])
+  }
+
+  found
+}
+
+// Changes come first, since those are the easiest to overlook.
+type Group = changes | removals | additions
+
+fn Group.key(self, clause: Int) -> (Int, Int) { (Int(self), clause) }
+
+fn sort_key(warning: Warning) -> (Int, Int) {
+  match warning {
+    :changed(before, _) => Group.changes.key(before.clause)
+    :reframed(before, _) | :transferred(before, _) => Group.changes.key(before.place.clause)
+    :removed(before) => Group.removals.key(before.clause)
+    :added(after) => Group.additions.key(after.clause)
+  }
+}
+
+// Returns all that the searches find, before any warnings are joined.
 fn sentence_warnings(tracked: Tracking) -> List<Warning> {
   spec old_clauses = tracked.compared.old_draft.clauses
   spec new_clauses = tracked.compared.new_draft.clauses
@@ -85,6 +117,33 @@ fn sentence_warnings(tracked: Tracking) -> List<Warning> {
   }
 
   proof every_keyword_is_checked(tracked, found)
+  found
+}
+
+// Checks some of the clauses of both drafts, where the old draft's are numbered first.
+fn check_range(tracked: Tracking, start: Int, end: Int) -> List<Warning> {
+  claim every at in start..end { is_checked(tracked, at, result) }
+
+  old_count = tracked.compared.old_draft.clauses.size
+  var found = List<Warning>()
+  for at in start..end {
+    invariant every done in start..at { is_checked(tracked, done, found) }
+
+    spec before = found
+    if at < old_count {
+      first = found.size
+      found.append(regrading.find(tracked, at) + framing.find(tracked, at))
+      check_old(tracked, at, edit found)
+      found.append(transfers.find(tracked, at, found[first..]))
+    } else {
+      check_new(tracked, at - old_count, edit found)
+    }
+
+    prove every done in start..at { is_checked(tracked, done, found) } by {
+      stays_checked(tracked, done, before, found)
+    }
+  }
+
   found
 }
 
@@ -159,184 +218,4 @@ spec fn Place.shows(self, tracked: Tracking, link: Link) -> Bool {
 
 pub spec fn Place.covers(self, clause: Int, span: Span) -> Bool {
   @clause == clause and @span.start <= span.start and span.end <= @span.end
-}
-
-// Checks some of the clauses of both drafts, where the old draft's are numbered first.
-fn check_range(tracked: Tracking, start: Int, end: Int) -> List<Warning> {
-  claim every at in start..end { is_checked(tracked, at, result) }
-
-  old_count = tracked.compared.old_draft.clauses.size
-  var found = List<Warning>()
-  for at in start..end {
-    invariant every done in start..at { is_checked(tracked, done, found) }
-
-    spec before = found
-    if at < old_count {
-      first = found.size
-      found.append(regrading.find(tracked, at) + framing.find(tracked, at))
-      check_old(tracked, at, edit found)
-      found.append(transfers.find(tracked, at, found[first..]))
-    } else {
-      check_new(tracked, at - old_count, edit found)
-    }
-
-    prove every done in start..at { is_checked(tracked, done, found) } by {
-      stays_checked(tracked, done, before, found)
-    }
-  }
-
-  found
-}
-
-fn order(warning: Warning) -> (Int, Int) {
-  match warning {
-    :changed(before, _) => (0, before.clause)
-    :reframed(before, _) | :transferred(before, _) => (0, before.place.clause)
-    :removed(before) => (1, before.clause)
-    :added(after) => (2, after.clause)
-  }
-}
-
-// Picks, from all of the warnings, the changes and removals in an old clause, and the additions to
-// a new one.
-pub fn warnings_about(warnings: [Warning], from: Int, to: Int) -> List<Warning> {
-  var found = List<Warning>()
-  for key in [(0, from), (1, from), (2, to)] {
-    rest = warnings[warnings.partition_point(warning => order(warning) < key)..]
-    found.extend(rest[..rest.partition_point(warning => order(warning) == key)])
-  }
-
-  found
-}
-
-fn check_old(tracked: Tracking, from: Int, edit found: List<Warning>) {
-  claim has_all(found, old found)
-  claim every span in old_sentences(tracked, from) { is_checked_old(tracked, from, span, found) }
-
-  source = tracked.compared.old_prose(from)
-  all_links = tracked.links[from]
-  var first: Size = 0
-  prefetch_destinations(tracked, from)
-  for at, span in source.sentences {
-    later = all_links[first..]
-    links = later[..later.find_where(link => link.passage.start >= span.end) else later.size]
-    spec before = found
-    check_sentence(tracked, Place { clause: from, span }, links, edit found)
-    proof sentence_is_checked(tracked, from, span, first, first + links.size, found)
-    prove every done in 0..at { is_checked_old(tracked, from, source.sentences[done], found) } by {
-      old_stays_checked(tracked, from, source.sentences[done], before, found)
-    }
-
-    first += links.size
-  }
-}
-
-// `links` are those of the sentence.
-fn check_sentence(tracked: Tracking, before: Place, links: [Link], edit found: List<Warning>) {
-  claim has_all(found, old found)
-  claim is_checked_by(tracked, before.clause, before.span, links, found)
-
-  if links.is_empty() {
-    source = reading.of_old(tracked.compared, before.clause)
-    if has_any_keyword(source, before.span) { found.push(:removed(before)) }
-    return
-  }
-
-  var changes = List<(u32, Place)>()
-  for at, link in links {
-    invariant every done in 0..at {
-      has_no_change(tracked, before.clause, before.span, links, links[done])
-        or any change in changes { change.1.shows(tracked, links[done]) }
-    }
-
-    if change_in(tracked, before, links, link) is some(after) {
-      changes.push((link.passage.start, after))
-    }
-  }
-
-  if changes.is_empty() { return }
-  spec unsorted = changes
-  changes.sort_by(((start, after)) => (start, after.clause))
-  places = Set.of(changes.map(change => change.1)).keys()
-  prove every change in unsorted { places.has(change.1) }
-  for at, after in places {
-    invariant every done in 0..at { found.has(:changed(before, places[done])) }
-
-    found.push(:changed(before, after))
-  }
-
-  prove every change in unsorted { found.has(:changed(before, change.1)) }
-}
-
-// Starts loading what the next few old clauses will need, each a step further than the last.
-fn prefetch_destinations(tracked: Tracking, from: Int) {
-  clauses = tracked.compared.new_draft.clauses
-  if tracked.links.get(from + 3) is some(links) {
-    for at in 0..links.size { links.prefetch(at) }
-  }
-
-  if tracked.links.get(from + 2) is some(links) {
-    for link in links { clauses.prefetch(link.to) }
-  }
-
-  if tracked.links.get(from + 1) is some(links) {
-    for link in links { clauses[link.to].prose.sentences.prefetch(0) }
-  }
-}
-
-fn check_new(tracked: Tracking, to: Int, edit found: List<Warning>) {
-  claim has_all(found, old found)
-  claim every span in new_sentences(tracked, to) { is_checked_new(tracked, to, span, found) }
-
-  target = reading.of_new(tracked.compared, to)
-  for span in target.wording.sentences {
-    if not tracked.paired.has_any(to, span) and has_any_keyword(target, span) {
-      found.push(:added(Place { clause: to, span }))
-    }
-  }
-}
-
-// Whether a sentence has a keyword, or gets one from a lead-in.
-fn has_any_keyword(clause: Reading, sentence: Span) -> Bool {
-  claim result or every at in sentence.start..sentence.end {
-    not clause.keywords.is_at(clause.wording.words, at)
-  }
-
-  clause.has_keywords(sentence)
-    or (not clause.lead_ins_with_keywords(sentence).is_empty()
-      and not clause.is_minor_cell(sentence))
-}
-
-// Returns the sentences that `link` leads to, if their keywords differ. It's one of `links`, which
-// are all those of the sentence `before`. Where sentences were cut or joined, a keyword beyond the
-// link's stretch may belong to another passage, and that isn't a change.
-fn change_in(tracked: Tracking, before: Place, links: [Link], link: Link) -> Place? {
-  proved require links.has(link)
-  claim if result is some(after) {
-    after.shows(tracked, link)
-  } else {
-    has_no_change(tracked, before.clause, before.span, links, link)
-  }
-
-  (source, target) =
-    (tracked.compared.old_prose(before.clause), tracked.compared.new_prose(link.to))
-  after = Place { clause: link.to, span: target.sentences_around(link.new_stretch()) }
-  if link.found.first.in_query() == before.span and link.found.first.in_target() == after.span {
-    return none
-  }
-
-  for at in before.span.start..before.span.end {
-    if not tracked.compared.keywords.has(source.words[at]) or link.pairs_old_word(at) { continue }
-    is_elsewhere = not link.old_stretch().has(at)
-      and links.any(other => other.passage != link.passage and other.pairs_old_word(at))
-    if not is_elsewhere { return after }
-  }
-
-  for at in after.span.start..after.span.end {
-    if not tracked.compared.keywords.has(target.words[at]) or link.pairs_new_word(at) { continue }
-    is_elsewhere = not link.new_stretch().has(at) and tracked.paired.has(link.to, at)
-    if not is_elsewhere { return after }
-  }
-
-  none
 }

@@ -135,7 +135,7 @@ fn cautions(
     if misses_words and missing_words(tracked, anchor, to) is some(caution) { found.push(caution) }
   }
 
-  if keyword_warnings.warnings_about(warnings, anchor.from, to)
+  if keyword_warnings.about(warnings, anchor.from, to)
       .any(warning => concerns(warning, anchor, to)) {
     found.push("a word like shall or may changed: see warnings.txt")
   }
