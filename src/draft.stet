@@ -82,11 +82,8 @@ fn renumber(edit clauses: [Clause], numbers: [List<Word>]) {
   })
 }
 
-pub fn Draft.cut_compounds(edit self, is_chosen: fn(Prose, Compound) -> Bool) {
-  for edit clause in @clauses {
-    chosen = clause.prose.compounds.filter(compound => is_chosen(clause.prose, compound))
-    clause.prose.cut_compounds(chosen)
-  }
+pub fn Draft.cut_into_parts(edit self, is_chosen: fn(Prose, Compound) -> Bool) {
+  for edit clause in @clauses { clause.prose.cut_into_parts(is_chosen) }
 }
 
 // Returns the position of the clause that a person has cited.

@@ -22,13 +22,13 @@ pub fn cut_compounds(edit old_draft: Draft, edit new_draft: Draft, keywords: Key
 
   edits.add_names(old_draft)
   edits.add_names(new_draft)
-  old_draft.cut_compounds((wording, compound) => edits.should_cut(wording, compound))
-  new_draft.cut_compounds((wording, compound) => edits.should_cut(wording, compound))
+  old_draft.cut_into_parts((wording, compound) => edits.should_cut(wording, compound))
+  new_draft.cut_into_parts((wording, compound) => edits.should_cut(wording, compound))
 }
 
 fn Edits.count(edit self, counted: Draft, step: Int) {
   for clause in counted.clauses {
-    for compound in clause.prose.compounds {
+    for compound in clause.prose.whole_compounds {
       key = statuses.without_strength(clause.prose, compound, @keywords)
       @surplus.get_or_insert(key, 0) += step
     }
@@ -37,7 +37,7 @@ fn Edits.count(edit self, counted: Draft, step: Int) {
 
 fn Edits.add_names(edit self, named: Draft) {
   for clause in named.clauses {
-    for compound in clause.prose.compounds {
+    for compound in clause.prose.whole_compounds {
       if not compound.has_only_short_cells() and @is_edited(clause.prose, compound) {
         _ = @names.add(copy @name(clause.prose, compound))
       }

@@ -207,7 +207,7 @@ pub fn Matcher.restore(edit self, take paired: Taken, linked: [Int]) {
 // is, since it could match anywhere.
 pub fn Matcher.is_held(self, compared: Comparison, from: Int, passage: Span) -> Bool {
   (source, keywords) = (compared.old_prose(from), compared.keywords)
-  compound = source.compound_around(passage) else return false
+  compound = source.cut_compound_around(passage) else return false
   statuses.all(source, compound, keywords).has(passage)
     and (@held_statuses is not none or keywords.make_up(source.words_in(passage)))
 }

@@ -21,13 +21,13 @@ pub data Pair { from: Int, before: Int, to: Int, after: Int }
 pub fn Pair.was(self, compared: Comparison) -> read Compound {
   from compared
 
-  compared.old_prose(@from).compounds[@before]
+  compared.old_prose(@from).cut_compounds[@before]
 }
 
 pub fn Pair.now(self, compared: Comparison) -> read Compound {
   from compared
 
-  compared.new_prose(@to).compounds[@after]
+  compared.new_prose(@to).cut_compounds[@after]
 }
 
 pub fn Pair.is_reached_by(self, compared: Comparison, link: Link) -> Bool {
@@ -81,7 +81,7 @@ fn candidates(compared: Comparison, links: [List<Link>]) -> List<(Likeness, Pair
   (old_holders, holders) = (find_holders(compared.old_draft), find_holders(compared.new_draft))
   var found = List<(Likeness, Pair)>()
   for from, clause in compared.old_draft.clauses {
-    for before, compound in clause.prose.compounds {
+    for before, compound in clause.prose.cut_compounds {
       own = links_in(links[from], compound.span)
       naming = compound.parts.filter(
         piece => not statuses.is_status(clause.prose, piece, compared.keywords)
@@ -93,7 +93,7 @@ fn candidates(compared: Comparison, links: [List<Link>]) -> List<(Likeness, Pair
         target = compared.new_prose(to)
         var tried = own
           .filter(link => link.to == to)
-          .filter_map(link => target.compound_at(link.new_stretch().start))
+          .filter_map(link => target.cut_compound_at(link.new_stretch().start))
         lookalikes =
           naming.filter_map(piece => holders.get((to, copy clause.prose.words_in(piece.span))))
         if lookalikes.min_by(others => others.size) is some(rarest)
@@ -118,7 +118,7 @@ type Holders = Map<(Int, List<Word>), List<Int>>
 fn find_holders(searched: Draft) -> Holders {
   var holders = Holders()
   for position, clause in searched.clauses {
-    for at, compound in clause.prose.compounds {
+    for at, compound in clause.prose.cut_compounds {
       for piece in compound.parts {
         holders.get_or_insert((position, copy clause.prose.words_in(piece.span)), []).push(at)
       }
@@ -176,7 +176,7 @@ pub fn Partners.status_links(
 ) -> List<Link> {
   (source, keywords) = (compared.old_prose(from), compared.keywords)
   var found = List<Link>()
-  for before, compound in source.compounds {
+  for before, compound in source.cut_compounds {
     (passages, pairs) = (statuses.all(source, compound, keywords), @of_old(from, before))
     for pair in pairs {
       places = statuses.all(compared.new_prose(pair.to), pair.now(compared), keywords)
@@ -241,7 +241,7 @@ fn keywords_near(compared: Comparison, matcher: Matcher, to: Int, links: [Link])
   }
 
   for sentence in near.keys().sorted_by(span => span.start) {
-    if target.compound_at(sentence.start) is not none { continue }
+    if target.cut_compound_at(sentence.start) is not none { continue }
     for at in sentence.start..sentence.end {
       if not compared.keywords.has(target.words[at]) or matcher.taken.has(to, at) { continue }
 

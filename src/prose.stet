@@ -39,9 +39,10 @@ pub type Prose {
   pub readonly words: List<Word>,
   pub readonly sentences: List<Span>,
 
-  // After `cut_compounds`, this has just those whose parts are sentences.
-  pub readonly compounds: List<Compound> = [],
-  intact_rows: List<Span> = [],      // Those that weren't cut, but have several sentences even so.
+  // Each compound is in one of these lists, in order. All are whole until `cut_into_parts`.
+  pub readonly whole_compounds: List<Compound> = [],
+  pub readonly cut_compounds: List<Compound> = [],
+
   introductions: List<LeadIn> = [],  // For each sentence, up to the last that has any.
   labels: List<Size> = [],           // For each label, the position of the word after it.
   source: Source,
@@ -68,39 +69,55 @@ pub fn Prose.unread(take source: Source) -> Prose { Prose { words: [], sentences
 
 // `scan` is scratch space.
 pub fn Prose.read(edit self, edit vocabulary: Vocabulary, edit scan: Scan) {
-  text = @source.text()
-  scan.read(text)
-  @labels = markers.remove_labels(text, edit scan)
-  for at in 0..@labels.size { @labels[at] -= at }
-  @words = vocabulary.read(text, scan)
-  starts = breaks.find(text, scan)
-  @compounds = compounds.find(text, scan, starts)
-  @sentences = find_sentences(starts, scan.word_count)
-  @introductions = lead_ins.find(text, scan, @sentences)
+  starts = @scan_text(edit scan)
+  @words = vocabulary.read(@source.text(), scan)
+  (@sentences, @introductions) = divide(@source.text(), scan, starts, @words.size)
+  @whole_compounds = compounds.find(@source.text(), scan, starts)
 }
 
-// Makes a sentence of each part of the `chosen` compounds, and forgets the others.
-pub fn Prose.cut_compounds(edit self, take chosen: List<Compound>) {
-  @intact_rows = @compounds.map(compound => compound.span).filter(span => {
-    @sentence_at(span.start) < @sentence_at(span.end - 1)
-      and chosen.get(chosen.partition_point(other => other.span.start < span.start))?.span != span
-  })
+// Cuts the chosen compounds, so that each of their parts starts a sentence.
+pub fn Prose.cut_into_parts(edit self, is_chosen: fn(Prose, Compound) -> Bool) {
+  are_chosen = @whole_compounds.map(compound => is_chosen(self, compound))
+  if not are_chosen.has(true) { return }
 
-  @compounds = chosen
-  if @compounds.is_empty() { return }
+  all = @whole_compounds.take()
+  for at, compound in take all {
+    if are_chosen[at] { @cut_compounds.push(compound) } else { @whole_compounds.push(compound) }
+  }
 
-  text = @source.text()
-  var scan = Scan.of(text)
-  _ = markers.remove_labels(text, edit scan)
-  var starts = breaks.find(text, scan)
-  for compound in @compounds {
+  // A scan is too large to keep for every clause, and few have a compound to cut.
+  var scan = Scan.new()
+  var starts = @scan_text(edit scan)
+  for compound in @cut_compounds {
     for piece in compound.parts[1..] { starts.push(piece.span.start) }
   }
 
   starts.sort()
   starts.dedup()
-  @sentences = find_sentences(starts, @words.size)
-  @introductions = lead_ins.find(text, scan, @sentences)
+  (@sentences, @introductions) = divide(@source.text(), scan, starts, @words.size)
+}
+
+// Fills a scan with the words that aren't labels, and returns those that start sentences.
+fn Prose.scan_text(edit self, edit scan: Scan) -> List<Size> {
+  text = @source.text()
+  scan.read(text)
+  @labels = markers.remove_labels(text, edit scan)
+
+  // Each of those positions still counts the labels before it, which are no longer words.
+  for earlier in 0..@labels.size { @labels[earlier] -= earlier }
+  breaks.find(text, scan)
+}
+
+// Divides a text into sentences at these `starts`, and finds their lead-ins.
+inline fn divide(
+  text: Str,
+  scan: Scan,
+  starts: [Size],
+  word_count: Size,
+) -> (List<Span>, List<LeadIn>) {
+  sentences = find_sentences(starts, word_count)
+  introductions = lead_ins.find(text, scan, sentences)
+  (sentences, introductions)
 }
 
 // Changes to the numbers of another vocabulary.
@@ -182,31 +199,39 @@ pub fn Prose.sentence_at(self, word: Int) -> Int {
 
 pub fn Prose.sentence_with(self, word: Int) -> Span { @sentences[@sentence_at(word)] }
 
-// Returns the position of the compound that has a word.
-pub fn Prose.compound_at(self, word: Int) -> Int? {
-  at = @compounds.partition_point(compound => compound.span.end <= word)
-  if @compounds.get(at) is some(compound) and compound.span.has(word) { at } else { none }
+// Returns the position of the cut compound that has a word.
+pub fn Prose.cut_compound_at(self, word: Int) -> Int? {
+  at = @cut_compounds.partition_point(compound => compound.span.end <= word)
+  if @cut_compounds.get(at) is some(compound) and compound.span.has(word) { at } else { none }
 }
 
-pub fn Prose.compound_around(self, span: Span) -> read Compound? {
+pub fn Prose.cut_compound_around(self, span: Span) -> read Compound? {
   claim if result is some(found) {
     found.span.start <= span.start and span.end <= found.span.end
   }
 
-  found = try @compounds.get(@compounds.partition_point(other => other.span.end <= span.start))
+  found =
+    try @cut_compounds.get(@cut_compounds.partition_point(other => other.span.end <= span.start))
   if found.span.start <= span.start and span.end <= found.span.end { found } else { none }
 }
 
+// Whether a sentence is in a row that wasn't cut, but has several sentences even so.
 pub fn Prose.is_in_intact_row(self, sentence: Span) -> Bool {
-  @intact_rows.get(@intact_rows.partition_point(row => row.end <= sentence.start)) is some(row)
-    and row.overlaps(sentence)
+  at = @whole_compounds.partition_point(row => row.span.end <= sentence.start)
+  @whole_compounds.get(at) is some(row)
+    and row.span.overlaps(sentence)
+    and @sentence_at(row.span.start) < @sentence_at(row.span.end - 1)
 }
 
 // Whether any sentence is read with others.
-pub fn Prose.has_frames(self) -> Bool { not @introductions.is_empty() or not @compounds.is_empty() }
+pub fn Prose.has_frames(self) -> Bool {
+  not @introductions.is_empty() or not @cut_compounds.is_empty()
+}
 
-// Returns the compound that a sentence is a part of, or else the sentence.
-pub fn Prose.uncut(self, sentence: Span) -> Span { @compound_around(sentence)?.span else sentence }
+// Returns the cut compound that a sentence is a part of, or else the sentence.
+pub fn Prose.uncut(self, sentence: Span) -> Span {
+  @cut_compound_around(sentence)?.span else sentence
+}
 
 // Returns the sentences that introduce one, in order. One that ends a compound is read with it all.
 pub fn Prose.lead_ins(self, sentence: Int) -> List<Span> {

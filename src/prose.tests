@@ -40,7 +40,7 @@ test "a sentence goes on after an abbreviation, and through an aside that's clos
 
 fn parts_of(text: Str) -> List<Text> {
   var prose = parse(text)
-  prose.cut_compounds(copy prose.compounds)
+  prose.cut_into_parts((_, _) => true)
   prose.sentences.map(sentence => prose.excerpt(sentence))
 }
 
@@ -103,7 +103,7 @@ fn expect_plain_prose(text: Str) {
   var plain_vocabulary = plain.Vocabulary.new()
   (fast, model) = (parse(text), plain.Prose.new(text, edit plain_vocabulary))
   expect fast.words == model.words and fast.sentences == model.sentences
-  expect fast.compounds == model.compounds()
+  expect fast.whole_compounds == model.compounds()
   expect fast.follows_comma() == List.filled_by(model.words.size, at => model.has_comma_before(at))
   for sentence in model.sentences.first_items(5) {
     expect fast.excerpt(sentence) == model.excerpt(sentence)

@@ -13,11 +13,11 @@ pub fn all(wording: Prose, compound: Compound, keywords: Keywords) -> List<Span>
   compound.parts.filter(piece => is_status(wording, piece, keywords)).map(piece => piece.span)
 }
 
-// Returns each status with its clause's position.
+// Returns each status of a compound that was cut, with its clause's position.
 pub fn in_draft(searched: Draft, keywords: Keywords) -> List<(Int, Span)> {
   var found = List<(Int, Span)>()
   for position, clause in searched.clauses {
-    for compound in clause.prose.compounds {
+    for compound in clause.prose.cut_compounds {
       for span in all(clause.prose, compound, keywords) { found.push((position, span)) }
     }
   }

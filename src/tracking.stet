@@ -137,11 +137,11 @@ fn settle_statuses(
 
 // Returns the pairs of any compound that these words of an old clause are in.
 pub fn Tracking.pairs_around_old(self, from: Int, span: Span) -> List<Pair> {
-  @partners.of_old(from, @compared.old_prose(from).compound_at(span.start) else return [])
+  @partners.of_old(from, @compared.old_prose(from).cut_compound_at(span.start) else return [])
 }
 
 pub fn Tracking.pairs_around_new(self, to: Int, span: Span) -> List<Pair> {
-  @partners.of_new(to, @compared.new_prose(to).compound_at(span.start) else return [])
+  @partners.of_new(to, @compared.new_prose(to).cut_compound_at(span.start) else return [])
 }
 
 // Whether any of an old compound went anywhere. Its short cells don't count, since other rows often
@@ -178,7 +178,7 @@ fn unchanged_clauses(compared: Comparison, matcher: Matcher, from: Int) -> List<
 fn parts_of_moved_compounds(compared: Comparison, matcher: Matcher, from: Int) -> List<Proposal> {
   source = compared.old_prose(from)
   var proposals = List<Proposal>()
-  for compound in source.compounds {
+  for compound in source.cut_compounds {
     if compound.span.length() > max_sentence_words { continue }
     lost = compound.parts.map(piece => piece.span).filter(span => {
       wording = compared.repeats.wording(from, source.sentence_at(span.start))

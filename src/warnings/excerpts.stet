@@ -25,7 +25,7 @@ pub fn for_reframing(clause: Reading, sentence: Span) -> List<Span> {
 // So is one that a word left or joined. But a compound's part that has no keywords, such as a cell
 // that lists protocols, may get them from any other part, and so the whole compound is shown.
 pub fn for_transfer(clause: Reading, sentence: Span) -> List<Span> {
-  if clause.wording.compound_around(sentence) is some(compound)
+  if clause.wording.cut_compound_around(sentence) is some(compound)
       and not clause.has_keywords(sentence) {
     return clause.lead_ins(compound.span) + [compound.span]
   }
@@ -41,7 +41,7 @@ fn with_row_name(clause: Reading, sentence: Span) -> List<Span> {
 // Returns the first other cell of a sentence's row that has no keywords, with any short ones like
 // it that follow, as in "F1 | Secure boot".
 fn row_name(clause: Reading, sentence: Span) -> Span? {
-  cells = (try clause.wording.compound_around(sentence)).parts.filter(piece => {
+  cells = (try clause.wording.cut_compound_around(sentence)).parts.filter(piece => {
     piece.fills_cell and not piece.span.overlaps(sentence) and not clause.has_keywords(piece.span)
   })
 

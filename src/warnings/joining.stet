@@ -18,7 +18,7 @@ pub fn widened(tracked: Tracking, warning: Warning) -> Warning {
   }
 
   wording = if is_new { compared.new_prose(place.clause) } else { compared.old_prose(place.clause) }
-  compound = wording.compound_around(place.span) else return warning
+  compound = wording.cut_compound_around(place.span) else return warning
   pairs = if is_new {
     tracked.pairs_around_new(place.clause, place.span)
   } else {

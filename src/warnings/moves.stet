@@ -86,7 +86,7 @@ fn belongs_to_another(tracked: Tracking, before: Place, after: Place) -> Bool {
   compared = tracked.compared
   source = compared.old_prose(before.clause)
   if compared.new_prose(after.clause).is_in_intact_row(after.span) {
-    return source.compound_around(before.span) is not none
+    return source.cut_compound_around(before.span) is not none
   }
 
   tracked.pairs_around_new(after.clause, after.span).any(pair => {

@@ -58,21 +58,22 @@ fn Reading.value_after_colon(self, name: Span) -> Span? {
   if @wording.sentence_after_colon(last) is some(value) { return value }
 
   bare = @wording.items_of(last).filter(
-    item => @keywords.make_up(@wording.words_in(item)) and @wording.compound_at(item.start) is none
+    item => @keywords.make_up(@wording.words_in(item))
+      and @wording.cut_compound_at(item.start) is none
   )
   if bare is [only] { only } else { none }
 }
 
 // Returns the other statuses of any compound that a sentence is in.
 pub fn Reading.statuses_beside(self, sentence: Span) -> List<Span> {
-  compound = @wording.compound_around(sentence) else return []
+  compound = @wording.cut_compound_around(sentence) else return []
   statuses.all(@wording, compound, @keywords).filter(span => not span.overlaps(sentence))
 }
 
 // Whether a sentence is a short cell, which says too little to count as an item of a list. The name
 // of a row that has only such cells does count.
 pub fn Reading.is_minor_cell(self, sentence: Span) -> Bool {
-  compound = @wording.compound_around(sentence) else return false
+  compound = @wording.cut_compound_around(sentence) else return false
   compound.parts.any(piece => piece.span == sentence and piece.is_short_cell())
     and not (compound.has_only_short_cells()
       and statuses.name_of(@wording, compound, @keywords).span == sentence)

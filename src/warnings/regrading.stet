@@ -16,7 +16,7 @@ import ./reading { Reading }
 // Returns the changes to an old clause's compounds, each of which shows one whole.
 pub fn find(tracked: Tracking, from: Int) -> List<Warning> {
   var found = List<Warning>()
-  for before in 0..tracked.compared.old_prose(from).compounds.size {
+  for before in 0..tracked.compared.old_prose(from).cut_compounds.size {
     for pair in tracked.partners.of_old(from, before) {
       if is_regraded(tracked.compared, pair) or has_traded_restatement(tracked, pair) {
         found.push(change_of(tracked.compared, pair))
@@ -77,7 +77,7 @@ fn has_traded_restatement(tracked: Tracking, pair: Pair) -> Bool {
 // digit may just be a row's number, so for that only the statuses count.
 fn renamings(tracked: Tracking, from: Int, before: Int) -> List<Warning> {
   (compared, source) = (tracked.compared, tracked.compared.old_prose(from))
-  was = source.compounds[before]
+  was = source.cut_compounds[before]
   name = statuses.name_of(source, was, compared.keywords)
   own = partners.telling_links(tracked.links[from], was)
   words = source.words_in(name.span)
@@ -105,6 +105,6 @@ fn has_other_strength(compared: Comparison, pair: Pair) -> Bool {
 // Returns the compound that a link leads to, if these words are one of its parts.
 fn holder_of(compared: Comparison, link: Link, words: [Word]) -> Int? {
   target = compared.new_prose(link.to)
-  at = try target.compound_at(link.new_stretch().start)
-  if target.compounds[at].has_part(target, words) { at } else { none }
+  at = try target.cut_compound_at(link.new_stretch().start)
+  if target.cut_compounds[at].has_part(target, words) { at } else { none }
 }
