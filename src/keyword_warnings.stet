@@ -195,7 +195,7 @@ spec fn are_kept(tracked: Tracking, from: Int, span: Span, link: Link) -> Bool {
         or every at in sentence.start..sentence.end {
           not tracked.compared.keywords.is_at(tracked.compared.new_words(link.to), at)
             or link.has_new_pair(at)
-            or not link.touches_new(at, at + 1) and tracked.paired.is_taken(link.to, at)
+            or not link.touches_new(at, at + 1) and tracked.paired.includes(link.to, at)
         }
     }
 }

@@ -15,7 +15,7 @@ import ./comparison { Comparison, Hit, Match }
 import ./prose { Span }
 import ./restatements
 import ./statuses
-import ./taken { Footprint, Taken, no_footprint }
+import ./word_set { Footprint, WordSet, no_footprint }
 
 // A sentence stays with the rest of its clause despite two replaced words, which cost 3 points
 // each, even if there's an exact copy of it elsewhere.
@@ -161,7 +161,7 @@ pub type Proposal {
 pub type Matcher {
   // Each old clause's links, in the order of their passages, with a sentence before its phrases.
   pub readonly links: List<List<Link>>,
-  pub readonly taken: Taken,
+  pub readonly taken: WordSet,
 
   // The new draft's statuses that are kept for the old one's, until `release_statuses` is called.
   held_statuses: List<(Int, Span)>?,
@@ -169,11 +169,9 @@ pub type Matcher {
 
 pub fn Matcher.new(compared: Comparison) -> Matcher {
   links = List.filled_by(compared.old_draft.clauses.size, _ => List<Link>())
-  var taken = Taken.new(compared.new_draft)
+  var taken = WordSet.new(compared.new_draft)
   held = find_held_statuses(compared)
-  for (to, span) in held {
-    _ = taken.add(to, Alignment.exact(span.start, span.length()))
-  }
+  for (to, span) in held { taken.add_span(to, span) }
 
   Matcher { links, taken, held_statuses: held }
 }
@@ -193,10 +191,12 @@ fn find_held_statuses(compared: Comparison) -> List<(Int, Span)> {
 }
 
 // Hides just these words until `restore` is called, and returns those that were taken.
-pub fn Matcher.hide_only(edit self, take hidden: Taken) -> Taken { replace(edit @taken, hidden) }
+pub fn Matcher.hide_only(edit self, take hidden: WordSet) -> WordSet {
+  replace(edit @taken, hidden)
+}
 
 // `linked` has the old clauses that have gained links since those words were `paired`.
-pub fn Matcher.restore(edit self, take paired: Taken, linked: [Int]) {
+pub fn Matcher.restore(edit self, take paired: WordSet, linked: [Int]) {
   @taken = paired
   for from in linked {
     for link in @links[from] { _ = @taken.add(link.to, link.found) }
@@ -213,9 +213,7 @@ pub fn Matcher.is_held(self, compared: Comparison, from: Int, passage: Span) -> 
 }
 
 pub fn Matcher.release_statuses(edit self) {
-  for (to, span) in @held_statuses.take() else [] {
-    @taken.remove(to, Alignment.exact(span.start, span.length()))
-  }
+  for (to, span) in @held_statuses.take() else [] { @taken.remove_span(to, span) }
 }
 
 // Adds links that needed no turn.

@@ -2,15 +2,15 @@
 // words of them all, though it may have become just one. Any of the others could be a sentence that
 // was edited to agree with it.
 import parallel
-import ./align { Alignment, perfect_score }
+import ./align { perfect_score }
 import ./comparison { Comparison }
 import ./matching { Link, Matcher, strict }
-import ./taken { Taken }
 import ./tracking
+import ./word_set { WordSet }
 
 // `hidden` has all of the new draft but the spare copies. `has_word` says, for each word of the
 // vocabulary, whether those might have it.
-pub type Spares { pub readonly hidden: Taken, has_word: List<Bool> }
+pub type Spares { pub readonly hidden: WordSet, has_word: List<Bool> }
 
 // Copies are spare if a passage went to more of them than there are passages that went to any one.
 pub fn Spares.find(compared: Comparison, matcher: Matcher) -> Spares? {
@@ -31,13 +31,13 @@ pub fn Spares.find(compared: Comparison, matcher: Matcher) -> Spares? {
 
   if spare.is_empty() { return none }
 
-  var hidden = Taken.all(compared.new_draft)
+  var hidden = WordSet.all(compared.new_draft)
   var has_word = List.filled(compared.vocabulary.size(), false)
   for trail in spare {
     for link in trail {
       wording = compared.new_prose(link.to)
       around = wording.sentences_around(link.new_stretch())
-      hidden.remove(link.to, Alignment.exact(around.start, around.length()))
+      hidden.remove_span(link.to, around)
       for word in wording.words_in(around) { has_word[word] = true }
     }
   }

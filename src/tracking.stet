@@ -15,7 +15,7 @@ import ./searches { StockFindings }
 import ./sieve { Sieve }
 import ./spares { Spares }
 import ./statuses
-import ./taken { Taken }
+import ./word_set { WordSet }
 
 // Stock phrases are common, so a part of a sentence has to be longer to be followed by itself.
 const min_phrase_words = 6
@@ -27,7 +27,7 @@ pub type Tracking {
   pub readonly links: List<List<Link>>,
 
   // The new draft's words that some link has paired.
-  pub readonly paired: Taken,
+  pub readonly paired: WordSet,
   pub readonly partners: Partners,
 }
 
@@ -43,7 +43,7 @@ pub spec fn Tracking.is_consistent(self) -> Bool {
     })
     and every to, clause in new_clauses {
       every span in clause.prose.sentences {
-        every at in span.start..span.end { not @paired.is_taken(to, at) or @pairs_new_word(to, at) }
+        every at in span.start..span.end { not @paired.includes(to, at) or @pairs_new_word(to, at) }
       }
     }
 }
@@ -249,7 +249,7 @@ fn settle_among(
 // positions in it. Leaving words out of a clause can only raise what the others score.
 data Leftovers { sieve: Sieve, clauses: List<u32> }
 
-fn Leftovers.new(compared: Comparison, taken: Taken) -> Leftovers {
+fn Leftovers.new(compared: Comparison, taken: WordSet) -> Leftovers {
   min_score = strict(Span.new(0, min_phrase_words)).min_score
   free = batches
     .map(compared.new_draft.clauses.size, (start, end) => {

@@ -172,12 +172,12 @@ test "the links are the plain version's, when a clause is scattered over many" {
 test "sifting only the free words loses no clause in which a phrase reaches the score" (seed: u32) {
   revision = random_revision(seed)
   compared = compare(revision.before, revision.after)
-  var rng = random.new(seed), taken = Taken.new(compared.new_draft), visible = List<List<Word>>()
+  var rng = random.new(seed), taken = WordSet.new(compared.new_draft), visible = List<List<Word>>()
   for to, clause in compared.new_draft.clauses {
     var words = clause.prose.words
     for at in 0..words.size {
       if rng.below(4) > 0 { continue }
-      _ = taken.add(to, align.Alignment.exact(at, 1))
+      taken.add_span(to, Span.new(at, at + 1))
       words[at] = align.hidden_word
     }
 

@@ -22,7 +22,7 @@ fn goes_first(a: Queued, b: Queued) -> Bool { (b.rank, a.from, a.at) < (a.rank, 
 // The first leaders are sorted once, from `next` on, and a heap has the few that replace them.
 type Queue { sorted: List<Queued>, next: Size = 0, later: Heap<Queued> = Heap() }
 
-fn Queue.new(proposals: [List<Proposal>], taken: Taken) -> Queue {
+fn Queue.new(proposals: [List<Proposal>], taken: WordSet) -> Queue {
   var bounds: List<Int> = [0]
   for of_clause in proposals { bounds.push(bounds[bounds.size - 1] + of_clause.size) }
 

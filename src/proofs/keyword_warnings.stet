@@ -65,7 +65,7 @@ spec fn is_checked_old(tracked: Tracking, from: Int, span: Span, warnings: [Warn
 
 // A sentence that has a paired word is left to that word's link.
 spec fn is_checked_new(tracked: Tracking, to: Int, span: Span, warnings: [Warning]) -> Bool {
-  (any at in span.start..span.end { tracked.paired.is_taken(to, at) })
+  (any at in span.start..span.end { tracked.paired.includes(to, at) })
     or (every at in span.start..span.end {
       not tracked.compared.keywords.is_at(tracked.compared.new_words(to), at)
     })

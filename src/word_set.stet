@@ -1,25 +1,25 @@
-// Remembers which words of a draft have been paired, with a bit for each.
+// A set of a draft's words, with a bit for each. Those that aren't in it are called free.
 import ./align { Alignment, Word, hidden_word }
 import ./draft { Draft }
 import ./prose { Span }
 
 // `starts` has the bit at which each clause begins. `bits` has a spare item at its end.
-pub type Taken { bits: List<u64>, starts: List<Size> }
+pub type WordSet { bits: List<u64>, starts: List<Size> }
 
-pub fn Taken.new(of: Draft) -> Taken {
+pub fn WordSet.new(of: Draft) -> WordSet {
   var total: Size = 0, starts = List<Size>()
   for clause in of.clauses {
     starts.push(total)
     total += clause.prose.words.size
   }
 
-  Taken { bits: List.filled(total.ceil_div(64) + 1, u64(0)), starts }
+  WordSet { bits: List.filled(total.ceil_div(64) + 1, u64(0)), starts }
 }
 
-pub fn Taken.all(of: Draft) -> Taken {
-  var taken = Taken.new(of)
-  taken.bits.fill(u64.max_value())
-  taken
+pub fn WordSet.all(of: Draft) -> WordSet {
+  var full = WordSet.new(of)
+  full.bits.fill(u64.max_value())
+  full
 }
 
 // Passes `visit` each item of `bits` that a span covers, with a mask of the span's part in it.
@@ -33,15 +33,15 @@ inline fn each_mask(clause_start: Size, span: Span, visit: fn(Size, u64)) {
   }
 }
 
-pub fn Taken.count(self, clause: Int, span: Span) -> Int {
+pub fn WordSet.count(self, clause: Int, span: Span) -> Int {
   var count = 0
   each_mask(@starts[clause], span, (at, mask) => { count += (@bits[at] & mask).count_ones() })
   count
 }
 
-// Whether any of these words is taken.
-pub fn Taken.has_any(self, clause: Int, span: Span) -> Bool {
-  claim result == any at in span.start..span.end { @is_taken(clause, at) }
+// Whether any of these words is in the set.
+pub fn WordSet.has_any(self, clause: Int, span: Span) -> Bool {
+  claim result == any at in span.start..span.end { @includes(clause, at) }
 
   for at in span.start..span.end {
     if @has(clause, at) { return true }
@@ -50,7 +50,7 @@ pub fn Taken.has_any(self, clause: Int, span: Span) -> Bool {
   false
 }
 
-pub spec fn Taken.is_taken(self, clause: Int, position: Int) -> Bool {
+pub spec fn WordSet.includes(self, clause: Int, position: Int) -> Bool {
   opaque
 
   if clause < 0 or clause >= @starts.size { return false }
@@ -58,15 +58,15 @@ pub spec fn Taken.is_taken(self, clause: Int, position: Int) -> Bool {
   0 <= at < 64 * @bits.size and has_bit(@bits[at / 64], at % 64)
 }
 
-pub fn Taken.has(self, clause: Int, position: Int) -> Bool {
-  claim result == @is_taken(clause, position)
+pub fn WordSet.has(self, clause: Int, position: Int) -> Bool {
+  claim result == @includes(clause, position)
 
   at = @starts[clause] + position
   (@bits[at / 64] >> (at % 64)) & 1 == 1
 }
 
-// Whether any of the target's words that an alignment pairs are taken.
-pub fn Taken.blocks(self, clause: Int, found: Alignment) -> Bool {
+// Whether any of the target's words that an alignment pairs are in the set.
+pub fn WordSet.blocks(self, clause: Int, found: Alignment) -> Bool {
   var blocked: u64 = 0
   found.each_run(run => {
     each_mask(@starts[clause], run.in_target(), (at, mask) => { blocked |= @bits[at] & mask })
@@ -75,8 +75,8 @@ pub fn Taken.blocks(self, clause: Int, found: Alignment) -> Bool {
   blocked != 0
 }
 
-// Returns false if any of the words were taken already.
-pub fn Taken.add(edit self, clause: Int, found: Alignment) -> Bool {
+// Returns false if any of the words were in the set already.
+pub fn WordSet.add(edit self, clause: Int, found: Alignment) -> Bool {
   var overlap: u64 = 0
   found.each_run(run => each_mask(@starts[clause], run.in_target(), (at, mask) => {
     overlap |= @bits[at] & mask
@@ -86,10 +86,16 @@ pub fn Taken.add(edit self, clause: Int, found: Alignment) -> Bool {
   overlap == 0
 }
 
-pub fn Taken.remove(edit self, clause: Int, found: Alignment) {
-  found.each_run(run => {
-    each_mask(@starts[clause], run.in_target(), (at, mask) => { @bits[at] &= ~mask })
-  })
+pub fn WordSet.remove(edit self, clause: Int, found: Alignment) {
+  found.each_run(run => @remove_span(clause, run.in_target()))
+}
+
+pub fn WordSet.add_span(edit self, clause: Int, span: Span) {
+  each_mask(@starts[clause], span, (at, mask) => { @bits[at] |= mask })
+}
+
+pub inline fn WordSet.remove_span(edit self, clause: Int, span: Span) {
+  each_mask(@starts[clause], span, (at, mask) => { @bits[at] &= ~mask })
 }
 
 // The target's words that a short alignment pairs. Bit 0 of `mask` is the draft's word `start`.
@@ -100,7 +106,7 @@ pub const no_footprint = Footprint { start: 0, mask: 0 }
 pub fn Footprint.exists(self) -> Bool { @mask != 0 }
 
 // Returns `no_footprint` if the alignment is too long to have one.
-pub fn Taken.footprint(self, clause: Int, found: Alignment) -> Footprint {
+pub fn WordSet.footprint(self, clause: Int, found: Alignment) -> Footprint {
   stretch = found.target_stretch()
   if stretch.length() > 64 { return no_footprint }
 
@@ -118,13 +124,13 @@ inline fn Footprint.masks(self) -> (Size, u64, u64) {
   (@start / 64, @mask <<% shift, (@mask >> 1) >> (63 - shift))
 }
 
-pub fn Taken.blocks_footprint(self, footprint: Footprint) -> Bool {
+pub fn WordSet.blocks_footprint(self, footprint: Footprint) -> Bool {
   (at, low, high) = footprint.masks()
   (@bits[at] & low) | (@bits[at + 1] & high) != 0
 }
 
-// Returns false if any of the words were taken already.
-pub fn Taken.add_footprint(edit self, footprint: Footprint) -> Bool {
+// Returns false if any of the words were in the set already.
+pub fn WordSet.add_footprint(edit self, footprint: Footprint) -> Bool {
   was_blocked = @blocks_footprint(footprint)
   (at, low, high) = footprint.masks()
   @bits[at] |= low
@@ -133,7 +139,7 @@ pub fn Taken.add_footprint(edit self, footprint: Footprint) -> Bool {
 }
 
 // Returns the smallest span that has all of the free words of `whole`.
-pub fn Taken.free_part(self, clause: Int, whole: Span) -> Span {
+pub fn WordSet.free_part(self, clause: Int, whole: Span) -> Span {
   var start = Int(whole.end), end = Int(whole.start)
   clause_start = @starts[clause]
   each_mask(clause_start, whole, (at, mask) => {
@@ -147,8 +153,8 @@ pub fn Taken.free_part(self, clause: Int, whole: Span) -> Span {
   Span.new(min(start, end), end)
 }
 
-// Returns a part of a clause's words, with those that are taken replaced by `hidden_word`.
-pub fn Taken.hide(self, clause: Int, words: [Word], part: Span) -> List<Word> {
+// Returns a part of a clause's words, with those in the set replaced by `hidden_word`.
+pub fn WordSet.hide(self, clause: Int, words: [Word], part: Span) -> List<Word> {
   var visible = copy words[part.start..part.end]
   first = @starts[clause] + part.start
   each_mask(@starts[clause], part, (at, mask) => {
@@ -162,8 +168,8 @@ pub fn Taken.hide(self, clause: Int, words: [Word], part: Span) -> List<Word> {
   visible
 }
 
-// Returns a clause's words without those that are taken.
-pub fn Taken.free_words(self, clause: Int, words: [Word]) -> List<Word> {
+// Returns a clause's words without those in the set.
+pub fn WordSet.free_words(self, clause: Int, words: [Word]) -> List<Word> {
   var free = List<Word>()
   each_mask(@starts[clause], Span.new(0, words.size), (at, mask) => {
     var remaining = ~@bits[at] & mask
