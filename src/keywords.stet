@@ -55,3 +55,8 @@ pub fn Keywords.make_up(self, words: [Word]) -> Bool { words.all(word => @has(wo
 
 // Returns the keywords among these words, in order.
 pub fn Keywords.among(self, words: [Word]) -> List<Keyword> { words.filter_map(word => @get(word)) }
+
+// Returns these words without the keywords.
+pub fn Keywords.remove_from(self, words: [Word]) -> List<Word> {
+  words.filter(word => not @has(word))
+}

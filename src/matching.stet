@@ -161,66 +161,61 @@ pub type Proposal {
 pub type Matcher {
   // Each old clause's links, in the order of their passages, with a sentence before its phrases.
   pub readonly links: List<List<Link>>,
-  pub readonly taken: WordSet,
 
-  // The new draft's statuses that are kept for the old one's, until `release_statuses` is called.
-  held_statuses: List<(Int, Span)>?,
+  // The new draft's words that no search may use: those that a link pairs, and any that are
+  // withheld.
+  pub readonly hidden: WordSet,
+  stage: Stage,
 }
+
+// A status belongs to its row, so it has to wait until the rows are paired. Until then the old
+// draft's aren't searched for, and these of the new draft are withheld for them.
+type Stage = withholding(List<(Int, Span)>) | released
 
 pub fn Matcher.new(compared: Comparison) -> Matcher {
   links = List.filled_by(compared.old_draft.clauses.size, _ => List<Link>())
-  var taken = WordSet.new(compared.new_draft)
-  held = find_held_statuses(compared)
-  for (to, span) in held { taken.add_span(to, span) }
-
-  Matcher { links, taken, held_statuses: held }
-}
-
-// Returns the new draft's statuses that an old one has the words of, apart from keywords. While
-// those are held back, any sentence with such words could take them.
-fn find_held_statuses(compared: Comparison) -> List<(Int, Span)> {
-  keywords = compared.keywords
-  var wanted = Set<List<Word>>()
-  for (from, span) in statuses.in_draft(compared.old_draft, keywords) {
-    _ = wanted.add(compared.old_prose(from).words_in(span).filter(word => not keywords.has(word)))
-  }
-
-  statuses.in_draft(compared.new_draft, keywords).filter(((to, span)) => {
-    wanted.has(compared.new_prose(to).words_in(span).filter(word => not keywords.has(word)))
-  })
-}
-
-// Hides just these words until `restore` is called, and returns those that were taken.
-pub fn Matcher.hide_only(edit self, take hidden: WordSet) -> WordSet {
-  replace(edit @taken, hidden)
-}
-
-// `linked` has the old clauses that have gained links since those words were `paired`.
-pub fn Matcher.restore(edit self, take paired: WordSet, linked: [Int]) {
-  @taken = paired
-  for from in linked {
-    for link in @links[from] { _ = @taken.add(link.to, link.found) }
-  }
-}
-
-// A status isn't searched for until partners.stet has looked in its own compound. A bare one never
-// is, since it could match anywhere.
-pub fn Matcher.is_held(self, compared: Comparison, from: Int, passage: Span) -> Bool {
-  (source, keywords) = (compared.old_prose(from), compared.keywords)
-  compound = source.cut_compound_around(passage) else return false
-  statuses.all(source, compound, keywords).has(passage)
-    and (@held_statuses is not none or keywords.make_up(source.words_in(passage)))
+  withheld = statuses.surviving(compared.old_draft, compared.new_draft, compared.keywords)
+  var hidden = WordSet.new(compared.new_draft)
+  for (to, span) in withheld { hidden.add_span(to, span) }
+  Matcher { links, hidden, stage: :withholding(withheld) }
 }
 
 pub fn Matcher.release_statuses(edit self) {
-  for (to, span) in @held_statuses.take() else [] { @taken.remove_span(to, span) }
+  :withholding(withheld) = replace(edit @stage, Stage.released) else return
+  for (to, span) in withheld { @hidden.remove_span(to, span) }
+}
+
+// Returns the new draft's words that a link pairs.
+pub fn Matcher.paired(self) -> read WordSet {
+  if @stage is not :released { panic("the statuses are released first") }
+  @hidden
+}
+
+// Whether a passage is a status that mustn't be searched for. A bare one never is, even once the
+// others are released, since it could match anywhere.
+pub fn Matcher.holds_back(self, compared: Comparison, from: Int, passage: Span) -> Bool {
+  (source, keywords) = (compared.old_prose(from), compared.keywords)
+  compound = source.cut_compound_around(passage) else return false
+  statuses.all(source, compound, keywords).has(passage)
+    and (@stage is :withholding(_) or keywords.make_up(source.words_in(passage)))
+}
+
+// Hides just these words until `restore` is called, and returns those that were hidden before.
+pub fn Matcher.hide_only(edit self, take words: WordSet) -> WordSet { replace(edit @hidden, words) }
+
+// `linked` has the old clauses that have gained links since `hide_only` returned those words.
+pub fn Matcher.restore(edit self, take earlier: WordSet, linked: [Int]) {
+  @hidden = earlier
+  for from in linked {
+    for link in @links[from] { _ = @hidden.add(link.to, link.found) }
+  }
 }
 
 // Adds links that needed no turn.
 pub fn Matcher.add_links(edit self, from: Int, take more: List<Link>) {
   if more.is_empty() { return }
 
-  for link in more { _ = @taken.add(link.to, link.found) }
+  for link in more { _ = @hidden.add(link.to, link.found) }
   @links[from].append(more)
   @links[from].sort_with((a, b) => order(a.passage) < order(b.passage))
 }
@@ -271,12 +266,12 @@ pub fn Matcher.propose_with(
   list_rest: fn() -> List<Candidate>,
 ) -> Proposal? {
   progress = @progress(from, passage)
-  if progress.is_settled() or @is_held(compared, from, passage) { return none }
+  if progress.is_settled() or @holds_back(compared, from, passage) { return none }
 
   loop {
     if others.needs_unlisted() { others.add_unlisted(list_rest()) }
     leader = try others.listed.pop(outranks)
-    if not (known is some(had) and had.to == leader.to and not @taken.blocks(had.to, had.found)) {
+    if not (known is some(had) and had.to == leader.to and not @hidden.blocks(had.to, had.found)) {
       located = @align_with_free_words(compared, from, passage, leader.to, standard) else continue
       known = located
     }
@@ -355,7 +350,7 @@ fn Matcher.free_restatement(
       compared.keywords,
       source.words_in(passage),
       target.words_in(sentence),
-      at => not @taken.has(to, sentence.start + at),
+      at => not @hidden.has(to, sentence.start + at),
     ) else continue
     found.shift(passage.start, sentence.start)
     return Match { to, found }
@@ -373,14 +368,14 @@ fn Matcher.best_free_stretch(
   standard: Standard,
 ) -> Match? {
   wording = compared.new_prose(to)
-  hidden = @taken.count(to, wording.whole())
-  if hidden == 0 {
+  hidden_count = @hidden.count(to, wording.whole())
+  if hidden_count == 0 {
     return compared.locate(from, passage, to, standard.min_score)
   }
 
-  if perfect_score(wording.words.size - hidden) < standard.min_score { return none }
+  if perfect_score(wording.words.size - hidden_count) < standard.min_score { return none }
 
-  part = @taken.free_part(to, wording.whole())
-  visible = @taken.hide(to, wording.words, part)
+  part = @hidden.free_part(to, wording.whole())
+  visible = @hidden.hide(to, wording.words, part)
   compared.locate_in(from, passage, to, visible, part.start, standard.min_score)
 }

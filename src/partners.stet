@@ -243,7 +243,7 @@ fn keywords_near(compared: Comparison, matcher: Matcher, to: Int, links: [Link])
   for sentence in near.keys().sorted_by(span => span.start) {
     if target.cut_compound_at(sentence.start) is not none { continue }
     for at in sentence.start..sentence.end {
-      if not compared.keywords.has(target.words[at]) or matcher.taken.has(to, at) { continue }
+      if not compared.keywords.has(target.words[at]) or matcher.paired().has(to, at) { continue }
 
       if at > sentence.start and edit runs.last() is some(run) and run.end == at {
         run.end += 1

@@ -25,6 +25,18 @@ pub fn in_draft(searched: Draft, keywords: Keywords) -> List<(Int, Span)> {
   found
 }
 
+// Returns the new draft's statuses that an old one has the words of, apart from keywords. The
+// others may just as well have been any old sentence.
+pub fn surviving(old_draft: Draft, new_draft: Draft, keywords: Keywords) -> List<(Int, Span)> {
+  wanted = Set.of(in_draft(old_draft, keywords).map(((from, span)) => {
+    keywords.remove_from(old_draft.clauses[from].prose.words_in(span))
+  }))
+
+  in_draft(new_draft, keywords).filter(((to, span)) => {
+    wanted.has(keywords.remove_from(new_draft.clauses[to].prose.words_in(span)))
+  })
+}
+
 // A status is bare, or is a cell such as "Required on every relay".
 pub fn is_status(wording: Prose, piece: Part, keywords: Keywords) -> Bool {
   words = wording.words_in(piece.span)

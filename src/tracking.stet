@@ -95,14 +95,15 @@ pub fn Tracking.new(take compared: Comparison) -> Tracking {
     if not settle_among(spares, compared, stock, edit matcher) { break }
   }
 
-  leftovers = Leftovers.new(compared, matcher.taken)
+  leftovers = Leftovers.new(compared, matcher.hidden)
   parts = parallel.filled_by(count, from => moved_phrases(compared, matcher, leftovers, from))
   matcher.settle(compared, parts)
 
   found = Partners.new(compared, matcher.links)
   settle_statuses(found, compared, stock, edit matcher)
 
-  Tracking { compared, links: matcher.links, paired: matcher.taken, partners: found }
+  paired = copy matcher.paired()
+  Tracking { compared, links: matcher.links, paired, partners: found }
 }
 
 // Links the statuses that stayed in their compounds, and then searches for the others.
@@ -184,7 +185,7 @@ fn parts_of_moved_compounds(compared: Comparison, matcher: Matcher, from: Int) -
       wording = compared.repeats.wording(from, source.sentence_at(span.start))
       (repeats.is_short(span) or compared.repeats.is_stock(wording))
         and matcher.trail(from, span).is_empty()
-        and not matcher.is_held(compared, from, span)
+        and not matcher.holds_back(compared, from, span)
     })
 
     if lost.is_empty() { continue }
@@ -231,7 +232,7 @@ fn settle_among(
 ) -> Bool {
   counts = matcher.links.map(links => links.size)
   is_wanted = parallel.filled_by(counts.size, from => spares.could_suit(compared, matcher, from))
-  paired = matcher.hide_only(spares.hidden)
+  earlier = matcher.hide_only(spares.hidden)
   close_matches.settle(compared, stock, edit matcher, is_wanted)
 
   found = List
@@ -241,7 +242,7 @@ fn settle_among(
   for from in found { loose[from] = rewordings(compared, matcher, from) }
   matcher.settle(compared, loose)
 
-  matcher.restore(paired, found)
+  matcher.restore(earlier, found)
   not found.is_empty()
 }
 
@@ -249,16 +250,16 @@ fn settle_among(
 // positions in it. Leaving words out of a clause can only raise what the others score.
 data Leftovers { sieve: Sieve, clauses: List<u32> }
 
-fn Leftovers.new(compared: Comparison, taken: WordSet) -> Leftovers {
+fn Leftovers.new(compared: Comparison, hidden: WordSet) -> Leftovers {
   min_score = strict(Span.new(0, min_phrase_words)).min_score
   free = batches
     .map(compared.new_draft.clauses.size, (start, end) => {
       var found = List<(u32, List<Word>)>()
       for to in start..end {
         wording = compared.new_prose(to)
-        free_count = wording.words.size - taken.count(to, wording.whole())
+        free_count = wording.words.size - hidden.count(to, wording.whole())
         if perfect_score(free_count) >= min_score {
-          found.push((u32(to), taken.free_words(to, wording.words)))
+          found.push((u32(to), hidden.free_words(to, wording.words)))
         }
       }
 

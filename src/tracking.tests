@@ -172,19 +172,19 @@ test "the links are the plain version's, when a clause is scattered over many" {
 test "sifting only the free words loses no clause in which a phrase reaches the score" (seed: u32) {
   revision = random_revision(seed)
   compared = compare(revision.before, revision.after)
-  var rng = random.new(seed), taken = WordSet.new(compared.new_draft), visible = List<List<Word>>()
+  var rng = random.new(seed), hidden = WordSet.new(compared.new_draft), visible = List<List<Word>>()
   for to, clause in compared.new_draft.clauses {
     var words = clause.prose.words
     for at in 0..words.size {
       if rng.below(4) > 0 { continue }
-      taken.add_span(to, Span.new(at, at + 1))
+      hidden.add_span(to, Span.new(at, at + 1))
       words[at] = align.hidden_word
     }
 
     visible.push(words)
   }
 
-  leftovers = Leftovers.new(compared, taken)
+  leftovers = Leftovers.new(compared, hidden)
   for source in compared.old_draft.clauses {
     for passage in source.prose.sentences.filter(span => span.length() >= min_phrase_words) {
       (query, min_score) = (source.prose.words_in(passage), strict(passage).min_score)

@@ -22,7 +22,7 @@ fn goes_first(a: Queued, b: Queued) -> Bool { (b.rank, a.from, a.at) < (a.rank, 
 // The first leaders are sorted once, from `next` on, and a heap has the few that replace them.
 type Queue { sorted: List<Queued>, next: Size = 0, later: Heap<Queued> = Heap() }
 
-fn Queue.new(proposals: [List<Proposal>], taken: WordSet) -> Queue {
+fn Queue.new(proposals: [List<Proposal>], hidden: WordSet) -> Queue {
   var bounds: List<Int> = [0]
   for of_clause in proposals { bounds.push(bounds[bounds.size - 1] + of_clause.size) }
 
@@ -31,7 +31,7 @@ fn Queue.new(proposals: [List<Proposal>], taken: WordSet) -> Queue {
     for at, proposal in proposals[from] {
       part[at] = Queued { rank: proposal.leader.rank(), from: u32(from), at: u32(at) }
       if proposal.needs_only_leader() and proposal.prepared is some(found) {
-        part[at].footprint = taken.footprint(proposal.leader.to, found)
+        part[at].footprint = hidden.footprint(proposal.leader.to, found)
       }
     }
   })
@@ -58,9 +58,9 @@ fn Queue.pop(edit self) -> Queued? {
   first
 }
 
-// Candidates of equal rank share a turn, and their words are only taken when it ends. But a
+// Candidates of equal rank share a turn, and their words are only hidden when it ends. But a
 // sentence that a clause repeats has to find a new copy each time. So while the old clause `from`
-// goes on looking, its own links, which are the `held` part of `linked`, have their words taken.
+// goes on looking, its own links, which are the `held` part of `linked`, have their words hidden.
 type Turn {
   rank: Rank = no_rank,
   linked: List<Linked> = [],
@@ -86,14 +86,14 @@ pub fn Matcher.settle_with(
   edit proposals: [List<Proposal>],
   list_rest: fn(Int, Span) -> List<Candidate>,
 ) {
-  var queue = Queue.new(proposals, @taken), turn = Turn {}
+  var queue = Queue.new(proposals, @hidden), turn = Turn {}
   loop {
     if queue.next_rank() != turn.rank { @end_turn(edit turn, edit proposals, edit queue) }
     queued = queue.pop() else break
     (from, at) = (queued.from, queued.at)
     turn.rank = queued.rank
     @hold_own_links(edit turn, from, edit proposals)
-    if queued.footprint.exists() and not @taken.blocks_footprint(queued.footprint) {
+    if queued.footprint.exists() and not @hidden.blocks_footprint(queued.footprint) {
       turn.unopposed.push(queued)
       continue
     }
@@ -152,7 +152,7 @@ fn Matcher.try_best(self, compared: Comparison, from: Int, edit proposal: Propos
   (passage, standard) = (proposal.passage, proposal.standard)
   var best = proposal.leader
   if proposal.take_leader() is some(link) {
-    if not @taken.blocks(link.to, link.found) {
+    if not @hidden.blocks(link.to, link.found) {
       return if proposal.is_believed { link } else { none }
     }
   } else {
@@ -178,7 +178,7 @@ fn Matcher.hold_own_links(edit self, edit turn: Turn, from: u32, edit proposals:
   if turn.unopposed.last()?.from == from { @link_unopposed(edit turn, edit proposals) }
   for linked in turn.linked[turn.held.end..] {
     link = @links[from][linked.link]
-    _ = @taken.add(link.to, link.found)
+    _ = @hidden.add(link.to, link.found)
   }
 
   turn.held = Span.new(turn.held.start, turn.linked.size)
@@ -187,7 +187,7 @@ fn Matcher.hold_own_links(edit self, edit turn: Turn, from: u32, edit proposals:
 fn Matcher.release(edit self, turn: Turn) {
   for linked in turn.linked[turn.held.start..turn.held.end] {
     link = @links[linked.from][linked.link]
-    @taken.remove(link.to, link.found)
+    @hidden.remove(link.to, link.found)
   }
 }
 
@@ -200,12 +200,12 @@ fn Matcher.end_turn(
   @release(turn)
   var has_overlap = false
   for queued in turn.unopposed {
-    if not @taken.add_footprint(queued.footprint) { has_overlap = true }
+    if not @hidden.add_footprint(queued.footprint) { has_overlap = true }
   }
 
   for linked in turn.linked {
     link = @links[linked.from][linked.link]
-    if not @taken.add(link.to, link.found) { has_overlap = true }
+    if not @hidden.add(link.to, link.found) { has_overlap = true }
   }
 
   if has_overlap {
