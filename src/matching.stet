@@ -203,11 +203,12 @@ pub fn Matcher.holds_back(self, compared: Comparison, from: Int, passage: Span) 
 // Hides just these words until `restore` is called, and returns those that were hidden before.
 pub fn Matcher.hide_only(edit self, take words: WordSet) -> WordSet { replace(edit @hidden, words) }
 
-// `linked` has the old clauses that have gained links since `hide_only` returned those words.
-pub fn Matcher.restore(edit self, take earlier: WordSet, linked: [Int]) {
+// `has_gained` says which old clauses have more links than when `hide_only` returned those words.
+pub fn Matcher.restore(edit self, take earlier: WordSet, has_gained: [Bool]) {
   @hidden = earlier
-  for from in linked {
-    for link in @links[from] { _ = @hidden.add(link.to, link.found) }
+  for from, links in @links {
+    if not has_gained[from] { continue }
+    for link in links { _ = @hidden.add(link.to, link.found) }
   }
 }
 

@@ -1,5 +1,7 @@
 // Follows each sentence of the old draft into the new one. This module proposes where a sentence
-// may have gone, and matching.stet decides.
+// may have gone, and matching.stet decides. rounds.stet says in what order.
+part rounds
+
 import parallel
 import ./align { Word, perfect_score }
 import ./batches
@@ -69,71 +71,15 @@ spec fn Tracking.pairs_equal_words(self, from: Int, link: Link) -> Bool {
   }
 }
 
-// Each round of the search only gets the words that the surer rounds before it left over.
 pub fn Tracking.new(take compared: Comparison) -> Tracking {
   tested claim result.is_consistent()
   tested claim every from, links in result.links {
     every link in links { result.pairs_equal_words(from, link) }
   }
 
-  count = compared.old_draft.clauses.size
-  var matcher = Matcher.new(compared)
-
-  unchanged = parallel.filled_by(count, from => unchanged_clauses(compared, matcher, from))
-  matcher.settle(compared, unchanged)
-
-  stock = StockFindings.new(compared)
-  close_matches.settle(compared, stock, edit matcher, List.filled(count, true))
-
-  strays = parallel.filled_by(count, from => parts_of_moved_compounds(compared, matcher, from))
-  matcher.settle(compared, strays)
-
-  loose = parallel.filled_by(count, from => rewordings(compared, matcher, from))
-  matcher.settle(compared, loose)
-
-  while Spares.find(compared, matcher) is some(spares) {
-    if not settle_among(spares, compared, stock, edit matcher) { break }
-  }
-
-  leftovers = Leftovers.new(compared, matcher.hidden)
-  parts = parallel.filled_by(count, from => moved_phrases(compared, matcher, leftovers, from))
-  matcher.settle(compared, parts)
-
-  found = Partners.new(compared, matcher.links)
-  settle_statuses(found, compared, stock, edit matcher)
-
+  (matcher, found) = run_rounds(compared)
   paired = copy matcher.paired()
   Tracking { compared, links: matcher.links, paired, partners: found }
-}
-
-// Links the statuses that stayed in their compounds, and then searches for the others.
-fn settle_statuses(
-  found: Partners,
-  compared: Comparison,
-  stock: StockFindings,
-  edit matcher: Matcher,
-) {
-  matcher.release_statuses()
-  (count, keywords) = (matcher.links.size, compared.keywords)
-  of_statuses = parallel.filled_by(count, from => found.status_links(compared, matcher, from))
-  for from, links in of_statuses { matcher.add_links(from, links) }
-
-  var is_wanted = List.filled(count, false)
-  for (from, span) in statuses.in_draft(compared.old_draft, keywords) {
-    if not keywords.make_up(compared.old_prose(from).words_in(span))
-        and not matcher.is_settled(from, span) {
-      is_wanted[from] = true
-    }
-  }
-
-  if not is_wanted.has(true) { return }
-
-  close_matches.settle(compared, stock, edit matcher, is_wanted)
-  loose = parallel.filled_by(count, from => {
-    if is_wanted[from] { rewordings(compared, matcher, from) } else { [] }
-  })
-
-  matcher.settle(compared, loose)
 }
 
 // Returns the pairs of any compound that these words of an old clause are in.
@@ -220,30 +166,6 @@ fn rewordings(compared: Comparison, matcher: Matcher, from: Int) -> List<Proposa
     candidates = contexts.map((to, context) => Candidate { to, score, context })
     matcher.propose(compared, from, passage, standard, candidates)
   })
-}
-
-// Looks for the sentences that are still open among spare copies, and returns whether any was
-// found. A loose match only counts there if its clause has a close one too.
-fn settle_among(
-  spares: Spares,
-  compared: Comparison,
-  stock: StockFindings,
-  edit matcher: Matcher,
-) -> Bool {
-  counts = matcher.links.map(links => links.size)
-  is_wanted = parallel.filled_by(counts.size, from => spares.could_suit(compared, matcher, from))
-  earlier = matcher.hide_only(spares.hidden)
-  close_matches.settle(compared, stock, edit matcher, is_wanted)
-
-  found = List
-    .filled_by(counts.size, from => from)
-    .filter(from => matcher.links[from].size > counts[from])
-  var loose = List.filled_by(counts.size, _ => List<Proposal>())
-  for from in found { loose[from] = rewordings(compared, matcher, from) }
-  matcher.settle(compared, loose)
-
-  matcher.restore(earlier, found)
-  not found.is_empty()
 }
 
 // A sieve of just the new words that are still free, and the clauses that it has, by their

@@ -1,4 +1,5 @@
-// The plain version of tracking.stet, which has the reasons for these rules.
+// The plain version of tracking.stet and rounds.stet, which have the reasons for these rules. It
+// leaves out the two rounds for the parts and the statuses of compounds.
 import /src/prose { Span }
 import ./align { perfect_score }
 import ./comparison { Clause, Comparison, Hit }
