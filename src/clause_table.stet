@@ -5,7 +5,7 @@ import ./comparison { Comparison }
 import ./homes { Homes }
 import ./tracking { Tracking }
 
-table Change       | label: Str {
+table Change       | spelling: Str {
   kept             | "kept"
   moved            | "moved"
   split            | "split"
@@ -19,8 +19,8 @@ table Change       | label: Str {
 // A clause that vanished has no `to`, and one that was added has no `from`.
 data Row { from: u32?, to: u32?, change: Change }
 
-// Two clauses that share words, or a heading and its home. It's sure if it's that home, or some
-// passage went there and nowhere else.
+// Two clauses that share words, or a textless parent and its home. It's sure if it's that home, or
+// some passage went there and nowhere else.
 data Route { from: u32, to: u32, is_sure: Bool }
 
 fn routes(tracked: Tracking, old_homes: Homes) -> List<Route> {
@@ -28,7 +28,7 @@ fn routes(tracked: Tracking, old_homes: Homes) -> List<Route> {
     .map(tracked.links.size, (start, end) => {
       var found = List<Route>(), of_clause = List<Route>()
       for from in start..end {
-        if old_homes.of_heading(tracked, from) is some(home) {
+        if old_homes.of_textless_parent(tracked, from) is some(home) {
           found.push(Route { from: u32(from), to: u32(home), is_sure: true })
           continue
         }
@@ -115,7 +115,7 @@ pub fn to_csv(tracked: Tracking, old_homes: Homes) -> List<Text> {
 fn write_row(compared: Comparison, row: Row, edit out: csv.Writer) {
   out.write_cell(row.from.map(from => compared.old_draft.number(from)) else "")
   out.write_cell(row.to.map(to => compared.new_draft.number(to)) else "")
-  out.write_cell(row.change.label)
+  out.write_cell(row.change.spelling)
   if row.from is some(from) and row.to is some(to) {
     is_same = compared.old_prose(from).reads_the_same(compared.new_prose(to))
     out.write_cell(if is_same { "same" } else { "changed" })

@@ -155,7 +155,7 @@ pub fn Draft.subclauses(self, position: Int) -> List<Int> {
 }
 
 // Whether a clause is just the title of its subclauses.
-pub fn Draft.is_bare_heading(self, position: Int) -> Bool {
+pub fn Draft.is_title_only(self, position: Int) -> Bool {
   wording = @clauses[position].prose
   wording.title() == wording.whole() and @holds(position, position + 1)
 }

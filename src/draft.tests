@@ -192,14 +192,14 @@ test "any choice of annexes and appendices is read, and each can be cited" (seed
   ]
   if seed % 2 == 0 { series.swap(1, 2) }
   mark = pick(edit rng, "~\n~\n# ")
-  for (label, all) in series {
+  for (word, all) in series {
     share = rng.below(4)
     for name in all.words() {
       // After the appendices, "II" would be one of their numerals.
-      is_late = name == "II" and label == "Annex" and seed % 2 == 0
+      is_late = name == "II" and word == "Annex" and seed % 2 == 0
       if rng.below(3) >= share or is_late or not names.add(name) { continue }
-      text.add("{mark}{label} {name} Tests\n{mark}{name}.1 Keys\n")
-      cited.extend(["{label} {name}", "{name}.1"])
+      text.add("{mark}{word} {name} Tests\n{mark}{name}.1 Keys\n")
+      cited.extend(["{word} {name}", "{name}.1"])
     }
   }
 
@@ -285,10 +285,10 @@ test "a list is read whatever its separators, and however its items are spelled"
   for at in 0..2 + rng.below(6) {
     if at > 0 { citation.add(pick(edit rng, ", ~;~; ~ and ~, and ")) }
     number = pick(edit rng, "1~2~4~4.2~4.2a~A~A.1~II")
-    label = pick(edit rng, "~~§~§ ~Clause ~subclause ~Section ~Annex ~Appendix ")
-    citation.add(label + number + pick(edit rng, "~~."))
+    opening = pick(edit rng, "~~§~§ ~Clause ~subclause ~Section ~Annex ~Appendix ")
+    citation.add(opening + number + pick(edit rng, "~~."))
     expected.push_unique(number)
-    if label.starts_with("A") and number[0].is_digit() { is_known = false }
+    if opening.starts_with("A") and number[0].is_digit() { is_known = false }
   }
 
   expect cited(citation) == if is_known { expected.join(", ") } else { "" }

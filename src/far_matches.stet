@@ -75,7 +75,7 @@ fn Ties.erase(edit self, hits: [Hit]) {
 fn Ties.add_short_sentences(edit self, compared: Comparison, from: Int) -> List<(Span, List<Hit>)> {
   source = compared.old_prose(from)
   min_score = strict(source.whole()).min_score
-  is_bare_heading = compared.old_draft.is_bare_heading(from)
+  is_title_only = compared.old_draft.is_title_only(from)
   var found = List<(Span, List<Hit>)>(), prospects: List<u32>? = none, is_alike = Map<u32, Bool>()
   for at, sentence in source.sentences {
     if not is_short(sentence) { continue }
@@ -87,7 +87,7 @@ fn Ties.add_short_sentences(edit self, compared: Comparison, from: Int) -> List<
     for to in holders {
       is_title_of_both =
         sentence.start == 0 and compared.new_prose(to).words.starts_with(source.words_in(sentence))
-      if is_bare_heading and not is_title_of_both { continue }
+      if is_title_only and not is_title_of_both { continue }
 
       is_unique_title = is_title_of_both and holders.size == 1 and not is_stock
       if not (@all[to].total > 0 or is_unique_title or score >= min_score) {

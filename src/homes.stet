@@ -46,7 +46,7 @@ pub fn Homes.new(tracked: Tracking) -> Homes {
     below = old_draft.subclauses(from).map(at => outcomes[at])
     words = old_draft.clauses[from].prose.words
     is_repeated_title =
-      old_draft.is_bare_heading(from) and (old_repeats.has(words) or new_repeats.has(words))
+      old_draft.is_title_only(from) and (old_repeats.has(words) or new_repeats.has(words))
     outcomes[from] = for_parent(new_draft, own_outcomes[from], is_repeated_title, below)
     prove every done in from..outcomes.size {
       outcomes_at(outcomes, old_draft.subclauses(done))
@@ -62,11 +62,11 @@ pub fn Homes.is_placed_by_subclauses(self, from: Int) -> Bool {
   @outcomes[from] is :sure(to) and not @own_outcomes[from].destinations().has(to)
 }
 
-// Returns the home of a parent that's just a title, or lost all its own words. That stands for the
-// clause in the table, in place of its links.
-pub fn Homes.of_heading(self, tracked: Tracking, from: Int) -> Int? {
+// Returns the home of a textless parent, which is one that's just a title, or lost all its own
+// words. That home stands for the clause in the table, in place of its links.
+pub fn Homes.of_textless_parent(self, tracked: Tracking, from: Int) -> Int? {
   old_draft = tracked.compared.old_draft
-  if old_draft.is_bare_heading(from) or tracked.links[from].is_empty() {
+  if old_draft.is_title_only(from) or tracked.links[from].is_empty() {
     @outcomes[from].home()
   } else {
     none

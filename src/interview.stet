@@ -42,15 +42,15 @@ fn show(compared: Comparison, question: Question) {
 
 // The candidates often read the same, so their parents' titles are what tells them apart.
 fn describe(described: Draft, position: Int) -> Text {
-  var label = described.number(position)
+  var name = described.number(position)
   if described.parent(position) is some(parent) {
     above = described.clauses[parent].prose
-    if above.title() is some(title) { label.add(" (in {above.excerpt(title)})") }
+    if above.title() is some(title) { name.add(" (in {above.excerpt(title)})") }
   }
 
   wording = described.clauses[position].prose
-  if wording.words.is_empty() { return label }
-  "{label}: {wording.excerpt(wording.whole())}"
+  if wording.words.is_empty() { return name }
+  "{name}: {wording.excerpt(wording.whole())}"
 }
 
 fn print_excerpt(text: Str) {

@@ -129,7 +129,7 @@ fn two_lists(lists: [Text], mark: Str, end: Str) -> Text {
     + "{mark}reply to each probe.\n\nAny small relay may:\n{mark}drop stale routes early{end}\n{lists[1]}"
 }
 
-test "values that trade places are reported with their labels" {
+test "values that trade places are reported with their names" {
   before = "Features\n\nLogging: required. Signing: optional."
   expect report_lines([before], ["Features\n\nLogging: optional. Signing: required."]) == [
     "Changed: required -> optional (old 1, new 1)",
@@ -421,7 +421,7 @@ test "a word that moves across the stop between two sentences is reported" {
     == ["Changed: shall -> may (old 1, new 1)"]
 }
 
-test "a word that moves to a label with another value is reported" {
+test "a word that moves to a name with another value is reported" {
   before = "Support for DHCP, TLS and IPv4: required. Use of QUIC and IPv6: optional."
   expect headlines([before], [before.replace(", TLS", "").replace("QUIC", "QUIC, TLS")])
     == ["Changed: required -> optional (old 1, new 1)"]
@@ -506,7 +506,9 @@ test "a paragraph that starts with a bracket ends a list" {
     == ["Changed: shall -> may (old 1, new 1)"]
 }
 
-test "however features are laid out, just those whose values trade places are shown" (seed: u32) {
+test "however features are laid out, just those whose strengths trade places are shown" (
+  seed: u32,
+) {
   var rng = random.new(seed)
   layouts = [
     "| @ | Does % well. | # |\n",
@@ -543,7 +545,7 @@ test "however features are laid out, just those whose values trade places are sh
   }
 }
 
-test "the first of several indented items isn't its label's value" {
+test "the first of several indented items isn't its name's value" {
   (first, second) = each(
     ("shall log", "may rest"),
     ("Keys: required", "Logs: optional"),
@@ -556,7 +558,7 @@ test "the first of several indented items isn't its label's value" {
 }
 
 // Each row of the new draft may also be reworded, lose a sentence or gain a cell.
-test "edited rows get one warning each if their values change, in any order" (seed: u32) {
+test "edited rows get one warning each if their statuses change, in any order" (seed: u32) {
   var rng = random.new(seed)
   layouts = [
     "| @ | Does % well. It runs every hour of the day. | # |",
@@ -687,7 +689,7 @@ test "a row that comes or goes gets one warning, though others have the same cel
   expect report_lines([before], [after])[1].contains("SSH")
 }
 
-test "a row that's rewritten as text is only reported if it loses its value" {
+test "a row that's rewritten as text is only reported if it loses its status" {
   before = "Features\n\n| SSH | {clock} | Required |"
   expect headlines([before], ["Features\n\nSSH. {clock} Required."]) == []
   expect report_lines([before], ["Features\n\nSSH. {clock}"])
@@ -762,11 +764,11 @@ test "a short cell that moves from a Required row to an Optional one is reported
   expect headlines([drafts[0]], [drafts[1]]) == ["Changed: required -> optional (old 1, new 1)"]
 }
 
-test "a value that passes to a row that had none is reported for both" {
+test "a status that passes to a row that had none is reported for both" {
   rows = "Features\n\n| SSH | {clock} | @ |\n| TLS | It runs every hour of the day. | # |"
-  value = each("Required", "It is required.", "Required on every base station")
+  status = each("Required", "It is required.", "Required on every base station")
   drafts =
-    [("@", "#"), ("#", "@")].map(((full, empty)) => rows.replace(full, value).replace(empty, ""))
+    [("@", "#"), ("#", "@")].map(((full, empty)) => rows.replace(full, status).replace(empty, ""))
   expect headlines([drafts[0]], [drafts[1]])
     == ["Changed: required -> (none) (old 1, new 1)", "Changed: (none) -> required (old 1, new 1)"]
 }

@@ -527,7 +527,7 @@ test "each clause of a list is renumbered, in the order cited" with scenarios {
   })
 }
 
-test "a list's items may have labels, and so may the list" with scenarios {
+test "a word like Clause or Annex may begin a list, and each of its items" with scenarios {
   testing = "Annex @\nTesting\n\n@.1 Test method\n"
     + "Connect a calibrated meter and note the peak value of ten bursts.\n"
   before = "1 {key_clause}\n2 {log_clause}\n{testing.replace("@", "A")}"

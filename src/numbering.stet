@@ -64,16 +64,16 @@ pub fn ClauseNumber.from_citation(text: Str) -> ClauseNumber? {
   // A citation of an annex or an appendix is never taken for a clause of the main text.
   claim if result is some(number) and number.annex.is_empty() {
     words = unicode.words(text.trim().trim_prefix("§"))
-    words.size == 1 or not is_annex_label(words[0])
+    words.size == 1 or not is_annex_word(words[0])
   }
 
   match unicode.words(text.trim().trim_prefix("§")) {
     [number] => ClauseNumber.parse(number)
-    [label, written] if is_annex_label(label) => {
+    [opening, written] if is_annex_word(opening) => {
       number = try ClauseNumber.parse(written)
       if number.annex.is_empty() { none } else { number }
     }
-    [label, number] if is_clause_label(label) => ClauseNumber.parse(number)
+    [opening, number] if is_clause_word(opening) => ClauseNumber.parse(number)
     else => none
   }
 }
@@ -82,22 +82,22 @@ pub fn ClauseNumber.from_citation(text: Str) -> ClauseNumber? {
 // A comma only separates before a space, since "4,2" may be a mistyped 4.2.
 pub fn list_items(citation: Str) -> List<Text>? {
   var words = unicode.words(citation)
-  if words.first() is some(first) and is_list_label(first) { _ = words.remove(0) }
+  if words.first() is some(first) and is_plural_word(first) { _ = words.remove(0) }
   var text =
     words.map(word => if word.equals_no_case_ascii("and") { "and" } else { word }).join(" ")
   for separator in [", and ", " and ", ", "] { text = text.replace(separator, ";") }
   if text.has(';') { text.split(';').map(item => "{item.trim()}") } else { none }
 }
 
-fn is_list_label(word: Str) -> Bool { word.lower_ascii() is "clauses" | "subclauses" | "sections" }
+fn is_plural_word(word: Str) -> Bool { word.lower_ascii() is "clauses" | "subclauses" | "sections" }
 
-fn is_clause_label(word: Str) -> Bool { word.lower_ascii() is "clause" | "subclause" | "section" }
+fn is_clause_word(word: Str) -> Bool { word.lower_ascii() is "clause" | "subclause" | "section" }
 
-pub fn is_annex_label(word: Str) -> Bool {
-  word.equals_no_case_ascii("annex") or is_appendix_label(word)
+pub fn is_annex_word(word: Str) -> Bool {
+  word.equals_no_case_ascii("annex") or is_appendix_word(word)
 }
 
-pub fn is_appendix_label(word: Str) -> Bool { word.equals_no_case_ascii("appendix") }
+pub fn is_appendix_word(word: Str) -> Bool { word.equals_no_case_ascii("appendix") }
 
 pub fn ClauseNumber.prefetch(self) { @levels.prefetch(0) }
 pub fn ClauseNumber.is_whole_annex(self) -> Bool { @levels.is_empty() }

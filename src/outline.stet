@@ -222,9 +222,9 @@ simd fn likely_lines(text: [u8], start: Size, end: Size) -> List<Size> {
 // A test of a line's first two bytes that passes every heading, such as "4 Keys", "B.1", "ZA.1" and
 // "Annex B", and few other lines.
 inline fn could_be_heading(first: u8, second: u8) -> Bool {
-  may_be_label = (first | 0x20 == 'a') & ((second | 0x20 == 'n') | (second | 0x20 == 'p'))
+  may_be_annex = (first | 0x20 == 'a') & ((second | 0x20 == 'n') | (second | 0x20 == 'p'))
   may_be_name = (second == '.') | ((first -% 'A' < 26) & (second -% 'A' < 26))
-  (first -% '0' < 10) | (first == '#') | (first == '\u{c}') | may_be_name | may_be_label
+  (first -% '0' < 10) | (first == '#') | (first == '\u{c}') | may_be_name | may_be_annex
 }
 
 // Reads any line that starts with a number. Text from a PDF has a form feed before each page.
@@ -239,12 +239,12 @@ fn parse_heading(text: Str, start: Size, end: Size) -> Heading? {
   closed = if is_markdown { without_closing_marks(line) } else { line }
   unmarked = if is_markdown { closed.trim_chars("#").trim() } else { line.trim_prefix("\u{c}") }
   (first, after_first) = cut_word(unmarked, false)
-  has_label = numbering.is_annex_label(without_markup(first, is_markdown))
-  (word, rest) = if has_label { cut_word(after_first, true) } else { (first, after_first) }
+  has_annex_word = numbering.is_annex_word(without_markup(first, is_markdown))
+  (word, rest) = if has_annex_word { cut_word(after_first, true) } else { (first, after_first) }
   number = try ClauseNumber.parse(without_markup(word, is_markdown).trim_suffix(":"))
 
   // A lone letter is more likely to be a word, as in "A device shall".
-  if number.is_whole_annex() != has_label { return none }
+  if number.is_whole_annex() != has_annex_word { return none }
   Heading {
     number,
     start,
@@ -252,7 +252,7 @@ fn parse_heading(text: Str, start: Size, end: Size) -> Heading? {
     step: if is_markdown { none } else { word.strip_suffix(".")?.to_u64() },
     is_markdown,
     has_closing_marks: closed.size < line.size,
-    is_appendix: numbering.is_appendix_label(without_markup(first, is_markdown)),
+    is_appendix: numbering.is_appendix_word(without_markup(first, is_markdown)),
     is_lower_case: prose.starts_in_lower_case(rest),
     has_stop: word.ends_with("."),
     may_be_wrapped: not is_markdown

@@ -122,7 +122,7 @@ test "a comment follows its item, however the lists are marked" (moves: [Bool; 3
   }
 }
 
-test "a comment on a bare heading doesn't move to an item with the same word" {
+test "a comment on a parent that's just a title doesn't move to an item with the same word" {
   before = "1 Security | 1.1 Keys\n{keys} | 2 Scope\n{clock}"
   after = "1 Scope\n{clock} It covers:\n- security | 2 Protection"
   expect quoted(before, after, "") == "clause_vanished"

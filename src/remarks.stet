@@ -49,8 +49,8 @@ fn fate(tracked: Tracking, old_homes: Homes, warnings: [Warning], placements: [P
       :sure(_) => []
     }
 
-    label = if placements.size > 1 { "old {old_draft.number(placed.subject.cited)}: " } else { "" }
-    for text in found { all_notes.push(label + text) }
+    prefix = if placements.size > 1 { "old {old_draft.number(placed.subject.cited)}: " } else { "" }
+    for text in found { all_notes.push(prefix + text) }
   }
 
   note = all_notes.join("; ")
@@ -89,7 +89,7 @@ fn notes(
   if is_by_subclauses { found.add("placed by its subclauses") }
 
   // A title that gave way to its subclauses isn't missed.
-  misses_words = not (is_by_subclauses and old_draft.is_bare_heading(subject.cited))
+  misses_words = not (is_by_subclauses and old_draft.is_title_only(subject.cited))
   for anchor in subject.anchors {
     if anchor.from != subject.cited {
       // If the quote is in several subclauses, the editor's choice may rule some out.

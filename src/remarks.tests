@@ -171,7 +171,7 @@ test "a quote that's just a label isn't found" {
     == :relocated("1", "the quote isn't in the old clause")
 }
 
-test "a comment that quotes a traded value gets the note" {
+test "a comment that quotes a traded value or status gets the note" {
   template =
     each("Logging:\n  @.\nSigning:\n  #.", "| Logging | All. | @ |\n| Signing | Some. | # |")
   drafts = [["Required", "Optional"], ["Optional", "Required"]].map(
@@ -291,7 +291,7 @@ test "a comment follows its sentence into or out of brackets, wherever they are"
   ])
 }
 
-test "a comment on an edited row whose value changes stays, and gets the note" {
+test "a comment on an edited row whose status changes stays, and gets the note" {
   row = each("| SSH | {clock} | Required |", "| Required | SSH | {clock} |")
   (before, warned) = ("Features\n\n{row}", "a word like shall or may changed: see warnings.txt")
   after = before.replace("Required", "Optional").replace("twenty", "thirty")
@@ -307,7 +307,7 @@ test "a row takes its comments to another clause, though its cells are short" {
     is ([], [:relocated("2", ""), _])
 }
 
-test "a cell that only looks like a value is followed like any sentence" {
+test "a cell that only looks like a status is followed like any sentence" {
   rule = "Encryption is required for all links."
   rows = "Old\n\n| R1 | @ | Inspection |~New\n\n| R2 | {keys} # | Analysis |"
   drafts = [("@", "#"), ("#", "@")].map(
@@ -316,7 +316,7 @@ test "a cell that only looks like a value is followed like any sentence" {
   expect results(drafts[0], drafts[1], ["all links"]) is ([], [:relocated("2", ""), _])
 }
 
-test "a deleted sentence isn't taken to have become an edited row's value" {
+test "a deleted sentence isn't taken to have become an edited row's status" {
   row = "| SSH | {clock} | {each("Required", "Required for relays")} |"
   before = "Features\n\n{row}\n\nLogs are required."
   (warnings, found) =
@@ -325,7 +325,7 @@ test "a deleted sentence isn't taken to have become an edited row's value" {
   expect found == [:orphaned(Reason.quote_vanished.message)]
 }
 
-test "the editor chooses between two copies of a row, and each one's value is watched" {
+test "the editor chooses between two copies of a row, and each one's status is watched" {
   row = "Features\n\n| SSH | {clock} | Required |"
   reworded = row.replace("twenty", "thirty")
   (warnings, found) = results([row], [reworded, reworded], ["Clocks drift", "Required"])

@@ -14,14 +14,14 @@ pub data Shift { from: Int, to: Int }
 pub fn find(tracked: Tracking, old_homes: Homes) -> List<Shift> {
   // All text that loses its standing gets a warning, and no other does.
   claim every from in 0..tracked.links.size {
-    is_watched(tracked, from, old_homes.of_heading(tracked, from), result)
+    is_watched(tracked, from, old_homes.of_textless_parent(tracked, from), result)
   }
 
   claim every shift in result { not keeps_standing(tracked, shift.from, shift.to) }
 
   var found = List<Shift>()
   for from in 0..tracked.links.size {
-    home = old_homes.of_heading(tracked, from)
+    home = old_homes.of_textless_parent(tracked, from)
     warned = for_clause(tracked, from, home)
     found.append(warned.map(to => Shift { from, to }))
   }
@@ -43,8 +43,8 @@ spec fn keeps_standing(tracked: Tracking, from: Int, to: Int) -> Bool {
   tracked.compared.standings.before.get(from) == tracked.compared.standings.after.get(to)
 }
 
-// A link needs no warning if its passage keeps its standing somewhere. Nor does it in a heading
-// that has a `home`, if the passage went there too or is a short title.
+// A link needs no warning if its passage keeps its standing somewhere. Nor does it in a textless
+// parent that has a `home`, if the passage went there too or is a short title.
 spec fn is_excused(tracked: Tracking, from: Int, home: Int?, link: Link) -> Bool {
   0 <= from < tracked.links.size and any side in tracked.links[from] {
     side.passage == link.passage
@@ -53,7 +53,8 @@ spec fn is_excused(tracked: Tracking, from: Int, home: Int?, link: Link) -> Bool
   }
 }
 
-// Returns the new clauses to warn about. `home` is given for a heading, whose only row leads there.
+// Returns the new clauses to warn about. `home` is given for a textless parent, whose only row
+// leads there.
 fn for_clause(tracked: Tracking, from: Int, home: Int?) -> List<Int> {
   claim every link in tracked.links[from] {
     result.has(link.to) or is_excused(tracked, from, home, link)
@@ -95,7 +96,7 @@ fn for_clause(tracked: Tracking, from: Int, home: Int?) -> List<Int> {
   found
 }
 
-// Whether a heading's home speaks for a passage of its title. A long title can be a requirement, so
+// Whether a parent's home speaks for a passage of its title. A long title can be a requirement, so
 // if that went elsewhere it's still watched, though it has no row.
 fn is_settled_by(home: Int?, trail: [Link]) -> Bool {
   home is some(to) and trail.any(link => link.to == to or repeats.is_short(link.passage))

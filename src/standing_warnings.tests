@@ -43,7 +43,7 @@ test "a tie gets no warning if one of its own sides keeps the standing" {
     == ["old 1, new 9.1", "old 1, new 9.2"]
 }
 
-test "a heading is judged by its home, and not by other copies of its title" {
+test "a parent that's just a title is judged by its home, and not by other copies of its title" {
   before = "1 General | 1.1 {keys} | 1.2 {logs} | 2 General | 2.1 {clock}"
   expect warned(before, "1 Rules | 1.1 {keys} | 1.2 {logs} | 2 {clock} | {advice} | 9.1 General")
     == []
@@ -51,7 +51,7 @@ test "a heading is judged by its home, and not by other copies of its title" {
     == ["old 1, new 9.1", "old 1.1, new 9.1.1", "old 1.2, new 9.1.1"]
 }
 
-test "a heading with no words gets a warning too" {
+test "a parent with no words gets a warning too" {
   expect report_lines(
     "1 | 1.1 {keys} | 1.2 {logs}",
     "{advice} | 9.1 | 9.1.1 {keys} | 9.1.2 {logs}",
@@ -88,14 +88,14 @@ test "the warnings are the table's rows that differ in standing, but for ties" (
     }
   }
 
-  // No clause drops out of the table when a heading's rows are replaced.
+  // No clause drops out of the table when a textless parent's rows are replaced.
   for from in 0..before.clauses.size { expect listed.has("old {before.number(from)}") }
   for to in 0..after.clauses.size { expect listed.has("new {after.number(to)}") }
 
   // A long title can have more, which another test covers.
   expect find(tracked, old_homes).filter(shift => {
     expected.has(shift)
-      or not before.is_bare_heading(shift.from)
+      or not before.is_title_only(shift.from)
       or tracked.compared.old_prose(shift.from).words.size < 4
   }) == expected
 }

@@ -198,7 +198,7 @@ test "sifting only the free words loses no clause in which a phrase reaches the 
   }
 }
 
-test "a bare heading only goes where its words are a title" (is_kept: Bool) {
+test "a parent that's just a title only goes where its words are a title" (is_kept: Bool) {
   title = each("Security", "Frame formats", "Keys and logs")
   mention = each("It covers:\n- @", "Subject: @.", "@.", "\n| @ |", "Timing; @; power.")
   before = "1 {title}\n1.1 {keys}\n\n2 {clock}"

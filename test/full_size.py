@@ -134,7 +134,7 @@ def test_lists():
 
 
 def test_tables():
-    """Each clause is a table. Some sentences move to another or are deleted, and some values change."""
+    """Each clause is a table. Some sentences move to another or are deleted, and some statuses change."""
     old = [[[s for s in make_clause() if s != STOCK_SENTENCE][:3] for _ in range(2)] for _ in range(CLAUSES)]
     new = [[list(cell) for cell in table] for table in old]
     order = rng.sample(range(CLAUSES), CLAUSES)

@@ -9,7 +9,7 @@ pub type Refusal = no_clauses | out_of_order(first_line: Int, second_line: Int)
 data Heading {
   number: ClauseNumber,
   line: Int,
-  label: Text,
+  opening: Text,
   word: Text,
   rest: Text,
   is_markdown: Bool,
@@ -78,8 +78,9 @@ fn is_in_order(heading: Heading, earlier: [Heading]) -> Bool {
     .map(other => "{"{other.number}".cut('.').0}")
     .filter(name => not name[0].is_digit())
   annexes.dedup()
-  in_appendix = earlier.last_where(other => other.number.is_whole_annex())?.label == "appendix"
-  starts_numerals = heading.label == "appendix" and heading.number.has_numeral() and not in_appendix
+  in_appendix = earlier.last_where(other => other.number.is_whole_annex())?.opening == "appendix"
+  starts_numerals =
+    heading.opening == "appendix" and heading.number.has_numeral() and not in_appendix
   Set.of(annexes).size == annexes.size
     and (starts_numerals
       or heading.number.can_follow(earlier[earlier.size - 1].number, in_appendix))
@@ -100,18 +101,18 @@ fn closing_fence(lines: [Str], opening: Int) -> Int? {
 fn parse_heading(line: Int, text: Str) -> Heading? {
   is_markdown = text.starts_with("#")
   unmarked = if is_markdown { text.trim_chars("#").trim() } else { text.trim_prefix("\u{c}") }
-  (label, after_label) = cut_word(unmarked)
-  has_label = numbering.is_annex_label(if is_markdown { without_markup(label) } else { label })
-  var (word, rest) = cut_word(if has_label { after_label } else { unmarked })
-  if has_label and word.chars.any(char => char is '—' | '–') {
-    (word, rest) = unicode.split_prefix_where(after_label, char => char is not '—' | '–')
+  (opening, after_word) = cut_word(unmarked)
+  has_word = numbering.is_annex_word(if is_markdown { without_markup(opening) } else { opening })
+  var (word, rest) = cut_word(if has_word { after_word } else { unmarked })
+  if has_word and word.chars.any(char => char is '—' | '–') {
+    (word, rest) = unicode.split_prefix_where(after_word, char => char is not '—' | '–')
   }
 
   number =
     try ClauseNumber.parse(if is_markdown { without_markup(word) } else { word.trim_suffix(":") })
 
-  if number.is_whole_annex() != has_label { return none }
-  Heading { number, line, label: without_markup(label).lower_ascii(), word, rest, is_markdown }
+  if number.is_whole_annex() != has_word { return none }
+  Heading { number, line, opening: without_markup(opening).lower_ascii(), word, rest, is_markdown }
 }
 
 fn without_markup(word: Str) -> Str {

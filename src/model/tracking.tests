@@ -94,8 +94,8 @@ fn close_matches(compared: Comparison, index: SentenceIndex, from: Int) -> List<
     words = source.words_in(sentence)
     is_unique_title = sentence.start == 0 and index.is_unique_title(compared, words)
     related = index.new_clauses_with(words).filter(to => {
-      is_bare_heading = source.has_subclauses and source.words == words
-      if is_bare_heading {
+      is_title_only = source.has_subclauses and source.words == words
+      if is_title_only {
         return compared.after[to].words.first_items(words.size) == words
       }
 
