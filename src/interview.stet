@@ -9,7 +9,9 @@ import ./draft { Draft }
 const max_answer_bytes = 1 << 16
 const excerpt_columns = 160
 
-// Asks each open question in turn, until the input ends.
+// Shows each open question in turn, and asks until it gets an answer that was offered, which
+// becomes the question's choice. A blank line skips one question, and the end of the input skips
+// the rest.
 pub fn ask(compared: Comparison, edit questions: [Question]) {
   claim choices.ask_the_same(questions, old questions)
 

@@ -1,4 +1,8 @@
-// The plain version of keyword_warnings.stet, which has the reasons for these rules.
+// The plain version of counterparts.stet and transfers.stet in src/warnings/, which have the
+// reasons for these rules. It only knows a sentence's own keywords, so it leaves out lead-ins,
+// values and compounds, and with them framing.stet, regrading.stet and joining.stet. Nor does it
+// write the warnings out. Those files' own tests cover them, with drafts whose right answers are
+// known.
 import /src/keyword_warnings { Framed, Place, Warning }
 import /src/prose { Span }
 import ./comparison { Clause, Comparison }

@@ -1,5 +1,7 @@
-// The plain version of prose.stet, scanning.stet and vocabulary.stet, which have the reasons for
-// these rules. It reads one character at a time.
+// The plain version of how a clause is read, one character at a time. It finds the words
+// (scanning.stet and vocabulary.stet), labels (markers.stet), sentences (breaks.stet), the parts of
+// compounds (compounds.stet) and excerpts (prose.stet). Those files have the reasons for the rules.
+// It doesn't find lead-ins, or cut compounds.
 import unicode
 import /src/compounds { Compound, Part }
 import /src/prose { Span }

@@ -42,7 +42,7 @@ fn ask(tracked: Tracking, offered: [Int]) -> Outcome {
 pub fn outcome(tracked: Tracking, from: Int) -> Outcome {
   (before, after) = (tracked.compared.old_draft, tracked.compared.new_draft)
   whole = before.clauses[from].prose.whole()
-  today = placement.outcome_of(tracked, Anchor { from, spans: [whole], quote: :absent })
+  own = placement.outcome_of(tracked, Anchor { from, spans: [whole], quote: :absent })
   var homes = List<Int>(), candidates = List<Int>()
   for at in directly_below(before, from) {
     match outcome(tracked, at) {
@@ -53,28 +53,24 @@ pub fn outcome(tracked: Tracking, from: Int) -> Outcome {
   }
 
   if homes.is_empty() {
-    return if today is :orphaned(_) and candidates.size > 0 {
-      ask(tracked, candidates)
-    } else {
-      today
-    }
+    return if own is :orphaned(_) and candidates.size > 0 { ask(tracked, candidates) } else { own }
   }
 
   held = positions(after).map(to => homes.count(home => is_in_section(after, to, home)))
-  kept = today.destinations().filter(to => held[to] >= homes.size - held[to])
+  kept = own.destinations().filter(to => held[to] >= homes.size - held[to])
   if kept.size == 1 { return :sure(kept[0]) }
   if kept.size > 1 { return ask(tracked, kept) }
 
   smallest = positions(after)
     .filter(to => held[to] > homes.size - held[to])
     .min_by(to => below(after, to).size)
-  section = smallest else return ask(tracked, today.destinations() + homes)
+  section = smallest else return ask(tracked, own.destinations() + homes)
   is_repeated =
     [before, after].any(of => positions(of).count(at => title(of, at) == title(before, from)) > 1)
-  if today is :orphaned(_) or (is_just_a_title(before, from) and is_repeated) {
+  if own is :orphaned(_) or (is_just_a_title(before, from) and is_repeated) {
     :sure(section)
   } else {
-    ask(tracked, today.destinations() + [section])
+    ask(tracked, own.destinations() + [section])
   }
 }
 
