@@ -4,8 +4,17 @@ import server/scenarios {
   CommandResult, check_all_or_nothing, check_concurrent, read_file, run_command, write_file,
 }
 import ./samples { clock, draft_text, keys, logs, power, reserved }
+import ./sensor_standard {
+  backup_rule, battery_clause, frame_clause, key_clause, key_rule, level_clause, level_rule,
+  log_clause, log_rule, meter_rule, pairing_clause, radio_clause, secret_rule, three_clauses,
+  with_one_annex, with_second_annex,
+}
 
 const command = "old.md new.md comments.csv --out out"
+
+const keyword_note = "a word like shall or may changed: see warnings.txt"
+const clause_vanished_note = "the clause's words weren't found in the new draft"
+const quote_vanished_note = "the quoted words weren't found in the new draft"
 
 fn with_tool(scene: fn()) {
   scenarios.run(main, autostart: false, () => {
@@ -29,6 +38,25 @@ fn saved_lines(name: Str) -> List<Text> {
 
 fn refusal(exit_code: u8, message: Str) -> CommandResult {
   CommandResult { exit_code, stderr: "carry: {message}\n" }
+}
+
+// Runs the command on other drafts. Each of the `rows` has an id, a clause, a quote and a comment.
+fn carry(before: Str, after: Str, rows: Str, options: Str = "") -> CommandResult {
+  write_file("old.md", before)
+  write_file("new.md", after)
+  write_file("comments.csv", "id,clause,quote,comment\n{rows}\n")
+  run_command("{command} {options}".trim())
+}
+
+// What's printed, given the counts on the first two lines, and how many comments await a choice.
+fn summary(counts: Str, warnings: Str = "0 warnings", waiting: Int = 0) -> CommandResult {
+  var stdout = "{counts}\n{warnings} about words like shall and may\n"
+  if waiting > 0 {
+    stdout.add("{waiting.with_noun("comment is", "comments are")} orphaned until you choose.\n")
+    stdout.add("Fill in choices.csv in out, and pass it to another run with --choices.\n")
+  }
+
+  CommandResult { exit_code: u8(waiting > 0), stdout }
 }
 
 test "each comment is relocated or orphaned" with scenarios {
@@ -150,21 +178,6 @@ test "two runs into one folder don't mix their results" with scenarios {
   with_tool(() => check_concurrent(command, command.replace("new.md", "old.md"), busy: ["busy"]))
 }
 
-// Runs the command on other drafts. Each of the `rows` has an id, a clause, a quote and a comment.
-fn carry(before: Str, after: Str, rows: Str, options: Str = "") -> CommandResult {
-  write_file("old.md", before)
-  write_file("new.md", after)
-  write_file("comments.csv", "id,clause,quote,comment\n{rows}\n")
-  run_command("{command} {options}".trim())
-}
-
-fn one_relocated(warnings: Str) -> CommandResult {
-  stdout = "1 comment: 1 relocated, 0 orphaned\n{warnings} about words like shall and may\n"
-  CommandResult { exit_code: 0, stdout }
-}
-
-const keyword_note = "a word like shall or may changed: see warnings.txt"
-
 test "an item that moves between lead-ins with full stops is reported" with scenarios {
   first = "1 Keys\nThe sensor shall do the following.\n- replace its session key every hour\n"
   second = "\n2 Logs\nThe sensor may do the following.\n- record each failed attempt to join\n"
@@ -174,7 +187,7 @@ test "an item that moves between lead-ins with full stops is reported" with scen
       first + item + second,
       first + second + item,
       "C1,1,erase the previous key,Say how.",
-    ) == one_relocated("1 warning")
+    ) == summary("1 comment: 1 relocated, 0 orphaned", "1 warning")
     expect saved_lines("relocated.csv")[1]
       == "C1,2,erase the previous key,Say how.,1,{keyword_note}"
   })
@@ -186,7 +199,7 @@ test "a word that moves from a shall sentence to a may sentence is reported" wit
   row = "C1,1,TLS,Give the version."
   with_tool(() => {
     expect carry("1 Protocols\n{before}\n", "1 Protocols\n{after}\n", row)
-      == one_relocated("1 warning")
+      == summary("1 comment: 1 relocated, 0 orphaned", "1 warning")
     expect saved_lines("relocated.csv")[1] == "{row},1,{keyword_note}"
     expect saved_lines("warnings.txt") == [
       "Changed: shall -> may (old 1, new 1)",
@@ -202,7 +215,7 @@ test "an annex that stops being normative is reported, and so is a weaker verb" 
   after = before.replace("requires", "recommends").replace("normative", "informative")
   row = "C1,Annex A,,Add a second vector."
   with_tool(() => {
-    expect carry(before, after, row) == one_relocated("3 warnings")
+    expect carry(before, after, row) == summary("1 comment: 1 relocated, 0 orphaned", "3 warnings")
     expect saved_lines("relocated.csv")[1]
       == "C1,A,,Add a second vector.,Annex A,\"{keyword_note}; was binding, now informative\""
     expect saved_lines("warnings.txt")[7..] == [
@@ -214,16 +227,13 @@ test "an annex that stops being normative is reported, and so is a weaker verb" 
   })
 }
 
-const key_clause = "Keys\nThe sensor shall replace its session key once every hour.\n"
-const log_clause = "Logs\nThe gateway should record each failed attempt to join in an audit log.\n"
-
 test "a draft's lines may end in a carriage return alone" with scenarios {
   drafts = ["1 {key_clause}\n2 {log_clause}", "1 {log_clause}\n2 {key_clause}"].map(
     text => text.replace("\n", "\r")
   )
   with_tool(() => {
     expect carry(drafts[0], drafts[1], "C1,2,audit log,Define the log.")
-      == one_relocated("0 warnings")
+      == summary("1 comment: 1 relocated, 0 orphaned")
     expect saved_lines("relocated.csv")[1] == "C1,1,audit log,Define the log.,2,"
   })
 }
@@ -235,10 +245,7 @@ test "comments go from an appendix with a numeral to an annex with two letters" 
   after = "{start.replace("@", "Annex A")}Annex ZA {log_clause}\nZA.1 {end}"
   with_tool(() => {
     expect carry(before, after, "C1,Appendix II,audit log,Define the log.\nC2,II.1,,Too long.")
-      == CommandResult {
-        exit_code: 0,
-        stdout: "2 comments: 2 relocated, 0 orphaned\n0 warnings about words like shall and may\n",
-      }
+      == summary("2 comments: 2 relocated, 0 orphaned")
 
     expect saved_lines("relocated.csv")[1..]
       == ["C1,ZA,audit log,Define the log.,Appendix II,", "C2,ZA.1,,Too long.,II.1,"]
@@ -254,7 +261,7 @@ test "a clause whose number skips others is reported, and its comments get a not
   stderr = "carry: new.md: line 7: the numbering skips from 2 to 2.4. If that line doesn't start a clause, indent it\n"
   with_tool(() => {
     expect carry(before, after, "C1,1,channels shall be scanned,Say how often.")
-      == CommandResult { ..one_relocated("0 warnings"), stderr }
+      == CommandResult { ..summary("1 comment: 1 relocated, 0 orphaned"), stderr }
     expect saved_lines("relocated.csv")[1]
       == "C1,2.4,channels shall be scanned,Say how often.,1,"
         + "the numbering skips to 2.4: check that it's a clause"
@@ -304,12 +311,8 @@ test "if one of two clauses with the same words is deleted, the editor chooses" 
   limit = "Limit\nThe offset shall stay within +5 degrees.\n"
   before = "1 {limit}\n2 {limit.replace("+", "-")}"
   with_tool(() => {
-    expect carry(before, "1 {limit}", "C1,1,,Too high.\nC2,2,,Too low.") == CommandResult {
-      exit_code: 1,
-      stdout: "2 comments: 0 relocated, 2 orphaned\n0 warnings about words like shall and may\n"
-        + "2 comments are orphaned until you choose.\n"
-        + "Fill in choices.csv in out, and pass it to another run with --choices.\n",
-    }
+    expect carry(before, "1 {limit}", "C1,1,,Too high.\nC2,2,,Too low.")
+      == summary("2 comments: 0 relocated, 2 orphaned", waiting: 2)
 
     expect saved_lines("choices.csv")[1..] == ["C1,1,1,", "C2,2,1,"]
     expect saved_lines("clauses.csv")[1..] == ["1,1,merged,same,16", "2,1,merged,changed,16"]
@@ -317,23 +320,15 @@ test "if one of two clauses with the same words is deleted, the editor chooses" 
 }
 
 test "a restatement doesn't hide a tie between exact copies" with scenarios {
-  (rule, log_rule) = (key_clause.trim_prefix("Keys\n"), log_clause.trim_prefix("Logs\n"))
-  after =
-    "1 Relays\n{rule.replace("shall", "may")}\n2 Sensors\n{rule}\n3 Meters\n{rule}\n4 {log_clause}"
+  after = "1 Relays\n{key_rule.replace("shall", "may")}\n\n"
+    + "2 Sensors\n{key_rule}\n\n3 Meters\n{key_rule}\n\n4 {log_clause}"
   with_tool(() => {
-    expect carry("1 Keys\n{rule.trim()} {log_rule}", after, "C1,1,session key,Give its length.")
-      == CommandResult {
-        exit_code: 1,
-        stdout: "1 comment: 0 relocated, 1 orphaned\n1 warning about words like shall and may\n"
-          + "1 comment is orphaned until you choose.\n"
-          + "Fill in choices.csv in out, and pass it to another run with --choices.\n",
-      }
+    expect carry("1 Keys\n{key_rule} {log_rule}\n", after, "C1,1,session key,Give its length.")
+      == summary("1 comment: 0 relocated, 1 orphaned", "1 warning", waiting: 1)
 
     expect saved_lines("choices.csv")[1..] == [`C1,1,"2, 3",`]
   })
 }
-
-const radio_clause = "Radio\nThe radio is switched off between two readings.\n"
 
 test "a draft with an annex and an appendix of the same name is refused" with scenarios {
   before = "1 {radio_clause}\nAnnex I {log_clause}\nAppendix I {key_clause}"
@@ -345,19 +340,6 @@ test "a draft with an annex and an appendix of the same name is refused" with sc
         + "If one of those lines doesn't start a clause, indent it",
     )
   })
-}
-
-const pairing_clause = "Pairing\nA code printed on the case is used to pair older equipment.\n"
-
-// What's printed, given the counts on the first two lines, and how many comments await a choice.
-fn summary(counts: Str, warnings: Str = "0 warnings", waiting: Int = 0) -> CommandResult {
-  var stdout = "{counts}\n{warnings} about words like shall and may\n"
-  if waiting > 0 {
-    stdout.add("{waiting.with_noun("comment is", "comments are")} orphaned until you choose.\n")
-    stdout.add("Fill in choices.csv in out, and pass it to another run with --choices.\n")
-  }
-
-  CommandResult { exit_code: u8(waiting > 0), stdout }
 }
 
 test "a comment on a section follows its quote from a subclause" with scenarios {
@@ -439,13 +421,10 @@ test "sections whose titles were reworded are placed by their subclauses" with s
   })
 }
 
-const frame_clause = "Frames\nEvery frame begins with a header of four octets.\n"
-const power_clause = "Power\nBattery voltage is reported daily, in millivolts.\n"
-
 test "each clause called General is told apart by its subclauses" with scenarios {
   sensors = "@ Sensors\n\n@.1 General\n\n@.1.1 {key_clause}\n@.1.2 {radio_clause}\n"
   gateways = "@ Gateways\n\n@.1 General\n\n@.1.1 {log_clause}\n@.1.2 {frame_clause}\n"
-  meters = "3 Meters\n\n3.1 General\n\n3.1.1 {pairing_clause}\n3.1.2 {power_clause}"
+  meters = "3 Meters\n\n3.1 General\n\n3.1.1 {pairing_clause}\n3.1.2 {battery_clause}"
   before = sensors.replace("@", "1") + gateways.replace("@", "2") + meters
   after =
     gateways.replace("@", "1") + sensors.replace("@", "2") + meters.replace("General", "Overview")
@@ -461,7 +440,7 @@ test "each clause called General is told apart by its subclauses" with scenarios
 
 test "a clause that moves under an optional or an informative one is reported" with scenarios {
   (first, second) = (
-    "1 Mandatory features\n\n1.1 {power_clause}\n",
+    "1 Mandatory features\n\n1.1 {battery_clause}\n",
     "2 Optional features\n\n2.1 {pairing_clause}\n",
   )
   (annex_a, annex_b) =
@@ -493,8 +472,8 @@ test "a clause that becomes binding is reported, but not one that's only copied"
   timeouts = "Timeouts\nAn unanswered request is abandoned after thirty seconds.\n"
   (start, annex) =
     ("1 Sensors\n\n1.1 {radio_clause}\n1.2 {timeouts}\n", "Annex A (informative) Advice\n\n")
-  before = "{start}{annex}A.1 {power_clause}"
-  after = "{start}2 {power_clause}\n{annex}A.1 {timeouts}\nA.2 {pairing_clause}"
+  before = "{start}{annex}A.1 {battery_clause}"
+  after = "{start}2 {battery_clause}\n{annex}A.1 {timeouts}\nA.2 {pairing_clause}"
   with_tool(() => {
     expect carry(before, after, "C1,1.2,,\nC2,1,,\nC3,A.1,,")
       == summary("3 comments: 2 relocated, 1 orphaned", "1 warning", waiting: 1)
@@ -508,8 +487,6 @@ test "a clause that becomes binding is reported, but not one that's only copied"
   })
 }
 
-const level_clause = "Power\nThe transmit level shall not exceed 14 dBm at the antenna connector.\n"
-const three_clauses = "1 {key_clause}\n2 {log_clause}\n3 {level_clause}"
 const rotated_clauses = "1 {level_clause}\n2 {key_clause}\n3 {log_clause}"
 
 test "each clause of a list is renumbered, in the order cited" with scenarios {
@@ -528,8 +505,7 @@ test "each clause of a list is renumbered, in the order cited" with scenarios {
 }
 
 test "a word like Clause or Annex may begin a list, and each of its items" with scenarios {
-  testing = "Annex @\nTesting\n\n@.1 Test method\n"
-    + "Connect a calibrated meter and note the peak value of ten bursts.\n"
+  testing = "Annex @\nTesting\n\n@.1 Test method\n{meter_rule}\n"
   before = "1 {key_clause}\n2 {log_clause}\n{testing.replace("@", "A")}"
   after = "1 {log_clause}\n2 {key_clause}\nAnnex A\n{level_clause}\n{testing.replace("@", "B")}"
   with_tool(() => {
@@ -544,7 +520,7 @@ test "a word like Clause or Annex may begin a list, and each of its items" with 
 }
 
 test "a new number that comes up again is left out" with scenarios {
-  after = "1 {level_clause}\n2 {key_clause}{log_clause.trim_prefix("Logs\n")}"
+  after = "1 {level_clause}\n2 {key_clause}{log_rule}\n"
   with_tool(() => {
     expect carry(three_clauses, after, "C1,\"1, 2\",,\nC2,\"1, 3, 2\",,\nC3,\"3, 1, 3\",,")
       == summary("3 comments: 3 relocated, 0 orphaned")
@@ -605,15 +581,13 @@ test "a sheet that's separated by semicolons can have lists" with scenarios {
   })
 }
 
-const vanished_note = "the clause's words weren't found in the new draft"
-
 test "a list goes on without a clause that vanished, and is orphaned if all did" with scenarios {
   with_tool(() => {
     expect carry(three_clauses, "5 {log_clause}", "C1,1 and 2,,\nC2,3 and 1,,")
       == summary("2 comments: 1 relocated, 1 orphaned", "2 warnings")
-    expect saved_lines("relocated.csv")[1..] == ["C1,5,,,1 and 2,old 1: {vanished_note}"]
+    expect saved_lines("relocated.csv")[1..] == ["C1,5,,,1 and 2,old 1: {clause_vanished_note}"]
     expect saved_lines("orphaned.csv")[1..]
-      == ["C2,3 and 1,,,old 3: {vanished_note}; old 1: {vanished_note}"]
+      == ["C2,3 and 1,,,old 3: {clause_vanished_note}; old 1: {clause_vanished_note}"]
   })
 }
 
@@ -773,7 +747,7 @@ test "features that trade Required and Optional are each reported by name" with 
       template.replace("@", "Required").replace("#", "Optional"),
       template.replace("@", "Optional").replace("#", "Required"),
       "C1,1,,",
-    ) == one_relocated("2 warnings")
+    ) == summary("1 comment: 1 relocated, 0 orphaned", "2 warnings")
     expect saved_lines("relocated.csv")[1..] == ["C1,1,,,1,{keyword_note}"]
     expect saved_lines("warnings.txt") == [
       "Changed: required -> optional (old 1, new 1)",
@@ -787,25 +761,11 @@ test "features that trade Required and Optional are each reported by name" with 
   })
 }
 
-const power_rule = "The transmit level shall not exceed 14 dBm at the antenna connector.\n"
-
-const test_annex =
-  "Annex A Tests\n\nA.1 Method\nConnect a calibrated meter and note the peak value of ten bursts.\n"
-
-// Clauses 1 and 2 trade places, and clause 3 becomes an annex with this title.
-fn carry_to_annex(title: Str, rows: Str) -> CommandResult {
-  carry(
-    "1 {key_clause}\n2 {log_clause}\n3 Power\n{power_rule}\n{test_annex}",
-    "1 {log_clause}\n2 {key_clause}\n{test_annex}\nAnnex B {title}\n{power_rule}",
-    rows,
-  )
-}
-
 test "an annex that's cited with digits isn't a clause of the main text" with scenarios {
   unknown = ["C1,Annex 1,,", "C2,Appendix 2,,", `C3,"2, Annex 1",,`]
   rows = unknown.join("\n") + "\nC4,Clause 1,,\nC5,Annex A.1,,\nC6,3,,"
   with_tool(() => {
-    expect carry_to_annex("(informative) Operating advice", rows)
+    expect carry(with_one_annex, with_second_annex("(informative) Operating advice"), rows)
       == summary("6 comments: 3 relocated, 3 orphaned", "2 warnings")
     expect saved_lines("orphaned.csv")[1..]
       == unknown.map(row => "{row},the old draft has no such clause")
@@ -820,7 +780,8 @@ test "an annex that's cited with digits isn't a clause of the main text" with sc
 test "a warning shows both of a title's brackets" with scenarios {
   title = each("(informative) Operating advice", "Operating advice (informative)")
   with_tool(() => {
-    expect carry_to_annex(title, "C1,3,,") == one_relocated("2 warnings")
+    expect carry(with_one_annex, with_second_annex(title), "C1,3,,")
+      == summary("1 comment: 1 relocated, 0 orphaned", "2 warnings")
     expect saved_lines("warnings.txt") == [
       "Added: informative (new B)",
       "  new: {title}",
@@ -832,13 +793,11 @@ test "a warning shows both of a title's brackets" with scenarios {
   })
 }
 
-const session_rule = "The sensor may replace its session key once every hour.\n"
-
-// Clause 1.1 has this rule, or is left out. Clause 2.1 has the same title, and `session_rule`.
+// Clause 1.1 has this rule, or is left out. Clause 2.1 has the same title, and the rule with "may".
 fn two_generals(rule: Str?) -> Text {
-  first = if rule is some(text) { "1.1 General\n{text}\n1.2" } else { "1.1" }
-  "1 Sensors\n\n{first} Power\n{power_rule}\n"
-    + "2 Gateways\n\n2.1 General\n{session_rule}\n2.2 {log_clause}"
+  first = if rule is some(text) { "1.1 General\n{text}\n\n1.2" } else { "1.1" }
+  "1 Sensors\n\n{first} {level_clause}\n"
+    + "2 Gateways\n\n2.1 General\n{key_rule.replace("shall", "may")}\n\n2.2 {log_clause}"
 }
 
 test "the editor chooses for a clause that's edited to agree with another" with scenarios {
@@ -846,13 +805,11 @@ test "the editor chooses for a clause that's edited to agree with another" with 
     "Changed: shall -> may (old 1.1, new 1.1)",
     "Changed: shall -> may (old 1.1, new 2.1)",
   ]
-  (rule, expected) = each(
-    (session_rule.replace("may", "shall"), changes),
-    (session_rule.replace("hour", "day"), List<Text>()),
-  )
+  agreed = key_rule.replace("shall", "may")
+  (rule, expected) = each(("{key_rule}", changes), (agreed.replace("hour", "day"), List<Text>()))
   rows = "C1,1.1,,\nC2,1.1,replace its session key,\nC3,1.2,,"
   with_tool(() => {
-    expect carry(two_generals(rule), two_generals(session_rule), rows)
+    expect carry(two_generals(rule), two_generals(agreed), rows)
       == summary("3 comments: 1 relocated, 2 orphaned", "{expected.size} warnings", 2)
     expect saved_lines("choices.csv")[1..] == [`C1,1.1,"1.1, 2.1",`, `C2,1.1,"1.1, 2.1",`]
     expect saved_lines("relocated.csv")[1..] == ["C3,1.2,,,1.2,"]
@@ -863,27 +820,21 @@ test "the editor chooses for a clause that's edited to agree with another" with 
 test "a clause that's deleted still vanishes, though another nearly agrees with it" with scenarios {
   rows = "C1,1.1,,\nC2,1.1,replace its session key,\nC3,2.1,,"
   with_tool(() => {
-    expect carry(two_generals(session_rule.replace("may", "shall")), two_generals(none), rows)
+    expect carry(two_generals(key_rule), two_generals(none), rows)
       == summary("3 comments: 1 relocated, 2 orphaned", "1 warning")
     expect saved_lines("relocated.csv")[1..] == ["C3,2.1,,,2.1,"]
     expect saved_lines("warnings.txt")[0] == "Removed: shall (old 1.1)"
   })
 }
 
-const secret_rule = "Keys shall be secret."
-const renewal_rule = "The sensor shall replace its session key once every hour."
-const audit_rule = "The gateway should record each failed attempt to join in an audit log."
-const backup_rule = "The gateway shall keep a copy of its settings in protected memory."
-const quote_gone = "the quoted words weren't found in the new draft"
-
 fn requirements(heading: Str, id: Str, text: Str, method: Str) -> Text {
-  "{heading}\n\n| Id | Text | Test |\n|-|-|-|\n| {id} | {text.trim()} | {method} |\n\n"
+  "{heading}\n\n| Id | Text | Test |\n|-|-|-|\n| {id} | {text} | {method} |\n\n"
 }
 
 test "comments follow the sentences of a row that's rewritten as clauses" with scenarios {
   with_tool(() => {
     expect carry(
-      requirements("1 Keys", "R1", "{secret_rule} {audit_rule} {power_rule}", "Inspection"),
+      requirements("1 Keys", "R1", "{secret_rule} {log_rule} {level_rule}", "Inspection"),
       "1 Keys\n{secret_rule}\n\n2 {log_clause}\n3 {level_clause}",
       "C1,1,Keys shall be secret,\nC2,1,each failed attempt,\nC3,1,14 dBm,",
     ) == summary("3 comments: 3 relocated, 0 orphaned")
@@ -894,8 +845,8 @@ test "comments follow the sentences of a row that's rewritten as clauses" with s
 
 test "a comment follows its own sentence when one moves to another row" with scenarios {
   (titles, kept, moved, other, homes) = each(
-    (["1 Keys", "2 Logs"], secret_rule, audit_rule, backup_rule, [1, 2]),
-    (["1 Logs", "2 Keys"], audit_rule, secret_rule, renewal_rule, [2, 1]),
+    (["1 Keys", "2 Logs"], secret_rule, log_rule, backup_rule, [1, 2]),
+    (["1 Logs", "2 Keys"], log_rule, secret_rule, key_rule, [2, 1]),
   )
   drafts = [("{kept} {moved}", "{other}"), ("{kept}", "{other} {moved}")].map(((first, second)) => {
     requirements(titles[0], "R1", first, "Inspection")
@@ -913,14 +864,15 @@ test "a comment follows its own sentence when one moves to another row" with sce
 test "a sentence that's deleted from a cell is reported by itself" with scenarios {
   with_tool(() => {
     expect carry(
-      requirements("1 Keys", "R1", "{renewal_rule} {power_rule.trim()} {audit_rule}", "Inspection"),
-      requirements("1 Keys", "R1", "{renewal_rule} {audit_rule}", "Inspection"),
+      requirements("1 Keys", "R1", "{key_rule} {level_rule} {log_rule}", "Inspection"),
+      requirements("1 Keys", "R1", "{key_rule} {log_rule}", "Inspection"),
       "C1,1,shall not exceed 14 dBm,\nC2,1,replace its session key,",
     ) == summary("2 comments: 1 relocated, 1 orphaned", "1 warning")
-    expect saved_lines("orphaned.csv")[1..] == ["C1,1,shall not exceed 14 dBm,,{quote_gone}"]
+    expect saved_lines("orphaned.csv")[1..]
+      == ["C1,1,shall not exceed 14 dBm,,{quote_vanished_note}"]
     expect saved_lines("relocated.csv")[1..] == ["C2,1,replace its session key,,1,"]
     expect saved_lines("warnings.txt")
-      == ["Removed: shall not (old 1)", "  old: {power_rule.trim_suffix(".\n")}"]
+      == ["Removed: shall not (old 1)", "  old: {level_rule.trim_suffix(".")}"]
   })
 }
 
@@ -936,7 +888,7 @@ test "a row with several sentences gets one warning if its status changes" with 
       "{start}| {boot} Required |\n| {wipe} Optional |\n",
       "{start}| {boot} Optional |\n| {wipe} {status} |\n",
       "C1,1,,",
-    ) == one_relocated(counted)
+    ) == summary("1 comment: 1 relocated, 0 orphaned", counted)
     expect saved_lines("relocated.csv")[1..] == ["C1,1,,,1,{keyword_note}"]
     expected: List<Text> = [
       "Changed: required -> optional (old 1, new 1)",
@@ -954,13 +906,14 @@ test "a row with several sentences gets one warning if its status changes" with 
 test "a sentence that's deleted from brackets is reported by itself" with scenarios {
   with_tool(() => {
     expect carry(
-      "1 Keys\nKeys are set in the factory ({renewal_rule} {audit_rule})\n",
-      "1 Keys\nKeys are set in the factory ({renewal_rule})\n",
+      "1 Keys\nKeys are set in the factory ({key_rule} {log_rule})\n",
+      "1 Keys\nKeys are set in the factory ({key_rule})\n",
       "C1,1,record each failed attempt,\nC2,1,replace its session key,",
     ) == summary("2 comments: 1 relocated, 1 orphaned", "1 warning")
-    expect saved_lines("orphaned.csv")[1..] == ["C1,1,record each failed attempt,,{quote_gone}"]
+    expect saved_lines("orphaned.csv")[1..]
+      == ["C1,1,record each failed attempt,,{quote_vanished_note}"]
     expect saved_lines("relocated.csv")[1..] == ["C2,1,replace its session key,,1,"]
     expect saved_lines("warnings.txt")
-      == ["Removed: should (old 1)", "  old: {audit_rule.trim_suffix(".")}"]
+      == ["Removed: should (old 1)", "  old: {log_rule.trim_suffix(".")}"]
   })
 }
