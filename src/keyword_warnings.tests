@@ -1,16 +1,7 @@
 import random
 import ./model/keyword_warnings as plain_warnings
 import ./samples { Picks, clock, compare, keys, logs, power, repetitive_clauses, reserved }
-import ./warnings/report
-
-fn report_lines(before: [Text], after: [Text]) -> List<Text> {
-  tracked = Tracking.new(compare(before, after))
-  report.write(tracked.compared, find(tracked)).join("").lines().map(line => "{line}")
-}
-
-fn headlines(before: [Text], after: [Text]) -> List<Text> {
-  report_lines(before, after).filter(line => line.size > 0 and line[0] != ' ')
-}
+import ./steps { headlines, report_lines }
 
 test "a keyword that's replaced, negated or dropped is reported" {
   after = [

@@ -1,24 +1,6 @@
 import random
 import ./samples { clock, compare, keys, logs, power, reserved }
-
-// Places a comment that cites one clause.
-fn place_one(tracked: Tracking, clause: Str, quote: Str) -> Outcome {
-  match place(tracked, Homes.new(tracked), Comment { id: "A", clause, quote, cells: [] }) {
-    [] => :orphaned(:unknown_clause)
-    [placed] => placed.outcome
-    else => panic("it isn't a list")
-  }
-}
-
-// Places a comment, and returns its new clause, its candidates or the reason that it's orphaned.
-fn outcome(before: [Text], after: [Text], quote: Str = "", clause: Str = "1") -> Text {
-  tracked = Tracking.new(compare(before, after))
-  match place_one(tracked, clause, quote) {
-    :orphaned(reason) => reason.name
-    :sure(to) => "{to + 1}"
-    :undecided(candidates) => "ask {candidates.map(to => to + 1)}"
-  }
-}
+import ./steps { outcome, outline_outcome }
 
 test "in a split, a comment follows its quote, or else the larger part" {
   before: List<Text> = ["{keys} {power}"]
@@ -28,20 +10,20 @@ test "in a split, a comment follows its quote, or else the larger part" {
 }
 
 test "the editor is asked about equally good destinations" {
-  expect outcome([reserved], [reserved, clock, reserved], each("", "zero")) == "ask [1, 3]"
-  expect outcome(["{keys} {logs}"], [keys, logs]) == "ask [1, 2]"
-  expect outcome(["{keys} {reserved}"], [keys, reserved], "shall") == "ask [1, 2]"
-  expect outcome(["{keys} {reserved}"], [keys], "shall") == "ask [1]"
+  expect outcome([reserved], [reserved, clock, reserved], each("", "zero")) == "ask 1, 3"
+  expect outcome(["{keys} {logs}"], [keys, logs]) == "ask 1, 2"
+  expect outcome(["{keys} {reserved}"], [keys, reserved], "shall") == "ask 1, 2"
+  expect outcome(["{keys} {reserved}"], [keys], "shall") == "ask 1"
 }
 
 test "a word that happens to follow one copy doesn't settle a tie" {
   expect outcome(["{reserved} {keys}"], ["{reserved} Each bit counts.", reserved], "zero")
-    == "ask [1, 2]"
+    == "ask 1, 2"
 }
 
 test "the editor is asked if the words survive only as another clause's" {
   kept = "{logs} {reserved}"
-  expect outcome(["{keys} {reserved}", kept], [keys, kept], "set to zero") == "ask [2]"
+  expect outcome(["{keys} {reserved}", kept], [keys, kept], "set to zero") == "ask 2"
 }
 
 test "a comment with nothing to follow is orphaned" {
@@ -125,8 +107,9 @@ test "a comment follows its item, however the lists are marked" (moves: [Bool; 3
 test "a comment on a parent that's just a title doesn't move to an item with the same word" {
   before = "1 Security | 1.1 Keys\n{keys} | 2 Scope\n{clock}"
   after = "1 Scope\n{clock} It covers:\n- security | 2 Protection"
-  expect quoted(before, after, "") == "clause_vanished"
-  expect quoted(before, "{after} | 2.1 Keys\n{keys}", each("", "not in the section")) == "2.1"
+  expect outline_outcome(before, after, "") == "clause_vanished"
+  expect outline_outcome(before, "{after} | 2.1 Keys\n{keys}", each("", "not in the section"))
+    == "2.1"
 }
 
 test "similar sentences that are split apart keep their own comments" {
@@ -162,43 +145,34 @@ test "a comment on a repeated clause is offered every copy that remains" (seed: 
     if after.is_empty() {
       expect found.ends_with("_vanished")
     } else {
-      expect found == "ask {List.filled_by(after.size, to => to + 1)}"
+      expect found == "ask {List.filled_by(after.size, to => "{to + 1}").join(", ")}"
     }
   }
 }
 
 test "the copy that remains is offered even if a twin took all of its words" {
   before: List<Text> = ["Gain +5, offset +2 degrees.", "Gain: -5; offset: -2 degrees."]
-  expect outcome(before, [before[0]], clause: each("1", "2")) == "ask [1]"
-}
-
-// Like `outcome`, for a comment on clause 1 of a draft with subclauses.
-fn quoted(before: Str, after: Str, quote: Str) -> Text {
-  tracked = Tracking.new(samples.compare_outlines(before, after))
-  match place_one(tracked, "1", quote) {
-    :orphaned(reason) => reason.name
-    :sure(to) => tracked.compared.new_draft.number(to)
-    :undecided(candidates) => "ask {tracked.compared.new_draft.numbers(candidates)}"
-  }
+  expect outcome(before, [before[0]], clause: each("1", "2")) == "ask 1"
 }
 
 test "a quote is followed from the subclause that matches it best, at any depth" {
   before = "1 {power} | 1.1 {keys} | 1.1.1 {logs} | 2 {clock}"
   after = "1 {power} | 2 {keys} | 3 {logs} | 4 {clock}"
-  expect quoted(before, after, each("audit log", "the audit trail")) == "3"
-  expect quoted(before, after, "session key") == "2"
-  expect quoted(before, after, each("the", "audit trail", "twenty parts")) == "1"
-  expect quoted("1 | 1.1 {keys}", "2 {keys}", "session key") == "2"
+  expect outline_outcome(before, after, each("audit log", "the audit trail")) == "3"
+  expect outline_outcome(before, after, "session key") == "2"
+  expect outline_outcome(before, after, each("the", "audit trail", "twenty parts")) == "1"
+  expect outline_outcome("1 | 1.1 {keys}", "2 {keys}", "session key") == "2"
 }
 
 test "subclauses that match a quote equally are only a question if they fare differently" {
   before = "1 {power} | 1.1 {keys} | 1.2 {reserved}"
-  expect quoted(before, "1 {power} | 2 {keys} {reserved}", "shall") == "2"
-  expect quoted(before, "1 {power}", "shall") == "quote_vanished"
-  expect quoted(before, "1 {power} | 2 {keys}", "shall") == "ask 2"
-  expect quoted(before, "1 {reserved} | 2 {keys} | 3 {reserved}", "shall") == "ask 1, 2, 3"
+  expect outline_outcome(before, "1 {power} | 2 {keys} {reserved}", "shall") == "2"
+  expect outline_outcome(before, "1 {power}", "shall") == "quote_vanished"
+  expect outline_outcome(before, "1 {power} | 2 {keys}", "shall") == "ask 2"
+  expect outline_outcome(before, "1 {reserved} | 2 {keys} | 3 {reserved}", "shall") == "ask 1, 2, 3"
 }
 
 test "a quote in a subclause that lost a copy is left to the editor" {
-  expect quoted("1 {power} | 1.1 {keys} | 2 {keys}", "1 {power} | 2 {keys}", "session") == "ask 2"
+  expect outline_outcome("1 {power} | 1.1 {keys} | 2 {keys}", "1 {power} | 2 {keys}", "session")
+    == "ask 2"
 }

@@ -1,39 +1,21 @@
 import random
-import ./comments { Comment }
-import ./comparison { Comparison }
 import ./model/lists as plain_lists
-import ./samples { clock, compare, keys, logs, power, reserved }
-import ./warnings/report
-
-// Returns what becomes of a comment on clause 1.
-fn fate_in(take compared: Comparison, quote: Str) -> Fate {
-  tracked = Tracking.new(compared)
-  old_homes = Homes.new(tracked)
-  placed = placement.place(tracked, old_homes, Comment { id: "A", clause: "1", quote, cells: [] })
-  fate(tracked, old_homes, keyword_warnings.find(tracked), placed)
-}
-
-fn carry(before: Str, after: [Text], quote: Str = "") -> Fate {
-  fate_in(compare([before], after), quote)
-}
-
-fn carry_section(before: Str, after: Str, quote: Str = "") -> Fate {
-  fate_in(samples.compare_outlines(before, after), quote)
-}
+import ./samples { clock, keys, logs, power, reserved }
+import ./steps { fate_of, outline_fate, results }
 
 test "a note mentions only changes to the comment's own words" {
   (before, after) = ("{keys} {logs}", "{keys.replace("shall", "may")} {logs}")
   warned = "a word like shall or may changed: see warnings.txt"
-  expect carry(before, [after], "audit log") == :relocated("1", "")
-  expect carry(before, [after], each("", "session key")) == :relocated("1", warned)
-  expect carry(before, [after], "shall") == :relocated("1", "the quoted words changed; {warned}")
-  expect carry(keys, [before]) == :relocated("1", warned)
+  expect fate_of(before, [after], "audit log") == :relocated("1", "")
+  expect fate_of(before, [after], each("", "session key")) == :relocated("1", warned)
+  expect fate_of(before, [after], "shall") == :relocated("1", "the quoted words changed; {warned}")
+  expect fate_of(keys, [before]) == :relocated("1", warned)
 }
 
 test "a note says when the comment could only follow part of its clause" {
-  expect carry("{keys} {power}", [keys, power]) == :relocated("2", "some of its words went to 1")
-  expect carry("Timing\n{clock}", ["Timing"]) == :relocated("1", "most of its words are gone")
-  expect carry(keys, [keys], "radar") == :relocated("1", "the quote isn't in the old clause")
+  expect fate_of("{keys} {power}", [keys, power]) == :relocated("2", "some of its words went to 1")
+  expect fate_of("Timing\n{clock}", ["Timing"]) == :relocated("1", "most of its words are gone")
+  expect fate_of(keys, [keys], "radar") == :relocated("1", "the quote isn't in the old clause")
 }
 
 test "a note says when the comment's item has moved to a list with another keyword" {
@@ -41,40 +23,40 @@ test "a note says when the comment's item has moved to a list with another keywo
     ("Every base station shall:\n- keep good time.", "Any relay may:\n- rest at night.")
   item = "\n- log each frame that it gets."
   (before, after) = ("Duties\n\n{first}{item}\n\n{second}", "Duties\n\n{first}\n\n{second}{item}")
-  expect carry(before, [after], "each frame")
+  expect fate_of(before, [after], "each frame")
     == :relocated("1", "a word like shall or may changed: see warnings.txt")
-  expect carry(before, [after], "good time") == :relocated("1", "")
+  expect fate_of(before, [after], "good time") == :relocated("1", "")
 }
 
 test "a note says when a word has left the comment's sentence for another clause's" {
   before = "{keys.replace("session", "long session")} {logs}"
   after: List<Text> = [keys, logs.replace("audit", "long audit")]
-  expect carry(before, after, "every hour")
+  expect fate_of(before, after, "every hour")
     == :relocated("1", "a word like shall or may changed: see warnings.txt")
-  expect carry(before, after, "signed text") == :relocated("2", "")
+  expect fate_of(before, after, "signed text") == :relocated("2", "")
 }
 
 test "a note on a whole section names the direct subclauses that it's without" {
   before = "1 Security | 1.1 {keys} | 1.1.1 {power} | 1.2 {logs} | 1.3 {clock} | 1.4 {reserved}"
   after = "1 Security | 1.1 {keys} | 2 {logs} | 3 {reserved} | 4 {reserved}"
-  expect carry_section(before, after)
+  expect outline_fate(before, after)
     == :relocated("1", "doesn't include old 1.2; doesn't include old 1.3")
-  expect carry_section(before, after, "Security") == :relocated("1", "")
+  expect outline_fate(before, after, "Security") == :relocated("1", "")
 }
 
 test "a note says when a section was placed by its subclauses, and if its own text is gone" {
   after = "2 Protection | 2.1 {keys} | 2.2 {logs}"
-  expect carry_section("1 {each("", "Security")} | 1.1 {keys} | 1.2 {logs}", after)
+  expect outline_fate("1 {each("", "Security")} | 1.1 {keys} | 1.2 {logs}", after)
     == :relocated("2", "placed by its subclauses")
-  expect carry_section("1 Security\n{clock} | 1.1 {keys} | 1.2 {logs}", after)
+  expect outline_fate("1 Security\n{clock} | 1.1 {keys} | 1.2 {logs}", after)
     == :relocated("2", "placed by its subclauses; most of its words are gone")
 }
 
 test "a note names each subclause that has the quote, and what changed there" {
   before = "1 Security | 1.1 {keys} | 1.2 {reserved}"
-  expect carry_section(before, "2 {keys} {reserved}", "shall")
+  expect outline_fate(before, "2 {keys} {reserved}", "shall")
     == :relocated("2", "the quote is in old 1.1; the quote is in old 1.2")
-  expect carry_section(before, "2 {keys.replace("shall", "may")}", "session key") == :relocated(
+  expect outline_fate(before, "2 {keys.replace("shall", "may")}", "session key") == :relocated(
     "2",
     "the quote is in old 1.1; a word like shall or may changed: see warnings.txt",
   )
@@ -82,43 +64,21 @@ test "a note names each subclause that has the quote, and what changed there" {
 
 test "a note says when the standing differs, between the clauses that have the comment's words" {
   (before, after) = ("1 Rules | 1.1 Optional keys\n{keys}", "1 Rules | 1.1 Keys\n{keys}")
-  expect carry_section(before, after, "session")
+  expect outline_fate(before, after, "session")
     == :relocated("1.1", "the quote is in old 1.1; was optional, now binding")
-  expect carry_section(before, after) == :relocated("1", "")
-  expect carry_section("1 {keys}", "2 Advice (informative) | 2.1 {keys}")
+  expect outline_fate(before, after) == :relocated("1", "")
+  expect outline_fate("1 {keys}", "2 Advice (informative) | 2.1 {keys}")
     == :relocated("2.1", "was binding, now informative")
 }
 
 test "a list gets just the numbers and notes that its clauses get alone" (seed: u32) {
   var rng = random.new(seed)
   tracked = Tracking.new(samples.random_sections(seed))
-  (old_draft, old_homes) = (tracked.compared.old_draft, Homes.new(tracked))
-  warnings = keyword_warnings.find(tracked)
+  old_draft = tracked.compared.old_draft
   quote = ["", "", "session key", "shall", "General"][rng.below(5)]
   items = List.filled_by(2 + rng.below(4), _ => old_draft.number(rng.below(old_draft.clauses.size)))
-  found = ([items.join(", ")] + items).map(clause => {
-    comment = Comment { id: "A", clause, quote, cells: [] }
-    fate(tracked, old_homes, warnings, placement.place(tracked, old_homes, comment))
-  })
-
+  found = steps.fates(tracked, [items.join(", ")] + items, [quote])
   expect found[0] == plain_lists.fate(items, found[1..])
-}
-
-// Returns the first line of each warning, and the fate of a comment with each of these quotes on
-// each old clause.
-fn results(before: [Text], after: [Text], quotes: [Text]) -> (List<Text>, List<Fate>) {
-  tracked = Tracking.new(compare(before, after))
-  (old_homes, warnings) = (Homes.new(tracked), keyword_warnings.find(tracked))
-  var found = List<Fate>()
-  for clause in 1..=before.size {
-    for quote in quotes {
-      comment = Comment { id: "A", clause: "{clause}", quote, cells: [] }
-      found.push(fate(tracked, old_homes, warnings, placement.place(tracked, old_homes, comment)))
-    }
-  }
-
-  text = report.write(tracked.compared, warnings).join("")
-  (text.lines().filter(line => line.size > 0 and line[0] != ' ').map(line => "{line}"), found)
 }
 
 const label_series = [
@@ -167,7 +127,7 @@ test "lists fare as they do with dashes, however each draft labels them" (seed: 
 
 test "a quote that's just a label isn't found" {
   list = "Duties\nEach station has a name, and shall:\na) rest\nb) log"
-  expect carry(list, [list], each("a)", "(b)"))
+  expect fate_of(list, [list], each("a)", "(b)"))
     == :relocated("1", "the quote isn't in the old clause")
 }
 
@@ -177,7 +137,7 @@ test "a comment that quotes a traded value or status gets the note" {
   drafts = [["Required", "Optional"], ["Optional", "Required"]].map(
     values => "Features\n{template.replace("@", values[0]).replace("#", values[1])}"
   )
-  expect carry(drafts[0], [drafts[1]], "Required")
+  expect fate_of(drafts[0], [drafts[1]], "Required")
     == :relocated("1", "a word like shall or may changed: see warnings.txt")
 }
 
@@ -295,8 +255,9 @@ test "a comment on an edited row whose status changes stays, and gets the note" 
   row = each("| SSH | {clock} | Required |", "| Required | SSH | {clock} |")
   (before, warned) = ("Features\n\n{row}", "a word like shall or may changed: see warnings.txt")
   after = before.replace("Required", "Optional").replace("twenty", "thirty")
-  expect carry(before, [after], each("SSH", "Clocks drift")) == :relocated("1", warned)
-  expect carry(before, [after], "Required") == :relocated("1", "the quoted words changed; {warned}")
+  expect fate_of(before, [after], each("SSH", "Clocks drift")) == :relocated("1", warned)
+  expect fate_of(before, [after], "Required")
+    == :relocated("1", "the quoted words changed; {warned}")
 }
 
 test "a row takes its comments to another clause, though its cells are short" {
