@@ -2,6 +2,7 @@ import random
 import ./model/draft as plain_draft
 import ./model/prose as plain_prose
 import ./outline { OutlineError }
+import ./samples { alternatives, pick }
 
 fn parse(text: Str) -> Draft { read_both(Outline.parse(text), Outline.parse("1"), 2).0 }
 
@@ -88,11 +89,6 @@ fn expect_plain_drafts(text: Str, parts: Size) {
   }
 
   for word, count in clauses_with { expect vocabulary.texts_with(word) == 2 * count }
-}
-
-fn pick(edit rng: random.Rng, choices: Str) -> Text {
-  all = choices.split('~').list()
-  all[rng.below(all.size)]
 }
 
 test "a draft is read as the plain version reads it, in any number of parts" (seed: u32) {
@@ -229,7 +225,7 @@ test "annexes that are repeated or out of order are refused" {
     "Annex I~Annex J~Appendix I",
     "Annex ZA~Appendix II~Annex ZA",
   )
-  expect parse(headings.replace("~", "\n\n")) fails :out_of_order(_, _)
+  expect parse(alternatives(headings).join("\n\n")) fails :out_of_order(_, _)
 }
 
 test "an annex and an appendix with the same name are refused" {

@@ -1,6 +1,8 @@
 import random
 import ./model/keyword_warnings as plain_warnings
-import ./samples { Picks, clock, compare, keys, logs, power, repetitive_clauses, reserved }
+import ./samples {
+  Picks, alternatives, clock, compare, keys, logs, power, repetitive_clauses, reserved,
+}
 import ./steps { headlines, report_lines }
 
 test "a keyword that's replaced, negated or dropped is reported" {
@@ -348,7 +350,7 @@ test "a letter that ends a wrapped sentence doesn't start a list" {
 
 test "a list's lead-in is the sentence before it, however that ends" {
   end = each(":", ".", "?", "!", ";", ".)", ".**", "...", ".\n", "\n")
-  marks = each("-~-", "  •~  •", "a)~b)", "(i)~(ii)", "1.~2.", "a.~b.", "A.~B.").split('~').list()
+  marks = alternatives(each("-~-", "  •~  •", "a)~b)", "(i)~(ii)", "1.~2.", "a.~b.", "A.~B."))
 
   // The lead-ins may be items themselves, of a list that's no less indented than theirs.
   outer = each("", "+ ")
@@ -464,11 +466,11 @@ test "the letter i after a nested list is an item of the outer one" {
 
 test "a lead-in is its whole sentence and no more, whatever marks are inside it" (seed: u32) {
   var rng = random.new(seed)
-  asides = (
+  asides = alternatives(
     "in Fig. 3~in fig. A.1~of Sec. 4.2 and Tab. 5~on p. 12~in Eq. (3) below~e.g. Ethernet~i.e.\nTLS"
       + "~cf. Annex B~of U.S. Patent 7~of IEEE Std. 802.11~(e.g. TLS)~(see: Table 1)~[Smith; Jones]"
       + "~(see Abb. 3)~(why? See (1) or: Table\n2)~(A, B, etc.) here"
-  ).split('~').list()
+  )
   earlier = [
     "",
     "It can rest (at night). ",
@@ -724,8 +726,7 @@ test "a title keeps its standing though the sentences in its brackets are edited
 }
 
 test "turning any word of any row or aside into a keyword is reported" (picks: Picks, choice: u8) {
-  pieces =
-    "A ~B ~A B C D ~Shall ~Required ~Not ~| ~| ~\n| ~\n| ~E. ~F: ~(G ~H.) ~/".split('~').list()
+  pieces = alternatives("A ~B ~A B C D ~Shall ~Required ~Not ~| ~| ~\n| ~\n| ~E. ~F: ~(G ~H.) ~/")
   text = picks.map(pick => pieces[Int(pick) % pieces.size]).join("") + "A"
   var words = text.split(' ').map(word => "{word}")
   words[Int(choice) % words.size] = "must"

@@ -1,5 +1,5 @@
 import random
-import ./samples { clock, compare, keys, logs, power, reserved }
+import ./samples { alternatives, clock, compare, keys, logs, power, reserved }
 import ./steps { outcome, outline_outcome }
 
 test "in a split, a comment follows its quote, or else the larger part" {
@@ -89,7 +89,7 @@ test "a comment follows an item that leaves a list of dashes" {
 }
 
 test "a comment follows its item, however the lists are marked" (moves: [Bool; 3]) {
-  marks = "-~*~+~•~—~–~◦~▪~●~·~   o ~b)~(b)~b.~ii)~(iv)~iii.~2)~10)~(12)~ 2.".split('~').list()
+  marks = alternatives("-~*~+~•~—~–~◦~▪~●~·~   o ~b)~(b)~b.~ii)~(iv)~iii.~2)~10)~(12)~ 2.")
   (mark, end) = (marks[each(0..marks.size)], each("", ",", "."))
   items = ["log each frame received", "sign all packets sent", "rest during the night"]
   var before = "Duties\n\nEvery base station shall:\n{mark} keep good time always{end}\n"

@@ -1,5 +1,6 @@
 import random
 import ./model/prose as plain
+import ./samples { alternatives, pick }
 
 fn parse(text: Str) -> Prose {
   var vocabulary = Vocabulary.new(), scan = Scan.new()
@@ -116,13 +117,19 @@ fn expect_plain_prose(text: Str) {
   }
 }
 
+// Tries a text that's made at random from these pieces.
+fn expect_plain_jumble(seed: Int, pieces: Str) {
+  var rng = random.new(seed)
+  expect_plain_prose(List.filled_by(rng.below(60), _ => pick(edit rng, pieces)).join(""))
+}
+
 test "any text is read as the plain version reads it" (text: Text) { expect_plain_prose(text) }
 
 test "awkward text is read as the plain version reads it" (seed: u32) {
-  pieces = (
+  pieces = alternatives(
     " ~ ~ ~. ~.~a~Z~7~word~Sixteen16Letters~'~,~;~:~?~!~\n~\r\n~-~*~|~\t~\u{1c}~@~`~[~/~"
       + "é~É~e\u{301}~ﬁ~½~’~\u{ad}~\u{a0}~•~—~𝐀"
-  ).split('~').map(piece => "{piece}")
+  )
 
   var rng = random.new(seed)
   (count, variety) = (rng.below(300), [10, 27, pieces.size][seed % 3])
@@ -135,28 +142,22 @@ test "labeled items are read as the plain version reads them" (picks: List<u8>) 
 }
 
 test "lists and wrapped lines are read as the plain version reads them" (seed: u32) {
-  var rng = random.new(seed)
-  pieces =
-    "\n~\n~\n ~ ~: ~; ~, ~. ~(~| ~2. ~3.~b) ~(c) ~II) ~o  ~Word~word~ Word~ word".split('~').list()
-  expect_plain_prose(List.filled_by(rng.below(60), _ => pieces[rng.below(pieces.size)]).join(""))
+  expect_plain_jumble(
+    seed,
+    "\n~\n~\n ~ ~: ~; ~, ~. ~(~| ~2. ~3.~b) ~(c) ~II) ~o  ~Word~word~ Word~ word",
+  )
 }
 
 test "brackets and abbreviations are read as the plain version reads them" (seed: u32) {
-  var rng = random.new(seed)
-  pieces = " ~ ~.~. ~: ~(~ (~)~) ~[~]~\n~\n- ~Word~word~ Fig~ no~ e.g~3~b".split('~').list()
-  expect_plain_prose(List.filled_by(rng.below(60), _ => pieces[rng.below(pieces.size)]).join(""))
+  expect_plain_jumble(seed, " ~ ~.~. ~: ~(~ (~)~) ~[~]~\n~\n- ~Word~word~ Fig~ no~ e.g~3~b")
 }
 
 test "sentences in brackets are read as the plain version reads them" (seed: u32) {
-  var rng = random.new(seed)
-  pieces = " Two words~ three more words~ Word~.~;~ (~(~)~.)~]~\n~\n| ~ |~ Fig".split('~').list()
-  expect_plain_prose(List.filled_by(rng.below(60), _ => pieces[rng.below(pieces.size)]).join(""))
+  expect_plain_jumble(seed, " Two words~ three more words~ Word~.~;~ (~(~)~.)~]~\n~\n| ~ |~ Fig")
 }
 
 test "rows and indented values are read as the plain version reads them" (seed: u32) {
-  var rng = random.new(seed)
-  pieces = "\n~\n  ~\n    ~:\n  ~\n| ~ | ~ |~. ~: ~Word~Word~ Word~ word~ (~)~b) ".split('~').list()
-  expect_plain_prose(List.filled_by(rng.below(60), _ => pieces[rng.below(pieces.size)]).join(""))
+  expect_plain_jumble(seed, "\n~\n  ~\n    ~:\n  ~\n| ~ | ~ |~. ~: ~Word~Word~ Word~ word~ (~)~b) ")
 }
 
 test "words that meet the end of a block are read as the plain version reads them" {

@@ -270,9 +270,9 @@ test "a row takes its comments to another clause, though its cells are short" {
 
 test "a cell that only looks like a status is followed like any sentence" {
   rule = "Encryption is required for all links."
-  rows = "Old\n\n| R1 | @ | Inspection |~New\n\n| R2 | {keys} # | Analysis |"
+  rows: List<Text> = ["Old\n\n| R1 | @ | Inspection |", "New\n\n| R2 | {keys} # | Analysis |"]
   drafts = [("@", "#"), ("#", "@")].map(
-    ((full, empty)) => rows.replace(full, rule).replace(empty, "").split('~').map(text => "{text}")
+    ((full, empty)) => rows.map(row => row.replace(full, rule).replace(empty, ""))
   )
   expect results(drafts[0], drafts[1], ["all links"]) is ([], [:relocated("2", ""), _])
 }

@@ -12,6 +12,14 @@ pub const power = "Transmit power should fall when a nearby radar is detected on
 pub const clock = "Clocks drift by at most twenty parts per million."
 pub const reserved = "Reserved bits shall be set to zero and ignored on receipt."
 
+// Splits a text at each "~". That's easier to read than a list of many short texts.
+pub fn alternatives(listed: Str) -> List<Text> { listed.split('~').map(piece => "{piece}") }
+
+pub fn pick(edit rng: random.Rng, listed: Str) -> Text {
+  all = alternatives(listed)
+  all[rng.below(all.size)]
+}
+
 // Numbers the clauses from 1.
 pub fn draft_text(clauses: [Text]) -> Text {
   List.filled_by(clauses.size, at => "# {at + 1} {clauses[at]}\n").join("\n")
