@@ -1,4 +1,5 @@
-// These tests run the real main on a simulated machine.
+// These tests run the real main on a simulated machine, and cover the command as a whole. A rule's
+// tests are beside the module that has the rule, and borrow these helpers to run the command.
 import random
 import server/scenarios {
   CommandResult, check_all_or_nothing, check_concurrent, read_file, run_command, write_file,
@@ -10,13 +11,14 @@ import ./sensor_standard {
   with_one_annex, with_second_annex,
 }
 
-const command = "old.md new.md comments.csv --out out"
+pub const command = "old.md new.md comments.csv --out out"
 
-const keyword_note = "a word like shall or may changed: see warnings.txt"
-const clause_vanished_note = "the clause's words weren't found in the new draft"
-const quote_vanished_note = "the quoted words weren't found in the new draft"
+pub const keyword_note = "a word like shall or may changed: see warnings.txt"
+pub const clause_vanished_note = "the clause's words weren't found in the new draft"
+pub const quote_vanished_note = "the quoted words weren't found in the new draft"
 
-fn with_tool(scene: fn()) {
+// Plays a scene on a machine that has two drafts and a sheet. Comment C needs a choice.
+pub fn with_tool(scene: fn()) {
   scenarios.run(main, autostart: false, () => {
     write_file("old.md", draft_text([keys, logs, power, reserved]))
     write_file("new.md", draft_text([
@@ -31,17 +33,17 @@ fn with_tool(scene: fn()) {
   })
 }
 
-fn saved_lines(name: Str) -> List<Text> {
+pub fn saved_lines(name: Str) -> List<Text> {
   text = read_file("out/{name}") else panic("the file was saved")
   text.lines().map(line => "{line}")
 }
 
-fn refusal(exit_code: u8, message: Str) -> CommandResult {
+pub fn refusal(exit_code: u8, message: Str) -> CommandResult {
   CommandResult { exit_code, stderr: "carry: {message}\n" }
 }
 
 // Runs the command on other drafts. Each of the `rows` has an id, a clause, a quote and a comment.
-fn carry(before: Str, after: Str, rows: Str, options: Str = "") -> CommandResult {
+pub fn carry(before: Str, after: Str, rows: Str, options: Str = "") -> CommandResult {
   write_file("old.md", before)
   write_file("new.md", after)
   write_file("comments.csv", "id,clause,quote,comment\n{rows}\n")
@@ -49,7 +51,7 @@ fn carry(before: Str, after: Str, rows: Str, options: Str = "") -> CommandResult
 }
 
 // What's printed, given the counts on the first two lines, and how many comments await a choice.
-fn summary(counts: Str, warnings: Str = "0 warnings", waiting: Int = 0) -> CommandResult {
+pub fn summary(counts: Str, warnings: Str = "0 warnings", waiting: Int = 0) -> CommandResult {
   var stdout = "{counts}\n{warnings} about words like shall and may\n"
   if waiting > 0 {
     stdout.add("{waiting.with_noun("comment is", "comments are")} orphaned until you choose.\n")
@@ -69,51 +71,6 @@ test "each comment is relocated or orphaned" with scenarios {
       "B,3,How far?,the clause's words weren't found in the new draft",
       `C,4,Always?,"awaiting a choice of 3, 5"`,
     ]
-  })
-}
-
-test "the editor's choice settles a tie" with scenarios {
-  with_tool(() => {
-    expect run_command(command.replace("out out", "out first")).exit_code == 1
-    blank = read_file("first/choices.csv") else panic("the file was saved")
-    expect blank == "id,old_clause,candidates,choice\r\nC,4,\"3, 5\",\r\n"
-
-    (choice, file, row) = each(
-      ("5", "relocated.csv", "C,5,Always?,4,"),
-      ("orphan", "orphaned.csv", "C,4,Always?,the editor chose none of the candidates"),
-    )
-    write_file("first/choices.csv", "{blank.trim_end()}{choice}")
-    expect run_command("{command} --choices first/choices.csv").exit_code == 0
-    expect saved_lines(file).last() == row
-    expect saved_lines("choices.csv")[1] == "C,4,\"3, 5\",{choice}"
-  })
-}
-
-test "at a terminal, the editor is asked until the answer is valid" with scenarios {
-  with_tool(() => {
-    asked = run_command(command, input: "4\n5\n", has_terminal: true)
-    expect asked.exit_code == 0 and asked.stdout.count("Choose 3, 5 or orphan") == 2
-    expect asked.stdout.contains("  fits 5: Reserved bits")
-    expect saved_lines("relocated.csv").last() == "C,5,Always?,4,"
-  })
-}
-
-test "a question that's skipped stays open" with scenarios {
-  with_tool(() => {
-    expect run_command(command, input: each("", "\n"), has_terminal: true).exit_code == 1
-    expect saved_lines("orphaned.csv").size == 3
-  })
-}
-
-test "a choice that wasn't offered is refused" with scenarios {
-  with_tool(() => {
-    (rows, message) = each(
-      ("C,4", "line 2: the choice has to be 3, 5 or orphan"),
-      ("A,3", "line 2: there's no question about a comment A"),
-      ("C,3\nC,5", "line 3: comment C already has a choice"),
-    )
-    write_file("answers", "id,choice\n{rows}")
-    expect run_command("{command} --choices answers") == refusal(2, "answers: {message}")
   })
 }
 
@@ -304,29 +261,6 @@ test "just the numbers that skip others are reported, in either draft" (seed: u3
     ended = carry(drafts[0], drafts[1], "")
     expect ended.exit_code == 0
     expect ended.stderr.lines().map(line => "{line.cut_text(". If").0}") == expected
-  })
-}
-
-test "if one of two clauses with the same words is deleted, the editor chooses" with scenarios {
-  limit = "Limit\nThe offset shall stay within +5 degrees.\n"
-  before = "1 {limit}\n2 {limit.replace("+", "-")}"
-  with_tool(() => {
-    expect carry(before, "1 {limit}", "C1,1,,Too high.\nC2,2,,Too low.")
-      == summary("2 comments: 0 relocated, 2 orphaned", waiting: 2)
-
-    expect saved_lines("choices.csv")[1..] == ["C1,1,1,", "C2,2,1,"]
-    expect saved_lines("clauses.csv")[1..] == ["1,1,merged,same,16", "2,1,merged,changed,16"]
-  })
-}
-
-test "a restatement doesn't hide a tie between exact copies" with scenarios {
-  after = "1 Relays\n{key_rule.replace("shall", "may")}\n\n"
-    + "2 Sensors\n{key_rule}\n\n3 Meters\n{key_rule}\n\n4 {log_clause}"
-  with_tool(() => {
-    expect carry("1 Keys\n{key_rule} {log_rule}\n", after, "C1,1,session key,Give its length.")
-      == summary("1 comment: 0 relocated, 1 orphaned", "1 warning", waiting: 1)
-
-    expect saved_lines("choices.csv")[1..] == [`C1,1,"2, 3",`]
   })
 }
 
@@ -790,40 +724,6 @@ test "a warning shows both of a title's brackets" with scenarios {
       "  old: Power",
       "  new: {title}",
     ]
-  })
-}
-
-// Clause 1.1 has this rule, or is left out. Clause 2.1 has the same title, and the rule with "may".
-fn two_generals(rule: Str?) -> Text {
-  first = if rule is some(text) { "1.1 General\n{text}\n\n1.2" } else { "1.1" }
-  "1 Sensors\n\n{first} {level_clause}\n"
-    + "2 Gateways\n\n2.1 General\n{key_rule.replace("shall", "may")}\n\n2.2 {log_clause}"
-}
-
-test "the editor chooses for a clause that's edited to agree with another" with scenarios {
-  changes: List<Text> = [
-    "Changed: shall -> may (old 1.1, new 1.1)",
-    "Changed: shall -> may (old 1.1, new 2.1)",
-  ]
-  agreed = key_rule.replace("shall", "may")
-  (rule, expected) = each(("{key_rule}", changes), (agreed.replace("hour", "day"), List<Text>()))
-  rows = "C1,1.1,,\nC2,1.1,replace its session key,\nC3,1.2,,"
-  with_tool(() => {
-    expect carry(two_generals(rule), two_generals(agreed), rows)
-      == summary("3 comments: 1 relocated, 2 orphaned", "{expected.size} warnings", 2)
-    expect saved_lines("choices.csv")[1..] == [`C1,1.1,"1.1, 2.1",`, `C2,1.1,"1.1, 2.1",`]
-    expect saved_lines("relocated.csv")[1..] == ["C3,1.2,,,1.2,"]
-    expect saved_lines("warnings.txt").chunks(4).map(lines => lines[0]) == expected
-  })
-}
-
-test "a clause that's deleted still vanishes, though another nearly agrees with it" with scenarios {
-  rows = "C1,1.1,,\nC2,1.1,replace its session key,\nC3,2.1,,"
-  with_tool(() => {
-    expect carry(two_generals(key_rule), two_generals(none), rows)
-      == summary("3 comments: 1 relocated, 2 orphaned", "1 warning")
-    expect saved_lines("relocated.csv")[1..] == ["C3,2.1,,,2.1,"]
-    expect saved_lines("warnings.txt")[0] == "Removed: shall (old 1.1)"
   })
 }
 

@@ -9,23 +9,6 @@ test "in a split, a comment follows its quote, or else the larger part" {
   expect outcome(before, [keys.replace("hour", "day"), power], "hour") == "1"
 }
 
-test "the editor is asked about equally good destinations" {
-  expect outcome([reserved], [reserved, clock, reserved], each("", "zero")) == "ask 1, 3"
-  expect outcome(["{keys} {logs}"], [keys, logs]) == "ask 1, 2"
-  expect outcome(["{keys} {reserved}"], [keys, reserved], "shall") == "ask 1, 2"
-  expect outcome(["{keys} {reserved}"], [keys], "shall") == "ask 1"
-}
-
-test "a word that happens to follow one copy doesn't settle a tie" {
-  expect outcome(["{reserved} {keys}"], ["{reserved} Each bit counts.", reserved], "zero")
-    == "ask 1, 2"
-}
-
-test "the editor is asked if the words survive only as another clause's" {
-  kept = "{logs} {reserved}"
-  expect outcome(["{keys} {reserved}", kept], [keys, kept], "set to zero") == "ask 2"
-}
-
 test "a comment with nothing to follow is orphaned" {
   expect outcome([keys], [keys], clause: each("2", "", "General")) == "unknown_clause"
   expect outcome([""], [""]) == "empty_clause"
@@ -130,29 +113,6 @@ test "however a clause is split, each comment follows its sentence, however alik
   }
 
   for (quote, to) in routes { expect outcome([before], after, quote) == "{to + 1}" }
-}
-
-test "a comment on a repeated clause is offered every copy that remains" (seed: u32) {
-  var rng = random.new(seed)
-  text = ["Void", reserved, "Bits\n{reserved} {keys}"][rng.below(3)]
-  (old_count, quote) = (2 + rng.below(3), ["", "zero"][rng.below(2)])
-
-  // What remains may have been reworded or merged.
-  left = [text, text.replace("receipt", "arrival"), "{text}. {logs}"][rng.below(3)]
-  after = List.filled(rng.below(old_count), left)
-  for from in 0..old_count {
-    found = outcome(List.filled(old_count, text) + [clock], after + [clock], quote, "{from + 1}")
-    if after.is_empty() {
-      expect found.ends_with("_vanished")
-    } else {
-      expect found == "ask {List.filled_by(after.size, to => "{to + 1}").join(", ")}"
-    }
-  }
-}
-
-test "the copy that remains is offered even if a twin took all of its words" {
-  before: List<Text> = ["Gain +5, offset +2 degrees.", "Gain: -5; offset: -2 degrees."]
-  expect outcome(before, [before[0]], clause: each("1", "2")) == "ask 1"
 }
 
 test "a quote is followed from the subclause that matches it best, at any depth" {

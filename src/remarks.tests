@@ -141,43 +141,6 @@ test "a comment that quotes a traded value or status gets the note" {
     == :relocated("1", "a word like shall or may changed: see warnings.txt")
 }
 
-test "clauses that come to agree with another are asked about, and deleted ones vanish" (
-  seed: u32,
-) {
-  var rng = random.new(seed)
-  agreed = "General\n" + [keys, "{keys} {reserved}", "{clock} {keys}"][rng.below(3)]
-  edits = [("shall replace", "may replace"), ("hour", "day"), ("session", "group"), ("Each", "No")]
-  variants = List.filled_by(1 + rng.below(3), _ => {
-    (word, other) = edits[rng.below(edits.size)]
-    agreed.replace(word, other)
-  })
-
-  // The copies may all have been reworded, or each have gained a sentence of its own.
-  (originals, are_deleted, change) = (1 + rng.below(2), rng.below(3) == 0, rng.below(3))
-  copies = List.filled_by(originals + if are_deleted { 0 } else { variants.size }, at => {
-    [agreed, agreed.replace("once", "twice"), "{agreed} Some a{at} b{at} c{at}."][change]
-  })
-
-  (warnings, found) = results(variants + List.filled(originals, agreed) + [logs], copies + [logs], [
-    "", "replace its",
-  ])
-  offered = List.filled_by(copies.size, to => "{to + 1}").join(", ")
-  for from, variant in variants {
-    of_clause = warnings.filter(warning => warning.contains("(old {from + 1}"))
-    if are_deleted {
-      expect found[2 * from + 1] == :orphaned(Reason.quote_vanished.message)
-      expect of_clause.any(warning => warning.starts_with("Removed"))
-      continue
-    }
-
-    expect found[2 * from..2 * from + 2]
-      == List.filled(2, Fate.orphaned("awaiting a choice of {offered}"))
-    changes_keyword = variant.contains("may") or variant.contains("No")
-    expect of_clause.size == if changes_keyword { copies.size } else { 0 }
-    expect of_clause.all(warning => warning.starts_with("Changed"))
-  }
-}
-
 // Each layout is the body of a clause, and has two places for sentences, which are marked "@". One
 // sentence is then moved to any place or deleted. They have no words in common but their keywords.
 fn expect_words_followed(seed: Int, layouts: [Str]) {

@@ -6,7 +6,7 @@ import ./samples {
 }
 
 // Returns the numbers of the new clauses that each old clause's words went to.
-fn clauses_reached(before: [Text], after: [Text]) -> List<List<Int>> {
+pub fn clauses_reached(before: [Text], after: [Text]) -> List<List<Int>> {
   Tracking.new(compare(before, after)).links.map(links => destinations(links).map(to => to + 1))
 }
 
@@ -53,19 +53,6 @@ test "clauses that trade a word aren't taken to have traded sentences" {
 test "when one of two copies is reworded, either could be that one" {
   after: List<Text> = [reserved, reserved.replace("shall", "may")]
   expect clauses_reached([reserved, reserved], after) == [[1, 2], [1, 2]]
-}
-
-test "a spare copy is only open to a clause that has a close match there" {
-  weaker = keys.replace("shall", "may")
-  expect clauses_reached([keys, weaker], [weaker, weaker]) == [[1, 2], [1, 2]]
-
-  loose = "Each station shall replace worn cables without delay."
-  compared = compare(
-    ["{logs} {loose}", "{clock} {keys}"],
-    ["{logs} {clock} {keys}", "{clock} {keys} {power}"],
-  )
-  expect Tracking.new(compared).trails(0).size == 1
-  expect_plain_links(compared)
 }
 
 test "a common title doesn't link clauses, but a unique one does" {
@@ -115,7 +102,7 @@ test "a clause that says something twice doesn't take another clause's copy" {
 // Each link's old clause, passage, new clause and pairs.
 type Summary = List<(Int, Int, Int, Int, List<(Int, Int)>)>
 
-fn expect_plain_links(compared: Comparison) {
+pub fn expect_plain_links(compared: Comparison) {
   var fast = Summary(), plain = Summary()
   for from, links in Tracking.new(compared).links {
     for link in links {
