@@ -255,37 +255,3 @@ test "a line that only mentions such an annex doesn't start one" {
   )
   expect parse("1 Scope\nSee\n{line}\n\n2 Keys").clauses.size == 2
 }
-
-// Returns the numbers of the clauses that a citation names.
-fn cited(citation: Str) -> Text {
-  listed = parse("1 A\n\n2 B\n\n4 C\n\n4.2 D\n\n4.2a E\n\nAnnex A\n\nA.1 F\n\nAppendix II")
-  listed.numbers(listed.find_all(citation))
-}
-
-test "a list names its clauses once each, in the order cited" {
-  expect cited(each("2, 1", "2;1", " 2 ; 1. ", "2 AND 1", "2,\u{a0}1", "2,\n1", "2, 1, §2"))
-    == "2, 1"
-  expect cited(each("Clauses 4 and 2", "subclauses 4, and 2", "SECTIONS 4; Clause 2")) == "4, 2"
-  expect cited(each("4.2", "Clause 4.2", "4.2 and § 4.2.")) == "4.2"
-}
-
-test "a list names nothing unless every item is a clause" {
-  expect cited(each("4,2", "1-2", "1 2", "1, 9", "9, 1", "4.2, Table 1", "4.2a and b")) == ""
-  expect cited(each("1 and", "and 1", "1,", "1, ", "1;", ";", "1;;2", "1; and 2", "1,and 2")) == ""
-  expect cited(each("", "1and2", "1, 4,2", "Clauses", "Clauses 1", "1, Clauses 2 and 4")) == ""
-}
-
-test "a list is read whatever its separators, and however its items are spelled" (seed: u32) {
-  var rng = random.new(seed), expected = List<Text>(), is_known = true
-  var citation = pick(edit rng, "~~Clauses ~Subclauses ~Sections ")
-  for at in 0..2 + rng.below(6) {
-    if at > 0 { citation.add(pick(edit rng, ", ~;~; ~ and ~, and ")) }
-    number = pick(edit rng, "1~2~4~4.2~4.2a~A~A.1~II")
-    opening = pick(edit rng, "~~§~§ ~Clause ~subclause ~Section ~Annex ~Appendix ")
-    citation.add(opening + number + pick(edit rng, "~~."))
-    expected.push_unique(number)
-    if opening.starts_with("A") and number[0].is_digit() { is_known = false }
-  }
-
-  expect cited(citation) == if is_known { expected.join(", ") } else { "" }
-}

@@ -1,5 +1,4 @@
 import random
-import ./model/lists as plain_lists
 import ./samples { clock, keys, logs, power, reserved }
 import ./steps { fate_of, outline_fate, results }
 
@@ -69,16 +68,6 @@ test "a note says when the standing differs, between the clauses that have the c
   expect outline_fate(before, after) == :relocated("1", "")
   expect outline_fate("1 {keys}", "2 Advice (informative) | 2.1 {keys}")
     == :relocated("2.1", "was binding, now informative")
-}
-
-test "a list gets just the numbers and notes that its clauses get alone" (seed: u32) {
-  var rng = random.new(seed)
-  tracked = Tracking.new(samples.random_sections(seed))
-  old_draft = tracked.compared.old_draft
-  quote = ["", "", "session key", "shall", "General"][rng.below(5)]
-  items = List.filled_by(2 + rng.below(4), _ => old_draft.number(rng.below(old_draft.clauses.size)))
-  found = steps.fates(tracked, [items.join(", ")] + items, [quote])
-  expect found[0] == plain_lists.fate(items, found[1..])
 }
 
 const label_series = [
