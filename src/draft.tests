@@ -1,26 +1,31 @@
 import random
+import server/scenarios { CommandResult }
+import ./main { carry, refusal, saved_lines, summary, with_tool }
 import ./model/draft as plain_draft
 import ./model/prose as plain_prose
 import ./outline { OutlineError }
 import ./samples { alternatives, pick }
+import ./sensor_standard { key_clause, log_clause, radio_clause }
 
 fn parse(text: Str) -> Draft { read_both(Outline.parse(text), Outline.parse("1"), 2).0 }
 
 // Lists each clause's number, and how many words it has.
-fn summary(text: Str) -> Text {
+fn word_counts(text: Str) -> Text {
   parse(text).clauses.map(clause => "{clause.number}:{clause.prose.words.size}").join(" ")
 }
 
 test "a clause runs from its number to the next one" {
-  expect summary("Title\n\n1 Scope\nAll of it.\n\n2.  Terms\n2.1 access point\n") == "1:4 2:1 2.1:2"
-  expect summary("\u{feff}1\tOne\r\n\r\n\u{c}7.3\r\n") == "1:1 7.3:0"
-  expect summary("1 One\n\nA device\n\nAnnex A (normative)\nA.1 Tests") == "1:3 A:1 A.1:1"
-  expect summary("# Title\n## 1 One\n\n1. Open\n2. Shut\n\n1.1 Next\n## Annex B: Tests")
+  expect word_counts("Title\n\n1 Scope\nAll of it.\n\n2.  Terms\n2.1 access point\n")
+    == "1:4 2:1 2.1:2"
+  expect word_counts("\u{feff}1\tOne\r\n\r\n\u{c}7.3\r\n") == "1:1 7.3:0"
+  expect word_counts("1 One\n\nA device\n\nAnnex A (normative)\nA.1 Tests") == "1:3 A:1 A.1:1"
+  expect word_counts("# Title\n## 1 One\n\n1. Open\n2. Shut\n\n1.1 Next\n## Annex B: Tests")
     == "1:3 1.1:1 B:1"
 }
 
 test "a number in the text doesn't start a clause" {
-  expect summary("1 Bands\nUse the\n2.4 GHz band.\n\n10 ms is enough.\n\n  3 Indented") == "1:12"
+  expect word_counts("1 Bands\nUse the\n2.4 GHz band.\n\n10 ms is enough.\n\n  3 Indented")
+    == "1:12"
 }
 
 test "a draft with no clauses, or with numbers that don't rise, is refused" {
@@ -116,14 +121,14 @@ test "a heading is found once, wherever a piece of the file ends" {
 }
 
 test "a numbered step or a line of code doesn't start a clause" {
-  expect summary("1 Scope\n\n2 Steps\nDo this:\n1. Open;\n2. Wait;\n3. Shut.") == "1:1 2:6"
-  expect summary("# 2 Keys\n```\n# 60 minutes\n```\nMore.") == "2:4"
+  expect word_counts("1 Scope\n\n2 Steps\nDo this:\n1. Open;\n2. Wait;\n3. Shut.") == "1:1 2:6"
+  expect word_counts("# 2 Keys\n```\n# 60 minutes\n```\nMore.") == "2:4"
 }
 
 test "a heading isn't lost for its markup, or for how the line before it ends" {
-  expect summary("# 1 Scope\n\n# **2\\. Keys**\n\n# Annex A—Tests") == "1:1 2:1 A:1"
-  expect summary("1 Scope\n(See below.)\n3 Keys") == "1:3 3:1"
-  expect summary("\u{feff}# 1 Scope\n1.2 Keys") == "1:1 1.2:1"
+  expect word_counts("# 1 Scope\n\n# **2\\. Keys**\n\n# Annex A—Tests") == "1:1 2:1 A:1"
+  expect word_counts("1 Scope\n(See below.)\n3 Keys") == "1:3 3:1"
+  expect word_counts("\u{feff}# 1 Scope\n1.2 Keys") == "1:1 1.2:1"
 }
 
 test "a draft has just the clauses that it was written with" (seed: u32) {
@@ -177,6 +182,17 @@ test "a draft is read in the same way, whatever ends its lines" (seed: u32) {
   expect reading(text.replace("\n", each("\r", "\r\n"))) == reading(text)
 }
 
+test "a draft's lines may end in a carriage return alone" with scenarios {
+  drafts = ["1 {key_clause}\n2 {log_clause}", "1 {log_clause}\n2 {key_clause}"].map(
+    text => text.replace("\n", "\r")
+  )
+  with_tool(() => {
+    expect carry(drafts[0], drafts[1], "C1,2,audit log,Define the log.")
+      == summary("1 comment: 1 relocated, 0 orphaned")
+    expect saved_lines("relocated.csv")[1] == "C1,1,audit log,Define the log.,2,"
+  })
+}
+
 const numerals = "I II III IV V VI VII VIII IX X XI XII XIII XIV XV XVI XVII XVIII XIX XX"
 
 test "any choice of annexes and appendices is read, and each can be cited" (seed: u32) {
@@ -209,7 +225,21 @@ test "any choice of annexes and appendices is read, and each can be cited" (seed
   expect_plain_drafts(text, 2)
 }
 
-expect summary("Annex X\n\nAnnex II\n\nAnnex JJ") == "X:0 II:0 JJ:0"
+test "comments go from an appendix with a numeral to an annex with two letters" with scenarios {
+  start = "1 {key_clause}\n@ Sleep\nThe radio is switched off between two readings.\n\n"
+  end = "Retention\nEach entry is kept for ninety days.\n"
+  before = "{start.replace("@", "Appendix I")}Appendix II {log_clause}\nII.1 {end}"
+  after = "{start.replace("@", "Annex A")}Annex ZA {log_clause}\nZA.1 {end}"
+  with_tool(() => {
+    expect carry(before, after, "C1,Appendix II,audit log,Define the log.\nC2,II.1,,Too long.")
+      == summary("2 comments: 2 relocated, 0 orphaned")
+
+    expect saved_lines("relocated.csv")[1..]
+      == ["C1,ZA,audit log,Define the log.,Appendix II,", "C2,ZA.1,,Too long.,II.1,"]
+  })
+}
+
+expect word_counts("Annex X\n\nAnnex II\n\nAnnex JJ") == "X:0 II:0 JJ:0"
 
 test "annexes that are repeated or out of order are refused" {
   headings = each(
@@ -236,11 +266,23 @@ test "an annex and an appendix with the same name are refused" {
   expect_plain_drafts(text, 1)
 }
 
+test "a draft with an annex and an appendix of the same name is refused" with scenarios {
+  before = "1 {radio_clause}\nAnnex I {log_clause}\nAppendix I {key_clause}"
+  after = "1 {radio_clause}\n2 {log_clause}\n3 {key_clause}"
+  with_tool(() => {
+    expect carry(before, after, "C1,Appendix I,,") == refusal(
+      2,
+      "old.md: line 7: clause I can't follow clause I on line 4. "
+        + "If one of those lines doesn't start a clause, indent it",
+    )
+  })
+}
+
 test "such an appendix isn't taken for the end of its annex's last sentence" {
   text = "Annex I Logs\nAppendix I Keys"
   expect parse(text) fails :out_of_order(_, _)
   expect_plain_drafts(text, 1)
-  expect summary("Annex I Logs\nSee\nAppendix I for more.") == "I:6"
+  expect word_counts("Annex I Logs\nSee\nAppendix I for more.") == "I:6"
 }
 
 test "a line that only mentions such an annex doesn't start one" {
@@ -254,4 +296,59 @@ test "a line that only mentions such an annex doesn't start one" {
     "\nAnnex ABC",
   )
   expect parse("1 Scope\nSee\n{line}\n\n2 Keys").clauses.size == 2
+}
+
+test "a clause whose number skips others is reported, and its comments get a note" with scenarios {
+  (radio, rule) = (
+    "Radio\nThe radio uses two bands.\n",
+    "2.4 GHz channels shall be scanned before any other band is tried.\n",
+  )
+  (before, after) = ("1 {radio}\nIts {rule}\n2 {log_clause}", "1 {log_clause}\n2 {radio}\n{rule}")
+  stderr = "carry: new.md: line 7: the numbering skips from 2 to 2.4. If that line doesn't start a clause, indent it\n"
+  with_tool(() => {
+    expect carry(before, after, "C1,1,channels shall be scanned,Say how often.")
+      == CommandResult { ..summary("1 comment: 1 relocated, 0 orphaned"), stderr }
+    expect saved_lines("relocated.csv")[1]
+      == "C1,2.4,channels shall be scanned,Say how often.,1,"
+        + "the numbering skips to 2.4: check that it's a clause"
+  })
+}
+
+// Each number of a whole draft, and the one that it skips if that's left out.
+const whole_numbering = "1 2:1 2.1:2 2.1.1:2.1 2.2:2.1 2.2a:2.2 2.2b:2.2a 3:2 4:3 4.1:4 A A.1:A A.2:A.1 C ZA ZA.1:ZA III III.1:III"
+
+test "just the numbers that skip others are reported, in either draft" (seed: u32) with scenarios {
+  var rng = random.new(seed), drafts = List<Text>(), expected = List<Text>()
+  for file in ["old.md", "new.md"] {
+    var written = List<Text>()
+    for entry in whole_numbering.words() {
+      (number, needed) = entry.cut(':')
+      if number != "C" and rng.below(3) == 0 { continue }
+      if written.last() is some(previous)
+          and needed is some(other)
+          and not previous.starts_with(other) {
+        expected.push(
+          "carry: {file}: line {2 * written.size + 1}: the numbering skips from {previous} to {number}"
+        )
+      }
+
+      written.push(number)
+    }
+
+    drafts.push(
+      written
+        .map(number => if number is "A" | "C" | "ZA" | "III" {
+          "Annex {number}"
+        } else {
+          "{number}"
+        })
+        .join(["\n\n", "\r\r", "\r\n\r\n"][rng.below(3)])
+    )
+  }
+
+  with_tool(() => {
+    ended = carry(drafts[0], drafts[1], "")
+    expect ended.exit_code == 0
+    expect ended.stderr.lines().map(line => "{line.cut_text(". If").0}") == expected
+  })
 }

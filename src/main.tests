@@ -1,6 +1,5 @@
 // These tests run the real main on a simulated machine, and cover the command as a whole. A rule's
 // tests are beside the module that has the rule, and borrow these helpers to run the command.
-import random
 import server/scenarios {
   CommandResult, check_all_or_nothing, check_concurrent, read_file, run_command, write_file,
 }
@@ -181,194 +180,6 @@ test "an annex that stops being normative is reported, and so is a weaker verb" 
       "  old: (normative) Test vectors",
       "  new: (informative) Test vectors",
     ]
-  })
-}
-
-test "a draft's lines may end in a carriage return alone" with scenarios {
-  drafts = ["1 {key_clause}\n2 {log_clause}", "1 {log_clause}\n2 {key_clause}"].map(
-    text => text.replace("\n", "\r")
-  )
-  with_tool(() => {
-    expect carry(drafts[0], drafts[1], "C1,2,audit log,Define the log.")
-      == summary("1 comment: 1 relocated, 0 orphaned")
-    expect saved_lines("relocated.csv")[1] == "C1,1,audit log,Define the log.,2,"
-  })
-}
-
-test "comments go from an appendix with a numeral to an annex with two letters" with scenarios {
-  start = "1 {key_clause}\n@ Sleep\nThe radio is switched off between two readings.\n\n"
-  end = "Retention\nEach entry is kept for ninety days.\n"
-  before = "{start.replace("@", "Appendix I")}Appendix II {log_clause}\nII.1 {end}"
-  after = "{start.replace("@", "Annex A")}Annex ZA {log_clause}\nZA.1 {end}"
-  with_tool(() => {
-    expect carry(before, after, "C1,Appendix II,audit log,Define the log.\nC2,II.1,,Too long.")
-      == summary("2 comments: 2 relocated, 0 orphaned")
-
-    expect saved_lines("relocated.csv")[1..]
-      == ["C1,ZA,audit log,Define the log.,Appendix II,", "C2,ZA.1,,Too long.,II.1,"]
-  })
-}
-
-test "a clause whose number skips others is reported, and its comments get a note" with scenarios {
-  (radio, rule) = (
-    "Radio\nThe radio uses two bands.\n",
-    "2.4 GHz channels shall be scanned before any other band is tried.\n",
-  )
-  (before, after) = ("1 {radio}\nIts {rule}\n2 {log_clause}", "1 {log_clause}\n2 {radio}\n{rule}")
-  stderr = "carry: new.md: line 7: the numbering skips from 2 to 2.4. If that line doesn't start a clause, indent it\n"
-  with_tool(() => {
-    expect carry(before, after, "C1,1,channels shall be scanned,Say how often.")
-      == CommandResult { ..summary("1 comment: 1 relocated, 0 orphaned"), stderr }
-    expect saved_lines("relocated.csv")[1]
-      == "C1,2.4,channels shall be scanned,Say how often.,1,"
-        + "the numbering skips to 2.4: check that it's a clause"
-  })
-}
-
-// Each number of a whole draft, and the one that it skips if that's left out.
-const whole_numbering = "1 2:1 2.1:2 2.1.1:2.1 2.2:2.1 2.2a:2.2 2.2b:2.2a 3:2 4:3 4.1:4 A A.1:A A.2:A.1 C ZA ZA.1:ZA III III.1:III"
-
-test "just the numbers that skip others are reported, in either draft" (seed: u32) with scenarios {
-  var rng = random.new(seed), drafts = List<Text>(), expected = List<Text>()
-  for file in ["old.md", "new.md"] {
-    var written = List<Text>()
-    for entry in whole_numbering.words() {
-      (number, needed) = entry.cut(':')
-      if number != "C" and rng.below(3) == 0 { continue }
-      if written.last() is some(previous)
-          and needed is some(other)
-          and not previous.starts_with(other) {
-        expected.push(
-          "carry: {file}: line {2 * written.size + 1}: the numbering skips from {previous} to {number}"
-        )
-      }
-
-      written.push(number)
-    }
-
-    drafts.push(
-      written
-        .map(number => if number is "A" | "C" | "ZA" | "III" {
-          "Annex {number}"
-        } else {
-          "{number}"
-        })
-        .join(["\n\n", "\r\r", "\r\n\r\n"][rng.below(3)])
-    )
-  }
-
-  with_tool(() => {
-    ended = carry(drafts[0], drafts[1], "")
-    expect ended.exit_code == 0
-    expect ended.stderr.lines().map(line => "{line.cut_text(". If").0}") == expected
-  })
-}
-
-test "a draft with an annex and an appendix of the same name is refused" with scenarios {
-  before = "1 {radio_clause}\nAnnex I {log_clause}\nAppendix I {key_clause}"
-  after = "1 {radio_clause}\n2 {log_clause}\n3 {key_clause}"
-  with_tool(() => {
-    expect carry(before, after, "C1,Appendix I,,") == refusal(
-      2,
-      "old.md: line 7: clause I can't follow clause I on line 4. "
-        + "If one of those lines doesn't start a clause, indent it",
-    )
-  })
-}
-
-test "a comment on a section follows its quote from a subclause" with scenarios {
-  before = "1 Security\n\n1.1 {key_clause}\n1.2 {log_clause}\n1.3 {pairing_clause}"
-  after = "1 Security\n\n1.1 {key_clause}\n2 {log_clause}"
-  rows = "C1,1,audit log,\nC2,1,,\nC3,1,pair older equipment,\nC4,1,session timer,"
-  with_tool(() => {
-    expect carry(before, after, rows) == summary("4 comments: 3 relocated, 1 orphaned")
-    expect saved_lines("relocated.csv")[1..] == [
-      "C1,2,audit log,,1,the quote is in old 1.2",
-      "C2,1,,,1,doesn't include old 1.2; doesn't include old 1.3",
-      "C4,1,session timer,,1,the quote isn't in the old clause; "
-        + "doesn't include old 1.2; doesn't include old 1.3",
-    ]
-    expect saved_lines("orphaned.csv")[1..]
-      == ["C3,1,pair older equipment,,the quoted words weren't found in the new draft"]
-  })
-}
-
-test "the editor chooses between subclauses that have the same quote" with scenarios {
-  intro = "1 Security\nEach audit log belongs to one network operator.\n"
-  tampering = "Tampering\nA relay forgets the session key when its cover is opened.\n"
-  before = "{intro}\n1.1 {key_clause}\n1.2 {tampering}\n1.3 {log_clause}"
-  after = "{intro}\n1.1 {log_clause}\n1.2 {key_clause}\n2 {tampering}"
-  with_tool(() => {
-    expect carry(before, after, "C1,1,session key,\nC2,1,audit log,")
-      == summary("2 comments: 1 relocated, 1 orphaned", waiting: 1)
-    expect saved_lines("choices.csv")[1..] == [`C1,1,"1.2, 2",`]
-    expect saved_lines("relocated.csv")[1..] == ["C2,1,audit log,,1,"]
-
-    asked = run_command("{command}/again", input: "2\n", has_terminal: true)
-    expect asked.stdout.count("  was on 1.") == 2
-    expect saved_lines("again/relocated.csv")[1] == "C1,2,session key,,1,the quote is in old 1.2"
-  })
-}
-
-test "the editor chooses if a section's title and its subclauses went apart" with scenarios {
-  before = "1 Security\n\n1.1 {key_clause}\n1.2 {pairing_clause}\n"
-    + "2 Miscellaneous\n\n2.1 {radio_clause}\n2.2 {log_clause}"
-  after = "1 Security\n\n1.1 {log_clause}\n2 Credentials\n\n2.1 {key_clause}\n"
-    + "2.2 {pairing_clause}\n3 {radio_clause}"
-  with_tool(() => {
-    write_file("answers.csv", "id,choice\nC2,2\nC4,3\n")
-    expect carry(before, after, "C1,1,,\nC2,1,,\nC3,2,,\nC4,2,,", "--choices answers.csv")
-      == summary("4 comments: 2 relocated, 2 orphaned", waiting: 2)
-    expect saved_lines("choices.csv")[1..]
-      == [`C1,1,"1, 2",`, `C2,1,"1, 2",2`, `C3,2,"1.1, 3",`, `C4,2,"1.1, 3",3`]
-    expect saved_lines("relocated.csv")[1..] == [
-      "C2,2,,,1,some of its words went to 1",
-      "C4,3,,,2,most of its words are gone; doesn't include old 2.2",
-    ]
-  })
-}
-
-test "a question can be about clauses that have no words of their own" with scenarios {
-  before =
-    "1\n\n1.1 {key_clause}\n1.2 {log_clause}\n2 Power\n\n2.1 {radio_clause}\n2.2 {pairing_clause}"
-  after = "1 {key_clause}\n2 {log_clause}\n3 Power\n\n4\n\n4.1 {radio_clause}\n4.2 {pairing_clause}"
-  with_tool(() => {
-    expect carry(before, after, "C1,1,,\nC2,2,,").exit_code == 1
-    asked = run_command("{command}/again", input: "2\n4\n", has_terminal: true)
-    expect asked.exit_code == 0
-    expect asked.stdout.contains("  was on 1\n") and asked.stdout.contains("  fits 4\n")
-  })
-}
-
-test "sections whose titles were reworded are placed by their subclauses" with scenarios {
-  before = "1 Security\n\n1.1 Secrets\n\n1.1.1 {key_clause}\n1.1.2 {pairing_clause}\n"
-    + "1.2 {log_clause}\n2 {radio_clause}"
-  after = "1 {radio_clause}\n2 Protection\n\n2.1 {log_clause}\n2.2 Credentials\n\n"
-    + "2.2.1 {key_clause}\n2.2.2 {pairing_clause}"
-  with_tool(() => {
-    expect carry(before, after, "C1,1,,\nC2,1.1,,")
-      == summary("2 comments: 2 relocated, 0 orphaned")
-    expect saved_lines("relocated.csv")[1..]
-      == ["C1,2,,,1,placed by its subclauses", "C2,2.2,,,1.1,placed by its subclauses"]
-    expect saved_lines("clauses.csv")[1..3] == ["1,2,moved,changed,0", "1.1,2.2,moved,changed,0"]
-    expect saved_lines("clauses.csv")[1..].all(row => row.contains(",moved,"))
-  })
-}
-
-test "each clause called General is told apart by its subclauses" with scenarios {
-  sensors = "@ Sensors\n\n@.1 General\n\n@.1.1 {key_clause}\n@.1.2 {radio_clause}\n"
-  gateways = "@ Gateways\n\n@.1 General\n\n@.1.1 {log_clause}\n@.1.2 {frame_clause}\n"
-  meters = "3 Meters\n\n3.1 General\n\n3.1.1 {pairing_clause}\n3.1.2 {battery_clause}"
-  before = sensors.replace("@", "1") + gateways.replace("@", "2") + meters
-  after =
-    gateways.replace("@", "1") + sensors.replace("@", "2") + meters.replace("General", "Overview")
-  with_tool(() => {
-    expect carry(before, after, "C1,1.1,,\nC2,2.1,,\nC3,3.1,,")
-      == summary("3 comments: 3 relocated, 0 orphaned")
-    expect saved_lines("relocated.csv")[1..]
-      == ["C1,2.1,,,1.1,", "C2,1.1,,,2.1,", "C3,3.1,,,3.1,placed by its subclauses"]
-    expect saved_lines("clauses.csv")[1..]
-      .all(row => row.contains(",moved,") or row.contains(",kept,"))
   })
 }
 

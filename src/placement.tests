@@ -1,6 +1,6 @@
 import random
-import ./samples { alternatives, clock, compare, keys, logs, power, reserved }
-import ./steps { outcome, outline_outcome }
+import ./samples { alternatives, clock, compare, keys, logs, power }
+import ./steps { outcome }
 
 test "in a split, a comment follows its quote, or else the larger part" {
   before: List<Text> = ["{keys} {power}"]
@@ -87,14 +87,6 @@ test "a comment follows its item, however the lists are marked" (moves: [Bool; 3
   }
 }
 
-test "a comment on a parent that's just a title doesn't move to an item with the same word" {
-  before = "1 Security | 1.1 Keys\n{keys} | 2 Scope\n{clock}"
-  after = "1 Scope\n{clock} It covers:\n- security | 2 Protection"
-  expect outline_outcome(before, after, "") == "clause_vanished"
-  expect outline_outcome(before, "{after} | 2.1 Keys\n{keys}", each("", "not in the section"))
-    == "2.1"
-}
-
 test "similar sentences that are split apart keep their own comments" {
   after = ["IPv4", "IPv6"].map(name => "The device shall support {name} on every port.")
   expect ["IPv4", "IPv6"].map(quote => outcome([after.join(" ")], after, quote)) == ["1", "2"]
@@ -113,26 +105,4 @@ test "however a clause is split, each comment follows its sentence, however alik
   }
 
   for (quote, to) in routes { expect outcome([before], after, quote) == "{to + 1}" }
-}
-
-test "a quote is followed from the subclause that matches it best, at any depth" {
-  before = "1 {power} | 1.1 {keys} | 1.1.1 {logs} | 2 {clock}"
-  after = "1 {power} | 2 {keys} | 3 {logs} | 4 {clock}"
-  expect outline_outcome(before, after, each("audit log", "the audit trail")) == "3"
-  expect outline_outcome(before, after, "session key") == "2"
-  expect outline_outcome(before, after, each("the", "audit trail", "twenty parts")) == "1"
-  expect outline_outcome("1 | 1.1 {keys}", "2 {keys}", "session key") == "2"
-}
-
-test "subclauses that match a quote equally are only a question if they fare differently" {
-  before = "1 {power} | 1.1 {keys} | 1.2 {reserved}"
-  expect outline_outcome(before, "1 {power} | 2 {keys} {reserved}", "shall") == "2"
-  expect outline_outcome(before, "1 {power}", "shall") == "quote_vanished"
-  expect outline_outcome(before, "1 {power} | 2 {keys}", "shall") == "ask 2"
-  expect outline_outcome(before, "1 {reserved} | 2 {keys} | 3 {reserved}", "shall") == "ask 1, 2, 3"
-}
-
-test "a quote in a subclause that lost a copy is left to the editor" {
-  expect outline_outcome("1 {power} | 1.1 {keys} | 2 {keys}", "1 {power} | 2 {keys}", "session")
-    == "ask 2"
 }

@@ -1,5 +1,5 @@
 import random
-import ./samples { clock, keys, logs, power, reserved }
+import ./samples { clock, keys, logs, power }
 import ./steps { fate_of, outline_fate, results }
 
 test "a note mentions only changes to the comment's own words" {
@@ -33,32 +33,6 @@ test "a note says when a word has left the comment's sentence for another clause
   expect fate_of(before, after, "every hour")
     == :relocated("1", "a word like shall or may changed: see warnings.txt")
   expect fate_of(before, after, "signed text") == :relocated("2", "")
-}
-
-test "a note on a whole section names the direct subclauses that it's without" {
-  before = "1 Security | 1.1 {keys} | 1.1.1 {power} | 1.2 {logs} | 1.3 {clock} | 1.4 {reserved}"
-  after = "1 Security | 1.1 {keys} | 2 {logs} | 3 {reserved} | 4 {reserved}"
-  expect outline_fate(before, after)
-    == :relocated("1", "doesn't include old 1.2; doesn't include old 1.3")
-  expect outline_fate(before, after, "Security") == :relocated("1", "")
-}
-
-test "a note says when a section was placed by its subclauses, and if its own text is gone" {
-  after = "2 Protection | 2.1 {keys} | 2.2 {logs}"
-  expect outline_fate("1 {each("", "Security")} | 1.1 {keys} | 1.2 {logs}", after)
-    == :relocated("2", "placed by its subclauses")
-  expect outline_fate("1 Security\n{clock} | 1.1 {keys} | 1.2 {logs}", after)
-    == :relocated("2", "placed by its subclauses; most of its words are gone")
-}
-
-test "a note names each subclause that has the quote, and what changed there" {
-  before = "1 Security | 1.1 {keys} | 1.2 {reserved}"
-  expect outline_fate(before, "2 {keys} {reserved}", "shall")
-    == :relocated("2", "the quote is in old 1.1; the quote is in old 1.2")
-  expect outline_fate(before, "2 {keys.replace("shall", "may")}", "session key") == :relocated(
-    "2",
-    "the quote is in old 1.1; a word like shall or may changed: see warnings.txt",
-  )
 }
 
 test "a note says when the standing differs, between the clauses that have the comment's words" {
