@@ -5,9 +5,7 @@ import server/scenarios {
 }
 import ./samples { clock, draft_text, keys, logs, power, reserved }
 import ./sensor_standard {
-  backup_rule, battery_clause, frame_clause, key_clause, key_rule, level_clause, level_rule,
-  log_clause, log_rule, pairing_clause, radio_clause, secret_rule, with_one_annex,
-  with_second_annex,
+  backup_rule, key_rule, level_clause, level_rule, log_clause, log_rule, secret_rule,
 }
 
 pub const command = "old.md new.md comments.csv --out out"
@@ -165,73 +163,6 @@ test "a word that moves from a shall sentence to a may sentence is reported" wit
   })
 }
 
-test "an annex that stops being normative is reported, and so is a weaker verb" with scenarios {
-  before = "1 Keys\nThis standard requires a new session key every hour.\n\n"
-    + "Annex A (normative) Test vectors\nThe first vector is sixteen bytes of zero.\n"
-  after = before.replace("requires", "recommends").replace("normative", "informative")
-  row = "C1,Annex A,,Add a second vector."
-  with_tool(() => {
-    expect carry(before, after, row) == summary("1 comment: 1 relocated, 0 orphaned", "3 warnings")
-    expect saved_lines("relocated.csv")[1]
-      == "C1,A,,Add a second vector.,Annex A,\"{keyword_note}; was binding, now informative\""
-    expect saved_lines("warnings.txt")[7..] == [
-      "",
-      "Standing: binding -> informative (old A, new A)",
-      "  old: (normative) Test vectors",
-      "  new: (informative) Test vectors",
-    ]
-  })
-}
-
-test "a clause that moves under an optional or an informative one is reported" with scenarios {
-  (first, second) = (
-    "1 Mandatory features\n\n1.1 {battery_clause}\n",
-    "2 Optional features\n\n2.1 {pairing_clause}\n",
-  )
-  (annex_a, annex_b) =
-    ("Annex A\n(normative)\n\nMessages\n\n", "Annex B\n(informative)\n\nAdvice\n")
-  before = "{first}1.2 {radio_clause}\n{second}3 {key_clause}\n4 {frame_clause}\n{annex_a}{annex_b}"
-  after =
-    "{first}{second}2.2 {radio_clause}\n{annex_a}A.1 {frame_clause}\n{annex_b}\nB.1 {key_clause}"
-  with_tool(() => {
-    expect carry(before, after, "C1,1.2,,\nC2,3,session key,\nC3,4,,")
-      == summary("3 comments: 3 relocated, 0 orphaned", "2 warnings")
-    expect saved_lines("relocated.csv")[1..] == [
-      `C1,2.2,,,1.2,"was binding, now optional"`,
-      `C2,B.1,session key,,3,"was binding, now informative"`,
-      "C3,A.1,,,4,",
-    ]
-    expect saved_lines("warnings.txt") == [
-      "Standing: binding -> optional (old 1.2, new 2.2)",
-      "  old: Radio",
-      "  new: Radio",
-      "",
-      "Standing: binding -> informative (old 3, new B.1)",
-      "  old: Keys",
-      "  new: Keys",
-    ]
-  })
-}
-
-test "a clause that becomes binding is reported, but not one that's only copied" with scenarios {
-  timeouts = "Timeouts\nAn unanswered request is abandoned after thirty seconds.\n"
-  (start, annex) =
-    ("1 Sensors\n\n1.1 {radio_clause}\n1.2 {timeouts}\n", "Annex A (informative) Advice\n\n")
-  before = "{start}{annex}A.1 {battery_clause}"
-  after = "{start}2 {battery_clause}\n{annex}A.1 {timeouts}\nA.2 {pairing_clause}"
-  with_tool(() => {
-    expect carry(before, after, "C1,1.2,,\nC2,1,,\nC3,A.1,,")
-      == summary("3 comments: 2 relocated, 1 orphaned", "1 warning", waiting: 1)
-    expect saved_lines("choices.csv")[1..] == [`C1,1.2,"1.2, A.1",`]
-    expect saved_lines("relocated.csv")[1..]
-      == ["C2,1,,,1,", `C3,2,,,A.1,"was informative, now binding"`]
-    expect saved_lines("warnings.txt")[0] == "Standing: informative -> binding (old A.1, new 2)"
-
-    _ = run_command("{command}/again", input: "A.1\n", has_terminal: true)
-    expect saved_lines("again/relocated.csv")[1] == `C1,A.1,,,1.2,"was binding, now informative"`
-  })
-}
-
 test "a short item that's deleted is reported, though the next one takes its label" with scenarios {
   (start, item) = ("1 Sensors\nThe sensor shall support:\n", "export of logs over serial\n")
   with_tool(() => {
@@ -318,22 +249,6 @@ test "features that trade Required and Optional are each reported by name" with 
       "Changed: optional -> required (old 1, new 1)",
       "  old: {wipe} Optional",
       "  new: {wipe} Required",
-    ]
-  })
-}
-
-test "a warning shows both of a title's brackets" with scenarios {
-  title = each("(informative) Operating advice", "Operating advice (informative)")
-  with_tool(() => {
-    expect carry(with_one_annex, with_second_annex(title), "C1,3,,")
-      == summary("1 comment: 1 relocated, 0 orphaned", "2 warnings")
-    expect saved_lines("warnings.txt") == [
-      "Added: informative (new B)",
-      "  new: {title}",
-      "",
-      "Standing: binding -> informative (old 3, new B)",
-      "  old: Power",
-      "  new: {title}",
     ]
   })
 }

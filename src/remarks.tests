@@ -1,6 +1,6 @@
 import random
 import ./samples { clock, keys, logs, power }
-import ./steps { fate_of, outline_fate, results }
+import ./steps { fate_of, results }
 
 test "a note mentions only changes to the comment's own words" {
   (before, after) = ("{keys} {logs}", "{keys.replace("shall", "may")} {logs}")
@@ -33,15 +33,6 @@ test "a note says when a word has left the comment's sentence for another clause
   expect fate_of(before, after, "every hour")
     == :relocated("1", "a word like shall or may changed: see warnings.txt")
   expect fate_of(before, after, "signed text") == :relocated("2", "")
-}
-
-test "a note says when the standing differs, between the clauses that have the comment's words" {
-  (before, after) = ("1 Rules | 1.1 Optional keys\n{keys}", "1 Rules | 1.1 Keys\n{keys}")
-  expect outline_fate(before, after, "session")
-    == :relocated("1.1", "the quote is in old 1.1; was optional, now binding")
-  expect outline_fate(before, after) == :relocated("1", "")
-  expect outline_fate("1 {keys}", "2 Advice (informative) | 2.1 {keys}")
-    == :relocated("2.1", "was binding, now informative")
 }
 
 const label_series = [

@@ -1,4 +1,4 @@
-import ./samples
+import ./samples { compare, keys }
 
 // Lists the first letter of each clause's standing.
 fn standings(text: Str) -> Text {
@@ -32,4 +32,10 @@ test "no other word sets a standing, and nor does one after the title" {
       "1 Information that's optionally sent",
     )
   ) == "b"
+}
+
+test "a title keeps its standing though the sentences in its brackets are edited" {
+  before = "Advice (This annex is informative. It has some tips.)\n{keys}"
+  compared = compare([before], [before.replace("some", "many")])
+  expect compared.standings.before == [:informative] and compared.standings.after == [:informative]
 }
