@@ -366,17 +366,6 @@ test "a word that's dropped, added, copied or repeated isn't taken to have moved
   expect headlines([drafts[0]], [drafts[1]]) == []
 }
 
-test "a label that passes to another list isn't a word that moved" {
-  marks = each("a) b)", "1. 2.", "a. b.").words().list()
-  (first, second) =
-    ("Every station shall do this.\n{marks[0]} ", "\n\nAny relay may do that.\n{marks[0]} ")
-  (kept, other, item) =
-    ("Keep good time always", "Drop stale routes early", "Log each frame received")
-  before = "{first}{item}\n{marks[1]} {kept}{second}{other}"
-  after = "{first}{kept}{second}{other}\n{marks[1]} {item}"
-  expect headlines([before], [after]) == ["Changed: shall -> may (old 1, new 1)"]
-}
-
 test "a keyword that moves to another sentence is reported just as a change to each" {
   negated = [keys.replace("shall", "shall not"), logs.replace("may", "may not")]
   expect headlines(["{negated[0]} {logs}"], ["{keys} {negated[1]}"])

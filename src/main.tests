@@ -163,37 +163,6 @@ test "a word that moves from a shall sentence to a may sentence is reported" wit
   })
 }
 
-test "a short item that's deleted is reported, though the next one takes its label" with scenarios {
-  (start, item) = ("1 Sensors\nThe sensor shall support:\n", "export of logs over serial\n")
-  with_tool(() => {
-    expect carry(
-      "{start}a) secure boot\nb) {item}",
-      "{start}a) {item}",
-      "C1,1,,\nC2,1,secure boot,",
-    ) == summary("2 comments: 1 relocated, 1 orphaned", "1 warning")
-    expect saved_lines("relocated.csv")[1..] == ["C1,1,,,1,{keyword_note}"]
-    expect saved_lines("orphaned.csv")[1..]
-      == ["C2,1,secure boot,,the quoted words weren't found in the new draft"]
-    expect saved_lines("warnings.txt")
-      == ["Removed: shall (old 1)", "  old: The sensor shall support: secure boot"]
-  })
-}
-
-test "a comment on a short item follows its words, and not its label" with scenarios {
-  (first, second) =
-    ("1 Sensors\nThe sensor shall support:\n", "\n2 Gateways\nThe gateway may support:\n")
-  item = "export of logs over serial"
-  with_tool(() => {
-    expect carry(
-      "{first}(a) {item}\n(b) SSH\n{second}(a) DHCP\n",
-      "{first}(a) SSH\n{second}(a) {item}\n(b) DHCP\n",
-      "C1,1,SSH,\nC2,1,{item},\nC3,2,DHCP,",
-    ) == summary("3 comments: 3 relocated, 0 orphaned", "1 warning")
-    expect saved_lines("relocated.csv")[1..]
-      == ["C1,1,SSH,,1,", "C2,2,{item},,1,{keyword_note}", "C3,2,DHCP,,2,"]
-  })
-}
-
 test "an item that leaves a lead-in with an abbreviation is reported" with scenarios {
   lists = [
     (

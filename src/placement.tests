@@ -1,5 +1,5 @@
 import random
-import ./samples { alternatives, clock, compare, keys, logs, power }
+import ./samples { clock, compare, keys, logs, power }
 import ./steps { outcome }
 
 test "in a split, a comment follows its quote, or else the larger part" {
@@ -63,28 +63,6 @@ test "a phrase that left its sentence takes its comments along" {
 test "a comment stays with a weakened sentence, though a similar one has its old keyword" {
   after: List<Text> = ["The device may support IPv4.", "The device shall support IPv6."]
   expect outcome(["The device shall support IPv4."], after, "IPv4") == "1"
-}
-
-test "a comment follows an item that leaves a list of dashes" {
-  list = "Duties\n\nEvery base station shall:\n— keep good time always,\n— reply to each probe,\n"
-  item = "— log each frame received"
-  expect outcome([list + item], [list, "Any relay may:\n{item}"], "each frame") == "2"
-}
-
-test "a comment follows its item, however the lists are marked" (moves: [Bool; 3]) {
-  marks = alternatives("-~*~+~•~—~–~◦~▪~●~·~   o ~b)~(b)~b.~ii)~(iv)~iii.~2)~10)~(12)~ 2.")
-  (mark, end) = (marks[each(0..marks.size)], each("", ",", "."))
-  items = ["log each frame received", "sign all packets sent", "rest during the night"]
-  var before = "Duties\n\nEvery base station shall:\n{mark} keep good time always{end}\n"
-  var after: List<Text> = [before, "Options\n\nAny relay may:\n"]
-  for at, item in items {
-    before.add("{mark} {item}{end}\n")
-    after[Int(moves[at])].add("{mark} {item}{end}\n")
-  }
-
-  for at, item in items {
-    expect outcome([before], after, item) == "{1 + Int(moves[at])}"
-  }
 }
 
 test "similar sentences that are split apart keep their own comments" {

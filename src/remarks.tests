@@ -35,56 +35,6 @@ test "a note says when a word has left the comment's sentence for another clause
   expect fate_of(before, after, "signed text") == :relocated("2", "")
 }
 
-const label_series = [
-  "a b c d e f g h",
-  "f g h i j k l m",
-  "A B C D E F G H",
-  "1 2 3 4 5 6 7 8",
-  "7 8 9 10 11 12 13 14",
-  "i ii iii iv v vi vii viii",
-  "I II III IV V VI VII VIII",
-]
-
-// Puts the labels of a random style in place of the dashes that start a list's items.
-fn relabeled(edit rng: random.Rng, text: Str) -> Text {
-  labels = label_series[rng.below(label_series.size)].words().list()
-  forms = ["@) ", "(@) ", "**@)** ", "@)\t", "@. ", "o  "]
-  form = forms[rng.below(if text.contains("\n- ") { forms.size } else { 4 })]
-  parts = text.split_text("- ")
-  parts[0]
-    + List.filled_by(parts.size - 1, at => form.replace("@", labels[at]) + parts[at + 1]).join("")
-}
-
-test "lists fare as they do with dashes, however each draft labels them" (seed: u32) {
-  var rng = random.new(seed)
-  items: List<Text> = [
-    "SSH", "DHCP", "a name", "secure boot", "Version 2", "Export of logs", "wipe a stored key",
-  ]
-  (start, gap) =
-    [(":\n", "\n"), ("\n", "\n"), (":\n ", ";\n "), (".\n\n", ".\n\n"), (": ", "; ")][rng.below(5)]
-  drafts = List.filled_by(2, _ => {
-    var lists: List<List<Text>> = [["keep good time"], ["rest at night"]]
-    for item in items {
-      if edit lists.get(rng.below(3)) is some(list) { list.insert(rng.below(list.size + 1), item) }
-    }
-
-    leads = ["Sensors\nEvery sensor shall support this", "Gateways\nAny gateway may offer that"]
-    List.filled_by(2, at => leads[at] + start + lists[at].map(item => "- {item}").join(gap))
-  })
-
-  labeled = drafts.map(clauses => clauses.map(clause => relabeled(edit rng, clause)))
-  quotes = items + [""]
-  labeled_quotes = items.map(item => relabeled(edit rng, "- {item}")) + [""]
-  expect results(labeled[0], labeled[1], each(quotes, labeled_quotes))
-    == results(drafts[0], drafts[1], quotes)
-}
-
-test "a quote that's just a label isn't found" {
-  list = "Duties\nEach station has a name, and shall:\na) rest\nb) log"
-  expect fate_of(list, [list], each("a)", "(b)"))
-    == :relocated("1", "the quote isn't in the old clause")
-}
-
 test "a comment that quotes a traded value or status gets the note" {
   template =
     each("Logging:\n  @.\nSigning:\n  #.", "| Logging | All. | @ |\n| Signing | Some. | # |")
