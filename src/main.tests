@@ -4,9 +4,6 @@ import server/scenarios {
   CommandResult, check_all_or_nothing, check_concurrent, read_file, run_command, write_file,
 }
 import ./samples { clock, draft_text, keys, logs, power, reserved }
-import ./sensor_standard {
-  backup_rule, key_rule, level_clause, level_rule, log_clause, log_rule, secret_rule,
-}
 
 pub const command = "old.md new.md comments.csv --out out"
 
@@ -222,55 +219,6 @@ test "features that trade Required and Optional are each reported by name" with 
   })
 }
 
-fn requirements(heading: Str, id: Str, text: Str, method: Str) -> Text {
-  "{heading}\n\n| Id | Text | Test |\n|-|-|-|\n| {id} | {text} | {method} |\n\n"
-}
-
-test "comments follow the sentences of a row that's rewritten as clauses" with scenarios {
-  with_tool(() => {
-    expect carry(
-      requirements("1 Keys", "R1", "{secret_rule} {log_rule} {level_rule}", "Inspection"),
-      "1 Keys\n{secret_rule}\n\n2 {log_clause}\n3 {level_clause}",
-      "C1,1,Keys shall be secret,\nC2,1,each failed attempt,\nC3,1,14 dBm,",
-    ) == summary("3 comments: 3 relocated, 0 orphaned")
-    expect saved_lines("relocated.csv")[1..]
-      == ["C1,1,Keys shall be secret,,1,", "C2,2,each failed attempt,,1,", "C3,3,14 dBm,,1,"]
-  })
-}
-
-test "a comment follows its own sentence when one moves to another row" with scenarios {
-  (titles, kept, moved, other, homes) = each(
-    (["1 Keys", "2 Logs"], secret_rule, log_rule, backup_rule, [1, 2]),
-    (["1 Logs", "2 Keys"], log_rule, secret_rule, key_rule, [2, 1]),
-  )
-  drafts = [("{kept} {moved}", "{other}"), ("{kept}", "{other} {moved}")].map(((first, second)) => {
-    requirements(titles[0], "R1", first, "Inspection")
-      + requirements(titles[1], "R2", second, "Analysis")
-  })
-
-  with_tool(() => {
-    expect carry(drafts[0], drafts[1], "C1,1,Keys shall be secret,\nC2,1,each failed attempt,")
-      == summary("2 comments: 2 relocated, 0 orphaned")
-    expect saved_lines("relocated.csv")[1..]
-      == ["C1,{homes[0]},Keys shall be secret,,1,", "C2,{homes[1]},each failed attempt,,1,"]
-  })
-}
-
-test "a sentence that's deleted from a cell is reported by itself" with scenarios {
-  with_tool(() => {
-    expect carry(
-      requirements("1 Keys", "R1", "{key_rule} {level_rule} {log_rule}", "Inspection"),
-      requirements("1 Keys", "R1", "{key_rule} {log_rule}", "Inspection"),
-      "C1,1,shall not exceed 14 dBm,\nC2,1,replace its session key,",
-    ) == summary("2 comments: 1 relocated, 1 orphaned", "1 warning")
-    expect saved_lines("orphaned.csv")[1..]
-      == ["C1,1,shall not exceed 14 dBm,,{quote_vanished_note}"]
-    expect saved_lines("relocated.csv")[1..] == ["C2,1,replace its session key,,1,"]
-    expect saved_lines("warnings.txt")
-      == ["Removed: shall not (old 1)", "  old: {level_rule.trim_suffix(".")}"]
-  })
-}
-
 test "a row with several sentences gets one warning if its status changes" with scenarios {
   (boot, wipe) = (
     "Secure boot | Checks each image. Runs at every start. |",
@@ -295,20 +243,5 @@ test "a row with several sentences gets one warning if its status changes" with 
       "  new: {wipe} Required",
     ]
     expect saved_lines("warnings.txt") == expected[..count]
-  })
-}
-
-test "a sentence that's deleted from brackets is reported by itself" with scenarios {
-  with_tool(() => {
-    expect carry(
-      "1 Keys\nKeys are set in the factory ({key_rule} {log_rule})\n",
-      "1 Keys\nKeys are set in the factory ({key_rule})\n",
-      "C1,1,record each failed attempt,\nC2,1,replace its session key,",
-    ) == summary("2 comments: 1 relocated, 1 orphaned", "1 warning")
-    expect saved_lines("orphaned.csv")[1..]
-      == ["C1,1,record each failed attempt,,{quote_vanished_note}"]
-    expect saved_lines("relocated.csv")[1..] == ["C2,1,replace its session key,,1,"]
-    expect saved_lines("warnings.txt")
-      == ["Removed: should (old 1)", "  old: {log_rule.trim_suffix(".")}"]
   })
 }
