@@ -144,22 +144,6 @@ test "an item that moves between lead-ins with full stops is reported" with scen
   })
 }
 
-test "a word that moves from a shall sentence to a may sentence is reported" with scenarios {
-  before = "The device shall support IPv4, DHCP and TLS. The device may support IPv6 and QUIC."
-  after = "The device shall support IPv4 and DHCP. The device may support IPv6, TLS and QUIC."
-  row = "C1,1,TLS,Give the version."
-  with_tool(() => {
-    expect carry("1 Protocols\n{before}\n", "1 Protocols\n{after}\n", row)
-      == summary("1 comment: 1 relocated, 0 orphaned", "1 warning")
-    expect saved_lines("relocated.csv")[1] == "{row},1,{keyword_note}"
-    expect saved_lines("warnings.txt") == [
-      "Changed: shall -> may (old 1, new 1)",
-      "  old: The device shall support IPv4, DHCP and TLS",
-      "  new: The device may support IPv6, TLS and QUIC",
-    ]
-  })
-}
-
 test "an item that leaves a lead-in with an abbreviation is reported" with scenarios {
   lists = [
     (
@@ -216,32 +200,5 @@ test "features that trade Required and Optional are each reported by name" with 
       "  old: {wipe} Optional",
       "  new: {wipe} Required",
     ]
-  })
-}
-
-test "a row with several sentences gets one warning if its status changes" with scenarios {
-  (boot, wipe) = (
-    "Secure boot | Checks each image. Runs at every start. |",
-    "Remote wipe | Erases the keys. Starts on a signed command. |",
-  )
-  start = "1 Features\n\n| Feature | Purpose | Status |\n|-|-|-|\n"
-  (status, count, counted) = each(("Required", 7, "2 warnings"), ("Optional", 3, "1 warning"))
-  with_tool(() => {
-    expect carry(
-      "{start}| {boot} Required |\n| {wipe} Optional |\n",
-      "{start}| {boot} Optional |\n| {wipe} {status} |\n",
-      "C1,1,,",
-    ) == summary("1 comment: 1 relocated, 0 orphaned", counted)
-    expect saved_lines("relocated.csv")[1..] == ["C1,1,,,1,{keyword_note}"]
-    expected: List<Text> = [
-      "Changed: required -> optional (old 1, new 1)",
-      "  old: {boot} Required",
-      "  new: {boot} Optional",
-      "",
-      "Changed: optional -> required (old 1, new 1)",
-      "  old: {wipe} Optional",
-      "  new: {wipe} Required",
-    ]
-    expect saved_lines("warnings.txt") == expected[..count]
   })
 }

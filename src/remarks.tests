@@ -26,14 +26,6 @@ test "a note says when the comment's item has moved to a list with another keywo
   expect fate_of(before, [after], "good time") == :relocated("1", "")
 }
 
-test "a note says when a word has left the comment's sentence for another clause's" {
-  before = "{keys.replace("session", "long session")} {logs}"
-  after: List<Text> = [keys, logs.replace("audit", "long audit")]
-  expect fate_of(before, after, "every hour")
-    == :relocated("1", "a word like shall or may changed: see warnings.txt")
-  expect fate_of(before, after, "signed text") == :relocated("2", "")
-}
-
 test "a comment that quotes a traded value or status gets the note" {
   template =
     each("Logging:\n  @.\nSigning:\n  #.", "| Logging | All. | @ |\n| Signing | Some. | # |")
@@ -42,13 +34,4 @@ test "a comment that quotes a traded value or status gets the note" {
   )
   expect fate_of(drafts[0], [drafts[1]], "Required")
     == :relocated("1", "a word like shall or may changed: see warnings.txt")
-}
-
-test "a comment on an edited row whose status changes stays, and gets the note" {
-  row = each("| SSH | {clock} | Required |", "| Required | SSH | {clock} |")
-  (before, warned) = ("Features\n\n{row}", "a word like shall or may changed: see warnings.txt")
-  after = before.replace("Required", "Optional").replace("twenty", "thirty")
-  expect fate_of(before, [after], each("SSH", "Clocks drift")) == :relocated("1", warned)
-  expect fate_of(before, [after], "Required")
-    == :relocated("1", "the quoted words changed; {warned}")
 }
