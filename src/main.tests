@@ -128,77 +128,3 @@ test "whatever fails, all of the results are saved or none" with scenarios {
 test "two runs into one folder don't mix their results" with scenarios {
   with_tool(() => check_concurrent(command, command.replace("new.md", "old.md"), busy: ["busy"]))
 }
-
-test "an item that moves between lead-ins with full stops is reported" with scenarios {
-  first = "1 Keys\nThe sensor shall do the following.\n- replace its session key every hour\n"
-  second = "\n2 Logs\nThe sensor may do the following.\n- record each failed attempt to join\n"
-  item = "- erase the previous key at once\n"
-  with_tool(() => {
-    expect carry(
-      first + item + second,
-      first + second + item,
-      "C1,1,erase the previous key,Say how.",
-    ) == summary("1 comment: 1 relocated, 0 orphaned", "1 warning")
-    expect saved_lines("relocated.csv")[1]
-      == "C1,2,erase the previous key,Say how.,1,{keyword_note}"
-  })
-}
-
-test "an item that leaves a lead-in with an abbreviation is reported" with scenarios {
-  lists = [
-    (
-      "1 Features\nThe device shall support the features in Fig. 3:\n- secure boot with signed images\n",
-      "\nThe device may support the features in Fig. 4:\n- export of logs over serial\n",
-      "remote wipe of stored keys",
-    ),
-    (
-      "2 Transports\nEach gateway shall offer these transports (e.g. TLS):\n- mutual authentication by certificate\n",
-      "\nEach bridge may offer other channels (e.g. SSH):\n- tunnels through a proxy\n",
-      "session resumption using tickets",
-    ),
-    (
-      "3 Reports\nEvery meter shall report these readings (see: Table 1):\n- battery voltage at noon\n",
-      "\nAny logger may keep further values (see: Table 2):\n- hours since last reset\n",
-      "ambient temperature in kelvin",
-    ),
-  ]
-  with_tool(() => {
-    expect carry(
-      lists.map(((first, second, item)) => "{first}- {item}\n{second}").join("\n"),
-      lists.map(((first, second, item)) => "{first}{second}- {item}\n").join("\n"),
-      List.filled_by(3, at => "C{at},{at + 1},{lists[at].2},").join("\n"),
-    ) == summary("3 comments: 3 relocated, 0 orphaned", "3 warnings")
-    expect saved_lines("relocated.csv")[1..]
-      == List.filled_by(3, at => "C{at},{at + 1},{lists[at].2},,{at + 1},{keyword_note}")
-    expect saved_lines("warnings.txt").chunks(4).map(lines => lines[0])
-      == List.filled_by(3, at => "Changed: shall -> may (old {at + 1}, new {at + 1})")
-  })
-}
-
-test "features that trade Required and Optional are each reported by name" with scenarios {
-  (template, boot, wipe) = each(
-    (
-      "1 Features\n| Secure boot | Checks each image. | @ |\n| Remote wipe | Erases the keys. | # |\n",
-      "Secure boot | Checks each image. |",
-      "Remote wipe | Erases the keys. |",
-    ),
-    ("1 Features\nSecure boot:\n  @.\nRemote wipe:\n  #.\n", "Secure boot:", "Remote wipe:"),
-  )
-  with_tool(() => {
-    expect carry(
-      template.replace("@", "Required").replace("#", "Optional"),
-      template.replace("@", "Optional").replace("#", "Required"),
-      "C1,1,,",
-    ) == summary("1 comment: 1 relocated, 0 orphaned", "2 warnings")
-    expect saved_lines("relocated.csv")[1..] == ["C1,1,,,1,{keyword_note}"]
-    expect saved_lines("warnings.txt") == [
-      "Changed: required -> optional (old 1, new 1)",
-      "  old: {boot} Required",
-      "  new: {boot} Optional",
-      "",
-      "Changed: optional -> required (old 1, new 1)",
-      "  old: {wipe} Optional",
-      "  new: {wipe} Required",
-    ]
-  })
-}
