@@ -3,7 +3,7 @@ import random
 import server/scenarios { read_file, run_command, write_file }
 import ./main { carry, command, refusal, saved_lines, summary, with_tool }
 import ./samples { clock, keys, logs, reserved }
-import ./sensor_standard { key_rule, log_clause, log_rule }
+import ./sensor_standard { key_clause, key_rule, log_clause, log_rule, radio_clause }
 import ./steps { outcome }
 
 test "the editor is asked about equally good destinations" {
@@ -111,5 +111,19 @@ test "a choice that wasn't offered is refused" with scenarios {
     )
     write_file("answers", "id,choice\n{rows}")
     expect run_command("{command} --choices answers") == refusal(2, "answers: {message}")
+  })
+}
+
+test "a copy of another clause is refused too, and nothing is saved" with scenarios {
+  both = "1 {key_clause}\n2 {log_clause}\n"
+  with_tool(() => {
+    write_file("answers", "id,choice\nC1,2\n")
+    expect carry(
+      "{both}3 {radio_clause}",
+      "{both}3 {key_clause}\n4 {log_clause}",
+      "C1,1,,",
+      "--choices answers",
+    ) == refusal(2, "answers: line 2: the choice has to be 1, 3 or orphan")
+    expect read_file("out/relocated.csv") is none
   })
 }

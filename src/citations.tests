@@ -8,8 +8,8 @@ import ./main {
 import ./model/lists as plain_lists
 import ./samples { compare_texts, pick }
 import ./sensor_standard {
-  key_clause, level_clause, log_clause, log_rule, meter_rule, three_clauses, with_one_annex,
-  with_second_annex,
+  key_clause, level_clause, log_clause, log_rule, meter_rule, radio_clause, three_clauses,
+  with_one_annex, with_second_annex,
 }
 import ./steps
 import ./tracking { Tracking }
@@ -213,6 +213,25 @@ test "each clause of a list has its own row in choices.csv, and its own answer" 
 
     _ = run_command("{command}/third --choices out/again/choices.csv")
     expect saved_lines("third/{file}") == saved_lines("again/{file}")
+  })
+}
+
+test "one file of answers can settle some lists, and leave another waiting" with scenarios {
+  both = "1 {key_clause}\n2 {log_clause}\n"
+  rows = "C1,\"1, 2\",,\nC2,3 and 2,,\nC3,1; 2,,"
+  with_tool(() => {
+    write_file("answers", "id,old_clause,choice\nC1,1,3\nC1,2,2\nC2,,4\nC3,1,orphan\n")
+    expect carry(
+      "{both}3 {radio_clause}",
+      "{both}3 {key_clause}\n4 {log_clause}",
+      rows,
+      "--choices answers",
+    ) == summary("3 comments: 2 relocated, 1 orphaned", waiting: 1)
+    expect saved_lines("relocated.csv")[1..]
+      == [`C1,"3, 2",,,"1, 2",`, "C2,4,,,3 and 2,old 3: {clause_vanished_note}"]
+    expect saved_lines("orphaned.csv")[1..] == [
+      `C3,1; 2,,,"old 1: the editor chose none of the candidates; old 2: awaiting a choice of 2, 4"`,
+    ]
   })
 }
 

@@ -1,8 +1,11 @@
 import random
+import server/scenarios
+import ./main { carry, keyword_note, saved_lines, summary, with_tool }
 import ./model/keyword_warnings as plain_warnings
 import ./samples {
   Picks, alternatives, clock, compare, keys, logs, pick, power, repetitive_clauses, reserved,
 }
+import ./sensor_standard { key_clause, key_rule, log_clause, log_rule }
 import ./steps { headlines }
 
 test "a keyword that's replaced, negated or dropped is reported" {
@@ -45,6 +48,22 @@ test "moving, joining, cutting or capitalizing a requirement doesn't change it" 
   joined = "{keys.trim_suffix(".")}, and {logs.lower_ascii()}"
   expect headlines([keys, logs], [joined]) == [] and headlines([joined], [logs, keys]) == []
   expect headlines([keys], [keys.upper_ascii().replace("HOUR", "DAY")]) == []
+}
+
+test "a sentence that's cut in two isn't reported, but changes beside it are" with scenarios {
+  joined = "{key_rule.trim_suffix(".")}, and {log_rule.lower_ascii()}"
+  links = "Links\nEncryption of the payload is required.3\n\n"
+    + "Padding of short frames is allowed on wired links.\n"
+  weakened = links.replace("required", "optional").replace("is allowed", "isn’t allowed")
+  with_tool(() => {
+    expect carry(
+      "1 Duties\n{joined}\n\n2 {links}",
+      "1 {key_clause}\n2 {log_clause}\n3 {weakened}",
+      "C1,1,session key,\nC2,1,audit log,\nC3,2,,",
+    ) == summary("3 comments: 3 relocated, 0 orphaned", "2 warnings")
+    expect saved_lines("relocated.csv")[1..]
+      == ["C1,1,session key,,1,", "C2,2,audit log,,1,", "C3,3,,,2,{keyword_note}"]
+  })
 }
 
 test "an unchanged draft has no warnings, whatever its lists" (picks: Picks) {

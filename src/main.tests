@@ -4,6 +4,7 @@ import server/scenarios {
   CommandResult, check_all_or_nothing, check_concurrent, read_file, run_command, write_file,
 }
 import ./samples { clock, draft_text, keys, logs, power, reserved }
+import ./sensor_standard { key_clause, key_rule, log_clause, log_rule, radio_clause }
 
 pub const command = "old.md new.md comments.csv --out out"
 
@@ -111,6 +112,15 @@ test "a draft that can't be read is refused, and nothing is saved" with scenario
   })
 }
 
+test "a sheet that has an id twice is refused, and nothing is saved" with scenarios {
+  draft = "1 {key_clause}\n2 {log_clause}\n3 {radio_clause}"
+  with_tool(() => {
+    expect carry(draft, draft, "C1,1,,Why?\nC1,2,,How?")
+      == refusal(2, "comments.csv: line 3: the id C1 is used twice")
+    expect read_file("out/relocated.csv") is none
+  })
+}
+
 test "earlier results are never overwritten" with scenarios {
   with_tool(() => {
     _ = run_command(command)
@@ -118,6 +128,35 @@ test "earlier results are never overwritten" with scenarios {
     expect run_command(command)
       == refusal(3, "out already exists. Name a new folder for the results")
     expect saved_lines("clauses.csv") == ["edited"]
+  })
+}
+
+test "relocated comments can be carried on to a third draft" with scenarios {
+  pairing = "Do this:\n\n1. Open the cover.\n2. Press the button.\n\n```\n# 60 seconds later\n```\n"
+  first = "# Sensor standard\n\n## 1 {key_clause}\n## 2 Pairing\n{pairing}\n## 3 {log_clause}"
+  second = "# Sensor standard\n\n## **1\\. Logs**\n{log_rule}\n\n## **2\\. Keys**\n{key_rule}\n\n"
+    + "## **3\\. Pairing**\n{pairing}"
+  with_tool(() => {
+    write_file("old.md", first)
+    write_file("new.md", second)
+    write_file("third.md", "1 Pairing\n{pairing}\n2 {log_clause}\n3 {radio_clause}\n4 {key_clause}")
+    write_file("comments.csv", "ID\tClause\tComment\nC1\t1\tWhy?\nC2\t2\tHow?\nC3\t60\tWhen?\n")
+    expect run_command(command) == summary("3 comments: 2 relocated, 1 orphaned")
+    relocated = saved_lines("relocated.csv")
+    expect relocated[1..] == ["C1\t2\tWhy?\t1\t", "C2\t3\tHow?\t2\t"]
+    expect saved_lines("orphaned.csv")[1..] == ["C3\t60\tWhen?\tthe old draft has no such clause"]
+
+    expect run_command("new.md third.md out/relocated.csv --out out/again")
+      == summary("2 comments: 2 relocated, 0 orphaned")
+    expect saved_lines("again/relocated.csv") == [
+      "ID\tClause\tComment\told_clause\tcarry_note\told_clause_2\tcarry_note_2",
+      "C1\t4\tWhy?\t1\t\t2\t",
+      "C2\t1\tHow?\t2\t\t3\t",
+    ]
+
+    expect run_command(command)
+      == refusal(3, "out already exists. Name a new folder for the results")
+    expect saved_lines("relocated.csv") == relocated
   })
 }
 

@@ -1,7 +1,7 @@
 // The warnings about the rows of a table, whichever step finds or joins them.
 import random
 import server/scenarios
-import /src/main { carry, keyword_note, saved_lines, summary, with_tool }
+import /src/main { carry, keyword_note, quote_vanished_note, saved_lines, summary, with_tool }
 import /src/samples { clock, keys, logs }
 import /src/steps { fate_of, headlines, report_lines }
 
@@ -180,6 +180,27 @@ test "a row that comes or goes gets one warning, though others have the same cel
   expect headlines([before], [after]) == ["Removed: {forms} (old 1)"]
   expect headlines([after], [before]) == ["Added: {forms} (new 1)"]
   expect report_lines([before], [after])[1].contains("SSH")
+}
+
+test "a row that's dropped and a sentence that changes rows get one warning each" with scenarios {
+  moved = " The radio is switched off between two readings."
+  kept = "1 Features\n\n| Feature | Purpose | Status |\n|-|-|-|\n"
+    + "| Secure boot | It checks each image before starting.@ | Required |\n"
+    + "| Remote wipe | It erases all of the stored keys.# | Optional |\n"
+  dropped = "Legacy pairing | A code printed on the case pairs older equipment. | Required"
+  with_tool(() => {
+    expect carry(
+      kept.replace("@", moved).replace("#", "") + "| {dropped} |\n",
+      kept.replace("@", "").replace("#", moved),
+      "C1,1,switched off,\nC2,1,printed on the case,\nC3,1,checks each image,",
+    ) == summary("3 comments: 2 relocated, 1 orphaned", "2 warnings")
+    expect saved_lines("relocated.csv")[1..]
+      == ["C1,1,switched off,,1,{keyword_note}", "C3,1,checks each image,,1,"]
+    expect saved_lines("orphaned.csv")[1..] == ["C2,1,printed on the case,,{quote_vanished_note}"]
+    lines = saved_lines("warnings.txt")
+    expect lines[0] == "Changed: required -> optional (old 1, new 1)"
+    expect lines[4..] == ["Removed: required (old 1)", "  old: {dropped}"]
+  })
 }
 
 test "a row that's rewritten as text is only reported if it loses its status" {
