@@ -1,68 +1,123 @@
 # carry
 
-Carries reviewers' comments from one draft of a standard to the next. It compares every old clause with every new one, word by word, and works out which clauses moved, split, merged or vanished.
+When a draft of a standard is reorganized, its reviewers' comments still cite the old clause numbers. carry is a command that renumbers them for the editor. It compares the two drafts word by word, works out which clauses moved, split, merged or vanished, and sends each comment where its words went. It also warns where words like "shall" and "may" changed. If two places are equally good, it asks you to choose.
 
-    stet build -o tmp/carry
-    tmp/carry example/draft-1.txt example/draft-2.txt example/comments.csv --out tmp/first
+## An example
+The folder example/ has two short drafts and six comments on the first. From the top of the project, build the command. Then give it the old draft, the new draft, the comments and a new folder for the results:
+
+    $ stet build -o tmp/carry
+    $ tmp/carry example/draft-1.txt example/draft-2.txt example/comments.csv --out tmp/first < /dev/null
+    6 comments: 4 relocated, 2 orphaned
+    2 warnings about words like shall and may
+    1 comment is orphaned until you choose.
+    Fill in choices.csv in tmp/first, and pass it to another run with --choices.
+
+This run exits with 1, because a question is still open. Without `< /dev/null`, carry would ask it at the terminal.
+
+Four comments have new numbers, and one of those has a note that asks for a second look. The other two are *orphaned*, which means that they have no place in the new draft:
+
+    $ cat tmp/first/relocated.csv
+    id,reviewer,clause,quote,comment,old_clause,carry_note
+    DE-1,Weber,4.1,,Give the byte order.,2.1,
+    DE-2,Weber,4.2,discard any frame,"Silently, or with an error?",2.3,
+    JP-1,Sato,2.1,shall replace its session key,Hourly is too often for a coin cell.,4,the quoted words changed; a word like shall or may changed: see warnings.txt
+    JP-2,Sato,3.1,audit log,How long is it kept?,4,
+    $ cat tmp/first/orphaned.csv
+    id,reviewer,clause,quote,comment,carry_note
+    US-1,Ortiz,3,thirty seconds,Gateways need longer.,"awaiting a choice of 2.2, 3.2"
+    US-2,Ortiz,5,,Four digits are too few.,the clause's words weren't found in the new draft
+
+The warnings show one requirement that was weakened, and one that was removed:
+
+    $ cat tmp/first/warnings.txt
+    Changed: shall -> may (old 4, new 2.1)
+      old: Each sensor shall replace its session key once every hour
+      new: Each sensor may replace its session key once every hour
+
+    Removed: may (old 5)
+      old: A four-digit code printed on the case may be used to pair older equipment
+
+The question is about US-1. Its clause now appears twice, in 2.2 for sensors and in 3.2 for gateways. The comment is about gateways, so put 3.2 in the `choice` column, and run carry again with that file:
+
+    $ cat tmp/first/choices.csv
+    id,old_clause,candidates,choice
+    US-1,3,"2.2, 3.2",
+    $ printf 'id,old_clause,candidates,choice\nUS-1,3,"2.2, 3.2",3.2\n' > tmp/answers.csv
+    $ tmp/carry example/draft-1.txt example/draft-2.txt example/comments.csv --choices tmp/answers.csv --out tmp/second
+    6 comments: 5 relocated, 1 orphaned
+    2 warnings about words like shall and may
+    $ grep US-1 tmp/second/relocated.csv
+    US-1,Ortiz,3.2,thirty seconds,Gateways need longer.,3,
+
+This run exits with 0. US-2 stays orphaned, since its clause was deleted.
+
+## How far you can trust it
+These things are proved:
+- Every comment comes out exactly once, relocated or orphaned, and only its clause number is changed.
+- The fast comparison gives exactly the scores that a plain, slow one does.
+- If the words that a comment quotes went equally to several clauses, the comment waits for your choice.
+- Each word like "shall" that was recognized in the old draft is either matched with a word of the new draft, or reported.
+
+These things are only tested:
+- That the drafts and the citations are read as their authors meant.
+- That each sentence is matched with the right one in the new draft. So it isn't proved that a comment ends up in the right clause, or that every changed requirement gets a warning.
+- That the results are saved whole or not at all.
+
+Some drafts are misread with nothing said, so look at [Limits](#limits) before you rely on a run. [What's checked](#whats-checked) says where each proof stops.
 
 ## Input
-A **draft** is UTF-8 text or Markdown. Each clause starts on a line that begins with its number, as in `4.2 Keys`, `## 4.2 Keys`, `Annex B` or `B.1`. After the annexes with one letter can come those with two, as in `Annex ZA` and `ZA.1`, and appendices with Roman numerals up to XX, as in `Appendix II` and `II.1`. An annex and an appendix can't have the same name. The numbers have to rise, so indent any line that only looks like a heading, such as one in a table of contents.
+A **draft** is UTF-8 text or Markdown. Each clause starts at a *heading*, which is a line that begins with its number, as in `4.2 Keys`, `## 4.2 Keys`, `Annex B` or `B.1`. After the annexes with one letter can come those with two, as in `Annex ZA`, and appendices with Roman numerals up to XX, as in `Appendix II`. A draft is refused if an annex and an appendix have the same name, or if its numbers don't rise. So indent any line that only looks like a heading, such as one in a table of contents.
 
-The label of a list's item, such as `a)`, `(ii)` or `1.`, counts as a bullet and not as a word, so relabeling a list changes nothing but the `wording` column of clauses.csv.
+If a clause's number skips others, as 2.4 does after 2, carry says so on standard error, with the file and the line. Each comment that it relocates there gets a note. A draft's first clause and a whole annex or appendix never count, and the exit code doesn't change.
 
-A line that starts with `|` is a row of a table. Each sentence in a cell or in brackets is followed by itself, as in a paragraph. A row whose "Required" or "Optional" changes gets one warning that shows the row, and so does a sentence that moves from a Required row to an Optional one.
+A *label* that starts an item of a list, such as `a)`, `(ii)` or `1.`, counts as a bullet and not as a word. So relabeling a list changes nothing but the `wording` column of clauses.csv.
 
-If a clause's number skips others, as 2.4 does after 2, carry says so on standard error, with the file and the line, and puts a note on each comment that it relocates there. A draft's first clause and a whole annex or appendix never count. This doesn't change the exit code.
+A line that starts with `|` is a row of a table. Each sentence in a cell or in brackets is followed by itself, as in a paragraph. A row's "Required" or "Optional" is its *status*. If that changes, there's one warning that shows the row. A sentence that moves to a row with another status gets one too.
 
 The **comments** are a CSV file with the columns `id` and `clause`, and any others. With a `quote` column, a comment follows the words that it quotes. Otherwise it follows the largest part of its clause.
 
-## Lists
+## Results
+`--out` names a folder that doesn't exist yet, inside one that does. carry exits with 0 when it's finished, 1 if choices remain, 2 for bad input, and 3 if it couldn't save.
+
+| File | Contents |
+|-|-|
+| relocated.csv | The renumbered comments, with their old numbers and any reason to look again |
+| orphaned.csv | All of the other comments, with the reason |
+| choices.csv | The questions, with their candidates and your choices |
+| clauses.csv | Old and new clause numbers, what happened to each clause, and how alike the two are |
+| warnings.txt | The changes to *keywords*, which are words like shall, may and not, and then the changes of [standing](#standing) |
+
+A sentence gets a warning if its keywords were changed, removed or added. So does an item that joins or leaves a list under a *lead-in* with keywords, such as "The sensor shall:". If a word moves from a "shall" sentence to a "may" one, both are shown. src/keywords.stet lists the keywords.
+
+In a spreadsheet, import every column as text. Otherwise it turns clause 4.10 into 4.1, and runs a comment that starts with `=` as a formula.
+
+You can carry relocated.csv on to a third draft. Its `old_clause` and `carry_note` then keep what the first run wrote, and the second run adds `old_clause_2` and `carry_note_2`.
+
+## Choosing
+carry asks you when destinations are equally good. It also asks, even with one candidate, when old clauses had the same words and fewer copies remain, unless their subclauses settle it. Symbols aren't words, so that includes clauses that differ only in +5 and -5. A clause that was edited to agree with another is offered both, since their words no longer tell them apart.
+
+Answer with a candidate, or with `orphan`. At the terminal, Enter skips one question, and Ctrl-D skips the rest and saves your answers so far. A comment whose question is open is orphaned for now. To answer later, pass `--choices` a file with the columns `id` and `choice`, such as the choices.csv that you filled in.
+
+## Lists of clauses
 The clause column can list several clauses, as in `4.2, 5.1` or `Clauses 4, 5.1, and Annex B`. Separate them by a comma and a space, a semicolon, "and" or ", and". The list may begin with "Clauses", "Subclauses" or "Sections", and a clause that's listed twice counts once. If any item isn't a clause of the old draft, the comment is orphaned. That covers `4.2, Table 1`, a range such as `4.2-4.5`, and `4,2`, which may be a mistyped 4.2.
 
-Each clause is followed as if the comment cited it alone, with the same quote. The comment gets the new numbers in the order cited, without repeats, and `old_clause` keeps what was written. Each note begins with its clause:
+Each clause is followed as if the comment cited it alone, with the same quote. The comment gets the new numbers in the order cited, without repeats, and `old_clause` keeps what was written. Each note begins with its clause, as in "old 4: placed by its subclauses; old 5.1: was binding, now optional".
 
-    old 4: placed by its subclauses; old 5.1: was binding, now optional
+If a clause vanished, the comment goes to the others, and a note says why that one has no number. If all of them vanished, it's orphaned.
 
-If a clause vanished, the comment goes to the others, and a note says why that one has no number. If all of them vanished, it's orphaned. It's also orphaned for now while any of them awaits your choice.
+Each clause that needs a choice is a question of its own, and the comment is orphaned until they're all answered. The answer `orphan` gives up just that clause. If a comment has several questions, each answer needs its clause in an `old_clause` column, as choices.csv has it.
 
 ## Sections
 A *section* is a clause with its subclauses at any depth. 4.2a isn't under 4.2.
 
 If a subclause matches a quote better than the cited clause does, and with more than half of a perfect score, the comment follows the quote from there, and notes "the quote is in old 1.2".
 
-A comment with no quote, or one that isn't found, is on the whole section. Where it moves by itself is the clause's *home*. A parent follows its own words to a section that holds at least half of its direct subclauses' homes. If those words vanished, or are just a repeated title such as "General", it can go to the smallest section that holds more than half, with the note "placed by its subclauses". If its words and its subclauses can't settle it, you choose. The note "doesn't include old 1.2" names a direct subclause that vanished or went elsewhere. NOTES.md has the exact rules.
+A comment with no quote, or one that isn't found, is on the whole section. Where it moves by itself is the clause's *home*. A parent follows its own words to a section that holds at least half of its direct subclauses' homes. If those words vanished, or are just a repeated title such as "General", it can go to the smallest section that holds more than half, with the note "placed by its subclauses". If that doesn't settle it, you choose. The note "doesn't include old 1.2" names a direct subclause that vanished or has its home elsewhere. NOTES.md has the finer points.
 
 ## Standing
-A clause is *informative* if that word is in its title or the title of a clause above it, else *optional* likewise, else *binding*. **Only those two words set a standing.** A title is the first sentence, even "(informative)" on the line under "Annex B".
+A clause is *informative* if that word is in its title or the title of a clause above it. Failing that, it's *optional* by the same rule, and otherwise it's *binding*. Only those two words set a standing. A title is the first sentence, even if that's "(informative)" on the line under "Annex B".
 
-Each row of clauses.csv whose clauses differ in standing gets a warning, unless it's one side of a tie in which another keeps the standing. A relocated comment notes "was binding, now informative".
-
-    Standing: binding -> informative (old 2, new B.1)
-      old: Keys
-      new: Keys
-
-## Results
-`--out` names a folder that doesn't exist yet.
-
-| File | Contents |
-|-|-|
-| relocated.csv | The renumbered comments, with their old numbers and any reason to look again |
-| orphaned.csv | All of the other comments, with the reason |
-| choices.csv | The comments whose destination you have to choose, and your choices. A list has a row for each such clause |
-| clauses.csv | Old and new clause numbers, what happened, and the alignment's score. A parent that's just a title, or lost all its own words, has one row to its home |
-| warnings.txt | Sentences in which words like shall, may and not were changed, removed or added, items that joined or left a list under such words, and both sentences if a word moved from, say, a shall to a may. Then the changes of standing |
-
-In a spreadsheet, import every column as text. Otherwise it turns clause 4.10 into 4.1, and runs a comment that starts with `=` as a formula.
-
-## Choosing
-When destinations are equally good, carry asks you at the terminal. It also asks, even with one candidate, when old clauses had the same words and fewer copies remain, unless their subclauses settle it. Symbols aren't words, so that includes clauses that differ only in +5 and -5. A clause that was edited to agree with another is offered both, since their words no longer tell them apart. If you skip a question, or there's no terminal, that comment is orphaned for now. Put a candidate or `orphan` in the `choice` column of choices.csv, or in a file like this one, and run it again:
-
-    printf 'id,choice\nUS-1,3.2\n' > tmp/answers.csv
-    tmp/carry example/draft-1.txt example/draft-2.txt example/comments.csv --choices tmp/answers.csv --out tmp/second
-
-In a list, each clause that needs a choice is a question of its own, and `orphan` gives up just that clause. If a comment has several questions, each answer needs its clause in an `old_clause` column, as choices.csv has it.
-
-It exits with 0 when it's finished, 1 if choices remain, 2 for bad input, and 3 if it couldn't save.
+Each row of clauses.csv whose clauses differ in standing gets a warning with both titles, unless it's one side of a tie in which another keeps the standing. A relocated comment notes "was binding, now informative".
 
 ## Limits
 Headings and citations:
@@ -86,7 +141,7 @@ A requirement can change with no warning if:
 - its clause moves under a parent clause with other keywords, apart from "informative" and "optional" in a title. So "Recommended features" is binding, and "Non-optional features" is optional.
 - one of several copies of it loses its standing while another keeps it, since that's a tie.
 - it's reworded but keeps its keywords, as when a word is dropped, added or replaced.
-- its strength is set by words that src/verbal_forms.stet doesn't list, such as "has to".
+- its strength is set by words that src/keywords.stet doesn't list, such as "has to".
 - a word moves to a sentence with other keywords, but the old or the new clause has that word more than once, or nothing else of the old clause went to the new one.
 - it trades a whole sentence with another in its clause, such as "It is required." with "It is optional.", and their lead-ins have the same keywords. Such a trade is only noticed in these places:
   - In a value under a name of its own, as in "Logging: required". That value may be indented on the next line, but among several such sentences it has to be just keywords.
@@ -94,17 +149,29 @@ A requirement can change with no warning if:
 - its list's lead-in is cut short, since only the part after its last stop, colon or semicolon counts. Those don't cut it inside brackets, and nor does the stop of "e.g.", "Fig." or another abbreviation that src/breaks.stet lists. So "shall support those in Abb. 3:" is cut, and so is "shall support these; see Table 1:".
 - it's an item of a list that isn't recognized. Lines with no bullets or labels need a colon before them. `1. Open` under a line with no punctuation is taken for the end of a wrapped sentence, unless its paragraph has another such item, and so is a lead-in right under an item with none, unless the item is indented under a colon.
 
-## How it works
-1. Text is compared by its Smith-Waterman score: 2 for an equal word, and -1 for one that's replaced, inserted or deleted. src/diagonals.stet computes the table's diagonals in 32 SIMD lanes.
-2. A table is only filled where its score could matter. src/sieve.stet compares a passage with every new clause, 512 windows of text at a time, and gives an upper bound on each score. The bounds are never too low, so the results are those of filling every table.
-3. src/edits.stet cuts edited rows and brackets into their sentences. src/tracking.stet proposes places for each sentence, and src/matching.stet gives each stretch of the new draft to its best match. src/spares.stet frees the copies that a tie can spare, and src/partners.stet keeps a row's values with the row.
-4. src/placement.stet counts where each comment's words went, and src/verdict.stet decides whether that's clear enough.
-5. src/quotes.stet looks for quotes in subclauses, and src/homes.stet places whole sections, from the deepest up.
-
-Two drafts of 5,000 clauses and 500,000 words each, with 900 comments, take about 75 ms and 45 MB on four cores. Four times as much text takes about 0.4 s and 120 MB. Drafts with little in common, or with many copies of one clause, are slower: 1,000 copies take about a second and 300 MB, or about 12 s if they were 1,000 different clauses that came to agree. So are quotes that cite a section of thousands of clauses, if they're inexact or are found all over it: 900 that quote just "shall" take about 3 s and 1 GB. A single table of 4,000 rows takes about 3 s, or 20 s if every sentence was rewritten. Lists of a few clauses add little, but tens of thousands of questions are slow: 900 lists of 100 clauses, with 27,000 answers, take about 8 s. To time it:
+## Speed
+Two drafts of 5,000 clauses and 500,000 words each, with 900 comments, take about 75 ms and 45 MB on four cores. Four times as much text takes about 0.4 s and 120 MB. To time it:
 
     bench/make_load.py tmp/load
     time tmp/carry tmp/load/old.txt tmp/load/new.txt tmp/load/comments.csv --out tmp/timed
+
+Drafts with little in common are slower, and so are these:
+
+| Input | Takes about |
+|-|-|
+| 1,000 copies of one clause | 1 s and 300 MB, or 12 s if they were different clauses that came to agree |
+| A single table of 4,000 rows | 3 s, or 20 s if every sentence was rewritten |
+| 900 comments that quote just "shall", on a section of thousands of clauses | 3 s and 1 GB. Inexact quotes are slow there too |
+| 900 lists of 100 clauses, with 27,000 answers | 8 s |
+
+## How it works
+1. Text is compared by its Smith-Waterman score: 2 for an equal word, and -1 for one that's replaced, inserted or deleted. src/diagonals.stet computes the table's diagonals in 32 SIMD lanes.
+2. A table is only filled where its score could matter. src/sieve.stet gives an upper bound on a passage's score in every new clause. The bounds are never too low, so the results are those of filling every table.
+3. src/edits.stet cuts edited rows and brackets into their sentences. src/rounds.stet then searches for each sentence, with the surest evidence first, and src/matching.stet gives each stretch of the new draft to its best match.
+4. src/placement.stet counts where each comment's words went, and src/verdict.stet decides whether that's clear enough. src/quotes.stet looks for quotes in subclauses, and src/homes.stet places whole sections.
+5. src/keyword_warnings.stet and src/standing_warnings.stet find the warnings.
+
+A rule's tests are beside the module that has the rule, and src/citations.tests has those for lists of clauses. src/model/ has the plain versions that the fast code is tested against. To run all of the checks, use `stet prove --thorough` and then `stet test --thorough --scripts`.
 
 ## What's checked
 The claims compare the fast code with the plain table that src/scoring.stet defines. Longer proofs are in src/proofs/. They cover calls that return, so they don't rule out a panic.

@@ -21,6 +21,8 @@ expect_text() {
 cp "$(dirname "$0")"/../example/* .
 
 expect_exit 1 "$PROGRAM" draft-1.txt draft-2.txt comments.csv --out first
+expect_text out '1 comment is orphaned until you choose.'
+expect_text first/choices.csv 'US-1,3,"2.2, 3.2",'
 for row in 1,1,kept 2.1,4.1,moved 2.3,4.2,merged 3,2.2,ambiguous 4,3.1,split 5,,vanished; do
   expect_text first/clauses.csv "$row"
 done
@@ -29,6 +31,7 @@ expect_text first/warnings.txt 'Changed: shall -> may (old 4, new 2.1)'
 
 printf 'id,choice\nUS-1,3.2\n' > answers.csv
 expect_exit 0 "$PROGRAM" draft-1.txt draft-2.txt comments.csv --choices answers.csv --out second
+expect_text out '6 comments: 5 relocated, 1 orphaned'
 for row in DE-1,Weber,4.1 DE-2,Weber,4.2 JP-1,Sato,2.1 JP-2,Sato,3.1 US-1,Ortiz,3.2; do
   expect_text second/relocated.csv "$row"
 done
