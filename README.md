@@ -120,34 +120,50 @@ A clause is *informative* if that word is in its title or the title of a clause 
 Each row of clauses.csv whose clauses differ in standing gets a warning with both titles, unless it's one side of a tie in which another keeps the standing. A relocated comment notes "was binding, now informative".
 
 ## Limits
-Headings and citations:
-- A paragraph that starts `2.4 GHz` or `RS.232`, or a page number, can be read as a clause. That's only noticed if the numbers then skip or fall. Nothing is said about `2.4 GHz` right after clause 2.3, or about a stray first clause or whole annex.
-- An annex or an appendix that's numbered with digits, such as `Annex 1`, isn't a heading. Its text joins the clause before, and a comment that cites it, or `Annex 1.2`, is orphaned.
-- `Appendix A.1` isn't a heading either, and its text joins the clause before. So does `4.2 Keys` on the line right under `4 Security`, which is taken for a wrapped line.
-- A comment that cites `4.2 a)` or `4.2 Keys` is orphaned.
-- `Annex A, 2` is a list of Annex A and clause 2, and never means A.2.
+The most harmful come first.
 
-Following words:
+**Headings can be lost with nothing said.** Their comments are then orphaned or go to the wrong clause, and their changes can go unreported. So check that clauses.csv lists the clauses that you expect.
+- A date such as `8 January 2027` on the title page becomes clause 8, and hides headings that are written `1.`, `2.`, `3.`. Indent it.
+- A line that starts with `#12`, as in a wrapped "#12 AWG", becomes clause 12, and hides every top-level heading that has no `#`. Indent that too.
+- Underlined top-level headings are ignored if deeper ones use `###`.
+- These join the clause before: `Annex 1`, `Appendix A.1`, `Annex A informative`, `Annex A-Test`, `4 eSIM test`, and `4.2 Keys` on the line right under `4 Security`.
+- These can be read as clauses: a page number, a paragraph that starts `2.4 GHz` or `RS.232`, and `# 2 retries` between `~~~` fences. That's only noticed if the numbers then skip or fall.
+
+**Comments can cross over.** If two clauses with the same title trade "shall" and "may", and so each becomes a copy of the other, they're taken to have traded places. Their comments cross over, with no note and no warning. If the rest of each clause tells them apart, trading sentences that differ in a word or two is read as two edits, and the comments stay.
+
+**Answers can be lost or stale.**
+- Ctrl-C at a question loses all of your answers. So does an `--out` whose parent folder is missing, which is only noticed after the last question.
+- An answer is accepted if its number is still a candidate, even if an edit has given that number to the copy that you turned down. Don't reuse answers once a draft has changed.
+
+**A requirement can change with no warning** in these cases:
+- Only case, symbols or markup change. That covers "MUST" to "must", "<" to ">", text that's struck out with `~~` or hidden in `<!-- -->`, and an X that moves from a table's Mandatory column to its Optional one.
+- It's reworded but keeps its keywords, as when "TLS 1.3" becomes "TLS 1.0", or two verbs trade places around "shall" and "may".
+- Its strength is set by words that aren't keywords, such as "has to".
+- It moves under a parent with other keywords, apart from "informative" and "optional" in a title. So "Recommended features" is binding, and "Non-optional features" is optional.
+- It moves under a title whose "(informative)" comes after a colon, or after a wrap before a capital, since the title ends there.
+- One of several copies loses its standing while another keeps it, since that's a tie.
+- A number such as "(30)" changes at the start of a wrapped line, where it counts as a label.
+- A word moves to a sentence with other keywords, but either clause has that word more than once, or nothing else of the old clause went to the new one.
+- Two sentences of one clause trade places, such as "It is required." and "It is optional.", and their lead-ins have the same keywords. Such a trade is only noticed in two places:
+  - After names, as in "Logging: required". The *value* after the colon may be indented on the next line, but among several such sentences it has to be just keywords.
+  - In rows, if the two are statuses or differ only in their keywords. But a status that's just keywords isn't watched after the first sentence of the last cell. Other sentences are free to move between rows, unless a row's first cell has under four words and no digit, and ends up with none of its own.
+- Its lead-in is cut short, since only the part after the last stop, colon or semicolon counts. Brackets and the abbreviations in src/breaks.stet don't cut it, but "shall support those in Abb. 3:" and "shall support these; see Table 1:" are both cut.
+- Its list isn't recognized. Lines with no bullets or labels need a colon before them. `1. Open` under a line with no punctuation is taken for the end of a wrapped sentence, unless its paragraph has another such item. So is a lead-in right under an item with no punctuation, unless the item is indented under a colon.
+
+**A comment can be misplaced, or miss a note.**
+- One word of a two-word quote is enough to find it, so `N/A` in the quote column follows the word "a". Leave the cell empty instead.
+- A quote that spans two subclauses follows the longer part, with no note about the rest.
+- If a lead-in changes from "shall" to "may", there's a warning, but a comment that quotes one of its items gets no note.
+- `Annex A, 2` is a list of Annex A and clause 2, and never means A.2. A comment that cites `Annex 1.2`, `4.2 a)` or `4.2 Keys` is orphaned. Leading zeros are dropped, so 1.02 comes out as 1.2.
+- A sentence that ends in "U.S." runs on into the next, and the two are followed as one. So are a row of only short cells, and a sentence with a short aside such as "(Keys expire.)". A table whose rows don't start with `|` is read as a paragraph.
 - A label in the middle of a sentence, as in "TLS or (b) SSH", is a word like any other. So is one of another form, such as `[a]` or `aa)`.
-- Brackets only hold sentences if a stop, a colon or a semicolon in them follows four words or more with none between. Otherwise they're part of the sentence around them, so deleting "(Keys expire.)" or "(which the sensor keeps)" counts as rewording that. A lead-in is read whole either way.
-- A row whose cells all have one sentence of under four words is followed as one sentence. A table whose rows don't start with `|` is read as a paragraph.
-- If edited rows have the same requirement and one changes it, there may be a second warning that names the wrong row. Renumbering rows such as R1 and R2 gives warnings if their values differ.
-- If two clauses trade sentences that differ in a word or two, that's read as two edits, and the comments stay with their clauses.
-- A clause that's edited to agree with another is only offered those two if its words found no other place. If the new draft also adds a clause much like it, it goes to that one. If its title is repeated and all of its sentences have under four words, it can vanish.
-- A heading with no text of its own follows its title, even to an unrelated clause, if none of its subclauses has a home.
-- If only one subclause has a home, the smallest section that holds it is that very clause. So a parent that's placed by it goes there, and not to its new parent.
+- A clause that's edited to agree with another goes to any new clause that's much like it, with no question. If its title is repeated and all of its sentences have under four words, it can vanish. So does a clause that's rewritten from scratch.
+- A parent that's just a title follows that, even to an unrelated clause, if none of its subclauses has a home. If it's placed by just one subclause, it goes to that very clause, and not to its new parent.
 
-A requirement can change with no warning if:
-- its clause moves under a parent clause with other keywords, apart from "informative" and "optional" in a title. So "Recommended features" is binding, and "Non-optional features" is optional.
-- one of several copies of it loses its standing while another keeps it, since that's a tie.
-- it's reworded but keeps its keywords, as when a word is dropped, added or replaced.
-- its strength is set by words that src/keywords.stet doesn't list, such as "has to".
-- a word moves to a sentence with other keywords, but the old or the new clause has that word more than once, or nothing else of the old clause went to the new one.
-- it trades a whole sentence with another in its clause, such as "It is required." with "It is optional.", and their lead-ins have the same keywords. Such a trade is only noticed in these places:
-  - In a value under a name of its own, as in "Logging: required". That value may be indented on the next line, but among several such sentences it has to be just keywords.
-  - In rows that start with `|`, if the two are values such as "Required" and "Optional for relays", or differ only in their keywords. But a value that's just keywords isn't watched after the first sentence of the last cell. Other sentences are free to move between rows, unless a row's first cell has under four words and no digit, and ends up with none of its own.
-- its list's lead-in is cut short, since only the part after its last stop, colon or semicolon counts. Those don't cut it inside brackets, and nor does the stop of "e.g.", "Fig." or another abbreviation that src/breaks.stet lists. So "shall support those in Abb. 3:" is cut, and so is "shall support these; see Table 1:".
-- it's an item of a list that isn't recognized. Lines with no bullets or labels need a colon before them. `1. Open` under a line with no punctuation is taken for the end of a wrapped sentence, unless its paragraph has another such item, and so is a lead-in right under an item with none, unless the item is indented under a colon.
+**Some warnings are surplus or wrong.**
+- Changing just "Logging: required" to "Logging: optional" gets three warnings.
+- If an item is in both a "shall" list and a "may" list and leaves one, it's reported as changed, and as removed from the other.
+- If edited rows have the same requirement and one changes it, a second warning may name the wrong row. Renumbering rows such as R1 and R2 gives warnings if their statuses differ.
 
 ## Speed
 Two drafts of 5,000 clauses and 500,000 words each, with 900 comments, take about 75 ms and 45 MB on four cores. Four times as much text takes about 0.4 s and 120 MB. To time it:
@@ -160,8 +176,10 @@ Drafts with little in common are slower, and so are these:
 | Input | Takes about |
 |-|-|
 | 1,000 copies of one clause | 1 s and 300 MB, or 12 s if they were different clauses that came to agree |
+| 4,000 copies of one clause | 20 s |
 | A single table of 4,000 rows | 3 s, or 20 s if every sentence was rewritten |
 | 900 comments that quote just "shall", on a section of thousands of clauses | 3 s and 1 GB. Inexact quotes are slow there too |
+| An inexact quote of 17,000 words | 1 GB, and a much longer one can run out of memory |
 | 900 lists of 100 clauses, with 27,000 answers | 8 s |
 
 ## How it works
@@ -180,7 +198,7 @@ Two gaps are shared by the rules below:
 - **Reading is only tested.** That covers finding a draft's clauses, sentences and sections, the sheet's separator and columns, and which clause a citation or an answer names. So it isn't proved that a comment starts from the clause that its reviewer meant, or that a valid citation is accepted.
 - **Choosing the links is only tested.** A *link* says that a passage, which is an old sentence or phrase, went to some place in the new draft. The proofs take the links as given, so it isn't proved that a comment ends up in the right clause.
 
-REVIEWS.md has cases in which each of those goes wrong.
+[Limits](#limits) has cases in which each of those goes wrong.
 
 **Proved, and where each proof stops:**
 - **Comments.** Each row of the sheet that isn't blank comes out exactly once, relocated or orphaned, with its cells unchanged. The one exception is a relocated comment's clause, which becomes the numbers that were decided on, with the old one kept beside it. The two files' headers, spelling out a clause number and saving the files are only tested.
@@ -206,15 +224,15 @@ REVIEWS.md has cases in which each of those goes wrong.
 - Comments follow their words through generated reorganizations, including one at full size, and the order of the clauses never settles a tie.
 - Homes, quotes in subclauses and standings equal those of a plain version, on generated sections. Sections are also tried at full size.
 - A list gets the numbers and notes that its clauses get alone, in the order cited, on generated sections. Lists are also tried at full size.
-- A sentence that's moved or deleted fares in a cell or in brackets as it does in a paragraph, and edited rows get one warning each if their values change. Tables are also tried at full size. The plain version finds the parts of rows and brackets, but doesn't choose which to cut or follow their values.
+- A sentence that's moved or deleted fares in a cell or in brackets as it does in a paragraph, and edited rows get one warning each if their statuses change. Tables are also tried at full size. The plain version finds the parts of rows and brackets, but doesn't choose which to cut or follow their statuses.
 - Among sentences that are nearly alike, each keeps its own comments through a split, and each change of keywords is reported.
-- A draft is read as the clauses that it was written with, whatever ends its lines, and just the numbers that skip are reported. Headings that can still be misread are under Limits and in REVIEWS.md.
+- A draft is read as the clauses that it was written with, whatever ends its lines, and just the numbers that skip are reported. Headings that can still be misread are under Limits.
 - Clauses that are edited to agree with another are asked about, and those that are deleted vanish.
 - A list gets the same warnings and placements with labels as with dashes, and a lead-in is read whole despite its abbreviations and brackets.
-- An item that joins or leaves a "shall:" list gets a warning, and so does a name or a row of a table whose value changes from "required" to "optional". The plain version doesn't have these two.
+- An item that joins or leaves a "shall:" list gets a warning, and so does a name whose value, or a row whose status, changes from "required" to "optional". The plain version doesn't have these two.
 - A word that moves from a "shall" sentence to a "may" one gets a warning, within the limits above.
 - That main hands each of the proved steps the last one's result.
 - The table of clause numbers, and the notes on relocated comments.
 - The results are saved whole or not at all, despite a kill, a power cut or a failing disk.
 
-Whether a reworded sentence is still the same one is a judgment, and NOTES.md has the thresholds. A clause that was rewritten from scratch counts as vanished.
+Whether a reworded sentence is still the same one is a judgment, and NOTES.md has the thresholds.
