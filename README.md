@@ -55,7 +55,7 @@ This run exits with 0. US-2 stays orphaned, since its clause was deleted.
 These things are proved:
 - Every comment comes out exactly once, relocated or orphaned, and only its clause number is changed.
 - The fast comparison gives exactly the scores that a plain, slow one does.
-- If the words that a comment quotes went equally to several clauses, the comment waits for your choice.
+- If several clauses tie for the largest share of the words that a comment quotes, the comment waits for your choice.
 - Each word like "shall" that was recognized in the old draft is either matched with a word of the new draft, or reported.
 
 These things are only tested:
@@ -66,7 +66,7 @@ These things are only tested:
 Some drafts are misread with nothing said, so look at [Limits](#limits) before you rely on a run. [What's checked](#whats-checked) says where each proof stops.
 
 ## Input
-A **draft** is UTF-8 text or Markdown. Each clause starts at a *heading*, which is a line that begins with its number, as in `4.2 Keys`, `## 4.2 Keys`, `Annex B` or `B.1`. After the annexes with one letter can come those with two, as in `Annex ZA`, and appendices with Roman numerals up to XX, as in `Appendix II`. A draft is refused if an annex and an appendix have the same name, or if its numbers don't rise. So indent any line that only looks like a heading, such as one in a table of contents.
+A **draft** is UTF-8 text or Markdown. Each clause starts at a *heading*, which is a line that begins with its number, as in `4.2 Keys`, `## 4.2 Keys`, `Annex B` or `B.1`. After the annexes with one letter can come those with two, as in `Annex ZA` and `ZA.1`, and appendices with Roman numerals up to XX, as in `Appendix II` and `II.1`. A draft is refused if an annex and an appendix have the same name, or if its numbers don't rise. So indent any line that only looks like a heading, such as one in a table of contents.
 
 If a clause's number skips others, as 2.4 does after 2, carry says so on standard error, with the file and the line. Each comment that it relocates there gets a note. A draft's first clause and a whole annex or appendix never count, and the exit code doesn't change.
 
